@@ -1,0 +1,15 @@
+import ./words { span_of, words_of }
+
+fn found(patterns: [Text], text: Str) -> List<Text> {
+  words = words_of(text)
+  Phrases(patterns).all_in(words).map(it => span_of(words[it.from..it.to]).cut_from(text))
+}
+
+expect found(["N|two [working] days"], "Two days, 3-5 working days or some days")
+  == ["Two days", "3-5 working days"]
+
+expect found(["will ... check"], "I'll go and check") == ["I'll go and check"]
+expect found(["will ... check"], "It will come to you soon, so check").is_empty()
+expect found(["next", "next week"], "next week") == ["next week"]
+expect found(["[very]"], "nothing here").is_empty()
+expect Phrases(["also|,", "by the way"]).skip(words_of("Also, by the way, when?"), 0) == 6

@@ -1,0 +1,14 @@
+// A stretch of some text, in bytes. The end isn't part of it.
+pub data Span { start: Int, end: Int }
+
+pub fn Span.cut_from(self, text: Str) -> Text { text[@start..@end] }
+
+pub fn Span.overlaps(self, other: Span) -> Bool { @start < other.end and other.start < @end }
+
+pub fn Span.covers(self, other: Span) -> Bool { @start <= other.start and other.end <= @end }
+
+// Two spans that have a byte in common overlap, and two that only touch don't.
+pub proof fn overlap_means_a_shared_byte(a: Span, b: Span, at: Int) {
+  claim if a.start <= at < a.end and b.start <= at < b.end { a.overlaps(b) }
+  claim if a.end <= b.start or b.end <= a.start { not a.overlaps(b) }
+}
