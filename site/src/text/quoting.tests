@@ -1,0 +1,23 @@
+fn own(text: Str) -> Text {
+  lines_of(text)
+    .filter(line => not line.is_quoted and line.text != "")
+    .map(line => line.text)
+    .join("|")
+}
+
+expect own("New\n> Old\n  >> Older\nNew again") == "New|New again"
+expect own("New\r\n\r\nOn 4 Jan, Sam wrote:\r\n\r\n> Old\r\nBelow") == "New|Below"
+expect own("New\nOn Mon, 4 Jan 2027 at 09:12, Sam <\nsam@example.com> wrote:\n> Old") == "New"
+expect own("New\nOn Monday, Sam wrote:\nOld\n\nStill old") == "New"
+expect own("New\n-----Original Message-----\nOld") == "New"
+expect own("New\n\nBegin forwarded message:\nOld") == "New"
+expect own("New\n\nFrom: Sam\nSent: Monday\nTo: Jo\n\nOld") == "New"
+expect own("") == ""
+
+test "what only looks like older mail is kept" {
+  expect own("From: Jo\nSubject: Lamp\n\nNew") == "From: Jo|Subject: Lamp|New"
+  expect own("Change it\nFrom: blue\nTo: green\nWhen?") == "Change it|From: blue|To: green|When?"
+  expect own("On Monday you wrote:\nsoon. But when?") == "On Monday you wrote:|soon. But when?"
+  expect own("On 3 May it broke.\nOn 1 May, Sam wrote:\n> Old") == "On 3 May it broke."
+  expect own("See my original message\nWhen?") == "See my original message|When?"
+}
