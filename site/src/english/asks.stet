@@ -1,0 +1,148 @@
+// Finds the separate things that one sentence asks for.
+import ../text/phrases { Match, Phrases }
+import ../text/words { Word }
+
+pub const auxiliary =
+  "can|could|will|would|do|does|did|is|are|was|were|has|have|should|shall|may|am"
+
+const pronoun = "i|you|we|it|they|there|someone|somebody"
+const determiner = "the|my|your|our|this|that|these|those"
+const question_word = "when|where|why|how|what|which|who"
+
+const deed =
+  "send|refund|cancel|change|update|replace|add|include|confirm|email|call|remove|arrange|resend"
+
+pub const lead_ins = Phrases([
+  "also|and|but|so|plus|then|finally|lastly|first|firstly|second|secondly|third|thirdly|oh|ps|btw|sorry|just",
+  ",|;|:|-|(|&",
+  "hi|hello|hey [there]",
+  "p s",
+  "by the way",
+  "if so|not|possible",
+  "subject :",
+])
+
+const joints = Phrases([",|;|:|-|(|&|and|but|so|also|plus"])
+
+// These ask for something, with or without a question mark.
+const plain_openers = Phrases([
+  "{auxiliary} [not] {pronoun}",
+  "[by|until] when|where|why|how|what [exactly] {auxiliary}",
+  "[roughly|about] how much|many|long|soon|quickly|big",
+  "what time|size|colour|color|day|date|about",
+  "please|kindly",
+  "let me|us know|have",
+  "tell me|us",
+  "send|give me|us",
+  "i|we would [also|really|just|still] like|love|prefer|appreciate",
+  "i|we would be [very] grateful",
+  "i|we [also|really|just|still|urgently] need|want|require|demand",
+  "[i|we] [just|also] wanted to know|ask|check",
+  "[i|we] [am|are|was|were] [also|just] wonder|wondering|wondered",
+  "i|we am|are writing to ask|request|cancel|return|enquire|inquire",
+  "any chance|idea|news|update|updates|word",
+  "it would be great|helpful|good if",
+])
+
+// These only ask if they begin a question, or follow one. Compare "It came and is the wrong size."
+const weak_openers =
+  Phrases(["{auxiliary} {determiner}", "{question_word}", "{auxiliary} delivery|shipping|postage"])
+
+const asides = Phrases([",|-|( which|who {auxiliary}|{pronoun}"])
+
+// After "tell me", these go on to a second thing: "Tell me the price and when it will ship."
+pub const tell_me = Phrases([
+  "tell|give me|us",
+  "let me|us know|have",
+  "you|to [happen] [to] know",
+  "wonder|wondering|wondered|confirm|advise|explain|clarify|ask|check|say",
+  "find out",
+  "any idea|news|update|updates|word",
+])
+
+const further_facts = Phrases([
+  "and {question_word}|if|whether",
+  ", whether|where|why|how|what",
+  "and|, the [total|delivery|expected] price|cost|date|time|dimensions|size|weight",
+])
+
+const favours = Phrases(["please|kindly", "can|could|would|will you"])
+const further_deeds = Phrases(["and|, [also|then] {deed}"])
+
+// These are worded as requests, but nobody waits for an answer to them.
+const pleasantries = Phrases([
+  "how are you|things [doing] [today] ?|,",
+  "please find|see|note|accept|excuse|forgive|ignore",
+  "[please] let me|us know if you need|require",
+  "i|we [would] [just] like|want|love to say|thank",
+  "can|would you believe",
+  "subject : re|fwd|fw",
+])
+
+const empty_requests = Phrases([
+  "[can|could|would] [you] [please] help|advise|assist|reply|respond [me|us] [out] [with] [this] [please|asap|soon]",
+  "[please] let me|us know [asap|soon]",
+  "please|thanks|hello|right",
+  "i need [some|your] help",
+])
+
+// The words of each request, without what leads in to it.
+pub fn asks_in(words: [Word]) -> List<Match> {
+  is_question = words.any(word => word.text == "?")
+  if pleasantries.begins(words) and words[0].text == "subject" { return [] }
+  first = lead_ins.skip(words, 0)
+  var starts = List<Int>(), asks = List<Match>()
+  if plain_openers.is_at(words, first) or (is_question and opens_question(words, first)) {
+    starts.push(first)
+  }
+
+  for at in first + 1..words.size {
+    previous = starts.last()
+    if at <= (previous else first) or not joints.is_at(words, at) { continue }
+    if not starts_another(words, at, previous, is_question) { continue }
+    if previous is some(from) { asks.push(Match { from, to: at }) }
+    starts.push(lead_ins.skip(words, at))
+  }
+
+  // "You ship to Ireland?" and "A refund please" have no opener.
+  if starts.is_empty() and (is_question or words.any(word => word.text == "please")) {
+    starts.push(first)
+  }
+
+  if starts.last() is some(from) { asks.push(Match { from, to: words.size }) }
+  asks.filter(ask => expects_answer(words, ask))
+}
+
+// "When I opened it, …" and "What a mess, …" only set the scene.
+const scene_setters = Phrases(["when|where {pronoun}|{determiner}", "what a|an"])
+const question_openers = Phrases(["{auxiliary}|{question_word}"])
+
+fn opens_question(words: [Word], at: Int) -> Bool {
+  question_openers.is_at(words, at) and not scene_setters.is_at(words, at)
+}
+
+// Whether a new request begins after the comma or "and" at `joint`.
+fn starts_another(words: [Word], joint: Int, previous: Int?, is_question: Bool) -> Bool {
+  next = lead_ins.skip(words, joint)
+  if empty_requests.end_from(words, next) is some(end)
+      and words[end..].all(word => word.is_sign()) {
+    return false
+  }
+
+  if plain_openers.is_at(words, next) { return true }
+  may_ask = is_question
+    and weak_openers.is_at(words, next)
+    and opens_question(words, next)
+    and not asides.is_at(words, next - 1)
+  from = previous else return may_ask and words[joint].is_sign()
+  so_far = words[from..joint]
+  may_ask
+    or (tell_me.is_in(so_far)
+      and (further_facts.is_at(words, joint) or further_facts.is_at(words, next - 1)))
+    or (favours.begins(so_far) and so_far.size > 1 and further_deeds.is_at(words, joint))
+}
+
+fn expects_answer(words: [Word], ask: Match) -> Bool {
+  end = empty_requests.end_from(words[..ask.to], ask.from) else ask.from
+  not pleasantries.is_at(words, ask.from) and words[end..ask.to].any(word => not word.is_sign())
+}

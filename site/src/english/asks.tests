@@ -1,0 +1,55 @@
+import ../text/words { span_of, words_of }
+
+fn asked(text: Str) -> Text {
+  words = words_of(text)
+  asks_in(words).map(it => span_of(words[it.from..it.to]).cut_from(text)).join("|")
+}
+
+test "a sentence that asks several things is split" {
+  expect asked("Can you wrap it, and if so how much is that?")
+    == "Can you wrap it|how much is that?"
+  expect asked("Is it in stock and does the lid lock?") == "Is it in stock|does the lid lock?"
+  expect asked("Tell me the price, and when it will ship.") == "Tell me the price|when it will ship"
+  expect asked("Please cancel it and refund my card.") == "Please cancel it|refund my card"
+  expect asked("Where is it, why is it late, and who has it?")
+    == "Where is it|why is it late|who has it?"
+}
+
+test "a sentence that asks one thing stays whole" {
+  text = each(
+    "Do you have it in black and white?",
+    "Can I swap it, or do I need to reorder?",
+    "Could you send the lid, which is missing?",
+    "Can you resend it, please?",
+    "You ship to Ireland?",
+    "do you sell spare lids",
+    "I'd like a refund",
+    "Can you help me choose a size?",
+  )
+  expect asked(text) == text
+}
+
+test "what leads up to a request is left out" {
+  expect asked("When I opened it, it was cracked, so can I swap it?") == "can I swap it?"
+  expect asked("It came and is the wrong size, can I swap it?") == "can I swap it?"
+  expect asked("Oh, and by the way: when do you open?") == "when do you open?"
+}
+
+test "statements and pleasantries ask nothing" {
+  text = each(
+    "It came and is the wrong size.",
+    "How are you?",
+    "Please find a photo attached.",
+    "Can you help?",
+    "Please advise.",
+    "Let me know if you need anything else.",
+    "Have a nice day!",
+    "What a lovely mug!",
+    "When it came I was out.",
+    "Subject: Re: When is it due?",
+    "I'd like to thank you.",
+    "Hello?",
+    "",
+  )
+  expect asked(text) == ""
+}

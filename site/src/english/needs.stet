@@ -1,0 +1,79 @@
+// Decides which kind of answer a request needs.
+import ../need { Need }
+import ../text/phrases { Phrases }
+import ../text/words { Word }
+import ./asks { auxiliary, tell_me }
+
+const asks_when = Phrases([
+  "how soon|quickly|fast|late|early|often|long",
+  "how much longer|time|notice",
+  "how many [more] [working|business] hours|days|weeks|months|years",
+  "what|which time|times|day|days|date|dates|week|month",
+  "of|on|for|about|to|by|until|roughly|exactly|approximately when",
+  "when [exactly] {auxiliary}|?",
+])
+
+const time_nouns = Phrases([
+  "eta|date|deadline|timeframe|timescale|timeline|turnaround",
+  "delivery|lead|shipping|opening|closing|waiting|arrival|dispatch time|times|estimate",
+  "opening|your|store|shop hours",
+  "time frame",
+  "estimated|expected delivery|arrival",
+  "last|latest day",
+])
+
+const asks_length = Phrases([
+  "how long is|are ... cable|cord|lead|strap|chain|sleeve|sleeves|table|scarf|dress|handle|blade|legs|shelf|rug|necklace",
+])
+
+const asks_figure = Phrases([
+  "how many|big|large|small|wide|tall|high|deep|heavy|thick",
+  "how much ... weigh|hold",
+  "what is|are the|its dimensions|measurements|weight|width|height|length|capacity",
+  "the dimensions|measurements",
+])
+
+const asks_amount = Phrases(["how much|expensive"])
+const money_nouns = Phrases(["price|prices|cost|costs|charge|fee|fees|total|quote|rate|amount"])
+const changes = Phrases(["change|move|update|put|print|engrave|add"])
+const offers_choice = Phrases(["or"])
+const false_choices = Phrases(["or not|so|something|anything|two"])
+const question_words = Phrases(["when|where|why|what|which|who|how"])
+const closed_questions = Phrases(["{auxiliary}|if|whether|that", "any chance"])
+
+const favours = Phrases([
+  "please|kindly",
+  "i|we would|need|want|require|demand|am",
+  "i|we ... need|want",
+  "send me|us",
+  "it would",
+])
+
+const asks_steps =
+  Phrases(["how {auxiliary} i|we|you", "how to|i|we", "what do|should i|we [need] [to] do"])
+
+pub fn need_of(ask: [Word]) -> Need {
+  // In "Could you tell me where it is?", the question is what follows "tell me".
+  preamble = ask[..(question_words.first_in(ask)?.from else ask.size)]
+  inner_start = tell_me.all_in(preamble).last()?.to else 0
+  inner = ask[inner_start..]
+  first = inner.first()?.text else ""
+  is_open = not closed_questions.begins(inner) and (inner_start > 0 or not favours.begins(inner))
+
+  if asks_length.is_in(ask) { return :figure }
+  if first == "when" or asks_when.is_in(ask) { return :when }
+  if first == "where" { return :place }
+  if first == "why" { return :reason }
+  if asks_figure.is_in(inner) { return :figure }
+  if asks_amount.is_in(ask) { return :amount }
+  if asks_steps.begins(inner) { return :steps }
+  if time_nouns.is_in(inner) and not changes.is_in(inner) { return :when }
+  if is_open and money_nouns.is_in(inner) { return :amount }
+  if first == "which" or (offers_choice.is_in(inner) and not false_choices.is_in(inner)) {
+    return :choice
+  }
+
+  if closed_questions.begins(inner) { return :yes_or_no }
+  if question_words.begins(inner) or inner_start > 0 { return :detail }
+  if favours.is_in(inner) { :confirmation } else { :yes_or_no }
+}

@@ -1,0 +1,42 @@
+import ../text/words { words_of }
+
+fn need(text: Str) -> Need { need_of(words_of(text)) }
+
+test "every way of asking when needs a date or a time span" {
+  text = each(
+    "When will it arrive?",
+    "Could you tell me when it ships?",
+    "Do you know when it's due?",
+    "How long does delivery take?",
+    "How soon can I have it?",
+    "How many days will it be?",
+    "What time do you close?",
+    "Is there an ETA?",
+    "What's the delivery date?",
+    "Any news on when it's back?",
+    "By when must I order?",
+    "How much longer?",
+    "I was wondering when you open",
+    "When can you confirm it?",
+    "Please let me know when I can check it",
+  )
+  expect need(text) == :when
+}
+
+expect need("Can you call me when it arrives?") == :yes_or_no
+expect need("Will it come by Friday?") == :yes_or_no
+expect need("Can I change the delivery date?") == :yes_or_no
+expect need("Does the price include VAT or not?") == :yes_or_no
+expect need("Let me know if it's in stock") == :yes_or_no
+expect need("How much is postage?") == :amount
+expect need("What would that cost?") == :amount
+expect need("Could you give me a price?") == :amount
+expect need("How much does it weigh?") == :figure
+expect need("How long is the cable?") == :figure
+expect need("Where is my parcel?") == :place
+expect need("Can you explain why I paid twice?") == :reason
+expect need("How do I return it?") == :steps
+expect need("Is it oak or pine?") == :choice
+expect need("What is it made of?") == :detail
+expect need("Please cancel my order") == :confirmation
+expect need("I'd like a refund") == :confirmation

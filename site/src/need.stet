@@ -1,0 +1,13 @@
+// The kind of answer that a request needs.
+pub table Need | label: Str {
+  when         | "a date or time span"
+  amount       | "an amount"
+  figure       | "a number or size"
+  yes_or_no    | "a yes or no"
+  confirmation | "a confirmation"
+  choice       | "a choice"
+  place        | "a place"
+  reason       | "a reason"
+  steps        | "instructions"
+  detail       | "some details"
+}
