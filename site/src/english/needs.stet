@@ -75,5 +75,6 @@ pub fn need_of(ask: [Word]) -> Need {
 
   if closed_questions.begins(inner) { return :yes_or_no }
   if question_words.begins(inner) or inner_start > 0 { return :detail }
-  if favours.is_in(inner) { :confirmation } else { :yes_or_no }
+  if favours.is_in(inner) { return :confirmation }
+  if inner.last()?.text == "?" { :yes_or_no } else { :detail }
 }

@@ -1,0 +1,48 @@
+fn listed(email: Email) -> List<Text> { email.requests.map(it => "{it.need.name}: {it.text}") }
+
+fn numbers(text: Str) -> List<Text> { Email(text).order_numbers.map(code => code.id) }
+
+test "each request is listed with the answer that it needs" {
+  email = Email(
+    "Hi,\n\nHow are you? When will my lamp\narrive? Can you wrap it, and how much is that?\n\nJo"
+  )
+  expect listed(email) == [
+    "when: When will my lamp arrive?",
+    "yes_or_no: Can you wrap it",
+    "amount: how much is that?",
+  ]
+  expect email.requests[2].topics == [:subject(:wrapping)]
+}
+
+test "questions in older mail are ignored, and counted" {
+  older = each(
+    "> Is it blue?\n> > Is it big?",
+    "On 4 Jan, Jo wrote:\nIs it blue? Is it big?",
+    "-----Original Message-----\nFrom: Jo\n\nIs it blue? Is it big?",
+  )
+  email = Email("Where is it?\n\n{older}", added: ["is it blue"])
+  expect listed(email) == ["place: Where is it?"]
+  expect email.ignored_count == 2
+}
+
+test "whatever is quoted, it adds no request and hides none" (older: Text) {
+  quoted = older.split('\n').list().map(line => "> {line}?").join("\n")
+  expect listed(Email("Where is it?\n{quoted}\nwhy is it late?"))
+    == ["place: Where is it?", "reason: why is it late?"]
+}
+
+expect listed(Email("I'd like to collect it. Is that possible?"))
+  == ["confirmation: I'd like to collect it"]
+
+expect listed(Email("I hope to collect it. Is that possible?")) == ["yes_or_no: Is that possible?"]
+
+expect listed(Email("The lid is missing.", added: ["the lid is missing"]))
+  == ["detail: The lid is missing"]
+
+expect Email("Is the blue jacket waterproof?").requests[0].focus == [:word("waterproof")]
+
+expect numbers("It's order 48213.\n> Is it order 48231?") == ["48213"]
+expect numbers("Any news?\n> Thanks for order 48213.") == ["48213"]
+expect numbers("Subject: Order 48213\n\nAny news?") == ["48213"]
+expect numbers("My lamp (48213) is late. Ring 07700 900123.") == ["48213"]
+expect Email("To: shop@example.com\n\nHello\n> Ring us on 01130 496000").details.is_empty()

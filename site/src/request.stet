@@ -1,0 +1,60 @@
+// One thing that a customer asks for.
+import ./english/needs { need_of }
+import ./english/topics { Topic, colours, topic_at, topics_of }
+import ./need { Need }
+import ./text/phrases { Phrases }
+import ./text/span { Span }
+import ./text/words { Word, span_of, wording }
+
+pub data Request {
+  span: Span,
+  // As it's shown, on one line.
+  text: Text,
+  // The clerk's corrections go by this, so that they outlast edits elsewhere in the email.
+  wording: Text,
+  need: Need,
+  topics: List<Topic>,
+  // The topics that it's really asking about. In "Is the jacket waterproof?", that's not the
+  // jacket.
+  focus: List<Topic>,
+}
+
+const determiners = Phrases(["the|my|our|your|these|those"])
+
+const tag_questions = Phrases([
+  "is|would|will that|this|it [be] [at] [all] possible|ok|okay|alright|fine ?",
+  "can|could you do that|this ?",
+])
+
+// `before` is what the customer wrote just before, which "How much would that be?" points back to.
+pub fn Request.new(email: Str, words: [Word], before: [Word]) -> Request {
+  span = span_of(words)
+  subject = if topics_of(words).is_empty() { before } else { words }
+  Request {
+    span,
+    text: span.cut_from(email).words().list().join(" "),
+    wording: wording(words),
+    need: need_of(words),
+    topics: topics_of(subject),
+    focus: focus_of(subject),
+  }
+}
+
+// "Is that possible?" only repeats the request before it.
+pub fn is_tag_question(words: [Word]) -> Bool { tag_questions.begins(words) }
+
+fn focus_of(words: [Word]) -> List<Topic> {
+  var known = List<Topic>()
+  for determiner in determiners.all_in(words) {
+    var at = determiner.to
+    while at < words.size and topic_at(words, at).0 is some(:word(word)) {
+      known.push(:word(word))
+      if not colours.has(word) { break }
+      at += 1
+    }
+  }
+
+  topics = topics_of(words)
+  fresh = topics.filter(topic => not known.has(topic))
+  if fresh.is_empty() { topics } else { fresh }
+}
