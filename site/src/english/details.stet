@@ -160,7 +160,7 @@ fn purchase_date(words: [Word], at: Int) -> Match? {
 }
 
 // Where a clerk's sentence starts to ask the customer for something, if it does.
-pub fn asking_start(words: [Word]) -> Int? {
+fn asking_start(words: [Word]) -> Int? {
   if asking.all_in(words).first_where(it => not offering.is_at(words, it.from)) is some(found) {
     return if direct_questions.begins(words) { 0 } else { found.from }
   }

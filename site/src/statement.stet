@@ -1,0 +1,140 @@
+// A reply, read as a row of statements. Each is a sentence, or one clause of a longer sentence.
+import ./english/stance { Stance, clauses_in, is_promise, makes_a_point, stance_of }
+import ./english/topics { Topic, topics_of }
+import ./english/values { amounts_in, figures_in, times_in }
+import ./need { Need }
+import ./text/phrases { Match, Phrases }
+import ./text/quoting { lines_of, touches_quoted }
+import ./text/sentences { sentences_of }
+import ./text/span { Span }
+import ./text/words { Word, span_of, wording }
+
+// What comes just before a statement, which may show what it's a reply to.
+pub type Lead =
+  | same_sentence
+  | same_paragraph
+  | new_paragraph
+  | item(number: Int)
+  | quote(wording: Text)
+
+pub type Statement {
+  pub readonly span: Span,
+  pub readonly text: Text,
+  pub readonly wording: Text,
+  pub readonly words: List<Word>,
+  pub readonly lead: Lead,
+  pub readonly stance: Stance,
+  pub readonly topics: List<Topic>,
+  // These are as they were written, such as "3-5 working days".
+  pub readonly time: Text?,
+  pub readonly amount: Text?,
+  pub readonly figure: Text?,
+}
+  claim (@stance == :promises) == is_promise(@words)
+
+const verdicts = Phrases([
+  "yes|yep|no|nope|sure|certainly|absolutely|definitely|unfortunately|sadly|afraid|done",
+  "of course", "is fine|possible", "not a problem", "happy to",
+])
+
+const negations = Phrases(["not|never"])
+const limits = Phrases(["until|till|before|than|worry|so|,"])
+
+const reasons = Phrases([
+  "because|since|reason|caused|mistake|error|fault|glitch|so|why",
+  "due|owing|down to",
+  "as the|we|our|it",
+  "delayed|held [up] by|at|in",
+])
+
+const places = Phrases([
+  "at|in|with|from|to|on|near|behind|opposite|outside the|our|your|a",
+  "depot|warehouse|transit|customs|street|road|lane|avenue",
+  "on its|their way",
+  "out for delivery",
+  "is|are [currently|now|still|based] in|at",
+])
+
+const instructions = Phrases([
+  "you can|need|should|just",
+  "just|simply|please|instructions|steps",
+  "use|click|press|hold|turn|bring|print|fill|visit|follow|pack|drop|wash|wipe|go|send|post|log|put|pop|select",
+])
+
+// Quoted lines make no statements, so the customer's own words can't answer for the clerk.
+pub fn statements_of(reply: Str) -> List<Statement> {
+  lines = lines_of(reply)
+  var statements = List<Statement>(), quote = ""
+  for sentence in sentences_of(reply, lines) {
+    if touches_quoted(lines, sentence.span) {
+      quote.add(" {wording(sentence.words)}")
+      continue
+    }
+
+    var lead: Lead = if sentence.starts_paragraph { :new_paragraph } else { :same_paragraph }
+    if sentence.item_number is some(number) { lead = :item(number) }
+    if not quote.is_empty() { lead = :quote(replace(edit quote, "")) }
+    for clause in clauses_in(sentence.words) {
+      statements.push(Statement(reply, sentence.words[clause.from..clause.to], lead))
+      lead = :same_sentence
+    }
+  }
+
+  statements
+}
+
+fn Statement.new(reply: Str, words: [Word], lead: Lead) -> Statement {
+  span = span_of(words)
+  Statement {
+    span,
+    text: span.cut_from(reply).words().list().join(" "),
+    wording: wording(words),
+    words,
+    lead,
+    stance: stance_of(words),
+    topics: topics_of(words),
+    time: last_of(
+      times_in(words).filter(time => not is_denied(words[..time.from + 1])),
+      words,
+      reply,
+    ),
+    amount: last_of(amounts_in(words), words, reply),
+    figure: last_of(figures_in(words), words, reply),
+  }
+}
+
+fn last_of(matches: [Match], words: [Word], reply: Str) -> Text? {
+  found = try matches.last()
+  span_of(words[found.from..found.to]).cut_from(reply)
+}
+
+// "It won't be there by Friday" doesn't say when it will be, though "not until Friday" does.
+fn is_denied(lead_up: [Word]) -> Bool {
+  negation = negations.all_in(lead_up).last() else return false
+  not limits.is_in(lead_up[negation.to..])
+}
+
+// Whether it says yes or no in so many words.
+pub fn Statement.has_verdict(self) -> Bool { verdicts.is_in(@words) }
+
+// The date, amount or number that it gives, if that's what is needed.
+pub fn Statement.value_for(self, need: Need) -> Text? {
+  match need {
+    :when => @time
+    :amount => @amount
+    :figure => @figure
+    :yes_or_no | :confirmation | :choice | :place | :reason | :steps | :detail => none
+  }
+}
+
+// Whether it has the form of this kind of answer, whatever it's about.
+pub fn Statement.gives(self, need: Need) -> Bool {
+  match need {
+    :when | :amount | :figure => @value_for(need) is not none
+    :yes_or_no | :confirmation => @has_verdict() or makes_a_point(@words)
+    :choice | :detail => makes_a_point(@words)
+    :place => places.is_in(@words)
+    :reason => reasons.is_in(@words)
+    :steps => instructions.is_in(@words)
+  }
+}
