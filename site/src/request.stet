@@ -12,6 +12,7 @@ pub data Request {
   text: Text,
   // The clerk's corrections go by this, so that they outlast edits elsewhere in the email.
   wording: Text,
+  words: List<Word>,
   need: Need,
   topics: List<Topic>,
   // The topics that it's really asking about. In "Is the jacket waterproof?", that's not the
@@ -34,6 +35,7 @@ pub fn Request.new(email: Str, words: [Word], before: [Word]) -> Request {
     span,
     text: span.cut_from(email).words().list().join(" "),
     wording: wording(words),
+    words,
     need: need_of(words),
     topics: topics_of(subject),
     focus: focus_of(subject),

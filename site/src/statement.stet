@@ -25,6 +25,9 @@ pub type Statement {
   pub readonly lead: Lead,
   pub readonly stance: Stance,
   pub readonly topics: List<Topic>,
+
+  // The topics that are only part of a date or an amount, such as "Friday".
+  pub readonly value_topics: List<Topic>,
   // These are as they were written, such as "3-5 working days".
   pub readonly time: Text?,
   pub readonly amount: Text?,
@@ -85,6 +88,7 @@ pub fn statements_of(reply: Str) -> List<Statement> {
 
 fn Statement.new(reply: Str, words: [Word], lead: Lead) -> Statement {
   span = span_of(words)
+  (times, amounts, figures) = (times_in(words), amounts_in(words), figures_in(words))
   Statement {
     span,
     text: span.cut_from(reply).words().list().join(" "),
@@ -93,13 +97,10 @@ fn Statement.new(reply: Str, words: [Word], lead: Lead) -> Statement {
     lead,
     stance: stance_of(words),
     topics: topics_of(words),
-    time: last_of(
-      times_in(words).filter(time => not is_denied(words[..time.from + 1])),
-      words,
-      reply,
-    ),
-    amount: last_of(amounts_in(words), words, reply),
-    figure: last_of(figures_in(words), words, reply),
+    value_topics: (times + amounts + figures).flat_map(it => topics_of(words[it.from..it.to])),
+    time: last_of(times.filter(time => not is_denied(words[..time.from + 1])), words, reply),
+    amount: last_of(amounts, words, reply),
+    figure: last_of(figures, words, reply),
   }
 }
 

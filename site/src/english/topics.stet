@@ -4,7 +4,7 @@ import ../text/phrases { Phrases }
 import ../text/words { Word, word_set }
 
 pub table Subject | patterns: Str {
-  arrival         | "arrive|arrives|arrived|arriving|arrival|deliver|delivers|delivered|delivering|delivery|due|eta|transit; get|be here|there; be with you; reach|reaches me|us|you; turn|turns|show up; get to me|us|you"
+  arrival         | "arrive|arrives|arrived|arriving|arrival|deliver|delivers|delivered|delivering|delivery|due|eta|transit; get|be here|there; be with you; reach|reaches me|us|you; turn|turns|show up; get to me|us|you; receive|receives; get|have|expect my|your order|parcel|package"
   dispatch        | "ship|ships|shipped|shipping|dispatch|dispatched|despatch|despatched|send|sends|sent|sending|post|posted|posting|postage|courier|carrier; go|goes|went out; on its|the|their way; leave|leaves|left us|our|the"
   refund          | "refund|refunds|refunded|refunding|reimburse|reimbursed|credited; money [back]; back on|in|to your|my card|account"
   replacement     | "replace|replaced|replacing|replacement|replacements|exchange|exchanged|swap|swapped|spare|spares; a new; another one"

@@ -1,0 +1,86 @@
+// How closely one statement bears on one request, going by their words alone.
+import ./english/topics { Topic, are_rivals, topic_at }
+import ./request { Request }
+import ./statement { Statement }
+import ./text/phrases { Phrases }
+
+const past = Phrases([
+  "was|were|did|ago|yesterday|last|ordered|bought|placed",
+  "it|we|i|order shipped|posted|sent|dispatched|left",
+])
+
+const future = Phrases(["will|should|would|can|due|expect|is|are"])
+const alternatives = Phrases(["only|instead"])
+
+// Nearly every mail to a shop mentions these, so they say little about which request is meant.
+pub fn is_about_post(topic: Topic) -> Bool { topic is :subject(:arrival | :dispatch) }
+
+// The request's topics that the statement has too.
+pub fn shared_topics(request: Request, statement: Statement) -> List<Topic> {
+  if names_a_rival(request, statement) { return [] }
+
+  // "It ships on Friday" will do for "When will it arrive?", but "It was sent on Monday" won't.
+  covers_post = statement.topics.any(is_about_post) and not is_past(statement)
+  request.topics.filter(
+    topic => statement.topics.has(topic) or (covers_post and is_about_post(topic))
+  )
+}
+
+// The statement's topics that have nothing to do with the request.
+pub fn foreign_topics(request: Request, statement: Statement) -> List<Topic> {
+  statement.topics.filter(topic => {
+    not request.topics.has(topic)
+      and not statement.value_topics.has(topic)
+      and not (is_about_post(topic) and request.topics.any(is_about_post))
+  })
+}
+
+pub fn is_past(statement: Statement) -> Bool {
+  past.is_in(statement.words) and not future.is_in(statement.words)
+}
+
+// A date in the past doesn't say when something else will happen.
+pub fn is_stale(request: Request, statement: Statement) -> Bool {
+  request.need == :when
+    and is_past(statement)
+    and not past.is_in(request.words)
+    and not request.focus.any(topic => statement.topics.has(topic))
+}
+
+pub fn names_a_rival(request: Request, statement: Statement) -> Bool {
+  not alternatives.is_in(statement.words) and request.topics.any(asked => {
+    not statement.topics.has(asked)
+      and statement.topics.any(told => are_rivals(asked, told) and not request.topics.has(told))
+  })
+}
+
+// Whether the statement is about what the request asks, and doesn't just share a word with it.
+pub fn is_to_the_point(request: Request, statement: Statement) -> Bool {
+  shared = shared_topics(request, statement)
+  if shared.is_empty() or is_stale(request, statement) { return false }
+  in_focus = shared.filter(topic => request.focus.has(topic))
+  if in_focus.any(topic => not is_about_post(topic)) { return true }
+
+  foreign = foreign_topics(request, statement)
+  if request.need is :when | :amount | :figure | :place {
+    if shared.all(is_about_post) and opens_with_another_thing(request, statement) { return false }
+    return foreign.is_empty()
+      or (not in_focus.is_empty() and not foreign.any(topic => topic is :subject(_)))
+  }
+
+  if in_focus.is_empty() {
+    statement.has_verdict() and foreign.is_empty()
+  } else {
+    in_focus.size == request.focus.size or statement.has_verdict()
+  }
+}
+
+// As "The chair will arrive on Friday" does, if the question was about a lamp or a refund.
+fn opens_with_another_thing(request: Request, statement: Statement) -> Bool {
+  [first, _, ..] = statement.words else return false
+  if first.text is not ("the" | "your") { return false }
+  match topic_at(statement.words, 1).0 {
+    some(topic) => not is_about_post(topic) and not request.topics.all(is_about_post)
+    none => request.topics.has(:subject(:refund))
+  }
+}
