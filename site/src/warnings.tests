@@ -1,0 +1,36 @@
+fn flagged(email: Str, reply: Str) -> List<Text> {
+  wrong_order_numbers(Email(email), codes_of(reply)).map(code => code.span.cut_from(reply))
+}
+
+fn needless(email: Str, reply: Str) -> List<Text> {
+  needless_asks(Email(email).details, asks_of(reply)).map(it => it.given.span.cut_from(email))
+}
+
+test "any other order number is flagged, wherever it stands" (theirs: u16, ours: u16) {
+  (right, written) = (10000 + Int(theirs), 10000 + Int(ours))
+  reply = each(
+    "Order {written} ships today.",
+    "I'll check #{written}.",
+    "Thanks for order no. {written}!",
+    "I found {written}.",
+    "Is it order {written}?",
+    "> Order {written}",
+    "Orders {right} and {written} are here.",
+    "Your order\n{written} is here.",
+    "Order number: {written}",
+  )
+  expect flagged("Where is order {right}?", reply)
+    == if right == written { [] } else { ["{written}"] }
+}
+
+expect flagged("Order #AB-1234", "Order ab1234, order AC-1234, order 1234") == ["AC-1234", "1234"]
+expect flagged("Order 48213", "Is it 4821 or 482133?") == ["4821", "482133"]
+expect flagged("Orders 48213 and 48214", "Order 48214 costs £1200.").is_empty()
+expect flagged("Order 48213 was for the Lumo 30000.", "The Lumo 30000 is back.").is_empty()
+expect flagged("Where is my lamp?", "It's order 48213.").is_empty()
+
+expect needless("Order 48213. Photo attached.", "Please send a photo and your order number.")
+  == ["Photo", "48213"]
+
+expect needless("Order 48213.", "What's your address?").is_empty()
+expect needless("Order 48213.", "> What's your order number?").is_empty()
