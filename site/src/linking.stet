@@ -5,13 +5,15 @@ import ./english/stance { checking }
 import ./english/topics { Topic }
 import ./need { Need }
 import ./relevance {
-  foreign_topics, is_about_post, is_stale, is_to_the_point, names_a_rival, shared_topics,
+  foreign_topics, is_about_post, is_stale, is_to_the_point, names_a_rival, opens_with_another_thing,
+  shared_topics,
 }
 import ./request { Request }
 import ./statement { Statement }
 import ./text/phrases { Phrases }
 
-const points_back = Phrases(["it|that|this|they|yes|no", "of course"])
+const points_back =
+  Phrases(["it|that|this|they|yes|no|usually|normally|around|within", "of course", "we only"])
 
 const everything_else =
   Phrases(["both|rest|everything|questions|these|those", "all [of] that|this"])
@@ -39,6 +41,8 @@ pub fn aims_of(requests: [Request], statements: [Statement]) -> List<List<Int>> 
     if not aims[at].is_empty() { continue }
     nearby = nearby_aims(requests, statements, aims, at)
     aims[at] = match statement.stance {
+      // In "I'll check. It may take two days", it's the checking that takes two days.
+      :tells if at > 0 and statements[at - 1].stance == :promises and carries_on(statement) => []
       :tells => aims_of_bare_answer(requests, statement, nearby, unmet)
       :promises => aims_of_bare_promise(requests, statement, nearby, unmet)
       :wonders | :courtesy => []
@@ -166,12 +170,13 @@ fn aims_of_bare_answer(
 fn could_answer(request: Request, statement: Statement) -> Bool {
   if not statement.gives(request.need)
       or is_stale(request, statement)
-      or names_a_rival(request, statement) {
+      or names_a_rival(request, statement)
+      or opens_with_another_thing(request, statement) {
     return false
   }
 
   foreign = foreign_topics(request, statement)
-  changes_subject = foreign.any(topic => topic is :subject(_))
+  changes_subject = foreign.any(topic => topic is :subject(_) and not is_implied(request, topic))
   is_bare = foreign.is_empty()
     or request.topics.is_empty()
     or (points_back.begins(statement.words) and not changes_subject)
@@ -182,6 +187,13 @@ fn could_answer(request: Request, statement: Statement) -> Bool {
     :reason | :steps => not changes_subject and not foreign.is_empty()
     :choice | :detail => is_bare and not foreign.is_empty() and points_back.begins(statement.words)
   }
+}
+
+// "Do you have it?" is about stock without saying so, and most of a shop's reasons involve the
+// post.
+fn is_implied(request: Request, topic: Topic) -> Bool {
+  (topic == :subject(:stock) and request.wording.contains("you have"))
+    or (is_about_post(topic) and request.need is :reason | :steps)
 }
 
 // A promise that names nothing defers just one request, so that it can't hide a forgotten one.

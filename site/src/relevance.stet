@@ -1,5 +1,5 @@
 // How closely one statement bears on one request, going by their words alone.
-import ./english/topics { Topic, are_rivals, topic_at }
+import ./english/topics { Topic, are_rivals, is_colour, topic_at }
 import ./request { Request }
 import ./statement { Statement }
 import ./text/phrases { Phrases }
@@ -22,7 +22,9 @@ pub fn shared_topics(request: Request, statement: Statement) -> List<Topic> {
   // "It ships on Friday" will do for "When will it arrive?", but "It was sent on Monday" won't.
   covers_post = statement.topics.any(is_about_post) and not is_past(statement)
   request.topics.filter(
-    topic => statement.topics.has(topic) or (covers_post and is_about_post(topic))
+    topic => statement.topics.has(topic)
+      or (covers_post and is_about_post(topic))
+      or (topic is :word("colour" | "color") and statement.topics.any(is_colour))
   )
 }
 
@@ -76,7 +78,7 @@ pub fn is_to_the_point(request: Request, statement: Statement) -> Bool {
 }
 
 // As "The chair will arrive on Friday" does, if the question was about a lamp or a refund.
-fn opens_with_another_thing(request: Request, statement: Statement) -> Bool {
+pub fn opens_with_another_thing(request: Request, statement: Statement) -> Bool {
   [first, _, ..] = statement.words else return false
   if first.text is not ("the" | "your") { return false }
   match topic_at(statement.words, 1).0 {

@@ -36,15 +36,18 @@ pub type Statement {
   claim (@stance == :promises) == is_promise(@words)
 
 const verdicts = Phrases([
-  "yes|yep|no|nope|sure|certainly|absolutely|definitely|unfortunately|sadly|afraid|done",
-  "of course", "is fine|possible", "not a problem", "happy to",
+  "yes|yep|no|nope|certainly|absolutely|definitely|unfortunately|sadly|afraid|done",
+  "of course",
+  "sure ,|thing",
+  "we only", "is fine|possible", "not a problem", "happy to",
 ])
 
 const negations = Phrases(["not|never"])
 const limits = Phrases(["until|till|before|than|worry|so|,"])
 
 const reasons = Phrases([
-  "because|since|reason|caused|mistake|error|fault|glitch|so|why",
+  "because|since|reason|caused|mistake|error|fault|glitch|why",
+  ", so",
   "due|owing|down to",
   "as the|we|our|it",
   "delayed|held [up] by|at|in",
@@ -132,7 +135,8 @@ pub fn Statement.value_for(self, need: Need) -> Text? {
 pub fn Statement.gives(self, need: Need) -> Bool {
   match need {
     :when | :amount | :figure => @value_for(need) is not none
-    :yes_or_no | :confirmation => @has_verdict() or makes_a_point(@words)
+    :yes_or_no => @has_verdict() or makes_a_point(@words)
+    :confirmation => @has_verdict() or makes_a_point(@words) or @wording.ends_with("ed")
     :choice | :detail => makes_a_point(@words)
     :place => places.is_in(@words)
     :reason => reasons.is_in(@words)

@@ -60,7 +60,7 @@ const courtesies = Phrases([
   "i|we [have] received|got your email|message",
 ])
 
-const regrets = Phrases(["sorry [to] [say] [that] we|it|they"])
+const regrets = Phrases(["sorry to say", "sorry [that] we do|can|only"])
 
 pub fn is_promise(words: [Word]) -> Bool { checking.is_in(words) or keeping_in_touch.is_in(words) }
 
@@ -100,6 +100,7 @@ fn divides(before: [Word], joint: [Word], after: [Word]) -> Bool {
     // In "I'll check and write on Friday", the date belongs to the promise.
     :promises => false
     :courtesy => joint[0].is_sign()
+    :tells if is_promise(after) and not verbs.is_in(before) and not subjects.begins(before) => false
     :tells | :wonders => makes_a_point(before)
       and (subjects.begins(after) or verbs.is_in(after[1..min(4, after.size)]))
   }

@@ -32,6 +32,9 @@ pub const colours = word_set(
   "black white grey gray red blue green yellow orange pink purple brown navy cream beige silver gold teal"
 )
 
+// These are stems.
+const rival_words = [colours, word_set("small medium larg"), word_set("standard express economy")]
+
 const fillers = word_set("""
   a about actually advise afraid after again ah all already also although am an and another answer
   answers any anyone anything anyway appreciate approximately are around as asap ask asked asking at
@@ -96,9 +99,11 @@ fn stem(word: Str) -> Text {
 // Topics of which a sentence usually means just one. A date for the refund isn't a date for the
 // replacement, and a price for the blue one isn't a price for the green.
 pub fn are_rivals(a: Topic, b: Topic) -> Bool {
-  a != b and ((is_remedy(a) and is_remedy(b)) or (is_colour(a) and is_colour(b)))
+  if a == b { return false }
+  (:word(first), :word(second)) = (a, b) else return is_remedy(a) and is_remedy(b)
+  rival_words.any(group => group.has(first) and group.has(second))
 }
 
 fn is_remedy(topic: Topic) -> Bool { topic is :subject(:refund | :replacement | :repair) }
 
-fn is_colour(topic: Topic) -> Bool { topic is :word(word) and colours.has(word) }
+pub fn is_colour(topic: Topic) -> Bool { topic is :word(word) and colours.has(word) }

@@ -1,0 +1,121 @@
+// A reply, held up against the email that it answers. This is everything that the page shows.
+import ./corrections { Corrections, keys_of }
+import ./email { Email }
+import ./english/codes { Code }
+import ./linking { aims_of }
+import ./relevance { shared_topics }
+import ./request { Request }
+import ./statement { Statement, statements_of }
+import ./status { Link, Status, Strength, status_of }
+import ./warnings {
+  NeedlessAsk, asks_of, codes_of, differs_from_customers, needless_asks, wrong_order_numbers,
+}
+
+pub type Item {
+  pub readonly number: Int,
+  pub readonly key: Text,
+  pub readonly request: Request,
+  pub readonly links: List<Link>,
+  pub readonly status: Status,
+  pub readonly is_set_aside: Bool,
+}
+  // No guess and no correction gets round the rule.
+  claim @status == status_of(@request.need, @links)
+
+pub type Review {
+  pub readonly items: List<Item>,
+  pub readonly statements: List<Statement>,
+  pub readonly statement_keys: List<Text>,
+  pub readonly wrong_numbers: List<Code>,
+  pub readonly needless_asks: List<NeedlessAsk>,
+}
+
+pub fn Review.new(email: Email, reply: Str, corrections: Corrections) -> Review {
+  // Every request in the email is listed, and nothing else is.
+  claim result.items.map(item => item.request) == email.requests
+
+  // No correction can silence the flag on an order number.
+  claim every code in codes_of(reply) {
+    if code.is_named and differs_from_customers(email, code) { result.wrong_numbers.has(code) }
+  }
+
+  statements = statements_of(reply)
+  statement_keys = keys_of(statements.map(statement => statement.wording))
+  Review {
+    items: items_of(email.requests, statements, statement_keys, corrections),
+    statements,
+    statement_keys,
+    wrong_numbers: wrong_order_numbers(email, codes_of(reply)),
+    needless_asks: needless_asks(email.details, asks_of(reply)),
+  }
+}
+
+fn items_of(
+  requests: [Request],
+  statements: [Statement],
+  statement_keys: [Text],
+  corrections: Corrections,
+) -> List<Item> {
+  claim result.map(item => item.request) == requests
+
+  aims = aims_of(requests, statements)
+  keys = keys_of(requests.map(request => request.wording))
+  var items = List<Item>()
+  for i, request in requests {
+    var links = List<Link>()
+    for at, statement in statements {
+      strength = match corrections.ruling_on(keys[i], statement_keys[at]) {
+        some(true) => Strength.by_hand
+        some(false) => continue
+        none if aims[at].has(i) => Strength.direct
+        none if aims[at].is_empty() and touches_on(request, statement) => Strength.passing
+        none => continue
+      }
+
+      links.push(Link { statement, strength })
+    }
+
+    status = status_of(request.need, links)
+    is_set_aside = corrections.set_aside.has(keys[i])
+    items.push(Item { number: i + 1, key: keys[i], request, links, status, is_set_aside })
+  }
+
+  items
+}
+
+fn touches_on(request: Request, statement: Statement) -> Bool {
+  statement.stance is :tells | :wonders and not shared_topics(request, statement).is_empty()
+}
+
+// The links that explain the status. Near misses only matter while the request is open.
+pub fn Item.evidence(self) -> List<Link> {
+  @links.filter(link => @status == :open or link.defers() or link.settles(@request.need))
+}
+
+// What this one link does for the request.
+pub fn Item.effect_of(self, link: Link) -> Status { status_of(@request.need, [link]) }
+
+// The requests that the clerk hasn't set aside.
+pub fn Review.checklist(self) -> List<Item> { @items.filter(item => not item.is_set_aside) }
+
+pub fn Review.count(self, status: Status) -> Int {
+  @items.count(item => not item.is_set_aside and item.status == status)
+}
+
+pub fn Review.warning_count(self) -> Int { @wrong_numbers.size + @needless_asks.size }
+
+pub fn Review.is_ready(self) -> Bool {
+  // A reply is ready just when it passes over no request and has no warning.
+  claim result
+    == (@wrong_numbers.is_empty()
+      and @needless_asks.is_empty()
+      and every item in @items { item.is_set_aside or item.status != :open })
+
+  @count(:open) == 0 and @warning_count() == 0
+}
+
+pub fn Review.key_of(self, statement: Statement) -> Text {
+  @statement_keys[
+    @statements.find_where(it => it.span == statement.span) else panic("it's from this reply")
+  ]
+}

@@ -1,0 +1,120 @@
+import ./corrections { Ruling }
+
+fn statuses(email: Str, reply: Str, corrections: Corrections = Corrections {}) -> List<Status> {
+  Review(Email(email), reply, corrections).checklist().map(item => item.status)
+}
+
+fn ruled(request: Str, statement: Str, is_linked: Bool) -> Corrections {
+  Corrections { rulings: [Ruling { request, statement, is_linked }] }
+}
+
+// The pairs of a request and a reply that don't come out as they should.
+fn misjudged(status: Status, pairs: Str) -> List<Text> {
+  pairs.lines().map(line => Text(line)).filter(line => {
+    (email, reply) = line.cut('|')
+    statuses(email, reply else "") != [status]
+  })
+}
+
+test "everyday answers count" {
+  pairs = """
+    When will my lamp arrive? | It should be with you on Friday.
+    When will I get my order? | We're posting it tomorrow.
+    When can I expect it? | Your lamp ships on 12 January.
+    How long does delivery take? | Usually 3-5 working days with Royal Mail.
+    When will the blue mug be back in stock? | We expect more in next week.
+    When was it sent? | It was posted on Monday.
+    When will I get my money back? | Refunds take 5 days.
+    What time do you close on Saturday? | We're open until 5pm.
+    How long is the warranty? | It has a 2-year guarantee.
+    How much is delivery to Ireland? | Shipping is £9.
+    How much is the large one? | It's $40.
+    What does it cost to return it? | Returns are free.
+    Do you have it in green? | Sorry, we only have it in blue.
+    Do you have this in a size 10? | Yes, we have it in stock.
+    Is it dishwasher safe? | It can go in the dishwasher.
+    Do you sell lids? | Sorry we don't sell lids.
+    Do you ship to Canada? | Unfortunately not.
+    Are you open on Sunday? | We're closed on Sundays.
+    Can I pay by card? | We take all major cards.
+    Could you send a replacement lid? | A new lid is on its way.
+    Please cancel my order. | I've cancelled it.
+    Please cancel my order. | Order cancelled.
+    I'd like a refund. | I have refunded you in full.
+    Where is my parcel? | It's at the Leeds depot.
+    Why was I charged twice? | Our card machine had a fault.
+    How do I return it? | Just print the label and drop it at a post office.
+    How wide is the shelf? | It's 80 cm.
+    Is it oak or pine? | It's solid oak.
+    What is it made of? | It's merino wool.
+    What colours does it come in? | We have it in navy and cream.
+    """
+  expect misjudged(:answered, pairs) == []
+}
+
+test "near misses don't count" {
+  pairs = """
+    When will my lamp arrive? | It will arrive very soon.
+    When will my lamp arrive? | It was sent on Monday.
+    When will my lamp arrive? | It won't arrive by Friday.
+    When will my lamp arrive? | Thanks for your email of 3 January.
+    When will my lamp arrive? | Would delivery on Friday suit you?
+    When will my lamp arrive? | It has a 2-year warranty.
+    When will my lamp arrive? | > It will arrive on Friday.
+    When will it be ready? | We are closed on Monday.
+    When will my refund arrive? | Your replacement will arrive on Friday.
+    When will my refund arrive? | Your order will arrive on Friday.
+    How much is gift wrap? | Postage is £4.
+    How much is gift wrap? | Gift wrap is very cheap.
+    How much is the blue mug? | The red mug is £4.
+    How much is express delivery? | Standard delivery is £4.
+    Do you ship to Ireland? | Your lamp will ship on Friday.
+    Is the jacket waterproof? | The jacket is very popular.
+    Is the jacket waterproof? | I'm not sure if it's waterproof.
+    Can you gift wrap it? | You asked about gift wrapping.
+    Can you gift wrap it? | I'm sure you will love it.
+    Why is it late? | Sorry that it's late.
+    Why is it late? | We're so glad you like the mug.
+    """
+  expect misjudged(:open, pairs) == []
+}
+
+test "promises defer" {
+  pairs = """
+    When will my lamp arrive? | I'll check with the courier and tell you by Friday.
+    When will my lamp arrive? | I'll check. You'll hear from me tomorrow.
+    When will my lamp arrive? | I'll check, but that may take 2 days.
+    When will my lamp arrive? | I'll ask the warehouse. They open on Monday.
+    When will my lamp arrive? | Tomorrow, I'll find out.
+    How much is gift wrap? | I'll find out if it's still £3.
+    Is it in stock? | Let me look into that.
+    """
+  expect misjudged(:deferred, pairs) == []
+}
+
+test "the clerk can link and unlink, but can't answer when without a date" {
+  expect statuses("Is it vegan?", "We use no animal products.") == [:open]
+  linked = ruled("is it vegan #1", "we use no animal products #1", true)
+  expect statuses("Is it vegan?", "Hi! We use no animal products.", corrections: linked)
+    == [:answered]
+  expect statuses("Is it vegan?", "Yes.", corrections: ruled("is it vegan #1", "yes #1", false))
+    == [:open]
+  expect statuses("When?", "Soon.", corrections: ruled("when #1", "soon #1", true)) == [:open]
+}
+
+const pieces = (
+  "when|will|it|arrive|how much|can you|please|order|#|48213|£|4.50|and|but|the|not|yes"
+    + "|I'll check|Friday|tell me|your|address|é|🎁|\u{a0}|?|.|,|:|-|\n|\n\n|\n> |\n2.|\nOn 3 May|wrote:"
+).split_text("|").map(it => Text(it))
+
+fn jumble(picks: [u8]) -> Text {
+  picks.map(pick => pieces[Int(pick) % pieces.size] + (if pick < 200 { " " } else { "" })).join("")
+}
+
+test "any jumble of words can be reviewed" (asked: List<u8>, told: List<u8>) {
+  reply = jumble(told)
+  for item in Review(Email(jumble(asked)), reply, Corrections {}).items {
+    expect item.status != :deferred or reply.contains("check")
+    expect item.status == :open or not item.evidence().is_empty()
+  }
+}
