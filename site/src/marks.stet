@@ -1,0 +1,96 @@
+// Which stretches of the email and the reply are highlighted, and how.
+import ./email { Email }
+import ./review { Review }
+import ./status { Status }
+import ./text/span { Span }
+
+pub type Tone = open | deferred | answered | quoted | supplied | wrong
+
+pub data Mark {
+  span: Span,
+  tone: Tone,
+  // The requests that it belongs to.
+  numbers: List<Int> = [],
+}
+
+// `accents` pick out a few words, and may lie inside `passages`.
+pub data Marks { passages: List<Mark>, accents: List<Mark> }
+
+pub data Piece { span: Span, mark: Mark? }
+
+table tone_of(status: Status) -> Tone {
+  :open     => :open
+  :deferred => :deferred
+  :answered => :answered
+}
+
+pub fn email_marks(email: Email, review: Review) -> Marks {
+  requests = review.checklist().map(item => Mark {
+    span: item.request.span,
+    tone: tone_of(item.status),
+    numbers: [item.number],
+  })
+
+  older =
+    email.lines.filter(line => line.is_quoted).map(line => Mark { span: line.span, tone: :quoted })
+  Marks {
+    passages: requests + older,
+    accents: email.details.map(detail => Mark { span: detail.span, tone: :supplied }),
+  }
+}
+
+pub fn reply_marks(review: Review) -> Marks {
+  var passages = List<Mark>()
+  accents = review.wrong_numbers.map(code => Mark { span: code.span, tone: :wrong })
+    + review.needless_asks.map(it => Mark { span: it.asked.span, tone: :wrong })
+  checklist = review.checklist()
+  for statement in review.statements {
+    // A promise shows as deferred even if there's no telling which request it's for.
+    var mark = Mark {
+      span: statement.span,
+      tone: if statement.stance == :promises { :deferred } else { :open },
+    }
+
+    for item in checklist {
+      link = item.evidence().first_where(it => it.statement.span == statement.span) else continue
+      mark.numbers.push(item.number)
+      if item.effect_of(link) == :answered { mark.tone = :answered }
+    }
+
+    if mark.tone == :deferred or not mark.numbers.is_empty() { passages.push(mark) }
+  }
+
+  Marks { passages, accents }
+}
+
+// Cuts `whole` into pieces that follow one another exactly. Where marks overlap, the first wins.
+pub fn pieces_of(whole: Span, marks: [Mark]) -> List<Piece> {
+  var pieces = List<Piece>(), done = whole.start
+  for mark in marks.filter(it => it.span.overlaps(whole)).sorted_by(it => it.span.start) {
+    span = Span { start: max(done, mark.span.start), end: min(whole.end, mark.span.end) }
+    if span.start >= span.end { continue }
+    if done < span.start {
+      pieces.push(Piece { span: Span { start: done, end: span.start }, mark: none })
+    }
+
+    pieces.push(Piece { span, mark })
+    done = span.end
+  }
+
+  if done < whole.end {
+    pieces.push(Piece { span: Span { start: done, end: whole.end }, mark: none })
+  }
+
+  pieces
+}
+
+test "the pieces cover the text exactly, however the marks lie" (size: u8, spans: List<(u8, u8)>) {
+  marks = spans.map(((start, end)) => Mark { span: Span { start, end }, tone: :open })
+  var done = 0
+  for piece in pieces_of(Span { start: 0, end: size }, marks) {
+    expect piece.span.start == done < piece.span.end
+    done = piece.span.end
+  }
+
+  expect done == size
+}

@@ -1,0 +1,12 @@
+.checklist { outline: 0 }
+ol { display: grid; grid-template-columns: minmax(0, 1fr); gap: 0.6rem; margin: 0; padding: 0; list-style: none }
+
+.nothing {
+  padding: 1.5rem 1rem;
+  border: 1px dashed var(--input);
+  border-radius: 10px;
+  text-align: center;
+  color: var(--muted-foreground);
+}
+
+.footnote { margin: 0.75rem 0 0; font-size: 0.8125rem; color: var(--muted-foreground) }

@@ -1,0 +1,28 @@
+.request {
+  padding: 0.5rem 0.85rem 0.75rem;
+  border: 1px solid color-mix(in oklab, var(--ink) 45%, var(--paper));
+  border-radius: 10px;
+  background: var(--paper);
+  box-shadow: var(--lift);
+  overflow-wrap: anywhere;
+  transition: border-color 0.3s;
+}
+
+header { display: flex; align-items: center; gap: 0.45rem; min-height: 1.9rem }
+
+.verdict { display: flex; align-items: center; gap: 0.25rem; font-size: 0.8125rem; white-space: nowrap; color: var(--ink) }
+
+h3 { margin: 0.15rem 0; font: 1.0625rem/1.3 var(--font-letter); letter-spacing: 0; text-wrap: wrap }
+h3::first-letter { text-transform: uppercase }
+
+.need { margin: 0; font-size: 0.8125rem; color: var(--muted-foreground) }
+
+blockquote {
+  margin: 0.45rem 0 0;
+  padding: 0.3rem 0.55rem;
+  border: 0;
+  border-radius: 5px;
+  font: 0.9375rem/1.3 var(--font-letter);
+  color: var(--foreground);
+  background: var(--wash);
+}
