@@ -10,7 +10,7 @@
   scroll-padding-top: 6rem;
 }
 
-body { background: var(--desk) }
+html, body { background: var(--desk) }
 
 /* A status has the same colours wherever it shows. */
 .tone-open { --ink: light-dark(#b23c2a, #f79a89); --wash: light-dark(#fde3dc, #4b2923) }

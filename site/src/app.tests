@@ -38,7 +38,7 @@ test "both letters are highlighted by status" {
   expect tab.texts(css(".email mark.tone-quoted")) == ["> Is it sold in green?"]
   expect tab.texts(css(".email u")) == ["48213"]
   expect tab.texts(css(".reply mark.tone-answered")) == ["Yes, we wrap for £3"]
-  expect tab.attribute(css(".reply mark.tone-answered"), "data-numbers") == "2 3"
+  expect tab.attribute(css(".reply mark.tone-answered"), "data-numbers") == "2+3"
   expect tab.texts(css(".reply mark.tone-deferred")) == ["I’ll ask the courier"]
 }
 
@@ -60,4 +60,37 @@ test "work outlasts a reload, and each tab has its own" {
   first.reload()
   expect first.value(css("#email")) == lamp and first.value(css("#reply")) == "By Friday."
   expect second.value(css("#reply")) == "Yes."
+}
+
+test "threads join each request to its card, and the card to its own sentence" {
+  tab = open_tab("/")
+  tab.type(css("#email"), "Is it oak? When will it arrive?")
+  tab.type(css("#reply"), "Hi. It will arrive today.")
+  expect tab.count(css(".thread.asked")) == 2 and tab.count(css(".thread.told")) == 1
+  asked = tab.attribute(css(".asked.tone-answered"), "style") else ""
+  told = tab.attribute(css(".told.tone-answered"), "style") else ""
+  expect asked.contains("--email-11") and asked.contains("--card-2")
+  expect told.contains("--card-2") and told.contains("--reply-4")
+  expect (tab.attribute(css(".reply mark"), "style") else "").contains("--reply-4")
+}
+
+test "a wrong order number is flagged, and one press mends it" {
+  tab = open_tab("/")
+  tab.type(css("#email"), "Subject: Order 48213\n\n{lamp}")
+  tab.type(css("#reply"), "Zoë, order #48231 is here.")
+  expect tab.texts(css(".slip p")) == ["You wrote order 48231, but theirs is 48213."]
+  expect tab.texts(css(".reply u")) == ["48231"]
+  tab.click("Use 48213")
+  expect tab.value(css("#reply")) == "Zoë, order #48213 is here."
+  expect tab.count(css(".slip")) == 0 and tab.is_focused(css("#reply"))
+}
+
+test "asking for what was supplied is warned of, and asking for anything else isn't" {
+  tab = open_tab("/")
+  tab.type(css("#email"), lamp)
+  tab.type(css("#reply"), "Could you send your address and order number?")
+  expect tab.texts(css(".slip p"))
+    == ["You ask for the order number, but they’ve already supplied it: “48213”"]
+  tab.type(css("#email"), "Why?")
+  expect tab.count(css(".slip")) == 0
 }

@@ -1,4 +1,4 @@
-.checklist { outline: 0 }
+.checklist { anchor-name: --checklist; outline: 0 }
 ol { display: grid; grid-template-columns: minmax(0, 1fr); gap: 0.6rem; margin: 0; padding: 0; list-style: none }
 
 .nothing {

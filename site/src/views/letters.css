@@ -1,3 +1,6 @@
+.email { anchor-name: --email-column }
+.reply { anchor-name: --reply-column }
+
 h2 label { font: inherit; color: inherit }
 
 .paper {

@@ -2,6 +2,7 @@
 import ../desk
 import ../marks { email_marks, reply_marks }
 import ./marked_field { MarkedField }
+import ./warning_list { WarningList }
 
 pub view EmailSheet() {
   <section class="letter email">
@@ -31,6 +32,7 @@ pub view ReplySheet() {
         marks={reply_marks(desk.review)}
         on.edit={desk.set_reply(value)}
       />
+      <WarningList/>
     </div>
   </section>
 }

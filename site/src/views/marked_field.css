@@ -44,7 +44,7 @@ mark {
   transition: background 0.3s;
 }
 mark.tone-deferred { border-bottom: 1.5px dashed var(--ink) }
-mark.tone-quoted { background: none; color: var(--muted-foreground); opacity: 0.75 }
+mark.tone-quoted { background: none; color: var(--muted-foreground) }
 
 mark:not([data-numbers=""])::before {
   content: attr(data-numbers);

@@ -3,14 +3,16 @@
 import ../marks { Mark, Marks, pieces_of }
 import ../text/span { Span }
 
-pub view MarkedField(text: Str, marks: Marks, on.edit: Text, ...textarea) {
+// Each passage is a CSS anchor, named after `id` and the place where it starts.
+pub view MarkedField(id: Literal, text: Str, marks: Marks, on.edit: Text, ...textarea) {
   <div class="marked-field">
     <div class="backdrop" aria-hidden="true">
       for i, piece in pieces_of(Span { start: 0, end: text.size }, marks.passages) key i {
         if piece.mark is some(mark) {
           <mark
             class="tone-{mark.tone.name}"
-            data-numbers={mark.numbers.map(number => "{number}").join(" ")}
+            style.anchor-name="--{id}-{mark.span.start}"
+            data-numbers={mark.numbers.map(number => "{number}").join("+")}
           >
             <Accented text={text} span={piece.span} accents={marks.accents}/>
           </mark>
@@ -19,7 +21,7 @@ pub view MarkedField(text: Str, marks: Marks, on.edit: Text, ...textarea) {
         }
       }
     </div>
-    <textarea value={text} on.input={on.edit(value)} ...></textarea>
+    <textarea id={id} value={text} on.input={on.edit(value)} ...></textarea>
   </div>
 }
 

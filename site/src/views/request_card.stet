@@ -5,7 +5,7 @@ import ../review { Item }
 pub view RequestCard(item: Item) {
   <li class="request tone-{item.status.name}">
     <header>
-      <span class="numeral">{item.number}</span>
+      <span class="numeral" style.anchor-name="--card-{item.number}">{item.number}</span>
       <strong class="verdict">
         {item.status.label}
         match item.status {

@@ -1,0 +1,43 @@
+// The warnings under the reply.
+import icons { Icon }
+import ../desk
+import ../english/codes { Code }
+
+pub view WarningList() {
+  <div id="warnings" aria-live="polite">
+    for i, code in desk.review.wrong_numbers key i { <WrongNumber code={code}/> }
+    for i, ask in desk.review.needless_asks key i {
+      <Warning>
+        <p>
+          "You ask for {ask.asked.detail.label}, but they’ve already supplied it: "
+          <b>"“{ask.given.span.cut_from(desk.email_text)}”"</b>
+        </p>
+      </Warning>
+    }
+  </div>
+}
+
+view WrongNumber(code: Code) {
+  <Warning>
+    <p>
+      "You wrote order "
+      <b>{code.span.cut_from(desk.reply)}</b>
+      ", but theirs is "
+      <b>{desk.order_numbers.join(" or ")}</b> "."
+    </p>
+    for number in desk.order_numbers {
+      <button class="small" on.click={use_number(code, number)}>"Use {number}"</button>
+    }
+  </Warning>
+}
+
+fn use_number(code: Code, number: Str) {
+  before = "{desk.reply[..code.span.start]}{number}"
+  desk.set_reply(before + desk.reply[code.span.end..])
+  Window.focus("reply")
+  Window.place_caret("reply", before)
+}
+
+view Warning(children: view()) {
+  <div class="slip tone-wrong"><Icon name={icons.triangle_alert}/>children()</div>
+}
