@@ -53,3 +53,7 @@ html, body { background: var(--desk) }
 @media (width < 60rem) {
   .desk { grid-template-columns: minmax(0, 1fr); max-width: 44rem }
 }
+
+/* A menu whose items are whole sentences. */
+.sentences { width: min(26rem, 90vw) }
+.sentences button { height: auto; padding-block: 0.4rem; white-space: normal; text-align: start; overflow-wrap: anywhere }

@@ -94,3 +94,55 @@ test "asking for what was supplied is warned of, and asking for anything else is
   tab.type(css("#email"), "Why?")
   expect tab.count(css(".slip")) == 0
 }
+
+test "a sentence can be linked by hand, and unlinked again" {
+  tab = open_tab("/")
+  tab.type(css("#email"), "Is it oak? Is it vegan?")
+  tab.type(css("#reply"), "Hi Jo. We use no animal products.")
+  tab.click("Link sentences to request 2")
+  tab.click(css("[role=menuitemcheckbox]", text: "We use no animal products"))
+  expect tab.texts(css(".need")) == ["Needs a yes or no", "Linked by you"]
+  tab.click(css("[role=menuitemcheckbox]", text: "We use no animal products"))
+  expect tab.texts(css(".verdict")) == ["Not answered", "Not answered"]
+}
+
+test "linking by hand doesn't answer when without a date" {
+  tab = open_tab("/")
+  tab.type(css("#email"), "When will it arrive?")
+  tab.type(css("#reply"), "Bear with us.")
+  tab.click("Link sentences to request 1")
+  tab.click(css("[role=menuitemcheckbox]"))
+  expect tab.texts(css(".need")) == ["Mentioned, but still needs a date or time span"]
+}
+
+test "requests can be added, set aside and brought back" {
+  tab = open_tab("/")
+  tab.type(css("#email"), "The lid is missing. Isn't that odd?")
+  tab.click("Add a missed request")
+  tab.click(css("[role=menuitem]"))
+  tab.click("Set request 2 aside")
+  expect tab.texts(css(".request h3")) == ["The lid is missing"]
+  tab.click("Bring request 2 back")
+  expect tab.texts(css(".request h3")) == ["The lid is missing", "Isn't that odd?"]
+}
+
+test "a correction outlasts an edit, but doesn't pass to the next customer" {
+  tab = open_tab("/")
+  tab.type(css("#email"), "Hi, Jo here. Is it oak? Thanks a lot")
+  tab.click("Set request 1 aside")
+  tab.press_in(css("#email"), "x")
+  expect tab.value(css("#email")).has('x')
+  expect tab.count(css(".request")) == 0
+  tab.type(css("#email"), "Hi, I like your table. Is it oak? Regards, Al")
+  expect tab.count(css(".request")) == 1
+}
+
+test "whatever is written under a quoted request is its answer" {
+  tab = open_tab("/")
+  tab.type(css("#email"), "Is it oak? Is it vegan?")
+  tab.type(css("#reply"), "Hi Jo,")
+  tab.click("Quote request 2 in the reply")
+  expect tab.value(css("#reply")) == "Hi Jo,\n\n> Is it vegan?\n" and tab.is_focused(css("#reply"))
+  tab.type(css("#reply"), "Hi Jo,\n\n> Is it vegan?\nWe polish it with beeswax.")
+  expect tab.texts(css(".verdict")) == ["Not answered", "Answered"]
+}

@@ -18,6 +18,12 @@ pub fn Corrections.ruling_on(self, request: Str, statement: Str) -> Bool? {
   @rulings.last_where(it => it.request == request and it.statement == statement)?.is_linked
 }
 
+// Whether an edit left most of the email alone. If not, another customer's has been pasted over it,
+// and may well ask something in the very same words.
+pub fn is_same_email(before: Str, after: Str) -> Bool {
+  (before.common_prefix(after).size + before.common_suffix(after).size) * 2 > before.size
+}
+
 // Tells repeats apart, since a reply may well say "Yes." twice.
 pub fn keys_of(wordings: [Text]) -> List<Text> {
   claim result.size == wordings.size
@@ -33,3 +39,5 @@ pub fn keys_of(wordings: [Text]) -> List<Text> {
 }
 
 expect keys_of(["yes", "no", "yes"]) == ["yes #1", "no #1", "yes #2"]
+expect is_same_email("Hi, Jo here. Is it oak?", "Hi, Joe here. Is it oak?")
+expect not is_same_email("Hi, Jo here. Is it oak? Thanks", "Hi, nice table. Is it oak? Regards")

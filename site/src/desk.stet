@@ -1,7 +1,7 @@
 // The email and the reply that are being worked on, and every change that can be made to them.
 import json { Json }
 import storage
-import ./corrections { Corrections }
+import ./corrections { Corrections, Ruling, is_same_email }
 import ./email { Email }
 import ./review { Review }
 
@@ -22,6 +22,38 @@ pub live review = Review(@email, @reply, @saved.value.corrections)
 pub live order_numbers =
   Map.of(@email.order_numbers, code => (code.id, code.span.cut_from(@email_text))).values()
 
-pub fn set_email(text: Str) { @saved.change(work => work.email = text) }
+pub fn set_email(text: Str) {
+  @saved.change(work => {
+    if not is_same_email(work.email, text) { work.corrections = Corrections {} }
+    work.email = text
+  })
+}
 
 pub fn set_reply(text: Str) { @saved.change(work => work.reply = text) }
+
+pub fn set_link(request: Text, statement: Text, is_linked: Bool) {
+  @saved.change(work => work.corrections.rulings.push(Ruling { request, statement, is_linked }))
+}
+
+pub fn add_request(wording: Text) { @saved.change(work => work.corrections.added.push(wording)) }
+
+pub fn set_aside(request: Text) {
+  @saved.change(work => work.corrections.set_aside.push(request))
+}
+
+pub fn bring_back(request: Text) {
+  @saved.change(work => work.corrections.set_aside.retain(other => other != request))
+}
+
+// Puts the request at the end of the reply, where the next sentence will be taken as its answer.
+pub fn quote(request: Str) {
+  written = if @reply.is_blank() { "" } else { "{@reply.trim_end()}\n\n" }
+  write_reply("{written}> {request}\n", "")
+}
+
+// Replaces the reply, and leaves the caret between its two parts.
+pub fn write_reply(before: Str, after: Str) {
+  set_reply("{before}{after}")
+  Window.focus("reply")
+  Window.place_caret("reply", before)
+}

@@ -92,6 +92,14 @@ pub fn Item.evidence(self) -> List<Link> {
   @links.filter(link => @status == :open or link.defers() or link.settles(@request.need))
 }
 
+// Whether the statement counts toward the status, or the clerk has said that it should.
+pub fn Item.is_linked_to(self, statement: Statement) -> Bool {
+  @links.any(
+    link => link.statement.span == statement.span
+      and (link.strength == :by_hand or @effect_of(link) != :open)
+  )
+}
+
 // What this one link does for the request.
 pub fn Item.effect_of(self, link: Link) -> Status { status_of(@request.need, [link]) }
 
@@ -112,10 +120,4 @@ pub fn Review.is_ready(self) -> Bool {
       and every item in @items { item.is_set_aside or item.status != :open })
 
   @count(:open) == 0 and @warning_count() == 0
-}
-
-pub fn Review.key_of(self, statement: Statement) -> Text {
-  @statement_keys[
-    @statements.find_where(it => it.span == statement.span) else panic("it's from this reply")
-  ]
 }

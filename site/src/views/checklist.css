@@ -10,3 +10,7 @@ ol { display: grid; grid-template-columns: minmax(0, 1fr); gap: 0.6rem; margin: 
 }
 
 .footnote { margin: 0.75rem 0 0; font-size: 0.8125rem; color: var(--muted-foreground) }
+
+.aside { display: flex; align-items: center; gap: 0.5rem; padding-left: 0.85rem; font-size: 0.875rem; color: var(--muted-foreground) }
+.aside s { flex: 1; min-width: 0; overflow-wrap: anywhere }
+.more { margin-top: 0.6rem }

@@ -1,5 +1,6 @@
 // The list of requests, between the email and the reply.
 import ../desk
+import ./correcting { AddRequestMenu }
 import ./request_card { RequestCard }
 
 pub view Checklist() {
@@ -9,8 +10,24 @@ pub view Checklist() {
       <p class="nothing">"No requests were found in this email."</p>
     }
     <ol>
-      for item in desk.review.checklist() key item.key { <RequestCard item={item}/> }
+      for item in desk.review.items key item.key {
+        if item.is_set_aside {
+          <li class="aside">
+            <s>{item.request.text}</s>
+            <button
+              class="ghost small"
+              aria-label="Bring request {item.number} back"
+              on.click={desk.bring_back(item.key)}
+            >
+              "Bring back"
+            </button>
+          </li>
+        } else {
+          <RequestCard item={item}/>
+        }
+      }
     </ol>
+    <div class="more"><AddRequestMenu/></div>
     if desk.email.ignored_count > 0 {
       <p class="footnote">
         "Ignored {desk.email.ignored_count.with_noun("question", "questions")} in quoted older mail."

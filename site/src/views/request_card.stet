@@ -1,6 +1,8 @@
 // One request, with what it needs and how the reply has met it.
 import icons { Icon }
+import ../desk
 import ../review { Item }
+import ./correcting { LinkMenu }
 
 pub view RequestCard(item: Item) {
   <li class="request tone-{item.status.name}">
@@ -14,6 +16,7 @@ pub view RequestCard(item: Item) {
           :answered => <Icon name={icons.check}/>
         }
       </strong>
+      <Tools item={item}/>
     </header>
     <h3>{item.request.text}</h3>
     <p class="need">{explanation(item)}</p>
@@ -24,6 +27,28 @@ pub view RequestCard(item: Item) {
       </blockquote>
     }
   </li>
+}
+
+view Tools(item: Item) {
+  <div class="tools">
+    <button
+      class="ghost icon small"
+      aria-label="Quote request {item.number} in the reply"
+      data-tip="Quote it, and answer underneath"
+      on.click={desk.quote(item.request.text)}
+    >
+      <Icon name={icons.reply}/>
+    </button>
+    <LinkMenu item={item}/>
+    <button
+      class="ghost icon small"
+      aria-label="Set request {item.number} aside"
+      data-tip="Set aside: it needs no answer"
+      on.click={desk.set_aside(item.key)}
+    >
+      <Icon name={icons.x}/>
+    </button>
+  </div>
 }
 
 fn explanation(item: Item) -> Text {

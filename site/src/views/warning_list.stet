@@ -32,10 +32,8 @@ view WrongNumber(code: Code) {
 }
 
 fn use_number(code: Code, number: Str) {
-  before = "{desk.reply[..code.span.start]}{number}"
-  desk.set_reply(before + desk.reply[code.span.end..])
-  Window.focus("reply")
-  Window.place_caret("reply", before)
+  reply = desk.reply
+  desk.write_reply("{reply[..code.span.start]}{number}", reply[code.span.end..])
 }
 
 view Warning(children: view()) {
