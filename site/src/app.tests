@@ -1,4 +1,4 @@
-import test_tabs { css, open_tab }
+import test_tabs { css, open_tab, wait }
 
 with test_tabs
 
@@ -145,4 +145,61 @@ test "whatever is written under a quoted request is its answer" {
   expect tab.value(css("#reply")) == "Hi Jo,\n\n> Is it vegan?\n" and tab.is_focused(css("#reply"))
   tab.type(css("#reply"), "Hi Jo,\n\n> Is it vegan?\nWe polish it with beeswax.")
   expect tab.texts(css(".verdict")) == ["Not answered", "Answered"]
+}
+
+test "the tally counts answers and promises apart, and leaves out what's set aside" {
+  tab = open_tab("/")
+  tab.type(css("#email"), lamp)
+  tab.type(css("#reply"), "Yes, we can wrap order 48231 for £3. I'll ask the courier.")
+  expect tab.texts(css(".tally p")) == ["2 of 3 answered, 1 deferred"]
+  expect tab.count(css(".pips .tone-answered")) == 2 and tab.is_visible("1 warning")
+  tab.click("Set request 3 aside")
+  expect tab.texts(css(".tally p")) == ["1 of 2 answered, 1 deferred"]
+}
+
+test "a finished reply is copied at once" {
+  tab = open_tab("/")
+  tab.type(css("#email"), "Is it oak?")
+  expect tab.is_disabled("Copy reply")
+  tab.type(css("#reply"), "Yes.")
+  tab.click("Copy reply")
+  expect tab.copied() == "Yes."
+}
+
+test "an unfinished reply is copied only after its loose ends are listed" {
+  tab = open_tab("/")
+  tab.type(css("#email"), "It's order 48213. When is it due?")
+  (reply, loose_end) = each(
+    ("Soon.", "“When is it due?” still needs a date or time span."),
+    ("Order 48231 is due today.", "An order number differs from the customer’s."),
+    ("Today. What's your order number?", "It asks for something they’ve already supplied."),
+  )
+  tab.type(css("#reply"), reply)
+  tab.click("Copy reply")
+  expect tab.is_visible(loose_end)
+  tab.click("Keep writing")
+  expect tab.copied() is none
+  tab.click("Copy reply")
+  tab.click("Copy anyway")
+  expect tab.copied() == reply
+}
+
+test "starting a new email can be undone, without losing the one begun since" {
+  tab = open_tab("/")
+  tab.type(css("#email"), "Is it oak?")
+  tab.type(css("#reply"), "Yes.")
+  tab.click("New email")
+  expect tab.value(css("#email")) == "" and tab.is_focused(css("#email"))
+  tab.type(css("#email"), "Why?")
+  tab.click("Undo")
+  expect tab.value(css("#email")) == "Is it oak?" and tab.value(css("#reply")) == "Yes."
+  wait(1s)
+  tab.click("Undo")
+  expect tab.value(css("#email")) == "Why?"
+}
+
+test "random use breaks nothing" {
+  tab = open_tab("/")
+  tab.paste(css("#email"), lamp)
+  tab.run_random_steps(60)
 }

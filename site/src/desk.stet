@@ -1,6 +1,7 @@
 // The email and the reply that are being worked on, and every change that can be made to them.
 import json { Json }
 import storage
+import widgets/toasts
 import ./corrections { Corrections, Ruling, is_same_email }
 import ./email { Email }
 import ./review { Review }
@@ -13,6 +14,7 @@ live saved = storage.slot("work", Work {}, area: :session)
 
 pub live email_text = @saved.value.email
 pub live reply = @saved.value.reply
+pub live is_empty = @email_text.is_blank() and @reply.is_blank()
 live added = @saved.value.corrections.added
 
 pub live email = Email(@email_text, added: @added)
@@ -56,4 +58,24 @@ pub fn write_reply(before: Str, after: Str) {
   set_reply("{before}{after}")
   Window.focus("reply")
   Window.place_caret("reply", before)
+}
+
+pub action clear() {
+  restart if running
+
+  cleared = @saved.value
+  @saved.set(Work {})
+  Window.focus("email")
+  await offer_back(cleared, "Email cleared.")
+}
+
+// Undo may itself replace a new email that's been begun, so that's offered back in turn.
+fn offer_back(take work: Work, take notice: Text) {
+  while await toasts.show_with_button(notice, "Undo") {
+    (replaced, was_empty) = (@saved.value, @is_empty)
+    @saved.set(work)
+    if was_empty { return }
+    work = replaced
+    notice = "Switched to the other email."
+  }
 }
