@@ -55,5 +55,5 @@ html, body { background: var(--desk) }
 }
 
 /* A menu whose items are whole sentences. */
-.sentences { width: min(26rem, 90vw) }
+.sentences { max-width: min(26rem, 90vw) }
 .sentences button { height: auto; padding-block: 0.4rem; white-space: normal; text-align: start; overflow-wrap: anywhere }

@@ -1,18 +1,24 @@
 import widgets/dialog
 import widgets/toasts
 import widgets/tooltips
+import ./desk
 import ./views/checklist { Checklist }
 import ./views/letters { EmailSheet, ReplySheet }
 import ./views/threads { Threads }
 import ./views/top_bar { TopBar }
+import ./views/welcome { Welcome }
 
 view Page() {
   <TopBar/>
   <main class="desk">
     <EmailSheet/>
-    <Checklist/>
-    <ReplySheet/>
-    <Threads/>
+    if desk.is_empty {
+      <Welcome/>
+    } else {
+      <Checklist/>
+      <ReplySheet/>
+      <Threads/>
+    }
   </main>
   <dialog.ConfirmDialog/>
   <toasts.ToastList/>

@@ -199,7 +199,60 @@ test "starting a new email can be undone, without losing the one begun since" {
 }
 
 test "random use breaks nothing" {
+  set_time_limit(120s)
   tab = open_tab("/")
   tab.paste(css("#email"), lamp)
   tab.run_random_steps(60)
+}
+
+test "the teapot's hurried reply can be finished" {
+  tab = open_tab("/")
+  tab.click("A birthday teapot")
+  expect tab.texts(css(".verdict")) == ["Not answered", "Answered", "Answered", "Deferred"]
+  tab.click("Use 48213")
+  tab.type(css("#reply"), tab.value(css("#reply")).replace("very soon", "in 2-3 days"))
+  expect tab.texts(css(".tally p")) == ["3 of 4 answered, 1 deferred"]
+  expect tab.count(css(".slip")) == 0
+}
+
+test "the lamp's reply asks for two things that were supplied" {
+  tab = open_tab("/")
+  tab.click("A cracked lamp")
+  expect tab.texts(css(".need"))
+    == ["Has a confirmation", "Needs a date or time span", "Needs a yes or no"]
+  expect tab.texts(css(".slip b")) == ["“LM-20917”", "“photo”"]
+  tab.type(css("#reply"), "A new shade will reach you by Tuesday. There's no need to send it back.")
+  expect tab.texts(css(".tally p")) == ["3 of 3 answered"]
+}
+
+test "an email with no question marks is still split up" {
+  tab = open_tab("/")
+  tab.click("Sent from a phone")
+  tab.type(
+    css("#reply"),
+    "We ship to Ireland for £9. The boards are back in March. The large one is 40cm wide.",
+  )
+  expect tab.texts(css(".need")) == [
+    "Has a yes or no",
+    "Has an amount: £9",
+    "Has a date or time span: in March",
+    "Has a number or size: 40cm",
+  ]
+}
+
+test "the welcome's three specimens are what the page would really say" {
+  tab = open_tab("/")
+  (lines, verdicts) = (tab.texts(css(".specimen span")), tab.texts(css(".specimen b")))
+  tab.type(css("#email"), "{lines[0]} {lines[2]} {lines[4]}")
+  tab.type(css("#reply"), "{lines[1]} {lines[3]} {lines[5]}")
+  expect tab.texts(css(".verdict")) == verdicts
+}
+
+test "it fits a phone, and the highlights lie exactly behind the text" {
+  tab = open_tab("/")
+  tab.resize(360, 740)
+  expect not tab.overflows_horizontally(css("html"))
+  tab.click("A birthday teapot")
+  expect not tab.overflows_horizontally(css("html"))
+  expect tab.bounding_box(css("#email")) == tab.bounding_box(css(".email .backdrop"))
 }

@@ -4,6 +4,7 @@ import storage
 import widgets/toasts
 import ./corrections { Corrections, Ruling, is_same_email }
 import ./email { Email }
+import ./examples { Example }
 import ./review { Review }
 
 data Work { email: Text = "", reply: Text = "", corrections: Corrections = Corrections {} }
@@ -78,4 +79,9 @@ fn offer_back(take work: Work, take notice: Text) {
     work = replaced
     notice = "Switched to the other email."
   }
+}
+
+pub fn open(example: Example) {
+  @saved.set(Work { email: example.email })
+  write_reply(example.reply, "")
 }

@@ -91,6 +91,7 @@ fn aims_by_topic(requests: [Request], statement: Statement, unmet: [Int]) -> Lis
     need = requests[i].need
     is_outright = statement.value_for(need) is not none
       or statement.has_verdict()
+      or shared.any(topic => topic is :subject(_) and not is_about_post(topic))
       or requests[i].topics.all(topic => shared.has(topic))
     is_another_kind =
       not is_promise and is_outright and chosen.all(other => requests[other].need != need)

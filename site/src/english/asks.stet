@@ -28,7 +28,7 @@ const joints = Phrases([",|;|:|-|(|&|and|but|so|also|plus"])
 const plain_openers = Phrases([
   "{auxiliary} [not] {pronoun}",
   "[by|until] when|where|why|how|what [exactly] {auxiliary}",
-  "[roughly|about] how much|many|long|soon|quickly|big",
+  "[roughly|about] how much|many|long|soon|quickly|big|wide|tall|deep|heavy|often",
   "what time|size|colour|color|day|date|about",
   "please|kindly",
   "let me|us know|have",

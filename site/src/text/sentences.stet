@@ -29,6 +29,9 @@ const sentence_openers = word_set(
   "When What Where Why How Which Who Can Could Do Does Is Are Will Would Please Also The We It Your Yes No"
 )
 
+const question_openers =
+  word_set("when what where why how can could do does is are will would please also")
+
 const bullets = ["- ", "* ", "• ", "– "]
 const stops = ascii_set(".?!")
 const stops_and_closers = ascii_set(".?!\"')")
@@ -87,8 +90,10 @@ fn runs_on(above: Line, line: Line) -> Bool {
   if header_name(above.text) is not none or header_name(line.text) is not none { return false }
   if above.text.ends_with(":") or is_greeting(above.text) { return false }
   words = line.text.trim_start_chars(ascii_set("> "))
-  if words.char_list().first() is some(first) and unicode.is_lower(first) { return true }
-  above.text.size >= least_wrapped_width and not sentence_openers.has(first_word(words))
+  if above.text.size >= least_wrapped_width { return not sentence_openers.has(first_word(words)) }
+  words.char_list().first() is some(first)
+    and unicode.is_lower(first)
+    and not question_openers.has(first_word(words))
 }
 
 fn is_greeting(line: Str) -> Bool {

@@ -27,5 +27,4 @@ blockquote {
   background: var(--wash);
 }
 
-.tools { display: flex; margin-inline: auto -0.45rem; opacity: 0.6; transition: opacity 0.15s }
-.request:is(:hover, :focus-within) .tools { opacity: 1 }
+.tools { display: flex; margin-inline: auto -0.45rem }
