@@ -1,11 +1,12 @@
 // What a customer's email asks for, and what it tells the shop.
-import ./english/asks { asks_in }
+import ./english/asks { asks_in, introduces_requests }
 import ./english/codes { Code, codes_in }
 import ./english/details { Mention, details_given }
+import ./english/topics { topics_of }
 import ./request { Request, is_tag_question }
 import ./text/quoting { Line, header_name, lines_of, touches_quoted }
 import ./text/sentences { Sentence, sentences_of }
-import ./text/words { wording }
+import ./text/words { Word, span_of, wording }
 
 pub type Email {
   pub readonly lines: List<Line>,
@@ -47,30 +48,39 @@ pub fn Email.new(text: Str, added: [Text] = []) -> Email {
 }
 
 fn requests_in(text: Str, sentences: [Sentence], added: [Text]) -> List<Request> {
-  var requests = List<Request>()
+  var requests = List<Request>(), in_request_list = false
   for i, sentence in sentences {
-    var before = if i > 0 and not sentence.starts_paragraph {
-      sentences[i - 1].words[..]
+    before: List<Word> = if i == 0 or sentence.starts_paragraph {
+      []
     } else {
-      sentence.words[..0]
+      sentences[i - 1].words
     }
 
-    asks = asks_in(sentence.words)
-    if asks.is_empty() and added.has(wording(sentence.words)) {
+    follows_request = not before.is_empty() and requests.last()?.span.end == span_of(before).end
+    found = split_sentence(text, sentence.words, before)
+    is_listed = in_request_list and sentence.starts_item
+    if found.is_empty() and (is_listed or added.has(wording(sentence.words))) {
       requests.push(Request(text, sentence.words, before))
     }
 
-    var done = 0
-    for ask in asks {
-      if ask.from - done > 2 { before = sentence.words[done..ask.from] }
-      words = sentence.words[ask.from..ask.to]
-      follows_request = before.any(word => requests.last()?.span.covers(word.span) == true)
-      if not (follows_request and is_tag_question(words)) {
-        requests.push(Request(text, words, before))
-      }
-
-      done = ask.from
+    for at, request in found {
+      is_repeat = (at > 0 or follows_request) and is_tag_question(request.words)
+      if not is_repeat or added.has(request.wording) { requests.push(request) }
     }
+
+    if not sentence.starts_item { in_request_list = introduces_requests(sentence.words) }
+  }
+
+  requests
+}
+
+fn split_sentence(text: Str, words: [Word], sentence_before: [Word]) -> List<Request> {
+  var requests = List<Request>(), from = 0
+  for ask in asks_in(words) {
+    lead_up = words[from..ask.from]
+    before = if topics_of(lead_up).is_empty() { sentence_before } else { lead_up }
+    requests.push(Request(text, words[ask.from..ask.to], before))
+    from = ask.from
   }
 
   requests

@@ -14,6 +14,14 @@ test "each request is listed with the answer that it needs" {
   expect email.requests[2].topics == [:subject(:wrapping)]
 }
 
+test "a list of questions needs no question marks, and a footer asks nothing" {
+  email = Email(
+    "Could you tell me:\n- price of the vase\n- delivery time\n\nIf you aren't the intended recipient, please delete this."
+  )
+  expect listed(email) == ["amount: price of the vase", "when: delivery time"]
+  expect listed(Email("I bought:\n- a vase\n- a lamp")).is_empty()
+}
+
 test "questions in older mail are ignored, and counted" {
   older = each(
     "> Is it blue?\n> > Is it big?",

@@ -30,13 +30,15 @@ const tag_questions = Phrases([
 // `before` is what the customer wrote just before, which "How much would that be?" points back to.
 pub fn Request.new(email: Str, words: [Word], before: [Word]) -> Request {
   span = span_of(words)
+  need = need_of(words)
   subject = if topics_of(words).is_empty() { before } else { words }
   Request {
     span,
     text: span.cut_from(email).words().list().join(" "),
     wording: wording(words),
     words,
-    need: need_of(words),
+    // "Any idea?" asks when, if it follows "I haven't heard when it's due."
+    need: if need == :detail and need_of(subject) == :when { :when } else { need },
     topics: topics_of(subject),
     focus: focus_of(subject),
   }

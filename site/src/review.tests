@@ -23,6 +23,8 @@ test "everyday answers count" {
     When can I expect it? | Your lamp ships on 12 January.
     How long does delivery take? | Usually 3-5 working days with Royal Mail.
     When will the blue mug be back in stock? | We expect more in next week.
+    When will I be charged? | You'll be charged today.
+    Can I bring my dog? | Dogs are welcome.
     When was it sent? | It was posted on Monday.
     When will I get my money back? | Refunds take 5 days.
     What time do you close on Saturday? | We're open until 5pm.
@@ -61,6 +63,9 @@ test "near misses don't count" {
     When will my lamp arrive? | Would delivery on Friday suit you?
     When will my lamp arrive? | It has a 2-year warranty.
     When will my lamp arrive? | > It will arrive on Friday.
+    When will it ship? | I spoke to the courier today.
+    Have you decided when you reopen? | Yes, we have decided to reopen.
+    I haven't heard when it's due. Any idea? | It is due soon.
     When will it be ready? | We are closed on Monday.
     When will my refund arrive? | Your replacement will arrive on Friday.
     When will my refund arrive? | Your order will arrive on Friday.

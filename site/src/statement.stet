@@ -42,6 +42,8 @@ const verdicts = Phrases([
   "we only", "is fine|possible", "not a problem", "happy to",
 ])
 
+const errands = Phrases(["spoke|spoken|checked|called|rang|phoned|emailed|contacted|chased|asked"])
+const outcomes = Phrases(["will|should|is|are|say|says|said|expect|expects"])
 const negations = Phrases(["not|never"])
 const limits = Phrases(["until|till|before|than|worry|so|,"])
 
@@ -101,7 +103,11 @@ fn Statement.new(reply: Str, words: [Word], lead: Lead) -> Statement {
     stance: stance_of(words),
     topics: topics_of(words),
     value_topics: (times + amounts + figures).flat_map(it => topics_of(words[it.from..it.to])),
-    time: last_of(times.filter(time => not is_denied(words[..time.from + 1])), words, reply),
+    time: last_of(
+      times.filter(time => not is_beside_the_point(words[..time.from + 1])),
+      words,
+      reply,
+    ),
     amount: last_of(amounts, words, reply),
     figure: last_of(figures, words, reply),
   }
@@ -113,7 +119,12 @@ fn last_of(matches: [Match], words: [Word], reply: Str) -> Text? {
 }
 
 // "It won't be there by Friday" doesn't say when it will be, though "not until Friday" does.
-fn is_denied(lead_up: [Word]) -> Bool {
+// Nor does "I rang the courier today."
+fn is_beside_the_point(lead_up: [Word]) -> Bool {
+  if errands.all_in(lead_up).last() is some(errand) and not outcomes.is_in(lead_up[errand.to..]) {
+    return true
+  }
+
   negation = negations.all_in(lead_up).last() else return false
   not limits.is_in(lead_up[negation.to..])
 }

@@ -76,7 +76,15 @@ const pleasantries = Phrases([
   "[please] let me|us know if you need|require",
   "i|we [would] [just] like|want|love to say|thank",
   "can|would you believe",
+  "[please] [can|could|would] [you] [please] tell|let|confirm [me|us] [know] :",
+])
+
+const boilerplate = Phrases([
   "subject : re|fwd|fw",
+  "intended recipient",
+  "consider the environment",
+  "email|message in error",
+  "unsubscribe",
 ])
 
 const empty_requests = Phrases([
@@ -86,10 +94,16 @@ const empty_requests = Phrases([
   "i need [some|your] help",
 ])
 
+// After "I have two questions:", each item of a list is a request, however it's worded.
+pub fn introduces_requests(words: [Word]) -> Bool {
+  words.last()?.text == ":"
+    and (tell_me.is_in(words) or words.any(word => word.text is "questions" | "queries"))
+}
+
 // The words of each request, without what leads in to it.
 pub fn asks_in(words: [Word]) -> List<Match> {
   is_question = words.any(word => word.text == "?")
-  if pleasantries.begins(words) and words[0].text == "subject" { return [] }
+  if boilerplate.is_in(words) { return [] }
   first = lead_ins.skip(words, 0)
   var starts = List<Int>(), asks = List<Match>()
   if plain_openers.is_at(words, first) or (is_question and opens_question(words, first)) {

@@ -11,6 +11,7 @@ const asks_when = Phrases([
   "what|which time|times|day|days|date|dates|week|month",
   "of|on|for|about|to|by|until|roughly|exactly|approximately when",
   "when [exactly] {auxiliary}|?",
+  "decided|remember|recall|estimate|guess|heard|sure when",
 ])
 
 const time_nouns = Phrases([

@@ -52,6 +52,7 @@ const courtesies = Phrases([
   "i|we apologise|apologize|understand|appreciate",
   "[i|we] hope you|this|that",
   "have a",
+  "see you",
   "as for|to",
   "about the|your",
   "you [also] asked",
@@ -74,7 +75,7 @@ pub fn stance_of(words: [Word]) -> Stance {
   if asks_back or doubts.is_in(words) { :wonders } else { :tells }
 }
 
-const verbs = Phrases(["{auxiliary}|costs|takes|ships|arrives|comes"])
+const verbs = Phrases(["{auxiliary}|costs|takes|ships|arrives|comes|come"])
 const subjects = Phrases(["i|we|it|they|there|you|yes|no"])
 const joints = Phrases([",|;|:|-|and|but|although|though|however"])
 

@@ -18,6 +18,7 @@ pub table Subject | patterns: Str {
   collection      | "collect|collected|collection|pickup; pick [it|them|one] up"
   opening         | "open|opens|opening|close|closes|closed|closing|shut; your|our hours"
   invoice         | "invoice|invoices|receipt|receipts"
+  payment         | "pay|pays|paid|paying|payment|charged|billed"
   tracking        | "track|tracked|tracking"
   change          | "change|changed|amend|amended|updated|corrected|switch|switched; update|correct my|the|your|it"
 }
@@ -38,7 +39,7 @@ const rival_words = [colours, word_set("small medium larg"), word_set("standard 
 const fillers = word_set("""
   a about actually advise afraid after again ah all already also although am an and another answer
   answers any anyone anything anyway appreciate approximately are around as asap ask asked asking at
-  able absolutely away back be because been before being both business but by can certainly chance
+  able absolutely away back be because been before being both bring business but by can certainly chance
   check checking come comes coming confirm could course currently date day days definitely did do
   does doing done down each either else etc even exactly expect expected extra few finally find fine
   first for from get gets getting give glad go going good got great had happy has have having he

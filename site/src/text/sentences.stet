@@ -8,12 +8,13 @@ pub data Sentence {
   span: Span,
   words: List<Word>,
   starts_paragraph: Bool,
+  starts_item: Bool,
   // The number of the list item that it begins, as in "2. Yes, we do."
   item_number: Int?,
 }
 
 // Lines that run on from one another.
-data Block { span: Span, starts_paragraph: Bool, item_number: Int? }
+data Block { span: Span, starts_paragraph: Bool, is_item: Bool, item_number: Int? }
 
 // Mailers wrap at about 72 columns, so a line much shorter than that was ended on purpose.
 const least_wrapped_width = 60
@@ -48,6 +49,7 @@ pub fn sentences_of(text: Str, lines: [Line]) -> List<Sentence> {
         span,
         words,
         starts_paragraph: i == 0 and block.starts_paragraph,
+        starts_item: i == 0 and block.is_item,
         item_number,
       })
     }
@@ -70,6 +72,7 @@ fn blocks_of(text: Str, lines: [Line]) -> List<Block> {
     blocks.push(Block {
       span: Span { start: trimmed(text, line.span).start + marker.size, end: line.span.end },
       starts_paragraph: follows_gap or not marker.is_empty(),
+      is_item: not marker.is_empty(),
       item_number: marker.trim_chars(ascii_set(".) ")).to_int(),
     })
   }

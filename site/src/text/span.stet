@@ -5,8 +5,6 @@ pub fn Span.cut_from(self, text: Str) -> Text { text[@start..@end] }
 
 pub fn Span.overlaps(self, other: Span) -> Bool { @start < other.end and other.start < @end }
 
-pub fn Span.covers(self, other: Span) -> Bool { @start <= other.start and other.end <= @end }
-
 // Two spans that have a byte in common overlap, and two that only touch don't.
 pub proof fn overlap_means_a_shared_byte(a: Span, b: Span, at: Int) {
   claim if a.start <= at < a.end and b.start <= at < b.end { a.overlaps(b) }
