@@ -18,6 +18,9 @@ test "any other order number is flagged, wherever it stands" (theirs: u16, ours:
     "Orders {right} and {written} are here.",
     "Your order\n{written} is here.",
     "Order number: {written}",
+    "Sorry, is {written} yours?",
+    "Is it {right}, or {written}?",
+    "#{written} March 3",
   )
   expect flagged("Where is order {right}?", reply)
     == if right == written { [] } else { ["{written}"] }
@@ -27,6 +30,7 @@ expect flagged("Order #AB-1234", "Order ab1234, order AC-1234, order 1234") == [
 expect flagged("Order 48213", "Is it 4821 or 482133?") == ["4821", "482133"]
 expect flagged("Orders 48213 and 48214", "Order 48214 costs £1200.").is_empty()
 expect flagged("Order 48213 was for the Lumo 30000.", "The Lumo 30000 is back.").is_empty()
+expect flagged("It's order 52.", "I added it to order 25.") == ["25"]
 expect flagged("Where is my lamp?", "It's order 48213.").is_empty()
 
 expect needless("Order 48213. Photo attached.", "Please send a photo and your order number.")

@@ -20,7 +20,11 @@ const cues =
   Phrases(["order|orders|ref|reference [is|was] [:|-|,|(] [#]", "reference number [is] [:]", "#"])
 
 const list_joints = Phrases([",|and|or|&"])
-const ordering = Phrases(["to|i|we|you|can|could|please|will order"])
+
+const ordering = Phrases([
+  "i|we|you|can|could|please|will order",
+  "like|want|need|wish|hoping|going|able to order",
+])
 
 const other_labels = Phrases([
   "tracking|return|returns|case|ticket|invoice|model|item|product|part|serial|sku|voucher|code [number|no|ref|reference] [is] [:] [#]",
@@ -38,10 +42,7 @@ pub fn codes_in(words: [Word]) -> List<Code> {
       or follows(other_labels, words, at)
       or word.text.has('.')
     is_named = (digits > 0 and follows(sure_cues, words, at))
-      or (digits >= 4
-        and word.text.bytes.all(byte => byte.is_digit())
-        and words.get(at - 1)?.text == "order"
-        and not follows(ordering, words, at))
+      or (digits >= (if is_explained { 4 } else { 2 }) and is_labelled(words, at))
       or (digits >= 3 and not is_explained and is_cued(words, at, codes))
     if is_named or (digits >= 4 and not is_explained and not is_year_or_quantity(word)) {
       codes.push(Code {
@@ -53,6 +54,14 @@ pub fn codes_in(words: [Word]) -> List<Code> {
   }
 
   codes
+}
+
+// Whether it's plain digits straight after "order" or "#".
+fn is_labelled(words: [Word], at: Int) -> Bool {
+  words[at].digit_count() == words[at].text.size
+    and words.get(at - 1)?.text is some("order" | "#")
+    and not follows(ordering, words, at)
+    and not follows(other_labels, words, at)
 }
 
 fn is_cued(words: [Word], at: Int, earlier: [Code]) -> Bool {

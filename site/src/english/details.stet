@@ -1,7 +1,7 @@
 // The details that customers give, and the ways in which a clerk asks for them.
 import ../text/phrases { Match, Phrases }
 import ../text/span { Span }
-import ../text/words { Word, span_of }
+import ../text/words { Word, span_of, word_set }
 import ./topics { colours }
 import ./values { times_in }
 
@@ -129,15 +129,20 @@ const not_street_names = Phrases([
   "the|a|its|is|was|on|in|to|by|each|either|one|minute|minutes|hour|hours|days|weeks|mile|miles",
 ])
 
+const states = word_set("""
+  al ak az ar ca co ct dc de fl ga hi id il in ia ks ky la me md ma mi mn ms mo mt ne nv nh nj nm ny
+  nc nd oh ok or pa ri sc sd tn tx ut vt va wa wv wi wy
+  """)
+
 // A British postcode such as "LS6 2AB", or a state and a ZIP code such as "Salem, OR 97301".
 fn postcode_end(words: [Word], at: Int) -> Int? {
   next = try words.get(at + 1)
   (first, second) = (shape(words[at].text), shape(next.text))
   is_british = first is "a9" | "a99" | "aa9" | "aa99" | "a9a" | "aa9a" and second == "9aa"
-  is_american = first == "aa"
+  is_american = states.has(words[at].text)
     and second is "99999" | "99999-9999"
     and words.get(at - 1)?.text == ","
-    and words[at].text != "no"
+    and words.get(at - 2)?.digit_count() == 0
   if is_british or is_american { at + 2 } else { none }
 }
 
