@@ -75,6 +75,7 @@ pub fn stance_of(words: [Word]) -> Stance {
   if asks_back or doubts.is_in(words) { :wonders } else { :tells }
 }
 
+const words_looked_ahead = 20
 const verbs = Phrases(["{auxiliary}|costs|takes|ships|arrives|comes|come"])
 const subjects = Phrases(["i|we|it|they|there|you|yes|no"])
 const joints = Phrases([",|;|:|-|and|but|although|though|however"])
@@ -85,7 +86,8 @@ pub fn clauses_in(words: [Word]) -> List<Match> {
   for at in 1..words.size {
     if at <= from or not joints.is_at(words, at) { continue }
     next = joints.skip(words, at)
-    if next < words.size and divides(words[from..at], words[at..next], words[next..]) {
+    ahead = words[next..min(next + words_looked_ahead, words.size)]
+    if not ahead.is_empty() and divides(words[from..at], words[at..next], ahead) {
       clauses.push(Match { from, to: at })
       from = next
     }

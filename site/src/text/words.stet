@@ -98,6 +98,8 @@ fn run_end(chars: [Char], start: Int) -> Int {
 
 // Where an email address or a link ends, if one starts here.
 fn address_end(chars: [Char], start: Int) -> Int? {
+  // Looking again from each slash would make a long run of signs very slow to read.
+  if start > 0 and is_address_sign(chars[start - 1]) { return none }
   var end = start, token = ""
   while end < chars.size and (is_alphanumeric(chars[end]) or is_address_sign(chars[end])) {
     token.push_char(chars[end])
