@@ -137,7 +137,7 @@ test "a correction outlasts an edit, but doesn't pass to the next customer" {
   expect tab.count(css(".request")) == 1
 }
 
-test "whatever is written under a quoted request is its answer" {
+test "a sentence under a quoted request answers it, with no word in common" {
   tab = open_tab("/")
   tab.type(css("#email"), "Is it oak? Is it vegan?")
   tab.type(css("#reply"), "Hi Jo,")
@@ -196,6 +196,14 @@ test "starting a new email can be undone, without losing the one begun since" {
   wait(1s)
   tab.click("Undo")
   expect tab.value(css("#email")) == "Why?"
+}
+
+test "typing goes on when the browser can't save" {
+  tab = open_tab("/")
+  tab.type(css("#email"), "Is it oak?")
+  tab.set_storage_full(true)
+  tab.type(css("#reply"), "Yes.")
+  expect tab.value(css("#reply")) == "Yes." and tab.texts(css(".verdict")) == ["Answered"]
 }
 
 test "random use breaks nothing" {

@@ -31,8 +31,8 @@ pub fn aims_of(requests: [Request], statements: [Statement]) -> List<List<Int>> 
   var aims = List.filled(statements.size, List<Int>())
   var unmet = List.filled_by(requests.size, i => i)
   for at, statement in statements {
-    aims[at] = aims_by_topic(requests, statement, unmet)
-    if aims[at].is_empty() { aims[at] = aims_by_layout(requests, statement) }
+    aims[at] = aims_by_layout(requests, statement)
+    if aims[at].is_empty() { aims[at] = aims_by_topic(requests, statement, unmet) }
     unmet.retain(i => not (aims[at].has(i) and responds(requests[i], statement)))
   }
 
@@ -111,6 +111,8 @@ fn aims_by_layout(requests: [Request], statement: Statement) -> List<Int> {
       if 1 <= number <= requests.size
         and foreign_topics(requests[number - 1], statement).is_empty() => [number - 1]
     :quote(wording) => {
+      exact = positions(requests, request => wording.trim() == request.wording)
+      if exact.size == 1 { return exact }
       quoted = positions(requests, request => wording.contains(request.wording))
       fitting = quoted.filter(i => responds(requests[i], statement))
       if quoted.size == 1 {
@@ -179,8 +181,7 @@ fn could_answer(request: Request, statement: Statement) -> Bool {
   foreign = foreign_topics(request, statement)
   changes_subject = foreign.any(topic => topic is :subject(_) and not is_implied(request, topic))
   is_bare = foreign.is_empty()
-    or request.topics.is_empty()
-    or (points_back.begins(statement.words) and not changes_subject)
+    or (not changes_subject and (request.topics.is_empty() or points_back.begins(statement.words)))
   match request.need {
     :when | :amount | :figure | :place => is_bare
     :yes_or_no | :confirmation => is_bare and statement.has_verdict()
@@ -190,11 +191,11 @@ fn could_answer(request: Request, statement: Statement) -> Bool {
   }
 }
 
-// "Do you have it?" is about stock without saying so, and most of a shop's reasons involve the
-// post.
+// "Do you have it?" is about stock without saying so. "When can I expect it?" is about the post,
+// and so are most of a shop's reasons and instructions.
 fn is_implied(request: Request, topic: Topic) -> Bool {
   (topic == :subject(:stock) and request.wording.contains("you have"))
-    or (is_about_post(topic) and request.need is :reason | :steps)
+    or (is_about_post(topic) and (request.topics.is_empty() or request.need is :reason | :steps))
 }
 
 // A promise that names nothing defers just one request, so that it can't hide a forgotten one.

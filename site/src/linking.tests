@@ -40,6 +40,7 @@ test "a bare answer that could go anywhere goes nowhere" {
 }
 
 test "numbered lists and quoted questions are followed" {
+  expect aimed(two_dates, "> When will I get my refund?\nIt will arrive on Friday.") == "2"
   expect aimed(two_facts, "1. No.\n2. Yes.") == "1 2"
   expect aimed(two_facts, "> Is the jacket waterproof?\nYes.") == "2"
 }

@@ -66,6 +66,7 @@ test "near misses don't count" {
     When will it ship? | I spoke to the courier today.
     Have you decided when you reopen? | Yes, we have decided to reopen.
     I haven't heard when it's due. Any idea? | It is due soon.
+    When can I expect it? | We are closed on Monday.
     When will it be ready? | We are closed on Monday.
     When will my refund arrive? | Your replacement will arrive on Friday.
     When will my refund arrive? | Your order will arrive on Friday.
