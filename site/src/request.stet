@@ -62,3 +62,7 @@ fn focus_of(words: [Word]) -> List<Topic> {
   fresh = topics.filter(topic => not known.has(topic))
   if fresh.is_empty() { topics } else { fresh }
 }
+
+pub fn positions(requests: [Request], is_wanted: fn(Request) -> Bool) -> List<Int> {
+  List.filled_by(requests.size, i => i).filter(i => is_wanted(requests[i]))
+}

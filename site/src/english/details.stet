@@ -5,25 +5,52 @@ import ../text/words { Word, span_of, word_set }
 import ./topics { colours }
 import ./values { times_in }
 
-pub table Detail  | label: Str             | names: Str {
-  order_number    | "the order number"     | "order|reference|confirmation number|no|id|reference|ref|#; your reference; which order; number of your|the order"
-  tracking_number | "the tracking number"  | "tracking number|code|reference"
-  email_address   | "an email address"     | "email|mail address; your|best email ?"
-  phone_number    | "a phone number"       | "phone|telephone|mobile|contact|cell|your|best number; number to call|reach"
-  address         | "an address"           | "[delivery|shipping|postal] address; where ... send|deliver|ship"
-  postcode        | "a postcode"           | "postcode|zip; post|postal code"
-  photo           | "a photo"              | "photo|photos|picture|pictures|photograph|photographs|image|images|pic|pics"
-  receipt         | "a receipt"            | "receipt; proof of purchase"
-  purchase_date   | "the date of purchase" | "purchase|order date; date of purchase; when|date [did] you buy|bought|order|ordered|purchase|purchased|place|placed"
-  size            | "a size"               | "which|what|your|the size"
-  colour          | "a colour"             | "which|what|the colour|color"
+pub table Detail  | label: Str {
+  order_number    | "the order number"
+  tracking_number | "the tracking number"
+  email_address   | "an email address"
+  phone_number    | "a phone number"
+  address         | "an address"
+  postcode        | "a postcode"
+  photo           | "a photo"
+  receipt         | "a receipt"
+  purchase_date   | "the date of purchase"
+  size            | "a size"
+  colour          | "a colour"
+}
+
+fn names_for(detail: Detail) -> List<Text> {
+  match detail {
+    :order_number => [
+      "order|reference|confirmation number|no|id|reference|ref|#",
+      "your reference",
+      "which order",
+      "number of your|the order",
+    ]
+    :tracking_number => ["tracking number|code|reference"]
+    :email_address => ["email|mail address", "your|best email ?"]
+    :phone_number => [
+      "phone|telephone|mobile|contact|cell|your|best number",
+      "number to call|reach",
+    ]
+    :address => ["[delivery|shipping|postal] address", "where ... send|deliver|ship"]
+    :postcode => ["postcode|zip", "post|postal code"]
+    :photo => ["photo|photos|picture|pictures|photograph|photographs|image|images|pic|pics"]
+    :receipt => ["receipt", "proof of purchase"]
+    :purchase_date => [
+      "purchase|order date",
+      "date of purchase",
+      "when|date [did] you buy|bought|order|ordered|purchase|purchased|place|placed",
+    ]
+    :size => ["which|what|your|the size"]
+    :colour => ["which|what|the colour|color"]
+  }
 }
 
 // A place where a detail is given, or asked for.
 pub data Mention { detail: Detail, span: Span }
 
-const detail_names =
-  Detail.all.map(detail => Phrases(detail.names.split_text("; ").map(it => Text(it))))
+const detail_names = Detail.all.map(detail => Phrases(names_for(detail)))
 
 const street_kinds = Phrases([
   "street|st|road|rd|avenue|ave|lane|drive|close|way|court|place|terrace|crescent|gardens|square|boulevard|blvd|row|hill|grove",

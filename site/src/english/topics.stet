@@ -3,31 +3,82 @@
 import ../text/phrases { Phrases }
 import ../text/words { Word, word_set }
 
-pub table Subject | patterns: Str {
-  arrival         | "arrive|arrives|arrived|arriving|arrival|deliver|delivers|delivered|delivering|delivery|due|eta|transit; get|be here|there; be with you; reach|reaches me|us|you; turn|turns|show up; get to me|us|you; receive|receives; get|have|expect my|your order|parcel|package"
-  dispatch        | "ship|ships|shipped|shipping|dispatch|dispatched|despatch|despatched|send|sends|sent|sending|post|posted|posting|postage|courier|carrier; go|goes|went out; on its|the|their way; leave|leaves|left us|our|the"
-  refund          | "refund|refunds|refunded|refunding|reimburse|reimbursed|credited; money [back]; back on|in|to your|my card|account"
-  replacement     | "replace|replaced|replacing|replacement|replacements|exchange|exchanged|swap|swapped|spare|spares; a new; another one"
-  sending_back    | "return|returns|returned|returning; send|post|ship|bring [it|them|this] back"
-  cancellation    | "cancel|canceled|cancelled|canceling|cancelling|cancellation"
-  stock           | "stock|stocks|restock|restocked|restocking|available|availability|sell|sells|carry; sold out; more in; next|new batch"
-  repair          | "repair|repairs|repaired|fix|fixed|mend|mended"
-  warranty        | "warranty|guarantee|guaranteed"
-  wrapping        | "[gift] [-] wrap|wraps|wrapped|wrapping|giftwrap"
-  discount        | "discount|discounts|coupon|voucher|promo; % off"
-  collection      | "collect|collected|collection|pickup; pick [it|them|one] up"
-  opening         | "open|opens|opening|close|closes|closed|closing|shut; your|our hours"
-  invoice         | "invoice|invoices|receipt|receipts"
-  payment         | "pay|pays|paid|paying|payment|charged|billed"
-  tracking        | "track|tracked|tracking"
-  change          | "change|changed|amend|amended|updated|corrected|switch|switched; update|correct my|the|your|it"
-}
+pub type Subject =
+  | arrival
+  | dispatch
+  | refund
+  | replacement
+  | sending_back
+  | cancellation
+  | stock
+  | repair
+  | warranty
+  | wrapping
+  | discount
+  | collection
+  | opening
+  | invoice
+  | payment
+  | tracking
+  | change
 
 pub type Topic = subject(Subject) | word(Text)
 
-const subject_phrases = Subject.all.map(
-  subject => (subject, Phrases(subject.patterns.split_text("; ").map(it => Text(it))))
-)
+fn patterns_for(subject: Subject) -> List<Text> {
+  match subject {
+    :arrival => [
+      "arrive|arrives|arrived|arriving|arrival|deliver",
+      "delivers|delivered|delivering|delivery|due|eta|transit",
+      "get|be here|there",
+      "be with you",
+      "reach|reaches me|us|you",
+      "turn|turns|show up",
+      "get to me|us|you",
+      "receive|receives",
+      "get|have|expect my|your order|parcel|package",
+    ]
+    :dispatch => [
+      "ship|ships|shipped|shipping|dispatch|dispatched|despatch|despatched|send",
+      "sends|sent|sending|post|posted|posting|postage|courier|carrier",
+      "go|goes|went out",
+      "on its|the|their way",
+      "leave|leaves|left us|our|the",
+    ]
+    :refund => [
+      "refund|refunds|refunded|refunding|reimburse|reimbursed|credited",
+      "money [back]",
+      "back on|in|to your|my card|account",
+    ]
+    :replacement => [
+      "replace|replaced|replacing|replacement|replacements",
+      "exchange|exchanged|swap|swapped|spare|spares", "a new", "another one",
+    ]
+    :sending_back => [
+      "return|returns|returned|returning",
+      "send|post|ship|bring [it|them|this] back",
+    ]
+    :cancellation => ["cancel|canceled|cancelled|canceling|cancelling|cancellation"]
+    :stock => [
+      "stock|stocks|restock|restocked|restocking|available|availability|sell|sells|carry",
+      "sold out", "more in", "next|new batch",
+    ]
+    :repair => ["repair|repairs|repaired|fix|fixed|mend|mended"]
+    :warranty => ["warranty|guarantee|guaranteed"]
+    :wrapping => ["[gift] [-] wrap|wraps|wrapped|wrapping|giftwrap"]
+    :discount => ["discount|discounts|coupon|voucher|promo", "% off"]
+    :collection => ["collect|collected|collection|pickup", "pick [it|them|one] up"]
+    :opening => ["open|opens|opening|close|closes|closed|closing|shut", "your|our hours"]
+    :invoice => ["invoice|invoices|receipt|receipts"]
+    :payment => ["pay|pays|paid|paying|payment|charged|billed"]
+    :tracking => ["track|tracked|tracking"]
+    :change => [
+      "change|changed|amend|amended|updated|corrected|switch|switched",
+      "update|correct my|the|your|it",
+    ]
+  }
+}
+
+const subject_phrases = Subject.all.map(subject => (subject, Phrases(patterns_for(subject))))
 
 pub const colours = word_set(
   "black white grey gray red blue green yellow orange pink purple brown navy cream beige silver gold teal"
@@ -36,24 +87,25 @@ pub const colours = word_set(
 // These are stems.
 const rival_words = [colours, word_set("small medium larg"), word_set("standard express economy")]
 
+// Words such as "price" and "date" are here too, since they name a kind of answer and not a topic.
 const fillers = word_set("""
-  a about actually advise afraid after again ah all already also although am an and another answer
-  answers any anyone anything anyway appreciate approximately are around as asap ask asked asking at
-  able absolutely away back be because been before being both bring business but by can certainly chance
-  check checking come comes coming confirm could course currently date day days definitely did do
-  does doing done down each either else etc even exactly expect expected extra few finally find fine
-  first for from get gets getting give glad go going good got great had happy has have having he
-  hello help her here hi him his hope how however i idea if in indeed into is it item items its
-  just kind kindly know lastly let like likely long look looking love made make many may me mean
-  might mind mine more much must my need news next no nope normally not now of off offer ok okay on
-  once one ones only or order ordered orders other our ours out over package parcel per perfectly please
-  possible possibly problem question questions quick quite re really regarding rest right roughly
-  sadly say second see shall she shortly should so some something soon sorry still such sure take
-  takes tell than thank thanks that the their them then there these they thing things think this
-  those though time to too total unfortunately until up update us usually very wait want wanted was way we
-  well were what when where whether which while who why will with within wonder wondered wondering
-  would yep yes yet you your yours
-  cost costs price prices priced charge charges charged fee fees
+  a able about absolutely actually advise afraid after again ah all already also although am an and
+  another answer answers any anyone anything anyway appreciate approximately are around as asap ask
+  asked asking at away back be because been before being both bring business but by can certainly
+  chance charge charged charges check checking come comes coming confirm cost costs could course
+  currently date day days definitely did do does doing done down each either else etc even exactly
+  expect expected extra fee fees few finally find fine first for from get gets getting give glad go
+  going good got great had happy has have having he hello help her here hi him his hope how however
+  i idea if in indeed into is it item items its just kind kindly know lastly let like likely long
+  look looking love made make many may me mean might mind mine more much must my need news next no
+  nope normally not now of off offer ok okay on once one ones only or order ordered orders other our
+  ours out over package parcel per perfectly please possible possibly price priced prices problem
+  question questions quick quite re really regarding rest right roughly sadly say second see shall
+  she shortly should so some something soon sorry still such sure take takes tell than thank thanks
+  that the their them then there these they thing things think this those though time to too total
+  unfortunately until up update us usually very wait want wanted was way we well were what when
+  where whether which while who why will with within wonder wondered wondering would yep yes yet you
+  your yours
   """)
 
 pub fn topics_of(words: [Word]) -> List<Topic> {
