@@ -75,7 +75,10 @@ pub fn stance_of(words: [Word]) -> Stance {
   if asks_back or doubts.is_in(words) { :wonders } else { :tells }
 }
 
+// Each comma has the words round it read again, so these keep an endless sentence quick to read.
+const longest_clause = 80
 const words_looked_ahead = 20
+
 const verbs = Phrases(["{auxiliary}|costs|takes|ships|arrives|comes|come"])
 const subjects = Phrases(["i|we|it|they|there|you|yes|no"])
 const joints = Phrases([",|;|:|-|and|but|although|though|however"])
@@ -87,7 +90,8 @@ pub fn clauses_in(words: [Word]) -> List<Match> {
     if at <= from or not joints.is_at(words, at) { continue }
     next = joints.skip(words, at)
     ahead = words[next..min(next + words_looked_ahead, words.size)]
-    if not ahead.is_empty() and divides(words[from..at], words[at..next], ahead) {
+    if ahead.is_empty() { break }
+    if at - from > longest_clause or divides(words[from..at], words[at..next], ahead) {
       clauses.push(Match { from, to: at })
       from = next
     }
