@@ -264,3 +264,36 @@ test "it fits a phone, and the highlights lie exactly behind the text" {
   expect not tab.overflows_horizontally(css("html"))
   expect tab.bounding_box(css("#email")) == tab.bounding_box(css(".email .backdrop"))
 }
+
+test "a thread is drawn from its highlight to its own card" {
+  tab = open_tab("/")
+  tab.resize(1400, 900)
+  tab.click("A birthday teapot")
+  expect tab.attribute(css(".email mark.tone-deferred"), "data-numbers") == "4"
+  highlight = tab.bounding_box(css(".email mark.tone-deferred"))
+  numeral = tab.bounding_box(css(".request.tone-deferred .numeral"))
+  thread = tab.bounding_box(css(".asked.tone-deferred .falling"))
+  expect highlight.y < thread.y < highlight.y + highlight.height
+  expect numeral.y < thread.y + thread.height < numeral.y + numeral.height
+}
+
+test "a promise still shows as deferred beside an answer to the same request" {
+  tab = open_tab("/")
+  tab.type(css("#email"), "When is it due?")
+  tab.type(css("#reply"), "It's due on Friday, but I'll check with the courier.")
+  expect tab.texts(css(".verdict")) == ["Answered"]
+  expect tab.texts(css(".request blockquote"))
+    == ["It's due on Friday", "Deferred: I'll check with the courier"]
+  expect tab.count(css(".told.tone-answered")) == 1 and tab.count(css(".told.tone-deferred")) == 1
+}
+
+test "both kinds of warning are counted, and a deferred request isn't a loose end" {
+  tab = open_tab("/")
+  tab.type(css("#email"), "It's order 48213. When is it due?")
+  tab.type(css("#reply"), "I'll check order 48231. What's your order number?")
+  expect tab.is_visible("2 warnings")
+  tab.click("Copy reply")
+  expect tab.is_visible(
+    "An order number differs from the customer’s. It asks for something they’ve already supplied."
+  )
+}
