@@ -39,6 +39,15 @@ pub fn Review.new(email: Email, reply: Str, corrections: Corrections) -> Review 
     if code.is_named and differs_from_customers(email, code) { result.wrong_numbers.has(code) }
   }
 
+  // The customer's own number is never flagged.
+  claim every code in result.wrong_numbers {
+    every theirs in email.order_numbers { code.id != theirs.id }
+  }
+
+  // Each ask for a supplied detail is warned of, and no other.
+  claim result.needless_asks.map(it => it.asked)
+    == asks_of(reply).filter(ask => email.details.any(given => given.detail == ask.detail))
+
   statements = statements_of(reply)
   statement_keys = keys_of(statements.map(statement => statement.wording))
   Review {

@@ -42,6 +42,10 @@ pub fn status_of(need: Need, links: [Link]) -> Status {
     }
   }
 
+  // Whatever else is linked, it's never a promise that does the answering.
+  claim (result == :answered)
+    == any link in links { link.settles(need) and link.statement.stance != :promises }
+
   // A request is deferred just when it has a promise and no answer.
   claim (result == :deferred)
     == (result != :answered and any link in links { link.statement.stance == :promises })
