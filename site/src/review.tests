@@ -124,3 +124,37 @@ test "any jumble of words can be reviewed" (asked: List<u8>, told: List<u8>) {
     expect item.status == :open or not item.evidence().is_empty()
   }
 }
+
+test "a promise to contact someone else, or to go and look, defers" {
+  pairs = """
+    When will my order arrive? | I'll ring the courier tomorrow.
+    When will my order arrive? | I'll call the courier today to see when it will arrive.
+    When will my order arrive? | I'll email the warehouse today about your delivery.
+    When will my order arrive? | I'll get in touch with the courier tomorrow.
+    When will my order arrive? | I'll reach out to the carrier today.
+    When will my order arrive? | Checking with the courier today.
+    Do you have it in green? | I'll go to the stockroom and check if we have it in green.
+    """
+  expect misjudged(:deferred, pairs) == []
+  expect statuses(
+    "When will my order arrive? How much is gift wrapping?",
+    "Gift wrapping is £3. I'll phone the courier on Monday.",
+  ) == [:deferred, :answered]
+}
+
+test "a promise to do the very thing that was asked for answers" {
+  pairs = """
+    When will you call me? | I'll call you tomorrow.
+    Can you email me the invoice? | I'll email you the invoice today.
+    Can I have an invoice? | I'll email the invoice today.
+    Can you send the invoice to my accountant? | I'll email the invoice to your accountant today.
+    Can you email the invoice to my accountant? | I'll email your accountant today.
+    Can you send me the knitting pattern? | I'll email the knitting pattern today.
+    Can you email me some photos? | I'll email them today.
+    Could you ring the courier? | I'll ring the courier tomorrow.
+    Could you ring the courier? | Yes, I'll call them today.
+    Please phone the courier about my lamp. | I'll phone the carrier today to see where it is.
+    When will you call the courier? | I'll call the courier tomorrow.
+    """
+  expect misjudged(:answered, pairs) == []
+}
