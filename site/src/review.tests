@@ -158,3 +158,53 @@ test "a promise to do the very thing that was asked for answers" {
     """
   expect misjudged(:answered, pairs) == []
 }
+
+// Each has a "_" for whoever is contacted.
+const contacts: List<Text> = [
+  "ring _", "call _", "phone _", "email _", "e-mail _", "message _", "contact _", "write to _",
+  "speak to _", "reach out to _", "get in touch with _", "get on to _", "get hold of _",
+  "have a word with _", "give _ a call", "drop _ a line", "send _ an email", "send a message to _",
+]
+
+test "however someone else is to be contacted, the date of that answers nothing" {
+  party = each("the courier", "our supplier", "Royal Mail", "your local depot", "them")
+  contact = contacts[each(0..contacts.size)].replace("_", party)
+  reply = each(
+    "I'll {contact} tomorrow.",
+    "We're going to {contact} on Monday about your delivery.",
+    "Let me just {contact} today to see when it will arrive.",
+    "Tomorrow, Sam will {contact} about the delivery.",
+    "I'll dig out the delivery note and {contact} by 5pm.",
+    "Will {contact} today.",
+  )
+  expect statuses("When will my order arrive?", reply) == [:deferred]
+}
+
+test "a contact answers the request for it, and no other" {
+  contact = contacts[each(0..contacts.size)]
+  (asked, other) = (contact.replace("_", "the courier"), contact.replace("_", "the bank"))
+  reply = "I'll {asked} tomorrow."
+  expect statuses("Could you {asked}? When will my order arrive?", reply) == [:answered, :deferred]
+  expect statuses("When will you {asked}?", reply) == [:answered]
+  expect statuses("When will you {other}?", reply) == [:deferred]
+  expect statuses("When can I {asked}?", reply) == [:deferred]
+  expect statuses("Could you {asked} to see if it's lost?", reply) == [:deferred]
+  expect statuses("When will you {asked}?", "I'll {asked} and update you on Friday.") == [:deferred]
+}
+
+test "going to look defers, wherever that is and whatever is looked for" {
+  going = each("go", "pop down to the stockroom", "nip out the back", "walk over to our other shop")
+  looking = each("and check", "to see", "and have a quick look", "and find out", "and look")
+  (email, what) = each(
+    ("Do you have it in green?", "if we have it in green"),
+    ("When will it ship?", "today when it ships"),
+    ("How much is the vase?", "if the vase is £20"),
+  )
+  expect statuses(email, "I'll {going} {looking} {what}.") == [:deferred]
+}
+
+test "checking that's under way defers, with or without a subject" {
+  lead = each("", "Just ", "I'm ", "We'll be ", "No problem, ", "P.S. ")
+  doing = each("Checking with", "Chasing", "Ringing", "Emailing", "Getting in touch with")
+  expect statuses("When will my order arrive?", "{lead}{doing} the courier today.") == [:deferred]
+}
