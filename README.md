@@ -24,9 +24,9 @@ The proofs cover what the page decides about what it has recognized. **Recognizi
 
 | Rule | What's proved | Where |
 |-|-|-|
-| A question about when needs a date or a time span. | A request that's read as a "when" is answered only if a linked clause has a recognized date or span and isn't a promise. That holds for links made by hand too. A date that's linked directly, and told plainly, is enough. | status.stet, review.stet |
+| A question about when needs a date or a time span. | A request that's read as a "when" is answered only if a linked clause has a recognized date or span and isn't a promise to check. That holds for links made by hand too. A date that's linked directly, and told plainly, is enough. | status.stet, review.stet |
 | Questions in quoted older mail are ignored. | No request overlaps a line that's marked as quoted. Every line that starts with `>` is marked, and so is all from a recognized divider down. Cutting the text into lines, and spotting "On … wrote:" and older headers, are only tested. | email.stet, text/quoting.stet |
-| A promise to check is shown as deferred. | A clause with a recognized promise never answers anything, whatever date it has. A request that's linked to one is deferred, unless another clause answers it. | statement.stet, status.stet |
+| A promise to check is shown as deferred. | A clause with a recognized promise never answers a request, whatever date it has, unless it's a promise to contact someone that does what that request asks. Otherwise a request that's linked to it is deferred, unless another clause answers it. Telling whether it does what's asked is only tested. | statement.stet, status.stet, granting.stet |
 | An order number that differs from the customer's is always flagged. | Each code that's recognized as an order number in the reply is flagged if the customer has one and it matches none of theirs. No correction silences that, and the customer's own is never flagged. Flagging a bare number of about the same length is only tested. | warnings.stet, review.stet |
 | Asking for something already supplied gets a warning. | There's a warning for each recognized ask whose detail is among those found, and for no other. | warnings.stet |
 
@@ -35,6 +35,8 @@ It's also proved that every request found gets an entry in the review, and that 
 Where the brief is silent:
 
 - "Soon" isn't a time span, but "a few days" is. A date of dispatch will do for "When will it arrive?", unless it's in the past tense.
+- A promise to contact anyone but the customer, or to go and look, is a promise to check. Whatever follows a verb such as "ring" or "email" is taken for someone else, unless it's "you", goes "to you", or is a listed thing such as an invoice. So "I'll email the pattern" can be deferred wrongly, and a verb that isn't listed is missed.
+- Such a contact does answer a request for that very contact, or for a deed that the promise repeats, as in "I'll ring the warehouse and cancel it". It's still deferred if the customer wants something found out, or if the clerk promises to check or to report back.
 - If a request has both an answer and a promise, it's answered, and the promise is still marked as deferred beside it.
 - A promise that names nothing defers one request, so that it can't hide others. "I'll look into the rest" defers all that are left.
 - The customer's order number is the one in their own lines, or else the one in the older mail. If there's none, nothing is flagged. Capitals, dashes and slashes don't count as a difference.

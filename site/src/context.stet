@@ -1,6 +1,6 @@
 // Finds the request for a statement that names no topic, such as "Yes" or "That's £3". It goes by
 // the statement's neighbours, and by which requests are still unmet.
-import ./english/stance { checking }
+import ./english/stance { is_errand }
 import ./english/topics { Topic }
 import ./need { Need }
 import ./relevance {
@@ -124,7 +124,7 @@ fn aims_of_bare_promise(
   if everything_else.is_in(statement.words) { return unmet }
   named = unmet.filter(i => names_need(statement, requests[i].need))
   near = nearby.filter(i => unmet.has(i))
-  is_new_errand = statement.lead != :same_sentence and checking.is_in(statement.words)
+  is_new_errand = statement.lead != :same_sentence and is_errand(statement.words)
   choices = named + near + (if is_new_errand { unmet + nearby } else { nearby + unmet })
   choices[..min(1, choices.size)]
 }

@@ -20,7 +20,7 @@ pub type Item {
   pub readonly is_set_aside: Bool,
 }
   // No guess and no correction gets round the rule.
-  claim @status == status_of(@request.need, @links)
+  claim @status == status_of(@request, @links)
 
 pub type Review {
   pub readonly items: List<Item>,
@@ -84,7 +84,7 @@ fn items_of(
       links.push(Link { statement, strength })
     }
 
-    status = status_of(request.need, links)
+    status = status_of(request, links)
     is_set_aside = corrections.set_aside.has(keys[i])
     items.push(Item { number: i + 1, key: keys[i], request, links, status, is_set_aside })
   }
@@ -98,7 +98,7 @@ fn touches_on(request: Request, statement: Statement) -> Bool {
 
 // The links that explain the status. Near misses only matter while the request is open.
 pub fn Item.evidence(self) -> List<Link> {
-  @links.filter(link => @status == :open or link.defers() or link.settles(@request.need))
+  @links.filter(link => @status == :open or link.defers(@request) or link.settles(@request))
 }
 
 // Whether the statement counts toward the status, or the clerk has said that it should.
@@ -110,7 +110,7 @@ pub fn Item.is_linked_to(self, statement: Statement) -> Bool {
 }
 
 // What this one link does for the request.
-pub fn Item.effect_of(self, link: Link) -> Status { status_of(@request.need, [link]) }
+pub fn Item.effect_of(self, link: Link) -> Status { status_of(@request, [link]) }
 
 // The requests that the clerk hasn't set aside.
 pub fn Review.checklist(self) -> List<Item> { @items.filter(item => not item.is_set_aside) }

@@ -155,6 +155,9 @@ test "a promise to do the very thing that was asked for answers" {
     Could you ring the courier? | Yes, I'll call them today.
     Please phone the courier about my lamp. | I'll phone the carrier today to see where it is.
     When will you call the courier? | I'll call the courier tomorrow.
+    When will you contact me? | I'll contact you tomorrow.
+    Can you ask the driver to knock? | I'll ask the driver to knock.
+    Please cancel my order. | I'll ring the warehouse and cancel it today.
     """
   expect misjudged(:answered, pairs) == []
 }
@@ -164,6 +167,7 @@ const contacts: List<Text> = [
   "ring _", "call _", "phone _", "email _", "e-mail _", "message _", "contact _", "write to _",
   "speak to _", "reach out to _", "get in touch with _", "get on to _", "get hold of _",
   "have a word with _", "give _ a call", "drop _ a line", "send _ an email", "send a message to _",
+  "tell _", "let _ know",
 ]
 
 test "however someone else is to be contacted, the date of that answers nothing" {
@@ -176,6 +180,7 @@ test "however someone else is to be contacted, the date of that answers nothing"
     "Tomorrow, Sam will {contact} about the delivery.",
     "I'll dig out the delivery note and {contact} by 5pm.",
     "Will {contact} today.",
+    "I'll get someone to {contact} today.",
   )
   expect statuses("When will my order arrive?", reply) == [:deferred]
 }
@@ -200,7 +205,8 @@ test "going to look defers, wherever that is and whatever is looked for" {
     ("When will it ship?", "today when it ships"),
     ("How much is the vase?", "if the vase is £20"),
   )
-  expect statuses(email, "I'll {going} {looking} {what}.") == [:deferred]
+  expect statuses(email, "{each("I'll", "Let me", "Sam will")} {going} {looking} {what}.")
+    == [:deferred]
 }
 
 test "checking that's under way defers, with or without a subject" {

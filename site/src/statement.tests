@@ -25,6 +25,16 @@ test "what only sounds like a promise isn't one" {
     "I checked with the courier",
     "You can check it online",
     "Just to let you know it has shipped",
+    "You'll need to ring the courier",
+    "I can't ring the courier",
+    "I'll call back tomorrow",
+    "As far as I can tell the parcel is lost",
+    "It comes on Friday, so ring the depot if not",
+    "I'll give you a ring",
+    "I'll email the pattern to you",
+    "The driver will ring the bell",
+    "It will go to the depot on Friday",
+    "We'll send the charger and phone case on Friday",
   )
   expect read_as(reply) == ["tells: {reply}"]
 }

@@ -1,6 +1,8 @@
 // The rule for when a request counts as answered. Other files guess which statements go with which
 // request, and the clerk can overrule them, but only this one decides what a link is worth.
-import ./need { Need }
+import ./english/contacts { contacts_in }
+import ./granting { grants }
+import ./request { Request }
 import ./statement { Statement }
 
 // A `passing` link only touches on the request, and a `direct` one is about what it asks.
@@ -14,27 +16,35 @@ pub table Status | label: Str {
   answered       | "Answered"
 }
 
-pub fn Link.settles(self, need: Need) -> Bool {
+pub fn Link.settles(self, request: Request) -> Bool {
+  if @defers(request) { return false }
   match @strength {
     :passing => false
-    :direct => @statement.stance == :tells and @statement.gives(need)
-    :by_hand => not @defers() and (need != :when or @statement.gives(need))
+    :direct => @statement.stance is :tells | :promises and @statement.gives(request.need)
+    :by_hand => request.need != :when or @statement.gives(request.need)
   }
 }
 
-pub fn Link.defers(self) -> Bool { @statement.stance == :promises }
+pub fn Link.defers(self, request: Request) -> Bool {
+  @statement.stance == :promises and not grants(request, @statement)
+}
 
-pub fn status_of(need: Need, links: [Link]) -> Status {
-  // A question about when needs a date or a time span, and not one that's part of a promise.
-  claim if need == :when and result == :answered {
+// Any promise is one, unless it's to do the very thing that this request asks for.
+spec fn is_promise_to_check(request: Request, link: Link) -> Bool {
+  link.statement.stance == :promises and not grants(request, link.statement)
+}
+
+pub fn status_of(request: Request, links: [Link]) -> Status {
+  // A question about when needs a date or a time span, and not one in a promise to check.
+  claim if request.need == :when and result == :answered {
     any link in links {
-      link.statement.time is not none and link.statement.stance != :promises
+      link.statement.time is not none and not is_promise_to_check(request, link)
     }
   }
 
   // A date that's told directly is enough.
   claim every link in links {
-    if need == :when
+    if request.need == :when
         and link.strength == :direct
         and link.statement.stance == :tells
         and link.statement.time is not none {
@@ -42,21 +52,29 @@ pub fn status_of(need: Need, links: [Link]) -> Status {
     }
   }
 
-  // Whatever else is linked, it's never a promise that does the answering.
-  claim (result == :answered)
-    == any link in links { link.settles(need) and link.statement.stance != :promises }
+  // Whatever else is linked, it's never a promise to check that does the answering.
+  claim (result == :answered) == any link in links {
+    link.settles(request) and not is_promise_to_check(request, link)
+  }
 
-  // A request is deferred just when it has a promise and no answer.
+  // A request is deferred just when it has a promise to check and no answer.
   claim (result == :deferred)
-    == (result != :answered and any link in links { link.statement.stance == :promises })
+    == (result != :answered and any link in links { is_promise_to_check(request, link) })
 
-  // A customer who gets only promises or passing mentions is never counted as answered.
+  // A customer who gets only promises to check or passing mentions is never counted as answered.
   claim if every link in links {
-    link.statement.stance == :promises or link.strength == :passing
+    is_promise_to_check(request, link) or link.strength == :passing
   } {
     result != :answered
   }
 
-  if links.any(link => link.settles(need)) { return :answered }
-  if links.any(link => link.defers()) { :deferred } else { :open }
+  // The date of a promise answers nothing, unless the question is when someone will be contacted.
+  claim if request.need == :when and contacts_in(request.words).is_empty() and result == :answered {
+    any link in links {
+      link.statement.time is not none and link.statement.stance != :promises
+    }
+  }
+
+  if links.any(link => link.settles(request)) { return :answered }
+  if links.any(link => link.defers(request)) { :deferred } else { :open }
 }

@@ -1,7 +1,10 @@
+import ./email { Email }
+import ./need { Need }
 import ./statement { statements_of }
 
 fn status(need: Need, reply: Str, strength: Strength) -> Status {
-  status_of(need, statements_of(reply).map(statement => Link { statement, strength }))
+  request = Request { ..Email("When will it come?").requests[0], need }
+  status_of(request, statements_of(reply).map(statement => Link { statement, strength }))
 }
 
 test "a question about when needs a date, however it was linked" {

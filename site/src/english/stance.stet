@@ -1,7 +1,8 @@
 // What a clause of a reply is doing, and where one clause ends and the next begins.
 import ../text/phrases { Match, Phrases }
 import ../text/words { Word }
-import ./asks { auxiliary }
+import ./asks { auxiliary, lead_ins }
+import ./contacts { Contact, contacts_in }
 import ./details { details_asked_for }
 import ./values { amounts_in, times_in }
 
@@ -13,7 +14,7 @@ const intend = "will|shall|must|to|can|could"
 const first = "[just|also|certainly|need|have|go|now|happily|quickly|double] [to|and|-]"
 const look_up = "check|ask|chase|investigate|enquire|inquire|verify|contact|speak|talk"
 
-pub const checking = Phrases([
+const checking = Phrases([
   "{staff} ... {intend} {first} {look_up}",
   "{staff} ... {intend} {first} find|look|see|work|follow out|into|if|whether|what|up|about",
   "{staff} ... {intend} have|take a look",
@@ -28,6 +29,50 @@ pub const checking = Phrases([
   "will|should [get|give|send|email|have] [you] a|the date|quote",
   "i|we will|should know",
 ])
+
+const go = "go|going|pop|popping|nip|head|heading|run|walk|step|dash"
+const look = "and|to check|look|see|find|ask|count|measure|search"
+const have_a_look = "have|take a|another [quick|proper|good|closer] look"
+const away = "to|into|in|down|up|over|out|round|back|through|downstairs|upstairs|next"
+const backstage = "the|our stockroom|storeroom|stock|warehouse|workshop|depot|shelves|back"
+
+const going_to_look = Phrases([
+  "{go} {look}",
+  "{go} look|see",
+  "{go} {away} ... ... {look}",
+  "{go} ... ... {have_a_look}",
+  "visit|try|search {backstage}",
+  "try the|our courier|carrier|supplier",
+  "look in|for|through",
+  have_a_look,
+])
+
+// Only the staff do this to look, since a parcel may well go to the depot.
+const going_backstage = Phrases(["{go} [{away}] to|into {backstage}"])
+
+const looking = Phrases([
+  "checking|asking with|on|if|whether|for|now|today|the|this|that|it|them|our|your|stock",
+  "looking into",
+  "finding out",
+  "waiting to hear",
+])
+
+const adverb =
+  "[just|also|still|now|currently|certainly|definitely|happily|quickly|personally|first|then]"
+
+const mean = "going|need|have|plan|planning|intend|about|try|trying|hope|hoping|happy"
+
+// Each is followed by something that's yet to be done.
+const intentions = Phrases([
+  "will|shall|must|should|can|could|gonna {adverb}",
+  "would|had better",
+  "[will|would|may|might|are] {adverb} [be] {mean} to {adverb}",
+  "let me|us {adverb}",
+])
+
+const planners = Phrases(["{staff}|me|us"])
+const next_steps = Phrases(["and|then {adverb}"])
+const being = Phrases(["am|are|is|be {adverb}"])
 
 const keeping_in_touch = Phrases([
   "will|shall ... let you know",
@@ -63,7 +108,55 @@ const courtesies = Phrases([
 
 const regrets = Phrases(["sorry to say", "sorry [that] we do|can|only"])
 
-pub fn is_promise(words: [Word]) -> Bool { checking.is_in(words) or keeping_in_touch.is_in(words) }
+pub fn is_promise(words: [Word]) -> Bool { is_errand(words) or keeping_in_touch.is_in(words) }
+
+// Whether the shop is to check, to go and look, or to contact someone other than the customer.
+pub fn is_errand(words: [Word]) -> Bool {
+  checking.is_in(words)
+    or goes_to_look(words)
+    or looking.all_in(words).any(found => is_under_way(words, found.from))
+    or contacts_promised(words).any(contact => contact.target == :someone_else)
+}
+
+pub fn contacts_promised(words: [Word]) -> List<Contact> {
+  contacts_in(words).filter(contact => {
+    is_in_hand(words, contact.place.from)
+      or (is_planned(words, contact.place.from) and not contact.could_be_goods)
+  })
+}
+
+fn goes_to_look(words: [Word]) -> Bool {
+  going_to_look.all_in(words).any(it => is_in_hand(words, it.from) or is_planned(words, it.from))
+    or going_backstage.all_in(words).any(it => is_planned(words, it.from))
+}
+
+// Whether anyone but the customer is doing the verb at this position, or is said to be about to.
+fn is_in_hand(words: [Word], verb: Int) -> Bool {
+  is_under_way(words, verb) or intention_before(words, verb)?.to == verb
+}
+
+// "I can't ring them" and "Shall I ring them?" have none, and "You can ring them" is only advice.
+fn intention_before(words: [Word], verb: Int) -> Match? {
+  found = try intentions.all_in(words[..verb]).last()
+  is_advice = words.get(found.from - 1)?.text == "you"
+  if is_advice or words[found.to].text is "not" | "you" | "i" | "we" { none } else { found }
+}
+
+// Whether the staff mean to do the verb at this position, as in "I'll get Sam to ring them".
+fn is_planned(words: [Word], verb: Int) -> Bool {
+  intention = intention_before(words, verb) else return false
+  (intention.from == 0 or planners.is_in(words[max(0, intention.from - 2)..intention.to]))
+    and (verb - intention.to <= 4 or next_steps.ends(words[..verb]))
+    and words[verb - 1].text is not ("please" | "you")
+}
+
+// As in "I'm ringing them", or a clause that begins "Ringing them".
+fn is_under_way(words: [Word], verb: Int) -> Bool {
+  before = words[..verb]
+  word = words[verb].text
+  ((word.ends_with("ing") and word != "ring") or word == "on")
+    and (verb == 0 or being.ends(before) or lead_ins.ends(before))
+}
 
 pub fn stance_of(words: [Word]) -> Stance {
   // Nothing else in a clause, such as a date or a yes, can hide a promise.
@@ -103,6 +196,7 @@ pub fn clauses_in(words: [Word]) -> List<Match> {
 
 fn divides(before: [Word], joint: [Word], after: [Word]) -> Bool {
   if joint.any(word => word.text is ";" | "but" | "although" | "though" | "however") { return true }
+  if goes_to_look(before + joint + after) and not goes_to_look(after) { return false }
   match stance_of(before) {
     // In "I'll check and write on Friday", the date belongs to the promise.
     :promises => false

@@ -39,6 +39,8 @@ pub fn Phrases.is_at(self, words: [Word], at: Int) -> Bool { @end_from(words, at
 
 pub fn Phrases.begins(self, words: [Word]) -> Bool { @is_at(words, 0) }
 
+pub fn Phrases.ends(self, words: [Word]) -> Bool { @all_in(words).last()?.to == words.size }
+
 pub fn Phrases.is_in(self, words: [Word]) -> Bool { @first_in(words) is not none }
 
 pub fn Phrases.first_in(self, words: [Word]) -> Match? {

@@ -2,8 +2,9 @@
 import unicode
 import ./span { Span }
 
-// `text` is in lower case. Both halves of a contraction have the span of the whole.
-pub data Word { text: Text, span: Span }
+// `text` is in lower case, and `capitals` counts those that it was written with. Both halves of a
+// contraction have the span of the whole.
+pub data Word { text: Text, span: Span, capitals: Int = 0 }
 
 const signs = ",;:?#£$€%()&".char_list()
 const dashes = "-‐‑–—".char_list()
@@ -61,7 +62,8 @@ pub fn words_in(text: Str, within: Span) -> List<Word> {
     for char in chars[at..end] { token.push_char(char) }
     span = Span { start, end: start + token.size }
     if is_alphanumeric(chars[at]) {
-      words.append(spell_out(token).map(part => Word { text: part, span }))
+      capitals = token.bytes.count(byte => byte is 'A'..='Z')
+      words.append(spell_out(token).map(part => Word { text: part, span, capitals }))
     } else if dashes.has(chars[at]) {
       words.push(Word { text: "-", span })
     } else if signs.has(chars[at]) {

@@ -22,7 +22,7 @@ pub view RequestCard(item: Item) {
     <p class="need">{explanation(item)}</p>
     for link in item.evidence() key link.statement.span.start {
       <blockquote class="tone-{item.effect_of(link).name}">
-        if link.defers() and item.status != :deferred { <b>"Deferred: "</b> }
+        if link.defers(item.request) and item.status != :deferred { <b>"Deferred: "</b> }
         {link.statement.text}
       </blockquote>
     }
@@ -58,7 +58,7 @@ fn explanation(item: Item) -> Text {
     :open => "Mentioned, but still needs {need.label}"
     :deferred => "You’ll still owe them {need.label}"
     :answered => {
-      answers = item.links.filter(link => link.settles(need))
+      answers = item.links.filter(link => link.settles(item.request))
       if answers.filter_map(link => link.statement.value_for(need)).last() is some(value) {
         return "Has {need.label}: {value}"
       }
