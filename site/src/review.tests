@@ -214,3 +214,19 @@ test "checking that's under way defers, with or without a subject" {
   doing = each("Checking with", "Chasing", "Ringing", "Emailing", "Getting in touch with")
   expect statuses("When will my order arrive?", "{lead}{doing} the courier today.") == [:deferred]
 }
+
+test "a shop's hours and offers in its signature answer nothing" {
+  sign_off = each("Kind regards,", "Thanks,", "Best wishes,")
+  reply = "Hi Jo,\n\n{sign_off}\nSam\nOak Shop\nMon-Fri 9am-5pm\nFree delivery on orders over £50"
+  expect statuses("When will my order arrive? How much is delivery?", reply) == [:open, :open]
+  expect statuses("When will my order arrive?", "Hi Jo,\n{sign_off}\nSam\nMon-Fri 9am-5pm")
+    == [:open]
+}
+
+test "a P.S. answers, and so does what follows an opening thanks" {
+  email = "When will order 48213 arrive?"
+  reply = "Hi Jo,\n\nKind regards,\nSam\nOrder 48231\n\nP.S. It will arrive on Friday."
+  expect statuses(email, reply) == [:answered]
+  expect Review(Email(email), reply, Corrections {}).wrong_numbers.map(it => it.id) == ["48231"]
+  expect statuses(email, "Hi Jo,\n\nThanks!\n\nIt will arrive on Friday.") == [:answered]
+}
