@@ -297,3 +297,29 @@ test "both kinds of warning are counted, and a deferred request isn't a loose en
     "An order number differs from the customer’s. It asks for something they’ve already supplied."
   )
 }
+
+test "a signature is neither marked nor counted, until the clerk links it" {
+  tab = open_tab("/")
+  tab.type(css("#email"), "When will my order arrive? How much is delivery?")
+  tab.type(css("#reply"), """
+    Hi Jo,
+
+    Kind regards,
+    Sam
+    Oak Shop
+    Mon-Fri 9am-5pm
+    Free delivery on orders over £50
+    We'll get back to you within a day
+    """)
+  expect tab.texts(css(".verdict")) == ["Not answered", "Not answered"]
+  expect tab.count(css(".reply mark")) == 0
+  tab.click("Copy reply")
+  expect tab.is_visible("This reply isn’t finished")
+  tab.click("Keep writing")
+
+  tab.click("Link sentences to request 2")
+  tab.click(css("[role=menuitemcheckbox]", text: "We'll get back to you within a day"))
+  expect tab.texts(css(".reply mark.tone-deferred")) == ["We'll get back to you within a day"]
+  tab.click(css("[role=menuitemcheckbox]", text: "Free delivery on orders over £50"))
+  expect tab.texts(css(".verdict")) == ["Not answered", "Answered"]
+}

@@ -12,6 +12,7 @@ pub fn aims_of(requests: [Request], statements: [Statement]) -> List<List<Int>> 
   var aims = List.filled(statements.size, List<Int>())
   var unmet = List.filled_by(requests.size, i => i)
   for at, statement in statements {
+    if statement.is_in_signature { continue }
     aims[at] = aims_by_layout(requests, statement)
     if aims[at].is_empty() { aims[at] = aims_by_topic(requests, statement, unmet) }
     unmet.retain(i => not (aims[at].has(i) and responds(requests[i], statement)))
@@ -19,7 +20,7 @@ pub fn aims_of(requests: [Request], statements: [Statement]) -> List<List<Int>> 
 
   // The rest wait for a second pass, so that they can't take a request that a later sentence names.
   for at, statement in statements {
-    if not aims[at].is_empty() { continue }
+    if statement.is_in_signature or not aims[at].is_empty() { continue }
     aims[at] = aims_by_context(requests, statements, at, aims, unmet)
     unmet.retain(i => not (aims[at].has(i) and responds(requests[i], statement)))
   }

@@ -46,15 +46,14 @@ pub fn reply_marks(review: Review) -> Marks {
   checklist = review.checklist()
   for statement in review.statements {
     // A promise shows as deferred even if there's no telling which request it's for.
-    var mark = Mark {
-      span: statement.span,
-      tone: if statement.stance == :promises { :deferred } else { :open },
-    }
+    is_promise = statement.stance == :promises and not statement.is_in_signature
+    var mark = Mark { span: statement.span, tone: if is_promise { :deferred } else { :open } }
 
     for item in checklist {
       link = item.evidence().first_where(it => it.statement.span == statement.span) else continue
       mark.numbers.push(item.number)
-      if item.effect_of(link) == :answered { mark.tone = :answered }
+      effect = item.effect_of(link)
+      if effect == :answered or mark.tone == :open { mark.tone = tone_of(effect) }
     }
 
     if mark.tone == :deferred or not mark.numbers.is_empty() { passages.push(mark) }

@@ -21,6 +21,10 @@ pub type Item {
 }
   // No guess and no correction gets round the rule.
   claim @status == status_of(@request, @links)
+  // Only the clerk can link the signature.
+  claim every link in @links {
+    link.strength == :by_hand or not link.statement.is_in_signature
+  }
 
 pub type Review {
   pub readonly items: List<Item>,
@@ -33,6 +37,13 @@ pub type Review {
 pub fn Review.new(email: Email, reply: Str, corrections: Corrections) -> Review {
   // Every request in the email is listed, and nothing else is.
   claim result.items.map(item => item.request) == email.requests
+
+  // A request that's shown as answered or deferred never has only the signature to thank for it.
+  claim every item in result.items {
+    item.status == :open or any link in item.links {
+      link.strength == :by_hand or not link.statement.is_in_signature
+    }
+  }
 
   // No correction can silence the flag on an order number.
   claim every code in codes_of(reply) {
@@ -76,6 +87,7 @@ fn items_of(
       strength = match corrections.ruling_on(keys[i], statement_keys[at]) {
         some(true) => Strength.by_hand
         some(false) => continue
+        none if statement.is_in_signature => continue
         none if aims[at].has(i) => Strength.direct
         none if aims[at].is_empty() and touches_on(request, statement) => Strength.passing
         none => continue

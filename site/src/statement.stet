@@ -1,4 +1,5 @@
 // A reply, read as a row of statements. Each is a sentence, or one clause of a longer sentence.
+import ./english/signature { Part, parts_of }
 import ./english/stance { Stance, clauses_in, is_promise, makes_a_point, stance_of }
 import ./english/topics { Topic, topics_of }
 import ./english/values { amounts_in, figures_in, times_in }
@@ -23,6 +24,7 @@ pub type Statement {
   pub readonly wording: Text,
   pub readonly words: List<Word>,
   pub readonly lead: Lead,
+  pub readonly is_in_signature: Bool,
   pub readonly stance: Stance,
   pub readonly topics: List<Topic>,
 
@@ -69,12 +71,15 @@ const instructions = Phrases([
   "use|click|press|hold|turn|bring|print|fill|visit|follow|pack|drop|wash|wipe|go|send|post|log|put|pop|select",
 ])
 
-// Quoted lines make no statements, so the customer's own words can't answer for the clerk.
 pub fn statements_of(reply: Str) -> List<Statement> {
-  lines = lines_of(reply)
+  parts_of(reply, lines_of(reply)).flat_map(part => statements_in(reply, part))
+}
+
+// Quoted lines make no statements, so the customer's own words can't answer for the clerk.
+fn statements_in(reply: Str, part: Part) -> List<Statement> {
   var statements = List<Statement>(), quote = ""
-  for sentence in sentences_of(reply, lines) {
-    if touches_quoted(lines, sentence.span) {
+  for sentence in sentences_of(reply, part.lines) {
+    if touches_quoted(part.lines, sentence.span) {
       quote.add(" {wording(sentence.words)}")
       continue
     }
@@ -83,7 +88,8 @@ pub fn statements_of(reply: Str) -> List<Statement> {
     if sentence.item_number is some(number) { lead = :item(number) }
     if not quote.is_empty() { lead = :quote(replace(edit quote, "")) }
     for clause in clauses_in(sentence.words) {
-      statements.push(Statement(reply, sentence.words[clause.from..clause.to], lead))
+      words = sentence.words[clause.from..clause.to]
+      statements.push(Statement(reply, words, lead, part.is_signature))
       lead = :same_sentence
     }
   }
@@ -91,7 +97,7 @@ pub fn statements_of(reply: Str) -> List<Statement> {
   statements
 }
 
-fn Statement.new(reply: Str, words: [Word], lead: Lead) -> Statement {
+fn Statement.new(reply: Str, words: [Word], lead: Lead, is_in_signature: Bool) -> Statement {
   span = span_of(words)
   (times, amounts, figures) = (times_in(words), amounts_in(words), figures_in(words))
   Statement {
@@ -100,6 +106,7 @@ fn Statement.new(reply: Str, words: [Word], lead: Lead) -> Statement {
     wording: wording(words),
     words,
     lead,
+    is_in_signature,
     stance: stance_of(words),
     topics: topics_of(words),
     value_topics: (times + amounts + figures).flat_map(it => topics_of(words[it.from..it.to])),

@@ -209,8 +209,9 @@ fn divides(before: [Word], joint: [Word], after: [Word]) -> Bool {
 
 // Whether there's more here than the name of something.
 pub fn makes_a_point(words: [Word]) -> Bool {
-  verbs.is_in(words)
-    or (words.size > 2 and subjects.is_in(words))
-    or not times_in(words).is_empty()
-    or not amounts_in(words).is_empty()
+  is_clause(words) or not times_in(words).is_empty() or not amounts_in(words).is_empty()
+}
+
+pub fn is_clause(words: [Word]) -> Bool {
+  verbs.is_in(words) or (words.size > 2 and subjects.is_in(words))
 }

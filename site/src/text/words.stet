@@ -62,7 +62,7 @@ pub fn words_in(text: Str, within: Span) -> List<Word> {
     for char in chars[at..end] { token.push_char(char) }
     span = Span { start, end: start + token.size }
     if is_alphanumeric(chars[at]) {
-      capitals = token.bytes.count(byte => byte is 'A'..='Z')
+      capitals = chars[at..end].count(unicode.is_upper)
       words.append(spell_out(token).map(part => Word { text: part, span, capitals }))
     } else if dashes.has(chars[at]) {
       words.push(Word { text: "-", span })
