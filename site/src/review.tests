@@ -258,3 +258,14 @@ test "signing a reply changes no card, whatever the signature says" {
   gap = if name.ends_with("|") { " " } else { "\n" }
   expect statuses(email, "{body}{name}{gap}{footer}{after}") == statuses(email, body + after)
 }
+
+test "a date that's gone by doesn't say when it will come" {
+  pairs = """
+    When will my order arrive? | It should have arrived on Monday.
+    When will my order arrive? | It was due to arrive yesterday.
+    When will my order arrive? | Your order was placed on 3 January and will arrive soon.
+    When will my order arrive? | Your order of 3 January will arrive shortly.
+    When will my order arrive? | I know you have been waiting 10 days for your order to arrive.
+    """
+  expect misjudged(:open, pairs) == []
+}
