@@ -269,3 +269,39 @@ test "a date that's gone by doesn't say when it will come" {
     """
   expect misjudged(:open, pairs) == []
 }
+
+test "a past date answers no question about what's to come, and hides no date that does" {
+  question = each(
+    "When will my order arrive?",
+    "When will the parcel I ordered arrive?",
+    "I was wondering when it would arrive?",
+    "Can you tell me when the parcel that was sent will arrive?",
+    "What's the delivery date?",
+  )
+  (date, span) = each(("Monday", "10 days"), ("3 January", "two weeks"), ("12/01/2027", "48 hours"))
+  gone = each(
+    "It should have arrived on {date}",
+    "It ought to have come by {date}",
+    "It was due to be delivered on {date}",
+    "We expected it to arrive on {date}",
+    "We said it would arrive in {span}",
+    "You were told to expect delivery on {date}",
+    "The courier tried to deliver on {date}",
+    "I can see it left us on {date}",
+    "On {date}, it was out for delivery",
+    "The original delivery date is {date}",
+    "We will deliver your order of {date}",
+    "We will deliver what you ordered on {date}",
+    "Your {date} order is in transit",
+    "Your order, placed on {date}, is in transit",
+    "It is in transit since {date}",
+    "It has been in transit for {span}",
+    "You've waited {span} for delivery",
+    "Delivery is {span} late",
+    "I know {span} is a long time to wait for delivery",
+  )
+  joint = each(" and will", ", but it will", ". It should now")
+  expect statuses(question, "{gone}.") == [:open]
+  expect statuses(question, "{gone}{joint} arrive soon.") == [:open]
+  expect statuses(question, "{gone}{joint} arrive on Friday.") == [:answered]
+}
