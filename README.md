@@ -20,11 +20,11 @@ Each tab holds one email, which outlasts a reload and goes when the tab is close
 
 ## The rules
 
-The proofs cover what the page decides about what it has recognized. **Recognizing things in English is only tested:** requests and their kinds, dates, amounts, promises, signatures, order numbers, supplied details, and which sentence goes with which request.
+The proofs cover what the page decides about what it has recognized. **Recognizing things in English is only tested:** requests and their kinds, dates, tenses, amounts, promises, signatures, order numbers, supplied details, and which sentence goes with which request.
 
 | Rule | What's proved | Where |
 |-|-|-|
-| A question about when needs a date or a time span. | A request that's read as a "when" is answered only if a linked clause has a recognized date or span and isn't a promise to check. That holds for links made by hand too. A date that's linked directly, and told plainly, is enough. | status.stet, review.stet |
+| A question about when needs a date or a time span. | A request that's read as a "when" is answered only if a linked clause has a recognized date or span and isn't a promise to check. That holds for links made by hand too. A date that's read as past answers only a question that's read as about the past, unless the clerk links it. Otherwise a date that's linked directly or by hand, and told plainly, is enough. | status.stet, review.stet |
 | Questions in quoted older mail are ignored. | No request overlaps a line that's marked as quoted. Every line that starts with `>` is marked, and so is all from a recognized divider down. Cutting the text into lines, and spotting "On … wrote:" and older headers, are only tested. | email.stet, text/quoting.stet |
 | A promise to check is shown as deferred. | A clause with a recognized promise never answers a request, whatever date it has, unless it's a promise to contact someone that does what that request asks. Otherwise a request that's linked to it is deferred, unless another clause answers it. Telling whether it does what's asked is only tested. | statement.stet, status.stet, granting.stet |
 | A signature answers nothing. | No clause that's marked as signature answers or defers a request, unless the clerk links it. Finding the signature is only tested. | review.stet |
@@ -36,6 +36,7 @@ It's also proved that every request found gets an entry in the review, and that 
 Where the brief is silent:
 
 - "Soon" isn't a time span, but "a few days" is. A date of dispatch will do for "When will it arrive?", unless it's in the past tense.
+- A date has gone by if the last verb before it is in the past, or with none, the first verb after it. So has the date of an order, and a time that's "late", "ago" or "since". Today's date plays no part. "Delivery was moved to Friday" therefore needs linking by hand, while "It is due on Monday" counts even if that Monday has passed. A question is about the past only if its own verb is, or it asks for the date of the order.
 - A promise to contact anyone but the customer, or to go and look, is a promise to check. Whatever follows a verb such as "ring" or "email" is taken for someone else, unless it's "you", goes "to you", or is a listed thing such as an invoice. So "I'll email the pattern" can be deferred wrongly, and a verb that isn't listed is missed.
 - Such a contact does answer a request for that very contact, or for a deed that the promise repeats, as in "I'll ring the warehouse and cancel it". It's still deferred if the customer wants something found out, or if the clerk promises to check or to report back.
 - If a request has both an answer and a promise, it's answered, and the promise is still marked as deferred beside it.

@@ -323,3 +323,22 @@ test "a signature is neither marked nor counted, until the clerk links it" {
   tab.click(css("[role=menuitemcheckbox]", text: "Free delivery on orders over £50"))
   expect tab.texts(css(".verdict")) == ["Not answered", "Answered"]
 }
+
+test "the card shows the date that's to come, and a past one only if the clerk links it" {
+  tab = open_tab("/")
+  tab.type(css("#email"), "When will my order arrive?")
+  for reply in [
+    "It should have arrived on Monday, but it will now come on Friday.",
+    "Your order of 3 January will arrive on Friday.",
+    "It will arrive on Friday. It should have arrived on Monday.",
+  ] {
+    tab.type(css("#reply"), reply)
+    expect tab.texts(css(".need")) == ["Has a date or time span: Friday"]
+  }
+
+  tab.type(css("#reply"), "It was delivered on Monday.")
+  expect tab.texts(css(".need")) == ["Mentioned, but still needs a date or time span"]
+  tab.click("Link sentences to request 1")
+  tab.click(css("[role=menuitemcheckbox]"))
+  expect tab.texts(css(".need")) == ["Has a date or time span: Monday"]
+}

@@ -87,7 +87,7 @@ fn aims_of_bare_answer(
 }
 
 fn could_answer(request: Request, statement: Statement) -> Bool {
-  if not statement.gives(request.need)
+  if not statement.gives(request)
       or is_stale(request, statement)
       or names_a_rival(request, statement)
       or opens_with_another_thing(request, statement) {

@@ -29,7 +29,7 @@ pub fn aims_of(requests: [Request], statements: [Statement]) -> List<List<Int>> 
 }
 
 fn responds(request: Request, statement: Statement) -> Bool {
-  statement.stance == :promises or (statement.stance == :tells and statement.gives(request.need))
+  statement.stance == :promises or (statement.stance == :tells and statement.gives(request))
 }
 
 // The best match comes first. Another is kept only if it needs a different kind of answer, or if
@@ -51,7 +51,7 @@ fn aims_by_topic(requests: [Request], statement: Statement, unmet: [Int]) -> Lis
       -weight,
       not names_need(statement, requests[i].need),
       not unmet.has(i),
-      statement.value_for(requests[i].need) is none,
+      statement.value_for(requests[i]) is none,
     )
   })
 
@@ -59,7 +59,7 @@ fn aims_by_topic(requests: [Request], statement: Statement, unmet: [Int]) -> Lis
   for i in ranked {
     shared = shared_topics(requests[i], statement)
     need = requests[i].need
-    is_outright = statement.value_for(need) is not none
+    is_outright = statement.value_for(requests[i]) is not none
       or statement.has_verdict()
       or shared.any(topic => topic is :subject(_) and not is_about_post(topic))
       or requests[i].topics.all(topic => shared.has(topic))

@@ -1,5 +1,6 @@
 // One thing that a customer asks for.
 import ./english/needs { need_of }
+import ./english/tense { asks_about_past }
 import ./english/topics { Topic, colours, topic_at, topics_of }
 import ./need { Need }
 import ./text/phrases { Phrases }
@@ -14,6 +15,7 @@ pub data Request {
   wording: Text,
   words: List<Word>,
   need: Need,
+  is_about_past: Bool,
   topics: List<Topic>,
   // The topics that it's really asking about. In "Is the jacket waterproof?", that's not the
   // jacket.
@@ -39,6 +41,7 @@ pub fn Request.new(email: Str, words: [Word], before: [Word]) -> Request {
     words,
     // "Any idea?" asks when, if it follows "I haven't heard when it's due."
     need: if need == :detail and need_of(subject) == :when { :when } else { need },
+    is_about_past: asks_about_past(if need == :detail { subject } else { words }),
     topics: topics_of(subject),
     focus: focus_of(subject),
   }

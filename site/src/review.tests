@@ -293,6 +293,10 @@ test "a past date answers no question about what's to come, and hides no date th
     "We will deliver your order of {date}",
     "We will deliver what you ordered on {date}",
     "Your {date} order is in transit",
+    "Your order on {date} at 5pm is in transit",
+    "Your order XK7P2Q of {date} is in transit",
+    "After {span}, it is in transit",
+    "We did expect it to arrive on {date}",
     "Your order, placed on {date}, is in transit",
     "It is in transit since {date}",
     "It has been in transit for {span}",

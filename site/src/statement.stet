@@ -1,9 +1,10 @@
 // A reply, read as a row of statements. Each is a sentence, or one clause of a longer sentence.
 import ./english/signature { Part, parts_of }
 import ./english/stance { Stance, clauses_in, is_promise, makes_a_point, stance_of }
+import ./english/tense { still_to_come }
 import ./english/topics { Topic, topics_of }
 import ./english/values { amounts_in, figures_in, times_in }
-import ./need { Need }
+import ./request { Request }
 import ./text/phrases { Match, Phrases }
 import ./text/quoting { lines_of, touches_quoted }
 import ./text/sentences { sentences_of }
@@ -34,7 +35,10 @@ pub type Statement {
   pub readonly time: Text?,
   pub readonly amount: Text?,
   pub readonly figure: Text?,
+  // The last date or span that isn't put in the past.
+  pub readonly coming_time: Text?,
 }
+  claim @coming_time is none or @time is not none
   claim (@stance == :promises) == is_promise(@words)
 
 const verdicts = Phrases([
@@ -88,8 +92,7 @@ fn statements_in(reply: Str, part: Part) -> List<Statement> {
     if sentence.item_number is some(number) { lead = :item(number) }
     if not quote.is_empty() { lead = :quote(replace(edit quote, "")) }
     for clause in clauses_in(sentence.words) {
-      words = sentence.words[clause.from..clause.to]
-      statements.push(Statement(reply, words, lead, part.is_signature))
+      statements.push(Statement(reply, sentence.words, clause, lead, part.is_signature))
       lead = :same_sentence
     }
   }
@@ -97,9 +100,17 @@ fn statements_in(reply: Str, part: Part) -> List<Statement> {
   statements
 }
 
-fn Statement.new(reply: Str, words: [Word], lead: Lead, is_in_signature: Bool) -> Statement {
+fn Statement.new(
+  reply: Str,
+  sentence: [Word],
+  clause: Match,
+  lead: Lead,
+  is_in_signature: Bool,
+) -> Statement {
+  words = sentence[clause.from..clause.to]
   span = span_of(words)
   (times, amounts, figures) = (times_in(words), amounts_in(words), figures_in(words))
+  told_times = times.filter(time => not is_beside_the_point(words[..time.from + 1]))
   Statement {
     span,
     text: span.cut_from(reply).words().list().join(" "),
@@ -110,13 +121,10 @@ fn Statement.new(reply: Str, words: [Word], lead: Lead, is_in_signature: Bool) -
     stance: stance_of(words),
     topics: topics_of(words),
     value_topics: (times + amounts + figures).flat_map(it => topics_of(words[it.from..it.to])),
-    time: last_of(
-      times.filter(time => not is_beside_the_point(words[..time.from + 1])),
-      words,
-      reply,
-    ),
+    time: last_of(told_times, words, reply),
     amount: last_of(amounts, words, reply),
     figure: last_of(figures, words, reply),
+    coming_time: last_of(still_to_come(sentence, clause, told_times), words, reply),
   }
 }
 
@@ -140,9 +148,9 @@ fn is_beside_the_point(lead_up: [Word]) -> Bool {
 pub fn Statement.has_verdict(self) -> Bool { verdicts.is_in(@words) }
 
 // The date, amount or number that it gives, if that's what is needed.
-pub fn Statement.value_for(self, need: Need) -> Text? {
-  match need {
-    :when => @time
+pub fn Statement.value_for(self, request: Request) -> Text? {
+  match request.need {
+    :when => if request.is_about_past { @time } else { @coming_time }
     :amount => @amount
     :figure => @figure
     :yes_or_no | :confirmation | :choice | :place | :reason | :steps | :detail => none
@@ -150,9 +158,9 @@ pub fn Statement.value_for(self, need: Need) -> Text? {
 }
 
 // Whether it has the form of this kind of answer, whatever it's about.
-pub fn Statement.gives(self, need: Need) -> Bool {
-  match need {
-    :when | :amount | :figure => @value_for(need) is not none
+pub fn Statement.gives(self, request: Request) -> Bool {
+  match request.need {
+    :when | :amount | :figure => @value_for(request) is not none
     :yes_or_no => @has_verdict() or makes_a_point(@words)
     :confirmation => @has_verdict() or makes_a_point(@words) or @wording.ends_with("ed")
     :choice | :detail => makes_a_point(@words)

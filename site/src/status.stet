@@ -20,8 +20,18 @@ pub fn Link.settles(self, request: Request) -> Bool {
   if @defers(request) { return false }
   match @strength {
     :passing => false
-    :direct => @statement.stance is :tells | :promises and @statement.gives(request.need)
-    :by_hand => request.need != :when or @statement.gives(request.need)
+    :direct => @statement.stance is :tells | :promises and @statement.gives(request)
+    :by_hand => request.need != :when or @value_for(request) is not none
+  }
+}
+
+// The clerk may answer with a date that the page took for a past one.
+pub fn Link.value_for(self, request: Request) -> Text? {
+  value = @statement.value_for(request)
+  if value is none and request.need == :when and @strength == :by_hand {
+    @statement.time
+  } else {
+    value
   }
 }
 
@@ -42,12 +52,24 @@ pub fn status_of(request: Request, links: [Link]) -> Status {
     }
   }
 
-  // A date that's told directly is enough.
+  // Only the clerk can answer a question about what's to come with a date that's gone by.
+  claim if request.need == :when and not request.is_about_past and result == :answered {
+    any link in links {
+      (link.strength == :by_hand or link.statement.coming_time is not none)
+        and not is_promise_to_check(request, link)
+    }
+  }
+
+  // A date that's told is enough, if it's still to come, or the question is about the past, or the
+  // clerk links it.
   claim every link in links {
     if request.need == :when
-        and link.strength == :direct
+        and link.strength != :passing
         and link.statement.stance == :tells
-        and link.statement.time is not none {
+        and link.statement.time is not none
+        and (link.statement.coming_time is not none
+          or request.is_about_past
+          or link.strength == :by_hand) {
       result == :answered
     }
   }

@@ -2,7 +2,7 @@
 import ../text/phrases { Match, Phrases }
 import ../text/words { Word }
 
-const weekday =
+pub const weekday =
   "monday|tuesday|wednesday|thursday|friday|saturday|sunday|mon|tue|tues|wed|thu|thur|thurs|fri"
 
 const weekdays = "mondays|tuesdays|wednesdays|thursdays|fridays|saturdays|sundays|weekdays|weekends"

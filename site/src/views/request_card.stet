@@ -59,7 +59,7 @@ fn explanation(item: Item) -> Text {
     :deferred => "You’ll still owe them {need.label}"
     :answered => {
       answers = item.links.filter(link => link.settles(item.request))
-      if answers.filter_map(link => link.statement.value_for(need)).last() is some(value) {
+      if answers.filter_map(link => link.value_for(item.request)).last() is some(value) {
         return "Has {need.label}: {value}"
       }
 
