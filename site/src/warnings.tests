@@ -38,3 +38,12 @@ expect needless("Order 48213. Photo attached.", "Please send a photo and your or
 
 expect needless("Order 48213.", "What's your address?").is_empty()
 expect needless("Order 48213.", "> What's your order number?").is_empty()
+
+expect flagged("Where is order XK7P2Q?", "Order XK7P3Q is in Leeds.") == ["XK7P3Q"]
+expect flagged("Where is order XK7P2Q?", "Order xk7p2q is in Leeds.").is_empty()
+expect needless("Where is order XK7P2Q?", "What is your order number?") == ["XK7P2Q"]
+
+const web_order = "My order number is WEB 1042. Where is it?"
+
+expect flagged(web_order, "Order WEB 1024 is in Leeds.") == ["WEB 1024"]
+expect flagged(web_order, "Order WEB-1042 is in Leeds. Order 1042 is in Leeds.").is_empty()
