@@ -47,3 +47,47 @@ const web_order = "My order number is WEB 1042. Where is it?"
 
 expect flagged(web_order, "Order WEB 1024 is in Leeds.") == ["WEB 1024"]
 expect flagged(web_order, "Order WEB-1042 is in Leeds. Order 1042 is in Leeds.").is_empty()
+
+type Digit = Int where 0 <= it <= 9
+
+test "an order number of any shape is supplied, and flagged just if it differs" (
+  a: Digit,
+  b: Digit,
+) {
+  shape = each("XK7P_Q", "_QZ4KD", "ABCDE_", "AB1_", "4821_G", "WEB 104_", "SO 201_", "STORE 7K_PQ")
+  (theirs, ours) = (shape.replace("_", "{a}"), shape.replace("_", "{b}"))
+  email = each(
+    "Where is order {theirs}?",
+    "My order number is {theirs}.",
+    "Subject: Order #{theirs}",
+    "My order ({theirs}) is late.",
+  )
+  expect needless(email, "What is your order number?") == [theirs]
+  expect flagged(email, "Order {theirs.lower_ascii()} is here.").is_empty()
+  for reply in [
+    "Order {ours} is here.",
+    "Your order no. is {ours}",
+    "Orders {theirs} and {ours} are here.",
+    "I found {ours}.",
+    "Kind regards,\nSam\nRef: {ours}",
+  ] {
+    expect flagged(email, reply) == if a == b { [] } else { [ours] }
+  }
+}
+
+test "a prefix's space is no difference, nor is leaving it off, but another prefix is" (n: u8) {
+  number = 1000 + Int(n)
+  email =
+    each("It's order WEB {number}.", "MY ORDER NUMBER IS WEB {number}", "Where is WEB {number}?")
+  for prefix in ["WEB ", "web ", "Web ", "WEB-", "WEB", "WEB #", "", "ID ", "NO "] {
+    expect flagged(email, "Order {prefix}{number} is here.").is_empty()
+    expect flagged(email, "Order {prefix}{number + 1} is here.").size == 1
+  }
+
+  expect flagged(email, "FYI {number} is here. YOUR ORDER IS {number}. WE HAVE {number}.")
+    .is_empty()
+  expect flagged(email, "Order APP {number} is here.") == ["APP {number}"]
+  for prefix in ["WEB-", "WEB", ""] {
+    expect flagged("It's order {prefix}{number}.", "Order WEB {number} is here.").is_empty()
+  }
+}
