@@ -28,7 +28,7 @@ The proofs cover what the page decides about what it has recognized. **Recognizi
 | Questions in quoted older mail are ignored. | No request overlaps a line that's marked as quoted. Every line that starts with `>` is marked, and so is all from a recognized divider down. Cutting the text into lines, and spotting "On … wrote:" and older headers, are only tested. | email.stet, text/quoting.stet |
 | A promise to check is shown as deferred. | A clause with a recognized promise never answers a request, whatever date it has, unless it's a promise to contact someone that does what that request asks. Otherwise a request that's linked to it is deferred, unless another clause answers it. Telling whether it does what's asked is only tested. | statement.stet, status.stet, granting.stet |
 | A signature answers nothing. | No clause that's marked as signature answers or defers a request, unless the clerk links it. Finding the signature is only tested. | review.stet |
-| An order number that differs from the customer's is always flagged. | Each code that's recognized as an order number in the reply is flagged if the customer has one and it matches none of theirs. No correction silences that, and the customer's own is never flagged. Flagging a bare number of about the same length is only tested. | warnings.stet, review.stet |
+| An order number that differs from the customer's is always flagged. | Each code that's recognized as an order number in the reply is flagged if the customer has one and it matches none of theirs. No correction silences that, and the customer's own is never flagged. Flagging a bare code that's like theirs is only tested, and so is finding a prefix. | warnings.stet, review.stet, english/codes.stet |
 | Asking for something already supplied gets a warning. | There's a warning for each recognized ask whose detail is among those found, and for no other. | warnings.stet |
 
 It's also proved that every request found gets an entry in the review, and that a reply counts as ready just when it has no warning and every request is answered, deferred or set aside. All that the page draws, its buttons and its saving are only tested.
@@ -44,6 +44,7 @@ Where the brief is silent:
 - A signature runs from the sign-off to the end. A sign-off is a closing such as "Kind regards", a `--` line, a bare "Thanks", or failing those a name on its own line. A thanks doesn't count if it opens the reply, shares its line or comes before another sign-off, so long as more of the reply follows it and not a name. So a lone "Thanks!" or a heading such as "Blue Mug" hides what's below it until a closing is written, and a footer with no sign-off or name above it is missed.
 - After the sign-off, a P.S. and what's written under a quoted line are part of the reply, to the end of the paragraph or a line that isn't a sentence. Link anything further by hand.
 - The customer's order number is the one in their own lines, or else the one in the older mail. If there's none, nothing is flagged. Capitals, dashes and slashes don't count as a difference.
+- An order number may mix letters and digits, or have a prefix of up to five capitals and then a space. That space is no difference, and nor is leaving such a prefix off, on either side. A prefix that's joined on, as in AB-1234, can't be left off. If nothing in the email is called an order, a code such as "ISO 9001" may be taken for one.
 - Other details count as supplied only if they're in the customer's own lines, since older mail may have the shop's address.
 
 ## The code

@@ -342,3 +342,14 @@ test "the card shows the date that's to come, and a past one only if the clerk l
   tab.click(css("[role=menuitemcheckbox]"))
   expect tab.texts(css(".need")) == ["Has a date or time span: Monday"]
 }
+
+test "one press mends an order number along with its prefix" {
+  tab = open_tab("/")
+  tab.type(css("#email"), "My order number is WEB 1042. Where is it?")
+  wrong = each("WEB 1024", "web 1024", "1024")
+  tab.type(css("#reply"), "Order {wrong} is in Leeds.")
+  expect tab.texts(css(".slip p")) == ["You wrote order {wrong}, but theirs is WEB 1042."]
+  tab.click("Use WEB 1042")
+  expect tab.value(css("#reply")) == "Order WEB 1042 is in Leeds."
+  expect tab.count(css(".slip")) == 0
+}

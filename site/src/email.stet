@@ -34,8 +34,12 @@ pub fn Email.new(text: Str, added: [Text] = []) -> Email {
   own = sentences.filter(sentence => not touches_quoted(lines, sentence.span))
   found = requests_in(text, sentences, added)
   requests = found.filter(request => not touches_quoted(lines, request.span))
-  order_numbers = order_numbers_in(own, sentences)
-  details = order_numbers.map(code => Mention { detail: :order_number, span: code.span })
+  given = order_numbers_in(own, sentences)
+
+  // If they write both "WEB 1042" and "1042", it's the first that a reply has to agree with.
+  order_numbers =
+    given.filter(code => not given.any(full => full.short_id == code.id and full.id != code.id))
+  details = given.map(code => Mention { detail: :order_number, span: code.span })
     + own.flat_map(sentence => details_given(sentence.words))
   Email {
     lines,
@@ -91,5 +95,6 @@ fn order_numbers_in(own: [Sentence], all: [Sentence]) -> List<Code> {
   own_codes = own.flat_map(sentence => codes_in(sentence.words))
   if own_codes.any(code => code.is_named) { return own_codes.filter(code => code.is_named) }
   quoted = all.flat_map(sentence => codes_in(sentence.words)).filter(code => code.is_named)
-  if quoted.is_empty() { own_codes.filter(code => code.id.size >= 5) } else { quoted }
+  if not quoted.is_empty() { return quoted }
+  own_codes.filter(code => code.id.size >= 5 and (code.digit_count() >= 4 or code.is_jumbled()))
 }

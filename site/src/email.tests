@@ -54,3 +54,5 @@ expect numbers("Any news?\n> Thanks for order 48213.") == ["48213"]
 expect numbers("Subject: Order 48213\n\nAny news?") == ["48213"]
 expect numbers("My lamp (48213) is late. Ring 07700 900123.") == ["48213"]
 expect Email("To: shop@example.com\n\nHello\n> Ring us on 01130 496000").details.is_empty()
+expect numbers("My lamp (XK7P2Q) is late.") == ["xk7p2q"]
+expect numbers("Does the LUMO 3000 take USB3? Is it made in RAL 9010?").is_empty()

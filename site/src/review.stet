@@ -46,13 +46,13 @@ pub fn Review.new(email: Email, reply: Str, corrections: Corrections) -> Review 
   }
 
   // No correction can silence the flag on an order number.
-  claim every code in codes_of(reply) {
+  claim every code in codes_of(email, reply) {
     if code.is_named and differs_from_customers(email, code) { result.wrong_numbers.has(code) }
   }
 
   // The customer's own number is never flagged.
   claim every code in result.wrong_numbers {
-    every theirs in email.order_numbers { code.id != theirs.id }
+    every theirs in email.order_numbers { not code.is_same_as(theirs) }
   }
 
   // Each ask for a supplied detail is warned of, and no other.
@@ -65,7 +65,7 @@ pub fn Review.new(email: Email, reply: Str, corrections: Corrections) -> Review 
     items: items_of(email.requests, statements, statement_keys, corrections),
     statements,
     statement_keys,
-    wrong_numbers: wrong_order_numbers(email, codes_of(reply)),
+    wrong_numbers: wrong_order_numbers(email, codes_of(email, reply)),
     needless_asks: needless_asks(email.details, asks_of(reply)),
   }
 }

@@ -111,7 +111,7 @@ test "the clerk can link and unlink, but can't answer when without a date" {
 const pieces = (
   "when|will|it|arrive|how much|can you|please|order|#|48213|£|4.50|and|but|the|not|yes"
     + "|I'll check|Friday|tell me|your|address|é|🎁|\u{a0}|?|.|,|:|-|\n|\n\n|\n> |\n2.|\nOn 3 May|wrote:"
-    + "|Thanks|Regards|Sam|P.S.|\n--\n|\n- "
+    + "|Thanks|Regards|Sam|P.S.|\n--\n|\n- |WEB|XK7P2Q|12G|was|should have|ordered"
 ).split_text("|").map(it => Text(it))
 
 fn jumble(picks: [u8]) -> Text {

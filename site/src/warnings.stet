@@ -9,8 +9,9 @@ import ./text/sentences { sentences_of }
 pub data NeedlessAsk { asked: Mention, given: Mention }
 
 // Every code in the reply. Its quoted lines count too, since the customer will see them.
-pub fn codes_of(reply: Str) -> List<Code> {
-  sentences_of(reply, lines_of(reply)).flat_map(sentence => codes_in(sentence.words))
+pub fn codes_of(email: Email, reply: Str) -> List<Code> {
+  sentences_of(reply, lines_of(reply))
+    .flat_map(sentence => codes_in(sentence.words, theirs: email.order_numbers))
 }
 
 pub fn wrong_order_numbers(email: Email, codes: [Code]) -> List<Code> {
@@ -21,29 +22,39 @@ pub fn wrong_order_numbers(email: Email, codes: [Code]) -> List<Code> {
 
   // The customer's own number never is.
   claim every code in result {
-    every theirs in email.order_numbers { code.id != theirs.id }
+    every theirs in email.order_numbers { not code.is_same_as(theirs) }
   }
 
   if email.order_numbers.is_empty() { return [] }
   codes.filter(
-    code => email.order_numbers.all(theirs => theirs.id != code.id)
+    code => email.order_numbers.all(theirs => not code.is_same_as(theirs))
       and (code.is_named or resembles_order_number(email, code))
   )
 }
 
 pub spec fn differs_from_customers(email: Email, code: Code) -> Bool {
-  email.order_numbers.size > 0 and every theirs in email.order_numbers { theirs.id != code.id }
+  email.order_numbers.size > 0
+    and every theirs in email.order_numbers { not code.is_same_as(theirs) }
 }
 
-// A bare code of about the right length is taken for a slip, unless the customer wrote it too.
+// A bare code that's like theirs is taken for a slip, unless the customer wrote it too.
 fn resembles_order_number(email: Email, code: Code) -> Bool {
-  email.order_numbers.any(theirs => (digit_count(theirs) - digit_count(code)).abs() <= 1)
+  email.order_numbers.any(theirs => is_like(code, theirs))
     and not email.sentences.any(
-      sentence => codes_in(sentence.words).any(other => other.id == code.id)
+      sentence => codes_in(sentence.words).any(other => other.is_same_as(code))
     )
 }
 
-fn digit_count(code: Code) -> Int { code.id.bytes.count(byte => byte.is_digit()) }
+// It has about as many digits, or is the same sort of jumble, or is only two characters out.
+fn is_like(code: Code, theirs: Code) -> Bool {
+  if code.digit_count() >= 4 and (code.digit_count() - theirs.digit_count()).abs() <= 1 {
+    return true
+  }
+
+  shared = code.id.common_prefix(theirs.id).size + code.id.common_suffix(theirs.id).size
+  (code.id.size - theirs.id.size).abs() <= 1
+    and ((code.is_jumbled() and theirs.is_jumbled()) or shared >= code.id.size - 2)
+}
 
 pub fn asks_of(reply: Str) -> List<Mention> {
   lines = lines_of(reply)

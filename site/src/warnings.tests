@@ -1,5 +1,6 @@
 fn flagged(email: Str, reply: Str) -> List<Text> {
-  wrong_order_numbers(Email(email), codes_of(reply)).map(code => code.span.cut_from(reply))
+  wrong_order_numbers(Email(email), codes_of(Email(email), reply))
+    .map(code => code.span.cut_from(reply))
 }
 
 fn needless(email: Str, reply: Str) -> List<Text> {
@@ -42,6 +43,12 @@ expect needless("Order 48213.", "> What's your order number?").is_empty()
 expect flagged("Where is order XK7P2Q?", "Order XK7P3Q is in Leeds.") == ["XK7P3Q"]
 expect flagged("Where is order XK7P2Q?", "Order xk7p2q is in Leeds.").is_empty()
 expect needless("Where is order XK7P2Q?", "What is your order number?") == ["XK7P2Q"]
+expect flagged("Order 48213", "Order 48213 and USB3 cable").is_empty()
+expect flagged("Order XK7P2Q", "The IP67 lamp is 30x40cm.").is_empty()
+expect flagged("Order 1042-AB", "Order 1042AB, order 1042-ab, order 1042-AC") == ["1042-AC"]
+expect flagged("Order 123M", "Order 123m, order 123G") == ["123G"]
+expect flagged("My order is WEB 42", "Order WEB 24") == ["WEB 24"]
+expect flagged("Order WEB 1042. Where is order 1042?", "Order APP 1042") == ["APP 1042"]
 
 const web_order = "My order number is WEB 1042. Where is it?"
 

@@ -1,17 +1,46 @@
 // Finds order numbers, and other codes that could be one.
 import ../text/phrases { Phrases }
 import ../text/span { Span }
-import ../text/words { Word }
+import ../text/words { Word, span_of, word_set }
 import ./details { details_given, lead_up }
+import ./topics { topic_at }
 import ./values { amounts_in, is_inside, measures_in, times_in }
 
 pub data Code {
   // Its letters and digits, so that "#AB-1234" and "ab1234" are the same.
   id: Text,
+  // The same without a prefix that stands apart, so "1042" for "WEB 1042".
+  short_id: Text,
   span: Span,
   // Whether the sentence calls it an order number.
   is_named: Bool,
 }
+
+pub fn Code.is_same_as(self, other: Code) -> Bool {
+  claim if @id == other.id { result }
+
+  // With no prefix to leave off, any other difference counts.
+  claim if @id == @short_id and other.id == other.short_id { result == (@id == other.id) }
+
+  // One number is the same as itself without its prefix, but not as itself with another.
+  claim if @short_id == other.short_id and @id != other.id {
+    result == (@id == @short_id or other.id == other.short_id)
+  }
+
+  @id == other.id or @id == other.short_id or @short_id == other.id
+}
+
+pub fn Code.digit_count(self) -> Int { @id.bytes.count(byte => byte.is_digit()) }
+
+// Whether its letters and digits take turns, as in "XK7P2Q" but not in "USB3".
+pub fn Code.is_jumbled(self) -> Bool {
+  is_mixed(@id)
+    and (@id.split_in(digit_bytes) + @id.split_in(letter_bytes)).count(run => not run.is_empty())
+      >= 4
+}
+
+const digit_bytes = ascii_set("0123456789-/")
+const letter_bytes = ascii_set_where(byte => byte is 'a'..='z')
 
 const sure_cues =
   Phrases(["order|orders number|numbers|no|nr|id|ref|reference|# [is|was|are] [:|-] [#]"])
@@ -30,44 +59,130 @@ const other_labels = Phrases([
   "tracking|return|returns|case|ticket|invoice|model|item|product|part|serial|sku|voucher|code [number|no|ref|reference] [is] [:] [#]",
 ])
 
-pub fn codes_in(words: [Word]) -> List<Code> {
+const not_prefixes = word_set("order no nr num id ref is was and or re ok ps nb fyi gbp usd eur")
+const before_goods = word_set("the a an my your our this in")
+const units = word_set("x am pm st nd rd th mm cm m in ft g kg ml l w v gb tb pcs pk")
+
+// `theirs` are the customer's numbers, whose letters are known even without capitals.
+pub fn codes_in(words: [Word], theirs: [Code] = []) -> List<Code> {
   if words.all(word => word.digit_count() == 0) { return [] }
   values = times_in(words) + amounts_in(words) + measures_in(words)
   details = details_given(words)
   var codes = List<Code>()
   for at, word in words {
     digits = word.digit_count()
-    is_explained = is_inside(values, at)
+    if digits == 0 { continue }
+    from = prefix_before(words, at, theirs) else at
+    last = suffix_after(words, at, theirs) else at
+    prefix = if from < at { words[from].text } else { "" }
+
+    // "4821g" is a weight, but "4821G" needn't be.
+    is_explained = (is_inside(values, at) and not (digits >= 4 and word.capitals == 1))
       or details.any(detail => detail.span.overlaps(word.span))
+      or follows(other_labels, words, from)
       or follows(other_labels, words, at)
       or word.text.has('.')
-    is_named = (digits > 0 and follows(sure_cues, words, at))
-      or (digits >= (if is_explained { 4 } else { 2 }) and is_labelled(words, at))
-      or (digits >= 3 and not is_explained and is_cued(words, at, codes))
-    if is_named or (digits >= 4 and not is_explained and not is_year_or_quantity(word)) {
-      codes.push(Code {
-        id: word.text.replace("-", "").replace("/", ""),
-        span: word.span,
-        is_named,
-      })
+    is_named = follows(sure_cues, words, from)
+      or (suits_label(word, is_explained) and (is_labelled(words, from) or is_labelled(words, at)))
+      or (not is_explained and is_cued(words, from, at, codes))
+    could_be_one = (digits >= 4 and not is_year_or_quantity(word))
+      or is_long_mix(word)
+      or is_known_prefix(prefix, theirs)
+    if is_named or (could_be_one and not is_explained) {
+      short_id =
+        words[at..last + 1].map(part => part.text).join("").replace("-", "").replace("/", "")
+      span = span_of(words[from..last + 1])
+      codes.push(Code { id: prefix + short_id, short_id, span, is_named })
     }
   }
 
   codes
 }
 
-// Whether it's plain digits straight after "order" or "#".
+// Whether there are letters among its digits, and not as in "30x40cm" or "9am-5pm".
+fn is_mixed(code: Str) -> Bool {
+  code.bytes.all(byte => digit_bytes.has(byte) or letter_bytes.has(byte))
+    and (letter_bytes.has(code[0])
+      or code.split_in(digit_bytes).any(run => not run.is_empty() and not units.has(run)))
+}
+
+fn is_long_mix(word: Word) -> Bool { word.text.size >= 4 and is_mixed(word.text) }
+
+// The position of the letters that end "4821G" or "1042-AB", which are a word of their own.
+fn suffix_after(words: [Word], number: Int, theirs: [Code]) -> Int? {
+  next = try words.get(number + 1)
+  if next.span == words[number].span { return number + 1 }
+  word = try words.get(number + 2)
+  is_joined = next.text == "-"
+    and next.span == Span { start: words[number].span.end, end: word.span.start }
+  is_known = theirs.any(code => code.id.split_in(digit_bytes).last() == word.text)
+  if is_joined and (is_short_in_capitals(word) or is_known) { number + 2 } else { none }
+}
+
+// The position of "WEB" in "WEB 1042" or "WEB #1042".
+fn prefix_before(words: [Word], number: Int, theirs: [Code]) -> Int? {
+  sign = try words.get(number - 1)
+  is_joined = sign.text is "#" | "-" and sign.span.end == words[number].span.start
+  at = number - (if is_joined { 2 } else { 1 })
+  word = try words.get(at)
+  if is_known_prefix(word.text, theirs) { return at }
+  if not is_short_in_capitals(word) or not_prefixes.has(word.text) { return none }
+
+  // Capitals say little in "WE HAVE 1042", or in "the LUMO 3000".
+  is_common = topic_at(words, at).0 is none
+  previous = words.get(at - 1)
+  is_shouted = previous is some(it) and is_in_capitals(it) and it.text.size > 1
+  is_prefix = if follows(sure_cues, words, at) or follows(cues, words, at) {
+    not (is_shouted and is_common)
+  } else {
+    not (is_shouted or is_common or before_goods.has(previous?.text else ""))
+  }
+
+  if is_prefix { at } else { none }
+}
+
+fn is_in_capitals(word: Word) -> Bool {
+  word.capitals == word.text.size and word.digit_count() == 0
+}
+
+fn is_short_in_capitals(word: Word) -> Bool { word.text.size <= 5 and is_in_capitals(word) }
+
+// The customer may have written it apart, or joined to the digits.
+fn is_known_prefix(word: Str, theirs: [Code]) -> Bool {
+  not word.is_empty() and theirs.any(code => {
+    code.id == "{word}{code.short_id}" or code.id.split_in(digit_bytes)[0] == word
+  })
+}
+
+fn suits_label(word: Word, is_explained: Bool) -> Bool {
+  digits = word.digit_count()
+  if digits < word.text.size {
+    return word.text.size >= 3 and is_mixed(word.text) and not is_explained
+  }
+
+  digits >= (if is_explained and word.capitals != 1 { 4 } else { 2 })
+}
+
+// Whether it's straight after "order" or "#".
 fn is_labelled(words: [Word], at: Int) -> Bool {
-  words[at].digit_count() == words[at].text.size
-    and words.get(at - 1)?.text is some("order" | "#")
+  words.get(at - 1)?.text is some("order" | "#")
     and not follows(ordering, words, at)
     and not follows(other_labels, words, at)
 }
 
-fn is_cued(words: [Word], at: Int, earlier: [Code]) -> Bool {
-  if follows(cues, words, at) { return not follows(ordering, words, at) }
+// The code begins at `from`, and has its digits at `at`.
+fn is_cued(words: [Word], from: Int, at: Int, earlier: [Code]) -> Bool {
+  has_enough_digits =
+    words[at].digit_count() >= (if from < at and words[from].text.size > 2 { 2 } else { 3 })
+  if not has_enough_digits and not is_long_mix(words[at]) { return false }
+  if follows(cues, words, from) { return not follows(ordering, words, from) }
   previous = earlier.last() else return false
-  previous.is_named and list_joints.is_at(words, at - 1) and words[at - 2].span == previous.span
+
+  // "Order 48213 and USB3 cable" isn't a list of orders.
+  previous.is_named
+    and (has_enough_digits or is_mixed(previous.id))
+    and list_joints.is_at(words, from - 1)
+    and words[from - 2].span.end == previous.span.end
 }
 
 // Whether one of the phrases ends just before this word.

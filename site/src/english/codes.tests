@@ -21,6 +21,12 @@ test "other numbers aren't codes" {
     "The tracking number is 123456789",
     "Your returns reference is 77123",
     "Your order, 12/01/2027",
+    "Your order is A4 size",
+    "Collect your order, 9am-5pm",
+    "Your order is 64GB",
+    "Your order is GBP 1250",
+    "Use voucher code SAVE10",
+    "OAK SHOP, EST 1998",
   )
   expect found(text) == ""
 }
