@@ -26,7 +26,7 @@ pub fn grants(request: Request, statement: Statement) -> Bool {
   // A promise that contacts nobody, such as "I'll check", is never taken for an answer.
   claim if contacts_promised(statement.words).is_empty() { not result }
 
-  promised = contacts_promised(statement.words).first() else return false
+  promised = statement.contact else return false
   rest = statement.words[promised.place.to..]
   if is_promise(statement.words[..promised.place.from]) or reporting_back.is_in(statement.words) {
     return false

@@ -43,14 +43,14 @@ pub fn reply_marks(review: Review) -> Marks {
   var passages = List<Mark>()
   accents = review.wrong_numbers.map(code => Mark { span: code.span, tone: :wrong })
     + review.needless_asks.map(it => Mark { span: it.asked.span, tone: :wrong })
-  checklist = review.checklist()
+  checklist = review.checklist().map(item => (item, item.evidence()))
   for statement in review.statements {
     // A promise shows as deferred even if there's no telling which request it's for.
     is_promise = statement.stance == :promises and not statement.is_in_signature
     var mark = Mark { span: statement.span, tone: if is_promise { :deferred } else { :open } }
 
-    for item in checklist {
-      link = item.evidence().first_where(it => it.statement.span == statement.span) else continue
+    for (item, evidence) in checklist {
+      link = evidence.first_where(it => it.statement.span == statement.span) else continue
       mark.numbers.push(item.number)
       effect = item.effect_of(link)
       if effect == :answered or mark.tone == :open { mark.tone = tone_of(effect) }

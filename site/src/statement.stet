@@ -1,6 +1,9 @@
 // A reply, read as a row of statements. Each is a sentence, or one clause of a longer sentence.
+import ./english/contacts { Contact }
 import ./english/signature { Part, parts_of }
-import ./english/stance { Stance, clauses_in, is_promise, makes_a_point, stance_of }
+import ./english/stance {
+  Stance, clauses_in, contacts_promised, is_promise, makes_a_point, stance_of,
+}
 import ./english/tense { still_to_come }
 import ./english/topics { Topic, topics_of }
 import ./english/values { amounts_in, figures_in, times_in }
@@ -27,6 +30,8 @@ pub type Statement {
   pub readonly lead: Lead,
   pub readonly is_in_signature: Bool,
   pub readonly stance: Stance,
+  // Whom it promises to contact, if anyone.
+  pub readonly contact: Contact?,
   pub readonly topics: List<Topic>,
 
   // The topics that are only part of a date or an amount, such as "Friday".
@@ -40,6 +45,7 @@ pub type Statement {
 }
   claim @coming_time is none or @time is not none
   claim (@stance == :promises) == is_promise(@words)
+  claim @contact is none or not contacts_promised(@words).is_empty()
 
 const verdicts = Phrases([
   "yes|yep|no|nope|certainly|absolutely|definitely|unfortunately|sadly|afraid|done",
@@ -110,6 +116,7 @@ fn Statement.new(
   words = sentence[clause.from..clause.to]
   span = span_of(words)
   (times, amounts, figures) = (times_in(words), amounts_in(words), figures_in(words))
+  stance = stance_of(words)
   told_times = times.filter(time => not is_beside_the_point(words[..time.from + 1]))
   Statement {
     span,
@@ -118,7 +125,8 @@ fn Statement.new(
     words,
     lead,
     is_in_signature,
-    stance: stance_of(words),
+    stance,
+    contact: if stance == :promises { contacts_promised(words).first() } else { none },
     topics: topics_of(words),
     value_topics: (times + amounts + figures).flat_map(it => topics_of(words[it.from..it.to])),
     time: last_of(told_times, words, reply),

@@ -3,20 +3,36 @@
 //     will|shall   one of these words
 //     [just|also]  one of these words, or nothing
 //     N            a number, which may be one of a step's choices
-//     ...          up to four words of any kind
+//     ...          up to four words of any kind, though not at the start
 import ./words { Word }
 
 const longest_gap = 4
 
 type Step = one_of(List<Text>) | maybe(List<Text>) | gap
 
-pub type Phrases { patterns: List<List<Step>> }
+// Most words begin no phrase, so each pattern is filed under the words that can begin it.
+pub type Phrases { patterns: List<List<Step>>, by_first_word: Map<Text, List<Int>> }
 
 // Where a phrase was found. These count words, and `to` is the first one after it.
 pub data Match { from: Int, to: Int }
 
 pub fn Phrases.new(patterns: [Text]) -> Phrases {
-  Phrases { patterns: patterns.map(pattern => pattern.words().list().map(parse_step)) }
+  parsed = patterns.map(pattern => pattern.words().list().map(parse_step))
+  var by_first_word = Map<Text, List<Int>>()
+  for i, steps in parsed {
+    for word in first_words(steps) { by_first_word.get_or_insert(word, []).push(i) }
+  }
+
+  Phrases { patterns: parsed, by_first_word }
+}
+
+fn first_words(steps: [Step]) -> List<Text> {
+  match steps {
+    [] => []
+    [:one_of(choices), ..] => choices
+    [:maybe(choices), ..] => choices + first_words(steps[1..])
+    [:gap, ..] => panic("a pattern can't begin with a gap")
+  }
 }
 
 fn parse_step(step: Str) -> Step {
@@ -27,9 +43,12 @@ fn parse_step(step: Str) -> Step {
 
 // Where the longest phrase that starts at this word ends.
 pub fn Phrases.end_from(self, words: [Word], from: Int) -> Int? {
+  word = try words.get(from)
   var longest = from
-  for steps in @patterns {
-    if match_steps(steps, 0, words, from) is some(end) { longest = max(longest, end) }
+  for i in try @by_first_word.get(
+    if word.text[0].is_digit() and word.is_number() { "N" } else { word.text[..] }
+  ) {
+    if match_steps(@patterns[i], 0, words, from) is some(end) { longest = max(longest, end) }
   }
 
   if longest > from { longest } else { none }

@@ -13,3 +13,13 @@ expect found(["will ... check"], "It will come to you soon, so check").is_empty(
 expect found(["next", "next week"], "next week") == ["next week"]
 expect found(["[very]"], "nothing here").is_empty()
 expect Phrases(["also|,", "by the way"]).skip(words_of("Also, by the way, when?"), 0) == 6
+
+test "filing patterns by their first words loses no match" (picks: List<u8>) {
+  phrases = Phrases(["[a] [b|N] c", "a ... d", "N|d [a]", "[b] [c]"])
+  vocabulary = ["a", "b", "c", "d", "N", "12", "3x", "-"]
+  words = words_of(picks.map(pick => Text(vocabulary[Int(pick) % vocabulary.size])).join(" "))
+  for from in 0..words.size {
+    ends = phrases.patterns.filter_map(steps => match_steps(steps, 0, words, from))
+    expect phrases.end_from(words, from) == ends.filter(end => end > from).max()
+  }
+}
