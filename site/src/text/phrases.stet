@@ -44,10 +44,9 @@ fn parse_step(step: Str) -> Step {
 // Where the longest phrase that starts at this word ends.
 pub fn Phrases.end_from(self, words: [Word], from: Int) -> Int? {
   word = try words.get(from)
+  first_word = if word.is_number() { "N" } else { word.text[..] }
   var longest = from
-  for i in try @by_first_word.get(
-    if word.text[0].is_digit() and word.is_number() { "N" } else { word.text[..] }
-  ) {
+  for i in try @by_first_word.get(first_word) {
     if match_steps(@patterns[i], 0, words, from) is some(end) { longest = max(longest, end) }
   }
 

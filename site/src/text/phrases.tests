@@ -23,3 +23,6 @@ test "filing patterns by their first words loses no match" (picks: List<u8>) {
     expect phrases.end_from(words, from) == ends.filter(end => end > from).max()
   }
 }
+
+// A stray "n't" is spelled out as an empty word and "not".
+expect Phrases(["not"]).is_in(words_of("do n't"))

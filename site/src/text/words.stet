@@ -32,7 +32,7 @@ pub fn word_set(list: Str) -> Set<Text> {
 }
 
 pub fn Word.is_number(self) -> Bool {
-  @digit_count() > 0 and @text.bytes.all(byte => number_bytes.has(byte))
+  @text.bytes.all(byte => number_bytes.has(byte)) and @digit_count() > 0
 }
 
 pub fn Word.digit_count(self) -> Int { @text.bytes.count(byte => byte.is_digit()) }
