@@ -16,7 +16,7 @@ It's written in Stet, whose pages are experimental, and it has only been tried i
 
 The page reads English by word lists and patterns, so it will sometimes miss a request, miss an answer or link the wrong sentence. It can't tell whether an answer is true. To overrule it, use a card's buttons to link or unlink sentences, to quote the request and answer underneath, or to set it aside. **Add a missed request** makes a card of any other sentence of the customer's. A link made by hand lapses if its sentence is reworded.
 
-Each tab holds one email, which outlasts a reload and goes when the tab is closed. The whole reply is read again at each key. That took under 20 ms with 8 requests and 250 words, and about 120 ms with 40 requests and 1,200 words.
+Each tab holds one email, which outlasts a reload and goes when the tab is closed. The whole reply is read again at each key. That took under 20 ms with 8 requests and 250 words, and about 140 ms with 40 requests and 1,200 words.
 
 ## The rules
 
@@ -33,11 +33,11 @@ The proofs cover what the page decides about what it has recognized. **Recognizi
 
 It's also proved that every request found gets an entry in the review, and that a reply counts as ready just when it has no warning and every request is answered, deferred or set aside. All that the page draws, its buttons and its saving are only tested.
 
-Where the brief is silent:
+Where the brief is silent, or wording can't settle it:
 
 - "Soon" isn't a time span, but "a few days" is. A date of dispatch will do for "When will it arrive?", unless it's in the past tense.
 - A date has gone by if the last verb before it is in the past, or with none, the first verb after it. So has the date of an order, and a time that's "late", "ago" or "since". Today's date plays no part. "Delivery was moved to Friday" therefore needs linking by hand, while "It is due on Monday" counts even if that Monday has passed. A question is about the past only if its own verb is, or it asks for the date of the order.
-- A promise to contact anyone but the customer, or to go and look, is a promise to check. Whatever follows a verb such as "ring" or "email" is taken for someone else, unless it's "you", goes "to you", or is a listed thing such as an invoice. So "I'll email the pattern" can be deferred wrongly, and a verb that isn't listed is missed.
+- A promise to contact anyone but the customer, or to go and look, is a promise to check. Whatever follows a verb such as "ring" or "email" is taken for someone else, unless it's "you", goes "to you", or is a listed thing such as an invoice. So "I'll email the pattern" can be deferred wrongly, and a verb that isn't listed is missed. A promise to contact the customer isn't one, so "I'll call you tomorrow about your delivery" can still pass for a delivery date.
 - Such a contact does answer a request for that very contact, or for a deed that the promise repeats, as in "I'll ring the warehouse and cancel it". It's still deferred if the customer wants something found out, or if the clerk promises to check or to report back.
 - If a request has both an answer and a promise, it's answered, and the promise is still marked as deferred beside it.
 - A promise that names nothing defers one request, so that it can't hide others. "I'll look into the rest" defers all that are left.

@@ -181,6 +181,7 @@ test "however someone else is to be contacted, the date of that answers nothing"
     "Tomorrow, Sam will {contact} about the delivery.",
     "I'll dig out the delivery note and {contact} by 5pm.",
     "Will {contact} today.",
+    "I'll {contact} over the next 2 days.",
     "I'll get someone to {contact} today.",
   )
   expect statuses("When will my order arrive?", reply) == [:deferred]

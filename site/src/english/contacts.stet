@@ -48,6 +48,7 @@ const pronouns = word_set("you me us them him her it")
 const determiners = Phrases(["the|a|an|our|your|my|their|some|this|that|these|those"])
 const auxiliaries = Phrases([auxiliary])
 const to_customer = Phrases(["over|across", "[through] to you|your|me|us"])
+const over_a_period = Phrases(["over the"])
 const to_another = Phrases(["[over|across|through] to the|our|my|their"])
 
 const name_ends = Phrases([
@@ -90,7 +91,9 @@ fn contact_at(words: [Word], from: Int) -> Contact? {
     return none
   } else if to_another.end_from(words, to) is some(next) and name_end(words, next) is some(end) {
     (name, target, to) = (words[end - 1], target_of(words[end - 1]), end)
-  } else if can_carry(verb) and to_customer.is_at(words, to) {
+  } else if can_carry(verb)
+      and to_customer.is_at(words, to)
+      and not over_a_period.is_at(words, to) {
     target = :thing
   }
 

@@ -13,7 +13,14 @@ import ./values { amounts_in, times_in }
 pub data Part { lines: List<Line>, is_signature: Bool }
 
 // A sentence, or as much of it as is on one line.
-data Piece { start: Int, text: Text, words: List<Word>, line: Line, follows_gap: Bool }
+data Piece {
+  start: Int,
+  text: Text,
+  words: List<Word>,
+  is_quoted: Bool,
+  is_whole_line: Bool,
+  follows_gap: Bool,
+}
 
 const sign_offs = Phrases([
   "[many] [thanks] [and|&|with] [very] [kind|kindest|best|warm|warmest] regards|rgds",
@@ -49,7 +56,7 @@ pub fn parts_of(reply: Str, lines: [Line]) -> List<Part> {
   ) else 0
   var parts = List<Part>(), start = 0, is_signed = false, in_signature = false
   for at, piece in pieces {
-    is_signature = if piece.line.is_quoted or postscripts.begins(piece.words) {
+    is_signature = if piece.is_quoted or postscripts.begins(piece.words) {
       false
     } else {
       in_signature
@@ -78,15 +85,18 @@ fn part(reply: Str, lines: [Line], within: Span, is_signature: Bool) -> Part {
 fn pieces_of(reply: Str, lines: [Line]) -> List<Piece> {
   var pieces = List<Piece>()
   for at, line in lines {
-    var follows_gap = at > 0 and lines[at - 1].text.is_empty()
-    if line.text == signature_rule {
-      pieces.push(Piece { start: line.span.start, text: line.text, words: [], line, follows_gap })
-    }
-
-    for sentence in sentences_of(reply, [line]) {
-      (start, text) = (sentence.span.start, sentence.span.cut_from(reply))
-      pieces.push(Piece { start, text, words: sentence.words, line, follows_gap })
-      follows_gap = false
+    var found = sentences_of(reply, [line]).map(sentence => (sentence.span, sentence.words))
+    if line.text == signature_rule { found.push((line.span, [])) }
+    for i, (span, words) in found {
+      text = unicode.trim(reply[span.start..span.end])
+      pieces.push(Piece {
+        start: span.start,
+        text,
+        words,
+        is_quoted: line.is_quoted,
+        is_whole_line: text == line.text,
+        follows_gap: i == 0 and at > 0 and lines[at - 1].text.is_empty(),
+      })
     }
   }
 
@@ -95,9 +105,9 @@ fn pieces_of(reply: Str, lines: [Line]) -> List<Piece> {
 
 // A P.S. or a quoted question's answer ends with its paragraph, or at a line that isn't a sentence.
 fn resumes_signature(piece: Piece, above: Piece) -> Bool {
-  if above.line.is_quoted or postscripts.ends(above.words) { return false }
+  if above.is_quoted or postscripts.ends(above.words) { return false }
   piece.follows_gap
-    or (is_alone(piece)
+    or (piece.is_whole_line
       and is_finished(above)
       and not is_finished(piece)
       and not is_clause(piece.words))
@@ -108,9 +118,9 @@ fn begins_signature(pieces: [Piece], at: Int, last_sign_off: Int) -> Bool {
   if is_sign_off(piece) { return true }
   is_signed_later = at < last_sign_off
   if not is_thanks(piece) { return not is_signed_later and is_bare_name(pieces, at) }
-  is_opening = pieces[..at].all(is_greeting) or pieces[at - 1].line.is_quoted
+  is_opening = pieces[..at].all(is_greeting) or pieces[at - 1].is_quoted
   next = pieces.get(at + 1) else return true
-  not ((is_opening or is_signed_later or not is_alone(piece)) and carries_on(piece, next))
+  not ((is_opening or is_signed_later or not piece.is_whole_line) and carries_on(piece, next))
 }
 
 fn is_greeting(piece: Piece) -> Bool {
@@ -118,14 +128,14 @@ fn is_greeting(piece: Piece) -> Bool {
 }
 
 fn is_sign_off(piece: Piece) -> Bool {
-  if piece.line.is_quoted { return false }
+  if piece.is_quoted { return false }
   end = sign_offs.end_from(piece.words, 0) else return piece.text == signature_rule
   end == piece.words.size or piece.words[end].is_sign() or is_name(piece.words[end..])
 }
 
 // A name may follow it, as in "Thanks, Sam", but not a sentence, as in "Thanks Jo, it's here".
 fn is_thanks(piece: Piece) -> Bool {
-  if piece.line.is_quoted { return false }
+  if piece.is_quoted { return false }
   end = thanks.end_from(piece.words, 0) else return false
   rest = piece.words[end..].filter(word => not word.is_sign())
   rest.is_empty()
@@ -136,11 +146,11 @@ fn is_thanks(piece: Piece) -> Bool {
 // A name on its own line, unless it's part of a list or an address, or answers a quoted question.
 fn is_bare_name(pieces: [Piece], at: Int) -> Bool {
   piece = pieces[at]
-  if not is_alone(piece) or is_punctuated(piece) or not is_name(piece.words) { return false }
+  if not piece.is_whole_line or is_punctuated(piece) or not is_name(piece.words) { return false }
 
   // At the very top, one name alone is the customer's.
   above = pieces.get(at - 1) else return pieces.get(1) is some(next) and is_name(next.words)
-  if above.line.is_quoted or above.text.ends_with(":") { return false }
+  if above.is_quoted or above.text.ends_with(":") { return false }
   piece.follows_gap
     or is_finished(above)
     or not (is_name(above.words) or above.words.any(word => word.digit_count() > 0))
@@ -150,12 +160,10 @@ fn is_bare_name(pieces: [Piece], at: Int) -> Bool {
 // "Thanks, Sam" nothing does.
 fn carries_on(piece: Piece, next: Piece) -> Bool {
   if is_name(next.words) { return false }
-  is_sentence = is_finished(next) or next.line.is_quoted
+  is_sentence = is_finished(next) or next.is_quoted
   if piece.text.has(',') { return is_punctuated(piece) and is_sentence }
   is_sentence or not is_name(words_of(next.text.split_in(ascii_set("|,"))[0]))
 }
-
-fn is_alone(piece: Piece) -> Bool { piece.text == piece.line.text }
 
 fn is_punctuated(piece: Piece) -> Bool {
   is_finished(piece) or piece.text.ends_with(",") or piece.text.ends_with(":")
@@ -167,6 +175,7 @@ fn is_finished(piece: Piece) -> Bool { stops.has(piece.text[piece.text.size - 1]
 fn is_name(words: [Word]) -> Bool {
   main = words.filter(word => not word.is_sign() and not small_words.has(word.text))
   1 <= main.size <= 6
+    and not greetings.begins(main)
     and main.all(word => word.capitals > 0 and word.digit_count() == 0)
     and (topic_at(main, 0).0 is some(:word(_)) or main[0].text is "will" | "may" | "hope")
     and times_in(main).is_empty()

@@ -27,6 +27,7 @@ test "what only looks like a sign-off begins no signature" {
   reply = each(
     "",
     "Jo/It ships today.",
+    "Re: your lamp//Dear Jo//It ships today.",
     "Thanks!/By Friday",
     "Hi Jo,//Thanks!//Friday.",
     "Hi Jo,//Thanks,//It ships today.",
