@@ -310,3 +310,43 @@ test "a past date answers no question about what's to come, and hides no date th
   expect statuses(question, "{gone}{joint} arrive soon.") == [:open]
   expect statuses(question, "{gone}{joint} arrive on Friday.") == [:answered]
 }
+
+test "a promise to tell the customer later defers" {
+  pairs = """
+    When will my order arrive? | I'll email you tomorrow with a delivery date.
+    When will my order arrive? | I'll call you tomorrow about your delivery.
+    When will my order arrive? | I'll ring you on Monday to arrange delivery.
+    When will my order arrive? | The courier will contact you tomorrow to arrange delivery.
+    When will my order arrive? | You'll get an email tomorrow with your delivery date.
+    When will my order arrive? | We will have a delivery date for you on Monday.
+    When will I get my refund? | I'll email you tomorrow about your refund.
+    Do you have it in green? | I'll email you once I know if we have it in green.
+    Do you have it in green? | I'll text you if we have it in green.
+    """
+  expect misjudged(:deferred, pairs) == []
+  expect statuses(
+    "When will my order arrive? How much is gift wrapping?",
+    "Gift wrapping is £3. I'll text you today with the delivery date.",
+  ) == [:deferred, :answered]
+  expect statuses(
+    "When will my order arrive? Can you call me?",
+    "I'll call you tomorrow about your delivery.",
+  ) == [:deferred, :answered]
+}
+
+test "the contact or the thing that was asked for answers, and so does what's beside a promise" {
+  pairs = """
+    When will you call me? | I'll call you tomorrow about your delivery.
+    When will I hear about my refund? | I'll email you tomorrow about your refund.
+    When will I get the invoice? | I'll email you the invoice today.
+    Can you text me when it's back in stock? | I'll text you when it's back in stock.
+    When will my order arrive? | It will arrive on Friday, and I'll text you on Thursday to confirm.
+    When will my order arrive? | I'll post it to you on Monday.
+    Do you have it in green? | Yes, we have it in green, and I'll email you a photo.
+    """
+  expect misjudged(:answered, pairs) == []
+  expect statuses(
+    "Can you email me the invoice? When will my order arrive?",
+    "I'll email you the invoice today.",
+  ) == [:answered, :open]
+}
