@@ -350,3 +350,35 @@ test "the contact or the thing that was asked for answers, and so does what's be
     "I'll email you the invoice today.",
   ) == [:answered, :open]
 }
+
+// Ways to say that the customer will hear from the shop, besides those in `contacts`.
+const ways_to_hear: List<Text> = [
+  "I'll get in touch", "I'll call back", "We'll email", "I'll give you a ring", "I can phone you",
+  "I'll be calling you", "I've asked Sam to call you", "The courier will text you",
+  "We'll send a confirmation email", "You'll get an email", "You should receive a text",
+  "You'll hear from us", "You will be contacted", "Please expect a call", "We'll have more news",
+  "I should have the details",
+]
+
+fn promises_to_tell() -> List<Text> {
+  contacts.map(contact => "I'll {contact.replace("_", "you")}") + ways_to_hear
+}
+
+test "however the customer is to hear, that defers what it's about, and nothing else" {
+  promise = promises_to_tell()[each(0..contacts.size + ways_to_hear.size)]
+  day = each("tomorrow", "early next week", "within 2 days")
+  (about, expected) = each(
+    ("about your delivery", [Status.deferred, :open, :open]),
+    ("regarding your refund", [Status.open, :deferred, :open]),
+    ("once I know if we have it in green", [Status.open, :open, :deferred]),
+  )
+  email = "When will my order arrive? When will I get my refund? Do you have it in green?"
+  expect statuses(email, "{promise} {day} {about}.") == expected
+}
+
+test "however the customer is to hear, that answers when they will" {
+  promise = promises_to_tell()[each(0..contacts.size + ways_to_hear.size)]
+  question = each("When will I hear about my refund?", "When will you contact me?")
+  expect statuses("When will I get my refund? {question}", "{promise} tomorrow about your refund.")
+    == [:deferred, :answered]
+}
