@@ -37,8 +37,10 @@ Where the brief is silent, or wording can't settle it:
 
 - "Soon" isn't a time span, but "a few days" is. A date of dispatch will do for "When will it arrive?", unless it's in the past tense.
 - A date has gone by if the last verb before it is in the past, or with none, the first verb after it. So has the date of an order, and a time that's "late", "ago" or "since". Today's date plays no part. "Delivery was moved to Friday" therefore needs linking by hand, while "It is due on Monday" counts even if that Monday has passed. A question is about the past only if its own verb is, or it asks for the date of the order.
-- A promise to contact anyone but the customer, or to go and look, is a promise to check. Whatever follows a verb such as "ring" or "email" is taken for someone else, unless it's "you", goes "to you", or is a listed thing such as an invoice. So "I'll email the pattern" can be deferred wrongly, and a verb that isn't listed is missed. A promise to contact the customer isn't one, so "I'll call you tomorrow about your delivery" can still pass for a delivery date.
+- A promise to contact anyone but the customer, or to go and look, is a promise to check. Whatever follows a verb such as "ring" or "email" is taken for someone else, unless it's "you", goes "to you", or is a listed thing such as an invoice. So "I'll email the pattern" can be deferred wrongly, and a verb that isn't listed is missed.
 - Such a contact does answer a request for that very contact, or for a deed that the promise repeats, as in "I'll ring the warehouse and cancel it". It's still deferred if the customer wants something found out, or if the clerk promises to check or to report back.
+- A promise that the customer will hear later is a promise to check too, as in "I'll call you", "You'll get an email" and "We'll have a date for you". It defers the request that it's about, and none that's about another subject. A way of saying it that isn't listed is missed.
+- It answers a request for that contact, by the same means if one was named, and a question about when they'll hear. A request for the news itself, such as "Can you email me the delivery date?" or "Let me know when it's in", is read as a question about when, so it's deferred.
 - If a request has both an answer and a promise, it's answered, and the promise is still marked as deferred beside it.
 - A promise that names nothing defers one request, so that it can't hide others. "I'll look into the rest" defers all that are left.
 - A signature runs from the sign-off to the end. A sign-off is a closing such as "Kind regards", a `--` line, a bare "Thanks", or failing those a name on its own line. A thanks doesn't count if it opens the reply, shares its line or comes before another sign-off, so long as more of the reply follows it and not a name. So a lone "Thanks!" or a heading such as "Blue Mug" hides what's below it until a closing is written, and a footer with no sign-off or name above it is missed.

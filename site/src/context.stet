@@ -4,7 +4,8 @@ import ./english/stance { is_errand }
 import ./english/topics { Topic }
 import ./need { Need }
 import ./relevance {
-  foreign_topics, is_about_post, is_stale, is_to_the_point, names_a_rival, opens_with_another_thing,
+  foreign_topics, is_about_post, is_other_news, is_stale, is_to_the_point, names_a_rival,
+  opens_with_another_thing,
 }
 import ./request { Request, positions }
 import ./statement { Statement }
@@ -126,7 +127,11 @@ fn aims_of_bare_promise(
   near = nearby.filter(i => unmet.has(i))
   is_new_errand = statement.lead != :same_sentence and is_errand(statement.words)
   choices = named + near + (if is_new_errand { unmet + nearby } else { nearby + unmet })
-  choices[..min(1, choices.size)]
+  if choices.first_where(i => not is_other_news(requests[i], statement)) is some(i) {
+    [i]
+  } else {
+    []
+  }
 }
 
 pub fn names_need(statement: Statement, need: Need) -> Bool {

@@ -1,8 +1,9 @@
 // Tells a promise to check from a promise to do the very thing that the customer asked for.
 // "I'll ring the courier" defers "When will it arrive?", but answers "Can you ring the courier?"
 import ./english/contacts { contacts_in }
+import ./english/notices { Notice }
 import ./english/stance { contacts_promised, is_promise }
-import ./english/topics { topic_at, topics_of }
+import ./english/topics { Topic, topic_at, topics_of }
 import ./relevance { is_about_post }
 import ./request { Request }
 import ./statement { Statement }
@@ -24,8 +25,9 @@ const purposes = Phrases(["and|to"])
 
 pub fn grants(request: Request, statement: Statement) -> Bool {
   // A promise that contacts nobody, such as "I'll check", is never taken for an answer.
-  claim if contacts_promised(statement.words).is_empty() { not result }
+  claim if contacts_promised(statement.words).is_empty() and statement.notice is none { not result }
 
+  if statement.notice is some(notice) { return is_notice_asked_for(request, statement, notice) }
   promised = statement.contact else return false
   rest = statement.words[promised.place.to..]
   if is_promise(statement.words[..promised.place.from]) or reporting_back.is_in(statement.words) {
@@ -57,4 +59,83 @@ fn does_the_favour(request: Request, rest: [Word]) -> Bool {
   topic_at(request.words, favour.to).0 is not none
     and purposes.all_in(rest).any(purpose => rest.get(purpose.to)?.text == deed.text)
     and request.focus.all(topic => is_about_post(topic) or topics_of(rest).has(topic))
+}
+
+// As "I'll call you tomorrow" is by "Can you call me?" and "When will I hear?"
+fn is_notice_asked_for(request: Request, statement: Statement, notice: Notice) -> Bool {
+  if is_promise(statement.words) and not statement.gives(request) { return false }
+  if notice.thing is some(thing) and request.topics.has(thing) { return true }
+  request.notices.any(asked => {
+    is_the_question(request, asked)
+      and (asked.means == :any_means or asked.means == notice.means)
+      and has_what_was_wanted(request, asked, statement, notice)
+  })
+}
+
+const asking_when = Phrases(["when", "how long|soon|quickly", "what time|day|date"])
+const other_questions = Phrases(["and|or|so|if"])
+
+// Whether the customer wants the contact itself. "Can you tell me the date?" wants the date.
+fn is_the_question(request: Request, asked: Notice) -> Bool {
+  lead_up = request.words[..asked.place.from]
+  is_by_customer = doers.is_in(lead_up) and not is_for_the_shop(lead_up)
+  if is_by_customer != (asked.manner == :hear) and asked.news is none { return false }
+  match request.need {
+    :when => asking_when.all_in(lead_up).last() is some(opener)
+      and not other_questions.is_in(lead_up[opener.to..])
+    :yes_or_no | :confirmation | :detail => asked.manner == :reach
+      or asked.news == "quote"
+      or (asked.manner == :hear
+        and asked.news is none
+        and request.words[asked.place.from].text != "know")
+    else => false
+  }
+}
+
+const couriers = Phrases(["courier|carrier|driver"])
+
+// Whether it's from the right person, about the right matter, and with whatever was asked for.
+fn has_what_was_wanted(
+  request: Request,
+  asked: Notice,
+  statement: Statement,
+  notice: Notice,
+) -> Bool {
+  words = statement.words
+  if couriers.is_in(request.words[..asked.place.from])
+      and not couriers.is_in(words)
+      and words[0].text is "i" | "we" {
+    return false
+  }
+
+  matters = matters_in(words[notice.place.to..])
+  if asked.thing is some(thing) {
+    return topics_of(words[..(abouts.first_in(words)?.from else words.size)]).has(thing)
+      or (asked.means != :any_means and notice.news is none and matters.is_empty())
+  }
+
+  is_same_news = if request.need == :when {
+    asked.need is none or notice.need is none or asked.need == notice.need
+  } else {
+    asked.news is none or asked.news == notice.news
+  }
+
+  is_same_news and not differ(matters_in(request.words[asked.place.to..]), matters)
+}
+
+const abouts = Phrases(["about|regarding"])
+
+// What a contact is said to be about.
+fn matters_in(words: [Word]) -> List<Topic> {
+  named = topics_of(words[(abouts.first_in(words)?.to else words.size)..])
+  named + topics_of(words).filter(topic => topic is :subject(_))
+}
+
+// A call about the delivery may be one about the lamp, but it isn't one about the refund.
+fn differ(asked: [Topic], told: [Topic]) -> Bool {
+  is_vague = asked.is_empty() or told.is_empty()
+  not is_vague and not told.any(topic => {
+    asked.has(topic)
+      or (is_about_post(topic) and asked.all(it => it is :word(_) or is_about_post(it)))
+  })
 }

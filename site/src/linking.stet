@@ -3,7 +3,11 @@
 // out.
 import ./context { aims_by_context, names_need }
 import ./english/topics { Topic }
-import ./relevance { foreign_topics, is_about_post, is_to_the_point, shared_topics }
+import ./granting { grants }
+import ./relevance {
+  awaits_post, foreign_topics, is_about_post, is_other_news, is_to_the_point, names_the_post,
+  shared_topics,
+}
 import ./request { Request, positions }
 import ./statement { Statement }
 
@@ -14,7 +18,14 @@ pub fn aims_of(requests: [Request], statements: [Statement]) -> List<List<Int>> 
   for at, statement in statements {
     if statement.is_in_signature { continue }
     aims[at] = aims_by_layout(requests, statement)
-    if aims[at].is_empty() { aims[at] = aims_by_topic(requests, statement, unmet) }
+    if aims[at].is_empty() {
+      aims[at] = if statement.stance == :promises and statement.notice is not none {
+        aims_of_notice(requests, statement, unmet)
+      } else {
+        aims_by_topic(requests, statement, unmet)
+      }
+    }
+
     unmet.retain(i => not (aims[at].has(i) and responds(requests[i], statement)))
   }
 
@@ -32,19 +43,40 @@ fn responds(request: Request, statement: Statement) -> Bool {
   statement.stance == :promises or (statement.stance == :tells and statement.gives(request))
 }
 
+// A promise that the customer will hear is for what it's about, and for any request for it.
+fn aims_of_notice(requests: [Request], statement: Statement, unmet: [Int]) -> List<Int> {
+  granted = positions(requests, request => grants(request, statement))
+  about = aims_by_topic(requests, statement, unmet, passed_over: granted)
+
+  // It may share no word with its request, as "with a date" and "When will I get my lamp?" don't.
+  means_post = names_the_post(statement) and not about.any(i => awaits_post(requests[i]))
+  implied = unmet.filter(i => {
+    not (granted.has(i) or about.has(i) or is_other_news(requests[i], statement))
+      and ((about.is_empty() and statement.notice?.need == requests[i].need)
+        or (means_post and awaits_post(requests[i])))
+  })
+
+  granted + about + implied[..min(1, implied.size)]
+}
+
 // The best match comes first. Another is kept only if it needs a different kind of answer, or if
 // the statement has a word that's for it alone.
-fn aims_by_topic(requests: [Request], statement: Statement, unmet: [Int]) -> List<Int> {
+fn aims_by_topic(
+  requests: [Request],
+  statement: Statement,
+  unmet: [Int],
+  passed_over: [Int] = [],
+) -> List<Int> {
   is_promise = statement.stance == :promises
   candidates = positions(requests, request => {
     if is_promise {
-      not shared_topics(request, statement).is_empty()
+      not shared_topics(request, statement).is_empty() and not is_other_news(request, statement)
     } else {
       is_to_the_point(request, statement) and responds(request, statement)
     }
   })
 
-  ranked = candidates.sorted_by(i => {
+  ranked = candidates.filter(i => not passed_over.has(i)).sorted_by(i => {
     weight =
       shared_topics(requests[i], statement).sum(topic => if is_about_post(topic) { 1 } else { 2 })
     (

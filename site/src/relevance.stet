@@ -86,3 +86,47 @@ pub fn opens_with_another_thing(request: Request, statement: Statement) -> Bool 
     none => request.topics.has(:subject(:refund))
   }
 }
+
+const the_post = Phrases(["delivery|courier|carrier|shipping|postage|parcel|package", "your order"])
+
+// Whether it means the parcel's journey, which "it arrives" and "it was sent" may not.
+pub fn names_the_post(statement: Statement) -> Bool {
+  the_post.is_in(statement.words) and statement.topics.any(is_about_post)
+}
+
+// "When will I get my lamp?" is about the post without saying so, and "When will my refund arrive?"
+// isn't.
+pub fn awaits_post(request: Request) -> Bool {
+  if request.topics.any(is_about_post) { return not request.topics.has(:subject(:refund)) }
+  request.need is :when | :place
+    and request.topics.all(topic => topic is :word(_) | :subject(:replacement))
+}
+
+// Whether the customer is promised word of something other than what this request asks.
+pub fn is_other_news(request: Request, statement: Statement) -> Bool {
+  notice = statement.notice else return false
+  if request.need is :when | :amount | :figure
+      and notice.need is some(need)
+      and need != request.need {
+    return true
+  }
+
+  if request.topics.is_empty()
+      or request.need is :reason | :steps
+      or shared_topics(request, statement).any(topic => not is_about_post(topic)) {
+    return false
+  }
+
+  // Any question about the goods may turn on their being in stock, and that on a delivery.
+  is_about_goods = request.topics.all(topic => topic is :word(_))
+  if names_the_post(statement) {
+    return not awaits_post(request) and not request.topics.has(:subject(:stock))
+  }
+
+  statement.topics.any(topic => {
+    topic is :subject(subject)
+      and not is_about_post(topic)
+      and not (subject == :stock and is_about_goods)
+      and notice.thing != topic
+  })
+}

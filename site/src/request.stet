@@ -1,5 +1,6 @@
 // One thing that a customer asks for.
 import ./english/needs { need_of }
+import ./english/notices { Notice, notices_in }
 import ./english/tense { asks_about_past }
 import ./english/topics { Topic, colours, topic_at, topics_of }
 import ./need { Need }
@@ -20,6 +21,8 @@ pub data Request {
   // The topics that it's really asking about. In "Is the jacket waterproof?", that's not the
   // jacket.
   focus: List<Topic>,
+  // Where it speaks of hearing from the shop, as in "Can you call me?"
+  notices: List<Notice>,
 }
 
 const determiners = Phrases(["the|my|our|your|these|those"])
@@ -44,6 +47,7 @@ pub fn Request.new(email: Str, words: [Word], before: [Word]) -> Request {
     is_about_past: asks_about_past(if need == :detail { subject } else { words }),
     topics: topics_of(subject),
     focus: focus_of(subject),
+    notices: notices_in(words),
   }
 }
 

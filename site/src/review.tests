@@ -354,7 +354,7 @@ test "the contact or the thing that was asked for answers, and so does what's be
 // Ways to say that the customer will hear from the shop, besides those in `contacts`.
 const ways_to_hear: List<Text> = [
   "I'll get in touch", "I'll call back", "We'll email", "I'll give you a ring", "I can phone you",
-  "I'll be calling you", "I've asked Sam to call you", "The courier will text you",
+  "I'll be calling you", "Sam is due to call you", "The courier will text you",
   "We'll send a confirmation email", "You'll get an email", "You should receive a text",
   "You'll hear from us", "You will be contacted", "Please expect a call", "We'll have more news",
   "I should have the details",
@@ -381,4 +381,41 @@ test "however the customer is to hear, that answers when they will" {
   question = each("When will I hear about my refund?", "When will you contact me?")
   expect statuses("When will I get my refund? {question}", "{promise} tomorrow about your refund.")
     == [:deferred, :answered]
+}
+
+test "a contact answers only a request for that contact" {
+  answered = """
+    Can you call me? | I'll ring you tomorrow.
+    Could someone give me a call? | Sam will phone you today.
+    Will I get a text when it ships? | You'll get a text when it ships.
+    When will I hear back? | I'll let you know tomorrow.
+    When will the courier contact me? | The courier will contact you tomorrow to arrange delivery.
+    When will you have a delivery date? | We will have a delivery date for you on Monday.
+    When will I get the tracking number? | I'll email you the tracking details tomorrow.
+    When will I get the invoice? | I'll email you today with the invoice.
+    Can you email me the invoice? | Yes, I'll email you today.
+    Can I have a quote? | I'll email you a quote tomorrow.
+    """
+  expect misjudged(:answered, answered) == []
+  deferred = """
+    Can you call me? | I'll email you tomorrow.
+    When can I call you? | I'll call you tomorrow.
+    When will the courier contact me? | I'll call you tomorrow.
+    When will I hear back? | I'll let you know.
+    When will I hear back? | I'll check and let you know tomorrow.
+    When will I get the invoice? | I'll email you today about the invoice.
+    When will I get my lamp? | I'll call you tomorrow about your delivery.
+    When will it be back in stock? | I'll text you when it arrives.
+    Can you email me the delivery date? | I'll email you the delivery date tomorrow.
+    Can you tell me if you have it in green? | I'll tell you tomorrow if we have it in green.
+    Do you know the price? | I'll email you tomorrow.
+    """
+  expect misjudged(:deferred, deferred) == []
+  open = """
+    When will you call me? | I'll call you soon.
+    When will I hear about my refund? | I'll email you tomorrow about your delivery.
+    When will my refund arrive? | I'll call you tomorrow about your delivery.
+    When will my order arrive? | I'll email you the delivery price tomorrow.
+    """
+  expect misjudged(:open, open) == []
 }

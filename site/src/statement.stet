@@ -1,12 +1,14 @@
 // A reply, read as a row of statements. Each is a sentence, or one clause of a longer sentence.
 import ./english/contacts { Contact }
+import ./english/notices { Notice, notices_promised }
 import ./english/signature { Part, parts_of }
 import ./english/stance {
-  Stance, clauses_in, contacts_promised, is_promise, makes_a_point, stance_of,
+  Stance, clauses_in, contacts_promised, is_errand, is_promise, makes_a_point, stance_of,
 }
 import ./english/tense { still_to_come }
 import ./english/topics { Topic, topics_of }
-import ./english/values { amounts_in, figures_in, times_in }
+import ./english/values { amounts_in, figures_in, is_inside, times_in }
+import ./relevance { is_about_post }
 import ./request { Request }
 import ./text/phrases { Match, Phrases }
 import ./text/quoting { lines_of, touches_quoted }
@@ -32,6 +34,8 @@ pub type Statement {
   pub readonly stance: Stance,
   // Whom it promises to contact, if anyone.
   pub readonly contact: Contact?,
+  // How the customer is to hear later, if it promises that and no errand besides.
+  pub readonly notice: Notice?,
   pub readonly topics: List<Topic>,
 
   // The topics that are only part of a date or an amount, such as "Friday".
@@ -44,7 +48,8 @@ pub type Statement {
   pub readonly coming_time: Text?,
 }
   claim @coming_time is none or @time is not none
-  claim (@stance == :promises) == is_promise(@words)
+  claim (@stance == :promises)
+    == (is_promise(@words) or (@notice is some(notice) and notice.brings_news()))
   claim @contact is none or not contacts_promised(@words).is_empty()
 
 const verdicts = Phrases([
@@ -97,8 +102,10 @@ fn statements_in(reply: Str, part: Part) -> List<Statement> {
     var lead: Lead = if sentence.starts_paragraph { :new_paragraph } else { :same_paragraph }
     if sentence.item_number is some(number) { lead = :item(number) }
     if not quote.is_empty() { lead = :quote(replace(edit quote, "")) }
+    notices = notices_promised(sentence.words)
     for clause in clauses_in(sentence.words) {
-      statements.push(Statement(reply, sentence.words, clause, lead, part.is_signature))
+      notice = notice_of(sentence.words, clause, notices)
+      statements.push(Statement(reply, sentence.words, clause, notice, lead, part.is_signature))
       lead = :same_sentence
     }
   }
@@ -110,14 +117,21 @@ fn Statement.new(
   reply: Str,
   sentence: [Word],
   clause: Match,
+  notice: Notice?,
   lead: Lead,
   is_in_signature: Bool,
 ) -> Statement {
   words = sentence[clause.from..clause.to]
   span = span_of(words)
   (times, amounts, figures) = (times_in(words), amounts_in(words), figures_in(words))
-  stance = stance_of(words)
-  told_times = times.filter(time => not is_beside_the_point(words[..time.from + 1]))
+  is_news = notice is some(promised) and promised.brings_news()
+  stance: Stance = if is_news { :promises } else { stance_of(words) }
+  told_from = notice?.place.to else 0
+  told_times = times.filter(
+    time => not is_beside_the_point(
+      words[(if time.from < told_from { 0 } else { told_from })..time.from + 1]
+    )
+  )
   Statement {
     span,
     text: span.cut_from(reply).words().list().join(" "),
@@ -127,13 +141,39 @@ fn Statement.new(
     is_in_signature,
     stance,
     contact: if stance == :promises { contacts_promised(words).first() } else { none },
-    topics: topics_of(words),
+    notice,
+    topics: if is_news and notice is some(promised) {
+      topics_of_news(words, promised, times)
+    } else {
+      topics_of(words)
+    },
     value_topics: (times + amounts + figures).flat_map(it => topics_of(words[it.from..it.to])),
     time: last_of(told_times, words, reply),
     amount: last_of(amounts, words, reply),
     figure: last_of(figures, words, reply),
     coming_time: last_of(still_to_come(sentence, clause, told_times), words, reply),
   }
+}
+
+// Its place counts words from the start of the clause.
+fn notice_of(sentence: [Word], clause: Match, notices: [Notice]) -> Notice? {
+  inside = notices.filter(it => clause.from <= it.place.from and it.place.to <= clause.to)
+  notice = try (inside.first_where(it => it.brings_news()) else inside.first())
+  (from, to) = (notice.place.from, notice.place.to)
+  if is_errand(sentence[clause.from..from]) or is_errand(sentence[to..clause.to]) { return none }
+  Notice { ..notice, place: Match { from: from - clause.from, to: to - clause.from } }
+}
+
+// "The courier will text you on Monday about your refund" is about the refund and nothing else.
+fn topics_of_news(words: [Word], notice: Notice, times: [Match]) -> List<Topic> {
+  before = topics_between(words, 0, notice.place.from, times)
+  after = topics_between(words, notice.place.to, words.size, times)
+  before.filter(topic => after.is_empty() or not (is_about_post(topic) or after.has(topic))) + after
+}
+
+fn topics_between(words: [Word], from: Int, to: Int, left_out: [Match]) -> List<Topic> {
+  kept = List.filled_by(to - from, i => from + i).filter(at => not is_inside(left_out, at))
+  topics_of(kept.map(at => words[at]))
 }
 
 fn last_of(matches: [Match], words: [Word], reply: Str) -> Text? {

@@ -15,6 +15,11 @@ test "a promise to check is one statement, with whatever date it has" {
     "We should have an answer in 2 days",
     "I'm going to look into it",
     "Yes, I'll check",
+    "I'll call back tomorrow",
+    "I'll give you a ring",
+    "I'm calling you tomorrow",
+    "Your delivery date will be confirmed tomorrow",
+    "I'll email you a photo if we have one",
   )
   expect read_as(reply) == ["promises: {reply}"]
 }
@@ -27,10 +32,18 @@ test "what only sounds like a promise isn't one" {
     "Just to let you know it has shipped",
     "You'll need to ring the courier",
     "I can't ring the courier",
-    "I'll call back tomorrow",
     "As far as I can tell the parcel is lost",
     "It comes on Friday, so ring the depot if not",
-    "I'll give you a ring",
+    "I can tell you that it ships today",
+    "You should know it ships today",
+    "I'm emailing you today to say so",
+    "You should call ahead",
+    "I won't call you at work",
+    "It will come on Friday, or call back if not",
+    "We will have a delivery date of 3 May",
+    "You'll get the sale price",
+    "We'll send a gift message too",
+    "I'll email you tomorrow with the invoice",
     "I'll email the pattern to you",
     "The driver will ring the bell",
     "It will go to the depot on Friday",

@@ -91,7 +91,10 @@ pub fn status_of(request: Request, links: [Link]) -> Status {
   }
 
   // The date of a promise answers nothing, unless the question is when someone will be contacted.
-  claim if request.need == :when and contacts_in(request.words).is_empty() and result == :answered {
+  claim if request.need == :when
+      and contacts_in(request.words).is_empty()
+      and request.notices.is_empty()
+      and result == :answered {
     any link in links {
       link.statement.time is not none and link.statement.stance != :promises
     }

@@ -20,7 +20,7 @@ pub data Contact {
 
 const message = "a|an [quick] call|ring|bell|nudge|line|email|message|text|query|enquiry"
 
-const contacting = Phrases([
+pub const contacting = Phrases([
   "ring|ringing|call|calling|phone|phoning|telephone|chase|chasing [up|round|around]",
   "email|emailing|text|texting|message|messaging|contact|contacting",
   "consult|nudge|notify|inform|tell|ask",
@@ -45,7 +45,7 @@ const messages = Phrases([message, "know"])
 
 const customers = word_set("you me us")
 const pronouns = word_set("you me us them him her it")
-const determiners = Phrases(["the|a|an|our|your|my|their|some|this|that|these|those"])
+pub const determiners = Phrases(["the|a|an|our|your|my|their|some|this|that|these|those"])
 const auxiliaries = Phrases([auxiliary])
 const to_customer = Phrases(["over|across", "[through] to you|your|me|us"])
 const over_a_period = Phrases(["over the"])
@@ -55,6 +55,7 @@ const name_ends = Phrases([
   "about|to|for|on|in|at|by|with|of|from|over|across|through|before|after|regarding|re|as|via",
   "and|but|so|or|then|if|whether|when|once|who|which|i|we|you|{auxiliary}",
   "now|again|back|ahead|first|later|soon|shortly|asap|right|straight|directly|myself|please|know",
+  "within|early|sometime|ready|containing|including|confirming|giving|telling|showing",
 ])
 
 // Any other name is taken for a person or a firm, which leans away from calling it an answer.
@@ -73,7 +74,7 @@ pub fn contacts_in(words: [Word]) -> List<Contact> {
   contacts
 }
 
-fn contact_at(words: [Word], from: Int) -> Contact? {
+pub fn contact_at(words: [Word], from: Int) -> Contact? {
   verb = words[from].text
   verb_end = contacting.end_from(words, from)
   var to = try name_end(words, verb_end else try giving.end_from(words, from))
@@ -101,7 +102,7 @@ fn contact_at(words: [Word], from: Int) -> Contact? {
 }
 
 // Whether a thing can be sent this way. "E-mail" begins with the word "e".
-fn can_carry(verb: Str) -> Bool { verb is "email" | "emailing" | "e" | "text" | "texting" }
+pub fn can_carry(verb: Str) -> Bool { verb is "email" | "emailing" | "e" | "text" | "texting" }
 
 fn target_of(name: Word) -> Target {
   if customers.has(name.text) { return :customer }
@@ -109,7 +110,7 @@ fn target_of(name: Word) -> Target {
 }
 
 // Where the name that starts here ends, if one does.
-fn name_end(words: [Word], from: Int) -> Int? {
+pub fn name_end(words: [Word], from: Int) -> Int? {
   if pronouns.has((try words.get(from)).text) { return from + 1 }
   start = determiners.skip(words, from)
   ahead = words[from..min(start + 5, words.size)]

@@ -1,0 +1,283 @@
+// Finds where a sentence says that the customer is to hear from someone, or to be sent something.
+import ../need { Need }
+import ../text/phrases { Match, Phrases }
+import ../text/words { Word, word_set }
+import ./contacts { can_carry, contact_at, contacting, determiners, name_end }
+import ./details { lead_up }
+import ./topics { Topic, topics_of }
+import ./values { amounts_in, times_in }
+
+pub type Means = phone | email | text | any_means
+
+// Only the shop can `reach` the customer, though either can `hear`. "I can tell you" and "I can
+// give you a date" may `tell` there and then.
+pub type Manner = reach | tell | hear
+
+pub data Notice {
+  // The words that only say how they'll hear, such as "send you an email".
+  place: Match,
+  manner: Manner,
+  means: Means,
+  // The word for what they'll be told, such as "date" in "with a delivery date".
+  news: Text? = none,
+  // The kind of answer that this news is, if that's known.
+  need: Need? = none,
+  // What they'll be sent, such as an invoice.
+  thing: Topic? = none,
+}
+
+const customer = "you|me|us"
+
+const reaching = Phrases([
+  "give|drop {customer} a [quick] call|ring|bell|line",
+  "update {customer}",
+  "keep {customer} posted|updated|informed",
+  "come back to {customer}",
+  "get|be in touch|contact [with] [{customer}]",
+  "whatsapp {customer}",
+  "reply|respond [to] [{customer}]",
+])
+
+// These need no object, as in "I'll call tomorrow".
+const calling = Phrases([
+  "ring|call|phone|telephone|email|text|message [back]",
+  "e - mail",
+  "write back|again|to|today|tomorrow|soon|later",
+  "reach out",
+  "follow up",
+])
+
+const telling = Phrases(["tell|inform|advise {customer}", "let {customer} know"])
+
+const hearing = Phrases([
+  "hear [back] [from] [{customer}]",
+  "know",
+  "be contacted|notified|emailed|texted|called|phoned|told|informed",
+])
+
+// What follows each of these may be a message, some news, a document or the goods themselves.
+const sending = Phrases(["send|forward|pop [{customer}] [over|out]"])
+const giving = Phrases(["give|provide|drop [{customer}] [with]"])
+const getting = Phrases(["get|receive|have|expect|know [{customer}]", "look|watch out for"])
+const enclosing = Phrases(["with|containing|including|and"])
+
+const open_questions = Phrases(["if i|we|it|they|there|the", "whether"])
+
+// What comes before one of these may be too.
+const being_sent = Phrases(["will|should [also] be sent|emailed|texted|confirmed", "will follow"])
+
+const messages = word_set("email e text sms call message notification letter reply response")
+
+const news_names: List<(Need?, Phrases)> = [
+  (
+    Need.when,
+    Phrases([
+      "date|dates|eta|slot|timeframe|timescale",
+      "a|delivery|arrival|collection|exact time|window",
+    ]),
+  ),
+  (Need.amount, Phrases(["price|prices|cost|quote"])),
+  (Need.figure, Phrases(["measurements|dimensions"])),
+  (none, Phrases(["news|update|updates|answer|details|information|info|estimate"])),
+  (none, Phrases(["decision|outcome|result|status|availability"])),
+]
+
+// "A gift message" and "the sale price" aren't anything that the customer is waiting to hear.
+const lookalikes = Phrases([
+  "gift|birthday|personal|handwritten message|letter",
+  "same|sale|better|lower|discount|discounted|reduced|old|full|trade price|prices",
+])
+
+const documents = word_set("""
+  invoice receipt label link number code voucher copy form confirmation instructions manual guide
+  chart list catalogue brochure certificate note tracking photo photos picture pictures
+  """)
+
+// These say little alone, so "the tracking number" is known by "tracking".
+const wrappers = word_set("number link code copy")
+
+// As in "I'll text you the day before".
+const moments = word_set("moment minute second hour day morning evening night week little bit")
+
+// How far a notice is read, to either side of its verb.
+const words_read = 20
+
+pub fn notices_in(words: [Word]) -> List<Notice> {
+  var notices = List<Notice>()
+  for at in 0..words.size {
+    if at >= (notices.last()?.place.to else 0) and notice_at(words, at) is some(notice) {
+      notices.push(notice)
+    }
+  }
+
+  notices
+}
+
+fn notice_at(words: [Word], from: Int) -> Notice? {
+  notice = try (said_outright(words, from) else said_by_object(words, from))
+  if contact_at(words, from)?.target == :someone_else { return none }
+  with_enclosures(notice, words[..min(from + words_read, words.size)])
+}
+
+fn Notice.new(words: [Word], from: Int, to: Int, manner: Manner) -> Notice {
+  means = words[from..to].filter_map(word => means_of(word.text)).first() else :any_means
+  Notice { place: Match { from, to }, manner, means }
+}
+
+table means_of(word: Str) -> Means? {
+  "call" or "calling" or "called" or "ring" or "ringing" or "bell" => Means.phone
+  "phone" or "phoning" or "phoned" or "telephone" or "speak" => Means.phone
+  "email" or "emailing" or "emailed" or "e" => Means.email
+  "text" or "texting" or "texted" or "sms"  => Means.text
+  else                                      => none
+}
+
+// As in "call you" and "hear from us".
+fn said_outright(words: [Word], from: Int) -> Notice? {
+  if telling.end_from(words, from) is some(to) { return with_object(words, from, to, :tell) }
+  if reaching.end_from(words, from) is some(to) { return Notice(words, from, to, :reach) }
+  if hearing.end_from(words, from) is some(to) { return with_object(words, from, to, :hear) }
+  if contacting.end_from(words, from) is some(end)
+      and words.get(end)?.text is some("you" | "me" | "us")
+      and words[from].text != "ask" {
+    return with_object(words, from, end + 1, :reach)
+  }
+
+  to = try calling.end_from(words, from)
+  if name_end(words, to) is none { return Notice(words, from, to, :reach) }
+  if can_carry(words[from].text) {
+    carrying(Notice(words, from, to, :reach), words, to, true)
+  } else {
+    none
+  }
+}
+
+fn with_object(words: [Word], from: Int, to: Int, manner: Manner) -> Notice? {
+  // "I should tell you that it's late" tells them now, and "I'll email you it" names no thing.
+  if words.get(to)?.text == "it" or (words.get(to)?.text == "that" and manner != :reach) {
+    return none
+  }
+
+  notice = Notice(words, from, to, manner)
+  carrying(notice, words, to, can_carry(words[from].text)) else notice
+}
+
+// As in "send you an email" and "have a date", where the verb alone could be about the goods.
+fn said_by_object(words: [Word], from: Int) -> Notice? {
+  if being_sent.end_from(words, from) is some(to) {
+    return about_name(Notice(words, from, to, :hear), lead_up(words, from, 3), false)
+  }
+
+  for (manner, verbs) in [(Manner.reach, sending), (Manner.tell, giving), (Manner.hear, getting)] {
+    to = verbs.end_from(words, from) else continue
+    end = try name_end(words, to)
+    if is_message(words[to..end]) { return Notice(words, from, end, manner) }
+    return carrying(Notice(words, from, to, manner), words, to, false)
+  }
+
+  none
+}
+
+fn is_message(name: [Word]) -> Bool {
+  name.last() is some(last) and messages.has(last.text) and not lookalikes.ends(name)
+}
+
+// The notice, with the news or the thing whose name starts at `at`, if one does.
+// `is_written` says that it can't be the goods, as when it's emailed.
+fn carrying(notice: Notice, words: [Word], at: Int, is_written: Bool) -> Notice? {
+  var end = try name_end(words, at)
+  if words.get(end)?.text == "of" {
+    // "A delivery date of 3 May" is given there and then.
+    value = words[end + 1..min(end + 4, words.size)]
+    if (times_in(value) + amounts_in(value)).any(it => it.from == 0) { return none }
+    if wrappers.has(words[end - 1].text) { end = name_end(words, end + 1) else end }
+  }
+
+  about_name(notice, words[at..end], is_written)
+}
+
+fn about_name(notice: Notice, name: [Word], is_written: Bool) -> Notice? {
+  last = try name.last()
+  if is_message(name) {
+    return Notice { ..notice, means: means_of(last.text) else notice.means }
+  }
+
+  if lookalikes.ends(name) or moments.has(last.text) { return none }
+  if news_names.first_where(((_, names)) => names.ends(name)) is some((need, _)) {
+    return Notice { ..notice, news: last.text, need }
+  }
+
+  if not (documents.has(last.text) or (is_written and determiners.begins(name))) { return none }
+  thing = topics_of(name.filter(word => not wrappers.has(word.text))).last()
+  Notice { ..notice, thing: notice.thing else thing else :word(last.text) }
+}
+
+// As in "I'll email you tomorrow with a date".
+fn with_enclosures(notice: Notice, words: [Word]) -> Notice {
+  var whole = notice
+  for link in enclosing.all_in(words).filter(it => it.from >= notice.place.to) {
+    is_and = words[link.from].text == "and"
+    if is_and and not determiners.is_at(words, link.to) { break }
+    whole = carrying(whole, words, link.to, not is_and and notice.means != :phone) else whole
+  }
+
+  // "I'll email a photo if we have it" leaves open whether they have it.
+  if not whole.brings_news() and open_questions.is_in(words[notice.place.to..]) {
+    whole.news = "whether"
+  }
+
+  whole
+}
+
+// Whether there's more to it than sending a thing.
+pub fn Notice.brings_news(self) -> Bool { @thing is none or @news is not none }
+
+const adverb = "[just|also|still|certainly|definitely|personally|first|then|soon|automatically]"
+
+const certainties = Phrases([
+  "will|shall|should|gonna {adverb} [be] [able|sure] [to] {adverb}",
+  "going|due|promise|hope|hoping|aim|plan|expect to {adverb}",
+  "asked|told|booked ... to",
+])
+
+const offers = Phrases(["can|could|may|might|must {adverb}", "need|have|happy to", "let me|us"])
+const advice_to_wait = Phrases(["expect", "look|watch out for"])
+const arranged = Phrases(["am|are|is"])
+const next_steps = Phrases(["and|then {adverb}"])
+const refusals = Phrases(["not|never"])
+
+// The notices in a sentence of the reply that are yet to come.
+pub fn notices_promised(sentence: [Word]) -> List<Notice> {
+  notices_in(sentence).filter(notice => is_promised(sentence, notice))
+}
+
+fn is_promised(words: [Word], notice: Notice) -> Bool {
+  (from, to) = (notice.place.from, notice.place.to)
+  if being_sent.is_at(words, from) { return true }
+  names_customer = words[from..to].any(word => word.text == "you")
+  if notice.manner != :hear and words[from..to].any(word => word.text is "me" | "us") {
+    return false
+  }
+
+  before = lead_up(words, from, words_read)
+  if advice_to_wait.is_at(words, from) { return not refusals.is_in(lead_up(words, from, 2)) }
+
+  // "I'm calling you tomorrow" is a plan, but "I'm emailing you today" is this very reply.
+  if arranged.ends(before) {
+    day = times_in(words[to..min(to + 4, words.size)]).first() else return false
+    return names_customer and day.from <= 1 and words[to + day.from].text != "today"
+  }
+
+  cues =
+    certainties.all_in(before) + (if notice.manner == :reach { offers.all_in(before) } else { [] })
+  cue = cues.max_by(it => it.to) else return false
+
+  // "You should call ahead" is only advice.
+  subject = before.get(cue.from - 1)?.text else ""
+  is_advice = subject == "you" and notice.manner != :hear
+  is_question = words.last()?.text == "?" and subject is not ("i" | "we")
+  is_led_to = cue.to == before.size
+    or next_steps.ends(before)
+    or (names_customer and notice.manner == :reach and not words[from].text.ends_with("ing"))
+  is_led_to and not (is_advice or is_question or refusals.is_in(before[cue.to..]))
+}
