@@ -14,6 +14,8 @@ import ./text/phrases { Phrases }
 const points_back =
   Phrases(["it|that|this|they|yes|no|usually|normally|around|within", "of course", "we only"])
 
+const coming = Phrases(["come|comes|coming", "have|get|expect it|them"])
+
 const everything_else =
   Phrases(["both|rest|everything|questions|these|those", "all [of] that|this"])
 
@@ -37,11 +39,20 @@ pub fn aims_by_context(
   nearby = nearby_aims(requests, statements, aims, at)
   match statement.stance {
     // In "I'll check. It may take two days", it's the checking that takes two days.
-    :tells if at > 0 and statements[at - 1].stance == :promises and carries_on(statement) => []
+    :tells if at > 0 and belongs_to_promise(statement, statements[at - 1]) => []
     :tells => aims_of_bare_answer(requests, statement, nearby, unmet)
     :promises => aims_of_bare_promise(requests, statement, nearby, unmet)
     :wonders | :courtesy => []
   }
+}
+
+// After "I'll text you", a price is an answer and so is "It should come on Friday", but "That will
+// be tomorrow" is the day of the text.
+fn belongs_to_promise(statement: Statement, before: Statement) -> Bool {
+  before.stance == :promises
+    and carries_on(statement)
+    and (before.notice is none
+      or (statement.time is not none and not coming.is_in(statement.words)))
 }
 
 // The requests that the paragraph has turned to by this point, or else those that it turns to next.

@@ -4,6 +4,15 @@ fn statuses(email: Str, reply: Str, corrections: Corrections = Corrections {}) -
   Review(Email(email), reply, corrections).checklist().map(item => item.status)
 }
 
+// Every date or amount that answers a request.
+fn values(email: Str, reply: Str) -> List<Text> {
+  Review(Email(email), reply, Corrections {}).items.flat_map(item => {
+    item.links
+      .filter(link => link.settles(item.request))
+      .filter_map(link => link.value_for(item.request))
+  })
+}
+
 fn ruled(request: Str, statement: Str, is_linked: Bool) -> Corrections {
   Corrections { rulings: [Ruling { request, statement, is_linked }] }
 }
@@ -418,4 +427,54 @@ test "a contact answers only a request for that contact" {
     When will my order arrive? | I'll email you the delivery price tomorrow.
     """
   expect misjudged(:open, open) == []
+}
+
+test "an answer keeps its own date, however a promise to tell is joined to it" {
+  answer =
+    each("it will arrive on Friday", "we'll post it on Friday", "you should have it by Friday")
+  promise = each(
+    "I'll text you on Thursday to confirm",
+    "the local delivery driver will call you on Thursday",
+    "you'll get an email on Thursday",
+    "I'll let you know on Thursday",
+  )
+  joint = each(", and ", " and ", ", ", " - ", "; ", ". ", ", so ")
+  email = "When will my order arrive?"
+  expect values(email, "{answer}{joint}{promise}.") == ["Friday"]
+  expect values(email, "{promise}{joint}{answer}.") == ["Friday"]
+  expect statuses(email, "It will arrive soon{joint}{promise}.") == [:deferred]
+}
+
+test "an answer that shares its verb or has none still counts beside a promise to tell" {
+  reply = each(
+    "The courier will deliver on Friday and text you on Thursday.",
+    "I'll text you on Thursday and post it on Friday.",
+    "It will arrive on Friday (I'll text you on Thursday).",
+    "It will arrive on Friday with a text on Thursday.",
+    "By Friday, and I'll text you on Thursday.",
+    "I'll post it on Friday and email you the invoice today.",
+  )
+  expect values("When will my order arrive?", reply) == ["Friday"]
+  pairs = """
+    Can you gift wrap it? | Yes, and I'll text you when it's wrapped.
+    Please cancel my order. | I'll cancel it and email you to confirm.
+    Can I have a replacement? | I'll call you tomorrow and send a replacement.
+    """
+  expect misjudged(:answered, pairs) == []
+}
+
+test "a date or a condition that goes with a promise to tell answers nothing" {
+  pairs = """
+    When will my order arrive? | Tomorrow, I'll call you about your delivery.
+    When will my order arrive? | Tomorrow, once I know, I'll call you about your delivery.
+    When will my order arrive? | Between Monday and Friday we'll call you about delivery.
+    When will my order arrive? | I'll call you and arrange delivery tomorrow.
+    When will my order arrive? | I'll call you today and send a delivery date tomorrow.
+    When will my order arrive? | I'll call you about your delivery. That will be tomorrow.
+    When will I get my refund? | I'll call you about delivery and refund tomorrow.
+    Do you have it in green? | If we have it in green, I'll text you.
+    Do you have it in green? | I'll text you, if we have it in green.
+    Do you have it in green? | I'll text you if it's in stock and we have it in green.
+    """
+  expect misjudged(:deferred, pairs) == []
 }

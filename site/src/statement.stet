@@ -1,10 +1,9 @@
 // A reply, read as a row of statements. Each is a sentence, or one clause of a longer sentence.
+import ./english/clauses { clauses_in, deeds, has_errand_besides }
 import ./english/contacts { Contact }
 import ./english/notices { Notice, notices_promised }
 import ./english/signature { Part, parts_of }
-import ./english/stance {
-  Stance, clauses_in, contacts_promised, is_errand, is_promise, makes_a_point, stance_of,
-}
+import ./english/stance { Stance, contacts_promised, is_promise, makes_a_point, stance_of }
 import ./english/tense { still_to_come }
 import ./english/topics { Topic, topics_of }
 import ./english/values { amounts_in, figures_in, is_inside, times_in }
@@ -103,7 +102,7 @@ fn statements_in(reply: Str, part: Part) -> List<Statement> {
     if sentence.item_number is some(number) { lead = :item(number) }
     if not quote.is_empty() { lead = :quote(replace(edit quote, "")) }
     notices = notices_promised(sentence.words)
-    for clause in clauses_in(sentence.words) {
+    for clause in clauses_in(sentence.words, notices) {
       notice = notice_of(sentence.words, clause, notices)
       statements.push(Statement(reply, sentence.words, clause, notice, lead, part.is_signature))
       lead = :same_sentence
@@ -159,8 +158,8 @@ fn Statement.new(
 fn notice_of(sentence: [Word], clause: Match, notices: [Notice]) -> Notice? {
   inside = notices.filter(it => clause.from <= it.place.from and it.place.to <= clause.to)
   notice = try (inside.first_where(it => it.brings_news()) else inside.first())
+  if has_errand_besides(sentence, clause, notice) { return none }
   (from, to) = (notice.place.from, notice.place.to)
-  if is_errand(sentence[clause.from..from]) or is_errand(sentence[to..clause.to]) { return none }
   Notice { ..notice, place: Match { from: from - clause.from, to: to - clause.from } }
 }
 
@@ -195,6 +194,11 @@ fn is_beside_the_point(lead_up: [Word]) -> Bool {
 // Whether it says yes or no in so many words.
 pub fn Statement.has_verdict(self) -> Bool { verdicts.is_in(@words) }
 
+// "Cancel the order" does, after "I'll call you and".
+fn Statement.says_something(self) -> Bool {
+  makes_a_point(@words) or @notice is not none or (@lead == :same_sentence and deeds.begins(@words))
+}
+
 // The date, amount or number that it gives, if that's what is needed.
 pub fn Statement.value_for(self, request: Request) -> Text? {
   match request.need {
@@ -209,9 +213,9 @@ pub fn Statement.value_for(self, request: Request) -> Text? {
 pub fn Statement.gives(self, request: Request) -> Bool {
   match request.need {
     :when | :amount | :figure => @value_for(request) is not none
-    :yes_or_no => @has_verdict() or makes_a_point(@words)
-    :confirmation => @has_verdict() or makes_a_point(@words) or @wording.ends_with("ed")
-    :choice | :detail => makes_a_point(@words)
+    :yes_or_no => @has_verdict() or @says_something()
+    :confirmation => @has_verdict() or @says_something() or @wording.ends_with("ed")
+    :choice | :detail => @says_something()
     :place => places.is_in(@words)
     :reason => reasons.is_in(@words)
     :steps => instructions.is_in(@words)

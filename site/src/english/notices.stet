@@ -66,6 +66,8 @@ const open_questions = Phrases(["if i|we|it|they|there|the", "whether"])
 // What comes before one of these may be too.
 const being_sent = Phrases(["will|should [also] be sent|emailed|texted|confirmed", "will follow"])
 
+const in_passing = Phrases(["and|with a|an text|email|call"])
+
 const messages = word_set("email e text sms call message notification letter reply response")
 
 const news_names: List<(Need?, Phrases)> = [
@@ -168,6 +170,7 @@ fn said_by_object(words: [Word], from: Int) -> Notice? {
     return about_name(Notice(words, from, to, :hear), lead_up(words, from, 3), false)
   }
 
+  if is_in_passing(words, from) { return Notice(words, from, from + 2, :hear) }
   for (manner, verbs) in [(Manner.reach, sending), (Manner.tell, giving), (Manner.hear, getting)] {
     to = verbs.end_from(words, from) else continue
     end = try name_end(words, to)
@@ -176,6 +179,12 @@ fn said_by_object(words: [Word], from: Int) -> Notice? {
   }
 
   none
+}
+
+// As in "It will come on Friday, with a text on Thursday".
+fn is_in_passing(words: [Word], from: Int) -> Bool {
+  in_passing.is_at(words, from - 1)
+    and times_in(words[from + 2..min(from + 6, words.size)]).any(time => time.from <= 1)
 }
 
 fn is_message(name: [Word]) -> Bool {
@@ -254,6 +263,7 @@ pub fn notices_promised(sentence: [Word]) -> List<Notice> {
 fn is_promised(words: [Word], notice: Notice) -> Bool {
   (from, to) = (notice.place.from, notice.place.to)
   if being_sent.is_at(words, from) { return true }
+  if is_in_passing(words, from) { return certainties.is_in(lead_up(words, from, words_read)) }
   names_customer = words[from..to].any(word => word.text == "you")
   if notice.manner != :hear and words[from..to].any(word => word.text is "me" | "us") {
     return false

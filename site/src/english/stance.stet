@@ -1,4 +1,4 @@
-// What a clause of a reply is doing, and where one clause ends and the next begins.
+// What a clause of a reply is doing.
 import ../text/phrases { Match, Phrases }
 import ../text/words { Word }
 import ./asks { auxiliary, lead_ins }
@@ -125,7 +125,7 @@ pub fn contacts_promised(words: [Word]) -> List<Contact> {
   })
 }
 
-fn goes_to_look(words: [Word]) -> Bool {
+pub fn goes_to_look(words: [Word]) -> Bool {
   going_to_look.all_in(words).any(it => is_in_hand(words, it.from) or is_planned(words, it.from))
     or going_backstage.all_in(words).any(it => is_planned(words, it.from))
 }
@@ -168,44 +168,8 @@ pub fn stance_of(words: [Word]) -> Stance {
   if asks_back or doubts.is_in(words) { :wonders } else { :tells }
 }
 
-// Each comma has the words round it read again, so these keep an endless sentence quick to read.
-const longest_clause = 80
-const words_looked_ahead = 20
-
-const verbs = Phrases(["{auxiliary}|costs|takes|ships|arrives|comes|come"])
-const subjects = Phrases(["i|we|it|they|there|you|yes|no"])
-const joints = Phrases([",|;|:|-|and|but|although|though|however"])
-
-// "It ships on Friday, but I'll check the price" answers one request and defers another.
-pub fn clauses_in(words: [Word]) -> List<Match> {
-  var clauses = List<Match>(), from = joints.skip(words, 0)
-  for at in 1..words.size {
-    if at <= from or not joints.is_at(words, at) { continue }
-    next = joints.skip(words, at)
-    ahead = words[next..min(next + words_looked_ahead, words.size)]
-    if ahead.is_empty() { break }
-    if at - from > longest_clause or divides(words[from..at], words[at..next], ahead) {
-      clauses.push(Match { from, to: at })
-      from = next
-    }
-  }
-
-  if from < words.size { clauses.push(Match { from, to: words.size }) }
-  clauses
-}
-
-fn divides(before: [Word], joint: [Word], after: [Word]) -> Bool {
-  if joint.any(word => word.text is ";" | "but" | "although" | "though" | "however") { return true }
-  if goes_to_look(before + joint + after) and not goes_to_look(after) { return false }
-  match stance_of(before) {
-    // In "I'll check and write on Friday", the date belongs to the promise.
-    :promises => false
-    :courtesy => joint[0].is_sign()
-    :tells if is_promise(after) and not verbs.is_in(before) and not subjects.begins(before) => false
-    :tells | :wonders => makes_a_point(before)
-      and (subjects.begins(after) or verbs.is_in(after[1..min(4, after.size)]))
-  }
-}
+pub const verbs = Phrases(["{auxiliary}|costs|takes|ships|arrives|comes|come"])
+pub const subjects = Phrases(["i|we|it|they|there|you|yes|no"])
 
 // Whether there's more here than the name of something.
 pub fn makes_a_point(words: [Word]) -> Bool {
