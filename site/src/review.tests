@@ -478,3 +478,20 @@ test "a date or a condition that goes with a promise to tell answers nothing" {
     """
   expect misjudged(:deferred, pairs) == []
 }
+
+test "the day that one thing is sent answers for that thing, and leaves another alone" {
+  thing =
+    each("invoice", "delivery note", "tracking number", "returns label", "care guide", "photo")
+  promise = each(
+    "I'll email you the {thing} today",
+    "I'll send you the {thing} today",
+    "I'll send a copy of the {thing} today",
+    "I'll send you an email with the {thing} today",
+    "You'll receive the {thing} today",
+    "The {thing} will be sent today",
+  )
+  order = "When will my order arrive?"
+  expect statuses(order, "{promise}.") == [:open]
+  expect statuses(order, "> {order}\n{promise}.") == [:open]
+  expect statuses("{order} When will I get the {thing}?", "{promise}.") == [:open, :answered]
+}

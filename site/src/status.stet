@@ -90,6 +90,18 @@ pub fn status_of(request: Request, links: [Link]) -> Status {
     result != :answered
   }
 
+  // Unless the customer asks to hear, or names what's sent, only the clerk can answer when with the
+  // day of a message.
+  claim if request.need == :when and request.notices.is_empty() and result == :answered {
+    any link in links {
+      link.statement.time is not none and match link.statement.notice {
+        none => true
+        some(notice) => (notice.thing is some(thing) and request.topics.has(thing))
+          or (link.strength == :by_hand and not notice.brings_news())
+      }
+    }
+  }
+
   // The date of a promise answers nothing, unless the question is when someone will be contacted.
   claim if request.need == :when
       and contacts_in(request.words).is_empty()

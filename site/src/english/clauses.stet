@@ -20,7 +20,8 @@ pub fn clauses_in(words: [Word], notices: [Notice]) -> List<Match> {
   var clauses = List<Match>(), from = joints.skip(words, 0)
   for at in 1..words.size {
     is_joint = joints.is_at(words, at)
-      or (loose_joints.is_at(words, at) and notices.any(it => 0 < it.place.from - at <= words_looked_ahead))
+      or (loose_joints.is_at(words, at)
+        and notices.any(it => 0 < it.place.from - at <= words_looked_ahead))
     if at <= from or not is_joint { continue }
     next = max(at + 1, joints.skip(words, at))
     (before, after) =
@@ -97,7 +98,8 @@ fn leads_straight_on(words: [Word]) -> Bool {
 fn precedes_notice(before: [Word], joint: [Word], after: [Word]) -> Bool {
   if stance_of(before) == :courtesy { return true }
   if adding.is_in(joint) {
-    return is_clause(before) or (openers.begins(after) and (joint.size > 1 or makes_a_point(before)))
+    return is_clause(before)
+      or (openers.begins(after) and (joint.size > 1 or makes_a_point(before)))
   }
 
   last_part = before[(joints.all_in(before).last()?.to else 0)..]
@@ -106,6 +108,7 @@ fn precedes_notice(before: [Word], joint: [Word], after: [Word]) -> Bool {
 
 // A condition belongs to the notice, as all of "if it's in and it's green" does.
 fn follows_notice(before: [Word], joint: [Word], after: [Word]) -> Bool {
-  is_condition = conditions.begins(after) or (open_questions.is_in(before) and not joint[0].is_sign())
+  is_condition =
+    conditions.begins(after) or (open_questions.is_in(before) and not joint[0].is_sign())
   not is_condition and (starts_clause(after) or deeds.begins(after))
 }
