@@ -43,6 +43,11 @@ pub fn grants(request: Request, statement: Statement) -> Bool {
   is_asked_for or (promised.verb != "ask" and does_the_favour(request, rest))
 }
 
+// The day that the invoice is emailed doesn't say when the order will come.
+pub fn dates_another_thing(request: Request, statement: Statement) -> Bool {
+  request.need == :when and statement.notice is not none and not grants(request, statement)
+}
+
 // "When can I ring the courier?" doesn't ask the shop to.
 fn is_for_the_shop(lead_up: [Word]) -> Bool {
   doer = doers.all_in(lead_up).last() else return lead_up.is_empty()

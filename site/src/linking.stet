@@ -3,7 +3,7 @@
 // out.
 import ./context { aims_by_context, names_need }
 import ./english/topics { Topic }
-import ./granting { grants }
+import ./granting { dates_another_thing, grants }
 import ./relevance {
   awaits_post, foreign_topics, is_about_post, is_other_news, is_to_the_point, names_the_post,
   shared_topics,
@@ -40,7 +40,10 @@ pub fn aims_of(requests: [Request], statements: [Statement]) -> List<List<Int>> 
 }
 
 fn responds(request: Request, statement: Statement) -> Bool {
-  statement.stance == :promises or (statement.stance == :tells and statement.gives(request))
+  statement.stance == :promises
+    or (statement.stance == :tells
+      and statement.gives(request)
+      and not dates_another_thing(request, statement))
 }
 
 // A promise that the customer will hear is for what it's about, and for any request for it.

@@ -1,7 +1,7 @@
 // The rule for when a request counts as answered. Other files guess which statements go with which
 // request, and the clerk can overrule them, but only this one decides what a link is worth.
 import ./english/contacts { contacts_in }
-import ./granting { grants }
+import ./granting { dates_another_thing, grants }
 import ./request { Request }
 import ./statement { Statement }
 
@@ -20,7 +20,9 @@ pub fn Link.settles(self, request: Request) -> Bool {
   if @defers(request) { return false }
   match @strength {
     :passing => false
-    :direct => @statement.stance is :tells | :promises and @statement.gives(request)
+    :direct => @statement.stance is :tells | :promises
+      and @statement.gives(request)
+      and not dates_another_thing(request, @statement)
     :by_hand => request.need != :when or @value_for(request) is not none
   }
 }
@@ -44,6 +46,12 @@ spec fn is_promise_to_check(request: Request, link: Link) -> Bool {
   link.statement.stance == :promises and not grants(request, link.statement)
 }
 
+spec fn sends_what_is_named(request: Request, link: Link) -> Bool {
+  link.statement.notice is some(notice)
+    and notice.thing is some(thing)
+    and request.topics.has(thing)
+}
+
 pub fn status_of(request: Request, links: [Link]) -> Status {
   // A question about when needs a date or a time span, and not one in a promise to check.
   claim if request.need == :when and result == :answered {
@@ -61,7 +69,7 @@ pub fn status_of(request: Request, links: [Link]) -> Status {
   }
 
   // A date that's told is enough, if it's still to come, or the question is about the past, or the
-  // clerk links it.
+  // clerk links it. If it's the day that a thing is sent, the question has to name that thing.
   claim every link in links {
     if request.need == :when
         and link.strength != :passing
@@ -69,6 +77,9 @@ pub fn status_of(request: Request, links: [Link]) -> Status {
         and link.statement.time is not none
         and (link.statement.coming_time is not none
           or request.is_about_past
+          or link.strength == :by_hand)
+        and (link.statement.notice is none
+          or sends_what_is_named(request, link)
           or link.strength == :by_hand) {
       result == :answered
     }
@@ -94,21 +105,22 @@ pub fn status_of(request: Request, links: [Link]) -> Status {
   // day of a message.
   claim if request.need == :when and request.notices.is_empty() and result == :answered {
     any link in links {
-      link.statement.time is not none and match link.statement.notice {
-        none => true
-        some(notice) => (notice.thing is some(thing) and request.topics.has(thing))
-          or (link.strength == :by_hand and not notice.brings_news())
-      }
+      link.statement.time is not none
+        and (link.statement.notice is none
+          or sends_what_is_named(request, link)
+          or (link.strength == :by_hand and link.statement.stance != :promises))
     }
   }
 
-  // The date of a promise answers nothing, unless the question is when someone will be contacted.
+  // The date of a promise answers nothing, unless the question is when someone will be contacted,
+  // or names what's sent.
   claim if request.need == :when
       and contacts_in(request.words).is_empty()
       and request.notices.is_empty()
       and result == :answered {
     any link in links {
-      link.statement.time is not none and link.statement.stance != :promises
+      link.statement.time is not none
+        and (link.statement.stance != :promises or sends_what_is_named(request, link))
     }
   }
 

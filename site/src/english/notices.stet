@@ -59,6 +59,7 @@ const hearing = Phrases([
 const sending = Phrases(["send|forward|pop [{customer}] [over|out]"])
 const giving = Phrases(["give|provide|drop [{customer}] [with]"])
 const getting = Phrases(["get|receive|have|expect|know [{customer}]", "look|watch out for"])
+const in_writing = Phrases(["[to] [you] by|via email|e|text"])
 const enclosing = Phrases(["with|containing|including|and"])
 
 const open_questions = Phrases(["if i|we|it|they|there|the", "whether"])
@@ -92,7 +93,7 @@ const lookalikes = Phrases([
 
 const documents = word_set("""
   invoice receipt label link number code voucher copy form confirmation instructions manual guide
-  chart list catalogue brochure certificate note tracking photo photos picture pictures
+  chart list catalogue brochure certificate note tracking photo photos picture pictures paperwork
   """)
 
 // These say little alone, so "the tracking number" is known by "tracking".
@@ -175,7 +176,7 @@ fn said_by_object(words: [Word], from: Int) -> Notice? {
     to = verbs.end_from(words, from) else continue
     end = try name_end(words, to)
     if is_message(words[to..end]) { return Notice(words, from, end, manner) }
-    return carrying(Notice(words, from, to, manner), words, to, false)
+    return carrying(Notice(words, from, to, manner), words, to, in_writing.is_at(words, end))
   }
 
   none
