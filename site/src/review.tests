@@ -495,3 +495,23 @@ test "the day that one thing is sent answers for that thing, and leaves another 
   expect statuses(order, "> {order}\n{promise}.") == [:open]
   expect statuses("{order} When will I get the {thing}?", "{promise}.") == [:open, :answered]
 }
+
+test "a time to allow, or the time that it takes, answers when" {
+  pairs = """
+    When will I get my refund? | I've processed your refund. Please allow 3-5 working days.
+    When will my order arrive? | Please allow 3-5 working days.
+    When will my order arrive? | It has been posted. Please allow 3-5 working days.
+    When will my order arrive? | It was sent on Monday and takes 3-5 days.
+    When will I get my refund? | I refunded it this morning; allow 5 working days.
+    """
+  expect misjudged(:answered, pairs) == []
+  email = "When will my lamp arrive? When will I get my refund?"
+  reply = "I've processed your refund. Please allow 3-5 working days."
+  expect statuses(email, reply) == [:open, :answered]
+  expect values(email, reply) == ["3-5 working days"]
+  expect statuses(email, "Please allow 3-5 working days.") == [:open, :open]
+  expect statuses(
+    "When will my order arrive?",
+    "I'll check with the courier. Please allow 2 days for me to get back to you.",
+  ) == [:deferred]
+}
