@@ -515,3 +515,51 @@ test "a time to allow, or the time that it takes, answers when" {
     "I'll check with the courier. Please allow 2 days for me to get back to you.",
   ) == [:deferred]
 }
+
+const waits: List<Text> = [
+  ". Please allow 3-5 days",
+  ".\n\nPlease allow up to 3-5 days for it to reach you",
+  "; allow 3-5 days",
+  ", so please allow around 3-5 days",
+  " so you should allow 3-5 days",
+  " and takes 3-5 days",
+  " and should take about 3-5 days",
+  ", which usually takes 3-5 days",
+  ". It can take 3-5 days to arrive",
+  ". Sorry for the trouble. This takes 3-5 days",
+]
+
+test "a wait answers for whatever the reply is speaking of, and for nothing else" {
+  (lamp, refund) = (
+    each("When will my lamp arrive?", "When will I get my lamp?"),
+    each("When will I get my refund?", "When will my refund arrive?"),
+  )
+  (told, spoken_of, other) = each(
+    ("Your lamp was sent on Monday", lamp, refund),
+    ("Your order has been posted", lamp, refund),
+    ("I've processed your refund", refund, lamp),
+    ("It was refunded yesterday", refund, lamp),
+  )
+  reply = "{told}{waits[each(0..waits.size)]}."
+  expect values(spoken_of, reply) == ["3-5 days"]
+  expect statuses(other, reply) == [:open]
+  expect statuses("{spoken_of} {other}", reply) == [:answered, :open]
+  expect statuses("{other} {spoken_of}", reply) == [:open, :answered]
+}
+
+test "a wait for word from the shop never says when the order will come" {
+  promise = each("I'll ask the courier", "I'll email you about the delivery", "You'll hear from us")
+  wait = each(
+    ". Please allow 2 days",
+    ".\n\nIt can take 2 days",
+    " and it takes 2 days",
+    "; allow 2 days",
+  )
+  expect statuses("When will my order arrive?", "{promise}{wait}.") == [:deferred]
+  purpose =
+    each("a reply", "us to respond", "me to look into it", "us to email you a delivery date")
+  expect statuses(
+    "When will my order arrive?",
+    "It has been posted. Please allow 2 days for {purpose}.",
+  ) == [:deferred]
+}
