@@ -43,6 +43,8 @@ Where the brief is silent, or wording can't settle it:
 - It answers a request for that contact, by the same means if one was named, and a question about when they'll hear. A request for the news itself, such as "Can you email me the delivery date?" or "Let me know when it's in", is read as a question about when, so it's deferred.
 - A promise to send a thing, such as an invoice or a photo, defers nothing. Its date answers only a question that names the thing, unless the clerk links it. What's "sent", and isn't listed or said to go by email or text, is taken for the goods.
 - An answer beside such a promise counts if it's a clause of its own, as in "I'll post it on Monday and text you". A date inside the promise, or in a condition on it, doesn't. So "I'll text you to confirm that it will arrive on Friday" and "When it ships tomorrow, I'll text you" are deferred, and have to be reworded.
+- A time to allow, or the time that something takes, is for what its own clause names. Failing that, it's for the last thing that the reply spoke of: a question about when, the post, a job such as a refund or wrapping, or a promise. It answers that thing's question about when and no other, and none if two fit equally. After a promise to check, it's the time that the checking takes. Plain facts, reasons and asides such as "I'll email you to confirm" are passed over.
+- If nothing has been named, it answers the email's only question about when. If something else has, as in "I've cancelled it" or "We have it in green", "Please allow 3 days" needs linking by hand, while "It takes 3 days" is linked like any other sentence. A clause with two waits gives only its last.
 - If a request has both an answer and a promise, it's answered, and the promise is still marked as deferred beside it.
 - A promise that names nothing defers one request, so that it can't hide others. "I'll look into the rest" defers all that are left.
 - A signature runs from the sign-off to the end. A sign-off is a closing such as "Kind regards", a `--` line, a bare "Thanks", or failing those a name on its own line. A thanks doesn't count if it opens the reply, shares its line or comes before another sign-off, so long as more of the reply follows it and not a name. So a lone "Thanks!" or a heading such as "Blue Mug" hides what's below it until a closing is written, and a footer with no sign-off or name above it is missed.

@@ -10,11 +10,15 @@ import ./relevance {
 }
 import ./request { Request, positions }
 import ./statement { Statement }
+import ./waiting { aims_of_wait }
 
 // For each statement, the positions of the requests that it's aimed at.
 pub fn aims_of(requests: [Request], statements: [Statement]) -> List<List<Int>> {
   var aims = List.filled(statements.size, List<Int>())
   var unmet = List.filled_by(requests.size, i => i)
+
+  // Once a wait is known to be for one thing, it can't answer when another will happen.
+  var is_placed = List.filled(statements.size, false)
   for at, statement in statements {
     if statement.is_in_signature { continue }
     aims[at] = aims_by_layout(requests, statement)
@@ -23,6 +27,11 @@ pub fn aims_of(requests: [Request], statements: [Statement]) -> List<List<Int>> 
         aims_of_notice(requests, statement, unmet)
       } else {
         aims_by_topic(requests, statement, unmet)
+      }
+
+      if aims_of_wait(requests, statements, at, aims, unmet) is some(awaited) {
+        aims[at] = awaited + aims[at].filter(i => requests[i].need != :when)
+        is_placed[at] = true
       }
     }
 
@@ -33,6 +42,7 @@ pub fn aims_of(requests: [Request], statements: [Statement]) -> List<List<Int>> 
   for at, statement in statements {
     if statement.is_in_signature or not aims[at].is_empty() { continue }
     aims[at] = aims_by_context(requests, statements, at, aims, unmet)
+    if is_placed[at] { aims[at].retain(i => requests[i].need != :when) }
     unmet.retain(i => not (aims[at].has(i) and responds(requests[i], statement)))
   }
 

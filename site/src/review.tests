@@ -121,6 +121,7 @@ const pieces = (
   "when|will|it|arrive|how much|can you|please|order|#|48213|£|4.50|and|but|the|not|yes"
     + "|I'll check|Friday|tell me|your|address|é|🎁|\u{a0}|?|.|,|:|-|\n|\n\n|\n> |\n2.|\nOn 3 May|wrote:"
     + "|Thanks|Regards|Sam|P.S.|\n--\n|\n- |WEB|XK7P2Q|12G|was|should have|ordered"
+    + "|allow|takes|3 days|for|so|(|with|a text|of|about|refund"
 ).split_text("|").map(it => Text(it))
 
 fn jumble(picks: [u8]) -> Text {
@@ -562,4 +563,45 @@ test "a wait for word from the shop never says when the order will come" {
     "When will my order arrive?",
     "It has been posted. Please allow 2 days for {purpose}.",
   ) == [:deferred]
+}
+
+test "a wait goes past what's beside the point, and stops at anything else" {
+  answered = """
+    When will my order arrive? | It's been posted. Your tracking number is AB12. Allow 3 days.
+    When will my order arrive? | Please allow 3-5 days, and I'll text you when it's on its way.
+    When will my order arrive? | I've refunded the postage. Please allow 3 days for delivery.
+    When will my order arrive? | I've refunded the postage and posted it. Please allow a week.
+    When will my lamp arrive? | Please allow 3-5 days for the lamp.
+    When will I get my refund? | I've refunded you. You'll get an email to confirm. Allow 5 days.
+    When will I get my refund? | I've refunded you, as the courier lost it. Allow 5 days.
+    When will I get my refund? | Refund processed, please allow 5 days for the funds to clear.
+    When will I get my refund? | It was sent on Monday and takes 3-5 days.
+    When will I hear back? | Please allow 2 days for a reply.
+    """
+  expect misjudged(:answered, answered) == []
+  open = """
+    When will my order arrive? | Please allow 3-5 days. I've processed your refund.
+    When will my order arrive? | Please allow 24 hours for the glue to dry.
+    When will my order arrive? | For refunds, please allow 3-5 days.
+    When will my order arrive? | We allow 30 days.
+    When will my order arrive? | It was supposed to take 3 days.
+    When will my order arrive? | Please allow some time.
+    When will my order arrive? | I'll email you the invoice. Please allow 2 days.
+    When will my lamp arrive? | I've posted your chair. Please allow 3-5 days.
+    When will I get my refund? | Your order is packed. Please allow 3-5 days.
+    When was it sent? | Please allow 3-5 days.
+    """
+  expect misjudged(:open, open) == []
+  expect statuses("When will it arrive? Can you engrave it?", "We can engrave it. It takes 2 days.")
+    == [:open, :answered]
+}
+
+test "each wait in a reply goes with its own question" {
+  reply = each(
+    "I've refunded you. Please allow 5 days. Your lamp has been posted. Please allow 2 days.",
+    "1. Please allow 2 days.\n2. It's been processed. Please allow 5 days.",
+    "The lamp is ready; allow 2 days.\n\n> When will I get my refund?\nSorry. Allow 5 days.",
+  )
+  expect values("When will my lamp arrive? When will I get my refund?", reply)
+    == ["2 days", "5 days"]
 }

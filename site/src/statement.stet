@@ -7,6 +7,7 @@ import ./english/stance { Stance, contacts_promised, is_promise, makes_a_point, 
 import ./english/tense { still_to_come }
 import ./english/topics { Topic, topics_of }
 import ./english/values { amounts_in, figures_in, is_inside, times_in }
+import ./english/waits { waited_for }
 import ./relevance { is_about_post }
 import ./request { Request }
 import ./text/phrases { Match, Phrases }
@@ -45,6 +46,8 @@ pub type Statement {
   pub readonly figure: Text?,
   // The last date or span that isn't put in the past.
   pub readonly coming_time: Text?,
+  // If it tells a time to allow or the time that something takes, what it says that this is for.
+  pub readonly waited_for: List<Topic>?,
 }
   claim @coming_time is none or @time is not none
   claim (@stance == :promises)
@@ -151,6 +154,7 @@ fn Statement.new(
     amount: last_of(amounts, words, reply),
     figure: last_of(figures, words, reply),
     coming_time: last_of(still_to_come(sentence, clause, told_times), words, reply),
+    waited_for: if stance == :tells and notice is none { waited_for(words) } else { none },
   }
 }
 

@@ -5,6 +5,7 @@ import ./notices { Notice }
 import ./stance {
   goes_to_look, is_clause, is_errand, is_promise, makes_a_point, stance_of, subjects, verbs,
 }
+import ./waits { opens_wait }
 
 // Each comma has the words round it read again, so these keep an endless sentence quick to read.
 const longest_clause = 80
@@ -20,6 +21,7 @@ pub fn clauses_in(words: [Word], notices: [Notice]) -> List<Match> {
   var clauses = List<Match>(), from = joints.skip(words, 0)
   for at in 1..words.size {
     is_joint = joints.is_at(words, at)
+      or (words[at].text is "so" | "(" | "which" and opens_wait(words[at + 1..]))
       or (loose_joints.is_at(words, at)
         and notices.any(it => 0 < it.place.from - at <= words_looked_ahead))
     if at <= from or not is_joint { continue }
@@ -42,6 +44,7 @@ fn divides(words: [Word], before: Match, after: Match, notices: [Notice]) -> Boo
   (first, joint, second) =
     (words[before.from..before.to], words[before.to..after.from], words[after.from..after.to])
   if joint.any(word => word.text is ";" | "but" | "although" | "though" | "however") { return true }
+  if opens_wait(second) and is_clause(first) and not is_promise(first) { return true }
   is_notice_next = notices.first_where(it => after.from <= it.place.from < after.to) is some(next)
     and leads_straight_on(words[after.from..next.place.from])
   notice = notices.first_where(it => before.from <= it.place.from < before.to)

@@ -58,7 +58,10 @@ const hearing = Phrases([
 // What follows each of these may be a message, some news, a document or the goods themselves.
 const sending = Phrases(["send|forward|pop [{customer}] [over|out]"])
 const giving = Phrases(["give|provide|drop [{customer}] [with]"])
-const getting = Phrases(["get|receive|have|expect|know [{customer}]", "look|watch out for"])
+
+const getting =
+  Phrases(["get|receive|have|expect|know [{customer}]", "look|watch out for", "allow ... ... for"])
+
 const in_writing = Phrases(["[to] [you] by|via email|e|text"])
 const enclosing = Phrases(["with|containing|including|and"])
 
@@ -248,10 +251,12 @@ const certainties = Phrases([
   "will|shall|should|gonna {adverb} [be] [able|sure] [to] {adverb}",
   "going|due|promise|hope|hoping|aim|plan|expect to {adverb}",
   "asked|told|booked ... to",
+  "allow|take|takes ... ... for ... to",
+  "allow me|us ... to",
 ])
 
 const offers = Phrases(["can|could|may|might|must {adverb}", "need|have|happy to", "let me|us"])
-const advice_to_wait = Phrases(["expect", "look|watch out for"])
+const advice_to_wait = Phrases(["expect|allow", "look|watch out for"])
 const arranged = Phrases(["am|are|is"])
 const next_steps = Phrases(["and|then {adverb}"])
 const refusals = Phrases(["not|never"])

@@ -28,6 +28,9 @@ const checking = Phrases([
   "will|should|to ... an|the answer|update",
   "will|should [get|give|send|email|have] [you] a|the date|quote",
   "i|we will|should know",
+  "allow|take|takes ... ... for me|us to {look_up}|look|find|confirm",
+  "allow me|us ... to {look_up}|look|find|confirm",
+  "allow ... ... while i|we {look_up}|look|find|confirm",
 ])
 
 const go = "go|going|pop|popping|nip|head|heading|run|walk|step|dash"

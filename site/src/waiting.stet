@@ -1,0 +1,262 @@
+// Finds the question about when that "Please allow 3 days" or "It takes a week" is for. That's the
+// one that the reply was last speaking of.
+import ./english/topics { Topic, topic_at, topics_of }
+import ./granting { grants }
+import ./relevance { awaits_post, is_about_post, is_to_the_point, names_a_rival }
+import ./request { Request, positions }
+import ./statement { Statement }
+import ./text/phrases { Phrases }
+
+// The questions about when that this statement answers. It's none if the statement gives no wait,
+// or if nothing here settles it, and then it's linked like any other.
+pub fn aims_of_wait(
+  requests: [Request],
+  statements: [Statement],
+  at: Int,
+  aims: [List<Int>],
+  unmet: [Int],
+) -> List<Int>? {
+  statement = statements[at]
+  named = try statement.waited_for
+  if named.any(topic => not is_about_post(topic) and is_of_note(requests, topic)) {
+    return aim_by_own_words(requests, statement, named, unmet)
+  }
+
+  source = if is_laid_out(requests, statement) {
+    at
+  } else {
+    statements[..at].find_last_where(it => sets_subject(requests, it))
+  }
+
+  spoken_of = match source {
+    some(before) => some(questions_behind(requests, statements[before], aims[before], unmet))
+    none => aim_with_no_subject(requests, statements, at, unmet)
+  }
+
+  // "For delivery" says what it's for, but a refund too may take days "to arrive".
+  if named.any(is_about_post) {
+    is_vague = not parcel_talk.is_in(statement.words)
+    is_settled = match spoken_of {
+      some([i]) => unmet.has(i) and (is_vague or awaits_post(requests[i]))
+      some(_) => is_vague and source is some(before) and is_of_something_sent(statements[before])
+      none => false
+    }
+
+    if not is_settled { return aim_by_own_words(requests, statement, named, unmet) }
+  }
+
+  // "Allow a day for the glue to dry" is for something of its own.
+  if named.all(is_about_post) or spoken_of is some([]) { spoken_of } else { none }
+}
+
+// As in "Please allow 3 days for the lamp".
+fn aim_by_own_words(
+  requests: [Request],
+  statement: Statement,
+  named: [Topic],
+  unmet: [Int],
+) -> List<Int>? {
+  if requests.any(it => it.need == :when and is_to_the_point(it, statement)) { return none }
+  [i] = best_fit(requests, statement, named, unmet) else return none
+  if named.all(topic => is_about_post(topic) or requests[i].topics.has(topic)) { [i] } else { none }
+}
+
+fn aim_with_no_subject(
+  requests: [Request],
+  statements: [Statement],
+  at: Int,
+  unmet: [Int],
+) -> List<Int>? {
+  earlier = statements[..at].filter(it => not it.is_in_signature)
+  if earlier.any(it => it.notice is not none) { return some([]) }
+  questions = positions(requests, is_waiting)
+
+  // It may be named just after, as in "Allow 2 days, and I'll get back to you".
+  if statements.get(at + 1) is some(next)
+      and next.lead is :same_sentence | :same_paragraph
+      and sets_subject(requests, next) {
+    if next.stance == :promises { return none }
+    if not is_for_another_kind(requests, next) {
+      return questions_behind(requests, next, [], unmet)
+    }
+  }
+
+  sent = statements[..=at].find_last_where(it => it.topics.any(is_about_post))
+  fitting = if questions.size == 1 {
+    questions
+  } else {
+    best_fit(requests, statements[try sent], [:subject(:arrival)], unmet)
+  }
+
+  has_named = earlier.any(it => names_something(requests, it))
+  if has_named or fitting.is_empty() { none } else { fitting }
+}
+
+fn is_waiting(request: Request) -> Bool { request.need == :when and not request.is_about_past }
+
+fn is_of_note(requests: [Request], topic: Topic) -> Bool {
+  topic is :subject(_) or requests.any(request => request.topics.has(topic))
+}
+
+fn names_something(requests: [Request], statement: Statement) -> Bool {
+  subject_of(statement).any(topic => not is_about_post(topic) and is_of_note(requests, topic))
+    or requests.any(request => is_waiting(request) and is_of_another_thing(request, statement))
+}
+
+fn is_for_another_kind(requests: [Request], statement: Statement) -> Bool {
+  requests.any(request => request.need != :when and is_to_the_point(request, statement))
+}
+
+// Jobs that take time, besides the post.
+fn is_a_job(topic: Topic) -> Bool {
+  topic is :subject(:refund | :replacement | :repair | :invoice | :wrapping)
+}
+
+fn is_of_something_sent(statement: Statement) -> Bool {
+  statement.stance != :promises
+    and statement.topics.any(
+      topic => topic is :subject(:refund | :replacement | :invoice | :dispatch)
+    )
+}
+
+const parcel_talk = Phrases([
+  "post|posted|posting|postage|ship|ships|shipped|shipping|dispatch|dispatched|despatched",
+  "deliver|delivered|delivery|courier|carrier|transit|order|parcel|package",
+])
+
+const offers = Phrases(["i|we can|could|will", "can|will be"])
+const timings = Phrases(["confirm|confirmation|confirming", "when|once|as it|they"])
+const matters_to_report = Phrases(["about|regarding|know|hear"])
+
+// "I'll email you to confirm" and "I'll text you when it ships" need no time to allow.
+fn is_an_aside(statement: Statement) -> Bool {
+  notice = statement.notice else return false
+  notice.news is none
+    and (statement.time is not none or timings.is_in(statement.words) or not notice.brings_news())
+    and not matters_to_report.is_in(statement.words[notice.place.to..])
+}
+
+fn is_laid_out(requests: [Request], statement: Statement) -> Bool {
+  match statement.lead {
+    :quote(_) => true
+    :item(number) => number <= requests.size
+    else => false
+  }
+}
+
+// Whether a wait that follows would be for what this is about. A plain fact or a reason is passed
+// over, and so are "It was sent" and "I'll email you to confirm", which could be about anything.
+fn sets_subject(requests: [Request], statement: Statement) -> Bool {
+  if statement.is_in_signature { return false }
+  if is_laid_out(requests, statement) { return true }
+  if statement.notice is some(notice) {
+    return not is_an_aside(statement)
+      or (notice.thing is not none and requests.any(it => is_waiting(it) and grants(it, statement)))
+  }
+
+  if statement.stance == :promises { return true }
+  if statement.lead == :same_sentence and statement.words[0].text is "as" | "because" | "since" {
+    return false
+  }
+
+  topics = subject_of(statement)
+  topics.any(is_a_job)
+    or (topics.any(is_about_post)
+      and (parcel_talk.is_in(statement.words) or not topics.all(is_about_post)))
+    or requests.any(request => {
+      (is_waiting(request) or offers.is_in(statement.words))
+        and topics.any(topic => not is_about_post(topic) and request.topics.has(topic))
+    })
+}
+
+const the_order = Phrases(["your|the order|parcel|package"])
+
+// In "I've refunded you and posted the lamp", that's the posting and the lamp. In "Your order is
+// packed", it's the post.
+fn subject_of(statement: Statement) -> List<Topic> {
+  topics = statement.topics.filter(topic => not statement.value_topics.has(topic))
+  if statement.stance == :tells
+      and the_order.is_in(statement.words)
+      and topics.all(it => it is :word(_)) {
+    return topics + [:subject(:dispatch)]
+  }
+
+  joint = statement.words.find_last_where(word => word.text == "and") else return topics
+  last = topics_of(statement.words[joint..])
+  if not last.any(topic => is_a_job(topic) or is_about_post(topic)) { return topics }
+  topics.filter(topic => topic is :word(_) or last.has(topic))
+}
+
+fn questions_behind(
+  requests: [Request],
+  statement: Statement,
+  aims: [Int],
+  unmet: [Int],
+) -> List<Int> {
+  if statement.stance == :promises or statement.notice is not none {
+    return positions(requests, request => is_waiting(request) and grants(request, statement))
+  }
+
+  fitting = best_fit(requests, statement, subject_of(statement), unmet)
+  laid_out = positions(requests, is_waiting).filter(i => match statement.lead {
+    :quote(_) => aims.has(i)
+    :item(number) =>
+      i == number - 1 and fitting.is_empty() and not subject_of(statement).any(is_a_job)
+    else => false
+  })
+
+  if laid_out.is_empty() { fitting } else { laid_out }
+}
+
+// The question that fits best, unless another fits as well.
+fn best_fit(requests: [Request], statement: Statement, topics: [Topic], unmet: [Int]) -> List<Int> {
+  ranks = positions(requests, request => fits(requests, request, statement, topics)).map(i => {
+    shared = requests[i].topics.filter(topic => topics.has(topic) and not is_about_post(topic))
+    (
+      i,
+      (
+        shared.count(topic => topic is :subject(_)),
+        shared.size,
+        unmet.has(i),
+        requests[i].topics.has(:subject(:arrival)),
+      ),
+    )
+  })
+
+  (best, rank) = ranks.max_by(it => it.1) else return []
+  if ranks.count(it => it.1 == rank) == 1 { [best] } else { [] }
+}
+
+fn fits(requests: [Request], request: Request, statement: Statement, topics: [Topic]) -> Bool {
+  if not is_waiting(request) or names_a_rival(request, statement) { return false }
+  shared = topics.filter(topic => request.topics.has(topic) and not is_about_post(topic))
+  if shared.any(topic => topic is :subject(_)) { return true }
+  jobs = topics.filter(is_a_job)
+
+  // "How long will it take?" fits whatever nobody else has asked about.
+  if request.topics.is_empty() and not jobs.is_empty() {
+    return not requests.any(other => jobs.any(job => other.topics.has(job)))
+  }
+
+  if not jobs.all(job => job is :subject(:replacement | :repair)) { return false }
+  if jobs.is_empty() and not topics.any(is_about_post) { return not shared.is_empty() }
+  awaits_post(request)
+    and (not shared.is_empty() or (jobs.is_empty() and not is_of_another_thing(request, statement)))
+}
+
+const sending_goods = Phrases(["posted|sent|shipped|dispatched the|your"])
+
+// As "I've posted your chair" is, if the question was about a lamp.
+fn is_of_another_thing(request: Request, statement: Statement) -> Bool {
+  words = statement.words
+  name = if words[0].text is "the" | "your" {
+    1
+  } else {
+    sending_goods.first_in(words)?.to else words.size
+  }
+
+  name < words.size
+    and topic_at(words, name).0 is some(:word(thing))
+    and not request.topics.has(:word(thing))
+    and request.topics.any(topic => topic is :word(_))
+}
