@@ -605,3 +605,21 @@ test "each wait in a reply goes with its own question" {
   expect values("When will my lamp arrive? When will I get my refund?", reply)
     == ["2 days", "5 days"]
 }
+
+test "what only sounds like word from the shop is read as before" {
+  expect statuses("When will my order arrive?", "I'm happy to update you that it comes on Friday.")
+    == [:answered]
+  expect statuses(
+    "When will I get my refund?",
+    "We will send the cost back to your card on Monday.",
+  ) == [:answered]
+  expect statuses("How much is gift wrap?", "We can wrap it and send a message with it for £3.")
+    == [:answered]
+  expect statuses(
+    "Is it oak?",
+    each("It's due on Friday, as you will know.", "I'll tell you what, I'll post it today."),
+  ) == [:open]
+  request =
+    each("Can you resize my ring?", "Can you fix my phone?", "Can I have a message on the card?")
+  expect statuses(request, "I'll call you tomorrow.") == [:deferred]
+}

@@ -30,7 +30,7 @@ const customer = "you|me|us"
 
 const reaching = Phrases([
   "give|drop {customer} a [quick] call|ring|bell|line",
-  "update {customer}",
+
   "keep {customer} posted|updated|informed",
   "come back to {customer}",
   "get|be in touch|contact [with] [{customer}]",
@@ -47,7 +47,13 @@ const calling = Phrases([
   "follow up",
 ])
 
-const telling = Phrases(["tell|inform|advise {customer}", "let {customer} know"])
+// After anything else they're names, as in "my ring" and "by phone".
+const before_verbs = word_set("""
+  i we you they someone courier driver will shall should can could must may might to please and then
+  just also certainly definitely
+  """)
+
+const telling = Phrases(["tell|inform|advise|update {customer}", "let {customer} know"])
 
 const hearing = Phrases([
   "hear [back] [from] [{customer}]",
@@ -91,7 +97,12 @@ const news_names: List<(Need?, Phrases)> = [
 // "A gift message" and "the sale price" aren't anything that the customer is waiting to hear.
 const lookalikes = Phrases([
   "gift|birthday|personal|handwritten message|letter",
+  "message|text|letter on|in|with it|them",
+  "message|text|letter on|in|with the card|tag|box|parcel|gift|front|back",
   "same|sale|better|lower|discount|discounted|reduced|old|full|trade price|prices",
+  "price|cost back",
+  "as you will|should know",
+  "tell you what ,|-|:",
 ])
 
 const documents = word_set("""
@@ -122,6 +133,18 @@ pub fn notices_in(words: [Word]) -> List<Notice> {
 fn notice_at(words: [Word], from: Int) -> Notice? {
   notice = try (said_outright(words, from) else said_by_object(words, from))
   if contact_at(words, from)?.target == :someone_else { return none }
+  name_to = if notice.news is none {
+    notice.place.to
+  } else {
+    name_end(words, notice.place.to) else notice.place.to
+  }
+
+  if any at in max(0, from - 3)..name_to {
+    lookalikes.end_from(words, at) is some(end) and end >= name_to
+  } {
+    return none
+  }
+
   with_enclosures(notice, words[..min(from + words_read, words.size)])
 }
 
@@ -150,6 +173,7 @@ fn said_outright(words: [Word], from: Int) -> Notice? {
   }
 
   to = try calling.end_from(words, from)
+  if from > 0 and not before_verbs.has(words[from - 1].text) { return none }
   if name_end(words, to) is none { return Notice(words, from, to, :reach) }
   if can_carry(words[from].text) {
     carrying(Notice(words, from, to, :reach), words, to, true)
@@ -191,9 +215,7 @@ fn is_in_passing(words: [Word], from: Int) -> Bool {
     and times_in(words[from + 2..min(from + 6, words.size)]).any(time => time.from <= 1)
 }
 
-fn is_message(name: [Word]) -> Bool {
-  name.last() is some(last) and messages.has(last.text) and not lookalikes.ends(name)
-}
+fn is_message(name: [Word]) -> Bool { name.last() is some(last) and messages.has(last.text) }
 
 // The notice, with the news or the thing whose name starts at `at`, if one does.
 // `is_written` says that it can't be the goods, as when it's emailed.
@@ -215,7 +237,7 @@ fn about_name(notice: Notice, name: [Word], is_written: Bool) -> Notice? {
     return Notice { ..notice, means: means_of(last.text) else notice.means }
   }
 
-  if lookalikes.ends(name) or moments.has(last.text) { return none }
+  if moments.has(last.text) { return none }
   if news_names.first_where(((_, names)) => names.ends(name)) is some((need, _)) {
     return Notice { ..notice, news: last.text, need }
   }
