@@ -14,6 +14,7 @@ import ./text/phrases { Phrases }
 const points_back =
   Phrases(["it|that|this|they|yes|no|usually|normally|around|within", "of course", "we only"])
 
+const excuses = Phrases(["i|we am|are away|off|out"])
 const coming = Phrases(["come|comes|coming", "have|get|expect it|them"])
 
 const everything_else =
@@ -40,6 +41,12 @@ pub fn aims_by_context(
   match statement.stance {
     // In "I'll check. It may take two days", it's the checking that takes two days.
     :tells if at > 0 and belongs_to_promise(statement, statements[at - 1]) => []
+    // In "I'm away today, so I'll call you", today is only the reason.
+    :tells
+      if excuses.begins(statement.words)
+        and statements.get(at + 1) is some(next)
+        and next.lead == :same_sentence
+        and next.notice is not none => []
     :tells => aims_of_bare_answer(requests, statement, nearby, unmet)
     :promises => aims_of_bare_promise(requests, statement, nearby, unmet)
     :wonders | :courtesy => []

@@ -68,7 +68,10 @@ fn does_the_favour(request: Request, rest: [Word]) -> Bool {
 
 // As "I'll call you tomorrow" is by "Can you call me?" and "When will I hear?"
 fn is_notice_asked_for(request: Request, statement: Statement, notice: Notice) -> Bool {
-  if is_promise(statement.words) and not statement.gives(request) { return false }
+  if (notice.news is not none or is_promise(statement.words)) and not statement.gives(request) {
+    return false
+  }
+
   if notice.thing is some(thing) and request.topics.has(thing) { return true }
   request.notices.any(asked => {
     is_the_question(request, asked)
@@ -78,21 +81,27 @@ fn is_notice_asked_for(request: Request, statement: Statement, notice: Notice) -
 }
 
 const asking_when = Phrases(["when", "how long|soon|quickly", "what time|day|date"])
+const finding_out = Phrases(["know|find"])
+const triggers = Phrases(["when|once", "as soon as"])
 const other_questions = Phrases(["and|or|so|if"])
 
 // Whether the customer wants the contact itself. "Can you tell me the date?" wants the date.
 fn is_the_question(request: Request, asked: Notice) -> Bool {
   lead_up = request.words[..asked.place.from]
   is_by_customer = doers.is_in(lead_up) and not is_for_the_shop(lead_up)
-  if is_by_customer != (asked.manner == :hear) and asked.news is none { return false }
+  is_fitting =
+    asked.manner == :named or asked.news is not none or is_by_customer == (asked.manner == :hear)
+  if not is_fitting { return false }
   match request.need {
     :when => asking_when.all_in(lead_up).last() is some(opener)
       and not other_questions.is_in(lead_up[opener.to..])
-    :yes_or_no | :confirmation | :detail => asked.manner == :reach
-      or asked.news == "quote"
-      or (asked.manner == :hear
-        and asked.news is none
-        and request.words[asked.place.from].text != "know")
+    :yes_or_no | :confirmation | :detail => asked.manner is :reach | :named
+      or (asked.news is none
+        and (if asked.manner == :hear {
+          not finding_out.is_at(request.words, asked.place.from)
+        } else {
+          triggers.is_at(request.words, asked.place.to)
+        }))
     else => false
   }
 }

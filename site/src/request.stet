@@ -1,6 +1,6 @@
 // One thing that a customer asks for.
 import ./english/needs { need_of }
-import ./english/notices { Notice, notices_in }
+import ./english/notices { Notice, notices_asked_about }
 import ./english/tense { asks_about_past }
 import ./english/topics { Topic, colours, topic_at, topics_of }
 import ./need { Need }
@@ -47,7 +47,7 @@ pub fn Request.new(email: Str, words: [Word], before: [Word]) -> Request {
     is_about_past: asks_about_past(if need == :detail { subject } else { words }),
     topics: topics_of(subject),
     focus: focus_of(subject),
-    notices: notices_in(words),
+    notices: notices_asked_about(words),
   }
 }
 

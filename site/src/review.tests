@@ -367,7 +367,8 @@ const ways_to_hear: List<Text> = [
   "I'll be calling you", "Sam is due to call you", "The courier will text you",
   "We'll send a confirmation email", "You'll get an email", "You should receive a text",
   "You'll hear from us", "You will be contacted", "Please expect a call", "We'll have more news",
-  "I should have the details",
+  "I should have the details", "You'll be sent an email", "A text will arrive", "I'll report back",
+  "You'll be hearing from us", "I'll call your mobile",
 ]
 
 fn promises_to_tell() -> List<Text> {
@@ -405,6 +406,10 @@ test "a contact answers only a request for that contact" {
     When will I get the invoice? | I'll email you today with the invoice.
     Can you email me the invoice? | Yes, I'll email you today.
     Can I have a quote? | I'll email you a quote tomorrow.
+    I'd like a call please. | I'll call you tomorrow.
+    When will the email arrive? | You'll get an email tomorrow.
+    Please let me know once it ships. | I'll text you when it ships.
+    Can I have the tracking details? | I'll email you the tracking details today.
     """
   expect misjudged(:answered, answered) == []
   deferred = """
@@ -470,6 +475,9 @@ test "a date or a condition that goes with a promise to tell answers nothing" {
     When will my order arrive? | Tomorrow, once I know, I'll call you about your delivery.
     When will my order arrive? | Between Monday and Friday we'll call you about delivery.
     When will my order arrive? | I'll call you and arrange delivery tomorrow.
+    When will my order arrive? | I'll call you and we can arrange delivery tomorrow.
+    When will my order arrive? | I can give you a delivery date on Monday.
+    When will my order arrive? | I'm away today, so I'll call you tomorrow about delivery.
     When will my order arrive? | I'll call you today and send a delivery date tomorrow.
     When will my order arrive? | I'll call you about your delivery. That will be tomorrow.
     When will I get my refund? | I'll call you about delivery and refund tomorrow.
@@ -622,4 +630,10 @@ test "what only sounds like word from the shop is read as before" {
   request =
     each("Can you resize my ring?", "Can you fix my phone?", "Can I have a message on the card?")
   expect statuses(request, "I'll call you tomorrow.") == [:deferred]
+}
+
+test "a yes counts before a promise to tell, unless the promise leaves it open" {
+  expect statuses("Can I have a refund?", "Yes, I'll email you to confirm.") == [:answered]
+  expect statuses("Is it oak?", each("Yes, I'll text you if it is.", "Yes, I'll let you know."))
+    == [:deferred]
 }

@@ -79,8 +79,13 @@ pub fn has_errand_besides(words: [Word], clause: Match, notice: Notice) -> Bool 
 
 const conditions = Phrases(["if|whether|once|when|after|before|unless", "as soon as"])
 const open_questions = Phrases(["if|whether"])
+const sequels = Phrases(["[so|then] we can|could"])
 const adding = Phrases(["and|then|&"])
 const openers = Phrases(["i|we|you|the|our|your|someone"])
+
+// "Yes, I'll text you when it's done" says yes, but "Yes, I'll text you if we have it" doesn't.
+const verdicts = Phrases(["yes|no|certainly|absolutely", "of course"])
+const doubts = Phrases(["if|whether|know|hear|answer"])
 
 // These make a statement without a verb, as in "Arriving Friday".
 const tidings = Phrases(["arriving|coming|due|delivery|cancelled|refunded|done"])
@@ -100,6 +105,10 @@ fn leads_straight_on(words: [Word]) -> Bool {
 // "Tomorrow," and "If it's in," belong to the notice, but "By Friday, and" doesn't.
 fn precedes_notice(before: [Word], joint: [Word], after: [Word]) -> Bool {
   if stance_of(before) == :courtesy { return true }
+  if verdicts.end_from(before, 0) == before.size and not adding.is_in(joint) {
+    return not (doubts.is_in(after) or is_promise(after))
+  }
+
   if adding.is_in(joint) {
     return is_clause(before)
       or (openers.begins(after) and (joint.size > 1 or makes_a_point(before)))
@@ -109,9 +118,11 @@ fn precedes_notice(before: [Word], joint: [Word], after: [Word]) -> Bool {
   not conditions.begins(last_part) and (is_clause(before) or tidings.is_in(before))
 }
 
-// A condition belongs to the notice, as all of "if it's in and it's green" does.
+// A condition belongs to the notice, as all of "if it's in and it's green" does, and so does what
+// "we can" do in the call.
 fn follows_notice(before: [Word], joint: [Word], after: [Word]) -> Bool {
-  is_condition =
-    conditions.begins(after) or (open_questions.is_in(before) and not joint[0].is_sign())
+  is_condition = conditions.begins(after)
+    or sequels.begins(after)
+    or (open_questions.is_in(before) and not joint[0].is_sign())
   not is_condition and (starts_clause(after) or deeds.begins(after))
 }

@@ -11,7 +11,8 @@ pub type Means = phone | email | text | any_means
 
 // Only the shop can `reach` the customer, though either can `hear`. "I can tell you" and "I can
 // give you a date" may `tell` there and then.
-pub type Manner = reach | tell | hear
+// A request may only have it `named`, as in "I'd like a call".
+pub type Manner = reach | tell | hear | named
 
 pub data Notice {
   // The words that only say how they'll hear, such as "send you an email".
@@ -34,7 +35,10 @@ const reaching = Phrases([
   "keep {customer} posted|updated|informed",
   "come back to {customer}",
   "get|be in touch|contact [with] [{customer}]",
-  "whatsapp {customer}",
+  "whatsapp|mail|texts|calls|emails|rings|contacts {customer}",
+  "call|ring|phone your mobile|phone|number",
+  "make contact",
+  "report back",
   "reply|respond [to] [{customer}]",
 ])
 
@@ -55,18 +59,20 @@ const before_verbs = word_set("""
 
 const telling = Phrases(["tell|inform|advise|update {customer}", "let {customer} know"])
 
-const hearing = Phrases([
-  "hear [back] [from] [{customer}]",
-  "know",
-  "be contacted|notified|emailed|texted|called|phoned|told|informed",
-])
+const hearing = Phrases(["hear|hearing [back] [from] [{customer}]", "know", "find out"])
+
+const being_told = Phrases(["be contacted|notified|emailed|texted|called|phoned|told|informed"])
 
 // What follows each of these may be a message, some news, a document or the goods themselves.
 const sending = Phrases(["send|forward|pop [{customer}] [over|out]"])
-const giving = Phrases(["give|provide|drop [{customer}] [with]"])
+const giving = Phrases(["give|provide|drop|share|confirm [{customer}] [with]"])
 
-const getting =
-  Phrases(["get|receive|have|expect|know [{customer}]", "look|watch out for", "allow ... ... for"])
+const getting = Phrases([
+  "get|getting|receive|receiving|have|expect [{customer}]",
+  "be sent|given",
+  "look|watch out for",
+  "allow ... ... for",
+])
 
 const in_writing = Phrases(["[to] [you] by|via email|e|text"])
 const enclosing = Phrases(["with|containing|including|and"])
@@ -74,7 +80,10 @@ const enclosing = Phrases(["with|containing|including|and"])
 const open_questions = Phrases(["if i|we|it|they|there|the", "whether"])
 
 // What comes before one of these may be too.
-const being_sent = Phrases(["will|should [also] be sent|emailed|texted|confirmed", "will follow"])
+const being_sent = Phrases([
+  "will|should [also] be sent|emailed|texted|confirmed|known",
+  "will|should follow|arrive",
+])
 
 const in_passing = Phrases(["and|with a|an text|email|call"])
 
@@ -91,7 +100,7 @@ const news_names: List<(Need?, Phrases)> = [
   (Need.amount, Phrases(["price|prices|cost|quote"])),
   (Need.figure, Phrases(["measurements|dimensions"])),
   (none, Phrases(["news|update|updates|answer|details|information|info|estimate"])),
-  (none, Phrases(["decision|outcome|result|status|availability"])),
+  (none, Phrases(["decision|outcome|result|status|availability|options|plan|idea"])),
 ]
 
 // "A gift message" and "the sale price" aren't anything that the customer is waiting to hear.
@@ -111,7 +120,7 @@ const documents = word_set("""
   """)
 
 // These say little alone, so "the tracking number" is known by "tracking".
-const wrappers = word_set("number link code copy")
+const wrappers = word_set("number link code copy details information info")
 
 // As in "I'll text you the day before".
 const moments = word_set("moment minute second hour day morning evening night week little bit")
@@ -119,7 +128,21 @@ const moments = word_set("moment minute second hour day morning evening night we
 // How far a notice is read, to either side of its verb.
 const words_read = 20
 
-pub fn notices_in(words: [Word]) -> List<Notice> {
+const naming = Phrases([
+  "a|an [quick|phone] call|email|text|callback",
+  "the|my [confirmation] call|email|text arrive|arriving|come|coming|be",
+  "confirm|reply|answer [this|it|that] by email|text|phone",
+  "text|email alerts|updates",
+])
+
+// The notices that a request speaks of.
+pub fn notices_asked_about(words: [Word]) -> List<Notice> {
+  found = notices_in(words)
+  if not found.is_empty() { return found }
+  naming.all_in(words).map(it => Notice(words, it.from, it.to, :named))
+}
+
+fn notices_in(words: [Word]) -> List<Notice> {
   var notices = List<Notice>()
   for at in 0..words.size {
     if at >= (notices.last()?.place.to else 0) and notice_at(words, at) is some(notice) {
@@ -166,6 +189,11 @@ fn said_outright(words: [Word], from: Int) -> Notice? {
   if telling.end_from(words, from) is some(to) { return with_object(words, from, to, :tell) }
   if reaching.end_from(words, from) is some(to) { return Notice(words, from, to, :reach) }
   if hearing.end_from(words, from) is some(to) { return with_object(words, from, to, :hear) }
+  if being_told.end_from(words, from) is some(to)
+      and lead_up(words, from, 3).any(word => word.text is "you" | "i" | "we") {
+    return with_object(words, from, to, :hear)
+  }
+
   if contacting.end_from(words, from) is some(end)
       and words.get(end)?.text is some("you" | "me" | "us")
       and words[from].text != "ask" {
@@ -195,7 +223,13 @@ fn with_object(words: [Word], from: Int, to: Int, manner: Manner) -> Notice? {
 // As in "send you an email" and "have a date", where the verb alone could be about the goods.
 fn said_by_object(words: [Word], from: Int) -> Notice? {
   if being_sent.end_from(words, from) is some(to) {
-    return about_name(Notice(words, from, to, :hear), lead_up(words, from, 3), false)
+    before = lead_up(words, from, 4)
+    name = before[(determiners.all_in(before).last()?.from else 0)..]
+    notice = Notice(words, from, to, :hear)
+    sent = try about_name(notice, name, notice.means != :any_means)
+
+    // The photos that "will arrive" may well be the order.
+    return if words[to - 1].text == "arrive" and sent.thing is not none { none } else { sent }
   }
 
   if is_in_passing(words, from) { return Notice(words, from, from + 2, :hear) }
@@ -225,7 +259,7 @@ fn carrying(notice: Notice, words: [Word], at: Int, is_written: Bool) -> Notice?
     // "A delivery date of 3 May" is given there and then.
     value = words[end + 1..min(end + 4, words.size)]
     if (times_in(value) + amounts_in(value)).any(it => it.from == 0) { return none }
-    if wrappers.has(words[end - 1].text) { end = name_end(words, end + 1) else end }
+    if words[end - 1].text == "copy" { end = name_end(words, end + 1) else end }
   }
 
   about_name(notice, words[at..end], is_written)
@@ -238,11 +272,16 @@ fn about_name(notice: Notice, name: [Word], is_written: Bool) -> Notice? {
   }
 
   if moments.has(last.text) { return none }
-  if news_names.first_where(((_, names)) => names.ends(name)) is some((need, _)) {
-    return Notice { ..notice, news: last.text, need }
+  is_document = documents.has(last.text)
+    or (wrappers.has(last.text) and name.any(word => documents.has(word.text)))
+  if news_names.first_where(((_, names)) => names.ends(name)) is some((need, _))
+      and not is_document {
+    // A quote is news of a price, and a thing that can be asked for too.
+    thing = if last.text == "quote" { topics_of([last]).first() } else { notice.thing }
+    return Notice { ..notice, news: last.text, need, thing }
   }
 
-  if not (documents.has(last.text) or (is_written and determiners.begins(name))) { return none }
+  if not (is_document or (is_written and determiners.begins(name))) { return none }
   thing = topics_of(name.filter(word => not wrappers.has(word.text))).last()
   Notice { ..notice, thing: notice.thing else thing else :word(last.text) }
 }
@@ -301,13 +340,14 @@ fn is_promised(words: [Word], notice: Notice) -> Bool {
   if advice_to_wait.is_at(words, from) { return not refusals.is_in(lead_up(words, from, 2)) }
 
   // "I'm calling you tomorrow" is a plan, but "I'm emailing you today" is this very reply.
-  if arranged.ends(before) {
-    day = times_in(words[to..min(to + 4, words.size)]).first() else return false
-    return names_customer and day.from <= 1 and words[to + day.from].text != "today"
+  verb = words[from].text
+  if arranged.ends(before) or (from == 0 and verb.ends_with("ing")) or verb.ends_with("s") {
+    return names_customer and is_dated(words, to) and words[to].text != "today"
   }
 
-  cues =
-    certainties.all_in(before) + (if notice.manner == :reach { offers.all_in(before) } else { [] })
+  // "I can tell you" only puts it off if it says until when.
+  is_for_later = notice.manner == :reach or is_dated(words, name_end(words, to) else to)
+  cues = certainties.all_in(before) + (if is_for_later { offers.all_in(before) } else { [] })
   cue = cues.max_by(it => it.to) else return false
 
   // "You should call ahead" is only advice.
@@ -316,6 +356,12 @@ fn is_promised(words: [Word], notice: Notice) -> Bool {
   is_question = words.last()?.text == "?" and subject is not ("i" | "we")
   is_led_to = cue.to == before.size
     or next_steps.ends(before)
-    or (names_customer and notice.manner == :reach and not words[from].text.ends_with("ing"))
+    or (names_customer and notice.manner == :reach and not verb.ends_with("ing"))
   is_led_to and not (is_advice or is_question or refusals.is_in(before[cue.to..]))
+}
+
+// Whether a date follows straight on.
+fn is_dated(words: [Word], at: Int) -> Bool {
+  time = times_in(words[at..min(at + 5, words.size)]).first() else return false
+  time.from == 0 or (time.from == 1 and words[at].text is "on" | "by" | "at" | "in" | "within")
 }
