@@ -353,3 +353,34 @@ test "one press mends an order number along with its prefix" {
   expect tab.value(css("#reply")) == "Order WEB 1042 is in Leeds."
   expect tab.count(css(".slip")) == 0
 }
+
+test "a promise to email a date is deferred, and a time to allow finishes the reply" {
+  tab = open_tab("/")
+  tab.type(css("#email"), "When will my lamp arrive? When will I get my refund?")
+  tab.type(css("#reply"), "I've processed your refund. Please allow 3-5 working days.")
+  expect tab.texts(css(".need"))
+    == ["Needs a date or time span", "Has a date or time span: 3-5 working days"]
+
+  reply = "{tab.value(css("#reply"))} I'll email you tomorrow with a delivery date."
+  tab.type(css("#reply"), reply)
+  expect tab.texts(css(".verdict")) == ["Deferred", "Answered"]
+  expect tab.texts(css(".reply mark.tone-deferred"))
+    == ["I'll email you tomorrow with a delivery date"]
+  tab.click("Copy reply")
+  expect tab.copied() == reply
+
+  tab.type(css("#reply"), "It will arrive on Friday, and I'll text you on Thursday to confirm.")
+  tab.type(css("#email"), "When will my order arrive?")
+  expect tab.texts(css(".need")) == ["Has a date or time span: Friday"]
+}
+
+test "linking by hand answers with the day that a thing is sent, but not with the day of a call" {
+  tab = open_tab("/")
+  tab.type(css("#email"), "When will my order arrive? When will I get my refund?")
+  tab.type(css("#reply"), "I'll send you the photos today. I'll call you tomorrow about the post.")
+  tab.click("Link sentences to request 2")
+  tab.click(css("[role=menuitemcheckbox]", text: "I'll call you tomorrow about the post"))
+  expect tab.texts(css(".verdict")) == ["Deferred", "Deferred"]
+  tab.click(css("[role=menuitemcheckbox]", text: "I'll send you the photos today"))
+  expect tab.texts(css(".need"))[1] == "Has a date or time span: today"
+}

@@ -637,3 +637,20 @@ test "a yes counts before a promise to tell, unless the promise leaves it open" 
   expect statuses("Is it oak?", each("Yes, I'll text you if it is.", "Yes, I'll let you know."))
     == [:deferred]
 }
+
+const notice_pieces = (
+  "I'll|you'll|can|call|email|send|give|get|be sent|hear|let|you|know|me|a|the|text|date|invoice|copy"
+    + "|of|with|and|so|if|when|about|for|to|allow|takes|3 days|Friday|refund|posted|yes|(|,|-|.|?|\n2."
+).split_text("|").map(it => Text(it))
+
+test "any jumble of promises and waits can be reviewed" (asked: List<u8>, told: List<u8>) {
+  email = asked.map(pick => notice_pieces[Int(pick) % notice_pieces.size]).join(" ")
+  reply = told.map(pick => notice_pieces[Int(pick) % notice_pieces.size]).join(" ")
+  for item in Review(
+    Email("When will it come? When will you {email}?"),
+    reply,
+    Corrections {},
+  ).items {
+    expect item.status == :open or not item.evidence().is_empty()
+  }
+}

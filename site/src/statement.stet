@@ -1,7 +1,8 @@
 // A reply, read as a row of statements. Each is a sentence, or one clause of a longer sentence.
 import ./english/clauses { clauses_in, deeds, has_errand_besides }
 import ./english/contacts { Contact }
-import ./english/notices { Notice, notices_promised }
+import ./english/notices { Notice }
+import ./english/promised { notices_promised }
 import ./english/signature { Part, parts_of }
 import ./english/stance { Stance, contacts_promised, is_promise, makes_a_point, stance_of }
 import ./english/tense { still_to_come }

@@ -38,6 +38,9 @@ test "what only sounds like a promise isn't one" {
     "You should know it ships today",
     "I'm emailing you today to say so",
     "You should call ahead",
+    "I hope to hear from you soon",
+    "I'll expect your call",
+    "We expect the delivery date to be Friday",
     "I won't call you at work",
     "It will come on Friday, or call back if not",
     "We will have a delivery date of 3 May",
@@ -67,3 +70,4 @@ expect read_as("> It ships on Friday.").is_empty()
 expect statements_of("It won't be there by Friday.")[0].time is none
 expect statements_of("It won't be there until Friday.")[0].time == "Friday"
 expect statements_of("> Is it blue?\n\nYes.")[0].lead == :quote(" is it blue")
+expect statements_of("I'll send you {"the ".repeat(30)}email.").size == 1

@@ -9,9 +9,8 @@ import ./values { amounts_in, times_in }
 
 pub type Means = phone | email | text | any_means
 
-// Only the shop can `reach` the customer, though either can `hear`. "I can tell you" and "I can
-// give you a date" may `tell` there and then.
-// A request may only have it `named`, as in "I'd like a call".
+// The shop will `reach` the customer, or they'll `hear`. "I can tell you" and "I can give you a
+// date" may `tell` there and then. A request may only have it `named`, as in "I'd like a call".
 pub type Manner = reach | tell | hear | named
 
 pub data Notice {
@@ -31,7 +30,6 @@ const customer = "you|me|us"
 
 const reaching = Phrases([
   "give|drop {customer} a [quick] call|ring|bell|line",
-
   "keep {customer} posted|updated|informed",
   "come back to {customer}",
   "get|be in touch|contact [with] [{customer}]",
@@ -80,7 +78,7 @@ const enclosing = Phrases(["with|containing|including|and"])
 const open_questions = Phrases(["if i|we|it|they|there|the", "whether"])
 
 // What comes before one of these may be too.
-const being_sent = Phrases([
+pub const being_sent = Phrases([
   "will|should [also] be sent|emailed|texted|confirmed|known",
   "will|should follow|arrive",
 ])
@@ -103,13 +101,16 @@ const news_names: List<(Need?, Phrases)> = [
   (none, Phrases(["decision|outcome|result|status|availability|options|plan|idea"])),
 ]
 
-// "A gift message" and "the sale price" aren't anything that the customer is waiting to hear.
+// "A gift message" and "the sale price" aren't anything that the customer is waiting to hear, and
+// "I expect the date will be Friday" tells them now.
 const lookalikes = Phrases([
   "gift|birthday|personal|handwritten message|letter",
   "message|text|letter on|in|with it|them",
   "message|text|letter on|in|with the card|tag|box|parcel|gift|front|back",
   "same|sale|better|lower|discount|discounted|reduced|old|full|trade price|prices",
   "price|cost back",
+  "date|time|price|cost is|will|should|would",
+  "date|time|price|cost to be",
   "as you will|should know",
   "tell you what ,|-|:",
 ])
@@ -126,7 +127,7 @@ const wrappers = word_set("number link code copy details information info")
 const moments = word_set("moment minute second hour day morning evening night week little bit")
 
 // How far a notice is read, to either side of its verb.
-const words_read = 20
+pub const words_read = 20
 
 const naming = Phrases([
   "a|an [quick|phone] call|email|text|callback",
@@ -142,7 +143,7 @@ pub fn notices_asked_about(words: [Word]) -> List<Notice> {
   naming.all_in(words).map(it => Notice(words, it.from, it.to, :named))
 }
 
-fn notices_in(words: [Word]) -> List<Notice> {
+pub fn notices_in(words: [Word]) -> List<Notice> {
   var notices = List<Notice>()
   for at in 0..words.size {
     if at >= (notices.last()?.place.to else 0) and notice_at(words, at) is some(notice) {
@@ -155,20 +156,16 @@ fn notices_in(words: [Word]) -> List<Notice> {
 
 fn notice_at(words: [Word], from: Int) -> Notice? {
   notice = try (said_outright(words, from) else said_by_object(words, from))
-  if contact_at(words, from)?.target == :someone_else { return none }
-  name_to = if notice.news is none {
-    notice.place.to
-  } else {
-    name_end(words, notice.place.to) else notice.place.to
-  }
+  if contact_at(words, from)?.target == :someone_else or is_lookalike(words, notice) { return none }
+  with_enclosures(notice, words[..min(notice.place.to + words_read, words.size)])
+}
 
-  if any at in max(0, from - 3)..name_to {
-    lookalikes.end_from(words, at) is some(end) and end >= name_to
-  } {
-    return none
+fn is_lookalike(words: [Word], notice: Notice) -> Bool {
+  to = notice.place.to
+  last = if notice.news is none { to } else { name_end(words, to) else to }
+  any at in max(0, notice.place.from - 3)..last {
+    lookalikes.end_from(words, at) is some(end) and end >= last
   }
-
-  with_enclosures(notice, words[..min(from + words_read, words.size)])
 }
 
 fn Notice.new(words: [Word], from: Int, to: Int, manner: Manner) -> Notice {
@@ -177,8 +174,9 @@ fn Notice.new(words: [Word], from: Int, to: Int, manner: Manner) -> Notice {
 }
 
 table means_of(word: Str) -> Means? {
-  "call" or "calling" or "called" or "ring" or "ringing" or "bell" => Means.phone
-  "phone" or "phoning" or "phoned" or "telephone" or "speak" => Means.phone
+  "call" or "calling" or "called"           => Means.phone
+  "ring" or "ringing" or "bell" or "speak"  => Means.phone
+  "phone" or "phoning" or "phoned" or "telephone" => Means.phone
   "email" or "emailing" or "emailed" or "e" => Means.email
   "text" or "texting" or "texted" or "sms"  => Means.text
   else                                      => none
@@ -244,7 +242,7 @@ fn said_by_object(words: [Word], from: Int) -> Notice? {
 }
 
 // As in "It will come on Friday, with a text on Thursday".
-fn is_in_passing(words: [Word], from: Int) -> Bool {
+pub fn is_in_passing(words: [Word], from: Int) -> Bool {
   in_passing.is_at(words, from - 1)
     and times_in(words[from + 2..min(from + 6, words.size)]).any(time => time.from <= 1)
 }
@@ -305,63 +303,3 @@ fn with_enclosures(notice: Notice, words: [Word]) -> Notice {
 
 // Whether there's more to it than sending a thing.
 pub fn Notice.brings_news(self) -> Bool { @thing is none or @news is not none }
-
-const adverb = "[just|also|still|certainly|definitely|personally|first|then|soon|automatically]"
-
-const certainties = Phrases([
-  "will|shall|should|gonna {adverb} [be] [able|sure] [to] {adverb}",
-  "going|due|promise|hope|hoping|aim|plan|expect to {adverb}",
-  "asked|told|booked ... to",
-  "allow|take|takes ... ... for ... to",
-  "allow me|us ... to",
-])
-
-const offers = Phrases(["can|could|may|might|must {adverb}", "need|have|happy to", "let me|us"])
-const advice_to_wait = Phrases(["expect|allow", "look|watch out for"])
-const arranged = Phrases(["am|are|is"])
-const next_steps = Phrases(["and|then {adverb}"])
-const refusals = Phrases(["not|never"])
-
-// The notices in a sentence of the reply that are yet to come.
-pub fn notices_promised(sentence: [Word]) -> List<Notice> {
-  notices_in(sentence).filter(notice => is_promised(sentence, notice))
-}
-
-fn is_promised(words: [Word], notice: Notice) -> Bool {
-  (from, to) = (notice.place.from, notice.place.to)
-  if being_sent.is_at(words, from) { return true }
-  if is_in_passing(words, from) { return certainties.is_in(lead_up(words, from, words_read)) }
-  names_customer = words[from..to].any(word => word.text == "you")
-  if notice.manner != :hear and words[from..to].any(word => word.text is "me" | "us") {
-    return false
-  }
-
-  before = lead_up(words, from, words_read)
-  if advice_to_wait.is_at(words, from) { return not refusals.is_in(lead_up(words, from, 2)) }
-
-  // "I'm calling you tomorrow" is a plan, but "I'm emailing you today" is this very reply.
-  verb = words[from].text
-  if arranged.ends(before) or (from == 0 and verb.ends_with("ing")) or verb.ends_with("s") {
-    return names_customer and is_dated(words, to) and words[to].text != "today"
-  }
-
-  // "I can tell you" only puts it off if it says until when.
-  is_for_later = notice.manner == :reach or is_dated(words, name_end(words, to) else to)
-  cues = certainties.all_in(before) + (if is_for_later { offers.all_in(before) } else { [] })
-  cue = cues.max_by(it => it.to) else return false
-
-  // "You should call ahead" is only advice.
-  subject = before.get(cue.from - 1)?.text else ""
-  is_advice = subject == "you" and notice.manner != :hear
-  is_question = words.last()?.text == "?" and subject is not ("i" | "we")
-  is_led_to = cue.to == before.size
-    or next_steps.ends(before)
-    or (names_customer and notice.manner == :reach and not verb.ends_with("ing"))
-  is_led_to and not (is_advice or is_question or refusals.is_in(before[cue.to..]))
-}
-
-// Whether a date follows straight on.
-fn is_dated(words: [Word], at: Int) -> Bool {
-  time = times_in(words[at..min(at + 5, words.size)]).first() else return false
-  time.from == 0 or (time.from == 1 and words[at].text is "on" | "by" | "at" | "in" | "within")
-}
