@@ -16,17 +16,18 @@ It's written in Stet, whose pages are experimental, and it has only been tried i
 
 The page reads English by word lists and patterns, so it will sometimes miss a request, miss an answer or link the wrong sentence. It can't tell whether an answer is true. To overrule it, use a card's buttons to link or unlink sentences, to quote the request and answer underneath, or to set it aside. **Add a missed request** makes a card of any other sentence of the customer's. A link made by hand lapses if its sentence is reworded.
 
-Each tab holds one email, which outlasts a reload and goes when the tab is closed. The whole reply is read again at each key. That took under 20 ms with 8 requests and 250 words, and about 140 ms with 40 requests and 1,200 words.
+Each tab holds one email, which outlasts a reload and goes when the tab is closed. The whole reply is read again at each key. That took about 25 ms with 8 requests and 250 words, and about 180 ms with 40 requests and 1,200 words.
 
 ## The rules
 
-The proofs cover what the page decides about what it has recognized. **Recognizing things in English is only tested:** requests and their kinds, dates, tenses, amounts, promises, signatures, order numbers, supplied details, and which sentence goes with which request.
+The proofs cover what the page decides about what it has recognized. **Recognizing things in English is only tested:** requests and their kinds, dates, tenses, amounts, promises, things that are sent, times to allow, signatures, order numbers, supplied details, and which sentence goes with which request.
 
 | Rule | What's proved | Where |
 |-|-|-|
-| A question about when needs a date or a time span. | A request that's read as a "when" is answered only if a linked clause has a recognized date or span and isn't a promise to check. That holds for links made by hand too. A date that's read as past answers only a question that's read as about the past, unless the clerk links it. Otherwise a date that's linked directly or by hand, and told plainly, is enough. | status.stet, review.stet |
+| A question about when needs a date or a time span. | A request that's read as a "when" is answered only if a linked clause has a recognized date or span and isn't a promise to check. That holds for links made by hand too. A date that's read as past answers only a question that's read as about the past, unless the clerk links it. Otherwise a date that's linked directly or by hand, and told plainly, is enough, unless it's the day of a message, as below. Which question a time to allow is linked to is only tested. | status.stet, review.stet |
 | Questions in quoted older mail are ignored. | No request overlaps a line that's marked as quoted. Every line that starts with `>` is marked, and so is all from a recognized divider down. Cutting the text into lines, and spotting "On … wrote:" and older headers, are only tested. | email.stet, text/quoting.stet |
-| A promise to check is shown as deferred. | A clause with a recognized promise never answers a request, whatever date it has, unless it's a promise to contact someone that does what that request asks. Otherwise a request that's linked to it is deferred, unless another clause answers it. Telling whether it does what's asked is only tested. | statement.stet, status.stet, granting.stet |
+| A promise to check is shown as deferred. | A clause with a recognized promise never answers a request, whatever date it has, unless it's a promise to contact someone, or that the customer will hear, that does what that request asks. Otherwise a request that's linked to it is deferred, unless another clause answers it. Telling whether it does what's asked is only tested. | statement.stet, status.stet, granting.stet |
+| The day that the customer will hear doesn't say when something else will happen. | A clause that's recognized as promising them word is a promise to check, as above. Neither it nor one that sends a thing answers a "when", unless the question is read as speaking of a contact, or names the thing that's sent. The clerk can overrule that for a thing, but not for a promise of word. If the question does speak of a contact, telling whether it's this one is only tested. So is parting the promise from an answer beside it. | statement.stet, status.stet |
 | A signature answers nothing. | No clause that's marked as signature answers or defers a request, unless the clerk links it. Finding the signature is only tested. | review.stet |
 | An order number that differs from the customer's is always flagged. | Each code that's recognized as an order number in the reply is flagged if the customer has one and it matches none of theirs. No correction silences that, and the customer's own is never flagged. Flagging a bare code that's like theirs is only tested, and so is finding a prefix. | warnings.stet, review.stet, english/codes.stet |
 | Asking for something already supplied gets a warning. | There's a warning for each recognized ask whose detail is among those found, and for no other. | warnings.stet |
@@ -39,10 +40,10 @@ Where the brief is silent, or wording can't settle it:
 - A date has gone by if the last verb before it is in the past, or with none, the first verb after it. So has the date of an order, and a time that's "late", "ago" or "since". Today's date plays no part. "Delivery was moved to Friday" therefore needs linking by hand, while "It is due on Monday" counts even if that Monday has passed. A question is about the past only if its own verb is, or it asks for the date of the order.
 - A promise to contact anyone but the customer, or to go and look, is a promise to check. Whatever follows a verb such as "ring" or "email" is taken for someone else, unless it's "you", goes "to you", or is a listed thing such as an invoice. So "I'll email the pattern" can be deferred wrongly, and a verb that isn't listed is missed.
 - Such a contact does answer a request for that very contact, or for a deed that the promise repeats, as in "I'll ring the warehouse and cancel it". It's still deferred if the customer wants something found out, or if the clerk promises to check or to report back.
-- A promise that the customer will hear later is a promise to check too, as in "I'll call you", "You'll get an email" and "We'll have a date for you". It defers the request that it's about, and none that's about another subject. A way of saying it that isn't listed is missed.
+- A promise that the customer will hear later is a promise to check too, as in "I'll call you", "You'll get an email" and "We'll have a date for you". It defers the request that it's about, and none that's about another subject. A way of saying it that isn't listed, such as "We'll book it by phone tomorrow", is missed. Wording that could be either, such as "The driver will call on Friday" or "You'll have a delivery slot on Friday", is deferred.
 - It answers a request for that contact, by the same means if one was named, and a question about when they'll hear. A request for the news itself, such as "Can you email me the delivery date?" or "Let me know when it's in", is read as a question about when, so it's deferred.
 - A promise to send a thing, such as an invoice or a photo, defers nothing. Its date answers only a question that names the thing, unless the clerk links it. What's "sent", and isn't listed or said to go by email or text, is taken for the goods.
-- An answer beside such a promise counts if it's a clause of its own, as in "I'll post it on Monday and text you". A date inside the promise, or in a condition on it, doesn't. So "I'll text you to confirm that it will arrive on Friday" and "When it ships tomorrow, I'll text you" are deferred, and have to be reworded.
+- An answer beside such a promise counts if it's a clause of its own, as in "I'll post it on Monday and text you", and so does a "Yes" before it, unless the promise has a word such as "if" or "know". A date inside the promise, or in a condition on it, doesn't. So "I'll text you to confirm that it will arrive on Friday" and "When it ships tomorrow, I'll text you" are deferred, and have to be reworded.
 - A time to allow, or the time that something takes, is for what its own clause names. Failing that, it's for the last thing that the reply spoke of: a question about when, the post, a job such as a refund or wrapping, or a promise. It answers that thing's question about when and no other, and none if two fit equally. After a promise to check, it's the time that the checking takes. Plain facts, reasons and asides such as "I'll email you to confirm" are passed over.
 - If nothing has been named, it answers the email's only question about when. If something else has, as in "I've cancelled it" or "We have it in green", "Please allow 3 days" needs linking by hand, while "It takes 3 days" is linked like any other sentence. A clause with two waits gives only its last.
 - If a request has both an answer and a promise, it's answered, and the promise is still marked as deferred beside it.
