@@ -15,7 +15,44 @@ pub Corrections is Json
 
 // Whether the clerk has linked these two, or none if she hasn't said.
 pub fn Corrections.ruling_on(self, request: Str, statement: Str) -> Bool? {
+  claim (result is none)
+    == every ruling in @rulings { ruling.request != request or ruling.statement != statement }
+
   @rulings.last_where(it => it.request == request and it.statement == statement)?.is_linked
+}
+
+pub fn Corrections.set_link(edit self, request: Text, statement: Text, is_linked: Bool) {
+  // Her latest word on these two stands, and nothing else changes.
+  claim @ruling_on(request, statement) == some(is_linked)
+  claim every other_request: Text, other_statement: Text {
+    (other_request == request and other_statement == statement)
+      or @ruling_on(other_request, other_statement)
+        == (old self).ruling_on(other_request, other_statement)
+  }
+
+  claim @set_aside == old @set_aside and @added == old @added
+
+  @rulings.push(Ruling { request, statement, is_linked })
+}
+
+pub fn Corrections.set_request_aside(edit self, request: Text) {
+  claim every key: Text {
+    @set_aside.has(key) == (key == request or (old @set_aside).has(key))
+  }
+
+  claim @rulings == old @rulings and @added == old @added
+
+  @set_aside.push(request)
+}
+
+pub fn Corrections.bring_back(edit self, request: Text) {
+  claim every key: Text {
+    @set_aside.has(key) == (key != request and (old @set_aside).has(key))
+  }
+
+  claim @rulings == old @rulings and @added == old @added
+
+  @set_aside.retain(other => other != request)
 }
 
 // Whether an edit left most of the email alone. If not, another customer's has been pasted over it,
@@ -28,14 +65,54 @@ pub fn is_same_email(before: Str, after: Str) -> Bool {
 pub fn keys_of(wordings: [Text]) -> List<Text> {
   claim result.size == wordings.size
 
+  // No two share a key, so a correction to one can't reach another.
+  claim every later in 0..result.size {
+    every earlier in 0..later { result[earlier] != result[later] }
+  }
+
+  // A key depends only on its own wording and on repeats of that, so other edits leave it alone.
+  claim every i in 0..result.size {
+    result[i] == spelled_key(wordings[i], repeat_number(wordings, i))
+  }
+
   var keys = List<Text>(), counts = Map<Text, Int>()
-  for wording in wordings {
+  for at, wording in wordings {
+    invariant every other: Text { (counts.get(other) else 0) == wordings[..at].count_of(other) }
+    invariant every i in 0..at {
+      keys[i] == spelled_key(wordings[i], repeat_number(wordings, i))
+    }
+
     count = (counts.get(wording) else 0) + 1
     counts[wording] = count
     keys.push("{wording} #{count}")
   }
 
+  prove every later in 0..keys.size {
+    every earlier in 0..later { keys[earlier] != keys[later] }
+  } by {
+    keys_differ(wordings, earlier, later)
+  }
+
   keys
+}
+
+spec fn repeat_number(wordings: [Text], at: Int) -> Int {
+  wordings[..at].count_of(wordings[at]) + 1
+}
+
+spec fn spelled_key(wording: [u8], count: Int) -> [u8] { wording + " #" + signed_decimal(count) }
+
+// The count is what follows the last "#", so no wording can pass for another's key.
+proof fn keys_differ(wordings: [Text], earlier: Int, later: Int) {
+  require 0 <= earlier < later < wordings.size
+  claim spelled_key(wordings[earlier], repeat_number(wordings, earlier))
+    != spelled_key(wordings[later], repeat_number(wordings, later))
+
+  (first, second) = (repeat_number(wordings, earlier), repeat_number(wordings, later))
+  prove if wordings[earlier] == wordings[later] { first < second }
+  parts_join(wordings[earlier].bytes + " ", '#', signed_decimal(first))
+  parts_join(wordings[later].bytes + " ", '#', signed_decimal(second))
+  distinct_ints_print_differently(first, second)
 }
 
 expect keys_of(["yes", "no", "yes"]) == ["yes #1", "no #1", "yes #2"]

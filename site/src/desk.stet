@@ -2,7 +2,7 @@
 import json { Json }
 import storage
 import widgets/toasts
-import ./corrections { Corrections, Ruling, is_same_email }
+import ./corrections { Corrections, is_same_email }
 import ./email { Email }
 import ./examples { Example }
 import ./review { Review }
@@ -35,18 +35,16 @@ pub fn set_email(text: Str) {
 pub fn set_reply(text: Str) { @saved.change(work => work.reply = text) }
 
 pub fn set_link(request: Text, statement: Text, is_linked: Bool) {
-  @saved.change(work => work.corrections.rulings.push(Ruling { request, statement, is_linked }))
+  @saved.change(work => work.corrections.set_link(request, statement, is_linked))
 }
 
 pub fn add_request(wording: Text) { @saved.change(work => work.corrections.added.push(wording)) }
 
 pub fn set_aside(request: Text) {
-  @saved.change(work => work.corrections.set_aside.push(request))
+  @saved.change(work => work.corrections.set_request_aside(request))
 }
 
-pub fn bring_back(request: Text) {
-  @saved.change(work => work.corrections.set_aside.retain(other => other != request))
-}
+pub fn bring_back(request: Text) { @saved.change(work => work.corrections.bring_back(request)) }
 
 // Puts the request at the end of the reply, where the next sentence will be taken as its answer.
 pub fn quote(request: Str) {
