@@ -126,6 +126,19 @@ test "requests can be added, set aside and brought back" {
   expect tab.texts(css(".request h3")) == ["The lid is missing", "Isn't that odd?"]
 }
 
+test "a correction to one of two repeats leaves the other alone, and outlasts a reload" {
+  tab = open_tab("/")
+  tab.type(css("#email"), "Is it oak? Why is it late? Is it oak?")
+  tab.type(css("#reply"), "Bear with us. Bear with us!")
+  tab.click("Set request 3 aside")
+  tab.click("Link sentences to request 2")
+  tab.click(css("[role=menuitemcheckbox]:last-child"))
+  tab.reload()
+  expect tab.texts(css(".request .numeral")) == ["1", "2"]
+  expect tab.texts(css(".need")) == ["Needs a yes or no", "Linked by you"]
+  expect tab.count(css(".request blockquote")) == 1
+}
+
 test "a correction outlasts an edit, but doesn't pass to the next customer" {
   tab = open_tab("/")
   tab.type(css("#email"), "Hi, Jo here. Is it oak? Thanks a lot")

@@ -45,6 +45,18 @@ pub fn Review.new(email: Email, reply: Str, corrections: Corrections) -> Review 
     }
   }
 
+  // Corrections go by these keys, and no two requests or statements share one.
+  claim result.items.map(item => item.key) == keys_of(email.requests.map(it => it.wording))
+  claim result.statements == statements_of(reply)
+  claim result.statement_keys == keys_of(result.statements.map(it => it.wording))
+
+  // What the clerk set aside is set aside, and nothing else is.
+  claim every item in result.items { item.is_set_aside == corrections.set_aside.has(item.key) }
+
+  claim every item in result.items {
+    obeys(corrections, item.key, item.links, result.statements, result.statement_keys)
+  }
+
   // No correction can silence the flag on an order number.
   claim every code in codes_of(email, reply) {
     if code.is_named and differs_from_customers(email, code) { result.wrong_numbers.has(code) }
@@ -70,32 +82,49 @@ pub fn Review.new(email: Email, reply: Str, corrections: Corrections) -> Review 
   }
 }
 
+// Each link that the clerk made is there, none that she took away is, and no other is called hers.
+spec fn obeys(
+  corrections: Corrections,
+  key: Text,
+  links: [Link],
+  statements: [Statement],
+  statement_keys: [Text],
+) -> Bool {
+  require statements.size <= statement_keys.size
+
+  has_her_links = every at, statement in statements {
+    corrections.ruling_on(key, statement_keys[at]) != some(true)
+      or any link in links { link.statement == statement and link.strength == :by_hand }
+  }
+
+  has_her_links and every link in links {
+    any at, statement in statements {
+      link.statement == statement
+        and corrections.ruling_on(key, statement_keys[at])
+          == (if link.strength == :by_hand { some(true) } else { none })
+    }
+  }
+}
+
 fn items_of(
   requests: [Request],
   statements: [Statement],
   statement_keys: [Text],
   corrections: Corrections,
 ) -> List<Item> {
+  proved require statement_keys.size == statements.size
   claim result.map(item => item.request) == requests
+  claim result.map(item => item.key) == keys_of(requests.map(it => it.wording))
+  claim every item in result {
+    item.is_set_aside == corrections.set_aside.has(item.key)
+      and obeys(corrections, item.key, item.links, statements, statement_keys)
+  }
 
   aims = aims_of(requests, statements)
   keys = keys_of(requests.map(request => request.wording))
   var items = List<Item>()
   for i, request in requests {
-    var links = List<Link>()
-    for at, statement in statements {
-      strength = match corrections.ruling_on(keys[i], statement_keys[at]) {
-        some(true) => Strength.by_hand
-        some(false) => continue
-        none if statement.is_in_signature => continue
-        none if aims[at].has(i) => Strength.direct
-        none if aims[at].is_empty() and touches_on(request, statement) => Strength.passing
-        none => continue
-      }
-
-      links.push(Link { statement, strength })
-    }
-
+    links = links_of(request, i, keys[i], statements, statement_keys, aims, corrections)
     status = status_of(request, links)
     is_set_aside = corrections.set_aside.has(keys[i])
     items.push(Item { number: i + 1, key: keys[i], request, links, status, is_set_aside })
@@ -104,12 +133,55 @@ fn items_of(
   items
 }
 
+fn links_of(
+  request: Request,
+  position: Int,
+  key: Text,
+  statements: [Statement],
+  statement_keys: [Text],
+  aims: [List<Int>],
+  corrections: Corrections,
+) -> List<Link> {
+  proved require statement_keys.size == statements.size
+  claim obeys(corrections, key, result, statements, statement_keys)
+  claim every link in result {
+    link.strength == :by_hand or not link.statement.is_in_signature
+  }
+
+  var links = List<Link>()
+  for at, statement in statements {
+    invariant obeys(corrections, key, links, statements[..at], statement_keys)
+
+    strength = match corrections.ruling_on(key, statement_keys[at]) {
+      some(true) => Strength.by_hand
+      some(false) => continue
+      none if statement.is_in_signature => continue
+      none if aims[at].has(position) => Strength.direct
+      none if aims[at].is_empty() and touches_on(request, statement) => Strength.passing
+      none => continue
+    }
+
+    links.push(Link { statement, strength })
+  }
+
+  links
+}
+
 fn touches_on(request: Request, statement: Statement) -> Bool {
   statement.stance is :tells | :wonders and not shared_topics(request, statement).is_empty()
 }
 
 // The links that explain the status. Near misses only matter while the request is open.
 pub fn Item.evidence(self) -> List<Link> {
+  // A card that's green or amber always shows a sentence that makes it so.
+  claim if @status == :answered {
+    any link in result { link.settles(@request) }
+  }
+
+  claim if @status == :deferred {
+    any link in result { link.defers(@request) }
+  }
+
   @links.filter(link => @status == :open or link.defers(@request) or link.settles(@request))
 }
 

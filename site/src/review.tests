@@ -117,6 +117,50 @@ test "the clerk can link and unlink, but can't answer when without a date" {
   expect statuses("When?", "Soon.", corrections: ruled("when #1", "soon #1", true)) == [:open]
 }
 
+type Place = Int where 0 <= it <= 2
+type Move = link(Place, Place) | unlink(Place, Place) | set_aside(Place) | bring_back(Place)
+type Moves = List<Move> where it.size <= 12
+
+test "any run of corrections agrees with a plain table of them" (moves: Moves) {
+  email = Email("Is it oak? Is it vegan? Is it oak?")
+  reply = "Yes, it's vegan. Bear with us. Bear with us."
+  untouched = Review(email, reply, Corrections {})
+  (requests, statements) = (untouched.items.map(item => item.key), untouched.statement_keys)
+  var corrections = Corrections {}, is_aside = [false; 3], answers = Set.of([(1, 0)])
+  for move in moves {
+    match move {
+      :link(i, at) => {
+        corrections.set_link(requests[i], statements[at], true)
+        _ = answers.add((i, at))
+      }
+      :unlink(i, at) => {
+        corrections.set_link(requests[i], statements[at], false)
+        _ = answers.swap_remove((i, at))
+      }
+      :set_aside(i) => {
+        corrections.set_request_aside(requests[i])
+        is_aside[i] = true
+      }
+      :bring_back(i) => {
+        corrections.bring_back(requests[i])
+        is_aside[i] = false
+      }
+    }
+  }
+
+  review = Review(email, reply, corrections)
+  for i, item in review.items {
+    expect item.is_set_aside == is_aside[i]
+    for at, statement in review.statements {
+      expect item.is_linked_to(statement) == answers.has((i, at))
+    }
+  }
+
+  expect review.is_ready() == every i in 0..3 {
+    is_aside[i] or any at in 0..3 { answers.has((i, at)) }
+  }
+}
+
 const pieces = (
   "when|will|it|arrive|how much|can you|please|order|#|48213|£|4.50|and|but|the|not|yes"
     + "|I'll check|Friday|tell me|your|address|é|🎁|\u{a0}|?|.|,|:|-|\n|\n\n|\n> |\n2.|\nOn 3 May|wrote:"
