@@ -8,7 +8,8 @@ import ./request { Request }
 import ./statement { Statement, statements_of }
 import ./status { Link, Status, Strength, status_of }
 import ./warnings {
-  NeedlessAsk, asks_of, codes_of, differs_from_customers, needless_asks, wrong_order_numbers,
+  NeedlessAsk, asks_of, codes_of, differs_from_customers, has_other_digits, needless_asks,
+  wrong_order_numbers,
 }
 
 pub type Item {
@@ -60,6 +61,10 @@ pub fn Review.new(email: Email, reply: Str, corrections: Corrections) -> Review 
   // No correction can silence the flag on an order number.
   claim every code in codes_of(email, reply) {
     if code.is_named and differs_from_customers(email, code) { result.wrong_numbers.has(code) }
+  }
+
+  claim every code in codes_of(email, reply) {
+    if code.is_named and has_other_digits(email, code) { result.wrong_numbers.has(code) }
   }
 
   // The customer's own number is never flagged.

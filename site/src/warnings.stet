@@ -1,6 +1,6 @@
 // The two slips that a reply is warned about.
 import ./email { Email }
-import ./english/codes { Code, codes_in }
+import ./english/codes { Code, codes_in, digits_of }
 import ./english/details { Mention, details_asked_for }
 import ./text/quoting { lines_of, touches_quoted }
 import ./text/sentences { sentences_of }
@@ -20,6 +20,14 @@ pub fn wrong_order_numbers(email: Email, codes: [Code]) -> List<Code> {
     if code.is_named and differs_from_customers(email, code) { result.has(code) }
   }
 
+  // In particular, so is one whose digits aren't those of any of theirs, whatever its prefix.
+  claim every code in codes {
+    if code.is_named and has_other_digits(email, code) { result.has(code) }
+  }
+
+  // Nothing is flagged that the reply doesn't have, nor if the customer has no number.
+  claim every code in result { codes.has(code) and email.order_numbers.size > 0 }
+
   // The customer's own number never is.
   claim every code in result {
     every theirs in email.order_numbers { not code.is_same_as(theirs) }
@@ -35,6 +43,11 @@ pub fn wrong_order_numbers(email: Email, codes: [Code]) -> List<Code> {
 pub spec fn differs_from_customers(email: Email, code: Code) -> Bool {
   email.order_numbers.size > 0
     and every theirs in email.order_numbers { not code.is_same_as(theirs) }
+}
+
+pub spec fn has_other_digits(email: Email, code: Code) -> Bool {
+  email.order_numbers.size > 0
+    and every theirs in email.order_numbers { digits_of(code.id) != digits_of(theirs.id) }
 }
 
 // A bare code that's like theirs is taken for a slip, unless the customer wrote it too.

@@ -98,3 +98,15 @@ test "a prefix's space is no difference, nor is leaving it off, but another pref
     expect flagged("It's order {prefix}{number}.", "Order WEB {number} is here.").is_empty()
   }
 }
+
+test "a prefix never hides digits that are swapped or added" (a: Digit, b: Digit) {
+  (theirs, swapped) = ("10{a}{b}", "10{b}{a}")
+  their_prefix = each("WEB ", "WEB-", "")
+  email = "My order number is {their_prefix}{theirs}."
+  for prefix in ["WEB ", "WEB-", "WEB #"] {
+    // A prefix that's joined on can't be left off.
+    is_same = a == b and not (prefix == "WEB-" and their_prefix == "")
+    expect flagged(email, "Order {prefix}{swapped} is here.").size == if is_same { 0 } else { 1 }
+    expect flagged(email, "Order {prefix}{theirs}{a} is here.").size == 1
+  }
+}

@@ -6,18 +6,31 @@ import ./details { details_given, lead_up }
 import ./topics { topic_at }
 import ./values { amounts_in, is_inside, measures_in, times_in }
 
-pub data Code {
+pub type Code {
   // Its letters and digits, so that "#AB-1234" and "ab1234" are the same.
-  id: Text,
+  pub readonly id: Text,
   // The same without a prefix that stands apart, so "1042" for "WEB 1042".
-  short_id: Text,
-  span: Span,
+  pub readonly short_id: Text,
+  pub readonly span: Span,
   // Whether the sentence calls it an order number.
-  is_named: Bool,
+  pub readonly is_named: Bool,
 }
+  // Leaving the prefix off never leaves off a digit.
+  claim @id.ends_with(@short_id) and digits_of(@id) == digits_of(@short_id)
+
+pub spec fn digits_of(text: [u8]) -> [u8] { text.filter(byte => '0' <= byte <= '9') }
 
 pub fn Code.is_same_as(self, other: Code) -> Bool {
   claim if @id == other.id { result }
+
+  // Whatever their prefixes, two numbers whose digits differ, or are in another order, differ.
+  claim if result { digits_of(@id) == digits_of(other.id) }
+
+  // So do two whose letters differ, unless one is just the other with a prefix left off.
+  claim if result and @id != other.id {
+    (@id.size < other.id.size and @id == other.short_id)
+      or (other.id.size < @id.size and other.id == @short_id)
+  }
 
   // With no prefix to leave off, any other difference counts.
   claim if @id == @short_id and other.id == other.short_id { result == (@id == other.id) }
@@ -29,6 +42,8 @@ pub fn Code.is_same_as(self, other: Code) -> Bool {
 
   @id == other.id or @id == other.short_id or @short_id == other.id
 }
+
+pub proof fn sameness_goes_both_ways(a: Code, b: Code) { claim a.is_same_as(b) == b.is_same_as(a) }
 
 pub fn Code.digit_count(self) -> Int { @id.bytes.count(byte => byte.is_digit()) }
 
@@ -121,10 +136,15 @@ fn suffix_after(words: [Word], number: Int, theirs: [Code]) -> Int? {
 
 // The position of "WEB" in "WEB 1042" or "WEB #1042".
 fn prefix_before(words: [Word], number: Int, theirs: [Code]) -> Int? {
+  claim if result is some(at) {
+    0 <= at < words.size and digits_of(words[at].text).is_empty()
+  }
+
   sign = try words.get(number - 1)
   is_joined = sign.text is "#" | "-" and sign.span.end == words[number].span.start
   at = number - (if is_joined { 2 } else { 1 })
   word = try words.get(at)
+  if word.digit_count() > 0 { return none }
   if is_known_prefix(word.text, theirs) { return at }
   if not is_short_in_capitals(word) or not_prefixes.has(word.text) { return none }
 
