@@ -1,6 +1,6 @@
 // What a customer's email asks for, and what it tells the shop.
 import ./english/asks { asks_in, introduces_requests }
-import ./english/codes { Code, codes_in }
+import ./english/codes { Code, codes_in, digits_of }
 import ./english/details { Mention, details_given }
 import ./english/topics { topics_of }
 import ./request { Request, is_tag_question }
@@ -27,6 +27,20 @@ pub type Email {
 pub fn Email.new(text: Str, added: [Text] = []) -> Email {
   claim result.lines == lines_of(text)
 
+  // An order number in the customer's own lines is never lost, which would silence every flag, and
+  // counts as supplied.
+  claim every code in codes_among(result.sentences) {
+    if code.is_named {
+      (any kept in result.order_numbers { digits_of(kept.id) == digits_of(code.id) })
+        and any given in result.details { given.detail == :order_number }
+    }
+  }
+
+  // If they give one, no number from older mail is taken for theirs.
+  claim if any code in codes_among(result.sentences) { code.is_named } {
+    every kept in result.order_numbers { codes_among(result.sentences).has(kept) }
+  }
+
   lines = lines_of(text)
   sentences = sentences_of(text, lines).filter(
     sentence => header_name(sentence.span.cut_from(text)) is none | some("subject" | "from")
@@ -35,10 +49,7 @@ pub fn Email.new(text: Str, added: [Text] = []) -> Email {
   found = requests_in(text, sentences, added)
   requests = found.filter(request => not touches_quoted(lines, request.span))
   given = order_numbers_in(own, sentences)
-
-  // If they write both "WEB 1042" and "1042", it's the first that a reply has to agree with.
-  order_numbers =
-    given.filter(code => not given.any(full => full.short_id == code.id and full.id != code.id))
+  order_numbers = fullest_forms(given)
   details = given.map(code => Mention { detail: :order_number, span: code.span })
     + own.flat_map(sentence => details_given(sentence.words))
   Email {
@@ -92,9 +103,52 @@ fn split_sentence(text: Str, words: [Word], sentence_before: [Word]) -> List<Req
 
 // What the customer says now comes first, since older mail may have the number wrong.
 fn order_numbers_in(own: [Sentence], all: [Sentence]) -> List<Code> {
-  own_codes = own.flat_map(sentence => codes_in(sentence.words))
+  claim if any code in codes_among(own) { code.is_named } {
+    result == codes_among(own).filter(code => code.is_named)
+  }
+
+  own_codes = codes_among(own)
   if own_codes.any(code => code.is_named) { return own_codes.filter(code => code.is_named) }
-  quoted = all.flat_map(sentence => codes_in(sentence.words)).filter(code => code.is_named)
+  quoted = codes_among(all).filter(code => code.is_named)
   if not quoted.is_empty() { return quoted }
   own_codes.filter(code => code.id.size >= 5 and (code.digit_count() >= 4 or code.is_jumbled()))
+}
+
+fn codes_among(sentences: [Sentence]) -> List<Code> {
+  sentences.flat_map(sentence => codes_in(sentence.words))
+}
+
+// If they write both "WEB 1042" and "1042", it's the first that a reply has to agree with.
+fn fullest_forms(given: [Code]) -> List<Code> {
+  claim every kept in result { given.has(kept) }
+  claim every code in given {
+    any kept in result { digits_of(kept.id) == digits_of(code.id) }
+  }
+
+  prove every code in given {
+    any kept in given {
+      digits_of(kept.id) == digits_of(code.id) and not is_cut_short(kept, given)
+    }
+  } by {
+    longest_form_is_kept(code, given)
+  }
+
+  given.filter(code => not is_cut_short(code, given))
+}
+
+fn is_cut_short(code: Code, given: [Code]) -> Bool {
+  given.any(full => full.short_id == code.id and full.id != code.id)
+}
+
+proof fn longest_form_is_kept(code: Code, given: [Code]) {
+  require given.has(code)
+  claim any kept in given {
+    digits_of(kept.id) == digits_of(code.id) and not is_cut_short(kept, given)
+  }
+
+  decreases (1 << 56) - code.id.size
+
+  if given.first_where(full => full.short_id == code.id and full.id != code.id) is some(full) {
+    longest_form_is_kept(full, given)
+  }
 }
