@@ -17,11 +17,45 @@ const divider_titles = [
 
 const divider_trim = ascii_set("-_=*: ")
 
-pub fn lines_of(text: Str) -> List<Line> { mark_quoted(split_lines(text)) }
+pub fn lines_of(text: Str) -> List<Line> {
+  claim are_lines_of(result, text)
+
+  mark_quoted(split_lines(text))
+}
+
+// They run from the start of the text to its end, and are cut at each line feed and nowhere else.
+// So no writing is lost, and each line's span lies on its own words.
+spec fn are_lines_of(lines: [Line], text: Str) -> Bool {
+  lines.size > 0 and lines[lines.size - 1].span.end == text.size and are_first_lines_of(lines, text)
+}
+
+spec fn are_first_lines_of(lines: [Line], text: Str) -> Bool {
+  every i, line in lines {
+    line.span.start == (if i == 0 { 0 } else { lines[i - 1].span.end + 1 })
+      and is_line_of(line, text)
+  }
+}
+
+spec fn is_line_of(line: Line, text: Str) -> Bool {
+  (start, end) = (line.span.start, line.span.end)
+  0 <= start <= end <= text.size
+    and (end == text.size or text[end] == '\n')
+    and not text.bytes[start..end].has('\n')
+    and text.bytes[start..end].utf8() is some(whole)
+    and line.text == unicode.trim(whole)
+}
 
 fn split_lines(text: Str) -> List<Line> {
+  claim are_lines_of(result, text)
+
   var lines = List<Line>(), start = 0
   for line in text.split('\n') {
+    invariant are_first_lines_of(lines, text)
+    invariant start == (if lines.is_empty() { 0 } else { lines[lines.size - 1].span.end + 1 })
+    invariant 0 <= start <= text.size + 1
+    invariant _rest.remaining()
+      == (if start > text.size { [] } else { text.bytes[start..].parts('\n') })
+
     lines.push(Line { span: Span { start, end: start + line.size }, text: unicode.trim(line) })
     start += line.size + 1
   }
@@ -31,7 +65,9 @@ fn split_lines(text: Str) -> List<Line> {
 
 fn mark_quoted(lines: [Line]) -> List<Line> {
   claim result.size == lines.size
-  claim every i in 0..lines.size { result[i].span == lines[i].span }
+  claim every i in 0..lines.size {
+    result[i].span == lines[i].span and result[i].text == lines[i].text
+  }
 
   // A line that begins with ">" is quoted, wherever it stands.
   claim every i in 0..lines.size {

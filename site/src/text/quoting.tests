@@ -21,3 +21,10 @@ test "what only looks like older mail is kept" {
   expect own("On 3 May it broke.\nOn 1 May, Sam wrote:\n> Old") == "On 3 May it broke."
   expect own("See my original message\nWhen?") == "See my original message|When?"
 }
+
+test "a text is its lines, whatever ends them" (parts: List<Text>) {
+  text = parts.join(each("\n", "\r\n", "\n\n"))
+  expect lines_of(text).map(line => line.span.cut_from(text)).join("\n") == text
+}
+
+expect lines_of("\u{feff} é\u{a0}\r\n\n> b").map(line => line.text) == ["é", "", "> b"]
