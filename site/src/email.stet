@@ -27,6 +27,12 @@ pub type Email {
 pub fn Email.new(text: Str, added: [Text] = []) -> Email {
   claim result.lines == lines_of(text)
 
+  // A request that's found is left out only if it touches a quoted line.
+  claim every request in requests_in(text, body_of(text, result.lines), added) {
+    result.requests.has(request)
+      or any line in result.lines { line.is_quoted and line.span.overlaps(request.span) }
+  }
+
   // An order number in the customer's own lines is never lost, which would silence every flag, and
   // counts as supplied.
   claim every code in codes_among(result.sentences) {
@@ -42,9 +48,7 @@ pub fn Email.new(text: Str, added: [Text] = []) -> Email {
   }
 
   lines = lines_of(text)
-  sentences = sentences_of(text, lines).filter(
-    sentence => header_name(sentence.span.cut_from(text)) is none | some("subject" | "from")
-  )
+  sentences = body_of(text, lines)
   own = sentences.filter(sentence => not touches_quoted(lines, sentence.span))
   found = requests_in(text, sentences, added)
   requests = found.filter(request => not touches_quoted(lines, request.span))
@@ -60,6 +64,13 @@ pub fn Email.new(text: Str, added: [Text] = []) -> Email {
     order_numbers,
     details,
   }
+}
+
+// Of the headers, only these two may hold a request or a detail of the customer's.
+fn body_of(text: Str, lines: [Line]) -> List<Sentence> {
+  sentences_of(text, lines).filter(
+    sentence => header_name(sentence.span.cut_from(text)) is none | some("subject" | "from")
+  )
 }
 
 fn requests_in(text: Str, sentences: [Sentence], added: [Text]) -> List<Request> {

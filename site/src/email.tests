@@ -56,3 +56,17 @@ expect numbers("My lamp (48213) is late. Ring 07700 900123.") == ["48213"]
 expect Email("To: shop@example.com\n\nHello\n> Ring us on 01130 496000").details.is_empty()
 expect numbers("My lamp (XK7P2Q) is late.") == ["xk7p2q"]
 expect numbers("Does the LUMO 3000 take USB3? Is it made in RAL 9010?").is_empty()
+
+test "the customer's own questions are kept, above, between and below quoted lines" {
+  older = each(
+    "> Is it blue?",
+    "On 4 Jan, Sam wrote:\n\n> Is it blue?",
+    "On Mon, 4 Jan 2027 at 09:12, Sam <\nsam@example.com> wrote:\n> Is it blue?",
+    "> Is it blue?\n> On 3 Jan, Jo <jo@example.com> wrote:",
+    "> -----Original Message-----\n> From: Jo\n> Sent: Monday\n>\n> Is it blue?",
+  )
+  gap = each("\n", "\n\n", "\r\n")
+  email = Email(["Where is it?", older, "Why is it late?", older, "Is it oak?"].join(gap))
+  expect listed(email)
+    == ["place: Where is it?", "reason: Why is it late?", "yes_or_no: Is it oak?"]
+}

@@ -20,7 +20,27 @@ const divider_trim = ascii_set("-_=*: ")
 pub fn lines_of(text: Str) -> List<Line> {
   claim are_lines_of(result, text)
 
-  mark_quoted(split_lines(text))
+  // A line is marked if it begins with ">", or is at or below a divider.
+  claim every i, line in result {
+    if line.text.starts_with(">") or any above in 0..=i { is_divider(result[above].text) } {
+      line.is_quoted
+    }
+  }
+
+  // The writer's own lines stay unmarked, even below or between lines that are quoted with ">".
+  claim every i, line in result {
+    if is_plainly_own(result, i) { not line.is_quoted }
+  }
+
+  lines = split_lines(text)
+  marked = mark_quoted(lines)
+  prove every i in 0..lines.size {
+    if is_plainly_own(marked, i) { not is_older_mail(lines, i) }
+  } by {
+    own_is_not_older(lines, marked, i)
+  }
+
+  marked
 }
 
 // They run from the start of the text to its end, and are cut at each line feed and nowhere else.
@@ -69,20 +89,15 @@ fn mark_quoted(lines: [Line]) -> List<Line> {
     result[i].span == lines[i].span and result[i].text == lines[i].text
   }
 
-  // A line that begins with ">" is quoted, wherever it stands.
-  claim every i in 0..lines.size {
-    if lines[i].text.starts_with(">") { result[i].is_quoted }
-  }
-
-  // So is everything from a divider such as "Original Message" down.
-  claim every i in 0..lines.size {
-    every above in 0..=i {
-      if is_divider(lines[above].text) { result[i].is_quoted }
-    }
-  }
+  // Just these are marked: a line with ">", "On Monday, Sam wrote:", and older mail that has no
+  // ">".
+  claim every i in 0..lines.size { result[i].is_quoted == is_older_mail(lines, i) }
 
   var marked = List<Line>(), in_history = false
   for i, line in lines {
+    invariant in_history == is_history_above(lines, i)
+    invariant every done in 0..i { marked[done].is_quoted == is_older_mail(lines, done) }
+
     in_history = in_history or is_divider(line.text) or starts_unmarked_history(lines, i)
     is_quoted = in_history or line.text.starts_with(">") or attribution_end(lines, i) is not none
     marked.push(Line { ..line, is_quoted })
@@ -91,13 +106,84 @@ fn mark_quoted(lines: [Line]) -> List<Line> {
   marked
 }
 
+spec fn is_older_mail(lines: [Line], at: Int) -> Bool {
+  require 0 <= at < lines.size
+
+  lines[at].text.starts_with(">")
+    or attribution_end(lines, at) is not none
+    or is_history_above(lines, at + 1)
+}
+
+spec fn is_history_above(lines: [Line], end: Int) -> Bool {
+  require end <= lines.size
+
+  any above in 0..end {
+    is_divider(lines[above].text) or starts_unmarked_history(lines, above)
+  }
+}
+
+proof fn own_is_not_older(lines: [Line], marked: [Line], at: Int) {
+  require 0 <= at < lines.size == marked.size and is_plainly_own(marked, at)
+  require every i in 0..lines.size { marked[i].text == lines[i].text }
+  claim not is_older_mail(lines, at)
+
+  prove every from in 0..lines.size {
+    if is_quote_next(marked, from) { is_quote_next(lines, from) }
+  }
+
+  prove every above in 0..=at { not could_open_history(lines, above) }
+  prove not is_history_above(lines, at + 1)
+}
+
+// It has no ">", isn't part of "… wrote:", and has nothing above it that opens older mail.
+spec fn is_plainly_own(lines: [Line], at: Int) -> Bool {
+  require 0 <= at < lines.size
+
+  not lines[at].text.starts_with(">")
+    and not may_attribute(lines, at, at + 1)
+    and not may_attribute(lines, at, at + 2)
+    and every above in 0..=at { not could_open_history(lines, above) }
+}
+
+// Whether these are one line that ends with "wrote:", or two that begin with "On" and end so.
+spec fn may_attribute(lines: [Line], from: Int, to: Int) -> Bool {
+  0 <= from < to <= lines.size
+    and lines[to - 1].text.ends_with("wrote:")
+    and (to == from + 1 or (to == from + 2 and lines[from].text.starts_with("On ")))
+}
+
+// The only lines that may hide all that's below them.
+spec fn could_open_history(lines: [Line], at: Int) -> Bool {
+  require 0 <= at < lines.size
+
+  if is_divider(lines[at].text) { return true }
+  if lines[at].text.starts_with(">") { return false }
+  header_name(lines[at].text) == "from"
+    or (may_attribute(lines, at, at + 1) and not is_quote_next(lines, at + 1))
+    or (may_attribute(lines, at, at + 2) and not is_quote_next(lines, at + 2))
+}
+
+spec fn is_quote_next(lines: [Line], from: Int) -> Bool {
+  require 0 <= from
+
+  any next in from..lines.size {
+    lines[next].text.starts_with(">") and every blank in from..next { lines[blank].text.is_empty() }
+  }
+}
+
 fn is_divider(line: Str) -> Bool {
+  // A divider holds nothing but its title, so no question is taken for one.
+  claim if result { not line.has('?') }
+
   title = line.trim_chars(divider_trim).lower_ascii()
   divider_titles.any(known => known == title)
 }
 
 // Some mailers put no ">" before the older mail, which then runs to the end.
 fn starts_unmarked_history(lines: [Line], at: Int) -> Bool {
+  claim if result { 0 <= at < lines.size and could_open_history(lines, at) }
+
+  if lines[at].text.starts_with(">") { return false }
   if attribution_end(lines, at) is some(end) {
     next = lines[end..].first_where(line => not line.text.is_empty()) else return true
     return not next.text.starts_with(">")
@@ -113,6 +199,10 @@ fn starts_unmarked_history(lines: [Line], at: Int) -> Bool {
 
 // If this line is part of "On Monday, Sam wrote:", which may be wrapped, gives the line after that.
 fn attribution_end(lines: [Line], at: Int) -> Int? {
+  claim if result is some(end) {
+    0 <= at < end <= lines.size and may_attribute(lines, at, end)
+  }
+
   line = lines[at].text
   if ends_attribution(line) {
     is_wrapped = at > 0 and begins_wrapped_attribution(lines[at - 1].text)
@@ -143,6 +233,8 @@ fn has_digit(line: Str) -> Bool { line.bytes.any(byte => byte.is_digit()) }
 
 // "subject" for a line such as "Subject: My order".
 pub fn header_name(line: Str) -> Text? {
+  claim if result is some(name) { line.trim_prefix("*").lower_ascii().starts_with(name + ":") }
+
   (name, some(_)) = line.cut(':') else return none
   plain_name = name.trim_prefix("*").lower_ascii()
   if header_names.has(plain_name) { plain_name } else { none }

@@ -28,3 +28,8 @@ test "a text is its lines, whatever ends them" (parts: List<Text>) {
 }
 
 expect lines_of("\u{feff} é\u{a0}\r\n\n> b").map(line => line.text) == ["é", "", "> b"]
+
+test "a quote that's been cut off at its own \"wrote:\" hides nothing below it" {
+  expect own("> Hi Jo\n> On 3 Jan, Jo <jo@example.com> wrote:\n\nWhen?") == "When?"
+  expect own("On 4 Jan, Sam <sam@example.com\n> wrote:\nOld").is_empty()
+}
