@@ -50,6 +50,10 @@ pub type Statement {
   // If it tells a time to allow or the time that something takes, what it says that this is for.
   pub readonly waited_for: List<Topic>?,
 }
+  // Each value is of its own kind, and comes from this clause's own words.
+  claim @time is none or not times_in(@words).is_empty()
+  claim (@amount is none) == amounts_in(@words).is_empty()
+  claim (@figure is none) == figures_in(@words).is_empty()
   claim @coming_time is none or @time is not none
   claim (@stance == :promises)
     == (is_promise(@words) or (@notice is some(notice) and notice.brings_news()))

@@ -52,6 +52,11 @@ spec fn sends_what_is_named(request: Request, link: Link) -> Bool {
     and request.topics.has(thing)
 }
 
+spec fn has_number_for(request: Request, link: Link) -> Bool {
+  (request.need == :amount and link.statement.amount is not none)
+    or (request.need == :figure and link.statement.figure is not none)
+}
+
 pub fn status_of(request: Request, links: [Link]) -> Status {
   // A question about when needs a date or a time span, and not one in a promise to check.
   claim if request.need == :when and result == :answered {
@@ -82,6 +87,38 @@ pub fn status_of(request: Request, links: [Link]) -> Status {
           or sends_what_is_named(request, link)
           or link.strength == :by_hand) {
       result == :answered
+    }
+  }
+
+  // A question about how much or how many needs its own kind of value, unless the clerk links it.
+  claim if request.need is :amount | :figure and result == :answered {
+    any link in links {
+      (link.strength == :by_hand or (link.strength == :direct and has_number_for(request, link)))
+        and not is_promise_to_check(request, link)
+    }
+  }
+
+  // That value is enough, if it's told and linked directly.
+  claim every link in links {
+    if link.strength == :direct
+        and link.statement.stance == :tells
+        and has_number_for(request, link) {
+      result == :answered
+    }
+  }
+
+  // Apart from a date, the clerk's word is enough for anything that isn't a promise.
+  claim every link in links {
+    if request.need != :when and link.strength == :by_hand and link.statement.stance != :promises {
+      result == :answered
+    }
+  }
+
+  // Without her word, a greeting, a doubt or a question back answers nothing.
+  claim if result == :answered {
+    any link in links {
+      link.strength == :by_hand
+        or (link.strength == :direct and link.statement.stance is :tells | :promises)
     }
   }
 

@@ -25,3 +25,16 @@ expect status(:when, "I'll check. It will come on Friday.", :direct) == :answere
 expect status(:amount, "It's the same as before.", :direct) == :open
 expect status(:amount, "It's the same as before.", :by_hand) == :answered
 expect status(:yes_or_no, "I'm not sure that it is.", :direct) == :open
+
+test "a date, an amount and a figure each answer only their own kind of question" {
+  (reply, kind) = each(
+    ("It's on Friday.", Need.when),
+    ("It's 3 days.", Need.when),
+    ("It's £3.", Need.amount),
+    ("It's 3.50.", Need.amount),
+    ("It's 3.", Need.figure),
+    ("It's 3.50 kg.", Need.figure),
+  )
+  need = each(Need.when, Need.amount, Need.figure)
+  expect status(need, reply, :direct) == if need == kind { Status.answered } else { :open }
+}
