@@ -51,6 +51,8 @@ test "what only sounds like a promise isn't one" {
     "The driver will ring the bell",
     "It will go to the depot on Friday",
     "We'll send the charger and phone case on Friday",
+    "We'll post your ring Special Delivery on Friday",
+    "will a text Thanks",
   )
   expect read_as(reply) == ["tells: {reply}"]
 }

@@ -14,7 +14,8 @@ pub data Contact {
   target: Target,
   // The last word of the target, such as "depot" in "our local depot".
   name: Word,
-  // "Phone cases" and "ring boxes" are worded like "phone suppliers".
+  // "Phone cases" and "ring boxes" are worded like "phone suppliers", and so is the end of "post
+  // your ring Special Delivery".
   could_be_goods: Bool,
 }
 
@@ -46,6 +47,7 @@ const messages = Phrases([message, "know"])
 const customers = word_set("you me us")
 const pronouns = word_set("you me us them him her it")
 pub const determiners = Phrases(["the|a|an|our|your|my|their|some|this|that|these|those"])
+const before_nouns = Phrases(["the|a|an|our|your|my|their"])
 const auxiliaries = Phrases([auxiliary])
 const to_customer = Phrases(["over|across", "[through] to you|your|me|us"])
 const over_a_period = Phrases(["over the"])
@@ -82,8 +84,8 @@ pub fn contact_at(words: [Word], from: Int) -> Contact? {
   // Nobody is contacted in "As far as I can tell the parcel is lost."
   if auxiliaries.is_at(words, to) { return none }
   var name = words[to - 1], target = target_of(name)
-  could_be_goods = verb_end == from + 1
-    and not (determiners.is_at(words, from + 1) or pronouns.has(name.text) or name.capitals > 0)
+  has_object = determiners.is_at(words, from + 1) or pronouns.has(name.text) or name.capitals > 0
+  could_be_goods = verb_end == from + 1 and (before_nouns.is_at(words, from - 1) or not has_object)
   if messages.end_from(words, to) is some(end) {
     to = end
   } else if target == :customer and name_end(words, to) is some(end) {
