@@ -172,10 +172,16 @@ fn jumble(picks: [u8]) -> Text {
   picks.map(pick => pieces[Int(pick) % pieces.size] + (if pick < 200 { " " } else { "" })).join("")
 }
 
+// No promise can be made from the other pieces. Run into the next, "tell me" names someone else.
+const promising_pieces = ["I'll check", "a text", "tell me"]
+
+expect statuses("How much?", "Should have a text.") == [:deferred]
+expect statuses("When?", "Will tell Mel.") == [:deferred]
+
 test "any jumble of words can be reviewed" (asked: List<u8>, told: List<u8>) {
   reply = jumble(told)
   for item in Review(Email(jumble(asked)), reply, Corrections {}).items {
-    expect item.status != :deferred or reply.contains("check")
+    expect item.status != :deferred or promising_pieces.any(piece => reply.contains(piece))
     expect item.status == :open or not item.evidence().is_empty()
   }
 }
