@@ -1,5 +1,6 @@
 // Tells a promise to check from a promise to do the very thing that the customer asked for.
 // "I'll ring the courier" defers "When will it arrive?", but answers "Can you ring the courier?"
+import ./english/asks { auxiliary }
 import ./english/contacts { contacts_in }
 import ./english/notices { Notice }
 import ./english/stance { contacts_promised, is_promise }
@@ -29,6 +30,7 @@ pub fn grants(request: Request, statement: Statement) -> Bool {
 
   if statement.notice is some(notice) { return is_notice_asked_for(request, statement, notice) }
   promised = statement.contact else return false
+  if request.need is :amount | :figure | :place | :reason | :steps { return false }
   rest = statement.words[promised.place.to..]
   if is_promise(statement.words[..promised.place.from]) or reporting_back.is_in(statement.words) {
     return false
@@ -37,6 +39,7 @@ pub fn grants(request: Request, statement: Statement) -> Bool {
   is_asked_for = contacts_in(request.words).any(asked => {
     promised.fulfils(asked)
       and is_for_the_shop(request.words[..asked.place.from])
+      and not is_only_supposed(request, request.words[..asked.place.from])
       and not wants_news(request.words[asked.place.to..])
   })
 
@@ -52,6 +55,17 @@ pub fn dates_another_thing(request: Request, statement: Statement) -> Bool {
 fn is_for_the_shop(lead_up: [Word]) -> Bool {
   doer = doers.all_in(lead_up).last() else return lead_up.is_empty()
   lead_up[doer.from].text is not ("i" | "we")
+}
+
+const conditions = Phrases(["if|once|after|unless"])
+const condition_ends = Phrases(["{auxiliary}|please|kindly|to|possible|so|not|,"])
+
+// "When will it arrive if you ring the courier?" doesn't ask for the call, though "I wonder if you
+// could ring them?" does.
+fn is_only_supposed(request: Request, lead_up: [Word]) -> Bool {
+  request.need is :when | :yes_or_no
+    and conditions.all_in(lead_up).last() is some(condition)
+    and not condition_ends.is_in(lead_up[condition.to..])
 }
 
 fn wants_news(words: [Word]) -> Bool { enquiring.is_in(words) or reporting_back.is_in(words) }
@@ -72,12 +86,27 @@ fn is_notice_asked_for(request: Request, statement: Statement, notice: Notice) -
     return false
   }
 
-  if notice.thing is some(thing) and request.topics.has(thing) { return true }
+  if notice.thing is some(thing)
+      and request.topics.has(thing)
+      and not (notice.news is not none and is_a_query_on(request, thing)) {
+    return true
+  }
+
   request.notices.any(asked => {
     is_the_question(request, asked)
       and (asked.means == :any_means or asked.means == notice.means)
       and has_what_was_wanted(request, asked, statement, notice)
   })
+}
+
+const queries = Phrases(["is|are|was|were|does|did|has|will|would"])
+const stand_ins = Phrases(["i|we|you|it|there|someone"])
+
+// "Is VAT on the invoice?" asks about the invoice, and not for it.
+fn is_a_query_on(request: Request, thing: Topic) -> Bool {
+  queries.begins(request.words)
+    and not stand_ins.is_at(request.words, 1)
+    and request.topics.any(topic => topic != thing and not is_about_post(topic))
 }
 
 const asking_when = Phrases(["when", "how long|soon|quickly", "what time|day|date"])
@@ -91,7 +120,7 @@ fn is_the_question(request: Request, asked: Notice) -> Bool {
   is_by_customer = doers.is_in(lead_up) and not is_for_the_shop(lead_up)
   is_fitting =
     asked.manner == :named or asked.news is not none or is_by_customer == (asked.manner == :hear)
-  if not is_fitting { return false }
+  if not is_fitting or is_only_supposed(request, lead_up) { return false }
   match request.need {
     :when => asking_when.all_in(lead_up).last() is some(opener)
       and not other_questions.is_in(lead_up[opener.to..])

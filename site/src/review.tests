@@ -223,6 +223,35 @@ test "a promise to do the very thing that was asked for answers" {
   expect misjudged(:answered, pairs) == []
 }
 
+test "a contact or a thing that a question only mentions isn't asked for" {
+  deferred = """
+    When will it arrive if you ring the courier? | I'll ring the courier tomorrow.
+    When will my order arrive once you call the courier? | I'll call the courier tomorrow.
+    When will it arrive after you email me? | I'll email you tomorrow.
+    When will it come once the courier contacts me? | The courier will contact you tomorrow.
+    Would it come sooner if you ring the courier? | I'll ring the courier tomorrow.
+    How much do you charge to ring the courier? | I'll ring the courier about the £5 fee.
+    Why did you ring the courier? | I'll ring the courier.
+    Is the photo accurate? | I'll email you a photo if we have one.
+    Is VAT on the invoice? | I'll email you the invoice with an answer.
+    Will the invoice show VAT? | I'll email you the invoice and an update tomorrow.
+    """
+  expect misjudged(:deferred, deferred) == []
+  answered = """
+    I wonder if you could ring the courier? | I'll ring the courier tomorrow.
+    If it's late, can you ring the courier? | I'll ring the courier tomorrow.
+    If not, please ring the courier. | I'll ring the courier tomorrow.
+    I would appreciate it if you call me. | I'll call you tomorrow.
+    How soon after ordering will you call me? | I'll call you tomorrow.
+    How long until I hear back? | I'll let you know tomorrow.
+    Can you ring the courier or the depot? | I'll ring the courier.
+    Is there any chance of a quote for the table? | I'll email you a quote tomorrow.
+    Is a quote possible? | I'll email you a quote tomorrow.
+    Can you send me a photo of the green one? | I'll email you a photo if we have one.
+    """
+  expect misjudged(:answered, answered) == []
+}
+
 // Each has a "_" for whoever is contacted.
 const contacts: List<Text> = [
   "ring _", "call _", "phone _", "email _", "e-mail _", "message _", "contact _", "write to _",
