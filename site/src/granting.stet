@@ -1,7 +1,7 @@
 // Tells a promise to check from a promise to do the very thing that the customer asked for.
 // "I'll ring the courier" defers "When will it arrive?", but answers "Can you ring the courier?"
 import ./english/asks { auxiliary }
-import ./english/contacts { contacts_in }
+import ./english/contacts { Contact, contacts_in }
 import ./english/notices { Notice }
 import ./english/stance { contacts_promised, is_promise }
 import ./english/topics { Topic, topic_at, topics_of }
@@ -23,10 +23,43 @@ const enquiring = Phrases(["if|whether|when|where|why|what|how|see"])
 const doers = Phrases(["i|we|you|someone|please|kindly"])
 const favours = Phrases(["can|could|would|will you [please|also|just]", "please"])
 const purposes = Phrases(["and|to"])
+const articles = Phrases(["the|your"])
 
 pub fn grants(request: Request, statement: Statement) -> Bool {
   // A promise that contacts nobody, such as "I'll check", is never taken for an answer.
   claim if contacts_promised(statement.words).is_empty() and statement.notice is none { not result }
+
+  // A promise is taken for an answer only if the request has something in it that the promise does.
+  claim if result { matches_request(request, statement) }
+
+  // An errand isn't, if the clerk is to check first or to report back.
+  claim if result and statement.notice is none {
+    not reporting_back.is_in(statement.words)
+      and statement.contact is some(promised)
+      and not is_promise(statement.words[..promised.place.from])
+  }
+
+  // A promise of news has to have the form of an answer, such as a day for "When will I hear?"
+  claim if result and statement.notice?.news is not none { statement.gives(request) }
+
+  // A plain promise to make the contact that the shop is asked to make is never turned down.
+  claim if not result
+      and request.need is :when | :yes_or_no | :confirmation
+      and statement.notice is none
+      and statement.contact is some(promised)
+      and not is_promise(statement.words[..promised.place.from])
+      and not reporting_back.is_in(statement.words) {
+    every asked in contacts_in(request.words) {
+      not (promised.fulfils(asked) and is_plainly_asked(request, asked))
+    }
+  }
+
+  // Nor is a plain promise to send the thing that's named.
+  claim if sends_what_is_named(request, statement)
+      and statement.notice?.news is none
+      and not is_promise(statement.words) {
+    result
+  }
 
   if statement.notice is some(notice) { return is_notice_asked_for(request, statement, notice) }
   promised = statement.contact else return false
@@ -44,6 +77,49 @@ pub fn grants(request: Request, statement: Statement) -> Bool {
   })
 
   is_asked_for or (promised.verb != "ask" and does_the_favour(request, rest))
+}
+
+// "I'll ring the courier" does none of these for "Do you have it in green?"
+pub spec fn matches_request(request: Request, statement: Statement) -> Bool {
+  if sends_what_is_named(request, statement) { return true }
+
+  // No contact says how much, how many, where, why or how.
+  if request.need is :amount | :figure | :place | :reason | :steps { return false }
+  if statement.notice is some(notice) {
+    return any asked in request.notices { asked.means == :any_means or asked.means == notice.means }
+  }
+
+  promised = statement.contact else return false
+  (0 <= promised.place.to <= statement.words.size
+      and repeats_the_deed(request, statement.words[promised.place.to..]))
+    or any asked in contacts_in(request.words) {
+      promised.fulfils(asked)
+        and is_within(asked, request.words)
+        and not wants_news(request.words[asked.place.to..])
+    }
+}
+
+pub spec fn sends_what_is_named(request: Request, statement: Statement) -> Bool {
+  statement.notice is some(notice) and notice.thing is some(thing) and request.topics.has(thing)
+}
+
+// The word after "please" or "can you" comes again in the rest of the promise.
+spec fn repeats_the_deed(request: Request, rest: [Word]) -> Bool {
+  request.need is :yes_or_no | :confirmation
+    and favours.first_in(request.words) is some(favour)
+    and request.words.get(favour.to) is some(deed)
+    and any word in rest { word.text == deed.text }
+}
+
+spec fn is_within(contact: Contact, words: [Word]) -> Bool {
+  0 <= contact.place.from <= words.size and 0 <= contact.place.to <= words.size
+}
+
+spec fn is_plainly_asked(request: Request, asked: Contact) -> Bool {
+  is_within(asked, request.words)
+    and is_for_the_shop(request.words[..asked.place.from])
+    and not is_only_supposed(request, request.words[..asked.place.from])
+    and not wants_news(request.words[asked.place.to..])
 }
 
 // The day that the invoice is emailed doesn't say when the order will come.
@@ -72,12 +148,26 @@ fn wants_news(words: [Word]) -> Bool { enquiring.is_in(words) or reporting_back.
 
 // As the end of "I'll ring the warehouse and cancel it" does for "Please cancel my order."
 fn does_the_favour(request: Request, rest: [Word]) -> Bool {
+  claim if result { repeats_the_deed(request, rest) }
+
   if request.need is not (:yes_or_no | :confirmation) or wants_news(rest) { return false }
   favour = favours.first_in(request.words) else return false
   deed = request.words.get(favour.to) else return false
   topic_at(request.words, favour.to).0 is not none
-    and purposes.all_in(rest).any(purpose => rest.get(purpose.to)?.text == deed.text)
+    and purposes.all_in(rest).any(
+      purpose => rest.get(purpose.to)?.text == deed.text
+        and not opens_with_other_goods(request, rest[purpose.to + 1..])
+    )
     and request.focus.all(topic => is_about_post(topic) or topics_of(rest).has(topic))
+}
+
+// As "the chair" does, if the request names a lamp.
+fn opens_with_other_goods(request: Request, words: [Word]) -> Bool {
+  articles.begins(words)
+    and words.size > 1
+    and topic_at(words, 1).0 is some(:word(goods))
+    and not request.topics.has(:word(goods))
+    and request.topics.any(topic => topic is :word(_))
 }
 
 // As "I'll call you tomorrow" is by "Can you call me?" and "When will I hear?"

@@ -288,6 +288,47 @@ test "a contact answers the request for it, and no other" {
   expect statuses("When will you {asked}?", "I'll {asked} and update you on Friday.") == [:deferred]
 }
 
+test "a promise of contact answers no question that asks for none, even if it's linked by hand" {
+  email = Email(
+    each(
+      "Do you have it in green?",
+      "Can you engrave it?",
+      "Please cancel my order.",
+      "When will my lamp arrive?",
+      "How much is gift wrap?",
+      "How wide is the shelf?",
+      "Is it oak or pine?",
+      "Where is my parcel?",
+      "Why is it late?",
+      "How do I return it?",
+      "What is it made of?",
+    )
+  )
+  contact = contacts[each(0..contacts.size)].replace("_", each("the courier", "you"))
+  reply = "Yes, I'll {contact} today if we have 2 in green at £3."
+  [statement] = statements_of(reply) else panic("the reply is one promise")
+  corrections = ruled("{email.requests[0].wording} #1", "{statement.wording} #1", true)
+  expect Review(email, reply, corrections).items.map(item => item.status) == [:deferred]
+}
+
+test "a deed, or some news, has to be the one that was asked for" {
+  answered = """
+    Ring the courier please. | I'll ring the courier today.
+    Can you cancel the lamp? | I'll ring the warehouse and cancel the lamp.
+    Can you call me with an update? | I'll call you tomorrow with an update.
+    """
+  expect misjudged(:answered, answered) == []
+  deferred = """
+    Can you cancel the lamp? | I'll ring the warehouse and hold the lamp.
+    Can you cancel the lamp? | I'll ring the warehouse and cancel the chair.
+    Can you cancel the lamp? | I'll ring the warehouse and cancel the lamp if I can.
+    Can you cancel the lamp? | I'll ask the warehouse to cancel the lamp.
+    Can you call me with an update? | I'll call you tomorrow with a price.
+    Can you call me with a date? | I'll call you tomorrow with a date.
+    """
+  expect misjudged(:deferred, deferred) == []
+}
+
 test "going to look defers, wherever that is and whatever is looked for" {
   going = each("go", "pop down to the stockroom", "nip out the back", "walk over to our other shop")
   looking = each("and check", "to see", "and have a quick look", "and find out", "and look")

@@ -1,7 +1,7 @@
 // The rule for when a request counts as answered. Other files guess which statements go with which
 // request, and the clerk can overrule them, but only this one decides what a link is worth.
 import ./english/contacts { contacts_in }
-import ./granting { dates_another_thing, grants }
+import ./granting { dates_another_thing, grants, matches_request, sends_what_is_named }
 import ./request { Request }
 import ./statement { Statement }
 
@@ -46,12 +46,6 @@ spec fn is_promise_to_check(request: Request, link: Link) -> Bool {
   link.statement.stance == :promises and not grants(request, link.statement)
 }
 
-spec fn sends_what_is_named(request: Request, link: Link) -> Bool {
-  link.statement.notice is some(notice)
-    and notice.thing is some(thing)
-    and request.topics.has(thing)
-}
-
 spec fn has_number_for(request: Request, link: Link) -> Bool {
   (request.need == :amount and link.statement.amount is not none)
     or (request.need == :figure and link.statement.figure is not none)
@@ -84,7 +78,7 @@ pub fn status_of(request: Request, links: [Link]) -> Status {
           or request.is_about_past
           or link.strength == :by_hand)
         and (link.statement.notice is none
-          or sends_what_is_named(request, link)
+          or sends_what_is_named(request, link.statement)
           or link.strength == :by_hand) {
       result == :answered
     }
@@ -138,13 +132,21 @@ pub fn status_of(request: Request, links: [Link]) -> Status {
     result != :answered
   }
 
+  // Nor is one who gets only promises to do what she didn't speak of, even if the clerk links them.
+  claim if every link in links {
+    link.strength == :passing
+      or (link.statement.stance == :promises and not matches_request(request, link.statement))
+  } {
+    result != :answered
+  }
+
   // Unless the customer asks to hear, or names what's sent, only the clerk can answer when with the
   // day of a message.
   claim if request.need == :when and request.notices.is_empty() and result == :answered {
     any link in links {
       link.statement.time is not none
         and (link.statement.notice is none
-          or sends_what_is_named(request, link)
+          or sends_what_is_named(request, link.statement)
           or (link.strength == :by_hand and link.statement.stance != :promises))
     }
   }
@@ -157,7 +159,7 @@ pub fn status_of(request: Request, links: [Link]) -> Status {
       and result == :answered {
     any link in links {
       link.statement.time is not none
-        and (link.statement.stance != :promises or sends_what_is_named(request, link))
+        and (link.statement.stance != :promises or sends_what_is_named(request, link.statement))
     }
   }
 

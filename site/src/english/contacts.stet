@@ -130,6 +130,24 @@ pub fn name_end(words: [Word], from: Int) -> Int? {
 
 // Whether this contact of the shop's is the one that the customer asked for.
 pub fn Contact.fulfils(self, asked: Contact) -> Bool {
+  // A call to the customer isn't one to someone else, nor the other way round.
+  claim if result and asked.target != :thing { @target == asked.target }
+
+  // If both give a name, it's the same one, or another word for it.
+  claim if result
+      and asked.target == :someone_else
+      and not pronouns.has(@name.text)
+      and not pronouns.has(asked.name.text) {
+    topics_of([@name]) == topics_of([asked.name])
+  }
+
+  // A thing has to be the same thing, and to go by email or text.
+  claim if result and asked.target == :thing {
+    can_carry(@verb) and (@name.text == asked.name.text or @name.text == "them")
+  }
+
+  claim if asked.target != :thing and self == asked { result }
+
   match asked.target {
     :customer => @target == :customer and @verb == asked.verb
     :someone_else => @target == :someone_else
