@@ -10,7 +10,7 @@ import ./relevance {
 }
 import ./request { Request, positions }
 import ./statement { Statement }
-import ./waiting { aims_of_wait }
+import ./waiting { aims_of_wait, narrow_wait }
 
 // For each statement, the positions of the requests that it's aimed at.
 pub fn aims_of(requests: [Request], statements: [Statement]) -> List<List<Int>> {
@@ -33,6 +33,10 @@ pub fn aims_of(requests: [Request], statements: [Statement]) -> List<List<Int>> 
         aims[at] = awaited + aims[at].filter(i => requests[i].need != :when)
         is_placed[at] = true
       }
+
+      guessed = aims[at].size
+      aims[at] = narrow_wait(requests, statement, aims[at], unmet)
+      if aims[at].size < guessed { is_placed[at] = true }
     }
 
     unmet.retain(i => not (aims[at].has(i) and responds(requests[i], statement)))
@@ -41,7 +45,8 @@ pub fn aims_of(requests: [Request], statements: [Statement]) -> List<List<Int>> 
   // The rest wait for a second pass, so that they can't take a request that a later sentence names.
   for at, statement in statements {
     if statement.is_in_signature or not aims[at].is_empty() { continue }
-    aims[at] = aims_by_context(requests, statements, at, aims, unmet)
+    guessed = aims_by_context(requests, statements, at, aims, unmet)
+    aims[at] = narrow_wait(requests, statement, guessed, unmet)
     if is_placed[at] { aims[at].retain(i => requests[i].need != :when) }
     unmet.retain(i => not (aims[at].has(i) and responds(requests[i], statement)))
   }

@@ -734,6 +734,39 @@ test "each wait in a reply goes with its own question" {
     == ["2 days", "5 days"]
 }
 
+test "a wait answers one question about when at most" {
+  lamp = "When will my lamp ship? When will my lamp arrive?"
+  expect statuses(lamp, "Please allow 3 days for the lamp to arrive.") == [:open, :answered]
+  calls = "When will you ring the courier? When will you ring the bank?"
+  expect statuses(calls, "I'll ring them. Please allow 2 days.") == [:open, :open]
+  expect statuses("When will you call me? When will I hear back?", "I'll call you. Allow 2 days.")
+    == [:open, :open]
+}
+
+test "a wait doesn't say when something was done" {
+  email = "When was it sent?"
+  expect statuses(
+    email,
+    each("Delivery takes 3 days.", "Please allow 3 days for delivery.", "It takes 3 days."),
+  ) == [:open]
+  expect statuses(email, "Sent on Monday, takes 3 days.") == [:answered]
+}
+
+test "a wait with nothing named before it goes by what follows, or to the post" {
+  pairs = """
+    When will my order arrive? | Please allow 3 days. We can engrave it.
+    When will my order arrive? | We have a new courier. Allow 3 days for delivery.
+    """
+  expect misjudged(:answered, pairs) == []
+  email = "When will my order arrive? When will I get my refund?"
+  expect statuses(email, "It was sent on Monday. Please allow 3 days.") == [:answered, :open]
+  expect statuses(email, "Please allow 3 days for delivery.") == [:answered, :open]
+  expect statuses("When will it arrive?", "Allow 2 days, and I'll ask the courier.") == [:deferred]
+  expect statuses("When will it arrive?", "We have it in stock. Please allow 3 days.") == [:open]
+  expect statuses("When will it arrive? Is it oak?", "Allow 3 days. It is oak.")
+    == [:answered, :answered]
+}
+
 test "what only sounds like word from the shop is read as before" {
   expect statuses("When will my order arrive?", "I'm happy to update you that it comes on Friday.")
     == [:answered]

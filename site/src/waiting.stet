@@ -1,6 +1,7 @@
 // Finds the question about when that "Please allow 3 days" or "It takes a week" is for. That's the
 // one that the reply was last speaking of.
 import ./english/topics { Topic, topic_at, topics_of }
+import ./english/values { times_in }
 import ./granting { grants }
 import ./relevance { awaits_post, is_about_post, is_to_the_point, names_a_rival }
 import ./request { Request, positions }
@@ -47,6 +48,24 @@ pub fn aims_of_wait(
 
   // "Allow a day for the glue to dry" is for something of its own.
   if named.all(is_about_post) or spoken_of is some([]) { spoken_of } else { none }
+}
+
+// However these requests were guessed, a wait is left with one question about when at most.
+pub fn narrow_wait(
+  requests: [Request],
+  statement: Statement,
+  guessed: [Int],
+  unmet: [Int],
+) -> List<Int> {
+  if statement.waited_for is none { return guessed }
+
+  // "Delivery takes 3 days" doesn't say when it was sent, but "Sent on Monday, takes 3 days" does.
+  kept = guessed.filter(
+    i => requests[i].need != :when or is_waiting(requests[i]) or times_in(statement.words).size > 1
+  )
+  if kept.count(i => requests[i].need == :when) <= 1 { return kept }
+  best = best_fit(requests, statement, subject_of(statement), unmet).first()
+  kept.filter(i => requests[i].need != :when or best == some(i))
 }
 
 // As in "Please allow 3 days for the lamp".
