@@ -3,6 +3,7 @@
 // out.
 import ./context { aims_by_context, names_need }
 import ./english/topics { Topic }
+import ./english/values { times_in }
 import ./granting { dates_another_thing, grants }
 import ./relevance {
   awaits_post, foreign_topics, is_about_post, is_other_news, is_to_the_point, names_the_post,
@@ -10,16 +11,32 @@ import ./relevance {
 }
 import ./request { Request, positions }
 import ./statement { Statement }
-import ./waiting { aims_of_wait, narrow_wait }
+import ./waiting {
+  aims_of_wait, asks_when, has_one_when_at_most, is_granted, is_under_a_question, narrow_wait,
+  times_a_check,
+}
 
 // For each statement, the positions of the requests that it's aimed at.
 pub fn aims_of(requests: [Request], statements: [Statement]) -> List<List<Int>> {
+  claim result.size == statements.size
+  claim every at in 0..statements.size { keeps_to_one_wait(requests, statements, at, result[at]) }
+
   var aims = List.filled(statements.size, List<Int>())
   var unmet = List.filled_by(requests.size, i => i)
 
   // Once a wait is known to be for one thing, it can't answer when another will happen.
   var is_placed = List.filled(statements.size, false)
   for at, statement in statements {
+    invariant every done in 0..statements.size {
+      keeps_to_one_wait(requests, statements, done, aims[done])
+    }
+
+    invariant every done in 0..at {
+      if times_a_check(statements, done) and not statements[done].is_in_signature {
+        is_placed[done]
+      }
+    }
+
     if statement.is_in_signature { continue }
     aims[at] = aims_by_layout(requests, statement)
     if aims[at].is_empty() {
@@ -44,6 +61,10 @@ pub fn aims_of(requests: [Request], statements: [Statement]) -> List<List<Int>> 
 
   // The rest wait for a second pass, so that they can't take a request that a later sentence names.
   for at, statement in statements {
+    invariant every done in 0..statements.size {
+      keeps_to_one_wait(requests, statements, done, aims[done])
+    }
+
     if statement.is_in_signature or not aims[at].is_empty() { continue }
     guessed = aims_by_context(requests, statements, at, aims, unmet)
     aims[at] = narrow_wait(requests, statement, guessed, unmet)
@@ -52,6 +73,30 @@ pub fn aims_of(requests: [Request], statements: [Statement]) -> List<List<Int>> 
   }
 
   aims
+}
+
+spec fn keeps_to_one_wait(
+  requests: [Request],
+  statements: [Statement],
+  at: Int,
+  aims: [Int],
+) -> Bool {
+  require 0 <= at < statements.size
+
+  statement = statements[at]
+  if statement.waited_for is none { return true }
+
+  // A time to allow goes to one question about when at most.
+  has_one_when_at_most(requests, aims) and every i in aims {
+    if asks_when(requests, i) {
+      // That isn't about the past, unless the clerk puts it under the question or gives a date too.
+      (not requests[i].is_about_past
+          or is_under_a_question(statement)
+          or times_in(statement.words).size > 1)
+        // After a promise to check, it can only say when that promise will be kept.
+        and (not times_a_check(statements, at) or is_granted(requests, i, statements[at - 1]))
+    }
+  }
 }
 
 fn responds(request: Request, statement: Statement) -> Bool {
@@ -126,6 +171,9 @@ fn aims_by_topic(
 
 // A statement under a quoted question, or in a numbered list, is for that question.
 fn aims_by_layout(requests: [Request], statement: Statement) -> List<Int> {
+  claim result.size <= 1
+  claim result.is_empty() or is_under_a_question(statement)
+
   match statement.lead {
     :item(number)
       if 1 <= number <= requests.size

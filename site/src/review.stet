@@ -58,6 +58,19 @@ pub fn Review.new(email: Email, reply: Str, corrections: Corrections) -> Review 
     obeys(corrections, item.key, item.links, result.statements, result.statement_keys)
   }
 
+  // Where she has said nothing, the direct links are just those that were guessed.
+  claim every i, item in result.items {
+    follows_aims(
+      corrections,
+      item.key,
+      item.links,
+      i,
+      result.statements,
+      result.statement_keys,
+      aims_of(email.requests, result.statements),
+    )
+  }
+
   // No correction can silence the flag on an order number.
   claim every code in codes_of(email, reply) {
     if code.is_named and differs_from_customers(email, code) { result.wrong_numbers.has(code) }
@@ -111,6 +124,31 @@ spec fn obeys(
   }
 }
 
+spec fn follows_aims(
+  corrections: Corrections,
+  key: Text,
+  links: [Link],
+  position: Int,
+  statements: [Statement],
+  statement_keys: [Text],
+  aims: [List<Int>],
+) -> Bool {
+  require statements.size <= statement_keys.size and statements.size <= aims.size
+
+  has_each_guess = every at, statement in statements {
+    if aims[at].has(position)
+        and not statement.is_in_signature
+        and corrections.ruling_on(key, statement_keys[at]) is none {
+      any link in links { link.statement == statement and link.strength == :direct }
+    }
+  }
+
+  has_each_guess and every link in links {
+    link.strength != :direct
+      or any at, statement in statements { link.statement == statement and aims[at].has(position) }
+  }
+}
+
 fn items_of(
   requests: [Request],
   statements: [Statement],
@@ -123,6 +161,18 @@ fn items_of(
   claim every item in result {
     item.is_set_aside == corrections.set_aside.has(item.key)
       and obeys(corrections, item.key, item.links, statements, statement_keys)
+  }
+
+  claim every i, item in result {
+    follows_aims(
+      corrections,
+      item.key,
+      item.links,
+      i,
+      statements,
+      statement_keys,
+      aims_of(requests, statements),
+    )
   }
 
   aims = aims_of(requests, statements)
@@ -147,8 +197,9 @@ fn links_of(
   aims: [List<Int>],
   corrections: Corrections,
 ) -> List<Link> {
-  proved require statement_keys.size == statements.size
+  proved require statement_keys.size == statements.size == aims.size
   claim obeys(corrections, key, result, statements, statement_keys)
+  claim follows_aims(corrections, key, result, position, statements, statement_keys, aims)
   claim every link in result {
     link.strength == :by_hand or not link.statement.is_in_signature
   }
@@ -156,6 +207,15 @@ fn links_of(
   var links = List<Link>()
   for at, statement in statements {
     invariant obeys(corrections, key, links, statements[..at], statement_keys)
+    invariant follows_aims(
+      corrections,
+      key,
+      links,
+      position,
+      statements[..at],
+      statement_keys,
+      aims,
+    )
 
     strength = match corrections.ruling_on(key, statement_keys[at]) {
       some(true) => Strength.by_hand

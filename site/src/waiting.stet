@@ -17,6 +17,20 @@ pub fn aims_of_wait(
   aims: [List<Int>],
   unmet: [Int],
 ) -> List<Int>? {
+  claim if result is some(awaited) and 0 <= at < statements.size and times_a_check(statements, at) {
+    every i in awaited { is_granted(requests, i, statements[at - 1]) }
+  }
+
+  claim if times_a_check(statements, at) { result is not none }
+
+  // If the reply says nothing else, it's for the email's only question about what's to come.
+  claim if statements.size == 1
+      and statements[0].waited_for is some([])
+      and not is_under_a_question(statements[0])
+      and positions(requests, is_waiting) is [only] {
+    result is some([found]) and found == only
+  }
+
   statement = statements[at]
   named = try statement.waited_for
   if named.any(topic => not is_about_post(topic) and is_of_note(requests, topic)) {
@@ -50,6 +64,36 @@ pub fn aims_of_wait(
   if named.all(is_about_post) or spoken_of is some([]) { spoken_of } else { none }
 }
 
+// Whether it's a wait that names nothing, and follows straight on from a promise to check.
+pub spec fn times_a_check(statements: [Statement], at: Int) -> Bool {
+  0 < at < statements.size
+    and statements[at].waited_for is some([])
+    and not is_under_a_question(statements[at])
+    and statements[at - 1].stance == :promises
+    and statements[at - 1].notice is none
+    and not statements[at - 1].is_in_signature
+}
+
+pub spec fn is_under_a_question(statement: Statement) -> Bool {
+  statement.lead is :quote(_) | :item(_)
+}
+
+pub spec fn is_granted(requests: [Request], i: Int, promise: Statement) -> Bool {
+  0 <= i < requests.size and grants(requests[i], promise)
+}
+
+pub spec fn asks_when(requests: [Request], i: Int) -> Bool {
+  0 <= i < requests.size and requests[i].need == :when
+}
+
+pub spec fn has_one_when_at_most(requests: [Request], aims: [Int]) -> Bool {
+  every i in aims {
+    every j in aims {
+      i == j or not (asks_when(requests, i) and asks_when(requests, j))
+    }
+  }
+}
+
 // However these requests were guessed, a wait is left with one question about when at most.
 pub fn narrow_wait(
   requests: [Request],
@@ -57,14 +101,36 @@ pub fn narrow_wait(
   guessed: [Int],
   unmet: [Int],
 ) -> List<Int> {
+  claim every i in result { guessed.has(i) }
+  claim statement.waited_for is none or has_one_when_at_most(requests, result)
+
+  // A wait that's the only time in its clause never says when something was done.
+  claim if statement.waited_for is not none and times_in(statement.words).size <= 1 {
+    every i in result { not (asks_when(requests, i) and requests[i].is_about_past) }
+  }
+
+  // Nothing else is taken away: no other kind of request, nor a lone question about what's to come.
+  claim every i in guessed {
+    if statement.waited_for is none
+        or not asks_when(requests, i)
+        or (guessed.size == 1 and not requests[i].is_about_past) {
+      result.has(i)
+    }
+  }
+
   if statement.waited_for is none { return guessed }
 
   // "Delivery takes 3 days" doesn't say when it was sent, but "Sent on Monday, takes 3 days" does.
   kept = guessed.filter(
     i => requests[i].need != :when or is_waiting(requests[i]) or times_in(statement.words).size > 1
   )
-  if kept.count(i => requests[i].need == :when) <= 1 { return kept }
-  best = best_fit(requests, statement, subject_of(statement), unmet).first()
+  questions = kept.filter(i => requests[i].need == :when)
+  best = if questions.size <= 1 {
+    questions.first()
+  } else {
+    best_fit(requests, statement, subject_of(statement), unmet).first()
+  }
+
   kept.filter(i => requests[i].need != :when or best == some(i))
 }
 
