@@ -81,6 +81,11 @@ pub fn needless_asks(supplied: [Mention], asks: [Mention]) -> List<NeedlessAsk> 
   claim result.map(it => it.asked)
     == asks.filter(ask => supplied.any(given => given.detail == ask.detail))
 
+  // What a warning points to is the very detail that's asked for.
+  claim every it in result {
+    supplied.has(it.given) and it.given.detail == it.asked.detail
+  }
+
   var needless = List<NeedlessAsk>()
   for asked in asks {
     given = supplied.first_where(it => it.detail == asked.detail) else continue
