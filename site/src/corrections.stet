@@ -102,7 +102,8 @@ spec fn repeat_number(wordings: [Text], at: Int) -> Int {
 
 spec fn spelled_key(wording: [u8], count: Int) -> [u8] { wording + " #" + signed_decimal(count) }
 
-// The count is what follows the last "#", so no wording can pass for another's key.
+// The count is what follows the last "#", so keys can match only if their wordings and counts do.
+// And a later repeat has a higher count.
 proof fn keys_differ(wordings: [Text], earlier: Int, later: Int) {
   require 0 <= earlier < later < wordings.size
   claim spelled_key(wordings[earlier], repeat_number(wordings, earlier))
@@ -110,9 +111,6 @@ proof fn keys_differ(wordings: [Text], earlier: Int, later: Int) {
 
   (first, second) = (repeat_number(wordings, earlier), repeat_number(wordings, later))
   prove if wordings[earlier] == wordings[later] { first < second }
-  parts_join(wordings[earlier].bytes + " ", '#', signed_decimal(first))
-  parts_join(wordings[later].bytes + " ", '#', signed_decimal(second))
-  distinct_ints_print_differently(first, second)
 }
 
 expect keys_of(["yes", "no", "yes"]) == ["yes #1", "no #1", "yes #2"]

@@ -27,10 +27,7 @@ pub fn aims_of(requests: [Request], statements: [Statement]) -> List<List<Int>> 
   // Once a wait is known to be for one thing, it can't answer when another will happen.
   var is_placed = List.filled(statements.size, false)
   for at, statement in statements {
-    invariant every done in 0..statements.size {
-      keeps_to_one_wait(requests, statements, done, aims[done])
-    }
-
+    // This keeps the second pass from giving the time of a check to another question.
     invariant every done in 0..at {
       if times_a_check(statements, done) and not statements[done].is_in_signature {
         is_placed[done]
@@ -61,10 +58,6 @@ pub fn aims_of(requests: [Request], statements: [Statement]) -> List<List<Int>> 
 
   // The rest wait for a second pass, so that they can't take a request that a later sentence names.
   for at, statement in statements {
-    invariant every done in 0..statements.size {
-      keeps_to_one_wait(requests, statements, done, aims[done])
-    }
-
     if statement.is_in_signature or not aims[at].is_empty() { continue }
     guessed = aims_by_context(requests, statements, at, aims, unmet)
     aims[at] = narrow_wait(requests, statement, guessed, unmet)

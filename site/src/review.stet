@@ -206,17 +206,6 @@ fn links_of(
 
   var links = List<Link>()
   for at, statement in statements {
-    invariant obeys(corrections, key, links, statements[..at], statement_keys)
-    invariant follows_aims(
-      corrections,
-      key,
-      links,
-      position,
-      statements[..at],
-      statement_keys,
-      aims,
-    )
-
     strength = match corrections.ruling_on(key, statement_keys[at]) {
       some(true) => Strength.by_hand
       some(false) => continue

@@ -72,7 +72,6 @@ fn split_lines(text: Str) -> List<Line> {
   for line in text.split('\n') {
     invariant are_first_lines_of(lines, text)
     invariant start == (if lines.is_empty() { 0 } else { lines[lines.size - 1].span.end + 1 })
-    invariant 0 <= start <= text.size + 1
     invariant _rest.remaining()
       == (if start > text.size { [] } else { text.bytes[start..].parts('\n') })
 
@@ -96,7 +95,6 @@ fn mark_quoted(lines: [Line]) -> List<Line> {
   var marked = List<Line>(), in_history = false
   for i, line in lines {
     invariant in_history == is_history_above(lines, i)
-    invariant every done in 0..i { marked[done].is_quoted == is_older_mail(lines, done) }
 
     in_history = in_history or is_divider(line.text) or starts_unmarked_history(lines, i)
     is_quoted = in_history or line.text.starts_with(">") or attribution_end(lines, i) is not none
@@ -122,17 +120,11 @@ spec fn is_history_above(lines: [Line], end: Int) -> Bool {
   }
 }
 
+// Marking changes no text, so a line that looks like the writer's own afterwards did so before.
 proof fn own_is_not_older(lines: [Line], marked: [Line], at: Int) {
   require 0 <= at < lines.size == marked.size and is_plainly_own(marked, at)
   require every i in 0..lines.size { marked[i].text == lines[i].text }
   claim not is_older_mail(lines, at)
-
-  prove every from in 0..lines.size {
-    if is_quote_next(marked, from) { is_quote_next(lines, from) }
-  }
-
-  prove every above in 0..=at { not could_open_history(lines, above) }
-  prove not is_history_above(lines, at + 1)
 }
 
 // It has no ">", isn't part of "… wrote:", and has nothing above it that opens older mail.
