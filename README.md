@@ -24,15 +24,19 @@ The proofs cover what the page decides about what it has recognized. **Recognizi
 
 | Rule | What's proved | Where |
 |-|-|-|
-| A question about when needs a date or a time span. | A request that's read as a "when" is answered only if a linked clause has a recognized date or span and isn't a promise to check. That holds for links made by hand too. A date that's read as past answers only a question that's read as about the past, unless the clerk links it. Otherwise a date that's linked directly or by hand, and told plainly, is enough, unless it's the day of a message, as below. Which question a time to allow is linked to is only tested. | status.stet, review.stet |
-| Questions in quoted older mail are ignored. | No request overlaps a line that's marked as quoted. Every line that starts with `>` is marked, and so is all from a recognized divider down. Cutting the text into lines, and spotting "On … wrote:" and older headers, are only tested. | email.stet, text/quoting.stet |
-| A promise to check is shown as deferred. | A clause with a recognized promise never answers a request, whatever date it has, unless it's a promise to contact someone, or that the customer will hear, that does what that request asks. Otherwise a request that's linked to it is deferred, unless another clause answers it. Telling whether it does what's asked is only tested. | statement.stet, status.stet, granting.stet |
-| The day that the customer will hear doesn't say when something else will happen. | A clause that's recognized as promising them word is a promise to check, as above. Neither it nor one that sends a thing answers a "when", unless the question is read as speaking of a contact, or names the thing that's sent. The clerk can overrule that for a thing, but not for a promise of word. If the question does speak of a contact, telling whether it's this one is only tested. So is parting the promise from an answer beside it. | statement.stet, status.stet |
+| A question about when needs a date or a time span. | A request that's read as a "when" is answered only if a linked clause has a recognized date or span and isn't a promise to check. That holds for links made by hand too. A date that's read as past answers only a question that's read as about the past, unless the clerk links it. Otherwise a date that's linked directly or by hand, and told plainly, is enough, unless it's the day of a message, as below. | status.stet, statement.stet, review.stet |
+| A question about how much needs an amount, and one about how many or how big needs a figure. | Unless the clerk links a sentence by hand, it's answered only if a directly linked clause has a recognized value of that kind and isn't a promise to check. Such a value, told plainly, is enough. | status.stet, statement.stet |
+| A time to allow answers one question about when at most. | The page links a recognized time to allow directly to one such question at most, though the clerk can link more. It isn't a question about the past, unless the clause is under a quoted line, is numbered, or has a date too. If it names nothing, is neither under a quote nor numbered, and comes straight after a promise to check or to contact someone else, the only "when" that it can go to is one that asks for that promise. The page ensures the first two by checking its guess every time, and dropping what doesn't fit. Choosing the right question is only tested. | linking.stet, waiting.stet, review.stet |
+| Questions in quoted older mail are ignored, and the customer's own aren't. | The text is cut into lines at its line feeds and nowhere else, with nothing lost. No request overlaps a line that's marked as quoted, and a request that's found is left out only if it does. Every line that starts with `>` is marked, and so is all from a recognized divider down. A line with no `>` stays unmarked, unless it's part of a "… wrote:", or is at or below a divider, a "From:" line or a "… wrote:" that no `>` line follows. Those last two hide nothing if they have a `>` themselves. Spotting a divider, and telling which of the others really open older mail, are only tested. | email.stet, text/quoting.stet |
+| A promise to check is shown as deferred. | A clause with a recognized promise never answers a request, whatever date it has and even if the clerk links it, unless it's taken to do what that request asks. Otherwise a request that's linked to it is deferred, unless another clause answers it. | statement.stet, status.stet |
+| A promise answers only a request for that very thing. | It's taken to do what's asked only if the request names the thing that it sends, speaks of hearing from the shop by that means or by any, speaks of the same contact without wanting news of it, or asks for a deed that it repeats. Only the first can hold for how much, how many, where, why or how. Unless it's read as word to the customer, it's never taken so if it checks first or reports back. A plain promise to contact someone else always is, if that contact is read as plainly asked for, and so is one to send the thing that's named. Telling a request for a contact or a thing from a mention of it is only tested, and so is whether word to the customer is about the right matter. | granting.stet, english/contacts.stet, status.stet |
+| The day that the customer will hear doesn't say when something else will happen. | A clause that's recognized as promising them word is a promise to check, as above. Neither it nor one that sends a thing answers a "when", unless the question is read as speaking of a contact, or names the thing that's sent. The clerk can overrule that for a thing, but not for a promise of word. If the question does speak of a contact, telling whether it's this one is proved only as far as the row above says. Parting the promise from an answer beside it is only tested. | statement.stet, status.stet |
 | A signature answers nothing. | No clause that's marked as signature answers or defers a request, unless the clerk links it. Finding the signature is only tested. | review.stet |
-| An order number that differs from the customer's is always flagged. | Each code that's recognized as an order number in the reply is flagged if the customer has one and it matches none of theirs. No correction silences that, and the customer's own is never flagged. Flagging a bare code that's like theirs is only tested, and so is finding a prefix. | warnings.stet, review.stet, english/codes.stet |
-| Asking for something already supplied gets a warning. | There's a warning for each recognized ask whose detail is among those found, and for no other. | warnings.stet |
+| The clerk's corrections are obeyed. | A sentence that she links is linked, one that she unlinks isn't, and no other link is called hers. Her link answers anything but a "when", unless it's to a promise. Just the requests that she set aside are set aside. Her latest word on a pair stands, and a correction changes no other request or pair, even one in the same words. Adding a missed request is only tested, and so is dropping the corrections when another email is pasted in. | review.stet, corrections.stet, status.stet |
+| An order number that differs from the customer's is always flagged. | Each code that's recognized as an order number in the reply is flagged if the customer has one and it matches none of theirs. Two match only if they have the same digits in the same order, and are the same but for a prefix that one leaves off. No correction silences that, and the customer's own is never flagged. If their own lines call a number an order, one with its digits is kept as theirs, and none comes from older mail. Flagging a bare code that's like theirs is only tested, and so is finding a prefix. | warnings.stet, review.stet, email.stet, english/codes.stet |
+| Asking for something already supplied gets a warning. | There's a warning for each recognized ask whose detail is among those found, and for no other, and it cites a detail of that kind. A recognized order number in the customer's own lines is among them. | warnings.stet, email.stet |
 
-It's also proved that every request found gets an entry in the review, and that a reply counts as ready just when it has no warning and every request is answered, deferred or set aside. All that the page draws, its buttons and its saving are only tested.
+It's also proved that every request found gets an entry in the review, and that a reply counts as ready just when it has no warning and every request is answered, deferred or set aside. The page copies a reply only after it's been found ready or the clerk has confirmed, though that proof rests on Stet's experimental model of a page. Otherwise, all that the page draws, its buttons and its saving are only tested. So is the fact that reading a text never panics: each proof is about the calls that return.
 
 Where the brief is silent, or wording can't settle it:
 
@@ -40,12 +44,14 @@ Where the brief is silent, or wording can't settle it:
 - A date has gone by if the last verb before it is in the past, or with none, the first verb after it. So has the date of an order, and a time that's "late", "ago" or "since". Today's date plays no part. "Delivery was moved to Friday" therefore needs linking by hand, while "It is due on Monday" counts even if that Monday has passed. A question is about the past only if its own verb is, or it asks for the date of the order.
 - A promise to contact anyone but the customer, or to go and look, is a promise to check. Whatever follows a verb such as "ring" or "email" is taken for someone else, unless it's "you", goes "to you", or is a listed thing such as an invoice. So "I'll email the pattern" can be deferred wrongly, and a verb that isn't listed is missed.
 - Such a contact does answer a request for that very contact, or for a deed that the promise repeats, as in "I'll ring the warehouse and cancel it". It's still deferred if the customer wants something found out, or if the clerk promises to check or to report back.
+- A question doesn't ask for a contact that it only supposes, as "When will it arrive if you ring the courier?" does, so the promise defers it. That also defers "Would it be all right if you ring me?", unless it says "could ring". Likewise, a promise of word that comes with a thing defers a question about that thing, such as "Is VAT on the invoice?"
 - A promise that the customer will hear later is a promise to check too, as in "I'll call you", "You'll get an email" and "We'll have a date for you". It defers the request that it's about, and none that's about another subject. A way of saying it that isn't listed, such as "We'll book it by phone tomorrow", is missed. Wording that could be either, such as "The driver will call on Friday" or "You'll have a delivery slot on Friday", is deferred.
 - It answers a request for that contact, by the same means if one was named, and a question about when they'll hear. A request for the news itself, such as "Can you email me the delivery date?" or "Let me know when it's in", is read as a question about when, so it's deferred.
 - A promise to send a thing, such as an invoice or a photo, defers nothing. Its date answers only a question that names the thing, unless the clerk links it. What's "sent", and isn't listed or said to go by email or text, is taken for the goods.
 - An answer beside such a promise counts if it's a clause of its own, as in "I'll post it on Monday and text you", and so does a "Yes" before it, unless the promise has a word such as "if" or "know". A date inside the promise, or in a condition on it, doesn't. So "I'll text you to confirm that it will arrive on Friday" and "When it ships tomorrow, I'll text you" are deferred, and have to be reworded.
 - A time to allow, or the time that something takes, is for what its own clause names. Failing that, it's for the last thing that the reply spoke of: a question about when, the post, a job such as a refund or wrapping, or a promise. It answers that thing's question about when and no other, and none if two fit equally. After a promise to check, it's the time that the checking takes. Plain facts, reasons and asides such as "I'll email you to confirm" are passed over.
-- If nothing has been named, it answers the email's only question about when. If something else has, as in "I've cancelled it" or "We have it in green", "Please allow 3 days" needs linking by hand, while "It takes 3 days" is linked like any other sentence. A clause with two waits gives only its last.
+- If nothing has been named, it answers the email's only question about when. If something else has, as in "I've cancelled it" or "We have it in green", "Please allow 3 days" needs linking by hand, while "It takes 3 days" is linked like any other sentence, but still to one question about when at most. A clause with two waits gives only its last.
+- A question about the past, such as "When was it sent?", isn't answered by a time to allow alone, unless that's written under the quoted question or its number.
 - If a request has both an answer and a promise, it's answered, and the promise is still marked as deferred beside it.
 - A promise that names nothing defers one request, so that it can't hide others. "I'll look into the rest" defers all that are left.
 - A signature runs from the sign-off to the end. A sign-off is a closing such as "Kind regards", a `--` line, a bare "Thanks", or failing those a name on its own line. A thanks doesn't count if it opens the reply, shares its line or comes before another sign-off, so long as more of the reply follows it and not a name. So a lone "Thanks!" or a heading such as "Blue Mug" hides what's below it until a closing is written, and a footer with no sign-off or name above it is missed.
