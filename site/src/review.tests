@@ -807,3 +807,30 @@ test "any jumble of promises and waits can be reviewed" (asked: List<u8>, told: 
     expect item.status == :open or not item.evidence().is_empty()
   }
 }
+
+test "doing it to something else doesn't answer" {
+  pairs = """
+    Can you change my address? | I've changed the size to a 12.
+    Can you refund the postage? | I've refunded the lamp.
+    Can you cancel the lamp? | I have cancelled the chair.
+    Please change the delivery address. | I've changed the delivery date.
+    Can you send a replacement lid? | I've sent a replacement handle.
+    """
+  expect misjudged(:open, pairs) == []
+  expect statuses(
+    "Can you change my address? When will my order arrive?",
+    "I've changed the size to a 12. It will arrive on Friday.",
+  ) == [:open, :answered]
+}
+
+test "doing it to that thing, to no other or to the whole order answers" {
+  pairs = """
+    Can you cancel the lamp? | I've cancelled it.
+    Can you cancel the lamp? | I've cancelled your order.
+    Can you cancel the lamp? | I've cancelled the lamp and the chair.
+    Can you cancel my order? | I've cancelled the lamp.
+    Can you refund the lamp? | I've refunded £40 to your card.
+    Can you send a replacement lid? | I've sent a new one.
+    """
+  expect misjudged(:answered, pairs) == []
+}
