@@ -834,3 +834,37 @@ test "doing it to that thing, to no other or to the whole order answers" {
     """
   expect misjudged(:answered, pairs) == []
 }
+
+// Each job as it's asked for, and as it's been done.
+const jobs = [
+  ("cancel", "cancelled"), ("refund", "refunded"), ("change", "changed"), ("replace", "replaced"),
+  ("repair", "fixed"), ("gift wrap", "wrapped"), ("send", "posted"), ("remove", "removed"),
+  ("engrave", "engraved"),
+]
+
+test "whatever the job, and however it's reported, it answers only for the thing it was done to" {
+  (job, done) = jobs[each(0..jobs.size)]
+  (thing, other) = each(("lamp", "chair"), ("desk lamp", "floor lamp"), ("teapot", "teapot lid"))
+  email = each("Can you {job} the {thing}?", "Please {job} the {thing} on my order.")
+  reply = each(
+    "Yes, I've {done} the _.",
+    "Of course. We'll {job} your _ today.",
+    "Yes, the _ has now been {done}.",
+    "Yes, I've {done} the _ on order 48213.",
+    "Yes, I've {done} the rug, the vase and the _.",
+    "Yes, I've {done} the _. It was {done} this morning.",
+    "> {email}\nI've {done} the _.",
+    "1. Done. I've {done} the _.",
+  )
+  expect statuses(email, reply.replace("_", thing)) == [:answered]
+  expect statuses(email, reply.replace("_", other)) == [:open]
+}
+
+test "two jobs that are done to each other's things answer neither request" {
+  (job, done) = jobs[each(1..jobs.size)]
+  email = "Can you cancel the lamp? Can you {job} the chair?"
+  joint = each(" and ", ". I've ")
+  expect statuses(email, "I've cancelled the chair{joint}{done} the lamp.") == [:open, :open]
+  expect statuses(email, "I've cancelled the lamp{joint}{done} the chair.")
+    == [:answered, :answered]
+}
