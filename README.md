@@ -30,6 +30,7 @@ The proofs cover what the page decides about what it has recognized. **Recognizi
 | Questions in quoted older mail are ignored, and the customer's own aren't. | The text is cut into lines at its line feeds and nowhere else, with nothing lost. No request overlaps a line that's marked as quoted, and a request that's found is left out only if it does. Every line that starts with `>` is marked, and so is all from a recognized divider down. A line with no `>` stays unmarked, unless it's part of a "… wrote:", or is at or below a divider, a "From:" line or a "… wrote:" that no `>` line follows. Those last two hide nothing if they have a `>` themselves. Spotting a divider, and telling which of the others really open older mail, are only tested. | email.stet, text/quoting.stet |
 | A promise to check is shown as deferred. | A clause with a recognized promise never answers a request, whatever date it has and even if the clerk links it, unless it's taken to do what that request asks. Otherwise a request that's linked to it is deferred, unless another clause answers it. | statement.stet, status.stet |
 | A promise answers only a request for that very thing. | It's taken to do what's asked only if the request names the thing that it sends, speaks of hearing from the shop by that means or by any, speaks of the same contact without wanting news of it, or asks for a deed that it repeats. Only the first can hold for how much, how many, where, why or how. Unless it's read as word to the customer, it's never taken so if it checks first or reports back. A plain promise to contact someone else always is, if that contact is read as plainly asked for, and so is one to send the thing that's named. Telling a request for a contact or a thing from a mention of it is only tested, and so is whether word to the customer is about the right matter. | granting.stet, english/contacts.stet, status.stet |
+| Doing it to one thing doesn't answer for another. | A clause is read as doing another thing if, for each job that it shares with the request, it names things and none could be the one asked about, unless it's read as a refusal. Such a clause never answers unless the clerk links it, even under the quoted question. Things with different nouns never match, unless one is the other's size, colour, date or the like. A clause that names nothing, or anything that could be the thing asked about, isn't read so. Finding the job and its things is only tested, and so is discounting a yes or an "it" beside such a clause. | doing.stet, english/things.stet, status.stet |
 | The day that the customer will hear doesn't say when something else will happen. | A clause that's recognized as promising them word is a promise to check, as above. Neither it nor one that sends a thing answers a "when", unless the question is read as speaking of a contact, or names the thing that's sent. The clerk can overrule that for a thing, but not for a promise of word. If the question does speak of a contact, telling whether it's this one is proved only as far as the row above says. Parting the promise from an answer beside it is only tested. | statement.stet, status.stet |
 | A signature answers nothing. | No clause that's marked as signature answers or defers a request, unless the clerk links it. Finding the signature is only tested. | review.stet |
 | The clerk's corrections are obeyed. | A sentence that she links is linked, one that she unlinks isn't, and no other link is called hers. Her link answers anything but a "when", unless it's to a promise. Just the requests that she set aside are set aside. Her latest word on a pair stands, and a correction changes no other request or pair, even one in the same words. Adding a missed request is only tested, and so is dropping the corrections when another email is pasted in. | review.stet, corrections.stet, status.stet |
@@ -52,6 +53,9 @@ Where the brief is silent, or wording can't settle it:
 - A time to allow, or the time that something takes, is for what its own clause names. Failing that, it's for the last thing that the reply spoke of: a question about when, the post, a job such as a refund or wrapping, or a promise. It answers that thing's question about when and no other, and none if two fit equally. After a promise to check, it's the time that the checking takes. Plain facts, reasons and asides such as "I'll email you to confirm" are passed over.
 - If nothing has been named, it answers the email's only question about when. If something else has, as in "I've cancelled it" or "We have it in green", "Please allow 3 days" needs linking by hand, while "It takes 3 days" is linked like any other sentence, but still to one question about when at most. A clause with two waits gives only its last.
 - A question about the past, such as "When was it sent?", isn't answered by a time to allow alone, unless that's written under the quoted question or its number.
+- A job is done to the things named straight after its verb, or else to the subject of "has been cancelled", and a refund to what it's "for". Two names match if they end in the same noun and one only adds words to the other, so "the lamp" is "the desk lamp" but not "the lamp shade". "It", "a new one" and "your order" match anything, though "the chair on your order" is just the chair. In a request, "it" is whatever the sentence before names, if that opens with "The" or says what was ordered or bought.
+- A clause that doesn't name the thing or the order, such as "Yes" or "The refund takes 3 days", doesn't answer if the reply last did that job to something else. Nor does a bare yes if it only goes on to do so. A quoted line or a number starts afresh, and a refusal such as "No, I can only cancel the chair" still answers.
+- The page doesn't know what things are. Another word for the same one, such as "the light" for "the lamp", needs linking by hand, and so does "your initials" for "Can you engrave the ring?" It also doesn't look for what a reply's first "it" means, and a request that lists several things is answered by any one of them. A question about when or how much isn't held to this rule.
 - If a request has both an answer and a promise, it's answered, and the promise is still marked as deferred beside it.
 - A promise that names nothing defers one request, so that it can't hide others. "I'll look into the rest" defers all that are left.
 - A signature runs from the sign-off to the end. A sign-off is a closing such as "Kind regards", a `--` line, a bare "Thanks", or failing those a name on its own line. A thanks doesn't count if it opens the reply, shares its line or comes before another sign-off, so long as more of the reply follows it and not a name. So a lone "Thanks!" or a heading such as "Blue Mug" hides what's below it until a closing is written, and a footer with no sign-off or name above it is missed.

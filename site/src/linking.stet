@@ -2,6 +2,7 @@
 // missed one, since the clerk would stop looking, so a statement that could go anywhere is left
 // out.
 import ./context { aims_by_context, names_need }
+import ./doing { does_another_thing, goes_with_another_thing }
 import ./english/topics { Topic }
 import ./english/values { times_in }
 import ./granting { dates_another_thing, grants }
@@ -53,6 +54,7 @@ pub fn aims_of(requests: [Request], statements: [Statement]) -> List<List<Int>> 
       if aims[at].size < guessed { is_placed[at] = true }
     }
 
+    aims[at].retain(i => not goes_with_another_thing(requests[i], statements, at))
     unmet.retain(i => not (aims[at].has(i) and responds(requests[i], statement)))
   }
 
@@ -62,6 +64,7 @@ pub fn aims_of(requests: [Request], statements: [Statement]) -> List<List<Int>> 
     guessed = aims_by_context(requests, statements, at, aims, unmet)
     aims[at] = narrow_wait(requests, statement, guessed, unmet)
     if is_placed[at] { aims[at].retain(i => requests[i].need != :when) }
+    aims[at].retain(i => not goes_with_another_thing(requests[i], statements, at))
     unmet.retain(i => not (aims[at].has(i) and responds(requests[i], statement)))
   }
 
@@ -96,7 +99,8 @@ fn responds(request: Request, statement: Statement) -> Bool {
   statement.stance == :promises
     or (statement.stance == :tells
       and statement.gives(request)
-      and not dates_another_thing(request, statement))
+      and not dates_another_thing(request, statement)
+      and not does_another_thing(request, statement))
 }
 
 // A promise that the customer will hear is for what it's about, and for any request for it.

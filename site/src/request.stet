@@ -1,4 +1,5 @@
 // One thing that a customer asks for.
+import ./english/deeds { Deed, deeds_asked_for }
 import ./english/needs { need_of }
 import ./english/notices { Notice, notices_asked_about }
 import ./english/tense { asks_about_past }
@@ -23,6 +24,8 @@ pub data Request {
   focus: List<Topic>,
   // Where it speaks of hearing from the shop, as in "Can you call me?"
   notices: List<Notice>,
+  // The jobs that it speaks of, and the things that they're for.
+  deeds: List<Deed>,
 }
 
 const determiners = Phrases(["the|my|our|your|these|those"])
@@ -48,6 +51,7 @@ pub fn Request.new(email: Str, words: [Word], before: [Word]) -> Request {
     topics: topics_of(subject),
     focus: focus_of(subject),
     notices: notices_asked_about(words),
+    deeds: deeds_asked_for(words, before),
   }
 }
 

@@ -868,3 +868,60 @@ test "two jobs that are done to each other's things answer neither request" {
   expect statuses(email, "I've cancelled the lamp{joint}{done} the chair.")
     == [:answered, :answered]
 }
+
+test "a job's thing is found wherever it's named, and by the words that a shop uses" {
+  open = """
+    Can you refund the postage? | I've refunded £40 to your card for the lamp.
+    Can you refund the postage? | I've refunded the lamp. The refund will take 3 days.
+    Can you refund the postage? | I'll ring the bank and refund the lamp.
+    I'd like a refund on the lamp. | I've refunded the postage on the lamp.
+    Can you cancel the lamp? | Your order for the chair has been cancelled.
+    Can you cancel the lamp? | I've cancelled the chair, not the lamp.
+    Can the lamp be cancelled? | I've cancelled your chair order.
+    The lamp is too big. Can you cancel it? | I've cancelled the chair.
+    Can you update my address? | I've updated your email address.
+    Can you change the size of the dress? | I've changed the colour of the dress.
+    Can you replace the lid? | A new handle is on its way.
+    """
+  expect misjudged(:open, open) == []
+  answered = """
+    Can you refund the postage? | I've refunded the delivery charge.
+    Can you refund the lamp? | I've refunded £4 for the postage and £40 for the lamp.
+    Can you refund the lamp? | I've refunded your card, sorry for the bother.
+    Can you refund the lamp? | I've refunded it. I've refunded the postage too.
+    Can you cancel the lamp? | I've cancelled order WEB 1042.
+    Can you cancel the lamp? | No, I can only cancel the chair.
+    Can you cancel order number 48213? | I've cancelled the lamp.
+    Can you change my delivery address? | I've changed your address.
+    Can you change the delivery date? | I've changed the delivery to Friday.
+    Can you change the dress to a 12? | I've changed the size.
+    Can you change the lamp to blue? | I've changed the colour.
+    Can I exchange the lamp for a chair? | Yes, I'll send you a new chair.
+    Can you send a replacement lid? | I've sent you a returns label. A replacement is on its way.
+    Can you repair my necklace? | I've fixed the clasp on your necklace.
+    Can you repair my ring? | Yes, we repair jewellery.
+    Can you recommend a lamp? | Yes, I recommend the Lumo.
+    """
+  expect misjudged(:answered, answered) == []
+}
+
+test "the clerk can answer with a job that's done to something else" {
+  linked = ruled("can you cancel the lamp #1", "i have cancelled the light #1", true)
+  (email, reply) = ("Can you cancel the lamp?", "I've cancelled the light.")
+  expect statuses(email, reply) == [:open]
+  expect statuses(email, reply, corrections: linked) == [:answered]
+}
+
+const job_pieces = (
+  "can you|I've|cancel|cancelled|refund|refunded|update the|replacement|a new|fixed|sent|email|has been"
+    + "|the|your|it|one|order|lamp|chair|size|card|£|4|of|for|on|to|and|not|yes|Friday|-|,|.|?|\n2."
+).split_text("|").map(it => Text(it))
+
+test "any jumble of jobs and things can be reviewed" (asked: List<u8>, told: List<u8>) {
+  email = asked.map(pick => job_pieces[Int(pick) % job_pieces.size]).join(" ")
+  reply = told.map(pick => job_pieces[Int(pick) % job_pieces.size]).join(" ")
+  review = Review(Email("Please cancel or refund the lamp. Please {email}"), reply, Corrections {})
+  for item in review.items {
+    expect item.status == :open or not item.evidence().is_empty()
+  }
+}

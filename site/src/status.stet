@@ -1,5 +1,6 @@
 // The rule for when a request counts as answered. Other files guess which statements go with which
 // request, and the clerk can overrule them, but only this one decides what a link is worth.
+import ./doing { does_another_thing }
 import ./english/contacts { contacts_in }
 import ./granting { dates_another_thing, grants, matches_request, sends_what_is_named }
 import ./request { Request }
@@ -23,6 +24,7 @@ pub fn Link.settles(self, request: Request) -> Bool {
     :direct => @statement.stance is :tells | :promises
       and @statement.gives(request)
       and not dates_another_thing(request, @statement)
+      and not does_another_thing(request, @statement)
     :by_hand => request.need != :when or @value_for(request) is not none
   }
 }
@@ -113,6 +115,14 @@ pub fn status_of(request: Request, links: [Link]) -> Status {
     any link in links {
       link.strength == :by_hand
         or (link.strength == :direct and link.statement.stance is :tells | :promises)
+    }
+  }
+
+  // Only the clerk can answer a request to do something to one thing with doing it to another.
+  claim if result == :answered {
+    any link in links {
+      link.strength == :by_hand
+        or (link.strength == :direct and not does_another_thing(request, link.statement))
     }
   }
 

@@ -187,7 +187,7 @@ fn cues_in(words: [Word]) -> List<Cue> {
   cues
 }
 
-fn has_past_form(word: Word) -> Bool {
+pub fn has_past_form(word: Word) -> Bool {
   irregular_verbs.has(word.text) or (word.text.size > 4 and word.text.ends_with("ed"))
 }
 
