@@ -925,3 +925,21 @@ test "any jumble of jobs and things can be reviewed" (asked: List<u8>, told: Lis
     expect item.status == :open or not item.evidence().is_empty()
   }
 }
+
+test "a short yes or no answers" {
+  pairs = """
+    Do you have it in green? | Not yet.
+    Do you have it in green? | Not at the moment.
+    Do you have it in green? | Not any more.
+    Do you have it in green? | We do!
+    Do you have it in green? | Not yet, but I'll email you when it's in.
+    """
+  expect misjudged(:answered, pairs) == []
+  expect statuses("Has it shipped? When will my order arrive?", "Not yet.") == [:answered, :open]
+}
+
+test "what only opens like a short yes or no doesn't answer" {
+  email = "Do you have it in green?"
+  expect statuses(email, each("Not sure.", "Not to worry.")) == [:open]
+  expect statuses(email, "Not sure, I'll check.") == [:deferred]
+}
