@@ -943,3 +943,38 @@ test "what only opens like a short yes or no doesn't answer" {
   expect statuses(email, each("Not sure.", "Not to worry.")) == [:open]
   expect statuses(email, "Not sure, I'll check.") == [:deferred]
 }
+
+const short_answers: List<Text> = [
+  "Not yet", "Not just yet", "Not at the moment", "Not at present", "Not any more", "Not anymore",
+  "Not right now", "Not currently", "No longer", "We do", "We don't", "We do indeed", "We have",
+]
+
+test "a short answer does just what a plain no does, wherever it stands" {
+  email = each(
+    "Do you have it in green?",
+    "Do you have it in green? When will my order arrive?",
+    "Where is my order? Do you have it in green? How much is it?",
+  )
+  reply = each(
+    "_.",
+    "Hi Jo,\n\n_!\n\nKind regards,\nSam",
+    "Sorry, _.",
+    "_, sorry.",
+    "_, but I'll email you when it's in.",
+    "_, I'll email you when it's in.",
+    "_, I'll check.",
+    "_. It will arrive on Friday.",
+  )
+  answer = short_answers[each(0..short_answers.size)]
+  expect statuses(email, reply.replace("_", answer)) == statuses(email, reply.replace("_", "No"))
+}
+
+test "a bare yes or no never says when, even if it's linked by hand, nor where" {
+  answer = (short_answers + ["Yes", "No", "Sadly not", "It will"])[each(0..short_answers.size + 4)]
+  email = Email(each("When will it arrive?", "Do you know when it will ship?", "When was it sent?"))
+  [request] = email.requests else panic("the email is one question")
+  reply = each("{answer}.", "> {request.text}\n{answer}.", "1. {answer}.")
+  linked = ruled("{request.wording} #1", "{statements_of(reply)[0].wording} #1", true)
+  expect Review(email, reply, each(Corrections {}, linked)).items[0].status == :open
+  expect statuses("Where is my order?", "{answer}.") == [:open]
+}
