@@ -116,10 +116,11 @@ fn could_answer(request: Request, statement: Statement) -> Bool {
   foreign = foreign_topics(request, statement)
   changes_subject = foreign.any(topic => topic is :subject(_) and not is_implied(request, topic))
   is_bare = foreign.is_empty()
-    or (not changes_subject and (request.topics.is_empty() or points_back.begins(statement.words)))
+    or (not changes_subject and (request.topics.is_empty() or statement.short_answer is not none or points_back.begins(statement.words)))
   match request.need {
     :when | :amount | :figure | :place => is_bare
     :yes_or_no | :confirmation => is_bare and statement.has_verdict()
+      and statement.short_answer?.suits(request.words) != false
     // A reason or a set of steps is bound to bring up new things.
     :reason | :steps => not changes_subject and not foreign.is_empty()
     :choice | :detail => is_bare and not foreign.is_empty() and points_back.begins(statement.words)

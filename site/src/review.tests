@@ -947,6 +947,7 @@ test "what only opens like a short yes or no doesn't answer" {
 const short_answers: List<Text> = [
   "Not yet", "Not just yet", "Not at the moment", "Not at present", "Not any more", "Not anymore",
   "Not right now", "Not currently", "No longer", "We do", "We don't", "We do indeed", "We have",
+  "We don't at the moment",
 ]
 
 test "a short answer does just what a plain no does, wherever it stands" {
@@ -977,4 +978,19 @@ test "a bare yes or no never says when, even if it's linked by hand, nor where" 
   linked = ruled("{request.wording} #1", "{statements_of(reply)[0].wording} #1", true)
   expect Review(email, reply, each(Corrections {}, linked)).items[0].status == :open
   expect statuses("Where is my order?", "{answer}.") == [:open]
+}
+
+test "a short answer that repeats a verb has to stand alone, and goes with that verb's question" {
+  email = "Do you have it in green? Is it oak?"
+  expect statuses(email, "We do!") == [:answered, :open]
+  expect statuses(email, "It isn't.") == [:open, :answered]
+  expect statuses(email, "Not yet.") == [:open, :open]
+  open = """
+    Is it oak? | We do!
+    Do you have it in green? | Not yet sure.
+    Do you have it in green? | We do apologise.
+    Do you have it in green? | We don't know.
+    Do you have it in green? | We do, however, sell lids.
+    """
+  expect misjudged(:open, open) == []
 }

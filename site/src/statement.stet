@@ -3,6 +3,7 @@ import ./english/clauses { clauses_in, deeds, has_errand_besides }
 import ./english/contacts { Contact }
 import ./english/notices { Notice }
 import ./english/promised { notices_promised }
+import ./english/short_answers { ShortAnswer, short_answer_in }
 import ./english/signature { Part, parts_of }
 import ./english/stance { Stance, contacts_promised, is_promise, makes_a_point, stance_of }
 import ./english/tense { still_to_come }
@@ -37,6 +38,8 @@ pub type Statement {
   pub readonly contact: Contact?,
   // How the customer is to hear later, if it promises that and no errand besides.
   pub readonly notice: Notice?,
+  // The "Not yet" or "We do" that it opens with.
+  pub readonly short_answer: ShortAnswer?,
   pub readonly topics: List<Topic>,
 
   // The topics that are only part of a date or an amount, such as "Friday".
@@ -133,6 +136,7 @@ fn Statement.new(
   (times, amounts, figures) = (times_in(words), amounts_in(words), figures_in(words))
   is_news = notice is some(promised) and promised.brings_news()
   stance: Stance = if is_news { :promises } else { stance_of(words) }
+  short_answer = short_answer_in(sentence[clause.from..])
   told_from = notice?.place.to else 0
   told_times = times.filter(
     time => not is_beside_the_point(
@@ -149,10 +153,11 @@ fn Statement.new(
     stance,
     contact: if stance == :promises { contacts_promised(words).first() } else { none },
     notice,
+    short_answer,
     topics: if is_news and notice is some(promised) {
       topics_of_news(words, promised, times)
     } else {
-      topics_of(words)
+      topics_of(words_after(short_answer, words))
     },
     value_topics: (times + amounts + figures).flat_map(it => topics_of(words[it.from..it.to])),
     time: last_of(told_times, words, reply),
@@ -161,6 +166,11 @@ fn Statement.new(
     coming_time: last_of(still_to_come(sentence, clause, told_times), words, reply),
     waited_for: if stance == :tells and notice is none { waited_for(words) } else { none },
   }
+}
+
+// "Not at the moment" names no topic and no place.
+fn words_after(short_answer: ShortAnswer?, words: [Word]) -> [Word] {
+  words[min(short_answer?.size else 0, words.size)..]
 }
 
 // Its place counts words from the start of the clause.
@@ -201,7 +211,7 @@ fn is_beside_the_point(lead_up: [Word]) -> Bool {
 }
 
 // Whether it says yes or no in so many words.
-pub fn Statement.has_verdict(self) -> Bool { verdicts.is_in(@words) }
+pub fn Statement.has_verdict(self) -> Bool { @short_answer is not none or verdicts.is_in(@words) }
 
 // "Cancel the order" does, after "I'll call you and".
 fn Statement.says_something(self) -> Bool {
@@ -225,7 +235,7 @@ pub fn Statement.gives(self, request: Request) -> Bool {
     :yes_or_no => @has_verdict() or @says_something()
     :confirmation => @has_verdict() or @says_something() or @wording.ends_with("ed")
     :choice | :detail => @says_something()
-    :place => places.is_in(@words)
+    :place => places.is_in(words_after(@short_answer, @words))
     :reason => reasons.is_in(@words)
     :steps => instructions.is_in(@words)
   }

@@ -2,6 +2,7 @@
 import ../text/phrases { Match, Phrases }
 import ../text/words { Word }
 import ./notices { Notice }
+import ./short_answers { is_short_answer }
 import ./stance {
   goes_to_look, is_clause, is_errand, is_promise, makes_a_point, stance_of, subjects, verbs,
 }
@@ -63,6 +64,7 @@ fn divides_plainly(before: [Word], joint: [Word], after: [Word]) -> Bool {
     :promises => false
     :courtesy => joint[0].is_sign()
     :tells if is_promise(after) and not verbs.is_in(before) and not subjects.begins(before) => false
+    :tells if is_promise(after) and is_short_answer(before) => false
     :tells | :wonders => makes_a_point(before) and starts_clause(after)
   }
 }
@@ -105,7 +107,8 @@ fn leads_straight_on(words: [Word]) -> Bool {
 // "Tomorrow," and "If it's in," belong to the notice, but "By Friday, and" doesn't.
 fn precedes_notice(before: [Word], joint: [Word], after: [Word]) -> Bool {
   if stance_of(before) == :courtesy { return true }
-  if verdicts.end_from(before, 0) == before.size and not adding.is_in(joint) {
+  is_verdict = verdicts.end_from(before, 0) == before.size or is_short_answer(before)
+  if is_verdict and not adding.is_in(joint) {
     return not (doubts.is_in(after) or is_promise(after))
   }
 
