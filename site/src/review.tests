@@ -994,3 +994,17 @@ test "a short answer that repeats a verb has to stand alone, and goes with that 
     """
   expect misjudged(:open, open) == []
 }
+
+test "saying where the order is answers" {
+  pairs = """
+    My order number is 48213. Where is it? | Your order is at the depot.
+    My order number is 48213. Where is it? | Your parcel is with the courier.
+    My order number is 48213. Where is it? | Order 48213 is in Leeds.
+    """
+  expect misjudged(:answered, pairs) == []
+  expect statuses(
+    "Where is my order? When will it arrive?",
+    "It's at the Leeds depot and will arrive on Friday.",
+  ) == [:answered, :answered]
+  expect statuses("Where is my order?", "I'll ask the Leeds depot where it is.") == [:deferred]
+}
