@@ -1008,3 +1008,41 @@ test "saying where the order is answers" {
   ) == [:answered, :answered]
   expect statuses("Where is my order?", "I'll ask the Leeds depot where it is.") == [:deferred]
 }
+
+test "however the order is asked after, its place answers where, and its date only when" {
+  question = each(
+    "Where is my order?",
+    "My order number is WEB 1042. Where is it?",
+    "I ordered a lamp last week. Where is it?",
+    "My parcel hasn't arrived. Could you tell me where it is?",
+    "Where is my lamp?",
+    "Where has order WEB 1042 got to?",
+  )
+  order = each("Your order", "The parcel", "Order WEB 1042")
+  place = each(
+    "is at the depot",
+    "is with Royal Mail",
+    "is still in Leeds",
+    "has reached our Leeds hub",
+    "is out for delivery",
+  )
+  both = "{question} When will it arrive?"
+  expect statuses(question, "{order} {place}.") == [:answered]
+  expect statuses(both, "{order} {place}.") == [:answered, :open]
+  expect statuses(both, "{order} {place} and will arrive on Friday.") == [:answered, :answered]
+  expect statuses(both, "It {place} and will arrive on Friday.") == [:answered, :answered]
+  expect statuses(both, "{order} will arrive at your address on Friday.") == [:open, :answered]
+}
+
+test "the order's place doesn't say where anything else is" {
+  question = each(
+    "Where is my refund?",
+    "Where is your shop?",
+    "Where can I park?",
+    "I can't find the manual. Where is it?",
+    "I ordered a lamp. Where is it made?",
+  )
+  expect statuses(question, "Your order is at the depot.") == [:open]
+  expect statuses("{question} When will it arrive?", "It's at the depot and will arrive on Friday.")
+    == [:open, :answered]
+}
