@@ -54,6 +54,7 @@ Where the brief is silent, or wording can't settle it:
 - If nothing has been named, it answers the email's only question about when. If something else has, as in "I've cancelled it" or "We have it in green", "Please allow 3 days" needs linking by hand, while "It takes 3 days" is linked like any other sentence, but still to one question about when at most. A clause with two waits gives only its last.
 - A question about the past, such as "When was it sent?", isn't answered by a time to allow alone, unless that's written under the quoted question or its number.
 - "Not yet", "Not any more", "We do" and the like count as a yes or no if they open a clause and nothing follows before a pause, so "Not sure" and "We do apologise" don't. They need listing, so others are missed. Like any bare yes or no, one that could go with two questions answers neither, unless it repeats the first word of one. It has no date, so it never says when. "We do" doesn't answer "Is it oak?"
+- A clause says where the order is if it has the order "at", "in" or "with" a place now, or on its way. A place is a name with a capital, or follows "the", "our" or "your". That answers the one open question about where the order or the goods are, even beside a date, and neither of two. "Where is it?" is such a question if the sentence before speaks of the order. The page can't tell a place from any other name, and "Where is my gift card?" is taken to be about the order too.
 - A job is done to the things named straight after its verb, or else to the subject of "has been cancelled", and a refund to what it's "for". Two names match if they end in the same noun and one only adds words to the other, so "the lamp" is "the desk lamp" but not "the lamp shade". "It", "a new one" and "your order" match anything, though "the chair on your order" is just the chair. In a request, "it" is whatever the sentence before names, if that opens with "The" or says what was ordered or bought.
 - A clause that doesn't name the thing or the order, such as "Yes" or "The refund takes 3 days", doesn't answer if the reply last did that job to something else. Nor does a bare yes if it only goes on to do so. A quoted line or a number starts afresh, and a refusal such as "No, I can only cancel the chair" still answers.
 - The page doesn't know what things are. Another word for the same one, such as "the light" for "the lamp", needs linking by hand, and so does "your initials" for "Can you engrave the ring?" It also doesn't look for what a reply's first "it" means, and a request that lists several things is answered by any one of them. A question about when or how much isn't held to this rule.

@@ -1,15 +1,16 @@
 // Finds the request for a statement that names no topic, such as "Yes" or "That's £3". It goes by
 // the statement's neighbours, and by which requests are still unmet.
 import ./english/stance { is_errand }
-import ./english/topics { Topic }
+import ./english/topics { Topic, topics_of }
 import ./need { Need }
 import ./relevance {
-  foreign_topics, is_about_post, is_other_news, is_stale, is_to_the_point, names_a_rival,
+  awaits_post, foreign_topics, is_about_post, is_other_news, is_stale, is_to_the_point, names_a_rival,
   opens_with_another_thing,
 }
 import ./request { Request, positions }
 import ./statement { Statement }
 import ./text/phrases { Phrases }
+import ./text/words { words_of }
 
 const points_back =
   Phrases(["it|that|this|they|yes|no|usually|normally|around|within", "of course", "we only"])
@@ -51,6 +52,28 @@ pub fn aims_by_context(
     :promises => aims_of_bare_promise(requests, statement, nearby, unmet)
     :wonders | :courtesy => []
   }
+}
+
+const order_labels = topics_of(words_of("number reference ref"))
+
+// The question about where the order is, if this says so and answers no other such question.
+// `aimed` has the requests that it's been given already, such as when the order will come.
+pub fn aim_of_whereabouts(requests: [Request], statement: Statement, aimed: [Int], unmet: [Int]) -> Int? {
+  claim if result is some(i) { 0 <= i < requests.size and requests[i].need == :place }
+
+  located = try statement.located
+  questions = positions(requests, it => it.need == :place and it.is_after_order and awaits_post(it))
+  [i] = questions.filter(it => unmet.has(it)) else return none
+  if aimed.any(other => requests[other].need == :place) { return none }
+  is_about_goods = statement.topics.all(topic => topic is :word(_) or is_about_post(topic))
+    and aimed.all(other => awaits_post(requests[other]))
+  is_the_order = match located {
+    :order => true
+    :it => is_about_goods and statement.topics.any(is_about_post)
+    :goods => is_about_goods and requests[i].topics.all(topic => order_labels.has(topic))
+  }
+
+  if is_the_order { i } else { none }
 }
 
 // After "I'll text you", a price is an answer and so is "It should come on Friday", but "That will

@@ -1,7 +1,7 @@
 // Guesses which statements of a reply go with which requests. A wrong "answered" is worse than a
 // missed one, since the clerk would stop looking, so a statement that could go anywhere is left
 // out.
-import ./context { aims_by_context, names_need }
+import ./context { aim_of_whereabouts, aims_by_context, names_need }
 import ./doing { does_another_thing, goes_with_another_thing }
 import ./english/topics { Topic }
 import ./english/values { times_in }
@@ -58,6 +58,15 @@ pub fn aims_of(requests: [Request], statements: [Statement]) -> List<List<Int>> 
     unmet.retain(i => not (aims[at].has(i) and responds(requests[i], statement)))
   }
 
+  // The order's place shares no word with "Where is it?", and may stand beside another answer.
+  var located = List<(Int, Int)>()
+  for at, statement in statements {
+    if statement.is_in_signature { continue }
+    i = aim_of_whereabouts(requests, statement, aims[at], unmet) else continue
+    located.push((at, i))
+    unmet.retain(other => other != i)
+  }
+
   // The rest wait for a second pass, so that they can't take a request that a later sentence names.
   for at, statement in statements {
     if statement.is_in_signature or not aims[at].is_empty() { continue }
@@ -66,6 +75,11 @@ pub fn aims_of(requests: [Request], statements: [Statement]) -> List<List<Int>> 
     if is_placed[at] { aims[at].retain(i => requests[i].need != :when) }
     aims[at].retain(i => not goes_with_another_thing(requests[i], statements, at))
     unmet.retain(i => not (aims[at].has(i) and responds(requests[i], statement)))
+  }
+
+  for (at, i) in located {
+    aims[at].retain(other => requests[other].need != :place)
+    aims[at].push(i)
   }
 
   aims

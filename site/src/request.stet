@@ -4,6 +4,7 @@ import ./english/needs { need_of }
 import ./english/notices { Notice, notices_asked_about }
 import ./english/tense { asks_about_past }
 import ./english/topics { Topic, colours, topic_at, topics_of }
+import ./english/whereabouts { asks_after_order }
 import ./need { Need }
 import ./text/phrases { Phrases }
 import ./text/span { Span }
@@ -18,6 +19,8 @@ pub data Request {
   words: List<Word>,
   need: Need,
   is_about_past: Bool,
+  // Whether it asks where something of the customer's has got to.
+  is_after_order: Bool,
   topics: List<Topic>,
   // The topics that it's really asking about. In "Is the jacket waterproof?", that's not the
   // jacket.
@@ -48,6 +51,7 @@ pub fn Request.new(email: Str, words: [Word], before: [Word]) -> Request {
     // "Any idea?" asks when, if it follows "I haven't heard when it's due."
     need: if need == :detail and need_of(subject) == :when { :when } else { need },
     is_about_past: asks_about_past(if need == :detail { subject } else { words }),
+    is_after_order: need == :place and asks_after_order(words, before),
     topics: topics_of(subject),
     focus: focus_of(subject),
     notices: notices_asked_about(words),

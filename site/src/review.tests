@@ -1031,7 +1031,24 @@ test "however the order is asked after, its place answers where, and its date on
   expect statuses(both, "{order} {place}.") == [:answered, :open]
   expect statuses(both, "{order} {place} and will arrive on Friday.") == [:answered, :answered]
   expect statuses(both, "It {place} and will arrive on Friday.") == [:answered, :answered]
-  expect statuses(both, "{order} will arrive at your address on Friday.") == [:open, :answered]
+  expect statuses(both, "{order} will arrive on Friday.") == [:open, :answered]
+}
+
+test "what only sounds like the order's place doesn't say where it is" {
+  reply = each(
+    "Your order is in stock.",
+    "Your order is in the wrong colour.",
+    "Your order will be at the depot.",
+    "The invoice for your order is in the post.",
+    "Our shop is in Leeds.",
+  )
+  expect statuses("My order number is 48213. Where is it?", reply) == [:open]
+  expect statuses("Where is my order? When will it arrive?", "It will arrive at your door today.")
+    == [:open, :answered]
+  expect statuses("Where is my lamp? Where is my chair?", "Your order is at the depot.")
+    == [:open, :open]
+  expect statuses("Where is my order? Where are you?", "Your order is at the depot.")
+    == [:answered, :open]
 }
 
 test "the order's place doesn't say where anything else is" {

@@ -10,6 +10,7 @@ import ./english/tense { still_to_come }
 import ./english/topics { Topic, topics_of }
 import ./english/values { amounts_in, figures_in, is_inside, times_in }
 import ./english/waits { waited_for }
+import ./english/whereabouts { Located, located_in }
 import ./relevance { is_about_post }
 import ./request { Request }
 import ./text/phrases { Match, Phrases }
@@ -52,6 +53,8 @@ pub type Statement {
   pub readonly coming_time: Text?,
   // If it tells a time to allow or the time that something takes, what it says that this is for.
   pub readonly waited_for: List<Topic>?,
+  // If it tells where something is now, what that is.
+  pub readonly located: Located?,
 }
   // Each value is of its own kind, and comes from this clause's own words.
   claim @time is none or not times_in(@words).is_empty()
@@ -165,6 +168,7 @@ fn Statement.new(
     figure: last_of(figures, words, reply),
     coming_time: last_of(still_to_come(sentence, clause, told_times), words, reply),
     waited_for: if stance == :tells and notice is none { waited_for(words) } else { none },
+    located: if stance == :tells { located_in(words) } else { none },
   }
 }
 
@@ -235,7 +239,7 @@ pub fn Statement.gives(self, request: Request) -> Bool {
     :yes_or_no => @has_verdict() or @says_something()
     :confirmation => @has_verdict() or @says_something() or @wording.ends_with("ed")
     :choice | :detail => @says_something()
-    :place => places.is_in(words_after(@short_answer, @words))
+    :place => @located is not none or places.is_in(words_after(@short_answer, @words))
     :reason => reasons.is_in(@words)
     :steps => instructions.is_in(@words)
   }
