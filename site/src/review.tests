@@ -1063,3 +1063,29 @@ test "the order's place doesn't say where anything else is" {
   expect statuses("{question} When will it arrive?", "It's at the depot and will arrive on Friday.")
     == [:open, :answered]
 }
+
+// Each card's text, and its status.
+fn cards(email: Str, reply: Str) -> List<Text> {
+  Review(Email(email), reply, Corrections {}).items
+    .map(item => "{item.request.text} {item.status.name}")
+}
+
+test "a subject that the body repeats has no card of its own" {
+  expect cards("Subject: Please cancel my order\n\nPlease cancel my order.", "I've cancelled it.")
+    == ["Please cancel my order answered"]
+  question = "Could you tell me when my lamp will arrive?"
+  expect cards("Subject: Delivery date?\n\n{question}", "It will arrive on Friday.")
+    == ["{question} answered"]
+  email = "Subject: Where is order 48213?\n\nWhere is my order?"
+  reply = "Order 48231 is in Leeds."
+  expect cards(email, reply) == ["Where is my order? answered"]
+  expect Review(Email(email), reply, Corrections {}).wrong_numbers.map(it => it.id) == ["48231"]
+}
+
+test "a subject that asks something else keeps its card" {
+  subject = "Subject: When will my order arrive?"
+  expect cards("{subject}\n\nWhen will I get my refund?", "Your refund will take 5 days.")
+    == ["When will my order arrive? open", "When will I get my refund? answered"]
+  expect cards("{subject}\n\nSee above.", "It will arrive on Friday.")
+    == ["When will my order arrive? answered"]
+}
