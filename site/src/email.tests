@@ -70,3 +70,38 @@ test "the customer's own questions are kept, above, between and below quoted lin
   expect listed(email)
     == ["place: Where is it?", "reason: Why is it late?", "yes_or_no: Is it oak?"]
 }
+
+// Each row has ways to ask one thing, and no two rows ask the same.
+const askings: List<List<Text>> = [
+  ["Please cancel my order", "Can you cancel my order?", "I'd like to cancel order 48213"],
+  ["Please cancel the lamp", "Could you cancel my lamp, please?"],
+  ["Please cancel the lamp shade"],
+  ["Please cancel the lamp on my order"],
+  ["Please don't cancel my order"],
+  ["Please cancel my other order"],
+  ["Did you cancel my order?"],
+  ["When will my order arrive?", "When will I get my order?", "When is my parcel due?"],
+  ["When will my order ship?", "When will you send my order?"],
+  ["When was my order sent?"],
+  ["When will my refund arrive?"],
+  ["When do you open?", "What time do you open?"],
+  ["When do you close?"],
+  ["Where is my order?", "Could you tell me where my parcel is?"],
+  ["Where are you?"],
+  ["How much is the lamp?", "What is the price of the lamp?"],
+  ["Do you have it in size 10?"],
+  ["Do you have it in size 12?"],
+  ["Can you collect it?"],
+  ["Can I collect it?"],
+]
+
+test "a subject loses its card just when the body asks the same, and the body never does" {
+  (row, other_row) = (each(0..askings.size), each(0..askings.size))
+  subject = askings[row][each(0..askings[row].size)]
+  body = askings[other_row][each(0..askings[other_row].size)]
+  alone = listed(Email(body))
+  email = Email("Subject: {subject}\n\nHi Sam,\n\n{body}")
+  expect listed(email) == if row == other_row { alone } else { listed(Email(subject)) + alone }
+  expect email.ignored_count == 0
+  expect listed(Email("Subject: {subject}\n\n> {body}")) == listed(Email(subject))
+}
