@@ -3,6 +3,7 @@ import ./english/asks { asks_in, introduces_requests }
 import ./english/codes { Code, codes_in, digits_of }
 import ./english/details { Mention, details_given }
 import ./english/topics { topics_of }
+import ./repeats { asks_the_same }
 import ./request { Request, is_tag_question }
 import ./text/quoting { Line, header_name, lines_of, touches_quoted }
 import ./text/sentences { Sentence, sentences_of }
@@ -27,10 +28,20 @@ pub type Email {
 pub fn Email.new(text: Str, added: [Text] = []) -> Email {
   claim result.lines == lines_of(text)
 
-  // A request that's found is left out only if it touches a quoted line.
+  // A request that's found is left out only if it touches a quoted line, or if it's in the subject
+  // line and one that's kept from the body asks the same.
   claim every request in requests_in(text, body_of(text, result.lines), added) {
     result.requests.has(request)
-      or any line in result.lines { line.is_quoted and line.span.overlaps(request.span) }
+      or (any line in result.lines { line.is_quoted and line.span.overlaps(request.span) })
+      or (is_in_subject(result.lines, request) and any kept in result.requests {
+        not is_in_subject(result.lines, kept)
+          and asks_the_same(
+            request,
+            kept,
+            result.sentences,
+            order_numbers_in(result.sentences, body_of(text, result.lines)),
+          )
+      })
   }
 
   // An order number in the customer's own lines is never lost, which would silence every flag, and
@@ -51,15 +62,16 @@ pub fn Email.new(text: Str, added: [Text] = []) -> Email {
   sentences = body_of(text, lines)
   own = sentences.filter(sentence => not touches_quoted(lines, sentence.span))
   found = requests_in(text, sentences, added)
-  requests = found.filter(request => not touches_quoted(lines, request.span))
+  asked = found.filter(request => not touches_quoted(lines, request.span))
   given = order_numbers_in(own, sentences)
+  requests = without_repeated_subject(asked, lines, own, given, added)
   order_numbers = fullest_forms(given)
   details = given.map(code => Mention { detail: :order_number, span: code.span })
     + own.flat_map(sentence => details_given(sentence.words))
   Email {
     lines,
     sentences: own,
-    ignored_count: found.size - requests.size,
+    ignored_count: found.size - asked.size,
     requests,
     order_numbers,
     details,
@@ -98,6 +110,34 @@ fn requests_in(text: Str, sentences: [Sentence], added: [Text]) -> List<Request>
   }
 
   requests
+}
+
+fn is_in_subject(lines: [Line], request: Request) -> Bool {
+  lines.any(line => line.span.overlaps(request.span) and header_name(line.text) == "subject")
+}
+
+// The clerk can have the subject's card back by adding its sentence.
+fn without_repeated_subject(
+  asked: [Request],
+  lines: [Line],
+  sentences: [Sentence],
+  orders: [Code],
+  added: [Text],
+) -> List<Request> {
+  claim every request in result { asked.has(request) }
+  claim every request in asked {
+    result.has(request)
+      or (is_in_subject(lines, request) and any kept in result {
+        not is_in_subject(lines, kept) and asks_the_same(request, kept, sentences, orders)
+      })
+  }
+
+  body = asked.filter(request => not is_in_subject(lines, request))
+  asked.filter(request => {
+    not is_in_subject(lines, request)
+      or sentences.any(it => it.span.overlaps(request.span) and added.has(wording(it.words)))
+      or not body.any(other => asks_the_same(request, other, sentences, orders))
+  })
 }
 
 fn split_sentence(text: Str, words: [Word], sentence_before: [Word]) -> List<Request> {

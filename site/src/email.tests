@@ -105,3 +105,45 @@ test "a subject loses its card just when the body asks the same, and the body ne
   expect email.ignored_count == 0
   expect listed(Email("Subject: {subject}\n\n> {body}")) == listed(Email(subject))
 }
+
+// The pairs of a subject and a body that don't make this many cards.
+fn miscounted(count: Int, pairs: Str) -> List<Text> {
+  pairs.lines().map(line => Text(line)).filter(line => {
+    (subject, body) = line.cut('|')
+    Email("Subject: {subject}\n\n{body else ""}").requests.size != count
+  })
+}
+
+test "the body may say more than the subject, so long as it asks nothing else" {
+  same = """
+    Refund please | Can I have a refund for the lamp?
+    Replacement lid? | Could you send a replacement lid?
+    Please cancel my order | Please cancel my order, as I no longer need the lamp.
+    Please cancel the lamp | Please cancel it.
+    Where is my order? | I ordered a lamp last week. Where is it?
+    Order 48213. Where is it? | Where is it?
+    Delivery date? | When will I get my lamp?
+    In stock? | Is it in stock?
+    Can you change my address? | Please change my address to 14 Mill Lane.
+    """
+  expect miscounted(1, same) == []
+  different = """
+    Delivery date? | When will my refund arrive?
+    Delivery date? | I'm owed a refund. When will it arrive?
+    Delivery date? | Can you change the delivery date?
+    Delivery date? | When will the other parcel arrive?
+    Please cancel the lamp | The chair is too big. Please cancel it.
+    Where is order 48213? | Where is order 48231?
+    Where is order 48213? | I also placed order 50000. Where is it?
+    Can you change the delivery date? | Can you change the delivery address?
+    Can you refund the postage? | Can you send a refund for the lamp?
+    Can you swap blue for red? | Can you swap red for blue?
+    When will you call me? | When can I call you?
+    Delivery date? | When will the confirmation email arrive?
+    How much is delivery? | How much is express delivery?
+    Where is my order, and can you wrap it? | Where is my order?
+    """
+  expect miscounted(2, different) == []
+}
+
+expect Email("Subject: Is it oak?\n\nIs it oak?", added: ["subject is it oak"]).requests.size == 2

@@ -17,7 +17,7 @@ const asking_by_pronoun = Phrases([
   "where it|they is|are [now] [please]",
 ])
 
-const order_talk = Phrases(["{order}|ordered|bought|reference|ref", "not arrived|come|received"])
+pub const order_talk = Phrases(["{order}|ordered|bought|reference|ref", "not arrived|come|received"])
 
 // "My order confirmation" isn't the order.
 const papers = Phrases(["confirmation|label|manual|instructions|email|code|link|note"])
