@@ -1089,3 +1089,14 @@ test "a subject that asks something else keeps its card" {
   expect cards("{subject}\n\nSee above.", "It will arrive on Friday.")
     == ["When will my order arrive? answered"]
 }
+
+test "a time to allow for dispatch says when it ships, and one for delivery when it arrives" {
+  expect statuses(
+    "When will my order ship? When will it arrive?",
+    "Please allow 2 days for dispatch.",
+  ) == [:answered, :open]
+  expect statuses(
+    "When will the lamp ship? When will it arrive?",
+    "Please allow 3 days for the lamp to arrive.",
+  ) == [:open, :answered]
+}
