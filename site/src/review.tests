@@ -1100,3 +1100,26 @@ test "a time to allow for dispatch says when it ships, and one for delivery when
     "Please allow 3 days for the lamp to arrive.",
   ) == [:open, :answered]
 }
+
+test "a wait goes to its own leg of the journey, whichever question names the goods" {
+  (ships, arrives) = each(
+    ("When will my order ship?", "When will it arrive?"),
+    ("When will the lamp be dispatched?", "When will it arrive?"),
+    ("When will you send it?", "When will the lamp be delivered?"),
+    ("When will my lamp ship?", "When will I get my lamp?"),
+  )
+  opening = each("", "Your order is packed. ")
+  (wait, is_for_dispatch) = each(
+    ("Please allow 2 days for dispatch.", true),
+    ("Please allow 2 days for us to post it.", true),
+    ("Allow 2 days before it ships.", true),
+    ("Dispatch takes 2 days.", true),
+    ("Please allow 2 days for delivery.", false),
+    ("It takes 2 days to arrive.", false),
+    ("Please allow 2 days from dispatch.", false),
+    ("It has been posted. Please allow 2 days.", false),
+  )
+  expected: List<Status> = if is_for_dispatch { [:answered, :open] } else { [:open, :answered] }
+  expect statuses("{ships} {arrives}", opening + wait) == expected
+  expect statuses("{arrives} {ships}", opening + wait) == expected.reversed()
+}
