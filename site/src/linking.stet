@@ -13,8 +13,8 @@ import ./relevance {
 import ./request { Request, positions }
 import ./statement { Statement }
 import ./waiting {
-  aims_of_wait, asks_when, has_one_when_at_most, is_granted, is_under_a_question, narrow_wait,
-  times_a_check,
+  aims_of_wait, asks_when, has_one_when_at_most, is_for_other_leg, is_granted, move_to_its_leg,
+  is_under_a_question, narrow_wait, times_a_check,
 }
 
 // For each statement, the positions of the requests that it's aimed at.
@@ -28,6 +28,10 @@ pub fn aims_of(requests: [Request], statements: [Statement]) -> List<List<Int>> 
   // Once a wait is known to be for one thing, it can't answer when another will happen.
   var is_placed = List.filled(statements.size, false)
   for at, statement in statements {
+    invariant every done in 0..statements.size {
+      keeps_to_one_wait(requests, statements, done, aims[done])
+    }
+
     // This keeps the second pass from giving the time of a check to another question.
     invariant every done in 0..at {
       if times_a_check(statements, done) and not statements[done].is_in_signature {
@@ -50,7 +54,8 @@ pub fn aims_of(requests: [Request], statements: [Statement]) -> List<List<Int>> 
       }
 
       guessed = aims[at].size
-      aims[at] = narrow_wait(requests, statement, aims[at], unmet)
+      aims[at] =
+        narrow_wait(requests, statement, move_to_its_leg(requests, statements, at, aims[at]), unmet)
       if aims[at].size < guessed { is_placed[at] = true }
     }
 
@@ -69,15 +74,24 @@ pub fn aims_of(requests: [Request], statements: [Statement]) -> List<List<Int>> 
 
   // The rest wait for a second pass, so that they can't take a request that a later sentence names.
   for at, statement in statements {
+    invariant every done in 0..statements.size {
+      keeps_to_one_wait(requests, statements, done, aims[done])
+    }
+
     if statement.is_in_signature or not aims[at].is_empty() { continue }
     guessed = aims_by_context(requests, statements, at, aims, unmet)
-    aims[at] = narrow_wait(requests, statement, guessed, unmet)
+    aims[at] =
+      narrow_wait(requests, statement, move_to_its_leg(requests, statements, at, guessed), unmet)
     if is_placed[at] { aims[at].retain(i => requests[i].need != :when) }
     aims[at].retain(i => not goes_with_another_thing(requests[i], statements, at))
     unmet.retain(i => not (aims[at].has(i) and responds(requests[i], statement)))
   }
 
   for (at, i) in located {
+    invariant every done in 0..statements.size {
+      keeps_to_one_wait(requests, statements, done, aims[done])
+    }
+
     aims[at].retain(other => requests[other].need != :place)
     aims[at].push(i)
   }
@@ -105,6 +119,9 @@ spec fn keeps_to_one_wait(
           or times_in(statement.words).size > 1)
         // After a promise to check, it can only say when that promise will be kept.
         and (not times_a_check(statements, at) or is_granted(requests, i, statements[at - 1]))
+        // It isn't given to shipping if it's for arriving and both are asked, nor the other way
+        // round.
+        and (is_under_a_question(statement) or not is_for_other_leg(requests, statements, at, i))
     }
   }
 }

@@ -1,5 +1,6 @@
 // One thing that a customer asks for.
 import ./english/deeds { Deed, deeds_asked_for }
+import ./english/legs { Leg, leg_in }
 import ./english/needs { need_of }
 import ./english/notices { Notice, notices_asked_about }
 import ./english/tense { asks_about_past }
@@ -21,6 +22,8 @@ pub data Request {
   is_about_past: Bool,
   // Whether it asks where something of the customer's has got to.
   is_after_order: Bool,
+  // If it asks when something will leave or when it will arrive, which.
+  leg: Leg?,
   topics: List<Topic>,
   // The topics that it's really asking about. In "Is the jacket waterproof?", that's not the
   // jacket.
@@ -43,6 +46,8 @@ pub fn Request.new(email: Str, words: [Word], before: [Word]) -> Request {
   span = span_of(words)
   need = need_of(words)
   subject = if topics_of(words).is_empty() { before } else { words }
+  is_about_past = asks_about_past(if need == :detail { subject } else { words })
+  leg = leg_in(words)
   Request {
     span,
     text: span.cut_from(email).words().list().join(" "),
@@ -50,8 +55,9 @@ pub fn Request.new(email: Str, words: [Word], before: [Word]) -> Request {
     words,
     // "Any idea?" asks when, if it follows "I haven't heard when it's due."
     need: if need == :detail and need_of(subject) == :when { :when } else { need },
-    is_about_past: asks_about_past(if need == :detail { subject } else { words }),
+    is_about_past,
     is_after_order: need == :place and asks_after_order(words, before),
+    leg: if need == :when and not is_about_past and leg != :either { leg } else { none },
     topics: topics_of(subject),
     focus: focus_of(subject),
     notices: notices_asked_about(words),

@@ -1123,3 +1123,18 @@ test "a wait goes to its own leg of the journey, whichever question names the go
   expect statuses("{ships} {arrives}", opening + wait) == expected
   expect statuses("{arrives} {ships}", opening + wait) == expected.reversed()
 }
+
+test "a wait that could be for either leg answers neither, and one question takes any" {
+  reply = each("Shipping takes 2 days.", "Please allow 2 days for dispatch and delivery.")
+  expect statuses("When will my order ship? When will it arrive?", reply) == [:open, :open]
+  expect statuses("When will it arrive?", each(reply, "Please allow 2 days for dispatch."))
+    == [:answered]
+  expect statuses(
+    "When will my refund be sent? When will my order arrive?",
+    "Please allow 2 days for dispatch.",
+  ) == [:open, :answered]
+  expect values(
+    "When will the lamp ship? When will it arrive?",
+    "Delivery takes 3 days. Please allow 2 days for dispatch.",
+  ) == ["2 days", "3 days"]
+}

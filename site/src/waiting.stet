@@ -1,5 +1,6 @@
 // Finds the question about when that "Please allow 3 days" or "It takes a week" is for. That's the
 // one that the reply was last speaking of.
+import ./english/legs { Leg, has_left, leg_in }
 import ./english/topics { Topic, topic_at, topics_of }
 import ./english/values { times_in }
 import ./granting { grants }
@@ -132,6 +133,85 @@ pub fn narrow_wait(
   }
 
   kept.filter(i => requests[i].need != :when or best == some(i))
+}
+
+// If the customer asks both when a thing will ship and when it will arrive, a wait that was guessed
+// to be for the wrong one of those is moved to the other. One that could be for either gets
+// neither.
+pub fn move_to_its_leg(
+  requests: [Request],
+  statements: [Statement],
+  at: Int,
+  guessed: [Int],
+) -> List<Int> {
+  claim every i in result { not is_for_other_leg(requests, statements, at, i) }
+
+  // Nothing else is taken away, and all that's added is a question about the wait's own leg.
+  claim every i in guessed {
+    result.has(i) or is_for_other_leg(requests, statements, at, i)
+  }
+
+  claim every i in result {
+    guessed.has(i)
+      or (asks_when(requests, i)
+        and leg_of_wait(statements, at) is some(leg)
+        and requests[i].leg == leg)
+  }
+
+  leg = leg_of_wait(statements, at) else return guessed
+  (kept, wrong) = (
+    guessed.filter(i => not is_for_other_leg(requests, statements, at, i)),
+    guessed.filter(i => is_for_other_leg(requests, statements, at, i)),
+  )
+  kept + wrong
+    .filter_map(i => other_leg_of(requests, i))
+    .filter(i => requests[i].leg == leg and not kept.has(i))
+}
+
+// Whether the wait isn't plainly for the leg that this asks about, and the email asks about the
+// other.
+pub fn is_for_other_leg(requests: [Request], statements: [Statement], at: Int, i: Int) -> Bool {
+  leg_of_wait(statements, at) is some(leg)
+    and other_leg_of(requests, i) is not none
+    and requests[i].leg != leg
+}
+
+fn leg_of_wait(statements: [Statement], at: Int) -> Leg? {
+  claim if times_a_check(statements, at) { result is none }
+
+  statement = statements[at]
+  named = try statement.waited_for
+  before: read Statement? = statements.get(at - 1)
+  if times_in(statement.words).size > 1 or (named.is_empty() and before?.stance == :promises) {
+    return none
+  }
+
+  if leg_in(statement.words) is some(leg) { return leg }
+  if before is some(it) and has_left(it.words) { Leg.arriving } else { none }
+}
+
+// The question about the same thing's arriving, for one about its leaving, and the other way round.
+fn other_leg_of(requests: [Request], i: Int) -> Int? {
+  claim if result is some(other) { 0 <= other < requests.size }
+
+  leg = try requests[i].leg
+  others = positions(requests, it => is_waiting(it) and it.leg is some(other) and other != leg)
+  others.first_where(other => goods_of(requests[other]) == goods_of(requests[i]))
+    else others.first_where(other => {
+      (first, second) = (min(i, other), max(i, other))
+      not requests[first + 1..second].any(is_waiting)
+        and (stands_for(requests[first], requests[second])
+          or stands_for(requests[second], requests[first]))
+    })
+}
+
+fn goods_of(request: Request) -> List<Topic> {
+  request.topics.filter(topic => not is_about_post(topic))
+}
+
+// "It" may be anything, and "my order" any goods but not a refund.
+fn stands_for(vague: Request, named: Request) -> Bool {
+  goods_of(vague).is_empty() and (awaits_post(named) or vague.words.any(word => word.text == "it"))
 }
 
 // As in "Please allow 3 days for the lamp".
@@ -304,6 +384,7 @@ fn best_fit(requests: [Request], statement: Statement, topics: [Topic], unmet: [
         shared.size,
         unmet.has(i),
         requests[i].topics.has(:subject(:arrival)),
+        requests[i].leg == :arriving and other_leg_of(requests, i) is not none,
       ),
     )
   })
