@@ -4,8 +4,8 @@ import ./english/stance { is_errand }
 import ./english/topics { Topic, topics_of }
 import ./need { Need }
 import ./relevance {
-  awaits_post, foreign_topics, is_about_post, is_other_news, is_stale, is_to_the_point, names_a_rival,
-  opens_with_another_thing,
+  awaits_post, foreign_topics, is_about_post, is_other_news, is_stale, is_to_the_point,
+  names_a_rival, opens_with_another_thing,
 }
 import ./request { Request, positions }
 import ./statement { Statement }
@@ -58,7 +58,12 @@ const order_labels = topics_of(words_of("number reference ref"))
 
 // The question about where the order is, if this says so and answers no other such question.
 // `aimed` has the requests that it's been given already, such as when the order will come.
-pub fn aim_of_whereabouts(requests: [Request], statement: Statement, aimed: [Int], unmet: [Int]) -> Int? {
+pub fn aim_of_whereabouts(
+  requests: [Request],
+  statement: Statement,
+  aimed: [Int],
+  unmet: [Int],
+) -> Int? {
   claim if result is some(i) { 0 <= i < requests.size and requests[i].need == :place }
 
   located = try statement.located
@@ -139,11 +144,14 @@ fn could_answer(request: Request, statement: Statement) -> Bool {
   foreign = foreign_topics(request, statement)
   changes_subject = foreign.any(topic => topic is :subject(_) and not is_implied(request, topic))
   is_bare = foreign.is_empty()
-    or (not changes_subject and (request.topics.is_empty() or statement.short_answer is not none or points_back.begins(statement.words)))
+    or (not changes_subject
+      and (request.topics.is_empty()
+        or statement.short_answer is not none
+        or points_back.begins(statement.words)))
   match request.need {
     :when | :amount | :figure | :place => is_bare
-    :yes_or_no | :confirmation => is_bare and statement.has_verdict()
-      and statement.short_answer?.suits(request.words) != false
+    :yes_or_no | :confirmation =>
+      is_bare and statement.has_verdict() and statement.short_answer?.suits(request.words) != false
     // A reason or a set of steps is bound to bring up new things.
     :reason | :steps => not changes_subject and not foreign.is_empty()
     :choice | :detail => is_bare and not foreign.is_empty() and points_back.begins(statement.words)

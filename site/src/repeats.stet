@@ -1,5 +1,5 @@
-// Tells whether a request in the body asks the same as one in the subject line. A lost card is worse
-// than a spare one, so any doubt means that it doesn't.
+// Tells whether a request in the body asks the same as one in the subject line. A lost card is
+// worse than a spare one, so any doubt means that it doesn't.
 import ./english/asks { auxiliary }
 import ./english/codes { Code }
 import ./english/topics { Topic, topic_at, topics_of }
@@ -12,8 +12,14 @@ import ./text/sentences { Sentence }
 import ./text/words { Word, word_set }
 
 // `sentences` and `orders` are the customer's own.
-pub fn asks_the_same(subject: Request, body: Request, sentences: [Sentence], orders: [Code]) -> Bool {
-  // They need the same kind of answer, and a question about the past isn't one about what's to come.
+pub fn asks_the_same(
+  subject: Request,
+  body: Request,
+  sentences: [Sentence],
+  orders: [Code],
+) -> Bool {
+  // They need the same kind of answer, and a question about the past isn't one about what's to
+  // come.
   claim if result {
     subject.is_about_past == body.is_about_past
       and (subject.need == body.need or (wants_a_yes(subject) and wants_a_yes(body)))
@@ -21,7 +27,9 @@ pub fn asks_the_same(subject: Request, body: Request, sentences: [Sentence], ord
 
   // The body has every term of the subject's, or has an "it" that may stand for one.
   claim if result and subject.wording != body.wording and not pronouns.is_in(body.words) {
-    every term in terms_of(subject.words, subject.need, orders) { terms_of(body.words, body.need, orders).has(term) }
+    every term in terms_of(subject.words, subject.need, orders) {
+      terms_of(body.words, body.need, orders).has(term)
+    }
   }
 
   is_same_kind = subject.need == body.need or (wants_a_yes(subject) and wants_a_yes(body))
@@ -44,12 +52,15 @@ pub fn asks_the_same(subject: Request, body: Request, sentences: [Sentence], ord
 
 // "Blue for red" isn't "red for blue".
 fn in_order(asked: [Topic], terms: [Topic]) -> List<Topic> {
-  asked.filter(term => term is :word(_) and term != the_order).sorted_by(term => terms.find(term) else 0)
+  asked
+    .filter(term => term is :word(_) and term != the_order)
+    .sorted_by(term => terms.find(term) else 0)
 }
 
 fn wants_a_yes(request: Request) -> Bool { request.need is :yes_or_no | :confirmation }
 
 const pronouns = Phrases(["it|they|them"])
+
 // What follows one of these in the body doesn't make it another request.
 const afterthoughts = Phrases(["because|since|as|today", "to N"])
 
@@ -58,7 +69,8 @@ const favours =
 
 const auxiliaries = Phrases([auxiliary])
 
-// "Did you cancel it?" doesn't ask what "Please cancel it" does, but "In stock?" is "Is it in stock?"
+// "Did you cancel it?" doesn't ask what "Please cancel it" does, but "In stock?" is "Is it in
+// stock?"
 fn open_alike(subject: Request, body: Request) -> Bool {
   is_fragment = subject.need == :yes_or_no and not auxiliaries.is_in(subject.words)
   opener_of(subject) == opener_of(body) or (is_fragment and opener_of(body) is "is" | "are" | "do")
@@ -78,9 +90,9 @@ const framing = word_set("""
 
 // These only name the kind of answer that's needed.
 table names_the_need(word: Str, need: Need) -> Bool {
-  "date" or "time" or "eta" | :when => true
-  "price" or "cost" | :amount => true
-  _ | _ => false
+  "date" or "time" or "eta" | :when   => true
+  "price" or "cost"         | :amount => true
+  _                         | _       => false
 }
 
 const awaiting = Phrases(["i|we get|have|expect it|them|my|the"])
@@ -131,7 +143,8 @@ fn is_only_detail(term: Topic, subject: Request, body: Request, asked: [Topic]) 
   awaits_word = body.notices.any(it => it.means != :any_means or it.thing is not none)
   match term {
     :word(word) => names_no_thing and not awaits_word and not narrowing.has(word)
-    :subject(:dispatch) => wants_a_yes(subject) and asked.any(it => it is :subject(:refund | :replacement))
+    :subject(:dispatch) =>
+      wants_a_yes(subject) and asked.any(it => it is :subject(:refund | :replacement))
     :subject(_) => false
   }
 }
@@ -139,12 +152,20 @@ fn is_only_detail(term: Topic, subject: Request, body: Request, asked: [Topic]) 
 const longest_greeting = 3
 
 // That's the subject's own terms if nothing comes between, or the order if that was just spoken of.
-fn meaning_of_it(subject: Request, body: Request, sentences: [Sentence], orders: [Code]) -> List<Topic>? {
-  before = sentences
+fn meaning_of_it(
+  subject: Request,
+  body: Request,
+  sentences: [Sentence],
+  orders: [Code],
+) -> List<Topic>? {
+  earlier = sentences
     .filter(sentence => subject.span.end <= sentence.span.start < body.span.start)
-    .map(sentence => sentence.words.filter(it => it.span.end <= body.span.start and not it.is_sign()))
-    .last_where(words => words.size > longest_greeting or topics_of(words).any(it => it is :subject(_)))
-  words = before else return terms_of(subject.words, subject.need, orders).filter(term => term is :word(_))
+    .map(
+      sentence => sentence.words.filter(it => it.span.end <= body.span.start and not it.is_sign())
+    )
+  words = earlier.last_where(
+    words => words.size > longest_greeting or topics_of(words).any(it => it is :subject(_))
+  ) else return terms_of(subject.words, subject.need, orders).filter(term => term is :word(_))
   is_about_order = order_talk.is_in(words)
     and topics_of(words).all(topic => topic is :word(_) or is_about_post(topic))
   if is_about_order { [the_order] } else { none }

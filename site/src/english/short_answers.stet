@@ -19,14 +19,20 @@ const denials = Phrases([
   "no longer",
 ])
 
-const echoes = Phrases(["i|we|it|they|you|there [sure] {auxiliary} [not] [indeed|yet|anymore]", "i|we|it|they {auxiliary} not at the moment", "i|we|it|they {auxiliary} not any more"])
+const echoes = Phrases([
+  "i|we|it|they|you|there [sure] {auxiliary} [not] [indeed|yet|anymore]",
+  "i|we|it|they {auxiliary} not at the moment",
+  "i|we|it|they {auxiliary} not any more",
+])
+
 const auxiliaries = Phrases([auxiliary])
 
 // With anything else after it, it's only the start of "Not yet sure" or "We do apologise".
 const pauses = Phrases([",|-|;|and|but|sorry|though|no"])
 
 // As in "We do, however, charge for it".
-const interruptions = Phrases([", however|though|sadly|unfortunately ,", ", of course ,", ", as|if|i ... ,"])
+const interruptions =
+  Phrases([", however|though|sadly|unfortunately ,", ", of course ,", ", as|if|i ... ,"])
 
 // The short answer that these words open with. They run to the end of their sentence.
 pub fn short_answer_in(words: [Word]) -> ShortAnswer? {

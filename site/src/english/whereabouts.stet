@@ -17,7 +17,8 @@ const asking_by_pronoun = Phrases([
   "where it|they is|are [now] [please]",
 ])
 
-pub const order_talk = Phrases(["{order}|ordered|bought|reference|ref", "not arrived|come|received"])
+pub const order_talk =
+  Phrases(["{order}|ordered|bought|reference|ref", "not arrived|come|received"])
 
 // "My order confirmation" isn't the order.
 const papers = Phrases(["confirmation|label|manual|instructions|email|code|link|note"])
@@ -60,7 +61,10 @@ pub type Located = order | it | goods
 pub fn located_in(words: [Word]) -> Located? {
   stop = stops.all_in(words).first_where(it => names_a_place(words[it.to..]))
   lead_up = words[..(try (stop else journeys.first_in(words))).from]
-  if suppositions.is_in(lead_up) or papers.is_in(lead_up) or of_the_order.is_in(lead_up) { return none }
+  if suppositions.is_in(lead_up) or papers.is_in(lead_up) or of_the_order.is_in(lead_up) {
+    return none
+  }
+
   if the_order.is_in(lead_up) or lead_up.first()?.text == "order" { return :order }
   if pronouns.is_in(lead_up) { return :it }
   if goods.begins(lead_up) { :goods } else { none }
