@@ -397,3 +397,39 @@ test "linking by hand answers with the day that a thing is sent, but not with th
   tab.click(css("[role=menuitemcheckbox]", text: "I'll send you the photos today"))
   expect tab.texts(css(".need"))[1] == "Has a date or time span: today"
 }
+
+test "a job done to the wrong thing holds up the reply, and plain answers finish it" {
+  tab = open_tab("/")
+  tab.type(
+    css("#email"),
+    "Subject: Can you cancel the lamp?\n\nPlease cancel the lamp. Do you have it in green?"
+      + " Where is my order? When will it ship? When will it arrive?",
+  )
+  rest = "\n\nNot yet.\n\nYour order is at the depot.\n\nPlease allow 2 days for dispatch."
+  tab.type(css("#reply"), "I've cancelled the chair.{rest}")
+  expect tab.texts(css(".request h3"))[..2]
+    == ["Please cancel the lamp", "Do you have it in green?"]
+  expect tab.texts(css(".need"))[0] == "Mentioned, but still needs a confirmation"
+  tab.click("Copy reply")
+  expect tab.is_visible("This reply isn’t finished")
+  tab.click("Keep writing")
+
+  tab.type(css("#reply"), "I've cancelled the lamp.{rest}")
+  expect tab.texts(css(".need")) == [
+    "Has a confirmation",
+    "Has a yes or no",
+    "Has a place",
+    "Has a date or time span: 2 days",
+    "Needs a date or time span",
+  ]
+}
+
+test "the clerk can have a repeated subject's card back" {
+  tab = open_tab("/")
+  tab.type(css("#email"), "Subject: Delivery date?\n\nWhen will my lamp arrive?")
+  expect tab.texts(css(".request h3")) == ["When will my lamp arrive?"]
+  expect tab.count(css(".footnote")) == 0
+  tab.click("Add a missed request")
+  tab.click("Subject: Delivery date?")
+  expect tab.texts(css(".request h3")) == ["Delivery date?", "When will my lamp arrive?"]
+}
