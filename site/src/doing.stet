@@ -58,6 +58,7 @@ fn target_of(deed: Deed, statement: Statement) -> Target {
 }
 
 const whole_order = Phrases(["order|everything|both"])
+const additions = Phrases(["also|too", "as well"])
 const denials = Phrases(["not|no|nope"])
 const reassurances = Phrases(["no|not [a] problem|trouble|worries"])
 
@@ -69,8 +70,7 @@ pub fn goes_with_another_thing(request: Request, statements: [Statement], at: In
   is_refusal = denials.is_in(statement.words) and not reassurances.is_in(statement.words)
   if not asks_for_a_deed(request) or statement.stance != :tells or is_refusal { return false }
   for before in reverse 0..=at {
-    if target_of(deed, statements[before]) == :another
-        and does_another_thing(request, statements[before]) {
+    if is_elsewhere(deed, statements[before]) and does_another_thing(request, statements[before]) {
       return true
     }
 
@@ -81,8 +81,13 @@ pub fn goes_with_another_thing(request: Request, statements: [Statement], at: In
   if statement.topics.has(deed.job) { return false }
   rest = statements[at + 1..]
   later = rest[..(rest.find_where(it => it.lead is :quote(_) | :item(_)) else rest.size)]
-  later.any(it => target_of(deed, it) == :another)
+  later.any(it => is_elsewhere(deed, it) and not additions.is_in(it.words))
     and not later.any(it => target_of(deed, it) == :hers)
+}
+
+// To send a tracking number is only part of sending the goods.
+fn is_elsewhere(deed: Deed, statement: Statement) -> Bool {
+  statement.notice is none and target_of(deed, statement) == :another
 }
 
 fn names_hers(deed: Deed, statement: Statement) -> Bool {

@@ -133,6 +133,8 @@ test "the body may say more than the subject, so long as it asks nothing else" {
     Delivery date? | Can you change the delivery date?
     Delivery date? | When will the other parcel arrive?
     Please cancel the lamp | The chair is too big. Please cancel it.
+    Please cancel the lamp | The chair broke. Please cancel it.
+    Please cancel the lamp | I bought a chair. Please cancel it as I prefer the lamp.
     Where is order 48213? | Where is order 48231?
     Where is order 48213? | I also placed order 50000. Where is it?
     Can you change the delivery date? | Can you change the delivery address?

@@ -28,7 +28,7 @@ pub fn asks_the_same(
   // The body has every term of the subject's, or has an "it" that may stand for one.
   claim if result and subject.wording != body.wording and not pronouns.is_in(body.words) {
     every term in terms_of(subject.words, subject.need, orders) {
-      terms_of(body.words, body.need, orders).has(term)
+      terms_of(main_part(body, subject), body.need, orders).has(term)
     }
   }
 
@@ -38,13 +38,12 @@ pub fn asks_the_same(
   asked = terms_of(subject.words, subject.need, orders)
   if asked.is_empty() or not open_alike(subject, body) { return false }
 
-  var terms = terms_of(body.words, body.need, orders)
+  var terms = terms_of(main_part(body, subject), body.need, orders)
+  added = terms.filter(term => not asked.has(term))
   if pronouns.is_in(body.words) and not names_a_thing(terms) {
     terms.append(meaning_of_it(subject, body, sentences, orders) else return false)
   }
 
-  end = afterthoughts.first_in(body.words)?.from else body.words.size
-  added = terms_of(body.words[..end], body.need, orders).filter(term => not asked.has(term))
   asked.all(term => terms.has(term))
     and in_order(asked, asked) == in_order(asked, terms)
     and added.all(term => is_only_detail(term, subject, body, asked))
@@ -63,6 +62,11 @@ const pronouns = Phrases(["it|they|them"])
 
 // What follows one of these in the body doesn't make it another request.
 const afterthoughts = Phrases(["because|since|as|today", "to N"])
+
+fn main_part(body: Request, subject: Request) -> [Word] {
+  if afterthoughts.is_in(subject.words) { return body.words }
+  body.words[..(afterthoughts.first_in(body.words)?.from else body.words.size)]
+}
 
 const favours =
   Phrases(["can|could|would|will you", "can|could|may i|we have|get", "is|would it [be] possible"])
@@ -149,7 +153,7 @@ fn is_only_detail(term: Topic, subject: Request, body: Request, asked: [Topic]) 
   }
 }
 
-const longest_greeting = 3
+const greetings = Phrases(["hi|hello|hey|dear", "good morning|afternoon|evening"])
 
 // That's the subject's own terms if nothing comes between, or the order if that was just spoken of.
 fn meaning_of_it(
@@ -164,7 +168,7 @@ fn meaning_of_it(
       sentence => sentence.words.filter(it => it.span.end <= body.span.start and not it.is_sign())
     )
   words = earlier.last_where(
-    words => words.size > longest_greeting or topics_of(words).any(it => it is :subject(_))
+    words => not words.is_empty() and not (words.size <= 3 and greetings.begins(words))
   ) else return terms_of(subject.words, subject.need, orders).filter(term => term is :word(_))
   is_about_order = order_talk.is_in(words)
     and topics_of(words).all(topic => topic is :word(_) or is_about_post(topic))

@@ -890,6 +890,8 @@ test "a job's thing is found wherever it's named, and by the words that a shop u
     Can you refund the lamp? | I've refunded your card, sorry for the bother.
     Can you refund the lamp? | I've refunded it. I've refunded the postage too.
     Can you cancel the lamp? | I've cancelled order WEB 1042.
+    Can you cancel the lamp? | Yes. I've also cancelled the chair.
+    Can you send the lamp today? | Yes. I'll send you the tracking number.
     Can you cancel the lamp? | No, I can only cancel the chair.
     Can you cancel order number 48213? | I've cancelled the lamp.
     Can you change my delivery address? | I've changed your address.
