@@ -16,7 +16,7 @@ It's written in Stet, whose pages are experimental, and it has only been tried i
 
 The page reads English by word lists and patterns, so it will sometimes miss a request, miss an answer or link the wrong sentence. It can't tell whether an answer is true. To overrule it, use a card's buttons to link or unlink sentences, to quote the request and answer underneath, or to set it aside. **Add a missed request** makes a card of any other sentence of the customer's. A link made by hand lapses if its sentence is reworded.
 
-Each tab holds one email, which outlasts a reload and goes when the tab is closed. The whole reply is read again at each key. That took about 25 ms with 8 requests and 250 words, and about 180 ms with 40 requests and 1,200 words.
+Each tab holds one email, which outlasts a reload and goes when the tab is closed. The whole reply is read again at each key. That took about 25 ms with 8 requests and 250 words, and about 180 ms with 40 requests and 1,200 words. Reading what each job is done to has since added about a tenth to the work.
 
 ## The rules
 

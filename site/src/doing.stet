@@ -1,7 +1,7 @@
 // Tells doing what was asked from doing the same job to something else. "I've cancelled the chair"
 // doesn't answer "Can you cancel the lamp?"
 import ./english/deeds { Deed, things_done_to }
-import ./english/topics { Topic }
+import ./english/things { Thing }
 import ./request { Request }
 import ./statement { Statement }
 import ./text/phrases { Phrases }
@@ -52,7 +52,14 @@ type Target = nothing | hers | another
 
 fn target_of(deed: Deed, statement: Statement) -> Target {
   if not statement.topics.has(deed.job) { return :nothing }
-  things = things_done_to(statement.words, deed.job)
+  if statement.jobs.first_where(it => it.job == deed.job) is some(done) {
+    return target_among(deed, done.things)
+  }
+
+  target_among(deed, things_done_to(statement.words, deed.job))
+}
+
+fn target_among(deed: Deed, things: [Thing]) -> Target {
   if things.any(told => deed.things.any(asked => asked.could_be(told))) { return :hers }
   if things.is_empty() { :nothing } else { :another }
 }
@@ -62,33 +69,53 @@ const additions = Phrases(["also|too", "as well"])
 const denials = Phrases(["not|no|nope"])
 const reassurances = Phrases(["no|not [a] problem|trouble|worries"])
 
-// Whether it only adds to a job that's done to something else, as the yes and the last sentence do
-// in "Yes. I've refunded the chair. The refund will take 3 days."
-pub fn goes_with_another_thing(request: Request, statements: [Statement], at: Int) -> Bool {
-  deed = request.deeds.first() else return false
-  statement = statements[at]
-  is_refusal = denials.is_in(statement.words) and not reassurances.is_in(statement.words)
-  if not asks_for_a_deed(request) or statement.stance != :tells or is_refusal { return false }
-  for before in reverse 0..=at {
-    if is_elsewhere(deed, statements[before]) and does_another_thing(request, statements[before]) {
-      return true
+// For each statement, whether it only adds to a job that's done to something else, as the yes and
+// the last sentence do in "Yes. I've refunded the chair. The refund will take 3 days."
+pub fn strays_from(request: Request, statements: [Statement]) -> List<Bool> {
+  var strays = List.filled(statements.size, false)
+  deed = request.deeds.first() else return strays
+  if not asks_for_a_deed(request) { return strays }
+
+  // To send a tracking number is only part of sending the goods.
+  targets =
+    statements.map(it => if it.notice is none { target_of(deed, it) } else { Target.nothing })
+  ahead = targets_ahead(statements, targets)
+
+  // This is what the reply last spoke of.
+  var last = Target.nothing
+  for at, statement in statements {
+    if starts_afresh(statement) { last = :nothing }
+    if targets[at] == :another and does_another_thing(request, statement) {
+      last = :another
+    } else if names_hers(deed, statement) {
+      last = :hers
     }
 
-    if names_hers(deed, statements[before]) { return false }
-    if statements[before].lead is :quote(_) | :item(_) { break }
+    is_bare = last == :nothing and not statement.topics.has(deed.job)
+    strays[at] = (last == :another or (is_bare and ahead[at] == :another))
+      and statement.stance == :tells
+      and (reassurances.is_in(statement.words) or not denials.is_in(statement.words))
   }
 
-  if statement.topics.has(deed.job) { return false }
-  rest = statements[at + 1..]
-  later = rest[..(rest.find_where(it => it.lead is :quote(_) | :item(_)) else rest.size)]
-  later.any(it => is_elsewhere(deed, it) and not additions.is_in(it.words))
-    and not later.any(it => target_of(deed, it) == :hers)
+  strays
 }
 
-// To send a tracking number is only part of sending the goods.
-fn is_elsewhere(deed: Deed, statement: Statement) -> Bool {
-  statement.notice is none and target_of(deed, statement) == :another
+// For each statement, what the reply goes on to do the job to. It's `hers` if any of that could be.
+fn targets_ahead(statements: [Statement], targets: [Target]) -> List<Target> {
+  var ahead = List.filled(statements.size, Target.nothing)
+  for next in reverse 1..statements.size {
+    if starts_afresh(statements[next]) { continue }
+    counts = targets[next] == :hers
+      or (targets[next] == :another
+        and ahead[next] == :nothing
+        and not additions.is_in(statements[next].words))
+    ahead[next - 1] = if counts { targets[next] } else { ahead[next] }
+  }
+
+  ahead
 }
+
+fn starts_afresh(statement: Statement) -> Bool { statement.lead is :quote(_) | :item(_) }
 
 fn names_hers(deed: Deed, statement: Statement) -> Bool {
   deed.things.any(thing => thing.noun is some(noun) and statement.topics.has(noun))

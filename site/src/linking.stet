@@ -2,7 +2,7 @@
 // missed one, since the clerk would stop looking, so a statement that could go anywhere is left
 // out.
 import ./context { aim_of_whereabouts, aims_by_context, names_need }
-import ./doing { does_another_thing, goes_with_another_thing }
+import ./doing { does_another_thing, strays_from }
 import ./english/topics { Topic }
 import ./english/values { times_in }
 import ./granting { dates_another_thing, grants }
@@ -24,6 +24,7 @@ pub fn aims_of(requests: [Request], statements: [Statement]) -> List<List<Int>> 
 
   var aims = List.filled(statements.size, List<Int>())
   var unmet = List.filled_by(requests.size, i => i)
+  strays = requests.map(request => strays_from(request, statements))
 
   // Once a wait is known to be for one thing, it can't answer when another will happen.
   var is_placed = List.filled(statements.size, false)
@@ -59,7 +60,7 @@ pub fn aims_of(requests: [Request], statements: [Statement]) -> List<List<Int>> 
       if aims[at].size < guessed { is_placed[at] = true }
     }
 
-    aims[at].retain(i => not goes_with_another_thing(requests[i], statements, at))
+    aims[at].retain(i => not strays[i][at])
     unmet.retain(i => not (aims[at].has(i) and responds(requests[i], statement)))
   }
 
@@ -83,7 +84,7 @@ pub fn aims_of(requests: [Request], statements: [Statement]) -> List<List<Int>> 
     aims[at] =
       narrow_wait(requests, statement, move_to_its_leg(requests, statements, at, guessed), unmet)
     if is_placed[at] { aims[at].retain(i => requests[i].need != :when) }
-    aims[at].retain(i => not goes_with_another_thing(requests[i], statements, at))
+    aims[at].retain(i => not strays[i][at])
     unmet.retain(i => not (aims[at].has(i) and responds(requests[i], statement)))
   }
 

@@ -1,6 +1,7 @@
 // A reply, read as a row of statements. Each is a sentence, or one clause of a longer sentence.
 import ./english/clauses { clauses_in, deeds, has_errand_besides }
 import ./english/contacts { Contact }
+import ./english/deeds as doings { Deed, deeds_done, things_done_to }
 import ./english/notices { Notice }
 import ./english/promised { notices_promised }
 import ./english/short_answers { ShortAnswer, short_answer_in }
@@ -55,6 +56,8 @@ pub type Statement {
   pub readonly waited_for: List<Topic>?,
   // If it tells where something is now, what that is.
   pub readonly located: Located?,
+  // What it does the everyday jobs to, which is read once here and not again for each request.
+  pub readonly jobs: List<Deed>,
 }
   // Each value is of its own kind, and comes from this clause's own words.
   claim @time is none or not times_in(@words).is_empty()
@@ -64,6 +67,7 @@ pub type Statement {
   claim (@stance == :promises)
     == (is_promise(@words) or (@notice is some(notice) and notice.brings_news()))
   claim @contact is none or not contacts_promised(@words).is_empty()
+  claim every deed in @jobs { deed.things == things_done_to(@words, deed.job) }
 
 const verdicts = Phrases([
   "yes|yep|no|nope|certainly|absolutely|definitely|unfortunately|sadly|afraid|done",
@@ -146,6 +150,12 @@ fn Statement.new(
       words[(if time.from < told_from { 0 } else { told_from })..time.from + 1]
     )
   )
+  topics = if is_news and notice is some(promised) {
+    topics_of_news(words, promised, times)
+  } else {
+    topics_of(words_after(short_answer, words))
+  }
+
   Statement {
     span,
     text: span.cut_from(reply).words().list().join(" "),
@@ -157,11 +167,7 @@ fn Statement.new(
     contact: if stance == :promises { contacts_promised(words).first() } else { none },
     notice,
     short_answer,
-    topics: if is_news and notice is some(promised) {
-      topics_of_news(words, promised, times)
-    } else {
-      topics_of(words_after(short_answer, words))
-    },
+    topics,
     value_topics: (times + amounts + figures).flat_map(it => topics_of(words[it.from..it.to])),
     time: last_of(told_times, words, reply),
     amount: last_of(amounts, words, reply),
@@ -169,6 +175,7 @@ fn Statement.new(
     coming_time: last_of(still_to_come(sentence, clause, told_times), words, reply),
     waited_for: if stance == :tells and notice is none { waited_for(words) } else { none },
     located: if stance == :tells { located_in(words) } else { none },
+    jobs: deeds_done(words, topics),
   }
 }
 

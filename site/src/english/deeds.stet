@@ -82,6 +82,13 @@ fn things_in(words: [Word]) -> List<Thing> {
   determiners.all_in(words).filter_map(it => thing_at(words, it.from).0)
 }
 
+// The listed jobs among a clause's topics, with whatever each is done to.
+pub fn deeds_done(words: [Word], topics: [Topic]) -> List<Deed> {
+  claim every deed in result { deed.things == things_done_to(words, deed.job) }
+
+  topics.filter(is_a_job).map(job => Deed { job, things: things_done_to(words, job) })
+}
+
 const work_on_parts = topics_of(words_of("repair engrave"))
 const wholes = Phrases(["on|of"])
 
