@@ -20,7 +20,7 @@ Each tab holds one email, which outlasts a reload and goes when the tab is close
 
 ## The rules
 
-The proofs cover what the page decides about what it has recognized. **Recognizing things in English is only tested:** requests and their kinds, dates, tenses, amounts, promises, things that are sent, times to allow, signatures, order numbers, supplied details, and which sentence goes with which request.
+The proofs cover what the page decides about what it has recognized. **Recognizing things in English is only tested:** requests and their kinds, dates, tenses, amounts, promises, things that are sent, times to allow, jobs and their things, short answers, places, signatures, order numbers, supplied details, and which sentence goes with which request.
 
 | Rule | What's proved | Where |
 |-|-|-|
@@ -31,7 +31,7 @@ The proofs cover what the page decides about what it has recognized. **Recognizi
 | A request in the subject line goes without a card only if the body's asks the same. | It's left out only if a request outside the subject line keeps its card and is read as the same. That one needs the same kind of answer and is in the same tense. Unless it's worded alike or has an "it", it has every term that's found in the subject's. Finding the terms, what "it" means and what the body may add are only tested, and so is the fact that a repeat does lose its card. | email.stet, repeats.stet |
 | A promise to check is shown as deferred. | A clause with a recognized promise never answers a request, whatever date it has and even if the clerk links it, unless it's taken to do what that request asks. Otherwise a request that's linked to it is deferred, unless another clause answers it. | statement.stet, status.stet |
 | A promise answers only a request for that very thing. | It's taken to do what's asked only if the request names the thing that it sends, speaks of hearing from the shop by that means or by any, speaks of the same contact without wanting news of it, or asks for a deed that it repeats. Only the first can hold for how much, how many, where, why or how. Unless it's read as word to the customer, it's never taken so if it checks first or reports back. A plain promise to contact someone else always is, if that contact is read as plainly asked for, and so is one to send the thing that's named. Telling a request for a contact or a thing from a mention of it is only tested, and so is whether word to the customer is about the right matter. | granting.stet, english/contacts.stet, status.stet |
-| Doing it to one thing doesn't answer for another. | A clause is read as doing another thing if, for each job that it shares with the request, it names things and none could be the one asked about, unless it's read as a refusal. Such a clause never answers unless the clerk links it, even under the quoted question. Things with different nouns never match, unless one is the other's size, colour, date or the like. A clause that names nothing, or anything that could be the thing asked about, isn't read so. Finding the job and its things is only tested, and so is discounting a yes or an "it" beside such a clause. | doing.stet, english/things.stet, status.stet |
+| Doing it to one thing doesn't answer for another. | For a request that needs a yes or no, a confirmation, a choice or details, a clause is read as doing another thing if, for each job that it shares with the request, it names things and none could be the one asked about, unless it's read as a refusal. Such a clause never answers unless the clerk links it, even under the quoted question. Things with different nouns never match, unless one is the other's size, colour, date or the like. A clause that names nothing, or anything that could be the thing asked about, isn't read so. Finding the job and its things is only tested, and so is discounting a yes or an "it" beside such a clause. | doing.stet, english/things.stet, status.stet |
 | The day that the customer will hear doesn't say when something else will happen. | A clause that's recognized as promising them word is a promise to check, as above. Neither it nor one that sends a thing answers a "when", unless the question is read as speaking of a contact, or names the thing that's sent. The clerk can overrule that for a thing, but not for a promise of word. If the question does speak of a contact, telling whether it's this one is proved only as far as the row above says. Parting the promise from an answer beside it is only tested. | statement.stet, status.stet |
 | A signature answers nothing. | No clause that's marked as signature answers or defers a request, unless the clerk links it. Finding the signature is only tested. | review.stet |
 | The clerk's corrections are obeyed. | A sentence that she links is linked, one that she unlinks isn't, and no other link is called hers. Her link answers anything but a "when", unless it's to a promise. Just the requests that she set aside are set aside. Her latest word on a pair stands, and a correction changes no other request or pair, even one in the same words. Adding a missed request is only tested, and so is dropping the corrections when another email is pasted in. | review.stet, corrections.stet, status.stet |

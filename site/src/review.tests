@@ -919,6 +919,25 @@ const job_pieces = (
     + "|the|your|it|one|order|lamp|chair|size|card|£|4|of|for|on|to|and|not|yes|Friday|-|,|.|?|\n2."
 ).split_text("|").map(it => Text(it))
 
+const plain_pieces = (
+  "where is|when will|my|your|order|48213|it|lamp|ship|arrive|allow|2 days|for|dispatch|is|at|the|in"
+    + "|Leeds|not|yet|at the moment|we|do|and|as|I'll check|,|.|?|\n\n|\n> |\n1."
+).split_text("|").map(it => Text(it))
+
+test "any jumble of subjects and plain answers can be reviewed" (
+  subject: List<u8>,
+  asked: List<u8>,
+  told: List<u8>,
+) {
+  [first, body, reply] = [subject, asked, told].map(
+    picks => picks.map(pick => plain_pieces[Int(pick) % plain_pieces.size]).join(" ")
+  ) else panic("there are three")
+  email = Email("Subject: {first}\n\nWhen will it ship? When will it arrive? {body}")
+  for item in Review(email, reply, Corrections {}).items {
+    expect item.status == :open or not item.evidence().is_empty()
+  }
+}
+
 test "any jumble of jobs and things can be reviewed" (asked: List<u8>, told: List<u8>) {
   email = asked.map(pick => job_pieces[Int(pick) % job_pieces.size]).join(" ")
   reply = told.map(pick => job_pieces[Int(pick) % job_pieces.size]).join(" ")
