@@ -1159,3 +1159,12 @@ test "a wait that could be for either leg answers neither, and one question take
     "Delivery takes 3 days. Please allow 2 days for dispatch.",
   ) == ["2 days", "3 days"]
 }
+
+test "asking where the order is doesn't take on the question before it" {
+  email = "{each("When will I get my refund?", "Can you cancel the chair?")} Where is my order?"
+  expect statuses(email, "Your order is at the depot.") == [:open, :answered]
+  address = "Can you change my address? Where is my parcel?"
+  expect statuses(address, "I've changed the size to a 12.") == [:open, :open]
+  expect statuses(address, "I've changed the size to a 12. I'll find out where your parcel is.")
+    == [:open, :deferred]
+}
