@@ -1168,3 +1168,28 @@ test "asking where the order is doesn't take on the question before it" {
   expect statuses(address, "I've changed the size to a 12. I'll find out where your parcel is.")
     == [:open, :deferred]
 }
+
+test "whatever comes before it, where the order is gets the card that it would get alone" {
+  (other, answer) = each(
+    ("When will I get my refund?", "It will go back to your card on Friday."),
+    ("Can you cancel the chair?", "I've cancelled the chair at the warehouse."),
+    ("Can you change the address on my order?", "I've changed the address to the new one."),
+    ("Please send me the invoice.", "The invoice is in the post."),
+    ("Is the lamp in stock?", "The lamp is in stock at our shop."),
+    ("I'm still waiting for my refund.", "Your refund is on its way."),
+  )
+  question = each(
+    "Where is my order?",
+    "And where's my parcel?",
+    "Could you tell me where my order is?",
+    "Where has order 48213 got to?",
+  )
+  (reply, expected) = each(
+    (answer, Status.open),
+    ("Your order is at the depot.", Status.answered),
+    ("{answer} Your parcel is with the courier.", Status.answered),
+    ("{answer} I'll find out where your parcel is.", Status.deferred),
+  )
+  expect statuses("{other} {question}", reply).last() == expected
+  expect statuses("{other} {question}", reply) == statuses("{other}\n\n{question}", reply)
+}
