@@ -57,6 +57,7 @@ Where the brief is silent, or wording can't settle it:
 - A question about the past, such as "When was it sent?", isn't answered by a time to allow alone, unless that's written under the quoted question or its number.
 - "Not yet", "Not any more", "We do" and the like count as a yes or no if they open a clause and nothing follows before a pause, so "Not sure" and "We do apologise" don't. They need listing, so others are missed. Like any bare yes or no, one that could go with two questions answers neither, unless it repeats the first word of one. It has no date, so it never says when. "We do" doesn't answer "Is it oak?"
 - A clause says where the order is if it has the order "at", "in" or "with" a place now, or on its way. A place is a name with a capital, or follows "the", "our" or "your". That answers the one open question about where the order or the goods are, even beside a date, and neither of two. "Where is it?" is such a question if the sentence before speaks of the order. The page can't tell a place from any other name, and "Where is my gift card?" is taken to be about the order too.
+- A question about where the order is takes nothing from a request before it, nor from a sentence about a refund or another job. After "My lamp is late", it's about the lamp.
 - The body asks the same as the subject if it has all the subject's words or a shop's other words for them, leaving aside those such as "please" and "date". It may add a reason, and it may name a thing if the subject only names a job, as "Refund please" does. Its "it" is the subject's thing if nothing comes between, or the order if the sentence before speaks of that. An order number matters only if the customer gives two. Anything else keeps both cards, as "When will my order arrive?" above "When will my lamp arrive?" does. But "Delivery date?" names nothing, so any question about when some goods will come takes its place. **Add a missed request** brings the subject's card back.
 - A job is done to the things named straight after its verb, or else to the subject of "has been cancelled", and a refund to what it's "for". Two names match if they end in the same noun and one only adds words to the other, so "the lamp" is "the desk lamp" but not "the lamp shade". "It", "a new one" and "your order" match anything, though "the chair on your order" is just the chair. In a request, "it" is whatever the sentence before names, if that opens with "The" or says what was ordered or bought.
 - A clause that doesn't name the thing or the order, such as "Yes" or "The refund takes 3 days", doesn't answer if the reply last did that job to something else. Nor does a bare yes if the reply only goes on to do so, without an "also" or a "too". A quoted line or a number starts afresh, and a refusal such as "No, I can only cancel the chair" still answers.

@@ -1,4 +1,5 @@
 // One thing that a customer asks for.
+import ./english/asks { asks_in }
 import ./english/deeds { Deed, deeds_asked_for }
 import ./english/legs { Leg, leg_in }
 import ./english/needs { need_of }
@@ -7,6 +8,7 @@ import ./english/tense { asks_about_past }
 import ./english/topics { Topic, colours, topic_at, topics_of }
 import ./english/whereabouts { asks_after_order }
 import ./need { Need }
+import ./relevance { is_about_post }
 import ./text/phrases { Phrases }
 import ./text/span { Span }
 import ./text/words { Word, span_of, wording }
@@ -45,7 +47,9 @@ const tag_questions = Phrases([
 pub fn Request.new(email: Str, words: [Word], before: [Word]) -> Request {
   span = span_of(words)
   need = need_of(words)
-  subject = if topics_of(words).is_empty() { before } else { words }
+  is_after_order = need == :place and asks_after_order(words, before)
+  points_back = topics_of(words).is_empty() and not (is_after_order and is_another_matter(before))
+  subject = if points_back { before } else { words }
   is_about_past = asks_about_past(if need == :detail { subject } else { words })
   leg = leg_in(words)
   Request {
@@ -56,13 +60,19 @@ pub fn Request.new(email: Str, words: [Word], before: [Word]) -> Request {
     // "Any idea?" asks when, if it follows "I haven't heard when it's due."
     need: if need == :detail and need_of(subject) == :when { :when } else { need },
     is_about_past,
-    is_after_order: need == :place and asks_after_order(words, before),
+    is_after_order,
     leg: if need == :when and not is_about_past and leg != :either { leg } else { none },
     topics: topics_of(subject),
     focus: focus_of(subject),
     notices: notices_asked_about(words),
     deeds: deeds_asked_for(words, before),
   }
+}
+
+// "Where is my order?" carries on from "My lamp is late", but not from a request or from a refund.
+fn is_another_matter(before: [Word]) -> Bool {
+  not asks_in(before).is_empty()
+    or topics_of(before).any(topic => topic is :subject(_) and not is_about_post(topic))
 }
 
 // "Is that possible?" only repeats the request before it.
