@@ -1193,3 +1193,21 @@ test "whatever comes before it, where the order is gets the card that it would g
   expect statuses("{other} {question}", reply).last() == expected
   expect statuses("{other} {question}", reply) == statuses("{other}\n\n{question}", reply)
 }
+
+test "a sentence that doesn't say where the order is doesn't answer that" {
+  open = """
+    Where is my order? | We're very busy at the moment.
+    Where is my order? | I'm in the office tomorrow.
+    Where is my order? | Our shop is in Leeds.
+    Where is my order? | Your order is in progress.
+    """
+  expect misjudged(:open, open) == []
+  answered = """
+    Where is my order? | At the Leeds depot.
+    Where is my order? | It's on its way.
+    Where is my order? | It's with Royal Mail.
+    """
+  expect misjudged(:answered, answered) == []
+  expect statuses("Where is my order? Where is your shop?", "Our shop is in Leeds.")
+    == [:open, :answered]
+}
