@@ -1211,3 +1211,27 @@ test "a sentence that doesn't say where the order is doesn't answer that" {
   expect statuses("Where is my order? Where is your shop?", "Our shop is in Leeds.")
     == [:open, :answered]
 }
+
+test "it takes the order, a place and the present tense to say where the order is" {
+  question = each("Where is my order?", "Where's my lamp?", "My parcel is late. Where is it?")
+  (subject, is_the_order) = each(
+    ("Your order", true),
+    ("It", true),
+    ("Our shop", false),
+    ("The manager", false),
+    ("Your message", false),
+  )
+  (verb, is_so_now) =
+    each(("is", true), ("is still waiting", true), ("isn't", false), ("will be", false))
+  (place, is_a_place) = each(
+    ("at the depot", true),
+    ("in Leeds", true),
+    ("with our courier", true),
+    ("in progress", false),
+    ("in the queue", false),
+    ("at the top of our list", false),
+  )
+  reply = "{each("", "> {question}\n")}{subject} {verb} {place}."
+  is_answer = is_the_order and is_so_now and is_a_place
+  expect statuses(question, reply) == [if is_answer { Status.answered } else { :open }]
+}
