@@ -33,6 +33,7 @@ The proofs cover what the page decides about what it has recognized. **Recognizi
 | A promise answers only a request for that very thing. | It's taken to do what's asked only if the request names the thing that it sends, speaks of hearing from the shop by that means or by any, speaks of the same contact without wanting news of it, or asks for a deed that it repeats. Only the first can hold for how much, how many, where, why or how. Unless it's read as word to the customer, it's never taken so if it checks first or reports back. A plain promise to contact someone else always is, if that contact is read as plainly asked for, and so is one to send the thing that's named. Telling a request for a contact or a thing from a mention of it is only tested, and so is whether word to the customer is about the right matter. | granting.stet, english/contacts.stet, status.stet |
 | Doing it to one thing doesn't answer for another. | For a request that needs a yes or no, a confirmation, a choice or details, a clause is read as doing another thing if, for each job that it shares with the request, it names things and none could be the one asked about, unless it's read as a refusal. Such a clause never answers unless the clerk links it, even under the quoted question. Things with different nouns never match, unless one is the other's size, colour, date or the like. A clause that names nothing, or anything that could be the thing asked about, isn't read so. Finding the job and its things is only tested, and so is discounting a yes or an "it" beside such a clause. | doing.stet, english/things.stet, status.stet |
 | The day that the customer will hear doesn't say when something else will happen. | A clause that's recognized as promising them word is a promise to check, as above. Neither it nor one that sends a thing answers a "when", unless the question is read as speaking of a contact, or names the thing that's sent. The clerk can overrule that for a thing, but not for a promise of word. If the question does speak of a contact, telling whether it's this one is proved only as far as the row above says. Parting the promise from an answer beside it is only tested. | statement.stet, status.stet |
+| "Where is my order?" needs the order's place. | Unless the clerk links a sentence by hand, a question that's read so is answered only if a directly linked clause is read as putting something in a place. Telling a place, and whether that something is the order, is only tested. | status.stet, statement.stet |
 | A signature answers nothing. | No clause that's marked as signature answers or defers a request, unless the clerk links it. Finding the signature is only tested. | review.stet |
 | The clerk's corrections are obeyed. | A sentence that she links is linked, one that she unlinks isn't, and no other link is called hers. Her link answers anything but a "when", unless it's to a promise. Just the requests that she set aside are set aside. Her latest word on a pair stands, and a correction changes no other request or pair, even one in the same words. Adding a missed request is only tested, and so is dropping the corrections when another email is pasted in. | review.stet, corrections.stet, status.stet |
 | An order number that differs from the customer's is always flagged. | Each code that's recognized as an order number in the reply is flagged if the customer has one and it matches none of theirs. Two match only if they have the same digits in the same order, and are the same but for a prefix that one leaves off. No correction silences that, and the customer's own is never flagged. If their own lines call a number an order, one with its digits is kept as theirs, and none comes from older mail. Flagging a bare code that's like theirs is only tested, and so is finding a prefix. | warnings.stet, review.stet, email.stet, english/codes.stet |
@@ -56,7 +57,9 @@ Where the brief is silent, or wording can't settle it:
 - If the customer asks both when a thing will ship and when it will arrive, a time to allow answers the one that its clause names. One that's counted from dispatch, or follows "It has been posted", is for arriving. One that names both, or only says "shipping", answers neither. If only one is asked, a time for either will do. A plain date, as in "It ships on Monday", isn't held to this rule, and can answer both.
 - A question about the past, such as "When was it sent?", isn't answered by a time to allow alone, unless that's written under the quoted question or its number.
 - "Not yet", "Not any more", "We do" and the like count as a yes or no if they open a clause and nothing follows before a pause, so "Not sure" and "We do apologise" don't. They need listing, so others are missed. Like any bare yes or no, one that could go with two questions answers neither, unless it repeats the first word of one. It has no date, so it never says when. "We do" doesn't answer "Is it oak?"
-- A clause says where the order is if it has the order "at", "in" or "with" a place now, or on its way. A place is a name with a capital, or follows "the", "our" or "your". That answers the one open question about where the order or the goods are, even beside a date, and neither of two. "Where is it?" is such a question if the sentence before speaks of the order. The page can't tell a place from any other name, and "Where is my gift card?" is taken to be about the order too.
+- Only a clause that says where the order is answers a question about that, even under the quoted question. It has to put the order in a place or on its way, with no more between them than words such as "is still" or "was left". So "will be at", "isn't at" and "was sent to" don't count. The order is "your order", "it", "your lamp", a thing that the question names, or no subject at all, as in "At the depot". "The lamp" also does if it's with the post, but the shop, its staff and a message never do.
+- A place is a name with a capital, a listed one such as a depot or a porch, or what follows "at the", "with our" and the like. So "in progress" and "in the queue" aren't places, and one that isn't listed, as in "in the kiln", needs linking by hand. The page can't tell a place from any other name, and takes "it" for the order even in "Our shop is shut. It's in Leeds."
+- Such a clause answers the one open question about where the order or the goods are, even beside a date, and neither of two. "Where is it?" is such a question if the sentence before speaks of the order, and "Where is my gift card?" is taken for one too.
 - A question about where the order is takes nothing from a request before it, nor from a sentence about a refund or another job. After "My lamp is late", it's about the lamp.
 - The body asks the same as the subject if it has all the subject's words or a shop's other words for them, leaving aside those such as "please" and "date". It may add a reason, and it may name a thing if the subject only names a job, as "Refund please" does. Its "it" is the subject's thing if nothing comes between, or the order if the sentence before speaks of that. An order number matters only if the customer gives two. Anything else keeps both cards, as "When will my order arrive?" above "When will my lamp arrive?" does. But "Delivery date?" names nothing, so any question about when some goods will come takes its place. **Add a missed request** brings the subject's card back.
 - A job is done to the things named straight after its verb, or else to the subject of "has been cancelled", and a refund to what it's "for". Two names match if they end in the same noun and one only adds words to the other, so "the lamp" is "the desk lamp" but not "the lamp shade". "It", "a new one" and "your order" match anything, though "the chair on your order" is just the chair. In a request, "it" is whatever the sentence before names, if that opens with "The" or says what was ordered or bought.

@@ -5,7 +5,7 @@ import ./english/topics { Topic, topics_of }
 import ./need { Need }
 import ./relevance {
   awaits_post, foreign_topics, is_about_post, is_other_news, is_stale, is_to_the_point,
-  names_a_rival, opens_with_another_thing,
+  names_a_rival, opens_with_another_thing, seeks_the_order,
 }
 import ./request { Request, positions }
 import ./statement { Statement }
@@ -67,7 +67,7 @@ pub fn aim_of_whereabouts(
   claim if result is some(i) { 0 <= i < requests.size and requests[i].need == :place }
 
   located = try statement.located
-  questions = positions(requests, it => it.need == :place and it.is_after_order and awaits_post(it))
+  questions = positions(requests, seeks_the_order)
   [i] = questions.filter(it => unmet.has(it)) else return none
   if aimed.any(other => requests[other].need == :place) { return none }
   is_about_goods = statement.topics.all(topic => topic is :word(_) or is_about_post(topic))
@@ -76,6 +76,7 @@ pub fn aim_of_whereabouts(
     :order => true
     :it => is_about_goods and statement.topics.any(is_about_post)
     :goods => is_about_goods and requests[i].topics.all(topic => order_labels.has(topic))
+    :other(_) => false
   }
 
   if is_the_order { i } else { none }
@@ -147,6 +148,7 @@ fn could_answer(request: Request, statement: Statement) -> Bool {
     or (not changes_subject
       and (request.topics.is_empty()
         or statement.short_answer is not none
+        or (seeks_the_order(request) and statement.located == :it)
         or points_back.begins(statement.words)))
   match request.need {
     :when | :amount | :figure | :place => is_bare

@@ -102,6 +102,11 @@ pub fn awaits_post(request: Request) -> Bool {
     and request.topics.all(topic => topic is :word(_) | :subject(:replacement))
 }
 
+// "Where is my parcel?" does, and "Where is my refund?" doesn't.
+pub fn seeks_the_order(request: Request) -> Bool {
+  request.need == :place and request.is_after_order and awaits_post(request)
+}
+
 // Whether the customer is promised word of something other than what this request asks.
 pub fn is_other_news(request: Request, statement: Statement) -> Bool {
   notice = statement.notice else return false

@@ -1235,3 +1235,32 @@ test "it takes the order, a place and the present tense to say where the order i
   is_answer = is_the_order and is_so_now and is_a_place
   expect statuses(question, reply) == [if is_answer { Status.answered } else { :open }]
 }
+
+test "the order's place may be told in many ways, and a place may be mentioned in many more" {
+  answered = """
+    Where is my order? | It was delivered on Monday to your neighbour.
+    Where is my order? | It was sent on Monday and is now with DPD.
+    Where is my order? | We have it at the warehouse.
+    Where is my order? | I can confirm your order is in the UK.
+    Where is my order? | It hasn't come because it's stuck in customs.
+    Where is my order? | The lamp is at the depot.
+    Where is my order? | Out for delivery today.
+    I ordered a lamp. Where is it? | The lamp is in Leeds.
+    My lamp is late. Where is my order? | At the Leeds depot.
+    Where is my refund? | I've sent the refund to your card.
+    Where is my nearest shop? | Our nearest shop is in Leeds.
+    """
+  expect misjudged(:answered, answered) == []
+  open = """
+    Where is my order? | It's very busy at the depot.
+    Where is my order? | There is a strike at the depot.
+    Where is my order? | Back in the office tomorrow.
+    Where is my order? | At our shop, we pack by hand.
+    Where is my order? | Your order should have reached the depot.
+    Where is my order? | Your order is delayed at the moment.
+    Where is my order? | I will leave it with your neighbour.
+    Where is the lamp I ordered? | The lamp is in production.
+    I ordered from your shop. Where is my order? | The shop is in Leeds.
+    """
+  expect misjudged(:open, open) == []
+}

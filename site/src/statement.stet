@@ -12,7 +12,7 @@ import ./english/topics { Topic, topics_of }
 import ./english/values { amounts_in, figures_in, is_inside, times_in }
 import ./english/waits { waited_for }
 import ./english/whereabouts { Located, located_in }
-import ./relevance { is_about_post }
+import ./relevance { is_about_post, seeks_the_order }
 import ./request { Request }
 import ./text/phrases { Match, Phrases }
 import ./text/quoting { lines_of, touches_quoted }
@@ -246,6 +246,11 @@ pub fn Statement.gives(self, request: Request) -> Bool {
     :yes_or_no => @has_verdict() or @says_something()
     :confirmation => @has_verdict() or @says_something() or @wording.ends_with("ed")
     :choice | :detail => @says_something()
+    :place if seeks_the_order(request) => match @located {
+      none => false
+      some(:other(name)) => name.any(topic => topic is :word(_) and request.topics.has(topic))
+      some(:order | :it | :goods) => true
+    }
     :place => @located is not none or places.is_in(words_after(@short_answer, @words))
     :reason => reasons.is_in(@words)
     :steps => instructions.is_in(@words)

@@ -3,6 +3,7 @@
 import ./doing { does_another_thing }
 import ./english/contacts { contacts_in }
 import ./granting { dates_another_thing, grants, matches_request, sends_what_is_named }
+import ./relevance { seeks_the_order }
 import ./request { Request }
 import ./statement { Statement }
 
@@ -123,6 +124,13 @@ pub fn status_of(request: Request, links: [Link]) -> Status {
     any link in links {
       link.strength == :by_hand
         or (link.strength == :direct and not does_another_thing(request, link.statement))
+    }
+  }
+
+  // Only the clerk can say where the order is with a clause that puts nothing in a place.
+  claim if seeks_the_order(request) and result == :answered {
+    any link in links {
+      link.strength == :by_hand or (link.strength == :direct and link.statement.located is not none)
     }
   }
 
