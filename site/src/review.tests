@@ -1264,3 +1264,14 @@ test "the order's place may be told in many ways, and a place may be mentioned i
     """
   expect misjudged(:open, open) == []
 }
+
+const both_legs = "When will my order ship? When will it arrive?"
+
+test "a date for shipping doesn't say when it arrives, nor the other way round" {
+  expect statuses(both_legs, "It ships on Monday.") == [:answered, :open]
+  expect statuses(both_legs, "It will arrive on Friday.") == [:open, :answered]
+  expect statuses(both_legs, "It ships on Monday. I'll check when it will arrive.")
+    == [:answered, :deferred]
+  expect statuses(both_legs, "It ships on Monday and will arrive on Friday.")
+    == [:answered, :answered]
+}
