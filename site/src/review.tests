@@ -1275,3 +1275,22 @@ test "a date for shipping doesn't say when it arrives, nor the other way round" 
   expect statuses(both_legs, "It ships on Monday and will arrive on Friday.")
     == [:answered, :answered]
 }
+
+test "each leg of the journey is answered by its own date, and shows that one" {
+  (ships, arrives) = each(
+    ("When will my order ship?", "When will it arrive?"),
+    ("When will the lamp be dispatched?", "When is it due?"),
+    ("When will you send it?", "When will I get it?"),
+  )
+  leaving = each("it ships", "we'll post it")
+  arriving = each("it will arrive", "you should have it", "delivery will be")
+  (left, arrived) = each(("on Monday", "soon"), ("soon", "on Friday"), ("on Monday", "on Friday"))
+  (first, second) = ("{leaving} {left}", "{arriving} {arrived}")
+  joint = each(". ", " and ", ".\n\n")
+  reply = each("{first}{joint}{second}.", "{second}{joint}{first}.")
+  dates = [left, arrived].filter_map(it => it.strip_prefix("on ")).map(it => Text(it))
+  expected = [left, arrived].map(it => if it == "soon" { Status.open } else { :answered })
+  expect statuses("{ships} {arrives}", reply) == expected
+  expect statuses("{arrives} {ships}", reply) == expected.reversed()
+  expect values("{ships} {arrives}", reply) == dates
+}
