@@ -27,6 +27,7 @@ The proofs cover what the page decides about what it has recognized. **Recognizi
 | A question about when needs a date or a time span. | A request that's read as a "when" is answered only if a linked clause has a recognized date or span and isn't a promise to check. That holds for links made by hand too. A date that's read as past answers only a question that's read as about the past, unless the clerk links it. Otherwise a date that's linked directly or by hand, and told plainly, is enough, unless it's the day of a message, as below. | status.stet, statement.stet, review.stet |
 | A question about how much needs an amount, and one about how many or how big needs a figure. | Unless the clerk links a sentence by hand, it's answered only if a directly linked clause has a recognized value of that kind and isn't a promise to check. Such a value, told plainly, is enough. | status.stet, statement.stet |
 | A time to allow answers one question about when at most. | The page links a recognized time to allow directly to one such question at most, though the clerk can link more. It isn't a question about the past, unless the clause is under a quoted line, is numbered, or has a date too. If it names nothing, is neither under a quote nor numbered, and comes straight after a promise to check or to contact someone else, the only "when" that it can go to is one that asks for that promise. The page ensures the first two by checking its guess every time, and dropping what doesn't fit. In the same way, if two questions are read as asking when one thing will ship and when it will arrive, a time that's read as for one never goes to the other, unless it's under a quoted line or is numbered. Choosing the right question is otherwise only tested, and so is telling shipping from arriving. | linking.stet, waiting.stet, review.stet |
+| A date for shipping doesn't answer for arriving, nor the other way round. | If two questions are read as asking both of one thing, the page links a clause that tells a date directly to one only if it has a date that's read as for that one, or is under its quote or number. The day that a thing such as an invoice is sent is let off, unless both questions could be about it. The page ensures this by checking its guess every time. Pairing the questions, and telling what a date is for, are only tested. | dating.stet, linking.stet, review.stet |
 | Questions in quoted older mail are ignored, and the customer's own aren't. | The text is cut into lines at its line feeds and nowhere else, with nothing lost. No request overlaps a line that's marked as quoted, and a request that's found is left out only if it does, or as the next row says. Every line that starts with `>` is marked, and so is all from a recognized divider down. A line with no `>` stays unmarked, unless it's part of a "… wrote:", or is at or below a divider, a "From:" line or a "… wrote:" that no `>` line follows. Those last two hide nothing if they have a `>` themselves. Spotting a divider, and telling which of the others really open older mail, are only tested. | email.stet, text/quoting.stet |
 | A request in the subject line goes without a card only if the body's asks the same. | It's left out only if a request outside the subject line keeps its card and is read as the same. That one needs the same kind of answer and is in the same tense. Unless it's worded alike or has an "it", it has every term that's found in the subject's. Finding the terms, what "it" means and what the body may add are only tested, and so is the fact that a repeat does lose its card. | email.stet, repeats.stet |
 | A promise to check is shown as deferred. | A clause with a recognized promise never answers a request, whatever date it has and even if the clerk links it, unless it's taken to do what that request asks. Otherwise a request that's linked to it is deferred, unless another clause answers it. | statement.stet, status.stet |
@@ -43,7 +44,7 @@ It's also proved that every request found gets an entry in the review, and that 
 
 Where the brief is silent, or wording can't settle it:
 
-- "Soon" isn't a time span, but "a few days" is. A date of dispatch will do for "When will it arrive?", unless it's in the past tense.
+- "Soon" isn't a time span, but "a few days" is. A date of dispatch will do for "When will it arrive?", unless it's in the past tense or the customer asks about both.
 - A date has gone by if the last verb before it is in the past, or with none, the first verb after it. So has the date of an order, and a time that's "late", "ago" or "since". Today's date plays no part. "Delivery was moved to Friday" therefore needs linking by hand, while "It is due on Monday" counts even if that Monday has passed. A question is about the past only if its own verb is, or it asks for the date of the order.
 - A promise to contact anyone but the customer, or to go and look, is a promise to check. Whatever follows a verb such as "ring" or "email" is taken for someone else, unless it's "you", goes "to you", or is a listed thing such as an invoice. So "I'll email the pattern" can be deferred wrongly, and a verb that isn't listed is missed.
 - Such a contact does answer a request for that very contact, or for a deed that the promise repeats, as in "I'll ring the warehouse and cancel it". It's still deferred if the customer wants something found out, or if the clerk promises to check or to report back.
@@ -54,7 +55,8 @@ Where the brief is silent, or wording can't settle it:
 - An answer beside such a promise counts if it's a clause of its own, as in "I'll post it on Monday and text you", and so does a "Yes" before it, unless the promise has a word such as "if" or "know". A date inside the promise, or in a condition on it, doesn't. So "I'll text you to confirm that it will arrive on Friday" and "When it ships tomorrow, I'll text you" are deferred, and have to be reworded.
 - A time to allow, or the time that something takes, is for what its own clause names. Failing that, it's for the last thing that the reply spoke of: a question about when, the post, a job such as a refund or wrapping, or a promise. It answers that thing's question about when and no other, and none if two fit equally. After a promise to check, it's the time that the checking takes. Plain facts, reasons and asides such as "I'll email you to confirm" are passed over.
 - If nothing has been named, it answers the email's only question about when. If something else has, as in "I've cancelled it" or "We have it in green", "Please allow 3 days" needs linking by hand, while "It takes 3 days" is linked like any other sentence, but still to one question about when at most. A clause with two waits gives only its last.
-- If the customer asks both when a thing will ship and when it will arrive, a time to allow answers the one that its clause names. One that's counted from dispatch, or follows "It has been posted", is for arriving. One that names both, or only says "shipping", answers neither. If only one is asked, a time for either will do. A plain date, as in "It ships on Monday", isn't held to this rule, and can answer both.
+- If the customer asks both when a thing will ship and when it will arrive, a time to allow answers the one that its clause names. One that's counted from dispatch, or follows "It has been posted", is for arriving. One that names both, or only says "shipping", answers neither. If only one is asked, a time for either will do.
+- So it is with a date, and "When was it sent?" counts as asking about shipping. A date is for the last word about shipping or arriving before it, or else the first after it, so "It ships on Monday and will arrive on Friday" answers both, and each card shows its own. With no such word it goes by the paragraph so far, and failing that answers neither, as "The courier is booked for Monday" does. Two questions are about one thing if they name the same one, or one says "it" or "my order". A promise to check either may defer both.
 - A question about the past, such as "When was it sent?", isn't answered by a time to allow alone, unless that's written under the quoted question or its number.
 - "Not yet", "Not any more", "We do" and the like count as a yes or no if they open a clause and nothing follows before a pause, so "Not sure" and "We do apologise" don't. They need listing, so others are missed. Like any bare yes or no, one that could go with two questions answers neither, unless it repeats the first word of one. It has no date, so it never says when. "We do" doesn't answer "Is it oak?"
 - Only a clause that says where the order is answers a question about that, even under the quoted question. It has to put the order in a place or on its way, with no more between them than words such as "is still" or "was left". So "will be at", "isn't at" and "was sent to" don't count. The order is "your order", "it", "your lamp", a thing that the question names, or no subject at all, as in "At the depot". "The lamp" also does if it's with the post, but the shop, its staff and a message never do.

@@ -2,6 +2,7 @@
 // missed one, since the clerk would stop looking, so a statement that could go anywhere is left
 // out.
 import ./context { aim_of_whereabouts, aims_by_context, names_need }
+import ./dating { dates_other_leg, has_dates, move_dates_to_their_legs, open_to_date }
 import ./doing { does_another_thing, strays_from }
 import ./english/topics { Topic }
 import ./english/values { times_in }
@@ -21,6 +22,7 @@ import ./waiting {
 pub fn aims_of(requests: [Request], statements: [Statement]) -> List<List<Int>> {
   claim result.size == statements.size
   claim every at in 0..statements.size { keeps_to_one_wait(requests, statements, at, result[at]) }
+  claim every at in 0..statements.size { keeps_dates_apart(requests, statements, at, result[at]) }
 
   var aims = List.filled(statements.size, List<Int>())
   var unmet = List.filled_by(requests.size, i => i)
@@ -31,6 +33,10 @@ pub fn aims_of(requests: [Request], statements: [Statement]) -> List<List<Int>> 
   for at, statement in statements {
     invariant every done in 0..statements.size {
       keeps_to_one_wait(requests, statements, done, aims[done])
+    }
+
+    invariant every done in 0..statements.size {
+      keeps_dates_apart(requests, statements, done, aims[done])
     }
 
     // This keeps the second pass from giving the time of a check to another question.
@@ -55,8 +61,7 @@ pub fn aims_of(requests: [Request], statements: [Statement]) -> List<List<Int>> 
       }
 
       guessed = aims[at].size
-      aims[at] =
-        narrow_wait(requests, statement, move_to_its_leg(requests, statements, at, aims[at]), unmet)
+      aims[at] = narrow_wait(requests, statement, by_leg(requests, statements, at, aims[at]), unmet)
       if aims[at].size < guessed { is_placed[at] = true }
     }
 
@@ -79,11 +84,12 @@ pub fn aims_of(requests: [Request], statements: [Statement]) -> List<List<Int>> 
       keeps_to_one_wait(requests, statements, done, aims[done])
     }
 
+    invariant every done in 0..statements.size {
+      keeps_dates_apart(requests, statements, done, aims[done])
+    }
+
     if statement.is_in_signature or not aims[at].is_empty() { continue }
-    guessed = aims_by_context(requests, statements, at, aims, unmet)
-    aims[at] =
-      narrow_wait(requests, statement, move_to_its_leg(requests, statements, at, guessed), unmet)
-    if is_placed[at] { aims[at].retain(i => requests[i].need != :when) }
+    aims[at] = aims_of_leftover(requests, statements, at, aims, unmet, is_placed[at])
     aims[at].retain(i => not strays[i][at])
     unmet.retain(i => not (aims[at].has(i) and responds(requests[i], statement)))
   }
@@ -91,6 +97,10 @@ pub fn aims_of(requests: [Request], statements: [Statement]) -> List<List<Int>> 
   for (at, i) in located {
     invariant every done in 0..statements.size {
       keeps_to_one_wait(requests, statements, done, aims[done])
+    }
+
+    invariant every done in 0..statements.size {
+      keeps_dates_apart(requests, statements, done, aims[done])
     }
 
     aims[at].retain(other => requests[other].need != :place)
@@ -124,6 +134,58 @@ spec fn keeps_to_one_wait(
         // round.
         and (is_under_a_question(statement) or not is_for_other_leg(requests, statements, at, i))
     }
+  }
+}
+
+// If both are asked, a date for shipping never goes to arriving, nor the other way round, unless
+// it's written under that very question.
+spec fn keeps_dates_apart(
+  requests: [Request],
+  statements: [Statement],
+  at: Int,
+  aims: [Int],
+) -> Bool {
+  require 0 <= at < statements.size
+
+  every i in aims {
+    not asks_when(requests, i)
+      or not dates_other_leg(requests, statements, at, i)
+      or aims_by_layout(requests, statements[at]).has(i)
+  }
+}
+
+fn aims_of_leftover(
+  requests: [Request],
+  statements: [Statement],
+  at: Int,
+  aims: [List<Int>],
+  unmet: [Int],
+  is_placed: Bool,
+) -> List<Int> {
+  proved require 0 <= at < statements.size and (is_placed or not times_a_check(statements, at))
+  claim keeps_to_one_wait(requests, statements, at, result)
+  claim keeps_dates_apart(requests, statements, at, result)
+
+  open = open_to_date(requests, statements, at, unmet)
+  guessed = by_leg(requests, statements, at, aims_by_context(requests, statements, at, aims, open))
+  narrow_wait(requests, statements[at], guessed, unmet)
+    .filter(i => not is_placed or requests[i].need != :when)
+}
+
+fn by_leg(requests: [Request], statements: [Statement], at: Int, guessed: [Int]) -> List<Int> {
+  claim every i in result {
+    not is_for_other_leg(requests, statements, at, i)
+      and not dates_other_leg(requests, statements, at, i)
+  }
+
+  claim if times_a_check(statements, at) {
+    every i in result { guessed.has(i) }
+  }
+
+  if has_dates(statements[at]) {
+    move_dates_to_their_legs(requests, statements, at, guessed)
+  } else {
+    move_to_its_leg(requests, statements, at, guessed)
   }
 }
 

@@ -1,7 +1,7 @@
 // One thing that a customer asks for.
 import ./english/asks { asks_in }
 import ./english/deeds { Deed, deeds_asked_for }
-import ./english/legs { Leg, leg_in }
+import ./english/legs { Leg, leg_asked_about }
 import ./english/needs { need_of }
 import ./english/notices { Notice, notices_asked_about }
 import ./english/tense { asks_about_past }
@@ -24,7 +24,7 @@ pub data Request {
   is_about_past: Bool,
   // Whether it asks where something of the customer's has got to.
   is_after_order: Bool,
-  // If it asks when something will leave or when it will arrive, which.
+  // If it asks when something leaves or when it arrives, which.
   leg: Leg?,
   topics: List<Topic>,
   // The topics that it's really asking about. In "Is the jacket waterproof?", that's not the
@@ -51,7 +51,6 @@ pub fn Request.new(email: Str, words: [Word], before: [Word]) -> Request {
   points_back = topics_of(words).is_empty() and not (is_after_order and is_another_matter(before))
   subject = if points_back { before } else { words }
   is_about_past = asks_about_past(if need == :detail { subject } else { words })
-  leg = leg_in(words)
   Request {
     span,
     text: span.cut_from(email).words().list().join(" "),
@@ -61,7 +60,7 @@ pub fn Request.new(email: Str, words: [Word], before: [Word]) -> Request {
     need: if need == :detail and need_of(subject) == :when { :when } else { need },
     is_about_past,
     is_after_order,
-    leg: if need == :when and not is_about_past and leg != :either { leg } else { none },
+    leg: if need == :when { leg_asked_about(words, is_about_past) } else { none },
     topics: topics_of(subject),
     focus: focus_of(subject),
     notices: notices_asked_about(words),

@@ -1,7 +1,9 @@
 // A reply, held up against the email that it answers. This is everything that the page shows.
 import ./corrections { Corrections, keys_of }
+import ./dating { twin_of }
 import ./email { Email }
 import ./english/codes { Code }
+import ./english/legs { Leg }
 import ./linking { aims_of }
 import ./relevance { shared_topics }
 import ./request { Request }
@@ -179,7 +181,8 @@ fn items_of(
   keys = keys_of(requests.map(request => request.wording))
   var items = List<Item>()
   for i, request in requests {
-    links = links_of(request, i, keys[i], statements, statement_keys, aims, corrections)
+    leg = if twin_of(requests, i) is none { none } else { request.leg }
+    links = links_of(request, i, keys[i], leg, statements, statement_keys, aims, corrections)
     status = status_of(request, links)
     is_set_aside = corrections.set_aside.has(keys[i])
     items.push(Item { number: i + 1, key: keys[i], request, links, status, is_set_aside })
@@ -192,6 +195,7 @@ fn links_of(
   request: Request,
   position: Int,
   key: Text,
+  leg: Leg?,
   statements: [Statement],
   statement_keys: [Text],
   aims: [List<Int>],
@@ -215,7 +219,7 @@ fn links_of(
       none => continue
     }
 
-    links.push(Link { statement, strength })
+    links.push(Link { statement, strength, leg })
   }
 
   links

@@ -1294,3 +1294,48 @@ test "each leg of the journey is answered by its own date, and shows that one" {
   expect statuses("{arrives} {ships}", reply) == expected.reversed()
   expect values("{ships} {arrives}", reply) == dates
 }
+
+test "a date's leg is told by its own words, or by its paragraph" {
+  (reply, expected) = each(
+    ("It's shipping on Monday.", [Status.answered, :open]),
+    ("It's due to ship on Monday.", [Status.answered, :open]),
+    ("We'll send it by express delivery on Monday.", [Status.answered, :open]),
+    ("It will arrive soon after it ships on Monday.", [Status.answered, :open]),
+    ("It will arrive 2 days after it ships.", [Status.open, :answered]),
+    ("You'll have it on Friday.", [Status.open, :answered]),
+    ("It has been posted. Friday.", [Status.open, :answered]),
+    ("It will arrive on Friday. Please allow 3 days.", [Status.open, :answered]),
+    ("It ships on Monday. Please allow 3 days.", [Status.answered, :answered]),
+    ("Monday for dispatch and Friday for delivery.", [Status.answered, :answered]),
+    ("The courier is booked for Monday.", [Status.open, :open]),
+    ("> When will it arrive?\nSorry for the delay. Friday.", [Status.open, :answered]),
+    ("> {both_legs}\nIt ships on Monday.", [Status.answered, :open]),
+  )
+  expect statuses(both_legs, reply) == expected
+}
+
+test "the two legs are kept apart however they're asked about, and only if both are" {
+  email = each(
+    "When was it sent? When will it arrive?",
+    "Can you tell me when it was sent, and when it will arrive?",
+    "When will the blue lamp ship? When will the lamp arrive?",
+    "When will my lamp leave the warehouse? When will it arrive in Leeds?",
+  )
+  expect statuses(email, "It will arrive on Friday.") == [:open, :answered]
+  expect statuses("When will it arrive?", "It ships on Monday.") == [:answered]
+  expect statuses("When will it ship?", "It will arrive on Friday.") == [:answered]
+  expect statuses("When will the lamp ship? When will it arrive?", "The chair ships on Monday.")
+    == [:open, :open]
+  expect statuses(
+    "When will my order ship? When will I get the label?",
+    "I'll email the label today.",
+  ) == [:open, :answered]
+}
+
+test "the clerk can answer one leg with the other's date" {
+  reply = "It ships on Monday."
+  linked = ruled("when will it arrive #1", "it ships on monday #1", true)
+  expect statuses(both_legs, reply, corrections: linked) == [:answered, :answered]
+  expect statuses(both_legs, each("> When will it arrive?\n{reply}", "2. {reply}"))
+    == [:open, :answered]
+}

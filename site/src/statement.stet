@@ -2,6 +2,7 @@
 import ./english/clauses { clauses_in, deeds, has_errand_besides }
 import ./english/contacts { Contact }
 import ./english/deeds as doings { Deed, deeds_done, things_done_to }
+import ./english/legs { Leg, leg_of_date }
 import ./english/notices { Notice }
 import ./english/promised { notices_promised }
 import ./english/short_answers { ShortAnswer, short_answer_in }
@@ -28,6 +29,11 @@ pub type Lead =
   | item(number: Int)
   | quote(wording: Text)
 
+// A date or a span as it was written, and the leg of a parcel's journey that it's said to be for.
+pub data Dated { text: Text, is_coming: Bool, leg: Leg? }
+
+pub fn Dated.suits(self, request: Request) -> Bool { @is_coming or request.is_about_past }
+
 pub type Statement {
   pub readonly span: Span,
   pub readonly text: Text,
@@ -52,6 +58,7 @@ pub type Statement {
   pub readonly figure: Text?,
   // The last date or span that isn't put in the past.
   pub readonly coming_time: Text?,
+  pub readonly dates: List<Dated>,
   // If it tells a time to allow or the time that something takes, what it says that this is for.
   pub readonly waited_for: List<Topic>?,
   // If it tells where something is now, what that is.
@@ -150,6 +157,7 @@ fn Statement.new(
       words[(if time.from < told_from { 0 } else { told_from })..time.from + 1]
     )
   )
+  coming = still_to_come(sentence, clause, told_times)
   topics = if is_news and notice is some(promised) {
     topics_of_news(words, promised, times)
   } else {
@@ -172,7 +180,12 @@ fn Statement.new(
     time: last_of(told_times, words, reply),
     amount: last_of(amounts, words, reply),
     figure: last_of(figures, words, reply),
-    coming_time: last_of(still_to_come(sentence, clause, told_times), words, reply),
+    coming_time: last_of(coming, words, reply),
+    dates: told_times.map(date => Dated {
+      text: span_of(words[date.from..date.to]).cut_from(reply),
+      is_coming: coming.has(date),
+      leg: leg_of_date(words, date, coming.has(date)),
+    }),
     waited_for: if stance == :tells and notice is none { waited_for(words) } else { none },
     located: if stance == :tells { located_in(words) } else { none },
     jobs: deeds_done(words, topics),

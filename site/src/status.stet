@@ -2,6 +2,7 @@
 // request, and the clerk can overrule them, but only this one decides what a link is worth.
 import ./doing { does_another_thing }
 import ./english/contacts { contacts_in }
+import ./english/legs { Leg }
 import ./granting { dates_another_thing, grants, matches_request, sends_what_is_named }
 import ./relevance { seeks_the_order }
 import ./request { Request }
@@ -10,7 +11,12 @@ import ./statement { Statement }
 // A `passing` link only touches on the request, and a `direct` one is about what it asks.
 pub type Strength = passing | direct | by_hand
 
-pub data Link { statement: Statement, strength: Strength }
+pub data Link {
+  statement: Statement,
+  strength: Strength,
+  // If the email asks both when a thing ships and when it arrives, which one the request is about.
+  leg: Leg? = none,
+}
 
 pub table Status | label: Str {
   open           | "Not answered"
@@ -33,11 +39,12 @@ pub fn Link.settles(self, request: Request) -> Bool {
 // The clerk may answer with a date that the page took for a past one.
 pub fn Link.value_for(self, request: Request) -> Text? {
   value = @statement.value_for(request)
-  if value is none and request.need == :when and @strength == :by_hand {
-    @statement.time
-  } else {
-    value
+  if value is none {
+    return if request.need == :when and @strength == :by_hand { @statement.time } else { none }
   }
+
+  leg = @leg else return value
+  @statement.dates.last_where(date => date.leg == leg and date.suits(request))?.text else value
 }
 
 pub fn Link.defers(self, request: Request) -> Bool {

@@ -187,15 +187,19 @@ fn leg_of_wait(statements: [Statement], at: Int) -> Leg? {
   }
 
   if leg_in(statement.words) is some(leg) { return leg }
-  if before is some(it) and has_left(it.words) { Leg.arriving } else { none }
+  is_under_way = before is some(it) and (has_left(it.words) or leg_in(it.words) == :arriving)
+  if is_under_way { Leg.arriving } else { none }
 }
 
+fn other_leg_of(requests: [Request], i: Int) -> Int? { other_leg_among(requests, i, is_waiting) }
+
 // The question about the same thing's arriving, for one about its leaving, and the other way round.
-fn other_leg_of(requests: [Request], i: Int) -> Int? {
+pub fn other_leg_among(requests: [Request], i: Int, counts: fn(Request) -> Bool) -> Int? {
   claim if result is some(other) { 0 <= other < requests.size }
 
   leg = try requests[i].leg
-  others = positions(requests, it => is_waiting(it) and it.leg is some(other) and other != leg)
+  if not counts(requests[i]) { return none }
+  others = positions(requests, it => counts(it) and it.leg is some(other) and other != leg)
   others.first_where(other => goods_of(requests[other]) == goods_of(requests[i]))
     else others.first_where(other => {
       (first, second) = (min(i, other), max(i, other))
@@ -205,14 +209,16 @@ fn other_leg_of(requests: [Request], i: Int) -> Int? {
     })
 }
 
-fn goods_of(request: Request) -> List<Topic> {
+pub fn goods_of(request: Request) -> List<Topic> {
   request.topics.filter(topic => not is_about_post(topic))
 }
 
 // "It" may be anything, and "my order" any goods but not a refund.
 fn stands_for(vague: Request, named: Request) -> Bool {
-  goods_of(vague).is_empty() and (awaits_post(named) or vague.words.any(word => word.text == "it"))
+  goods_of(vague).is_empty() and (awaits_post(named) or says_it(vague))
 }
+
+pub fn says_it(request: Request) -> Bool { request.words.any(word => word.text == "it") }
 
 // As in "Please allow 3 days for the lamp".
 fn aim_by_own_words(
@@ -413,7 +419,7 @@ fn fits(requests: [Request], request: Request, statement: Statement, topics: [To
 const sending_goods = Phrases(["posted|sent|shipped|dispatched the|your"])
 
 // As "I've posted your chair" is, if the question was about a lamp.
-fn is_of_another_thing(request: Request, statement: Statement) -> Bool {
+pub fn is_of_another_thing(request: Request, statement: Statement) -> Bool {
   words = statement.words
   name = if words[0].text is "the" | "your" {
     1

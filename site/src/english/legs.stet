@@ -1,7 +1,8 @@
-// Tells the wait for a parcel to leave from the wait for it to arrive.
-import ../text/phrases { Phrases }
+// Tells the time that a parcel leaves from the time that it arrives.
+import ../text/phrases { Match, Phrases }
 import ../text/words { Word }
 import ./values { is_inside }
+import ./waits { is_a_span }
 
 // A time "for shipping" may be for `either`.
 pub type Leg = leaving | arriving | either
@@ -10,18 +11,26 @@ const sent = "sent|posted|shipped|dispatched|despatched"
 
 const leaving = Phrases([
   "ship|ships|dispatch|despatch|send|sends|{sent}",
-  "to|will|you post",
+  "to|will|you|can|we post",
+  "am|is|are|be shipping|posting|sending|dispatching",
+  "shipping|posting [is|will] [be] on|today|tomorrow",
+  "be on its|their|the way",
+  "get it|them out",
   "before shipping|posting|sending|dispatching",
   "shipping date",
   "go|goes out",
   "leave|leaves",
+  "left on|us|the|our|today|yesterday|this",
 ])
 
 const arriving = Phrases([
   "arrive|arrives|arrival|deliver|delivered|delivery|transit|receive|reach|come",
+  "arriving|arrived|delivers|delivering|reaches|comes|coming|due|eta",
   "get|be here|there",
   "be with you|me|us",
-  "get to you|me|us",
+  "get|gets [it|them] to you|me|us",
+  "you will|should|can get|have|expect it|them|your|the",
+  "expect it|them",
   "i|we get|have|expect it|them|my|the",
   "turn up",
   "does|will shipping take",
@@ -34,12 +43,17 @@ const having_left = Phrases([
 ])
 
 const shipping = Phrases(["shipping"])
+const false_arrivals = Phrases(["due to|out|for"])
+
+fn arrivals_in(words: [Word]) -> List<Match> {
+  arriving.all_in(words).filter(it => not false_arrivals.is_at(words, it.from))
+}
 
 // The leg that a question or a wait speaks of, if any.
 pub fn leg_in(words: [Word]) -> Leg? {
   gone = having_left.all_in(words)
   leaves = leaving.all_in(words).any(it => not is_inside(gone, it.from))
-  if arriving.is_in(words) {
+  if not arrivals_in(words).is_empty() {
     return if leaves { Leg.either } else { Leg.arriving }
   }
 
@@ -49,3 +63,50 @@ pub fn leg_in(words: [Word]) -> Leg? {
 }
 
 pub fn has_left(words: [Word]) -> Bool { having_left.is_in(words) }
+
+// "Can you tell me when it was sent?" asks about leaving, where a wait would be counted from it.
+pub fn leg_asked_about(words: [Word], is_about_past: Bool) -> Leg? {
+  leg = if is_about_past and has_left(words) { Leg.leaving } else { try leg_in(words) }
+  if leg == :either { none } else { leg }
+}
+
+// Some words that name a leg.
+data Cue { place: Match, leg: Leg }
+
+const joints = Phrases([",|-|(|and|then|so"])
+const services = Phrases(["express|standard|special|recorded|tracked|free|day delivery"])
+
+// A date is for the last leg that's named before it, or else the first one after it. Those between
+// the same commas or "and"s come first, as in "Monday for dispatch, and Friday for delivery".
+pub fn leg_of_date(words: [Word], date: Match, is_coming: Bool) -> Leg? {
+  cues = cues_in(words)
+  cuts = joints.all_in(words).map(it => it.from)
+  (from, to) = (
+    cuts.last_where(at => at < date.from) else 0,
+    cuts.first_where(at => at >= date.to) else words.size,
+  )
+  near = cues.filter(it => from <= it.place.from < to)
+  cue = try (nearest(near, date) else nearest(cues, date))
+
+  // "It has been posted, so Friday" is the day that it arrives, and so is "2 days after it ships".
+  is_counted_from = is_coming
+    and is_inside(having_left.all_in(words), cue.place.from)
+    and (is_a_span(words, date) or date.from > cue.place.to + 1)
+  if is_counted_from { Leg.arriving } else { cue.leg }
+}
+
+fn nearest(cues: [Cue], date: Match) -> Cue? {
+  cues.last_where(it => it.place.from < date.from) else cues.first()
+}
+
+fn cues_in(words: [Word]) -> List<Cue> {
+  departures = leaving.all_in(words)
+
+  // "We'll send it by express delivery on Monday" doesn't say when it arrives.
+  passed_over = if departures.is_empty() { [] } else { services.all_in(words) }
+  arrivals = arrivals_in(words).filter(it => not is_inside(passed_over, it.from))
+  (
+    departures.map(place => Cue { place, leg: :leaving })
+      + arrivals.map(place => Cue { place, leg: :arriving })
+  ).sorted_by(it => it.place.from)
+}

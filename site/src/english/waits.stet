@@ -15,6 +15,9 @@ const hedges = word_set("""
 const periods =
   word_set("minutes mins hour hours hrs h day days week weeks fortnight month months year years")
 
+// As "3 days" is, and "Friday" isn't.
+pub fn is_a_span(words: [Word], time: Match) -> Bool { periods.has(words[time.to - 1].text) }
+
 // "We allow 30 days" is a rule of the shop's.
 const policies = Phrases(["we|they [only|also] allow"])
 
@@ -25,7 +28,7 @@ fn wait_in(words: [Word]) -> Match? {
     time = times_in(ahead).first() else continue
     between = ahead[min(1, time.from)..time.from]
     if between.all(word => hedges.has(word.text))
-        and (periods.has(ahead[time.to - 1].text) or between.last()?.text == "until")
+        and (is_a_span(ahead, time) or between.last()?.text == "until")
         and not policies.ends(words[max(0, cue.from - 2)..cue.to]) {
       return Match { from: cue.from, to: cue.from + time.to }
     }

@@ -63,7 +63,6 @@ const journeys = Phrases([
 
 const stages = Phrases(["{depot}|courier|carrier|driver|van|lorry|transit|way|delivery|mail"])
 
-
 const known_places = Phrases([
   "{depot}|{premises}|centre|center|facility|port|airport|courier|carrier|driver|van|lorry|post|mail",
   "neighbour|neighbours|neighbor|neighbors|reception|concierge|locker|letterbox|mailbox|inbox|folder",
