@@ -1339,3 +1339,30 @@ test "the clerk can answer one leg with the other's date" {
   expect statuses(both_legs, each("> When will it arrive?\n{reply}", "2. {reply}"))
     == [:open, :answered]
 }
+
+const lamp_and_postage = "Please refund the lamp and the postage."
+
+test "an answer for one of two things doesn't answer the request" {
+  pairs = """
+    Please refund the lamp and the postage. | I've refunded the lamp.
+    How much are the lamp and the chair? | The lamp is £40.
+    When will the lamp and the chair arrive? | The lamp will arrive on Friday.
+    Do you have the lamp and the chair in stock? | The lamp is in stock.
+    """
+  expect misjudged(:open, pairs) == []
+}
+
+test "an answer for all the things, or for none in particular, answers the request" {
+  reply = each(
+    "I've refunded the lamp and the postage.",
+    "I've refunded both.",
+    "I've refunded your order.",
+    "Yes, of course.",
+    "I've refunded the lamp, but we can't refund the postage.",
+  )
+  expect statuses(lamp_and_postage, reply) == [:answered]
+  expect statuses("When will the lamp and the chair arrive?", "They will arrive on Friday.")
+    == [:answered]
+  expect statuses("Is the salt and pepper mill in stock?", "Yes, the mill is in stock.")
+    == [:answered]
+}
