@@ -1366,3 +1366,36 @@ test "an answer for all the things, or for none in particular, answers the reque
   expect statuses("Is the salt and pepper mill in stock?", "Yes, the mill is in stock.")
     == [:answered]
 }
+
+// Ways to ask about some things, each with a way to answer for some of them.
+const list_exchanges = [
+  ("Please refund _.", "I've refunded _."),
+  ("Can you cancel _?", "Yes. I've cancelled _. It was cancelled today."),
+  ("Could you send me _?", "I've posted _."),
+  ("Do you have _ in stock?", "Yes, we have _ in stock."),
+  ("Are _ dishwasher safe?", "_ will be dishwasher safe."),
+  ("How much do _ cost?", "It's £40 for _."),
+  ("When will _ arrive?", "_ will arrive on Friday."),
+  ("Can you tell me when _ will arrive?", "I've posted _. Please allow 3 days."),
+]
+
+fn in_words(things: [Text]) -> Text {
+  last = things.size - 1
+  if last == 0 { things[0] } else { "{things[..last].join(", ")} and {things[last]}" }
+}
+
+test "a list is answered just when each of its things is, together or one by one" {
+  (asking, telling) = list_exchanges[each(0..list_exchanges.size)]
+  things: List<Text> = each(
+    ["the mug", "the bowl"],
+    ["the blue mug", "the red mug"],
+    ["the teapot", "the teapot lid"],
+    ["the mug", "the sugar bowl", "the jug"],
+  )
+  told = things.filter(_ => each(true, false))
+  if told.is_empty() { return }
+  reply =
+    each(telling.replace("_", in_words(told)), told.map(it => telling.replace("_", it)).join(" "))
+  expected: Status = if told == things { :answered } else { :open }
+  expect statuses(asking.replace("_", in_words(things)), reply) == [expected]
+}
