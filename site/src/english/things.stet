@@ -106,7 +106,7 @@ fn plain_thing_at(words: [Word], from: Int) -> (Thing?, Int) {
   (if is_named { Thing { noun, qualities: topics } } else { none }, from + end)
 }
 
-fn ends_name(name: [Word], at: Int, is_opening: Bool) -> Bool {
+pub fn ends_name(name: [Word], at: Int, is_opening: Bool) -> Bool {
   word = name[at]
   if word.is_sign() { return not (word.text == "#" or is_hyphen(name, at)) }
   if asides.has(word.text) or subject_nouns.has(word.text) or word.is_number() { return false }

@@ -1,0 +1,187 @@
+// Finds the things that a request lists, as in "Please refund the lamp and the postage". Each has
+// its own "the", "a", "my" or the like, so "the salt and pepper mill" is no list.
+import ../text/phrases { Match, Phrases }
+import ../text/words { Word, word_set }
+import ./asks { auxiliary }
+import ./things { determiners, ends_name }
+import ./topics { topic_at }
+import ./values { is_inside, times_in }
+
+// One name, and perhaps its owner's, as in "the size" of "the dress".
+data Name { head: Match, owner: Match? }
+
+fn Name.whole(self) -> Match { Match { from: @head.from, to: (@owner else @head).to } }
+
+pub const ands = Phrases(["[,] and|&|plus [also]", "[,] as well as", "[,] along with"])
+const auxiliaries = Phrases([auxiliary])
+
+const before_subjects =
+  Phrases(["{auxiliary}|not|when|where|why|if|whether|that|much|long|confirm"])
+
+// Where each thing is named in the request's first list, if it has one.
+pub fn list_in(request: [Word]) -> List<Match> {
+  words = request[..end_of_asking(request)]
+  names = names_in(words)
+  for second in 1..names.size {
+    list = list_from(words, first_of(words, names[..second], names[second]), names[second..])
+    [first, .., last] = list else continue
+
+    // In "Please refund the lamp, and the chair is broken too", the chair starts a clause.
+    if auxiliaries.is_at(words, last.whole().to)
+        and not before_subjects.is_at(words, first.head.from - 1) {
+      continue
+    }
+
+    return without_predicate(words, own_words(words, list))
+  }
+
+  []
+}
+
+const asides = Phrases(["as|because|since|between", "which|that|who is|are|was|were|has|have|came"])
+
+// No list after this is asked about, as in "the difference between the lamp and the chair".
+fn end_of_asking(words: [Word]) -> Int {
+  joints = ands.all_in(words)
+  asides.all_in(words).first_where(it => it.from > 0 and not is_inside(joints, it.from))?.from
+    else words.size
+}
+
+// The names that commas join to the first, as far as an "and", and any that follow straight on.
+fn list_from(words: [Word], first: Name, rest: [Name]) -> List<Name> {
+  var list = [first].list(), size = 0
+  for name in rest {
+    between = words[list[list.size - 1].whole().to..name.head.from]
+    is_after_and = ands.ends(between)
+    if not (is_after_and or between.last()?.text == ",")
+        or auxiliaries.is_in(between)
+        or (size > 0 and between.size > 1 and not ands.begins(between)) {
+      break
+    }
+
+    list.push(name)
+    if is_after_and { size = list.size }
+  }
+
+  // "My order" only sums up the rest of "my order, the lamp and the chair".
+  is_heading = size > 2 and words[first.head.from..first.head.to].all(word => not is_a_topic(word))
+  list[(if is_heading { 1 } else { 0 })..size].list()
+}
+
+table kind_of(determiner: Str) -> Str {
+  "the" or "this" or "that" or "these" or "those" => "the"
+  "my" or "our" or "your" or "his" or "her" or "their" => "my"
+  else => "a"
+}
+
+fn open_alike(words: [Word], a: Match, b: Match) -> Bool {
+  kind_of(words[a.from].text) == kind_of(words[b.from].text)
+}
+
+// That's the lamp in "the lamp from my order and the postage".
+fn first_of(words: [Word], earlier: [Name], second: Name) -> Name {
+  earlier.last_where(it => {
+    open_alike(words, it.head, second.head) or open_alike(words, it.owner else it.head, second.head)
+  }) else earlier[earlier.size - 1]
+}
+
+// What stands at one end is shared, as in "the price of the lamp and the chair" and "the size and
+// the colour of the dress".
+fn own_words(words: [Word], list: [Name]) -> List<Match> {
+  if list.all(name => name.owner is not none) { return list.map(name => name.whole()) }
+  List.filled_by(list.size, i => match list[i].owner {
+    some(owner) if i == 0 and open_alike(words, owner, list[1].head) => owner
+    some(_) if i == list.size - 1 => list[i].head
+    else => list[i].whole()
+  })
+}
+
+// As in "Are the lamp and the chair waterproof?", where nothing marks the end of the last name.
+pub fn opens_question(words: [Word], list: [Match]) -> Bool {
+  list.first() is some(first)
+    and auxiliaries.is_at(words, first.from - 1)
+    and not owners.ends(words[..first.from])
+}
+
+const owners = Phrases(["i|we|you|it|they|to [also|still|please] have|has|do"])
+
+const predicates = Phrases([
+  "dishwasher|microwave|oven|machine|solid|real|safe|suitable|compatible|weigh|measure|fit|match|work",
+])
+
+const complete_questions = Phrases(["much|where|what is|are|was|were"])
+
+fn without_predicate(words: [Word], take list: List<Match>) -> List<Match> {
+  if not opens_question(words, list) or complete_questions.ends(words[..list[0].from]) {
+    return list
+  }
+
+  edit last = list[list.size - 1]
+  noun_end = min(determiners.skip(words, last.from) + 1, last.to)
+  if predicates.first_in(words[noun_end..last.to]) is some(predicate) {
+    last.to = noun_end + predicate.from
+  } else if words[last.to..].all(word => word.is_sign()) {
+    last.to = max(noun_end, last.to - 1)
+  }
+
+  list
+}
+
+const owning = Phrases(["of|for|on"])
+
+fn names_in(words: [Word]) -> List<Name> {
+  var names = List<Name>(), at = 0
+  while at < words.size {
+    head = name_at(words, at) else {
+      at += 1
+      continue
+    }
+
+    owner = if owning.is_at(words, head.to) { name_at(words, head.to + 1) } else { none }
+    names.push(Name { head, owner })
+    at = (owner else head).to
+  }
+
+  names
+}
+
+const possessives = Phrases(["his|her"])
+const longest_name = 6
+
+// These are no topics, but go on with a name, as in "the delivery date" and "the blue one".
+const plain_nouns = word_set("date time day one ones order")
+
+fn name_at(words: [Word], from: Int) -> Match? {
+  start = possessives.end_from(words, from) else determiners.skip(words, from)
+  if start == from { return none }
+  ahead = words[start..min(start + longest_name, words.size)]
+  name = ahead[..(times_in(ahead).first_where(it => it.from > 0)?.from else ahead.size)]
+  var size = 0
+  while size < name.size {
+    word = name[size]
+    if not (is_in_name(name, size, is_opening: size == 0) or joins_words(name, size)) { break }
+    is_filler = not (is_a_topic(word) or word.is_sign() or word.is_number() or word.text == "and")
+    if is_filler and not plain_nouns.has(word.text) and name[..size].any(is_a_topic) { break }
+    size += 1
+  }
+
+  if size == 0 { none } else { Match { from, to: start + size } }
+}
+
+// As the "and" does in "the salt and pepper mill", though not in "the lamp and post it".
+fn joins_words(name: [Word], at: Int) -> Bool {
+  at == 1
+    and name[at].text == "and"
+    and name.size > 3
+    and [0, 2, 3].all(i => is_in_name(name, i) and is_a_topic(name[i]))
+}
+
+const jobs_as_nouns =
+  word_set("refund refunds return returns exchange repair cancellation guarantee coupon")
+
+// Unlike a thing that a job is done to, this may be a job, as in "a refund and a returns label".
+pub fn is_in_name(words: [Word], at: Int, is_opening: Bool = false) -> Bool {
+  jobs_as_nouns.has(words[at].text) or not ends_name(words, at, is_opening)
+}
+
+pub fn is_a_topic(word: Word) -> Bool { topic_at([word], 0).0 is not none }
