@@ -20,7 +20,7 @@ Each tab holds one email, which outlasts a reload and goes when the tab is close
 
 ## The rules
 
-The proofs cover what the page decides about what it has recognized. **Recognizing things in English is only tested:** requests and their kinds, dates, tenses, amounts, promises, things that are sent, times to allow, jobs and their things, short answers, places, signatures, order numbers, supplied details, and which sentence goes with which request.
+The proofs cover what the page decides about what it has recognized. **Recognizing things in English is only tested:** requests and their kinds, dates, tenses, amounts, promises, things that are sent, times to allow, jobs and their things, lists, short answers, places, signatures, order numbers, supplied details, and which sentence goes with which request. Where a row says that something is enough to answer or defer a request, read that of each thing if the request lists several.
 
 | Rule | What's proved | Where |
 |-|-|-|
@@ -33,6 +33,7 @@ The proofs cover what the page decides about what it has recognized. **Recognizi
 | A promise to check is shown as deferred. | A clause with a recognized promise never answers a request, whatever date it has and even if the clerk links it, unless it's taken to do what that request asks. Otherwise a request that's linked to it is deferred, unless another clause answers it. | statement.stet, status.stet |
 | A promise answers only a request for that very thing. | It's taken to do what's asked only if the request names the thing that it sends, speaks of hearing from the shop by that means or by any, speaks of the same contact without wanting news of it, or asks for a deed that it repeats. Only the first can hold for how much, how many, where, why or how. Unless it's read as word to the customer, it's never taken so if it checks first or reports back. A plain promise to contact someone else always is, if that contact is read as plainly asked for, and so is one to send the thing that's named. Telling a request for a contact or a thing from a mention of it is only tested, and so is whether word to the customer is about the right matter. | granting.stet, english/contacts.stet, status.stet |
 | Doing it to one thing doesn't answer for another. | For a request that needs a yes or no, a confirmation, a choice or details, a clause is read as doing another thing if, for each job that it shares with the request, it names things and none could be the one asked about, unless it's read as a refusal. Such a clause never answers unless the clerk links it, even under the quoted question. Things with different nouns never match, unless one is the other's size, colour, date or the like. A clause that names nothing, or anything that could be the thing asked about, isn't read so. Finding the job and its things is only tested, and so is discounting a yes or an "it" beside such a clause. | doing.stet, english/things.stet, status.stet |
+| Each thing that a request lists needs its own answer or promise. | A request that's read as listing things is answered just when each has a link that's read as for it and that answers by the rules above, and is unanswered just when one has neither that nor a promise. The clerk's own link is for them all. Finding the list, and telling which things a clause speaks for, are only tested. | status.stet, review.stet |
 | The day that the customer will hear doesn't say when something else will happen. | A clause that's recognized as promising them word is a promise to check, as above. Neither it nor one that sends a thing answers a "when", unless the question is read as speaking of a contact, or names the thing that's sent. The clerk can overrule that for a thing, but not for a promise of word. If the question does speak of a contact, telling whether it's this one is proved only as far as the row above says. Parting the promise from an answer beside it is only tested. | statement.stet, status.stet |
 | "Where is my order?" needs the order's place. | Unless the clerk links a sentence by hand, a question that's read so is answered only if a directly linked clause is read as putting something in a place. Telling a place, and whether that something is the order, is only tested. | status.stet, statement.stet |
 | A signature answers nothing. | No clause that's marked as signature answers or defers a request, unless the clerk links it. Finding the signature is only tested. | review.stet |
@@ -66,7 +67,10 @@ Where the brief is silent, or wording can't settle it:
 - The body asks the same as the subject if it has all the subject's words or a shop's other words for them, leaving aside those such as "please" and "date". It may add a reason, and it may name a thing if the subject only names a job, as "Refund please" does. Its "it" is the subject's thing if nothing comes between, or the order if the sentence before speaks of that. An order number matters only if the customer gives two. Anything else keeps both cards, as "When will my order arrive?" above "When will my lamp arrive?" does. But "Delivery date?" names nothing, so any question about when some goods will come takes its place. **Add a missed request** brings the subject's card back.
 - A job is done to the things named straight after its verb, or else to the subject of "has been cancelled", and a refund to what it's "for". Two names match if they end in the same noun and one only adds words to the other, so "the lamp" is "the desk lamp" but not "the lamp shade". "It", "a new one" and "your order" match anything, though "the chair on your order" is just the chair. In a request, "it" is whatever the sentence before names, if that opens with "The" or says what was ordered or bought.
 - A clause that doesn't name the thing or the order, such as "Yes" or "The refund takes 3 days", doesn't answer if the reply last did that job to something else. Nor does a bare yes if the reply only goes on to do so, without an "also" or a "too". A quoted line or a number starts afresh, and a refusal such as "No, I can only cancel the chair" still answers.
-- The page doesn't know what things are. Another word for the same one, such as "the light" for "the lamp", needs linking by hand, and so does "your initials" for "Can you engrave the ring?" It also doesn't look for what a reply's first "it" means, and a request that lists several things is answered by any one of them. A question about when or how much isn't held to this rule.
+- The page doesn't know what things are. Another word for the same one, such as "the light" for "the lamp", needs linking by hand, and so does "your initials" for "Can you engrave the ring?" It also doesn't look for what a reply's first "it" means. A question about when or how much isn't held to this rule.
+- A request lists things if each has its own "the", "a", "my", a number or the like, and the last follows an "and". It keeps one card, which is Not answered while any thing is, and otherwise Deferred while any is. So "the lamp and chair" is one thing, and so are "they" after a list in an earlier sentence, and a list in a reason. Only a request's first list is seen.
+- A clause speaks for the listed things that it names, by their noun, or by what tells two with the same noun apart. One that only stands beside the answer doesn't count, as in "the postage on the lamp" and "The lamp will come on Friday and the chair soon". "So is the chair" shares the answer before it, and "but not the chair" is a no, though it's no date or price.
+- A clause that names none speaks for them all if it says "both", "everything" or "your order", or is a fresh promise to check. Otherwise it goes on about what the reply last named, or all of them if that's nothing, and "they" is all that have been named. So in "The lamp is ready. Delivery is on Friday", the chair is left. An apology only counts for an "it", and so does an earlier paragraph on another matter. A bare yes is just for what the reply goes on to answer for, unless that says "also" or "too". "One of them" is for none.
 - If a request has both an answer and a promise, it's answered, and the promise is still marked as deferred beside it.
 - A promise that names nothing defers one request, so that it can't hide others. "I'll look into the rest" defers all that are left.
 - A signature runs from the sign-off to the end. A sign-off is a closing such as "Kind regards", a `--` line, a bare "Thanks", or failing those a name on its own line. A thanks doesn't count if it opens the reply, shares its line or comes before another sign-off, so long as more of the reply follows it and not a name. So a lone "Thanks!" or a heading such as "Blue Mug" hides what's below it until a closing is written, and a footer with no sign-off or name above it is missed.

@@ -65,7 +65,7 @@ fn target_among(deed: Deed, things: [Thing]) -> Target {
 }
 
 const whole_order = Phrases(["order|everything|both"])
-const additions = Phrases(["also|too", "as well"])
+pub const additions = Phrases(["also|too", "as well"])
 const denials = Phrases(["not|no|nope"])
 const reassurances = Phrases(["no|not [a] problem|trouble|worries"])
 
@@ -115,7 +115,7 @@ fn targets_ahead(statements: [Statement], targets: [Target]) -> List<Target> {
   ahead
 }
 
-fn starts_afresh(statement: Statement) -> Bool { statement.lead is :quote(_) | :item(_) }
+pub fn starts_afresh(statement: Statement) -> Bool { statement.lead is :quote(_) | :item(_) }
 
 fn names_hers(deed: Deed, statement: Statement) -> Bool {
   deed.things.any(thing => thing.noun is some(noun) and statement.topics.has(noun))

@@ -2,6 +2,7 @@
 // missed one, since the clerk would stop looking, so a statement that could go anywhere is left
 // out.
 import ./context { aim_of_whereabouts, aims_by_context, names_need }
+import ./covering { left_out_by }
 import ./dating { dates_other_leg, has_dates, move_dates_to_their_legs, open_to_date }
 import ./doing { does_another_thing, strays_from }
 import ./english/topics { Topic }
@@ -26,6 +27,8 @@ pub fn aims_of(requests: [Request], statements: [Statement]) -> List<List<Int>> 
 
   var aims = List.filled(statements.size, List<Int>())
   var unmet = List.filled_by(requests.size, i => i)
+  var unmet_things = requests.map(request => List.filled_by(request.listed.size, thing => thing))
+  left_out = requests.map(request => left_out_by(request, statements))
   strays = requests.map(request => strays_from(request, statements))
 
   // Once a wait is known to be for one thing, it can't answer when another will happen.
@@ -66,7 +69,7 @@ pub fn aims_of(requests: [Request], statements: [Statement]) -> List<List<Int>> 
     }
 
     aims[at].retain(i => not strays[i][at])
-    unmet.retain(i => not (aims[at].has(i) and responds(requests[i], statement)))
+    mark_met(requests, statement, at, aims[at], left_out, edit unmet, edit unmet_things)
   }
 
   // The order's place shares no word with "Where is it?", and may stand beside another answer.
@@ -91,7 +94,7 @@ pub fn aims_of(requests: [Request], statements: [Statement]) -> List<List<Int>> 
     if statement.is_in_signature or not aims[at].is_empty() { continue }
     aims[at] = aims_of_leftover(requests, statements, at, aims, unmet, is_placed[at])
     aims[at].retain(i => not strays[i][at])
-    unmet.retain(i => not (aims[at].has(i) and responds(requests[i], statement)))
+    mark_met(requests, statement, at, aims[at], left_out, edit unmet, edit unmet_things)
   }
 
   for (at, i) in located {
@@ -187,6 +190,21 @@ fn by_leg(requests: [Request], statements: [Statement], at: Int, guessed: [Int])
   } else {
     move_to_its_leg(requests, statements, at, guessed)
   }
+}
+
+// A request that lists things stays unmet until each of them has had a response.
+fn mark_met(
+  requests: [Request],
+  statement: Statement,
+  at: Int,
+  aims: [Int],
+  left_out: [List<List<Int>>],
+  edit unmet: List<Int>,
+  edit unmet_things: List<List<Int>>,
+) {
+  met = aims.filter(i => unmet.has(i) and responds(requests[i], statement))
+  for i in met { unmet_things[i].retain(thing => left_out[i][at].has(thing)) }
+  unmet.retain(i => not (met.has(i) and unmet_things[i].is_empty()))
 }
 
 fn responds(request: Request, statement: Statement) -> Bool {

@@ -62,6 +62,7 @@ pub fn is_to_the_point(request: Request, statement: Statement) -> Bool {
   if shared.is_empty() or is_stale(request, statement) { return false }
   in_focus = shared.filter(topic => request.focus.has(topic))
   if in_focus.any(topic => not is_about_post(topic)) { return true }
+  if is_about_the_list(request, statement, shared) { return true }
 
   foreign = foreign_topics(request, statement)
   if request.need is :when | :amount | :figure | :place {
@@ -75,6 +76,16 @@ pub fn is_to_the_point(request: Request, statement: Statement) -> Bool {
   } else {
     in_focus.size == request.focus.size or statement.has_verdict()
   }
+}
+
+const whole_list = Phrases(["both|everything|them", "all three|four"])
+
+// "I've posted the teapot" needn't also name the sugar bowl that was listed with it.
+fn is_about_the_list(request: Request, statement: Statement, shared: [Topic]) -> Bool {
+  not request.listed.is_empty()
+    and request.focus.all(topic => shared.has(topic) or request.lists(topic))
+    and (shared.any(topic => request.lists(topic) and not is_about_post(topic))
+      or (whole_list.is_in(statement.words) and foreign_topics(request, statement).is_empty()))
 }
 
 // As "The chair will arrive on Friday" does, if the question was about a lamp or a refund.

@@ -2,6 +2,7 @@
 import ./english/asks { asks_in }
 import ./english/deeds { Deed, deeds_asked_for }
 import ./english/legs { Leg, leg_asked_about }
+import ./english/listed { Listed, listed_in }
 import ./english/needs { need_of }
 import ./english/notices { Notice, notices_asked_about }
 import ./english/tense { asks_about_past }
@@ -34,6 +35,8 @@ pub data Request {
   notices: List<Notice>,
   // The jobs that it speaks of, and the things that they're for.
   deeds: List<Deed>,
+  // The things that it lists, if there are several. Each needs its own answer.
+  listed: List<Listed>,
 }
 
 const determiners = Phrases(["the|my|our|your|these|those"])
@@ -65,8 +68,12 @@ pub fn Request.new(email: Str, words: [Word], before: [Word]) -> Request {
     focus: focus_of(subject),
     notices: notices_asked_about(words),
     deeds: deeds_asked_for(words, before),
+    listed: listed_in(email, words),
   }
 }
+
+// Whether this is part of the name of a thing that it lists.
+pub fn Request.lists(self, topic: Topic) -> Bool { @listed.any(thing => thing.terms.has(topic)) }
 
 // "Where is my order?" carries on from "My lamp is late", but not from a request or from a refund.
 fn is_another_matter(before: [Word]) -> Bool {

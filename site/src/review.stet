@@ -1,5 +1,6 @@
 // A reply, held up against the email that it answers. This is everything that the page shows.
 import ./corrections { Corrections, keys_of }
+import ./covering { left_out_by }
 import ./dating { twin_of }
 import ./email { Email }
 import ./english/codes { Code }
@@ -8,7 +9,7 @@ import ./linking { aims_of }
 import ./relevance { shared_topics }
 import ./request { Request }
 import ./statement { Statement, statements_of }
-import ./status { Link, Status, Strength, status_of }
+import ./status { Link, Status, Strength, overall_status, status_of, status_of_thing }
 import ./warnings {
   NeedlessAsk, asks_of, codes_of, differs_from_customers, has_other_digits, needless_asks,
   wrong_order_numbers,
@@ -23,7 +24,7 @@ pub type Item {
   pub readonly is_set_aside: Bool,
 }
   // No guess and no correction gets round the rule.
-  claim @status == status_of(@request, @links)
+  claim @status == overall_status(@request, @links)
   // Only the clerk can link the signature.
   claim every link in @links {
     link.strength == :by_hand or not link.statement.is_in_signature
@@ -183,7 +184,7 @@ fn items_of(
   for i, request in requests {
     leg = if twin_of(requests, i) is none { none } else { request.leg }
     links = links_of(request, i, keys[i], leg, statements, statement_keys, aims, corrections)
-    status = status_of(request, links)
+    status = overall_status(request, links)
     is_set_aside = corrections.set_aside.has(keys[i])
     items.push(Item { number: i + 1, key: keys[i], request, links, status, is_set_aside })
   }
@@ -208,6 +209,7 @@ fn links_of(
     link.strength == :by_hand or not link.statement.is_in_signature
   }
 
+  left_out = left_out_by(request, statements)
   var links = List<Link>()
   for at, statement in statements {
     strength = match corrections.ruling_on(key, statement_keys[at]) {
@@ -219,7 +221,7 @@ fn links_of(
       none => continue
     }
 
-    links.push(Link { statement, strength, leg })
+    links.push(Link { statement, strength, leg, left_out: left_out[at] })
   }
 
   links
@@ -240,7 +242,10 @@ pub fn Item.evidence(self) -> List<Link> {
     any link in result { link.defers(@request) }
   }
 
-  @links.filter(link => @status == :open or link.defers(@request) or link.settles(@request))
+  @links.filter(link => {
+    @status == :open
+      or (link.is_for_any_of(@request) and (link.defers(@request) or link.settles(@request)))
+  })
 }
 
 // Whether the statement counts toward the status, or the clerk has said that it should.
@@ -251,8 +256,13 @@ pub fn Item.is_linked_to(self, statement: Statement) -> Bool {
   )
 }
 
-// What this one link does for the request.
-pub fn Item.effect_of(self, link: Link) -> Status { status_of(@request, [link]) }
+// How far along the thing at this position in the request's list is.
+pub fn Item.status_of_thing(self, thing: Int) -> Status { status_of_thing(@request, @links, thing) }
+
+// What this one link does for the request, or for those of its things that it's about.
+pub fn Item.effect_of(self, link: Link) -> Status {
+  if link.is_for_any_of(@request) { status_of(@request, [link]) } else { :open }
+}
 
 // The requests that the clerk hasn't set aside.
 pub fn Review.checklist(self) -> List<Item> { @items.filter(item => not item.is_set_aside) }

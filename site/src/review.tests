@@ -1399,3 +1399,126 @@ test "a list is answered just when each of its things is, together or one by one
   expected: Status = if told == things { :answered } else { :open }
   expect statuses(asking.replace("_", in_words(things)), reply) == [expected]
 }
+
+// The first letter of each listed thing's status, for the email's one request.
+fn thing_statuses(email: Str, reply: Str) -> Text {
+  [item] = Review(Email(email), reply, Corrections {}).items else panic("there's one request")
+  List.filled_by(item.request.listed.size, it => Text(item.status_of_thing(it).name[..1])).join("")
+}
+
+// The replies that don't leave the things as the letters before them say.
+fn miscovered(email: Str, replies: Str) -> List<Text> {
+  replies.lines().map(line => Text(line)).filter(line => {
+    (expected, reply) = line.cut(' ')
+    thing_statuses(email, reply else "") != expected
+  })
+}
+
+test "each listed thing has its own answer or promise" {
+  reply = "I've refunded the lamp. I'll check about the postage."
+  expect thing_statuses(lamp_and_postage, reply) == "ad"
+  expect statuses(lamp_and_postage, reply) == [:deferred]
+  expect statuses(lamp_and_postage, "I'll check about the postage.") == [:open]
+  expect thing_statuses(
+    "When will the lamp and the chair arrive?",
+    "The lamp will arrive on Friday. The chair will arrive soon.",
+  ) == "ao"
+  expect thing_statuses(
+    "Can you send a returns label, a receipt and a catalogue?",
+    "I've attached a returns label and a receipt.",
+  ) == "aao"
+  expect thing_statuses("Can you send a label and a receipt?", "I've sent both.") == "aa"
+}
+
+test "a clause that names nothing goes on about what the reply last named" {
+  replies = """
+    ao I've refunded the lamp. The refund for your order will take 3 days.
+    ao I've refunded the lamp. Your order has been updated. The refund will take 3 days.
+    ao I've refunded the lamp. I'll email you to confirm.
+    ad I've refunded the lamp. I'll look into the rest.
+    ad I've refunded the lamp. I'll check and get back to you.
+    ad I've refunded the lamp. As for the postage, I'll check.
+    dd I'll check.
+    ao Yes. I've refunded the lamp.
+    aa Yes. I've also refunded the postage.
+    aa Yes, of course. Please keep the lamp.
+    aa Sorry about the lamp. I've refunded you.
+    ao Sorry about the lamp. I've refunded it.
+    aa Sorry about the lamp. I've refunded it and the postage.
+    """
+  expect miscovered(lamp_and_postage, replies) == []
+  dates = """
+    ao The lamp is with the courier. They will deliver on Friday.
+    aa The lamp is ready. The chair is ready. They will arrive on Friday.
+    aa The lamp is ready. Both will arrive on Friday.
+    aa The lamp will arrive on Friday. The other will arrive on Monday.
+    oo One of them will arrive on Friday.
+    """
+  expect miscovered("When will the lamp and the chair arrive?", dates) == []
+}
+
+test "a thing that's only mentioned beside the answer doesn't share it" {
+  replies = """
+    ao I've refunded the lamp and sent you a confirmation.
+    ao I've refunded the lamp because the postage was free.
+    ao I've refunded the lamp on your order.
+    oa I've refunded the postage on the lamp.
+    oa I've refunded the lamp shade and the postage.
+    aa I've refunded £4 for the postage and £40 for the lamp.
+    aa I've refunded the lamp but not the postage.
+    aa I've refunded your order, including the postage.
+    """
+  expect miscovered(lamp_and_postage, replies) == []
+  dates = """
+    ao The lamp will arrive on Friday and the chair soon.
+    oa The lamp will arrive soon and the chair on Monday.
+    ao The lamp will arrive on Friday, but not the chair.
+    ao The lamp will arrive on Friday with the chair to follow.
+    ao Everything except the chair will arrive on Friday.
+    aa The lamp will arrive on Friday and the chair on Monday.
+    aa The lamp will arrive on Friday, and so will the chair.
+    aa I can confirm the lamp and the chair will arrive on Friday.
+    """
+  expect miscovered("When will the lamp and the chair arrive?", dates) == []
+}
+
+test "things that are alike are told apart" {
+  (email, reply) = each(
+    ("How much are the blue mug and the red one?", "The blue one is £4."),
+    ("How much are the lamp and the other lamp?", "The lamp is £4."),
+    ("Can you send an invoice and a receipt?", "I've attached the invoice."),
+    ("Can I have a refund and a returns label?", "I've refunded you."),
+    ("Are the rug and the chair sturdy enough?", "The rug is sturdy."),
+    ("Please cancel my order and my subscription.", "I've cancelled your order."),
+    ("Are you open on the 24th and the 25th?", "We're open on the 24th."),
+  )
+  expect thing_statuses(email, reply) == "ao"
+  expect thing_statuses("Do you have the lamp and the chair in stock?", "The table is in stock.")
+    == "oo"
+}
+
+test "the clerk's own link answers for the whole list, but still needs a date to say when" {
+  request = "please refund the lamp and the postage #1"
+  linked = ruled(request, "i have refunded the lamp #1", true)
+  expect statuses(lamp_and_postage, "I've refunded the lamp.", corrections: linked) == [:answered]
+  expect statuses(
+    "When will the lamp and the chair arrive?",
+    "The lamp will arrive on Friday. The chair is slow.",
+    corrections: ruled("when will the lamp and the chair arrive #1", "the chair is slow #1", true),
+  ) == [:open]
+}
+
+const list_pieces = (
+  "the|a|my|2|lamp|chair|postage|blue|one|refund|order|and|and the|, the|of|for|not|both|it|they|rest"
+    + "|is|are|will|ship|arrive|Friday|£4|so|too|as well as|yes|I'll check|(|-|,|.|?|\n\n|\n1."
+).split_text("|").map(it => Text(it))
+
+test "any jumble of lists can be reviewed" (asked: List<u8>, told: List<u8>) {
+  [list, reply] = [asked, told].map(
+    picks => picks.map(pick => list_pieces[Int(pick) % list_pieces.size]).join(" ")
+  ) else panic("there are two")
+  email = Email("When will the lamp and the chair ship? Are the {list}? Please refund {list}")
+  for item in Review(email, reply, Corrections {}).items {
+    expect item.status == :open or not item.evidence().is_empty()
+  }
+}

@@ -30,7 +30,8 @@ pub type Lead =
   | quote(wording: Text)
 
 // A date or a span as it was written, and the leg of a parcel's journey that it's said to be for.
-pub data Dated { text: Text, is_coming: Bool, leg: Leg? }
+// `at` counts words from the start of the clause.
+pub data Dated { text: Text, at: Int, is_coming: Bool, leg: Leg? }
 
 pub fn Dated.suits(self, request: Request) -> Bool { @is_coming or request.is_about_past }
 
@@ -183,6 +184,7 @@ fn Statement.new(
     coming_time: last_of(coming, words, reply),
     dates: told_times.map(date => Dated {
       text: span_of(words[date.from..date.to]).cut_from(reply),
+      at: date.from,
       is_coming: coming.has(date),
       leg: leg_of_date(words, date, coming.has(date)),
     }),

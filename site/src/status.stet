@@ -16,12 +16,28 @@ pub data Link {
   strength: Strength,
   // If the email asks both when a thing ships and when it arrives, which one the request is about.
   leg: Leg? = none,
+  // The positions in the request's list of the things that the statement doesn't speak for.
+  left_out: List<Int> = [],
 }
+
+// The clerk's own link is for the whole request.
+pub fn Link.is_for(self, thing: Int) -> Bool { @strength == :by_hand or not @left_out.has(thing) }
 
 pub table Status | label: Str {
   open           | "Not answered"
   deferred       | "Deferred"
   answered       | "Answered"
+}
+
+pub fn Link.is_for_any_of(self, request: Request) -> Bool {
+  claim result
+    == (request.listed.is_empty() or any thing in 0..request.listed.size { @is_for(thing) })
+
+  for thing in 0..request.listed.size {
+    if @is_for(thing) { return true }
+  }
+
+  request.listed.is_empty()
 }
 
 pub fn Link.settles(self, request: Request) -> Bool {
@@ -190,4 +206,74 @@ pub fn status_of(request: Request, links: [Link]) -> Status {
 
   if links.any(link => link.settles(request)) { return :answered }
   if links.any(link => link.defers(request)) { :deferred } else { :open }
+}
+
+// Each listed thing is judged as the request would be, by just the links that are for it.
+pub fn status_of_thing(request: Request, links: [Link], thing: Int) -> Status {
+  claim (result == :answered) == any link in links { link.is_for(thing) and link.settles(request) }
+  claim (result == :open) == every link in links {
+    not (link.is_for(thing) and (link.settles(request) or link.defers(request)))
+  }
+
+  status_of(request, links.filter(link => link.is_for(thing)))
+}
+
+// What a card shows. A request that lists things is only as far along as the least of them.
+pub fn overall_status(request: Request, links: [Link]) -> Status {
+  claim if request.listed.is_empty() { result == status_of(request, links) }
+
+  // A list gets round none of the rules above.
+  claim if result == :answered { status_of(request, links) == :answered }
+  claim if result == :answered {
+    any link in links { link.is_for_any_of(request) and link.settles(request) }
+  }
+
+  claim if result == :deferred {
+    any link in links { link.is_for_any_of(request) and link.defers(request) }
+  }
+
+  // Nothing that the customer listed is left without an answer of its own, unless the clerk says
+  // so.
+  claim if result == :answered {
+    every thing in 0..request.listed.size {
+      any link in links {
+        link.settles(request) and (link.strength == :by_hand or not link.left_out.has(thing))
+      }
+    }
+  }
+
+  // An answer for each is enough, and so is the clerk's link.
+  claim if not request.listed.is_empty() {
+    (result == :answered) == every thing in 0..request.listed.size {
+      status_of_thing(request, links, thing) == :answered
+    }
+  }
+
+  claim every link in links {
+    if link.strength == :by_hand and link.settles(request) { result == :answered }
+  }
+
+  // A promise about one thing doesn't hide another that has neither promise nor answer.
+  claim if not request.listed.is_empty() {
+    (result == :open)
+      == any thing in 0..request.listed.size { status_of_thing(request, links, thing) == :open }
+  }
+
+  var least = status_of(request, links)
+  for thing in 0..request.listed.size {
+    invariant if thing == 0 { least == status_of(request, links) } else { least != :open }
+    invariant every done in 0..thing { status_of_thing(request, links, done) != :open }
+    invariant (least == :answered)
+      == (status_of(request, links) == :answered
+        and every done in 0..thing { status_of_thing(request, links, done) == :answered })
+
+    match status_of_thing(request, links, thing) {
+      :open => return :open
+      :deferred => least = :deferred
+      :answered => {}
+    }
+  }
+
+  prove request.listed.is_empty() or status_of_thing(request, links, 0) != :open
+  least
 }

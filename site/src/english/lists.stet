@@ -12,7 +12,7 @@ data Name { head: Match, owner: Match? }
 
 fn Name.whole(self) -> Match { Match { from: @head.from, to: (@owner else @head).to } }
 
-pub const ands = Phrases(["[,] and|&|plus [also]", "[,] as well as", "[,] along with"])
+const ands = Phrases(["[,] and|&|plus [also]", "[,] as well as", "[,] along with"])
 const auxiliaries = Phrases([auxiliary])
 
 const before_subjects =

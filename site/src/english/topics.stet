@@ -136,7 +136,7 @@ pub fn topic_at(words: [Word], at: Int) -> (Topic?, Int) {
 }
 
 // A rough stem, under which "engrave", "engraved" and "engraving" meet.
-fn stem(word: Str) -> Text {
+pub fn stem(word: Str) -> Text {
   if word.size <= 3 or word.ends_with("ss") or colours.has(word) { return word }
   if word.strip_suffix("ies") is some(root) { return "{root}y" }
   var root = word.trim_suffix("s")

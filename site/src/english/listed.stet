@@ -1,0 +1,155 @@
+// Tells the things in a request's list apart, and finds where a reply names each.
+import ../text/phrases { Match, Phrases }
+import ../text/words { Word, span_of, word_set }
+import ./lists { is_a_topic, is_in_name, list_in, opens_question }
+import ./things { Thing, determiners, thing_at }
+import ./topics { Topic, stem, topic_at }
+
+pub data Listed {
+  // As the customer wrote it.
+  text: Text,
+  terms: List<Topic>,
+  // The terms that pick it out. That's its noun, or if another has the same, what tells them apart.
+  keys: List<Topic>,
+  // The thing that it names, if that's plain.
+  thing: Thing?,
+}
+
+const owning = Phrases(["of|for|on"])
+
+pub fn listed_in(email: Str, words: [Word]) -> List<Listed> {
+  list = list_in(words)
+  names = list.map(it => words[it.from..it.to].list())
+  List.filled_by(names.size, i => {
+    name = names[i]
+
+    // Any word may be the noun in "Are the rug and the chair sturdy enough?"
+    is_unsure = i == names.size - 1 and opens_question(words, list)
+    Listed {
+      text: span_of(name).cut_from(email).words().list().join(" "),
+      terms: terms_of(name),
+      keys: keys_of(name, names[..i] + names[i + 1..], is_unsure),
+      thing: if is_unsure or owning.is_in(name) { none } else { thing_at(name, 0).0 },
+    }
+  })
+}
+
+fn keys_of(name: [Word], others: [List<Word>], is_unsure: Bool) -> List<Topic> {
+  nouns = nouns_of(name)
+
+  // "The red one" is a mug too, beside "the blue mug".
+  taken =
+    others.flat_map(other => nouns_of(other) + (if is_a_stand_in(other) { nouns } else { [] }))
+  own_nouns = nouns.filter(noun => not taken.has(noun))
+  if not own_nouns.is_empty() and not is_unsure { return own_nouns }
+  own_terms = terms_of(name)
+    .filter(term => not taken.has(term) and not others.any(other => terms_of(other).has(term)))
+  if own_terms.is_empty() { nouns } else { own_terms }
+}
+
+fn is_a_stand_in(name: [Word]) -> Bool { name.last()?.text is some("one" | "ones") }
+
+// There are two in "the size of the dress".
+fn nouns_of(name: [Word]) -> List<Topic> {
+  name.split_where(word => word.text is "of" | "for" | "on").filter_map(part => {
+    noun = part.find_last_where(is_a_topic) else try part.find_last_where(it => not it.is_number())
+    terms_at(part, noun).first()
+  })
+}
+
+fn terms_of(name: [Word]) -> List<Topic> {
+  List
+    .filled_by(name.size, at => at)
+    .filter(at => not (name[at].is_sign() or owning.is_at(name, at) or is_an_article(name, at)))
+    .flat_map(at => terms_at(name, at))
+}
+
+fn is_an_article(words: [Word], at: Int) -> Bool {
+  determiners.is_at(words, at) and not words[at].is_number()
+}
+
+const postage = word_set("postage shipping delivery")
+
+// A word's subject, if it has one, and then its stem. "I've sent it" doesn't name the postage.
+fn terms_at(words: [Word], at: Int) -> List<Topic> {
+  word = words[at]
+  plain = Topic.word(stem(word.text))
+  if postage.has(word.text) { return [:subject(:dispatch), plain] }
+  match topic_at(words, if word.text == "new" { max(0, at - 1) } else { at }).0 {
+    some(:subject(subject)) if subject is not (:arrival | :dispatch) => [:subject(subject), plain]
+    else => [plain]
+  }
+}
+
+// A name in the reply. `thing` is its position in the list, and is none if it only has a word in
+// common with a listed thing, as "the lamp shade" has with "the lamp".
+pub data Naming { place: Match, thing: Int? }
+
+// `asked` has the request's topics.
+pub fn namings_in(words: [Word], listed: [Listed], asked: [Topic]) -> List<Naming> {
+  var namings = List<Naming>()
+  for place in runs_in(words) {
+    terms =
+      List.filled_by(place.to - place.from, i => place.from + i).flat_map(at => terms_at(words, at))
+    best = List
+        .filled_by(listed.size, i => i)
+        .filter(i => listed[i].keys.any(key => terms.has(key)))
+        .max_by(i => {
+          last_key = terms.find_last_where(term => listed[i].keys.has(term)) else 0
+          (terms.count(term => listed[i].terms.has(term)), last_key)
+        })
+      else continue
+    if is_described(words, place, listed[best]) or is_an_owner(words, place, namings.last()) {
+      continue
+    }
+
+    is_hers = not is_another(words, place, listed[best], asked)
+    namings.push(Naming { place, thing: if is_hers { best } else { none } })
+  }
+
+  namings
+}
+
+// Each row of words that could be a name, and each other word by itself.
+fn runs_in(words: [Word]) -> List<Match> {
+  var runs = List<Match>(), at = 0
+  while at < words.size {
+    from = at
+    while at < words.size and is_in_name(words, at, is_opening: at == from) { at += 1 }
+    at = max(at, from + 1)
+    runs.push(Match { from, to: at })
+  }
+
+  runs
+}
+
+const being = Phrases(["is|are|be"])
+
+// As "sturdy" is in "The rug is sturdy", if that was taken for part of the chair's name.
+fn is_described(words: [Word], place: Match, listed: Listed) -> Bool {
+  listed.thing is none and listed.keys.size > 1 and being.is_at(words, place.from - 1)
+}
+
+// As the lamp is in "the postage on the lamp".
+fn is_an_owner(words: [Word], place: Match, before: Naming?) -> Bool {
+  end = before?.place.to else return false
+  owning.is_at(words, end) and determiners.skip(words, end + 1) >= place.from
+}
+
+fn is_another(words: [Word], place: Match, listed: Listed, asked: [Topic]) -> Bool {
+  hers = listed.thing else return false
+  run = words[place.from..place.to]
+
+  // The name ends sooner than it seems to in "The lamp weighs 2 kg" and "The lamp looks fine".
+  noun = run.find_last_where(word => terms_at([word], 0).any(term => listed.terms.has(term)))
+    else return false
+  if run[noun + 1..].any(word => {
+    word.is_number() or word.text.ends_with("s") or asked.has(:word(stem(word.text)))
+  }) {
+    return false
+  }
+
+  determiners.is_at(words, place.from - 1)
+    and thing_at(words[..place.to], place.from - 1).0 is some(told)
+    and not (hers.could_be(told) or hers.qualities.any(quality => told.noun == quality))
+}
