@@ -10,11 +10,11 @@ It's written in Stet, whose pages are experimental, and it has only been tried i
 
 ## Using it
 
-1. Paste in the email, or pick an example. Each request gets a card that says what it needs, such as a date, an amount or a yes or no.
+1. Paste in the email, or pick an example. Each request gets a card that says what it needs, such as a date, an amount or a yes or no. If it lists several things, the card shows how each stands.
 2. Write the reply. A thread joins each sentence to its request: green for an answer, amber for a promise to check, and red for a mention that falls short. Warnings appear under the reply.
 3. Press **Copy reply**. If a request is unanswered or a warning stands, the page says so first. A deferred request doesn't hold it up.
 
-The page reads English by word lists and patterns, so it will sometimes miss a request, miss an answer or link the wrong sentence. It can't tell whether an answer is true. To overrule it, use a card's buttons to link or unlink sentences, to quote the request and answer underneath, or to set it aside. **Add a missed request** makes a card of any other sentence of the customer's. A link made by hand lapses if its sentence is reworded.
+The page reads English by word lists and patterns, so it will sometimes miss a request, miss an answer or link the wrong sentence. It can't tell whether an answer is true. To overrule it, use a card's buttons to link or unlink sentences, to quote the request and answer underneath, or to set it aside. **Add a missed request** makes a card of any other sentence of the customer's. A link made by hand is for the whole request, even if that lists several things, and lapses if its sentence is reworded.
 
 Each tab holds one email, which outlasts a reload and goes when the tab is closed. The whole reply is read again at each key. That took about 25 ms with 8 requests and 250 words, and about 180 ms with 40 requests and 1,200 words. Reading what each job is done to has since added about a tenth to the work.
 

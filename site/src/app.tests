@@ -433,3 +433,46 @@ test "the clerk can have a repeated subject's card back" {
   tab.click("Subject: Delivery date?")
   expect tab.texts(css(".request h3")) == ["Delivery date?", "When will my lamp arrive?"]
 }
+
+test "a card shows which listed thing is left, and holds up the reply until it's deferred" {
+  tab = open_tab("/")
+  tab.type(css("#email"), "Please refund the lamp and the postage.")
+  tab.type(css("#reply"), "I've refunded the lamp.")
+  expect tab.texts(css(".verdict")) == ["Not answered"]
+  expect tab.texts(css(".things li")) == ["the lamp: Answered", "the postage: Not answered"]
+  expect tab.texts(css(".need")) == ["Still needs a confirmation for the postage"]
+  tab.click("Copy reply")
+  expect tab.is_visible(
+    "“Please refund the lamp and the postage” still needs a confirmation for the postage."
+  )
+  tab.click("Keep writing")
+
+  reply = "I've refunded the lamp. I'll check about the postage."
+  tab.type(css("#reply"), reply)
+  expect tab.texts(css(".verdict")) == ["Deferred"]
+  expect tab.texts(css(".things li")) == ["the lamp: Answered", "the postage: Deferred"]
+  expect tab.texts(css(".need")) == ["You’ll still owe them a confirmation for the postage"]
+  tab.click("Copy reply")
+  expect tab.copied() == reply
+}
+
+test "one tick makes half an answer the whole" {
+  tab = open_tab("/")
+  tab.type(css("#email"), "How much are the lamp and the chair?")
+  tab.type(css("#reply"), "The lamp is £40.")
+  tab.click("Link sentences to request 1")
+  tab.click(css("[role=menuitemcheckbox]", text: "The lamp is £40"))
+  expect tab.texts(css(".verdict")) == ["Answered"]
+  expect tab.texts(css(".things li")) == ["the lamp: Answered", "the chair: Answered"]
+  expect tab.texts(css(".need")) == ["Linked by you"]
+}
+
+test "shipping, arriving and the order's place each show their own answer" {
+  tab = open_tab("/")
+  tab.type(css("#email"), "When will my order ship? When will it arrive? Where is my order?")
+  tab.type(css("#reply"), "It ships on Monday. Our shop is in Leeds.")
+  expect tab.texts(css(".verdict")) == ["Answered", "Not answered", "Not answered"]
+  tab.type(css("#reply"), "It ships on Monday and will arrive on Friday. Your order is in Leeds.")
+  expect tab.texts(css(".need"))
+    == ["Has a date or time span: Monday", "Has a date or time span: Friday", "Has a place"]
+}

@@ -248,12 +248,21 @@ pub fn Item.evidence(self) -> List<Link> {
   })
 }
 
-// Whether the statement counts toward the status, or the clerk has said that it should.
+// Whether the statement counts toward the status, or the clerk has said that it should. Half an
+// answer to an open request doesn't, so that she can still say that it's the whole.
 pub fn Item.is_linked_to(self, statement: Statement) -> Bool {
   @links.any(
     link => link.statement.span == statement.span
-      and (link.strength == :by_hand or @effect_of(link) != :open)
+      and (link.strength == :by_hand or (@status != :open and @effect_of(link) != :open))
   )
+}
+
+// What the customer is still owed, such as "an amount for the chair" if the lamp has its own.
+pub fn Item.still_owed(self) -> Text {
+  things = List.filled_by(@request.listed.size, thing => thing)
+  left = things.filter(thing => @status_of_thing(thing) == @status)
+  if left.size == things.size { return @request.need.label }
+  "{@request.need.label} for {left.map(thing => @request.listed[thing].text).join(" and ")}"
 }
 
 // How far along the thing at this position in the request's list is.

@@ -30,7 +30,7 @@ pub action copy_reply() {
 fn loose_ends(review: Review) -> Text {
   var ends = review.checklist()
     .filter(item => item.status == :open)
-    .map(item => "“{item.request.text}” still needs {item.request.need.label}.")
+    .map(item => "“{item.request.text}” still needs {item.still_owed()}.")
   if not review.wrong_numbers.is_empty() {
     ends.push("An order number differs from the customer’s.")
   }

@@ -17,6 +17,10 @@ h3::first-letter { text-transform: uppercase }
 
 .need { margin: 0; font-size: 0.8125rem; color: var(--muted-foreground) }
 
+.things { display: flex; flex-wrap: wrap; gap: 0.3rem; margin: 0.4rem 0 0; padding: 0; list-style: none; font-size: 0.8125rem }
+.things li { margin: 0; padding: 0.05rem 0.5rem; border: 1px solid var(--ink); border-radius: 0.75rem }
+.things b { color: var(--ink) }
+
 blockquote {
   margin: 0.45rem 0 0;
   padding: 0.3rem 0.55rem;

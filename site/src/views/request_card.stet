@@ -20,6 +20,14 @@ pub view RequestCard(item: Item) {
     </header>
     <h3>{item.request.text}</h3>
     <p class="need">{explanation(item)}</p>
+    if not item.request.listed.is_empty() {
+      <ul class="things">
+        for i, thing in item.request.listed key i {
+          status = item.status_of_thing(i)
+          <li class="tone-{status.name}">"{thing.text}: " <b>{status.label}</b></li>
+        }
+      </ul>
+    }
     for link in item.evidence() key link.statement.span.start {
       <blockquote class="tone-{item.effect_of(link).name}">
         if link.defers(item.request) and item.status != :deferred { <b>"Deferred: "</b> }
@@ -55,11 +63,16 @@ fn explanation(item: Item) -> Text {
   need = item.request.need
   match item.status {
     :open if item.links.is_empty() => "Needs {need.label}"
+    :open if item.links.any(link => item.effect_of(link) != :open) =>
+      "Still needs {item.still_owed()}"
     :open => "Mentioned, but still needs {need.label}"
-    :deferred => "You’ll still owe them {need.label}"
+    :deferred => "You’ll still owe them {item.still_owed()}"
     :answered => {
       answers = item.links.filter(link => link.settles(item.request))
-      if answers.filter_map(link => link.value_for(item.request)).last() is some(value) {
+
+      // The lamp's price mustn't pass for that of the whole list.
+      whole = answers.filter(link => link.left_out.is_empty())
+      if whole.filter_map(link => link.value_for(item.request)).last() is some(value) {
         return "Has {need.label}: {value}"
       }
 
