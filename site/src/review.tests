@@ -1522,3 +1522,26 @@ test "any jumble of lists can be reviewed" (asked: List<u8>, told: List<u8>) {
     expect item.status == :open or not item.evidence().is_empty()
   }
 }
+
+test "one question about both shipping and arriving needs a date for each" {
+  email = each(
+    "When will my order ship and arrive?",
+    "When will it be dispatched and delivered?",
+    "What are the shipping date and the delivery date?",
+  )
+  (reply, expected) = each(
+    ("It ships on Monday.", Status.open),
+    ("It will arrive on Friday.", Status.open),
+    ("Shipping takes 2 days.", Status.open),
+    ("It ships on Monday. I'll check when it will arrive.", Status.deferred),
+    ("It ships on Monday. Please allow 3 days.", Status.answered),
+    ("It ships on Monday and will arrive on Friday.", Status.answered),
+  )
+  expect statuses(email, reply) == [expected]
+  expect statuses("How long does it take to ship and arrive?", "5 days.") == [:answered]
+}
+
+test "a subject's list isn't lost to a body that only points at it" {
+  email = "Subject: Please refund the lamp and the chair\n\nPlease refund them."
+  expect statuses(email, "I've refunded the lamp.").first() == Status.open
+}
