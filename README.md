@@ -58,13 +58,14 @@ Where the brief is silent, or wording can't settle it:
 - If nothing has been named, it answers the email's only question about when. If something else has, as in "I've cancelled it" or "We have it in green", "Please allow 3 days" needs linking by hand, while "It takes 3 days" is linked like any other sentence, but still to one question about when at most. A clause with two waits gives only its last.
 - If the customer asks both when a thing will ship and when it will arrive, a time to allow answers the one that its clause names. One that's counted from dispatch, or follows "It has been posted", is for arriving. One that names both, or only says "shipping", answers neither. If only one is asked, a time for either will do.
 - So it is with a date, and "When was it sent?" counts as asking about shipping. A date is for the last word about shipping or arriving before it, or else the first after it, so "It ships on Monday and will arrive on Friday" answers both, and each card shows its own. With no such word it goes by the paragraph so far, and failing that answers neither, as "The courier is booked for Monday" does. Two questions are about one thing if they name the same one, or one says "it" or "my order". A promise to check either may defer both.
+- "When will it ship and arrive?" is one card that lists the two, and needs a date for each. A bare time to allow is for arriving. If it lists things too, the card only follows those.
 - A question about the past, such as "When was it sent?", isn't answered by a time to allow alone, unless that's written under the quoted question or its number.
 - "Not yet", "Not any more", "We do" and the like count as a yes or no if they open a clause and nothing follows before a pause, so "Not sure" and "We do apologise" don't. They need listing, so others are missed. Like any bare yes or no, one that could go with two questions answers neither, unless it repeats the first word of one. It has no date, so it never says when. "We do" doesn't answer "Is it oak?"
 - Only a clause that says where the order is answers a question about that, even under the quoted question. It has to put the order in a place or on its way, with no more between them than words such as "is still" or "was left". So "will be at", "isn't at" and "was sent to" don't count. The order is "your order", "it", "your lamp", a thing that the question names, or no subject at all, as in "At the depot". "The lamp" also does if it's with the post, but the shop, its staff and a message never do.
 - A place is a name with a capital, a listed one such as a depot or a porch, or what follows "at the", "with our" and the like. So "in progress" and "in the queue" aren't places, and one that isn't listed, as in "in the kiln", needs linking by hand. The page can't tell a place from any other name, and takes "it" for the order even in "Our shop is shut. It's in Leeds."
 - Such a clause answers the one open question about where the order or the goods are, even beside a date, and neither of two. "Where is it?" is such a question if the sentence before speaks of the order, and "Where is my gift card?" is taken for one too.
 - A question about where the order is takes nothing from a request before it, nor from a sentence about a refund or another job. After "My lamp is late", it's about the lamp.
-- The body asks the same as the subject if it has all the subject's words or a shop's other words for them, leaving aside those such as "please" and "date". It may add a reason, and it may name a thing if the subject only names a job, as "Refund please" does. Its "it" is the subject's thing if nothing comes between, or the order if the sentence before speaks of that. An order number matters only if the customer gives two. Anything else keeps both cards, as "When will my order arrive?" above "When will my lamp arrive?" does. But "Delivery date?" names nothing, so any question about when some goods will come takes its place. **Add a missed request** brings the subject's card back.
+- The body asks the same as the subject if it has all the subject's words or a shop's other words for them, leaving aside those such as "please" and "date". It may add a reason, and it may name a thing if the subject only names a job, as "Refund please" does. Its "it" is the subject's thing if nothing comes between, or the order if the sentence before speaks of that. An order number matters only if the customer gives two. Anything else keeps both cards, as "When will my order arrive?" above "When will my lamp arrive?" does. So does a subject that lists more things than the body. But "Delivery date?" names nothing, so any question about when some goods will come takes its place. **Add a missed request** brings the subject's card back.
 - A job is done to the things named straight after its verb, or else to the subject of "has been cancelled", and a refund to what it's "for". Two names match if they end in the same noun and one only adds words to the other, so "the lamp" is "the desk lamp" but not "the lamp shade". "It", "a new one" and "your order" match anything, though "the chair on your order" is just the chair. In a request, "it" is whatever the sentence before names, if that opens with "The" or says what was ordered or bought.
 - A clause that doesn't name the thing or the order, such as "Yes" or "The refund takes 3 days", doesn't answer if the reply last did that job to something else. Nor does a bare yes if the reply only goes on to do so, without an "also" or a "too". A quoted line or a number starts afresh, and a refusal such as "No, I can only cancel the chair" still answers.
 - The page doesn't know what things are. Another word for the same one, such as "the light" for "the lamp", needs linking by hand, and so does "your initials" for "Can you engrave the ring?" It also doesn't look for what a reply's first "it" means. A question about when or how much isn't held to this rule.

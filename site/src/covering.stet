@@ -2,6 +2,7 @@
 // for them is left to the usual rules.
 import ./doing { additions, starts_afresh }
 import ./english/asks { auxiliary }
+import ./english/legs { leg_in }
 import ./english/listed { Naming, namings_in }
 import ./english/stance { is_errand }
 import ./english/things { determiners }
@@ -21,11 +22,27 @@ pub fn left_out_by(request: Request, statements: [Statement]) -> List<List<Int>>
   }
 
   if request.listed.is_empty() { return List.filled(statements.size, List<Int>()) }
-  covered = things_covered(request, statements)
+  covered = if request.listed[0].leg is none {
+    things_covered(request, statements)
+  } else {
+    statements.map(statement => legs_covered(request, statement))
+  }
+
   List.filled_by(statements.size, at => every_thing(request).filter(it => not covered[at].has(it)))
 }
 
 fn every_thing(request: Request) -> List<Int> { List.filled_by(request.listed.size, i => i) }
+
+// A promise is for both legs, a date for its own, and a bare time to allow for arriving.
+fn legs_covered(request: Request, statement: Statement) -> List<Int> {
+  is_bare_wait = statement.waited_for is not none and leg_in(statement.words) is none
+  every_thing(request).filter(i => {
+    leg = request.listed[i].leg
+    statement.stance == :promises
+      or (is_bare_wait and leg == :arriving)
+      or statement.dates.any(date => date.suits(request) and date.leg == leg)
+  })
+}
 
 // The things that the reply has been speaking of, which a clause that names none goes on about.
 data Thread {

@@ -35,6 +35,9 @@ pub fn asks_the_same(
   is_same_kind = subject.need == body.need or (wants_a_yes(subject) and wants_a_yes(body))
   if not is_same_kind or subject.is_about_past != body.is_about_past { return false }
   if subject.wording == body.wording { return true }
+
+  // "Please refund them" wouldn't show which of the subject's things is left.
+  if body.listed.size < subject.listed.size { return false }
   asked = terms_of(subject.words, subject.need, orders)
   if asked.is_empty() or not open_alike(subject, body) { return false }
 

@@ -70,6 +70,16 @@ pub fn leg_asked_about(words: [Word], is_about_past: Bool) -> Leg? {
   if leg == :either { none } else { leg }
 }
 
+const asking_for_dates = Phrases(["when|date|dates|day|days"])
+
+// As "When will it ship and arrive?" does. "How long does it take to ship and arrive?" is one wait.
+pub fn asks_both_legs(words: [Word]) -> Bool {
+  joint = words.find_last_where(word => word.text == "and") else return false
+  asking_for_dates.is_in(words)
+    and (leg_in(words[..joint]), leg_in(words[joint..]))
+      is (some(:leaving), some(:arriving)) | (some(:arriving), some(:leaving))
+}
+
 // Some words that name a leg.
 data Cue { place: Match, leg: Leg }
 

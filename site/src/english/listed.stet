@@ -1,6 +1,7 @@
 // Tells the things in a request's list apart, and finds where a reply names each.
 import ../text/phrases { Match, Phrases }
 import ../text/words { Word, span_of, word_set }
+import ./legs { Leg, asks_both_legs }
 import ./lists { is_a_topic, is_in_name, list_in, opens_question }
 import ./things { Thing, determiners, thing_at }
 import ./topics { Topic, stem, topic_at }
@@ -8,17 +9,26 @@ import ./topics { Topic, stem, topic_at }
 pub data Listed {
   // As the customer wrote it.
   text: Text,
-  terms: List<Topic>,
+  terms: List<Topic> = [],
   // The terms that pick it out. That's its noun, or if another has the same, what tells them apart.
-  keys: List<Topic>,
+  keys: List<Topic> = [],
   // The thing that it names, if that's plain.
-  thing: Thing?,
+  thing: Thing? = none,
+  // "When will it ship and arrive?" lists the two legs of a journey, and no things.
+  leg: Leg? = none,
 }
+
+const both_legs: List<Listed> =
+  [Listed { text: "shipping", leg: Leg.leaving }, Listed { text: "arriving", leg: Leg.arriving }]
 
 const owning = Phrases(["of|for|on"])
 
-pub fn listed_in(email: Str, words: [Word]) -> List<Listed> {
+pub fn listed_in(email: Str, words: [Word], asks_when: Bool) -> List<Listed> {
   list = list_in(words)
+  if asks_when and asks_both_legs(words) and list.all(it => words[it.to - 1].text == "date") {
+    return both_legs
+  }
+
   names = list.map(it => words[it.from..it.to].list())
   List.filled_by(names.size, i => {
     name = names[i]
