@@ -71,7 +71,7 @@ Where the brief is silent, or wording can't settle it:
 - The page doesn't know what things are. Another word for the same one, such as "the light" for "the lamp", needs linking by hand, and so does "your initials" for "Can you engrave the ring?" It also doesn't look for what a reply's first "it" means. A question about when or how much isn't held to this rule.
 - A request lists things if each has its own "the", "a", "my", a number or the like, and the last follows an "and". It keeps one card, which is Not answered while any thing is, and otherwise Deferred while any is. So "the lamp and chair" is one thing, and so are "they" after a list in an earlier sentence, and a list in a reason. Only a request's first list is seen.
 - A clause speaks for the listed things that it names, by their noun, or by what tells two with the same noun apart. One that only stands beside the answer doesn't count, as in "the postage on the lamp" and "The lamp will come on Friday and the chair soon". "So is the chair" shares the answer before it, and "but not the chair" is a no, though it's no date or price.
-- A clause that names none speaks for them all if it says "both", "everything" or "your order", or is a fresh promise to check. Otherwise it goes on about what the reply last named, or all of them if that's nothing, and "they" is all that have been named. So in "The lamp is ready. Delivery is on Friday", the chair is left. An apology only counts for an "it", and so does an earlier paragraph on another matter. A bare yes is just for what the reply goes on to answer for, unless that says "also" or "too". "One of them" is for none.
+- A clause that names none speaks for them all if it says "both", "everything" or "your order", or is a fresh promise to check. Otherwise it goes on about what the reply last named, or all of them if that's nothing, and "they" is all that have been named. So in "The lamp is ready. Delivery is on Friday", the chair is left. An apology only counts for an "it", and so does an earlier paragraph on another matter. A bare yes is just for what the reply goes on to answer for, unless that says "also" or "too". "One of them" is for none, and so is "the lamp" if two lamps are listed.
 - If a request has both an answer and a promise, it's answered, and the promise is still marked as deferred beside it.
 - A promise that names nothing defers one request, so that it can't hide others. "I'll look into the rest" defers all that are left.
 - A signature runs from the sign-off to the end. A sign-off is a closing such as "Kind regards", a `--` line, a bare "Thanks", or failing those a name on its own line. A thanks doesn't count if it opens the reply, shares its line or comes before another sign-off, so long as more of the reply follows it and not a name. So a lone "Thanks!" or a heading such as "Blue Mug" hides what's below it until a closing is written, and a footer with no sign-off or name above it is missed.

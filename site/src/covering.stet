@@ -202,6 +202,8 @@ fn subject_of(
     all
   } else if singular.is_in(words) and thread.last is some(last) {
     last
+  } else if could_be_either(request, words) {
+    thread.last else []
   } else if thread.in_hand is some(in_hand) and asides.is_in(words) {
     in_hand
   } else if plurals.is_in(words) or everything.is_in(words) {
@@ -222,6 +224,13 @@ fn speaks_of_all(words: [Word], named_count: Int, count: Int) -> Bool {
   everything.all_in(words).any(it => {
     not asides.is_at(words, it.from - 1)
       and not (words[it.from].text is "both" | "neither" and named_count == 2 and count > 2)
+  })
+}
+
+// As "the lamp" could, of "the desk lamp and the floor lamp". "The lamps" are both.
+fn could_be_either(request: Request, words: [Word]) -> Bool {
+  topics_of(words.filter(word => not word.text.ends_with("s"))).any(topic => {
+    request.listed.count(it => it.thing is some(thing) and thing.noun == topic) > 1
   })
 }
 

@@ -1497,6 +1497,14 @@ test "things that are alike are told apart" {
     == "oo"
 }
 
+test "a name that fits two of the things is for neither, unless it's plural" {
+  replies = """
+    oo I've refunded the lamp.
+    aa I've refunded the lamps.
+    """
+  expect miscovered("Please refund the desk lamp and the floor lamp.", replies) == []
+}
+
 test "the clerk's own link answers for the whole list, but still needs a date to say when" {
   request = "please refund the lamp and the postage #1"
   linked = ruled(request, "i have refunded the lamp #1", true)

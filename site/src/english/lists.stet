@@ -165,7 +165,12 @@ fn name_at(words: [Word], from: Int) -> Match? {
     size += 1
   }
 
-  if size == 0 { none } else { Match { from, to: start + size } }
+  if size == 0 { return none }
+
+  // A number counts "2 mugs", but not "14 Mill Lane".
+  is_a_label =
+    words[from].is_number() and words[from].text != "1" and not name[size - 1].text.ends_with("s")
+  if is_a_label { none } else { Match { from, to: start + size } }
 }
 
 // As the "and" does in "the salt and pepper mill", though not in "the lamp and post it".

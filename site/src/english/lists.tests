@@ -26,6 +26,7 @@ test "each thing in a list is found by its own determiner" {
     Please send a replacement for the lid and a catalogue | a replacement for the lid + a catalogue
     Please refund the lamp from my order and the postage | the lamp + the postage
     Please refund the lamp I bought and the postage | the lamp + the postage
+    Please change my address to 14 Mill Lane, 2nd floor and the name | my address + the name
     Please cancel my order, the lamp and the chair | the lamp + the chair
     """
   for line in cases.lines() {
