@@ -3,7 +3,7 @@
 import ./doing { additions, starts_afresh }
 import ./english/asks { auxiliary }
 import ./english/legs { leg_in }
-import ./english/listed { Naming, namings_in }
+import ./english/listed { Naming, Run, namings_in, runs_in }
 import ./english/stance { is_errand }
 import ./english/things { determiners }
 import ./english/topics { topic_at, topics_of }
@@ -14,21 +14,20 @@ import ./statement { Statement }
 import ./text/phrases { Match, Phrases }
 import ./text/words { Word }
 
-// For each statement, the positions in the request's list of the things that it doesn't speak for.
-pub fn left_out_by(request: Request, statements: [Statement]) -> List<List<Int>> {
-  claim result.size == statements.size
-  claim if request.listed.is_empty() {
-    every left_out in result { left_out.is_empty() }
-  }
+// For each request and each statement, the positions in the request's list of the things that the
+// statement doesn't speak for.
+pub fn left_out_by(requests: [Request], statements: [Statement]) -> List<List<List<Int>>> {
+  has_a_list = requests.any(request => not request.listed.is_empty())
+  runs = if has_a_list { statements.map(it => runs_in(it.words)) } else { [] }
+  requests.map(request => {
+    covered = match request.listed {
+      [] => List.filled(statements.size, List<Int>())
+      [first, ..] if first.leg is none => things_covered(request, statements, runs)
+      else => statements.map(statement => legs_covered(request, statement))
+    }
 
-  if request.listed.is_empty() { return List.filled(statements.size, List<Int>()) }
-  covered = if request.listed[0].leg is none {
-    things_covered(request, statements)
-  } else {
-    statements.map(statement => legs_covered(request, statement))
-  }
-
-  List.filled_by(statements.size, at => every_thing(request).filter(it => not covered[at].has(it)))
+    covered.map(things => every_thing(request).filter(it => not things.has(it)))
+  })
 }
 
 fn every_thing(request: Request) -> List<Int> { List.filled_by(request.listed.size, i => i) }
@@ -55,8 +54,12 @@ data Thread {
   outlasts_paragraph: Bool = false,
 }
 
-fn things_covered(request: Request, statements: [Statement]) -> List<List<Int>> {
-  namings = statements.map(it => namings_in(it.words, request.listed, request.topics))
+fn things_covered(request: Request, statements: [Statement], runs: [List<Run>]) -> List<List<Int>> {
+  namings = List.filled_by(
+    statements.size,
+    at => namings_in(statements[at].words, runs[at], request.listed, request.topics),
+  )
+
   var covered = List<List<Int>>(), thread = Thread {}, bare_verdicts = List<Int>()
   for at, statement in statements {
     if starts_afresh(statement) {
@@ -108,7 +111,7 @@ fn things_spoken_for(
   edit thread: Thread,
 ) -> List<Int> {
   stretches = stretches_of(request, statement.words, namings)
-  telling = stretches.filter(it => tells_what_is_asked(request, statement, it))
+  telling = stretches.filter(it => stretches.size == 1 or tells_what_is_asked(request, statement, it))
   var things = List<Int>()
   for stretch in stretches {
     inside = namings.filter(it => stretch.from <= it.place.from < stretch.to)
@@ -118,8 +121,10 @@ fn things_spoken_for(
     }
 
     // After "I've refunded both", the reply is no longer about the one that it last named.
-    widens = everything.is_in(statement.words) and is_to_the_point(request, statement)
-    if inside.is_empty() and not widens { continue }
+    if inside.is_empty()
+        and not (everything.is_in(statement.words) and is_to_the_point(request, statement)) {
+      continue
+    }
 
     thread.named += about.filter(it => not thread.named.has(it))
     thread.last = about
@@ -229,8 +234,10 @@ fn speaks_of_all(words: [Word], named_count: Int, count: Int) -> Bool {
 
 // As "the lamp" could, of "the desk lamp and the floor lamp". "The lamps" are both.
 fn could_be_either(request: Request, words: [Word]) -> Bool {
-  topics_of(words.filter(word => not word.text.ends_with("s"))).any(topic => {
-    request.listed.count(it => it.thing is some(thing) and thing.noun == topic) > 1
+  nouns = request.listed.filter_map(it => it.thing?.noun)
+  nouns.any(noun => {
+    nouns.count(it => it == noun) > 1
+      and topics_of(words.filter(word => not word.text.ends_with("s"))).has(noun)
   })
 }
 
@@ -255,7 +262,7 @@ const before_names = Phrases(["not|also|£|$|€"])
 // A clause may treat two things differently, as "I've refunded the lamp and posted the chair" and
 // "The lamp will come on Friday and the chair soon" do. It's only cut after a thing is named.
 fn stretches_of(request: Request, words: [Word], namings: [Naming]) -> List<Match> {
-  var stretches = List<Match>(), from = 0, at = 1
+  var stretches = List<Match>(), from = 0, at = namings.first()?.place.to else words.size
   while at < words.size {
     next = joints.skip(words, at)
     if (next > at or turns.is_at(words, at))

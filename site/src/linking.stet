@@ -28,7 +28,7 @@ pub fn aims_of(requests: [Request], statements: [Statement]) -> List<List<Int>> 
   var aims = List.filled(statements.size, List<Int>())
   var unmet = List.filled_by(requests.size, i => i)
   var unmet_things = requests.map(request => List.filled_by(request.listed.size, thing => thing))
-  left_out = requests.map(request => left_out_by(request, statements))
+  left_out = left_out_by(requests, statements)
   strays = requests.map(request => strays_from(request, statements))
 
   // Once a wait is known to be for one thing, it can't answer when another will happen.

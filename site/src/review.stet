@@ -179,11 +179,13 @@ fn items_of(
   }
 
   aims = aims_of(requests, statements)
+  left_out = left_out_by(requests, statements)
   keys = keys_of(requests.map(request => request.wording))
   var items = List<Item>()
   for i, request in requests {
     leg = if twin_of(requests, i) is none { none } else { request.leg }
-    links = links_of(request, i, keys[i], leg, statements, statement_keys, aims, corrections)
+    links =
+      links_of(request, i, keys[i], leg, left_out[i], statements, statement_keys, aims, corrections)
     status = overall_status(request, links)
     is_set_aside = corrections.set_aside.has(keys[i])
     items.push(Item { number: i + 1, key: keys[i], request, links, status, is_set_aside })
@@ -197,6 +199,7 @@ fn links_of(
   position: Int,
   key: Text,
   leg: Leg?,
+  left_out: [List<Int>],
   statements: [Statement],
   statement_keys: [Text],
   aims: [List<Int>],
@@ -209,7 +212,6 @@ fn links_of(
     link.strength == :by_hand or not link.statement.is_in_signature
   }
 
-  left_out = left_out_by(request, statements)
   var links = List<Link>()
   for at, statement in statements {
     strength = match corrections.ruling_on(key, statement_keys[at]) {

@@ -95,12 +95,13 @@ fn terms_at(words: [Word], at: Int) -> List<Topic> {
 // common with a listed thing, as "the lamp shade" has with "the lamp".
 pub data Naming { place: Match, thing: Int? }
 
-// `asked` has the request's topics.
-pub fn namings_in(words: [Word], listed: [Listed], asked: [Topic]) -> List<Naming> {
+// `runs` are those of the same words, and `asked` has the request's topics.
+pub fn namings_in(words: [Word], runs: [Run], listed: [Listed], asked: [Topic]) -> List<Naming> {
   var namings = List<Naming>()
-  for place in runs_in(words) {
-    terms =
-      List.filled_by(place.to - place.from, i => place.from + i).flat_map(at => terms_at(words, at))
+  for run in runs {
+    place = run.place
+    terms = run.terms
+    if not listed.any(it => it.keys.any(key => terms.has(key))) { continue }
     best = List
         .filled_by(listed.size, i => i)
         .filter(i => listed[i].keys.any(key => terms.has(key)))
@@ -120,14 +121,17 @@ pub fn namings_in(words: [Word], listed: [Listed], asked: [Topic]) -> List<Namin
   namings
 }
 
-// Each row of words that could be a name, and each other word by itself.
-fn runs_in(words: [Word]) -> List<Match> {
-  var runs = List<Match>(), at = 0
+// A row of words that could be a name, or any other word by itself.
+pub data Run { place: Match, terms: List<Topic> }
+
+pub fn runs_in(words: [Word]) -> List<Run> {
+  var runs = List<Run>(), at = 0
   while at < words.size {
     from = at
     while at < words.size and is_in_name(words, at, is_opening: at == from) { at += 1 }
     at = max(at, from + 1)
-    runs.push(Match { from, to: at })
+    terms = List.filled_by(at - from, i => from + i).flat_map(i => terms_at(words, i))
+    runs.push(Run { place: Match { from, to: at }, terms })
   }
 
   runs
