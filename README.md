@@ -16,7 +16,7 @@ It's written in Stet, whose pages are experimental, and it has only been tried i
 
 The page reads English by word lists and patterns, so it will sometimes miss a request, miss an answer or link the wrong sentence. It can't tell whether an answer is true. To overrule it, use a card's buttons to link or unlink sentences, to quote the request and answer underneath, or to set it aside. **Add a missed request** makes a card of any other sentence of the customer's. A link made by hand is for the whole request, even if that lists several things, and lapses if its sentence is reworded.
 
-Each tab holds one email, which outlasts a reload and goes when the tab is closed. The whole reply is read again at each key. That took about 25 ms with 8 requests and 250 words, and about 180 ms with 40 requests and 1,200 words. Reading what each job is done to has since added about a tenth to the work.
+Each tab holds one email, which outlasts a reload and goes when the tab is closed. The whole reply is read again at each key. That took about 25 ms with 8 requests and 250 words, and about 180 ms with 40 requests and 1,200 words. Reading jobs, dates and places more closely has since added about a fifth to the work, and an email in which every request is a list takes about three times as much.
 
 ## The rules
 
@@ -56,7 +56,7 @@ Where the brief is silent, or wording can't settle it:
 - An answer beside such a promise counts if it's a clause of its own, as in "I'll post it on Monday and text you", and so does a "Yes" before it, unless the promise has a word such as "if" or "know". A date inside the promise, or in a condition on it, doesn't. So "I'll text you to confirm that it will arrive on Friday" and "When it ships tomorrow, I'll text you" are deferred, and have to be reworded.
 - A time to allow, or the time that something takes, is for what its own clause names. Failing that, it's for the last thing that the reply spoke of: a question about when, the post, a job such as a refund or wrapping, or a promise. It answers that thing's question about when and no other, and none if two fit equally. After a promise to check, it's the time that the checking takes. Plain facts, reasons and asides such as "I'll email you to confirm" are passed over.
 - If nothing has been named, it answers the email's only question about when. If something else has, as in "I've cancelled it" or "We have it in green", "Please allow 3 days" needs linking by hand, while "It takes 3 days" is linked like any other sentence, but still to one question about when at most. A clause with two waits gives only its last.
-- If the customer asks both when a thing will ship and when it will arrive, a time to allow answers the one that its clause names. One that's counted from dispatch, or follows "It has been posted", is for arriving. One that names both, or only says "shipping", answers neither. If only one is asked, a time for either will do.
+- If the customer asks both when a thing will ship and when it will arrive, a time to allow answers the one that its clause names. One that's counted from dispatch, or follows "It has been posted" or "It will arrive", is for arriving. One that names both, or only says "shipping", answers neither. If only one is asked, a time for either will do.
 - So it is with a date, and "When was it sent?" counts as asking about shipping. A date is for the last word about shipping or arriving before it, or else the first after it, so "It ships on Monday and will arrive on Friday" answers both, and each card shows its own. With no such word it goes by the paragraph so far, and failing that answers neither, as "The courier is booked for Monday" does. Two questions are about one thing if they name the same one, or one says "it" or "my order". A promise to check either may defer both.
 - "When will it ship and arrive?" is one card that lists the two, and needs a date for each. A bare time to allow is for arriving. If it lists things too, the card only follows those.
 - A question about the past, such as "When was it sent?", isn't answered by a time to allow alone, unless that's written under the quoted question or its number.
