@@ -111,7 +111,8 @@ fn things_spoken_for(
   edit thread: Thread,
 ) -> List<Int> {
   stretches = stretches_of(request, statement.words, namings)
-  telling = stretches.filter(it => stretches.size == 1 or tells_what_is_asked(request, statement, it))
+  telling =
+    stretches.filter(it => stretches.size == 1 or tells_what_is_asked(request, statement, it))
   var things = List<Int>()
   for stretch in stretches {
     inside = namings.filter(it => stretch.from <= it.place.from < stretch.to)
@@ -167,7 +168,8 @@ const exceptions = Phrases([
   "not including|counting [the|your|a|an]",
 ])
 
-// The things that one stretch of a clause is about.
+// The things that one stretch of a clause is about. Its own words settle that if they can, and
+// otherwise it goes on from the thread.
 fn subject_of(
   request: Request,
   statement: Statement,

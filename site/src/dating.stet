@@ -83,9 +83,11 @@ fn loose_twin_of(requests: [Request], i: Int) -> Int? {
   leg = try requests[i].leg
   positions(requests, it => it.leg is some(other) and other != leg).first_where(other => {
     (first, second) = (min(i, other), max(i, other))
-    goods_of(requests[first]).last() == goods_of(requests[second]).last()
+    (earlier, later) = (goods_of(requests[first]), goods_of(requests[second]))
+    (not (earlier.is_empty() or later.is_empty())
+        and (earlier.ends_with(later) or later.ends_with(earlier)))
       or (pronouns.is_in(requests[second].words)
-        and goods_of(requests[second]).all(topic => topic is :word(_))
+        and later.all(topic => topic is :word(_))
         and requests[first + 1..second].all(
           it => it.need != :when or it.leg == requests[first].leg
         ))

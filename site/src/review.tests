@@ -1324,6 +1324,8 @@ test "the two legs are kept apart however they're asked about, and only if both 
   expect statuses(email, "It will arrive on Friday.") == [:open, :answered]
   expect statuses("When will it arrive?", "It ships on Monday.") == [:answered]
   expect statuses("When will it ship?", "It will arrive on Friday.") == [:answered]
+  two_lamps = "When will the blue lamp ship? When will the red lamp arrive?"
+  expect statuses(two_lamps, "The red lamp ships on Monday.") == [:open, :answered]
   expect statuses("When will the lamp ship? When will it arrive?", "The chair ships on Monday.")
     == [:open, :open]
   expect statuses(

@@ -191,7 +191,11 @@ fn leg_of_wait(statements: [Statement], at: Int) -> Leg? {
   if is_under_way { Leg.arriving } else { none }
 }
 
-fn other_leg_of(requests: [Request], i: Int) -> Int? { other_leg_among(requests, i, is_waiting) }
+fn other_leg_of(requests: [Request], i: Int) -> Int? {
+  claim if result is some(other) { 0 <= other < requests.size }
+
+  other_leg_among(requests, i, is_waiting)
+}
 
 // The question about the same thing's arriving, for one about its leaving, and the other way round.
 pub fn other_leg_among(requests: [Request], i: Int, counts: fn(Request) -> Bool) -> Int? {

@@ -76,8 +76,8 @@ const asking_for_dates = Phrases(["when|date|dates|day|days"])
 pub fn asks_both_legs(words: [Word]) -> Bool {
   joint = words.find_last_where(word => word.text == "and") else return false
   asking_for_dates.is_in(words)
-    and (leg_in(words[..joint]), leg_in(words[joint..]))
-      is (some(:leaving), some(:arriving)) | (some(:arriving), some(:leaving))
+    and (leg_in(words[..joint]), leg_in(words[joint..])) is (some(:leaving), some(:arriving))
+      | (some(:arriving), some(:leaving))
 }
 
 // Some words that name a leg.

@@ -18,8 +18,10 @@ pub data Listed {
   leg: Leg? = none,
 }
 
-const both_legs: List<Listed> =
-  [Listed { text: "shipping", leg: Leg.leaving }, Listed { text: "arriving", leg: Leg.arriving }]
+const both_legs: List<Listed> = [
+  Listed { text: "shipping", leg: Leg.leaving },
+  Listed { text: "arriving", leg: Leg.arriving },
+]
 
 const owning = Phrases(["of|for|on"])
 
