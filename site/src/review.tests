@@ -1555,3 +1555,16 @@ test "a subject's list isn't lost to a body that only points at it" {
   email = "Subject: Please refund the lamp and the chair\n\nPlease refund them."
   expect statuses(email, "I've refunded the lamp.").first() == Status.open
 }
+
+test "a promise to check defers, whatever is said between the will and the check" {
+  pairs = """
+    When will it arrive? | I will definitely check the delivery tomorrow.
+    When will it arrive? | The delivery will be investigated tomorrow.
+    When will it arrive? | I'm in tomorrow, so I'll check the delivery.
+    When will my order arrive? | We'll book your delivery by phone tomorrow.
+    Is it in stock? | Sam will look into the stock.
+    Is it in stock? | I'll do a stock check.
+    Is it in stock? | Bear with me while I check it is in stock.
+    """
+  expect misjudged(:deferred, pairs) == []
+}
