@@ -1568,3 +1568,38 @@ test "a promise to check defers, whatever is said between the will and the check
     """
   expect misjudged(:deferred, pairs) == []
 }
+
+test "whoever is to check, and however that's put, its date answers nothing" {
+  who = each("I'll", "We will", "Sam will", "The warehouse is going to")
+  manner = each("", "definitely", "gladly", "of course", "quickly just", "have someone")
+  check = each(
+    "check the delivery",
+    "re-check the delivery",
+    "look into the delivery",
+    "look at the delivery",
+    "do a quick check on the delivery",
+    "make enquiries about the delivery",
+    "get the delivery checked",
+  )
+  expect statuses("When will it arrive?", "{who} {manner} {check} tomorrow.") == [:deferred]
+}
+
+test "a check that's promised with no will defers, and one that isn't promised doesn't" {
+  deferred = """
+    Is it in stock? | The stock is being checked.
+    Is it in stock? | Just need to check it is in stock.
+    Is it in stock? | Give me a day to check if it is in stock.
+    Is it in stock? | Ill check if it is in stock.
+    When will it arrive? | The delivery date is to be confirmed on Monday.
+    """
+  expect misjudged(:deferred, deferred) == []
+  answered = """
+    Is it in stock? | I've checked, and it is in stock.
+    Can I have a refund? | I'll refund you by check.
+    Can you send a replacement? | I'll send a replacement check shirt.
+    How do I track it? | You should check the link in your email.
+    When will it arrive? | It has been checked and will arrive on Friday.
+    """
+  expect misjudged(:answered, answered) == []
+  expect statuses("Is it in stock?", "I haven't checked the stock yet.") == [:open]
+}
