@@ -2,6 +2,7 @@
 // the statement's neighbours, and by which requests are still unmet.
 import ./english/stance { is_errand }
 import ./english/topics { Topic, topics_of }
+import ./english/values { weekday }
 import ./need { Need }
 import ./relevance {
   awaits_post, foreign_topics, is_about_post, is_other_news, is_stale, is_to_the_point,
@@ -15,7 +16,9 @@ import ./text/words { words_of }
 const points_back =
   Phrases(["it|that|this|they|yes|no|usually|normally|around|within", "of course", "we only"])
 
-const excuses = Phrases(["i|we am|are away|off|out"])
+const excuses =
+  Phrases(["i|we am|are away|off|out", "i|we am|are in|back [on] today|tomorrow|next|{weekday}"])
+
 const coming = Phrases(["come|comes|coming", "have|get|expect it|them"])
 
 const everything_else =
@@ -47,7 +50,8 @@ pub fn aims_by_context(
       if excuses.begins(statement.words)
         and statements.get(at + 1) is some(next)
         and next.lead == :same_sentence
-        and next.notice is not none => []
+        and (next.notice is not none
+          or (next.stance == :promises and statement.time is not none)) => []
     :tells => aims_of_bare_answer(requests, statement, nearby, unmet)
     :promises => aims_of_bare_promise(requests, statement, nearby, unmet)
     :wonders | :courtesy => []

@@ -1599,6 +1599,9 @@ test "a check that's promised with no will defers, and one that isn't promised d
     Can you send a replacement? | I'll send a replacement check shirt.
     How do I track it? | You should check the link in your email.
     When will it arrive? | It has been checked and will arrive on Friday.
+    Can you post it? | It will be checked and posted.
+    Will you have shirts? | We will have the checked shirts.
+    How do I care for it? | It should be looked after, so just wipe it.
     """
   expect misjudged(:answered, answered) == []
   expect statuses("Is it in stock?", "I haven't checked the stock yet.") == [:open]

@@ -14,6 +14,8 @@ const intend = "will|shall|must|to|can|could"
 const first = "[just|also|certainly|need|have|go|now|happily|quickly|double] [to|and|-]"
 const look_up = "check|ask|chase|investigate|enquire|inquire|verify|contact|speak|talk"
 
+const looked_up = "checked|rechecked|investigated|chased|verified"
+
 const checking = Phrases([
   "{staff} ... {intend} {first} {look_up}",
   "{staff} ... {intend} {first} find|look|see|work|follow out|into|if|whether|what|up|about",
@@ -30,8 +32,31 @@ const checking = Phrases([
   "i|we will|should know",
   "allow|take|takes ... ... for me|us to {look_up}|look|find|confirm",
   "allow me|us ... to {look_up}|look|find|confirm",
-  "allow ... ... while i|we {look_up}|look|find|confirm",
+  "while|whilst i|we {first} {look_up}|look|find|confirm",
+  "give me|us ... to {look_up}|look|find|confirm",
+  "ill {first} {look_up}|find|look",
+  "be|being looked into",
+  "to be confirmed",
+  "tbc",
 ])
+
+// "It will be checked and posted" and "checked before dispatch" are only part of packing it.
+const being_checked = Phrases(["will|should|to [also] be {looked_up}", "being {looked_up}"])
+const packing = Phrases(["and|,|before|in"])
+
+// These are promises whoever is to do them, unless that's the customer.
+const inquiries = Phrases([
+  "[double|re] [-] check|recheck|doublecheck",
+  "investigate|verify|research|review|enquire|inquire",
+  "look into|at",
+  "find out",
+  "do|run|make [a|some] [quick] [stock] check|checks|search|digging|enquiries|inquiries",
+  "get|have [the|your] it|this|that|them|stock|delivery|order|parcel|price {looked_up}",
+])
+
+// These may come between a "will" and its verb, and so may any word that ends with "ly".
+const before_inquiries =
+  Phrases(["just|also|first|then|now", "of course", "get|have|ask someone|somebody|them [to]"])
 
 const go = "go|going|pop|popping|nip|head|heading|run|walk|step|dash"
 const look = "and|to check|look|see|find|ask|count|measure|search"
@@ -82,10 +107,11 @@ const keeping_in_touch = Phrases([
   "keep you posted|updated|informed",
   "will be in touch",
   "will update you",
+  "will|shall {first} book|arrange|agree|schedule ... by|over [the] phone|email|text",
 ])
 
 const doubts = Phrases([
-  "not [yet] sure|certain|know|say|tell|confirm",
+  "not [yet] sure|certain|know|say|tell|confirm|checked",
   "no idea|date|news|update",
   "unsure|maybe|perhaps",
 ])
@@ -116,6 +142,8 @@ pub fn is_promise(words: [Word]) -> Bool { is_errand(words) or keeping_in_touch.
 // Whether the shop is to check, to go and look, or to contact someone other than the customer.
 pub fn is_errand(words: [Word]) -> Bool {
   checking.is_in(words)
+    or inquiries.all_in(words).any(found => is_intended(words, found.from))
+    or being_checked.all_in(words).any(found => not packing.is_at(words, found.to))
     or goes_to_look(words)
     or looking.all_in(words).any(found => is_under_way(words, found.from))
     or contacts_promised(words).any(contact => contact.target == :someone_else)
@@ -136,6 +164,15 @@ pub fn goes_to_look(words: [Word]) -> Bool {
 // Whether anyone but the customer is doing the verb at this position, or is said to be about to.
 fn is_in_hand(words: [Word], verb: Int) -> Bool {
   is_under_way(words, verb) or intention_before(words, verb)?.to == verb
+}
+
+// As the checking is in "Sam will gladly check", but not in "I'll refund you by check" or
+// "Customers can check online".
+fn is_intended(words: [Word], verb: Int) -> Bool {
+  intention = intention_before(words, verb) else return false
+  between = words[intention.to..verb].filter(word => not word.text.ends_with("ly"))
+  words[intention.from].text is not ("can" | "could")
+    and before_inquiries.skip(between, 0) == between.size
 }
 
 // "I can't ring them" and "Shall I ring them?" have none, and "You can ring them" is only advice.
