@@ -1606,3 +1606,11 @@ test "a check that's promised with no will defers, and one that isn't promised d
   expect misjudged(:answered, answered) == []
   expect statuses("Is it in stock?", "I haven't checked the stock yet.") == [:open]
 }
+
+test "a promise to check one thing doesn't hide a question about another" {
+  expect statuses(both_legs, "I'll check when it will arrive.") == [:open, :deferred]
+  expect statuses("When will it arrive? How much is postage?", "I'll check about the postage.")
+    == [:open, :deferred]
+  expect statuses("When will it arrive? Is it oak?", "I'll check the price.") == [:open, :open]
+  expect statuses("When will it ship and arrive?", "I'll check when it will ship.") == [:open]
+}
