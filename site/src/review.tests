@@ -1614,3 +1614,42 @@ test "a promise to check one thing doesn't hide a question about another" {
   expect statuses("When will it arrive? Is it oak?", "I'll check the price.") == [:open, :open]
   expect statuses("When will it ship and arrive?", "I'll check when it will ship.") == [:open]
 }
+
+const checks = [
+  ("When will it arrive?", "I'll check when it will arrive."),
+  ("When will it ship?", "I'll find out when it ships."),
+  ("How much is the vase?", "I'll check the price."),
+  ("Is it under warranty?", "I'll check the warranty."),
+  ("Can you gift wrap it?", "I'll check if we can wrap it."),
+  ("When will I get my refund?", "I'll chase your refund."),
+]
+
+test "a promise defers the question that it's about, and no other, even if that's the only one" {
+  (about, other) = (each(0..checks.size), each(0..checks.size))
+  if about == other { return }
+  (question, promise) = checks[about]
+  expect statuses("{question} {checks[other].0}", promise) == [:deferred, :open]
+  expect statuses("{checks[other].0} {question}", promise) == [:open, :deferred]
+  expect statuses("{question} {checks[other].0}", "{promise} {checks[other].1}")
+    == [:deferred, :deferred]
+
+  // If only one leg of the journey is asked about, either will do.
+  is_other_leg = about + other == 1
+  expect statuses(checks[other].0, promise) == [if is_other_leg { Status.deferred } else { :open }]
+}
+
+test "a promise may be for two questions, or be in other words than its question" {
+  reply = each("I'll check when it will ship and arrive.", "I'll ask the courier.")
+  expect statuses(both_legs, reply) == [:deferred, :deferred]
+  expect statuses("When will it ship and arrive?", reply) == [:deferred]
+  expect statuses("Is it oak? When will it arrive?", "I'll check the tracking.")
+    == [:open, :deferred]
+  pairs = """
+    When will it arrive? | I'll check the stock.
+    When will it arrive? | I'll check the date and the price.
+    Is delivery free? | I'll check the delivery cost.
+    Can I cancel? | I'll check if it has shipped.
+    Why was I charged twice? | I'll check your invoice.
+    """
+  expect misjudged(:deferred, pairs) == []
+}
