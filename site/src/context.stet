@@ -1,12 +1,12 @@
 // Finds the request for a statement that names no topic, such as "Yes" or "That's £3". It goes by
 // the statement's neighbours, and by which requests are still unmet.
 import ./english/stance { is_errand }
-import ./english/topics { Topic, topics_of }
+import ./english/topics { Subject, Topic, topics_of }
 import ./english/values { weekday }
 import ./need { Need }
 import ./relevance {
   awaits_post, foreign_topics, is_about_post, is_other_news, is_stale, is_to_the_point,
-  names_a_rival, opens_with_another_thing, seeks_the_order,
+  names_a_rival, opens_with_another_thing, promised_topics, seeks_the_order,
 }
 import ./request { Request, positions }
 import ./statement { Statement }
@@ -182,12 +182,39 @@ fn aims_of_bare_promise(
   named = unmet.filter(i => names_need(statement, requests[i].need))
   near = nearby.filter(i => unmet.has(i))
   is_new_errand = statement.lead != :same_sentence and is_errand(statement.words)
-  choices = named + near + (if is_new_errand { unmet + nearby } else { nearby + unmet })
-  if choices.first_where(i => not is_other_news(requests[i], statement)) is some(i) {
+  tracked =
+    unmet.filter(i => statement.topics.has(:subject(:tracking)) and awaits_post(requests[i]))
+  choices = named + tracked + near + (if is_new_errand { unmet + nearby } else { nearby + unmet })
+  if choices.first_where(i => not is_for_another_matter(requests[i], statement)) is some(i) {
     [i]
   } else {
     []
   }
+}
+
+// Any question about the goods may turn on one of these.
+fn bears_on_goods(subject: Subject) -> Bool {
+  subject is :arrival | :dispatch | :tracking | :stock | :replacement | :repair
+}
+
+// As "I'll check the price" and "I'll chase your refund" are, for "When will it arrive?"
+pub fn is_for_another_matter(request: Request, promise: Statement) -> Bool {
+  if is_other_news(request, promise) { return true }
+  if request.topics.is_empty()
+      or request.need is :reason | :steps
+      or names_need(promise, request.need)
+      or not promised_topics(request, promise).is_empty() {
+    return false
+  }
+
+  is_about_journey = names_need(promise, :when) and promise.topics.any(is_about_post)
+  if is_about_journey and not awaits_post(request) and not request.topics.has(:subject(:stock)) {
+    return true
+  }
+
+  promise.notice is none
+    and (names_need(promise, :amount)
+      or promise.topics.any(topic => topic is :subject(subject) and not bears_on_goods(subject)))
 }
 
 pub fn names_need(statement: Statement, need: Need) -> Bool {

@@ -2,7 +2,7 @@
 // for them is left to the usual rules.
 import ./doing { additions, starts_afresh }
 import ./english/asks { auxiliary }
-import ./english/legs { leg_in }
+import ./english/legs { leg_asked_about, leg_in }
 import ./english/listed { Naming, Run, namings_in, runs_in }
 import ./english/stance { is_errand }
 import ./english/things { determiners }
@@ -32,12 +32,14 @@ pub fn left_out_by(requests: [Request], statements: [Statement]) -> List<List<Li
 
 fn every_thing(request: Request) -> List<Int> { List.filled_by(request.listed.size, i => i) }
 
-// A promise is for both legs, a date for its own, and a bare time to allow for arriving.
+// A promise is for both legs unless it names one, a date for its own, and a bare time to allow for
+// arriving.
 fn legs_covered(request: Request, statement: Statement) -> List<Int> {
   is_bare_wait = statement.waited_for is not none and leg_in(statement.words) is none
+  named = leg_asked_about(statement.words, true)
   every_thing(request).filter(i => {
     leg = request.listed[i].leg
-    statement.stance == :promises
+    (statement.stance == :promises and (named is none or named == leg))
       or (is_bare_wait and leg == :arriving)
       or statement.dates.any(date => date.suits(request) and date.leg == leg)
   })

@@ -1,7 +1,7 @@
 // Guesses which statements of a reply go with which requests. A wrong "answered" is worse than a
 // missed one, since the clerk would stop looking, so a statement that could go anywhere is left
 // out.
-import ./context { aim_of_whereabouts, aims_by_context, names_need }
+import ./context { aim_of_whereabouts, aims_by_context, is_for_another_matter, names_need }
 import ./covering { left_out_by }
 import ./dating { dates_other_leg, has_dates, move_dates_to_their_legs, open_to_date }
 import ./doing { does_another_thing, strays_from }
@@ -10,7 +10,7 @@ import ./english/values { times_in }
 import ./granting { dates_another_thing, grants }
 import ./relevance {
   awaits_post, foreign_topics, is_about_post, is_other_news, is_to_the_point, names_the_post,
-  shared_topics,
+  promised_topics, shared_topics,
 }
 import ./request { Request, positions }
 import ./statement { Statement }
@@ -242,7 +242,8 @@ fn aims_by_topic(
   is_promise = statement.stance == :promises
   candidates = positions(requests, request => {
     if is_promise {
-      not shared_topics(request, statement).is_empty() and not is_other_news(request, statement)
+      not (shared_topics(request, statement).is_empty()
+        or is_for_another_matter(request, statement))
     } else {
       is_to_the_point(request, statement) and responds(request, statement)
     }
@@ -250,7 +251,7 @@ fn aims_by_topic(
 
   ranked = candidates.filter(i => not passed_over.has(i)).sorted_by(i => {
     weight =
-      shared_topics(requests[i], statement).sum(topic => if is_about_post(topic) { 1 } else { 2 })
+      topics_for(requests[i], statement).sum(topic => if is_about_post(topic) { 1 } else { 2 })
     (
       -weight,
       not names_need(statement, requests[i].need),
@@ -261,7 +262,7 @@ fn aims_by_topic(
 
   var chosen = List<Int>(), used = List<Topic>()
   for i in ranked {
-    shared = shared_topics(requests[i], statement)
+    shared = topics_for(requests[i], statement)
     need = requests[i].need
     is_outright = statement.value_for(requests[i]) is not none
       or statement.has_verdict()
@@ -269,13 +270,23 @@ fn aims_by_topic(
       or requests[i].topics.all(topic => shared.has(topic))
     is_another_kind =
       not is_promise and is_outright and chosen.all(other => requests[other].need != need)
-    if is_another_kind or shared.any(topic => not used.has(topic)) {
+    if (is_promise and chosen.is_empty())
+        or is_another_kind
+        or shared.any(topic => not used.has(topic)) {
       chosen.push(i)
       used.append(shared)
     }
   }
 
   chosen
+}
+
+fn topics_for(request: Request, statement: Statement) -> List<Topic> {
+  if statement.stance == :promises {
+    promised_topics(request, statement)
+  } else {
+    shared_topics(request, statement)
+  }
 }
 
 // A statement under a quoted question, or in a numbered list, is for that question.

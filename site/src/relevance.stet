@@ -146,3 +146,13 @@ pub fn is_other_news(request: Request, statement: Statement) -> Bool {
       and notice.thing != topic
   })
 }
+
+const couriers = Phrases(["courier|carrier"])
+
+// The request's topics that a promise is about. To check the postage isn't to check when it
+// arrives, but the courier may be asked about either.
+pub fn promised_topics(request: Request, promise: Statement) -> List<Topic> {
+  shared_topics(request, promise).filter(
+    topic => not is_about_post(topic) or promise.topics.has(topic) or couriers.is_in(promise.words)
+  )
+}

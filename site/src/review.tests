@@ -1633,9 +1633,10 @@ test "a promise defers the question that it's about, and no other, even if that'
   expect statuses("{question} {checks[other].0}", "{promise} {checks[other].1}")
     == [:deferred, :deferred]
 
-  // If only one leg of the journey is asked about, either will do.
-  is_other_leg = about + other == 1
-  expect statuses(checks[other].0, promise) == [if is_other_leg { Status.deferred } else { :open }]
+  // With only one question about when, "when it will arrive" and "when it ships" are about that.
+  is_the_only_when = promise.contains("when it") and checks[other].0.starts_with("When")
+  expect statuses(checks[other].0, promise)
+    == [if is_the_only_when { Status.deferred } else { :open }]
 }
 
 test "a promise may be for two questions, or be in other words than its question" {
