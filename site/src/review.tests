@@ -1654,3 +1654,13 @@ test "a promise may be for two questions, or be in other words than its question
     """
   expect misjudged(:deferred, pairs) == []
 }
+
+test "a question about when needs a date, even if it doesn't open with that word" {
+  pairs = """
+    Does anyone know when it ships? | It ships soon.
+    Can you see when it will arrive? | It will arrive soon.
+    Can you give me an update on the delivery date? | It will be delivered soon.
+    How long is the wait for the table? | The table is 2m.
+    """
+  expect misjudged(:open, pairs) == []
+}
