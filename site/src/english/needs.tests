@@ -40,3 +40,44 @@ expect need("Is it oak or pine?") == :choice
 expect need("What is it made of?") == :detail
 expect need("Please cancel my order") == :confirmation
 expect need("I'd like a refund") == :confirmation
+
+test "however it's led up to, a question about when needs a date or a time span" {
+  lead_in = each(
+    "Does anyone know",
+    "Do you have an idea",
+    "Can you see",
+    "Could you inform me",
+    "Could you indicate",
+    "Is it known",
+    "Just checking",
+    "Can you look up",
+    "Can you update me on",
+    "Can you give me an update on",
+  )
+  question = each("when it will ship", "when my order is due", "the delivery date", "the ETA")
+  expect need("{lead_in} {question}?") == :when
+}
+
+test "so does one about the wait for a thing, though not one about its length" {
+  thing = each("table", "rug", "cable")
+  wait = each("the wait for", "delivery on", "shipping for", "the warranty on")
+  expect need("How long is {wait} the {thing}?") == :when
+  expect need("How long is the {thing}?") == :figure
+}
+
+test "a when that only says when to do something, or a date to change, asks for no date" {
+  text = each(
+    "Can you call me when it arrives?",
+    "Can you wrap it when you send it?",
+    "Can I see it when I come in?",
+    "Will you be checking it when it arrives?",
+    "Can you update the delivery date?",
+    "Can you update me when it ships?",
+  )
+  expect need(text) == :yes_or_no
+}
+
+expect need("At what point will it ship?") == :when
+expect need("What's the wait time?") == :when
+expect need("How far out is delivery?") == :when
+expect need("Please update me with a delivery date") == :when
