@@ -12,11 +12,16 @@ const asks_when = Phrases([
   "of|on|for|about|to|by|until|roughly|exactly|approximately when",
   "when [exactly] {auxiliary}|?",
   "decided|remember|recall|estimate|guess|heard|sure when",
+  "know|knows|known|idea|see|indicate|indication|checking|curious|specify|predict when",
+  "inform me|us when",
+  "look up when",
+  "at what point|stage",
+  "how far out|off",
 ])
 
 const time_nouns = Phrases([
   "eta|date|deadline|timeframe|timescale|timeline|turnaround",
-  "delivery|lead|shipping|opening|closing|waiting|arrival|dispatch time|times|estimate",
+  "delivery|lead|shipping|opening|closing|wait|waiting|arrival|dispatch time|times|estimate",
   "opening|your|store|shop hours",
   "time frame",
   "estimated|expected delivery|arrival",
@@ -26,6 +31,8 @@ const time_nouns = Phrases([
 const asks_length = Phrases([
   "how long is|are ... cable|cord|lead|strap|chain|sleeve|sleeves|table|scarf|dress|handle|blade|legs|shelf|rug|necklace",
 ])
+
+const waits = Phrases(["wait|delivery|shipping|warranty|guarantee"])
 
 const asks_figure = Phrases([
   "how many|big|large|small|wide|tall|high|deep|heavy|thick",
@@ -37,6 +44,7 @@ const asks_figure = Phrases([
 const asks_amount = Phrases(["how much|expensive"])
 const money_nouns = Phrases(["price|prices|cost|costs|charge|fee|fees|total|quote|rate|amount"])
 const changes = Phrases(["change|move|update|put|print|engrave|add"])
+const news = Phrases(["update me|us|on|about|regarding"])
 const offers_choice = Phrases(["or"])
 const false_choices = Phrases(["or not|so|something|anything|two"])
 const question_words = Phrases(["when|where|why|what|which|who|how"])
@@ -61,14 +69,18 @@ pub fn need_of(ask: [Word]) -> Need {
   first = inner.first()?.text else ""
   is_open = not closed_questions.begins(inner) and (inner_start > 0 or not favours.begins(inner))
 
-  if asks_length.is_in(ask) { return :figure }
+  if asks_length.first_in(ask) is some(length) and not waits.is_in(ask[length.from..length.to]) {
+    return :figure
+  }
+
   if first == "when" or asks_when.is_in(ask) { return :when }
   if first == "where" { return :place }
   if first == "why" { return :reason }
   if asks_figure.is_in(inner) { return :figure }
   if asks_amount.is_in(ask) { return :amount }
   if asks_steps.begins(inner) { return :steps }
-  if time_nouns.is_in(inner) and not changes.is_in(inner) { return :when }
+  is_a_change = changes.all_in(inner).any(change => not news.is_at(inner, change.from))
+  if time_nouns.is_in(inner) and not is_a_change { return :when }
   if is_open and money_nouns.is_in(inner) { return :amount }
   if first == "which" or (offers_choice.is_in(inner) and not false_choices.is_in(inner)) {
     return :choice
