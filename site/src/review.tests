@@ -1664,3 +1664,13 @@ test "a question about when needs a date, even if it doesn't open with that word
     """
   expect misjudged(:open, pairs) == []
 }
+
+test "a date that's denied or doubted doesn't say when" {
+  pairs = """
+    When will my order arrive? | Delivery on Friday isn't possible.
+    When will my order arrive? | We are unable to deliver on Friday.
+    When will my order arrive? | It will no longer arrive on Friday.
+    When will my order arrive? | It's unlikely to arrive by Friday.
+    """
+  expect misjudged(:open, pairs) == []
+}
