@@ -1674,3 +1674,40 @@ test "a date that's denied or doubted doesn't say when" {
     """
   expect misjudged(:open, pairs) == []
 }
+
+test "however a date is denied, it's no answer, and it hides no date that's given" {
+  date = each("Friday", "12 January", "the 3rd")
+  denial = each(
+    "It won't arrive on {date}",
+    "It will no longer arrive on {date}",
+    "We are unable to deliver on {date}",
+    "It's unlikely to arrive by {date}",
+    "I doubt it will arrive by {date}",
+    "It's impossible to deliver by {date}",
+    "There is no delivery on {date}",
+    "Delivery on {date} isn't possible",
+    "Delivery by {date} is unlikely",
+    "{date} delivery is no longer available",
+    "Delivery on {date} has been cancelled",
+    "If it arrives on {date}, great",
+  )
+  email = "When will my order arrive?"
+  expect statuses(email, "{denial}.") == [:open]
+  expect values(email, "{denial}, but it will arrive on Monday.") == ["Monday"]
+  expect values(email, "It will arrive on Monday. {denial}.") == ["Monday"]
+}
+
+test "a denial of something else leaves the date alone" {
+  pairs = """
+    When will it arrive? | No problem it will arrive on Friday.
+    When will it arrive? | It will arrive no later than Friday.
+    When will it arrive? | We are unable to deliver until Friday.
+    When will it arrive? | Delivery on Friday is not a problem.
+    When will it arrive? | It will no doubt arrive on Friday.
+    When will it arrive? | If you order today it will arrive on Friday.
+    When will it arrive? | If all goes well it will arrive on Friday.
+    When will it arrive? | If you like we can deliver on Friday.
+    How long does delivery take? | Delivery takes no longer than 3 days.
+    """
+  expect misjudged(:answered, pairs) == []
+}
