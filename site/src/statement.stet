@@ -86,7 +86,21 @@ const verdicts = Phrases([
 
 const errands = Phrases(["spoke|spoken|checked|called|rang|phoned|emailed|contacted|chased|asked"])
 const outcomes = Phrases(["will|should|is|are|say|says|said|expect|expects"])
-const negations = Phrases(["not|never"])
+
+const negations = Phrases([
+  "not|never|unable|unlikely|impossible",
+  "no longer|delivery|deliveries|chance",
+  "i|we doubt",
+  "if it|they arrive|arrives|come|comes on|by",
+])
+
+// These follow the date, as in "Friday isn't possible".
+const denials = Phrases([
+  "[delivery] is|are|will|would not|no [longer] [be] possible|available|likely|guaranteed",
+  "[delivery] is|are|looks [very] unlikely|impossible",
+  "[delivery] is|has [been] cancelled|canceled",
+])
+
 const limits = Phrases(["until|till|before|than|worry|so|,"])
 
 const reasons = Phrases([
@@ -153,11 +167,11 @@ fn Statement.new(
   stance: Stance = if is_news { :promises } else { stance_of(words) }
   short_answer = short_answer_in(sentence[clause.from..])
   told_from = notice?.place.to else 0
-  told_times = times.filter(
-    time => not is_beside_the_point(
-      words[(if time.from < told_from { 0 } else { told_from })..time.from + 1]
-    )
-  )
+  told_times = times.filter(time => {
+    lead_up = words[(if time.from < told_from { 0 } else { told_from })..time.from + 1]
+    not (is_beside_the_point(lead_up) or denials.is_at(words, time.to))
+  })
+
   coming = still_to_come(sentence, clause, told_times)
   topics = if is_news and notice is some(promised) {
     topics_of_news(words, promised, times)
