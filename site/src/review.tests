@@ -1711,3 +1711,12 @@ test "a denial of something else leaves the date alone" {
     """
   expect misjudged(:answered, pairs) == []
 }
+
+test "the day or the price of doing it to something else doesn't answer" {
+  pairs = """
+    When will you refund the lamp? | I'll refund the chair on Friday.
+    When will you ship the lamp? | I'll ship the chair on Friday.
+    How much is it to repair the lamp? | It's £20 to repair the chair.
+    """
+  expect misjudged(:open, pairs) == []
+}
