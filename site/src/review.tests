@@ -1720,3 +1720,19 @@ test "the day or the price of doing it to something else doesn't answer" {
     """
   expect misjudged(:open, pairs) == []
 }
+
+test "whatever the job, its day or its price answers only for the thing that it's done to" {
+  (job, done) = jobs[each(0..jobs.size)]
+  (email, reply) = each(
+    ("When will you {job} the lamp?", "I'll {job} _ on Friday."),
+    ("When can you {job} my lamp?", "We can {job} _ in 3 days."),
+    ("When will you {job} the lamp?", "> When will you {job} the lamp?\nI'll {job} _ on Friday."),
+    ("How much would it cost if you could {job} the lamp?", "We can {job} _ for £20."),
+  )
+  for thing in ["the lamp", "it", "your order", "the chair and the lamp"] {
+    expect statuses(email, reply.replace("_", thing)) == [:answered]
+  }
+
+  expect statuses(email, reply.replace("_", "the chair")) == [:open]
+  expect statuses(email, "I've {done} the chair. That takes 3 days and costs £5.") == [:open]
+}
