@@ -9,9 +9,9 @@ import ./text/phrases { Phrases }
 // These answer for the thing that was asked about, whatever else they name.
 const refusals = Phrases(["no|nope ,", "we|can only", "sadly|unfortunately|afraid not"])
 
-// "When will you refund the lamp?" doesn't.
+// It may ask for the job, or for its day or its price. "Why did you cancel the lamp?" does neither.
 fn asks_for_a_deed(request: Request) -> Bool {
-  request.need is :yes_or_no | :confirmation | :choice | :detail
+  request.need is :yes_or_no | :confirmation | :choice | :detail | :when | :amount
 }
 
 pub fn does_another_thing(request: Request, statement: Statement) -> Bool {

@@ -94,7 +94,8 @@ pub fn status_of(request: Request, links: [Link]) -> Status {
   }
 
   // A date that's told is enough, if it's still to come, or the question is about the past, or the
-  // clerk links it. If it's the day that a thing is sent, the question has to name that thing.
+  // clerk links it. If it's the day that a thing is sent, the question has to name that thing, and
+  // if it's the day of a job, that can't be done to something else.
   claim every link in links {
     if request.need == :when
         and link.strength != :passing
@@ -105,7 +106,8 @@ pub fn status_of(request: Request, links: [Link]) -> Status {
           or link.strength == :by_hand)
         and (link.statement.notice is none
           or sends_what_is_named(request, link.statement)
-          or link.strength == :by_hand) {
+          or link.strength == :by_hand)
+        and (not does_another_thing(request, link.statement) or link.strength == :by_hand) {
       result == :answered
     }
   }
@@ -118,11 +120,12 @@ pub fn status_of(request: Request, links: [Link]) -> Status {
     }
   }
 
-  // That value is enough, if it's told and linked directly.
+  // That value is enough, if it's told and linked directly, and isn't for a job on something else.
   claim every link in links {
     if link.strength == :direct
         and link.statement.stance == :tells
-        and has_number_for(request, link) {
+        and has_number_for(request, link)
+        and not does_another_thing(request, link.statement) {
       result == :answered
     }
   }
