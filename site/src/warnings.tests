@@ -110,3 +110,11 @@ test "a prefix never hides digits that are swapped or added" (a: Digit, b: Digit
     expect flagged(email, "Order {prefix}{theirs}{a} is here.").size == 1
   }
 }
+
+test "a wrong order number is flagged, however either side labels it" {
+  expect flagged("Where is order 48213?", "Your order code is 48231.") == ["48231"]
+  expect flagged("My order (number 4821) is late.", "Order 4812 is here.") == ["4812"]
+  expect flagged("Order number:\n4821", "Order 4812 is here.") == ["4812"]
+  expect flagged("Where is order 1234-AB-56?", "Order 1234-AB-57 is here.") == ["1234-AB-57"]
+  expect flagged("Where is order ONLINE-1042?", "Order ONLINE-1024 is here.") == ["ONLINE-1024"]
+}
