@@ -118,3 +118,23 @@ test "a wrong order number is flagged, however either side labels it" {
   expect flagged("Where is order 1234-AB-56?", "Order 1234-AB-57 is here.") == ["1234-AB-57"]
   expect flagged("Where is order ONLINE-1042?", "Order ONLINE-1024 is here.") == ["ONLINE-1024"]
 }
+
+const labelled: List<Text> = [
+  "Order _ is late.", "My order (number _) is late.", "The order, no. _, is late.",
+  "Your order code is _.", "Order num _", "Order confirmation number: _", "Order number:\n_",
+  "Order number\n\n_", "Order: _ £40",
+]
+
+test "under any two labels, a number is flagged just if it differs, whichever part does" {
+  shape = each("482_", "1234-AB-5_", "12_4-ABC-5678", "ONLINE-104_", "GB-2027-10_")
+  email = labelled[each(0..labelled.size)].replace("_", shape.replace("_", "1"))
+  (right, wrong) = (shape.replace("_", "1"), shape.replace("_", "2"))
+  expect needless(email, "What is your order number?") == [right]
+  for reply in labelled {
+    expect flagged(email, reply.replace("_", right)).is_empty()
+    expect flagged(email, reply.replace("_", wrong)) == [wrong]
+  }
+}
+
+expect flagged("Where is order 48213?", "Orders 48213/48231 are here.") == ["48231"]
+expect flagged("Order 48213", "Order 48213 - 2 mugs. Order 48213-thanks for waiting.").is_empty()
