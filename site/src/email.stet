@@ -1,6 +1,6 @@
 // What a customer's email asks for, and what it tells the shop.
 import ./english/asks { asks_in, introduces_requests }
-import ./english/codes { Code, codes_in, digits_of }
+import ./english/codes { Code, codes_among, digits_of }
 import ./english/details { Mention, details_given }
 import ./english/topics { topics_of }
 import ./repeats { asks_the_same }
@@ -163,10 +163,6 @@ fn order_numbers_in(own: [Sentence], all: [Sentence]) -> List<Code> {
   quoted = codes_among(all).filter(code => code.is_named)
   if not quoted.is_empty() { return quoted }
   own_codes.filter(code => code.id.size >= 5 and (code.digit_count() >= 4 or code.is_jumbled()))
-}
-
-fn codes_among(sentences: [Sentence]) -> List<Code> {
-  sentences.flat_map(sentence => codes_in(sentence.words))
 }
 
 // If they write both "WEB 1042" and "1042", it's the first that a reply has to agree with.

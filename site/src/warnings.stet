@@ -1,6 +1,6 @@
 // The two slips that a reply is warned about.
 import ./email { Email }
-import ./english/codes { Code, codes_in, digits_of }
+import ./english/codes { Code, codes_among, codes_in, digits_of }
 import ./english/details { Mention, details_asked_for }
 import ./text/quoting { lines_of, touches_quoted }
 import ./text/sentences { sentences_of }
@@ -10,8 +10,7 @@ pub data NeedlessAsk { asked: Mention, given: Mention }
 
 // Every code in the reply. Its quoted lines count too, since the customer will see them.
 pub fn codes_of(email: Email, reply: Str) -> List<Code> {
-  sentences_of(reply, lines_of(reply))
-    .flat_map(sentence => codes_in(sentence.words, theirs: email.order_numbers))
+  codes_among(sentences_of(reply, lines_of(reply)), theirs: email.order_numbers)
 }
 
 pub fn wrong_order_numbers(email: Email, codes: [Code]) -> List<Code> {

@@ -138,3 +138,5 @@ test "under any two labels, a number is flagged just if it differs, whichever pa
 
 expect flagged("Where is order 48213?", "Orders 48213/48231 are here.") == ["48231"]
 expect flagged("Order 48213", "Order 48213 - 2 mugs. Order 48213-thanks for waiting.").is_empty()
+expect flagged("I have no order number. 20 mugs are late.", "It's order 48213.").is_empty()
+expect flagged("Order 48213", "Your order: 12 mugs. On your next order, code SAVE10.").is_empty()

@@ -1,5 +1,6 @@
 // Finds order numbers, and other codes that could be one.
 import ../text/phrases { Phrases }
+import ../text/sentences { Sentence }
 import ../text/span { Span }
 import ../text/words { Word, span_of, word_set }
 import ./details { details_given, lead_up }
@@ -57,12 +58,19 @@ pub fn Code.is_jumbled(self) -> Bool {
 const digit_bytes = ascii_set("0123456789-/")
 const letter_bytes = ascii_set_where(byte => byte is 'a'..='z')
 
-const sure_cues =
-  Phrases(["order|orders number|numbers|no|nr|id|ref|reference|# [is|was|are] [:|-] [#]"])
+const label = "number|numbers|no|nr|num|id|ref|reference|#"
+
+const sure_cues = Phrases([
+  "order|orders [,|(] [confirmation] {label} [is|was|are] [:|-] [#]",
+  "order code [is|was] [:|-] [#]",
+])
+
+const longest_cue = 7
 
 const cues =
   Phrases(["order|orders|ref|reference [is|was] [:|-|,|(] [#]", "reference number [is] [:]", "#"])
 
+const colons = Phrases(["order :"])
 const list_joints = Phrases([",|and|or|&"])
 
 const ordering = Phrases([
@@ -78,6 +86,20 @@ const not_prefixes = word_set("order no nr num id ref is was and or re ok ps nb 
 const before_goods = word_set("the a an my your our this in")
 const units = word_set("x am pm st nd rd th mm cm m in ft g kg ml l w v gb tb pcs pk")
 
+// A form may have "Order number:" on one line, and the number on the next.
+pub fn codes_among(sentences: [Sentence], theirs: [Code] = []) -> List<Code> {
+  var codes = List<Code>(), heading = List<Word>()
+  for sentence in sentences {
+    words = sentence.words
+    codes.append(codes_in(heading + words, theirs: theirs))
+    has_no_stop = span_of(words).end == sentence.span.end
+    cue = sure_cues.all_in(words).last_where(it => has_no_stop and it.to == words.size)
+    heading = words[(cue?.from else words.size)..]
+  }
+
+  codes
+}
+
 // `theirs` are the customer's numbers, whose letters are known even without capitals.
 pub fn codes_in(words: [Word], theirs: [Code] = []) -> List<Code> {
   if words.all(word => word.digit_count() == 0) { return [] }
@@ -86,9 +108,9 @@ pub fn codes_in(words: [Word], theirs: [Code] = []) -> List<Code> {
   var codes = List<Code>()
   for at, word in words {
     digits = word.digit_count()
-    if digits == 0 { continue }
+    if digits == 0 or word.span.start < (codes.last()?.span.end else 0) { continue }
     from = prefix_before(words, at, theirs) else at
-    last = suffix_after(words, at, theirs) else at
+    last = end_of_code(words, at, theirs)
     prefix = if from < at { words[from].text } else { "" }
 
     // "4821g" is a weight, but "4821G" needn't be.
@@ -99,6 +121,7 @@ pub fn codes_in(words: [Word], theirs: [Code] = []) -> List<Code> {
       or word.text.has('.')
     is_named = follows(sure_cues, words, from)
       or (suits_label(word, is_explained) and (is_labelled(words, from) or is_labelled(words, at)))
+      or (digits >= 4 and suits_label(word, is_explained) and colons.is_at(words, from - 2))
       or (not is_explained and is_cued(words, from, at, codes))
     could_be_one = (digits >= 4 and not is_year_or_quantity(word))
       or is_long_mix(word)
@@ -123,7 +146,14 @@ fn is_mixed(code: Str) -> Bool {
 
 fn is_long_mix(word: Word) -> Bool { word.text.size >= 4 and is_mixed(word.text) }
 
-// The position of the letters that end "4821G" or "1042-AB", which are a word of their own.
+fn end_of_code(words: [Word], number: Int, theirs: [Code]) -> Int {
+  var last = number
+  while suffix_after(words, last, theirs) is some(next) { last = next }
+  last
+}
+
+// The position of the part that goes on "4821G", "1042-AB" or "1042-AB-5", which is a word of its
+// own.
 fn suffix_after(words: [Word], number: Int, theirs: [Code]) -> Int? {
   next = try words.get(number + 1)
   if next.span == words[number].span { return number + 1 }
@@ -131,7 +161,8 @@ fn suffix_after(words: [Word], number: Int, theirs: [Code]) -> Int? {
   is_joined = next.text == "-"
     and next.span == Span { start: words[number].span.end, end: word.span.start }
   is_known = theirs.any(code => code.id.split_in(digit_bytes).last() == word.text)
-  if is_joined and (is_short_in_capitals(word) or is_known) { number + 2 } else { none }
+  is_part = is_short_in_capitals(word) or is_known or word.digit_count() > 0
+  if is_joined and is_part { number + 2 } else { none }
 }
 
 // The position of "WEB" in "WEB 1042" or "WEB #1042".
@@ -146,7 +177,8 @@ fn prefix_before(words: [Word], number: Int, theirs: [Code]) -> Int? {
   word = try words.get(at)
   if word.digit_count() > 0 { return none }
   if is_known_prefix(word.text, theirs) { return at }
-  if not is_short_in_capitals(word) or not_prefixes.has(word.text) { return none }
+  is_prefix_like = is_short_in_capitals(word) or (is_joined and is_in_capitals(word))
+  if not is_prefix_like or not_prefixes.has(word.text) { return none }
 
   // Capitals say little in "WE HAVE 1042", or in "the LUMO 3000".
   is_common = topic_at(words, at).0 is none
@@ -207,7 +239,7 @@ fn is_cued(words: [Word], from: Int, at: Int, earlier: [Code]) -> Bool {
 
 // Whether one of the phrases ends just before this word.
 fn follows(phrases: Phrases, words: [Word], at: Int) -> Bool {
-  before = lead_up(words, at, 5)
+  before = lead_up(words, at, longest_cue)
   for from in 0..before.size {
     if phrases.end_from(before, from) == before.size { return true }
   }

@@ -126,7 +126,8 @@ fn is_tracking_number(words: [Word], at: Int) -> Bool {
 }
 
 fn phone_end(words: [Word], at: Int) -> Int? {
-  if not words[at].is_number() or lead_up(words, at, 3).any(word => word.text is "order" | "#") {
+  if not words[at].is_number()
+      or lead_up(words, at, 3).any(word => word.text is "order" | "orders" | "#") {
     return none
   }
 
