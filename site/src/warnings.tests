@@ -140,3 +140,8 @@ expect flagged("Where is order 48213?", "Orders 48213/48231 are here.") == ["482
 expect flagged("Order 48213", "Order 48213 - 2 mugs. Order 48213-thanks for waiting.").is_empty()
 expect flagged("I have no order number. 20 mugs are late.", "It's order 48213.").is_empty()
 expect flagged("Order 48213", "Your order: 12 mugs. On your next order, code SAVE10.").is_empty()
+
+test "the customer's own number isn't flagged for differing from their flat's" {
+  expect flagged("Where is 48213? I live at Apt #12.", "Order 48213 is in Leeds.").is_empty()
+  expect flagged("You wrote order 48231, but mine is 48213.", "Order 48213 is here.").is_empty()
+}
