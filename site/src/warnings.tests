@@ -145,3 +145,19 @@ test "the customer's own number isn't flagged for differing from their flat's" {
   expect flagged("Where is 48213? I live at Apt #12.", "Order 48213 is in Leeds.").is_empty()
   expect flagged("You wrote order 48231, but mine is 48213.", "Order 48213 is here.").is_empty()
 }
+
+test "no other number in the email takes the place of the order's, or passes for it" {
+  theirs = each("Where is 48213?", "Where is order 48213?", "Mine is 48213.")
+  label = each("Flat", "Apt.", "apartment", "Suite", "Unit", "Room", "PO Box", "Item", "Ticket")
+  other = "{label} #120"
+  email = each("{theirs} It's for {other}.", "It's for {other}. {theirs}")
+  expect flagged(email, "Order 48213 goes to {other}.").is_empty()
+  expect flagged(email, "Order 120 is here.") == ["120"]
+}
+
+test "the number that a customer gives as the right one is theirs" {
+  correction = each("mine is", "the right number is", "the correct one is", "it should be")
+  email = "You wrote order 48231, but {correction} 48213."
+  expect flagged(email, "Order 48213 is here.").is_empty()
+  expect flagged(email, "Order 48214 is here.") == ["48214"]
+}
