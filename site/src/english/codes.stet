@@ -80,7 +80,11 @@ const ordering = Phrases([
 
 const other_labels = Phrases([
   "tracking|return|returns|case|ticket|invoice|model|item|product|part|serial|sku|voucher|code [number|no|ref|reference] [is] [:] [#]",
+  "flat|apt|apartment|suite|unit|room|box [number|no] [#]",
 ])
+
+// These only give an order number after another, as in "You wrote order 48231, but mine is 48213".
+const corrections = Phrases(["mine is", "right|correct one|number is", "it should be"])
 
 const not_prefixes = word_set("order no nr num id ref is was and or re ok ps nb fyi gbp usd eur")
 const before_goods = word_set("the a an my your our this in")
@@ -233,8 +237,8 @@ fn is_cued(words: [Word], from: Int, at: Int, earlier: [Code]) -> Bool {
   // "Order 48213 and USB3 cable" isn't a list of orders.
   previous.is_named
     and (has_enough_digits or is_mixed(previous.id))
-    and list_joints.is_at(words, from - 1)
-    and words[from - 2].span.end == previous.span.end
+    and (follows(corrections, words, from)
+      or (list_joints.is_at(words, from - 1) and words[from - 2].span.end == previous.span.end))
 }
 
 // Whether one of the phrases ends just before this word.

@@ -22,7 +22,7 @@ const least_wrapped_width = 60
 const abbreviations = word_set("mr mrs ms dr st e.g i.e approx ref inc incl vs p.s")
 
 const abbreviations_before_numbers =
-  word_set("no nr jan feb mar apr jun jul aug sep sept oct nov dec")
+  word_set("no nr apt jan feb mar apr jun jul aug sep sept oct nov dec")
 
 const greetings = word_set("hi hello hey dear good morning afternoon thanks")
 
