@@ -149,3 +149,12 @@ test "the body may say more than the subject, so long as it asks nothing else" {
 }
 
 expect Email("Subject: Is it oak?\n\nIs it oak?", added: ["subject is it oak"]).requests.size == 2
+
+test "the customer's own question isn't lost under something that looks like older mail" {
+  above = each(
+    "New message from your website\nFrom: Jo <jo@example.com>\nSubject: Lamp\n",
+    "On the card my mum wrote:\nHappy birthday",
+    "Gift tag:\nFrom: Jo\nDate: 4 May\n",
+  )
+  expect listed(Email("{above}\nWhen will it arrive?")) == ["when: When will it arrive?"]
+}
