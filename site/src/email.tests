@@ -158,3 +158,28 @@ test "the customer's own question isn't lost under something that looks like old
   )
   expect listed(Email("{above}\nWhen will it arrive?")) == ["when: When will it arrive?"]
 }
+
+test "what only looks like the start of older mail hides nothing, and the real thing still does" {
+  lookalike = each(
+    "Contact form\n\nFrom: Jo <jo@example.com>\nSubject: Lamp",
+    "Return-Path: <jo@example.com>\nFrom: Jo\nDate: 4 Jan\nTo: Shop\nSubject: Lamp",
+    "Here is the booking.\nFrom: Leeds\nDate: 4 May",
+    "On your website someone wrote:\nIt leaks.",
+    "On 4 January you wrote:\n\"It ships tomorrow.\"",
+    "Date: any weekday",
+  )
+  older = each(
+    "",
+    "On Monday, Sam wrote:\nIs it blue?",
+    "On 4 Jan 2027 at 09:12, you wrote:\nIs it blue?",
+    "From: Sam\nSent: Monday\n\nIs it blue?",
+    "From: Sam\nSubject: Lamp\n\nIs it blue?",
+    "From: sam@example.com\nDate: 4 Jan\n\nIs it blue?",
+  )
+  gap = each("\n", "\n\n", "\r\n")
+  expect listed(Email([lookalike, "Why is it late?", older].join(gap)))
+    == ["reason: Why is it late?"]
+}
+
+expect listed(Email("Hi\nDate: can you come on Friday?")) == ["yes_or_no: can you come on Friday?"]
+expect listed(Email("any news\n\nFrom: Sam\nDate: 4 Jan\nSubject: Lamp\n\nIs it blue?")).size == 1
