@@ -78,10 +78,12 @@ pub fn Email.new(text: Str, added: [Text] = []) -> Email {
   }
 }
 
-// Of the headers, only these two may hold a request or a detail of the customer's.
+// Of the headers, only these two may hold a request or a detail of the customer's. A question is
+// theirs whatever it opens with, as "Date: can you come on Friday?" is.
 fn body_of(text: Str, lines: [Line]) -> List<Sentence> {
   sentences_of(text, lines).filter(
     sentence => header_name(sentence.span.cut_from(text)) is none | some("subject" | "from")
+      or sentence.words.last()?.text == "?"
   )
 }
 

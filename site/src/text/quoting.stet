@@ -16,6 +16,8 @@ const divider_titles = [
 ]
 
 const divider_trim = ascii_set("-_=*: ")
+const stops = ascii_set(".?!,")
+const weekdays = word_set("Mon Tue Wed Thu Fri Sat Sun")
 
 pub fn lines_of(text: Str) -> List<Line> {
   claim are_lines_of(result, text)
@@ -181,12 +183,29 @@ fn starts_unmarked_history(lines: [Line], at: Int) -> Bool {
     return not next.text.starts_with(">")
   }
 
-  // Headers that have no writing above them are this mail's own.
-  header_name(lines[at].text) == "from"
-    and lines[at + 1..min(at + 5, lines.size)].any(
-      line => header_name(line.text) is some("sent" | "date" | "subject")
-    )
-    and lines[..at].any(line => not line.text.is_empty() and header_name(line.text) is none)
+  header_name(lines[at].text) == "from" and are_older_headers(lines, at)
+}
+
+// `from` is the position of a "From:" line. Headers that have no writing above them are this mail's
+// own, and so are a contact form's few, under a title.
+fn are_older_headers(lines: [Line], from: Int) -> Bool {
+  ahead = lines[from + 1..min(from + 5, lines.size)].filter_map(line => header_name(line.text))
+  names = ahead[..(ahead.find("from") else ahead.size)]
+  if names.has("sent") or (names.has("subject") and (names.has("date") or names.has("to"))) {
+    return lines[..from].any(line => is_writing(line.text))
+  }
+
+  // A gift tag has a "From:" and a "Date:" too.
+  (names.has("subject") or (names.has("date") and lines[from].text.has('@')))
+    and lines[..from].any(line => is_writing(line.text) and line.text.find_in(stops) is not none)
+}
+
+// A name such as "Return-Path" is taken for a header too.
+fn is_writing(line: Str) -> Bool {
+  (name, rest) = line.cut(':')
+  is_header =
+    header_name(line) is not none or (rest is not none and name.has('-') and not name.has(' '))
+  not (line.is_empty() or is_header)
 }
 
 // If this line is part of "On Monday, Sam wrote:", which may be wrapped, gives the line after that.
@@ -198,7 +217,7 @@ fn attribution_end(lines: [Line], at: Int) -> Int? {
   line = lines[at].text
   if ends_attribution(line) {
     is_wrapped = at > 0 and begins_wrapped_attribution(lines[at - 1].text)
-    return if line.starts_with("On ") or line.has('@') or is_wrapped { at + 1 } else { none }
+    return if opens_with_date(line) or line.has('@') or is_wrapped { at + 1 } else { none }
   }
 
   next = try lines.get(at + 1)
@@ -215,10 +234,16 @@ fn begins_wrapped_attribution(line: Str) -> Bool {
   line.starts_with("On ") and has_digit(line) and not line.has('?')
 }
 
-// "On Monday you wrote:" is the writer's own sentence, since a mailer would give the date.
+// As "On Monday, Sam wrote:" does, but not "On the card my mum wrote:".
+fn opens_with_date(line: Str) -> Bool {
+  rest = line.strip_prefix("On ") else return false
+  has_digit(rest) or weekdays.has(rest.first_bytes(3))
+}
+
+// "On 4 May you wrote:" is the writer's own sentence, since a mailer would give the time.
 fn ends_attribution(line: Str) -> Bool {
   is_own_voice = line.ends_with(" you wrote:") or line.ends_with(" I wrote:")
-  line.ends_with("wrote:") and (has_digit(line) or not is_own_voice)
+  line.ends_with("wrote:") and (line.count(":") > 1 or not is_own_voice)
 }
 
 fn has_digit(line: Str) -> Bool { line.bytes.any(byte => byte.is_digit()) }
