@@ -183,3 +183,11 @@ test "what only looks like the start of older mail hides nothing, and the real t
 
 expect listed(Email("Hi\nDate: can you come on Friday?")) == ["yes_or_no: can you come on Friday?"]
 expect listed(Email("any news\n\nFrom: Sam\nDate: 4 Jan\nSubject: Lamp\n\nIs it blue?")).size == 1
+
+test "older mail is ignored under the lines that other mailers open it with" {
+  opener = each(
+    "Sam Lee wrote on 4 Jan 2027:",
+    "-------- Original message --------From: Sam Date: 04/01/2027 09:12",
+  )
+  expect listed(Email("Why is it late?\n\n{opener}\nIs it blue?")) == ["reason: Why is it late?"]
+}
