@@ -191,3 +191,32 @@ test "older mail is ignored under the lines that other mailers open it with" {
   )
   expect listed(Email("Why is it late?\n\n{opener}\nIs it blue?")) == ["reason: Why is it late?"]
 }
+
+test "whatever opens older mail, its questions and its details aren't the customer's" {
+  opener = each(
+    "Sam <sam@example.com> wrote on 04/01/2027 09:12:",
+    "On 4 Jan 2027 09:12, Sam wrote :",
+    "---- On Mon, 04 Jan 2027 09:12 Sam <sam@example.com> wrote ----",
+    "---- Sam wrote ----",
+    "**From:** Sam\n**Sent:** Monday",
+    "‐‐‐‐‐‐‐ Original Message ‐‐‐‐‐‐‐",
+    "—— Original Message ——",
+    "-----Original Email-----",
+  )
+  mark = each("", "> ")
+  gap = each("\n", "\n\n")
+  email = Email("Where is order 48213?{gap}{opener}{gap}{mark}Is order 48231 for 14 Mill Lane?")
+  expect listed(email) == ["place: Where is order 48213?"] and email.ignored_count == 1
+  expect email.details.map(it => it.detail) == [:order_number]
+}
+
+test "a customer who says what someone wrote still has her question" {
+  above = each(
+    "I wrote on 4 Jan 2027:",
+    "You wrote on 04/01/2027:",
+    "My mum wrote on 2 cards:",
+    "This is what she wrote --",
+    "Sam wrote on 4 Jan 2027:\n> Is it blue?",
+  )
+  expect listed(Email("{above}\nWhy is it late?")) == ["reason: Why is it late?"]
+}
