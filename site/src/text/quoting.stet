@@ -10,6 +10,7 @@ const header_names = word_set("from to cc bcc sent date subject reply-to")
 
 const divider_titles = [
   "original message",
+  "original email",
   "forwarded message",
   "begin forwarded message",
   "reply message",
@@ -139,10 +140,12 @@ spec fn is_plainly_own(lines: [Line], at: Int) -> Bool {
     and every above in 0..=at { not could_open_history(lines, above) }
 }
 
-// Whether these are one line that ends with "wrote:", or two that begin with "On" and end so.
+// Whether these are one line that has "wrote" and ends with a colon or a rule, or two that begin
+// with "On" and end so.
 spec fn may_attribute(lines: [Line], from: Int, to: Int) -> Bool {
   0 <= from < to <= lines.size
-    and lines[to - 1].text.ends_with("wrote:")
+    and lines[to - 1].text.contains("wrote")
+    and (lines[to - 1].text.ends_with(":") or lines[to - 1].text.ends_with("--"))
     and (to == from + 1 or (to == from + 2 and lines[from].text.starts_with("On ")))
 }
 
@@ -166,10 +169,15 @@ spec fn is_quote_next(lines: [Line], from: Int) -> Bool {
 }
 
 fn is_divider(line: Str) -> Bool {
-  // A divider holds nothing but its title, so no question is taken for one.
+  // No question is taken for one.
   claim if result { not line.has('?') }
 
-  title = line.trim_chars(divider_trim).lower_ascii()
+  if line.has('?') { return false }
+
+  // Some phones run the headers on after it.
+  var ruled = Text(line.cut_text("--From:").0)
+  for dash in ["‐", "–", "—"] { ruled = ruled.replace(dash, "-") }
+  title = ruled.trim_chars(divider_trim).lower_ascii()
   divider_titles.any(known => known == title)
 }
 
@@ -217,7 +225,8 @@ fn attribution_end(lines: [Line], at: Int) -> Int? {
   line = lines[at].text
   if ends_attribution(line) {
     is_wrapped = at > 0 and begins_wrapped_attribution(lines[at - 1].text)
-    return if opens_with_date(line) or line.has('@') or is_wrapped { at + 1 } else { none }
+    is_by_mailer = opens_with_date(line) or line.has('@') or is_ruled(line) or ends_with_date(line)
+    return if is_by_mailer or is_wrapped { at + 1 } else { none }
   }
 
   next = try lines.get(at + 1)
@@ -242,18 +251,36 @@ fn opens_with_date(line: Str) -> Bool {
 
 // "On 4 May you wrote:" is the writer's own sentence, since a mailer would give the time.
 fn ends_attribution(line: Str) -> Bool {
-  is_own_voice = line.ends_with(" you wrote:") or line.ends_with(" I wrote:")
-  line.ends_with("wrote:") and (line.count(":") > 1 or not is_own_voice)
+  claim if result {
+    line.contains("wrote") and (line.ends_with(":") or line.ends_with("--"))
+  }
+
+  if not line.contains("wrote") { return false }
+  if is_ruled(line) { return true }
+  is_own_voice = ["i", "we", "you"].any(who => " {line.lower_ascii()}".contains(" {who} wrote"))
+  line.ends_with(":")
+    and (line.trim_chars(divider_trim).ends_with("wrote") or ends_with_date(line))
+    and (line.count(":") > 1 or not is_own_voice)
+}
+
+// As "---- Sam wrote ----" is.
+fn is_ruled(line: Str) -> Bool { line.starts_with("--") and line.ends_with("--") }
+
+// As "Sam wrote on 4 Jan 2027:" does. It takes a year, since "Mum wrote on 2 cards:" doesn't.
+fn ends_with_date(line: Str) -> Bool {
+  line.cut_text(" wrote on ").1 is some(date) and date.bytes.count(byte => byte.is_digit()) > 4
 }
 
 fn has_digit(line: Str) -> Bool { line.bytes.any(byte => byte.is_digit()) }
 
 // "subject" for a line such as "Subject: My order".
 pub fn header_name(line: Str) -> Text? {
-  claim if result is some(name) { line.trim_prefix("*").lower_ascii().starts_with(name + ":") }
+  claim if result is some(name) {
+    line.trim_prefix("*").trim_prefix("*").lower_ascii().starts_with(name + ":")
+  }
 
   (name, some(_)) = line.cut(':') else return none
-  plain_name = name.trim_prefix("*").lower_ascii()
+  plain_name = name.trim_prefix("*").trim_prefix("*").lower_ascii()
   if header_names.has(plain_name) { plain_name } else { none }
 }
 
