@@ -220,3 +220,13 @@ test "a customer who says what someone wrote still has her question" {
   )
   expect listed(Email("{above}\nWhy is it late?")) == ["reason: Why is it late?"]
 }
+
+test "a request isn't lost for sounding like a pleasantry or a footer" {
+  request = each(
+    "Please find out when it will arrive.",
+    "Please see if you can deliver on Friday.",
+    "How do I unsubscribe?",
+    "Cancel my order.",
+  )
+  expect Email(request).requests.size == 1
+}
