@@ -53,3 +53,22 @@ test "statements and pleasantries ask nothing" {
   )
   expect asked(text) == ""
 }
+
+test "each exception drops its own sentence, and keeps the request that's worded like it" {
+  (dropped, kept) = each(
+    ("Please find the receipt attached", "Please find out where it is"),
+    ("Please find enclosed a photo", "Please find me another one"),
+    ("Please see the photo", "Please see if it's in stock"),
+    ("Please see below", "Please see what you can do about the lid"),
+    ("Please accept my sincere apologies", "Please accept my return"),
+    ("To unsubscribe, please click here", "Please unsubscribe me"),
+    ("Would you like to unsubscribe?", "Can I unsubscribe?"),
+    ("If you got this email in error, please tell me", "Did I get this email in error?"),
+    ("Could you tell me:", "Could you tell me: when it ships?"),
+    ("Refund received", "Refund my card"),
+    ("Cancel culture is odd", "Cancel order 48213"),
+    ("I wish to thank you", "I wish to return it"),
+  )
+  expect asked(dropped) == "" and asked(kept) == kept
+  expect asked("Thanks, and {kept}") == kept
+}
