@@ -12,6 +12,9 @@ const question_word = "when|where|why|how|what|which|who"
 const deed =
   "send|refund|cancel|change|update|replace|add|include|confirm|email|call|remove|arrange|resend"
 
+// These ask at the start or after a comma, but not in "I had to go and cancel my order".
+pub const demands = Phrases(["cancel|refund|replace my|our|the|this|it|them|me|us|order"])
+
 pub const lead_ins = Phrases([
   "also|and|but|so|plus|then|finally|lastly|first|firstly|second|secondly|third|thirdly|oh|ps|btw|sorry|just",
   ",|;|:|-|(|&",
@@ -36,6 +39,7 @@ const plain_openers = Phrases([
   "send|give me|us",
   "i|we would [also|really|just|still] like|love|prefer|appreciate",
   "i|we would be [very] grateful",
+  "i|we wish to",
   "i|we [also|really|just|still|urgently] need|want|require|demand",
   "[i|we] [just|also] wanted to know|ask|check",
   "[i|we] [am|are|was|were] [also|just] wonder|wondering|wondered",
@@ -72,20 +76,32 @@ const further_deeds = Phrases(["and|, [also|then] {deed}"])
 // These are worded as requests, but nobody waits for an answer to them.
 const pleasantries = Phrases([
   "how are you|things [doing] [today] ?|,",
-  "please find|see|note|accept|excuse|forgive|ignore",
+  "please find|see|note|excuse|forgive|ignore",
+  "please accept my|our ... apologies|apology|thanks",
   "[please] let me|us know if you need|require",
-  "i|we [would] [just] like|want|love to say|thank",
+  "i|we [would] [just] like|want|love|wish to say|thank",
   "can|would you believe",
-  "[please] [can|could|would] [you] [please] tell|let|confirm [me|us] [know] :",
 ])
 
-const boilerplate = Phrases([
-  "subject : re|fwd|fw",
+// These only begin like one.
+const errands =
+  Phrases(["please find out|me|us", "please see if|whether|what|when|where|why|about"])
+
+// This asks nothing itself, though what follows it may.
+const introductions =
+  Phrases(["[please] [can|could|would] [you] [please] tell|let|confirm [me|us] [know] :"])
+
+const old_subjects = Phrases(["subject : re|fwd|fw"])
+
+const footers = Phrases([
   "intended recipient",
   "consider the environment",
   "email|message in error",
   "unsubscribe",
 ])
+
+// No footer speaks as the customer does.
+const own_voice = Phrases(["i|my", "unsubscribe me|us"])
 
 const empty_requests = Phrases([
   "[can|could|would] [you] [please] help|advise|assist|reply|respond [me|us] [out] [with] [this] [please|asap|soon]",
@@ -103,10 +119,15 @@ pub fn introduces_requests(words: [Word]) -> Bool {
 // The words of each request, without what leads in to it.
 pub fn asks_in(words: [Word]) -> List<Match> {
   is_question = words.any(word => word.text == "?")
-  if boilerplate.is_in(words) { return [] }
+  if old_subjects.is_in(words) or (footers.is_in(words) and not own_voice.is_in(words)) {
+    return []
+  }
+
   first = lead_ins.skip(words, 0)
   var starts = List<Int>(), asks = List<Match>()
-  if plain_openers.is_at(words, first) or (is_question and opens_question(words, first)) {
+  if plain_openers.is_at(words, first)
+      or demands.is_at(words, first)
+      or (is_question and opens_question(words, first)) {
     starts.push(first)
   }
 
@@ -144,6 +165,7 @@ fn starts_another(words: [Word], joint: Int, previous: Int?, is_question: Bool) 
   }
 
   if plain_openers.is_at(words, next) { return true }
+  if words[joint].is_sign() and demands.is_at(words, next) { return true }
   may_ask = is_question
     and weak_openers.is_at(words, next)
     and opens_question(words, next)
@@ -157,6 +179,9 @@ fn starts_another(words: [Word], joint: Int, previous: Int?, is_question: Bool) 
 }
 
 fn expects_answer(words: [Word], ask: Match) -> Bool {
-  end = empty_requests.end_from(words[..ask.to], ask.from) else ask.from
-  not pleasantries.is_at(words, ask.from) and words[end..ask.to].any(word => not word.is_sign())
+  if pleasantries.is_at(words, ask.from) and not errands.is_at(words, ask.from) { return false }
+  end = introductions.end_from(words, ask.from)
+    else empty_requests.end_from(words[..ask.to], ask.from)
+    else ask.from
+  words[min(end, ask.to)..ask.to].any(word => not word.is_sign())
 }

@@ -67,6 +67,7 @@ test "each exception drops its own sentence, and keeps the request that's worded
     ("Could you tell me:", "Could you tell me: when it ships?"),
     ("Refund received", "Refund my card"),
     ("Cancel culture is odd", "Cancel order 48213"),
+    ("I had to go and cancel my order", "Cancel my order"),
     ("I wish to thank you", "I wish to return it"),
   )
   expect asked(dropped) == "" and asked(kept) == kept

@@ -2,7 +2,7 @@
 import ../need { Need }
 import ../text/phrases { Phrases }
 import ../text/words { Word }
-import ./asks { auxiliary, tell_me }
+import ./asks { auxiliary, demands, tell_me }
 
 const asks_when = Phrases([
   "how soon|quickly|fast|late|early|often|long",
@@ -52,7 +52,7 @@ const closed_questions = Phrases(["{auxiliary}|if|whether|that", "any chance"])
 
 const favours = Phrases([
   "please|kindly",
-  "i|we would|need|want|require|demand|am",
+  "i|we would|need|want|wish|require|demand|am",
   "i|we ... need|want",
   "send me|us",
   "it would",
@@ -65,7 +65,7 @@ pub fn need_of(ask: [Word]) -> Need {
   // In "Could you tell me where it is?", the question is what follows "tell me".
   preamble = ask[..(question_words.first_in(ask)?.from else ask.size)]
   inner_start = tell_me.all_in(preamble).last()?.to else 0
-  inner = ask[inner_start..]
+  inner = ask[inner_start + (if ask.get(inner_start)?.text == ":" { 1 } else { 0 })..]
   first = inner.first()?.text else ""
   is_open = not closed_questions.begins(inner) and (inner_start > 0 or not favours.begins(inner))
 
@@ -88,6 +88,6 @@ pub fn need_of(ask: [Word]) -> Need {
 
   if closed_questions.begins(inner) { return :yes_or_no }
   if question_words.begins(inner) or inner_start > 0 { return :detail }
-  if favours.is_in(inner) { return :confirmation }
+  if favours.is_in(inner) or demands.begins(inner) { return :confirmation }
   if inner.last()?.text == "?" { :yes_or_no } else { :detail }
 }

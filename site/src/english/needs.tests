@@ -77,6 +77,8 @@ test "a when that only says when to do something, or a date to change, asks for 
   expect need(text) == :yes_or_no
 }
 
+expect need("Could you tell me: when it ships?") == :when
+expect need("Cancel my order") == :confirmation
 expect need("At what point will it ship?") == :when
 expect need("What's the wait time?") == :when
 expect need("How far out is delivery?") == :when
