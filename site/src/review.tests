@@ -1736,3 +1736,12 @@ test "whatever the job, its day or its price answers only for the thing that it'
   expect statuses(email, reply.replace("_", "the chair")) == [:open]
   expect statuses(email, "I've {done} the chair. That takes 3 days and costs £5.") == [:open]
 }
+
+test "answering the first of two requests in a sentence doesn't answer the second" {
+  expect statuses("Can you wrap it and deliver it on Friday?", "We can wrap it.")
+    == [:answered, :open]
+  expect statuses("I'd like to return it and get a refund.", "You can return it.")
+    == [:answered, :open]
+  expect statuses("What's the price and the delivery date?", "It will be delivered on Friday.")
+    == [:open, :answered]
+}
