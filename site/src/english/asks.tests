@@ -73,3 +73,33 @@ test "each exception drops its own sentence, and keeps the request that's worded
   expect asked(dropped) == "" and asked(kept) == kept
   expect asked("Thanks, and {kept}") == kept
 }
+
+const errands_to_run: List<Text> = [
+  "wrap it", "deliver it on Friday", "ship the rest", "post them today", "engrave the ring",
+  "exchange my lamp", "give me a discount", "repair the lid", "cancel it",
+]
+
+test "two things to do are two requests, in either order and however they're asked for" {
+  opener = each("Can you", "Please", "Would you", "I'd like you to", "I want to")
+  first = errands_to_run[each(0..errands_to_run.size)]
+  second = errands_to_run[each(0..errands_to_run.size)]
+  expect asked("{opener} {first} and {second}") == "{opener} {first}|{second}"
+}
+
+test "a price and a date are two requests, in either order" {
+  (price, date) = (each("price", "total cost"), each("delivery date", "delivery time", "ETA"))
+  (first, second) = each((price, date), (date, price))
+  the = each("the ", "")
+  expect asked("What is the {first} and {the}{second}?") == "What is the {first}|{the}{second}?"
+}
+
+test "a thing that's named like a deed is no second request" {
+  text = each(
+    "Can you refund the lamp and delivery?",
+    "Can you send the gate and post?",
+    "Please add a card and gift wrap",
+    "I'd like the lamp and the chair",
+    "What is the price of the lamp and the chair?",
+  )
+  expect asked(text) == text
+}
