@@ -13,7 +13,7 @@ const deed =
   "send|refund|cancel|change|update|replace|add|include|confirm|email|call|remove|arrange|resend"
 
 // These ask at the start or after a comma, but not in "I had to go and cancel my order".
-pub const demands = Phrases(["cancel|refund|replace my|our|the|this|it|them|me|us|order"])
+const demands = Phrases(["cancel|refund|replace my|our|the|this|it|them|me|us|order"])
 
 pub const lead_ins = Phrases([
   "also|and|but|so|plus|then|finally|lastly|first|firstly|second|secondly|third|thirdly|oh|ps|btw|sorry|just",
@@ -71,7 +71,23 @@ const further_facts = Phrases([
 ])
 
 const favours = Phrases(["please|kindly", "can|could|would|will you"])
-const further_deeds = Phrases(["and|, [also|then] {deed}"])
+const wishes = Phrases(["i|we [would] like|want|need|wish [you] to"])
+
+// These could be things, so they need an object: "and post it", but not "the gate and post".
+const deed_or_thing = "ship|deliver|post|dispatch|wrap|engrave|repair|fix|exchange|swap|return"
+  + "|collect|hold|leave|give|get|text|ring"
+
+pub const deeds = Phrases([deed, "[gift] {deed_or_thing} {determiner}|a|an|it|them|me|us"])
+
+// "Please go ahead and ship it" is one request.
+const run_ups = Phrases(["go|ahead|try|come [in|by|over|round]"])
+
+// A price and a date need different answers, so they can't share a card as a list of things does.
+const a_price = "[the] [total|delivery|shipping] price|cost"
+const a_date = "[the] [expected|estimated] [delivery|shipping|lead] date|time|eta"
+
+const two_facts =
+  Phrases(["what is|are {a_price} and {a_date}", "what is|are {a_date} and {a_price}"])
 
 // These are worded as requests, but nobody waits for an answer to them.
 const pleasantries = Phrases([
@@ -175,7 +191,12 @@ fn starts_another(words: [Word], joint: Int, previous: Int?, is_question: Bool) 
   may_ask
     or (tell_me.is_in(so_far)
       and (further_facts.is_at(words, joint) or further_facts.is_at(words, next - 1)))
-    or (favours.begins(so_far) and so_far.size > 1 and further_deeds.is_at(words, joint))
+    or ((favours.begins(so_far) or wishes.begins(so_far))
+      and so_far.size > 1
+      and not run_ups.ends(so_far)
+      and words[joint].text is "and" | ","
+      and deeds.is_at(words, next))
+    or two_facts.end_from(words, from) is some(end) and joint < end
 }
 
 fn expects_answer(words: [Word], ask: Match) -> Bool {

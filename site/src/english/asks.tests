@@ -93,8 +93,10 @@ test "a price and a date are two requests, in either order" {
   expect asked("What is the {first} and {the}{second}?") == "What is the {first}|{the}{second}?"
 }
 
-test "a thing that's named like a deed is no second request" {
+test "a thing that's named like a deed is no second request, and nor is a run-up a first" {
   text = each(
+    "Please go ahead and cancel it",
+    "I'd like to come and collect it",
     "Can you refund the lamp and delivery?",
     "Can you send the gate and post?",
     "Please add a card and gift wrap",

@@ -2,7 +2,7 @@
 import ../need { Need }
 import ../text/phrases { Phrases }
 import ../text/words { Word }
-import ./asks { auxiliary, demands, tell_me }
+import ./asks { auxiliary, deeds, tell_me }
 
 const asks_when = Phrases([
   "how soon|quickly|fast|late|early|often|long",
@@ -88,6 +88,7 @@ pub fn need_of(ask: [Word]) -> Need {
 
   if closed_questions.begins(inner) { return :yes_or_no }
   if question_words.begins(inner) or inner_start > 0 { return :detail }
-  if favours.is_in(inner) or demands.begins(inner) { return :confirmation }
-  if inner.last()?.text == "?" { :yes_or_no } else { :detail }
+  if favours.is_in(inner) { return :confirmation }
+  if inner.last()?.text == "?" { return :yes_or_no }
+  if deeds.begins(inner) { :confirmation } else { :detail }
 }
