@@ -1745,3 +1745,12 @@ test "answering the first of two requests in a sentence doesn't answer the secon
   expect statuses("What's the price and the delivery date?", "It will be delivered on Friday.")
     == [:open, :answered]
 }
+
+test "half an answer doesn't answer for a list with one the, or for a they" {
+  pairs = """
+    Please refund the lamp and postage. | I've refunded the lamp.
+    When will the lamp and chair arrive? | The lamp will arrive on Friday.
+    I ordered a lamp and a chair. When will they arrive? | The lamp will arrive on Friday.
+    """
+  expect misjudged(:open, pairs) == []
+}
