@@ -1754,3 +1754,30 @@ test "half an answer doesn't answer for a list with one the, or for a they" {
     """
   expect misjudged(:open, pairs) == []
 }
+
+test "however two things are listed, it takes an answer for both" {
+  (question, answer) = each(
+    ("When will _ arrive?", "_ will arrive on Friday."),
+    ("Please cancel _.", "I've cancelled _."),
+    ("Can you gift wrap _?", "We can wrap _."),
+  )
+  pronoun = if question.starts_with("When") { "they" } else { "them" }
+  email = each(
+    question.replace("_", "the lamp and the chair"),
+    question.replace("_", "my lamp and chair"),
+    "I ordered a lamp and a chair. {question.replace("_", pronoun)}",
+    "We bought the lamp and chair, so {question.replace("_", pronoun)}",
+  )
+  expect statuses(email, answer.replace("_", each("the lamp", "the chair"))) == [:open]
+  expect statuses(email, answer.replace("_", "the lamp and the chair")) == [:answered]
+  expect statuses(email, answer.replace("_", pronoun)) == [:answered]
+}
+
+test "a they that isn't the things before it lists nothing" {
+  pairs = """
+    I rang the courier and the depot. When will they deliver? | They will deliver on Friday.
+    I ordered a lamp and two chairs. When will the chairs arrive? | The chairs will arrive on Friday.
+    I ordered a lamp and a chair. When will it arrive? | The lamp will arrive on Friday.
+    """
+  expect misjudged(:answered, pairs) == []
+}
