@@ -25,12 +25,24 @@ const both_legs: List<Listed> = [
 
 const owning = Phrases(["of|for|on"])
 
-pub fn listed_in(email: Str, words: [Word], asks_when: Bool) -> List<Listed> {
+const plurals = Phrases(["they|them|both"])
+const buying = Phrases(["ordered|bought|purchased"])
+
+// `before` is the sentence that a "they" points back to, if that says what was bought.
+pub fn listed_in(email: Str, words: [Word], before: [Word], asks_when: Bool) -> List<Listed> {
   list = list_in(words)
   if asks_when and asks_both_legs(words) and list.all(it => words[it.to - 1].text == "date") {
     return both_legs
   }
 
+  if list.is_empty() and plurals.is_in(words) and buying.first_in(before) is some(bought) {
+    return things_in(email, before[bought.to..], list_in(before[bought.to..]))
+  }
+
+  things_in(email, words, list)
+}
+
+fn things_in(email: Str, words: [Word], list: [Match]) -> List<Listed> {
   names = list.map(it => words[it.from..it.to].list())
   List.filled_by(names.size, i => {
     name = names[i]

@@ -1,10 +1,10 @@
 // Finds the things that a request lists, as in "Please refund the lamp and the postage". Each has
-// its own "the", "a", "my" or the like, so "the salt and pepper mill" is no list.
+// its own "the", "a", "my" or the like, or is one word, so "the salt and pepper mill" is no list.
 import ../text/phrases { Match, Phrases }
 import ../text/words { Word, word_set }
 import ./asks { auxiliary }
 import ./things { determiners, ends_name }
-import ./topics { topic_at }
+import ./topics { colours, topic_at }
 import ./values { is_inside, times_in }
 
 // One name, and perhaps its owner's, as in "the size" of "the dress".
@@ -132,7 +132,7 @@ const owning = Phrases(["of|for|on"])
 fn names_in(words: [Word]) -> List<Name> {
   var names = List<Name>(), at = 0
   while at < words.size {
-    head = name_at(words, at) else {
+    head = name_at(words, at) else bare_name_at(words, at, names.last()) else {
       at += 1
       continue
     }
@@ -143,6 +143,30 @@ fn names_in(words: [Word]) -> List<Name> {
   }
 
   names
+}
+
+const objects = Phrases(["it|them|me|us"])
+
+// These only end a set phrase, such as "postage and packing".
+const second_halves = word_set("packing packaging handling conditions")
+
+// As "chair" is in "the lamp and chair", where it shares the "the" of the name before it.
+fn bare_name_at(words: [Word], at: Int, before: Name?) -> Match? {
+  first = try before?.whole()
+  word = words[at]
+  is_joined = first.to == at - 1 and words[at - 1].text is "and" | "&" | ","
+  is_noun = is_joined
+    and is_a_topic(word)
+    and is_in_name(words, at)
+    and word.capitals == 0
+    and not (word.text.ends_with("ly") or second_halves.has(word.text) or colours.has(word.text))
+  if not is_noun { return none }
+
+  // It's a verb in "the lamp and engrave it", and a quality in "Is the lamp safe and waterproof?"
+  is_verb = objects.is_at(words, at + 1) or determiners.is_at(words, at + 1)
+  is_quality = auxiliaries.is_at(words, first.from - 1) and first.to - first.from > 2
+  goes_on = at + 1 < words.size and is_a_topic(words[at + 1]) and is_in_name(words, at + 1)
+  if is_verb or is_quality or goes_on { none } else { Match { from: at, to: at + 1 } }
 }
 
 const possessives = Phrases(["his|her"])

@@ -28,6 +28,8 @@ test "each thing in a list is found by its own determiner" {
     Please refund the lamp I bought and the postage | the lamp + the postage
     Please change my address to 14 Mill Lane, 2nd floor and the name | my address + the name
     Please cancel my order, the lamp and the chair | the lamp + the chair
+    Please refund the lamp, rug and chair | the lamp + rug + chair
+    Please change the size and colour of the dress | the size + colour
     """
   for line in cases.lines() {
     (request, things) = line.cut_text(" | ")
@@ -44,6 +46,10 @@ test "what only looks like a list isn't one" {
     "Please refund the lamp, as the shade and the base are cracked",
     "Please refund the lamp, and the chair is broken too",
     "Can you wrap the lamp and post it to my mum?",
+    "Can you wrap the lamp and engrave it?",
+    "Is the lamp safe and waterproof?",
+    "How much is the postage and packing?",
+    "Do you have the black and white?",
     "and the",
   )
   expect listed(request) == ""
