@@ -161,3 +161,14 @@ test "the number that a customer gives as the right one is theirs" {
   expect flagged(email, "Order 48213 is here.").is_empty()
   expect flagged(email, "Order 48214 is here.") == ["48214"]
 }
+
+test "an ask for what was supplied is warned of, even if it isn't a question" {
+  reply = each(
+    "Please quote your order number.",
+    "If you send your order number, I'll check.",
+    "Please send:\n- your order number\n- a photo",
+  )
+  expect needless("My order is 48213.", reply) == ["48213"]
+}
+
+expect needless("I live at 14 Mill Lane.", "Could you send it back to our address?").is_empty()
