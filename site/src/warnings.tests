@@ -172,3 +172,38 @@ test "an ask for what was supplied is warned of, even if it isn't a question" {
 }
 
 expect needless("I live at 14 Mill Lane.", "Could you send it back to our address?").is_empty()
+
+test "however a detail is asked for, there's a warning just if it was supplied" {
+  ask = each(
+    "Please quote your _.",
+    "Kindly provide your _.",
+    "If you could let us have your _, I'll check.",
+    "If you send your _, I'll check.",
+    "Send your _ and I'll check.",
+    "Have you got your _?",
+    "Do you happen to have your _?",
+    "It would help to have your _.",
+    "We require your _.",
+    "Your _, please.",
+    "Please send:\n- your _\n- your name",
+    "Could you give me the following?\n1. Your name\n2. Your _",
+  )
+  (detail, email, given) = each(
+    ("order number", "It's order 48213.", "48213"),
+    ("address", "I'm at 14 Mill Lane.", "14 Mill Lane"),
+    ("phone number", "Ring 07700 900123.", "07700 900123"),
+  )
+  expect needless(email, ask.replace("_", detail)) == [given]
+  expect needless("Hello.", ask.replace("_", detail)).is_empty()
+}
+
+test "a detail that's only spoken of, or is the shop's own, isn't asked for" {
+  reply = each(
+    "We'll send it to your address.",
+    "Please send it to the address below.",
+    "If you send it to our address, I'll refund you.",
+    "Here is what we have:\n- your address\n- your order number",
+    "Could you wait a day?\n\nWe have these:\n- your address",
+  )
+  expect needless("It's order 48213. I'm at 14 Mill Lane.", reply).is_empty()
+}
