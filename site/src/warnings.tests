@@ -202,6 +202,7 @@ test "a detail that's only spoken of, or is the shop's own, isn't asked for" {
     "We'll send it to your address.",
     "Please send it to the address below.",
     "If you send it to our address, I'll refund you.",
+    "Please quote your order number on the returns form.",
     "Here is what we have:\n- your address\n- your order number",
     "Could you wait a day?\n\nWe have these:\n- your address",
   )

@@ -70,15 +70,30 @@ const not_attaching = Phrases([
 const buying = Phrases(["bought|ordered|purchased|placed"])
 const clause_ends = Phrases([",|;|and|but|for"])
 
+const giving = "send|provide|give|share|attach|supply|forward"
+
 const asking = Phrases([
   "can|could|would|will you",
   "can|could|may i|we [please|just|also] have|get|ask|take|see",
-  "do you [still] have|know|remember",
-  "please [also] send|provide|confirm|give|tell|let|reply|share|attach|supply|include|forward|email",
+  "do you [still] [happen] [to] have|know|remember",
+  "have you got",
+  "please|kindly [also] {giving}|confirm|tell|let|reply|include|email|quote|state",
+  "if you [can|could|would] [just|please] {giving}",
+  "it would help|be ... to have",
   "let me|us know|have",
   "send|give|tell me|us",
-  "i|we [will|would] [just|also|still] need",
+  "i|we [will|would] [just|also|still] need|require",
 ])
+
+// These only ask if they open the sentence, or end it.
+const demanding = Phrases(["{giving} your"])
+const pleading = Phrases(["please [?]"])
+
+// An address that follows one of these is the shop's.
+const shops_own = Phrases(["our", "to the|this"])
+
+// "Please quote your order number on the form" doesn't ask for it now.
+const elsewhere = Phrases(["on|in|inside|with the [returns] parcel|package|box|form|label"])
 
 const offering = Phrases(["would you like|prefer", "let me|us know if"])
 const direct_questions = Phrases(["what|which|where|when"])
@@ -198,17 +213,31 @@ fn asking_start(words: [Word]) -> Int? {
     return if direct_questions.begins(words) { 0 } else { found.from }
   }
 
+  if demanding.begins(words) or (words.first()?.text == "your" and pleading.ends(words)) {
+    return 0
+  }
+
   if words.any(word => word.text == "?") { direct_questions.first_in(words)?.from } else { none }
 }
 
 pub fn details_asked_for(words: [Word]) -> List<Mention> {
-  var found = List<Mention>()
-  var at = asking_start(words) else return found
+  details_named(words[(asking_start(words) else words.size)..])
+}
+
+// Whether a list that follows would be of things to send.
+pub fn is_asking(words: [Word]) -> Bool { asking_start(words) is not none }
+
+pub fn details_named(words: [Word]) -> List<Mention> {
+  var found = List<Mention>(), at = 0
   while at < words.size {
     var next = at + 1
     for detail in Detail.all {
       next = detail_names[Int(detail)].end_from(words, at) else continue
-      found.push(Mention { detail, span: span_of(words[at..next]) })
+      is_shops_own = detail is :address | :email_address and shops_own.ends(lead_up(words, at, 2))
+      if not (is_shops_own or elsewhere.is_at(words, next)) {
+        found.push(Mention { detail, span: span_of(words[at..next]) })
+      }
+
       break
     }
 
