@@ -476,3 +476,22 @@ test "shipping, arriving and the order's place each show their own answer" {
   expect tab.texts(css(".need"))
     == ["Has a date or time span: Monday", "Has a date or time span: Friday", "Has a place"]
 }
+
+test "a correction doesn't pass to the next customer who uses the same contact form" {
+  tab = open_tab("/")
+  form = "\nCan you call me?\n\nThis message was sent from the contact form of the Oak Shop."
+  tab.paste(css("#email"), "Name: Jo Lee{form}")
+  tab.click("Set request 1 aside")
+  tab.press_in(css("#email"), "ctrl+a")
+  tab.paste(css("#email"), "Name: Al Roy{form}")
+  expect tab.texts(css(".tally p")) == ["0 of 1 answered"]
+}
+
+test "a correction outlasts deleting the older mail" {
+  tab = open_tab("/")
+  tab.paste(css("#email"), "Is it oak? Why?\n\n> This older mail goes on and on and on.")
+  tab.click("Set request 1 aside")
+  tab.press_in(css("#email"), "ctrl+a")
+  tab.paste(css("#email"), "Is it oak? Why?")
+  expect tab.texts(css(".request h3")) == ["Why?"]
+}
