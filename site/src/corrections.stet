@@ -1,6 +1,7 @@
 // Where the clerk has overruled the page's guesses. Requests and statements are named by their
 // wording, so a correction outlasts edits elsewhere, and lapses if its own sentence is rewritten.
 import json { Json }
+import ./text/quoting { lines_of }
 
 pub data Ruling { request: Text, statement: Text, is_linked: Bool }
 pub Ruling is Json
@@ -55,10 +56,16 @@ pub fn Corrections.bring_back(edit self, request: Text) {
   @set_aside.retain(other => other != request)
 }
 
-// Whether an edit left most of the email alone. If not, another customer's has been pasted over it,
-// and may well ask something in the very same words.
+// Whether this is only an edit. If several words took the place of several others, or little of the
+// customer's own writing is left, it's another customer's email, which may well ask something in
+// the very same words.
 pub fn is_same_email(before: Str, after: Str) -> Bool {
-  (before.common_prefix(after).size + before.common_suffix(after).size) * 2 > before.size
+  start = before.common_prefix(after).size
+  end = min(before.common_suffix(after).size, min(before.size, after.size) - start)
+  is_pasted_over = before.bytes[start..before.size - end].words().list().size > 1
+    and after.bytes[start..after.size - end].words().list().size > 1
+  own_size = lines_of(before).sum(line => if line.is_quoted { 0 } else { line.text.size })
+  not is_pasted_over and (start + end) * 2 > own_size
 }
 
 // Tells repeats apart, since a reply may well say "Yes." twice.
