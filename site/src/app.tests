@@ -495,3 +495,11 @@ test "a correction outlasts deleting the older mail" {
   tab.paste(css("#email"), "Is it oak? Why?")
   expect tab.texts(css(".request h3")) == ["Why?"]
 }
+
+test "a request can be added even if it only seems to repeat the one before" {
+  tab = open_tab("/")
+  tab.type(css("#email"), "I'd like to collect it. So is that possible?")
+  tab.click("Add a missed request")
+  tab.click("So is that possible?")
+  expect tab.texts(css(".request h3")) == ["I'd like to collect it", "is that possible?"]
+}
