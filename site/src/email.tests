@@ -230,3 +230,23 @@ test "a request isn't lost for sounding like a pleasantry or a footer" {
   )
   expect Email(request).requests.size == 1
 }
+
+const picked_sentences: List<Text> = [
+  "I'd like to collect it.", "Is that possible?", "So is that OK?", "Also, would that be possible?",
+  "The lid is missing.", "How are you?", "Please find a photo attached.", "Thanks!", "- the price",
+  "Subject: Is it oak?", "Is it oak?", "To unsubscribe, please click here.",
+]
+
+test "any sentence of the customer's has a card once it's added, and no other gains one" {
+  first = picked_sentences[each(0..picked_sentences.size)]
+  text = "{first}\n{picked_sentences[each(0..picked_sentences.size)]}"
+  before = Email(text)
+  for picked in before.sentences {
+    after = Email(text, added: [wording(picked.words)])
+    for sentence in before.sentences {
+      had_card = before.requests.any(it => it.span.overlaps(sentence.span))
+      expect after.requests.any(it => it.span.overlaps(sentence.span))
+        == (had_card or wording(sentence.words) == wording(picked.words))
+    }
+  }
+}
