@@ -89,6 +89,9 @@ fn body_of(text: Str, lines: [Line]) -> List<Sentence> {
 
 fn requests_in(text: Str, sentences: [Sentence], added: [Text]) -> List<Request> {
   var requests = List<Request>(), in_request_list = false
+
+  // The clerk's own requests don't count here, so that adding one takes no other's card away.
+  var last_found_end = 0
   for i, sentence in sentences {
     before: List<Word> = if i == 0 or sentence.starts_paragraph {
       []
@@ -96,16 +99,19 @@ fn requests_in(text: Str, sentences: [Sentence], added: [Text]) -> List<Request>
       sentences[i - 1].words
     }
 
-    follows_request = not before.is_empty() and requests.last()?.span.end == span_of(before).end
+    follows_request = not before.is_empty() and last_found_end == span_of(before).end
     found = split_sentence(text, sentence.words, before)
     is_listed = in_request_list and sentence.starts_item
-    if found.is_empty() and (is_listed or added.has(wording(sentence.words))) {
+    is_added = added.has(wording(sentence.words))
+    if found.is_empty() and (is_listed or is_added) {
       requests.push(Request(text, sentence.words, before))
+      if is_listed { last_found_end = span_of(sentence.words).end }
     }
 
     for at, request in found {
       is_repeat = (at > 0 or follows_request) and is_tag_question(request.words)
-      if not is_repeat or added.has(request.wording) { requests.push(request) }
+      if not is_repeat or is_added { requests.push(request) }
+      if not is_repeat { last_found_end = request.span.end }
     }
 
     if not sentence.starts_item { in_request_list = introduces_requests(sentence.words) }
