@@ -1781,3 +1781,7 @@ test "a they that isn't the things before it lists nothing" {
     """
   expect misjudged(:answered, pairs) == []
 }
+
+test "an it that means the shop doesn't say where the order is" {
+  expect statuses("Where is my order?", "Our shop is shut. It's in Leeds.") == [:open]
+}
