@@ -1785,3 +1785,20 @@ test "a they that isn't the things before it lists nothing" {
 test "an it that means the shop doesn't say where the order is" {
   expect statuses("Where is my order?", "Our shop is shut. It's in Leeds.") == [:open]
 }
+
+test "an it is the order, unless the reply has just turned to the shop" {
+  (before, is_the_shop) = each(
+    ("Our shop is shut.", true),
+    ("The showroom is open again,", true),
+    ("Our new store opened today, and", true),
+    ("Our shop is shut.\n\n", false),
+    ("Our shop has your order.", false),
+    ("Our workshop has finished it.", false),
+    ("Sorry for the wait.", false),
+  )
+  (place, is_in_the_post) =
+    each(("in Leeds", false), ("near the station", false), ("with the courier", true))
+  is_answer = is_in_the_post or not is_the_shop
+  expect statuses("Where is my order?", "{before} It's {place}.")
+    == [if is_answer { Status.answered } else { :open }]
+}
