@@ -144,7 +144,15 @@ fn statements_in(reply: Str, part: Part) -> List<Statement> {
     notices = notices_promised(sentence.words)
     for clause in clauses_in(sentence.words, notices) {
       notice = notice_of(sentence.words, clause, notices)
-      statements.push(Statement(reply, sentence.words, clause, notice, lead, part.is_signature))
+      before: List<Word> = if lead is :same_sentence | :same_paragraph {
+        statements.last()?.words else []
+      } else {
+        []
+      }
+
+      statements.push(
+        Statement(reply, sentence.words, clause, before, notice, lead, part.is_signature)
+      )
       lead = :same_sentence
     }
   }
@@ -156,6 +164,7 @@ fn Statement.new(
   reply: Str,
   sentence: [Word],
   clause: Match,
+  before: [Word],
   notice: Notice?,
   lead: Lead,
   is_in_signature: Bool,
@@ -203,7 +212,7 @@ fn Statement.new(
       leg: leg_of_date(words, date, coming.has(date)),
     }),
     waited_for: if stance == :tells and notice is none { waited_for(words) } else { none },
-    located: if stance == :tells { located_in(words) } else { none },
+    located: if stance == :tells { located_in(words, before) } else { none },
     jobs: deeds_done(words, topics),
   }
 }

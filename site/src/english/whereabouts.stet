@@ -41,15 +41,24 @@ pub fn asks_after_order(words: [Word], before: [Word]) -> Bool {
 pub type Located = order | it | goods | other(name: List<Topic>)
 
 // If the clause says where something is now, what that is. "It will arrive at your door" doesn't.
-pub fn located_in(words: [Word]) -> Located? {
+// `before` is the clause before it in its paragraph.
+pub fn located_in(words: [Word], before: [Word]) -> Located? {
   if words is [_, last] and last.text == "depot" { return :it }
   for at in 0..words.size {
     if is_a_place(words[at..]) and subject_of(words[..at], words[at..]) is some(located) {
-      return located
+      is_the_shop = located == :it and is_about_shop(before) and not stages.is_in(words[at..])
+      return if is_the_shop { :other([]) } else { located }
     }
   }
 
   none
+}
+
+const the_shop = Phrases(["our|the [new|main|other|nearest] {premises}"])
+
+// As "Our shop is shut" is, but not "Our shop has your order".
+fn is_about_shop(words: [Word]) -> Bool {
+  the_shop.begins(words) and not (pronouns.is_in(words) or words.any(word => word.text == "your"))
 }
 
 const journeys = Phrases([
