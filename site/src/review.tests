@@ -1704,6 +1704,7 @@ test "a denial of something else leaves the date alone" {
     When will it arrive? | We are unable to deliver until Friday.
     When will it arrive? | Delivery on Friday is not a problem.
     When will it arrive? | It will no doubt arrive on Friday.
+    When will it arrive? | With no delivery charge it arrives on Friday.
     When will it arrive? | If you order today it will arrive on Friday.
     When will it arrive? | If all goes well it will arrive on Friday.
     When will it arrive? | If you like we can deliver on Friday.

@@ -89,7 +89,8 @@ const outcomes = Phrases(["will|should|is|are|say|says|said|expect|expects"])
 
 const negations = Phrases([
   "not|never|unable|unlikely|impossible",
-  "no longer|delivery|deliveries|chance",
+  "no longer|chance",
+  "no delivery|deliveries on|next|this|today|tomorrow",
   "i|we doubt",
   "if it|they arrive|arrives|come|comes on|by",
 ])

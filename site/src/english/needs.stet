@@ -12,7 +12,8 @@ const asks_when = Phrases([
   "of|on|for|about|to|by|until|roughly|exactly|approximately when",
   "when [exactly] {auxiliary}|?",
   "decided|remember|recall|estimate|guess|heard|sure when",
-  "know|knows|known|idea|see|indicate|indication|checking|curious|specify|predict when",
+  "known|idea|indicate|indication|checking|curious|specify|predict when",
+  "you|anyone|anybody|someone|somebody know|knows|see when",
   "inform me|us when",
   "look up when",
   "at what point|stage",

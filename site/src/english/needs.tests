@@ -73,12 +73,14 @@ test "a when that only says when to do something, or a date to change, asks for 
     "Will you be checking it when it arrives?",
     "Can you update the delivery date?",
     "Can you update me when it ships?",
+    "Is it easy to see when it's dark?",
   )
   expect need(text) == :yes_or_no
 }
 
 expect need("Could you tell me: when it ships?") == :when
 expect need("Cancel my order") == :confirmation
+expect need("How do I know when it's charged?") == :steps
 expect need("At what point will it ship?") == :when
 expect need("What's the wait time?") == :when
 expect need("How far out is delivery?") == :when
