@@ -1803,3 +1803,7 @@ test "an it is the order, unless the reply has just turned to the shop" {
   expect statuses("Where is my order?", "{before} It's {place}.")
     == [if is_answer { Status.answered } else { :open }]
 }
+
+test "the day that another thing is delivered doesn't say when this one arrives" {
+  expect statuses("When will the lamp arrive?", "We will deliver the chair on Friday.") == [:open]
+}
