@@ -1807,3 +1807,20 @@ test "an it is the order, unless the reply has just turned to the shop" {
 test "the day that another thing is delivered doesn't say when this one arrives" {
   expect statuses("When will the lamp arrive?", "We will deliver the chair on Friday.") == [:open]
 }
+
+test "wherever the goods are named, their date answers only for them" {
+  reply = each(
+    "The _ will arrive on Friday.",
+    "We will deliver the _ on Friday.",
+    "I'll post your _ tomorrow.",
+    "We're shipping the _ on Monday.",
+    "The courier delivers your _ on Friday.",
+  )
+  email = each("When will the lamp arrive?", "When is my lamp due?")
+  expect statuses(email, reply.replace("_", each("lamp", "order", "parcel"))) == [:answered]
+  expect statuses(email, reply.replace("_", "chair")) == [:open]
+  expect statuses("When will my order arrive?", reply.replace("_", "chair")) == [:answered]
+}
+
+expect statuses("When will it get to Leeds?", "We will deliver the chair on Friday.")
+  == statuses("When will it get to Leeds?", "We will deliver it on Friday.")
