@@ -17,6 +17,7 @@ The brief doesn't settle these. Each says what the page does today.
 - **Should a date that has passed count?** "It is due on 3 January" does, since today's date plays no part.
 - **Does "It's in progress" answer "Where is my refund?"** It does, since any "is in" will do for a where-question that isn't about the order.
 - **Should a bare "Yes" answer two requests from one sentence?** It answers neither of "Can you wrap it and deliver it on Friday?"
+- **Should a yes-or-no question need a yes or a no?** Any statement on its subject will do, so that "Dogs are welcome" answers "Can I bring my dog?" But so "The chair ships on Monday" answers "Can you post it to my mum?"
 - **Should two qualities need two answers?** "Is it waterproof and dishwasher safe?" is one card, which either answers.
 
 ## Using it
@@ -81,7 +82,7 @@ Where the brief is silent, or wording can't settle it:
 - The body asks the same as the subject if it has all the subject's words or a shop's other words for them, leaving aside those such as "please" and "date". It may add a reason, and it may name a thing if the subject only names a job, as "Refund please" does. Its "it" is the subject's thing if nothing comes between, or the order if the sentence before speaks of that. An order number matters only if the customer gives two. Anything else keeps both cards, as "When will my order arrive?" above "When will my lamp arrive?" does. So does a subject that lists more things than the body. But "Delivery date?" names nothing, so any question about when some goods will come takes its place. **Add a missed request** brings the subject's card back.
 - A job is done to the things named straight after its verb, or else to the subject of "has been cancelled", and a refund to what it's "for". Two names match if they end in the same noun and one only adds words to the other, so "the lamp" is "the desk lamp" but not "the lamp shade". "It", "a new one" and "your order" match anything, though "the chair on your order" is just the chair. In a request, "it" is whatever the sentence before names, if that opens with "The" or says what was ordered or bought.
 - A clause that doesn't name the thing or the order, such as "Yes" or "The refund takes 3 days", doesn't answer if the reply last did that job to something else. Nor does a bare yes if the reply only goes on to do so, without an "also" or a "too". A quoted line or a number starts afresh, and a refusal such as "No, I can only cancel the chair" still answers.
-- The page doesn't know what things are. Another word for the same one, such as "the light" for "the lamp", needs linking by hand, and so does "your initials" for "Can you engrave the ring?" It also doesn't look for what a reply's first "it" means. A question about when or how much is held to this rule if it names a job, as "When will you refund the lamp?" does. "We will deliver the chair on Friday" still answers "When will the lamp arrive?"
+- The page doesn't know what things are. Another word for the same one, such as "the light" for "the lamp", needs linking by hand, and so does "your initials" for "Can you engrave the ring?" It also doesn't look for what a reply's first "it" means. A question about when or how much is held to this rule if it names a job, as "When will you refund the lamp?" does. "We will deliver the chair on Friday" doesn't answer "When will the lamp arrive?" either, though that's only tested.
 - A sentence that asks for two things to be done, or for a price and a date, gets two cards. The second verb has to be a listed one.
 - A request lists things if each has its own "the", "a", "my", a number or the like, or is one word that shares the first's, and the last follows an "and". So does a "they" or "them" after a list of what was ordered or bought. It keeps one card, which is Not answered while any thing is, and otherwise Deferred while any is. "The salt and pepper mill" is one thing, and so is a list in a reason. Only a request's first list is seen.
 - A clause speaks for the listed things that it names, by their noun, or by what tells two with the same noun apart. One that only stands beside the answer doesn't count, as in "the postage on the lamp" and "The lamp will come on Friday and the chair soon". "So is the chair" shares the answer before it, and "but not the chair" is a no, though it's no date or price.

@@ -6,7 +6,7 @@ import ./english/values { weekday }
 import ./need { Need }
 import ./relevance {
   awaits_post, foreign_topics, is_about_post, is_other_news, is_stale, is_to_the_point,
-  names_a_rival, opens_with_another_thing, promised_topics, seeks_the_order,
+  names_a_rival, is_for_other_goods, promised_topics, seeks_the_order,
 }
 import ./request { Request, positions }
 import ./statement { Statement }
@@ -142,7 +142,7 @@ fn could_answer(request: Request, statement: Statement) -> Bool {
   if not statement.gives(request)
       or is_stale(request, statement)
       or names_a_rival(request, statement)
-      or opens_with_another_thing(request, statement) {
+      or is_for_other_goods(request, statement) {
     return false
   }
 

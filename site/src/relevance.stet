@@ -66,7 +66,7 @@ pub fn is_to_the_point(request: Request, statement: Statement) -> Bool {
 
   foreign = foreign_topics(request, statement)
   if request.need is :when | :amount | :figure | :place {
-    if shared.all(is_about_post) and opens_with_another_thing(request, statement) { return false }
+    if shared.all(is_about_post) and is_for_other_goods(request, statement) { return false }
     return foreign.is_empty()
       or (not in_focus.is_empty() and not foreign.any(topic => topic is :subject(_)))
   }
@@ -88,8 +88,26 @@ fn is_about_the_list(request: Request, statement: Statement, shared: [Topic]) ->
       or (whole_list.is_in(statement.words) and foreign_topics(request, statement).is_empty()))
 }
 
+pub fn is_for_other_goods(request: Request, statement: Statement) -> Bool {
+  opens_with_another_thing(request, statement) or posts_another_thing(request, statement)
+}
+
+const posting = Phrases([
+  "deliver|delivers|delivering|ship|shipping|post|posting|send|sending|dispatch|dispatching the|your",
+])
+
+// As "We'll deliver the chair on Friday" does, if the question was about "the lamp" or "my lamp".
+fn posts_another_thing(request: Request, statement: Statement) -> Bool {
+  name = posting.first_in(statement.words)?.to else return false
+  goods = request.topics.filter(topic => not request.focus.has(topic))
+  name < statement.words.size
+    and topic_at(statement.words, name).0 is some(:word(_))
+    and not goods.is_empty()
+    and not goods.any(topic => statement.topics.has(topic))
+}
+
 // As "The chair will arrive on Friday" does, if the question was about a lamp or a refund.
-pub fn opens_with_another_thing(request: Request, statement: Statement) -> Bool {
+fn opens_with_another_thing(request: Request, statement: Statement) -> Bool {
   [first, _, ..] = statement.words else return false
   if first.text is not ("the" | "your") { return false }
   match topic_at(statement.words, 1).0 {

@@ -18,7 +18,7 @@ const cue_phrases = [
     Tense.coming,
     Phrases([
       "will|shall|should|can|could|might|is|are|arriving|coming|eta",
-      "arrives|comes|ships|takes|goes|leaves|opens|closes|expect|expects|allow|say|says",
+      "arrives|comes|ships|delivers|takes|goes|leaves|opens|closes|expect|expects|allow|say|says",
       "hope|aim|plan to",
       "have got",
       "courier|carrier|they [has|have] confirmed",
