@@ -503,3 +503,13 @@ test "a request can be added even if it only seems to repeat the one before" {
   tab.click("So is that possible?")
   expect tab.texts(css(".request h3")) == ["I'd like to collect it", "is that possible?"]
 }
+
+test "one press mends the whole of a spaced order number" {
+  tab = open_tab("/")
+  tab.type(css("#email"), "Where is order 482 113?")
+  tab.type(css("#reply"), "Order 482 131 is in Leeds.")
+  expect tab.texts(css(".slip p")) == ["You wrote order 482 131, but theirs is 482 113."]
+  tab.click("Use 482 113")
+  expect tab.value(css("#reply")) == "Order 482 113 is in Leeds."
+  expect tab.count(css(".slip")) == 0
+}

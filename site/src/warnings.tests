@@ -208,3 +208,11 @@ test "a detail that's only spoken of, or is the shop's own, isn't asked for" {
   )
   expect needless("It's order 48213. I'm at 14 Mill Lane.", reply).is_empty()
 }
+
+test "an order number with a space in it is read whole" {
+  email = "Where is order 482 113?"
+  expect flagged(email, "Order 482 131 is in Leeds.") == ["482 131"]
+  expect flagged(email, "Order 482113 is in Leeds.").is_empty()
+  expect flagged(email, "We posted order 482 113 2 days ago.").is_empty()
+  expect flagged("Where is order 482113?", "Order 482 113 is in Leeds.").is_empty()
+}
