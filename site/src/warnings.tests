@@ -216,3 +216,41 @@ test "an order number with a space in it is read whole" {
   expect flagged(email, "We posted order 482 113 2 days ago.").is_empty()
   expect flagged("Where is order 482113?", "Order 482 113 is in Leeds.").is_empty()
 }
+
+const spacings: List<List<Int>> = [[], [3], [6], [3, 6], [1], [2, 5]]
+
+fn spaced(digits: Str, cuts: [Int], space: Str) -> Text {
+  ends = [0] + cuts + [digits.size]
+  List.filled_by(cuts.size + 1, i => Text(digits[ends[i]..ends[i + 1]])).join(space)
+}
+
+test "however each side spaces a number, it's flagged just if a digit differs" {
+  (prefix, space) = each(("", " "), ("WEB ", " "), ("AB-", "\u{a0}"))
+  theirs = prefix + spaced("482113907", spacings[each(0..spacings.size)], space)
+  cuts = spacings[each(0..spacings.size)]
+  for digits in ["482113907", "842113907", "482131907", "482113970"] {
+    ours = prefix + spaced(digits, cuts, space)
+    for reply in ["Order {ours} is here.", "I found {ours}.", "We sent #{ours} 12 days ago."] {
+      expect flagged("Where is order {theirs}?", reply)
+        == if digits == "482113907" { [] } else { [ours] }
+    }
+  }
+}
+
+test "a number beside the order's isn't part of it, and part of another isn't an order's" {
+  reply = each(
+    "Order 482113 250 ml is here.",
+    "Order 482113 100% refunded.",
+    "Order 482113 2027-01-03",
+    "Order 482113 (100 mugs)",
+    "Order 482113\n100 mugs",
+    "Your tracking number is 123 456 789.",
+    "Ring 0113 496 0000.",
+  )
+  expect flagged("Where is order 482 113?", reply).is_empty()
+}
+
+test "a spaced number may be wrapped over two lines" {
+  email = "I was told last week that it had been sent, so where is my order 482\n113?"
+  expect flagged(email, "Orders 482113 and 482 131 are here.") == ["482 131"]
+}
