@@ -21,9 +21,10 @@ live added = @saved.value.corrections.added
 pub live email = Email(@email_text, added: @added)
 pub live review = Review(@email, @reply, @saved.value.corrections)
 
-// As the customer wrote them, once each.
-pub live order_numbers =
-  Map.of(@email.order_numbers, code => (code.id, code.span.cut_from(@email_text))).values()
+// As the customer wrote them, but once each and on one line.
+pub live order_numbers = Map
+  .of(@email.order_numbers, code => (code.id, code.span.cut_from(@email_text).replace("\n", " ")))
+  .values()
 
 pub fn set_email(text: Str) {
   @saved.change(work => {

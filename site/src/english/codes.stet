@@ -109,10 +109,12 @@ pub fn codes_in(words: [Word], theirs: [Code] = []) -> List<Code> {
   if words.all(word => word.digit_count() == 0) { return [] }
   values = times_in(words) + amounts_in(words) + measures_in(words)
   details = details_given(words)
-  var codes = List<Code>()
-  for at, word in words {
+  var codes = List<Code>(), read_to = 0
+  for at in 0..words.size {
+    if words[at].digit_count() == 0 or at < read_to { continue }
+    groups = words[at..end_of_groups(words, at)]
+    word = Word { ..words[at], text: groups.map(group => group.text).join("") }
     digits = word.digit_count()
-    if digits == 0 or word.span.start < (codes.last()?.span.end else 0) { continue }
     from = prefix_before(words, at, theirs) else at
     last = end_of_code(words, at, theirs)
     prefix = if from < at { words[from].text } else { "" }
@@ -126,7 +128,7 @@ pub fn codes_in(words: [Word], theirs: [Code] = []) -> List<Code> {
     is_named = follows(sure_cues, words, from)
       or (suits_label(word, is_explained) and (is_labelled(words, from) or is_labelled(words, at)))
       or (digits >= 4 and suits_label(word, is_explained) and colons.is_at(words, from - 2))
-      or (not is_explained and is_cued(words, from, at, codes))
+      or (not is_explained and is_cued(words, from, at, word, codes))
     could_be_one = (digits >= 4 and not is_year_or_quantity(word))
       or is_long_mix(word)
       or is_known_prefix(prefix, theirs)
@@ -135,6 +137,10 @@ pub fn codes_in(words: [Word], theirs: [Code] = []) -> List<Code> {
         words[at..last + 1].map(part => part.text).join("").replace("-", "").replace("/", "")
       span = span_of(words[from..last + 1])
       codes.push(Code { id: prefix + short_id, short_id, span, is_named })
+      read_to = last + 1
+    } else if not is_inside(values, at) {
+      // The end of a tracking number is no code either.
+      read_to = at + groups.size
     }
   }
 
@@ -151,9 +157,29 @@ fn is_mixed(code: Str) -> Bool {
 fn is_long_mix(word: Word) -> Bool { word.text.size >= 4 and is_mixed(word.text) }
 
 fn end_of_code(words: [Word], number: Int, theirs: [Code]) -> Int {
-  var last = number
-  while suffix_after(words, last, theirs) is some(next) { last = next }
+  var last = end_of_groups(words, number) - 1
+  while suffix_after(words, last, theirs) is some(next) { last = end_of_groups(words, next) - 1 }
   last
+}
+
+// The position after a number that may be spaced out, as "482 113" is.
+fn end_of_groups(words: [Word], number: Int) -> Int {
+  var end = number + 1
+  while end < words.size and is_further_group(words, end) { end += 1 }
+  end
+}
+
+// The "2" of "order 482 113 2 days ago" isn't one, and nor is "250 ml", "100%" or a date.
+fn is_further_group(words: [Word], at: Int) -> Bool {
+  (before, group) = (words[at - 1].text, words[at].text)
+  words[at].follows_space
+    and before[before.size - 1].is_digit()
+    and group.size >= 3
+    and group.bytes[..3].all(byte => byte.is_digit())
+    and (group.bytes.all(byte => digit_bytes.has(byte)) or is_mixed(group))
+    and (words[at].capitals > 0 or measures_in(words[at..min(at + 2, words.size)]).is_empty())
+    and words.get(at + 1)?.text != "%"
+    and times_in(words[at..at + 1]).is_empty()
 }
 
 // The position of the part that goes on "4821G", "1042-AB" or "1042-AB-5", which is a word of its
@@ -226,11 +252,11 @@ fn is_labelled(words: [Word], at: Int) -> Bool {
     and not follows(other_labels, words, at)
 }
 
-// The code begins at `from`, and has its digits at `at`.
-fn is_cued(words: [Word], from: Int, at: Int, earlier: [Code]) -> Bool {
+// The code begins at `from`, and has its `number` at `at`.
+fn is_cued(words: [Word], from: Int, at: Int, number: Word, earlier: [Code]) -> Bool {
   has_enough_digits =
-    words[at].digit_count() >= (if from < at and words[from].text.size > 2 { 2 } else { 3 })
-  if not has_enough_digits and not is_long_mix(words[at]) { return false }
+    number.digit_count() >= (if from < at and words[from].text.size > 2 { 2 } else { 3 })
+  if not has_enough_digits and not is_long_mix(number) { return false }
   if follows(cues, words, from) { return not follows(ordering, words, from) }
   previous = earlier.last() else return false
 

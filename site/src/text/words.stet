@@ -3,11 +3,13 @@ import unicode
 import ./span { Span }
 
 // `text` is in lower case, and `capitals` counts those that it was written with. Both halves of a
-// contraction have the span of the whole.
-pub data Word { text: Text, span: Span, capitals: Int = 0 }
+// contraction have the span of the whole. It `follows_space` if just one space, or a line's wrap,
+// parts it from the letter or digit before.
+pub data Word { text: Text, span: Span, capitals: Int = 0, follows_space: Bool = false }
 
 const signs = ",;:?#£$€%()&".char_list()
 const dashes = "-‐‑–—".char_list()
+const spaces = " \n\u{a0}\u{2009}\u{202f}".char_list()
 const number_bytes = ascii_set("0123456789.,-")
 const units = word_set("am pm st nd rd th p mm cm m kg g ml l oz lb lbs ft h hrs days weeks")
 
@@ -63,7 +65,8 @@ pub fn words_in(text: Str, within: Span) -> List<Word> {
     span = Span { start, end: start + token.size }
     if is_alphanumeric(chars[at]) {
       capitals = chars[at..end].count(unicode.is_upper)
-      words.append(spell_out(token).map(part => Word { text: part, span, capitals }))
+      follows_space = at >= 2 and spaces.has(chars[at - 1]) and is_alphanumeric(chars[at - 2])
+      words.append(spell_out(token).map(part => Word { text: part, span, capitals, follows_space }))
     } else if dashes.has(chars[at]) {
       words.push(Word { text: "-", span })
     } else if signs.has(chars[at]) {
