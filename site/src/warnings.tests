@@ -254,3 +254,9 @@ test "a spaced number may be wrapped over two lines" {
   email = "I was told last week that it had been sent, so where is my order 482\n113?"
   expect flagged(email, "Orders 482113 and 482 131 are here.") == ["482 131"]
 }
+
+test "an order number counts without its capitals" {
+  email = "Where is order web 1042?"
+  expect flagged(email, "Order WEB 1024 is in Leeds.") == ["WEB 1024"]
+  expect flagged(email, "Order WEB 1042 is in Leeds.").is_empty()
+}
