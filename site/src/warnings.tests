@@ -260,3 +260,38 @@ test "an order number counts without its capitals" {
   expect flagged(email, "Order WEB 1024 is in Leeds.") == ["WEB 1024"]
   expect flagged(email, "Order WEB 1042 is in Leeds.").is_empty()
 }
+
+test "capitals on either side make no difference to what's flagged" {
+  (right, wrong) = each(
+    ("WEB 1042", "WEB 1024"),
+    ("WEB 1042", "APP 1042"),
+    ("SO 2011", "SO 2012"),
+    ("STORE 7K1PQ", "STORE 7K2PQ"),
+    ("ONLINE-1042", "ONLINE-1024"),
+    ("UK 482 113", "UK 482 131"),
+  )
+  label = each("Where is order _?", "My order is _.", "Order number:\n_", "About #_")
+  email = label.replace("_", each(right, right.lower_ascii()))
+  for (ours, is_wrong) in [(right, false), (wrong, true)] {
+    for written in [Text(ours), ours.lower_ascii()] {
+      expect flagged(email, "Order {written} is here.") == if is_wrong { [written] } else { [] }
+    }
+  }
+}
+
+expect flagged("Where are orders web 1042 and web 1043?", "Order WEB 1043. Order WEB 1044.")
+  == ["WEB 1044"]
+
+test "a plain word before a number is no prefix" {
+  text = each(
+    "Your order of 200 mugs",
+    "Your order holds 200 mugs",
+    "Your order is oak 120 x 80",
+    "Your order is blue 1200 mm",
+    "Order value 120",
+    "The order March 2026",
+    "I want to order lamp 3000",
+  )
+  expect flagged(text, "Order 482113 is here.").is_empty()
+  expect flagged("Order 482113", text).is_empty()
+}
