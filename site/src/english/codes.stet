@@ -4,6 +4,7 @@ import ../text/sentences { Sentence }
 import ../text/span { Span }
 import ../text/words { Word, span_of, word_set }
 import ./details { details_given, lead_up }
+import ./tense { has_past_form }
 import ./topics { topic_at }
 import ./values { amounts_in, is_inside, measures_in, times_in }
 
@@ -115,7 +116,10 @@ pub fn codes_in(words: [Word], theirs: [Code] = []) -> List<Code> {
     groups = words[at..end_of_groups(words, at)]
     word = Word { ..words[at], text: groups.map(group => group.text).join("") }
     digits = word.digit_count()
-    from = prefix_before(words, at, theirs) else at
+
+    // The second of "orders web 1042 and web 1043" has the first's prefix.
+    known = theirs + codes[max(0, codes.size - 1)..].filter(code => code.is_named)
+    from = prefix_before(words, at, known) else at
     last = end_of_code(words, at, theirs)
     prefix = if from < at { words[from].text } else { "" }
 
@@ -207,8 +211,10 @@ fn prefix_before(words: [Word], number: Int, theirs: [Code]) -> Int? {
   word = try words.get(at)
   if word.digit_count() > 0 { return none }
   if is_known_prefix(word.text, theirs) { return at }
-  is_prefix_like = is_short_in_capitals(word) or (is_joined and is_in_capitals(word))
-  if not is_prefix_like or not_prefixes.has(word.text) { return none }
+  if not_prefixes.has(word.text) or (word.text.size > 5 and not is_joined) { return none }
+  if not is_in_capitals(word) {
+    return if is_quiet_prefix(words, at, number) { at } else { none }
+  }
 
   // Capitals say little in "WE HAVE 1042", or in "the LUMO 3000".
   is_common = topic_at(words, at).0 is none
@@ -221,6 +227,28 @@ fn prefix_before(words: [Word], number: Int, theirs: [Code]) -> Int? {
   }
 
   if is_prefix { at } else { none }
+}
+
+// These may stand between "order" and a number that isn't the order's.
+const before_quantities = word_set("""
+  size value worth under below above since plus minus early late last till ready code numbr nos
+  """)
+
+// Without capitals, it takes a label to tell the "web" of "order web 1042" from any other word.
+fn is_quiet_prefix(words: [Word], at: Int, number: Int) -> Bool {
+  word = words[at]
+  rest = words[at..min(number + 3, words.size)]
+  is_a_value = is_inside(measures_in(rest), number - at) or is_inside(times_in(rest), 0)
+  is_long = is_long_mix(words[number])
+    or words[number..end_of_groups(words, number)].sum(group => group.digit_count()) >= 4
+  has_label = is_labelled(words, at)
+    or follows(sure_cues, words, at)
+    or (is_long and (follows(cues, words, at) or follows(corrections, words, at)))
+  has_label
+    and not follows(ordering, words, at)
+    and (topic_at(words, at).0 is some(:word(_)) or (is_long and word.text == "so"))
+    and not (is_a_value or has_past_form(word) or before_quantities.has(word.text))
+    and not (word.text.size > 3 and word.text.ends_with("s"))
 }
 
 fn is_in_capitals(word: Word) -> Bool {
