@@ -513,3 +513,11 @@ test "one press mends the whole of a spaced order number" {
   expect tab.value(css("#reply")) == "Order 482 113 is in Leeds."
   expect tab.count(css(".slip")) == 0
 }
+
+test "a disowned number is flagged even if the customer gives no other" {
+  tab = open_tab("/")
+  tab.type(css("#email"), "Order 48231 isn't mine.")
+  tab.type(css("#reply"), "Order 48231 is in Leeds.")
+  expect tab.texts(css(".slip p")) == ["You wrote order 48231, but they say that it isn’t theirs."]
+  expect tab.count(css(".slip button")) == 0
+}

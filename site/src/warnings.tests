@@ -295,3 +295,13 @@ test "a plain word before a number is no prefix" {
   expect flagged(text, "Order 482113 is here.").is_empty()
   expect flagged("Order 482113", text).is_empty()
 }
+
+test "a number that the customer disowns is flagged" {
+  email = each(
+    "You wrote order 48231, but mine is 48213",
+    "My order number is 48213, not order 48231. Where is it?",
+  )
+  expect flagged(email, "Order 48231 is in Leeds.") == ["48231"]
+  expect flagged(email, "Order 48213 is in Leeds.").is_empty()
+  expect flagged("Where are orders 48213 and 48231?", "Orders 48231 and 48213 are here.").is_empty()
+}
