@@ -305,3 +305,39 @@ test "a number that the customer disowns is flagged" {
   expect flagged(email, "Order 48213 is in Leeds.").is_empty()
   expect flagged("Where are orders 48213 and 48231?", "Orders 48231 and 48213 are here.").is_empty()
 }
+
+test "however a number is disowned, it's flagged and the one in its place isn't" {
+  (right, wrong) = each(("48213", "48231"), ("WEB 1042", "WEB 1024"), ("482 113", "482 131"))
+  body = each(
+    "You wrote order {wrong}, but mine is {right}.",
+    "You wrote order {wrong}. Mine is {right}.",
+    "You wrote order {wrong} in your last email, but my order number is {right}.",
+    "You wrote order {wrong} instead of {right}.",
+    "You said order {wrong}. That's wrong. It should be {right}.",
+    "Order {wrong} is wrong, the correct order number is {right}.",
+    "My order is {right} (not {wrong}).",
+    "It's not order {wrong}, it's order {right}.",
+    "Not order {wrong}, but order {right}.",
+    "Order {wrong} isn't mine. Where is order {right}?",
+  )
+  email = each(body, "Subject: Re: Order {wrong}\n\n{body}\n\n> Order {wrong} is here.")
+  expect flagged(email, "Order {right} is here. I found {right}.").is_empty()
+  expect flagged(email, "Order {wrong} is here. I found {wrong}.") == [wrong, wrong]
+  expect needless(email, "What is your order number?") == [right]
+}
+
+test "a not or a but beside a customer's two orders disowns neither" {
+  email = each(
+    "Order 48213 came. Why hasn't order 48231 arrived?",
+    "I got order 48213 but not order 48231.",
+    "Please cancel order 48213, not order 48231.",
+    "I have orders 48213 and 48231. I'm asking about order 48213, not order 48231.",
+    "You wrote about order 48231, but my other order is 48213.",
+    "Hers is order 48231 and mine is order 48213.",
+    "Order 48231 is the wrong colour, and order 48213 is not here.",
+    "The postcode on order 48231 is wrong, it should be 97301. Order 48213 is fine.",
+  )
+  expect flagged(email, "Order 48213 is here. Order 48231 is here.").is_empty()
+}
+
+expect needless("Order 48231 isn't mine.", "What is your order number?").is_empty()
