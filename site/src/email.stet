@@ -2,6 +2,7 @@
 import ./english/asks { asks_in, introduces_requests }
 import ./english/codes { Code, codes_among, digits_of }
 import ./english/details { Mention, details_given }
+import ./english/disowning { Disowned, disowned_among }
 import ./english/topics { topics_of }
 import ./repeats { asks_the_same }
 import ./request { Request, is_tag_question }
@@ -17,8 +18,14 @@ pub type Email {
   // How many requests were left out because they're in older mail.
   pub readonly ignored_count: Int,
   pub readonly order_numbers: List<Code>,
+  // The numbers that the customer says aren't theirs.
+  pub readonly disowned: List<Code>,
   pub readonly details: List<Mention>,
 }
+  // A number that the customer disowns is never taken for theirs.
+  claim every kept in @order_numbers {
+    every wrong in @disowned { not kept.is_same_as(wrong) }
+  }
   // No part of a request is in quoted older mail, even if the clerk added it by hand.
   claim every request in @requests {
     every line in @lines { not (line.is_quoted and line.span.overlaps(request.span)) }
@@ -39,22 +46,32 @@ pub fn Email.new(text: Str, added: [Text] = []) -> Email {
             request,
             kept,
             result.sentences,
-            order_numbers_in(result.sentences, body_of(text, result.lines)),
+            order_numbers_in(
+              result.sentences,
+              body_of(text, result.lines),
+              disowned_among(result.sentences, codes_among(result.sentences)),
+            ),
           )
       })
   }
 
-  // An order number in the customer's own lines is never lost, which would silence every flag, and
-  // counts as supplied.
+  // Just the numbers that they're read as disowning are kept as that.
+  claim result.disowned
+    == disowned_among(result.sentences, codes_among(result.sentences)).map(it => it.wrong)
+
+  // Any other order number in the customer's own lines is never lost, which would silence every
+  // flag, and counts as supplied.
   claim every code in codes_among(result.sentences) {
-    if code.is_named {
+    if code.is_named and not is_among(code, result.disowned) {
       (any kept in result.order_numbers { digits_of(kept.id) == digits_of(code.id) })
         and any given in result.details { given.detail == :order_number }
     }
   }
 
   // If they give one, no number from older mail is taken for theirs.
-  claim if any code in codes_among(result.sentences) { code.is_named } {
+  claim if any code in codes_among(result.sentences) {
+    code.is_named and not is_among(code, result.disowned)
+  } {
     every kept in result.order_numbers { codes_among(result.sentences).has(kept) }
   }
 
@@ -63,7 +80,8 @@ pub fn Email.new(text: Str, added: [Text] = []) -> Email {
   own = sentences.filter(sentence => not touches_quoted(lines, sentence.span))
   found = requests_in(text, sentences, added)
   asked = found.filter(request => not touches_quoted(lines, request.span))
-  given = order_numbers_in(own, sentences)
+  disowned = disowned_among(own, codes_among(own))
+  given = order_numbers_in(own, sentences, disowned)
   requests = without_repeated_subject(asked, lines, own, given, added)
   order_numbers = fullest_forms(given)
   details = given.map(code => Mention { detail: :order_number, span: code.span })
@@ -74,6 +92,7 @@ pub fn Email.new(text: Str, added: [Text] = []) -> Email {
     ignored_count: found.size - asked.size,
     requests,
     order_numbers,
+    disowned: disowned.map(it => it.wrong),
     details,
   }
 }
@@ -161,17 +180,17 @@ fn split_sentence(text: Str, words: [Word], sentence_before: [Word]) -> List<Req
 }
 
 // What the customer says now comes first, since older mail may have the number wrong.
-fn order_numbers_in(own: [Sentence], all: [Sentence]) -> List<Code> {
-  claim if any code in codes_among(own) { code.is_named } {
-    result == codes_among(own).filter(code => code.is_named)
-  }
-
-  own_codes = codes_among(own)
-  if own_codes.any(code => code.is_named) { return own_codes.filter(code => code.is_named) }
-  quoted = codes_among(all).filter(code => code.is_named)
+fn order_numbers_in(own: [Sentence], all: [Sentence], disowned: [Disowned]) -> List<Code> {
+  wrong = disowned.map(it => it.wrong)
+  own_codes = codes_among(own).filter(code => not is_among(code, wrong))
+  named = own_codes.filter(code => code.is_named or disowned.any(it => it.right == code))
+  if not named.is_empty() { return named }
+  quoted = codes_among(all).filter(code => code.is_named and not is_among(code, wrong))
   if not quoted.is_empty() { return quoted }
-  own_codes.filter(code => code.id.size >= 5 and (code.digit_count() >= 4 or code.is_jumbled()))
+  own_codes.filter(code => code.could_stand_alone())
 }
+
+pub fn is_among(code: Code, codes: [Code]) -> Bool { codes.any(other => code.is_same_as(other)) }
 
 // If they write both "WEB 1042" and "1042", it's the first that a reply has to agree with.
 fn fullest_forms(given: [Code]) -> List<Code> {

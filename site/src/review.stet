@@ -2,7 +2,7 @@
 import ./corrections { Corrections, keys_of }
 import ./covering { left_out_by }
 import ./dating { twin_of }
-import ./email { Email }
+import ./email { Email, is_among }
 import ./english/codes { Code }
 import ./english/legs { Leg }
 import ./linking { aims_of }
@@ -81,6 +81,12 @@ pub fn Review.new(email: Email, reply: Str, corrections: Corrections) -> Review 
 
   claim every code in codes_of(email, reply) {
     if code.is_named and has_other_digits(email, code) { result.wrong_numbers.has(code) }
+  }
+
+  claim every code in codes_of(email, reply) {
+    if is_among(code, email.disowned) and not is_among(code, email.order_numbers) {
+      result.wrong_numbers.has(code)
+    }
   }
 
   // The customer's own number is never flagged.

@@ -1,5 +1,5 @@
 // The two slips that a reply is warned about.
-import ./email { Email }
+import ./email { Email, is_among }
 import ./english/codes { Code, codes_among, codes_in, digits_of }
 import ./english/details { Mention, details_asked_for, details_named, is_asking }
 import ./text/quoting { lines_of, touches_quoted }
@@ -10,7 +10,7 @@ pub data NeedlessAsk { asked: Mention, given: Mention }
 
 // Every code in the reply. Its quoted lines count too, since the customer will see them.
 pub fn codes_of(email: Email, reply: Str) -> List<Code> {
-  codes_among(sentences_of(reply, lines_of(reply)), theirs: email.order_numbers)
+  codes_among(sentences_of(reply, lines_of(reply)), theirs: email.order_numbers + email.disowned)
 }
 
 pub fn wrong_order_numbers(email: Email, codes: [Code]) -> List<Code> {
@@ -24,19 +24,29 @@ pub fn wrong_order_numbers(email: Email, codes: [Code]) -> List<Code> {
     if code.is_named and has_other_digits(email, code) { result.has(code) }
   }
 
-  // Nothing is flagged that the reply doesn't have, nor if the customer has no number.
-  claim every code in result { codes.has(code) and email.order_numbers.size > 0 }
+  // So is one that they disown, unless it's a shorter form of their own too.
+  claim every code in codes {
+    if is_among(code, email.disowned) and not is_among(code, email.order_numbers) {
+      result.has(code)
+    }
+  }
+
+  // Nothing is flagged that the reply doesn't have, nor any other if the customer has no number.
+  claim every code in result {
+    codes.has(code) and (email.order_numbers.size > 0 or is_among(code, email.disowned))
+  }
 
   // The customer's own number never is.
   claim every code in result {
     every theirs in email.order_numbers { not code.is_same_as(theirs) }
   }
 
-  if email.order_numbers.is_empty() { return [] }
-  codes.filter(
-    code => email.order_numbers.all(theirs => not code.is_same_as(theirs))
-      and (code.is_named or resembles_order_number(email, code))
-  )
+  codes.filter(code => {
+    not is_among(code, email.order_numbers)
+      and (is_among(code, email.disowned)
+        or (code.is_named and not email.order_numbers.is_empty())
+        or resembles_order_number(email, code))
+  })
 }
 
 pub spec fn differs_from_customers(email: Email, code: Code) -> Bool {

@@ -49,6 +49,11 @@ pub proof fn sameness_goes_both_ways(a: Code, b: Code) { claim a.is_same_as(b) =
 
 pub fn Code.digit_count(self) -> Int { @id.bytes.count(byte => byte.is_digit()) }
 
+// Whether it could be taken for an order number with no label.
+pub fn Code.could_stand_alone(self) -> Bool {
+  @id.size >= 5 and (@digit_count() >= 4 or @is_jumbled())
+}
+
 // Whether its letters and digits take turns, as in "XK7P2Q" but not in "USB3".
 pub fn Code.is_jumbled(self) -> Bool {
   is_mixed(@id)

@@ -22,8 +22,12 @@ view WrongNumber(code: Code) {
     <p>
       "You wrote order "
       <b>{code.span.cut_from(desk.reply)}</b>
-      ", but theirs is "
-      <b>{desk.order_numbers.join(" or ")}</b> "."
+      if desk.order_numbers.is_empty() {
+        ", but they say that it isn’t theirs."
+      } else {
+        ", but theirs is "
+        <b>{desk.order_numbers.join(" or ")}</b> "."
+      }
     </p>
     for number in desk.order_numbers {
       <button class="small" on.click={use_number(code, number)}>"Use {number}"</button>
