@@ -1824,3 +1824,13 @@ test "wherever the goods are named, their date answers only for them" {
 
 expect statuses("When will it get to Leeds?", "We will deliver the chair on Friday.")
   == statuses("When will it get to Leeds?", "We will deliver it on Friday.")
+
+test "a request that follows a greeting with no comma gets a card" {
+  expect cards("Hi Sam can you cancel my order", "") == ["can you cancel my order open"]
+  expect statuses("Good morning could you tell me when my lamp will arrive", "") == [:open]
+  expect statuses(
+    "hi sam when will my order arrive and can i change the address",
+    "It will arrive on Friday.",
+  ) == [:answered, :open]
+  expect statuses("Hi Sam hope you are well", "").is_empty()
+}
