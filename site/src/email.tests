@@ -250,3 +250,39 @@ test "any sentence of the customer's has a card once it's added, and no other ga
     }
   }
 }
+
+test "a greeting changes nothing about what follows it, with or without a comma" {
+  greeting = each(
+    "Hi Sam",
+    "hi sam",
+    "Hiya",
+    "Hello there Sam",
+    "Good morning",
+    "Good evening Sam and Jo",
+    "Dear Mr. Smith",
+    "Dear customer service team",
+    "Hi Sam hope you are well",
+    "Hi Sam how are you",
+  )
+  rest = each(
+    "can you cancel my order",
+    "where is it",
+    "how much is it?",
+    "is the lamp in stock?",
+    "I need a refund",
+    "cancel my order",
+    "please send a lid and tell me when it ships",
+    "just wondering when it ships",
+    "please find attached a photo",
+    "when I opened it it was cracked",
+    "thanks for telling me how much it is",
+  )
+  (greeted, plain) = (Email("{greeting}{each(" ", ", ")}{rest}"), Email(rest))
+  expect listed(greeted) == listed(plain)
+  expect greeted.requests.map(it => it.topics) == plain.requests.map(it => it.topics)
+}
+
+expect listed(Email("Hi Will can you wrap it")) == ["yes_or_no: can you wrap it"]
+expect listed(Email("Hi blue lamp please")) == ["confirmation: blue lamp please"]
+expect listed(Email("Hi how are you going to fix it")).size == 1
+expect Email("Hello, lamp broken, how much is that?").requests[0].topics.has(:word("lamp"))
