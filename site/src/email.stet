@@ -1,5 +1,5 @@
 // What a customer's email asks for, and what it tells the shop.
-import ./english/asks { asks_in, introduces_requests }
+import ./english/asks { after_greeting, asks_in, introduces_requests }
 import ./english/codes { Code, codes_among, digits_of }
 import ./english/details { Mention, details_given }
 import ./english/disowning { Disowned, disowned_among }
@@ -168,7 +168,8 @@ fn without_repeated_subject(
 }
 
 fn split_sentence(text: Str, words: [Word], sentence_before: [Word]) -> List<Request> {
-  var requests = List<Request>(), from = 0
+  // The "it" of "Hi Sam where is it" isn't Sam.
+  var requests = List<Request>(), from = after_greeting(words)
   for ask in asks_in(words) {
     lead_up = words[from..ask.from]
     before = if topics_of(lead_up).is_empty() { sentence_before } else { lead_up }

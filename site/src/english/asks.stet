@@ -1,6 +1,7 @@
 // Finds the separate things that one sentence asks for.
 import ../text/phrases { Match, Phrases }
 import ../text/words { Word }
+import ./topics { topic_at }
 
 pub const auxiliary =
   "can|could|will|would|do|does|did|is|are|was|were|has|have|should|shall|may|am"
@@ -139,7 +140,7 @@ pub fn asks_in(words: [Word]) -> List<Match> {
     return []
   }
 
-  first = lead_ins.skip(words, 0)
+  first = after_greeting(words)
   var starts = List<Int>(), asks = List<Match>()
   if plain_openers.is_at(words, first)
       or demands.is_at(words, first)
@@ -163,6 +164,68 @@ pub fn asks_in(words: [Word]) -> List<Match> {
   if starts.last() is some(from) { asks.push(Match { from, to: words.size }) }
   asks.filter(ask => expects_answer(words, ask))
 }
+
+const greetings = Phrases([
+  "hi|hiya|hello|hey|dear|greetings|thanks",
+  "[good] morning|afternoon|evening",
+  "good day",
+  "thank you",
+])
+
+const plain_names = Phrases(["there|all|everyone|again|will|may|sir|madam|or|and|&"])
+const longest_name = 4
+
+const small_talk = Phrases([
+  "[i|we] hope you are [all] [doing|keeping] well|ok|okay|good",
+  "[i|we] hope all is well",
+  "how are you|things [doing] [today]",
+  "[a] quick question",
+])
+
+const real_questions = Phrases([
+  "how are you going|able|planning|sending|shipping|posting|delivering|packing|getting|supposed",
+])
+
+// Where a sentence gets to its point. Nothing but a request marks the end of "Hi Sam" in "Hi Sam
+// can you cancel it".
+pub fn after_greeting(words: [Word]) -> Int {
+  first = lead_ins.skip(words, 0)
+  if not (greetings.is_in(words[..first]) or greetings.is_at(words, first)) { return first }
+  var at = first, name_size = 0
+  while at < words.size and name_size <= longest_name {
+    if small_talk.end_from(words, at) is some(end) and not real_questions.is_at(words, at) {
+      return lead_ins.skip(words, end)
+    }
+
+    if opens_request(words, at) { return lead_ins.skip(words, at) }
+    if (greetings.end_from(words, at) else lead_ins.end_from(words, at)) is some(end) {
+      at = end
+    } else if could_be_a_name(words, at) {
+      at += 1
+      name_size += 1
+    } else {
+      break
+    }
+  }
+
+  first
+}
+
+// After a comma it takes a capital, which "Hello, lamp broken, how much is that?" doesn't have.
+fn could_be_a_name(words: [Word], at: Int) -> Bool {
+  plain_names.is_at(words, at)
+    or (topic_at(words, at).0 is some(:word(_))
+      and (words[at].capitals > 0 or not words[at - 1].is_sign()))
+}
+
+// None opens in "Hi postage is free?" or "Hi blue lamp please", which have no name.
+fn opens_request(words: [Word], at: Int) -> Bool {
+  (plain_openers.is_at(words, at) and words[at + 1..].any(is_more_than_thanks))
+    or demands.is_at(words, at)
+    or (words.last()?.text == "?" and weak_openers.is_at(words, at) and opens_question(words, at))
+}
+
+fn is_more_than_thanks(word: Word) -> Bool { not word.is_sign() and word.text != "thanks" }
 
 // "When I opened it, …" and "What a mess, …" only set the scene.
 const scene_setters = Phrases(["when|where {pronoun}|{determiner}", "what a|an"])
