@@ -521,3 +521,13 @@ test "a disowned number is flagged even if the customer gives no other" {
   expect tab.texts(css(".slip p")) == ["You wrote order 48231, but they say that it isn’t theirs."]
   expect tab.count(css(".slip button")) == 0
 }
+
+test "a promise about the refund doesn't let the reply be copied without the delivery" {
+  tab = open_tab("/")
+  tab.type(css("#email"), "When will my order arrive? When will I get my refund?")
+  tab.type(css("#reply"), "I'll check when the refund will arrive.")
+  expect tab.texts(css(".verdict")) == ["Not answered", "Deferred"]
+  tab.click("Copy reply")
+  expect tab.is_visible("“When will my order arrive?” still needs a date or time span.")
+  expect tab.copied() is none
+}

@@ -1834,3 +1834,9 @@ test "a request that follows a greeting with no comma gets a card" {
   ) == [:answered, :open]
   expect statuses("Hi Sam hope you are well", "").is_empty()
 }
+
+const order_and_refund = "When will my order arrive? When will I get my refund?"
+
+test "a promise to check when the refund will arrive doesn't defer when the order will" {
+  expect statuses(order_and_refund, "I'll check when the refund will arrive.") == [:open, :deferred]
+}
