@@ -1840,3 +1840,51 @@ const order_and_refund = "When will my order arrive? When will I get my refund?"
 test "a promise to check when the refund will arrive doesn't defer when the order will" {
   expect statuses(order_and_refund, "I'll check when the refund will arrive.") == [:open, :deferred]
 }
+
+test "whatever is on its way, a promise about it defers its own question and no other" {
+  names: List<Text> = ["order", "refund", "invoice", "replacement"]
+  things = each(names, ["lamp", "chair", "refund"])
+  (about, other) = (things[each(0..things.size)], things[each(0..things.size)])
+  if about == other { return }
+  asking = each("When will my _ arrive?", "When will I get my _?")
+  promise = each(
+    "I'll check when the _ will arrive.",
+    "I'll ask Sam whether your _ has been sent.",
+    "I'll find out when you will receive your _.",
+    "I'll check the arrival date of your _.",
+  ).replace("_", about)
+  (question, second) = (asking.replace("_", about), asking.replace("_", other))
+  expect statuses("{question} {second}", promise) == [:deferred, :open]
+  expect statuses("{second} {question}", promise) == [:open, :deferred]
+  expect statuses("{question} {second}", "I'll check when the {about} and the {other} will arrive.")
+    == [:deferred, :deferred]
+}
+
+test "a promise about the post goes to the question about the post" {
+  other = each("When will my refund arrive?", "Can you engrave the ring?")
+  question = each("When will my order arrive?", "When will I get my ring?")
+  promise = each("I'll ask the courier.", "I'll check the delivery date.")
+  expect statuses("{other} {question}", promise) == [:open, :deferred]
+}
+
+test "a promise about something's journey defers only what's asked about that" {
+  expect statuses(
+    "When will my order arrive? Can you engrave the ring?",
+    "I'll check when the ring will arrive.",
+  ) == [:deferred, :open]
+  open = """
+    When will it arrive? | I'll check when the refund will arrive.
+    When will my lamp arrive? | I'll check when the refund for the lamp will arrive.
+    When will my lamp arrive? | I'll chase the refund and see when it will arrive.
+    When will my lamp arrive? | I'll check when the chair will arrive.
+    """
+  expect misjudged(:open, open) == []
+  deferred = """
+    When will it arrive? | I'll check when the replacement will arrive.
+    When will it arrive? | I'll check when it will arrive and chase the refund.
+    When will my lamp arrive? | I'll check when the driver will arrive.
+    When will my lamp arrive? | I'll check when the new stock will arrive.
+    When will my refund arrive? | I'll check when it will arrive.
+    """
+  expect misjudged(:deferred, deferred) == []
+}
