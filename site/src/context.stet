@@ -1,17 +1,19 @@
 // Finds the request for a statement that names no topic, such as "Yes" or "That's £3". It goes by
 // the statement's neighbours, and by which requests are still unmet.
+import ./english/journeys { the_order }
 import ./english/stance { is_errand }
 import ./english/topics { Subject, Topic, topics_of }
 import ./english/values { weekday }
 import ./need { Need }
 import ./relevance {
   awaits_post, foreign_topics, is_about_post, is_other_news, is_stale, is_to_the_point,
-  names_a_rival, is_for_other_goods, promised_topics, seeks_the_order,
+  names_a_rival, names_the_post, is_for_other_goods, promised_topics, seeks_the_order,
 }
 import ./request { Request, positions }
 import ./statement { Statement }
 import ./text/phrases { Phrases }
 import ./text/words { words_of }
+import ./waiting { goods_of, says_it }
 
 const points_back =
   Phrases(["it|that|this|they|yes|no|usually|normally|around|within", "of course", "we only"])
@@ -182,10 +184,11 @@ fn aims_of_bare_promise(
   named = unmet.filter(i => names_need(statement, requests[i].need))
   near = nearby.filter(i => unmet.has(i))
   is_new_errand = statement.lead != :same_sentence and is_errand(statement.words)
-  tracked =
-    unmet.filter(i => statement.topics.has(:subject(:tracking)) and awaits_post(requests[i]))
+  is_about_parcel = statement.topics.has(:subject(:tracking)) or names_the_post(statement)
+  tracked = unmet.filter(i => is_about_parcel and awaits_post(requests[i]))
   choices = named + tracked + near + (if is_new_errand { unmet + nearby } else { nearby + unmet })
-  if choices.first_where(i => not is_for_another_matter(requests[i], statement)) is some(i) {
+  if choices.first_where(i => not is_for_another_matter(requests, requests[i], statement))
+      is some(i) {
     [i]
   } else {
     []
@@ -198,8 +201,8 @@ fn bears_on_goods(subject: Subject) -> Bool {
 }
 
 // As "I'll check the price" and "I'll chase your refund" are, for "When will it arrive?"
-pub fn is_for_another_matter(request: Request, promise: Statement) -> Bool {
-  if is_other_news(request, promise) { return true }
+pub fn is_for_another_matter(requests: [Request], request: Request, promise: Statement) -> Bool {
+  if is_other_news(request, promise) or is_other_journey(requests, request, promise) { return true }
   if request.topics.is_empty()
       or request.need is :reason | :steps
       or names_need(promise, request.need)
@@ -215,6 +218,40 @@ pub fn is_for_another_matter(request: Request, promise: Statement) -> Bool {
   promise.notice is none
     and (names_need(promise, :amount)
       or promise.topics.any(topic => topic is :subject(subject) and not bears_on_goods(subject)))
+}
+
+// A refund and a parcel both "arrive", so that word alone doesn't make a promise about one defer
+// the other.
+fn is_other_journey(requests: [Request], request: Request, promise: Statement) -> Bool {
+  if request.need is :reason | :steps or not promise.topics.any(is_about_post) { return false }
+  (travellers, goods) = (promise.travellers, goods_of(request))
+  shared = goods.filter(topic => promise.topics.has(topic))
+  if travellers is [:subject(:refund)] and awaits_post(request) { return true }
+
+  // To check when the ring will arrive isn't to check whether it can be engraved.
+  if not shared.is_empty() {
+    return request.need is not (:when | :place)
+      and not request.topics.any(is_about_post)
+      and shared.all(topic => travellers.has(topic) and not request.focus.has(topic))
+      and requests.any(other => other.need == :when and awaits_post(other))
+  }
+
+  if not (awaits_post(request) or request.topics.any(is_about_post)) { return false }
+  if request.topics.has(:subject(:refund)) {
+    return not travellers.is_empty() or (names_the_post(promise) and requests.any(awaits_post))
+  }
+
+  if travellers.is_empty() or travellers.has(:subject(:stock)) { return false }
+  if travellers.has(the_order) { return goods.any(is_sent_apart) }
+  travellers.has(:subject(:refund))
+    or (travellers.any(is_sent_apart) and not says_it(request))
+    or request.topics.any(topic => topic is :word(_) and not request.focus.has(topic))
+    or requests.any(other => other.need == :when and other.topics.any(it => travellers.has(it)))
+}
+
+// These don't come in the order's parcel.
+fn is_sent_apart(topic: Topic) -> Bool {
+  topic is :subject(:replacement | :invoice | :discount) | :word("label")
 }
 
 pub fn names_need(statement: Statement, need: Need) -> Bool {

@@ -5,6 +5,7 @@ import ./context { aim_of_whereabouts, aims_by_context, is_for_another_matter, n
 import ./covering { left_out_by }
 import ./dating { dates_other_leg, has_dates, move_dates_to_their_legs, open_to_date }
 import ./doing { does_another_thing, strays_from }
+import ./english/journeys { the_order }
 import ./english/topics { Topic }
 import ./english/values { times_in }
 import ./granting { dates_another_thing, grants }
@@ -243,7 +244,7 @@ fn aims_by_topic(
   candidates = positions(requests, request => {
     if is_promise {
       not (shared_topics(request, statement).is_empty()
-        or is_for_another_matter(request, statement))
+        or is_for_another_matter(requests, request, statement))
     } else {
       is_to_the_point(request, statement) and responds(request, statement)
     }
@@ -282,11 +283,9 @@ fn aims_by_topic(
 }
 
 fn topics_for(request: Request, statement: Statement) -> List<Topic> {
-  if statement.stance == :promises {
-    promised_topics(request, statement)
-  } else {
-    shared_topics(request, statement)
-  }
+  if statement.stance != :promises { return shared_topics(request, statement) }
+  is_for_order = statement.travellers.has(the_order) and request.topics.all(is_about_post)
+  promised_topics(request, statement) + (if is_for_order { [the_order] } else { [] })
 }
 
 // A statement under a quoted question, or in a numbered list, is for that question.

@@ -2,6 +2,7 @@
 import ./english/clauses { clauses_in, deeds, has_errand_besides }
 import ./english/contacts { Contact }
 import ./english/deeds as doings { Deed, deeds_done, things_done_to }
+import ./english/journeys { travellers_in }
 import ./english/legs { Leg, leg_of_date }
 import ./english/notices { Notice }
 import ./english/promised { notices_promised }
@@ -62,6 +63,8 @@ pub type Statement {
   pub readonly dates: List<Dated>,
   // If it tells a time to allow or the time that something takes, what it says that this is for.
   pub readonly waited_for: List<Topic>?,
+  // If it's a promise about the post, what it says is on its way.
+  pub readonly travellers: List<Topic>,
   // If it tells where something is now, what that is.
   pub readonly located: Located?,
   // What it does the everyday jobs to, which is read once here and not again for each request.
@@ -213,6 +216,7 @@ fn Statement.new(
       leg: leg_of_date(words, date, coming.has(date)),
     }),
     waited_for: if stance == :tells and notice is none { waited_for(words) } else { none },
+    travellers: if stance == :promises { travellers_in(words) } else { [] },
     located: if stance == :tells { located_in(words, before) } else { none },
     jobs: deeds_done(words, topics),
   }

@@ -50,6 +50,8 @@ fn divides(words: [Word], before: Match, after: Match, notices: [Notice]) -> Boo
     and leads_straight_on(words[after.from..next.place.from])
   notice = notices.first_where(it => before.from <= it.place.from < before.to)
   if notice is some(promised) and not has_errand_besides(words, before, promised) {
+    // "I'll find out when you will get the invoice" is one promise, and it's about the invoice.
+    if joint[0].text == "when" and promised.brings_news() { return false }
     return is_notice_next or (joints.begins(joint) and follows_notice(first, joint, second))
   }
 
