@@ -1888,3 +1888,8 @@ test "a promise about something's journey defers only what's asked about that" {
     """
   expect misjudged(:deferred, deferred) == []
 }
+
+test "a promise to ring the courier doesn't defer a question about a ring" {
+  email = "When will my order arrive? Can you engrave the ring?"
+  expect statuses(email, "I'll ring the courier tomorrow.") == [:deferred, :open]
+}
