@@ -1893,3 +1893,32 @@ test "a promise to ring the courier doesn't defer a question about a ring" {
   email = "When will my order arrive? Can you engrave the ring?"
   expect statuses(email, "I'll ring the courier tomorrow.") == [:deferred, :open]
 }
+
+test "how and when a promise will be kept defers no request that shares the word" {
+  (promise, other) = each(
+    ("I'll ring _", "Can you engrave the ring?"),
+    ("I'll give _ a ring", "Can you engrave the ring?"),
+    ("I'll check with _ and ring you", "Can you engrave the ring?"),
+    ("I'll ring _", "Can you ring the bank?"),
+    ("I'll ring _", "Can you ring me?"),
+    ("I'll phone _", "Do you sell phone cases?"),
+    ("I'll email _", "Can you change my email?"),
+    ("I'll send a message to _", "Can you add a message?"),
+    ("I'll drop _ a line", "Can you add a line to the card?"),
+    ("I'll ask _ on Friday", "Are you open on Friday?"),
+    ("I'll ask _ about the delivery tomorrow", "Can I visit tomorrow?"),
+  )
+  reply = "{promise.replace("_", each("the courier", "the depot"))}."
+  expect statuses("When will my order arrive? {other}", reply) == [:deferred, :open]
+  expect statuses("{other} When will my order arrive?", reply) == [:open, :deferred]
+}
+
+test "the same word still counts if it's what the promise is about" {
+  (other, reply) = each(
+    ("Can you engrave the ring?", "I'll ring the workshop about the ring."),
+    ("Can you ring the bank and find out?", "I'll ring them."),
+    ("Are you open on Friday?", "I'll check about Friday."),
+    ("Are you open on Friday?", "I'll check if Friday is all right."),
+  )
+  expect statuses("When will my order arrive? {other}", reply) == [:open, :deferred]
+}
