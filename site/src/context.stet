@@ -173,6 +173,8 @@ fn is_implied(request: Request, topic: Topic) -> Bool {
     or (is_about_post(topic) and (request.topics.is_empty() or request.need is :reason | :steps))
 }
 
+const parcel_topics = topics_of(words_of("tracking depot driver"))
+
 // A promise that names nothing defers just one request, so that it can't hide a forgotten one.
 fn aims_of_bare_promise(
   requests: [Request],
@@ -184,7 +186,7 @@ fn aims_of_bare_promise(
   named = unmet.filter(i => names_need(statement, requests[i].need))
   near = nearby.filter(i => unmet.has(i))
   is_new_errand = statement.lead != :same_sentence and is_errand(statement.words)
-  is_about_parcel = statement.topics.has(:subject(:tracking)) or names_the_post(statement)
+  is_about_parcel = names_the_post(statement) or statement.topics.any(it => parcel_topics.has(it))
   tracked = unmet.filter(i => is_about_parcel and awaits_post(requests[i]))
   choices = named + tracked + near + (if is_new_errand { unmet + nearby } else { nearby + unmet })
   if choices.first_where(i => not is_for_another_matter(requests, requests[i], statement))

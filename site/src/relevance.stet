@@ -1,4 +1,7 @@
 // How closely one statement bears on one request, going by their words alone.
+import ./english/contacts { contacts_in }
+import ./english/notices { notices_in }
+import ./english/stance { contacts_promised }
 import ./english/topics { Topic, are_rivals, is_colour, topic_at }
 import ./request { Request }
 import ./statement { Statement }
@@ -21,11 +24,24 @@ pub fn shared_topics(request: Request, statement: Statement) -> List<Topic> {
 
   // "It ships on Friday" will do for "When will it arrive?", but "It was sent on Monday" won't.
   covers_post = statement.topics.any(is_about_post) and not is_past(statement)
-  request.topics.filter(
+  shared = request.topics.filter(
     topic => statement.topics.has(topic)
       or (covers_post and is_about_post(topic))
       or (topic is :word("colour" | "color") and statement.topics.any(is_colour))
   )
+
+  // "I'll ring the courier" has nothing to do with "Can you engrave the ring?"
+  matters = shared.filter(topic => not statement.errand_topics.has(topic))
+  is_by_chance = matters.size < shared.size
+    and matters.all(is_about_post)
+    and not speaks_of_contact(request, statement)
+  if is_by_chance { matters } else { shared }
+}
+
+fn speaks_of_contact(request: Request, promise: Statement) -> Bool {
+  (not request.notices.is_empty() and not notices_in(promise.words).is_empty())
+    or contacts_in(request.words)
+      .any(asked => contacts_promised(promise.words).any(promised => promised.fulfils(asked)))
 }
 
 // The statement's topics that have nothing to do with the request.

@@ -4,7 +4,7 @@ import ./english/contacts { Contact }
 import ./english/deeds as doings { Deed, deeds_done, things_done_to }
 import ./english/journeys { travellers_in }
 import ./english/legs { Leg, leg_of_date }
-import ./english/notices { Notice }
+import ./english/notices { Notice, notices_in }
 import ./english/promised { notices_promised }
 import ./english/short_answers { ShortAnswer, short_answer_in }
 import ./english/signature { Part, parts_of }
@@ -54,6 +54,8 @@ pub type Statement {
 
   // The topics that are only part of a date or an amount, such as "Friday".
   pub readonly value_topics: List<Topic>,
+  // Those that only say how or when a promise will be kept, as in "I'll ring them on Friday".
+  pub readonly errand_topics: List<Topic>,
   // These are as they were written, such as "3-5 working days".
   pub readonly time: Text?,
   pub readonly amount: Text?,
@@ -205,6 +207,7 @@ fn Statement.new(
     short_answer,
     topics,
     value_topics: (times + amounts + figures).flat_map(it => topics_of(words[it.from..it.to])),
+    errand_topics: if stance == :promises { errand_topics_of(words, times) } else { [] },
     time: last_of(told_times, words, reply),
     amount: last_of(amounts, words, reply),
     figure: last_of(figures, words, reply),
@@ -241,6 +244,20 @@ fn topics_of_news(words: [Word], notice: Notice, times: [Match]) -> List<Topic> 
   before = topics_between(words, 0, notice.place.from, times)
   after = topics_between(words, notice.place.to, words.size, times)
   before.filter(topic => after.is_empty() or not (is_about_post(topic) or after.has(topic))) + after
+}
+
+// A date after one of these is what's to be checked, and not the day of the checking.
+const open_questions = Phrases(["if|whether"])
+const matters = Phrases(["about|regarding|for|check"])
+
+fn errand_topics_of(words: [Word], times: [Match]) -> List<Topic> {
+  question = open_questions.first_in(words)?.from else words.size
+  means = contacts_promised(words).flat_map(contact => contact.wording)
+    + notices_in(words).map(it => it.place)
+  left_out =
+    means + times.filter(time => time.from < question and not matters.is_at(words, time.from - 1))
+  others = topics_between(words, 0, words.size, left_out)
+  topics_of(words).filter(topic => not others.has(topic))
 }
 
 fn topics_between(words: [Word], from: Int, to: Int, left_out: [Match]) -> List<Topic> {

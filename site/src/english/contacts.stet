@@ -11,6 +11,8 @@ pub type Target = customer | someone_else | thing
 pub data Contact {
   place: Match,
   verb: Text,
+  // The words that only say how, such as "give" and "a ring" in "give the depot a ring".
+  wording: List<Match>,
   target: Target,
   // The last word of the target, such as "depot" in "our local depot".
   name: Word,
@@ -79,7 +81,9 @@ pub fn contacts_in(words: [Word]) -> List<Contact> {
 pub fn contact_at(words: [Word], from: Int) -> Contact? {
   verb = words[from].text
   verb_end = contacting.end_from(words, from)
-  var to = try name_end(words, verb_end else try giving.end_from(words, from))
+  name_start = verb_end else try giving.end_from(words, from)
+  var to = try name_end(words, name_start)
+  var wording = [Match { from, to: name_start }].list()
 
   // Nobody is contacted in "As far as I can tell the parcel is lost."
   if auxiliaries.is_at(words, to) { return none }
@@ -87,6 +91,7 @@ pub fn contact_at(words: [Word], from: Int) -> Contact? {
   has_object = determiners.is_at(words, from + 1) or pronouns.has(name.text) or name.capitals > 0
   could_be_goods = verb_end == from + 1 and (before_nouns.is_at(words, from - 1) or not has_object)
   if messages.end_from(words, to) is some(end) {
+    wording.push(Match { from: to, to: end })
     to = end
   } else if target == :customer and name_end(words, to) is some(end) {
     (name, target, to) = (words[end - 1], :thing, end)
@@ -100,7 +105,7 @@ pub fn contact_at(words: [Word], from: Int) -> Contact? {
     target = :thing
   }
 
-  Contact { place: Match { from, to }, verb, target, name, could_be_goods }
+  Contact { place: Match { from, to }, verb, wording, target, name, could_be_goods }
 }
 
 // Whether a thing can be sent this way. "E-mail" begins with the word "e".
