@@ -1922,3 +1922,12 @@ test "the same word still counts if it's what the promise is about" {
   )
   expect statuses("When will my order arrive? {other}", reply) == [:open, :deferred]
 }
+
+const weekend = "Are you open on Saturday and Sunday?"
+
+test "an answer for one of two days doesn't answer for both" {
+  expect thing_statuses(weekend, "We are open on Saturday.") == "ao"
+  expect statuses(weekend, "We are open on Saturday.") == [:open]
+  reply = each("Yes.", "We are open on Saturday but not Sunday.", "We are open every day.")
+  expect statuses(weekend, reply) == [:answered]
+}
