@@ -1931,3 +1931,48 @@ test "an answer for one of two days doesn't answer for both" {
   reply = each("Yes.", "We are open on Saturday but not Sunday.", "We are open every day.")
   expect statuses(weekend, reply) == [:answered]
 }
+
+test "a list with no the is answered just when each of its names is" {
+  (asking, telling, first, second, third) = each(
+    ("Are you open on _?", "We are open on _.", "Friday", "Saturday", "Sunday"),
+    ("Is the shop open _?", "The shop is open _.", "Mondays", "Tuesdays", "bank holidays"),
+    ("Do you ship to _?", "Yes, we ship to _.", "Italy", "New Zealand", "Spain"),
+    ("How much is postage to _?", "Postage to _ is £4.", "Italy", "France", "Spain"),
+    ("Do you sell _?", "We sell _.", "lids", "handles", "hooks"),
+  )
+  names: List<Text> = each([first, third], [first, second, third])
+  told = names.filter(_ => each(true, false))
+  if told.is_empty() { return }
+  reply =
+    each(telling.replace("_", in_words(told)), told.map(it => telling.replace("_", it)).join(" "))
+  expect thing_statuses(asking.replace("_", in_words(names)), reply)
+    == names.map(it => if told.has(it) { "a" } else { "o" }).join("")
+}
+
+test "a day is answered for by its short name, a range or a word for them all" {
+  replies = """
+    ao We are open on Sat.
+    ao Yes, on Saturday.
+    ao We are open Monday to Saturday.
+    ad We are open on Saturday. I'll check about Sunday.
+    aa We are open Friday to Sunday.
+    aa We are open Saturday/Sunday.
+    aa We are open at weekends.
+    aa The shop is open every day except Sunday.
+    aa We are open on Saturday from 9am to 5pm, and on Sunday from 10am.
+    """
+  expect miscovered(weekend, replies) == []
+}
+
+test "colours stay one thing, and so does what only has an and in it" {
+  email = each(
+    "Do you have it in black and white?",
+    "Do you have it in Black and White?",
+    "Do you sell salt and pepper mills?",
+    "Can you deliver between Monday and Friday?",
+    "Can I come on Saturday and browse?",
+    "How do I wash and dry it?",
+    "Can you deliver on Friday, Sam and Jo are away",
+  )
+  expect thing_statuses(email, "") == ""
+}
