@@ -150,6 +150,8 @@ const everything = Phrases([
 // The order isn't what's spoken of in "the refund for your order".
 const asides = Phrases(["for|on|of|from|with your|the order", "hope everything"])
 
+const every_day = Phrases(["every day", "daily", "all week|weekend", "seven|7 days"])
+
 const only_some = Phrases([
   "one|some|part|half|most of them|these|those|your",
   "one|some {auxiliary}",
@@ -190,12 +192,16 @@ fn subject_of(
   })
 
   is_wanted = all.map(thing => not things_of(excepted).has(thing))
-  named = things_of(namings).filter(thing => is_wanted[thing])
+  named = (
+    things_of(namings) + all.filter(thing => request.listed[thing].is_in_range(words))
+  ).filter(thing => is_wanted[thing])
   has_the_rest = the_rest.all_in(words).any(rest => {
     not namings.any(it => it.place.from < stretch.from + rest.to <= it.place.to)
   })
 
-  about = if has_the_rest and not (thread.named.is_empty() and named.is_empty()) {
+  about = if request.listed[0].sort == :day and every_day.is_in(words) {
+    all
+  } else if has_the_rest and not (thread.named.is_empty() and named.is_empty()) {
     named + all.filter(it => not thread.named.has(it))
   } else if namings.size > excepted.size {
     if everything.is_in(words) and inclusions.is_in(words) {
@@ -247,7 +253,8 @@ fn could_be_either(request: Request, words: [Word]) -> Bool {
 
 // As "The table is in stock" does, if the question was about a lamp and a chair.
 fn opens_with_unlisted_thing(request: Request, words: [Word]) -> Bool {
-  words.size > 1
+  request.listed[0].sort == :thing
+    and words.size > 1
     and words[0].text is "the" | "your"
     and topic_at(words, 1).0 is some(:word(word))
     and not request.topics.has(:word(word))
@@ -261,6 +268,7 @@ const turns = Phrases([
   "because|since|as|while|whereas|which|who|so|then|if|once|when|until|i|we", "( the|your",
 ])
 
+const prepositions = Phrases(["on|to|in"])
 const before_names = Phrases(["not|also|£|$|€"])
 
 // A clause may treat two things differently, as "I've refunded the lamp and posted the chair" and
@@ -286,7 +294,9 @@ fn stretches_of(request: Request, words: [Word], namings: [Naming]) -> List<Matc
 
 // "I've refunded the lamp today and the postage" does, but a date there may be the lamp's alone.
 fn goes_on_listing(request: Request, words: [Word], namings: [Naming], joint: Match) -> Bool {
-  is_name_next = determiners.is_at(words, joint.to) or namings.any(it => it.place.from == joint.to)
+  is_after_preposition = request.listed[0].sort != :thing and prepositions.is_at(words, joint.to)
+  name = joint.to + (if is_after_preposition { 1 } else { 0 })
+  is_name_next = determiners.is_at(words, joint.to) or namings.any(it => it.place.from == name)
   if not needs_a_value(request) { return is_name_next or before_names.is_at(words, joint.to) }
   is_name_next
     and (namings.any(it => it.place.to == joint.from)

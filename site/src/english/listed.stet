@@ -2,13 +2,18 @@
 import ../text/phrases { Match, Phrases }
 import ../text/words { Word, span_of, word_set }
 import ./legs { Leg, asks_both_legs }
-import ./lists { is_a_topic, is_in_name, list_in, opens_question }
+import ./lists { bare_list_in, days, is_a_topic, is_in_name, list_in, opens_question }
 import ./things { Thing, determiners, thing_at }
 import ./topics { Topic, stem, topic_at }
+import ./values { weekday }
+
+// A `bare` name has no "the", as in "lids and handles".
+pub type Sort = thing | bare | day
 
 pub data Listed {
   // As the customer wrote it.
   text: Text,
+  sort: Sort = :thing,
   terms: List<Topic> = [],
   // The terms that pick it out. That's its noun, or if another has the same, what tells them apart.
   keys: List<Topic> = [],
@@ -39,7 +44,13 @@ pub fn listed_in(email: Str, words: [Word], before: [Word], asks_when: Bool) -> 
     return things_in(email, before[bought.to..], list_in(before[bought.to..]))
   }
 
-  things_in(email, words, list)
+  if list.is_empty() { bare_names_in(email, words) } else { things_in(email, words, list) }
+}
+
+fn bare_names_in(email: Str, words: [Word]) -> List<Listed> {
+  list = bare_list_in(words)
+  sort: Sort = if list.all(it => days.is_at(words, it.from)) { :day } else { :bare }
+  things_in(email, words, list).map(it => Listed { ..it, sort, thing: none })
 }
 
 fn things_in(email: Str, words: [Word], list: [Match]) -> List<Listed> {
@@ -94,10 +105,37 @@ fn is_an_article(words: [Word], at: Int) -> Bool {
 
 const postage = word_set("postage shipping delivery")
 
+table in_full(word: Str) -> Str {
+  "mon"                      => "monday"
+  "tue" or "tues"            => "tuesday"
+  "wed"                      => "wednesday"
+  "thu" or "thur" or "thurs" => "thursday"
+  "fri"                      => "friday"
+  "sat"                      => "saturday"
+  "sun"                      => "sunday"
+  else                       => word
+}
+
+const week: List<Text> = [
+  "monday", "tuesday", "wednesday", "thursday", "friday", "saturday", "sunday",
+]
+
+const day_ranges = Phrases(["{weekday} to|until|through|- {weekday}"])
+
+// Whether a range such as "Friday to Sunday" takes in this day.
+pub fn Listed.is_in_range(self, words: [Word]) -> Bool {
+  day = week.find_where(it => @keys.has(:word(it))) else return false
+  day_ranges.all_in(words).any(range => {
+    [from, to] = [range.from, range.to - 1].filter_map(at => week.find(in_full(words[at].text)))
+      else panic("a range has a day at each end")
+    (day - from).floor_mod(7) <= (to - from).floor_mod(7)
+  })
+}
+
 // A word's subject, if it has one, and then its stem. "I've sent it" doesn't name the postage.
 fn terms_at(words: [Word], at: Int) -> List<Topic> {
   word = words[at]
-  plain = Topic.word(stem(word.text))
+  plain = Topic.word(stem(in_full(word.text)))
   if postage.has(word.text) { return [:subject(:dispatch), plain] }
   match topic_at(words, if word.text == "new" { max(0, at - 1) } else { at }).0 {
     some(:subject(subject)) if subject is not (:arrival | :dispatch) => [:subject(subject), plain]
@@ -142,7 +180,12 @@ pub fn runs_in(words: [Word]) -> List<Run> {
   var runs = List<Run>(), at = 0
   while at < words.size {
     from = at
-    while at < words.size and is_in_name(words, at, is_opening: at == from) { at += 1 }
+    while at < words.size and is_in_name(words, at, is_opening: at == from) {
+      // "Saturday/Sunday" is two names.
+      if at > from and days.is_at(words, at) and days.is_at(words, at - 1) { break }
+      at += 1
+    }
+
     at = max(at, from + 1)
     terms = List.filled_by(at - from, i => from + i).flat_map(i => terms_at(words, i))
     runs.push(Run { place: Match { from, to: at }, terms })

@@ -1,11 +1,11 @@
 // Finds the things that a request lists, as in "Please refund the lamp and the postage". Each has
 // its own "the", "a", "my" or the like, or is one word, so "the salt and pepper mill" is no list.
 import ../text/phrases { Match, Phrases }
-import ../text/words { Word, word_set }
+import ../text/words { Word, word_set, wording }
 import ./asks { auxiliary }
 import ./things { determiners, ends_name }
 import ./topics { colours, topic_at }
-import ./values { is_inside, times_in }
+import ./values { is_inside, times_in, weekday, weekdays }
 
 // One name, and perhaps its owner's, as in "the size" of "the dress".
 data Name { head: Match, owner: Match? }
@@ -36,6 +36,70 @@ pub fn list_in(request: [Word]) -> List<Match> {
   }
 
   []
+}
+
+// Where each is named in a list with no "the" at all, such as "on Saturday and Sunday" or "lids and
+// handles".
+pub fn bare_list_in(request: [Word]) -> List<Match> {
+  words = request[..end_of_asking(request)]
+  listed_days = joined(words, days.all_in(words), day_joints)
+  if not listed_days.is_empty() { return listed_days }
+  list = joined(words, plain_names_in(words), bare_joints)
+  [first, .., last] = list else return []
+
+  // It's a verb in "wash and dry it", and starts a clause in "Sam and Jo are away".
+  goes_on = objects.is_at(words, last.to)
+    or determiners.is_at(words, last.to)
+    or plain_name_at(words, last.to) is not none
+    or (auxiliaries.is_at(words, last.to) and not before_subjects.is_at(words, first.from - 1))
+  if goes_on { [] } else { list }
+}
+
+pub const days = Phrases(["{weekday}|{weekdays}|today|tomorrow", "bank|public holiday|holidays"])
+
+const day_joints = Phrases([
+  "[morning|afternoon|evening] [,] and|& [on] [this|next]",
+  "[morning|afternoon|evening] ,",
+])
+
+const bare_joints = Phrases(["[,] and|& [to|in]", ","])
+
+// The first row of these names that has only joints between them, as far as its "and".
+fn joined(words: [Word], names: [Match], joints: Phrases) -> List<Match> {
+  var list = List<Match>(), size = 0
+  for name in names {
+    between = words[(list.last()?.to else 0)..name.from]
+    is_new = list.all(it => wording(words[it.from..it.to]) != wording(words[name.from..name.to]))
+    if not (is_new and joints.end_from(between, 0) == between.size) {
+      if size > 0 { break }
+      list.clear()
+    }
+
+    list.push(name)
+    if list.size > 1 and ands.is_in(between) { size = list.size }
+  }
+
+  list[..size].list()
+}
+
+fn plain_names_in(words: [Word]) -> List<Match> {
+  taken = names_in(words).map(name => name.whole()) + days.all_in(words)
+  var names = List<Match>()
+  for at in 1..words.size {
+    if at < (names.last()?.to else 0) or is_inside(taken, at) { continue }
+    if plain_name_at(words, at) is some(name) { names.push(name) }
+  }
+
+  names
+}
+
+// One word, or a name with capitals such as "New Zealand".
+fn plain_name_at(words: [Word], from: Int) -> Match? {
+  rest = words[from..]
+  size = rest.find_where(it => it.capitals != 1 or it.text.size == 1 or colours.has(it.text))
+    else rest.size
+  if size > 0 { return Match { from, to: from + size } }
+  if from < words.size and is_a_noun(words, from) { Match { from, to: from + 1 } } else { none }
 }
 
 const asides = Phrases(["as|because|since|between", "which|that|who is|are|was|were|has|have|came"])
@@ -153,20 +217,21 @@ const second_halves = word_set("packing packaging handling conditions")
 // As "chair" is in "the lamp and chair", where it shares the "the" of the name before it.
 fn bare_name_at(words: [Word], at: Int, before: Name?) -> Match? {
   first = try before?.whole()
-  word = words[at]
   is_joined = first.to == at - 1 and words[at - 1].text is "and" | "&" | ","
-  is_noun = is_joined
-    and is_a_topic(word)
-    and is_in_name(words, at)
-    and word.capitals == 0
-    and not (word.text.ends_with("ly") or second_halves.has(word.text) or colours.has(word.text))
-  if not is_noun { return none }
+  if not (is_joined and words[at].capitals == 0 and is_a_noun(words, at)) { return none }
 
   // It's a verb in "the lamp and engrave it", and a quality in "Is the lamp safe and waterproof?"
   is_verb = objects.is_at(words, at + 1) or determiners.is_at(words, at + 1)
   is_quality = auxiliaries.is_at(words, first.from - 1) and first.to - first.from > 2
   goes_on = at + 1 < words.size and is_a_topic(words[at + 1]) and is_in_name(words, at + 1)
   if is_verb or is_quality or goes_on { none } else { Match { from: at, to: at + 1 } }
+}
+
+fn is_a_noun(words: [Word], at: Int) -> Bool {
+  word = words[at].text
+  is_a_topic(words[at])
+    and is_in_name(words, at)
+    and not (word.ends_with("ly") or second_halves.has(word) or colours.has(word))
 }
 
 const possessives = Phrases(["his|her"])

@@ -5,7 +5,8 @@ import ../text/words { Word }
 pub const weekday =
   "monday|tuesday|wednesday|thursday|friday|saturday|sunday|mon|tue|tues|wed|thu|thur|thurs|fri"
 
-const weekdays = "mondays|tuesdays|wednesdays|thursdays|fridays|saturdays|sundays|weekdays|weekends"
+pub const weekdays =
+  "mondays|tuesdays|wednesdays|thursdays|fridays|saturdays|sundays|weekdays|weekends"
 
 const month =
   "january|february|march|april|may|june|july|august|september|october|november|december"
