@@ -1976,3 +1976,10 @@ test "colours stay one thing, and so does what only has an and in it" {
   )
   expect thing_statuses(email, "") == ""
 }
+
+const two_qualities = "Is it waterproof and dishwasher safe?"
+
+test "an answer for one of two qualities doesn't answer for both" {
+  expect thing_statuses(two_qualities, "It is waterproof.") == "ao"
+  expect statuses(two_qualities, "It is waterproof.") == [:open]
+}
