@@ -1983,3 +1983,52 @@ test "an answer for one of two qualities doesn't answer for both" {
   expect thing_statuses(two_qualities, "It is waterproof.") == "ao"
   expect statuses(two_qualities, "It is waterproof.") == [:open]
 }
+
+test "a list of qualities is answered just when each of them is" {
+  (asking, telling) = each(
+    ("Is it _?", "It is _."),
+    ("Is the travel mug _?", "Yes, the travel mug is _."),
+    ("Are they _?", "They are not _."),
+    ("Can you tell me if the mug is _?", "It is _."),
+  )
+  qualities: List<Text> = each(
+    ["waterproof", "dishwasher safe"],
+    ["oven safe", "microwave safe"],
+    ["in stock", "black and white"],
+    ["vegan", "organic", "gluten free"],
+  )
+  told = qualities.filter(_ => each(true, false))
+  if told.is_empty() { return }
+  reply =
+    each(telling.replace("_", in_words(told)), told.map(it => telling.replace("_", it)).join(" "))
+  expect thing_statuses(asking.replace("_", in_words(qualities)), reply)
+    == qualities.map(it => if told.has(it) { "a" } else { "o" }).join("")
+}
+
+test "a quality is answered for by its own word, or by a yes or no for them all" {
+  replies = """
+    aa Yes, it is.
+    aa It is waterproof but not dishwasher safe.
+    aa It's neither waterproof nor dishwasher safe.
+    aa It is waterproof and can go in the dishwasher.
+    ao Yes. It is waterproof.
+    ao It is waterproof and safe for children.
+    ad It is waterproof. I'll check if it's dishwasher safe.
+    oo It is very safe.
+    """
+  expect miscovered(two_qualities, replies) == []
+}
+
+test "colours, a set phrase and a reason are no list of qualities" {
+  email = each(
+    "Is it black and white?",
+    "Is the rug red, white and blue?",
+    "Is it light blue and dark green?",
+    "Is it nice and soft?",
+    "Is the large salt and pepper mill in stock?",
+    "Is it possible to cancel and get a refund?",
+    "Can I return it, it's old and broken?",
+    "Can I return the lamp, the shade is cracked and dirty?",
+  )
+  expect thing_statuses(email, "") == ""
+}
