@@ -215,6 +215,8 @@ fn subject_of(
     []
   } else if speaks_of_all(words, thread.named.size, all.size) {
     all
+  } else if request.listed[0].sort == :quality and is_another_quality(statement) {
+    []
   } else if singular.is_in(words) and thread.last is some(last) {
     last
   } else if could_be_either(request, words) {
@@ -232,6 +234,11 @@ fn subject_of(
   }
 
   about.filter(thing => is_wanted[thing])
+}
+
+// "It" is no quality, so "It is very safe" doesn't go on about one.
+fn is_another_quality(statement: Statement) -> Bool {
+  statement.stance != :promises and not statement.has_verdict()
 }
 
 // "Both" doesn't, once two of three things have been named.
@@ -316,7 +323,7 @@ fn tells_what_is_asked(request: Request, statement: Statement, stretch: Match) -
   }
 }
 
-const echoing = Phrases(["{auxiliary}|so|too|also|as|well|same|goes|for|be|not|nor|neither"])
+const echoing = Phrases(["{auxiliary}|so|too|also|as|well|same|goes|for|be|not|nor|neither|free"])
 const likewise = Phrases(["so|too|also|well|same", "as {auxiliary}"])
 const denials = Phrases(["not|nor|neither"])
 const auxiliaries = Phrases([auxiliary])

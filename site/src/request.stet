@@ -68,7 +68,7 @@ pub fn Request.new(email: Str, words: [Word], before: [Word]) -> Request {
     focus: focus_of(subject),
     notices: notices_asked_about(words),
     deeds: deeds_asked_for(words, before),
-    listed: listed_in(email, words, before, need == :when),
+    listed: listed_in(email, words, before, need),
   }
 }
 

@@ -1,14 +1,16 @@
 // Tells the things in a request's list apart, and finds where a reply names each.
+import ../need { Need }
 import ../text/phrases { Match, Phrases }
 import ../text/words { Word, span_of, word_set }
 import ./legs { Leg, asks_both_legs }
 import ./lists { bare_list_in, days, is_a_topic, is_in_name, list_in, opens_question }
+import ./qualities { qualities_in }
 import ./things { Thing, determiners, thing_at }
 import ./topics { Topic, stem, topic_at }
 import ./values { weekday }
 
 // A `bare` name has no "the", as in "lids and handles".
-pub type Sort = thing | bare | day
+pub type Sort = thing | bare | day | quality
 
 pub data Listed {
   // As the customer wrote it.
@@ -34,9 +36,9 @@ const plurals = Phrases(["they|them|both"])
 const buying = Phrases(["ordered|bought|purchased"])
 
 // `before` is the sentence that a "they" points back to, if that says what was bought.
-pub fn listed_in(email: Str, words: [Word], before: [Word], asks_when: Bool) -> List<Listed> {
+pub fn listed_in(email: Str, words: [Word], before: [Word], need: Need) -> List<Listed> {
   list = list_in(words)
-  if asks_when and asks_both_legs(words) and list.all(it => words[it.to - 1].text == "date") {
+  if need == :when and asks_both_legs(words) and list.all(it => words[it.to - 1].text == "date") {
     return both_legs
   }
 
@@ -44,7 +46,33 @@ pub fn listed_in(email: Str, words: [Word], before: [Word], asks_when: Bool) -> 
     return things_in(email, before[bought.to..], list_in(before[bought.to..]))
   }
 
-  if list.is_empty() { bare_names_in(email, words) } else { things_in(email, words, list) }
+  if not list.is_empty() { return things_in(email, words, list) }
+  bare = bare_names_in(email, words)
+  qualities = if need == :yes_or_no { qualities_in(words) } else { [] }
+  if qualities.is_empty() or bare.first()?.sort == :day {
+    bare
+  } else {
+    qualities_of(email, words, qualities)
+  }
+}
+
+// These are shared by many qualities, so "safe for children" doesn't name "dishwasher safe".
+const quality_endings = word_set("safe proof resistant friendly free suitable made solid real")
+
+// Any word of its own picks out a quality, as "dishwasher" does in "It can go in the dishwasher".
+fn qualities_of(email: Str, words: [Word], list: [Match]) -> List<Listed> {
+  listed = things_in(email, words, list)
+  telling = list.map(it => {
+    terms_of(
+      words[it.from..it.to].filter(word => is_a_topic(word) and not quality_endings.has(word.text))
+    )
+  })
+
+  List.filled_by(listed.size, i => {
+    own = telling[i].filter(term => telling.count(terms => terms.has(term)) == 1)
+    keys = if own.is_empty() { listed[i].keys } else { own }
+    Listed { ..listed[i], sort: :quality, keys, thing: none }
+  })
 }
 
 fn bare_names_in(email: Str, words: [Word]) -> List<Listed> {
@@ -198,7 +226,10 @@ const being = Phrases(["is|are|be"])
 
 // As "sturdy" is in "The rug is sturdy", if that was taken for part of the chair's name.
 fn is_described(words: [Word], place: Match, listed: Listed) -> Bool {
-  listed.thing is none and listed.keys.size > 1 and being.is_at(words, place.from - 1)
+  listed.sort == :thing
+    and listed.thing is none
+    and listed.keys.size > 1
+    and being.is_at(words, place.from - 1)
 }
 
 // As the lamp is in "the postage on the lamp".

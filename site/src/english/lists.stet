@@ -41,7 +41,7 @@ pub fn list_in(request: [Word]) -> List<Match> {
 // Where each is named in a list with no "the" at all, such as "on Saturday and Sunday" or "lids and
 // handles".
 pub fn bare_list_in(request: [Word]) -> List<Match> {
-  words = request[..end_of_asking(request)]
+  words = without_remarks(request)
   listed_days = joined(words, days.all_in(words), day_joints)
   if not listed_days.is_empty() { return listed_days }
   list = joined(words, plain_names_in(words), bare_joints)
@@ -53,6 +53,19 @@ pub fn bare_list_in(request: [Word]) -> List<Match> {
     or plain_name_at(words, last.to) is not none
     or (auxiliaries.is_at(words, last.to) and not before_subjects.is_at(words, first.from - 1))
   if goes_on { [] } else { list }
+}
+
+const remarks =
+  Phrases([",|-|;|( it|they|i|we|the|my|this", "it|they is|are|was|were|came|arrived"])
+
+// Nothing is listed in "Can I return it, it's old and broken?"
+pub fn without_remarks(request: [Word]) -> [Word] {
+  words = request[..end_of_asking(request)]
+  remark = remarks.all_in(words).first_where(it => {
+    it.from > 0 and not before_subjects.is_at(words, it.from - 1)
+  })
+
+  words[..(remark?.from else words.size)]
 }
 
 pub const days = Phrases(["{weekday}|{weekdays}|today|tomorrow", "bank|public holiday|holidays"])
@@ -169,7 +182,7 @@ pub fn opens_question(words: [Word], list: [Match]) -> Bool {
 
 const owners = Phrases(["i|we|you|it|they|to [also|still|please] have|has|do"])
 
-const predicates = Phrases([
+pub const predicates = Phrases([
   "dishwasher|microwave|oven|machine|solid|real|safe|suitable|compatible|weigh|measure|fit|match|work",
 ])
 
@@ -211,8 +224,8 @@ fn names_in(words: [Word]) -> List<Name> {
 
 const objects = Phrases(["it|them|me|us"])
 
-// These only end a set phrase, such as "postage and packing".
-const second_halves = word_set("packing packaging handling conditions")
+// These are only half of a set phrase, such as "postage and packing" or "nice and soft".
+pub const halves = word_set("packing packaging handling conditions nice lovely")
 
 // As "chair" is in "the lamp and chair", where it shares the "the" of the name before it.
 fn bare_name_at(words: [Word], at: Int, before: Name?) -> Match? {
@@ -231,7 +244,7 @@ fn is_a_noun(words: [Word], at: Int) -> Bool {
   word = words[at].text
   is_a_topic(words[at])
     and is_in_name(words, at)
-    and not (word.ends_with("ly") or second_halves.has(word) or colours.has(word))
+    and not (word.ends_with("ly") or halves.has(word) or colours.has(word))
 }
 
 const possessives = Phrases(["his|her"])
@@ -240,7 +253,7 @@ const longest_name = 6
 // These are no topics, but go on with a name, as in "the delivery date" and "the blue one".
 const plain_nouns = word_set("date time day one ones order")
 
-fn name_at(words: [Word], from: Int) -> Match? {
+pub fn name_at(words: [Word], from: Int) -> Match? {
   start = possessives.end_from(words, from) else determiners.skip(words, from)
   if start == from { return none }
   ahead = words[start..min(start + longest_name, words.size)]
