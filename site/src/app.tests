@@ -531,3 +531,19 @@ test "a promise about the refund doesn't let the reply be copied without the del
   expect tab.is_visible("“When will my order arrive?” still needs a date or time span.")
   expect tab.copied() is none
 }
+
+test "a card shows which day, quality or measurement is left" {
+  tab = open_tab("/")
+  tab.type(
+    css("#email"),
+    "Are you open on Saturday and Sunday? Is it waterproof and dishwasher safe? "
+      + "What are the width and the height?",
+  )
+  tab.type(css("#reply"), "We are open on Saturday.\n\nIt is waterproof.\n\nIt is 80 cm wide.")
+  expect tab.texts(css(".verdict")) == ["Not answered", "Not answered", "Not answered"]
+  expect tab.texts(css(".need")) == [
+    "Still needs a yes or no for Sunday",
+    "Still needs a yes or no for dishwasher safe",
+    "Still needs a number or size for the height",
+  ]
+}

@@ -2032,3 +2032,12 @@ test "colours, a set phrase and a reason are no list of qualities" {
   )
   expect thing_statuses(email, "") == ""
 }
+
+const width_and_height = "What are the width and the height?"
+
+test "the width doesn't answer for the height too" {
+  expect thing_statuses(width_and_height, "It is 80 cm wide.") == "ao"
+  expect statuses(width_and_height, "It is 80 cm wide.") == [:open]
+  reply = each("It is 80 cm wide and 120 cm high.", "It is 80 x 120 cm.")
+  expect statuses(width_and_height, reply) == [:answered]
+}
