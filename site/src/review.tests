@@ -2041,3 +2041,42 @@ test "the width doesn't answer for the height too" {
   reply = each("It is 80 cm wide and 120 cm high.", "It is 80 x 120 cm.")
   expect statuses(width_and_height, reply) == [:answered]
 }
+
+test "a list of measurements is answered just when each has its own figure" {
+  all = [("width", "wide"), ("height", "tall"), ("depth", "deep")]
+  asked = all[..each(2, 3)].list()
+  (nouns, adjectives) = (asked.map(it => "the {it.0}"), asked.map(it => Text(it.1)))
+  email = each(
+    "What are {in_words(nouns)}?",
+    "What are {in_words(nouns)} of the shelf?",
+    "How {in_words(adjectives)} is it?",
+  )
+  told = all.list().filter(_ => each(true, false))
+  if told.is_empty() { return }
+  reply = each(
+    "It is {in_words(told.map(it => "80 cm {it.1}"))}.",
+    told.map(it => "It is 80 cm {it.1}.").join(" "),
+  )
+  expect thing_statuses(email, reply)
+    == asked.map(it => if told.has(it) { "a" } else { "o" }).join("")
+}
+
+test "figures with no names answer only if there's one for each measurement" {
+  replies = """
+    aa It is 80cm by 120cm.
+    aa It is 80 cm square.
+    aa The width and the height are 80 cm.
+    aa The width and height are 80 cm and 120 cm.
+    oo It is 80 cm.
+    oo It is 80 cm (31 inches).
+    ao It is 80 cm wide and quite high.
+    ao It is 80 cm wide (height unknown).
+    ad It is 80 cm wide. I'll check the height.
+    dd I'll check.
+    """
+  expect miscovered(width_and_height, replies) == []
+  three = "What are the width, the height and the depth of the shelf?"
+  expect thing_statuses(three, "The shelf is 80 x 120 cm.") == "ooo"
+  expect thing_statuses(three, "The shelf is 80 x 120 x 40 cm.") == "aaa"
+  expect thing_statuses("What are the size and the weight?", "It is 80 x 120 cm.") == "ao"
+}
