@@ -2,6 +2,7 @@
 // for them is left to the usual rules.
 import ./doing { additions, starts_afresh }
 import ./english/asks { auxiliary }
+import ./english/dimensions { dimensions_given, dimensions_named }
 import ./english/legs { leg_asked_about, leg_in }
 import ./english/listed { Naming, Run, namings_in, runs_in }
 import ./english/stance { is_errand }
@@ -22,6 +23,8 @@ pub fn left_out_by(requests: [Request], statements: [Statement]) -> List<List<Li
   requests.map(request => {
     covered = match request.listed {
       [] => List.filled(statements.size, List<Int>())
+      [first, ..] if first.sort is :measure(_) =>
+        statements.map(statement => measures_covered(request, statement))
       [first, ..] if first.leg is none => things_covered(request, statements, runs)
       else => statements.map(statement => legs_covered(request, statement))
     }
@@ -43,6 +46,21 @@ fn legs_covered(request: Request, statement: Statement) -> List<Int> {
       or (is_bare_wait and leg == :arriving)
       or statement.dates.any(date => date.suits(request) and date.leg == leg)
   })
+}
+
+// A promise is for all the measurements unless it names some, and a figure is for its own.
+fn measures_covered(request: Request, statement: Statement) -> List<Int> {
+  asked = request.listed.filter_map(it => if it.sort is :measure(which) { which } else { none })
+  named = dimensions_named(statement.words)
+  told = if statement.stance != :promises {
+    dimensions_given(statement.words, asked)
+  } else if named.is_empty() or named.has(:size) {
+    asked
+  } else {
+    named
+  }
+
+  every_thing(request).filter(i => told.has(asked[i]))
 }
 
 // The things that the reply has been speaking of, which a clause that names none goes on about.

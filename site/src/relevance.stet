@@ -98,6 +98,8 @@ const whole_list = Phrases(["both|everything|them", "all three|four"])
 
 // "I've posted the teapot" needn't also name the sugar bowl that was listed with it.
 fn is_about_the_list(request: Request, statement: Statement, shared: [Topic]) -> Bool {
+  // "The shelf is 80 cm wide" needn't say "width".
+  if request.listed.first()?.sort is some(:measure(_)) { return not shared.all(is_about_post) }
   not request.listed.is_empty()
     and request.focus.all(topic => shared.has(topic) or request.lists(topic))
     and (shared.any(topic => request.lists(topic) and not is_about_post(topic))

@@ -2,6 +2,7 @@
 import ../need { Need }
 import ../text/phrases { Match, Phrases }
 import ../text/words { Word, span_of, word_set }
+import ./dimensions { Dimension, dimensions_named }
 import ./legs { Leg, asks_both_legs }
 import ./lists { bare_list_in, days, is_a_topic, is_in_name, list_in, opens_question }
 import ./qualities { qualities_in }
@@ -10,7 +11,7 @@ import ./topics { Topic, stem, topic_at }
 import ./values { weekday }
 
 // A `bare` name has no "the", as in "lids and handles".
-pub type Sort = thing | bare | day | quality
+pub type Sort = thing | bare | day | quality | measure(Dimension)
 
 pub data Listed {
   // As the customer wrote it.
@@ -46,14 +47,30 @@ pub fn listed_in(email: Str, words: [Word], before: [Word], need: Need) -> List<
     return things_in(email, before[bought.to..], list_in(before[bought.to..]))
   }
 
-  if not list.is_empty() { return things_in(email, words, list) }
-  bare = bare_names_in(email, words)
-  qualities = if need == :yes_or_no { qualities_in(words) } else { [] }
-  if qualities.is_empty() or bare.first()?.sort == :day {
-    bare
-  } else {
-    qualities_of(email, words, qualities)
+  bare = if list.is_empty() { bare_list_in(words) } else { [] }
+  if need is :figure | :detail and measures_in(email, words, list + bare) is some(measures) {
+    return measures
   }
+
+  if not list.is_empty() { return things_in(email, words, list) }
+  is_of_days = not bare.is_empty() and bare.all(it => days.is_at(words, it.from))
+  qualities = if need == :yes_or_no and not is_of_days { qualities_in(words) } else { [] }
+  if not qualities.is_empty() { return qualities_of(email, words, qualities) }
+  sort: Sort = if is_of_days { :day } else { :bare }
+  things_in(email, words, bare).map(it => Listed { ..it, sort, thing: none })
+}
+
+// It's none unless each is another measurement of one thing.
+fn measures_in(email: Str, words: [Word], list: [Match]) -> List<Listed>? {
+  measures = list.filter_map(it => dimensions_named(words[it.to - 1..it.to]).first())
+  if list.is_empty()
+      or measures.size < list.size
+      or measures.any(it => measures.count(other => other == it) > 1) {
+    return none
+  }
+
+  listed = things_in(email, words, list)
+  List.filled_by(listed.size, i => Listed { ..listed[i], sort: :measure(measures[i]) })
 }
 
 // These are shared by many qualities, so "safe for children" doesn't name "dishwasher safe".
@@ -73,12 +90,6 @@ fn qualities_of(email: Str, words: [Word], list: [Match]) -> List<Listed> {
     keys = if own.is_empty() { listed[i].keys } else { own }
     Listed { ..listed[i], sort: :quality, keys, thing: none }
   })
-}
-
-fn bare_names_in(email: Str, words: [Word]) -> List<Listed> {
-  list = bare_list_in(words)
-  sort: Sort = if list.all(it => days.is_at(words, it.from)) { :day } else { :bare }
-  things_in(email, words, list).map(it => Listed { ..it, sort, thing: none })
 }
 
 fn things_in(email: Str, words: [Word], list: [Match]) -> List<Listed> {

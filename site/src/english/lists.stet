@@ -51,7 +51,8 @@ pub fn bare_list_in(request: [Word]) -> List<Match> {
   goes_on = objects.is_at(words, last.to)
     or determiners.is_at(words, last.to)
     or plain_name_at(words, last.to) is not none
-    or (auxiliaries.is_at(words, last.to) and not before_subjects.is_at(words, first.from - 1))
+    or (auxiliaries.is_at(words, last.to)
+      and not (before_subjects.is_at(words, first.from - 1) or words[first.from - 1].text == "how"))
   if goes_on { [] } else { list }
 }
 
