@@ -2080,3 +2080,13 @@ test "figures with no names answer only if there's one for each measurement" {
   expect thing_statuses(three, "The shelf is 80 x 120 x 40 cm.") == "aaa"
   expect thing_statuses("What are the size and the weight?", "It is 80 x 120 cm.") == "ao"
 }
+
+const wrap_and_deliver = "Can you wrap it and deliver it on Friday?"
+
+test "a bare yes or no answers both requests of one sentence" {
+  expect statuses(wrap_and_deliver, each("Yes, of course.", "No, sorry.")) == [:answered, :answered]
+  expect statuses(wrap_and_deliver, "Yes, we can wrap it.") == [:answered, :open]
+  expect statuses("Please cancel my order and refund me.", "That's all done.")
+    == [:answered, :answered]
+  expect statuses("Can you wrap it? Can you add a card?", "Yes.") == [:open, :open]
+}
