@@ -2090,3 +2090,37 @@ test "a bare yes or no answers both requests of one sentence" {
     == [:answered, :answered]
   expect statuses("Can you wrap it? Can you add a card?", "Yes.") == [:open, :open]
 }
+
+test "a bare yes or no answers all of one sentence, just if it could go with nothing else" {
+  sentence = each(
+    wrap_and_deliver,
+    "Please cancel my order and refund me.",
+    "I'd like to return it and get a refund.",
+  )
+  verdict = each("Yes.", "Hi Jo, yes, we can.", "Sorry, we can't.", "No problem at all!", "Done.")
+  both: List<Status> = [:answered, :answered]
+  expect statuses(sentence, verdict) == both
+  expect statuses("{sentence} How much is the vase?", verdict) == both + [:open]
+  expect statuses("{sentence} How much is the vase?", "{verdict} The vase is £4.")
+    == both + [:answered]
+  expect statuses("{sentence} Is it oak?", "It is oak.\n\n{verdict}") == both + [:answered]
+  expect statuses("{sentence} Is it oak?", "> {sentence}\n{verdict}") == both + [:open]
+  if not verdict.contains("can") {
+    expect statuses("{sentence} Is it oak?", verdict) == [:open, :open, :open]
+  }
+}
+
+test "a yes that's qualified, or is about something else, doesn't answer the whole sentence" {
+  reply = each(
+    "Yes to the first.",
+    "Yes, but only one.",
+    "Yes and no.",
+    "Yes. I'll check.",
+    "The vase is £4. No problem.",
+  )
+  expect not statuses("{wrap_and_deliver} How much is the vase?", reply)[..2].has(:answered)
+  expect statuses("Can you cancel the lamp and refund the chair?", "Yes. I've cancelled the rug.")
+    == [:open, :open]
+  expect statuses("Is it oak and can you wrap it?", "Yes, we can.") == [:open, :answered]
+  expect statuses("Can you wrap it, and how much is that?", "Yes.") == [:answered, :open]
+}
