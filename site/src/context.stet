@@ -1,5 +1,7 @@
 // Finds the request for a statement that names no topic, such as "Yes" or "That's £3". It goes by
 // the statement's neighbours, and by which requests are still unmet.
+import ./doing { does_another_thing }
+import ./english/asks { auxiliary }
 import ./english/journeys { the_order }
 import ./english/stance { is_errand }
 import ./english/topics { Subject, Topic, topics_of }
@@ -13,6 +15,7 @@ import ./request { Request, positions }
 import ./statement { Statement }
 import ./text/phrases { Phrases }
 import ./text/words { words_of }
+import ./together { aims_in_one_sentence, is_bare_verdict, those_quoted }
 import ./waiting { goods_of, says_it }
 
 const points_back =
@@ -54,7 +57,8 @@ pub fn aims_by_context(
         and next.lead == :same_sentence
         and (next.notice is not none
           or (next.stance == :promises and statement.time is not none)) => []
-    :tells => aims_of_bare_answer(requests, statement, nearby, unmet)
+    :tells => aims_of_bare_verdict(requests, statements, at, aims, nearby, unmet)
+      else aims_of_bare_answer(requests, statement, nearby, unmet)
     :promises => aims_of_bare_promise(requests, statement, nearby, unmet)
     :wonders | :courtesy => []
   }
@@ -115,6 +119,42 @@ fn nearby_aims(
 }
 
 fn carries_on(statement: Statement) -> Bool { statement.lead is :same_sentence | :same_paragraph }
+
+const invites_a_yes = Phrases(["{auxiliary}|please"])
+
+// The requests from one sentence that a yes or no is for, unless its neighbours give it another
+// meaning.
+fn aims_of_bare_verdict(
+  requests: [Request],
+  statements: [Statement],
+  at: Int,
+  aims: [List<Int>],
+  nearby: [Int],
+  unmet: [Int],
+) -> List<Int>? {
+  statement = statements[at]
+  if not is_bare_verdict(statement) { return none }
+
+  // As in "Postage is £4. No problem", and "Yes. It's £4" after "Can you tell me the postage?"
+  is_taken = not nearby.is_empty()
+    and ((carries_on(statement) and statements[at - 1].stance != :courtesy)
+      or nearby.any(
+        i => invites_a_yes.begins(requests[i].words) or could_answer(requests[i], statement)
+      ))
+
+  // As in "Yes, but only one", "Yes. I'll check" and "Yes. I've cancelled the rug".
+  is_qualified = statements.get(at + 1) is some(next)
+    and carries_on(next)
+    and next.stance != :courtesy
+    and aims[at + 1].is_empty()
+    and not is_bare_verdict(next)
+    and (next.lead == :same_sentence
+      or next.stance != :tells
+      or requests.any(request => does_another_thing(request, next)))
+  if is_taken or is_qualified { return none }
+  open = unmet.filter(i => could_answer(requests[i], statement))
+  aims_in_one_sentence(requests, statement, those_quoted(requests, statements, at, open))
+}
 
 fn aims_of_bare_answer(
   requests: [Request],

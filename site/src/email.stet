@@ -119,11 +119,11 @@ fn requests_in(text: Str, sentences: [Sentence], added: [Text]) -> List<Request>
     }
 
     follows_request = not before.is_empty() and last_found_end == span_of(before).end
-    found = split_sentence(text, sentence.words, before)
+    found = split_sentence(text, sentence, before)
     is_listed = in_request_list and sentence.starts_item
     is_added = added.has(wording(sentence.words))
     if found.is_empty() and (is_listed or is_added) {
-      requests.push(Request(text, sentence.words, before))
+      requests.push(Request(text, sentence.span.start, sentence.words, before))
       if is_listed { last_found_end = span_of(sentence.words).end }
     }
 
@@ -167,13 +167,15 @@ fn without_repeated_subject(
   })
 }
 
-fn split_sentence(text: Str, words: [Word], sentence_before: [Word]) -> List<Request> {
+fn split_sentence(text: Str, sentence: Sentence, sentence_before: [Word]) -> List<Request> {
+  words = sentence.words
+
   // The "it" of "Hi Sam where is it" isn't Sam.
   var requests = List<Request>(), from = after_greeting(words)
   for ask in asks_in(words) {
     lead_up = words[from..ask.from]
     before = if topics_of(lead_up).is_empty() { sentence_before } else { lead_up }
-    requests.push(Request(text, words[ask.from..ask.to], before))
+    requests.push(Request(text, sentence.span.start, words[ask.from..ask.to], before))
     from = ask.from
   }
 

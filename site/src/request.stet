@@ -16,6 +16,8 @@ import ./text/words { Word, span_of, wording }
 
 pub data Request {
   span: Span,
+  // Where its sentence starts, which tells whether two were asked in one.
+  sentence: Int,
   // As it's shown, on one line.
   text: Text,
   // The clerk's corrections go by this, so that they outlast edits elsewhere in the email.
@@ -47,7 +49,7 @@ const tag_questions = Phrases([
 ])
 
 // `before` is what the customer wrote just before, which "How much would that be?" points back to.
-pub fn Request.new(email: Str, words: [Word], before: [Word]) -> Request {
+pub fn Request.new(email: Str, sentence: Int, words: [Word], before: [Word]) -> Request {
   span = span_of(words)
   need = need_of(words)
   is_after_order = need == :place and asks_after_order(words, before)
@@ -56,6 +58,7 @@ pub fn Request.new(email: Str, words: [Word], before: [Word]) -> Request {
   is_about_past = asks_about_past(if need == :detail { subject } else { words })
   Request {
     span,
+    sentence,
     text: span.cut_from(email).words().list().join(" "),
     wording: wording(words),
     words,
