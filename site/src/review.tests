@@ -2124,3 +2124,9 @@ test "a yes that's qualified, or is about something else, doesn't answer the who
   expect statuses("Is it oak and can you wrap it?", "Yes, we can.") == [:open, :answered]
   expect statuses("Can you wrap it, and how much is that?", "Yes.") == [:answered, :open]
 }
+
+test "answering two of three jobs in a sentence doesn't answer the third" {
+  email = "Can you wrap it, add a card and deliver it on Friday?"
+  expect statuses(email, "We can wrap it. We can add a card.") == [:answered, :answered, :open]
+  expect statuses(email, "Yes.") == [:answered, :answered, :answered]
+}
