@@ -105,3 +105,10 @@ test "a thing that's named like a deed is no second request, and nor is a run-up
   )
   expect asked(text) == text
 }
+
+test "each of three things to do is a request, and so is each of two with no please" {
+  second = errands_to_run[each(0..errands_to_run.size)]
+  third = errands_to_run[each(0..errands_to_run.size)]
+  expect asked("Can you add a card, {second} and {third}") == "Can you add a card|{second}|{third}"
+  expect asked("Cancel my order and {third}") == "Cancel my order|{third}"
+}
