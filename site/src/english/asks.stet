@@ -254,7 +254,7 @@ fn starts_another(words: [Word], joint: Int, previous: Int?, is_question: Bool) 
   may_ask
     or (tell_me.is_in(so_far)
       and (further_facts.is_at(words, joint) or further_facts.is_at(words, next - 1)))
-    or ((favours.begins(so_far) or wishes.begins(so_far))
+    or ((favours.begins(so_far) or wishes.begins(so_far) or deeds.begins(so_far))
       and so_far.size > 1
       and not run_ups.ends(so_far)
       and words[joint].text is "and" | ","
