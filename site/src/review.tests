@@ -2130,3 +2130,12 @@ test "answering two of three jobs in a sentence doesn't answer the third" {
   expect statuses(email, "We can wrap it. We can add a card.") == [:answered, :answered, :open]
   expect statuses(email, "Yes.") == [:answered, :answered, :answered]
 }
+
+test "a both answers two requests" {
+  reply = each("I've cancelled both.", "Yes to both.")
+  expect statuses("Can you cancel the lamp? Can you cancel the chair?", reply)
+    == [:answered, :answered]
+  email = "Can you wrap it? Can you add a card?"
+  expect statuses(email, "Yes to both.") == [:answered, :answered]
+  expect statuses("{email} Is it oak?", "Yes to both.") == [:open, :open, :open]
+}
