@@ -2139,3 +2139,39 @@ test "a both answers two requests" {
   expect statuses(email, "Yes to both.") == [:answered, :answered]
   expect statuses("{email} Is it oak?", "Yes to both.") == [:open, :open, :open]
 }
+
+test "a both answers just when there are two requests that it could be for" {
+  (asking, reply) = each(
+    ("Can you cancel the _?", "I've cancelled both."),
+    ("Please cancel the _.", "Yes. Both have been cancelled."),
+    ("Can you cancel the _?", "Neither can be cancelled."),
+    ("Can you wrap the _?", "No to both, sorry."),
+    ("Can you wrap the _?", "We can do both."),
+    ("Is the _ in stock?", "We have both in stock."),
+    ("When will the _ arrive?", "Both will arrive on Friday."),
+    ("How much is the _?", "Both are £40."),
+  )
+  [lamp, chair, rug] =
+    ["lamp", "chair", "rug"].map(it => asking.replace("_", it)) else panic("there are three")
+  expect statuses("{lamp} {chair}", reply) == [:answered, :answered]
+  expect statuses("{lamp} Where is your shop? {chair}", reply) == [:answered, :open, :answered]
+  expect statuses("{lamp} {chair} {rug}", reply) == [:open, :open, :open]
+}
+
+test "a both that's about something else doesn't answer a second request" {
+  (email, reply) = each(
+    ("Is the lamp in stock? Is the chair in stock?", "It's in stock in both colours."),
+    ("Is the lamp in stock? Is the chair in stock?", "Both lamps are in stock."),
+    ("Can you cancel the lamp? Can you cancel the chair?", "We can't cancel both."),
+    ("Can you cancel the lamp? Can you refund the chair?", "I've cancelled both."),
+    ("Can you send a receipt and a label? Is it oak?", "Yes to both."),
+  )
+  expect statuses(email, reply)[1] == :open
+}
+
+test "a both passes over a third request that's answered already, or isn't quoted" {
+  pair = "Can you wrap it? Can you add a card?"
+  expect statuses("Is it oak? {pair}", "It is oak. Yes to both.")
+    == [:answered, :answered, :answered]
+  expect statuses("Is it oak? {pair}", "> {pair}\nYes to both.") == [:open, :answered, :answered]
+}
