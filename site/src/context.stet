@@ -15,7 +15,7 @@ import ./request { Request, positions }
 import ./statement { Statement }
 import ./text/phrases { Phrases }
 import ./text/words { words_of }
-import ./together { aims_in_one_sentence, is_bare_verdict, those_quoted }
+import ./together { aims_in_one_sentence, aims_of_both, is_bare_verdict, pairs, those_quoted }
 import ./waiting { goods_of, says_it }
 
 const points_back =
@@ -58,6 +58,7 @@ pub fn aims_by_context(
         and (next.notice is not none
           or (next.stance == :promises and statement.time is not none)) => []
     :tells => aims_of_bare_verdict(requests, statements, at, aims, nearby, unmet)
+      else aims_of_bare_both(requests, statements, at, unmet)
       else aims_of_bare_answer(requests, statement, nearby, unmet)
     :promises => aims_of_bare_promise(requests, statement, nearby, unmet)
     :wonders | :courtesy => []
@@ -154,6 +155,17 @@ fn aims_of_bare_verdict(
   if is_taken or is_qualified { return none }
   open = unmet.filter(i => could_answer(requests[i], statement))
   aims_in_one_sentence(requests, statement, those_quoted(requests, statements, at, open))
+}
+
+fn aims_of_bare_both(
+  requests: [Request],
+  statements: [Statement],
+  at: Int,
+  unmet: [Int],
+) -> List<Int>? {
+  if not pairs.is_in(statements[at].words) { return none }
+  possible = positions(requests, request => could_answer(request, statements[at]))
+  aims_of_both(requests, statements[at], those_quoted(requests, statements, at, possible), unmet)
 }
 
 fn aims_of_bare_answer(

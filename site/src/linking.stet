@@ -15,6 +15,7 @@ import ./relevance {
 }
 import ./request { Request, positions }
 import ./statement { Statement }
+import ./together { aims_of_both, pairs }
 import ./waiting {
   aims_of_wait, asks_when, has_one_when_at_most, is_for_other_leg, is_granted, move_to_its_leg,
   is_under_a_question, narrow_wait, times_a_check,
@@ -261,8 +262,10 @@ fn aims_by_topic(
     )
   })
 
-  var chosen = List<Int>(), used = List<Topic>()
+  var chosen = List<Int>(), used = List<Topic>(), weighed = List<Int>()
+  has_both = pairs.is_in(statement.words)
   for i in ranked {
+    if weighed.has(i) { continue }
     shared = topics_for(requests[i], statement)
     need = requests[i].need
     is_outright = statement.value_for(requests[i]) is not none
@@ -274,12 +277,27 @@ fn aims_by_topic(
     if (is_promise and chosen.is_empty())
         or is_another_kind
         or shared.any(topic => not used.has(topic)) {
-      chosen.push(i)
+      // "I've cancelled both" says no more of this request than of another like it.
+      peers = if has_both {
+        ranked.filter(other => is_alike(requests[i], requests[other], statement))
+      } else {
+        []
+      }
+
+      both = aims_of_both(requests, statement, peers, unmet)
+      if both is not none { weighed.append(peers) }
+      chosen.append(both else [i])
       used.append(shared)
     }
   }
 
   chosen
+}
+
+fn is_alike(request: Request, other: Request, statement: Statement) -> Bool {
+  (mine, theirs) = (shared_topics(request, statement), shared_topics(other, statement))
+  statement.value_for(request) == statement.value_for(other)
+    and (mine + theirs).all(it => is_about_post(it) or (mine.has(it) and theirs.has(it)))
 }
 
 fn topics_for(request: Request, statement: Statement) -> List<Topic> {

@@ -86,7 +86,12 @@ const verdicts = Phrases([
   "yes|yep|no|nope|certainly|absolutely|definitely|unfortunately|sadly|afraid|done",
   "of course",
   "sure ,|thing",
-  "we only", "is fine|possible", "not a problem", "happy to",
+  "can|will do both",
+  "both are fine|possible",
+  "we only",
+  "is fine|possible",
+  "not a problem",
+  "happy to",
 ])
 
 const errands = Phrases(["spoke|spoken|checked|called|rang|phoned|emailed|contacted|chased|asked"])

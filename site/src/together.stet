@@ -1,5 +1,9 @@
-// Finds the requests that one statement answers together, as "Yes, of course" may.
+// Finds the requests that one statement answers together, as "Yes, of course" and "Yes to both"
+// may.
 import ./english/asks { auxiliary }
+import ./english/tense { has_past_form }
+import ./english/things { determiners }
+import ./english/topics { topic_at }
 import ./request { Request }
 import ./statement { Statement }
 import ./text/phrases { Phrases }
@@ -66,4 +70,47 @@ pub fn those_quoted(
   }
 
   among.list()
+}
+
+pub const pairs = Phrases(["both|neither"])
+
+// Nothing is done to two things in "thank you both" or "We can't do both".
+const false_pairs = Phrases(["you|we|us both", "both of you|us"])
+const denials = Phrases(["not|never"])
+
+// Whether it has a "both" that could be this request and another. "In both colours" couldn't.
+fn says_both(request: Request, statement: Statement) -> Bool {
+  words = statement.words
+  both = pairs.first_in(words) else return false
+  name = determiners.skip(words, both.to + (if words.get(both.to)?.text == "of" { 1 } else { 0 }))
+  names_others = name < words.size
+    and topic_at(words, name).0 is some(:word(word))
+    and not (request.topics.has(:word(word)) or has_past_form(words[name]))
+  statement.stance == :tells
+    and not (names_others or false_pairs.is_in(words) or denials.is_in(words[..both.from]))
+}
+
+// The two requests that a "both" is for, out of those that it `could_be`. There are none if it
+// could be others, and it's none if there's no pair to speak of, or the pair may be one request's
+// list.
+pub fn aims_of_both(
+  requests: [Request],
+  statement: Statement,
+  could_be: [Int],
+  unmet: [Int],
+) -> List<Int>? {
+  claim if result is some(aims) {
+    aims.size is 0 | 2 and every i in aims { could_be.has(i) }
+  }
+
+  if could_be.size < 2
+      or not could_be.all(
+        i => requests[i].listed.is_empty() and says_both(requests[i], statement)
+      ) {
+    return none
+  }
+
+  // One that has had its own answer is out of the way, but two may be the very pair.
+  left = if could_be.size == 3 { could_be.filter(i => unmet.has(i)) } else { could_be.list() }
+  if left.size == 2 { left } else { [] }
 }

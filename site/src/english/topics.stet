@@ -97,15 +97,15 @@ const fillers = word_set("""
   expect expected extra fee fees few finally find fine first for from get gets getting give glad go
   going good got great had happy has have having he hello help her here hi him his hope how however
   i idea if in indeed into is it item items its just kind kindly know lastly let like likely long
-  look looking love made make many may me mean might mind mine more much must my need news next no
-  nope normally not now of off offer ok okay on once one ones only or order ordered orders other our
-  ours out over package parcel per perfectly please possible possibly price priced prices problem
-  question questions quick quite re really regarding rest right roughly sadly say second see shall
-  she shortly should so some something soon sorry still such sure take takes tell than thank thanks
-  that the their them then there these they thing things think this those though time to too total
-  unfortunately until up update us usually very wait want wanted was way we well were what when
-  where whether which while who why will with within wonder wondered wondering would yep yes yet you
-  your yours
+  look looking love made make many may me mean might mind mine more much must my need neither news
+  next no nope normally not now of off offer ok okay on once one ones only or order ordered orders
+  other our ours out over package parcel per perfectly please possible possibly price priced prices
+  problem question questions quick quite re really regarding rest right roughly sadly say second see
+  shall she shortly should so some something soon sorry still such sure take takes tell than thank
+  thanks that the their them then there these they thing things think this those though time to too
+  total unfortunately until up update us usually very wait want wanted was way we well were what
+  when where whether which while who why will with within wonder wondered wondering would yep yes
+  yet you your yours
   """)
 
 pub fn topics_of(words: [Word]) -> List<Topic> {
