@@ -2175,3 +2175,9 @@ test "a both passes over a third request that's answered already, or isn't quote
     == [:answered, :answered, :answered]
   expect statuses("Is it oak? {pair}", "> {pair}\nYes to both.") == [:open, :answered, :answered]
 }
+
+test "attaching both answers a request to send two papers" {
+  email = "Can you send me a receipt and a returns label?"
+  expect thing_statuses(email, "Both are attached.") == "aa"
+  expect statuses(email, "Both are attached.") == [:answered]
+}
