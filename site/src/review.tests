@@ -2181,3 +2181,24 @@ test "attaching both answers a request to send two papers" {
   expect thing_statuses(email, "Both are attached.") == "aa"
   expect statuses(email, "Both are attached.") == [:answered]
 }
+
+test "however papers are asked for, attaching both answers for two and not for three" {
+  asking = each("Can you send me _?", "Please email me _.", "Could I have _?", "I need _.")
+  reply = each("Both are attached.", "I've attached both.", "They are both enclosed.")
+  papers: List<Text> = ["a receipt", "a returns label", "a catalogue"]
+  expect statuses(asking.replace("_", in_words(papers[..2])), reply) == [:answered]
+  expect statuses(papers[..2].map(it => asking.replace("_", it)).join(" "), reply)
+    == [:answered, :answered]
+  expect thing_statuses(asking.replace("_", in_words(papers)), reply) == "ooo"
+  expect statuses("Is it oak? {asking.replace("_", in_words(papers[..2]))}", reply)
+    == [:open, :answered]
+}
+
+test "a both is for two of three things only once those two are named" {
+  replies = """
+    ooo I've refunded both.
+    aao I'm sorry about the lamp and the chair. I've refunded both.
+    aaa I've refunded them all.
+    """
+  expect miscovered("Please refund the lamp, the chair and the rug.", replies) == []
+}
