@@ -3,6 +3,7 @@
 import ./doing { does_another_thing }
 import ./english/asks { auxiliary }
 import ./english/journeys { the_order }
+import ./english/notices { documents }
 import ./english/stance { is_errand }
 import ./english/topics { Subject, Topic, topics_of }
 import ./english/values { weekday }
@@ -192,7 +193,23 @@ fn aims_of_bare_answer(
   if open.size == 1 { open } else if echoed.size == 1 { echoed } else { [] }
 }
 
+const attaching = Phrases([
+  "both|they [of] [them] [both|all] are|have [both|all] [been] [now] attached|enclosed",
+  "attach|attached|attaching|enclose|enclosed|enclosing both|them",
+])
+
+const asking_for = Phrases(["send|resend|email|attach|have|get|like|need|want"])
+
+// To attach a receipt is to send it.
+fn is_attached(request: Request, statement: Statement) -> Bool {
+  request.need is :yes_or_no | :confirmation
+    and attaching.is_in(statement.words)
+    and asking_for.is_in(request.words)
+    and request.words.any(word => documents.has(word.text))
+}
+
 fn could_answer(request: Request, statement: Statement) -> Bool {
+  if is_attached(request, statement) { return true }
   if not statement.gives(request)
       or is_stale(request, statement)
       or names_a_rival(request, statement)

@@ -14,6 +14,7 @@ import ./request { Request }
 import ./statement { Statement }
 import ./text/phrases { Match, Phrases }
 import ./text/words { Word }
+import ./together { pairs }
 
 // For each request and each statement, the positions in the request's list of the things that the
 // statement doesn't speak for.
@@ -231,8 +232,10 @@ fn subject_of(
     }
   } else if statement.stance != :promises and (only_some.is_in(words) or has_the_rest) {
     []
-  } else if speaks_of_all(words, thread.named.size, all.size) {
+  } else if speaks_of_all(words, all.size) {
     all
+  } else if pairs.is_in(words) and all.size > 2 {
+    if thread.named.size == 2 { thread.named } else { [] }
   } else if request.listed[0].sort == :quality and is_another_quality(statement) {
     []
   } else if singular.is_in(words) and thread.last is some(last) {
@@ -259,11 +262,10 @@ fn is_another_quality(statement: Statement) -> Bool {
   statement.stance != :promises and not statement.has_verdict()
 }
 
-// "Both" doesn't, once two of three things have been named.
-fn speaks_of_all(words: [Word], named_count: Int, count: Int) -> Bool {
+// "Both" doesn't, if there are three.
+fn speaks_of_all(words: [Word], count: Int) -> Bool {
   everything.all_in(words).any(it => {
-    not asides.is_at(words, it.from - 1)
-      and not (words[it.from].text is "both" | "neither" and named_count == 2 and count > 2)
+    not asides.is_at(words, it.from - 1) and not (pairs.is_at(words, it.from) and count > 2)
   })
 }
 

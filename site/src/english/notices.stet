@@ -115,7 +115,7 @@ const lookalikes = Phrases([
   "tell you what ,|-|:",
 ])
 
-const documents = word_set("""
+pub const documents = word_set("""
   invoice receipt label link number code voucher copy form confirmation instructions manual guide
   chart list catalogue brochure certificate note tracking photo photos picture pictures paperwork
   """)
