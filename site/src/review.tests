@@ -2202,3 +2202,8 @@ test "a both is for two of three things only once those two are named" {
     """
   expect miscovered("Please refund the lamp, the chair and the rug.", replies) == []
 }
+
+test "a thing that's included in the answer is answered" {
+  reply = "I've refunded the lamp, including the postage."
+  expect statuses(lamp_and_postage, reply) == [:answered]
+}
