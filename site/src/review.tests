@@ -2207,3 +2207,20 @@ test "a thing that's included in the answer is answered" {
   reply = "I've refunded the lamp, including the postage."
   expect statuses(lamp_and_postage, reply) == [:answered]
 }
+
+test "however a second thing is included, it shares the answer, and a comma changes nothing" {
+  (email, answer) = each(
+    ("Please refund the lamp and the chair.", "I've refunded the lamp"),
+    ("Please refund the lamp and the chair.", "The lamp has been refunded in full"),
+    ("When will the lamp and the chair arrive?", "The lamp will arrive on Friday"),
+  )
+  joint = each("including", "inclusive of", "which includes", "together with", "as well as")
+  pause = each(" ", ", ", " - ")
+  expect thing_statuses(email, "{answer}{pause}{joint} the chair.") == "aa"
+  expect thing_statuses(email, "{answer}{pause}{joint} the shade.") == "ao"
+}
+
+expect thing_statuses(
+  "How much are the lamp and the postage?",
+  "The lamp is £40, not including the postage.",
+) == "ao"
