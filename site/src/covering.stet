@@ -180,7 +180,16 @@ const only_some = Phrases([
 const the_rest = Phrases(["the rest|other|others|remainder|remaining", "everything else"])
 const plurals = Phrases(["they|them|these|those"])
 const singular = Phrases(["it"])
-const inclusions = Phrases(["including", "as well as", "along with"])
+
+const including: List<Text> = [
+  "including",
+  "inclusive of",
+  "which includes",
+  "as well as",
+  "along|together with",
+]
+
+const inclusions = Phrases(including)
 const it_as_well = Phrases(["it and|plus the|your|a|an", "it along with", "it as well as"])
 
 const postponed = Phrases(["to follow", "following|later"])
@@ -289,7 +298,7 @@ fn opens_with_unlisted_thing(request: Request, words: [Word]) -> Bool {
 
 fn needs_a_value(request: Request) -> Bool { request.need is :when | :amount | :figure }
 
-const joints = Phrases([",|-|and|&|plus", "as well as", "along with"])
+const joints = Phrases([",|-|and|&|plus"] + including)
 
 const turns = Phrases([
   "because|since|as|while|whereas|which|who|so|then|if|once|when|until|i|we", "( the|your",

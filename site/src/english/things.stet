@@ -49,7 +49,8 @@ const stand_ins = word_set("one ones item items")
 const name_ends = Phrases([
   "about|to|for|on|in|into|at|by|with|without|from|over|before|after|until|as|via|per|off|out|up",
   "and|but|so|or|nor|plus|then|if|unless|when|once|while|because|since|not|instead|rather|except",
-  "i|we|you|me|us|it|they|them|who|which|including|using|along|like|{auxiliary}|be",
+  "i|we|you|me|us|it|they|them|who|which|using|like|{auxiliary}|be",
+  "including|inclusive|along|together",
   "takes|costs|goes|comes|leaves|needs|within|please|thanks",
 ])
 
