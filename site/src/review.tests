@@ -2224,3 +2224,9 @@ expect thing_statuses(
   "How much are the lamp and the postage?",
   "The lamp is £40, not including the postage.",
 ) == "ao"
+
+test "going out today says when it ships" {
+  reply = "It's going out today, so it should be with you on Friday."
+  expect statuses(both_legs, reply) == [:answered, :answered]
+  expect values(both_legs, reply) == ["today", "Friday"]
+}
