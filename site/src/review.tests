@@ -2230,3 +2230,22 @@ test "going out today says when it ships" {
   expect statuses(both_legs, reply) == [:answered, :answered]
   expect values(both_legs, reply) == ["today", "Friday"]
 }
+
+test "each word for leaving says when it ships and not when it arrives, in any tense" {
+  (plain, present, going) = each(
+    ("go out", "goes out", "going out"),
+    ("leave us", "leaves us", "leaving us"),
+    ("go in the post", "goes in the post", "going in the post"),
+    ("ship", "ships", "shipping"),
+  )
+  leaving = each("It will {plain}", "It {present}", "It's {going}", "Your order will be {going}")
+  expect statuses(both_legs, "{leaving} today.") == [:answered, :open]
+  expect values(both_legs, "{leaving} today, so it should be with you on Friday.")
+    == ["today", "Friday"]
+}
+
+test "not all that goes out is shipped" {
+  reply = each("I'm going out today.", "It's going out of stock today.")
+  expect statuses(both_legs, reply) == [:open, :open]
+  expect statuses(both_legs, "It's going out for delivery today.") == [:open, :answered]
+}
