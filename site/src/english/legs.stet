@@ -18,8 +18,10 @@ const leaving = Phrases([
   "get it|them out",
   "before shipping|posting|sending|dispatching",
   "shipping date",
-  "go|goes out",
-  "leave|leaves",
+  "go|goes|going|heading|went|gone out",
+  "go|goes|going|went in the post",
+  "is|are on its|their|the way today|tomorrow",
+  "leave|leaves|leaving",
   "left on|us|the|our|today|yesterday|this",
 ])
 
@@ -45,6 +47,12 @@ const having_left = Phrases([
 const shipping = Phrases(["shipping"])
 const false_arrivals = Phrases(["due to|out|for"])
 
+const outings = Phrases(["am going|heading|leaving"])
+
+fn departures_in(words: [Word]) -> List<Match> {
+  leaving.all_in(words).filter(it => not outings.is_at(words, it.from - 1))
+}
+
 fn arrivals_in(words: [Word]) -> List<Match> {
   arriving.all_in(words).filter(it => not false_arrivals.is_at(words, it.from))
 }
@@ -52,7 +60,7 @@ fn arrivals_in(words: [Word]) -> List<Match> {
 // The leg that a question or a wait speaks of, if any.
 pub fn leg_in(words: [Word]) -> Leg? {
   gone = having_left.all_in(words)
-  leaves = leaving.all_in(words).any(it => not is_inside(gone, it.from))
+  leaves = departures_in(words).any(it => not is_inside(gone, it.from))
   if not arrivals_in(words).is_empty() {
     return if leaves { Leg.either } else { Leg.arriving }
   }
@@ -110,7 +118,7 @@ fn nearest(cues: [Cue], date: Match) -> Cue? {
 }
 
 fn cues_in(words: [Word]) -> List<Cue> {
-  departures = leaving.all_in(words)
+  departures = departures_in(words)
 
   // "We'll send it by express delivery on Monday" doesn't say when it arrives.
   passed_over = if departures.is_empty() { [] } else { services.all_in(words) }

@@ -40,7 +40,9 @@ fn patterns_for(subject: Subject) -> List<Text> {
     :dispatch => [
       "ship|ships|shipped|shipping|dispatch|dispatched|despatch|despatched|send",
       "sends|sent|sending|post|posted|posting|postage|courier|carrier",
-      "go|goes|went out",
+      "go|goes|went|gone out",
+      "is|are|be [all] going|heading out",
+      "is|are|be leaving",
       "on its|the|their way",
       "leave|leaves|left us|our|the",
     ]
@@ -60,7 +62,10 @@ fn patterns_for(subject: Subject) -> List<Text> {
     :cancellation => ["cancel|canceled|cancelled|canceling|cancelling|cancellation"]
     :stock => [
       "stock|stocks|restock|restocked|restocking|available|availability|sell|sells|carry",
-      "sold out", "more in", "next|new batch",
+      "sold out",
+      "is|are|be going out of stock",
+      "more in",
+      "next|new batch",
     ]
     :repair => ["repair|repairs|repaired|fix|fixed|mend|mended"]
     :warranty => ["warranty|guarantee|guaranteed"]
