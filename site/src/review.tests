@@ -2249,3 +2249,13 @@ test "not all that goes out is shipped" {
   expect statuses(both_legs, reply) == [:open, :open]
   expect statuses(both_legs, "It's going out for delivery today.") == [:open, :answered]
 }
+
+test "the day that it was shipped answers when it will ship" {
+  reply = "It was shipped yesterday and will arrive on Friday."
+  expect statuses(both_legs, reply) == [:answered, :answered]
+  expect values(both_legs, reply) == ["yesterday", "Friday"]
+  expect statuses(both_legs, "It was shipped yesterday.") == [:answered, :open]
+  expect statuses(both_legs, "It should have shipped yesterday.") == [:open, :open]
+  expect statuses("When will my order ship?", "It was shipped yesterday.") == [:answered]
+  expect statuses("When will my order arrive?", "It was shipped yesterday.") == [:open]
+}
