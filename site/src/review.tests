@@ -2259,3 +2259,49 @@ test "the day that it was shipped answers when it will ship" {
   expect statuses("When will my order ship?", "It was shipped yesterday.") == [:answered]
   expect statuses("When will my order arrive?", "It was shipped yesterday.") == [:open]
 }
+
+test "the day that it really was shipped says when it ships, and never when it arrives" {
+  shipped = each(
+    "It was shipped _",
+    "Your order was dispatched _",
+    "We posted it _",
+    "It went out _",
+    "It left our warehouse _",
+    "I'm pleased to say that it was sent _ by courier",
+    "It was due last month and was shipped _",
+  )
+  reply = shipped.replace("_", each("yesterday", "on 3 January", "this morning", "2 days ago"))
+  arrives = each("When will it arrive?", "When will I get it?")
+  expect statuses("When will my order ship?", "{reply}.") == [:answered]
+  expect statuses("When will you send it? {arrives}", "{reply}.") == [:answered, :open]
+  expect statuses(arrives, each("{reply}.", "> {arrives}\n{reply}.")) == [:open]
+  expect thing_statuses("When will it ship and arrive?", "{reply}.") == "ao"
+  expect thing_statuses("When will it ship and arrive?", "{reply} and will arrive on Friday.")
+    == "aa"
+}
+
+test "no other day that's gone by says when it ships" {
+  reply = each(
+    "It should have been packed and shipped yesterday.",
+    "It was due to be shipped yesterday.",
+    "It was to have shipped yesterday.",
+    "We tried to get it shipped yesterday.",
+    "It wasn't shipped yesterday.",
+    "Nothing was shipped yesterday.",
+    "I think it was shipped yesterday.",
+    "We've shipped your order of 3 January.",
+    "It was ordered on Monday and has been shipped.",
+    "It was shipped 2 days late.",
+    "It was packed yesterday.",
+    "It was shipped and arrived yesterday.",
+    "I sent you an email yesterday.",
+    "You posted it on Monday.",
+    "I went out yesterday.",
+    "We shipped the chair yesterday.",
+    "The chair was shipped yesterday.",
+  )
+  expect statuses("When will my lamp ship?", reply) == [:open]
+  expect statuses("When will my lamp ship? When will it arrive?", reply) == [:open, :open]
+}
+
+expect statuses("When will the replacement ship?", "Your order was shipped on Monday.") == [:open]
