@@ -62,6 +62,7 @@ pub fn is_stale(request: Request, statement: Statement) -> Bool {
   request.need == :when
     and is_past(statement)
     and not past.is_in(request.words)
+    and not (request.asks_when_it_ships() and statement.day_shipped is not none)
     and not request.focus.any(topic => statement.topics.has(topic))
 }
 
@@ -107,11 +108,24 @@ fn is_about_the_list(request: Request, statement: Statement, shared: [Topic]) ->
 }
 
 pub fn is_for_other_goods(request: Request, statement: Statement) -> Bool {
-  opens_with_another_thing(request, statement) or posts_another_thing(request, statement)
+  opens_with_another_thing(request, statement)
+    or posts_another_thing(request, statement)
+    or dates_the_original(request, statement)
+}
+
+const whole_order = Phrases(["your|the order"])
+
+// As "Your order was shipped on Monday" does, if the question was about its replacement.
+fn dates_the_original(request: Request, statement: Statement) -> Bool {
+  statement.day_shipped is not none
+    and whole_order.is_in(statement.words)
+    and request.topics.has(:subject(:replacement))
+    and not statement.topics.has(:subject(:replacement))
 }
 
 const posting = Phrases([
   "deliver|delivers|delivering|ship|shipping|post|posting|send|sending|dispatch|dispatching the|your",
+  "shipped|posted|sent|dispatched the|your",
 ])
 
 // As "We'll deliver the chair on Friday" does, if the question was about "the lamp" or "my lamp".

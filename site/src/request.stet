@@ -78,6 +78,11 @@ pub fn Request.new(email: Str, sentence: Int, words: [Word], before: [Word]) -> 
 // Whether this is part of the name of a thing that it lists.
 pub fn Request.lists(self, topic: Topic) -> Bool { @listed.any(thing => thing.terms.has(topic)) }
 
+// "When will it ship and arrive?" does too, though that's only half of it.
+pub fn Request.asks_when_it_ships(self) -> Bool {
+  @leg == :leaving or @listed.any(it => it.leg == :leaving)
+}
+
 // "Where is my order?" carries on from "My lamp is late", but not from a request or from a refund.
 fn is_another_matter(before: [Word]) -> Bool {
   not asks_in(before).is_empty()

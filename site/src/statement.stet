@@ -3,7 +3,7 @@ import ./english/clauses { clauses_in, deeds, has_errand_besides }
 import ./english/contacts { Contact }
 import ./english/deeds as doings { Deed, deeds_done, things_done_to }
 import ./english/journeys { travellers_in }
-import ./english/legs { Leg, leg_of_date }
+import ./english/legs { Leg, is_day_shipped, leg_of_date }
 import ./english/notices { Notice, notices_in }
 import ./english/promised { notices_promised }
 import ./english/short_answers { ShortAnswer, short_answer_in }
@@ -32,9 +32,11 @@ pub type Lead =
 
 // A date or a span as it was written, and the leg of a parcel's journey that it's said to be for.
 // `at` counts words from the start of the clause.
-pub data Dated { text: Text, at: Int, is_coming: Bool, leg: Leg? }
+pub data Dated { text: Text, at: Int, is_coming: Bool, is_day_shipped: Bool, leg: Leg? }
 
-pub fn Dated.suits(self, request: Request) -> Bool { @is_coming or request.is_about_past }
+pub fn Dated.suits(self, request: Request) -> Bool {
+  @is_coming or request.is_about_past or (@is_day_shipped and request.asks_when_it_ships())
+}
 
 pub type Statement {
   pub readonly span: Span,
@@ -62,6 +64,8 @@ pub type Statement {
   pub readonly figure: Text?,
   // The last date or span that isn't put in the past.
   pub readonly coming_time: Text?,
+  // The day that it says the goods really were shipped.
+  pub readonly day_shipped: Text?,
   pub readonly dates: List<Dated>,
   // If it tells a time to allow or the time that something takes, what it says that this is for.
   pub readonly waited_for: List<Topic>?,
@@ -77,6 +81,7 @@ pub type Statement {
   claim (@amount is none) == amounts_in(@words).is_empty()
   claim (@figure is none) == figures_in(@words).is_empty()
   claim @coming_time is none or @time is not none
+  claim @day_shipped is none or @time is not none
   claim (@stance == :promises)
     == (is_promise(@words) or (@notice is some(notice) and notice.brings_news()))
   claim @contact is none or not contacts_promised(@words).is_empty()
@@ -193,6 +198,7 @@ fn Statement.new(
   })
 
   coming = still_to_come(sentence, clause, told_times)
+  shipped = told_times.filter(date => not coming.has(date) and is_day_shipped(words, date))
   topics = if is_news and notice is some(promised) {
     topics_of_news(words, promised, times)
   } else {
@@ -217,11 +223,13 @@ fn Statement.new(
     amount: last_of(amounts, words, reply),
     figure: last_of(figures, words, reply),
     coming_time: last_of(coming, words, reply),
+    day_shipped: last_of(shipped, words, reply),
     dates: told_times.map(date => Dated {
       text: span_of(words[date.from..date.to]).cut_from(reply),
       at: date.from,
       is_coming: coming.has(date),
-      leg: leg_of_date(words, date, coming.has(date)),
+      is_day_shipped: shipped.has(date),
+      leg: if shipped.has(date) { Leg.leaving } else { leg_of_date(words, date, coming.has(date)) },
     }),
     waited_for: if stance == :tells and notice is none { waited_for(words) } else { none },
     travellers: if stance == :promises { travellers_in(words) } else { [] },
@@ -297,7 +305,10 @@ fn Statement.says_something(self) -> Bool {
 // The date, amount or number that it gives, if that's what is needed.
 pub fn Statement.value_for(self, request: Request) -> Text? {
   match request.need {
-    :when => if request.is_about_past { @time } else { @coming_time }
+    :when if request.is_about_past => @time
+    :when if request.leg == :leaving => @day_shipped else @coming_time
+    :when if request.asks_when_it_ships() => @coming_time else @day_shipped
+    :when => @coming_time
     :amount => @amount
     :figure => @figure
     :yes_or_no | :confirmation | :choice | :place | :reason | :steps | :detail => none

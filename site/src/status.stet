@@ -85,17 +85,32 @@ pub fn status_of(request: Request, links: [Link]) -> Status {
     }
   }
 
-  // Only the clerk can answer a question about what's to come with a date that's gone by.
+  // Only the clerk can answer a question about what's to come with a date that's gone by, unless
+  // it's when the goods will ship, and that's the day that they did.
   claim if request.need == :when and not request.is_about_past and result == :answered {
     any link in links {
-      (link.strength == :by_hand or link.statement.coming_time is not none)
+      (link.strength == :by_hand
+          or link.statement.coming_time is not none
+          or (request.asks_when_it_ships() and link.statement.day_shipped is not none))
         and not is_promise_to_check(request, link)
     }
   }
 
-  // A date that's told is enough, if it's still to come, or the question is about the past, or the
-  // clerk links it. If it's the day that a thing is sent, the question has to name that thing, and
-  // if it's the day of a job, that can't be done to something else.
+  // A customer who asks only when it will arrive is never left with just a day that's gone by.
+  claim if request.need == :when
+      and request.leg == :arriving
+      and request.listed.is_empty()
+      and not request.is_about_past
+      and result == :answered {
+    any link in links {
+      link.strength == :by_hand or link.statement.coming_time is not none
+    }
+  }
+
+  // A date that's told is enough, if it's still to come, or the question is about the past, or it's
+  // the day of the shipping that's asked about, or the clerk links it. If it's the day that a thing
+  // is sent, the question has to name that thing, and if it's the day of a job, that can't be done
+  // to something else.
   claim every link in links {
     if request.need == :when
         and link.strength != :passing
@@ -103,6 +118,7 @@ pub fn status_of(request: Request, links: [Link]) -> Status {
         and link.statement.time is not none
         and (link.statement.coming_time is not none
           or request.is_about_past
+          or (request.asks_when_it_ships() and link.statement.day_shipped is not none)
           or link.strength == :by_hand)
         and (link.statement.notice is none
           or sends_what_is_named(request, link.statement)

@@ -128,3 +128,57 @@ fn cues_in(words: [Word]) -> List<Cue> {
       + arrivals.map(place => Cue { place, leg: :arriving })
   ).sorted_by(it => it.place.from)
 }
+
+const shipped = Phrases([
+  sent,
+  "went|gone out",
+  "it|they|order|parcel|package left",
+  "left us",
+  "left our|the warehouse|depot|shop|workshop",
+])
+
+// After one of these, it may not have been shipped at all.
+const doubts = Phrases([
+  "not|never|should|would|could|may|might|must|ought|if|whether|unless|be|being",
+  "thought|think|believe|assume|hope|hoped|tried|said|told|supposed|meant|due|expected|probably",
+  "nothing|none|neither",
+  "no orders|parcels",
+  "to have|get",
+  "you [have|had] {sent}",
+  "i|we went|left",
+])
+
+// It isn't the goods that were sent to the customer if the clause has one of these.
+const other_post = Phrases([
+  "email|emails|text|message|letter|confirmation|reminder|notification|invoice|receipt|label|link",
+  "tracking|details|back",
+  "to us",
+  "to the|our warehouse|shop|store|workshop",
+])
+
+// "Packed and shipped" shares a "should have been", but "and was shipped" doesn't.
+const fresh_starts = Phrases(["and|as|, [it|we|i] was|were|has|have"])
+
+// With one of these between the verb and the date, that's the date of something else.
+const other_dates = Phrases([
+  "and|but|so|as|which|that|for|of|since|after|before|until|ordered|placed|bought|paid",
+  "arrive|arrived|delivered|due|is|was|will|should",
+])
+
+// Whether this is the day that the goods really were shipped, as in "It was sent on Monday" but not
+// in "It should have been sent on Monday" or "I sent you an email on Monday".
+pub fn is_day_shipped(words: [Word], date: Match) -> Bool {
+  verbs = shipped.all_in(words)
+  verb = verbs.last_where(it => it.from < date.from) else verbs.first() else return false
+  if verb.from > date.from and words[..date.from].any(word => word.text != "on") { return false }
+  from = fresh_starts.all_in(words[..verb.from]).last()?.to else 0
+
+  // "2 days ago" and "last week" are days, but "2 days late" isn't.
+  is_a_day = not is_a_span(words, date)
+    or words.get(date.to)?.text == "ago"
+    or words[date.from].text is "last" | "this"
+  is_a_day
+    and not doubts.is_in(words[from..verb.to])
+    and not other_post.is_in(words[from..max(verb.to, date.from)])
+    and not other_dates.is_in(words[min(verb.to, date.from)..date.from])
+}
