@@ -2305,3 +2305,11 @@ test "no other day that's gone by says when it ships" {
 }
 
 expect statuses("When will the replacement ship?", "Your order was shipped on Monday.") == [:open]
+
+const lamp_and_refund = "When will my lamp arrive? When will I get my refund?"
+
+test "two waits in one clause each answer their own question" {
+  reply = "Please allow 2 days for the lamp and 5 days for the refund."
+  expect statuses(lamp_and_refund, reply) == [:answered, :answered]
+  expect values(lamp_and_refund, reply) == ["2 days", "5 days"]
+}
