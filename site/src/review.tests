@@ -2313,3 +2313,35 @@ test "two waits in one clause each answer their own question" {
   expect statuses(lamp_and_refund, reply) == [:answered, :answered]
   expect values(lamp_and_refund, reply) == ["2 days", "5 days"]
 }
+
+test "however two waits share a verb, each goes to its own question and shows there" {
+  (email, first, second) = each(
+    (lamp_and_refund, "for the lamp", "for the refund"),
+    (lamp_and_refund, "for delivery", "for the refund to clear"),
+    (both_legs, "for dispatch", "for delivery"),
+    ("When will the lamp arrive? When will the chair arrive?", "for the lamp", "for the chair"),
+  )
+  (opening, joint) = (each("Please allow", "It takes"), each(" and ", ", ", ", and "))
+  span = each("5 days", "a week", "3-5 working days")
+  (one, other) = ("2 days {first}", "{span} {second}")
+  expect statuses(email, "{opening} {one}{joint}{other}.") == [:answered, :answered]
+  expect values(email, "{opening} {one}{joint}{other}.") == ["2 days", span]
+  expect statuses(email, "{opening} {other}{joint}{one}.") == [:answered, :answered]
+  expect values(email, "{opening} {other}{joint}{one}.")[0] == "2 days"
+}
+
+test "a second wait answers only if it has a time, and is for what was asked" {
+  (reply, expected) = each(
+    ("The lamp takes 2 days and the refund 5 days.", ["2 days", "5 days"].list()),
+    (
+      "Allow 2 days for the lamp and between 3 and 5 days for the refund.",
+      ["2 days", "3 and 5 days"],
+    ),
+    ("Allow 2 days for the lamp, and up to 5 days for the refund.", ["2 days", "5 days"]),
+    ("Allow 2 days for the lamp and 5 for the refund.", ["2 days"]),
+    ("Allow 2 days for the lamp and 5 days for the chair.", ["2 days"]),
+    ("Allow 2 days for the lamp and 5 days for us to email you about the refund.", ["2 days"]),
+    ("Allow 2 days for the lamp and 5 days for us to look into the refund.", []),
+  )
+  expect values(lamp_and_refund, reply) == expected.map(it => Text(it))
+}
