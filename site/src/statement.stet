@@ -231,7 +231,11 @@ fn Statement.new(
       is_day_shipped: shipped.has(date),
       leg: if shipped.has(date) { Leg.leaving } else { leg_of_date(words, date, coming.has(date)) },
     }),
-    waited_for: if stance == :tells and notice is none { waited_for(words) } else { none },
+    waited_for: if stance == :tells and notice is none {
+      waited_for(sentence[..clause.from], words)
+    } else {
+      none
+    },
     travellers: if stance == :promises { travellers_in(words) } else { [] },
     located: if stance == :tells { located_in(words, before) } else { none },
     jobs: deeds_done(words, topics),

@@ -6,7 +6,7 @@ import ./short_answers { is_short_answer }
 import ./stance {
   goes_to_look, is_clause, is_errand, is_promise, makes_a_point, stance_of, subjects, verbs,
 }
-import ./waits { opens_wait }
+import ./waits { is_further_wait, opens_wait }
 
 // Each comma has the words round it read again, so these keep an endless sentence quick to read.
 const longest_clause = 80
@@ -46,6 +46,12 @@ fn divides(words: [Word], before: Match, after: Match, notices: [Notice]) -> Boo
     (words[before.from..before.to], words[before.to..after.from], words[after.from..after.to])
   if joint.any(word => word.text is ";" | "but" | "although" | "though" | "however") { return true }
   if opens_wait(second) and is_clause(first) and not is_promise(first) { return true }
+
+  // In "2 days for the lamp and 5 days for the refund", each wait is for its own thing.
+  if is_further_wait(words[..before.to], second) and not is_promise(words[before.from..after.to]) {
+    return true
+  }
+
   is_notice_next = notices.first_where(it => after.from <= it.place.from < after.to) is some(next)
     and leads_straight_on(words[after.from..next.place.from])
   notice = notices.first_where(it => before.from <= it.place.from < before.to)

@@ -58,6 +58,9 @@ const measure_units =
 const figure_phrases = Phrases(["{count}|none [{measure_units}]"])
 const measure_phrases = Phrases(["N {measure_units}"])
 
+// "A week" takes a word such as "in" before it, unless it opens "a week for the refund".
+const opening_spans = Phrases(["a|an {working} {period} for|to"])
+
 // These only look like a date, a time or a price.
 const false_times = Phrases([
   "N may be|take|have|not|need|arrive|ship|come|still|well|already",
@@ -69,6 +72,7 @@ const false_amounts = Phrases(["feel|-|gluten|nut|dairy|sugar|lead|plastic free"
 // Dates, times of day and time spans. "Soon" and "shortly" are none of those.
 pub fn times_in(words: [Word]) -> List<Match> {
   var found = time_phrases.all_in(words).filter(it => not false_times.is_at(words, it.from))
+  if opening_spans.end_from(words, 0) is some(end) { found.push(Match { from: 0, to: end - 1 }) }
   for at, word in words {
     if is_numeric_date(word.text) or is_clock_time(word.text) {
       found.push(Match { from: at, to: at + 1 })

@@ -1,6 +1,7 @@
 // Finds a time to allow, or the time that something takes.
 import ../text/phrases { Match, Phrases }
 import ../text/words { Word, word_set, words_of }
+import ./asks { auxiliary }
 import ./topics { Topic, topics_of }
 import ./values { times_in }
 
@@ -37,6 +38,33 @@ fn wait_in(words: [Word]) -> Match? {
   none
 }
 
+const joints = Phrases([",|and|but|plus"])
+const ranges = Phrases(["between N [and]"])
+const aims = Phrases(["for|to"])
+const verbs = Phrases(["{auxiliary}|take|takes|be"])
+const owners = Phrases(["the|your"])
+const words_read = 80
+
+// Whether these words give a second wait with no "allow" of its own, as "5 days for the refund" and
+// "the refund 5 days" may. `before` is the rest of their sentence so far.
+pub fn is_further_wait(before: [Word], words: [Word]) -> Bool {
+  // "Between 3 and 5 days" is one wait.
+  if ranges.ends(before[max(0, before.size - 3)..]) { return false }
+  span = times_in(words[..min(most_hedges + 6, words.size)]).first_where(it => is_a_span(words, it))
+  lead_in = words[..(span?.from else words.find_where(it => not hedges.has(it.text)) else 0)]
+  end = span?.to else lead_in.size + 1
+  has_own_purpose = if lead_in.all(word => hedges.has(word.text)) {
+    // The days go without saying in "and 5 for the refund".
+    aims.is_at(words, end) and (span is not none or words[lead_in.size].is_number())
+  } else {
+    owners.begins(words)
+      and lead_in.size <= 4
+      and not (verbs.is_in(lead_in) or joints.is_in(lead_in))
+  }
+
+  has_own_purpose and wait_in(before[max(0, before.size - words_read)..]) is not none
+}
+
 const lead_ins = Phrases([
   "so|then|which|it|this|that|you|please|kindly|just|do|will|should|can|could|may|might|need|to",
   "usually|normally|typically|generally|often|sometimes",
@@ -57,9 +85,11 @@ const bystanders = topics_of(words_of("""
   payment provider typically generally often sometimes royal mail class contact chase
   """))
 
-// If the clause gives a wait, what it says that the wait is for, which may be nothing.
-pub fn waited_for(words: [Word]) -> List<Topic>? {
-  wait = try wait_in(words)
+// If the clause gives a wait, what it says that the wait is for, which may be nothing. `earlier` is
+// the rest of its sentence so far.
+pub fn waited_for(earlier: [Word], words: [Word]) -> List<Topic>? {
+  wait = wait_in(words)
+    else try (if is_further_wait(earlier, words) { times_in(words).first() } else { none })
   (before, after) = (words[..wait.from], words[wait.to..])
   has_subject = words[wait.from].text != "allow" or purposes.begins(before)
   purpose_size = if purposes.begins(after) {
