@@ -547,3 +547,11 @@ test "a card shows which day, quality or measurement is left" {
     "Still needs a number or size for the height",
   ]
 }
+
+test "the day is shown as the answer, and the hour as deferred beside it" {
+  tab = open_tab("/")
+  tab.type(css("#email"), "When will my order arrive?")
+  tab.type(css("#reply"), "It will arrive on Friday (time tbc).")
+  expect tab.texts(css(".need")) == ["Has a date or time span: Friday"]
+  expect tab.texts(css(".request blockquote")) == ["It will arrive on Friday", "Deferred: time tbc"]
+}

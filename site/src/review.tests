@@ -2345,3 +2345,9 @@ test "a second wait answers only if it has a time, and is for what was asked" {
   )
   expect values(lamp_and_refund, reply) == expected.map(it => Text(it))
 }
+
+test "a day answers when, even if the hour is to be confirmed" {
+  reply = "It will arrive on Friday (time tbc)."
+  expect statuses("When will my order arrive?", reply) == [:answered]
+  expect values("When will my order arrive?", reply) == ["Friday"]
+}
