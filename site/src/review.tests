@@ -2351,3 +2351,37 @@ test "a day answers when, even if the hour is to be confirmed" {
   expect statuses("When will my order arrive?", reply) == [:answered]
   expect values("When will my order arrive?", reply) == ["Friday"]
 }
+
+test "putting off the hour changes no card, unless it's the hour that was asked for" {
+  aside = each(
+    " (time tbc)",
+    ", exact timing TBC",
+    " - delivery slot to be confirmed by the courier",
+    " (I'll confirm the time tomorrow)",
+    ". Exact timing tbc",
+  )
+  email = each(
+    "When will my order arrive? When will I get my refund? How much is postage?",
+    "When will the lamp and the chair arrive?",
+    both_legs,
+  )
+  reply =
+    each("It will arrive on Friday_.", "The lamp will arrive on 12 January_, and postage is £4.")
+  if aside.starts_with(".") and reply.contains("postage") { return }
+  expect statuses(email, reply.replace("_", aside)) == statuses(email, reply.replace("_", ""))
+  expect statuses("What time will it arrive?", "It will arrive on Friday{aside}.") == [:deferred]
+}
+
+test "a day that's itself to be confirmed is still deferred" {
+  reply = each(
+    "It will arrive on Friday (tbc).",
+    "It will arrive on Friday (date and time tbc).",
+    "It will arrive soon (time tbc).",
+    "It will arrive at 3pm (time tbc).",
+    "It won't arrive on Friday (time tbc).",
+    "It should have arrived on Monday, time tbc.",
+    "I'll check on Friday (time tbc).",
+  )
+  expect statuses("When will my order arrive?", reply) == [:deferred]
+  expect statuses(both_legs, "It ships on Monday (delivery time tbc).") == [:answered, :deferred]
+}
