@@ -2,6 +2,7 @@
 // the statement's neighbours, and by which requests are still unmet.
 import ./doing { does_another_thing }
 import ./english/asks { auxiliary }
+import ./english/hours { asks_the_hour, is_of_the_hour, tells_a_day }
 import ./english/journeys { the_order }
 import ./english/notices { documents }
 import ./english/stance { is_errand }
@@ -50,7 +51,10 @@ pub fn aims_by_context(
   nearby = nearby_aims(requests, statements, aims, at)
   match statement.stance {
     // In "I'll check. It may take two days", it's the checking that takes two days.
-    :tells if at > 0 and belongs_to_promise(statement, statements[at - 1]) => []
+    :tells
+      if at > 0
+        and belongs_to_promise(statement, statements[at - 1])
+        and not puts_off_hour(statements, at - 1) => []
     // In "I'm away today, so I'll call you", today is only the reason.
     :tells
       if excuses.begins(statement.words)
@@ -61,9 +65,27 @@ pub fn aims_by_context(
     :tells => aims_of_bare_verdict(requests, statements, at, aims, nearby, unmet)
       else aims_of_bare_both(requests, statements, at, unmet)
       else aims_of_bare_answer(requests, statement, nearby, unmet)
+    :promises if puts_off_hour(statements, at) => {
+      hours = unmet.filter(i => asks_the_hour(requests[i].words))
+      aims[at - 1] + hours[..min(1, hours.size)]
+    }
     :promises => aims_of_bare_promise(requests, statement, nearby, unmet)
     :wonders | :courtesy => []
   }
+}
+
+// As "time tbc" does after "It will arrive on Friday". It's about nothing but that Friday.
+pub fn puts_off_hour(statements: [Statement], at: Int) -> Bool {
+  0 < at < statements.size
+    and statements[at].stance == :promises
+    and carries_on(statements[at])
+    and is_of_the_hour(statements[at].words)
+    and tells_a_day(statements[at - 1].words)
+    // After "It ships on Monday", "delivery time tbc" is about another day altogether.
+    and statements[at - 1].dates.any(date => {
+      date.is_coming
+        and not (date.leg == :leaving and statements[at].topics.has(:subject(:arrival)))
+    })
 }
 
 const order_labels = topics_of(words_of("number reference ref"))

@@ -1,5 +1,6 @@
 // Works out which of a request's listed things each statement speaks for. Whether it then answers
 // for them is left to the usual rules.
+import ./context { puts_off_hour }
 import ./doing { additions, starts_afresh }
 import ./english/asks { auxiliary }
 import ./english/dimensions { dimensions_given, dimensions_named }
@@ -22,12 +23,18 @@ pub fn left_out_by(requests: [Request], statements: [Statement]) -> List<List<Li
   has_a_list = requests.any(request => not request.listed.is_empty())
   runs = if has_a_list { statements.map(it => runs_in(it.words)) } else { [] }
   requests.map(request => {
-    covered = match request.listed {
+    var covered = match request.listed {
       [] => List.filled(statements.size, List<Int>())
       [first, ..] if first.sort is :measure(_) =>
         statements.map(statement => measures_covered(request, statement))
       [first, ..] if first.leg is none => things_covered(request, statements, runs)
       else => statements.map(statement => legs_covered(request, statement))
+    }
+
+    for at in 0..statements.size {
+      if not request.listed.is_empty() and puts_off_hour(statements, at) {
+        covered[at] = covered[at - 1]
+      }
     }
 
     covered.map(things => every_thing(request).filter(it => not things.has(it)))

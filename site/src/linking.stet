@@ -1,10 +1,13 @@
 // Guesses which statements of a reply go with which requests. A wrong "answered" is worse than a
 // missed one, since the clerk would stop looking, so a statement that could go anywhere is left
 // out.
-import ./context { aim_of_whereabouts, aims_by_context, is_for_another_matter, names_need }
+import ./context {
+  aim_of_whereabouts, aims_by_context, is_for_another_matter, names_need, puts_off_hour,
+}
 import ./covering { left_out_by }
 import ./dating { dates_other_leg, has_dates, move_dates_to_their_legs, open_to_date }
 import ./doing { does_another_thing, strays_from }
+import ./english/hours { asks_the_hour }
 import ./english/journeys { the_order }
 import ./english/topics { Topic }
 import ./english/values { times_in }
@@ -31,7 +34,7 @@ pub fn aims_of(requests: [Request], statements: [Statement]) -> List<List<Int>> 
   var unmet = List.filled_by(requests.size, i => i)
   var unmet_things = requests.map(request => List.filled_by(request.listed.size, thing => thing))
   left_out = left_out_by(requests, statements)
-  strays = requests.map(request => strays_from(request, statements))
+  strays = requests.map(request => unfit_for(request, statements))
 
   // Once a wait is known to be for one thing, it can't answer when another will happen.
   var is_placed = List.filled(statements.size, false)
@@ -54,7 +57,9 @@ pub fn aims_of(requests: [Request], statements: [Statement]) -> List<List<Int>> 
     if statement.is_in_signature { continue }
     aims[at] = aims_by_layout(requests, statement)
     if aims[at].is_empty() {
-      aims[at] = if statement.stance == :promises and statement.notice is not none {
+      aims[at] = if puts_off_hour(statements, at) {
+        []
+      } else if statement.stance == :promises and statement.notice is not none {
         aims_of_notice(requests, statement, unmet)
       } else {
         aims_by_topic(requests, statement, unmet)
@@ -113,6 +118,14 @@ pub fn aims_of(requests: [Request], statements: [Statement]) -> List<List<Int>> 
   }
 
   aims
+}
+
+// For each statement, whether it can't be for this request, whatever words they share. "Friday
+// (time tbc)" doesn't answer "What time will it arrive?"
+fn unfit_for(request: Request, statements: [Statement]) -> List<Bool> {
+  strays = strays_from(request, statements)
+  if not asks_the_hour(request.words) { return strays }
+  List.filled_by(statements.size, at => strays[at] or puts_off_hour(statements, at + 1))
 }
 
 spec fn keeps_to_one_wait(

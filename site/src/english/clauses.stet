@@ -1,6 +1,7 @@
 // Where one clause of a reply ends and the next begins.
 import ../text/phrases { Match, Phrases }
 import ../text/words { Word }
+import ./hours { after_aside, hour_aside_at }
 import ./notices { Notice }
 import ./short_answers { is_short_answer }
 import ./stance {
@@ -21,6 +22,11 @@ const loose_joints = Phrases(["so|then|(|&|who|when|with"])
 pub fn clauses_in(words: [Word], notices: [Notice]) -> List<Match> {
   var clauses = List<Match>(), from = joints.skip(words, 0)
   for at in 1..words.size {
+    if at > from and hour_aside_at(words, from, at) is some(aside) {
+      clauses.extend([Match { from, to: at }, aside])
+      from = after_aside(words, aside)
+    }
+
     is_joint = joints.is_at(words, at)
       or (words[at].text is "so" | "(" | "which" and opens_wait(words[at + 1..]))
       or (loose_joints.is_at(words, at)
