@@ -60,12 +60,10 @@ fn legs_covered(request: Request, statement: Statement) -> List<Int> {
 fn measures_covered(request: Request, statement: Statement) -> List<Int> {
   asked = request.listed.filter_map(it => if it.sort is :measure(which) { which } else { none })
   named = dimensions_named(statement.words)
-  told = if statement.stance != :promises {
-    dimensions_given(statement.words, asked)
-  } else if named.is_empty() or named.has(:size) {
-    asked
+  told = if statement.stance == :promises {
+    asked.filter(it => named.is_empty() or named.has(:size) or named.has(it))
   } else {
-    named
+    dimensions_given(statement.words, asked)
   }
 
   every_thing(request).filter(i => told.has(asked[i]))
