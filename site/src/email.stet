@@ -1,6 +1,6 @@
 // What a customer's email asks for, and what it tells the shop.
 import ./english/asks { after_greeting, asks_in, introduces_requests }
-import ./english/codes { Code, codes_among, digits_of }
+import ./english/codes { Code, codes_among, digits_of, is_among }
 import ./english/details { Mention, details_given }
 import ./english/disowning { Disowned, disowned_among }
 import ./english/topics { topics_of }
@@ -23,9 +23,7 @@ pub type Email {
   pub readonly details: List<Mention>,
 }
   // A number that the customer disowns is never taken for theirs.
-  claim every kept in @order_numbers {
-    every wrong in @disowned { not kept.is_same_as(wrong) }
-  }
+  claim every kept in @order_numbers { not is_among(kept, @disowned) }
   // No part of a request is in quoted older mail, even if the clerk added it by hand.
   claim every request in @requests {
     every line in @lines { not (line.is_quoted and line.span.overlaps(request.span)) }
@@ -184,6 +182,13 @@ fn split_sentence(text: Str, sentence: Sentence, sentence_before: [Word]) -> Lis
 
 // What the customer says now comes first, since older mail may have the number wrong.
 fn order_numbers_in(own: [Sentence], all: [Sentence], disowned: [Disowned]) -> List<Code> {
+  claim every kept in result { not is_among(kept, disowned.map(it => it.wrong)) }
+  claim if any code in codes_among(own) {
+    code.is_named and not is_among(code, disowned.map(it => it.wrong))
+  } {
+    every kept in result { codes_among(own).has(kept) }
+  }
+
   wrong = disowned.map(it => it.wrong)
   own_codes = codes_among(own).filter(code => not is_among(code, wrong))
   named = own_codes.filter(code => code.is_named or disowned.any(it => it.right == code))
@@ -192,8 +197,6 @@ fn order_numbers_in(own: [Sentence], all: [Sentence], disowned: [Disowned]) -> L
   if not quoted.is_empty() { return quoted }
   own_codes.filter(code => code.could_stand_alone())
 }
-
-pub fn is_among(code: Code, codes: [Code]) -> Bool { codes.any(other => code.is_same_as(other)) }
 
 // If they write both "WEB 1042" and "1042", it's the first that a reply has to agree with.
 fn fullest_forms(given: [Code]) -> List<Code> {

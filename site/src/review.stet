@@ -2,8 +2,8 @@
 import ./corrections { Corrections, keys_of }
 import ./covering { left_out_by }
 import ./dating { twin_of }
-import ./email { Email, is_among }
-import ./english/codes { Code }
+import ./email { Email }
+import ./english/codes { Code, is_among }
 import ./english/legs { Leg }
 import ./linking { aims_of }
 import ./relevance { shared_topics }

@@ -1,6 +1,6 @@
 // The two slips that a reply is warned about.
-import ./email { Email, is_among }
-import ./english/codes { Code, codes_among, codes_in, digits_of }
+import ./email { Email }
+import ./english/codes { Code, codes_among, codes_in, digits_of, is_among }
 import ./english/details { Mention, details_asked_for, details_named, is_asking }
 import ./text/quoting { lines_of, touches_quoted }
 import ./text/sentences { sentences_of }

@@ -47,6 +47,8 @@ pub fn Code.is_same_as(self, other: Code) -> Bool {
 
 pub proof fn sameness_goes_both_ways(a: Code, b: Code) { claim a.is_same_as(b) == b.is_same_as(a) }
 
+pub fn is_among(code: Code, codes: [Code]) -> Bool { codes.any(other => code.is_same_as(other)) }
+
 pub fn Code.digit_count(self) -> Int { @id.bytes.count(byte => byte.is_digit()) }
 
 // Whether it could be taken for an order number with no label.
