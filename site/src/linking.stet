@@ -271,6 +271,7 @@ fn aims_by_topic(
       -weight,
       not names_need(statement, requests[i].need),
       not unmet.has(i),
+      statement.day_shipped is not none and not requests[i].is_about_past,
       statement.value_for(requests[i]) is none,
     )
   })

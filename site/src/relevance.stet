@@ -125,12 +125,14 @@ fn dates_the_original(request: Request, statement: Statement) -> Bool {
 
 const posting = Phrases([
   "deliver|delivers|delivering|ship|shipping|post|posting|send|sending|dispatch|dispatching the|your",
-  "shipped|posted|sent|dispatched the|your",
 ])
+
+const having_posted = Phrases(["shipped|posted|sent|dispatched the|your"])
 
 // As "We'll deliver the chair on Friday" does, if the question was about "the lamp" or "my lamp".
 fn posts_another_thing(request: Request, statement: Statement) -> Bool {
-  name = posting.first_in(statement.words)?.to else return false
+  verbs = if statement.day_shipped is none { posting } else { having_posted }
+  name = verbs.first_in(statement.words)?.to else return false
   goods = request.topics.filter(topic => not request.focus.has(topic))
   name < statement.words.size
     and topic_at(statement.words, name).0 is some(:word(_))

@@ -2385,3 +2385,18 @@ test "a day that's itself to be confirmed is still deferred" {
   expect statuses("When will my order arrive?", reply) == [:deferred]
   expect statuses(both_legs, "It ships on Monday (delivery time tbc).") == [:answered, :deferred]
 }
+
+test "the day that it was shipped goes first to a question about the past" {
+  expect statuses("When will you ship the lamp? When was it sent?", "It was posted on Monday.")[1]
+    == :answered
+}
+
+expect statuses(
+  "When will my lamp arrive? How do I return it?",
+  "I've posted your chair. Please allow 3-5 days.",
+) == [:open, :open]
+
+expect values(
+  "When will my lamp ship?",
+  "We shipped the chair yesterday and will ship your lamp on Friday.",
+) == ["Friday"]
