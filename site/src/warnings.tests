@@ -316,6 +316,8 @@ test "however a number is disowned, it's flagged and the one in its place isn't"
     "You said order {wrong}. That's wrong. It should be {right}.",
     "Order {wrong} is wrong, the correct order number is {right}.",
     "My order is {right} (not {wrong}).",
+    "My order number is {right} and not order {wrong}.",
+    "You wrote {wrong}, but mine is {right}.",
     "It's not order {wrong}, it's order {right}.",
     "Not order {wrong}, but order {right}.",
     "Order {wrong} isn't mine. Where is order {right}?",

@@ -50,7 +50,7 @@ pub fn disowned_among(sentences: [Sentence], codes: [Code]) -> List<Disowned> {
 }
 
 const contrasts = Phrases([
-  "[is] [mine] [,|(|-] not {label}",
+  "[is] [mine] [,|(|-] [and] not {label}",
   "[,|(|-] rather than {label}",
   "[,|(|-] instead of {label}",
 ])
@@ -71,7 +71,7 @@ fn set_against(words: [Word], codes: [Code], first: Code, second: Code) -> Disow
     return Disowned { wrong: second, right: if second.is_named { first } else { none } }
   }
 
-  if first.is_named and corrects(before, first, between, second) {
+  if (first.is_named or is_the_shops_word(before)) and corrects(before, first, between, second) {
     Disowned { wrong: first, right: second }
   } else {
     none
