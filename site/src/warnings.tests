@@ -241,6 +241,8 @@ test "a number beside the order's isn't part of it, and part of another isn't an
   reply = each(
     "Order 482113 250 ml is here.",
     "Order 482113 100% refunded.",
+    "We sent order 482113 100 days ago.",
+    "We sent order 482 113 days ago.",
     "Order 482113 2027-01-03",
     "Order 482113 (100 mugs)",
     "Order 482113\n100 mugs",

@@ -120,7 +120,7 @@ pub fn codes_in(words: [Word], theirs: [Code] = []) -> List<Code> {
   var codes = List<Code>(), read_to = 0
   for at in 0..words.size {
     if words[at].digit_count() == 0 or at < read_to { continue }
-    groups = words[at..end_of_groups(words, at)]
+    groups = words[at..end_of_groups(words, at, theirs)]
     word = Word { ..words[at], text: groups.map(group => group.text).join("") }
     digits = word.digit_count()
 
@@ -168,17 +168,23 @@ fn is_mixed(code: Str) -> Bool {
 fn is_long_mix(word: Word) -> Bool { word.text.size >= 4 and is_mixed(word.text) }
 
 fn end_of_code(words: [Word], number: Int, theirs: [Code]) -> Int {
-  var last = end_of_groups(words, number) - 1
-  while suffix_after(words, last, theirs) is some(next) { last = end_of_groups(words, next) - 1 }
+  var last = end_of_groups(words, number, theirs) - 1
+  while suffix_after(words, last, theirs) is some(next) { last = end_of_groups(words, next, theirs) - 1 }
   last
 }
 
 // The position after a number that may be spaced out, as "482 113" is.
-fn end_of_groups(words: [Word], number: Int) -> Int {
+fn end_of_groups(words: [Word], number: Int, theirs: [Code]) -> Int {
   var end = number + 1
   while end < words.size and is_further_group(words, end) { end += 1 }
-  end
+
+  // Only the customer's number tells "order 48213 100 days ago" from "order 482 113 days ago".
+  if end == number + 1 or not periods.is_at(words, end) { return end }
+  shorter = words[number..end - 1].map(group => group.text).join("")
+  if theirs.any(code => code.short_id == shorter) { end - 1 } else { end }
 }
+
+const periods = Phrases(["hours|days"])
 
 // The "2" of "order 482 113 2 days ago" isn't one, and nor is "250 ml", "100%" or a date.
 fn is_further_group(words: [Word], at: Int) -> Bool {
@@ -247,7 +253,7 @@ fn is_quiet_prefix(words: [Word], at: Int, number: Int) -> Bool {
   rest = words[at..min(number + 3, words.size)]
   is_a_value = is_inside(measures_in(rest), number - at) or is_inside(times_in(rest), 0)
   is_long = is_long_mix(words[number])
-    or words[number..end_of_groups(words, number)].sum(group => group.digit_count()) >= 4
+    or words[number..end_of_groups(words, number, [])].sum(group => group.digit_count()) >= 4
   has_label = is_labelled(words, at)
     or follows(sure_cues, words, at)
     or (is_long and (follows(cues, words, at) or follows(corrections, words, at)))
