@@ -260,6 +260,8 @@ test "a greeting changes nothing about what follows it, with or without a comma"
     "Good morning",
     "Good evening Sam and Jo",
     "Dear Mr. Smith",
+    "Hi Jo Price",
+    "Hi Sam hope you're having a good week",
     "Dear customer service team",
     "Hi Sam hope you are well",
     "Hi Sam how are you",

@@ -178,6 +178,7 @@ const longest_name = 4
 const small_talk = Phrases([
   "[i|we] hope you are [all] [doing|keeping] well|ok|okay|good",
   "[i|we] hope all is well",
+  "[i|we] hope you are having a good|nice|lovely|great day|week|weekend",
   "how are you|things [doing] [today]",
   "[a] quick question",
 ])
@@ -214,8 +215,8 @@ pub fn after_greeting(words: [Word]) -> Int {
 // After a comma it takes a capital, which "Hello, lamp broken, how much is that?" doesn't have.
 fn could_be_a_name(words: [Word], at: Int) -> Bool {
   plain_names.is_at(words, at)
-    or (topic_at(words, at).0 is some(:word(_))
-      and (words[at].capitals > 0 or not words[at - 1].is_sign()))
+    or (words[at].capitals == 1 and words[at].text.size > 1)
+    or (topic_at(words, at).0 is some(:word(_)) and not words[at - 1].is_sign())
 }
 
 // None opens in "Hi postage is free?" or "Hi blue lamp please", which have no name.
