@@ -205,6 +205,8 @@ fn aims_of_bare_answer(
   open = possible.filter(i => {
     unmet.has(i)
       and (nearby.is_empty()
+        or is_attached(requests[i], statement)
+        or is_yes_to_both(requests[i], statement)
         or requests[i].topics.all(
           topic => topic == :subject(:arrival)
             or nearby.any(other => requests[other].topics.has(topic))
@@ -213,6 +215,12 @@ fn aims_of_bare_answer(
 
   echoed = open.filter(i => statement.words.any(word => word.text == requests[i].words[0].text))
   if open.size == 1 { open } else if echoed.size == 1 { echoed } else { [] }
+}
+
+const verdicts_on_both = Phrases(["yes|no to both"])
+
+fn is_yes_to_both(request: Request, statement: Statement) -> Bool {
+  request.listed.size == 2 and verdicts_on_both.begins(statement.words)
 }
 
 const attaching = Phrases([

@@ -2400,3 +2400,12 @@ expect values(
   "When will my lamp ship?",
   "We shipped the chair yesterday and will ship your lamp on Friday.",
 ) == ["Friday"]
+
+test "a both for a list still answers it beside another answer" {
+  (email, both) = each(
+    ("Can you send me a receipt and a returns label?", "Both are attached."),
+    (two_qualities, "Yes to both."),
+  )
+  reply = each("{both} It will arrive on Friday.", "It will arrive on Friday. {both}")
+  expect statuses("{email} When will it arrive?", reply) == [:answered, :answered]
+}
