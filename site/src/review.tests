@@ -2409,3 +2409,27 @@ test "a both for a list still answers it beside another answer" {
   reply = each("{both} It will arrive on Friday.", "It will arrive on Friday. {both}")
   expect statuses("{email} When will it arrive?", reply) == [:answered, :answered]
 }
+
+const paired_pieces = (
+  "order|482|113|48231|web|AB|-|#|not|mine is|you wrote|but|hi|Sam|hope you are well|can you|is it"
+    + "|is the|what are|the|width|height|wide|80|x|cm|Saturday|Sun|to|waterproof|safe|black|and|both"
+    + "|yes|attached|including|was shipped|yesterday|allow|2 days|a week|for|refund|arrive|when"
+    + "|I'll check|ring|courier|time tbc|(|)|,|.|?|\n|\n> "
+).split_text("|").map(it => Text(it))
+
+test "any jumble of numbers, greetings and pairs can be reviewed" (
+  asked: List<u8>,
+  told: List<u8>,
+) {
+  [email, reply] = [asked, told].map(picks => {
+    picks
+      .map(
+        pick => paired_pieces[Int(pick) % paired_pieces.size] + (if pick < 200 { " " } else { "" })
+      )
+      .join("")
+  }) else panic("there are two")
+
+  for item in Review(Email("{email} {width_and_height} {weekend}"), reply, Corrections {}).items {
+    expect item.status == :open or not item.evidence().is_empty()
+  }
+}

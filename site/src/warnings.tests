@@ -345,3 +345,7 @@ test "a not or a but beside a customer's two orders disowns neither" {
 }
 
 expect needless("Order 48231 isn't mine.", "What is your order number?").is_empty()
+
+test "the end of one number isn't the prefix of the next" {
+  expect flagged("Order 1042-AB 1043", "Order 1042-AB 1044") == ["1044"]
+}

@@ -126,7 +126,7 @@ pub fn codes_in(words: [Word], theirs: [Code] = []) -> List<Code> {
 
     // The second of "orders web 1042 and web 1043" has the first's prefix.
     known = theirs + codes[max(0, codes.size - 1)..].filter(code => code.is_named)
-    from = prefix_before(words, at, known) else at
+    from = max(prefix_before(words, at, known) else at, read_to)
     last = end_of_code(words, at, theirs)
     prefix = if from < at { words[from].text } else { "" }
 
