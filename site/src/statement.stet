@@ -310,8 +310,9 @@ fn Statement.says_something(self) -> Bool {
 pub fn Statement.value_for(self, request: Request) -> Text? {
   match request.need {
     :when if request.is_about_past => @time
-    :when if request.leg == :leaving and not @dates.any(it => it.is_coming and it.leg == :leaving) =>
-      @day_shipped else @coming_time
+    :when
+      if request.leg == :leaving and not @dates.any(it => it.is_coming and it.leg == :leaving) =>
+        @day_shipped else @coming_time
     :when if request.asks_when_it_ships() => @coming_time else @day_shipped
     :when => @coming_time
     :amount => @amount

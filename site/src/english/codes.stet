@@ -169,7 +169,10 @@ fn is_long_mix(word: Word) -> Bool { word.text.size >= 4 and is_mixed(word.text)
 
 fn end_of_code(words: [Word], number: Int, theirs: [Code]) -> Int {
   var last = end_of_groups(words, number, theirs) - 1
-  while suffix_after(words, last, theirs) is some(next) { last = end_of_groups(words, next, theirs) - 1 }
+  while suffix_after(words, last, theirs) is some(next) {
+    last = end_of_groups(words, next, theirs) - 1
+  }
+
   last
 }
 

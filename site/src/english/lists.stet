@@ -41,6 +41,7 @@ pub fn list_in(request: [Word]) -> List<Match> {
 // Where each is named in a list with no "the" at all, such as "on Saturday and Sunday" or "lids and
 // handles".
 pub fn bare_list_in(request: [Word]) -> List<Match> {
+  if not ands.is_in(request) { return [] }
   words = without_remarks(request)
   listed_days = joined(words, days.all_in(words), day_joints)
   if not listed_days.is_empty() { return listed_days }

@@ -14,6 +14,7 @@ const joints = Phrases(["[,] and|& [also]", ","])
 const other_matters = Phrases(["{auxiliary}|i|we|you|it|they|them|me|us|if|when|please|thanks|or"])
 
 pub fn qualities_in(request: [Word]) -> List<Match> {
+  if not joints.is_in(request) { return [] }
   words = without_remarks(request)
   var from = start_of_qualities(words) else return []
   var parts = List<Match>(), size = 0

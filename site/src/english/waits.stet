@@ -48,12 +48,14 @@ const words_read = 80
 // Whether these words give a second wait with no "allow" of its own, as "5 days for the refund" and
 // "the refund 5 days" may. `before` is the rest of their sentence so far.
 pub fn is_further_wait(before: [Word], words: [Word]) -> Bool {
+  if wait_in(before[max(0, before.size - words_read)..]) is none { return false }
+
   // "Between 3 and 5 days" is one wait.
   if ranges.ends(before[max(0, before.size - 3)..]) { return false }
   span = times_in(words[..min(most_hedges + 6, words.size)]).first_where(it => is_a_span(words, it))
   lead_in = words[..(span?.from else words.find_where(it => not hedges.has(it.text)) else 0)]
   end = span?.to else lead_in.size + 1
-  has_own_purpose = if lead_in.all(word => hedges.has(word.text)) {
+  if lead_in.all(word => hedges.has(word.text)) {
     // The days go without saying in "and 5 for the refund".
     aims.is_at(words, end) and (span is not none or words[lead_in.size].is_number())
   } else {
@@ -61,8 +63,6 @@ pub fn is_further_wait(before: [Word], words: [Word]) -> Bool {
       and lead_in.size <= 4
       and not (verbs.is_in(lead_in) or joints.is_in(lead_in))
   }
-
-  has_own_purpose and wait_in(before[max(0, before.size - words_read)..]) is not none
 }
 
 const lead_ins = Phrases([
