@@ -327,7 +327,11 @@ fn is_other_journey(requests: [Request], request: Request, promise: Statement) -
   if request.need is :reason | :steps or not promise.topics.any(is_about_post) { return false }
   (travellers, goods) = (promise.travellers, goods_of(request))
   shared = goods.filter(topic => promise.topics.has(topic))
-  if travellers is [:subject(:refund)] and awaits_post(request) { return true }
+
+  // The lamp is beside the point in "when the refund for the lamp will arrive".
+  if travellers is [:subject(:refund)] and awaits_post(request) {
+    return shared.is_empty() or not promise.words.any(word => word.text == "and")
+  }
 
   // To check when the ring will arrive isn't to check whether it can be engraved.
   if not shared.is_empty() {

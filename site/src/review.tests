@@ -1882,6 +1882,7 @@ test "a promise about something's journey defers only what's asked about that" {
   deferred = """
     When will it arrive? | I'll check when the replacement will arrive.
     When will it arrive? | I'll check when it will arrive and chase the refund.
+    When will my lamp arrive? | I'll check on the lamp and when the refund will arrive.
     When will my lamp arrive? | I'll check when the driver will arrive.
     When will my lamp arrive? | I'll check when the new stock will arrive.
     When will my refund arrive? | I'll check when it will arrive.
