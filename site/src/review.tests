@@ -2025,6 +2025,8 @@ test "colours, a set phrase and a reason are no list of qualities" {
     "Is it black and white?",
     "Is the rug red, white and blue?",
     "Is it light blue and dark green?",
+    "Is it turquoise and white?",
+    "Do you have it in mustard and charcoal?",
     "Is it nice and soft?",
     "Is the large salt and pepper mill in stock?",
     "Is it possible to cancel and get a refund?",

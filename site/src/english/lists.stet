@@ -111,7 +111,7 @@ fn plain_names_in(words: [Word]) -> List<Match> {
 // One word, or a name with capitals such as "New Zealand".
 fn plain_name_at(words: [Word], from: Int) -> Match? {
   rest = words[from..]
-  size = rest.find_where(it => it.capitals != 1 or it.text.size == 1 or colours.has(it.text))
+  size = rest.find_where(it => it.capitals != 1 or it.text.size == 1 or is_a_shade(it.text))
     else rest.size
   if size > 0 { return Match { from, to: from + size } }
   if from < words.size and is_a_noun(words, from) { Match { from, to: from + 1 } } else { none }
@@ -242,11 +242,17 @@ fn bare_name_at(words: [Word], at: Int, before: Name?) -> Match? {
   if is_verb or is_quality or goes_on { none } else { Match { from: at, to: at + 1 } }
 }
 
+const other_shades = word_set("""
+  turquoise maroon burgundy ivory tan mustard lilac violet indigo charcoal khaki olive coral bronze
+  """)
+
+pub fn is_a_shade(word: Str) -> Bool { colours.has(word) or other_shades.has(word) }
+
 fn is_a_noun(words: [Word], at: Int) -> Bool {
   word = words[at].text
   is_a_topic(words[at])
     and is_in_name(words, at)
-    and not (word.ends_with("ly") or halves.has(word) or colours.has(word))
+    and not (word.ends_with("ly") or halves.has(word) or is_a_shade(word))
 }
 
 const possessives = Phrases(["his|her"])

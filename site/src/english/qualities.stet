@@ -3,8 +3,7 @@
 import ../text/phrases { Match, Phrases }
 import ../text/words { Word }
 import ./asks { auxiliary }
-import ./lists { halves, is_a_topic, name_at, predicates, without_remarks }
-import ./topics { colours }
+import ./lists { halves, is_a_shade, is_a_topic, name_at, predicates, without_remarks }
 
 const being = Phrases(["is|are"])
 const pronouns = Phrases(["it|they|this|that|these|those [both|all|also|really]"])
@@ -44,8 +43,8 @@ fn is_inside_quality(words: [Word], joint: Match) -> Bool {
   if joint.from == words.size { return false }
   halves.has(words[joint.from - 1].text)
     or halves.has(words.get(joint.to)?.text else "")
-    or (colours.has(words[joint.from - 1].text)
-      and words[joint.to..min(joint.to + 2, words.size)].any(word => colours.has(word.text)))
+    or (is_a_shade(words[joint.from - 1].text)
+      and words[joint.to..min(joint.to + 2, words.size)].any(word => is_a_shade(word.text)))
 }
 
 // That's after the "is", and after its subject if that comes next.
