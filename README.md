@@ -8,18 +8,6 @@ It's written in Stet, whose pages are experimental, and it has only been tried i
     stet release        # writes the site to site/dist
     stet prove --thorough && stet test --thorough --scripts
 
-## Open questions
-
-The brief doesn't settle these. Each says what the page does today.
-
-- **Should an order number be flagged if the customer has disowned it?** After "You wrote order 48231, but mine is 48213", both count as theirs, so repeating the slip gets no flag. Keeping just one would flag a customer's second order.
-- **Should the clerk be able to make a card of a line that's read as older mail?** She can't, so a forwarded email, or a question below an old one that has no `>`, needs the line above it deleted first. The page only says how many questions it ignored.
-- **Should a date that has passed count?** "It is due on 3 January" does, since today's date plays no part.
-- **Does "It's in progress" answer "Where is my refund?"** It does, since any "is in" will do for a where-question that isn't about the order.
-- **Should a bare "Yes" answer two requests from one sentence?** It answers neither of "Can you wrap it and deliver it on Friday?"
-- **Should a yes-or-no question need a yes or a no?** Any statement on its subject will do, so that "Dogs are welcome" answers "Can I bring my dog?" But so "The chair ships on Monday" answers "Can you post it to my mum?"
-- **Should two qualities need two answers?** "Is it waterproof and dishwasher safe?" is one card, which either answers.
-
 ## Using it
 
 1. Paste in the email, or pick an example. Each request gets a card that says what it needs, such as a date, an amount or a yes or no. If it lists several things, the card shows how each stands.
@@ -28,29 +16,29 @@ The brief doesn't settle these. Each says what the page does today.
 
 The page reads English by word lists and patterns, so it will sometimes miss a request, miss an answer or link the wrong sentence. It can't tell whether an answer is true. To overrule it, use a card's buttons to link or unlink sentences, to quote the request and answer underneath, or to set it aside. **Add a missed request** makes a card of any other sentence of the customer's. A link made by hand is for the whole request, even if that lists several things, and lapses if its sentence is reworded. All corrections go when another email is pasted in, which is taken to be so if several words replace several others at once, or if most of the customer's own writing is deleted.
 
-Each tab holds one email, which outlasts a reload and goes when the tab is closed. The whole reply is read again at each key. That took about 25 ms with 8 requests and 250 words, and about 180 ms with 40 requests and 1,200 words. Reading jobs, dates and places more closely has since added about a fifth to the work, and an email in which every request is a list takes about three times as much. A reply with thousands of words and no full stop can take hundreds of times as much.
+Each tab holds one email, which outlasts a reload and goes when the tab is closed. The whole reply is read again at each key. That took about 25 ms with 8 requests and 250 words, and about 180 ms with 40 requests and 1,200 words. Reading jobs, dates and places more closely has since added about a third to the work, and an email in which every request is a list takes about three times as much. A reply with thousands of words and no full stop can take hundreds of times as much.
 
 ## The rules
 
-The proofs cover what the page decides about what it has recognized. **Recognizing things in English is only tested:** requests and their kinds, dates, tenses, amounts, promises, things that are sent, times to allow, jobs and their things, lists, short answers, places, signatures, order numbers, supplied details, and which sentence goes with which request. Where a row says that something is enough to answer or defer a request, read that of each thing if the request lists several.
+The proofs cover what the page decides about what it has recognized. **Recognizing things in English is only tested:** requests and their kinds, dates, tenses, amounts, promises, things that are sent, times to allow, jobs and their things, lists, short answers, places, greetings, signatures, order numbers and which are disowned, supplied details, and which sentence goes with which request. Where a row says that something is enough to answer or defer a request, read that of each thing if the request lists several.
 
 | Rule | What's proved | Where |
 |-|-|-|
-| A question about when needs a date or a time span. | A request that's read as a "when" is answered only if a linked clause has a recognized date or span and isn't a promise to check. That holds for links made by hand too. A date that's read as past answers only a question that's read as about the past, unless the clerk links it. Otherwise a date that's linked directly or by hand, and told plainly, is enough, unless it's the day of a message, or of a job that's done to another thing, as below. | status.stet, statement.stet, review.stet |
+| A question about when needs a date or a time span. | A request that's read as a "when" is answered only if a linked clause has a recognized date or span and isn't a promise to check. That holds for links made by hand too. Unless the clerk links it, a date that's read as past answers only a question that's read as about the past, or one about when the goods will ship if it's read as the day that they did. So it never answers one that's read as only about when they'll arrive. Otherwise a date that's linked directly or by hand, and told plainly, is enough, unless it's the day of a message, or of a job that's done to another thing, as below. | status.stet, statement.stet, review.stet |
 | A question about how much needs an amount, and one about how many or how big needs a figure. | Unless the clerk links a sentence by hand, it's answered only if a directly linked clause has a recognized value of that kind and isn't a promise to check. Such a value, told plainly, is enough, unless it's for a job that's done to another thing. | status.stet, statement.stet |
 | A time to allow answers one question about when at most. | The page links a recognized time to allow directly to one such question at most, though the clerk can link more. It isn't a question about the past, unless the clause is under a quoted line, is numbered, or has a date too. If it names nothing, is neither under a quote nor numbered, and comes straight after a promise to check or to contact someone else, the only "when" that it can go to is one that asks for that promise. The page ensures the first two by checking its guess every time, and dropping what doesn't fit. In the same way, if two questions are read as asking when one thing will ship and when it will arrive, a time that's read as for one never goes to the other, unless it's under a quoted line or is numbered. Choosing the right question is otherwise only tested, and so is telling shipping from arriving. | linking.stet, waiting.stet, review.stet |
 | A date for shipping doesn't answer for arriving, nor the other way round. | If two questions are read as asking both of one thing, the page links a clause that tells a date directly to one only if it has a date that's read as for that one, or is under its quote or number. The day that a thing such as an invoice is sent is let off, unless both questions could be about it. The page ensures this by checking its guess every time. Pairing the questions, and telling what a date is for, are only tested. | dating.stet, linking.stet, review.stet |
 | Questions in quoted older mail are ignored, and the customer's own aren't. | The text is cut into lines at its line feeds and nowhere else, with nothing lost. No request overlaps a line that's marked as quoted, and a request that's found is left out only if it does, or as the next row says. Every line that starts with `>` is marked, and so is all from a recognized divider down. A line with no `>` stays unmarked, unless it's part of a "… wrote:", or is at or below a divider, a "From:" line or a "… wrote:" that no `>` line follows. Those last two hide nothing if they have a `>` themselves. A "… wrote:" is any line that has that word and ends with a colon or `--`. Spotting a divider, and telling which of the others really open older mail, are only tested. | email.stet, text/quoting.stet |
 | A request in the subject line goes without a card only if the body's asks the same. | It's left out only if a request outside the subject line keeps its card and is read as the same. That one needs the same kind of answer and is in the same tense. Unless it's worded alike or has an "it", it has every term that's found in the subject's. Finding the terms, what "it" means and what the body may add are only tested, and so is the fact that a repeat does lose its card. | email.stet, repeats.stet |
-| A promise to check is shown as deferred. | A clause with a recognized promise never answers a request, whatever date it has and even if the clerk links it, unless it's taken to do what that request asks. Otherwise a request that's linked to it is deferred, unless another clause answers it. | statement.stet, status.stet |
+| A promise to check is shown as deferred. | A clause with a recognized promise never answers a request, whatever date it has and even if the clerk links it, unless it's taken to do what that request asks. Otherwise a request that's linked to it is deferred, unless another clause answers it. That it's linked to its own request and no other is only tested. | statement.stet, status.stet |
 | A promise answers only a request for that very thing. | It's taken to do what's asked only if the request names the thing that it sends, speaks of hearing from the shop by that means or by any, speaks of the same contact without wanting news of it, or asks for a deed that it repeats. Only the first can hold for how much, how many, where, why or how. Unless it's read as word to the customer, it's never taken so if it checks first or reports back. A plain promise to contact someone else always is, if that contact is read as plainly asked for, and so is one to send the thing that's named. Telling a request for a contact or a thing from a mention of it is only tested, and so is whether word to the customer is about the right matter. | granting.stet, english/contacts.stet, status.stet |
 | Doing it to one thing doesn't answer for another. | For a request that needs a yes or no, a confirmation, a choice, details, a date or an amount, a clause is read as doing another thing if, for each job that it shares with the request, it names things and none could be the one asked about, unless it's read as a refusal. Such a clause never answers unless the clerk links it, even under the quoted question. Things with different nouns never match, unless one is the other's size, colour, date or the like. A clause that names nothing, or anything that could be the thing asked about, isn't read so. Finding the job and its things is only tested, and so is discounting a yes or an "it" beside such a clause. | doing.stet, english/things.stet, status.stet |
-| Each thing that a request lists needs its own answer or promise. | A request that's read as listing things is answered just when each has a link that's read as for it and that answers by the rules above, and is unanswered just when one has neither that nor a promise. The clerk's own link is for them all. Finding the list, and telling which things a clause speaks for, are only tested. | status.stet, review.stet |
+| Each thing that a request lists needs its own answer or promise. | A request that's read as listing things is answered just when each has a link that's read as for it and that answers by the rules above, and is unanswered just when one has neither that nor a promise. The clerk's own link is for them all. Finding the list, whether of things, days, qualities or measurements, and telling which of them a clause speaks for, are only tested. | status.stet, review.stet |
 | The day that the customer will hear doesn't say when something else will happen. | A clause that's recognized as promising them word is a promise to check, as above. Neither it nor one that sends a thing answers a "when", unless the question is read as speaking of a contact, or names the thing that's sent. The clerk can overrule that for a thing, but not for a promise of word. If the question does speak of a contact, telling whether it's this one is proved only as far as the row above says. Parting the promise from an answer beside it is only tested. | statement.stet, status.stet |
 | "Where is my order?" needs the order's place. | Unless the clerk links a sentence by hand, a question that's read so is answered only if a directly linked clause is read as putting something in a place. Telling a place, and whether that something is the order, is only tested. | status.stet, statement.stet |
 | A signature answers nothing. | No clause that's marked as signature answers or defers a request, unless the clerk links it. Finding the signature is only tested. | review.stet |
 | The clerk's corrections are obeyed. | A sentence that she links is linked, one that she unlinks isn't, and no other link is called hers. Her link answers anything but a "when", unless it's to a promise. Just the requests that she set aside are set aside. Her latest word on a pair stands, and a correction changes no other request or pair, even one in the same words. Adding a missed request is only tested, and so is dropping the corrections when another email is pasted in. | review.stet, corrections.stet, status.stet |
-| An order number that differs from the customer's is always flagged. | Each code that's recognized as an order number in the reply is flagged if the customer has one and it matches none of theirs. Two match only if they have the same digits in the same order, and are the same but for a prefix that one leaves off. No correction silences that, and a number that's taken for the customer's is never flagged. If their own lines call a number an order, one with its digits is kept as theirs, and none comes from older mail. Flagging a bare code that's like theirs is only tested, and so is finding a prefix. | warnings.stet, review.stet, email.stet, english/codes.stet |
+| An order number that differs from the customer's is always flagged. | Each code that's recognized as an order number in the reply is flagged if the customer has one and it matches none of theirs. Two match only if they have the same digits in the same order, and are the same but for a prefix that one leaves off. A number that they're read as disowning is never taken for theirs, and is flagged wherever it's recognized, even if they have no other, unless it's written so that it matches their own too. No correction silences any of that, and a number that's taken for the customer's is never flagged. If their own lines call a number an order and don't disown it, one with its digits is kept as theirs, and none comes from older mail. Flagging a bare code that's like theirs is only tested, and so are finding a prefix, joining spaced digits and telling that a number is disowned. | warnings.stet, review.stet, email.stet, english/codes.stet |
 | Asking for something already supplied gets a warning. | There's a warning for each recognized ask whose detail is among those found, and for no other, and it cites a detail of that kind. A recognized order number in the customer's own lines is among them. | warnings.stet, email.stet |
 
 It's also proved that every request found gets an entry in the review, and that a reply counts as ready just when it has no warning and every request is answered, deferred or set aside. The page copies a reply only after it's been found ready or the clerk has confirmed, though that proof rests on Stet's experimental model of a page. Otherwise, all that the page draws, its buttons and its saving are only tested. So is the fact that reading a text never panics: each proof is about the calls that return.
@@ -59,8 +47,11 @@ Where the brief is silent, or wording can't settle it:
 
 - "Soon" isn't a time span, but "a few days" is. A date of dispatch will do for "When will it arrive?", unless it's in the past tense or the customer asks about both. A date that's denied or doubted, as in "Friday isn't possible" or "It's unlikely to come by Friday", is no answer.
 - A date has gone by if the last verb before it is in the past, or with none, the first verb after it. So has the date of an order, and a time that's "late", "ago" or "since". Today's date plays no part. "Delivery was moved to Friday" therefore needs linking by hand, while "It is due on Monday" counts even if that Monday has passed. A question is about the past only if its own verb is, or it asks for the date of the order.
+- The day that the goods really were shipped answers when they will ship, whether or not arriving is asked too. It takes a past verb such as "was sent" or "went out", with the date in the same clause. So "should have shipped", "I think it was sent" and "I sent you an email" don't count, and "On Monday, it was sent" needs linking by hand.
+- In "on Friday (time tbc)", the day is an answer and only the hour is deferred, unless the question is "What time…?" The aside has to be about the time or the slot, and follow a day. "Friday (tbc)", "3pm (time tbc)" and "Friday (price tbc)" are deferred whole.
 - A promise to check may be anyone's but the customer's, and may be worded as "I'll do a stock check" or "It will be investigated". "It will be checked and posted" isn't one.
-- A promise to check defers the requests that it shares a subject with. One about a price, a delivery date or a job such as a refund defers no request about something else, unless that asks why or how. "I'll check the stock" and "I'll ask the courier" may defer any.
+- A promise to check defers the requests that it shares a subject with. One about a price, a delivery date or a job such as a refund defers no request about something else, unless that asks why or how. "I'll check the stock" and "I'll ask the courier" may defer any, though the courier goes first to a question about the post.
+- A promise about when something will arrive or be sent defers the question about that thing. One about the refund never defers the goods, even for "When will it arrive?" Nor does a word that only says how or when the promise will be kept count as its subject, as "ring" and "Friday" don't in "I'll ring the courier on Friday". Any other word that it shares with a request does, even by chance.
 - A promise to contact anyone but the customer, or to go and look, is a promise to check. Whatever follows a verb such as "ring" or "email" is taken for someone else, unless it's "you", goes "to you", or is a listed thing such as an invoice. So "I'll email the pattern" can be deferred wrongly, and a verb that isn't listed is missed.
 - Such a contact does answer a request for that very contact, or for a deed that the promise repeats, as in "I'll ring the warehouse and cancel it". It's still deferred if the customer wants something found out, or if the clerk promises to check or to report back.
 - A question doesn't ask for a contact that it only supposes, as "When will it arrive if you ring the courier?" does, so the promise defers it. That also defers "Would it be all right if you ring me?", unless it says "could ring". Likewise, a promise of word that comes with a thing defers a question about that thing, such as "Is VAT on the invoice?"
@@ -69,31 +60,39 @@ Where the brief is silent, or wording can't settle it:
 - A promise to send a thing, such as an invoice or a photo, defers nothing. Its date answers only a question that names the thing, unless the clerk links it. What's "sent", and isn't listed or said to go by email or text, is taken for the goods.
 - An answer beside such a promise counts if it's a clause of its own, as in "I'll post it on Monday and text you", and so does a "Yes" before it, unless the promise has a word such as "if" or "know". A date inside the promise, or in a condition on it, doesn't. So "I'll text you to confirm that it will arrive on Friday" and "When it ships tomorrow, I'll text you" are deferred, and have to be reworded.
 - A time to allow, or the time that something takes, is for what its own clause names. Failing that, it's for the last thing that the reply spoke of: a question about when, the post, a job such as a refund or wrapping, or a promise. It answers that thing's question about when and no other, and none if two fit equally. After a promise to check, it's the time that the checking takes. Plain facts, reasons and asides such as "I'll email you to confirm" are passed over.
-- If nothing has been named, it answers the email's only question about when. If something else has, as in "I've cancelled it" or "We have it in green", "Please allow 3 days" needs linking by hand, while "It takes 3 days" is linked like any other sentence, but still to one question about when at most. A clause with two waits gives only its last.
+- If nothing has been named, it answers the email's only question about when. If something else has, as in "I've cancelled it" or "We have it in green", "Please allow 3 days" needs linking by hand, while "It takes 3 days" is linked like any other sentence, but still to one question about when at most. A second wait under the same verb is a clause of its own if it says what it's for, as in "Allow 2 days for the lamp and 5 days for the refund". It needs its own "days", and if the sentence goes straight on to a promise to check, the whole is deferred.
 - If the customer asks both when a thing will ship and when it will arrive, a time to allow answers the one that its clause names. One that's counted from dispatch, or follows "It has been posted" or "It will arrive", is for arriving. One that names both, or only says "shipping", answers neither. If only one is asked, a time for either will do.
 - So it is with a date, and "When was it sent?" counts as asking about shipping. A date is for the last word about shipping or arriving before it, or else the first after it, so "It ships on Monday and will arrive on Friday" answers both, and each card shows its own. With no such word it goes by the paragraph so far, and failing that answers neither, as "The courier is booked for Monday" does. Two questions are about one thing if they name the same one, or one says "it" or "my order". A promise to check one defers just that one, and "I'll ask the courier" defers both.
 - "When will it ship and arrive?" is one card that lists the two, and needs a date for each. A bare time to allow is for arriving. If it lists things too, the card only follows those.
 - A question about the past, such as "When was it sent?", isn't answered by a time to allow alone, unless that's written under the quoted question or its number.
 - "Not yet", "Not any more", "We do" and the like count as a yes or no if they open a clause and nothing follows before a pause, so "Not sure" and "We do apologise" don't. They need listing, so others are missed. Like any bare yes or no, one that could go with two questions answers neither, unless it repeats the first word of one. It has no date, so it never says when. "We do" doesn't answer "Is it oak?"
+- A yes-or-no question needs no literal yes or no. Any statement on its subject will do, so "Dogs are welcome" answers "Can I bring my dog?", and so does "The chair ships on Monday" for "Can you post it to my mum?"
+- A bare yes or no, such as "Yes, of course" or "That's all done", answers all the yes-or-no requests and jobs from one sentence, if no other that could take it is still open, or it's under their quote. If its paragraph goes on to one of them, as in "Yes. We can wrap it", it's only for that one. It's for none after another answer in its paragraph, or before a "but" or a promise that names nothing.
+- A "both" or "neither" answers two requests if its clause fits just those two, leaving out a third that's answered or deferred already. With more it answers none. It isn't read so if one of them has a list, after a "not", or before another noun, as in "both colours". A time to allow still answers one at most. "Both are attached" answers for papers such as a receipt or a label.
 - Only a clause that says where the order is answers a question about that, even under the quoted question. It has to put the order in a place or on its way, with no more between them than words such as "is still" or "was left". So "will be at", "isn't at" and "was sent to" don't count. The order is "your order", "it", "your lamp", a thing that the question names, or no subject at all, as in "At the depot". "The lamp" also does if it's with the post, but the shop, its staff and a message never do.
-- A place is a name with a capital, a listed one such as a depot or a porch, or what follows "at the", "with our" and the like. So "in progress" and "in the queue" aren't places, and one that isn't listed, as in "in the kiln", needs linking by hand. The page can't tell a place from any other name, and takes "it" for the order unless the clause before is about the shop, as in "Our shop is shut. It's in Leeds."
+- A place is a name with a capital, a listed one such as a depot or a porch, or what follows "at the", "with our" and the like. So "in progress" and "in the queue" aren't places, and one that isn't listed, as in "in the kiln", needs linking by hand. Any "is in" will do for a where-question that isn't about the order, so "It's in progress" answers "Where is my refund?" The page can't tell a place from any other name, and takes "it" for the order unless the clause before is about the shop, as in "Our shop is shut. It's in Leeds."
 - Such a clause answers the one open question about where the order or the goods are, even beside a date, and neither of two. "Where is it?" is such a question if the sentence before speaks of the order, and "Where is my gift card?" is taken for one too.
 - A question about where the order is takes nothing from a request before it, nor from a sentence about a refund or another job. After "My lamp is late", it's about the lamp.
 - The body asks the same as the subject if it has all the subject's words or a shop's other words for them, leaving aside those such as "please" and "date". It may add a reason, and it may name a thing if the subject only names a job, as "Refund please" does. Its "it" is the subject's thing if nothing comes between, or the order if the sentence before speaks of that. An order number matters only if the customer gives two. Anything else keeps both cards, as "When will my order arrive?" above "When will my lamp arrive?" does. So does a subject that lists more things than the body. But "Delivery date?" names nothing, so any question about when some goods will come takes its place. **Add a missed request** brings the subject's card back.
 - A job is done to the things named straight after its verb, or else to the subject of "has been cancelled", and a refund to what it's "for". Two names match if they end in the same noun and one only adds words to the other, so "the lamp" is "the desk lamp" but not "the lamp shade". "It", "a new one" and "your order" match anything, though "the chair on your order" is just the chair. In a request, "it" is whatever the sentence before names, if that opens with "The" or says what was ordered or bought.
 - A clause that doesn't name the thing or the order, such as "Yes" or "The refund takes 3 days", doesn't answer if the reply last did that job to something else. Nor does a bare yes if the reply only goes on to do so, without an "also" or a "too". A quoted line or a number starts afresh, and a refusal such as "No, I can only cancel the chair" still answers.
 - The page doesn't know what things are. Another word for the same one, such as "the light" for "the lamp", needs linking by hand, and so does "your initials" for "Can you engrave the ring?" It also doesn't look for what a reply's first "it" means. A question about when or how much is held to this rule if it names a job, as "When will you refund the lamp?" does. "We will deliver the chair on Friday" doesn't answer "When will the lamp arrive?" either, though that's only tested.
-- A sentence that asks for two things to be done, or for a price and a date, gets two cards. The second verb has to be a listed one.
+- A request may follow a greeting with no punctuation. Up to four words of a name, and a listed pleasantry such as "hope you are well", may come between. After anything else, as in "Hi Sam I ordered a lamp when will it arrive", it has to be added by hand.
+- A sentence that asks for several things to be done, or for a price and a date, gets a card for each. Each further verb has to be a listed one.
 - A request lists things if each has its own "the", "a", "my", a number or the like, or is one word that shares the first's, and the last follows an "and". So does a "they" or "them" after a list of what was ordered or bought. It keeps one card, which is Not answered while any thing is, and otherwise Deferred while any is. "The salt and pepper mill" is one thing, and so is a list in a reason. Only a request's first list is seen.
-- A clause speaks for the listed things that it names, by their noun, or by what tells two with the same noun apart. One that only stands beside the answer doesn't count, as in "the postage on the lamp" and "The lamp will come on Friday and the chair soon". "So is the chair" shares the answer before it, and "but not the chair" is a no, though it's no date or price.
-- A clause that names none speaks for them all if it says "both", "everything" or "your order", or is a fresh promise to check. Otherwise it goes on about what the reply last named, or all of them if that's nothing, and "they" is all that have been named. So in "The lamp is ready. Delivery is on Friday", the chair is left. An apology only counts for an "it", and so does an earlier paragraph on another matter. A bare yes is just for what the reply goes on to answer for, unless that says "also" or "too". "One of them" is for none, and so is "the lamp" if two lamps are listed.
+- Days, names and single words make a list with no "the", as in "Saturday and Sunday", "France and Spain" and "lids and handles". So do the qualities after an "is" or "are" in a yes-or-no question. Colours that an "and" joins stay one thing, since "black and white" may be, though one that isn't listed, such as taupe, is taken for a second. "Salt and pepper mills" and "orders 48213 and 48231" are no list, so either half answers them.
+- A day is answered for by its name, by a range that takes it in, or by "every day". "Only on Saturday" and "Monday to Saturday" leave Sunday. A quality needs one of its own words, a "both", or a yes or no that names no other. A measurement needs a figure beside its name or a word such as "wide". With no names it takes a row with a figure for each, as in "80 x 120 cm", whose order the page can't check.
+- A clause speaks for the listed things that it names, by their noun, or by what tells two with the same noun apart. One that only stands beside the answer doesn't count, as in "the postage on the lamp" and "The lamp will come on Friday and the chair soon". "So is the chair" and "including the chair" share the answer before them, and "but not the chair" is a no, though it's no date or price.
+- A clause that names none speaks for them all if it says "both" of two, "everything" or "your order", or is a fresh promise to check. Otherwise it goes on about what the reply last named, or all of them if that's nothing, and "they" is all that have been named. So in "The lamp is ready. Delivery is on Friday", the chair is left. An apology only counts for an "it", and so does an earlier paragraph on another matter. A bare yes is just for what the reply goes on to answer for, unless that says "also" or "too". "One of them" is for none, and so is "the lamp" if two lamps are listed.
 - If a request has both an answer and a promise, it's answered, and the promise is still marked as deferred beside it.
 - A promise that names nothing defers one request, so that it can't hide others. "I'll look into the rest" defers all that are left.
 - A signature runs from the sign-off to the end. A sign-off is a closing such as "Kind regards", a `--` line, a bare "Thanks", or failing those a name on its own line. A thanks doesn't count if it opens the reply, shares its line or comes before another sign-off, so long as more of the reply follows it and not a name. So a lone "Thanks!" or a heading such as "Blue Mug" hides what's below it until a closing is written, and a footer with no sign-off or name above it is missed.
 - After the sign-off, a P.S. and what's written under a quoted line are part of the reply, to the end of the paragraph or a line that isn't a sentence. Link anything further by hand.
+- Older mail gets no cards, even by hand. So a forwarded email, or a question below an old one that has no `>`, needs the line above it deleted first. The page says how many questions it ignored.
 - A "From:" line opens older mail if it has "Sent:" under it, or a subject with a date or a "To:", and there's writing above it. With only a subject, or only an address and a date, it takes a sentence above it, so a contact form's headers under a title hide nothing. A "… wrote:" needs a date, an address or a rule of dashes, so "Sam wrote:" alone hides nothing.
-- The customer's order number is the one in their own lines, or else the one in the older mail. If there's none, nothing is flagged. Capitals, dashes and slashes don't count as a difference.
-- An order number may mix letters and digits, or have a prefix of up to five capitals and then a space. That space is no difference, and nor is leaving such a prefix off, on either side. A prefix that's joined on, as in AB-1234, can't be left off. A number runs on over hyphens but not spaces, so only the 482 of "order 482 133" is compared. A single digit needs a "#" or a "no.", and the customer's "order web 1042" is missed without its capitals. The number of a flat or a room is no order's. If nothing in the email is called an order, a code such as "ISO 9001" may be taken for one.
+- The customer's order number is the one in their own lines, or else the one in the older mail. If there's none, only a number that they disown is flagged. Capitals, dashes and slashes don't count as a difference.
+- A number is disowned if their own lines say that it isn't theirs, correct it with "mine is" or the like, or set it against another with a "not". It's then not theirs anywhere in the email. Other wording is missed. Two orders both count in "I got order 48213 but not order 48231" and "Please cancel order 48213, not order 48231". "I'm asking about order 48213, not order 48231" disowns the second, unless they've listed the two with an "and".
+- An order number may mix letters and digits, or have a prefix of up to five letters and then a space. Without capitals, that has to follow a label such as "order" and not be a common word, so "order web 1042" is found, but so is "order lamp 3000". That space is no difference, and nor is leaving such a prefix off, on either side. A prefix that's joined on, as in AB-1234, can't be left off. A number runs on over hyphens, and over one space or a line's wrap to a further group of three or more digits. Those are no difference either. A shorter group is no part of it, so only the 482 of "order 482 13" is compared. Nor is a size, a percentage, a date, or "100 days" after their own number, but "order 48213 100 mugs" is flagged. A single digit needs a "#" or a "no.". The number of a flat or a room is no order's. If nothing in the email is called an order, a code such as "ISO 9001" may be taken for one.
 - The reply asks for a detail with a question, an order such as "Please quote", an "If you send", or a list under one of those. The shop's own address isn't asked for, and nor is a number to put on a form or in a parcel.
 - Other details count as supplied only if they're in the customer's own lines, since older mail may have the shop's address.
 
