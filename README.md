@@ -96,6 +96,17 @@ Where the brief is silent, or wording can't settle it:
 - The reply asks for a detail with a question, an order such as "Please quote", an "If you send", or a list under one of those. The shop's own address isn't asked for, and nor is a number to put on a form or in a parcel.
 - Other details count as supplied only if they're in the customer's own lines, since older mail may have the shop's address.
 
+### Problems
+
+A problem is a statement in the customer's own writing that something is damaged or faulty, the wrong thing, missing, late or wrongly charged.
+
+- Each gets a card among the requests, unless it's denied, only supposed or said to be over. One that's told twice gets one. Older mail gives none.
+- A request for a remedy for it, or a question about when or where the late thing is, stands for it. Any other question leaves it its own card.
+- It's answered by a remedy that's done, promised, offered or plainly refused. Only money back, or word that the charge is right or corrected, settles a wrong charge. Something late is also answered by its date or its place.
+- A remedy for one thing doesn't answer for another. One that names nothing answers the only problem that it could be for, or two if it says "both". One that a request asked for isn't used again.
+- An apology, sympathy or an excuse is a mention that falls short. A promise to check defers it, and so does asking for a photo or a detail that the customer hasn't supplied.
+- A sentence that the clerk links answers it, unless it's a promise to check.
+
 ## The code
 
 In site/src, text/ cuts mail into lines, sentences and words, and english/ has most of the word lists. review.stet brings the rules together, desk.stet holds the state, and views/ draws it.
