@@ -127,6 +127,11 @@ const empty_requests = Phrases([
   "i need [some|your] help",
 ])
 
+// As "Please help" and "Can you advise?" are.
+pub fn is_empty_request(words: [Word]) -> Bool {
+  empty_requests.end_from(words, 0) is some(end) and words[end..].all(word => word.is_sign())
+}
+
 // After "I have two questions:", each item of a list is a request, however it's worded.
 pub fn introduces_requests(words: [Word]) -> Bool {
   words.last()?.text == ":"
@@ -239,11 +244,7 @@ fn opens_question(words: [Word], at: Int) -> Bool {
 // Whether a new request begins after the comma or "and" at `joint`.
 fn starts_another(words: [Word], joint: Int, previous: Int?, is_question: Bool) -> Bool {
   next = lead_ins.skip(words, joint)
-  if empty_requests.end_from(words, next) is some(end)
-      and words[end..].all(word => word.is_sign()) {
-    return false
-  }
-
+  if is_empty_request(words[next..]) { return false }
   if plain_openers.is_at(words, next) { return true }
   if words[joint].is_sign() and demands.is_at(words, next) { return true }
   may_ask = is_question
