@@ -1,0 +1,226 @@
+// Something that a customer says has gone wrong.
+import ./english/complaints { Complaint, Kind, complaints_in }
+import ./english/goods {
+  Goods, goods_after, goods_before, goods_introduced, is_merchandise, only_goods,
+}
+import ./english/remarks { Remark, remarks_in }
+import ./english/things { determiners }
+import ./english/topics { Subject, topics_of }
+import ./text/phrases { Phrases }
+import ./text/sentences { Sentence }
+import ./text/span { Span }
+import ./text/words { Word, span_of }
+
+pub data Problem {
+  kind: Kind,
+  span: Span,
+  // Where its sentence starts.
+  sentence: Int,
+  // As it's shown, on one line.
+  text: Text,
+  words: List<Word>,
+  // These name nothing if it's only "my order".
+  goods: Goods,
+  // The refund or the replacement, if it's that which is late.
+  awaited: Subject?,
+}
+
+const not_their_news = Phrases(["subject : re|fwd|fw", "from :"])
+
+// Each telling of a problem in these sentences of `email`.
+pub fn problems_told(email: Str, sentences: [Sentence]) -> List<Problem> {
+  var told = List<Problem>(), in_hand = List<Goods>()
+  for sentence in sentences {
+    if not_their_news.begins(sentence.words) { continue }
+    remarks = remarks_in(sentence.words)
+    for at, remark in remarks {
+      if remark.mood != :states { continue }
+      complaints = complaints_at(remarks, at)
+      for complaint in complaints {
+        found = problems_of(email, sentence, remarks, at, complaint, in_hand)
+        named = found.map(it => it.goods).filter(goods => not goods.things.is_empty())
+        if complaint.kind != :charged or not named.is_empty() { in_hand = named }
+        told.append(found)
+      }
+
+      if complaints.is_empty() and goods_introduced(remark.words) is some(goods) {
+        in_hand = [goods] + listed_after(remarks, at)
+      }
+    }
+  }
+
+  told
+}
+
+const alternatives = Phrases(["or|nor"])
+
+// One of each kind. The "nothing" in "Nothing was cracked, chipped or missing" denies all three.
+fn complaints_at(remarks: [Remark], at: Int) -> List<Complaint> {
+  words = remarks[at].words
+  found = complaints_in(words).filter(it => not it.is_denied)
+  if found.first()?.place.from == 0
+      and alternatives.is_in(words)
+      and at > 0
+      and complaints_in(remarks[at - 1].words).any(it => it.is_denied) {
+    return []
+  }
+
+  Kind.all
+    .filter_map(kind => found.first_where(it => it.kind == kind))
+    .sorted_by(it => it.place.from)
+}
+
+const vague = Phrases(["order|parcel|package|item|items|delivery|something|nothing|anything|goods"])
+const plurals = Phrases(["they|them|both|neither"])
+const pronouns = Phrases(["it|they|them"])
+
+const whole_order =
+  Phrases(["order|parcel|package is|was|has|seems ... missing", "missing order|parcel|package"])
+
+const singular_verbs = Phrases(["is|was|has|does"])
+
+// There's one for each of the things in "The lamp and the chair are broken".
+fn problems_of(
+  email: Str,
+  sentence: Sentence,
+  remarks: [Remark],
+  at: Int,
+  complaint: Complaint,
+  in_hand: [Goods],
+) -> List<Problem> {
+  words = remarks[at].words
+  (before, after) = (words[..complaint.place.from], words[complaint.place.to..])
+  subject = if complaint.kind == :charged { Goods {} } else { subject_of(words, complaint) }
+  object = object_of(words, complaint)
+  goods = subject.with_also(object)
+
+  // A parcel that's missing has only failed to come.
+  is_lost = complaint.kind == :missing and goods.things.is_empty() and whole_order.is_in(words)
+  kind = if is_lost { Kind.late } else { complaint.kind }
+  awaited = if kind == :late { awaited_in(words) } else { none }
+  if kind is :late | :missing and awaited is none and not is_of_goods(words, complaint, goods) {
+    return []
+  }
+
+  earlier = if subject.things.is_empty() { [] } else { listed_before(remarks, at) }
+  later = if object.things.is_empty() or kind == :charged { [] } else { listed_after(remarks, at) }
+  points_back = goods.things.is_empty()
+    and awaited is none
+    and (if kind == :charged { pronouns.is_in(after) } else { not vague.is_in(words) })
+    and (in_hand.size == 1 or (in_hand.size > 1 and plurals.is_in(words)))
+  all = if points_back { in_hand.list() } else { earlier + [goods] + later }
+
+  (first, last) = (at - earlier.size, at + later.size)
+  own = sentence.words[remarks[first].place.from..remarks[last].place.to]
+
+  // The second card of "It came late and broken" needs more than its own word.
+  shown_from = if first > 0 and words.size <= 3 and before.size <= 1 and goods.things.is_empty() {
+    first - 1
+  } else {
+    first
+  }
+
+  shown = span_of(sentence.words[remarks[shown_from].place.from..remarks[last].place.to])
+  text = shown.cut_from(email).words().list().join(" ")
+  all.map(it => Problem {
+    kind,
+    span: span_of(own),
+    sentence: sentence.span.start,
+    text: if all.size > 1 { "{text} ({it.name})" } else { text },
+    words: own,
+    goods: it,
+    awaited,
+  })
+}
+
+const counting = Phrases(["only|just"])
+
+// The mug in "only one mug arrived" is among the complaint's own words.
+fn subject_of(words: [Word], complaint: Complaint) -> Goods {
+  before = goods_before(words[..complaint.place.from])
+  own = words[complaint.place.from..complaint.place.to]
+  is_counted = counting.begins(own) and own[1].text != "the"
+  if is_counted { before.with_also(goods_before(own[1..])) } else { before }
+}
+
+const purposes = Phrases(["for"])
+
+fn object_of(words: [Word], complaint: Complaint) -> Goods {
+  (own, end) = (words[complaint.place.from..complaint.place.to], complaint.place.to)
+  if complaint.kind == :charged or own.last()?.text == "waiting" {
+    rest = words[complaint.place.from..]
+    return goods_after(rest[(purposes.first_in(rest)?.to else rest.size)..])
+  }
+
+  // The lamp in "I only got the lamp" is just what isn't missing.
+  if own.last()?.text == "the" { Goods {} } else { goods_after(words[end..]) }
+}
+
+const money = Phrases(["refund|refunded|reimbursed|money"])
+
+fn awaited_in(words: [Word]) -> Subject? {
+  if money.is_in(words) { return Subject.refund }
+  if words.any(word => word.text == "replacement") { Subject.replacement } else { none }
+}
+
+const needing_object = Phrases(["had|got|get|no|of"])
+const taking_object = Phrases(["receive|received|waiting"])
+const objects = Phrases(["my|our|the|it|them|anything|order|parcel|package|delivery"])
+const not_objects = Phrases(["the time|chance", "anything back|from", "it|them to", "to"])
+
+// "I haven't had my lamp" is, but not "I haven't had a chance" or "I'm still waiting to hear".
+fn is_of_goods(words: [Word], complaint: Complaint, goods: Goods) -> Bool {
+  if not is_merchandise(goods) or topics_of(words).has(:subject(:stock)) { return false }
+  (verb, rest) = (complaint.place.to - 1, words[complaint.place.to..])
+  if complaint.kind != :late {
+    return not goods.things.is_empty() or words[verb].text != "no"
+  }
+
+  if not (needing_object.is_at(words, verb) or taking_object.is_at(words, verb)) { return true }
+  object =
+    rest[(if words[verb].text == "waiting" { purposes.first_in(rest)?.to else 0 } else { 0 })..]
+  not not_objects.begins(object)
+    and (objects.begins(object)
+      or (words[verb].text == "no" and not goods.things.is_empty())
+      or (taking_object.is_at(words, verb) and not determiners.begins(object)))
+}
+
+const list_joints = Phrases([",|and|&|or"])
+
+fn is_list_joint(joint: [Word]) -> Bool {
+  not joint.is_empty() and list_joints.skip(joint, 0) == joint.size
+}
+
+// The chair in "I haven't had the lamp or the chair".
+fn listed_after(remarks: [Remark], at: Int) -> List<Goods> {
+  var listed = List<Goods>()
+  for remark in remarks[at + 1..] {
+    goods = only_goods(remark.words) else break
+    if not is_list_joint(remark.joint) or not complaints_in(remark.words).is_empty() { break }
+    listed.push(goods)
+    if remark.joint.last()?.text != "," { return listed }
+  }
+
+  []
+}
+
+// The lamp in "The lamp and the chair are broken".
+fn listed_before(remarks: [Remark], at: Int) -> List<Goods> {
+  var listed = List<Goods>()
+  if remarks[at].joint.last()?.text is not some("and" | "&")
+      or singular_verbs.is_in(remarks[at].words) {
+    return listed
+  }
+
+  for before in reverse 0..at {
+    goods = only_goods(remarks[before].words) else break
+    if not is_list_joint(remarks[before + 1].joint)
+        or not complaints_in(remarks[before].words).is_empty() {
+      break
+    }
+
+    listed.insert(0, goods)
+  }
+
+  listed
+}
