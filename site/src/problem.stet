@@ -1,7 +1,8 @@
 // Something that a customer says has gone wrong.
 import ./english/complaints { Complaint, Kind, complaints_in }
+import ./english/contrasts { contrast_in, contrast_with }
 import ./english/goods {
-  Goods, goods_after, goods_before, goods_introduced, is_merchandise, only_goods,
+  Goods, goods_after, goods_at, goods_before, goods_introduced, is_merchandise, only_goods,
 }
 import ./english/remarks { Remark, remarks_in }
 import ./english/things { determiners }
@@ -30,26 +31,93 @@ const not_their_news = Phrases(["subject : re|fwd|fw", "from :"])
 // Each telling of a problem in these sentences of `email`.
 pub fn problems_told(email: Str, sentences: [Sentence]) -> List<Problem> {
   var told = List<Problem>(), in_hand = List<Goods>()
+
+  // The remark before, if it told no problem of its own.
+  var plain: Remark? = none
   for sentence in sentences {
     if not_their_news.begins(sentence.words) { continue }
     remarks = remarks_in(sentence.words)
     for at, remark in remarks {
+      before = plain.take()
       if remark.mood != :states { continue }
-      complaints = complaints_at(remarks, at)
-      for complaint in complaints {
-        found = problems_of(email, sentence, remarks, at, complaint, in_hand)
-        named = found.map(it => it.goods).filter(goods => not goods.things.is_empty())
-        if complaint.kind != :charged or not named.is_empty() { in_hand = named }
-        told.append(found)
+      var found = complaints_at(remarks, at)
+        .flat_map(complaint => problems_of(email, sentence, remarks, at, complaint, in_hand))
+      if found.is_empty()
+          and (problem_by_contrast(email, sentence, before, remark)
+              else problem_by_echo(email, sentence, told.last(), remark))
+            is some(problem) {
+        found.push(problem)
       }
 
-      if complaints.is_empty() and goods_introduced(remark.words) is some(goods) {
-        in_hand = [goods] + listed_after(remarks, at)
+      if found.is_empty() {
+        plain = remark
+        if goods_introduced(remark.words) is some(goods) {
+          in_hand = [goods] + listed_after(remarks, at)
+        }
+      } else if found[0].kind != :charged or not found[0].goods.things.is_empty() {
+        in_hand = found
+          .filter(it => it.kind == found[0].kind and not it.goods.things.is_empty())
+          .map(it => it.goods)
       }
+
+      told.append(found)
     }
   }
 
   told
+}
+
+fn Problem.new(email: Str, sentence: Sentence, words: [Word], kind: Kind, goods: Goods) -> Problem {
+  Problem {
+    kind,
+    span: span_of(words),
+    sentence: sentence.span.start,
+    text: on_one_line(email, span_of(words)),
+    words,
+    goods,
+    awaited: if kind == :late { awaited_in(words) } else { none },
+  }
+}
+
+fn on_one_line(email: Str, span: Span) -> Text { span.cut_from(email).words().list().join(" ") }
+
+fn problem_by_contrast(
+  email: Str,
+  sentence: Sentence,
+  before: Remark?,
+  remark: Remark,
+) -> Problem? {
+  if contrast_in(remark.words) is some(contrast) {
+    return Problem(email, sentence, remark.words, contrast.kind, contrast.goods)
+  }
+
+  first = try before
+  contrast = try contrast_with(first, remark)
+  from = if remark.joint.is_empty() { remark.place.from } else { first.place.from }
+  problem =
+    Problem(email, sentence, sentence.words[from..remark.place.to], contrast.kind, contrast.goods)
+
+  // The first half may be in the sentence before, with older mail between.
+  if not remark.joint.is_empty() { return problem }
+  Problem { ..problem, text: "{on_one_line(email, span_of(first.words))}. {problem.text}" }
+}
+
+const so_is = Phrases(["so|as is|was|are|were|did|does|has|have", "nor|neither has|have|did|does"])
+const is_too = Phrases(["is|was|are|were|did|does|has|have [not] too|also|either", "too"])
+
+// As in "The lamp is broken and so is the chair", or "and the chair is too".
+fn problem_by_echo(
+  email: Str,
+  sentence: Sentence,
+  last: read Problem?,
+  remark: Remark,
+) -> Problem? {
+  (original, words) = (try last, remark.words[..])
+  start = so_is.end_from(words, 0)
+  (goods, end) = goods_at(words, start else 0)
+  is_echo = (if start is none { is_too.end_from(words, end) } else { end }) == words.size
+  if not is_echo or original.sentence != sentence.span.start { return none }
+  Problem(email, sentence, words, original.kind, try goods)
 }
 
 const alternatives = Phrases(["or|nor"])
@@ -120,16 +188,13 @@ fn problems_of(
     first
   }
 
-  shown = span_of(sentence.words[remarks[shown_from].place.from..remarks[last].place.to])
-  text = shown.cut_from(email).words().list().join(" ")
+  text = on_one_line(
+    email,
+    span_of(sentence.words[remarks[shown_from].place.from..remarks[last].place.to]),
+  )
   all.map(it => Problem {
-    kind,
-    span: span_of(own),
-    sentence: sentence.span.start,
+    ..Problem(email, sentence, own, kind, it),
     text: if all.size > 1 { "{text} ({it.name})" } else { text },
-    words: own,
-    goods: it,
-    awaited,
   })
 }
 

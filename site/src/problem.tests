@@ -61,3 +61,30 @@ expect told("It came late and broken.").map(it => it.text)
 
 expect told("The lamp and rug are torn.").map(it => it.text)
   == ["The lamp and rug are torn (lamp)", "The lamp and rug are torn (rug)"]
+
+test "a problem may be told only by a contrast, or by an echo" {
+  rows = """
+    You sent the blue one, I ordered green. | wrong green
+    I ordered a green mug. You sent a blue one. | wrong green mug
+    I ordered the shirt in a large but got a small. | wrong shirt
+    I asked for a size 10 and you sent a size 12. | wrong
+    I ordered a lamp but received a vase. | wrong lamp
+    I got a vase instead of a lamp. | wrong lamp
+    It's blue, not green. | wrong green
+    I ordered 3 plates and received 2. | missing plates
+    The lamp arrived but the chair didn't. | missing chair
+    I got the lamp but not the chair. | missing chair
+    I was charged £40 but the price was £30. | charged
+    The lamp is broken and so is the chair. | damaged lamp, damaged chair
+    The lamp is broken and the chair is too. | damaged lamp, damaged chair
+    I ordered the green one and you sent the green one.
+    I ordered a lamp and got a lovely card with it.
+    I ordered a lamp but got no email.
+    I ordered a lamp but it's a gift.
+    I ordered the blue lamp. My sofa is green.
+    I got the blue one last year and ordered the green one.
+    I ordered two and got them 3 days later.
+    It came on Monday instead of Friday.
+    """
+  expect misread(rows) == []
+}
