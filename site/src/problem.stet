@@ -1,6 +1,8 @@
 // Something that a customer says has gone wrong.
+import ./english/codes { codes_in }
 import ./english/complaints { Complaint, Kind, complaints_in }
 import ./english/contrasts { contrast_in, contrast_with }
+import ./english/endings { Ending, could_end, ending_in }
 import ./english/goods {
   Goods, goods_after, goods_at, goods_before, goods_introduced, is_merchandise, only_goods,
 }
@@ -17,6 +19,7 @@ pub data Problem {
   span: Span,
   // Where its sentence starts.
   sentence: Int,
+  is_in_subject: Bool,
   // As it's shown, on one line.
   text: Text,
   words: List<Word>,
@@ -26,9 +29,10 @@ pub data Problem {
   awaited: Subject?,
 }
 
+const subject_lines = Phrases(["subject :"])
 const not_their_news = Phrases(["subject : re|fwd|fw", "from :"])
 
-// Each telling of a problem in these sentences of `email`.
+// Each telling of a problem in these sentences of `email`, but for those that are said to be over.
 pub fn problems_told(email: Str, sentences: [Sentence]) -> List<Problem> {
   var told = List<Problem>(), in_hand = List<Goods>()
 
@@ -61,10 +65,115 @@ pub fn problems_told(email: Str, sentences: [Sentence]) -> List<Problem> {
       }
 
       told.append(found)
+      if not told.is_empty() and ending_in(remark) is some(ending) {
+        end_problem(edit told, ending, remark)
+      }
     }
   }
 
   told
+}
+
+const past = Phrases(["was|were|had|arrived|came|sent|broke|thought"])
+const thanks = Phrases(["for"])
+
+// Drops the last problem that this could end, however often it was told. "The missing lid has
+// turned up" ends its own, but "The lamp you replaced is broken" doesn't.
+fn end_problem(edit told: List<Problem>, ending: Ending, remark: Remark) {
+  is_thanks = thanks.is_at(remark.words, ending.place.from)
+  verb = remark.words[ending.place.from].span
+  over = copy told.last_where(problem => {
+    is_own = problem.span.overlaps(verb)
+    could_end(ending.outcome, problem.kind)
+      and (if is_own {
+        is_thanks
+          or complaints_in(remark.words[..ending.place.from]).any(it => it.kind == problem.kind)
+      } else {
+        is_about(ending, remark, problem)
+      })
+  }) else return
+
+  told.retain(problem => not problem.is_same_as(over))
+}
+
+// Nothing is over in "The lid is missing, but it came today" or "It's broken. It was repaired
+// once."
+fn is_about(ending: Ending, remark: Remark, problem: Problem) -> Bool {
+  is_of_goods = if not ending.goods.things.is_empty() {
+    ending.goods.could_be(problem.goods)
+      or (problem.goods.things.is_empty()
+        and problem.awaited is none
+        and afterwards.is_in(remark.words))
+  } else if vague.is_in(remark.words) {
+    problem.kind == :late and problem.awaited is none
+  } else {
+    ending.outcome != :came or problem.kind == :late or afterwards.is_in(remark.words)
+  }
+
+  // "It was late and it arrived broken" is two complaints.
+  is_good_news = complaints_in(remark.words).is_empty() or afterwards.is_in(remark.words)
+  is_of_goods
+    and is_good_news
+    and (ending.is_news or ending.outcome == :found or past.is_in(problem.words))
+}
+
+const afterwards = Phrases(["now|since|finally|eventually"])
+const others = Phrases(["other|another|second"])
+const doubling = Phrases(["twice|double|duplicate|two|again"])
+
+// Whether these are one problem, told twice. One that names nothing may be any of its kind.
+pub fn Problem.is_same_as(self, other: Problem) -> Bool {
+  claim if self == other { result }
+
+  // Problems of two kinds are two, and so are those of two things.
+  claim if result { @kind == other.kind and @awaited == other.awaited }
+
+  claim if result
+      and self != other
+      and not @goods.things.is_empty()
+      and not other.goods.things.is_empty() {
+    @goods.could_be(other.goods) or other.goods.could_be(@goods)
+  }
+
+  self == other
+    or (@kind == other.kind
+      and @awaited == other.awaited
+      and (@goods.is_within(other.goods) or other.goods.is_within(@goods))
+      and not @is_set_apart_from(other)
+      and not other.is_set_apart_from(self))
+}
+
+// As "the other one is chipped" is, and "order 48299" from "order 48213", and "overcharged for
+// postage" from "charged twice".
+fn Problem.is_set_apart_from(self, other: Problem) -> Bool {
+  (mine, theirs) = (order_codes(@words), order_codes(other.words))
+  (not mine.is_empty() and not theirs.is_empty() and not mine.any(code => theirs.has(code)))
+    or match @kind {
+      :damaged | :wrong | :late => others.is_in(@words) and not others.is_in(other.words)
+      :missing => false
+      :charged =>
+        doubling.is_in(other.words) and not doubling.is_in(@words) and not @goods.things.is_empty()
+    }
+}
+
+fn order_codes(words: [Word]) -> List<Text> {
+  codes_in(words).filter(code => code.is_named).map(code => code.id)
+}
+
+// One telling of each problem, in the email's order. That's the first that names its goods, and the
+// body's before the subject's.
+pub fn distinct(told: [Problem]) -> List<Problem> {
+  claim every problem in result { told.has(problem) }
+  claim every problem in told {
+    any kept in result { problem.is_same_as(kept) }
+  }
+
+  var kept = List<Problem>()
+  for problem in told.sorted_by(it => (it.goods.things.is_empty(), it.is_in_subject)) {
+    if not kept.any(other => problem.is_same_as(other)) { kept.push(problem) }
+  }
+
+  kept.sorted_by(it => it.span.start)
 }
 
 fn Problem.new(email: Str, sentence: Sentence, words: [Word], kind: Kind, goods: Goods) -> Problem {
@@ -72,6 +181,7 @@ fn Problem.new(email: Str, sentence: Sentence, words: [Word], kind: Kind, goods:
     kind,
     span: span_of(words),
     sentence: sentence.span.start,
+    is_in_subject: subject_lines.begins(sentence.words),
     text: on_one_line(email, span_of(words)),
     words,
     goods,

@@ -1,7 +1,9 @@
 import ./text/quoting { lines_of }
 import ./text/sentences { sentences_of }
 
-fn told(email: Str) -> List<Problem> { problems_told(email, sentences_of(email, lines_of(email))) }
+fn told(email: Str) -> List<Problem> {
+  distinct(problems_told(email, sentences_of(email, lines_of(email))))
+}
 
 // Each row is an email, and the kind and the goods of each of its problems. These are the rows that
 // come out otherwise, with what was found.
@@ -88,3 +90,48 @@ test "a problem may be told only by a contrast, or by an echo" {
     """
   expect misread(rows) == []
 }
+
+test "a problem that's said to be over is dropped, and no other" {
+  rows = """
+    The parcel was late but it has now turned up.
+    My lamp was late. It arrived yesterday.
+    The lid was missing but I found it.
+    The missing lid has turned up.
+    Thanks for replacing the broken lamp.
+    I was charged twice, but you've refunded it now.
+    It wasn't working, but it works now.
+    I thought it was broken but it's fine.
+    The parcel was late but it has now turned up broken. | damaged
+    The lamp is broken but the chair is fine. | damaged lamp
+    The lamp is scratched but it works. | damaged lamp
+    The lamp you replaced is broken. | damaged lamp
+    The lamp is broken and hasn't been replaced. | damaged lamp
+    The lamp arrived broken. It was repaired badly. | damaged lamp
+    The lid is missing, but it came today. | missing lid
+    The lid was missing. The parcel arrived yesterday. | missing lid
+    My lamp is late. The chair has now arrived. | late lamp
+    It hasn't come, but the tracking says it was delivered. | late
+    My parcel arrived late. | late
+    The parcel was late and it arrived broken. | late, damaged
+    """
+  expect misread(rows) == []
+}
+
+test "a problem that's told twice is one, but those of two things are two" {
+  rows = """
+    The lamp is broken. It won't turn on. | damaged lamp
+    My order arrived damaged. The lamp is cracked and scratched. | damaged lamp
+    I was charged twice. There are two payments on my card. | charged
+    I ordered two mugs but only one came. The other is missing. | missing mugs
+    The blue mug is chipped and the red mug is cracked. | damaged blue mug, damaged red mug
+    The lid of the jug is cracked and the lid of the jar is chipped. | damaged lid of the jug, damaged lid of the jar
+    One mug is chipped and the other one is cracked. | damaged mug, damaged mug
+    Order 48213 is late and order 48299 is late. | late, late
+    My order is late and I haven't had my refund. | late, late
+    I was charged twice and overcharged for postage. | charged, charged postage
+    """
+  expect misread(rows) == []
+}
+
+expect told("Subject: Lamp arrived broken\n\nMy lamp arrived broken.").map(it => it.text)
+  == ["My lamp arrived broken"]

@@ -19,6 +19,7 @@ const asides = topics_of(words_of("""
 
 const verbs = Phrases([
   "{auxiliary}|had|keeps|kept|seems|seem|looks|look|appears|feels|never|only|still|got|arrives",
+  "came|turned|received|included",
 ])
 
 // The thing that's named here, if it could be goods, and the position after its name.
@@ -31,7 +32,10 @@ pub fn goods_at(words: [Word], from: Int) -> (Goods?, Int) {
   named = if is_aside { without_noun(thing) } else { thing }
   if named.is_unnamed() { return (none, from + size) }
   text = name[min(determiners.skip(name, 0), size)..size].map(word => word.text).join(" ")
-  (Goods { name: text, things: [named] }, from + size)
+
+  // "The lid of the jug" is put right with the jug.
+  owner = name[..size].find_where(word => word.text == "of").map(at => goods_at(name, at + 1).0?.things else [])
+  (Goods { name: text, things: [named] + (owner else []) }, from + size)
 }
 
 // "The lamp box" and "the side of the lamp" are the lamp.
@@ -78,6 +82,16 @@ pub fn goods_after(words: [Word]) -> Goods {
 
 pub fn Goods.with_also(self, other: Goods) -> Goods {
   Goods { name: if @name.is_empty() { other.name } else { @name }, things: @things + other.things }
+}
+
+// Whether they have a name in common.
+pub fn Goods.could_be(self, other: Goods) -> Bool {
+  @things.any(mine => other.things.any(theirs => mine.could_be(theirs)))
+}
+
+// "The handle" is within "the handle of the jug", but "the handle of the teapot" isn't.
+pub fn Goods.is_within(self, other: Goods) -> Bool {
+  @things.all(mine => other.things.any(theirs => mine.could_be(theirs)))
 }
 
 // The goods, if these words are their name and nothing more.
