@@ -121,6 +121,7 @@ const not_merchandise = topics_of(words_of("""
   reply response email message letter call confirmation notification text word sale train bus flight
   birthday wedding party number code link password information instructions website opportunity
   invoice receipt payment tracking discount warranty contact apology explanation luck courage label
+  range batch supplier system date update form paypal address manager colleague
   """))
 
 // A late reply isn't a late order, and nor is a missing receipt.
