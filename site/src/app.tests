@@ -117,13 +117,13 @@ test "linking by hand doesn't answer when without a date" {
 
 test "requests can be added, set aside and brought back" {
   tab = open_tab("/")
-  tab.type(css("#email"), "The lid is missing. Isn't that odd?")
+  tab.type(css("#email"), "The lid smells. Isn't that odd?")
   tab.click("Add a missed request")
   tab.click(css("[role=menuitem]"))
   tab.click("Set request 2 aside")
-  expect tab.texts(css(".request h3")) == ["The lid is missing"]
+  expect tab.texts(css(".request h3")) == ["The lid smells"]
   tab.click("Bring request 2 back")
-  expect tab.texts(css(".request h3")) == ["The lid is missing", "Isn't that odd?"]
+  expect tab.texts(css(".request h3")) == ["The lid smells", "Isn't that odd?"]
 }
 
 test "a correction to one of two repeats leaves the other alone, and outlasts a reload" {

@@ -262,6 +262,7 @@ fn could_answer(request: Request, statement: Statement) -> Bool {
     // A reason or a set of steps is bound to bring up new things.
     :reason | :steps => not changes_subject and not foreign.is_empty()
     :choice | :detail => is_bare and not foreign.is_empty() and points_back.begins(statement.words)
+    :remedy => false
   }
 }
 

@@ -4,17 +4,22 @@ import ./english/codes { Code, codes_among, digits_of, is_among }
 import ./english/details { Mention, details_given }
 import ./english/disowning { Disowned, disowned_among }
 import ./english/topics { topics_of }
+import ./problem { Problem, distinct, only_complains, problems_told }
 import ./repeats { asks_the_same }
-import ./request { Request, is_tag_question }
+import ./request { Request, card_for, is_tag_question }
+import ./standing { stands_for }
 import ./text/quoting { Line, header_name, lines_of, touches_quoted }
 import ./text/sentences { Sentence, sentences_of }
+import ./text/span { Span }
 import ./text/words { Word, span_of, wording }
 
 pub type Email {
   pub readonly lines: List<Line>,
   // The customer's own sentences, without the quoted ones.
   pub readonly sentences: List<Sentence>,
+  // Each has a card. They include the problems that no other stands for.
   pub readonly requests: List<Request>,
+  pub readonly problems: List<Problem>,
   // How many requests were left out because they're in older mail.
   pub readonly ignored_count: Int,
   pub readonly order_numbers: List<Code>,
@@ -33,11 +38,12 @@ pub type Email {
 pub fn Email.new(text: Str, added: [Text] = []) -> Email {
   claim result.lines == lines_of(text)
 
-  // A request that's found is left out only if it touches a quoted line, or if it's in the subject
-  // line and one that's kept from the body asks the same.
+  // A request that's found is left out only if it touches a quoted line, if it only tells a
+  // problem, or if it's in the subject line and one that's kept from the body asks the same.
   claim every request in requests_in(text, body_of(text, result.lines), added) {
     result.requests.has(request)
       or (any line in result.lines { line.is_quoted and line.span.overlaps(request.span) })
+      or only_complains(request.words, problems_told(text, result.sentences).map(it => it.span))
       or (is_in_subject(result.lines, request) and any kept in result.requests {
         not is_in_subject(result.lines, kept)
           and asks_the_same(
@@ -80,7 +86,25 @@ pub fn Email.new(text: Str, added: [Text] = []) -> Email {
   asked = found.filter(request => not touches_quoted(lines, request.span))
   disowned = disowned_among(own, codes_among(own))
   given = order_numbers_in(own, sentences, disowned)
-  requests = without_repeated_subject(asked, lines, own, given, added)
+  told = problems_told(text, own)
+  spans = told.map(it => it.span)
+  questions = without_repeated_subject(
+    asked.filter(request => not only_complains(request.words, spans)),
+    lines,
+    own,
+    given,
+    added,
+  )
+
+  // The clerk can have a problem's own card by adding its sentence.
+  marked = told.filter(problem => is_added(problem.span, own, added))
+  problems = distinct(told).filter(problem => not marked.has(problem)) + marked
+  cards = problems
+    .filter(
+      problem => marked.has(problem)
+        or not questions.any(it => stands_for(it, problem, problems, questions))
+    )
+    .map(card_for)
   order_numbers = fullest_forms(given)
   details = given.map(code => Mention { detail: :order_number, span: code.span })
     + own.flat_map(sentence => details_given(sentence.words))
@@ -88,11 +112,21 @@ pub fn Email.new(text: Str, added: [Text] = []) -> Email {
     lines,
     sentences: own,
     ignored_count: found.size - asked.size,
-    requests,
+    requests: (cards + questions).sorted_by(it => it.span.start),
+    problems,
     order_numbers,
     disowned: disowned.map(it => it.wrong),
     details,
   }
+}
+
+// The sentences that the clerk could add. One with a problem's card may have more to it.
+pub fn Email.sentences_left(self) -> List<Sentence> {
+  spans = @requests.filter(it => it.problem is not none).map(it => it.span)
+  @sentences.filter(sentence => {
+    not @requests.any(it => it.problem is none and it.span.overlaps(sentence.span))
+      and not only_complains(sentence.words, spans)
+  })
 }
 
 // Of the headers, only these two may hold a request or a detail of the customer's. A question is
@@ -119,15 +153,15 @@ fn requests_in(text: Str, sentences: [Sentence], added: [Text]) -> List<Request>
     follows_request = not before.is_empty() and last_found_end == span_of(before).end
     found = split_sentence(text, sentence, before)
     is_listed = in_request_list and sentence.starts_item
-    is_added = added.has(wording(sentence.words))
-    if found.is_empty() and (is_listed or is_added) {
+    is_marked = added.has(wording(sentence.words))
+    if found.is_empty() and (is_listed or is_marked) {
       requests.push(Request(text, sentence.span.start, sentence.words, before))
       if is_listed { last_found_end = span_of(sentence.words).end }
     }
 
     for at, request in found {
       is_repeat = (at > 0 or follows_request) and is_tag_question(request.words)
-      if not is_repeat or is_added { requests.push(request) }
+      if not is_repeat or is_marked { requests.push(request) }
       if not is_repeat { last_found_end = request.span.end }
     }
 
@@ -160,9 +194,13 @@ fn without_repeated_subject(
   body = asked.filter(request => not is_in_subject(lines, request))
   asked.filter(request => {
     not is_in_subject(lines, request)
-      or sentences.any(it => it.span.overlaps(request.span) and added.has(wording(it.words)))
+      or is_added(request.span, sentences, added)
       or not body.any(other => asks_the_same(request, other, sentences, orders))
   })
+}
+
+fn is_added(span: Span, sentences: [Sentence], added: [Text]) -> Bool {
+  sentences.any(it => it.span.overlaps(span) and added.has(wording(it.words)))
 }
 
 fn split_sentence(text: Str, sentence: Sentence, sentence_before: [Word]) -> List<Request> {

@@ -44,8 +44,7 @@ expect listed(Email("I'd like to collect it. Is that possible?"))
 
 expect listed(Email("I hope to collect it. Is that possible?")) == ["yes_or_no: Is that possible?"]
 
-expect listed(Email("The lid is missing.", added: ["the lid is missing"]))
-  == ["detail: The lid is missing"]
+expect listed(Email("The lid smells.", added: ["the lid smells"])) == ["detail: The lid smells"]
 
 expect Email("Is the blue jacket waterproof?").requests[0].focus == [:word("waterproof")]
 
@@ -110,7 +109,7 @@ test "a subject loses its card just when the body asks the same, and the body ne
 fn miscounted(count: Int, pairs: Str) -> List<Text> {
   pairs.lines().map(line => Text(line)).filter(line => {
     (subject, body) = line.cut('|')
-    Email("Subject: {subject}\n\n{body else ""}").requests.size != count
+    Email("Subject: {subject}\n\n{body else ""}").requests.count(it => it.problem is none) != count
   })
 }
 
@@ -177,8 +176,9 @@ test "what only looks like the start of older mail hides nothing, and the real t
     "From: sam@example.com\nDate: 4 Jan\n\nIs it blue?",
   )
   gap = each("\n", "\n\n", "\r\n")
+  problems: List<Text> = if lookalike.ends_with("It leaks.") { ["remedy: It leaks"] } else { [] }
   expect listed(Email([lookalike, "Why is it late?", older].join(gap)))
-    == ["reason: Why is it late?"]
+    == problems + ["reason: Why is it late?"]
 }
 
 expect listed(Email("Hi\nDate: can you come on Friday?")) == ["yes_or_no: can you come on Friday?"]

@@ -10,4 +10,5 @@ pub table Need | label: Str {
   reason       | "a reason"
   steps        | "instructions"
   detail       | "some details"
+  remedy       | "putting right"
 }

@@ -8,7 +8,7 @@ import ./english/goods {
 }
 import ./english/remarks { Remark, remarks_in }
 import ./english/things { determiners }
-import ./english/topics { Subject, topics_of }
+import ./english/topics { Subject, Topic, topics_of }
 import ./text/phrases { Phrases }
 import ./text/sentences { Sentence }
 import ./text/span { Span }
@@ -28,6 +28,9 @@ pub data Problem {
   // The refund or the replacement, if it's that which is late.
   awaited: Subject?,
 }
+
+// The topics that name its goods.
+pub fn Problem.terms(self) -> List<Topic> { @goods.things.flat_map(thing => thing.terms()) }
 
 const subject_lines = Phrases(["subject :"])
 const not_their_news = Phrases(["subject : re|fwd|fw", "from :"])
@@ -174,6 +177,13 @@ pub fn distinct(told: [Problem]) -> List<Problem> {
   }
 
   kept.sorted_by(it => it.span.start)
+}
+
+// Whether these words only tell the problems at `spans`, and perhaps plead for help.
+pub fn only_complains(words: [Word], spans: [Span]) -> Bool {
+  spans.any(span => span.overlaps(span_of(words))) and remarks_in(words).all(remark => {
+    remark.mood == :pleads or spans.any(span => span.overlaps(span_of(remark.words)))
+  })
 }
 
 fn Problem.new(email: Str, sentence: Sentence, words: [Word], kind: Kind, goods: Goods) -> Problem {

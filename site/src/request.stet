@@ -1,4 +1,4 @@
-// One thing that a customer asks for.
+// One thing that a customer asks for, or a problem of theirs that needs putting right.
 import ./english/asks { asks_in }
 import ./english/deeds { Deed, deeds_asked_for }
 import ./english/legs { Leg, leg_asked_about }
@@ -9,10 +9,11 @@ import ./english/tense { asks_about_past }
 import ./english/topics { Topic, colours, topic_at, topics_of }
 import ./english/whereabouts { asks_after_order }
 import ./need { Need }
+import ./problem { Problem }
 import ./relevance { is_about_post }
 import ./text/phrases { Phrases }
 import ./text/span { Span }
-import ./text/words { Word, span_of, wording }
+import ./text/words { Word, span_of, wording, words_of }
 
 pub data Request {
   span: Span,
@@ -39,6 +40,7 @@ pub data Request {
   deeds: List<Deed>,
   // The things that it lists, if there are several. Each needs its own answer.
   listed: List<Listed>,
+  problem: Problem? = none,
 }
 
 const determiners = Phrases(["the|my|our|your|these|those"])
@@ -72,6 +74,36 @@ pub fn Request.new(email: Str, sentence: Int, words: [Word], before: [Word]) -> 
     notices: notices_asked_about(words),
     deeds: deeds_asked_for(words, before),
     listed: listed_in(email, words, before, need),
+  }
+}
+
+pub fn card_for(problem: Problem) -> Request {
+  // "It arrived broken" isn't waiting for the post.
+  subjects: List<Topic> = match problem.kind {
+    :late =>
+      [:subject(:arrival)] + [problem.awaited].filter_map(it => it.map(x => Topic.subject(x)))
+    :charged => [:subject(:payment)]
+    :damaged | :wrong | :missing => []
+  }
+
+  own = topics_of(problem.words).filter(it => it is :word(_) and not problem.terms().has(it))
+  topics = problem.terms() + own + subjects
+  Request {
+    span: problem.span,
+    sentence: problem.sentence,
+    text: problem.text,
+    wording: wording(words_of(problem.text)),
+    words: problem.words,
+    need: :remedy,
+    is_about_past: false,
+    is_after_order: false,
+    leg: none,
+    topics,
+    focus: topics,
+    notices: [],
+    deeds: [],
+    listed: [],
+    problem,
   }
 }
 

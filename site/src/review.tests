@@ -878,12 +878,13 @@ test "a job's thing is found wherever it's named, and by the words that a shop u
     Can you cancel the lamp? | Your order for the chair has been cancelled.
     Can you cancel the lamp? | I've cancelled the chair, not the lamp.
     Can the lamp be cancelled? | I've cancelled your chair order.
-    The lamp is too big. Can you cancel it? | I've cancelled the chair.
     Can you update my address? | I've updated your email address.
     Can you change the size of the dress? | I've changed the colour of the dress.
     Can you replace the lid? | A new handle is on its way.
     """
   expect misjudged(:open, open) == []
+  expect statuses("The lamp is too big. Can you cancel it?", "I've cancelled the chair.")
+    == [:open, :open]
   answered = """
     Can you refund the postage? | I've refunded the delivery charge.
     Can you refund the lamp? | I've refunded £4 for the postage and £40 for the lamp.
@@ -1404,7 +1405,8 @@ test "a list is answered just when each of its things is, together or one by one
 
 // The first letter of each listed thing's status, for the email's one request.
 fn thing_statuses(email: Str, reply: Str) -> Text {
-  [item] = Review(Email(email), reply, Corrections {}).items else panic("there's one request")
+  items = Review(Email(email), reply, Corrections {}).items
+  [item] = items.filter(it => it.request.problem is none) else panic("there's one request")
   List.filled_by(item.request.listed.size, it => Text(item.status_of_thing(it).name[..1])).join("")
 }
 

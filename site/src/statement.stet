@@ -317,7 +317,7 @@ pub fn Statement.value_for(self, request: Request) -> Text? {
     :when => @coming_time
     :amount => @amount
     :figure => @figure
-    :yes_or_no | :confirmation | :choice | :place | :reason | :steps | :detail => none
+    :yes_or_no | :confirmation | :choice | :place | :reason | :steps | :detail | :remedy => none
   }
 }
 
@@ -336,5 +336,7 @@ pub fn Statement.gives(self, request: Request) -> Bool {
     :place => @located is not none or places.is_in(words_after(@short_answer, @words))
     :reason => reasons.is_in(@words)
     :steps => instructions.is_in(@words)
+    // What answers a problem is read apart, in righting.stet.
+    :remedy => false
   }
 }

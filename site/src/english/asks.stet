@@ -195,6 +195,10 @@ const real_questions = Phrases([
 // Where a sentence gets to its point. Nothing but a request marks the end of "Hi Sam" in "Hi Sam
 // can you cancel it".
 pub fn after_greeting(words: [Word]) -> Int {
+  after_greeting_to(words, at => opens_request(words, at))
+}
+
+pub fn after_greeting_to(words: [Word], is_the_point: fn(Int) -> Bool) -> Int {
   first = lead_ins.skip(words, 0)
   if not (greetings.is_in(words[..first]) or greetings.is_at(words, first)) { return first }
   var at = first, name_size = 0
@@ -203,7 +207,7 @@ pub fn after_greeting(words: [Word]) -> Int {
       return lead_ins.skip(words, end)
     }
 
-    if opens_request(words, at) { return lead_ins.skip(words, at) }
+    if is_the_point(at) { return lead_ins.skip(words, at) }
     if (greetings.end_from(words, at) else lead_ins.end_from(words, at)) is some(end) {
       at = end
     } else if could_be_a_name(words, at) {

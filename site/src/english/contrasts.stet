@@ -38,7 +38,10 @@ pub fn contrast_with(before: Remark, remark: Remark) -> Contrast? {
     return Contrast { kind: :missing, goods }
   }
 
-  if is_turn and is_overcharge(first, second) { return Contrast { kind: :charged, goods: Goods {} } }
+  if is_turn and is_overcharge(first, second) {
+    return Contrast { kind: :charged, goods: Goods {} }
+  }
+
   if not is_turn and (other_times.is_in(first) or other_times.is_in(second)) { return none }
   if instead.end_from(second, 0) is some(end) {
     return between(try lot_at(second, end), try lot_got(first, may_be: true), is_plain: false)
@@ -57,7 +60,10 @@ fn between(wanted: Lot, got: Lot, is_plain: Bool) -> Contrast? {
   (asked, sent) = (wanted.goods.things.first()?.noun, got.goods.things.first()?.noun)
   is_other_thing = asked is not none and sent is not none and asked != sent
   goods = wanted.goods.with_also(got.goods)
-  if is_other_thing { return if is_plain { Contrast { kind: :wrong, goods } } else { none } }
+  if is_other_thing {
+    return if is_plain { Contrast { kind: :wrong, goods } } else { none }
+  }
+
   if differ(wanted.colour, got.colour) or differ(wanted.size, got.size) {
     return Contrast { kind: :wrong, goods }
   }
@@ -78,13 +84,21 @@ fn lot_got(words: [Word], may_be: Bool) -> Lot? {
   if lot.goods.things.is_empty() or lot.goods.things[0].noun is none { lot } else { none }
 }
 
-const counts: List<Text> = ["one", "two", "three", "four", "five", "six", "seven", "eight", "nine", "ten"]
+const counts: List<Text> = [
+  "one", "two", "three", "four", "five", "six", "seven", "eight", "nine", "ten",
+]
+
 const sizes = Phrases(["small|medium|large|xs|xl|xxl", "size N|s|m|l", "a N"])
 const fitting = Phrases(["in [a|the]"])
 
 fn lot_at(words: [Word], from: Int) -> Lot? {
   (found, name_end) = goods_at(words, from)
-  end = if fitting.end_from(words, name_end) is some(next) { goods_at(words, next).1 } else { name_end }
+  end = if fitting.end_from(words, name_end) is some(next) {
+    goods_at(words, next).1
+  } else {
+    name_end
+  }
+
   name = words[from..min(max(end, from + 1), words.size)]
   goods = found else Goods {}
   if not is_merchandise(goods) or times_in(words[from..]).first()?.from == 0 { return none }

@@ -22,7 +22,15 @@ const since = "[now|since|finally|eventually|just|already|all|kindly]"
 const mended = "fixed|sorted|resolved|replaced|repaired|mended|exchanged|corrected|swapped"
 
 const outcome_phrases = [
-  (Outcome.came, Phrases(["arrived|came|delivered|received", "has|have {since} come", "is|are {since} here", "got it|them"])),
+  (
+    Outcome.came,
+    Phrases([
+      "arrived|came|delivered|received",
+      "has|have {since} come",
+      "is|are {since} here",
+      "got it|them",
+    ]),
+  ),
   (Outcome.found, Phrases(["turned|showed|shown up", "found"])),
   (Outcome.works, Phrases(["works|working [fine|perfectly|well] now|again", "now works|working"])),
   (Outcome.paid_back, Phrases(["refunded|reversed|reimbursed", "for refunding|reversing"])),
@@ -37,7 +45,8 @@ const outcome_phrases = [
   ),
 ]
 
-const news = Phrases(["now|since|finally|eventually|again|never", "at last", "in the end", "after all"])
+const news =
+  Phrases(["now|since|finally|eventually|again|never", "at last", "in the end", "after all"])
 
 // With one of these, it hasn't happened, or it's only what someone says.
 const doubts = Phrases([

@@ -34,7 +34,9 @@ pub fn goods_at(words: [Word], from: Int) -> (Goods?, Int) {
   text = name[min(determiners.skip(name, 0), size)..size].map(word => word.text).join(" ")
 
   // "The lid of the jug" is put right with the jug.
-  owner = name[..size].find_where(word => word.text == "of").map(at => goods_at(name, at + 1).0?.things else [])
+  owner = name[..size]
+    .find_where(word => word.text == "of")
+    .map(at => goods_at(name, at + 1).0?.things else [])
   (Goods { name: text, things: [named] + (owner else []) }, from + size)
 }
 

@@ -2,7 +2,8 @@
 // suppose.
 import ../text/phrases { Match, Phrases }
 import ../text/words { Word }
-import ./asks { after_greeting, asks_in, auxiliary, is_empty_request, lead_ins }
+import ./complaints { complaints_in }
+import ./asks { after_greeting_to, asks_in, auxiliary, is_empty_request, lead_ins }
 
 // "Please help" only `pleads`, since it asks for nothing in particular.
 pub type Mood = states | supposes | asks | pleads
@@ -12,6 +13,7 @@ pub data Remark { place: Match, words: List<Word>, joint: List<Word>, mood: Mood
 
 const subject = "i|we|you|it|they|there|the|my|our|this|one|mine|nothing"
 
+const beginnings = Phrases(["{subject}|when|order|please|if|can|could"])
 const joints = Phrases([",|;|:|-|(|)|&|and|but|although|though|however|because|plus|whereas"])
 
 // These are joints only before a subject, and "yet" isn't one in "It hasn't yet arrived".
@@ -55,7 +57,10 @@ pub fn remarks_in(words: [Word]) -> List<Remark> {
 }
 
 fn places_in(words: [Word]) -> List<Match> {
-  var places = List<Match>(), from = after_greeting(words), at = from + 1
+  // "Hi lamp broken, I need help" has no name in it.
+  point = after_greeting_to(words, at => beginnings.is_at(words, at))
+  var from = if complaints_in(words[..point]).is_empty() { point } else { lead_ins.skip(words, 0) }
+  var places = List<Match>(), at = from + 1
   while at < words.size {
     is_opening = openers.is_at(words, at)
       and (words[at].text != "please" or not questions.is_at(words, from))

@@ -44,6 +44,7 @@ const wordings = [
     verbs: Phrases([
       "replace|replaced|replacing|exchange|exchanged|exchanging|swap|swapped|swapping|remake",
       "resend|resent|resending|reship|reshipped|redeliver",
+      "send|sent|post|posted|ship it|them [out] again",
     ]),
     nouns: Phrases([
       "replacement|replacements|exchange|exchanges|swap|new|another|spare|fresh",
@@ -132,7 +133,7 @@ pub fn remedies_in(words: [Word]) -> List<Remedy> {
       mention.means
     }
 
-    if is_a_remedy(means, words[from], goods, is_for_charge) {
+    if is_a_remedy(means, words, from, goods, is_for_charge) {
       goods.things.retain(thing => is_merchandise(Goods { things: [thing] }))
       remedies.push(Remedy { means, manner: manner_of(mention, words), goods, is_for_charge })
     }
@@ -168,13 +169,17 @@ fn mention_at(words: [Word], from: Int) -> Mention? {
   none
 }
 
-// A new invoice isn't one, and nor is cancelling the order.
-fn is_a_remedy(means: Means, word: Word, goods: Goods, is_for_charge: Bool) -> Bool {
+const stand_ins = Phrases(["it|them|they|one|ones|item|items|rest|missing|other|order|parcel|both"])
+
+// A new invoice isn't one, and nor is cancelling the order or sending a photo.
+fn is_a_remedy(means: Means, words: [Word], at: Int, goods: Goods, is_for_charge: Bool) -> Bool {
+  word = words[at]
   match means {
     :money | :credit => true
     :word_on_charge =>
       is_for_charge or word.text.starts_with("correct") or word.text.starts_with("revers")
-    :replacement | :repair | :collection | :sending => is_merchandise(goods)
+    :replacement | :repair | :collection => is_merchandise(goods)
+    :sending => is_merchandise(goods) and (stand_ins.is_in(words) or not goods.things.is_empty())
   }
 }
 

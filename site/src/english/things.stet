@@ -12,6 +12,8 @@ pub data Thing { noun: Topic?, qualities: List<Topic> = [] }
 
 pub fn Thing.is_unnamed(self) -> Bool { @noun is none and @qualities.is_empty() }
 
+pub fn Thing.terms(self) -> List<Topic> { @qualities + [@noun].filter_map(it => it) }
+
 // To change "the delivery date" is to change "the delivery".
 const aspects = topics_of(words_of("size colour quantity number")) + [Topic.word("date")]
 

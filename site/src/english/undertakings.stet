@@ -52,7 +52,9 @@ const offers = Phrases([
 // "You can fix it with glue" is only advice.
 const for_the_customer = Phrases(["exchange|swap|have|get|receive|choose|entitled"])
 const passives = Phrases(["be|been|being|are|were|is|was"])
-const causing = Phrases(["get|have|having|arrange|arranged|book|booked|send|like [for] the|your|a|our"])
+
+const causing =
+  Phrases(["get|have|having|arrange|arranged|book|booked|send|like [for] the|your|a|our"])
 
 // How the clause puts the verb at this position.
 pub fn manner_of_verb(words: [Word], at: Int) -> Manner {
@@ -75,7 +77,8 @@ pub fn manner_of_verb(words: [Word], at: Int) -> Manner {
 
   // As in "I'll pack it and send a new one".
   if not finites.is_in(run) and earlier.last()?.text is some("and" | "or" | "&" | ",") {
-    first = shop.all_in(earlier).last() else return if start == before.size { :mentioned } else { :given }
+    first = shop.all_in(earlier).last()
+      else return if start == before.size { :mentioned } else { :given }
     return manner_after(words, verb - before.size + first.to)
   }
 
@@ -187,7 +190,11 @@ pub fn manner_of_noun(words: [Word], at: Int) -> Manner {
     return if negations.is_in(before) { :refused } else { :given }
   }
 
-  if negations.is_in(before) or before.last()?.text == "no" { :mentioned } else { manner_as_subject(words, at + 1) }
+  if negations.is_in(before) or before.last()?.text == "no" {
+    :mentioned
+  } else {
+    manner_as_subject(words, at + 1)
+  }
 }
 
 // What's said of a thing whose name goes on from here, as in "A new lid is on its way".

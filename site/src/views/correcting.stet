@@ -31,9 +31,7 @@ pub view LinkMenu(item: Item) {
 }
 
 pub view AddRequestMenu() {
-  live others = desk.email.sentences.filter(sentence => {
-    not desk.email.requests.any(request => request.span.overlaps(sentence.span))
-  })
+  live others = desk.email.sentences_left()
 
   if not @others.is_empty() {
     <menus.Menu class="ghost small" popup_class="sentences">

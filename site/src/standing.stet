@@ -1,0 +1,131 @@
+// Finds the problems that need no card, since a request's stands for them. A lost card is worse
+// than a spare one, so a request that could be for either of two stands for neither.
+import ./english/remedies { Remedy, remedies_in }
+import ./english/topics { Topic, are_rivals, topics_of }
+import ./problem { Problem }
+import ./relevance { is_about_post }
+import ./request { Request }
+import ./suiting { Choice, choices_for, could_be_for }
+import ./text/phrases { Phrases }
+import ./text/words { words_of }
+import ./together { pairs }
+
+pub fn stands_for(
+  request: Request,
+  problem: Problem,
+  problems: [Problem],
+  requests: [Request],
+) -> Bool {
+  // Any other question leaves the problem its own card.
+  claim if result {
+    (any remedy in remedies_asked_for(request) { could_be_for(remedy, problem) })
+      or (problem.kind == :late and request.need is :when | :place)
+  }
+
+  if not (asks_after(request, problem)
+      or remedies_asked_for(request).any(it => could_be_for(it, problem))) {
+    return false
+  }
+
+  choices = if asks_after(request, problem) {
+    [
+      Choice {
+        among: List.filled_by(problems.size, i => i).filter(i => asks_after(request, problems[i])),
+        is_plain: names_goods(request, problem),
+      },
+    ]
+  } else {
+    remedies_asked_for(request).flat_map(remedy => choices_for(remedy, problems))
+  }
+
+  choices.any(choice => chosen_by(request, choice, problems, requests).has(problem))
+}
+
+// Of several, it's the only one in its sentence, or the only one since the request before.
+fn chosen_by(
+  request: Request,
+  choice: Choice,
+  problems: [Problem],
+  requests: [Request],
+) -> List<Problem> {
+  among = choice.among
+    .map(i => problems[i])
+    .filter(it => choice.is_named or not means_another(request, it))
+  if among.size == 1 or choice.is_plain or (among.size == 2 and pairs.is_in(request.words)) {
+    return among
+  }
+
+  beside = among.filter(it => it.sentence == request.sentence)
+  if beside.size == 1 { return beside }
+  last = requests.last_where(it => it.sentence < request.sentence)?.span.start else 0
+  lately = among.filter(it => last <= it.span.start < request.span.start)
+  if lately.size == 1 { lately } else { [] }
+}
+
+// As the "it" does in "The lamp is broken. I bought a chair too. Can you exchange it?"
+fn means_another(request: Request, problem: Problem) -> Bool {
+  meant = request.deeds.flat_map(deed => deed.things).flat_map(thing => thing.terms())
+  own = problem.terms() + topics_of(problem.words)
+  not (meant.is_empty() or problem.goods.things.is_empty() or meant.any(term => own.has(term)))
+}
+
+// "Do you sell spare lids?" and "Can I fix it myself?" ask the shop to put nothing right.
+const enquiries = Phrases(["do|does|did|is|are|was|were|has|have|what|which|who"])
+
+const polite_enquiries = Phrases([
+  "is it possible",
+  "is there any|a",
+  "are you able|going",
+  "what about",
+  "do you think",
+  "do i|we get",
+])
+
+const shopping = Phrases([
+  "buy|sell|stock|recommend|policy|myself",
+  "i|we order|purchase|fix|repair|mend|collect|pick|send|post",
+])
+
+pub fn remedies_asked_for(request: Request) -> List<Remedy> {
+  words = request.words[..]
+  if request.need is :amount | :figure | :place | :reason | :remedy
+      or (request.need == :when and request.is_about_past)
+      or (enquiries.begins(words) and not polite_enquiries.begins(words))
+      or shopping.is_in(words) {
+    return []
+  }
+
+  remedies_in(words)
+}
+
+const goods_words = Phrases(["it|they|them|order|parcel|package|delivery|longer|eta"])
+const order_words = Phrases(["order|parcel|package"])
+
+const waiting_words =
+  topics_of(words_of("longer likely estimated late overdue delayed delay gone home"))
+
+// Whether it asks when or where this late thing is.
+fn asks_after(request: Request, problem: Problem) -> Bool {
+  if problem.kind != :late or request.need is not (:when | :place) or request.is_about_past {
+    return false
+  }
+
+  topics = topics_of(request.words).filter(it => not waiting_words.has(it))
+  awaited = problem.awaited.map(it => Topic.subject(it))
+  if topics.any(it => it is :subject(_) and not is_about_post(it) and awaited != it) {
+    return false
+  }
+
+  if awaited is some(topic) and topics.has(topic) { return true }
+  if problem.awaited == :refund and order_words.is_in(request.words) { return false }
+  if names_goods(request, problem) { return problem.awaited != :refund }
+  topics.all(is_about_post)
+    and (goods_words.is_in(request.words) or not topics.is_empty() or request.words.size <= 2)
+}
+
+fn names_goods(request: Request, problem: Problem) -> Bool {
+  topics = topics_of(request.words)
+  problem.goods.things.any(thing => thing.noun is some(noun) and topics.has(noun))
+    and not problem.terms()
+      .any(term => not topics.has(term) and topics.any(it => are_rivals(it, term)))
+}

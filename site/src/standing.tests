@@ -1,0 +1,82 @@
+import ./email { Email }
+
+fn cards(email: Str, added: [Text] = []) -> Text {
+  Email(email, added).requests.map(it => Text(it.problem?.kind.name else "request")).join(", ")
+}
+
+// Each row is an email and its cards. These are the rows that come out otherwise.
+fn miscarded(rows: Str) -> List<Text> {
+  rows.lines().filter_map(row => {
+    (email, expected) = row.cut('|')
+    found = cards(email.replace("//", "\n"))
+    if found == (expected else "").trim() { none } else { "{row} => {found}" }
+  })
+}
+
+test "each problem has a card among the requests, in the email's order" {
+  rows = """
+    My lamp arrived broken and I was charged twice. When will the chair come? | damaged, charged, request
+    Do you sell plates? You sent the blue one, I ordered green. | request, wrong
+    I ordered two mugs but only one arrived. | missing
+    My order still hasn't arrived. | late
+    It arrived safely and nothing was broken.
+    The parcel was late but it has now turned up.
+    Very disappointed.
+    If it arrives broken, can I return it? | request
+    Subject: Lamp arrived broken////My lamp arrived broken. | damaged
+    Do you sell bulbs?////On 4 Jan 2027, Jo wrote://> My lamp arrived broken. | request
+    My lamp is broken, please help. | damaged
+    Please call me, as the lamp is broken. | request, damaged
+    I have two questions://- the lamp is broken//- the price of bulbs | damaged, request
+    """
+  expect miscarded(rows) == []
+}
+
+test "a request for the remedy, or for the late thing's date or place, stands for the problem" {
+  rows = """
+    The vase is cracked. Can you send a new one? | request
+    The teapot leaks. Can you replace it? | request
+    I'd like a refund, as the vase is cracked. | request
+    The lid is missing. Please send it. | request
+    I was charged twice. Please refund the second payment. | request
+    My order still hasn't arrived. Where is it? | request
+    My lamp is late. When will I get it? | request
+    I still haven't had my refund. When will it come? | request
+    The lamp and the chair are broken. Please replace both. | request
+    The lamp is broken. Please replace it. The chair is scratched. Can you replace it? | request, request
+    The vase is cracked and I was charged twice. Can you send a new one? | charged, request
+    The lamp is broken and the chair is scratched. Please refund the chair. | damaged, request
+    The vase is cracked. I was charged twice, please refund me. | damaged, request
+    """
+  expect miscarded(rows) == []
+}
+
+test "any other question leaves the problem its own card" {
+  rows = """
+    The vase is cracked. Do you sell plates? | damaged, request
+    The vase is cracked. How much is a new one? | damaged, request
+    The vase is cracked. Can I buy another? | damaged, request
+    The vase is cracked. What is your refund policy? | damaged, request
+    The vase is cracked. Can you refund the chair? | damaged, request
+    The vase is cracked. I bought a chair too. Can you exchange it? | damaged, request
+    The vase is cracked. When will it arrive? | damaged, request
+    The lid is missing. Can you send me a photo? | missing, request
+    I was charged twice. Can you send a new one? | charged, request
+    My lamp is late. When will the chair arrive? | late, request
+    My lamp is late. When do you open? | late, request
+    My lamp is late. Where are you? | late, request
+    My lamp is late. Why? | late, request
+    My refund is late. Where is my order? | late, request
+    The vase is cracked and I was charged twice. Can I have a refund? | damaged, charged, request
+    """
+  expect miscarded(rows) == []
+}
+
+test "adding a sentence gives its problem a card, but never a second" {
+  expect cards("The vase is cracked.", ["the vase is cracked"]) == "damaged"
+  expect cards("The vase is cracked. Please replace it.", ["the vase is cracked"])
+    == "damaged, request"
+  email = "The vase is cracked and the rug smells. The lid is missing."
+  expect Email(email).sentences_left().map(it => it.span.start) == [0]
+  expect cards(email, ["the vase is cracked and the rug smells"]) == "damaged, request, missing"
+}
