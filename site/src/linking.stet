@@ -17,6 +17,7 @@ import ./relevance {
   promised_topics, shared_topics,
 }
 import ./request { Request, positions }
+import ./responding { is_kept_from }
 import ./statement { Statement }
 import ./together { aims_of_both, pairs }
 import ./waiting {
@@ -24,17 +25,22 @@ import ./waiting {
   is_under_a_question, narrow_wait, times_a_check,
 }
 
-// For each statement, the positions of the requests that it's aimed at.
-pub fn aims_of(requests: [Request], statements: [Statement]) -> List<List<Int>> {
+// For each statement, the positions of the requests that it's aimed at. `responses` has the
+// problems' cards that each has been given already.
+pub fn aims_of(
+  requests: [Request],
+  statements: [Statement],
+  responses: [List<Int>] = [],
+) -> List<List<Int>> {
   claim result.size == statements.size
   claim every at in 0..statements.size { keeps_to_one_wait(requests, statements, at, result[at]) }
   claim every at in 0..statements.size { keeps_dates_apart(requests, statements, at, result[at]) }
 
   var aims = List.filled(statements.size, List<Int>())
-  var unmet = List.filled_by(requests.size, i => i)
+  var unmet = List.filled_by(requests.size, i => i).filter(i => not responses.any(it => it.has(i)))
   var unmet_things = requests.map(request => List.filled_by(request.listed.size, thing => thing))
   left_out = left_out_by(requests, statements)
-  strays = requests.map(request => unfit_for(request, statements))
+  strays = requests.map(request => unfit_for(request, statements, responses))
 
   // Once a wait is known to be for one thing, it can't answer when another will happen.
   var is_placed = List.filled(statements.size, false)
@@ -117,13 +123,29 @@ pub fn aims_of(requests: [Request], statements: [Statement]) -> List<List<Int>> 
     aims[at].push(i)
   }
 
+  for at, cards in responses {
+    invariant every done in 0..statements.size {
+      keeps_to_one_wait(requests, statements, done, aims[done])
+    }
+
+    invariant every done in 0..statements.size {
+      keeps_dates_apart(requests, statements, done, aims[done])
+    }
+
+    aims[at] += cards.filter(i => requests[i].need == :remedy and not aims[at].has(i))
+  }
+
   aims
 }
 
 // For each statement, whether it can't be for this request, whatever words they share. "Friday
 // (time tbc)" doesn't answer "What time will it arrive?"
-fn unfit_for(request: Request, statements: [Statement]) -> List<Bool> {
-  strays = strays_from(request, statements)
+fn unfit_for(request: Request, statements: [Statement], responses: [List<Int>]) -> List<Bool> {
+  var strays = strays_from(request, statements)
+  for at, cards in responses {
+    if not cards.is_empty() and is_kept_from(request, statements[at]) { strays[at] = true }
+  }
+
   if not asks_the_hour(request.words) { return strays }
   List.filled_by(statements.size, at => strays[at] or puts_off_hour(statements, at + 1))
 }

@@ -6,8 +6,10 @@ import ./email { Email }
 import ./english/codes { Code, is_among }
 import ./english/legs { Leg }
 import ./linking { aims_of }
+import ./problem { Problem }
 import ./relevance { shared_topics }
 import ./request { Request }
+import ./responding { responses_to }
 import ./statement { Statement, statements_of }
 import ./status { Link, Status, Strength, overall_status, status_of, status_of_thing }
 import ./warnings {
@@ -70,7 +72,11 @@ pub fn Review.new(email: Email, reply: Str, corrections: Corrections) -> Review 
       i,
       result.statements,
       result.statement_keys,
-      aims_of(email.requests, result.statements),
+      aims_of(
+        email.requests,
+        result.statements,
+        responses_to(email.problems, email.requests, result.statements),
+      ),
     )
   }
 
@@ -101,7 +107,7 @@ pub fn Review.new(email: Email, reply: Str, corrections: Corrections) -> Review 
   statements = statements_of(reply)
   statement_keys = keys_of(statements.map(statement => statement.wording))
   Review {
-    items: items_of(email.requests, statements, statement_keys, corrections),
+    items: items_of(email.requests, email.problems, statements, statement_keys, corrections),
     statements,
     statement_keys,
     wrong_numbers: wrong_order_numbers(email, codes_of(email, reply)),
@@ -160,6 +166,7 @@ spec fn follows_aims(
 
 fn items_of(
   requests: [Request],
+  problems: [Problem],
   statements: [Statement],
   statement_keys: [Text],
   corrections: Corrections,
@@ -180,11 +187,11 @@ fn items_of(
       i,
       statements,
       statement_keys,
-      aims_of(requests, statements),
+      aims_of(requests, statements, responses_to(problems, requests, statements)),
     )
   }
 
-  aims = aims_of(requests, statements)
+  aims = aims_of(requests, statements, responses_to(problems, requests, statements))
   left_out = left_out_by(requests, statements)
   keys = keys_of(requests.map(request => request.wording))
   var items = List<Item>()

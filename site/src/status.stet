@@ -6,6 +6,7 @@ import ./english/legs { Leg }
 import ./granting { dates_another_thing, grants, matches_request, sends_what_is_named }
 import ./relevance { seeks_the_order }
 import ./request { Request }
+import ./righting { puts_right }
 import ./statement { Statement }
 
 // A `passing` link only touches on the request, and a `direct` one is about what it asks.
@@ -44,6 +45,8 @@ pub fn Link.settles(self, request: Request) -> Bool {
   if @defers(request) { return false }
   match @strength {
     :passing => false
+    :direct if request.need == :remedy =>
+      request.problem is some(problem) and puts_right(problem, @statement)
     :direct => @statement.stance is :tells | :promises
       and @statement.gives(request)
       and not dates_another_thing(request, @statement)
@@ -153,8 +156,9 @@ pub fn status_of(request: Request, links: [Link]) -> Status {
     }
   }
 
-  // Without her word, a greeting, a doubt or a question back answers nothing.
-  claim if result == :answered {
+  // Without her word, a greeting, a doubt or a question back answers no request. A problem's remedy
+  // may be offered in a question, or follow an apology.
+  claim if request.need != :remedy and result == :answered {
     any link in links {
       link.strength == :by_hand
         or (link.strength == :direct and link.statement.stance is :tells | :promises)

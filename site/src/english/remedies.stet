@@ -97,6 +97,7 @@ const the_charge = Phrases([
   "one of the [two] payments|charges",
 ])
 
+const for_free = Phrases(["no|any extra|additional charge"])
 const passives = Phrases(["is|are|was|were|be|been|being"])
 const sharing = Phrases(["or|and|,|a|an|you|send|full"])
 
@@ -126,7 +127,9 @@ pub fn remedies_in(words: [Word]) -> List<Remedy> {
       goods = remedies.last()?.goods else goods
     }
 
-    is_for_charge = the_charge.is_in(subject) or the_charge.is_in(words[from..to] + rest)
+    is_for_charge = mention.means is :money | :credit | :repair | :word_on_charge
+      and (the_charge.is_in(subject) or the_charge.is_in(words[from..to] + rest))
+      and not for_free.is_in(words)
     means = if mention.means == :repair and is_for_charge {
       Means.word_on_charge
     } else {

@@ -1,0 +1,127 @@
+import ./corrections { Corrections }
+import ./email { Email }
+import ./review { Review }
+
+// The first letter of each card's status. "//" is a line break.
+fn statuses(email: Str, reply: Str, corrections: Corrections = Corrections {}) -> Text {
+  Review(Email(email.replace("//", "\n")), reply.replace("//", "\n"), corrections)
+    .checklist()
+    .map(item => Text(item.status.name[..1]))
+    .join("")
+}
+
+// Each row is the statuses and a reply. These are the rows that come out otherwise.
+fn misjudged(email: Str, rows: Str) -> List<Text> {
+  rows.lines().filter_map(row => {
+    (expected, reply) = row.cut(' ')
+    found = statuses(email, reply else "")
+    if found == expected { none } else { "{row} => {found}" }
+  })
+}
+
+const three_cards = "My lamp arrived broken and I was charged twice. When will the chair come?"
+
+expect misjudged(three_cards, """
+  ooa I'm so sorry about the lamp. The chair will come on Friday.
+  aaa We'll send a new lamp today. I've refunded the second payment. The chair will come on Friday.
+  aoo We'll send a replacement today.
+  ooo I've refunded you.
+  oao Sorry about the double charge. I've refunded it.
+  aao I've refunded the lamp and the second payment.
+  oao I've refunded the second payment for the lamp.
+  ooo I've refunded the chair.
+  """)
+  == []
+
+expect misjudged(
+  "The teapot leaks.",
+  """
+    a Sorry about that, we'll replace it.
+    a Would you like a refund or a replacement?
+    a I'm afraid we can't replace it, as it's out of warranty.
+    a I'm so sorry and we'll repair it at no extra charge.
+    o I'm so sorry, that shouldn't have happened.
+    o We'll replace the jug.
+    o It will arrive on Friday.
+    o Kind regards,//Sam//We can replace any faulty item
+    """,
+) == []
+
+expect misjudged(
+  "The lamp is broken and the chair is scratched.",
+  """
+    ao I've refunded the lamp.
+    oo We'll send a replacement.
+    aa We'll replace both.
+    oo We can't replace both.
+    aa We'll replace the lamp and repair the chair.
+    aa The lamp and the chair will be replaced.
+    oa Sorry about the chair. We'll replace it.
+    oo Sorry about the lamp and the chair. We'll send a replacement.
+    ao I've refunded the lamp. We'll send a replacement.
+    oa > the chair is scratched//Sorry. We'll replace it.
+    aa 1. We'll replace it.//2. We'll refund it.
+    oo > The lamp is broken//I've refunded the rug.
+    """,
+) == []
+
+expect misjudged(
+  "I was charged twice.",
+  """
+    o We'll send a replacement.
+    o We'll give you a voucher.
+    o We can't refund it.
+    o I'm sorry you were charged twice.
+    o > I was charged twice//We'll send a replacement.
+    a The second charge is only a hold, and you were charged once.
+    a I've refunded you.
+    a I've corrected the charge.
+    """,
+) == []
+
+expect misjudged(
+  "I ordered two mugs but only one arrived.",
+  """
+    a We'll send the other one today.
+    a The second mug is on its way.
+    o We sent two mugs.
+    o I'll send you a photo.
+    """,
+) == []
+
+expect misjudged(
+  "You sent the blue one, I ordered green.",
+  """
+    a We'll send the green one.
+    a We'll collect it.
+    o We'll send the blue one.
+    """,
+) == []
+
+expect misjudged(
+  "The blue mug is chipped and the red mug is cracked.",
+  """
+    oa We'll replace the red mug.
+    oo We'll replace the mug.
+    aa We'll replace both mugs.
+    """,
+) == []
+
+test "a remedy that a request asked for isn't used again" {
+  email = "The vase is cracked and I was charged twice. Can you send a new one?"
+  expect statuses(email, "We'll send a new one today.") == "oa"
+  expect statuses(email, "We'll send a new one today. I've refunded the second payment.") == "aa"
+  rows = """
+    oa I've refunded you.
+    aa I've refunded the lamp and the chair.
+    ao Sorry about the lamp. I've refunded it.
+    ao We'll replace it.
+    """
+  expect misjudged("The lamp is broken. Please refund the chair.", rows) == []
+}
+
+test "a refund of the wrong order is still flagged" {
+  review =
+    Review(Email("Order 48213 arrived damaged."), "I've refunded order 48231.", Corrections {})
+  expect review.wrong_numbers.map(it => it.id) == ["48231"] and not review.is_ready()
+}
