@@ -2,14 +2,18 @@
 // to either of two goes to neither.
 import ./doing { additions }
 import ./english/remedies { Remedy, remedies_in }
+import ./linking { aims_of }
 import ./matters { Matter, matters_of }
+import ./need { Need }
 import ./problem { Problem }
+import ./relevance { awaits_post, is_about_post }
 import ./request { Request, positions }
-import ./righting { is_enough }
+import ./righting { is_enough, tells_when_or_where }
 import ./standing { remedies_asked_for }
 import ./statement { Statement }
 import ./suiting { Choice, choices_for, could_be_for }
 import ./text/phrases { Phrases }
+import ./text/words { words_of }
 
 // For each statement, the positions of the problems' cards that it's aimed at. Promises are left to
 // linking.stet, which shares them out among all the cards.
@@ -23,13 +27,74 @@ pub fn responses_to(
   if problems.is_empty() { return [] }
   matters = matters_of(problems, requests, statements)
   asked = requests.flat_map(remedies_asked_for)
+  traced = List.filled_by(problems.size, i => tracing(i, problems, requests, statements, matters))
   List.filled_by(statements.size, at => {
     statement = statements[at]
     if statement.is_in_signature or statement.stance == :promises { return [] }
     meant = remedies_in(statement.words)
-      .flat_map(remedy => put_right_by(remedy, statement, matters[at], problems, asked))
+        .flat_map(remedy => put_right_by(remedy, statement, matters[at], problems, asked))
+      + List.filled_by(problems.size, i => i).filter(i => traced[i].has(at))
     positions(requests, card => meant.any(i => card.problem == problems[i]))
   })
+}
+
+// The positions of the statements that would answer "When will it arrive?" or "Where is it?" about
+// this problem's thing, if it's late.
+fn tracing(
+  i: Int,
+  problems: [Problem],
+  requests: [Request],
+  statements: [Statement],
+  matters: [Matter],
+) -> List<Int> {
+  problem = problems[i]
+  telling = List.filled_by(statements.size, at => at).filter(at => {
+    tells_when_or_where(problem, statements[at])
+      and is_about(i, problems, requests, statements[at], matters[at])
+  })
+
+  if telling.is_empty() { return [] }
+  name = problem.awaited?.name
+    else (if problem.goods.name.is_empty() { "order" } else { problem.goods.name[..] })
+  var answering = List<Int>()
+  for text in ["When will my {name} arrive?", "Where is my {name}?"] {
+    question = Request(text, 0, words_of(text), [])
+    aims = aims_of([question], statements)
+    answering += telling.filter(at => not aims[at].is_empty() and statements[at].gives(question))
+  }
+
+  answering
+}
+
+// A date or a place that names nothing is this problem's only if nothing else is awaiting one.
+fn is_about(
+  i: Int,
+  problems: [Problem],
+  requests: [Request],
+  statement: Statement,
+  matter: Matter,
+) -> Bool {
+  late = List.filled_by(problems.size, it => it).filter(it => problems[it].kind == :late)
+  if matter.problems.has(i) {
+    return matter.problems.count(it => late.has(it)) == 1
+      or names_goods(statement, problems[i])
+      or says_both(statement)
+  }
+
+  // "It will come on Friday" goes on about a new lamp, but not about a second charge.
+  if matter.problems.any(it => problems[it].kind != :charged) { return false }
+  if matter.is_named and not matter.requests.is_empty() { return false }
+  rivals = requests.count(request => {
+    request.need == (if statement.coming_time is none { Need.place } else { Need.when })
+      and (awaits_post(request)
+        or not statement.topics.any(is_about_post) and statement.located is none)
+  })
+
+  late.size + rivals == 1 or (late.size + rivals == 2 and says_both(statement))
+}
+
+fn names_goods(statement: Statement, problem: Problem) -> Bool {
+  problem.terms().any(term => statement.topics.has(term))
 }
 
 fn put_right_by(

@@ -125,3 +125,82 @@ test "a refund of the wrong order is still flagged" {
     Review(Email("Order 48213 arrived damaged."), "I've refunded order 48231.", Corrections {})
   expect review.wrong_numbers.map(it => it.id) == ["48231"] and not review.is_ready()
 }
+
+expect misjudged(
+  "My order still hasn't arrived.",
+  """
+    a It will arrive on Friday.
+    a It's at the Leeds depot.
+    a I've refunded your order.
+    a Sorry for the delay. Please allow 3 more days.
+    a We'll send another.
+    o It will arrive soon.
+    o We'll send it soon.
+    o It should have arrived on Monday.
+    o It was sent on Monday.
+    o We're closed on Monday.
+    o Our shop is in Leeds.
+    """,
+) == []
+
+expect misjudged(
+  "I still haven't had my refund.",
+  """
+    a Your refund will take 5 days.
+    a It's with your bank.
+    a Your refund has now been issued.
+    o Your refund will arrive soon.
+    o There was a problem with your refund.
+    o Your order will arrive on Friday.
+    o We'll send a replacement.
+    """,
+) == []
+
+expect misjudged(
+  "The lamp and the chair haven't arrived.",
+  """
+    ao The lamp will arrive on Friday.
+    oa Your chair is at the depot.
+    aa Both will arrive on Friday.
+    aa The lamp and the chair will arrive on Friday.
+    oo It will arrive on Friday.
+    """,
+) == []
+
+expect misjudged(
+  "My lamp is late. When will the chair arrive?",
+  """
+    oa The chair will arrive on Friday.
+    oa The chair is ready. It will arrive on Friday.
+    ao Sorry about the lamp. It will arrive on Friday.
+    aa The lamp will arrive on Friday. The chair will arrive on Monday.
+    """,
+) == []
+
+expect misjudged(
+  "The lamp is broken and my order is late.",
+  """
+    ao We'll send a new lamp. It will arrive on Friday.
+    oa Your order will arrive on Friday.
+    oa It will arrive on Friday.
+    """,
+) == []
+
+test "what would answer when or where about a late thing answers its problem, and nothing else does" {
+  (late, thing) = each(("My lamp is late.", "lamp"), ("My order hasn't come.", "order"))
+  subject = each("It", "Your lamp", "Your order", "The chair")
+  news = each(
+    "will arrive on Friday",
+    "ships tomorrow",
+    "is at the depot",
+    "is on its way",
+    "will be with you in 3 days",
+    "won't arrive by Friday",
+    "was due on Monday",
+    "is lovely",
+  )
+  reply = "{subject} {news}."
+  would_answer = statuses("When will my {thing} arrive?", reply) == "a"
+    or statuses("Where is my {thing}?", reply) == "a"
+  expect statuses(late, reply) == if would_answer { "a" } else { "o" }
+}

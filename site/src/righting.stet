@@ -3,10 +3,30 @@ import ./english/remedies { Remedy, remedies_in }
 import ./problem { Problem }
 import ./statement { Statement }
 import ./suiting { could_be_for }
+import ./text/phrases { Phrases }
 
 pub fn puts_right(problem: Problem, statement: Statement) -> Bool {
   statement.stance != :promises
-    and remedies_in(statement.words).any(remedy => is_enough(remedy, problem))
+    and (remedies_in(statement.words).any(remedy => is_enough(remedy, problem))
+      or tells_when_or_where(problem, statement))
+}
+
+const with_the_bank =
+  Phrases(["is|was [now|still|already] [back] with|at|in|on the|your|our bank|card|account"])
+
+// Whether it has the form of an answer to "When will it arrive?" or "Where is it?"
+pub fn tells_when_or_where(problem: Problem, statement: Statement) -> Bool {
+  is_placed = match statement.located {
+    none => problem.awaited == :refund and with_the_bank.is_in(statement.words)
+    some(:other(name)) => name.any(
+      topic => problem.terms().has(topic) or topic is :subject(it) and problem.awaited == it
+    )
+    some(:order | :it | :goods) => true
+  }
+
+  problem.kind == :late
+    and statement.stance == :tells
+    and (is_placed or (statement.coming_time is not none and statement.notice is none))
 }
 
 pub fn is_enough(remedy: Remedy, problem: Problem) -> Bool {

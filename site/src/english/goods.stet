@@ -82,7 +82,7 @@ pub fn goods_after(words: [Word]) -> Goods {
   }
 }
 
-pub fn Goods.with_also(self, other: Goods) -> Goods {
+pub fn Goods.with_also(take self, other: Goods) -> Goods {
   Goods { name: if @name.is_empty() { other.name } else { @name }, things: @things + other.things }
 }
 
