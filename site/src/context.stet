@@ -14,6 +14,7 @@ import ./relevance {
   names_a_rival, names_the_post, is_for_other_goods, promised_topics, seeks_the_order,
 }
 import ./request { Request, positions }
+import ./responding { is_promised_for }
 import ./statement { Statement }
 import ./text/phrases { Phrases }
 import ./text/words { words_of }
@@ -283,7 +284,9 @@ fn aims_of_bare_promise(
   unmet: [Int],
 ) -> List<Int> {
   if everything_else.is_in(statement.words) { return unmet }
-  named = unmet.filter(i => names_need(statement, requests[i].need))
+  named = unmet.filter(
+    i => names_need(statement, requests[i].need) or is_promised_for(requests[i], statement) == true
+  )
   near = nearby.filter(i => unmet.has(i))
   is_new_errand = statement.lead != :same_sentence and is_errand(statement.words)
   is_about_parcel = names_the_post(statement) or statement.topics.any(it => parcel_topics.has(it))
@@ -304,6 +307,7 @@ fn bears_on_goods(subject: Subject) -> Bool {
 
 // As "I'll check the price" and "I'll chase your refund" are, for "When will it arrive?"
 pub fn is_for_another_matter(requests: [Request], request: Request, promise: Statement) -> Bool {
+  if is_promised_for(request, promise) is some(is_for_it) { return not is_for_it }
   if is_other_news(request, promise) or is_other_journey(requests, request, promise) { return true }
   if request.topics.is_empty()
       or request.need is :reason | :steps

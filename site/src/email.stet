@@ -86,6 +86,9 @@ pub fn Email.new(text: Str, added: [Text] = []) -> Email {
   asked = found.filter(request => not touches_quoted(lines, request.span))
   disowned = disowned_among(own, codes_among(own))
   given = order_numbers_in(own, sentences, disowned)
+  order_numbers = fullest_forms(given)
+  details = given.map(code => Mention { detail: :order_number, span: code.span })
+    + own.flat_map(sentence => details_given(sentence.words))
   told = problems_told(text, own)
   spans = told.map(it => it.span)
   questions = without_repeated_subject(
@@ -104,10 +107,7 @@ pub fn Email.new(text: Str, added: [Text] = []) -> Email {
       problem => marked.has(problem)
         or not questions.any(it => stands_for(it, problem, problems, questions))
     )
-    .map(card_for)
-  order_numbers = fullest_forms(given)
-  details = given.map(code => Mention { detail: :order_number, span: code.span })
-    + own.flat_map(sentence => details_given(sentence.words))
+    .map(problem => card_for(problem, details.map(it => it.detail)))
   Email {
     lines,
     sentences: own,

@@ -117,7 +117,7 @@ const kind_names = [
   ),
 ]
 
-fn kinds_spoken_of(words: [Word]) -> List<Kind> {
+pub fn kinds_spoken_of(words: [Word]) -> List<Kind> {
   complaints_in(words).map(it => it.kind)
     + kind_names.filter(it => it.1.is_in(words)).map(it => it.0)
 }

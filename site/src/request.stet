@@ -1,6 +1,7 @@
 // One thing that a customer asks for, or a problem of theirs that needs putting right.
 import ./english/asks { asks_in }
 import ./english/deeds { Deed, deeds_asked_for }
+import ./english/details { Detail }
 import ./english/legs { Leg, leg_asked_about }
 import ./english/listed { Listed, listed_in }
 import ./english/needs { need_of }
@@ -41,6 +42,8 @@ pub data Request {
   // The things that it lists, if there are several. Each needs its own answer.
   listed: List<Listed>,
   problem: Problem? = none,
+  // For a problem, the details that the email has already, so that asking for them defers nothing.
+  supplied: List<Detail> = [],
 }
 
 const determiners = Phrases(["the|my|our|your|these|those"])
@@ -77,7 +80,7 @@ pub fn Request.new(email: Str, sentence: Int, words: [Word], before: [Word]) -> 
   }
 }
 
-pub fn card_for(problem: Problem) -> Request {
+pub fn card_for(problem: Problem, supplied: [Detail]) -> Request {
   // "It arrived broken" isn't waiting for the post.
   subjects: List<Topic> = match problem.kind {
     :late =>
@@ -104,6 +107,7 @@ pub fn card_for(problem: Problem) -> Request {
     deeds: [],
     listed: [],
     problem,
+    supplied,
   }
 }
 

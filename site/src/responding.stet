@@ -1,14 +1,15 @@
 // Guesses which problems each statement of a reply responds to. As with requests, one that could go
 // to either of two goes to neither.
 import ./doing { additions }
+import ./english/details { Detail }
 import ./english/remedies { Remedy, remedies_in }
 import ./linking { aims_of }
-import ./matters { Matter, matters_of }
+import ./matters { Matter, kinds_spoken_of, matters_of }
 import ./need { Need }
 import ./problem { Problem }
 import ./relevance { awaits_post, is_about_post }
 import ./request { Request, positions }
-import ./righting { is_enough, tells_when_or_where }
+import ./righting { asks_for_more, is_enough, tells_when_or_where }
 import ./standing { remedies_asked_for }
 import ./statement { Statement }
 import ./suiting { Choice, choices_for, could_be_for }
@@ -28,14 +29,58 @@ pub fn responses_to(
   matters = matters_of(problems, requests, statements)
   asked = requests.flat_map(remedies_asked_for)
   traced = List.filled_by(problems.size, i => tracing(i, problems, requests, statements, matters))
-  List.filled_by(statements.size, at => {
+  var meant = List.filled_by(statements.size, at => {
     statement = statements[at]
     if statement.is_in_signature or statement.stance == :promises { return [] }
-    meant = remedies_in(statement.words)
+    remedies_in(statement.words)
         .flat_map(remedy => put_right_by(remedy, statement, matters[at], problems, asked))
       + List.filled_by(problems.size, i => i).filter(i => traced[i].has(at))
-    positions(requests, card => meant.any(i => card.problem == problems[i]))
   })
+
+  // A question back waits for the answers, so that it goes to a problem that has none.
+  supplied = requests.first_where(it => it.problem is not none)?.supplied else []
+  var met = Set.of(meant.flat_map(it => it))
+  for at, statement in statements {
+    if statement.is_in_signature or statement.stance == :promises or not meant[at].is_empty() {
+      continue
+    }
+
+    meant[at] = asked_about(statement, matters[at], problems, supplied, met)
+    for i in meant[at] { met.add(i) }
+  }
+
+  meant.map(chosen => positions(requests, card => chosen.any(i => card.problem == problems[i])))
+}
+
+// Like a promise, an ask that names nothing defers just one problem, so that it can't hide others.
+fn asked_about(
+  statement: Statement,
+  matter: Matter,
+  problems: [Problem],
+  supplied: [Detail],
+  met: Set<Int>,
+) -> List<Int> {
+  among = List
+    .filled_by(problems.size, i => i)
+    .filter(i => asks_for_more(problems[i], supplied, statement))
+  near = among.filter(i => matter.problems.has(i))
+  if matter.is_named or matter.is_laid_out { return near }
+  if among.size == 2 and says_both(statement) { return among }
+  wants_photo = statement.asks_for.has(:photo)
+  best = among.min_by(
+    i => (not near.has(i), wants_photo and problems[i].kind is :late | :charged, met.has(i))
+  )
+  [best].filter_map(it => it)
+}
+
+// Whether a promise is plainly about this card's problem, or plainly isn't. It's none if there's
+// no telling.
+pub fn is_promised_for(card: Request, promise: Statement) -> Bool? {
+  problem = try card.problem
+  kinds = kinds_spoken_of(promise.words)
+  if not kinds.is_empty() { return kinds.has(problem.kind) }
+  remedies = remedies_in(promise.words).filter(remedy => remedy.means != :sending)
+  if remedies.is_empty() { none } else { remedies.any(remedy => could_be_for(remedy, problem)) }
 }
 
 // The positions of the statements that would answer "When will it arrive?" or "Where is it?" about

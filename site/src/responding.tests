@@ -1,4 +1,4 @@
-import ./corrections { Corrections }
+import ./corrections { Corrections, Ruling }
 import ./email { Email }
 import ./review { Review }
 
@@ -203,4 +203,68 @@ test "what would answer when or where about a late thing answers its problem, an
   would_answer = statuses("When will my {thing} arrive?", reply) == "a"
     or statuses("Where is my {thing}?", reply) == "a"
   expect statuses(late, reply) == if would_answer { "a" } else { "o" }
+}
+
+expect misjudged(
+  "The teapot leaks.",
+  """
+    d I'll ask my manager whether we can refund it.
+    d I'll look into it and refund you if need be.
+    d Could you send me a photo?
+    d Could you send a photo so we can replace it?
+    d Please send://- a photo//- your order number
+    d Could you tell me where it leaks?
+    a We'll replace it. Could you send me a photo?
+    o I'll check the price.
+    o What's your phone number?
+    o Is there anything else I can help with?
+    """,
+) == []
+
+expect statuses("My order still hasn't arrived.", "I'll ring the courier tomorrow.") == "d"
+
+expect misjudged(three_cards, """
+  doo I'll look into it.
+  ddd I'll look into all of this.
+  odo I'll look into the double charge.
+  doo I'll look into the damage.
+  ood I'll check when the chair will come.
+  ado We'll replace the lamp.////I'll look into it.
+  doo Could you send a photo?
+  odo What does your statement show for the second payment?
+  ooo Which colour of chair would you like?
+  """)
+  == []
+
+expect misjudged(
+  "Do you sell plates? The lamp is broken and the chair is scratched.",
+  """
+    odo I'll ask whether we can replace it.
+    ood Sorry about the chair. I'll look into it.
+    odd I'll look into the lamp and the chair.
+    odo Could you send a photo?
+    ood Could you send a photo of the chair?
+    odd Could you send photos of both?
+    """,
+) == []
+
+test "asking for what they've supplied gets a warning, and defers nothing" {
+  (email, status, warnings) =
+    each(("The teapot leaks.", "d", 0), ("The teapot leaks. I've attached a photo.", "o", 1))
+  reply = "Could you send me a photo?"
+  expect statuses(email, reply) == status
+  expect Review(Email(email), reply, Corrections {}).warning_count() == warnings
+}
+
+test "the clerk's link answers a problem, unless it's to a promise to check" {
+  (reply, key, status) = each(
+    ("So sorry.", "so sorry #1", "a"),
+    ("Could you send a photo?", "could you send a photo #1", "a"),
+    ("I'll check.", "i will check #1", "d"),
+  )
+  for is_linked in [true, false] {
+    ruling = Ruling { request: "the teapot leaks #1", statement: key, is_linked }
+    expect statuses("The teapot leaks.", reply, Corrections { rulings: [ruling] })
+      == if is_linked { status } else { "o" }
+  }
 }

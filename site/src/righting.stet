@@ -1,5 +1,8 @@
 // The rule for what one clause of a reply does for a problem, supposing that it's about it.
+import ./english/complaints { Kind }
+import ./english/details { Detail }
 import ./english/remedies { Remedy, remedies_in }
+import ./english/soothing { asks_for_a_fact }
 import ./problem { Problem }
 import ./statement { Statement }
 import ./suiting { could_be_for }
@@ -37,4 +40,18 @@ pub fn is_enough(remedy: Remedy, problem: Problem) -> Bool {
     :awaited => problem.awaited is none
     :refused => problem.kind != :charged
   }
+}
+
+table bears_on(detail: Detail, kind: Kind) -> Bool {
+  :email_address or :phone_number           | _                 => false
+  :address or :postcode                     | :late or :missing => true
+  :size or :colour                          | :wrong            => true
+  :address or :postcode or :size or :colour | _                 => false
+  _                                         | _                 => true
+}
+
+// Whether it asks for a photo or a detail of the problem that isn't among those `supplied`.
+pub fn asks_for_more(problem: Problem, supplied: [Detail], statement: Statement) -> Bool {
+  if statement.asks_for.is_empty() { return asks_for_a_fact(statement.words) }
+  statement.asks_for.any(detail => bears_on(detail, problem.kind) and not supplied.has(detail))
 }

@@ -2,6 +2,7 @@
 import ./english/clauses { clauses_in, deeds, has_errand_besides }
 import ./english/contacts { Contact }
 import ./english/deeds as doings { Deed, deeds_done, things_done_to }
+import ./english/details { Detail, Mention, details_asked_in }
 import ./english/journeys { travellers_in }
 import ./english/legs { Leg, is_day_shipped, leg_of_date }
 import ./english/notices { Notice, notices_in }
@@ -75,6 +76,8 @@ pub type Statement {
   pub readonly located: Located?,
   // What it does the everyday jobs to, which is read once here and not again for each request.
   pub readonly jobs: List<Deed>,
+  // The details that it asks the customer for.
+  pub readonly asks_for: List<Detail>,
 }
   // Each value is of its own kind, and comes from this clause's own words.
   claim @time is none or not times_in(@words).is_empty()
@@ -147,7 +150,7 @@ pub fn statements_of(reply: Str) -> List<Statement> {
 
 // Quoted lines make no statements, so the customer's own words can't answer for the clerk.
 fn statements_in(reply: Str, part: Part) -> List<Statement> {
-  var statements = List<Statement>(), quote = ""
+  var statements = List<Statement>(), quote = "", in_asking_list = false
   for sentence in sentences_of(reply, part.lines) {
     if touches_quoted(part.lines, sentence.span) {
       quote.add(" {wording(sentence.words)}")
@@ -158,6 +161,7 @@ fn statements_in(reply: Str, part: Part) -> List<Statement> {
     if sentence.item_number is some(number) { lead = :item(number) }
     if not quote.is_empty() { lead = :quote(replace(edit quote, "")) }
     notices = notices_promised(sentence.words)
+    asks = details_asked_in(sentence, edit in_asking_list)
     for clause in clauses_in(sentence.words, notices) {
       notice = notice_of(sentence.words, clause, notices)
       before: List<Word> = if lead is :same_sentence | :same_paragraph {
@@ -167,7 +171,7 @@ fn statements_in(reply: Str, part: Part) -> List<Statement> {
       }
 
       statements.push(
-        Statement(reply, sentence.words, clause, before, notice, lead, part.is_signature)
+        Statement(reply, sentence.words, clause, before, notice, asks, lead, part.is_signature)
       )
       lead = :same_sentence
     }
@@ -182,6 +186,7 @@ fn Statement.new(
   clause: Match,
   before: [Word],
   notice: Notice?,
+  asks: [Mention],
   lead: Lead,
   is_in_signature: Bool,
 ) -> Statement {
@@ -239,6 +244,7 @@ fn Statement.new(
     travellers: if stance == :promises { travellers_in(words) } else { [] },
     located: if stance == :tells { located_in(words, before) } else { none },
     jobs: deeds_done(words, topics),
+    asks_for: asks.filter(ask => ask.span.overlaps(span)).map(ask => ask.detail),
   }
 }
 

@@ -6,7 +6,7 @@ import ./english/legs { Leg }
 import ./granting { dates_another_thing, grants, matches_request, sends_what_is_named }
 import ./relevance { seeks_the_order }
 import ./request { Request }
-import ./righting { puts_right }
+import ./righting { asks_for_more, puts_right }
 import ./statement { Statement }
 
 // A `passing` link only touches on the request, and a `direct` one is about what it asks.
@@ -67,12 +67,27 @@ pub fn Link.value_for(self, request: Request) -> Text? {
 }
 
 pub fn Link.defers(self, request: Request) -> Bool {
-  @statement.stance == :promises and not grants(request, @statement)
+  if request.need != :remedy {
+    return @statement.stance == :promises and not grants(request, @statement)
+  }
+
+  @statement.stance == :promises or @waits_on_customer(request)
 }
 
-// Any promise is one, unless it's to do the very thing that this request asks for.
+// Whether it asks them for more about their problem, and doesn't put it right meanwhile.
+pub fn Link.waits_on_customer(self, request: Request) -> Bool {
+  request.need == :remedy
+    and @strength == :direct
+    and request.problem is some(problem)
+    and asks_for_more(problem, request.supplied, @statement)
+    and not puts_right(problem, @statement)
+}
+
+// Any promise is one, unless it's to do the very thing that this request asks for. A problem asks
+// for none.
 spec fn is_promise_to_check(request: Request, link: Link) -> Bool {
-  link.statement.stance == :promises and not grants(request, link.statement)
+  link.statement.stance == :promises
+    and (request.need == :remedy or not grants(request, link.statement))
 }
 
 spec fn has_number_for(request: Request, link: Link) -> Bool {
@@ -185,9 +200,12 @@ pub fn status_of(request: Request, links: [Link]) -> Status {
     link.settles(request) and not is_promise_to_check(request, link)
   }
 
-  // A request is deferred just when it has a promise to check and no answer.
+  // A request is deferred just when it has a promise to check and no answer. For a problem, asking
+  // the customer for more will do too.
   claim (result == :deferred)
-    == (result != :answered and any link in links { is_promise_to_check(request, link) })
+    == (result != :answered and any link in links {
+      is_promise_to_check(request, link) or link.waits_on_customer(request)
+    })
 
   // A customer who gets only promises to check or passing mentions is never counted as answered.
   claim if every link in links {

@@ -1,7 +1,7 @@
 // The two slips that a reply is warned about.
 import ./email { Email }
 import ./english/codes { Code, codes_among, codes_in, digits_of, is_among }
-import ./english/details { Mention, details_asked_for, details_named, is_asking }
+import ./english/details { Mention, details_asked_in }
 import ./text/quoting { lines_of, touches_quoted }
 import ./text/sentences { sentences_of }
 
@@ -83,14 +83,7 @@ pub fn asks_of(reply: Str) -> List<Mention> {
   var asks = List<Mention>(), in_asking_list = false
   for sentence in sentences_of(reply, lines) {
     if touches_quoted(lines, sentence.span) { continue }
-    words = sentence.words
-    is_listed = in_asking_list and sentence.starts_item
-    asks.append(if is_listed { details_named(words) } else { details_asked_for(words) })
-
-    // After "Please send:", each item of a list is asked for.
-    if not sentence.starts_item {
-      in_asking_list = is_asking(words) and words.last()?.text is some(":" | "?")
-    }
+    asks.append(details_asked_in(sentence, edit in_asking_list))
   }
 
   asks

@@ -1,5 +1,6 @@
 // The details that customers give, and the ways in which a clerk asks for them.
 import ../text/phrases { Match, Phrases }
+import ../text/sentences { Sentence }
 import ../text/span { Span }
 import ../text/words { Word, span_of, word_set }
 import ./topics { colours }
@@ -224,10 +225,22 @@ pub fn details_asked_for(words: [Word]) -> List<Mention> {
   details_named(words[(asking_start(words) else words.size)..])
 }
 
+// Each sentence of a reply is passed in turn, since after "Please send:", each item of a list is
+// asked for.
+pub fn details_asked_in(sentence: Sentence, edit in_asking_list: Bool) -> List<Mention> {
+  words = sentence.words
+  is_listed = in_asking_list and sentence.starts_item
+  if not sentence.starts_item {
+    in_asking_list = words.last()?.text is some(":" | "?") and is_asking(words)
+  }
+
+  if is_listed { details_named(words) } else { details_asked_for(words) }
+}
+
 // Whether a list that follows would be of things to send.
 pub fn is_asking(words: [Word]) -> Bool { asking_start(words) is not none }
 
-pub fn details_named(words: [Word]) -> List<Mention> {
+fn details_named(words: [Word]) -> List<Mention> {
   var found = List<Mention>(), at = 0
   while at < words.size {
     var next = at + 1

@@ -1,0 +1,29 @@
+// Finds what a reply says about a problem short of putting it right: an apology, or a question
+// back.
+import ../text/phrases { Phrases }
+import ../text/words { Word }
+import ./details { is_asking }
+
+const probing = Phrases([
+  "which|what|where|when|how|describe|explain|detail|details|information|video|screenshot|statement",
+  "more about",
+  "a bit|little more",
+  "confirm|check whether|if|that",
+])
+
+const closed_questions = Phrases(["is|are|was|were|does|do|did|has|have it|they|the|you|there|any"])
+
+const arranging = Phrases([
+  "like|prefer|want|think|decide|suit|suits|convenient|ok|okay|alright|else|happy",
+  "how are you",
+  "how|what about",
+  "can i|we",
+])
+
+// Whether it asks for a fact, as "Which part is cracked?" does, and "Which day suits you?" doesn't.
+pub fn asks_for_a_fact(words: [Word]) -> Bool {
+  is_question = words.last()?.text == "?"
+  ((is_question or is_asking(words)) and probing.is_in(words)
+      or (is_question and closed_questions.begins(words)))
+    and not arranging.is_in(words)
+}
