@@ -555,3 +555,79 @@ test "the day is shown as the answer, and the hour as deferred beside it" {
   expect tab.texts(css(".need")) == ["Has a date or time span: Friday"]
   expect tab.texts(css(".request blockquote")) == ["It will arrive on Friday", "Deferred: time tbc"]
 }
+
+test "each problem has a card that names its kind, and sorry alone holds up the reply" {
+  tab = open_tab("/")
+  tab.type(
+    css("#email"),
+    "My lamp arrived broken and I was charged twice. When will the chair come?",
+  )
+  expect tab.texts(css(".request h3"))
+    == ["My lamp arrived broken", "I was charged twice", "When will the chair come?"]
+  expect tab.texts(css(".kind")) == ["Damaged or faulty", "Wrongly charged"]
+  tab.type(css("#reply"), "I'm so sorry about the lamp. The chair will come on Friday.")
+  expect tab.texts(css(".verdict")) == ["Not answered", "Not answered", "Answered"]
+  expect tab.texts(css(".need")) == [
+    "Still needs putting right: sorry alone doesn’t put it right",
+    "Needs putting right",
+    "Has a date or time span: Friday",
+  ]
+  expect tab.texts(css(".tally p")) == ["1 of 3 answered"]
+  tab.click("Copy reply")
+  expect tab.is_visible(
+    "“My lamp arrived broken” still needs putting right. “I was charged twice” still needs putting right."
+  )
+  tab.click("Keep writing")
+  reply =
+    "We'll send a new lamp today. I've refunded the second payment. The chair will come on Friday."
+  tab.type(css("#reply"), reply)
+  expect tab.texts(css(".tally p")) == ["3 of 3 answered"]
+  tab.click("Copy reply")
+  expect tab.copied() == reply
+}
+
+test "an apology, sympathy or an excuse shows as a mention that falls short" {
+  tab = open_tab("/")
+  tab.type(css("#email"), "The teapot leaks.")
+  mention = each("So sorry", "How frustrating", "The courier must have dropped it")
+  tab.type(css("#reply"), "Thanks for your order. {mention}.")
+  expect tab.texts(css(".need")) == ["Still needs putting right: sorry alone doesn’t put it right"]
+  expect tab.texts(css(".reply mark.tone-open")) == [mention]
+}
+
+test "a problem can be quoted, unlinked, linked and set aside" {
+  tab = open_tab("/")
+  tab.type(css("#email"), "The lamp and the chair are broken.")
+  tab.click("Quote request 2 in the reply")
+  tab.type(css("#reply"), "{tab.value(css("#reply"))}We'll replace it.")
+  expect tab.texts(css(".verdict")) == ["Not answered", "Answered"]
+  tab.click("Link sentences to request 2")
+  tab.click(css(":popover-open [role=menuitemcheckbox]"))
+  expect tab.texts(css(".verdict")) == ["Not answered", "Not answered"]
+  tab.click(css(":popover-open [role=menuitemcheckbox]"))
+  tab.press("escape")
+  tab.click("Set request 1 aside")
+  tab.reload()
+  expect tab.texts(css(".need")) == ["Linked by you"]
+  expect tab.texts(css(".tally p")) == ["1 of 1 answered"]
+}
+
+test "cards that share words each have a highlight to start from" {
+  tab = open_tab("/")
+  tab.type(
+    css("#email"),
+    "The lamp and the rug are damaged. Please call me, as I was charged twice.",
+  )
+  tab.type(css("#reply"), "We'll replace the lamp.")
+  expect tab.texts(css(".email mark.tone-open"))
+    == ["The lamp and the rug are damaged", "Please call me, as", "I was charged twice"]
+  expect tab.attribute(css(".email mark", text: "The lamp and the rug are damaged"), "data-numbers")
+    == "1+2"
+}
+
+test "the complaint's reply only says sorry for the vase" {
+  tab = open_tab("/")
+  tab.click("An upset customer")
+  expect tab.texts(css(".kind")) == ["Damaged or faulty", "Wrongly charged", "Late"]
+  expect tab.texts(css(".verdict")) == ["Not answered", "Deferred", "Answered"]
+}

@@ -1,4 +1,4 @@
-// Emails to try the page on. The first two come with a hurried reply that needs mending.
+// Emails to try the page on. All but the last come with a hurried reply that needs mending.
 pub data Example { key title: Text, summary: Text, email: Text, reply: Text }
 
 pub const examples = [
@@ -46,6 +46,27 @@ pub const examples = [
       I'm so sorry about that. We'll send a replacement shade.
 
       Could you give me your order number and a photo of the damage?
+      """,
+  },
+  Example {
+    title: "An upset customer",
+    summary: "A complaint that asks nothing, and a reply that only says sorry",
+    email: """
+      Hello,
+
+      My vase arrived broken and I was charged twice. The candlesticks still haven't arrived.
+
+      Very disappointed.
+      Maria
+      """,
+    reply: """
+      Hi Maria,
+
+      I'm so sorry about the vase.
+
+      I'll look into the second payment.
+
+      The candlesticks will arrive on Friday.
       """,
   },
   Example {

@@ -4,6 +4,7 @@ import ./review { Review }
 import ./status { Status }
 import ./text/span { Span }
 
+// The first three are in order, from the least done.
 pub type Tone = open | deferred | answered | quoted | supplied | wrong
 
 pub data Mark {
@@ -25,11 +26,24 @@ table tone_of(status: Status) -> Tone {
 }
 
 pub fn email_marks(email: Email, review: Review) -> Marks {
-  requests = review.checklist().map(item => Mark {
-    span: item.request.span,
-    tone: tone_of(item.status),
-    numbers: [item.number],
-  })
+  // A problem may lie inside a request, or share its words with another. Each thread still needs a
+  // mark to start from.
+  var requests = List<Mark>()
+  for item in review.checklist() {
+    mark = Mark { span: item.request.span, tone: tone_of(item.status), numbers: [item.number] }
+    if edit requests.last() is some(last) {
+      if last.span.start == mark.span.start {
+        last.span.end = max(last.span.end, mark.span.end)
+        last.numbers.push(item.number)
+        if Int(mark.tone) < Int(last.tone) { last.tone = mark.tone }
+        continue
+      }
+
+      last.span.end = min(last.span.end, mark.span.start)
+    }
+
+    requests.push(mark)
+  }
 
   older =
     email.lines.filter(line => line.is_quoted).map(line => Mark { span: line.span, tone: :quoted })

@@ -3,8 +3,9 @@
 import ./doing { additions }
 import ./english/details { Detail }
 import ./english/remedies { Remedy, remedies_in }
+import ./english/soothing { soothes }
 import ./linking { aims_of }
-import ./matters { Matter, kinds_spoken_of, matters_of }
+import ./matters { Matter, kinds_spoken_of, matters_of, names_request, problems_named }
 import ./need { Need }
 import ./problem { Problem }
 import ./relevance { awaits_post, is_about_post }
@@ -193,4 +194,26 @@ pub fn is_kept_from(request: Request, statement: Statement) -> Bool {
   goods = request.topics.filter(topic => topic is :word(_))
   not (goods.is_empty() or goods.any(topic => statement.topics.has(topic)) or says_both(statement))
     and (request.need is :when | :place or not remedies_asked_for(request).is_empty())
+}
+
+// Whether a statement that answers nothing speaks of this problem. An apology that names nothing is
+// for them all.
+pub fn mentions(
+  problem: Problem,
+  problems: [Problem],
+  requests: [Request],
+  statement: Statement,
+) -> Bool {
+  claim if result { statement.stance != :promises }
+
+  is_soothing = soothes(statement.words)
+  if statement.stance == :promises or (statement.stance == :courtesy and not is_soothing) {
+    return false
+  }
+
+  named = problems_named(problems, statement)
+  if not named.is_empty() { return named.any(i => problems[i] == problem) }
+  is_of_late = problem.kind == :late and statement.topics.any(is_about_post)
+  (is_soothing or is_of_late or remedies_in(statement.words).any(it => could_be_for(it, problem)))
+    and not requests.any(request => names_request(request, statement))
 }

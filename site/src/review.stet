@@ -9,7 +9,7 @@ import ./linking { aims_of }
 import ./problem { Problem }
 import ./relevance { shared_topics }
 import ./request { Request }
-import ./responding { responses_to }
+import ./responding { mentions, responses_to }
 import ./statement { Statement, statements_of }
 import ./status { Link, Status, Strength, overall_status, status_of, status_of_thing }
 import ./warnings {
@@ -197,8 +197,17 @@ fn items_of(
   var items = List<Item>()
   for i, request in requests {
     leg = if twin_of(requests, i) is none { none } else { request.leg }
-    links =
-      links_of(request, i, keys[i], leg, left_out[i], statements, statement_keys, aims, corrections)
+    links = links_of(
+      i,
+      keys[i],
+      leg,
+      left_out[i],
+      statements,
+      statement_keys,
+      aims,
+      corrections,
+      statement => touches_on(request, statement, requests, problems),
+    )
     status = overall_status(request, links)
     is_set_aside = corrections.set_aside.has(keys[i])
     items.push(Item { number: i + 1, key: keys[i], request, links, status, is_set_aside })
@@ -208,7 +217,6 @@ fn items_of(
 }
 
 fn links_of(
-  request: Request,
   position: Int,
   key: Text,
   leg: Leg?,
@@ -217,6 +225,7 @@ fn links_of(
   statement_keys: [Text],
   aims: [List<Int>],
   corrections: Corrections,
+  is_mention: fn(Statement) -> Bool,
 ) -> List<Link> {
   proved require statement_keys.size == statements.size == aims.size
   claim obeys(corrections, key, result, statements, statement_keys)
@@ -232,7 +241,7 @@ fn links_of(
       some(false) => continue
       none if statement.is_in_signature => continue
       none if aims[at].has(position) => Strength.direct
-      none if aims[at].is_empty() and touches_on(request, statement) => Strength.passing
+      none if aims[at].is_empty() and is_mention(statement) => Strength.passing
       none => continue
     }
 
@@ -242,7 +251,13 @@ fn links_of(
   links
 }
 
-fn touches_on(request: Request, statement: Statement) -> Bool {
+fn touches_on(
+  request: Request,
+  statement: Statement,
+  requests: [Request],
+  problems: [Problem],
+) -> Bool {
+  if request.problem is some(problem) { return mentions(problem, problems, requests, statement) }
   statement.stance is :tells | :wonders and not shared_topics(request, statement).is_empty()
 }
 

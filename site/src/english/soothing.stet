@@ -4,6 +4,26 @@ import ../text/phrases { Phrases }
 import ../text/words { Word }
 import ./details { is_asking }
 
+const soothing = Phrases([
+  // Apologies.
+  "sorry|apologise|apologize|apology|apologies|regret|forgive|oops",
+  // Sympathy.
+  "understand|sympathise|sympathize|shame|pity|frustrating|frustration|disappointing|disappointment",
+  "upsetting|annoying|awful|terrible|unacceptable|unfortunate|inconvenience",
+  "should not|never have",
+  "not good enough",
+  "oh no|dear",
+  // Excuses.
+  "because|busy|understaffed|staffed|backlog|strike|strikes|weather|glitch|error|mistake|fault|blame",
+  "due|owing|down to",
+  "must|may|might have",
+  "happen|happens|happened",
+  "our|the supplier|courier|system|warehouse ... has|have|had|was|were|let",
+])
+
+// Whether it's an apology, sympathy or an excuse.
+pub fn soothes(words: [Word]) -> Bool { soothing.is_in(words) }
+
 const probing = Phrases([
   "which|what|where|when|how|describe|explain|detail|details|information|video|screenshot|statement",
   "more about",

@@ -15,6 +15,8 @@ header { display: flex; align-items: center; gap: 0.45rem; min-height: 1.9rem }
 h3 { margin: 0.15rem 0; font: 1.0625rem/1.3 var(--font-letter); letter-spacing: 0; text-wrap: wrap }
 h3::first-letter { text-transform: uppercase }
 
+.kind { margin: 0.1rem 0 0; font-size: 0.6875rem; font-weight: 600; letter-spacing: 0.06em; text-transform: uppercase; color: var(--muted-foreground) }
+
 .need { margin: 0; font-size: 0.8125rem; color: var(--muted-foreground) }
 
 .things { display: flex; flex-wrap: wrap; gap: 0.3rem; margin: 0.4rem 0 0; padding: 0; list-style: none; font-size: 0.8125rem }

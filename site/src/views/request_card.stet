@@ -1,6 +1,7 @@
 // One request, with what it needs and how the reply has met it.
 import icons { Icon }
 import ../desk
+import ../english/soothing { soothes }
 import ../review { Item }
 import ./correcting { LinkMenu }
 
@@ -18,6 +19,7 @@ pub view RequestCard(item: Item) {
       </strong>
       <Tools item={item}/>
     </header>
+    if item.request.problem is some(problem) { <p class="kind">{problem.kind.label}</p> }
     <h3>{item.request.text}</h3>
     <p class="need">{explanation(item)}</p>
     if not item.request.listed.is_empty() {
@@ -65,7 +67,10 @@ fn explanation(item: Item) -> Text {
     :open if item.links.is_empty() => "Needs {need.label}"
     :open if item.links.any(link => item.effect_of(link) != :open) =>
       "Still needs {item.still_owed()}"
+    :open if need == :remedy and item.links.any(link => soothes(link.statement.words)) =>
+      "Still needs putting right: sorry alone doesn’t put it right"
     :open => "Mentioned, but still needs {need.label}"
+    :deferred if need == :remedy => "Still needs putting right"
     :deferred => "You’ll still owe them {item.still_owed()}"
     :answered => {
       answers = item.links.filter(link => link.settles(item.request))
@@ -78,6 +83,8 @@ fn explanation(item: Item) -> Text {
 
       if answers.all(link => link.strength == :by_hand) {
         "Linked by you"
+      } else if need == :remedy {
+        "Dealt with in your reply"
       } else {
         "Has {need.label}"
       }
