@@ -58,7 +58,10 @@ pub fn problems_told(email: Str, sentences: [Sentence]) -> List<Problem> {
 
       if found.is_empty() {
         plain = remark
-        if goods_introduced(remark.words) is some(goods) {
+
+        // The later names in a list have been taken with the first.
+        if (at == 0 or only_goods(remark.words) is none)
+            and goods_introduced(remark.words) is some(goods) {
           in_hand = [goods] + listed_after(remarks, at)
         }
       } else if found[0].kind != :charged or not found[0].goods.things.is_empty() {
@@ -290,6 +293,7 @@ fn problems_of(
     return []
   }
 
+  if kind == :wrong and not is_merchandise(goods) { return [] }
   earlier = if subject.things.is_empty() { [] } else { listed_before(remarks, at) }
   later = if object.things.is_empty() or kind == :charged { [] } else { listed_after(remarks, at) }
   points_back = goods.things.is_empty()
@@ -328,18 +332,30 @@ fn subject_of(words: [Word], complaint: Complaint) -> Goods {
   if is_counted { before.with_also(goods_before(own[1..])) } else { before }
 }
 
-const purposes = Phrases(["for"])
+const purposes = Phrases(["for", "on the|my|our"])
+
+const before_adjectives =
+  Phrases(["the|a|an|my|our|this|some|N|one|two|three|got|received|sent|me|:"])
+
+const before_nouns = Phrases(["no|of|without|missing|different|right|correct|N|one|two|three|four"])
 
 fn object_of(words: [Word], complaint: Complaint) -> Goods {
   (own, end) = (words[complaint.place.from..complaint.place.to], complaint.place.to)
   if complaint.kind == :charged or own.last()?.text == "waiting" {
     rest = words[complaint.place.from..]
-    return goods_after(rest[(purposes.first_in(rest)?.to else rest.size)..])
+    return goods_after(rest[(after_purpose(rest) else rest.size)..])
   }
 
   // The lamp in "I only got the lamp" is just what isn't missing.
-  if own.last()?.text == "the" { Goods {} } else { goods_after(words[end..]) }
+  if own.last()?.text == "the" { return Goods {} }
+  from = complaint.place.from
+  need_a_noun =
+    from == 0 or before_adjectives.is_at(words, from - 1) or before_nouns.is_at(words, end - 1)
+  goods_after(words[end..], need_a_noun)
 }
+
+// Where the lamp starts in "waiting three weeks for the lamp".
+fn after_purpose(words: [Word]) -> Int? { purposes.first_in(words).map(it => it.from + 1) }
 
 const money = Phrases(["refund|refunded|reimbursed|money"])
 
@@ -362,8 +378,7 @@ fn is_of_goods(words: [Word], complaint: Complaint, goods: Goods) -> Bool {
   }
 
   if not (needing_object.is_at(words, verb) or taking_object.is_at(words, verb)) { return true }
-  object =
-    rest[(if words[verb].text == "waiting" { purposes.first_in(rest)?.to else 0 } else { 0 })..]
+  object = rest[(if words[verb].text == "waiting" { after_purpose(rest) else 0 } else { 0 })..]
   not not_objects.begins(object)
     and (objects.begins(object)
       or (words[verb].text == "no" and not goods.things.is_empty())

@@ -135,3 +135,25 @@ test "a problem that's told twice is one, but those of two things are two" {
 
 expect told("Subject: Lamp arrived broken\n\nMy lamp arrived broken.").map(it => it.text)
   == ["My lamp arrived broken"]
+
+test "everyday ways to tell a problem, or to take one back" {
+  rows = """
+    I bought a teapot. It leaks badly. | damaged teapot
+    The lamp, which arrived yesterday, is broken. | damaged lamp
+    I ordered the oak table, but a pine one arrived. | wrong oak table
+    This isn't the lamp I ordered. | wrong
+    The instructions were missing. | missing instructions
+    My refund has not gone through. | late
+    I'm still waiting on my rug. | late rug
+    You took £40 instead of £30. | charged
+    I was charged for three but only ordered two. | charged
+    It came in one piece, no chips or cracks.
+    I thought the lid was missing, but it was in the box.
+    The lamp was broken but you sent a new one.
+    The lamp was faulty but the replacement works perfectly.
+    My refund was late but has now come through.
+    I'll be home late.
+    I sent the wrong link.
+    """
+  expect misread(rows) == []
+}

@@ -51,6 +51,7 @@ fn patterns_for(kind: Kind) -> List<Text> {
     :wrong => [
       "wrong|incorrect",
       "not what|the [one|ones|size|colour|color|item|model] [that] i|we ordered|bought|asked|chose",
+      "not the ... i|we ordered|chose",
       "not the right|correct",
       "not as described|pictured|advertised|ordered",
       "is|are|was|were|in|sent|got|received [me|us] a [completely|totally] different",
@@ -85,6 +86,7 @@ fn patterns_for(kind: Kind) -> List<Text> {
       "not|never {yet} turned|shown|showed up",
       "has|have|had|did [still] not {yet} come|arrive|appeared|had|got|get|receive",
       "did not turn|show up",
+      "has|have|did [still] not {yet} come|go|gone through",
       "never came|got|had",
       "still [has|have|is] not [been] here|come|shipped|dispatched|despatched|sent|posted|paid",
       "is|are not here yet",
@@ -109,7 +111,8 @@ fn patterns_for(kind: Kind) -> List<Text> {
       "{charged}|paid ... ... two|three|N times",
       "{charged}|paid|took|taken ... too much",
       "{charged} ... more|extra",
-      "{charged} ... ... instead|rather",
+      "{charged} ... ... instead|rather|despite",
+      "took|taken £|$|€ N ... instead|rather",
       "{charged} ... ... by|in mistake|error",
       "{charged} ... ... i|we did|never [not] order|ordered|buy|bought",
       "took|taken [the|my] payment|money ... twice",
@@ -117,7 +120,7 @@ fn patterns_for(kind: Kind) -> List<Text> {
       "wrongly|incorrectly {charged}",
       "wrong|incorrect amount|price|total|charge",
       "amount|price|total|charge|bill ... is|was wrong|incorrect",
-      "are|were|see|shows|have|taken|took two|N [separate|identical] {charges}",
+      "are|were|see|shows|taken|took two|N [separate|identical] {charges}",
       "should not have been {charged}",
       "discount|voucher|coupon|code was|has not [been] applied",
     ]
@@ -144,6 +147,7 @@ const false_alarms = Phrases([
   "that|this is|was wrong|incorrect",
   "order|orders [#] N is wrong",
   "get|got me wrong",
+  "i|we [have] sent|gave|given|typed|entered [you] the wrong",
   "go|goes|gone|went wrong",
   "you|what is|are|were wrong",
   "lost the|my|a|our|his|her|its|it",
@@ -155,7 +159,7 @@ const false_alarms = Phrases([
   "has|have|did not come in|to|across|back",
   "not|never arrive|arrived|come|delivered {damage}|late",
   "did not arrive|come {damage}|late",
-  "open|opens|work|works|working|too|up late",
+  "open|opens|work|works|working|too|up|home|back late",
   "there was|were no {damage}|damage|{flaws}|problem|problems|issues|need|way|option|time|trouble",
   "only just",
 ])
@@ -195,7 +199,7 @@ const links = Phrases([
   "be|been|being|is|was|are|were|arrive|arrived|arriving|come|came|get|got|gets|getting|look|seem",
   "appear|to|at|all|even|really|actually|any|a|the|it|them|they|me|us|i|we|visible|sign|signs|of",
   "find|found|see|think|say|saying|want|like|or|nor|single|send|sent|too|very|in|way|anything|end|up",
-  "{damage}|late|missing|wrong",
+  "{damage}|damage|{flaws}|late|missing|wrong",
 ])
 
 const denials = Phrases(["not|never|no|without|nor|neither|nothing|none|avoid|prevent"])

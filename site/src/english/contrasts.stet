@@ -64,7 +64,11 @@ fn between(wanted: Lot, got: Lot, is_plain: Bool) -> Contrast? {
     return if is_plain { Contrast { kind: :wrong, goods } } else { none }
   }
 
-  if differ(wanted.colour, got.colour) or differ(wanted.size, got.size) {
+  is_other_sort = is_plain
+    and not (wanted.goods.things.is_empty()
+      or got.goods.things.is_empty()
+      or wanted.goods.could_be(got.goods))
+  if is_other_sort or differ(wanted.colour, got.colour) or differ(wanted.size, got.size) {
     return Contrast { kind: :wrong, goods }
   }
 
@@ -77,8 +81,9 @@ fn differ(first: Text?, second: Text?) -> Bool {
 
 // "It's blue" says what came, if it `may_be` read so, but "It's a gift" doesn't.
 fn lot_got(words: [Word], may_be: Bool) -> Lot? {
-  if by_customer.is_in(words) { return none }
+  if words.is_empty() or by_customer.is_in(words) { return none }
   if getting.first_in(words) is some(verb) { return lot_at(words, verb.to) }
+  if words[0].text is "a" | "an" and coming.ends(words) { return lot_at(words, 0) }
   verb = try (if may_be { being.first_in(words) } else { none })
   lot = try lot_at(words, verb.to)
   if lot.goods.things.is_empty() or lot.goods.things[0].noun is none { lot } else { none }
@@ -146,7 +151,8 @@ const charging = Phrases(["charged|billed|debited ... £|$|€|for", "you [have]
 
 const rightful = Phrases([
   "said|says|quoted|listed|advertised|price|total|only|should|supposed|meant|was|is ... £|$|€|free",
-  "i|we [only] cancelled|ordered",
+  "i|we cancelled",
+  "only ordered|bought",
   "i|we did not order",
 ])
 

@@ -28,11 +28,19 @@ const outcome_phrases = [
       "arrived|came|delivered|received",
       "has|have {since} come",
       "is|are {since} here",
+      "has|have {since} come|gone through",
       "got it|them",
     ]),
   ),
   (Outcome.found, Phrases(["turned|showed|shown up", "found"])),
-  (Outcome.works, Phrases(["works|working [fine|perfectly|well] now|again", "now works|working"])),
+  (
+    Outcome.works,
+    Phrases([
+      "works|working [fine|perfectly|well] now|again",
+      "now works|working",
+      "replacement|new [one] works [fine|perfectly|well]",
+    ]),
+  ),
   (Outcome.paid_back, Phrases(["refunded|reversed|reimbursed", "for refunding|reversing"])),
   (
     Outcome.put_right,
@@ -41,6 +49,7 @@ const outcome_phrases = [
       "for fixing|sorting|resolving|replacing|repairing|mending|exchanging|correcting",
       "is|are {since} [actually] fine|ok|okay|well|good",
       "never mind",
+      "you [have] {since} sent [me|us] a new|replacement",
     ]),
   ),
 ]

@@ -14,7 +14,7 @@ const asides = topics_of(words_of("""
   box packaging photo side top bottom corner edge middle front inside outside place piece product
   goods size colour model style version type card account statement bank issue complaint condition
   state arrival delay crack chip scratch dent leak fault defect breakage error mix bit little lot
-  hole tear stain week month overcharge duplicate double patience
+  hole tear stain week month overcharge duplicate double patience half rest
   """))
 
 const verbs = Phrases([
@@ -55,7 +55,8 @@ pub fn goods_before(words: [Word]) -> Goods {
   var all = Goods {}, at = lead_ins.skip(words, 0)
   start = at
   while at < words.size {
-    is_name = (at == start and not openers.is_at(words, at)) or determiners.is_at(words, at)
+    is_name = determiners.is_at(words, at)
+      or (at == start and not (openers.is_at(words, at) or subjects.is_in(words)))
     (found, end) = if is_name { goods_at(words, at) } else { (none, at) }
     if found is some(goods) and not bystanding.is_at(words, at - 1) { all = all.with_also(goods) }
     at = max(end, at + 1)
@@ -64,16 +65,21 @@ pub fn goods_before(words: [Word]) -> Goods {
   all
 }
 
-const openers = Phrases(["unfortunately|sadly|upon|having|mine|looks|seems|disappointed|unhappy"])
+const openers = Phrases(["unfortunately|sadly|annoyingly|upon|having|disappointed|unhappy|thought"])
+const subjects = Phrases(["it|they|the|my|there"])
 const leading_on = Phrases(["for|in|on|of|from|to the|my|our|your|a|an|its", "for|of|with"])
 const possessives = Phrases(["its|their"])
 
-// All that's named straight after them, as in "the wrong lamp" and "a crack in the shade".
-pub fn goods_after(words: [Word]) -> Goods {
+// All that's named straight after them, as in "the wrong lamp" and "a crack in the shade". Unless
+// they `need_a_noun`, a bare word is no name, as "badly" isn't in "It leaks badly".
+pub fn goods_after(words: [Word], need_a_noun: Bool = true) -> Goods {
   var all = Goods {}, at = 0
   loop {
     (found, end) = goods_at(words, possessives.skip(words, at))
-    if found is some(goods) { all = all.with_also(goods) }
+    if found is some(goods) and (need_a_noun or at > 0 or determiners.begins(words)) {
+      all = all.with_also(goods)
+    }
+
     if not leading_on.is_at(words, end) or (words[end].text == "for" and found is not none) {
       return all
     }
@@ -107,21 +113,27 @@ pub fn only_goods(words: [Word]) -> Goods? {
 }
 
 const buying = Phrases(["ordered|bought|purchased|received|returned|about|regarding", "sent back"])
-const coming = Phrases(["the|my|our ... arrived|came", "the ... is|was|are|were|has|have"])
+
+const coming = Phrases([
+  "the|my|our ... arrived|came|ordered|bought|received",
+  "the ... is|was|are|were|has|have",
+])
 
 // What a later "it" would be, after "I bought a lamp" or "The lamp came today".
 pub fn goods_introduced(words: [Word]) -> Goods? {
-  if buying.first_in(words) is some(verb) and goods_at(words, verb.to).0 is some(goods) {
+  if not coming.begins(words)
+      and buying.first_in(words) is some(verb)
+      and goods_at(words, verb.to).0 is some(goods) {
     return if is_merchandise(goods) { goods } else { none }
   }
 
-  goods = try (if coming.begins(words) { goods_at(words, 0).0 } else { none })
+  goods = try (if coming.begins(words) { goods_at(words, 0).0 } else { only_goods(words) })
   if is_merchandise(goods) { goods } else { none }
 }
 
 const not_merchandise = topics_of(words_of("""
   reply response email message letter call confirmation notification text word sale train bus flight
-  birthday wedding party number code link password information instructions website opportunity
+  birthday wedding party number code link password information attachment website opportunity
   invoice receipt payment tracking discount warranty contact apology explanation luck courage label
   range batch supplier system date update form paypal address manager colleague
   """))

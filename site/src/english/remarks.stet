@@ -40,6 +40,8 @@ const questions = Phrases([
 ])
 
 const verbs = Phrases(["{auxiliary}|arrived|came|got|sent|received|leaks|broke"])
+const thinking = Phrases(["i|we thought"])
+const turning = Phrases(["[,] but"])
 const reasons = Phrases(["as|because|since|but"])
 const continuing = Phrases(["and|or|&|that|then"])
 
@@ -49,7 +51,15 @@ pub fn remarks_in(words: [Word]) -> List<Remark> {
   for place in places_in(words) {
     part = words[place.from..place.to]
     joint = words[(remarks.last()?.place.to else place.from)..place.from]
-    mood = mood_of(part, joint, remarks.last()?.mood, is_question)
+
+    // "I thought it was broken, but…" takes it back.
+    is_taken_back = thinking.is_in(part) and turning.is_at(words, place.to)
+    mood = if is_taken_back {
+      Mood.supposes
+    } else {
+      mood_of(part, joint, remarks.last()?.mood, is_question)
+    }
+
     remarks.push(Remark { place, words: part, joint, mood })
   }
 
