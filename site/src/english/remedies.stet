@@ -27,7 +27,9 @@ const wordings = [
     means: :money,
     verbs: Phrases([
       "refund|refunded|refunding|reimburse|reimbursed|reimbursing|repay|repaid",
-      "credit|credited ... card|account|bank",
+      "credit|credited your|the card|account|bank",
+      "credit|credited [you] £|$|€ N to|back",
+      "be back in|on your card|account",
       "pay|paid you back",
       "put|send|sent|give|given|pay|paid|return|returned ... back on|onto|to|in|into your card|account",
       "return|returned [the|your] money|£|$|€",
@@ -65,13 +67,14 @@ const wordings = [
     means: :sending,
     verbs: Phrases([
       "send|sending|sent|post|posting|posted|ship|shipping|shipped|dispatch|dispatched|deliver",
-      "put|pop|popped|popping ... in the post|mail",
+      "put|get|pop|popped|popping ... in the post|mail",
     ]),
   },
   Wording {
     means: :word_on_charge,
     verbs: Phrases([
-      "reverse|reversed|reversing|correct|corrected|correcting|void|voided",
+      "reverse|reversed|reversing|corrected|correcting|void|voided|return|returned",
+      "correct it|that|this|the|your",
       "cancel|cancelled|canceled|remove|removed|release|released|adjust|adjusted|waive|waived",
     ]),
   },
@@ -81,7 +84,8 @@ const false_remedies = Phrases([
   "refund|refunds|replacement|repair|exchange policy|request|form|department|team|process|rules",
   "credit card",
   "send|sent|post|ship ... back",
-  "is|are|was|were correct",
+  "put|get|pop|popped|popping [you] [a] new|another|replacement ... in the post|mail",
+  "replace|replaced|fix|fixed|repair|repaired|swapped our",
   "send|sending|sent|post|posted [you] [out] [a|an|the|your|some] [brand|free] new|another|replacement|refund|voucher|spare|right|correct",
   "keep you posted",
 ])
@@ -94,6 +98,7 @@ const the_charge = Phrases([
   "second|extra|duplicate|duplicated|double|other|additional|both payment|payments|charge|charges|amount",
   "the extra|duplicate|overcharge|overpayment|difference|excess|charge|hold",
   "that|this charge",
+  "billing error|mistake",
   "one of the [two] payments|charges",
 ])
 
@@ -172,15 +177,14 @@ fn mention_at(words: [Word], from: Int) -> Mention? {
   none
 }
 
+const correcting = Phrases(["correct|corrected|correcting|reverse|reversed|reversing"])
 const stand_ins = Phrases(["it|them|they|one|ones|item|items|rest|missing|other|order|parcel|both"])
 
 // A new invoice isn't one, and nor is cancelling the order or sending a photo.
 fn is_a_remedy(means: Means, words: [Word], at: Int, goods: Goods, is_for_charge: Bool) -> Bool {
-  word = words[at]
   match means {
     :money | :credit => true
-    :word_on_charge =>
-      is_for_charge or word.text.starts_with("correct") or word.text.starts_with("revers")
+    :word_on_charge => is_for_charge or (goods.things.is_empty() and correcting.is_at(words, at))
     :replacement | :repair | :collection => is_merchandise(goods)
     :sending => is_merchandise(goods) and (stand_ins.is_in(words) or not goods.things.is_empty())
   }
@@ -190,22 +194,38 @@ const staff = Phrases(["i|we|me|us|team|workshop|maker|manufacturer|be|been"])
 const not_repairs = Phrases(["the|this|that|our problem|issue|mistake|error"])
 const to_come = Phrases(["will|shall|can|could|have|has|am|are|is|would|to|and"])
 const just_now = Phrases(["today|just|now|separately|missing|other", "this morning|afternoon"])
-const regrets = Phrases(["sorry|apologise|apologize|apologies [that] i|we have"])
+
+const regrets =
+  Phrases(["sorry|apologise|apologize|apologies [that] i|we have", "by|in mistake|error|accident"])
+
+// The customer can meet "if you send it back", but these leave the shop undecided.
+const conditions = Phrases([
+  "if|provided my|our|she|he|they|possible|approved",
+  "if i|we have|find|agree",
+  "if i|we can",
+  "if the manager|owner|supplier",
+  "subject to",
+])
 
 fn manner_of(mention: Mention, words: [Word]) -> Manner {
   from = mention.place.from
-  if not mention.is_verb { return manner_of_noun(words, from) }
-  before = lead_up(words, from, 6)
+
+  // "We sent two mugs" and "We sent the right size" are just what the customer disputes.
+  is_old =
+    regrets.is_in(words) or not (to_come.is_in(lead_up(words, from, 6)) or just_now.is_in(words))
   is_beside_the_point = match mention.means {
+    :sending => is_old
+    :replacement => is_old and words[from].text == "the" and words.get(from - 1)?.text == "sent"
     // "Some glue will fix it" is only advice.
-    :repair =>
+    :repair if mention.is_verb =>
       not_repairs.is_at(words, from + 1) or not (from == 0 or staff.is_in(lead_up(words, from, 16)))
-    // "We sent two mugs" is what the customer disputes.
-    :sending => regrets.is_in(before) or not (to_come.is_in(before) or just_now.is_in(words))
     else => false
   }
 
-  if is_beside_the_point { :mentioned } else { manner_of_verb(words, from) }
+  // "If we can't repair it" only leads on to another remedy.
+  is_undecided = conditions.all_in(words).any(it => words.get(it.to)?.text != "not")
+  if is_beside_the_point or is_undecided { return :mentioned }
+  if mention.is_verb { manner_of_verb(words, from) } else { manner_of_noun(words, from) }
 }
 
 const gains = Phrases([
@@ -264,7 +284,7 @@ fn word_on_charge(words: [Word]) -> List<Remedy> {
   [Remedy { means: :word_on_charge, manner: :given, goods: Goods {}, is_for_charge: true }]
 }
 
-const subjects = Phrases(["the|your|it|they"])
+const subjects = Phrases(["the|a|an|your|it|they"])
 const sent = Phrases(["way|post|mail|follow|arrive|come|coming|reach|going|go|goes", "with you"])
 
 // As in "The lid is on its way", which has no word for sending.

@@ -16,6 +16,13 @@ fn misread(rows: Str) -> List<Text> {
 test "a remedy may be done, promised, offered or refused" {
   rows = """
     I've refunded the lamp | given money lamp
+    I've popped a new teapot in the post | given replacement teapot
+    I've added £20 credit to your account | given credit
+    Please accept our apologies and a full refund | given money
+    The money will be back in your account in 3 days | given money
+    We'll replace it if we can't repair it | given replacement
+    It isn't eligible for a refund | refused money
+    You're not entitled to a refund | refused money
     I've put £20 back on your card | given money
     I've issued a full refund of £20 for the lamp | given money lamp
     You'll get your money back | given money
@@ -70,6 +77,16 @@ test "a remedy that's only spoken of is none" {
     I'm sorry we've sent the blue one
     I've cancelled your order
     You are correct
+    That's correct
+    We'll replace it if we can
+    I've corrected your address
+    We'll refund it if my manager agrees
+    We normally replace faulty items
+    We've fixed our packaging
+    We're getting new ones next week
+    We sent the right size
+    We've sent you a small by mistake
+    Please accept our apologies for the refund
     You should have been charged once
     I don't think the charge is right
     """

@@ -27,6 +27,7 @@ pub fn soothes(words: [Word]) -> Bool { soothing.is_in(words) }
 const probing = Phrases([
   "which|what|where|when|how|describe|explain|detail|details|information|video|screenshot|statement",
   "more about",
+  "tell me|us more",
   "a bit|little more",
   "confirm|check whether|if|that",
 ])

@@ -23,7 +23,7 @@ const finites = Phrases([finite])
 const shop = Phrases(["i|we|me|us"])
 
 const doubts = Phrases([
-  "may|might|maybe|perhaps|probably|possibly|hopefully",
+  "may|might|maybe|perhaps|probably|possibly|hopefully|rarely|sometimes|usually|normally",
   "should|would|could [not] have",
   "was|were going|about",
   "not sure",
@@ -35,7 +35,7 @@ const suppositions = Phrases([
 ])
 
 const negations = Phrases(["not|unable|neither", "no longer"])
-const refusing = Phrases(["will|shall|can|could|do|does|able|unable|going"])
+const refusing = Phrases(["will|shall|can|could|do|does|able|unable|going|entitled|eligible"])
 const for_now = Phrases(["yet|until|before|without|unless"])
 const purposes = Phrases(["so [that] i|we can|could"])
 
@@ -50,7 +50,7 @@ const offers = Phrases([
 ])
 
 // "You can fix it with glue" is only advice.
-const for_the_customer = Phrases(["exchange|swap|have|get|receive|choose|entitled"])
+const for_the_customer = Phrases(["exchange|swap|have|get|receive|choose|entitled|eligible"])
 const passives = Phrases(["be|been|being|are|were|is|was"])
 
 const causing =
@@ -71,7 +71,7 @@ pub fn manner_of_verb(words: [Word], at: Int) -> Manner {
   is_by_customer = run.any(word => word.text == "you") and not shop.is_in(run) and not is_passive
   if is_by_customer and not for_the_customer.is_at(words, verb) { return :mentioned }
   if negations.is_in(run) {
-    is_plain = refusing.is_in(run) and not for_now.is_in(words[at..])
+    is_plain = refusing.is_in(run + [words[verb]]) and not for_now.is_in(words[at..])
     return if is_plain { :refused } else { :mentioned }
   }
 
@@ -118,8 +118,9 @@ const giving = Phrases([
   "give|giving|given|offer|offering|issue|issuing|issued|process|processing|processed|make|made|do",
   "send|sending|sent|post|posting|posted|ship|shipping|shipped|dispatch|dispatched|deliver|bring",
   "arrange|arranging|arranged|organise|organised|book|booked|order|ordered|approve|approved|sort",
-  "provide|supply|add|added|apply|applied|put|pop|popped|get|getting|receive|like|prefer|want|accept",
-  "authorise|authorised|initiated|started|raised|sorted|choose|entitled",
+  "provide|supply|add|added|apply|applied|put|pop|popped|get|receive|like|prefer|want|accept",
+  "authorise|authorised|initiated|started|raised|sorted|choose|entitled|email|emailed",
+  "eligible for",
   "you [can|will|rather|should] have",
   "here is",
   "how about",
@@ -166,16 +167,20 @@ const outcomes = [
   ),
 ]
 
+const accepting = Phrases(["please accept"])
+const excuses = Phrases(["for|about|that|not"])
 const returning = Phrases(["return it|them|the|your ... for", "back ... for"])
 
 // How the clause puts a noun such as "refund", which is at this position.
 pub fn manner_of_noun(words: [Word], at: Int) -> Manner {
   before = lead_up(words, at, words_looked_round)
   if before.last()?.text == "no" and at == 1 { return :refused }
+  if accepting.is_in(before) and not excuses.is_in(before) { return :given }
   verb = giving.all_in(before).last_where(it => modifiers.skip(before, it.to) == before.size)
   if verb is some(found) {
     if before[found.from].text is "here" | "how" { return :given }
-    return manner_of_verb(words, at - before.size + found.to - 1)
+    last = if before[found.to - 1].text == "for" { found.from } else { found.to - 1 }
+    return manner_of_verb(words, at - before.size + last)
   }
 
   // "Would a refund do?" and "Refund or replacement?" are offers.
