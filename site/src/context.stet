@@ -136,7 +136,13 @@ fn nearby_aims(
   for before in reverse 0..at {
     if not carries_on(statements[before + 1]) { break }
     if not aims[before].is_empty() { return aims[before] }
-    mentioned = positions(requests, request => is_to_the_point(request, statements[before]))
+
+    // Only a promise can go on about a problem, so "Sorry about the vase" hides no "Yes, we do".
+    mentioned = positions(requests, request => {
+      (request.problem is none or statements[at].stance == :promises)
+        and is_to_the_point(request, statements[before])
+    })
+
     if not mentioned.is_empty() { return mentioned }
   }
 

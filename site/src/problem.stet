@@ -131,8 +131,12 @@ const doubling = Phrases(["twice|double|duplicate|two|again"])
 pub fn Problem.is_same_as(self, other: Problem) -> Bool {
   claim if self == other { result }
 
-  // Problems of two kinds are two, and so are those of two things.
-  claim if result { @kind == other.kind and @awaited == other.awaited }
+  // Problems of two kinds are two, unless it's a missing thing that hasn't come. So are those of
+  // two things.
+  claim if result {
+    @awaited == other.awaited
+      and (@kind == other.kind or (@kind is :late | :missing and other.kind is :late | :missing))
+  }
 
   claim if result
       and self != other
@@ -142,11 +146,25 @@ pub fn Problem.is_same_as(self, other: Problem) -> Bool {
   }
 
   self == other
+    or @has_not_come_for(other)
+    or other.has_not_come_for(self)
     or (@kind == other.kind
       and @awaited == other.awaited
       and (@goods.is_within(other.goods) or other.goods.is_within(@goods))
       and not @is_set_apart_from(other)
       and not other.is_set_apart_from(self))
+}
+
+const not_yet = Phrases(["not|never|waiting"])
+
+// As in "Only one mug came. The other still hasn't arrived."
+fn Problem.has_not_come_for(self, missing: Problem) -> Bool {
+  @kind == :late
+    and missing.kind == :missing
+    and @awaited == missing.awaited
+    and not_yet.is_in(@words)
+    and @goods.could_be(missing.goods)
+    and missing.goods.is_within(@goods)
 }
 
 // As "the other one is chipped" is, and "order 48299" from "order 48213", and "overcharged for

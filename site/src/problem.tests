@@ -123,6 +123,8 @@ test "a problem that's told twice is one, but those of two things are two" {
     My order arrived damaged. The lamp is cracked and scratched. | damaged lamp
     I was charged twice. There are two payments on my card. | charged
     I ordered two mugs but only one came. The other is missing. | missing mugs
+    I ordered two mugs but only one came. The other hasn't arrived. | missing mugs
+    The mugs came late and one is missing. | late mugs, missing mugs
     The blue mug is chipped and the red mug is cracked. | damaged blue mug, damaged red mug
     The lid of the jug is cracked and the lid of the jar is chipped. | damaged lid of the jug, damaged lid of the jar
     One mug is chipped and the other one is cracked. | damaged mug, damaged mug

@@ -8,7 +8,7 @@ import ./linking { aims_of }
 import ./matters { Matter, kinds_spoken_of, matters_of, names_request, problems_named }
 import ./need { Need }
 import ./problem { Problem }
-import ./relevance { awaits_post, is_about_post }
+import ./relevance { awaits_post, is_about_post, names_the_post }
 import ./request { Request, positions }
 import ./righting { asks_for_more, is_enough, tells_when_or_where }
 import ./standing { remedies_asked_for }
@@ -127,8 +127,9 @@ fn is_about(
       or says_both(statement)
   }
 
-  // "It will come on Friday" goes on about a new lamp, but not about a second charge.
-  if matter.problems.any(it => problems[it].kind != :charged) { return false }
+  // "It will come on Friday" goes on about a new lamp or a refund, but no refund is at the depot.
+  is_of_parcel = statement.located is not none or names_the_post(statement)
+  if matter.problems.any(it => problems[it].kind != :charged or not is_of_parcel) { return false }
   if matter.is_named and not matter.requests.is_empty() { return false }
   rivals = requests.count(request => {
     request.need == (if statement.coming_time is none { Need.place } else { Need.when })

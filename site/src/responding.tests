@@ -268,3 +268,25 @@ test "the clerk's link answers a problem, unless it's to a promise to check" {
       == if is_linked { status } else { "o" }
   }
 }
+
+expect misjudged(
+  "The vase is cracked. Do you sell plates?",
+  """
+    aa We'll replace the vase. Yes, we do.
+    oa Sorry about the vase. Yes, we do.
+    ao Yes, we'll replace it.
+    oa We'll send you some new plates.
+    da Yes, we sell plates. I'll look into it.
+    od I'll check if we sell plates.
+    """,
+) == []
+
+expect misjudged(
+  "My order hasn't arrived and I was charged twice.",
+  """
+    ao I've refunded your order.
+    oa I've refunded the second payment. It will be with you on Friday.
+    aa I've refunded the second payment. Your order will be with you on Friday.
+    aa I've refunded the second payment. It's at the Leeds depot.
+    """,
+) == []

@@ -35,10 +35,20 @@ pub fn stands_for(
       },
     ]
   } else {
-    remedies_asked_for(request).flat_map(remedy => choices_for(remedy, problems))
+    remedies_asked_for(request)
+      .filter(remedy => not is_for_something_else(remedy, problem))
+      .flat_map(remedy => choices_for(remedy, problems))
   }
 
   choices.any(choice => chosen_by(request, choice, problems, requests).has(problem))
+}
+
+// The vase may be the order that arrived broken, but the postage isn't, and a chair that's to be
+// refunded needn't be what's late.
+fn is_for_something_else(remedy: Remedy, problem: Problem) -> Bool {
+  problem.goods.things.is_empty()
+    and problem.kind != :charged
+    and remedy.goods.things.any(thing => problem.kind == :late or thing.noun is some(:subject(_)))
 }
 
 // Of several, it's the only one in its sentence, or the only one since the request before.
