@@ -1,13 +1,13 @@
 // What a customer's email asks for, and what it tells the shop.
 import ./english/asks { after_greeting, asks_in, introduces_requests }
 import ./english/codes { Code, codes_among, digits_of, is_among }
-import ./english/details { Mention, details_given }
+import ./english/details { Detail, Mention, details_given }
 import ./english/disowning { Disowned, disowned_among }
 import ./english/topics { topics_of }
 import ./problem { Problem, distinct, only_complains, problems_told }
 import ./repeats { asks_the_same }
 import ./request { Request, card_for, is_tag_question }
-import ./standing { stands_for }
+import ./standing { could_stand_for, stands_for }
 import ./text/quoting { Line, header_name, lines_of, touches_quoted }
 import ./text/sentences { Sentence, sentences_of }
 import ./text/span { Span }
@@ -29,7 +29,8 @@ pub type Email {
 }
   // A number that the customer disowns is never taken for theirs.
   claim every kept in @order_numbers { not is_among(kept, @disowned) }
-  // No part of a request is in quoted older mail, even if the clerk added it by hand.
+  // No part of a request or a problem's card is in quoted older mail, even if the clerk added it by
+  // hand.
   claim every request in @requests {
     every line in @lines { not (line.is_quoted and line.span.overlaps(request.span)) }
   }
@@ -57,6 +58,19 @@ pub fn Email.new(text: Str, added: [Text] = []) -> Email {
             ),
           )
       })
+  }
+
+  // Each problem that's told in the customer's own lines is kept, or another telling of it is.
+  claim every telling in problems_told(text, result.sentences) {
+    (any line in result.lines { line.is_quoted and line.span.overlaps(telling.span) })
+      or any kept in result.problems { telling.is_same_as(kept) }
+  }
+
+  // Each that's kept has a card of its own, or a request's that stands for it.
+  claim every problem in result.problems {
+    any card in result.requests {
+      (card.problem == problem and card.need == :remedy) or could_stand_for(card, problem)
+    }
   }
 
   // Just the numbers that they're read as disowning are kept as that.
@@ -89,35 +103,75 @@ pub fn Email.new(text: Str, added: [Text] = []) -> Email {
   order_numbers = fullest_forms(given)
   details = given.map(code => Mention { detail: :order_number, span: code.span })
     + own.flat_map(sentence => details_given(sentence.words))
-  told = problems_told(text, own)
-  spans = told.map(it => it.span)
-  questions = without_repeated_subject(
-    asked.filter(request => not only_complains(request.words, spans)),
-    lines,
-    own,
-    given,
-    added,
-  )
+  tellings = problems_told(text, own)
+  spans = tellings.map(it => it.span)
+  asking = asked.filter(request => not only_complains(request.words, spans))
+  questions = without_repeated_subject(asking, lines, own, given, added)
 
   // The clerk can have a problem's own card by adding its sentence.
+  told = tellings.filter(problem => not touches_quoted(lines, problem.span))
   marked = told.filter(problem => is_added(problem.span, own, added))
-  problems = distinct(told).filter(problem => not marked.has(problem)) + marked
-  cards = problems
-    .filter(
-      problem => marked.has(problem)
-        or not questions.any(it => stands_for(it, problem, problems, questions))
-    )
-    .map(problem => card_for(problem, details.map(it => it.detail)))
+  problems = kept_among(told, marked)
+  requests = cards_of(questions, problems, marked, details.map(it => it.detail))
+  prove every request in asking {
+    requests.has(request)
+      or (is_in_subject(lines, request) and any kept in requests {
+        not is_in_subject(lines, kept) and asks_the_same(request, kept, own, given)
+      })
+  }
+
+  prove every request in found {
+    asking.has(request)
+      or touches_quoted(lines, request.span)
+      or only_complains(request.words, spans)
+  }
+
   Email {
     lines,
     sentences: own,
     ignored_count: found.size - asked.size,
-    requests: (cards + questions).sorted_by(it => it.span.start),
+    requests,
     problems,
     order_numbers,
     disowned: disowned.map(it => it.wrong),
     details,
   }
+}
+
+fn kept_among(told: [Problem], marked: [Problem]) -> List<Problem> {
+  claim every problem in result { told.has(problem) or marked.has(problem) }
+  claim every telling in told {
+    any kept in result { telling.is_same_as(kept) }
+  }
+
+  distinct(told).filter(problem => not marked.has(problem)) + marked
+}
+
+// In the email's order.
+fn cards_of(
+  questions: [Request],
+  problems: [Problem],
+  marked: [Problem],
+  supplied: [Detail],
+) -> List<Request> {
+  claim every question in questions { result.has(question) }
+  claim every card in result {
+    questions.has(card) or any problem in problems { card.span == problem.span }
+  }
+
+  claim every problem in problems {
+    any card in result {
+      (card.problem == problem and card.need == :remedy) or could_stand_for(card, problem)
+    }
+  }
+
+  var cards = List<Request>()
+  for problem in problems {
+    is_stood_for = questions.any(question => stands_for(question, problem, problems, questions))
+    if marked.has(problem) or not is_stood_for { cards.push(card_for(problem, supplied)) }
+  }
+
+  (cards + questions).sorted_by(it => it.span.start)
 }
 
 // The sentences that the clerk could add. One with a problem's card may have more to it.

@@ -81,6 +81,8 @@ pub fn Request.new(email: Str, sentence: Int, words: [Word], before: [Word]) -> 
 }
 
 pub fn card_for(problem: Problem, supplied: [Detail]) -> Request {
+  claim result.problem == problem and result.need == :remedy and result.span == problem.span
+
   // "It arrived broken" isn't waiting for the post.
   subjects: List<Topic> = match problem.kind {
     :late =>

@@ -19,6 +19,10 @@ const with_the_bank =
 
 // Whether it has the form of an answer to "When will it arrive?" or "Where is it?"
 pub fn tells_when_or_where(problem: Problem, statement: Statement) -> Bool {
+  claim if result {
+    statement.coming_time is not none or statement.located is not none or problem.awaited == :refund
+  }
+
   is_placed = match statement.located {
     none => problem.awaited == :refund and with_the_bank.is_in(statement.words)
     some(:other(name)) => name.any(

@@ -10,17 +10,19 @@ import ./text/phrases { Phrases }
 import ./text/words { words_of }
 import ./together { pairs }
 
+// Any other question leaves the problem its own card.
+pub spec fn could_stand_for(request: Request, problem: Problem) -> Bool {
+  (any remedy in remedies_asked_for(request) { could_be_for(remedy, problem) })
+    or (problem.kind == :late and request.need is :when | :place)
+}
+
 pub fn stands_for(
   request: Request,
   problem: Problem,
   problems: [Problem],
   requests: [Request],
 ) -> Bool {
-  // Any other question leaves the problem its own card.
-  claim if result {
-    (any remedy in remedies_asked_for(request) { could_be_for(remedy, problem) })
-      or (problem.kind == :late and request.need is :when | :place)
-  }
+  claim if result { could_stand_for(request, problem) }
 
   if not (asks_after(request, problem)
       or remedies_asked_for(request).any(it => could_be_for(it, problem))) {

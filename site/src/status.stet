@@ -3,11 +3,13 @@
 import ./doing { does_another_thing }
 import ./english/contacts { contacts_in }
 import ./english/legs { Leg }
+import ./english/remedies { remedies_in }
 import ./granting { dates_another_thing, grants, matches_request, sends_what_is_named }
 import ./relevance { seeks_the_order }
 import ./request { Request }
-import ./righting { asks_for_more, puts_right }
+import ./righting { asks_for_more, puts_right, tells_when_or_where }
 import ./statement { Statement }
+import ./suiting { could_be_for, is_for_other_goods }
 
 // A `passing` link only touches on the request, and a `direct` one is about what it asks.
 pub type Strength = passing | direct | by_hand
@@ -242,6 +244,53 @@ pub fn status_of(request: Request, links: [Link]) -> Status {
     any link in links {
       link.statement.time is not none
         and (link.statement.stance != :promises or sends_what_is_named(request, link.statement))
+    }
+  }
+
+  // Unless the clerk links it, a problem is answered only by a remedy for its own thing that's
+  // given or refused, by word on the charge, or by a late thing's date or place. An apology is none
+  // of those.
+  claim if request.need == :remedy and request.problem is some(problem) and result == :answered {
+    any link in links {
+      link.statement.stance != :promises
+        and (link.strength == :by_hand
+          or (link.strength == :direct
+            and ((problem.kind == :late and tells_when_or_where(problem, link.statement))
+              or any remedy in remedies_in(link.statement.words) {
+                remedy.manner != :mentioned
+                  and (problem.kind == :charged or not is_for_other_goods(remedy, problem))
+              })))
+    }
+  }
+
+  // A customer who was wrongly charged is never left with goods, a voucher, a date or a refusal.
+  claim if request.need == :remedy and request.problem?.kind == :charged and result == :answered {
+    any link in links {
+      link.strength == :by_hand or any remedy in remedies_in(link.statement.words) {
+        remedy.means is :money | :word_on_charge and remedy.manner is :given | :awaited
+      }
+    }
+  }
+
+  // A remedy that's given is enough, whatever apology or question stands with it.
+  claim every link in links {
+    if request.need == :remedy
+        and request.problem is some(problem)
+        and link.strength == :direct
+        and link.statement.stance != :promises
+        and any remedy in remedies_in(link.statement.words) {
+          remedy.manner == :given and could_be_for(remedy, problem)
+        } {
+      result == :answered
+    }
+  }
+
+  // Asking only for listed details that the customer has supplied defers nothing.
+  claim if result == :deferred {
+    any link in links {
+      link.statement.stance == :promises
+        or link.statement.asks_for.is_empty()
+        or any detail in link.statement.asks_for { not request.supplied.has(detail) }
     }
   }
 
