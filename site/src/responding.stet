@@ -10,7 +10,7 @@ import ./need { Need }
 import ./problem { Problem }
 import ./relevance { awaits_post, is_about_post, names_the_post }
 import ./request { Request, positions }
-import ./righting { asks_for_more, is_enough, tells_when_or_where }
+import ./righting { asks_for_more, is_enough, puts_right, tells_when_or_where }
 import ./standing { remedies_asked_for }
 import ./statement { Statement }
 import ./suiting { Choice, choices_for, could_be_for }
@@ -54,6 +54,7 @@ pub fn responses_to(
 }
 
 // Like a promise, an ask that names nothing defers just one problem, so that it can't hide others.
+// It mustn't bring along a remedy that was for no problem in particular.
 fn asked_about(
   statement: Statement,
   matter: Matter,
@@ -63,7 +64,10 @@ fn asked_about(
 ) -> List<Int> {
   among = List
     .filled_by(problems.size, i => i)
-    .filter(i => asks_for_more(problems[i], supplied, statement))
+    .filter(
+      i => asks_for_more(problems[i], supplied, statement)
+        and not puts_right(problems[i], statement)
+    )
   near = among.filter(i => matter.problems.has(i))
   if matter.is_named or matter.is_laid_out { return near }
   if among.size == 2 and says_both(statement) { return among }

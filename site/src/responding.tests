@@ -54,6 +54,7 @@ expect misjudged(
     oo We'll send a replacement.
     aa We'll replace both.
     oo We can't replace both.
+    oo Please send a photo and we'll send a replacement.
     aa We'll replace the lamp and repair the chair.
     aa The lamp and the chair will be replaced.
     oa Sorry about the chair. We'll replace it.
@@ -290,3 +291,57 @@ expect misjudged(
     aa I've refunded the second payment. It's at the Leeds depot.
     """,
 ) == []
+
+const complaining = [
+  "The teapot leaks.",
+  "You sent the blue one, I ordered green.",
+  "I ordered two mugs but only one arrived.",
+  "My order still hasn't arrived.",
+  "I still haven't had my refund.",
+  "I was charged twice.",
+]
+
+test "no apology answers or defers any problem, and none takes anything from a refund" {
+  email = complaining[each(0..complaining.size)]
+  matter = each(
+    "about that",
+    "about the refund",
+    "that you need a new one",
+    "we haven't replaced it",
+    "for the delay on Monday",
+    "it was sent like that",
+    "you were refunded so little",
+    "that the replacement was sent broken",
+  )
+  apology = "{each("I'm so sorry", "We apologise", "Apologies")} {matter}"
+  expect statuses(email, "{apology}.") == "o"
+  expect statuses(email, "> {email}//{apology}.") == "o"
+  expect statuses(email, "{apology}{each(". ", ", ", " and ", " - ")}I've refunded you.") == "a"
+}
+
+test "older mail gives no problem a card, and ends none" {
+  complaint = complaining[each(0..complaining.size)]
+  opener = each("> ", "On 4 Jan 2027, Jo wrote://", "-----Original Message-----//From: Jo////")
+  expect statuses("Do you sell bulbs?////{opener}{complaint}", "") == "o"
+  expect statuses("{complaint}////{opener}It has now been sorted.", "") == "o"
+}
+
+const pieces = (
+  "the lamp|my order|a|the|it|they|is|was|has|not|only|one|two|arrived|came|broken|leaks|missing"
+    + "|late|wrong|charged|twice|ordered|sent|got|blue|green|instead of|so is|too|still waiting|for|of"
+    + "|now|turned up|refund|refunded|replace|new|we'll|I've|would you like|get|both|sorry|photo"
+    + "|can you|please|help|when will|Friday|at the depot|I'll check|if|and|but|or|,|-|.|?|\n|\n> "
+    + "|\n1. |Subject:|Hi"
+).split_text("|").map(it => Text(it))
+
+test "any jumble of problems and remedies can be reviewed" (asked: List<u8>, told: List<u8>) {
+  set_time_limit(120s)
+  [text, reply] = [asked, told].map(
+    picks => picks.map(pick => pieces[Int(pick) % pieces.size]).join(" ")
+  ) else panic("there are two")
+  email = Email("The chair is late.\n{text}")
+  expect email.requests.map(it => it.span.start) == email.requests.map(it => it.span.start).sorted()
+  for item in Review(email, reply, Corrections {}).items {
+    expect item.status == :open or not item.evidence().is_empty()
+  }
+}

@@ -195,8 +195,15 @@ const not_repairs = Phrases(["the|this|that|our problem|issue|mistake|error"])
 const to_come = Phrases(["will|shall|can|could|have|has|am|are|is|would|to|and"])
 const just_now = Phrases(["today|just|now|separately|missing|other", "this morning|afternoon"])
 
-const regrets =
-  Phrases(["sorry|apologise|apologize|apologies [that] i|we have", "by|in mistake|error|accident"])
+const slips = Phrases(["by|in mistake|error|accident"])
+const regrets = Phrases(["sorry|apologise|apologize|apologies [that] i|we|it|they|you|the|your"])
+const moving_on = Phrases(["i|we|and|so|,|-|will|can|could|do|not|unable"])
+
+// As the sending is in "Sorry it was sent like that", but not in "Sorry it broke and I've sent
+// one".
+fn is_regretted(before: [Word]) -> Bool {
+  regrets.all_in(before).last() is some(regret) and not moving_on.is_in(before[regret.to..])
+}
 
 // The customer can meet "if you send it back", but these leave the shop undecided.
 const conditions = Phrases([
@@ -212,7 +219,7 @@ fn manner_of(mention: Mention, words: [Word]) -> Manner {
 
   // "We sent two mugs" and "We sent the right size" are just what the customer disputes.
   is_old =
-    regrets.is_in(words) or not (to_come.is_in(lead_up(words, from, 6)) or just_now.is_in(words))
+    slips.is_in(words) or not (to_come.is_in(lead_up(words, from, 6)) or just_now.is_in(words))
   is_beside_the_point = match mention.means {
     :sending => is_old
     :replacement => is_old and words[from].text == "the" and words.get(from - 1)?.text == "sent"
@@ -225,7 +232,8 @@ fn manner_of(mention: Mention, words: [Word]) -> Manner {
   // "If we can't repair it" only leads on to another remedy.
   is_undecided = conditions.all_in(words).any(it => words.get(it.to)?.text != "not")
   if is_beside_the_point or is_undecided { return :mentioned }
-  if mention.is_verb { manner_of_verb(words, from) } else { manner_of_noun(words, from) }
+  manner = if mention.is_verb { manner_of_verb(words, from) } else { manner_of_noun(words, from) }
+  if manner == :given and is_regretted(lead_up(words, from, 12)) { :mentioned } else { manner }
 }
 
 const gains = Phrases([
