@@ -7,7 +7,7 @@ import ./english/topics { topics_of }
 import ./problem { Problem, distinct, only_complains, problems_told }
 import ./repeats { asks_the_same }
 import ./request { Request, card_for, is_tag_question }
-import ./standing { could_stand_for, stands_for }
+import ./standing { could_stand_for, stood_for_by }
 import ./text/quoting { Line, header_name, lines_of, touches_quoted }
 import ./text/sentences { Sentence, sentences_of }
 import ./text/span { Span }
@@ -112,7 +112,7 @@ pub fn Email.new(text: Str, added: [Text] = []) -> Email {
   told = tellings.filter(problem => not touches_quoted(lines, problem.span))
   marked = told.filter(problem => is_added(problem.span, own, added))
   problems = kept_among(told, marked)
-  requests = cards_of(questions, problems, marked, details.map(it => it.detail))
+  requests = cards_of(questions, problems, marked, own, details.map(it => it.detail))
   prove every request in asking {
     requests.has(request)
       or (is_in_subject(lines, request) and any kept in requests {
@@ -152,6 +152,7 @@ fn cards_of(
   questions: [Request],
   problems: [Problem],
   marked: [Problem],
+  sentences: [Sentence],
   supplied: [Detail],
 ) -> List<Request> {
   claim every question in questions { result.has(question) }
@@ -165,12 +166,10 @@ fn cards_of(
     }
   }
 
-  var cards = List<Request>()
-  for problem in problems {
-    is_stood_for = questions.any(question => stands_for(question, problem, problems, questions))
-    if marked.has(problem) or not is_stood_for { cards.push(card_for(problem, supplied)) }
-  }
-
+  stood_for = questions.flat_map(question => stood_for_by(question, problems, questions, sentences))
+  cards = problems
+    .filter(problem => marked.has(problem) or not stood_for.has(problem))
+    .map(problem => card_for(problem, supplied))
   (cards + questions).sorted_by(it => it.span.start)
 }
 

@@ -50,7 +50,7 @@ pub fn responses_to(
     for i in meant[at] { met.add(i) }
   }
 
-  meant.map(chosen => positions(requests, card => chosen.any(i => card.problem == problems[i])))
+  meant.map(chosen => cards_among(requests, problems, chosen))
 }
 
 // Like a promise, an ask that names nothing defers just one problem, so that it can't hide others.
@@ -62,12 +62,10 @@ fn asked_about(
   supplied: [Detail],
   met: Set<Int>,
 ) -> List<Int> {
-  among = List
-    .filled_by(problems.size, i => i)
-    .filter(
-      i => asks_for_more(problems[i], supplied, statement)
-        and not puts_right(problems[i], statement)
-    )
+  among = positions_of(
+    problems,
+    it => asks_for_more(it, supplied, statement) and not puts_right(it, statement),
+  )
   near = among.filter(i => matter.problems.has(i))
   if matter.is_named or matter.is_laid_out { return near }
   if among.size == 2 and says_both(statement) { return among }
@@ -124,9 +122,8 @@ fn is_about(
   statement: Statement,
   matter: Matter,
 ) -> Bool {
-  late = List.filled_by(problems.size, it => it).filter(it => problems[it].kind == :late)
   if matter.problems.has(i) {
-    return matter.problems.count(it => late.has(it)) == 1
+    return matter.problems.count(it => problems[it].kind == :late) == 1
       or names_goods(statement, problems[i])
       or says_both(statement)
   }
@@ -141,7 +138,8 @@ fn is_about(
         or not statement.topics.any(is_about_post) and statement.located is none)
   })
 
-  late.size + rivals == 1 or (late.size + rivals == 2 and says_both(statement))
+  awaiting = rivals + problems.count(it => it.kind == :late)
+  awaiting == 1 or (awaiting == 2 and says_both(statement))
 }
 
 fn names_goods(statement: Statement, problem: Problem) -> Bool {
@@ -201,24 +199,45 @@ pub fn is_kept_from(request: Request, statement: Statement) -> Bool {
     and (request.need is :when | :place or not remedies_asked_for(request).is_empty())
 }
 
-// Whether a statement that answers nothing speaks of this problem. An apology that names nothing is
-// for them all.
-pub fn mentions(
-  problem: Problem,
+// For each statement, the positions of the problems' cards that it speaks of, even if it answers
+// none. An apology that names nothing is for them all.
+pub fn mentions_of(
   problems: [Problem],
   requests: [Request],
-  statement: Statement,
-) -> Bool {
-  claim if result { statement.stance != :promises }
+  statements: [Statement],
+) -> List<List<Int>> {
+  if problems.is_empty() { return [] }
+  statements.map(
+    statement => cards_among(requests, problems, mentioned_by(statement, problems, requests))
+  )
+}
 
+fn mentioned_by(statement: Statement, problems: [Problem], requests: [Request]) -> List<Int> {
   is_soothing = soothes(statement.words)
   if statement.stance == :promises or (statement.stance == :courtesy and not is_soothing) {
-    return false
+    return []
   }
 
   named = problems_named(problems, statement)
-  if not named.is_empty() { return named.any(i => problems[i] == problem) }
-  is_of_late = problem.kind == :late and statement.topics.any(is_about_post)
-  (is_soothing or is_of_late or remedies_in(statement.words).any(it => could_be_for(it, problem)))
-    and not requests.any(request => names_request(request, statement))
+  if not named.is_empty() or requests.any(request => names_request(request, statement)) {
+    return named
+  }
+
+  remedies = remedies_in(statement.words)
+  positions_of(problems, problem => {
+    is_soothing
+      or (problem.kind == :late and statement.topics.any(is_about_post))
+      or remedies.any(remedy => could_be_for(remedy, problem))
+  })
+}
+
+fn positions_of(problems: [Problem], is_wanted: fn(Problem) -> Bool) -> List<Int> {
+  List.filled_by(problems.size, i => i).filter(i => is_wanted(problems[i]))
+}
+
+// A problem that a request stands for has no card.
+fn cards_among(requests: [Request], problems: [Problem], chosen: [Int]) -> List<Int> {
+  chosen.filter_map(
+    i => requests.find_where(it => it.span == problems[i].span and it.problem == problems[i])
+  )
 }

@@ -9,7 +9,7 @@ import ./linking { aims_of }
 import ./problem { Problem }
 import ./relevance { shared_topics }
 import ./request { Request }
-import ./responding { mentions, responses_to }
+import ./responding { mentions_of, responses_to }
 import ./statement { Statement, statements_of }
 import ./status { Link, Status, Strength, overall_status, status_of, status_of_thing }
 import ./warnings {
@@ -192,6 +192,7 @@ fn items_of(
   }
 
   aims = aims_of(requests, statements, responses_to(problems, requests, statements))
+  mentions = mentions_of(problems, requests, statements)
   left_out = left_out_by(requests, statements)
   keys = keys_of(requests.map(request => request.wording))
   var items = List<Item>()
@@ -206,7 +207,11 @@ fn items_of(
       statement_keys,
       aims,
       corrections,
-      statement => touches_on(request, statement, requests, problems),
+      at => if request.problem is none {
+        touches_on(request, statements[at])
+      } else {
+        mentions[at].has(i)
+      },
     )
     status = overall_status(request, links)
     is_set_aside = corrections.set_aside.has(keys[i])
@@ -225,7 +230,7 @@ fn links_of(
   statement_keys: [Text],
   aims: [List<Int>],
   corrections: Corrections,
-  is_mention: fn(Statement) -> Bool,
+  is_mention: fn(Int) -> Bool,
 ) -> List<Link> {
   proved require statement_keys.size == statements.size == aims.size
   claim obeys(corrections, key, result, statements, statement_keys)
@@ -241,7 +246,7 @@ fn links_of(
       some(false) => continue
       none if statement.is_in_signature => continue
       none if aims[at].has(position) => Strength.direct
-      none if aims[at].is_empty() and is_mention(statement) => Strength.passing
+      none if aims[at].is_empty() and is_mention(at) => Strength.passing
       none => continue
     }
 
@@ -251,13 +256,7 @@ fn links_of(
   links
 }
 
-fn touches_on(
-  request: Request,
-  statement: Statement,
-  requests: [Request],
-  problems: [Problem],
-) -> Bool {
-  if request.problem is some(problem) { return mentions(problem, problems, requests, statement) }
+fn touches_on(request: Request, statement: Statement) -> Bool {
   statement.stance is :tells | :wonders and not shared_topics(request, statement).is_empty()
 }
 

@@ -1,12 +1,14 @@
 // Finds the problems that need no card, since a request's stands for them. A lost card is worse
 // than a spare one, so a request that could be for either of two stands for neither.
+import ./english/goods { goods_introduced }
 import ./english/remedies { Remedy, remedies_in }
 import ./english/topics { Topic, are_rivals, topics_of }
 import ./problem { Problem }
 import ./relevance { is_about_post }
 import ./request { Request }
-import ./suiting { Choice, choices_for, could_be_for }
+import ./suiting { choices_for, could_be_for }
 import ./text/phrases { Phrases }
+import ./text/sentences { Sentence }
 import ./text/words { words_of }
 import ./together { pairs }
 
@@ -16,33 +18,30 @@ pub spec fn could_stand_for(request: Request, problem: Problem) -> Bool {
     or (problem.kind == :late and request.need is :when | :place)
 }
 
-pub fn stands_for(
+// The problems that this request's card stands for. `sentences` are the customer's own.
+pub fn stood_for_by(
   request: Request,
-  problem: Problem,
   problems: [Problem],
   requests: [Request],
-) -> Bool {
-  claim if result { could_stand_for(request, problem) }
+  sentences: [Sentence],
+) -> List<Problem> {
+  claim every problem in result { could_stand_for(request, problem) }
 
-  if not (asks_after(request, problem)
-      or remedies_asked_for(request).any(it => could_be_for(it, problem))) {
-    return false
+  if problems.is_empty() { return [] }
+  remedies = remedies_asked_for(request)
+  late = problems.filter(problem => asks_after(request, problem))
+  is_named = late.all(problem => names_goods(request, problem))
+  var meant = if is_named { late } else { chosen_by(request, late, requests, sentences) }
+  for remedy in remedies {
+    for choice in choices_for(remedy, problems) {
+      among = choice.among.map(i => problems[i]).filter(it => not is_for_something_else(remedy, it))
+      meant += if choice.is_plain { among } else { chosen_by(request, among, requests, sentences) }
+    }
   }
 
-  choices = if asks_after(request, problem) {
-    [
-      Choice {
-        among: List.filled_by(problems.size, i => i).filter(i => asks_after(request, problems[i])),
-        is_plain: names_goods(request, problem),
-      },
-    ]
-  } else {
-    remedies_asked_for(request)
-      .filter(remedy => not is_for_something_else(remedy, problem))
-      .flat_map(remedy => choices_for(remedy, problems))
-  }
-
-  choices.any(choice => chosen_by(request, choice, problems, requests).has(problem))
+  meant.filter(
+    problem => asks_after(request, problem) or remedies.any(it => could_be_for(it, problem))
+  )
 }
 
 // The vase may be the order that arrived broken, but the postage isn't, and a chair that's to be
@@ -56,17 +55,23 @@ fn is_for_something_else(remedy: Remedy, problem: Problem) -> Bool {
 // Of several, it's the only one in its sentence, or the only one since the request before.
 fn chosen_by(
   request: Request,
-  choice: Choice,
-  problems: [Problem],
+  possible: [Problem],
   requests: [Request],
+  sentences: [Sentence],
 ) -> List<Problem> {
-  among = choice.among
-    .map(i => problems[i])
-    .filter(it => choice.is_named or not means_another(request, it))
-  if among.size == 1 or choice.is_plain or (among.size == 2 and pairs.is_in(request.words)) {
-    return among
+  // The "it" is the chair in "The lamp is broken. I bought a chair too. Can you exchange it?"
+  var among = possible.list()
+  if pronouns.is_in(request.words)
+      and sentences.last_where(it => it.span.start < request.sentence) is some(before)
+      and goods_introduced(before.words) is some(goods) {
+    among.retain(
+      it => it.goods.things.is_empty()
+        or it.sentence >= before.span.start
+        or it.goods.could_be(goods)
+    )
   }
 
+  if among.size == 1 or (among.size == 2 and pairs.is_in(request.words)) { return among }
   beside = among.filter(it => it.sentence == request.sentence)
   if beside.size == 1 { return beside }
   last = requests.last_where(it => it.sentence < request.sentence)?.span.start else 0
@@ -74,12 +79,7 @@ fn chosen_by(
   if lately.size == 1 { lately } else { [] }
 }
 
-// As the "it" does in "The lamp is broken. I bought a chair too. Can you exchange it?"
-fn means_another(request: Request, problem: Problem) -> Bool {
-  meant = request.deeds.flat_map(deed => deed.things).flat_map(thing => thing.terms())
-  own = problem.terms() + topics_of(problem.words)
-  not (meant.is_empty() or problem.goods.things.is_empty() or meant.any(term => own.has(term)))
-}
+const pronouns = Phrases(["it|they|them"])
 
 // "Do you sell spare lids?" and "Can I fix it myself?" ask the shop to put nothing right.
 const enquiries = Phrases(["do|does|did|is|are|was|were|has|have|what|which|who"])

@@ -67,6 +67,7 @@ test "any other question leaves the problem its own card" {
     My lamp is late. Where are you? | late, request
     My order is late. Can you refund the chair? | late, request
     It arrived broken. Can you refund the postage? | damaged, request
+    My lamp is late. I also ordered a chair. When will it arrive? | late, request
     My lamp is late. Why? | late, request
     My refund is late. Where is my order? | late, request
     The vase is cracked and I was charged twice. Can I have a refund? | damaged, charged, request

@@ -216,10 +216,10 @@ const conditions = Phrases([
 
 fn manner_of(mention: Mention, words: [Word]) -> Manner {
   from = mention.place.from
+  near = words[max(0, from - 20)..min(from + 20, words.size)]
 
   // "We sent two mugs" and "We sent the right size" are just what the customer disputes.
-  is_old =
-    slips.is_in(words) or not (to_come.is_in(lead_up(words, from, 6)) or just_now.is_in(words))
+  is_old = slips.is_in(near) or not (to_come.is_in(lead_up(words, from, 6)) or just_now.is_in(near))
   is_beside_the_point = match mention.means {
     :sending => is_old
     :replacement => is_old and words[from].text == "the" and words.get(from - 1)?.text == "sent"
@@ -230,7 +230,7 @@ fn manner_of(mention: Mention, words: [Word]) -> Manner {
   }
 
   // "If we can't repair it" only leads on to another remedy.
-  is_undecided = conditions.all_in(words).any(it => words.get(it.to)?.text != "not")
+  is_undecided = conditions.all_in(near).any(it => near.get(it.to)?.text != "not")
   if is_beside_the_point or is_undecided { return :mentioned }
   manner = if mention.is_verb { manner_of_verb(words, from) } else { manner_of_noun(words, from) }
   if manner == :given and is_regretted(lead_up(words, from, 12)) { :mentioned } else { manner }
