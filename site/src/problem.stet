@@ -318,7 +318,19 @@ fn problems_of(
     and awaited is none
     and (if kind == :charged { pronouns.is_in(after) } else { not vague.is_in(words) })
     and (in_hand.size == 1 or (in_hand.size > 1 and plurals.is_in(words)))
-  all = if points_back { in_hand.list() } else { earlier + [goods] + later }
+
+  // It's the chair that's missing in "I ordered a lamp and a chair, but only the lamp came".
+  absent = in_hand.filter(
+    it => not it.things.any(thing => thing.terms().any(term => topics_of(words).has(term)))
+  )
+  is_the_rest = kind == :missing and goods.things.is_empty() and 0 < absent.size < in_hand.size
+  all = if is_the_rest {
+    absent
+  } else if points_back {
+    in_hand.list()
+  } else {
+    earlier + [goods] + later
+  }
 
   (first, last) = (at - earlier.size, at + later.size)
   own = sentence.words[remarks[first].place.from..remarks[last].place.to]

@@ -154,6 +154,9 @@ test "everyday ways to tell a problem, or to take one back" {
     The lamp was broken but you sent a new one.
     The lamp was faulty but the replacement works perfectly.
     My refund was late but has now come through.
+    The chair has a broken leg. | damaged chair
+    I ordered a lamp and a chair but only the lamp arrived. | missing chair
+    It was late, but no harm done.
     I'll be home late.
     I sent the wrong link.
     """

@@ -345,3 +345,7 @@ test "any jumble of problems and remedies can be reviewed" (asked: List<u8>, tol
     expect item.status == :open or not item.evidence().is_empty()
   }
 }
+
+expect statuses("The mug's handle is broken.", "We'll replace the mug.") == "a"
+expect statuses("The chair came with a leg missing.", "We'll send the leg.") == "a"
+expect statuses("I was charged £30 instead of £25.", "£30 is the correct price.") == "a"

@@ -137,7 +137,8 @@ const false_alarms = Phrases([
   "i|we [have] [accidentally] lost|broke|broken",
   "i|we [have] [fully] charged it|them",
   "sorry|apologies|apologise|apologize [that] this|it is [so] late",
-  "broken english|arm|leg|wrist|ankle|down",
+  "broken english",
+  "i have [got] a broken arm|leg|wrist|ankle",
   "cracked pepper|glaze",
   "{a_flaw} [-] resistant|proof|free|and",
   "a {a_flaw} [-] resistant|proof|free",

@@ -49,6 +49,7 @@ const outcome_phrases = [
       "for fixing|sorting|resolving|replacing|repairing|mending|exchanging|correcting",
       "is|are {since} [actually] fine|ok|okay|well|good",
       "never mind",
+      "no harm done",
       "you [have] {since} sent [me|us] a new|replacement",
     ]),
   ),

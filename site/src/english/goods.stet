@@ -33,12 +33,17 @@ pub fn goods_at(words: [Word], from: Int) -> (Goods?, Int) {
   if named.is_unnamed() { return (none, from + size) }
   text = name[min(determiners.skip(name, 0), size)..size].map(word => word.text).join(" ")
 
-  // "The lid of the jug" is put right with the jug.
+  // "The lid of the jug" and "the jug's lid" are put right with the jug.
   owner = name[..size]
     .find_where(word => word.text == "of")
     .map(at => goods_at(name, at + 1).0?.things else [])
-  (Goods { name: text, things: [named] + (owner else []) }, from + size)
+  possessor = name[..max(0, size - 1)].find_where(is_possessive)
+    .map(at => goods_at(name[..at + 1], 0).0?.things else [])
+  (Goods { name: text, things: [named] + (owner else []) + (possessor else []) }, from + size)
 }
+
+// A word's text leaves out its "'s".
+fn is_possessive(word: Word) -> Bool { word.span.end - word.span.start > word.text.size }
 
 // "The lamp box" and "the side of the lamp" are the lamp.
 fn without_noun(thing: Thing) -> Thing {
@@ -58,7 +63,11 @@ pub fn goods_before(words: [Word]) -> Goods {
     is_name = determiners.is_at(words, at)
       or (at == start and not (openers.is_at(words, at) or subjects.is_in(words)))
     (found, end) = if is_name { goods_at(words, at) } else { (none, at) }
-    if found is some(goods) and not bystanding.is_at(words, at - 1) { all = all.with_also(goods) }
+
+    // The leg is the very point of "It came with a leg missing".
+    is_bystander =
+      bystanding.is_at(words, at - 1) and not (words[at - 1].text == "with" and end == words.size)
+    if found is some(goods) and not is_bystander { all = all.with_also(goods) }
     at = max(end, at + 1)
   }
 

@@ -273,6 +273,7 @@ const verdicts_on_charge = Phrases([
   "charge|charges|price|amount|total|payment|payments|bill ... is|was|are|were [actually] right|correct",
   "charged|billed [you] [your] [card] [only|just] once|correctly",
   "charged|billed [you] the right|correct",
+  "is|was the right|correct price|amount|total|charge",
   "only|just [took|taken|see|received] one payment|charge",
   "is|was [only|just] a [temporary|pending|bank] [pre] [-] hold|authorisation|authorization",
   "is only|just pending",
