@@ -1,6 +1,6 @@
 # Answer Every Question
 
-A reply editor for shop staff. It splits a customer's email into separate requests, and shows which ones the draft has answered. It runs in the browser, with no server.
+A reply editor for shop staff. It splits a customer's email into separate requests and problems, and shows which ones the draft has answered. It runs in the browser, with no server.
 
 It's written in Stet, whose pages are experimental, and it has only been tried in Chromium.
 
@@ -10,17 +10,17 @@ It's written in Stet, whose pages are experimental, and it has only been tried i
 
 ## Using it
 
-1. Paste in the email, or pick an example. Each request gets a card that says what it needs, such as a date, an amount or a yes or no. If it lists several things, the card shows how each stands.
+1. Paste in the email, or pick an example. Each request gets a card that says what it needs, such as a date, an amount or a yes or no. If it lists several things, the card shows how each stands. Each problem that the customer reports gets a card too, which names its kind and needs putting right.
 2. Write the reply. A thread joins each sentence to its request: green for an answer, amber for a promise to check, and red for a mention that falls short. Warnings appear under the reply.
-3. Press **Copy reply**. If a request is unanswered or a warning stands, the page says so first. A deferred request doesn't hold it up.
+3. Press **Copy reply**. If a request or a problem is unanswered or a warning stands, the page says so first. A deferred request doesn't hold it up.
 
 The page reads English by word lists and patterns, so it will sometimes miss a request, miss an answer or link the wrong sentence. It can't tell whether an answer is true. To overrule it, use a card's buttons to link or unlink sentences, to quote the request and answer underneath, or to set it aside. **Add a missed request** makes a card of any other sentence of the customer's. A link made by hand is for the whole request, even if that lists several things, and lapses if its sentence is reworded. All corrections go when another email is pasted in, which is taken to be so if several words replace several others at once, or if most of the customer's own writing is deleted.
 
-Each tab holds one email, which outlasts a reload and goes when the tab is closed. The whole reply is read again at each key. That took about 25 ms with 8 requests and 250 words, and about 180 ms with 40 requests and 1,200 words. Reading jobs, dates and places more closely has since added about a third to the work, and an email in which every request is a list takes about three times as much. A reply with thousands of words and no full stop can take hundreds of times as much.
+Each tab holds one email, which outlasts a reload and goes when the tab is closed. The whole reply is read again at each key. That took about 25 ms with 8 requests and 250 words, and about 180 ms with 40 requests and 1,200 words. Reading jobs, dates and places more closely has since added about a third to the work, and an email in which every request is a list takes about three times as much. Problems cost more than requests: about twice as much with 4 of them, and with 40, three times as much, or twelve if they're all late things. A reply with thousands of words and no full stop can take hundreds of times as much.
 
 ## The rules
 
-The proofs cover what the page decides about what it has recognized. **Recognizing things in English is only tested:** requests and their kinds, dates, tenses, amounts, promises, things that are sent, times to allow, jobs and their things, lists, short answers, places, greetings, signatures, order numbers and which are disowned, supplied details, and which sentence goes with which request. Where a row says that something is enough to answer or defer a request, read that of each thing if the request lists several.
+The proofs cover what the page decides about what it has recognized. **Recognizing things in English is only tested:** requests and their kinds, dates, tenses, amounts, promises, things that are sent, times to allow, jobs and their things, lists, short answers, places, greetings, signatures, order numbers and which are disowned, supplied details, problems and their goods, remedies, apologies, and which sentence goes with which request or problem. Where a row says that something is enough to answer or defer a request, read that of each thing if the request lists several.
 
 | Rule | What's proved | Where |
 |-|-|-|
@@ -28,7 +28,7 @@ The proofs cover what the page decides about what it has recognized. **Recognizi
 | A question about how much needs an amount, and one about how many or how big needs a figure. | Unless the clerk links a sentence by hand, it's answered only if a directly linked clause has a recognized value of that kind and isn't a promise to check. Such a value, told plainly, is enough, unless it's for a job that's done to another thing. | status.stet, statement.stet |
 | A time to allow answers one question about when at most. | The page links a recognized time to allow directly to one such question at most, though the clerk can link more. It isn't a question about the past, unless the clause is under a quoted line, is numbered, or has a date too. If it names nothing, is neither under a quote nor numbered, and comes straight after a promise to check or to contact someone else, the only "when" that it can go to is one that asks for that promise. The page ensures the first two by checking its guess every time, and dropping what doesn't fit. In the same way, if two questions are read as asking when one thing will ship and when it will arrive, a time that's read as for one never goes to the other, unless it's under a quoted line or is numbered. Choosing the right question is otherwise only tested, and so is telling shipping from arriving. | linking.stet, waiting.stet, review.stet |
 | A date for shipping doesn't answer for arriving, nor the other way round. | If two questions are read as asking both of one thing, the page links a clause that tells a date directly to one only if it has a date that's read as for that one, or is under its quote or number. The day that a thing such as an invoice is sent is let off, unless both questions could be about it. The page ensures this by checking its guess every time. Pairing the questions, and telling what a date is for, are only tested. | dating.stet, linking.stet, review.stet |
-| Questions in quoted older mail are ignored, and the customer's own aren't. | The text is cut into lines at its line feeds and nowhere else, with nothing lost. No request overlaps a line that's marked as quoted, and a request that's found is left out only if it does, or as the next row says. Every line that starts with `>` is marked, and so is all from a recognized divider down. A line with no `>` stays unmarked, unless it's part of a "… wrote:", or is at or below a divider, a "From:" line or a "… wrote:" that no `>` line follows. Those last two hide nothing if they have a `>` themselves. A "… wrote:" is any line that has that word and ends with a colon or `--`. Spotting a divider, and telling which of the others really open older mail, are only tested. | email.stet, text/quoting.stet |
+| Questions in quoted older mail are ignored, and the customer's own aren't. | The text is cut into lines at its line feeds and nowhere else, with nothing lost. No request overlaps a line that's marked as quoted, and a request that's found is left out only if it does, if it's read as only telling a problem, or as the next row says. Every line that starts with `>` is marked, and so is all from a recognized divider down. A line with no `>` stays unmarked, unless it's part of a "… wrote:", or is at or below a divider, a "From:" line or a "… wrote:" that no `>` line follows. Those last two hide nothing if they have a `>` themselves. A "… wrote:" is any line that has that word and ends with a colon or `--`. Spotting a divider, and telling which of the others really open older mail, are only tested. | email.stet, text/quoting.stet |
 | A request in the subject line goes without a card only if the body's asks the same. | It's left out only if a request outside the subject line keeps its card and is read as the same. That one needs the same kind of answer and is in the same tense. Unless it's worded alike or has an "it", it has every term that's found in the subject's. Finding the terms, what "it" means and what the body may add are only tested, and so is the fact that a repeat does lose its card. | email.stet, repeats.stet |
 | A promise to check is shown as deferred. | A clause with a recognized promise never answers a request, whatever date it has and even if the clerk links it, unless it's taken to do what that request asks. Otherwise a request that's linked to it is deferred, unless another clause answers it. That it's linked to its own request and no other is only tested. | statement.stet, status.stet |
 | A promise answers only a request for that very thing. | It's taken to do what's asked only if the request names the thing that it sends, speaks of hearing from the shop by that means or by any, speaks of the same contact without wanting news of it, or asks for a deed that it repeats. Only the first can hold for how much, how many, where, why or how. Unless it's read as word to the customer, it's never taken so if it checks first or reports back. A plain promise to contact someone else always is, if that contact is read as plainly asked for, and so is one to send the thing that's named. Telling a request for a contact or a thing from a mention of it is only tested, and so is whether word to the customer is about the right matter. | granting.stet, english/contacts.stet, status.stet |
@@ -40,6 +40,10 @@ The proofs cover what the page decides about what it has recognized. **Recognizi
 | The clerk's corrections are obeyed. | A sentence that she links is linked, one that she unlinks isn't, and no other link is called hers. Her link answers anything but a "when", unless it's to a promise. Just the requests that she set aside are set aside. Her latest word on a pair stands, and a correction changes no other request or pair, even one in the same words. Adding a missed request is only tested, and so is dropping the corrections when another email is pasted in. | review.stet, corrections.stet, status.stet |
 | An order number that differs from the customer's is always flagged. | Each code that's recognized as an order number in the reply is flagged if the customer has one and it matches none of theirs. Two match only if they have the same digits in the same order, and are the same but for a prefix that one leaves off. A number that they're read as disowning is never taken for theirs, and is flagged wherever it's recognized, even if they have no other, unless it's written so that it matches their own too. No correction silences any of that, and a number that's taken for the customer's is never flagged. If their own lines call a number an order and don't disown it, one with its digits is kept as theirs, and none comes from older mail. Flagging a bare code that's like theirs is only tested, and so are finding a prefix, joining spaced digits and telling that a number is disowned. | warnings.stet, review.stet, email.stet, english/codes.stet |
 | Asking for something already supplied gets a warning. | There's a warning for each recognized ask whose detail is among those found, and for no other, and it cites a detail of that kind. A recognized order number in the customer's own lines is among them. | warnings.stet, email.stet |
+| An apology alone never answers a problem. | Unless the clerk links a sentence, a problem is answered only by a directly linked clause that's no promise to check, and is read as giving or refusing a remedy, as word on the charge, or as a late thing's date or place. A wrong charge takes money back or word on the charge. For any other problem, the remedy can't name only other things. A remedy that's read as given and could be for it is enough, once it's linked directly. The clerk's link answers, unless it's to a promise. Telling a remedy from an apology or a mention is only tested, and so is choosing its problem, and that a date or a place is the late thing's. | status.stet, righting.stet, suiting.stet |
+| Asking for more about a problem defers it. | An unanswered problem is deferred just when it's linked to a promise to check, or directly to a clause that's read as such an ask. An ask only for listed details that its card has as supplied never does. Finding the asks, and giving the card the email's details, are only tested. | status.stet, righting.stet |
+| Every problem that's found has a card, or a request's that stands for it. | Each that's found clear of quoted lines is kept, or another that's read as the same is. That has the same kind, or one is missing and the other late, and if both name goods they have a name in common. Each that's kept has its own card, unless a request is read as asking for a remedy that could be for it, or it's late and a request asks when or where. That such a question is about the late thing is only tested, and so are finding a problem and dropping one that's over. | email.stet, problem.stet, standing.stet |
+| Older mail gives no problem cards. | No problem's card overlaps a line that's marked as quoted. | email.stet |
 
 It's also proved that every request found gets an entry in the review, and that a reply counts as ready just when it has no warning and every request is answered, deferred or set aside. The page copies a reply only after it's been found ready or the clerk has confirmed, though that proof rests on Stet's experimental model of a page. Otherwise, all that the page draws, its buttons and its saving are only tested. So is the fact that reading a text never panics: each proof is about the calls that return.
 
@@ -98,17 +102,24 @@ Where the brief is silent, or wording can't settle it:
 
 ### Problems
 
-A problem is a statement in the customer's own writing that something is damaged or faulty, the wrong thing, missing, late or wrongly charged.
+A problem is a statement in the customer's own writing that something is damaged or faulty, the wrong thing, missing, late or wrongly charged. An email with none is treated as it was before.
 
-- Each gets a card among the requests, unless it's denied, only supposed or said to be over. One that's told twice gets one. Older mail gives none.
-- A request for a remedy for it, or a question about when or where the late thing is, stands for it. Any other question leaves it its own card.
-- It's answered by a remedy that's done, promised, offered or plainly refused. Only money back, or word that the charge is right or corrected, settles a wrong charge. Something late is also answered by its date or its place.
-- A remedy for one thing doesn't answer for another. One that names nothing answers the only problem that it could be for, or two if it says "both". One that a request asked for isn't used again.
-- An apology, sympathy or an excuse is a mention that falls short. A promise to check defers it, and so does asking for a photo or a detail that the customer hasn't supplied.
-- A sentence that the clerk links answers it, unless it's a promise to check.
+- It's found by listed words, or by a contrast such as "I ordered green, you sent blue". Others, such as "It smells", are missed, and **Add a missed request** gives those an ordinary card. The page can't tell whose fault or whose goods it is, so "I ordered the wrong size" and "My phone is broken" get cards. A late reply or a missing receipt gets none, and nor does a "Re:" subject.
+- There's none inside a question or a request, as in "Why was I charged twice?", unless it's a clause of its own, as in "Please call me, as it's broken". "It's broken, please help" has only the problem's card. "It might be faulty" is only supposed, but "I think it's faulty" counts.
+- It's over if a later clause says in listed words that it has come, been found or been put right. "It arrived late" still gets a card. A whole parcel that's missing or lost counts as late.
+- Two tellings are one problem if they're of one kind and could be about the same thing, so "cracked and scratched" is one, and "My order is damaged" gives way to "The lamp is cracked". "The other one" and a second order number are another thing. "The lamp and the chair are broken" gets two cards.
+- A request stands for a problem if it asks for a remedy that could be for it, or when or where the late thing is. If it could be for two, it stands for the only one in its sentence or since the request before, for the two if it says "both", and otherwise for neither. To return or cancel something is no listed remedy, and "When will my lamp arrive?" doesn't stand for "My order is late". Adding the problem's sentence brings its card back.
+- A refund could be for any problem, and credit or a replacement for any but a charge, though only money or credit makes up for a late refund. A repair is only for damage, and a collection for damage or a wrong thing. Sending is for what's missing, or for the thing that was really ordered.
+- A remedy that's in doubt, as with "might", "normally" or "if my manager agrees", doesn't count, and nor does "We'll sort it out". One that waits on the customer, as with "if you send it back", does. A refusal doesn't settle a wrong charge, and nor does a voucher.
+- A remedy's things are matched as a job's are, so "a new teapot" needs linking by hand for "The lid is cracked". If the customer only says "my order", any goods will do.
+- A remedy that names nothing is for the only problem that it could be for, or else the one that its paragraph last named, or that it's quoted or numbered under. Problems that are answered already, or that a request stands for, still count as ones that it could be for. It takes "both" to answer two, so "them" and "everything" answer none, and nor does "We'll replace it" for a lamp that's both late and broken.
+- If a request asks for that remedy, one that names nothing is the request's. It goes to a problem only if the reply has turned to that, and it's under its quote or number, says "also" or "too", or the request was for another thing.
+- A date or a place that names nothing answers a late thing only if its paragraph last named that, or nothing else is awaiting one. "Your refund will arrive soon" answers a broken lamp, but not a late refund.
+- A promise to check, or an ask for more, defers the problems that it names, or else just one card. An address is a detail only of what's late or missing, a size or a colour only of a wrong thing, and a phone number or an email address of none. Any other question for a fact, such as "Where does it leak?", defers too, since the page can't tell whether that's been supplied.
+- An apology, sympathy or an excuse shows on the problems that it names, or else on all that are open. It needs a listed word to show, but answers nothing either way.
 
 ## The code
 
-In site/src, text/ cuts mail into lines, sentences and words, and english/ has most of the word lists. review.stet brings the rules together, desk.stet holds the state, and views/ draws it.
+In site/src, text/ cuts mail into lines, sentences and words, and english/ has most of the word lists. problem.stet finds the problems, standing.stet the requests that stand for them, and responding.stet the sentences that are for them. review.stet brings the rules together, desk.stet holds the state, and views/ draws it.
 
 The page uses Stet's look, icons, menus, dialog, toasts and tooltips. It leaves two parts that might have fitted. extra/code_view's `CodeField` is for code, and has one kind of mark, where the letters need several with numbers on them. extra/panes would put dividers where the threads run, and the three columns have to scroll as one. The threads use CSS anchor positioning. Without that, or on a narrow screen, the numbers show the links.
