@@ -170,6 +170,14 @@ fn cards_of(
   cards = problems
     .filter(problem => marked.has(problem) or not stood_for.has(problem))
     .map(problem => card_for(problem, supplied))
+  prove every problem in stood_for {
+    any question in questions { could_stand_for(question, problem) }
+  }
+
+  prove every problem in problems {
+    stood_for.has(problem) or any card in cards { card.problem == problem and card.need == :remedy }
+  }
+
   (cards + questions).sorted_by(it => it.span.start)
 }
 
