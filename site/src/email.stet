@@ -174,10 +174,6 @@ fn cards_of(
     any question in questions { could_stand_for(question, problem) }
   }
 
-  prove every problem in problems {
-    stood_for.has(problem) or any card in cards { card.problem == problem and card.need == :remedy }
-  }
-
   (cards + questions).sorted_by(it => it.span.start)
 }
 
