@@ -349,3 +349,40 @@ test "any jumble of problems and remedies can be reviewed" (asked: List<u8>, tol
 expect statuses("The mug's handle is broken.", "We'll replace the mug.") == "a"
 expect statuses("The chair came with a leg missing.", "We'll send the leg.") == "a"
 expect statuses("I was charged £30 instead of £25.", "£30 is the correct price.") == "a"
+
+expect misjudged(
+  "I was charged twice. Please refund the second payment.",
+  """
+    o I'm so sorry. The second payment was taken by mistake.
+    o Yes, that's our mistake. I'm so sorry.
+    a The second payment was taken by mistake. I've refunded it.
+    a Yes, of course. I'm so sorry.
+    a The second payment is only a hold, and you were charged once.
+    """,
+) == []
+
+test "a request for a new lamp needs one or a refusal, and asking for a photo defers it" {
+  email =
+    each("My lamp arrived broken. Could you send me a new lamp?", "Can you replace my broken lamp?")
+  rows = """
+    o I'm so sorry. The lamp must have been damaged in the post.
+    o Our lamps are checked before they leave us.
+    a We'll send a new lamp today.
+    a I'm afraid we can't replace the lamp.
+    d Could you send me a photo?
+    """
+  expect misjudged(email, rows) == []
+  (with_photo, reply) = ("{email} I've attached a photo.", "Could you send me a photo?")
+  expect statuses(with_photo, reply) == "o"
+  expect Review(Email(with_photo), reply, Corrections {}).warning_count() == 1
+}
+
+expect misjudged(
+  "You sent the blue jug, I ordered green. Can you send the green one?",
+  """
+    o Sorry, we sent the wrong one by mistake.
+    a We'll send the green one today.
+    """,
+) == []
+
+expect statuses("Can I bring my dog?", "Dogs are welcome.") == "a"
