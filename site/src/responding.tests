@@ -386,3 +386,44 @@ expect misjudged(
 ) == []
 
 expect statuses("Can I bring my dog?", "Dogs are welcome.") == "a"
+
+// Each is a problem, a request that it be put right, the thing's name, and the remedy.
+const asking_for_remedies = [
+  ("The teapot leaks.", "Can you repair the teapot?", "teapot", "We'll repair it"),
+  ("My lamp arrived broken.", "Please send a new lamp.", "lamp", "We'll send a new lamp"),
+  ("", "I'd like a refund for my cracked vase.", "vase", "I've refunded it"),
+  ("You sent the wrong jug.", "Could you collect the jug?", "jug", "We'll collect it"),
+  ("The lid is missing.", "Can you send the lid?", "lid", "We'll post the lid"),
+  ("My rug hasn't arrived.", "Can I have a refund or a new rug?", "rug", "I've refunded you"),
+  ("I was charged twice.", "Please refund the extra payment.", "extra payment", "I've refunded it"),
+  ("The mug is chipped.", "How do I get a refund for the mug?", "mug", "I've refunded it"),
+  (
+    "The clock is faulty.",
+    "When can you replace the clock?",
+    "clock",
+    "We'll replace it on Friday",
+  ),
+]
+
+test "no excuse answers a problem, whatever its card, and none takes anything from the remedy" {
+  set_time_limit(120s)
+  (problem, request, thing, remedy) = asking_for_remedies[each(0..asking_for_remedies.size)]
+  excuse = each(
+    "I'm so sorry about the {thing}",
+    "The {thing} was our mistake",
+    "The {thing} must have been mixed up at the depot",
+    "Our {thing}s are sent out with great care",
+    "It is just very busy this week",
+    "Unfortunately that can happen",
+    "Yes, that's our fault",
+    "Yes, you're right about the {thing}",
+    "Yes, we did",
+    "I'm afraid so",
+    "No, that shouldn't have happened",
+  )
+  email = "{problem} {request}"
+  for lead in ["", "> {request}//", "1. "] { expect statuses(email, "{lead}{excuse}.") == "o" }
+  expect problem == "" or statuses(problem, "{excuse}.") == "o"
+  expect statuses(email, "{excuse}. {remedy}.") == "a"
+  expect statuses(email, "{excuse}. Could you send me a photo?") == "d"
+}
