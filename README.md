@@ -24,7 +24,7 @@ The proofs cover what the page decides about what it has recognized. **Recognizi
 
 | Rule | What's proved | Where |
 |-|-|-|
-| A question about when needs a date or a time span. | A request that's read as a "when" is answered only if a linked clause has a recognized date or span and isn't a promise to check. That holds for links made by hand too. Unless the clerk links it, a date that's read as past answers only a question that's read as about the past, or one about when the goods will ship if it's read as the day that they did. So it never answers one that's read as only about when they'll arrive. Otherwise a date that's linked directly or by hand, and told plainly, is enough, unless it's the day of a message, or of a job that's done to another thing, as below. | status.stet, statement.stet, review.stet |
+| A question about when needs a date or a time span. | A request that's read as a "when" is answered only if a linked clause has a recognized date or span and isn't a promise to check. That holds for links made by hand too. Unless the clerk links it, a date that's read as past answers only a question that's read as about the past, or one about when the goods will ship if it's read as the day that they did. So it never answers one that's read as only about when they'll arrive. Otherwise a date that's linked directly or by hand, and told plainly, is enough, unless it's part of an excuse for a problem, or the day of a message, or of a job that's done to another thing, as below. | status.stet, statement.stet, review.stet |
 | A question about how much needs an amount, and one about how many or how big needs a figure. | Unless the clerk links a sentence by hand, it's answered only if a directly linked clause has a recognized value of that kind and isn't a promise to check. Such a value, told plainly, is enough, unless it's for a job that's done to another thing. | status.stet, statement.stet |
 | A time to allow answers one question about when at most. | The page links a recognized time to allow directly to one such question at most, though the clerk can link more. It isn't a question about the past, unless the clause is under a quoted line, is numbered, or has a date too. If it names nothing, is neither under a quote nor numbered, and comes straight after a promise to check or to contact someone else, the only "when" that it can go to is one that asks for that promise. The page ensures the first two by checking its guess every time, and dropping what doesn't fit. In the same way, if two questions are read as asking when one thing will ship and when it will arrive, a time that's read as for one never goes to the other, unless it's under a quoted line or is numbered. Choosing the right question is otherwise only tested, and so is telling shipping from arriving. | linking.stet, waiting.stet, review.stet |
 | A date for shipping doesn't answer for arriving, nor the other way round. | If two questions are read as asking both of one thing, the page links a clause that tells a date directly to one only if it has a date that's read as for that one, or is under its quote or number. The day that a thing such as an invoice is sent is let off, unless both questions could be about it. The page ensures this by checking its guess every time. Pairing the questions, and telling what a date is for, are only tested. | dating.stet, linking.stet, review.stet |
@@ -41,8 +41,9 @@ The proofs cover what the page decides about what it has recognized. **Recognizi
 | An order number that differs from the customer's is always flagged. | Each code that's recognized as an order number in the reply is flagged if the customer has one and it matches none of theirs. Two match only if they have the same digits in the same order, and are the same but for a prefix that one leaves off. A number that they're read as disowning is never taken for theirs, and is flagged wherever it's recognized, even if they have no other, unless it's written so that it matches their own too. No correction silences any of that, and a number that's taken for the customer's is never flagged. If their own lines call a number an order and don't disown it, one with its digits is kept as theirs, and none comes from older mail. Flagging a bare code that's like theirs is only tested, and so are finding a prefix, joining spaced digits and telling that a number is disowned. | warnings.stet, review.stet, email.stet, english/codes.stet |
 | Asking for something already supplied gets a warning. | There's a warning for each recognized ask whose detail is among those found, and for no other, and it cites a detail of that kind. A recognized order number in the customer's own lines is among them. | warnings.stet, email.stet |
 | An apology alone never answers a problem. | Unless the clerk links a sentence, a problem is answered only by a directly linked clause that's no promise to check, and is read as giving or refusing a remedy, as word on the charge, or as a late thing's date or place. A wrong charge takes money back or word on the charge. For any other problem, the remedy can't name only other things. A remedy that's read as given and could be for it is enough, once it's linked directly. The clerk's link answers, unless it's to a promise. Telling a remedy from an apology or a mention is only tested, and so is choosing its problem, and that a date or a place is the late thing's. | status.stet, righting.stet, suiting.stet |
-| Asking for more about a problem defers it. | An unanswered problem is deferred just when it's linked to a promise to check, or directly to a clause that's read as such an ask. An ask only for listed details that its card has as supplied never does. Finding the asks, and giving the card the email's details, are only tested. | status.stet, righting.stet |
-| Every problem that's found has a card, or a request's that stands for it. | Each that's found clear of quoted lines is kept, or another that's read as the same is. That has the same kind, or one is missing and the other late, and if both name goods they have a name in common. Each that's kept has its own card, unless a request is read as asking for a remedy that could be for it, or it's late and a request asks when or where. That such a question is about the late thing is only tested, and so are finding a problem and dropping one that's over. | email.stet, problem.stet, standing.stet |
+| Nor does it answer a request for a remedy. | If a request asks for a remedy for a problem that it stands for or tells itself, then unless the clerk links a sentence, it's answered only by a directly linked clause that's read as one of these: that remedy given or refused, another in its place, word on the charge, a plain yes or no, the steps for a "How do I…?", or a late remedy's date or place. If it asks when, it takes a date that isn't read as part of an excuse. Otherwise the remedy that it asks for is enough, given or refused, once it's linked directly. A request for only money never takes goods or a voucher for that remedy. Telling each of these from an apology, an excuse or an admission is only tested, and so is finding a problem inside a request. | status.stet, redress.stet, email.stet |
+| Asking for more about a problem defers it. | An unanswered problem is deferred just when it's linked to a promise to check, or directly to a clause that's read as such an ask. Such an ask never leaves a request for its remedy open. An ask only for listed details that its card has as supplied never does. Finding the asks, and giving the card the email's details, are only tested. | status.stet, righting.stet |
+| Every problem that's found has a card, or a request's that stands for it. | Each that's found clear of quoted lines is kept, or another that's read as the same is. That has the same kind, or one is missing and the other late, and if both name goods they have a name in common. Each that's kept has its own card, unless a request is read as asking for a remedy that could be for it, and is held to the rule for such requests, or it's late and a request asks when or where. That such a question is about the late thing is only tested, and so are finding a problem and dropping one that's over. | email.stet, problem.stet, standing.stet |
 | Older mail gives no problem cards. | No problem's card overlaps a line that's marked as quoted. | email.stet |
 
 It's also proved that every request found gets an entry in the review, and that a reply counts as ready just when it has no warning and every request is answered, deferred or set aside. The page copies a reply only after it's been found ready or the clerk has confirmed, though that proof rests on Stet's experimental model of a page. Otherwise, all that the page draws, its buttons and its saving are only tested. So is the fact that reading a text never panics: each proof is about the calls that return.
@@ -70,7 +71,7 @@ Where the brief is silent, or wording can't settle it:
 - "When will it ship and arrive?" is one card that lists the two, and needs a date for each. A bare time to allow is for arriving. If it lists things too, the card only follows those.
 - A question about the past, such as "When was it sent?", isn't answered by a time to allow alone, unless that's written under the quoted question or its number.
 - "Not yet", "Not any more", "We do" and the like count as a yes or no if they open a clause and nothing follows before a pause, so "Not sure" and "We do apologise" don't. They need listing, so others are missed. Like any bare yes or no, one that could go with two questions answers neither, unless it repeats the first word of one. It has no date, so it never says when. "We do" doesn't answer "Is it oak?"
-- A yes-or-no question needs no literal yes or no. Any statement on its subject will do, so "Dogs are welcome" answers "Can I bring my dog?", and so does "The chair ships on Monday" for "Can you post it to my mum?"
+- A yes-or-no question needs no literal yes or no. Unless it asks for a problem's remedy, any statement on its subject will do, so "Dogs are welcome" answers "Can I bring my dog?", and so does "The chair ships on Monday" for "Can you post it to my mum?"
 - A bare yes or no, such as "Yes, of course" or "That's all done", answers all the yes-or-no requests and jobs from one sentence, if no other that could take it is still open, or it's under their quote. If its paragraph goes on to one of them, as in "Yes. We can wrap it", it's only for that one. It's for none after another answer in its paragraph, or before a "but" or a promise that names nothing.
 - A "both" or "neither" answers two requests if its clause fits just those two, leaving out a third that's answered or deferred already. With more it answers none. It isn't read so if one of them has a list, after a "not", or before another noun, as in "both colours". A time to allow still answers one at most. "Both are attached" answers for papers such as a receipt or a label.
 - Only a clause that says where the order is answers a question about that, even under the quoted question. It has to put the order in a place or on its way, with no more between them than words such as "is still" or "was left". So "will be at", "isn't at" and "was sent to" don't count. The order is "your order", "it", "your lamp", a thing that the question names, or no subject at all, as in "At the depot". "The lamp" also does if it's with the post, but the shop, its staff and a message never do.
@@ -105,10 +106,13 @@ Where the brief is silent, or wording can't settle it:
 A problem is a statement in the customer's own writing that something is damaged or faulty, the wrong thing, missing, late or wrongly charged. An email with none is treated as it was before.
 
 - It's found by listed words, or by a contrast such as "I ordered green, you sent blue". Others, such as "It smells", are missed, and **Add a missed request** gives those an ordinary card. The page can't tell whose fault or whose goods it is, so "I ordered the wrong size" and "My phone is broken" get cards. A late reply or a missing receipt gets none, and nor does a "Re:" subject.
-- There's none inside a question or a request, as in "Why was I charged twice?", unless it's a clause of its own, as in "Please call me, as it's broken". "It's broken, please help" has only the problem's card. "It might be faulty" is only supposed, but "I think it's faulty" counts.
+- One inside a question or a request gets no card, as in "Why was I charged twice?", unless it's a clause of its own, as in "Please call me, as it's broken". "It's broken, please help" has only the problem's card. "It might be faulty" is only supposed, but "I think it's faulty" counts.
 - It's over if a later clause says in listed words that it has come, been found or been put right. "It arrived late" still gets a card. A whole parcel that's missing or lost counts as late.
 - Two tellings are one problem if they're of one kind and could be about the same thing, so "cracked and scratched" is one, and "My order is damaged" gives way to "The lamp is cracked". "The other one" and a second order number are another thing. "The lamp and the chair are broken" gets two cards.
 - A request stands for a problem if it asks for a remedy that could be for it, or when or where the late thing is. If it could be for two, it stands for the only one in its sentence or since the request before, for the two if it says "both", and otherwise for neither. To return or cancel something is no listed remedy, and "When will my lamp arrive?" doesn't stand for "My order is late". Adding the problem's sentence brings its card back.
+- A request for a remedy that stands for a problem, or tells one as "Can you replace my broken lamp?" does, needs the remedy that it names, in the words that a problem's own card would take. Others, such as "I've requested a refund", need linking by hand. A refusal answers it even for a wrong charge. A different remedy counts only with "instead" or "can only", and only under its quote or if it shares a word with it. A promise to call about it only defers it. A label or a receipt that's listed with it is answered for like any other thing.
+- A yes to such a request has to stand alone in its clause, or go on in listed words such as "we'll do that". So "Yes, we did", "Yes, I'm so sorry" and "Yes, of course, that was our mistake" fall short, while "Of course, I'm so sorry" and "Yes. That was our mistake" answer it. "Yes, it is" only answers an "Is…?" A no may give its reason, unless that admits the fault.
+- A date that follows an apology or an excuse in its clause, as in "It's very busy this week", doesn't say when a late thing or a remedy will come, unless the clause also speaks of arriving or gives the remedy.
 - A refund could be for any problem, and credit or a replacement for any but a charge, though only money or credit makes up for a late refund. A repair is only for damage, and a collection for damage or a wrong thing. Sending is for what's missing, or for the thing that was really ordered.
 - A remedy that's in doubt, as with "might", "normally" or "if my manager agrees", doesn't count, and nor does "We'll sort it out". One that waits on the customer, as with "if you send it back", does. A refusal doesn't settle a wrong charge, and nor does a voucher.
 - A remedy's things are matched as a job's are, so "a new teapot" needs linking by hand for "The lid is cracked". If the customer only says "my order", any goods will do.
@@ -120,6 +124,6 @@ A problem is a statement in the customer's own writing that something is damaged
 
 ## The code
 
-In site/src, text/ cuts mail into lines, sentences and words, and english/ has most of the word lists. problem.stet finds the problems, standing.stet the requests that stand for them, and responding.stet the sentences that are for them. review.stet brings the rules together, desk.stet holds the state, and views/ draws it.
+In site/src, text/ cuts mail into lines, sentences and words, and english/ has most of the word lists. problem.stet finds the problems, standing.stet the requests that stand for them, responding.stet the sentences that are for them, and righting.stet and redress.stet what those are worth. review.stet brings the rules together, desk.stet holds the state, and views/ draws it.
 
 The page uses Stet's look, icons, menus, dialog, toasts and tooltips. It leaves two parts that might have fitted. extra/code_view's `CodeField` is for code, and has one kind of mark, where the letters need several with numbers on them. extra/panes would put dividers where the threads run, and the three columns have to scroll as one. The threads use CSS anchor positioning. Without that, or on a narrow screen, the numbers show the links.

@@ -631,3 +631,21 @@ test "the complaint's reply only says sorry for the vase" {
   expect tab.texts(css(".kind")) == ["Damaged or faulty", "Wrongly charged", "Late"]
   expect tab.texts(css(".verdict")) == ["Not answered", "Deferred", "Answered"]
 }
+
+test "an excuse leaves a request for a refund open, and holds up the reply" {
+  tab = open_tab("/")
+  tab.type(css("#email"), "I was charged twice. Please refund the second payment.")
+  excuse = "I'm so sorry. The second payment was taken by mistake."
+  tab.type(css("#reply"), excuse)
+  expect tab.texts(css(".verdict")) == ["Not answered"]
+  expect tab.texts(css(".need")) == ["Still needs putting right: sorry alone doesn’t put it right"]
+  expect tab.texts(css(".request blockquote"))
+    == ["I'm so sorry", "The second payment was taken by mistake"]
+  tab.click("Copy reply")
+  expect tab.copied() is none
+  tab.click("Keep writing")
+  tab.type(css("#reply"), "{excuse} I've refunded it.")
+  expect tab.texts(css(".request blockquote")) == ["I've refunded it"]
+  tab.click("Copy reply")
+  expect tab.copied() == "{excuse} I've refunded it."
+}

@@ -7,7 +7,7 @@ import ./english/topics { topics_of }
 import ./problem { Problem, distinct, only_complains, problems_told }
 import ./repeats { asks_the_same }
 import ./request { Request, card_for, is_tag_question }
-import ./standing { could_stand_for, stood_for_by }
+import ./standing { could_stand_for, grievances_of, stood_for_by }
 import ./text/quoting { Line, header_name, lines_of, touches_quoted }
 import ./text/sentences { Sentence, sentences_of }
 import ./text/span { Span }
@@ -42,22 +42,24 @@ pub fn Email.new(text: Str, added: [Text] = []) -> Email {
   // A request that's found is left out only if it touches a quoted line, if it only tells a
   // problem, or if it's in the subject line and one that's kept from the body asks the same.
   claim every request in requests_in(text, body_of(text, result.lines), added) {
-    result.requests.has(request)
+    has_card(result.requests, request)
       or (any line in result.lines { line.is_quoted and line.span.overlaps(request.span) })
       or only_complains(request.words, problems_told(text, result.sentences).map(it => it.span))
-      or (is_in_subject(result.lines, request) and any kept in result.requests {
-        not is_in_subject(result.lines, kept)
-          and asks_the_same(
-            request,
-            kept,
-            result.sentences,
-            order_numbers_in(
+      or (is_in_subject(result.lines, request)
+        and any kept in requests_in(text, body_of(text, result.lines), added) {
+          has_card(result.requests, kept)
+            and not is_in_subject(result.lines, kept)
+            and asks_the_same(
+              request,
+              kept,
               result.sentences,
-              body_of(text, result.lines),
-              disowned_among(result.sentences, codes_among(result.sentences)),
-            ),
-          )
-      })
+              order_numbers_in(
+                result.sentences,
+                body_of(text, result.lines),
+                disowned_among(result.sentences, codes_among(result.sentences)),
+              ),
+            )
+        })
   }
 
   // Each problem that's told in the customer's own lines is kept, or another telling of it is.
@@ -68,9 +70,7 @@ pub fn Email.new(text: Str, added: [Text] = []) -> Email {
 
   // Each that's kept has a card of its own, or a request's that stands for it.
   claim every problem in result.problems {
-    any card in result.requests {
-      (card.problem == problem and card.need == :remedy) or could_stand_for(card, problem)
-    }
+    any card in result.requests { covers(card, problem) }
   }
 
   // Just the numbers that they're read as disowning are kept as that.
@@ -112,11 +112,13 @@ pub fn Email.new(text: Str, added: [Text] = []) -> Email {
   told = tellings.filter(problem => not touches_quoted(lines, problem.span))
   marked = told.filter(problem => is_added(problem.span, own, added))
   problems = kept_among(told, marked)
-  requests = cards_of(questions, problems, marked, own, details.map(it => it.detail))
+  requests = cards_of(text, questions, problems, marked, own, details.map(it => it.detail))
   prove every request in asking {
-    requests.has(request)
-      or (is_in_subject(lines, request) and any kept in requests {
-        not is_in_subject(lines, kept) and asks_the_same(request, kept, own, given)
+    has_card(requests, request)
+      or (is_in_subject(lines, request) and any kept in found {
+        has_card(requests, kept)
+          and not is_in_subject(lines, kept)
+          and asks_the_same(request, kept, own, given)
       })
   }
 
@@ -138,6 +140,22 @@ pub fn Email.new(text: Str, added: [Text] = []) -> Email {
   }
 }
 
+// A card adds only what it knows of the rest of the email.
+spec fn has_card(cards: [Request], request: Request) -> Bool {
+  any card in cards {
+    card == Request { ..request, grievances: card.grievances, supplied: card.supplied }
+  }
+}
+
+// A request stands for a problem only if it's held to putting that right, or asks when or where the
+// late thing is.
+spec fn covers(card: Request, problem: Problem) -> Bool {
+  (card.problem == problem and card.need == :remedy)
+    or (could_stand_for(card, problem)
+      and ((card.seeks_redress() and card.grievances.has(problem))
+        or (problem.kind == :late and card.need is :when | :place)))
+}
+
 fn kept_among(told: [Problem], marked: [Problem]) -> List<Problem> {
   claim every problem in result { told.has(problem) or marked.has(problem) }
   claim every telling in told {
@@ -149,32 +167,41 @@ fn kept_among(told: [Problem], marked: [Problem]) -> List<Problem> {
 
 // In the email's order.
 fn cards_of(
+  text: Str,
   questions: [Request],
   problems: [Problem],
   marked: [Problem],
   sentences: [Sentence],
   supplied: [Detail],
 ) -> List<Request> {
-  claim every question in questions { result.has(question) }
+  claim every question in questions { has_card(result, question) }
   claim every card in result {
-    questions.has(card) or any problem in problems { card.span == problem.span }
+    (any question in questions { card.span == question.span })
+      or any problem in problems { card.span == problem.span }
   }
 
   claim every problem in problems {
-    any card in result {
-      (card.problem == problem and card.need == :remedy) or could_stand_for(card, problem)
-    }
+    any card in result { covers(card, problem) }
   }
 
-  stood_for = questions.flat_map(question => stood_for_by(question, problems, questions, sentences))
+  var asking = List<Request>(), stood_for = List<Problem>()
+  for question in questions {
+    invariant every problem in stood_for {
+      any card in asking { covers(card, problem) }
+    }
+
+    own = stood_for_by(question, problems, questions, sentences)
+    grievances = grievances_of(text, question, own, sentences)
+    card = Request { ..question, grievances, supplied }
+    prove every problem in own { covers(card, problem) }
+    asking.push(card)
+    stood_for.append(own)
+  }
+
   cards = problems
     .filter(problem => marked.has(problem) or not stood_for.has(problem))
     .map(problem => card_for(problem, supplied))
-  prove every problem in stood_for {
-    any question in questions { could_stand_for(question, problem) }
-  }
-
-  (cards + questions).sorted_by(it => it.span.start)
+  (cards + asking).sorted_by(it => it.span.start)
 }
 
 // The sentences that the clerk could add. One with a problem's card may have more to it.

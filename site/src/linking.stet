@@ -12,6 +12,7 @@ import ./english/journeys { the_order }
 import ./english/topics { Topic }
 import ./english/values { times_in }
 import ./granting { dates_another_thing, grants }
+import ./redress { redresses }
 import ./relevance {
   awaits_post, foreign_topics, is_about_post, is_other_news, is_to_the_point, names_the_post,
   promised_topics, shared_topics,
@@ -26,7 +27,7 @@ import ./waiting {
 }
 
 // For each statement, the positions of the requests that it's aimed at. `responses` has the
-// problems' cards that each has been given already.
+// cards that each has been given already, for the problems that they have or stand for.
 pub fn aims_of(
   requests: [Request],
   statements: [Statement],
@@ -37,10 +38,13 @@ pub fn aims_of(
   claim every at in 0..statements.size { keeps_dates_apart(requests, statements, at, result[at]) }
 
   var aims = List.filled(statements.size, List<Int>())
-  var unmet = List.filled_by(requests.size, i => i).filter(i => not responses.any(it => it.has(i)))
+  var unmet = List
+    .filled_by(requests.size, i => i)
+    .filter(i => requests[i].need != :remedy or not responses.any(it => it.has(i)))
   var unmet_things = requests.map(request => List.filled_by(request.listed.size, thing => thing))
   left_out = left_out_by(requests, statements)
-  strays = requests.map(request => unfit_for(request, statements, responses))
+  for_problems = responses.map(cards => cards.any(i => requests[i].need == :remedy))
+  strays = requests.map(request => unfit_for(request, statements, for_problems))
 
   // Once a wait is known to be for one thing, it can't answer when another will happen.
   var is_placed = List.filled(statements.size, false)
@@ -132,7 +136,13 @@ pub fn aims_of(
       keeps_dates_apart(requests, statements, done, aims[done])
     }
 
-    aims[at] += cards.filter(i => requests[i].need == :remedy and not aims[at].has(i))
+    // A date is left to the passes above, which know what it's for.
+    is_timed = statements[at].waited_for is not none or has_dates(statements[at])
+    aims[at] += cards.filter(i => {
+      not aims[at].has(i)
+        and (requests[i].need == :remedy
+          or not (strays[i][at] or (requests[i].need == :when and is_timed)))
+    })
   }
 
   aims
@@ -140,10 +150,10 @@ pub fn aims_of(
 
 // For each statement, whether it can't be for this request, whatever words they share. "Friday
 // (time tbc)" doesn't answer "What time will it arrive?"
-fn unfit_for(request: Request, statements: [Statement], responses: [List<Int>]) -> List<Bool> {
+fn unfit_for(request: Request, statements: [Statement], for_problems: [Bool]) -> List<Bool> {
   var strays = strays_from(request, statements)
-  for at, cards in responses {
-    if not cards.is_empty() and is_kept_from(request, statements[at]) { strays[at] = true }
+  for at, is_for_problem in for_problems {
+    if is_for_problem and is_kept_from(request, statements[at]) { strays[at] = true }
   }
 
   if not asks_the_hour(request.words) { return strays }
@@ -239,7 +249,14 @@ fn mark_met(
   edit unmet: List<Int>,
   edit unmet_things: List<List<Int>>,
 ) {
-  met = aims.filter(i => unmet.has(i) and responds(requests[i], statement))
+  met = aims.filter(i => {
+    unmet.has(i)
+      and responds(requests[i], statement)
+      and (statement.stance == :promises
+        or not requests[i].seeks_redress()
+        or redresses(requests[i], statement))
+  })
+
   for i in met { unmet_things[i].retain(thing => left_out[i][at].has(thing)) }
   unmet.retain(i => not (met.has(i) and unmet_things[i].is_empty()))
 }

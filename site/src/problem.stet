@@ -7,6 +7,7 @@ import ./english/goods {
   Goods, goods_after, goods_at, goods_before, goods_introduced, is_merchandise, only_goods,
 }
 import ./english/remarks { Remark, remarks_in }
+import ./english/remedies { remedies_in }
 import ./english/things { determiners }
 import ./english/topics { Subject, Topic, topics_of }
 import ./text/phrases { Phrases }
@@ -74,6 +75,23 @@ pub fn problems_told(email: Str, sentences: [Sentence]) -> List<Problem> {
       if not told.is_empty() and ending_in(remark) is some(ending) {
         end_problem(edit told, ending, remark)
       }
+    }
+  }
+
+  told
+}
+
+// Those that the request at `span` tells in asking, as "Can you replace my broken lamp?" does. "I
+// wonder if you could replace it" supposes nothing about the lamp.
+pub fn problems_inside(email: Str, sentence: Sentence, span: Span) -> List<Problem> {
+  remarks = remarks_in(sentence.words)
+  var told = List<Problem>()
+  for at, remark in remarks {
+    is_asking = remark.mood == :asks
+      or (remark.mood == :supposes and not remedies_in(remark.words).is_empty())
+    if not is_asking or not span.overlaps(span_of(remark.words)) { continue }
+    for complaint in complaints_at(remarks, at) {
+      told.append(problems_of(email, sentence, remarks, at, complaint, []))
     }
   }
 

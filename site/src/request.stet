@@ -42,7 +42,9 @@ pub data Request {
   // The things that it lists, if there are several. Each needs its own answer.
   listed: List<Listed>,
   problem: Problem? = none,
-  // For a problem, the details that the email has already, so that asking for them defers nothing.
+  // If it asks for a remedy, the problems that it stands for or tells itself.
+  grievances: List<Problem> = [],
+  // For either, the details that the email has already, so that asking for them defers nothing.
   supplied: List<Detail> = [],
 }
 
@@ -111,6 +113,11 @@ pub fn card_for(problem: Problem, supplied: [Detail]) -> Request {
     problem,
     supplied,
   }
+}
+
+// Whether it asks for a remedy for a problem. "How much is a new one?" never does.
+pub fn Request.seeks_redress(self) -> Bool {
+  not @grievances.is_empty() and @need is not (:amount | :figure | :place | :reason | :remedy)
 }
 
 // Whether this is part of the name of a thing that it lists.

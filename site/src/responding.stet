@@ -2,12 +2,13 @@
 // to either of two goes to neither.
 import ./doing { additions }
 import ./english/details { Detail }
-import ./english/remedies { Remedy, remedies_in }
+import ./english/remedies { Means, Remedy, remedies_in }
 import ./english/soothing { soothes }
 import ./linking { aims_of }
 import ./matters { Matter, kinds_spoken_of, matters_of, names_request, problems_named }
 import ./need { Need }
 import ./problem { Problem }
+import ./redress { is_what_was_asked }
 import ./relevance { awaits_post, is_about_post, names_the_post }
 import ./request { Request, positions }
 import ./righting { asks_for_more, is_enough, puts_right, tells_when_or_where }
@@ -17,15 +18,18 @@ import ./suiting { Choice, choices_for, could_be_for }
 import ./text/phrases { Phrases }
 import ./text/words { words_of }
 
-// For each statement, the positions of the problems' cards that it's aimed at. Promises are left to
+// For each statement, the positions of the cards whose problems it's aimed at. Promises are left to
 // linking.stet, which shares them out among all the cards.
 pub fn responses_to(
-  problems: [Problem],
+  told: [Problem],
   requests: [Request],
   statements: [Statement],
 ) -> List<List<Int>> {
-  claim if problems.is_empty() { result.is_empty() }
+  claim if told.is_empty() and every request in requests { request.grievances.is_empty() } {
+    result.is_empty()
+  }
 
+  problems = with_grievances(told, requests)
   if problems.is_empty() { return [] }
   matters = matters_of(problems, requests, statements)
   asked = requests.flat_map(remedies_asked_for)
@@ -39,18 +43,63 @@ pub fn responses_to(
   })
 
   // A question back waits for the answers, so that it goes to a problem that has none.
-  supplied = requests.first_where(it => it.problem is not none)?.supplied else []
+  supplied = requests.first()?.supplied else []
   var met = Set.of(meant.flat_map(it => it))
+  var cards = List.filled_by(
+    statements.size,
+    at => cards_among(requests, problems, meant[at])
+      + requests_met_by(statements[at], matters[at], problems, requests),
+  )
   for at, statement in statements {
     if statement.is_in_signature or statement.stance == :promises or not meant[at].is_empty() {
       continue
     }
 
-    meant[at] = asked_about(statement, matters[at], problems, supplied, met)
-    for i in meant[at] { met.add(i) }
+    queried = asked_about(statement, matters[at], problems, requests, supplied, met)
+    for i in queried { met.add(i) }
+    cards[at] += cards_among(requests, problems, queried)
+      + requests_among(requests, problems, queried)
   }
 
-  meant.map(chosen => cards_among(requests, problems, chosen))
+  cards
+}
+
+// A problem that's told only inside a request can be put right or asked about like the rest.
+fn with_grievances(told: [Problem], requests: [Request]) -> List<Problem> {
+  inside =
+    requests.flat_map(it => it.grievances).filter(it => not told.any(other => it.is_same_as(other)))
+  (told + inside).sorted_by(it => it.span.start)
+}
+
+// A remedy needn't share a word with its request, as "That's only a hold" doesn't with "Please
+// refund me". One that names nothing is left alone if another request asks for it too.
+fn requests_met_by(
+  statement: Statement,
+  matter: Matter,
+  problems: [Problem],
+  requests: [Request],
+) -> List<Int> {
+  if statement.is_in_signature
+      or statement.stance == :promises
+      or not requests.any(it => it.seeks_redress()) {
+    return []
+  }
+
+  remedies_in(statement.words).flat_map(remedy => {
+    choices_for(remedy, problems).flat_map(choice => {
+      chosen = requests_among(requests, problems, chosen_among(choice, statement, matter))
+      chosen.filter(i => {
+        is_what_was_asked(remedy, requests[i])
+          and (choice.is_named
+            or (not (matter.is_named and matter.problems.is_empty() and not matter.requests.has(i))
+              and requests.count(other => asks_for(other, remedy.means)) <= chosen.size))
+      })
+    })
+  })
+}
+
+fn asks_for(request: Request, means: Means) -> Bool {
+  remedies_asked_for(request).any(wanted => wanted.means == means)
 }
 
 // Like a promise, an ask that names nothing defers just one problem, so that it can't hide others.
@@ -59,6 +108,7 @@ fn asked_about(
   statement: Statement,
   matter: Matter,
   problems: [Problem],
+  requests: [Request],
   supplied: [Detail],
   met: Set<Int>,
 ) -> List<Int> {
@@ -66,7 +116,12 @@ fn asked_about(
     problems,
     it => asks_for_more(it, supplied, statement) and not puts_right(it, statement),
   )
-  near = among.filter(i => matter.problems.has(i))
+  near = among.filter(i => {
+    matter.problems.has(i)
+      or (matter.problems.is_empty()
+        and matter.requests.any(it => requests[it].grievances.has(problems[i])))
+  })
+
   if matter.is_named or matter.is_laid_out { return near }
   if among.size == 2 and says_both(statement) { return among }
   wants_photo = statement.asks_for.has(:photo)
@@ -199,17 +254,19 @@ pub fn is_kept_from(request: Request, statement: Statement) -> Bool {
     and (request.need is :when | :place or not remedies_asked_for(request).is_empty())
 }
 
-// For each statement, the positions of the problems' cards that it speaks of, even if it answers
+// For each statement, the positions of the cards whose problems it speaks of, even if it answers
 // none. An apology that names nothing is for them all.
 pub fn mentions_of(
-  problems: [Problem],
+  told: [Problem],
   requests: [Request],
   statements: [Statement],
 ) -> List<List<Int>> {
+  problems = with_grievances(told, requests)
   if problems.is_empty() { return [] }
-  statements.map(
-    statement => cards_among(requests, problems, mentioned_by(statement, problems, requests))
-  )
+  statements.map(statement => {
+    mentioned = mentioned_by(statement, problems, requests)
+    cards_among(requests, problems, mentioned) + requests_among(requests, problems, mentioned)
+  })
 }
 
 fn mentioned_by(statement: Statement, problems: [Problem], requests: [Request]) -> List<Int> {
@@ -240,4 +297,10 @@ fn cards_among(requests: [Request], problems: [Problem], chosen: [Int]) -> List<
   chosen.filter_map(
     i => requests.find_where(it => it.span == problems[i].span and it.problem == problems[i])
   )
+}
+
+// The requests that ask for a remedy for any of these problems.
+fn requests_among(requests: [Request], problems: [Problem], chosen: [Int]) -> List<Int> {
+  if chosen.is_empty() { return [] }
+  positions(requests, request => chosen.any(i => request.grievances.has(problems[i])))
 }

@@ -427,3 +427,79 @@ test "no excuse answers a problem, whatever its card, and none takes anything fr
   expect statuses(email, "{excuse}. {remedy}.") == "a"
   expect statuses(email, "{excuse}. Could you send me a photo?") == "d"
 }
+
+expect misjudged(
+  "My teapot leaks. Is it possible to replace it?",
+  """
+    a Yes, it is.
+    a Yes, of course, Maria.
+    a Of course, I'm so sorry.
+    a I'll do that today, yes.
+    a I'm afraid not.
+    a We'll send another.
+    a We'll send a new one free of charge.
+    a I'm so sorry and we'll replace it.
+    a Yes, of course. Could you send me a photo?
+    a > Is it possible to replace it?//We can only refund it.
+    o > Is it possible to replace it?//We've refunded it.
+    o Yes, I'm so sorry.
+    o Yes, of course, that was our mistake.
+    o Yes; the courier must have dropped it.
+    o We might be able to replace it.
+    o Our replacement policy is on the website.
+    d Which part is leaking?
+    """,
+) == []
+
+expect misjudged(
+  "I was charged twice, please refund me.",
+  """
+    a That's only a hold.
+    a I've reversed the charge.
+    a I'm afraid we can't refund it.
+    a I've put the refund through.
+    o We'll give you a voucher.
+    o Refunds are handled by our accounts team.
+    """,
+) == []
+
+expect misjudged(
+  "The lamp is broken. When will you send a new one?",
+  """
+    a On Friday.
+    a It will be Friday because of the strike.
+    o We'll send a new one.
+    o Yes, of course.
+    """,
+) == []
+
+expect misjudged(
+  "The lamp is broken. Can you send a new lamp and a receipt?",
+  """
+    a We'll send a new lamp. I'll email you a receipt.
+    o The lamp was damaged in the post. I'll email you a receipt.
+    """,
+) == []
+
+expect misjudged(
+  "Can you replace my broken lamp? The chair is scratched.",
+  """
+    do Could you send a photo?
+    od Could you send a photo of the chair?
+    dd Could you send photos of both?
+    oa We'll replace the chair.
+    """,
+) == []
+
+expect statuses("The lamp is broken. How do I get a refund?", "Just fill in the form.") == "a"
+expect statuses("The lamp is broken. Please call me about a refund.", "I'll call you today.") == "d"
+
+expect statuses("Can you replace my clock if it's broken?", "The clock is covered.")
+  == statuses("Can you replace my clock?", "The clock is covered.")
+
+test "the clerk's link answers a request for a remedy with anything" {
+  ruling = Ruling { request: "please refund me #1", statement: "so sorry #1", is_linked: true }
+  expect statuses("I was charged twice. Please refund me.", "So sorry.", Corrections {
+    rulings: [ruling],
+  }) == "a"
+}

@@ -208,7 +208,7 @@ fn items_of(
       aims,
       corrections,
       at => if request.problem is none {
-        touches_on(request, statements[at])
+        touches_on(request, statements[at]) or (request.seeks_redress() and mentions[at].has(i))
       } else {
         mentions[at].has(i)
       },

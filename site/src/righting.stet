@@ -2,7 +2,7 @@
 import ./english/complaints { Kind }
 import ./english/details { Detail }
 import ./english/remedies { Remedy, remedies_in }
-import ./english/soothing { asks_for_a_fact }
+import ./english/soothing { asks_for_a_fact, soothes_before }
 import ./problem { Problem }
 import ./statement { Statement }
 import ./suiting { could_be_for }
@@ -33,7 +33,18 @@ pub fn tells_when_or_where(problem: Problem, statement: Statement) -> Bool {
 
   problem.kind == :late
     and statement.stance == :tells
-    and (is_placed or (statement.coming_time is not none and statement.notice is none))
+    and (is_placed
+      or (statement.coming_time is not none
+        and statement.notice is none
+        and not dates_an_excuse(statement)))
+}
+
+// As "It's very busy this week" does, but not "It will be Friday because of the strike".
+pub fn dates_an_excuse(statement: Statement) -> Bool {
+  date = statement.dates.last() else return false
+  soothes_before(statement.words, date.at)
+    and not statement.topics.has(:subject(:arrival))
+    and remedies_in(statement.words).all(remedy => remedy.manner == :mentioned)
 }
 
 pub fn is_enough(remedy: Remedy, problem: Problem) -> Bool {

@@ -3,7 +3,7 @@
 import ./english/goods { goods_introduced }
 import ./english/remedies { Remedy, remedies_in }
 import ./english/topics { Topic, are_rivals, topics_of }
-import ./problem { Problem }
+import ./problem { Problem, problems_inside }
 import ./relevance { is_about_post }
 import ./request { Request }
 import ./suiting { choices_for, could_be_for }
@@ -42,6 +42,29 @@ pub fn stood_for_by(
   meant.filter(
     problem => asks_after(request, problem) or remedies.any(it => could_be_for(it, problem))
   )
+}
+
+// The problems that this request wants a remedy for: those of `stood_for`, and any other that it
+// tells itself.
+pub fn grievances_of(
+  email: Str,
+  request: Request,
+  stood_for: [Problem],
+  sentences: [Sentence],
+) -> List<Problem> {
+  claim every problem in stood_for {
+    every remedy in remedies_asked_for(request) {
+      not could_be_for(remedy, problem) or result.has(problem)
+    }
+  }
+
+  remedies = remedies_asked_for(request)
+  if remedies.is_empty() { return [] }
+  own = sentences
+    .filter(it => it.span.start == request.sentence)
+    .flat_map(it => problems_inside(email, it, request.span))
+    .filter(it => not stood_for.any(other => it.is_same_as(other)))
+  (stood_for + own).filter(problem => remedies.any(it => could_be_for(it, problem)))
 }
 
 // The vase may be the order that arrived broken, but the postage isn't, and a chair that's to be

@@ -1,4 +1,5 @@
 // A reply, read as a row of statements. Each is a sentence, or one clause of a longer sentence.
+import ./english/agreeing { is_amid_excuses }
 import ./english/clauses { clauses_in, deeds, has_errand_besides }
 import ./english/contacts { Contact }
 import ./english/deeds as doings { Deed, deeds_done, things_done_to }
@@ -53,6 +54,8 @@ pub type Statement {
   pub readonly notice: Notice?,
   // The "Not yet" or "We do" that it opens with.
   pub readonly short_answer: ShortAnswer?,
+  // Whether the rest of its sentence admits or explains a fault.
+  pub readonly is_amid_excuses: Bool,
   pub readonly topics: List<Topic>,
 
   // The topics that are only part of a date or an amount, such as "Friday".
@@ -221,6 +224,7 @@ fn Statement.new(
     contact: if stance == :promises { contacts_promised(words).first() } else { none },
     notice,
     short_answer,
+    is_amid_excuses: is_amid_excuses(sentence, clause),
     topics,
     value_topics: (times + amounts + figures).flat_map(it => topics_of(words[it.from..it.to])),
     errand_topics: if stance == :promises { errand_topics_of(words, times) } else { [] },

@@ -5,9 +5,10 @@ import ./english/contacts { contacts_in }
 import ./english/legs { Leg }
 import ./english/remedies { remedies_in }
 import ./granting { dates_another_thing, grants, matches_request, sends_what_is_named }
+import ./redress { deals_with_it, is_goods, is_what_was_asked, redresses }
 import ./relevance { seeks_the_order }
 import ./request { Request }
-import ./righting { asks_for_more, puts_right, tells_when_or_where }
+import ./righting { asks_for_more, dates_an_excuse, puts_right, tells_when_or_where }
 import ./statement { Statement }
 import ./suiting { could_be_for, is_for_other_goods }
 
@@ -44,17 +45,37 @@ pub fn Link.is_for_any_of(self, request: Request) -> Bool {
 }
 
 pub fn Link.settles(self, request: Request) -> Bool {
+  claim if result and @strength != :by_hand and @owes_redress(request) {
+    @strength == :direct and deals_with_it(request, @statement)
+  }
+
   if @defers(request) { return false }
   match @strength {
     :passing => false
     :direct if request.need == :remedy =>
       request.problem is some(problem) and puts_right(problem, @statement)
+    :direct if @owes_redress(request) => redresses(request, @statement)
     :direct => @statement.stance is :tells | :promises
       and @statement.gives(request)
       and not dates_another_thing(request, @statement)
       and not does_another_thing(request, @statement)
     :by_hand => request.need != :when or @value_for(request) is not none
   }
+}
+
+// The label in "Can you send a new lamp and a label?" is answered for like any other thing.
+pub fn Link.owes_redress(self, request: Request) -> Bool {
+  claim result
+    == (request.seeks_redress()
+      and ((every thing in request.listed { not is_goods(thing) })
+        or any i, thing in request.listed { is_goods(thing) and @is_for(i) }))
+
+  if not request.seeks_redress() { return false }
+  for i, thing in request.listed {
+    if is_goods(thing) and @is_for(i) { return true }
+  }
+
+  not request.listed.any(is_goods)
 }
 
 // The clerk may answer with a date that the page took for a past one.
@@ -69,27 +90,36 @@ pub fn Link.value_for(self, request: Request) -> Text? {
 }
 
 pub fn Link.defers(self, request: Request) -> Bool {
-  if request.need != :remedy {
-    return @statement.stance == :promises and not grants(request, @statement)
-  }
-
-  @statement.stance == :promises or @waits_on_customer(request)
+  if @waits_on_customer(request) { return true }
+  @statement.stance == :promises
+    and (request.need == :remedy
+      or not grants(request, @statement)
+      or (@strength != :by_hand and @owes_redress(request) and not redresses(request, @statement)))
 }
 
 // Whether it asks them for more about their problem, and doesn't put it right meanwhile.
 pub fn Link.waits_on_customer(self, request: Request) -> Bool {
+  if @strength != :direct { return false }
+  if request.seeks_redress() {
+    return request.grievances.any(problem => asks_for_more(problem, request.supplied, @statement))
+      and not redresses(request, @statement)
+  }
+
   request.need == :remedy
-    and @strength == :direct
     and request.problem is some(problem)
     and asks_for_more(problem, request.supplied, @statement)
     and not puts_right(problem, @statement)
 }
 
 // Any promise is one, unless it's to do the very thing that this request asks for. A problem asks
-// for none.
+// for none, and a call about a refund isn't the refund.
 spec fn is_promise_to_check(request: Request, link: Link) -> Bool {
   link.statement.stance == :promises
-    and (request.need == :remedy or not grants(request, link.statement))
+    and (request.need == :remedy
+      or not grants(request, link.statement)
+      or (link.strength != :by_hand
+        and link.owes_redress(request)
+        and not redresses(request, link.statement)))
 }
 
 spec fn has_number_for(request: Request, link: Link) -> Bool {
@@ -130,7 +160,7 @@ pub fn status_of(request: Request, links: [Link]) -> Status {
   // A date that's told is enough, if it's still to come, or the question is about the past, or it's
   // the day of the shipping that's asked about, or the clerk links it. If it's the day that a thing
   // is sent, the question has to name that thing, and if it's the day of a job, that can't be done
-  // to something else.
+  // to something else. If it's a remedy that's asked for, it can't be part of an excuse.
   claim every link in links {
     if request.need == :when
         and link.strength != :passing
@@ -143,7 +173,9 @@ pub fn status_of(request: Request, links: [Link]) -> Status {
         and (link.statement.notice is none
           or sends_what_is_named(request, link.statement)
           or link.strength == :by_hand)
-        and (not does_another_thing(request, link.statement) or link.strength == :by_hand) {
+        and (not does_another_thing(request, link.statement) or link.strength == :by_hand)
+        and (not (request.seeks_redress() and dates_an_excuse(link.statement))
+          or link.strength == :by_hand) {
       result == :answered
     }
   }
@@ -175,7 +207,7 @@ pub fn status_of(request: Request, links: [Link]) -> Status {
 
   // Without her word, a greeting, a doubt or a question back answers no request. A problem's remedy
   // may be offered in a question, or follow an apology.
-  claim if request.need != :remedy and result == :answered {
+  claim if request.need != :remedy and not request.seeks_redress() and result == :answered {
     any link in links {
       link.strength == :by_hand
         or (link.strength == :direct and link.statement.stance is :tells | :promises)
@@ -285,6 +317,33 @@ pub fn status_of(request: Request, links: [Link]) -> Status {
     }
   }
 
+  // So is the remedy that a request asks for, given or refused, unless it asks when.
+  claim every link in links {
+    if request.seeks_redress()
+        and request.need != :when
+        and link.strength == :direct
+        and link.owes_redress(request)
+        and link.statement.stance != :promises
+        and not does_another_thing(request, link.statement)
+        and any remedy in remedies_in(link.statement.words) {
+          remedy.manner is :given | :refused and is_what_was_asked(remedy, request)
+        } {
+      result == :answered
+    }
+  }
+
+  // Asking for more about its problem never leaves such a request open.
+  claim every link in links {
+    if request.seeks_redress()
+        and link.strength == :direct
+        and not redresses(request, link.statement)
+        and any problem in request.grievances {
+          asks_for_more(problem, request.supplied, link.statement)
+        } {
+      result != :open
+    }
+  }
+
   // Asking only for listed details that the customer has supplied defers nothing.
   claim if result == :deferred {
     any link in links {
@@ -343,6 +402,15 @@ pub fn overall_status(request: Request, links: [Link]) -> Status {
     if link.strength == :by_hand and link.settles(request) { result == :answered }
   }
 
+  // Unless the clerk links it, a customer who asks for a problem to be put right is never left with
+  // only apologies and excuses, whatever else she lists.
+  claim if request.seeks_redress() and result == :answered {
+    any link in links {
+      link.strength == :by_hand
+        or (link.strength == :direct and deals_with_it(request, link.statement))
+    }
+  }
+
   // A promise about one thing doesn't hide another that has neither promise nor answer.
   claim if not request.listed.is_empty() {
     (result == :open)
@@ -365,5 +433,9 @@ pub fn overall_status(request: Request, links: [Link]) -> Status {
   }
 
   prove request.listed.is_empty() or status_of_thing(request, links, 0) != :open
+  prove if request.seeks_redress() and least == :answered {
+    any link in links { link.settles(request) and link.owes_redress(request) }
+  }
+
   least
 }

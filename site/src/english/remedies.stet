@@ -34,7 +34,7 @@ const wordings = [
       "put|send|sent|give|given|pay|paid|return|returned ... back on|onto|to|in|into your card|account",
       "return|returned [the|your] money|£|$|€",
     ]),
-    nouns: Phrases(["refund|refunds|reimbursement", "money back"]),
+    nouns: Phrases(["refund|refunds|reimbursement", "money back", "money is on its way"]),
   },
   Wording {
     means: :credit,
@@ -95,7 +95,7 @@ const before_nouns = Phrases([
 ])
 
 const the_charge = Phrases([
-  "second|extra|duplicate|duplicated|double|other|additional|both payment|payments|charge|charges|amount",
+  "second|extra|duplicate|duplicated|double|other|additional|both payment|payments|charge|charges|amount|transaction",
   "the extra|duplicate|overcharge|overpayment|difference|excess|charge|hold",
   "that|this charge",
   "billing error|mistake",
@@ -195,6 +195,9 @@ const not_repairs = Phrases(["the|this|that|our problem|issue|mistake|error"])
 const to_come = Phrases(["will|shall|can|could|have|has|am|are|is|would|to|and"])
 const just_now = Phrases(["today|just|now|separately|missing|other", "this morning|afternoon"])
 
+// As in "Our lamps are sent in padded boxes".
+const as_a_rule = Phrases(["are [always|all|carefully]", "always"])
+
 const slips = Phrases(["by|in mistake|error|accident"])
 const regrets = Phrases(["sorry|apologise|apologize|apologies [that] i|we|it|they|you|the|your"])
 const moving_on = Phrases(["i|we|and|so|,|-|will|can|could|do|not|unable"])
@@ -222,6 +225,9 @@ fn manner_of(mention: Mention, words: [Word]) -> Manner {
   is_old = slips.is_in(near) or not (to_come.is_in(lead_up(words, from, 6)) or just_now.is_in(near))
   is_beside_the_point = match mention.means {
     :sending => is_old
+      or (as_a_rule.ends(lead_up(words, from, 2))
+        and has_past_form(words[from])
+        and not just_now.is_in(near))
     :replacement => is_old and words[from].text == "the" and words.get(from - 1)?.text == "sent"
     // "Some glue will fix it" is only advice.
     :repair if mention.is_verb =>
@@ -237,7 +243,7 @@ fn manner_of(mention: Mention, words: [Word]) -> Manner {
 }
 
 const gains = Phrases([
-  "you|me|us|out|over|back|up",
+  "you|me|us|out|over|back|up|one",
   "in full",
   "[of] [the|your|my] [full] £|$|€ N",
   "[back] to|on|onto your|my ... card|account|method",

@@ -4,16 +4,17 @@ import ../text/phrases { Phrases }
 import ../text/words { Word }
 import ./details { is_asking }
 
-const soothing = Phrases([
-  // Apologies.
-  "sorry|apologise|apologize|apology|apologies|regret|forgive|oops",
-  // Sympathy.
+pub const apologies = Phrases(["sorry|apologise|apologize|apology|apologies|regret|forgive|oops"])
+
+const sympathy = Phrases([
   "understand|sympathise|sympathize|shame|pity|frustrating|frustration|disappointing|disappointment",
   "upsetting|annoying|awful|terrible|unacceptable|unfortunate|inconvenience",
   "should not|never have",
   "not good enough",
   "oh no|dear",
-  // Excuses.
+])
+
+const excuses = Phrases([
   "because|busy|understaffed|staffed|backlog|strike|strikes|weather|glitch|error|mistake|fault|blame",
   "due|owing|down to",
   "must|may|might have",
@@ -22,7 +23,17 @@ const soothing = Phrases([
 ])
 
 // Whether it's an apology, sympathy or an excuse.
-pub fn soothes(words: [Word]) -> Bool { soothing.is_in(words) }
+pub fn soothes(words: [Word]) -> Bool {
+  apologies.is_in(words) or sympathy.is_in(words) or makes_excuses(words)
+}
+
+pub fn soothes_before(words: [Word], at: Int) -> Bool {
+  [apologies.first_in(words), sympathy.first_in(words), excuses.first_in(words)].any(
+    it => it is some(found) and found.from < at
+  )
+}
+
+pub fn makes_excuses(words: [Word]) -> Bool { excuses.is_in(words) }
 
 const probing = Phrases([
   "which|what|where|when|how|describe|explain|detail|details|information|video|screenshot|statement",

@@ -52,7 +52,7 @@ const name_ends = Phrases([
   "about|to|for|on|in|into|at|by|with|without|from|over|before|after|until|as|via|per|off|out|up",
   "and|but|so|or|nor|plus|then|if|unless|when|once|while|because|since|not|instead|rather|except",
   "i|we|you|me|us|it|they|them|who|which|using|like|{auxiliary}|be",
-  "including|inclusive|along|together",
+  "including|inclusive|along|together|through|aside|ready",
   "takes|costs|goes|comes|leaves|needs|within|please|thanks",
 ])
 

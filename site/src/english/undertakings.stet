@@ -50,7 +50,7 @@ const offers = Phrases([
 ])
 
 // "You can fix it with glue" is only advice.
-const for_the_customer = Phrases(["exchange|swap|have|get|receive|choose|entitled|eligible"])
+const for_the_customer = Phrases(["exchange|swap|have|get|receive|choose|entitled|eligible|see"])
 const passives = Phrases(["be|been|being|are|were|is|was"])
 
 const causing =
@@ -122,6 +122,7 @@ const giving = Phrases([
   "authorise|authorised|initiated|started|raised|sorted|choose|entitled|email|emailed",
   "eligible for",
   "you [can|will|rather|should] have",
+  "you will|should see",
   "here is",
   "how about",
 ])
@@ -134,7 +135,7 @@ const modifiers = Phrases([
 ])
 
 const done = "issued|processed|sent|made|approved|arranged|booked|posted|shipped|dispatched|added"
-  + "|applied|ordered|paid|attached|enclosed|given|offered"
+  + "|applied|ordered|paid|attached|enclosed|given|offered|done|ready|sorted|complete"
 
 const outcomes = [
   (

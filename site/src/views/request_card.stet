@@ -63,11 +63,12 @@ view Tools(item: Item) {
 
 fn explanation(item: Item) -> Text {
   need = item.request.need
+  is_for_problem = need == :remedy or (item.request.seeks_redress() and need != :when)
   match item.status {
     :open if item.links.is_empty() => "Needs {need.label}"
     :open if item.links.any(link => item.effect_of(link) != :open) =>
       "Still needs {item.still_owed()}"
-    :open if need == :remedy and item.links.any(link => soothes(link.statement.words)) =>
+    :open if is_for_problem and item.links.any(link => soothes(link.statement.words)) =>
       "Still needs putting right: sorry alone doesn’t put it right"
     :open => "Mentioned, but still needs {need.label}"
     :deferred if need == :remedy => "Still needs putting right"
