@@ -503,3 +503,16 @@ test "the clerk's link answers a request for a remedy with anything" {
     rulings: [ruling],
   }) == "a"
 }
+
+test "naming the thing answers a request to replace it, and naming another doesn't" {
+  (complaint, thing) = each(
+    ("The teapot leaks", "teapot"),
+    ("My teapot leaks", "teapot"),
+    ("The zip broke", "zip"),
+    ("The handle fell off", "handle"),
+    ("The clock keeps stopping", "clock"),
+  )
+  email = "{complaint}. Can you replace it?"
+  expect statuses(email, "We'll replace the {thing}.") == "a"
+  expect statuses(email, "We'll replace the chair.") == "o"
+}
