@@ -516,3 +516,28 @@ test "naming the thing answers a request to replace it, and naming another doesn
   expect statuses(email, "We'll replace the {thing}.") == "a"
   expect statuses(email, "We'll replace the chair.") == "o"
 }
+
+test "whatever a thing is said to do, that's no part of its name" {
+  set_time_limit(120s)
+  (name, other) = each(("teapot", "chair"), ("desk lamp", "desk"), ("lid of the jug", "chair"))
+  verb = each(
+    "is broken",
+    "leaks",
+    "leaks badly",
+    "broke",
+    "fell apart",
+    "keeps stopping",
+    "seems odd",
+    "never worked",
+    "no longer works",
+    "smells",
+    "hums all night",
+    "sometimes sticks",
+    "shrank",
+    "split",
+  )
+  (job, done) = each(("replace", "replaced"), ("return", "returned"))
+  email = "The {name} {verb}{each(". C", ", c")}an you {job} it?"
+  expect statuses(email, "I've {done} the {name}.").ends_with("a")
+  expect statuses(email, "I've {done} the {other}.").ends_with("o")
+}
