@@ -541,3 +541,6 @@ test "whatever a thing is said to do, that's no part of its name" {
   expect statuses(email, "I've {done} the {name}.").ends_with("a")
   expect statuses(email, "I've {done} the {other}.").ends_with("o")
 }
+
+expect statuses("The blue mugs leak badly. Can you replace them?", "We'll replace the mugs.") == "a"
+expect statuses("The camera lens for Jo is a gift. Can you wrap it?", "We'll wrap the lens.") == "a"

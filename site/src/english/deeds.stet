@@ -1,6 +1,7 @@
 // Finds what a job is done to, such as the lamp in "Can you cancel the lamp?"
 import ../text/phrases { Phrases }
-import ../text/words { Word, words_of }
+import ../text/words { Word, word_set, words_of }
+import ./asks { auxiliary }
 import ./details { lead_up }
 import ./tense { has_past_form }
 import ./things { Thing, determiners, thing_at, things_at }
@@ -51,10 +52,44 @@ fn things_meant(words: [Word], job: Topic, before: [Word]) -> List<Thing> {
     is_pointed_to = words.any(word => word.text is "it" | "them")
       and not words.any(word => word.text == "order")
       and (before.first()?.text == "the" or introductions.is_in(before))
-    return if is_pointed_to { things_in(before) } else { [] }
+    if not is_pointed_to { return [] }
+    verb = verb_in_name(before, is_plural: words.any(word => word.text == "them")) else before.size
+    return things_in(before[..verb]) + things_in(before[verb..])
   }
 
   named + other_names(words, job).filter(thing => not thing.is_unnamed())
+}
+
+// These come before another verb, as in "never worked" and "looks cracked".
+const before_participles = Phrases([
+  "keeps|keep|kept|seems|seem|looks|look|appears|gets|got|had|must|might",
+  "no|never|still|only|just|now|also|always|often|sometimes",
+  "really|hardly|barely|suddenly|constantly|randomly",
+])
+
+// Unlike "is" and "cracked", these don't end a name by themselves.
+const plain_verbs =
+  Phrases(["broke|fell|tore|shrank|split|burst|bent|stuck|ran|blew|wore|froze|died"])
+
+const auxiliaries = Phrases([auxiliary])
+const singulars = word_set("lens canvas atlas cactus thermos christmas")
+
+// Where the verb starts in "The teapot leaks", which would otherwise pass for a name. Failing a
+// listed one, it goes by the first word in -s: the verb of an "it", and the noun of a "them".
+fn verb_in_name(words: [Word], is_plural: Bool) -> Int? {
+  end = thing_at(words, 0).1
+  places = List
+    .filled_by(end, at => at)
+    .filter(at => at > 1 and not determiners.is_at(words, at - 1) and words[at - 1].text != "of")
+  if places.first_where(at => before_participles.is_at(words, at)) is some(at) { return at }
+  if auxiliaries.is_at(words, end) or words.get(end).map(has_past_form) == true { return none }
+  places.first_where(
+    at => plain_verbs.is_at(words, at) or ends_in_s(words[if is_plural { at - 1 } else { at }])
+  )
+}
+
+fn ends_in_s(word: Word) -> Bool {
+  word.text.ends_with("s") and not (word.text.ends_with("ss") or singulars.has(word.text))
 }
 
 const in_place_of = Phrases(["for|with"])
