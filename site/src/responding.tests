@@ -544,3 +544,10 @@ test "whatever a thing is said to do, that's no part of its name" {
 
 expect statuses("The blue mugs leak badly. Can you replace them?", "We'll replace the mugs.") == "a"
 expect statuses("The camera lens for Jo is a gift. Can you wrap it?", "We'll wrap the lens.") == "a"
+
+test "dealing with the problem deals with the plea after it" {
+  plea =
+    each("What can you do?", "What should I do?", "Please sort this out.", "Can you look into it?")
+  expect statuses("The vase arrived cracked. {plea}", "We'll send a new vase today.") == "a"
+  expect statuses("The vase arrived cracked. {plea}", "I'm so sorry.") == "o"
+}

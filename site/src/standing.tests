@@ -83,3 +83,15 @@ test "adding a sentence gives its problem a card, but never a second" {
   expect Email(email).sentences_left().map(it => it.span.start) == [0]
   expect cards(email, ["the vase is cracked and the rug smells"]) == "damaged, request, missing"
 }
+
+test "a plea after a problem has no card, but a definite question has" {
+  rows = """
+    The vase arrived cracked. What can you do? | damaged
+    The vase arrived cracked. What should I do? | damaged
+    The vase arrived cracked. Please sort this out. | damaged
+    The vase arrived cracked. Can you look into it? | damaged
+    The vase arrived cracked. Do I need to send it back? | damaged, request
+    I've forgotten my password. What should I do? | request
+    """
+  expect miscarded(rows) == []
+}
