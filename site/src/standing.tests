@@ -1,4 +1,5 @@
 import ./email { Email }
+import ./text/words { wording }
 
 fn cards(email: Str, added: [Text] = []) -> Text {
   Email(email, added).requests.map(it => Text(it.problem?.kind.name else "request")).join(", ")
@@ -94,4 +95,44 @@ test "a plea after a problem has no card, but a definite question has" {
     I've forgotten my password. What should I do? | request
     """
   expect miscarded(rows) == []
+}
+
+const pleas = [
+  "What can you do?",
+  "What are you going to do about it?",
+  "What should I do now?",
+  "What are my options?",
+  "Is there anything you can do?",
+  "Please sort this out asap.",
+  "Could you please look into this for me?",
+  "Please let me know what you can do.",
+  "Please help.",
+]
+
+test "a plea adds no card to those of the problem before it, unless the clerk adds it" {
+  set_time_limit(120s)
+  plea = pleas[each(0..pleas.size)]
+  complaint = each(
+    "The vase arrived cracked.",
+    "You sent blue, I ordered green.",
+    "The lid is missing. It was a present. I've attached a photo.",
+    "My order hasn't come. Where is it?",
+    "I was charged twice. Please refund me.",
+  )
+  email = "{complaint} {plea}"
+  expect cards(email) == cards(complaint)
+  added = wording(Email(email).sentences_left().last()?.words else [])
+  expect cards(email, [added]) == "{cards(complaint)}, request"
+}
+
+test "a plea keeps its card if no problem's is there to cover it" {
+  plea = pleas[each(0..pleas.size)]
+  email = each(
+    "_",
+    "I've forgotten my password. _",
+    "The parcel was late but it has now turned up. _",
+    "It might be faulty. _",
+    "> The vase arrived cracked.\n\n_",
+  )
+  expect cards(email.replace("_", plea)) == "request"
 }
