@@ -28,7 +28,7 @@ The proofs cover what the page decides about what it has recognized. **Recognizi
 | A question about how much needs an amount, and one about how many or how big needs a figure. | Unless the clerk links a sentence by hand, it's answered only if a directly linked clause has a recognized value of that kind and isn't a promise to check. Such a value, told plainly, is enough, unless it's for a job that's done to another thing. | status.stet, statement.stet |
 | A time to allow answers one question about when at most. | The page links a recognized time to allow directly to one such question at most, though the clerk can link more. It isn't a question about the past, unless the clause is under a quoted line, is numbered, or has a date too. If it names nothing, is neither under a quote nor numbered, and comes straight after a promise to check or to contact someone else, the only "when" that it can go to is one that asks for that promise. The page ensures the first two by checking its guess every time, and dropping what doesn't fit. In the same way, if two questions are read as asking when one thing will ship and when it will arrive, a time that's read as for one never goes to the other, unless it's under a quoted line or is numbered. Choosing the right question is otherwise only tested, and so is telling shipping from arriving. | linking.stet, waiting.stet, review.stet |
 | A date for shipping doesn't answer for arriving, nor the other way round. | If two questions are read as asking both of one thing, the page links a clause that tells a date directly to one only if it has a date that's read as for that one, or is under its quote or number. The day that a thing such as an invoice is sent is let off, unless both questions could be about it. The page ensures this by checking its guess every time. Pairing the questions, and telling what a date is for, are only tested. | dating.stet, linking.stet, review.stet |
-| Questions in quoted older mail are ignored, and the customer's own aren't. | The text is cut into lines at its line feeds and nowhere else, with nothing lost. No request overlaps a line that's marked as quoted, and a request that's found is left out only if it does, if it's read as only telling a problem, or as the next row says. Every line that starts with `>` is marked, and so is all from a recognized divider down. A line with no `>` stays unmarked, unless it's part of a "… wrote:", or is at or below a divider, a "From:" line or a "… wrote:" that no `>` line follows. Those last two hide nothing if they have a `>` themselves. A "… wrote:" is any line that has that word and ends with a colon or `--`. Spotting a divider, and telling which of the others really open older mail, are only tested. | email.stet, text/quoting.stet |
+| Questions in quoted older mail are ignored, and the customer's own aren't. | The text is cut into lines at its line feeds and nowhere else, with nothing lost. No request overlaps a line that's marked as quoted, and a request that's found is left out only if it does, if it's read as only telling a problem, or as the rows on the subject line and on pleas say. Every line that starts with `>` is marked, and so is all from a recognized divider down. A line with no `>` stays unmarked, unless it's part of a "… wrote:", or is at or below a divider, a "From:" line or a "… wrote:" that no `>` line follows. Those last two hide nothing if they have a `>` themselves. A "… wrote:" is any line that has that word and ends with a colon or `--`. Spotting a divider, and telling which of the others really open older mail, are only tested. | email.stet, text/quoting.stet |
 | A request in the subject line goes without a card only if the body's asks the same. | It's left out only if a request outside the subject line keeps its card and is read as the same. That one needs the same kind of answer and is in the same tense. Unless it's worded alike or has an "it", it has every term that's found in the subject's. Finding the terms, what "it" means and what the body may add are only tested, and so is the fact that a repeat does lose its card. | email.stet, repeats.stet |
 | A promise to check is shown as deferred. | A clause with a recognized promise never answers a request, whatever date it has and even if the clerk links it, unless it's taken to do what that request asks. Otherwise a request that's linked to it is deferred, unless another clause answers it. That it's linked to its own request and no other is only tested. | statement.stet, status.stet |
 | A promise answers only a request for that very thing. | It's taken to do what's asked only if the request names the thing that it sends, speaks of hearing from the shop by that means or by any, speaks of the same contact without wanting news of it, or asks for a deed that it repeats. Only the first can hold for how much, how many, where, why or how. Unless it's read as word to the customer, it's never taken so if it checks first or reports back. A plain promise to contact someone else always is, if that contact is read as plainly asked for, and so is one to send the thing that's named. Telling a request for a contact or a thing from a mention of it is only tested, and so is whether word to the customer is about the right matter. | granting.stet, english/contacts.stet, status.stet |
@@ -44,6 +44,7 @@ The proofs cover what the page decides about what it has recognized. **Recognizi
 | Nor does it answer a request for a remedy. | If a request asks for a remedy for a problem that it stands for or tells itself, then unless the clerk links a sentence, it's answered only by a directly linked clause that's read as one of these: that remedy given or refused, another in its place, word on the charge, a plain yes or no, the steps for a "How do I…?", or a late remedy's date or place. If it asks when, it takes a date that isn't read as part of an excuse. Otherwise the remedy that it asks for is enough, given or refused, once it's linked directly. A request for only money never takes goods or a voucher for that remedy. Telling each of these from an apology, an excuse or an admission is only tested, and so is finding a problem inside a request. | status.stet, redress.stet, email.stet |
 | Asking for more about a problem defers it. | An unanswered problem is deferred just when it's linked to a promise to check, or directly to a clause that's read as such an ask. Such an ask never leaves a request for its remedy open. An ask only for listed details that its card has as supplied never does. Finding the asks, and giving the card the email's details, are only tested. | status.stet, righting.stet |
 | Every problem that's found has a card, or a request's that stands for it. | Each that's found clear of quoted lines is kept, or another that's read as the same is. That has the same kind, or one is missing and the other late, and if both name goods they have a name in common. Each that's kept has its own card, unless a request is read as asking for a remedy that could be for it, and is held to the rule for such requests, or it's late and a request asks when or where. That such a question is about the late thing is only tested, and so are finding a problem and dropping one that's over. | email.stet, problem.stet, standing.stet |
+| A plea goes without a card only if a problem's covers it. | A request that's found is left out as a plea only if it's read as one, and a problem that's told before it has a card, or a request's that stands for it. Telling a plea from a definite request is only tested, and so are the facts that a covered one does lose its card, and that "Please help" gets one if nothing else does. | email.stet, pleading.stet |
 | Older mail gives no problem cards. | No problem's card overlaps a line that's marked as quoted. | email.stet |
 
 It's also proved that every request found gets an entry in the review, and that a reply counts as ready just when it has no warning and every request is answered, deferred or set aside. The page copies a reply only after it's been found ready or the clerk has confirmed, though that proof rests on Stet's experimental model of a page. Otherwise, all that the page draws, its buttons and its saving are only tested. So is the fact that reading a text never panics: each proof is about the calls that return.
@@ -103,11 +104,13 @@ Where the brief is silent, or wording can't settle it:
 
 ### Problems
 
-A problem is a statement in the customer's own writing that something is damaged or faulty, the wrong thing, missing, late or wrongly charged. An email with none is treated as it was before.
+A problem is a statement in the customer's own writing that something is damaged or faulty, the wrong thing, missing, late or wrongly charged.
 
 - It's found by listed words, or by a contrast such as "I ordered green, you sent blue". Others, such as "It smells", are missed, and **Add a missed request** gives those an ordinary card. The page can't tell whose fault or whose goods it is, so "I ordered the wrong size" and "My phone is broken" get cards. A late reply or a missing receipt gets none, and nor does a "Re:" subject.
 - One inside a question or a request gets no card, as in "Why was I charged twice?", unless it's a clause of its own, as in "Please call me, as it's broken". "It's broken, please help" has only the problem's card. "It might be faulty" is only supposed, but "I think it's faulty" counts.
-- It's over if a later clause says in listed words that it has come, been found or been put right. "It arrived late" still gets a card. A whole parcel that's missing or lost counts as late.
+- A plea is one of the listed ways to ask for nothing in particular, such as "What can you do?" or "Please sort this out". Any more, as in "by Friday" or "about the postage", makes it definite. It has no card if it follows a problem, and all that's between keeps to that problem: remarks with an "it", the thing's name, a photo, an order number or a listed feeling, and requests that stand for a problem. So it keeps its card after "I've also forgotten my password" or "Do you sell plates?", and before the problem. **Add a missed request** gives it one anyway.
+- "Please help" and "Please advise" get a card only if nothing else in the email has one. Beside any other request they're taken to be about that.
+- A problem is over if a later clause says in listed words that it has come, been found or been put right. "It arrived late" still gets a card. A whole parcel that's missing or lost counts as late.
 - Two tellings are one problem if they're of one kind and could be about the same thing, so "cracked and scratched" is one, and "My order is damaged" gives way to "The lamp is cracked". "The other one" and a second order number are another thing. "The lamp and the chair are broken" gets two cards.
 - A request stands for a problem if it asks for a remedy that could be for it, or when or where the late thing is. If it could be for two, it stands for the only one in its sentence or since the request before, for the two if it says "both", and otherwise for neither. To return or cancel something is no listed remedy, and "When will my lamp arrive?" doesn't stand for "My order is late". Adding the problem's sentence brings its card back.
 - A request for a remedy that stands for a problem, or tells one as "Can you replace my broken lamp?" does, needs the remedy that it names, in the words that a problem's own card would take. Others, such as "I've requested a refund", need linking by hand. A refusal answers it even for a wrong charge. A different remedy counts only with "instead" or "can only", and only under its quote or if it shares a word with it. A promise to call about it only defers it. A label or a receipt that's listed with it is answered for like any other thing.
@@ -124,6 +127,6 @@ A problem is a statement in the customer's own writing that something is damaged
 
 ## The code
 
-In site/src, text/ cuts mail into lines, sentences and words, and english/ has most of the word lists. problem.stet finds the problems, standing.stet the requests that stand for them, responding.stet the sentences that are for them, and righting.stet and redress.stet what those are worth. review.stet brings the rules together, desk.stet holds the state, and views/ draws it.
+In site/src, text/ cuts mail into lines, sentences and words, and english/ has most of the word lists. problem.stet finds the problems, standing.stet the requests that stand for them, pleading.stet the pleas that they cover, responding.stet the sentences that are for them, and righting.stet and redress.stet what those are worth. review.stet brings the rules together, desk.stet holds the state, and views/ draws it.
 
 The page uses Stet's look, icons, menus, dialog, toasts and tooltips. It leaves two parts that might have fitted. extra/code_view's `CodeField` is for code, and has one kind of mark, where the letters need several with numbers on them. extra/panes would put dividers where the threads run, and the three columns have to scroll as one. The threads use CSS anchor positioning. Without that, or on a narrow screen, the numbers show the links.

@@ -649,3 +649,13 @@ test "an excuse leaves a request for a refund open, and holds up the reply" {
   tab.click("Copy reply")
   expect tab.copied() == "{excuse} I've refunded it."
 }
+
+test "a plea doesn't hold up the reply, and can be added by hand" {
+  tab = open_tab("/")
+  tab.type(css("#email"), "The vase arrived cracked. What can you do?")
+  tab.type(css("#reply"), "We'll send a new vase today.")
+  expect tab.texts(css(".tally p")) == ["1 of 1 answered"]
+  tab.click("Add a missed request")
+  tab.click("What can you do?")
+  expect tab.texts(css(".request h3")) == ["The vase arrived cracked", "What can you do?"]
+}

@@ -4,6 +4,7 @@ import ./english/codes { Code, codes_among, digits_of, is_among }
 import ./english/details { Detail, Mention, details_given }
 import ./english/disowning { Disowned, disowned_among }
 import ./english/topics { topics_of }
+import ./pleading { cry_for_help, is_covered_plea, pleads_about }
 import ./problem { Problem, distinct, only_complains, problems_told }
 import ./repeats { asks_the_same }
 import ./request { Request, card_for, is_tag_question }
@@ -20,6 +21,8 @@ pub type Email {
   // Each has a card. They include the problems that no other stands for.
   pub readonly requests: List<Request>,
   pub readonly problems: List<Problem>,
+  // Where the pleas are that have no card, since a problem's covers them.
+  covered_pleas: List<Span>,
   // How many requests were left out because they're in older mail.
   pub readonly ignored_count: Int,
   pub readonly order_numbers: List<Code>,
@@ -40,26 +43,25 @@ pub fn Email.new(text: Str, added: [Text] = []) -> Email {
   claim result.lines == lines_of(text)
 
   // A request that's found is left out only if it touches a quoted line, if it only tells a
-  // problem, or if it's in the subject line and one that's kept from the body asks the same.
+  // problem, if it's a plea after a problem that some card covers, or if it's in the subject line
+  // and one that's kept from the body asks the same.
   claim every request in requests_in(text, body_of(text, result.lines), added) {
     has_card(result.requests, request)
       or (any line in result.lines { line.is_quoted and line.span.overlaps(request.span) })
       or only_complains(request.words, problems_told(text, result.sentences).map(it => it.span))
-      or (is_in_subject(result.lines, request)
-        and any kept in requests_in(text, body_of(text, result.lines), added) {
-          has_card(result.requests, kept)
-            and not is_in_subject(result.lines, kept)
-            and asks_the_same(
-              request,
-              kept,
-              result.sentences,
-              order_numbers_in(
-                result.sentences,
-                body_of(text, result.lines),
-                disowned_among(result.sentences, codes_among(result.sentences)),
-              ),
-            )
-        })
+      or (pleads_about(request.words, result.problems)
+        and follows_a_card(request, problems_told(text, result.sentences), result.requests))
+      or is_asked_again(
+        request,
+        result.requests,
+        result.lines,
+        result.sentences,
+        order_numbers_in(
+          result.sentences,
+          body_of(text, result.lines),
+          disowned_among(result.sentences, codes_among(result.sentences)),
+        ),
+      )
   }
 
   // Each problem that's told in the customer's own lines is kept, or another telling of it is.
@@ -106,20 +108,19 @@ pub fn Email.new(text: Str, added: [Text] = []) -> Email {
   tellings = problems_told(text, own)
   spans = tellings.map(it => it.span)
   asking = asked.filter(request => not only_complains(request.words, spans))
-  questions = without_repeated_subject(asking, lines, own, given, added)
 
   // The clerk can have a problem's own card by adding its sentence.
   told = tellings.filter(problem => not touches_quoted(lines, problem.span))
   marked = told.filter(problem => is_added(problem.span, own, added))
   problems = kept_among(told, marked)
+  pleas = covered_pleas(asking, told, problems, own, added)
+  questions = questions_among(text, asking, pleas, not told.is_empty(), lines, own, given, added)
   requests = cards_of(text, questions, problems, marked, own, details.map(it => it.detail))
+  prove every plea in pleas { follows_a_card(plea, tellings, requests) }
   prove every request in asking {
     has_card(requests, request)
-      or (is_in_subject(lines, request) and any kept in found {
-        has_card(requests, kept)
-          and not is_in_subject(lines, kept)
-          and asks_the_same(request, kept, own, given)
-      })
+      or pleas.has(request)
+      or is_asked_again(request, requests, lines, own, given)
   }
 
   prove every request in found {
@@ -134,6 +135,7 @@ pub fn Email.new(text: Str, added: [Text] = []) -> Email {
     ignored_count: found.size - asked.size,
     requests,
     problems,
+    covered_pleas: pleas.map(it => it.span),
     order_numbers,
     disowned: disowned.map(it => it.wrong),
     details,
@@ -154,6 +156,87 @@ spec fn covers(card: Request, problem: Problem) -> Bool {
     or (could_stand_for(card, problem)
       and ((card.seeks_redress() and card.grievances.has(problem))
         or (problem.kind == :late and card.need is :when | :place)))
+}
+
+// Whether it's in the subject line, and a request that has a card in the body asks the same.
+spec fn is_asked_again(
+  request: Request,
+  cards: [Request],
+  lines: [Line],
+  sentences: [Sentence],
+  orders: [Code],
+) -> Bool {
+  is_in_subject(lines, request) and any kept: Request {
+    has_card(cards, kept)
+      and not is_in_subject(lines, kept)
+      and asks_the_same(request, kept, sentences, orders)
+  }
+}
+
+// Whether a problem that's told before this plea has a card, or a request's that stands for it.
+spec fn follows_a_card(plea: Request, tellings: [Problem], cards: [Request]) -> Bool {
+  any telling in tellings {
+    telling.span.end <= plea.span.start and any card in cards {
+      any problem: Problem { telling.is_same_as(problem) and covers(card, problem) }
+    }
+  }
+}
+
+// The clerk can have a plea's card by adding its sentence.
+fn covered_pleas(
+  asking: [Request],
+  told: [Problem],
+  problems: [Problem],
+  sentences: [Sentence],
+  added: [Text],
+) -> List<Request> {
+  claim every plea in result {
+    pleads_about(plea.words, problems)
+      and any telling in told { telling.span.end <= plea.span.start }
+  }
+
+  asking.filter(request => {
+    is_covered_plea(request, asking, told, problems, sentences)
+      and not is_added(request.span, sentences, added)
+  })
+}
+
+// The requests that get cards.
+fn questions_among(
+  text: Str,
+  asking: [Request],
+  pleas: [Request],
+  has_a_problem: Bool,
+  lines: [Line],
+  sentences: [Sentence],
+  orders: [Code],
+  added: [Text],
+) -> List<Request> {
+  claim every request in result {
+    asking.has(request) or not touches_quoted(lines, request.span)
+  }
+
+  claim every request in asking {
+    result.has(request)
+      or pleas.has(request)
+      or (is_in_subject(lines, request) and any kept in result {
+        not is_in_subject(lines, kept) and asks_the_same(request, kept, sentences, orders)
+      })
+  }
+
+  definite = asking.filter(request => not pleas.has(request))
+  var questions = without_repeated_subject(definite, lines, sentences, orders, added)
+
+  // "Please help" needs a card if nothing has one but what the clerk added.
+  if not has_a_problem
+      and asking.all(request => is_added(request.span, sentences, added))
+      and cry_for_help(text, sentences) is some(plea)
+      and not touches_quoted(lines, plea.span)
+      and not asking.any(request => request.span.overlaps(plea.span)) {
+    questions.push(plea)
+  }
+
+  questions
 }
 
 fn kept_among(told: [Problem], marked: [Problem]) -> List<Problem> {
@@ -208,8 +291,9 @@ fn cards_of(
 pub fn Email.sentences_left(self) -> List<Sentence> {
   spans = @requests.filter(it => it.problem is not none).map(it => it.span)
   @sentences.filter(sentence => {
-    not @requests.any(it => it.problem is none and it.span.overlaps(sentence.span))
-      and not only_complains(sentence.words, spans)
+    @covered_pleas.any(plea => plea.overlaps(sentence.span))
+      or (not @requests.any(it => it.problem is none and it.span.overlaps(sentence.span))
+        and not only_complains(sentence.words, spans))
   })
 }
 

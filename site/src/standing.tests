@@ -136,3 +136,23 @@ test "a plea keeps its card if no problem's is there to cover it" {
   )
   expect cards(email.replace("_", plea)) == "request"
 }
+
+test "a plea that may be about something else keeps its card" {
+  rows = """
+    The vase is cracked. What can you do about the vase? | damaged
+    The vase is cracked and I can't use it, what should I do? | damaged
+    Subject: Vase is cracked////Hi Sam,////What can you do? | damaged
+    I was charged twice. Please fix this. | charged
+    The vase is cracked. Please fix this. | request
+    The vase is cracked. What can you do about the postage? | damaged, request
+    The vase is cracked. What should I do with it? | damaged, request
+    The vase is cracked. I've forgotten my password. What should I do? | damaged, request
+    The vase is cracked. I can't log in. What should I do? | damaged, request
+    The vase is cracked. Do you sell plates? What can you do? | damaged, request, request
+    What can you do? The vase is cracked. | request, damaged
+    When will it come? Please advise. | request
+    """
+  expect miscarded(rows) == []
+}
+
+expect cards("The rug smells. Please help.", ["the rug smells"]) == "request, request"
