@@ -551,3 +551,14 @@ test "dealing with the problem deals with the plea after it" {
   expect statuses("The vase arrived cracked. {plea}", "We'll send a new vase today.") == "a"
   expect statuses("The vase arrived cracked. {plea}", "I'm so sorry.") == "o"
 }
+
+test "having chased the courier doesn't hide the date, and defers if there's none" {
+  rows = """
+    a I've chased the courier and it will arrive on Friday.
+    a I've chased the courier, who say it will arrive on Friday.
+    d I've chased the courier.
+    d I've asked the courier if it will arrive on Friday.
+    d I've chased the courier and should hear back on Friday.
+    """
+  expect misjudged(each("When will my order arrive?", "My order hasn't arrived."), rows) == []
+}
