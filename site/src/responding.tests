@@ -562,3 +562,43 @@ test "having chased the courier doesn't hide the date, and defers if there's non
     """
   expect misjudged(each("When will my order arrive?", "My order hasn't arrived."), rows) == []
 }
+
+test "an answer after a contact that's been made counts as it would after a call" {
+  set_time_limit(120s)
+  (email, answer) = each(
+    ("When will my order arrive?", "it will arrive on Friday"),
+    ("When will my order arrive?", "they say it will come on Friday"),
+    ("My order hasn't arrived.", "it should be with you tomorrow"),
+    ("Where is my order? Do you sell bulbs?", "your order is at the Leeds depot"),
+    ("Do you sell bulbs? My lamp is late.", "it's at the Leeds depot"),
+    ("Do you sell bulbs? How much is the lamp?", "it's £30"),
+    ("Is it dishwasher safe?", "yes, it is"),
+    ("What is it made of?", "it's solid oak"),
+    ("When will the lamp arrive? When will the chair arrive?", "the chair will arrive on Friday"),
+    ("When will the lamp and the chair arrive?", "the lamp will arrive on Friday"),
+    ("When will it ship? When will it arrive?", "it will arrive on Friday"),
+  )
+  rest = "{each("the courier", "our supplier")}{each(" and ", ", and ", " - ")}{answer}."
+  expect statuses(email, "I've {each("chased", "asked", "contacted")} {rest}")
+    == statuses(email, "I've called {rest}")
+}
+
+test "what was asked, and when the clerk will hear, are no answer" {
+  set_time_limit(120s)
+  rest = each(
+    " to deliver it on Friday",
+    " to find it and make sure it arrives on Friday",
+    " whether it has left and it will arrive on Friday",
+    " and the depot if it will arrive on Friday",
+    " and it will arrive soon",
+    " and they will reply on Friday",
+    " and their answer is due on Friday",
+    ", who say they will get back to me by Friday",
+    " and I should have a delivery date on Friday",
+    " and they are very busy this week",
+    " and it may take 2 days",
+    ". Their reply should come on Friday",
+  )
+  email = each("When will my order arrive?", "My order hasn't arrived.")
+  expect statuses(email, "I've {each("chased", "asked", "contacted")} the courier{rest}.") == "d"
+}
