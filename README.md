@@ -61,6 +61,7 @@ Where the brief is silent, or wording can't settle it:
 - A promise to contact anyone but the customer, or to go and look, is a promise to check. Whatever follows a verb such as "ring" or "email" is taken for someone else, unless it's "you", goes "to you", or is a listed thing such as an invoice. So "I'll email the pattern" can be deferred wrongly, and a verb that isn't listed is missed.
 - Such a contact does answer a request for that very contact, or for a deed that the promise repeats, as in "I'll ring the warehouse and cancel it". It's still deferred if the customer wants something found out, or if the clerk promises to check or to report back.
 - A question doesn't ask for a contact that it only supposes, as "When will it arrive if you ring the courier?" does, so the promise defers it. That also defers "Would it be all right if you ring me?", unless it says "could ring". Likewise, a promise of word that comes with a thing defers a question about that thing, such as "Is VAT on the invoice?"
+- "I've asked", "contacted" or "chased" someone is a promise to check too, but an answer after it counts if it has its own subject or a "they say", as in "I've chased the courier and it will arrive on Friday". The contact is still marked as deferred beside it. A clause with a word such as "hear", "reply" or "call" is taken for when the clerk will hear, and one that follows an "if" or a "make sure" for what she asked, unless it has a "they say". A bare "it will take 3 days" is the time that the chasing takes. Those are deferred, and have to be reworded.
 - A promise that the customer will hear later is a promise to check too, as in "I'll call you", "You'll get an email" and "We'll have a date for you". It defers the request that it's about, and none that's about another subject. A way of saying it that isn't listed, such as "We'll sort it out by phone tomorrow", is missed. Wording that could be either, such as "The driver will call on Friday" or "You'll have a delivery slot on Friday", is deferred.
 - It answers a request for that contact, by the same means if one was named, and a question about when they'll hear. A request for the news itself, such as "Can you email me the delivery date?" or "Let me know when it's in", is read as a question about when, so it's deferred.
 - A promise to send a thing, such as an invoice or a photo, defers nothing. Its date answers only a question that names the thing, unless the clerk links it. What's "sent", and isn't listed or said to go by email or text, is taken for the goods.

@@ -5,7 +5,8 @@ import ./english/asks { auxiliary }
 import ./english/hours { asks_the_hour, is_of_the_hour, tells_a_day }
 import ./english/journeys { the_order }
 import ./english/notices { documents }
-import ./english/stance { is_errand }
+import ./english/outcomes { awaits_word, is_a_finding, is_only_a_date }
+import ./english/stance { is_contact_made, is_errand }
 import ./english/topics { Subject, Topic, topics_of }
 import ./english/values { weekday }
 import ./need { Need }
@@ -15,6 +16,7 @@ import ./relevance {
 }
 import ./request { Request, positions }
 import ./responding { is_promised_for }
+import ./righting { tells_when_or_where }
 import ./statement { Statement }
 import ./text/phrases { Phrases }
 import ./text/words { words_of }
@@ -22,7 +24,7 @@ import ./together { aims_in_one_sentence, aims_of_both, is_bare_verdict, pairs, 
 import ./waiting { goods_of, says_it }
 
 const points_back =
-  Phrases(["it|that|this|they|yes|no|usually|normally|around|within", "of course", "we only"])
+  Phrases(["it|that|this|they|who|yes|no|usually|normally|around|within", "of course", "we only"])
 
 const excuses =
   Phrases(["i|we am|are away|off|out", "i|we am|are in|back [on] today|tomorrow|next|{weekday}"])
@@ -55,7 +57,8 @@ pub fn aims_by_context(
     :tells
       if at > 0
         and belongs_to_promise(statement, statements[at - 1])
-        and not puts_off_hour(statements, at - 1) => []
+        and not puts_off_hour(statements, at - 1)
+        and not is_outcome(statements, at) => []
     // In "I'm away today, so I'll call you", today is only the reason.
     :tells
       if excuses.begins(statement.words)
@@ -70,7 +73,8 @@ pub fn aims_by_context(
       hours = unmet.filter(i => asks_the_hour(requests[i].words))
       aims[at - 1] + hours[..min(1, hours.size)]
     }
-    :promises => aims_of_bare_promise(requests, statement, nearby, unmet)
+    :promises => aims_of_contact(requests, statements, at, aims, unmet)
+      else aims_of_bare_promise(requests, statement, nearby, unmet)
     :wonders | :courtesy => []
   }
 }
@@ -124,6 +128,48 @@ fn belongs_to_promise(statement: Statement, before: Statement) -> Bool {
     and carries_on(statement)
     and (before.notice is none
       or (statement.time is not none and not coming.is_in(statement.words)))
+}
+
+// Whether it has the form of an answer, and follows a contact that's been made, as "it's £4" does
+// after "I've asked the maker". A bare yes in another sentence may be for anything.
+pub fn is_outcome(statements: [Statement], at: Int) -> Bool {
+  if not (0 < at < statements.size) { return false }
+  (before, statement) = (statements[at - 1], statements[at])
+  words = statement.words[..]
+  before.stance == :promises
+    and statement.stance == :tells
+    and carries_on(statement)
+    and is_contact_made(before.words)
+    and not awaits_word(words)
+    and (statement.located is not none
+      or statement.amount is not none
+      or (if statement.time is none {
+        before.runs_on() and (is_a_finding(words) or statement.short_answer is not none)
+      } else {
+        coming.is_in(words) or statement.topics.any(is_about_post) or is_only_a_date(words)
+      }))
+}
+
+// "I've asked the warehouse and it's £4" is for the price, and defers nothing else.
+fn aims_of_contact(
+  requests: [Request],
+  statements: [Statement],
+  at: Int,
+  aims: [List<Int>],
+  unmet: [Int],
+) -> List<Int>? {
+  if not statements[at].runs_on() or not is_outcome(statements, at + 1) { return none }
+  outcome = statements[at + 1]
+  traced = positions(requests, request => match request.problem {
+    some(problem) => tells_when_or_where(problem, outcome)
+    none => seeks_the_order(request) and outcome.gives(request)
+  })
+
+  [
+    aims[at + 1],
+    aims_of_bare_answer(requests, outcome, [], unmet),
+    traced.filter(i => not unmet.has(i)),
+  ].first_where(it => not it.is_empty())
 }
 
 // The requests that the paragraph has turned to by this point, or else those that it turns to next.

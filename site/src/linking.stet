@@ -2,10 +2,10 @@
 // missed one, since the clerk would stop looking, so a statement that could go anywhere is left
 // out.
 import ./context {
-  aim_of_whereabouts, aims_by_context, is_for_another_matter, names_need, puts_off_hour,
+  aim_of_whereabouts, aims_by_context, is_for_another_matter, is_outcome, names_need, puts_off_hour,
 }
 import ./covering { left_out_by }
-import ./dating { dates_other_leg, has_dates, move_dates_to_their_legs, open_to_date }
+import ./dating { dates_other_leg, has_dates, move_dates_to_their_legs, open_to_date, twin_of }
 import ./doing { does_another_thing, strays_from }
 import ./english/hours { asks_the_hour }
 import ./english/journeys { the_order }
@@ -86,6 +86,9 @@ pub fn aims_of(
     }
 
     aims[at].retain(i => not strays[i][at])
+
+    // A contact leaves its request for the answer that follows.
+    if is_outcome(statements, at + 1) { continue }
     mark_met(requests, statement, at, aims[at], left_out, edit unmet, edit unmet_things)
   }
 
@@ -112,6 +115,21 @@ pub fn aims_of(
     aims[at] = aims_of_leftover(requests, statements, at, aims, unmet, is_placed[at])
     aims[at].retain(i => not strays[i][at])
     mark_met(requests, statement, at, aims[at], left_out, edit unmet, edit unmet_things)
+  }
+
+  // "I've chased the courier and it will arrive on Friday" doesn't put off when it will ship.
+  for at in 1..statements.size {
+    invariant every done in 0..statements.size {
+      keeps_to_one_wait(requests, statements, done, aims[done])
+    }
+
+    invariant every done in 0..statements.size {
+      keeps_dates_apart(requests, statements, done, aims[done])
+    }
+
+    if not statements[at - 1].runs_on() { continue }
+    other_legs = aims[at].filter_map(i => twin_of(requests, i))
+    aims[at - 1].retain(i => not other_legs.has(i))
   }
 
   for (at, i) in located {

@@ -602,3 +602,22 @@ test "what was asked, and when the clerk will hear, are no answer" {
   email = each("When will my order arrive?", "My order hasn't arrived.")
   expect statuses(email, "I've {each("chased", "asked", "contacted")} the courier{rest}.") == "d"
 }
+
+expect misjudged(
+  "When will my order arrive?",
+  """
+    a I've chased the courier who say it will come on Friday.
+    a I've chased the courier and they say Friday.
+    a I've chased the courier and it will arrive on Friday (time tbc).
+    a I've chased the courier. It will come on Friday.
+    d I've asked the courier who will deliver it on Friday.
+    d I've asked the courier whether, as promised, it will arrive on Friday.
+    d I've chased the courier and the courier is busy this week.
+    d I'll chase the courier and it will arrive on Friday.
+    """,
+) == []
+
+expect statuses("Is it dishwasher safe?", "I've asked the maker and no one has replied.") == "d"
+
+expect statuses("Is it oak? How much is postage?", "I've asked the maker, but postage is £4.")
+  == "da"

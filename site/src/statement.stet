@@ -1,6 +1,6 @@
 // A reply, read as a row of statements. Each is a sentence, or one clause of a longer sentence.
 import ./english/agreeing { is_amid_excuses }
-import ./english/clauses { clauses_in, deeds, has_errand_besides }
+import ./english/clauses { clauses_in, deeds, has_errand_besides, with_outcome }
 import ./english/contacts { Contact }
 import ./english/deeds as doings { Deed, deeds_done, things_done_to }
 import ./english/details { Detail, Mention, details_asked_in }
@@ -44,6 +44,7 @@ pub type Statement {
   pub readonly span: Span,
   pub readonly text: Text,
   pub readonly wording: Text,
+  // Those of "I've chased the courier" run on past its span, to take in what came of it.
   pub readonly words: List<Word>,
   pub readonly lead: Lead,
   pub readonly is_in_signature: Bool,
@@ -165,7 +166,10 @@ fn statements_in(reply: Str, part: Part) -> List<Statement> {
     if not quote.is_empty() { lead = :quote(replace(edit quote, "")) }
     notices = notices_promised(sentence.words)
     asks = details_asked_in(sentence, edit in_asking_list)
-    for clause in clauses_in(sentence.words, notices) {
+    clauses = clauses_in(sentence.words, notices)
+    for at, clause in clauses {
+      span = span_of(sentence.words[clause.from..clause.to])
+      whole = with_outcome(sentence.words, clause, clauses.get(at + 1))
       notice = notice_of(sentence.words, clause, notices)
       before: List<Word> = if lead is :same_sentence | :same_paragraph {
         statements.last()?.words else []
@@ -174,7 +178,7 @@ fn statements_in(reply: Str, part: Part) -> List<Statement> {
       }
 
       statements.push(
-        Statement(reply, sentence.words, clause, before, notice, asks, lead, part.is_signature)
+        Statement(reply, sentence.words, whole, span, before, notice, asks, lead, part.is_signature)
       )
       lead = :same_sentence
     }
@@ -187,6 +191,7 @@ fn Statement.new(
   reply: Str,
   sentence: [Word],
   clause: Match,
+  span: Span,
   before: [Word],
   notice: Notice?,
   asks: [Mention],
@@ -194,7 +199,6 @@ fn Statement.new(
   is_in_signature: Bool,
 ) -> Statement {
   words = sentence[clause.from..clause.to]
-  span = span_of(words)
   (times, amounts, figures) = (times_in(words), amounts_in(words), figures_in(words))
   is_news = notice is some(promised) and promised.brings_news()
   stance: Stance = if is_news { :promises } else { stance_of(words) }
@@ -307,6 +311,8 @@ fn is_beside_the_point(lead_up: [Word]) -> Bool {
   negation = negations.all_in(lead_up).last() else return false
   not limits.is_in(lead_up[negation.to..])
 }
+
+pub fn Statement.runs_on(self) -> Bool { @words.last()?.span.end != @span.end }
 
 // Whether it says yes or no in so many words.
 pub fn Statement.has_verdict(self) -> Bool { @short_answer is not none or verdicts.is_in(@words) }

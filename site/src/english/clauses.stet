@@ -3,9 +3,11 @@ import ../text/phrases { Match, Phrases }
 import ../text/words { Word }
 import ./hours { after_aside, hour_aside_at }
 import ./notices { Notice }
+import ./outcomes { is_loose_outcome, opens_outcome }
 import ./short_answers { is_short_answer }
 import ./stance {
-  goes_to_look, is_clause, is_errand, is_promise, makes_a_point, stance_of, subjects, verbs,
+  goes_to_look, is_clause, is_contact_made, is_errand, is_promise, makes_a_point, stance_of,
+  subjects, verbs,
 }
 import ./waits { is_further_wait, opens_wait }
 
@@ -14,6 +16,8 @@ const longest_clause = 80
 const words_looked_ahead = 20
 
 const joints = Phrases([",|;|:|-|and|but|although|though|however"])
+
+const turns = Phrases([";|but|although|though|however"])
 
 // These only end a clause before a promise that the customer will hear.
 const loose_joints = Phrases(["so|then|(|&|who|when|with"])
@@ -25,6 +29,13 @@ pub fn clauses_in(words: [Word], notices: [Notice]) -> List<Match> {
     if at > from and hour_aside_at(words, from, at) is some(aside) {
       clauses.extend([Match { from, to: at }, aside])
       from = after_aside(words, aside)
+    }
+
+    if 0 < at - from <= longest_clause
+        and is_loose_outcome(words[at..])
+        and leads_to_outcome(words[from..at], words[at..min(at + words_looked_ahead, words.size)]) {
+      clauses.push(Match { from, to: at })
+      from = at
     }
 
     is_joint = joints.is_at(words, at)
@@ -50,7 +61,7 @@ pub fn clauses_in(words: [Word], notices: [Notice]) -> List<Match> {
 fn divides(words: [Word], before: Match, after: Match, notices: [Notice]) -> Bool {
   (first, joint, second) =
     (words[before.from..before.to], words[before.to..after.from], words[after.from..after.to])
-  if joint.any(word => word.text is ";" | "but" | "although" | "though" | "however") { return true }
+  if turns.is_in(joint) { return true }
   if opens_wait(second) and is_clause(first) and not is_promise(first) { return true }
 
   // In "2 days for the lamp and 5 days for the refund", each wait is for its own thing.
@@ -75,12 +86,28 @@ fn divides_plainly(before: [Word], joint: [Word], after: [Word]) -> Bool {
   if goes_to_look(before + joint + after) and not goes_to_look(after) { return false }
   match stance_of(before) {
     // In "I'll check and write on Friday", the date belongs to the promise.
-    :promises => false
+    :promises => leads_to_outcome(before, after)
     :courtesy => joint[0].is_sign()
     :tells if is_promise(after) and not verbs.is_in(before) and not subjects.begins(before) => false
     :tells if is_promise(after) and is_short_answer(before) => false
     :tells | :wonders => makes_a_point(before) and starts_clause(after)
   }
+}
+
+const stretch_ends = Phrases([",|;|:|-|(|and|but|although|though|however"])
+
+fn leads_to_outcome(before: [Word], after: [Word]) -> Bool {
+  // "Yes, it is" goes on past its comma.
+  end = stretch_ends.all_in(after).first_where(it => it.from > 2)?.from else after.size
+  is_contact_made(before) and opens_outcome(before, after[..end])
+}
+
+// A contact is about whatever came of it, so it's read with the clause that says so.
+pub fn with_outcome(words: [Word], clause: Match, next: Match?) -> Match {
+  outcome = next else return clause
+  is_parted = turns.is_in(words[clause.to..outcome.from])
+    or not is_contact_made(words[clause.from..clause.to])
+  if is_parted { clause } else { Match { from: clause.from, to: outcome.to } }
 }
 
 fn starts_clause(words: [Word]) -> Bool {

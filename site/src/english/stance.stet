@@ -16,6 +16,9 @@ const look_up = "check|ask|chase|investigate|enquire|inquire|verify|contact|spea
 
 const looked_up = "checked|rechecked|investigated|chased|verified"
 
+const have_contacted = "i|we have [just|now] asked|contacted|chased"
+const contacts_made = Phrases([have_contacted])
+
 const checking = Phrases([
   "{staff} ... {intend} {first} {look_up}",
   "{staff} ... {intend} {first} find|look|see|work|follow out|into|if|whether|what|up|about",
@@ -24,7 +27,7 @@ const checking = Phrases([
   "{staff} need|have to confirm",
   "let me|us {first} {look_up}|find|look|see|confirm",
   "i|we am|are [just|still|currently|now] checking|chasing|asking|investigating|finding|looking|waiting",
-  "i|we have [just|now] asked|contacted|chased",
+  have_contacted,
   "will check|investigate",
   "get|come back to you",
   "will|should|to ... an|the answer|update",
@@ -147,6 +150,12 @@ pub fn is_errand(words: [Word]) -> Bool {
     or goes_to_look(words)
     or looking.all_in(words).any(found => is_under_way(words, found.from))
     or contacts_promised(words).any(contact => contact.target == :someone_else)
+}
+
+// Whether it's a promise only because someone has been asked already.
+pub fn is_contact_made(words: [Word]) -> Bool {
+  made = contacts_made.first_in(words) else return false
+  not is_promise(words[..made.from]) and not is_promise(words[made.to..])
 }
 
 pub fn contacts_promised(words: [Word]) -> List<Contact> {
