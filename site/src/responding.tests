@@ -621,3 +621,9 @@ expect statuses("Is it dishwasher safe?", "I've asked the maker and no one has r
 
 expect statuses("Is it oak? How much is postage?", "I've asked the maker, but postage is £4.")
   == "da"
+
+test "undoing the customer's own slip leaves nothing open" {
+  slip = "I ordered the wrong size."
+  expect statuses("{slip} Can you change it to a 12?", "I've changed it to a 12.") == "a"
+  expect statuses("{slip} Can I return it?", "Yes, you can.") == "a"
+}

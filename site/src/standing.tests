@@ -156,3 +156,13 @@ test "a plea that may be about something else keeps its card" {
 }
 
 expect cards("The rug smells. Please help.", ["the rug smells"]) == "request, request"
+
+test "a request to undo the customer's own slip stands for it" {
+  rows = """
+    I ordered the wrong size. Can you change it to a 12? | request
+    I ordered the wrong size. Can I return it? | request
+    I ordered the wrong size. | wrong
+    You sent the wrong size. Can I return it? | wrong, request
+    """
+  expect miscarded(rows) == []
+}
