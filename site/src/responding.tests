@@ -627,3 +627,28 @@ test "undoing the customer's own slip leaves nothing open" {
   expect statuses("{slip} Can you change it to a 12?", "I've changed it to a 12.") == "a"
   expect statuses("{slip} Can I return it?", "Yes, you can.") == "a"
 }
+
+test "undoing a slip answers its one card, but no excuse does, and the shop's slip keeps its own" {
+  set_time_limit(120s)
+  (request, answer) = each(
+    ("Can you change it to the other one?", "I've changed it."),
+    ("Can you change it?", "We'll swap it."),
+    ("Please cancel my order.", "It's too late to cancel it."),
+    ("I'd like to cancel it.", "Your order has been cancelled."),
+    ("Can I send it back?", "You can return it within 30 days."),
+    ("How do I return it?", "Just drop it at the post office."),
+  )
+  wrong = each("size", "colour", "lamp")
+  email = "{each("I ordered", "I've accidentally bought", "I think we chose")} the wrong {wrong}. {request}"
+  expect statuses(email, answer) == "a"
+  expect statuses(email, "> {request}//Sorry, our website is confusing. Yes, that's our fault.")
+    == "o"
+  expect statuses(email, "Could you tell me your order number?") == "d"
+  for fault in [
+    "You sent the wrong {wrong}",
+    "The one I ordered came in the wrong colour",
+    "It's broken",
+  ] {
+    expect statuses("{fault}. {request}", "") == "oo"
+  }
+}
