@@ -143,17 +143,21 @@ pub fn Email.new(text: Str, added: [Text] = []) -> Email {
 }
 
 // A card adds only what it knows of the rest of the email.
+spec fn is_card_of(card: Request, request: Request) -> Bool {
+  card == Request { ..request, grievances: card.grievances, supplied: card.supplied }
+}
+
 spec fn has_card(cards: [Request], request: Request) -> Bool {
-  any card in cards {
-    card == Request { ..request, grievances: card.grievances, supplied: card.supplied }
-  }
+  any card in cards { is_card_of(card, request) }
 }
 
 // A request stands for a problem only if it's held to putting that right, or asks when or where the
 // late thing is.
 spec fn covers(card: Request, problem: Problem) -> Bool {
   (card.problem == problem and card.need == :remedy)
-    or (could_stand_for(card, problem)
+    or ((any request: Request {
+      is_card_of(card, request) and could_stand_for(request, problem)
+    })
       and ((card.seeks_redress() and card.grievances.has(problem))
         or (problem.kind == :late and card.need is :when | :place)))
 }
@@ -268,7 +272,8 @@ fn cards_of(
   }
 
   var asking = List<Request>(), stood_for = List<Problem>()
-  for question in questions {
+  for at, question in questions {
+    invariant asking.size == at and every i in 0..at { is_card_of(asking[i], questions[i]) }
     invariant every problem in stood_for {
       any card in asking { covers(card, problem) }
     }
@@ -276,6 +281,7 @@ fn cards_of(
     own = stood_for_by(question, problems, questions, sentences)
     grievances = grievances_of(text, question, own, sentences)
     card = Request { ..question, grievances, supplied }
+    prove is_card_of(card, question)
     prove every problem in own { covers(card, problem) }
     asking.push(card)
     stood_for.append(own)

@@ -8,6 +8,7 @@ import ./english/goods {
 }
 import ./english/remarks { Remark, remarks_in }
 import ./english/remedies { remedies_in }
+import ./english/slips { blames_nobody, owns_up }
 import ./english/things { determiners }
 import ./english/topics { Subject, Topic, topics_of }
 import ./text/phrases { Phrases }
@@ -28,6 +29,8 @@ pub data Problem {
   goods: Goods,
   // The refund or the replacement, if it's that which is late.
   awaited: Subject?,
+  // Whether they say that they ordered the wrong thing themselves.
+  is_own_slip: Bool,
 }
 
 // The topics that name its goods.
@@ -78,7 +81,15 @@ pub fn problems_told(email: Str, sentences: [Sentence]) -> List<Problem> {
     }
   }
 
-  told
+  told.map(problem => Problem { ..problem, is_own_slip: is_only_theirs(problem, told) })
+}
+
+// Whichever telling is kept, it's their own slip only if one says so and none blames the shop.
+fn is_only_theirs(problem: Problem, told: [Problem]) -> Bool {
+  if not told.any(it => it.is_own_slip) { return false }
+  tellings = told.filter(it => it.is_same_as(problem))
+  tellings.any(it => it.is_own_slip)
+    and tellings.all(it => it.is_own_slip or blames_nobody(it.words, it.is_in_subject))
 }
 
 // Those that the request at `span` tells in asking, as "Can you replace my broken lamp?" does. "I
@@ -235,6 +246,7 @@ fn Problem.new(email: Str, sentence: Sentence, words: [Word], kind: Kind, goods:
     words,
     goods,
     awaited: if kind == :late { awaited_in(words) } else { none },
+    is_own_slip: kind == :wrong and owns_up(words, sentence.words),
   }
 }
 

@@ -5,12 +5,13 @@ import ./english/agreeing { says_yes_or_no }
 import ./english/goods { Goods, is_merchandise }
 import ./english/listed { Listed }
 import ./english/remedies { Means, Remedy, remedies_in }
+import ./english/slips { undoings_in }
 import ./english/things { Thing }
 import ./granting { dates_another_thing }
 import ./problem { Problem }
 import ./request { Request }
 import ./righting { dates_an_excuse, tells_when_or_where }
-import ./standing { remedies_asked_for }
+import ./standing { remedies_asked_for, undoings_asked_for }
 import ./statement { Statement }
 import ./suiting { could_be_for }
 import ./text/phrases { Phrases }
@@ -33,6 +34,7 @@ pub fn redresses(request: Request, statement: Statement) -> Bool {
     or (is_told
       and (says_yes_or_no(statement.words, statement.is_amid_excuses, request.words)
         or gives_steps(request, statement)
+        or undoes_slip(request, statement)
         or request.grievances.any(it => traces_remedy(it, statement))))
 }
 
@@ -48,6 +50,7 @@ pub spec fn deals_with_it(request: Request, statement: Statement) -> Bool {
   })
     or says_yes_or_no(statement.words, statement.is_amid_excuses, request.words)
     or gives_steps(request, statement)
+    or undoes_slip(request, statement)
     or any problem in request.grievances {
       problem.awaited is not none and tells_when_or_where(problem, statement)
     }
@@ -65,19 +68,39 @@ pub fn is_what_was_asked(remedy: Remedy, request: Request) -> Bool {
   }
 
   // A customer who asks for money is never fobbed off with goods or a voucher.
-  claim if result and every wanted in remedies_asked_for(request) { wanted.means == :money } {
+  claim if result
+      and undoings_asked_for(request).is_empty()
+      and every wanted in remedies_asked_for(request) { wanted.means == :money } {
     remedy.means is :money | :word_on_charge
   }
 
   request.grievances.any(problem => {
     // The customer already knows that their late refund is meant to be coming.
     is_news = remedy.manner != :mentioned and (remedy.manner != :awaited or problem.awaited is none)
-    is_news and remedies_asked_for(request).any(wanted => {
-      does_for(remedy.means, wanted.means, problem)
-        and could_be_for(wanted, problem)
-        and is_for_same_thing(remedy, wanted, problem, request)
-    })
+    is_news
+      and (makes_good_slip(remedy, request, problem) or remedies_asked_for(request).any(wanted => {
+        does_for(remedy.means, wanted.means, problem)
+          and could_be_for(wanted, problem)
+          and is_for_same_thing(remedy, wanted, problem, request)
+      }))
   })
+}
+
+// To swap it is to change it, and to refund it is to cancel it or take it back.
+fn makes_good_slip(remedy: Remedy, request: Request, problem: Problem) -> Bool {
+  problem.is_own_slip and could_be_for(remedy, problem) and undoings_asked_for(request).any(job => {
+    if job == :change {
+      remedy.means is :replacement | :sending
+    } else {
+      remedy.means is :money | :collection
+    }
+  })
+}
+
+fn undoes_slip(request: Request, statement: Statement) -> Bool {
+  request.grievances.any(problem => problem.is_own_slip)
+    and undoings_in(statement.words)
+      .any(it => undoings_asked_for(request).has(it.job) and it.is_decided(statement.words))
 }
 
 // To send one is to replace it, unless it's the late one that's being sent.

@@ -1,20 +1,27 @@
 // Finds the problems that need no card, since a request's stands for them. A lost card is worse
 // than a spare one, so a request that could be for either of two stands for neither.
-import ./english/goods { goods_introduced }
+import ./doing { additions }
+import ./english/deeds { things_done_to }
+import ./english/details { lead_up }
+import ./english/goods { Goods, goods_introduced, is_merchandise }
 import ./english/remedies { Remedy, remedies_in }
-import ./english/topics { Topic, are_rivals, topics_of }
+import ./english/slips { undoings_in }
+import ./english/things { Thing }
+import ./english/topics { Subject, Topic, are_rivals, topics_of }
 import ./problem { Problem, problems_inside }
 import ./relevance { is_about_post }
 import ./request { Request }
 import ./suiting { choices_for, could_be_for }
 import ./text/phrases { Phrases }
 import ./text/sentences { Sentence }
+import ./text/span { Span }
 import ./text/words { words_of }
 import ./together { pairs }
 
 // Any other question leaves the problem its own card.
 pub spec fn could_stand_for(request: Request, problem: Problem) -> Bool {
   (any remedy in remedies_asked_for(request) { could_be_for(remedy, problem) })
+    or could_undo(request, problem)
     or (problem.kind == :late and request.need is :when | :place)
 }
 
@@ -39,9 +46,17 @@ pub fn stood_for_by(
     }
   }
 
-  meant.filter(
-    problem => asks_after(request, problem) or remedies.any(it => could_be_for(it, problem))
-  )
+  slips = problems.filter(problem => could_undo(request, problem))
+  if not slips.is_empty() {
+    meant += chosen_by(request, slips, requests, sentences)
+      .filter(slip => is_in_hand(slip, request, problems, sentences))
+  }
+
+  meant.filter(problem => {
+    asks_after(request, problem)
+      or could_undo(request, problem)
+      or remedies.any(it => could_be_for(it, problem))
+  })
 }
 
 // The problems that this request wants a remedy for: those of `stood_for`, and any other that it
@@ -53,18 +68,76 @@ pub fn grievances_of(
   sentences: [Sentence],
 ) -> List<Problem> {
   claim every problem in stood_for {
-    every remedy in remedies_asked_for(request) {
-      not could_be_for(remedy, problem) or result.has(problem)
-    }
+    result.has(problem)
+      or (not could_undo(request, problem)
+        and every remedy in remedies_asked_for(request) { not could_be_for(remedy, problem) })
   }
 
   remedies = remedies_asked_for(request)
-  if remedies.is_empty() { return [] }
   own = sentences
-    .filter(it => it.span.start == request.sentence)
+    .filter(it => it.span.start == request.sentence and not remedies.is_empty())
     .flat_map(it => problems_inside(email, it, request.span))
     .filter(it => not stood_for.any(other => it.is_same_as(other)))
-  (stood_for + own).filter(problem => remedies.any(it => could_be_for(it, problem)))
+  (stood_for + own).filter(
+    problem => could_undo(request, problem) or remedies.any(it => could_be_for(it, problem))
+  )
+}
+
+// Whether it asks to change, cancel or return what the customer ordered by mistake.
+pub fn could_undo(request: Request, problem: Problem) -> Bool {
+  // A wrong thing that the shop sent is never let off.
+  claim if result {
+    problem.is_own_slip and request.need is :yes_or_no | :confirmation | :choice | :steps
+  }
+
+  problem.is_own_slip
+    and request.need is :yes_or_no | :confirmation | :choice | :steps
+    and undoings_asked_for(request).any(job => {
+      things = things_undone(request, job)
+      things.is_empty() or things.any(thing => could_be_ordered(thing, problem))
+    })
+}
+
+const refraining = Phrases(["not|without|than"])
+
+pub fn undoings_asked_for(request: Request) -> List<Subject> {
+  words = request.words[..]
+  if enquiries.begins(words) and not polite_enquiries.begins(words) { return [] }
+  undoings_in(words)
+    .filter(it => not refraining.is_in(lead_up(words, it.place.from, 3)))
+    .map(it => it.job)
+}
+
+// "It", "my order" and "the size" could be anything.
+fn things_undone(request: Request, job: Subject) -> List<Thing> {
+  things_done_to(request.words, :subject(job))
+    .filter(thing => thing.noun is some(noun) and not features.has(noun))
+}
+
+const features = topics_of(words_of("size colour style model"))
+
+const arrangements = topics_of(words_of("account subscription newsletter name appointment mind"))
+  + [Topic.word("date")]
+
+fn could_be_ordered(thing: Thing, problem: Problem) -> Bool {
+  goods = Goods { things: [thing] }
+  if not problem.goods.things.is_empty() { return goods.could_be(problem.goods) }
+  thing.noun is some(:word(noun)) and is_merchandise(goods) and not arrangements.has(:word(noun))
+}
+
+// The "it" of "Can I return it?" isn't the slip, if other goods or another problem have come
+// between.
+fn is_in_hand(slip: Problem, request: Request, problems: [Problem], sentences: [Sentence]) -> Bool {
+  between = Span { start: slip.span.end, end: request.span.start }
+  is_other = problems.any(it => not it.is_own_slip and it.span.overlaps(between))
+    or sentences.any(it => {
+      slip.sentence < it.span.start < request.sentence
+        and additions.is_in(it.words)
+        and goods_introduced(it.words) is some(goods)
+        and not goods.could_be(slip.goods)
+    })
+
+  not is_other or names_goods(request, slip)
 }
 
 // The vase may be the order that arrived broken, but the postage isn't, and a chair that's to be
@@ -122,6 +195,8 @@ const shopping = Phrases([
 ])
 
 pub fn remedies_asked_for(request: Request) -> List<Remedy> {
+  claim result.is_empty() or request.need is not (:amount | :figure | :place | :reason | :remedy)
+
   words = request.words[..]
   if request.need is :amount | :figure | :place | :reason | :remedy
       or (request.need == :when and request.is_about_past)

@@ -166,3 +166,20 @@ test "a request to undo the customer's own slip stands for it" {
     """
   expect miscarded(rows) == []
 }
+
+test "a slip keeps its card unless it's plainly theirs, and the request plainly for it" {
+  rows = """
+    Subject: Wrong size////I ordered the wrong size. Can you change it? | request
+    The dress is too small. I ordered the wrong size. Can I return it? | request
+    The lamp is broken. I ordered the wrong size. Can I return it? | damaged, request
+    I ordered the wrong size. The lamp is broken. Can I return it? | wrong, damaged, request
+    I ordered the wrong size. I also bought a lamp. Can I return it? | wrong, request
+    I ordered the wrong size. You also sent the wrong colour. Can I return it? | wrong, request
+    You said that I ordered the wrong size. Can I return it? | wrong, request
+    I ordered the wrong size. Can you change my address? | wrong, request
+    I ordered the wrong lamp. Can you cancel the chair? | wrong, request
+    I ordered the wrong size. Please don't cancel it. | wrong, request
+    I ordered the wrong size. What is your returns policy? | wrong, request
+    """
+  expect miscarded(rows) == []
+}
