@@ -117,7 +117,7 @@ A problem is a statement in the customer's own writing that something is damaged
 - A wrong thing is the customer's own slip if they say so in listed words, such as "I ordered the wrong size", and nothing else that they say of it could blame the shop. "My husband ordered" and "It's too small" aren't enough. A request to change, cancel or return it then stands for it, as a request for a remedy would, and needs that done, allowed or refused, or a plain yes or no. It doesn't if it's for something else, such as the address, if it asks when or how much, or if its "it" follows another problem or "I also bought a lamp".
 - A request for a remedy that stands for a problem, or tells one as "Can you replace my broken lamp?" does, needs the remedy that it names, in the words that a problem's own card would take. Others, such as "I've requested a refund", need linking by hand. A refusal answers it even for a wrong charge. A different remedy counts only with "instead" or "can only", and only under its quote or if it shares a word with it. A promise to call about it only defers it. A label or a receipt that's listed with it is answered for like any other thing.
 - A yes to such a request has to stand alone in its clause, or go on in listed words such as "we'll do that". So "Yes, we did", "Yes, I'm so sorry" and "Yes, of course, that was our mistake" fall short, while "Of course, I'm so sorry" and "Yes. That was our mistake" answer it. "Yes, it is" only answers an "Is…?" A no may give its reason, unless that admits the fault.
-- A date that follows an apology or an excuse in its clause, as in "It's very busy this week", doesn't say when a late thing or a remedy will come, unless the clause also speaks of arriving or gives the remedy.
+- A date that follows an apology or an excuse in its clause, as in "It's very busy this week", answers neither a late thing's own card nor when a remedy will come, unless the clause also speaks of arriving or gives the remedy. A plain "When will it arrive?" can still take such a date.
 - A refund could be for any problem, and credit or a replacement for any but a charge, though only money or credit makes up for a late refund. A repair is only for damage, and a collection for damage or a wrong thing. Sending is for what's missing, or for the thing that was really ordered.
 - A remedy that's in doubt, as with "might", "normally" or "if my manager agrees", doesn't count, and nor does "We'll sort it out". One that waits on the customer, as with "if you send it back", does. A refusal doesn't settle a wrong charge, and nor does a voucher.
 - A remedy's things are matched as a job's are, so "a new teapot" needs linking by hand for "The lid is cracked". If the customer only says "my order", any goods will do.

@@ -652,3 +652,15 @@ test "undoing a slip answers its one card, but no excuse does, and the shop's sl
     expect statuses("{fault}. {request}", "") == "oo"
   }
 }
+
+expect misjudged(
+  "I was charged twice. Can you refund me?",
+  """
+    o Yes, we have processed it twice.
+    o That has been done by mistake.
+    o Yes, we've done that before.
+    o Yes, you can blame us.
+    a Yes, we have processed it.
+    a That has been done.
+    """,
+) == []

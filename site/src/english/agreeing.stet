@@ -57,6 +57,9 @@ const next_steps = Phrases([
   "if you send|bring|return|post",
 ])
 
+// After these, "we've done that" is the fault and not the favour.
+const confessions = Phrases(["by mistake|error|accident", "twice|wrong|blame", "done that|this|it before"])
+
 const admissions = Phrases([
   "mistake|error|fault|blame|unacceptable",
   "should not|never",
@@ -77,6 +80,7 @@ pub fn is_amid_excuses(sentence: [Word], clause: Match) -> Bool {
 // Whether this clause plainly says yes or no to the `favour` that's asked. A yes with nothing more
 // doesn't if it `has_excuses` round it.
 pub fn says_yes_or_no(words: [Word], has_excuses: Bool, favour: [Word]) -> Bool {
+  if confessions.is_in(words) { return false }
   if undertakings.is_in(words)
       or decisions.all_in(words).any(it => is_pause(words, it.to) and opens(words, it.from))
       or (yeses.is_in(words) and next_steps.is_in(words)) {
