@@ -2438,3 +2438,7 @@ test "any jumble of numbers, greetings and pairs can be reviewed" (
     expect item.status == :open or not item.evidence().is_empty()
   }
 }
+
+test "a reply may open with a stray full stop" {
+  expect statuses("Can you wrap it?", ". Yes. We can wrap it.") == [:answered]
+}
