@@ -2442,3 +2442,15 @@ test "any jumble of numbers, greetings and pairs can be reviewed" (
 test "a reply may open with a stray full stop" {
   expect statuses("Can you wrap it?", ". Yes. We can wrap it.") == [:answered]
 }
+
+test "signs with no words before a reply change no card" {
+  email = "Can you wrap it? When will it arrive? My lamp is broken."
+  reply = each(
+    "Yes. We can wrap it.",
+    "Please allow 3 days.",
+    "Time tbc.",
+    "I'll check. It may take two days.",
+    "We'll replace it.",
+  )
+  expect statuses(email, "{each(". ", "! ", "... ", "* ")}{reply}") == statuses(email, reply)
+}
