@@ -214,7 +214,7 @@ fn aims_of_bare_verdict(
 
   // As in "Postage is £4. No problem", and "Yes. It's £4" after "Can you tell me the postage?"
   is_taken = not nearby.is_empty()
-    and ((carries_on(statement) and statements[at - 1].stance != :courtesy)
+    and ((at > 0 and carries_on(statement) and statements[at - 1].stance != :courtesy)
       or nearby.any(
         i => invites_a_yes.begins(requests[i].words) or could_answer(requests[i], statement)
       ))
