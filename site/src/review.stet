@@ -197,6 +197,8 @@ fn items_of(
   keys = keys_of(requests.map(request => request.wording))
   var items = List<Item>()
   for i, request in requests {
+    invariant items.size == i and every done in 0..i { items[done].key == keys[done] }
+
     leg = if twin_of(requests, i) is none { none } else { request.leg }
     links = links_of(
       i,

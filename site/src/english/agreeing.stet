@@ -58,7 +58,8 @@ const next_steps = Phrases([
 ])
 
 // After these, "we've done that" is the fault and not the favour.
-const confessions = Phrases(["by mistake|error|accident", "twice|wrong|blame", "done that|this|it before"])
+const confessions =
+  Phrases(["by mistake|error|accident", "twice|wrong|blame", "done that|this|it before"])
 
 const admissions = Phrases([
   "mistake|error|fault|blame|unacceptable",
