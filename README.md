@@ -20,7 +20,7 @@ Each tab holds one email, which outlasts a reload and goes when the tab is close
 
 ## The rules
 
-The proofs cover what the page decides about what it has recognized. **Recognizing things in English is only tested:** requests and their kinds, dates, tenses, amounts, promises, things that are sent, times to allow, jobs and their things, lists, short answers, places, greetings, signatures, order numbers and which are disowned, supplied details, problems and their goods, remedies, apologies, and which sentence goes with which request or problem. Where a row says that something is enough to answer or defer a request, read that of each thing if the request lists several.
+The proofs cover what the page decides about what it has recognized. **Recognizing things in English is only tested:** requests and their kinds, dates, tenses, amounts, promises, things that are sent, times to allow, jobs and their things, lists, short answers, places, greetings, signatures, order numbers and which are disowned, supplied details, problems and their goods, the customer's own slips, pleas, remedies, apologies, what came of a contact, and which sentence goes with which request or problem. Where a row says that something is enough to answer or defer a request, read that of each thing if the request lists several.
 
 | Rule | What's proved | Where |
 |-|-|-|
@@ -41,7 +41,7 @@ The proofs cover what the page decides about what it has recognized. **Recognizi
 | An order number that differs from the customer's is always flagged. | Each code that's recognized as an order number in the reply is flagged if the customer has one and it matches none of theirs. Two match only if they have the same digits in the same order, and are the same but for a prefix that one leaves off. A number that they're read as disowning is never taken for theirs, and is flagged wherever it's recognized, even if they have no other, unless it's written so that it matches their own too. No correction silences any of that, and a number that's taken for the customer's is never flagged. If their own lines call a number an order and don't disown it, one with its digits is kept as theirs, and none comes from older mail. Flagging a bare code that's like theirs is only tested, and so are finding a prefix, joining spaced digits and telling that a number is disowned. | warnings.stet, review.stet, email.stet, english/codes.stet |
 | Asking for something already supplied gets a warning. | There's a warning for each recognized ask whose detail is among those found, and for no other, and it cites a detail of that kind. A recognized order number in the customer's own lines is among them. | warnings.stet, email.stet |
 | An apology alone never answers a problem. | Unless the clerk links a sentence, a problem is answered only by a directly linked clause that's no promise to check, and is read as giving or refusing a remedy, as word on the charge, or as a late thing's date or place. A wrong charge takes money back or word on the charge. For any other problem, the remedy can't name only other things. A remedy that's read as given and could be for it is enough, once it's linked directly. The clerk's link answers, unless it's to a promise. Telling a remedy from an apology or a mention is only tested, and so is choosing its problem, and that a date or a place is the late thing's. | status.stet, righting.stet, suiting.stet |
-| Nor does it answer a request for a remedy. | If a request asks for a remedy for a problem that it stands for or tells itself, then unless the clerk links a sentence, it's answered only by a directly linked clause that's read as one of these: that remedy given or refused, another in its place, word on the charge, the change, cancellation or return that undoes the customer's own slip, a plain yes or no, the steps for a "How do I…?", or a late remedy's date or place. If it asks when, it takes a date that isn't read as part of an excuse. Otherwise the remedy that it asks for is enough, given or refused, once it's linked directly. A request for only money never takes goods or a voucher for that remedy. Telling each of these from an apology, an excuse or an admission is only tested, and so is finding a problem inside a request. | status.stet, redress.stet, email.stet |
+| Nor does it answer a request for a remedy. | If a request asks for a remedy for a problem that it stands for or tells itself, then unless the clerk links a sentence, it's answered only by a directly linked clause that's read as one of these: that remedy given or refused, another in its place, word on the charge, the change, cancellation or return that undoes the customer's own slip, a plain yes or no, the steps for a "How do I…?", or a late remedy's date or place. If it asks when, it takes a date that isn't read as part of an excuse. Otherwise the remedy that it asks for is enough, given or refused, once it's linked directly, unless it's in a promise to check or is done to another thing. Goods or a voucher are never taken for the money that's asked for, though they may be offered in its place. Telling each of these from an apology, an excuse or an admission is only tested, and so is finding a problem inside a request. | status.stet, redress.stet, email.stet |
 | Asking for more about a problem defers it. | An unanswered problem is deferred just when it's linked to a promise to check, or directly to a clause that's read as such an ask. Such an ask never leaves a request for its remedy open. An ask only for listed details that its card has as supplied never does. Finding the asks, and giving the card the email's details, are only tested. | status.stet, righting.stet |
 | Every problem that's found has a card, or a request's that stands for it. | Each that's found clear of quoted lines is kept, or another that's read as the same is. That has the same kind, or one is missing and the other late, and if both name goods they have a name in common. Each that's kept has its own card, unless a request is read as asking for a remedy that could be for it, or to undo what's read as the customer's own slip, and is held to the rule for such requests, or it's late and a request asks when or where. That such a question is about the late thing is only tested, and so are finding a problem and dropping one that's over. | email.stet, problem.stet, standing.stet |
 | A plea goes without a card only if a problem's covers it. | A request that's found is left out as a plea only if it's read as one, and a problem that's told before it has a card, or a request's that stands for it. Telling a plea from a definite request is only tested, and so are the facts that a covered one does lose its card, and that "Please help" gets one if nothing else does. | email.stet, pleading.stet |
@@ -121,7 +121,7 @@ A problem is a statement in the customer's own writing that something is damaged
 - A refund could be for any problem, and credit or a replacement for any but a charge, though only money or credit makes up for a late refund. A repair is only for damage, and a collection for damage or a wrong thing. Sending is for what's missing, or for the thing that was really ordered.
 - A remedy that's in doubt, as with "might", "normally" or "if my manager agrees", doesn't count, and nor does "We'll sort it out". One that waits on the customer, as with "if you send it back", does. A refusal doesn't settle a wrong charge, and nor does a voucher.
 - A remedy's things are matched as a job's are, so "a new teapot" needs linking by hand for "The lid is cracked". If the customer only says "my order", any goods will do.
-- A remedy that names nothing is for the only problem that it could be for, or else the one that its paragraph last named, or that it's quoted or numbered under. Problems that are answered already, or that a request stands for, still count as ones that it could be for. It takes "both" to answer two, so "them" and "everything" answer none, and nor does "We'll replace it" for a lamp that's both late and broken.
+- A remedy that names nothing is for the only problem that it could be for, or else the one that its paragraph last named, or that it's quoted or numbered under. Problems that are answered already, or that a request for a remedy stands for or tells itself, still count as ones that it could be for. It takes "both" to answer two, so "them" and "everything" answer none, and nor does "We'll replace it" for a lamp that's both late and broken.
 - If a request asks for that remedy, one that names nothing is the request's. It goes to a problem only if the reply has turned to that, and it's under its quote or number, says "also" or "too", or the request was for another thing.
 - A date or a place that names nothing answers a late thing only if its paragraph last named that, or nothing else is awaiting one. "Your refund will arrive soon" answers a broken lamp, but not a late refund.
 - A promise to check, or an ask for more, defers the problems that it names, or else just one card. An address is a detail only of what's late or missing, a size or a colour only of a wrong thing, and a phone number or an email address of none. Any other question for a fact, such as "Where does it leak?", defers too, since the page can't tell whether that's been supplied.
