@@ -2454,3 +2454,34 @@ test "signs with no words before a reply change no card" {
   )
   expect statuses(email, "{each(". ", "! ", "... ", "* ")}{reply}") == statuses(email, reply)
 }
+
+test "the date of a strike, an absence or the usual days doesn't say when it will come" {
+  email = each(
+    "When will my order arrive?",
+    "When will my order ship?",
+    "When will I get my refund?",
+    "My order hasn't arrived.",
+  )
+  reply = each(
+    "Sorry for the delay, the courier is on strike this week.",
+    "Sorry, there are delays with the post this month.",
+    "I'm away until Monday.",
+    "We deliver Monday to Friday.",
+  )
+  expect statuses(email, reply) == [:open]
+}
+
+test "a real date still answers, and is the one that's shown" {
+  (reply, date) = each(
+    ("The courier is on strike this week, so it will arrive on Monday.", "Monday"),
+    ("I'm away until Monday, but it will arrive on Friday.", "Friday"),
+    ("The courier will deliver it on Friday.", "Friday"),
+    ("We deliver in 3-5 working days.", "3-5 working days"),
+    ("Friday.", "Friday"),
+  )
+  expect statuses("When will my order arrive?", reply) == [:answered]
+  expect values("When will my order arrive?", reply) == [date]
+}
+
+expect statuses("When are you back?", "I'm away until Monday.") == [:answered]
+expect statuses("When do you deliver?", "We deliver Monday to Friday.") == [:answered]
