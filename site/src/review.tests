@@ -2485,3 +2485,83 @@ test "a real date still answers, and is the one that's shown" {
 
 expect statuses("When are you back?", "I'm away until Monday.") == [:answered]
 expect statuses("When do you deliver?", "We deliver Monday to Friday.") == [:answered]
+
+const awaiting_goods = [
+  "When will my lamp arrive?",
+  "When will it ship and arrive?",
+  "When can I expect it?",
+  "How long will it take?",
+  "When will the lamp and the chair arrive?",
+  "When will I be refunded?",
+  "My lamp is late.",
+  "I still haven't had my refund.",
+  "The lamp is broken. When will you send a new one?",
+]
+
+// Each has a date that only says when something else is so.
+const other_dates = [
+  "The courier is on strike until Friday",
+  "This week, the courier is on strike",
+  "Monday is a bank holiday",
+  "It's snowing today",
+  "There are delays of up to 5 days with deliveries",
+  "The post is slow this month",
+  "The courier's van is off the road until Tuesday",
+  "Because of the strike nothing will ship this week",
+  "Deliveries resume on Monday",
+  "I'm on holiday for two weeks",
+  "I'll be back on Monday",
+  "We're moving premises next week",
+  "Sorry we're closed on Monday, Tuesday and Wednesday",
+  "We only ship on Tuesday and Thursday",
+  "Orders go out every Friday",
+  "Delivery is Mon-Fri, 9am to 5pm",
+  "We issue refunds on Fridays",
+]
+
+test "no date of something else says when goods or a refund will come, wherever it's written" {
+  set_time_limit(120s)
+  email = awaiting_goods[each(0..awaiting_goods.size)]
+  other = other_dates[each(0..other_dates.size)]
+  for lead in ["", "> {email}\n", "1. "] { expect statuses(email, "{lead}{other}.") == [:open] }
+}
+
+test "the date of something else takes nothing from a real one beside it, and is never shown" {
+  set_time_limit(120s)
+  other = other_dates[each(0..other_dates.size)]
+  (real, date) = each(
+    ("it will arrive on 12 March", "12 March"),
+    ("I'll post it tomorrow", "tomorrow"),
+    ("it should be with you in 3 days", "3 days"),
+  )
+  for reply in [
+    "{other}, so {real}.",
+    "{other} so {real}.",
+    "{other}, but {real}.",
+    "{real}, though {other}.",
+    "{real} because {other}.",
+  ] {
+    expect values("When will my order arrive?", reply) == [date]
+    expect statuses("My order hasn't arrived.", reply) == [:answered]
+  }
+}
+
+test "such a date answers a question about that very thing, and no other beside it" {
+  (question, answer) = each(
+    ("When are you back?", "I'm away until Monday."),
+    ("What days do you deliver?", "We deliver Monday to Friday."),
+    ("When does the courier strike end?", "The courier is on strike until Friday."),
+    ("When do you process refunds?", "We process refunds on Fridays."),
+    ("When can I collect it?", "You can collect it on weekdays."),
+  )
+  expect statuses(question, answer) == [:answered]
+  expect statuses("When will my order arrive? {question}", answer) == [:open, :answered]
+}
+
+expect statuses("When will it arrive? When will it be in stock?", "I'm away until Monday.")
+  == [:open, :open]
+
+test "the clerk can answer with the date of something else" {
+  linked = ruled("when will it arrive #1", "i am away until monday #1", true)
+  expect statuses("When will it arrive?", "I'm away until Monday.", linked) == [:answered]
+}
