@@ -24,7 +24,8 @@ The proofs cover what the page decides about what it has recognized. **Recognizi
 
 | Rule | What's proved | Where |
 |-|-|-|
-| A question about when needs a date or a time span. | A request that's read as a "when" is answered only if a linked clause has a recognized date or span and isn't a promise to check. That holds for links made by hand too. Unless the clerk links it, a date that's read as past answers only a question that's read as about the past, or one about when the goods will ship if it's read as the day that they did. So it never answers one that's read as only about when they'll arrive. Otherwise a date that's linked directly or by hand, and told plainly, is enough, unless it's part of an excuse for a problem, or the day of a message, or of a job that's done to another thing, as below. | status.stet, statement.stet, review.stet |
+| A question about when needs a date or a time span. | A request that's read as a "when" is answered only if a linked clause has a recognized date or span and isn't a promise to check. That holds for links made by hand too. Unless the clerk links it, a date that's read as past answers only a question that's read as about the past, or one about when the goods will ship if it's read as the day that they did. So it never answers one that's read as only about when they'll arrive. Otherwise a date that's linked directly or by hand, and told plainly, is enough, unless it's the date of something else, or the day of a message, or of a job that's done to another thing, as below. | status.stet, statement.stet, review.stet |
+| The date of an excuse, an absence or the shop's usual days doesn't say when goods or a refund will come. | Unless the clerk links a sentence, a question that's read as awaiting goods, a refund or a remedy is answered only by a clause with a date that isn't read as one of those. A late thing's own card takes no other date either. If a clause has both kinds, the real one is enough, and it's the one that the card is given to show. Telling the two kinds apart, and which questions await goods or a refund, are only tested. | status.stet, statement.stet, righting.stet |
 | A question about how much needs an amount, and one about how many or how big needs a figure. | Unless the clerk links a sentence by hand, it's answered only if a directly linked clause has a recognized value of that kind and isn't a promise to check. Such a value, told plainly, is enough, unless it's for a job that's done to another thing. | status.stet, statement.stet |
 | A time to allow answers one question about when at most. | The page links a recognized time to allow directly to one such question at most, though the clerk can link more. It isn't a question about the past, unless the clause is under a quoted line, is numbered, or has a date too. If it names nothing, is neither under a quote nor numbered, and comes straight after a promise to check or to contact someone else, the only "when" that it can go to is one that asks for that promise. The page ensures the first two by checking its guess every time, and dropping what doesn't fit. In the same way, if two questions are read as asking when one thing will ship and when it will arrive, a time that's read as for one never goes to the other, unless it's under a quoted line or is numbered. Choosing the right question is otherwise only tested, and so is telling shipping from arriving. | linking.stet, waiting.stet, review.stet |
 | A date for shipping doesn't answer for arriving, nor the other way round. | If two questions are read as asking both of one thing, the page links a clause that tells a date directly to one only if it has a date that's read as for that one, or is under its quote or number. The day that a thing such as an invoice is sent is let off, unless both questions could be about it. The page ensures this by checking its guess every time. Pairing the questions, and telling what a date is for, are only tested. | dating.stet, linking.stet, review.stet |
@@ -41,7 +42,7 @@ The proofs cover what the page decides about what it has recognized. **Recognizi
 | An order number that differs from the customer's is always flagged. | Each code that's recognized as an order number in the reply is flagged if the customer has one and it matches none of theirs. Two match only if they have the same digits in the same order, and are the same but for a prefix that one leaves off. A number that they're read as disowning is never taken for theirs, and is flagged wherever it's recognized, even if they have no other, unless it's written so that it matches their own too. No correction silences any of that, and a number that's taken for the customer's is never flagged. If their own lines call a number an order and don't disown it, one with its digits is kept as theirs, and none comes from older mail. Flagging a bare code that's like theirs is only tested, and so are finding a prefix, joining spaced digits and telling that a number is disowned. | warnings.stet, review.stet, email.stet, english/codes.stet |
 | Asking for something already supplied gets a warning. | There's a warning for each recognized ask whose detail is among those found, and for no other, and it cites a detail of that kind. A recognized order number in the customer's own lines is among them. | warnings.stet, email.stet |
 | An apology alone never answers a problem. | Unless the clerk links a sentence, a problem is answered only by a directly linked clause that's no promise to check, and is read as giving or refusing a remedy, as word on the charge, or as a late thing's date or place. A wrong charge takes money back or word on the charge. For any other problem, the remedy can't name only other things. A remedy that's read as given and could be for it is enough, once it's linked directly. The clerk's link answers, unless it's to a promise. Telling a remedy from an apology or a mention is only tested, and so is choosing its problem, and that a date or a place is the late thing's. | status.stet, righting.stet, suiting.stet |
-| Nor does it answer a request for a remedy. | If a request asks for a remedy for a problem that it stands for or tells itself, then unless the clerk links a sentence, it's answered only by a directly linked clause that's read as one of these: that remedy given or refused, another in its place, word on the charge, the change, cancellation or return that undoes the customer's own slip, a plain yes or no, the steps for a "How do I…?", or a late remedy's date or place. If it asks when, it takes a date that isn't read as part of an excuse. Otherwise the remedy that it asks for is enough, given or refused, once it's linked directly, unless it's in a promise to check or is done to another thing. Goods or a voucher are never taken for the money that's asked for, though they may be offered in its place. Telling each of these from an apology, an excuse or an admission is only tested, and so is finding a problem inside a request. | status.stet, redress.stet, email.stet |
+| Nor does it answer a request for a remedy. | If a request asks for a remedy for a problem that it stands for or tells itself, then unless the clerk links a sentence, it's answered only by a directly linked clause that's read as one of these: that remedy given or refused, another in its place, word on the charge, the change, cancellation or return that undoes the customer's own slip, a plain yes or no, the steps for a "How do I…?", or a late remedy's date or place. If it asks when, it takes a date that isn't read as that of something else. Otherwise the remedy that it asks for is enough, given or refused, once it's linked directly, unless it's in a promise to check or is done to another thing. Goods or a voucher are never taken for the money that's asked for, though they may be offered in its place. Telling each of these from an apology, an excuse or an admission is only tested, and so is finding a problem inside a request. | status.stet, redress.stet, email.stet |
 | Asking for more about a problem defers it. | An unanswered problem is deferred just when it's linked to a promise to check, or directly to a clause that's read as such an ask. Such an ask never leaves a request for its remedy open. An ask only for listed details that its card has as supplied never does. Finding the asks, and giving the card the email's details, are only tested. | status.stet, righting.stet |
 | Every problem that's found has a card, or a request's that stands for it. | Each that's found clear of quoted lines is kept, or another that's read as the same is. That has the same kind, or one is missing and the other late, and if both name goods they have a name in common. Each that's kept has its own card, unless a request is read as asking for a remedy that could be for it, or to undo what's read as the customer's own slip, and is held to the rule for such requests, or it's late and a request asks when or where. That such a question is about the late thing is only tested, and so are finding a problem and dropping one that's over. | email.stet, problem.stet, standing.stet |
 | A plea goes without a card only if a problem's covers it. | A request that's found is left out as a plea only if it's read as one, and a problem that's told before it has a card, or a request's that stands for it. Telling a plea from a definite request is only tested, and so are the facts that a covered one does lose its card, and that "Please help" gets one if nothing else does. | email.stet, pleading.stet |
@@ -53,6 +54,9 @@ Where the brief is silent, or wording can't settle it:
 
 - "Soon" isn't a time span, but "a few days" is. A date of dispatch will do for "When will it arrive?", unless it's in the past tense or the customer asks about both. A date that's denied or doubted, as in "Friday isn't possible" or "It's unlikely to come by Friday", is no answer.
 - A date has gone by if the last verb before it is in the past, or with none, the first verb after it. So has the date of an order, and a time that's "late", "ago" or "since". Today's date plays no part. "Delivery was moved to Friday" therefore needs linking by hand, while "It is due on Monday" counts even if that Monday has passed. A question is about the past only if its own verb is, or it asks for the date of the order.
+- A date is that of something else if it follows a listed circumstance in its clause, such as a strike, delays, an apology or being away, or a "The courier is", "I'm" or "There are". So is one just before such words, as in "This week, the post is slow" and "Monday's strike". It's the goods' own again once the clause comes back to them in listed words, such as "will arrive", "post it", "allow" or "so Monday". An excuse in other words, such as "It's carnival this week", is missed. Wording that could be either falls short, as "It will arrive after the strike on Friday" and "I'm away until Monday, so I'll post it then" do, though "I'll post it when I'm back on Monday" answers.
+- The usual days are those such as "Fridays", "every Friday" and "Monday to Friday", and any weekday or hour after a "We deliver" or "Orders go" that doesn't name the customer's goods. So "We ship on Monday" falls short, while "We ship it on Monday" and "We ship tomorrow" answer. "We issue refunds on Fridays" answers no late thing.
+- Such dates still answer a question about the shop's days, an absence or a strike, unless it has an "it" or a "my", as "When do you deliver my lamp?" does. Any other question about when, such as "When will it be ready?", takes them too, but doesn't gain one that it shares no word with if goods or a refund are awaited as well.
 - The day that the goods really were shipped answers when they will ship, whether or not arriving is asked too. It takes a past verb such as "was sent" or "went out", with the date in the same clause. So "should have shipped", "I think it was sent" and "I sent you an email" don't count, and "On Monday, it was sent" needs linking by hand.
 - In "on Friday (time tbc)", the day is an answer and only the hour is deferred, unless the question is "What time…?" The aside has to be about the time or the slot, and follow a day. "Friday (tbc)", "3pm (time tbc)" and "Friday (price tbc)" are deferred whole.
 - A promise to check may be anyone's but the customer's, and may be worded as "I'll do a stock check" or "It will be investigated". "It will be checked and posted" isn't one.
@@ -117,7 +121,6 @@ A problem is a statement in the customer's own writing that something is damaged
 - A wrong thing is the customer's own slip if they say so in listed words, such as "I ordered the wrong size", and nothing else that they say of it could blame the shop. "My husband ordered" and "It's too small" aren't enough. A request to change, cancel or return it then stands for it, as a request for a remedy would, and needs that done, allowed or refused, or a plain yes or no. It doesn't if it's for something else, such as the address, if it asks when or how much, or if its "it" follows another problem or "I also bought a lamp".
 - A request for a remedy that stands for a problem, or tells one as "Can you replace my broken lamp?" does, needs the remedy that it names, in the words that a problem's own card would take. Others, such as "I've requested a refund", need linking by hand. A refusal answers it even for a wrong charge. A different remedy counts only with "instead" or "can only", and only under its quote or if it shares a word with it. A promise to call about it only defers it. A label or a receipt that's listed with it is answered for like any other thing.
 - A yes to such a request has to stand alone in its clause, or go on in listed words such as "we'll do that". So "Yes, we did", "Yes, I'm so sorry" and "Yes, of course, that was our mistake" fall short, while "Of course, I'm so sorry" and "Yes. That was our mistake" answer it. "Yes, it is" only answers an "Is…?" A no may give its reason, unless that admits the fault.
-- A date that follows an apology or an excuse in its clause, as in "It's very busy this week", answers neither a late thing's own card nor when a remedy will come, unless the clause also speaks of arriving or gives the remedy. A plain "When will it arrive?" can still take such a date.
 - A refund could be for any problem, and credit or a replacement for any but a charge, though only money or credit makes up for a late refund. A repair is only for damage, and a collection for damage or a wrong thing. Sending is for what's missing, or for the thing that was really ordered.
 - A remedy that's in doubt, as with "might", "normally" or "if my manager agrees", doesn't count, and nor does "We'll sort it out". One that waits on the customer, as with "if you send it back", does. A refusal doesn't settle a wrong charge, and nor does a voucher.
 - A remedy's things are matched as a job's are, so "a new teapot" needs linking by hand for "The lid is cracked". If the customer only says "my order", any goods will do.

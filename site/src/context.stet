@@ -250,7 +250,13 @@ fn aims_of_bare_answer(
   nearby: [Int],
   unmet: [Int],
 ) -> List<Int> {
-  possible = positions(requests, request => could_answer(request, statement))
+  // "I'm away until Monday" doesn't pass to another question just because it can't be the order's.
+  is_an_excuse = statement.has_incidental_date() and requests.any(it => it.awaits_goods_or_refund())
+  possible = positions(requests, request => {
+    could_answer(request, statement)
+      and not (is_an_excuse and request.need == :when and request.timing is none)
+  })
+
   near = possible.filter(i => nearby.has(i))
   if (near.first_where(i => unmet.has(i)) else near.first()) is some(i) { return [i] }
 

@@ -10,7 +10,7 @@ import ./english/things { Thing }
 import ./granting { dates_another_thing }
 import ./problem { Problem }
 import ./request { Request }
-import ./righting { dates_an_excuse, tells_when_or_where }
+import ./righting { tells_when_or_where }
 import ./standing { remedies_asked_for, undoings_asked_for }
 import ./statement { Statement }
 import ./suiting { could_be_for }
@@ -22,9 +22,7 @@ pub fn redresses(request: Request, statement: Statement) -> Bool {
   if does_another_thing(request, statement) { return false }
   is_told = statement.stance is :tells | :promises and statement.gives(request)
   if request.need == :when {
-    return is_told
-      and not dates_another_thing(request, statement)
-      and not dates_an_excuse(statement)
+    return is_told and not dates_another_thing(request, statement)
   }
 
   remedies = remedies_in(statement.words).filter(remedy => remedy.manner != :mentioned)
@@ -41,7 +39,7 @@ pub fn redresses(request: Request, statement: Statement) -> Bool {
 // An apology, an excuse or a remark on the thing is none of these.
 pub spec fn deals_with_it(request: Request, statement: Statement) -> Bool {
   if request.need == :when {
-    return statement.time is not none and not dates_an_excuse(statement)
+    return any date in statement.dates { not date.is_incidental }
   }
 
   (any remedy in remedies_in(statement.words) {
@@ -76,7 +74,8 @@ pub fn is_what_was_asked(remedy: Remedy, request: Request) -> Bool {
 
   request.grievances.any(problem => {
     // The customer already knows that their late refund is meant to be coming.
-    is_news = remedy.manner != :mentioned and (remedy.manner != :awaited or problem.awaited is none)
+    is_news = remedy.manner != :mentioned
+      and (remedy.manner is not (:awaited | :routine) or problem.awaited is none)
     is_news
       and (makes_good_slip(remedy, request, problem) or remedies_asked_for(request).any(wanted => {
         does_for(remedy.means, wanted.means, problem)

@@ -50,6 +50,10 @@ pub fn foreign_topics(request: Request, statement: Statement) -> List<Topic> {
     not request.topics.has(topic)
       and not statement.value_topics.has(topic)
       and not (is_about_post(topic) and request.topics.any(is_about_post))
+      // Being closed is only the reason in "We're closed today so it will arrive on Friday".
+      and not (topic == :subject(:opening)
+        and request.awaits_goods_or_refund()
+        and statement.has_incidental_date())
   })
 }
 

@@ -1,5 +1,6 @@
 // One thing that a customer asks for, or a problem of theirs that needs putting right.
 import ./english/asks { asks_in }
+import ./english/awaiting { Timing, timing_asked }
 import ./english/deeds { Deed, deeds_asked_for }
 import ./english/details { Detail }
 import ./english/legs { Leg, leg_asked_about }
@@ -29,6 +30,8 @@ pub data Request {
   is_about_past: Bool,
   // Whether it asks where something of the customer's has got to.
   is_after_order: Bool,
+  // If it asks when, and that's plainly of one of these.
+  timing: Timing?,
   // If it asks when something leaves or when it arrives, which.
   leg: Leg?,
   topics: List<Topic>,
@@ -73,6 +76,7 @@ pub fn Request.new(email: Str, sentence: Int, words: [Word], before: [Word]) -> 
     need: if need == :detail and need_of(subject) == :when { :when } else { need },
     is_about_past,
     is_after_order,
+    timing: timing_asked(words) else timing_asked(subject),
     leg: if need == :when { leg_asked_about(words, is_about_past) } else { none },
     topics: topics_of(subject),
     focus: focus_of(subject),
@@ -104,6 +108,7 @@ pub fn card_for(problem: Problem, supplied: [Detail]) -> Request {
     need: :remedy,
     is_about_past: false,
     is_after_order: false,
+    timing: none,
     leg: none,
     topics,
     focus: topics,
@@ -119,6 +124,9 @@ pub fn card_for(problem: Problem, supplied: [Detail]) -> Request {
 pub fn Request.seeks_redress(self) -> Bool {
   not @grievances.is_empty() and @need is not (:amount | :figure | :place | :reason | :remedy)
 }
+
+// Whether it asks when the customer's goods, their refund or another remedy will come.
+pub fn Request.awaits_goods_or_refund(self) -> Bool { @timing == :theirs or @seeks_redress() }
 
 // Whether this is part of the name of a thing that it lists.
 pub fn Request.lists(self, topic: Topic) -> Bool { @listed.any(thing => thing.terms.has(topic)) }

@@ -2516,7 +2516,7 @@ const other_dates = [
   "We only ship on Tuesday and Thursday",
   "Orders go out every Friday",
   "Delivery is Mon-Fri, 9am to 5pm",
-  "We issue refunds on Fridays",
+  "We deliver 7 days a week",
 ]
 
 test "no date of something else says when goods or a refund will come, wherever it's written" {
@@ -2524,6 +2524,31 @@ test "no date of something else says when goods or a refund will come, wherever 
   email = awaiting_goods[each(0..awaiting_goods.size)]
   other = other_dates[each(0..other_dates.size)]
   for lead in ["", "> {email}\n", "1. "] { expect statuses(email, "{lead}{other}.") == [:open] }
+}
+
+test "nor do the usual days for refunds" {
+  email = awaiting_goods[each(0..awaiting_goods.size)]
+  for lead in ["", "> {email}\n", "1. "] {
+    expect statuses(email, "{lead}We issue refunds on Fridays.") == [:open]
+  }
+}
+
+test "a date stays the goods' own beside a word that could start an excuse" {
+  pairs = """
+    When will it arrive? | No problem, Friday.
+    When will it arrive? | It will arrive on Friday, weather permitting.
+    When will it arrive? | It's due to ship on Monday.
+    When will it arrive? | Delivery has been delayed until Friday.
+    When will it arrive? | The courier is booked for Friday.
+    When will it arrive? | The post is usually 2 days.
+    When will it arrive? | Due to the strike, please allow 5 days.
+    When will it arrive? | The courier is on strike this week, so Monday at the earliest.
+    When will it arrive? | We deliver on weekdays, and yours will arrive on Monday.
+    When will it ship? | I'll post it when I'm back on Monday.
+    When will I get my refund? | I'm away until Monday so your refund will go through on Tuesday.
+    My order hasn't arrived. | The courier is on strike this week so it will come on Monday.
+    """
+  expect misjudged(:answered, pairs) == []
 }
 
 test "the date of something else takes nothing from a real one beside it, and is never shown" {

@@ -2,7 +2,7 @@
 import ./english/complaints { Kind }
 import ./english/details { Detail }
 import ./english/remedies { Remedy, remedies_in }
-import ./english/soothing { asks_for_a_fact, soothes_before }
+import ./english/soothing { asks_for_a_fact }
 import ./problem { Problem }
 import ./statement { Statement }
 import ./suiting { could_be_for }
@@ -20,7 +20,9 @@ const with_the_bank =
 // Whether it has the form of an answer to "When will it arrive?" or "Where is it?"
 pub fn tells_when_or_where(problem: Problem, statement: Statement) -> Bool {
   claim if result {
-    statement.coming_time is not none or statement.located is not none or problem.awaited == :refund
+    (any date in statement.dates { date.is_coming and not date.is_incidental })
+      or statement.located is not none
+      or (problem.awaited == :refund and with_the_bank.is_in(statement.words))
   }
 
   is_placed = match statement.located {
@@ -34,17 +36,8 @@ pub fn tells_when_or_where(problem: Problem, statement: Statement) -> Bool {
   problem.kind == :late
     and statement.stance == :tells
     and (is_placed
-      or (statement.coming_time is not none
-        and statement.notice is none
-        and not dates_an_excuse(statement)))
-}
-
-// As "It's very busy this week" does, but not "It will be Friday because of the strike".
-pub fn dates_an_excuse(statement: Statement) -> Bool {
-  date = statement.dates.last() else return false
-  soothes_before(statement.words, date.at)
-    and not statement.topics.has(:subject(:arrival))
-    and remedies_in(statement.words).all(remedy => remedy.manner == :mentioned)
+      or (statement.notice is none
+        and statement.dates.any(it => it.is_coming and not it.is_incidental)))
 }
 
 pub fn is_enough(remedy: Remedy, problem: Problem) -> Bool {
@@ -53,6 +46,7 @@ pub fn is_enough(remedy: Remedy, problem: Problem) -> Bool {
     :given => true
     // The customer already knows that their late refund is meant to be coming.
     :awaited => problem.awaited is none
+    :routine => problem.kind != :late
     :refused => problem.kind != :charged
   }
 }

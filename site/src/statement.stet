@@ -1,5 +1,6 @@
 // A reply, read as a row of statements. Each is a sentence, or one clause of a longer sentence.
 import ./english/agreeing { is_amid_excuses }
+import ./english/circumstances { is_incidental }
 import ./english/clauses { clauses_in, deeds, has_errand_besides, with_outcome }
 import ./english/contacts { Contact }
 import ./english/deeds as doings { Deed, deeds_done, things_done_to }
@@ -34,10 +35,19 @@ pub type Lead =
 
 // A date or a span as it was written, and the leg of a parcel's journey that it's said to be for.
 // `at` counts words from the start of the clause.
-pub data Dated { text: Text, at: Int, is_coming: Bool, is_day_shipped: Bool, leg: Leg? }
+pub data Dated {
+  text: Text,
+  at: Int,
+  is_coming: Bool,
+  is_day_shipped: Bool,
+  // Whether it only says when something else is so, such as a strike or the shop's usual days.
+  is_incidental: Bool,
+  leg: Leg?,
+}
 
 pub fn Dated.suits(self, request: Request) -> Bool {
-  @is_coming or request.is_about_past or (@is_day_shipped and request.asks_when_it_ships())
+  not (@is_incidental and request.awaits_goods_or_refund())
+    and (@is_coming or request.is_about_past or (@is_day_shipped and request.asks_when_it_ships()))
 }
 
 pub type Statement {
@@ -89,6 +99,9 @@ pub type Statement {
   claim (@figure is none) == figures_in(@words).is_empty()
   claim @coming_time is none or @time is not none
   claim @day_shipped is none or @time is not none
+  claim (@time is none) == @dates.is_empty()
+  claim (@coming_time is not none) == @dates.any(it => it.is_coming)
+  claim (@day_shipped is not none) == @dates.any(it => it.is_day_shipped)
   claim (@stance == :promises)
     == (is_promise(@words) or (@notice is some(notice) and notice.brings_news()))
   claim @contact is none or not contacts_promised(@words).is_empty()
@@ -242,6 +255,7 @@ fn Statement.new(
       at: date.from,
       is_coming: coming.has(date),
       is_day_shipped: shipped.has(date),
+      is_incidental: is_incidental(sentence, clause, date),
       leg: if shipped.has(date) { Leg.leaving } else { leg_of_date(words, date, coming.has(date)) },
     }),
     waited_for: if stance == :tells and notice is none {
@@ -314,6 +328,8 @@ fn is_beside_the_point(lead_up: [Word]) -> Bool {
 
 pub fn Statement.runs_on(self) -> Bool { @words.last()?.span.end != @span.end }
 
+pub fn Statement.has_incidental_date(self) -> Bool { @dates.any(it => it.is_incidental) }
+
 // Whether it says yes or no in so many words.
 pub fn Statement.has_verdict(self) -> Bool { @short_answer is not none or verdicts.is_in(@words) }
 
@@ -325,6 +341,8 @@ fn Statement.says_something(self) -> Bool {
 // The date, amount or number that it gives, if that's what is needed.
 pub fn Statement.value_for(self, request: Request) -> Text? {
   match request.need {
+    :when if request.awaits_goods_or_refund() and @has_incidental_date() =>
+      @dates.last_where(it => it.suits(request))?.text
     :when if request.is_about_past => @time
     :when
       if request.leg == :leaving and not @dates.any(it => it.is_coming and it.leg == :leaving) =>

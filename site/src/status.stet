@@ -8,7 +8,7 @@ import ./granting { dates_another_thing, grants, matches_request, sends_what_is_
 import ./redress { deals_with_it, is_goods, is_what_was_asked, redresses }
 import ./relevance { seeks_the_order }
 import ./request { Request }
-import ./righting { asks_for_more, dates_an_excuse, puts_right, tells_when_or_where }
+import ./righting { asks_for_more, puts_right, tells_when_or_where }
 import ./statement { Statement }
 import ./suiting { could_be_for, is_for_other_goods }
 
@@ -80,6 +80,15 @@ pub fn Link.owes_redress(self, request: Request) -> Bool {
 
 // The clerk may answer with a date that the page took for a past one.
 pub fn Link.value_for(self, request: Request) -> Text? {
+  // The date of something else is never shown as that of the goods, unless she links it.
+  claim if request.need == :when
+      and request.awaits_goods_or_refund()
+      and @strength != :by_hand
+      and @statement.has_incidental_date()
+      and result is some(shown) {
+    any date in @statement.dates { date.text == shown and not date.is_incidental }
+  }
+
   value = @statement.value_for(request)
   if value is none {
     return if request.need == :when and @strength == :by_hand { @statement.time } else { none }
@@ -157,10 +166,18 @@ pub fn status_of(request: Request, links: [Link]) -> Status {
     }
   }
 
+  // Unless the clerk links it, a customer who's waiting for goods or a refund is never left with
+  // just the date of an excuse, of an absence or of the shop's usual days.
+  claim if request.need == :when and request.awaits_goods_or_refund() and result == :answered {
+    any link in links {
+      link.strength == :by_hand or any date in link.statement.dates { not date.is_incidental }
+    }
+  }
+
   // A date that's told is enough, if it's still to come, or the question is about the past, or it's
   // the day of the shipping that's asked about, or the clerk links it. If it's the day that a thing
   // is sent, the question has to name that thing, and if it's the day of a job, that can't be done
-  // to something else. If it's a remedy that's asked for, it can't be part of an excuse.
+  // to something else. If goods or a refund are awaited, it can't be the date of something else.
   claim every link in links {
     if request.need == :when
         and link.strength != :passing
@@ -174,7 +191,8 @@ pub fn status_of(request: Request, links: [Link]) -> Status {
           or sends_what_is_named(request, link.statement)
           or link.strength == :by_hand)
         and (not does_another_thing(request, link.statement) or link.strength == :by_hand)
-        and (not (request.seeks_redress() and dates_an_excuse(link.statement))
+        and (not (request.awaits_goods_or_refund() and link.statement.has_incidental_date())
+          or (any date in link.statement.dates { date.is_coming and not date.is_incidental })
           or link.strength == :by_hand) {
       result == :answered
     }
@@ -299,7 +317,7 @@ pub fn status_of(request: Request, links: [Link]) -> Status {
   claim if request.need == :remedy and request.problem?.kind == :charged and result == :answered {
     any link in links {
       link.strength == :by_hand or any remedy in remedies_in(link.statement.words) {
-        remedy.means is :money | :word_on_charge and remedy.manner is :given | :awaited
+        remedy.means is :money | :word_on_charge and remedy.manner is :given | :awaited | :routine
       }
     }
   }

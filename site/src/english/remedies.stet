@@ -1,6 +1,7 @@
 // Finds the remedies that a clause speaks of, and what each is for.
 import ../text/phrases { Match, Phrases }
 import ../text/words { Word }
+import ./circumstances { tells_only_usual_days }
 import ./details { lead_up }
 import ./goods { Goods, goods_at, goods_before, is_merchandise }
 import ./tense { has_past_form }
@@ -239,7 +240,9 @@ fn manner_of(mention: Mention, words: [Word]) -> Manner {
   is_undecided = conditions.all_in(near).any(it => near.get(it.to)?.text != "not")
   if is_beside_the_point or is_undecided { return :mentioned }
   manner = if mention.is_verb { manner_of_verb(words, from) } else { manner_of_noun(words, from) }
-  if manner == :given and is_regretted(lead_up(words, from, 12)) { :mentioned } else { manner }
+  if manner is not (:given | :awaited) { return manner }
+  if manner == :given and is_regretted(lead_up(words, from, 12)) { return :mentioned }
+  if mention.means == :money and tells_only_usual_days(near) { :routine } else { manner }
 }
 
 const gains = Phrases([

@@ -6,7 +6,7 @@ import ./details { is_asking }
 
 pub const apologies = Phrases(["sorry|apologise|apologize|apology|apologies|regret|forgive|oops"])
 
-const sympathy = Phrases([
+pub const sympathy = Phrases([
   "understand|sympathise|sympathize|shame|pity|frustrating|frustration|disappointing|disappointment",
   "upsetting|annoying|awful|terrible|unacceptable|unfortunate|inconvenience",
   "should not|never have",
@@ -14,7 +14,7 @@ const sympathy = Phrases([
   "oh no|dear",
 ])
 
-const excuses = Phrases([
+pub const excuses = Phrases([
   "because|busy|understaffed|staffed|backlog|strike|strikes|weather|glitch|error|mistake|fault|blame",
   "due|owing|down to",
   "must|may|might have",

@@ -138,7 +138,11 @@ const courtesies = Phrases([
   "i|we [have] received|got your email|message",
 ])
 
-const regrets = Phrases(["sorry to say", "sorry [that] we do|can|only"])
+const false_courtesies = Phrases([
+  "sorry to say",
+  "sorry [that] we do|can|only",
+  "yours will|should|is due|arrive|be|come|ship",
+])
 
 pub fn is_promise(words: [Word]) -> Bool { is_errand(words) or keeping_in_touch.is_in(words) }
 
@@ -212,7 +216,7 @@ pub fn stance_of(words: [Word]) -> Stance {
   claim (result == :promises) == is_promise(words)
 
   if is_promise(words) { return :promises }
-  if courtesies.begins(words) and not regrets.is_in(words) { return :courtesy }
+  if courtesies.begins(words) and not false_courtesies.is_in(words) { return :courtesy }
   asks_back = words.any(word => word.text == "?") or not details_asked_for(words).is_empty()
   if asks_back or doubts.is_in(words) { :wonders } else { :tells }
 }

@@ -4,8 +4,9 @@ import ../text/words { Word }
 import ./details { lead_up }
 import ./tense { has_past_form }
 
-// "Your refund will come" is only `awaited`, which is no news if it's the refund that's late.
-pub type Manner = mentioned | given | awaited | refused
+// "Your refund will come" is only `awaited`, which is no news if it's the refund that's late. "We
+// issue refunds on Fridays" is `routine`, which is no news of anything late.
+pub type Manner = mentioned | given | awaited | routine | refused
 
 const words_looked_round = 16
 
