@@ -2590,3 +2590,26 @@ test "the clerk can answer with the date of something else" {
   linked = ruled("when will it arrive #1", "i am away until monday #1", true)
   expect statuses("When will it arrive?", "I'm away until Monday.", linked) == [:answered]
 }
+
+test "a delivery date answers when they'll get the lamp" {
+  email = each(
+    "When will I get my lamp?",
+    "When can I expect my lamp?",
+    "When will my lamp come?",
+    "How long until I get my lamp?",
+  )
+  reply = each(
+    "It will arrive on Friday.",
+    "It should be with you by Friday.",
+    "Your order will arrive on Friday.",
+  )
+  expect statuses(email, reply) == [:answered]
+  expect statuses(email, "The chair will arrive on Friday.") == [:open]
+}
+
+test "the lamp's delivery date isn't the refund's or the invoice's" {
+  email = "When will I get my lamp? When will I get my refund?"
+  expect statuses(email, "Your order will arrive on Friday.") == [:answered, :open]
+  expect statuses(email, "Your refund will arrive on Friday.") == [:open, :answered]
+  expect statuses("When will I get my invoice?", "Your order will arrive on Friday.") == [:open]
+}
