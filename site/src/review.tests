@@ -2613,3 +2613,60 @@ test "the lamp's delivery date isn't the refund's or the invoice's" {
   expect statuses(email, "Your refund will arrive on Friday.") == [:open, :answered]
   expect statuses("When will I get my invoice?", "Your order will arrive on Friday.") == [:open]
 }
+
+const ways_to_ask_for = [
+  "When will I get _?",
+  "When am I getting _?",
+  "How soon can we have _?",
+  "When should I expect _?",
+  "How long until I get _?",
+  "Do you know when I'll get _?",
+  "When will _ come?",
+  "When is _ coming?",
+]
+
+test "however they ask when goods will come, it takes the answers that arriving does" {
+  set_time_limit(120s)
+  way = ways_to_ask_for[each(0..ways_to_ask_for.size)]
+  (before, goods) = each(
+    ("", "my lamp"),
+    ("", "the blue lamp"),
+    ("", "my order"),
+    ("", "my replacement"),
+    ("", "the lamp and the chair"),
+    ("I ordered a lamp. ", "it"),
+    ("When will it ship? ", "my lamp"),
+  )
+  for reply in [
+    "It will arrive on Friday.",
+    "Delivery is on Friday.",
+    "We'll post the lamp tomorrow.",
+    "The chair will arrive on Friday.",
+    "Your refund will arrive on Friday.",
+    "The lamp is on sale until Friday.",
+    "It was sent on Monday.",
+    "Please allow 3 days.",
+    "I'll ask the courier.",
+  ] {
+    expect statuses(before + way.replace("_", goods), reply)
+      == statuses("{before}When will {goods} arrive?", reply)
+  }
+}
+
+test "a delivery date doesn't say when they'll get anything but goods" {
+  set_time_limit(120s)
+  way = ways_to_ask_for[each(0..ways_to_ask_for.size)]
+  (before, thing) = each(
+    ("", "my refund"),
+    ("", "my money"),
+    ("", "the refund for my lamp"),
+    ("", "my lamp's invoice"),
+    ("", "a reply"),
+    ("", "your answer"),
+    ("", "my quote"),
+    ("", "the tracking number"),
+    ("You promised me a refund. ", "it"),
+    ("I'm waiting for an invoice. ", "it"),
+  )
+  expect statuses(before + way.replace("_", thing), "Your order will arrive on Friday.") == [:open]
+}
