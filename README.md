@@ -54,6 +54,7 @@ Where the brief is silent, or wording can't settle it:
 
 - "Soon" isn't a time span, but "a few days" is. A date of dispatch will do for "When will it arrive?", unless it's in the past tense or the customer asks about both. A date that's denied or doubted, as in "Friday isn't possible" or "It's unlikely to come by Friday", is no answer.
 - A date has gone by if the last verb before it is in the past, or with none, the first verb after it. So has the date of an order, and a time that's "late", "ago" or "since". Today's date plays no part. "Delivery was moved to Friday" therefore needs linking by hand, while "It is due on Monday" counts even if that Monday has passed. A question is about the past only if its own verb is, or it asks for the date of the order.
+- To ask when they'll get, have or can expect some goods, or when those will come, is to ask when they'll arrive. The goods need a "my" or a "the", and nothing after their name such as "back" or "repaired". Money, papers, messages and visits are told from goods by a list, so one that isn't listed is taken for goods, and a photo or a catalogue never is. An "it" is goods if its question or the sentence before names something, and none of those. "Your order will arrive on Friday" doesn't say when an invoice, a quote or a reply will.
 - A date is that of something else if it follows a listed circumstance in its clause, such as a strike, delays, an apology or being away, or a "The courier is", "I'm" or "There are". So is one just before such words, as in "This week, the post is slow" and "Monday's strike". It's the goods' own again once the clause comes back to them in listed words, such as "will arrive", "post it", "allow" or "so Monday". An excuse in other words, such as "It's carnival this week", is missed. Wording that could be either falls short, as "It will arrive after the strike on Friday" and "I'm away until Monday, so I'll post it then" do, though "I'll post it when I'm back on Monday" answers.
 - The usual days are those such as "Fridays", "every Friday" and "Monday to Friday", and any weekday or hour after a "We deliver" or "Orders go" that doesn't name the customer's goods. So "We ship on Monday" falls short, while "We ship it on Monday" and "We ship tomorrow" answer. "We issue refunds on Fridays" answers no late thing.
 - Such dates still answer a question about the shop's days, an absence or a strike, unless it has an "it" or a "my", as "When do you deliver my lamp?" does. Any other question about when, such as "When will it be ready?", takes them too, but doesn't gain one that it shares no word with if goods or a refund are awaited as well.

@@ -1,4 +1,5 @@
 // How closely one statement bears on one request, going by their words alone.
+import ./english/awaiting { awaits_paperwork }
 import ./english/contacts { contacts_in }
 import ./english/notices { notices_in }
 import ./english/stance { contacts_promised }
@@ -115,7 +116,14 @@ pub fn is_for_other_goods(request: Request, statement: Statement) -> Bool {
   opens_with_another_thing(request, statement)
     or posts_another_thing(request, statement)
     or dates_the_original(request, statement)
+    or (the_orders_journey.begins(statement.words)
+      and request.listed.is_empty()
+      and awaits_paperwork(request.words))
 }
+
+// Its date isn't that of an invoice or a reply.
+const the_orders_journey =
+  Phrases(["your|the order|parcel|package [N] will|should|is|arrives|ships"])
 
 const whole_order = Phrases(["your|the order"])
 
@@ -161,8 +169,7 @@ pub fn names_the_post(statement: Statement) -> Bool {
   the_post.is_in(statement.words) and statement.topics.any(is_about_post)
 }
 
-// "When will I get my lamp?" is about the post without saying so, and "When will my refund arrive?"
-// isn't.
+// "Where is my lamp?" is about the post without saying so, and "When will my refund arrive?" isn't.
 pub fn awaits_post(request: Request) -> Bool {
   if request.topics.any(is_about_post) { return not request.topics.has(:subject(:refund)) }
   request.need is :when | :place

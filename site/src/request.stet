@@ -1,6 +1,6 @@
 // One thing that a customer asks for, or a problem of theirs that needs putting right.
 import ./english/asks { asks_in }
-import ./english/awaiting { Timing, timing_asked }
+import ./english/awaiting { Timing, as_arrival, timing_asked }
 import ./english/deeds { Deed, deeds_asked_for }
 import ./english/details { Detail }
 import ./english/legs { Leg, leg_asked_about }
@@ -64,7 +64,17 @@ pub fn Request.new(email: Str, sentence: Int, words: [Word], before: [Word]) -> 
   need = need_of(words)
   is_after_order = need == :place and asks_after_order(words, before)
   points_back = topics_of(words).is_empty() and not (is_after_order and is_another_matter(before))
-  subject = if points_back { before } else { words }
+  arrival = if need == :when { as_arrival(words, before) } else { none }
+  asked = if arrival is some(reworded) { reworded[..] } else { words }
+  subject = if points_back and arrival is none {
+    before.list()
+  } else if points_back and topics_of(before).any(is_putting_right) {
+    // "When will I get it?" is about the new one, after "Can you replace it?"
+    before + asked
+  } else {
+    asked.list()
+  }
+
   is_about_past = asks_about_past(if need == :detail { subject } else { words })
   Request {
     span,
@@ -76,13 +86,13 @@ pub fn Request.new(email: Str, sentence: Int, words: [Word], before: [Word]) -> 
     need: if need == :detail and need_of(subject) == :when { :when } else { need },
     is_about_past,
     is_after_order,
-    timing: timing_asked(words) else timing_asked(subject),
-    leg: if need == :when { leg_asked_about(words, is_about_past) } else { none },
+    timing: timing_asked(asked) else timing_asked(subject),
+    leg: if need == :when { leg_asked_about(asked, is_about_past) } else { none },
     topics: topics_of(subject),
     focus: focus_of(subject),
     notices: notices_asked_about(words),
     deeds: deeds_asked_for(words, before),
-    listed: listed_in(email, words, before, need),
+    listed: listed_in(email, asked, before, need),
   }
 }
 
@@ -135,6 +145,8 @@ pub fn Request.lists(self, topic: Topic) -> Bool { @listed.any(thing => thing.te
 pub fn Request.asks_when_it_ships(self) -> Bool {
   @leg == :leaving or @listed.any(it => it.leg == :leaving)
 }
+
+fn is_putting_right(topic: Topic) -> Bool { topic is :subject(:replacement | :repair) }
 
 // "Where is my order?" carries on from "My lamp is late", but not from a request or from a refund.
 fn is_another_matter(before: [Word]) -> Bool {

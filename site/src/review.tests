@@ -2665,8 +2665,23 @@ test "a delivery date doesn't say when they'll get anything but goods" {
     ("", "your answer"),
     ("", "my quote"),
     ("", "the tracking number"),
+    ("", "my cheque"),
+    ("", "my lamp and my invoice"),
+    ("You owe me £20. ", "it"),
     ("You promised me a refund. ", "it"),
     ("I'm waiting for an invoice. ", "it"),
   )
   expect statuses(before + way.replace("_", thing), "Your order will arrive on Friday.") == [:open]
 }
+
+test "a delivery date isn't that of a paper, a repair or new stock" {
+  pairs = """
+    When will I receive my invoice? | Your order will arrive on Friday.
+    When will I get my lamp repaired? | It will arrive on Friday.
+    When will the lamp come back in stock? | Your order will arrive on Friday.
+    """
+  expect misjudged(:open, pairs) == []
+}
+
+expect statuses("Can you replace my lamp? When will I get it?", "The replacement ships on Friday.")
+  == [:answered, :answered]
