@@ -664,3 +664,19 @@ expect misjudged(
     a That has been done.
     """,
 ) == []
+
+expect misjudged(
+  each(
+    "The jumper has a hole. Can I have a refund?",
+    "I ordered the wrong size. Can I exchange it?",
+  ),
+  """
+    a Yes, as long as it's unworn.
+    a Yes, within 30 days.
+    a Yes, once we have it back.
+    a Yes, just send it back to us.
+    o Yes, that's our mistake.
+    o Yes, it was packed badly.
+    o Yes, if my manager agrees.
+    """,
+) == []
