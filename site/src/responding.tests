@@ -680,3 +680,67 @@ expect misjudged(
     o Yes, if my manager agrees.
     """,
 ) == []
+
+const asking_for_a_yes = [
+  "The jumper has a hole. Can I have a refund?",
+  "The teapot leaks. Please replace it.",
+  "Could you repair my broken clock?",
+  "I ordered the wrong size. Can I return it?",
+]
+
+test "a yes answers whatever terms or next step it goes on to" {
+  set_time_limit(120s)
+  email = asking_for_a_yes[each(0..asking_for_a_yes.size)]
+  yes = each("Yes,", "Yes, of course -", "Certainly,")
+  for terms in [
+    "provided you have the receipt",
+    "so long as it was bought from us",
+    "if it's still in its box",
+    "if you pay the postage",
+    "but it must have its tags on",
+    "as soon as it reaches us",
+    "when we receive it",
+    "with proof of purchase",
+    "up to 28 days after delivery",
+    "please post it to the shop",
+    "just fill in the returns form",
+    "you'll need to bring it in",
+    "that's our mistake, so just send the wrong one back",
+  ] {
+    expect statuses(email, "{yes} {terms}.") == "a"
+  }
+}
+
+test "a yes that only admits the fault, or waits on the shop, never answers" {
+  set_time_limit(120s)
+  email = asking_for_a_yes[each(0..asking_for_a_yes.size)]
+  lead = each("", "> {email}//", "1. ")
+  for rest in [
+    "that can happen if it's washed",
+    "if it has a hole that's our fault",
+    "when it was packed it got torn",
+    "it must have been the courier",
+    "it should have been sent within 3 days",
+    "please accept our apologies",
+    "subject to approval",
+    "as long as the owner is happy",
+    "once we have inspected it",
+    "once we have it back and my manager agrees",
+    "but only if my manager agrees",
+    "we can, if my manager agrees",
+    "but I need to ask my manager",
+    "I'll refund, repair or replace it once my manager approves",
+  ] {
+    expect not statuses(email, "{lead}Yes, {rest}.").has('a')
+  }
+}
+
+expect misjudged(
+  "The jumper has a hole. Can I have a refund? Do you ship to Ireland?",
+  """
+    ao Yes, just send it back to us.
+    oo Yes, as long as it's unworn.
+    """,
+) == []
+
+expect statuses("The jumper has a hole.", "Yes, as long as it's unworn.") == "o"
