@@ -42,7 +42,7 @@ The proofs cover what the page decides about what it has recognized. **Recognizi
 | An order number that differs from the customer's is always flagged. | Each code that's recognized as an order number in the reply is flagged if the customer has one and it matches none of theirs. Two match only if they have the same digits in the same order, and are the same but for a prefix that one leaves off. A number that they're read as disowning is never taken for theirs, and is flagged wherever it's recognized, even if they have no other, unless it's written so that it matches their own too. No correction silences any of that, and a number that's taken for the customer's is never flagged. If their own lines call a number an order and don't disown it, one with its digits is kept as theirs, and none comes from older mail. Flagging a bare code that's like theirs is only tested, and so are finding a prefix, joining spaced digits and telling that a number is disowned. | warnings.stet, review.stet, email.stet, english/codes.stet |
 | Asking for something already supplied gets a warning. | There's a warning for each recognized ask whose detail is among those found, and for no other, and it cites a detail of that kind. A recognized order number in the customer's own lines is among them. | warnings.stet, email.stet |
 | An apology alone never answers a problem. | Unless the clerk links a sentence, a problem is answered only by a directly linked clause that's no promise to check, and is read as giving or refusing a remedy, as word on the charge, or as a late thing's date or place. A wrong charge takes money back or word on the charge. For any other problem, the remedy can't name only other things. A remedy that's read as given and could be for it is enough, once it's linked directly. The clerk's link answers, unless it's to a promise. Telling a remedy from an apology or a mention is only tested, and so is choosing its problem, and that a date or a place is the late thing's. | status.stet, righting.stet, suiting.stet |
-| Nor does it answer a request for a remedy. | If a request asks for a remedy for a problem that it stands for or tells itself, then unless the clerk links a sentence, it's answered only by a directly linked clause that's read as one of these: that remedy given or refused, another in its place, word on the charge, the change, cancellation or return that undoes the customer's own slip, a plain yes or no, the steps for a "How do I…?", or a late remedy's date or place. If it asks when, it takes a date that isn't read as that of something else. Otherwise the remedy that it asks for is enough, given or refused, once it's linked directly, unless it's in a promise to check or is done to another thing. Goods or a voucher are never taken for the money that's asked for, though they may be offered in its place. Telling each of these from an apology, an excuse or an admission is only tested, and so is finding a problem inside a request. | status.stet, redress.stet, email.stet |
+| Nor does it answer a request for a remedy. | If a request asks for a remedy for a problem that it stands for or tells itself, then unless the clerk links a sentence, it's answered only by a directly linked clause that's read as one of these: that remedy given or refused, another in its place, word on the charge, the change, cancellation or return that undoes the customer's own slip, a plain yes or no, a yes on terms that the customer can meet, the steps for a "How do I…?", or a late remedy's date or place. If it asks when, it takes a date that isn't read as that of something else. Otherwise the remedy that it asks for is enough, given or refused, once it's linked directly, unless it's in a promise to check or is done to another thing. So is a yes that's read as on such terms, if it asks nothing back. One that's read as waiting on the shop never answers without a remedy beside it. Goods or a voucher are never taken for the money that's asked for, though they may be offered in its place. Telling each of these from an apology, an excuse or an admission is only tested, and so is finding a problem inside a request. | status.stet, redress.stet, email.stet |
 | Asking for more about a problem defers it. | An unanswered problem is deferred just when it's linked to a promise to check, or directly to a clause that's read as such an ask. Such an ask never leaves a request for its remedy open. An ask only for listed details that its card has as supplied never does. Finding the asks, and giving the card the email's details, are only tested. | status.stet, righting.stet |
 | Every problem that's found has a card, or a request's that stands for it. | Each that's found clear of quoted lines is kept, or another that's read as the same is. That has the same kind, or one is missing and the other late, and if both name goods they have a name in common. Each that's kept has its own card, unless a request is read as asking for a remedy that could be for it, or to undo what's read as the customer's own slip, and is held to the rule for such requests, or it's late and a request asks when or where. That such a question is about the late thing is only tested, and so are finding a problem and dropping one that's over. | email.stet, problem.stet, standing.stet |
 | A plea goes without a card only if a problem's covers it. | A request that's found is left out as a plea only if it's read as one, and a problem that's told before it has a card, or a request's that stands for it. Telling a plea from a definite request is only tested, and so are the facts that a covered one does lose its card, and that "Please help" gets one if nothing else does. | email.stet, pleading.stet |
@@ -122,6 +122,8 @@ A problem is a statement in the customer's own writing that something is damaged
 - A wrong thing is the customer's own slip if they say so in listed words, such as "I ordered the wrong size", and nothing else that they say of it could blame the shop. "My husband ordered" and "It's too small" aren't enough. A request to change, cancel or return it then stands for it, as a request for a remedy would, and needs that done, allowed or refused, or a plain yes or no. It doesn't if it's for something else, such as the address, if it asks when or how much, or if its "it" follows another problem or "I also bought a lamp".
 - A request for a remedy that stands for a problem, or tells one as "Can you replace my broken lamp?" does, needs the remedy that it names, in the words that a problem's own card would take. Others, such as "I've requested a refund", need linking by hand. A refusal answers it even for a wrong charge. A different remedy counts only with "instead" or "can only", and only under its quote or if it shares a word with it. A promise to call about it only defers it. A label or a receipt that's listed with it is answered for like any other thing.
 - A yes to such a request has to stand alone in its clause, or go on in listed words such as "we'll do that". So "Yes, we did", "Yes, I'm so sorry" and "Yes, of course, that was our mistake" fall short, while "Of course, I'm so sorry" and "Yes. That was our mistake" answer it. "Yes, it is" only answers an "Is…?" A no may give its reason, unless that admits the fault.
+- A yes may also go straight on to the customer's terms: an "as long as" or a "provided" about them or their goods, a time limit, or the goods' coming back. An "if" or a "must" may just as well explain the fault, so it takes a listed word such as "unworn" or "receipt", and "Yes, if it's still clean" needs linking by hand. What they should do next, as in "just send it back" or "just send us a photo", counts even after an admission. Like any yes that names no request, one that could go with two answers neither.
+- A yes waits on the shop if a condition in its sentence has a manager or the like, or an approval or an inspection that isn't the customer's. So "Yes, once we have it back and have checked it" falls short.
 - A refund could be for any problem, and credit or a replacement for any but a charge, though only money or credit makes up for a late refund. A repair is only for damage, and a collection for damage or a wrong thing. Sending is for what's missing, or for the thing that was really ordered.
 - A remedy that's in doubt, as with "might", "normally" or "if my manager agrees", doesn't count, and nor does "We'll sort it out". One that waits on the customer, as with "if you send it back", does. A refusal doesn't settle a wrong charge, and nor does a voucher.
 - A remedy's things are matched as a job's are, so "a new teapot" needs linking by hand for "The lid is cracked". If the customer only says "my order", any goods will do.

@@ -299,6 +299,12 @@ fn is_attached(request: Request, statement: Statement) -> Bool {
 
 fn could_answer(request: Request, statement: Statement) -> Bool {
   if is_attached(request, statement) { return true }
+
+  // Terms are bound to bring up other things, such as the post or a receipt.
+  if statement.agrees_on_terms() and request.seeks_redress() and request.need != :when {
+    return not names_a_rival(request, statement)
+  }
+
   if not statement.gives(request)
       or is_stale(request, statement)
       or names_a_rival(request, statement)

@@ -19,6 +19,11 @@ import ./text/phrases { Phrases }
 pub fn redresses(request: Request, statement: Statement) -> Bool {
   claim if result { deals_with_it(request, statement) }
 
+  // A yes that waits on someone at the shop counts for nothing, though a remedy beside it may.
+  claim if result and request.need != :when and statement.proviso == :for_shop {
+    any remedy in remedies_in(statement.words) { remedy.manner != :mentioned }
+  }
+
   if does_another_thing(request, statement) { return false }
   is_told = statement.stance is :tells | :promises and statement.gives(request)
   if request.need == :when {
@@ -29,7 +34,9 @@ pub fn redresses(request: Request, statement: Statement) -> Bool {
   remedies.any(
     remedy => is_what_was_asked(remedy, request) or is_offered_instead(remedy, request, statement)
   )
+    or statement.agrees_on_terms()
     or (is_told
+      and statement.proviso != :for_shop
       and (says_yes_or_no(statement.words, statement.is_amid_excuses, request.words)
         or gives_steps(request, statement)
         or undoes_slip(request, statement)
@@ -46,6 +53,7 @@ pub spec fn deals_with_it(request: Request, statement: Statement) -> Bool {
     remedy.manner != :mentioned
       and (is_what_was_asked(remedy, request) or is_offered_instead(remedy, request, statement))
   })
+    or statement.agrees_on_terms()
     or says_yes_or_no(statement.words, statement.is_amid_excuses, request.words)
     or gives_steps(request, statement)
     or undoes_slip(request, statement)

@@ -721,7 +721,12 @@ test "a yes that only admits the fault, or waits on the shop, never answers" {
     "when it was packed it got torn",
     "it must have been the courier",
     "it should have been sent within 3 days",
+    "it must have left us in that condition",
+    "as you can see it was packed badly",
+    "within a batch there are always some faulty ones",
     "please accept our apologies",
+    "as long as Sam says so",
+    "once the new stock arrives",
     "subject to approval",
     "as long as the owner is happy",
     "once we have inspected it",

@@ -9,6 +9,7 @@ import ./english/journeys { travellers_in }
 import ./english/legs { Leg, is_day_shipped, leg_of_date }
 import ./english/notices { Notice, notices_in }
 import ./english/promised { notices_promised }
+import ./english/provisos { Proviso, proviso_of }
 import ./english/short_answers { ShortAnswer, short_answer_in }
 import ./english/signature { Part, parts_of }
 import ./english/stance { Stance, contacts_promised, is_promise, makes_a_point, stance_of }
@@ -67,6 +68,8 @@ pub type Statement {
   pub readonly short_answer: ShortAnswer?,
   // Whether the rest of its sentence admits or explains a fault.
   pub readonly is_amid_excuses: Bool,
+  // If it says yes, what that depends on.
+  pub readonly proviso: Proviso?,
   pub readonly topics: List<Topic>,
 
   // The topics that are only part of a date or an amount, such as "Friday".
@@ -242,6 +245,7 @@ fn Statement.new(
     notice,
     short_answer,
     is_amid_excuses: is_amid_excuses(sentence, clause),
+    proviso: proviso_of(sentence, clause),
     topics,
     value_topics: (times + amounts + figures).flat_map(it => topics_of(words[it.from..it.to])),
     errand_topics: if stance == :promises { errand_topics_of(words, times) } else { [] },
@@ -329,6 +333,13 @@ fn is_beside_the_point(lead_up: [Word]) -> Bool {
 pub fn Statement.runs_on(self) -> Bool { @words.last()?.span.end != @span.end }
 
 pub fn Statement.has_incidental_date(self) -> Bool { @dates.any(it => it.is_incidental) }
+
+// As "Yes, as long as it's unworn" and "Yes, just send us a photo" do.
+pub fn Statement.agrees_on_terms(self) -> Bool {
+  @proviso == :for_customer
+    and (@stance == :tells
+      or (@stance == :wonders and not @asks_for.is_empty() and @words.last()?.text != "?"))
+}
 
 // Whether it says yes or no in so many words.
 pub fn Statement.has_verdict(self) -> Bool { @short_answer is not none or verdicts.is_in(@words) }

@@ -350,6 +350,19 @@ pub fn status_of(request: Request, links: [Link]) -> Status {
     }
   }
 
+  // So is a yes on terms that the customer can meet.
+  claim every link in links {
+    if request.seeks_redress()
+        and request.need != :when
+        and link.strength == :direct
+        and link.owes_redress(request)
+        and link.statement.stance == :tells
+        and link.statement.proviso == :for_customer
+        and not does_another_thing(request, link.statement) {
+      result == :answered
+    }
+  }
+
   // Asking for more about its problem never leaves such a request open.
   claim every link in links {
     if request.seeks_redress()

@@ -9,11 +9,11 @@ import ./soothing { apologies, makes_excuses }
 const adverb = "[certainly|definitely|happily|gladly|just|now|already|also]"
 const a_firm_yes = "certainly|absolutely|definitely|sure|gladly|happily|ok|okay"
 
-const yeses = Phrases(["yes|yep|{a_firm_yes}", "of course"])
+pub const yeses = Phrases(["yes|yep|{a_firm_yes}", "of course"])
 const firm_yeses = Phrases([a_firm_yes, "of course"])
 const noes = Phrases(["[unfortunately|sadly] [,] no|nope"])
 
-const fillers = Phrases([
+pub const fillers = Phrases([
   ",|-|and|so|yes|yep|indeed|thing|i|we|am|are|very|really|today|now|{a_firm_yes}",
   "of course",
   "right|straight away",
@@ -25,7 +25,7 @@ const pauses =
   Phrases([",|-|;|and|but|as|because|if|once|sorry|though|today|now", "for you", "at all"])
 
 // Each says yes or no by itself, if a pause follows.
-const decisions = Phrases([
+pub const decisions = Phrases([
   "i|we|you {adverb} can|will|shall [not] {adverb} [indeed]",
   "i|we|you [would|will|am|are] [be] [more] [than] [very] happy|glad to",
   "that|this|it is|was|will|would not [be] possible",
@@ -35,7 +35,7 @@ const decisions = Phrases([
 ])
 
 // These do whatever follows.
-const undertakings = Phrases([
+pub const undertakings = Phrases([
   "i|we {adverb} can|will|shall [not] {adverb} do that|this|it|so|both",
   "i|we have {adverb} done that|this|it|so|both",
   "happy|glad|able|unable to do that|this|it|so|both",
@@ -58,10 +58,14 @@ const next_steps = Phrases([
 ])
 
 // After these, "we've done that" is the fault and not the favour.
-const confessions =
-  Phrases(["by mistake|error|accident", "twice|wrong|blame", "done that|this|it before"])
+const confessions = Phrases([
+  "by mistake|error|accident",
+  "twice|wrong|blame",
+  "done that|this|it before",
+  "as you can see",
+])
 
-const admissions = Phrases([
+pub const admissions = Phrases([
   "mistake|error|fault|blame|unacceptable",
   "should not|never",
   "you are [quite|absolutely] right|correct",

@@ -4,6 +4,7 @@ import ../text/words { Word }
 import ./circumstances { tells_only_usual_days }
 import ./details { lead_up }
 import ./goods { Goods, goods_at, goods_before, is_merchandise }
+import ./provisos { those_in_charge }
 import ./tense { has_past_form }
 import ./things { determiners }
 import ./undertakings { Manner, manner_as_subject, manner_of_noun, manner_of_verb }
@@ -215,6 +216,8 @@ const conditions = Phrases([
   "if i|we have|find|agree",
   "if i|we can",
   "if the manager|owner|supplier",
+  "once|when|after|providing|assuming my|our|the {those_in_charge}",
+  "long|soon as my|our|the {those_in_charge}",
   "subject to",
 ])
 
