@@ -749,3 +749,25 @@ expect misjudged(
 ) == []
 
 expect statuses("The jumper has a hole.", "Yes, as long as it's unworn.") == "o"
+
+const chipped_mug = "The mug arrived chipped. Could I have a replacement?"
+
+expect misjudged(chipped_mug, """
+  a I'll send one out today.
+  a Yes, I'll post one today.
+  a That mug is sold out, so I've refunded you instead.
+  o I've refunded you.
+  o I've refunded the scarf instead.
+  """)
+  == []
+
+expect statuses("{chipped_mug} Could I have a catalogue?", "I'll send one out today.")
+  .starts_with("o")
+
+expect misjudged(
+  "{chipped_mug} You also sent the wrong scarf.",
+  """
+    ao I've refunded the mug instead.
+    oo I've refunded you instead.
+    """,
+) == []
