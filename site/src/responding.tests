@@ -771,3 +771,76 @@ expect misjudged(
     oo I've refunded you instead.
     """,
 ) == []
+
+test "any way to send one answers for the replacement, unless it could be another thing" {
+  set_time_limit(120s)
+  email = each(
+    chipped_mug,
+    "The teapot leaks. Can you send a new one?",
+    "My mug hasn't arrived. I'd like a replacement mug.",
+  )
+  reply = each(
+    "I'll send one out today.",
+    "Yes, we'll post you one tomorrow.",
+    "I'll pop one in the post.",
+    "I'll get one out to you.",
+    "One is on its way.",
+  )
+  for other in ["", "Are you open on Sunday?"] {
+    expect statuses("{email} {other}", reply).starts_with("a")
+  }
+
+  for other in [
+    "Could I have a catalogue?",
+    "Please send your price list.",
+    "The lid is missing.",
+  ] {
+    expect statuses("{email} {other}", reply).starts_with("o")
+  }
+
+  expect statuses("The mug arrived chipped. Can I have a refund?", reply) == "o"
+}
+
+expect misjudged(chipped_mug, """
+  o We sent one that was chipped.
+  o I might send one.
+  o I'll send one if my manager agrees.
+  o I'll send one of our catalogues.
+  o Please send one back.
+  """)
+  == []
+
+test "a remedy given instead answers if it names the goods, or could be for no other card" {
+  set_time_limit(120s)
+  (request, remedy) = each(
+    ("Could I have a replacement?", "I've refunded _ instead."),
+    ("Can you repair it?", "We'll replace _ instead."),
+    ("I'd like a refund.", "We can only repair _."),
+  )
+  email = "The mug arrived chipped. {request}"
+  for (other, thing, expected) in [
+    ("", "the mug", "a"),
+    ("", "it", "a"),
+    ("", "the scarf", "o"),
+    ("Do you sell plates?", "it", "ao"),
+    ("The scarf is torn.", "the mug", "ao"),
+    ("The scarf is torn.", "it", "oo"),
+    ("Can I return the scarf?", "the mug", "ao"),
+    ("Can I return the scarf?", "it", "oo"),
+  ] {
+    expect statuses("{email} {other}", remedy.replace("_", thing)) == expected
+  }
+
+  plainly = remedy.replace(" instead", "").replace("can only", "will")
+  expect statuses(email, plainly.replace("_", "the mug")) == "o"
+}
+
+test "an admission with an \"instead\" gives no remedy" {
+  rows = """
+    o We've sent you the blue scarf instead.
+    o We must have sent you another scarf instead.
+    o We have replaced it with blue instead by mistake.
+    a We'll send you a new scarf instead.
+    """
+  expect misjudged("You sent the wrong scarf. Can I have a refund?", rows) == []
+}
