@@ -120,8 +120,10 @@ A problem is a statement in the customer's own writing that something is damaged
 - Two tellings are one problem if they're of one kind and could be about the same thing, so "cracked and scratched" is one, and "My order is damaged" gives way to "The lamp is cracked". "The other one" and a second order number are another thing. "The lamp and the chair are broken" gets two cards.
 - A request stands for a problem if it asks for a remedy that could be for it, or when or where the late thing is. If it could be for two, it stands for the only one in its sentence or since the request before, for the two if it says "both", and otherwise for neither. To return or cancel something is no listed remedy, except as the next line says, and "When will my lamp arrive?" doesn't stand for "My order is late". Adding the problem's sentence brings its card back.
 - A wrong thing is the customer's own slip if they say so in listed words, such as "I ordered the wrong size", and nothing else that they say of it could blame the shop. "My husband ordered" and "It's too small" aren't enough. A request to change, cancel or return it then stands for it, as a request for a remedy would, and needs that done, allowed or refused, or a plain yes or no. It doesn't if it's for something else, such as the address, if it asks when or how much, or if its "it" follows another problem or "I also bought a lamp".
-- A request for a remedy that stands for a problem, or tells one as "Can you replace my broken lamp?" does, needs the remedy that it names, in the words that a problem's own card would take. Others, such as "I've requested a refund", need linking by hand. A refusal answers it even for a wrong charge. A different remedy counts only with "instead" or "can only", and only under its quote or if it shares a word with it. A promise to call about it only defers it. A label or a receipt that's listed with it is answered for like any other thing.
-- A yes to such a request has to stand alone in its clause, or go on in listed words such as "we'll do that". So "Yes, we did", "Yes, I'm so sorry" and "Yes, of course, that was our mistake" fall short, while "Of course, I'm so sorry" and "Yes. That was our mistake" answer it. "Yes, it is" only answers an "Is…?" A no may give its reason, unless that admits the fault.
+- A request for a remedy that stands for a problem, or tells one as "Can you replace my broken lamp?" does, needs the remedy that it names, in the words that a problem's own card would take. Others, such as "I've requested a refund", need linking by hand. A refusal answers it even for a wrong charge. A promise to call about it only defers it. A label or a receipt that's listed with it is answered for like any other thing.
+- A different remedy counts only with an "instead" or a "can only" in its own clause. It has to name the request's goods, or share a word with the request, or be under its quote, or else name none. One that names none goes by the problem that its paragraph last named, and failing that answers only if it could be for no other problem, and nothing else asks for a remedy or to change, cancel or return something. The page doesn't know what things are, so "That scarf is sold out, so I've refunded you instead" answers for a mug if the email has no scarf. A request that lists things takes only the shared word or the quote.
+- The "one" of "I'll send one" is the replacement that's asked for, unless the email has a missing thing, a second request for a replacement, or a request that names another thing after an "a" or a verb such as "have" or "send". Only a few such things, like a call or a discount, are known not to go by post. It then needs linking by hand, even after "Sorry about the mug", unless it's under the request's quote or number, or its clause shares a word with the request.
+- A yes to such a request has to stand alone in its clause, or go on in listed words such as "we'll do that", or as the next line says. So "Yes, we did", "Yes, I'm so sorry" and "Yes, of course, that was our mistake" fall short, while "Of course, I'm so sorry" and "Yes. That was our mistake" answer it. "Yes, it is" only answers an "Is…?" A no may give its reason, unless that admits the fault.
 - A yes may also go straight on to the customer's terms: an "as long as" or a "provided" about them or their goods, a time limit, or the goods' coming back. An "if" or a "must" may just as well explain the fault, so it takes a listed word such as "unworn" or "receipt", and "Yes, if it's still clean" needs linking by hand. What they should do next, as in "just send it back" or "just send us a photo", counts even after an admission. Like any yes that names no request, one that could go with two answers neither.
 - A yes waits on the shop if a condition in its sentence has a manager or the like, or an approval or an inspection that isn't the customer's. So "Yes, once we have it back and have checked it" falls short.
 - A refund could be for any problem, and credit or a replacement for any but a charge, though only money or credit makes up for a late refund. A repair is only for damage, and a collection for damage or a wrong thing. Sending is for what's missing, or for the thing that was really ordered.
@@ -135,6 +137,6 @@ A problem is a statement in the customer's own writing that something is damaged
 
 ## The code
 
-In site/src, text/ cuts mail into lines, sentences and words, and english/ has most of the word lists. problem.stet finds the problems, standing.stet the requests that stand for them, pleading.stet the pleas that they cover, responding.stet the sentences that are for them, and righting.stet and redress.stet what those are worth. review.stet brings the rules together, desk.stet holds the state, and views/ draws it.
+In site/src, text/ cuts mail into lines, sentences and words, and english/ has most of the word lists. problem.stet finds the problems, standing.stet the requests that stand for them, pleading.stet the pleas that they cover, responding.stet and substitutes.stet the sentences that are for them, and righting.stet and redress.stet what those are worth. review.stet brings the rules together, desk.stet holds the state, and views/ draws it.
 
 The page uses Stet's look, icons, menus, dialog, toasts and tooltips. It leaves two parts that might have fitted. extra/code_view's `CodeField` is for code, and has one kind of mark, where the letters need several with numbers on them. extra/panes would put dividers where the threads run, and the three columns have to scroll as one. The threads use CSS anchor positioning. Without that, or on a narrow screen, the numbers show the links.

@@ -20,6 +20,7 @@ import ./relevance {
 import ./request { Request, positions }
 import ./responding { is_kept_from }
 import ./statement { Statement }
+import ./substitutes { may_send_another_thing, sends_one }
 import ./together { aims_of_both, pairs }
 import ./waiting {
   aims_of_wait, asks_when, has_one_when_at_most, is_for_other_leg, is_granted, move_to_its_leg,
@@ -43,8 +44,7 @@ pub fn aims_of(
     .filter(i => requests[i].need != :remedy or not responses.any(it => it.has(i)))
   var unmet_things = requests.map(request => List.filled_by(request.listed.size, thing => thing))
   left_out = left_out_by(requests, statements)
-  for_problems = responses.map(cards => cards.any(i => requests[i].need == :remedy))
-  strays = requests.map(request => unfit_for(request, statements, for_problems))
+  strays = List.filled_by(requests.size, i => unfit_for(i, requests, statements, responses))
 
   // Once a wait is known to be for one thing, it can't answer when another will happen.
   var is_placed = List.filled(statements.size, false)
@@ -168,10 +168,22 @@ pub fn aims_of(
 
 // For each statement, whether it can't be for this request, whatever words they share. "Friday
 // (time tbc)" doesn't answer "What time will it arrive?"
-fn unfit_for(request: Request, statements: [Statement], for_problems: [Bool]) -> List<Bool> {
+fn unfit_for(
+  i: Int,
+  requests: [Request],
+  statements: [Statement],
+  responses: [List<Int>],
+) -> List<Bool> {
+  request = requests[i]
   var strays = strays_from(request, statements)
-  for at, is_for_problem in for_problems {
-    if is_for_problem and is_kept_from(request, statements[at]) { strays[at] = true }
+  for at, cards in responses {
+    statement = statements[at]
+    is_for_problem =
+      cards.any(other => requests[other].need == :remedy or (other != i and sends_one(statement)))
+    if (is_for_problem and is_kept_from(request, statement))
+        or may_send_another_thing(request, requests, statement) {
+      strays[at] = true
+    }
   }
 
   if not asks_the_hour(request.words) { return strays }

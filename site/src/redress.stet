@@ -86,7 +86,8 @@ pub fn is_what_was_asked(remedy: Remedy, request: Request) -> Bool {
       and (remedy.manner is not (:awaited | :routine) or problem.awaited is none)
     is_news
       and (makes_good_slip(remedy, request, problem) or remedies_asked_for(request).any(wanted => {
-        does_for(remedy.means, wanted.means, problem)
+        (does_for(remedy.means, wanted.means, problem)
+            or (remedy.is_of_one and wanted.means == :replacement))
           and could_be_for(wanted, problem)
           and is_for_same_thing(remedy, wanted, problem, request)
       }))
@@ -133,7 +134,7 @@ fn is_for_same_thing(remedy: Remedy, wanted: Remedy, problem: Problem, request: 
 const alternatives = Phrases(["instead", "can|could only"])
 
 // "We can only refund it" refuses a replacement.
-fn is_offered_instead(remedy: Remedy, request: Request, statement: Statement) -> Bool {
+pub fn is_offered_instead(remedy: Remedy, request: Request, statement: Statement) -> Bool {
   alternatives.is_in(statement.words) and request.grievances.any(it => could_be_for(remedy, it))
 }
 

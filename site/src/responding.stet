@@ -14,6 +14,7 @@ import ./request { Request, positions }
 import ./righting { asks_for_more, is_enough, puts_right, tells_when_or_where }
 import ./standing { remedies_asked_for }
 import ./statement { Statement }
+import ./substitutes { is_given_instead, is_one_asked_for, rivals_request }
 import ./suiting { Choice, choices_for, could_be_for }
 import ./text/phrases { Phrases }
 import ./text/words { words_of }
@@ -86,7 +87,7 @@ fn requests_met_by(
   }
 
   remedies_in(statement.words).flat_map(remedy => {
-    choices_for(remedy, problems).flat_map(choice => {
+    asked = choices_for(remedy, problems).flat_map(choice => {
       chosen = requests_among(requests, problems, chosen_among(choice, statement, matter))
       chosen.filter(i => {
         is_what_was_asked(remedy, requests[i])
@@ -95,7 +96,48 @@ fn requests_met_by(
               and requests.count(other => asks_for(other, remedy.means)) <= chosen.size))
       })
     })
+
+    if remedy.is_of_one {
+      positions(requests, it => is_one_asked_for(remedy, it, requests))
+        .filter(i => not has_turned_from(i, matter, problems, requests))
+    } else {
+      asked + requests_met_instead(remedy, statement, matter, problems, requests)
+    }
   })
+}
+
+// A different remedy is for the request whose goods it names, or else the only card that it could
+// be for.
+fn requests_met_instead(
+  remedy: Remedy,
+  statement: Statement,
+  matter: Matter,
+  problems: [Problem],
+  requests: [Request],
+) -> List<Int> {
+  possible = positions(requests, it => is_given_instead(remedy, it, statement))
+  if possible.is_empty() { return [] }
+  by_problem = choices_for(remedy, problems).flat_map(choice => {
+    chosen = chosen_among(choice, statement, matter)
+    requests_among(requests, problems, chosen).filter(i => {
+      choice.is_named
+        or chosen.any(it => matter.problems.has(it))
+        or not (has_turned_from(i, matter, problems, requests)
+          or requests.any(other => rivals_request(other, requests[i])))
+    })
+  })
+
+  // The mug is only in the request, in "It's chipped. Could I have a new mug?"
+  by_name =
+    possible.filter(i => remedies_asked_for(requests[i]).any(it => remedy.goods.could_be(it.goods)))
+  possible.filter(i => by_problem.has(i) or by_name == [i])
+}
+
+// Whether the paragraph was last speaking of some other card.
+fn has_turned_from(i: Int, matter: Matter, problems: [Problem], requests: [Request]) -> Bool {
+  not (matter.problems.is_empty() and matter.requests.is_empty())
+    and not matter.requests.has(i)
+    and not matter.problems.any(it => requests[i].grievances.has(problems[it]))
 }
 
 fn asks_for(request: Request, means: Means) -> Bool {

@@ -785,6 +785,9 @@ test "any way to send one answers for the replacement, unless it could be anothe
     "I'll pop one in the post.",
     "I'll get one out to you.",
     "One is on its way.",
+    "I'll send one straight away.",
+    "One will be sent today.",
+    "I'll have one sent out.",
   )
   for other in ["", "Are you open on Sunday?"] {
     expect statuses("{email} {other}", reply).starts_with("a")
@@ -834,6 +837,18 @@ test "a remedy given instead answers if it names the goods, or could be for no o
   plainly = remedy.replace(" instead", "").replace("can only", "will")
   expect statuses(email, plainly.replace("_", "the mug")) == "o"
 }
+
+expect statuses("{chipped_mug} When will my chair arrive?", "I'll send one out today.") == "ao"
+
+expect statuses(
+  "It arrived chipped. Could I have a new mug? Can I return the scarf?",
+  "I've refunded the mug instead.",
+) == "ao"
+
+expect statuses(
+  "The mug arrived chipped. Could I have a replacement and a catalogue?",
+  "I've refunded you instead.",
+) == "o"
 
 test "an admission with an \"instead\" gives no remedy" {
   rows = """

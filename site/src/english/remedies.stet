@@ -6,7 +6,7 @@ import ./details { lead_up }
 import ./goods { Goods, goods_at, goods_before, is_merchandise }
 import ./provisos { those_in_charge }
 import ./tense { has_past_form }
-import ./things { determiners }
+import ./things { determiners, ends_name, thing_at }
 import ./undertakings { Manner, manner_as_subject, manner_of_noun, manner_of_verb }
 
 // `credit` can only be spent in the shop, and `word_on_charge` says that it's right or corrected.
@@ -19,6 +19,8 @@ pub data Remedy {
   goods: Goods,
   // As a refund of "the second payment" is.
   is_for_charge: Bool,
+  // As in "I'll send one", which is whatever they asked for.
+  is_of_one: Bool = false,
 }
 
 // The words for a remedy, as a verb and as a noun. Some are both.
@@ -70,6 +72,7 @@ const wordings = [
     verbs: Phrases([
       "send|sending|sent|post|posting|posted|ship|shipping|shipped|dispatch|dispatched|deliver",
       "put|get|pop|popped|popping ... in the post|mail",
+      "get [you] one out|off|sent|posted",
     ]),
   },
   Wording {
@@ -145,7 +148,10 @@ pub fn remedies_in(words: [Word]) -> List<Remedy> {
 
     if is_a_remedy(means, words, from, goods, is_for_charge) {
       goods.things.retain(thing => is_merchandise(Goods { things: [thing] }))
-      remedies.push(Remedy { means, manner: manner_of(mention, words), goods, is_for_charge })
+      is_of_one = means == :sending and speaks_of_one(words, from)
+      if is_of_one { goods = Goods {} }
+      manner = manner_of(mention, words)
+      remedies.push(Remedy { means, manner, goods, is_for_charge, is_of_one })
     }
   }
 
@@ -177,6 +183,20 @@ fn mention_at(words: [Word], from: Int) -> Mention? {
   }
 
   none
+}
+
+const before_one = Phrases(["you|out|over"])
+const one_to_be = Phrases(["one will|has|is be|been|being"])
+const having_one = Phrases(["have one"])
+
+// Whether this verb is done to a bare "one", and not "one of our catalogues" or "one photo".
+fn speaks_of_one(words: [Word], verb: Int) -> Bool {
+  if one_to_be.end_from(words, 0) == verb or having_one.is_at(words, verb - 2) { return true }
+  at = before_one.skip(words, verb + 1)
+  next = words.get(at + 1)?.text else ""
+  words.get(at)?.text == "one"
+    and next is not ("of" | "back")
+    and (thing_at(words, at).0?.noun is none or ends_name(words, at + 1, false))
 }
 
 const correcting = Phrases(["correct|corrected|correcting|reverse|reversed|reversing"])
@@ -305,7 +325,7 @@ fn word_on_charge(words: [Word]) -> List<Remedy> {
   [Remedy { means: :word_on_charge, manner: :given, goods: Goods {}, is_for_charge: true }]
 }
 
-const subjects = Phrases(["the|a|an|your|it|they"])
+const subjects = Phrases(["the|a|an|your|it|they", "one is|will"])
 const sent = Phrases(["way|post|mail|follow|arrive|come|coming|reach|going|go|goes", "with you"])
 
 // As in "The lid is on its way", which has no word for sending.
@@ -317,7 +337,8 @@ fn on_its_way(words: [Word]) -> List<Remedy> {
     and manner_as_subject(words, 1) == :awaited
     and words.last()?.text != "?"
   if is_sent {
-    [Remedy { means: :sending, manner: :awaited, goods, is_for_charge: false }]
+    is_of_one = words[0].text == "one"
+    [Remedy { means: :sending, manner: :awaited, goods, is_for_charge: false, is_of_one }]
   } else {
     []
   }

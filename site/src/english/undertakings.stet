@@ -54,8 +54,10 @@ const offers = Phrases([
 const for_the_customer = Phrases(["exchange|swap|have|get|receive|choose|entitled|eligible|see"])
 const passives = Phrases(["be|been|being|are|were|is|was"])
 
-const causing =
-  Phrases(["get|have|having|arrange|arranged|book|booked|send|like [for] the|your|a|our"])
+const causing = Phrases([
+  "get|have|having|arrange|arranged|book|booked|send|like [for] the|your|a|our",
+  "have one",
+])
 
 // How the clause puts the verb at this position.
 pub fn manner_of_verb(words: [Word], at: Int) -> Manner {
