@@ -24,7 +24,7 @@ pub fn redresses(request: Request, statement: Statement) -> Bool {
     any remedy in remedies_in(statement.words) { remedy.manner != :mentioned }
   }
 
-  if does_another_thing(request, statement) { return false }
+  if not request.seeks_redress() or does_another_thing(request, statement) { return false }
   is_told = statement.stance is :tells | :promises and statement.gives(request)
   if request.need == :when {
     return is_told and not dates_another_thing(request, statement)

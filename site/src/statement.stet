@@ -351,6 +351,10 @@ fn Statement.says_something(self) -> Bool {
 
 // The date, amount or number that it gives, if that's what is needed.
 pub fn Statement.value_for(self, request: Request) -> Text? {
+  claim if request.need == :when and request.awaits_goods_or_refund() and result is not none {
+    any date in @dates { not date.is_incidental }
+  }
+
   match request.need {
     :when if request.awaits_goods_or_refund() and @has_incidental_date() =>
       @dates.last_where(it => it.suits(request))?.text

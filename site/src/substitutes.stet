@@ -61,7 +61,7 @@ fn asks_for_a_thing(other: Request, besides: Request) -> Bool {
     thing = thing_at(other.words, at).0 else return false
     thing.noun is some(noun)
       and not intangibles.has(noun)
-      and not besides.grievances.any(it => it.goods.could_be(Goods { things: [thing] }))
+      and not besides.grievances.any(it => it.goods.things.any(theirs => theirs.could_be(thing)))
   })
 }
 
