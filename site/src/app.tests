@@ -659,3 +659,16 @@ test "a plea doesn't hold up the reply, and can be added by hand" {
   tab.click("What can you do?")
   expect tab.texts(css(".request h3")) == ["The vase arrived cracked", "What can you do?"]
 }
+
+test "the date of a strike holds up the reply, and the card shows the real one" {
+  tab = open_tab("/")
+  tab.type(css("#email"), "When will I get my lamp?")
+  tab.type(css("#reply"), "Sorry for the delay, the courier is on strike this week.")
+  expect tab.texts(css(".verdict")) == ["Not answered"]
+  expect tab.texts(css(".need")) == ["Mentioned, but still needs a date or time span"]
+  tab.click("Copy reply")
+  expect tab.copied() is none
+  tab.click("Keep writing")
+  tab.type(css("#reply"), "It will arrive on Monday because of the strike this week.")
+  expect tab.texts(css(".need")) == ["Has a date or time span: Monday"]
+}

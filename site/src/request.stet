@@ -30,7 +30,7 @@ pub data Request {
   is_about_past: Bool,
   // Whether it asks where something of the customer's has got to.
   is_after_order: Bool,
-  // If it asks when, and that's plainly of one of these.
+  // If it asks when, whether that's plainly about the customer's things or the shop's own days.
   timing: Timing?,
   // If it asks when something leaves or when it arrives, which.
   leg: Leg?,
@@ -76,17 +76,19 @@ pub fn Request.new(email: Str, sentence: Int, words: [Word], before: [Word]) -> 
   }
 
   is_about_past = asks_about_past(if need == :detail { subject } else { words })
+
+  // "Any idea?" asks when, if it follows "I haven't heard when it's due."
+  asks_when = need == :when or (need == :detail and need_of(subject) == :when)
   Request {
     span,
     sentence,
     text: span.cut_from(email).words().list().join(" "),
     wording: wording(words),
     words,
-    // "Any idea?" asks when, if it follows "I haven't heard when it's due."
-    need: if need == :detail and need_of(subject) == :when { :when } else { need },
+    need: if asks_when { :when } else { need },
     is_about_past,
     is_after_order,
-    timing: timing_asked(asked) else timing_asked(subject),
+    timing: if asks_when { timing_asked(asked) else timing_asked(subject) } else { none },
     leg: if need == :when { leg_asked_about(asked, is_about_past) } else { none },
     topics: topics_of(subject),
     focus: focus_of(subject),
