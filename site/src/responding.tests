@@ -859,3 +859,10 @@ test "an admission with an \"instead\" gives no remedy" {
     """
   expect misjudged("You sent the wrong scarf. Can I have a refund?", rows) == []
 }
+
+expect misjudged(chipped_mug, """
+  a That mug is sold out, so I can only refund you.
+  a That mug is sold out, so I can offer a refund instead.
+  o It has to come back first so I can refund you instead.
+  """)
+  == []

@@ -2685,3 +2685,16 @@ test "a delivery date isn't that of a paper, a repair or new stock" {
 
 expect statuses("Can you replace my lamp? When will I get it?", "The replacement ships on Friday.")
   == [:answered, :answered]
+
+test "a question still awaits the goods if it mentions a strike, or names nothing" {
+  email = each(
+    "When will the lamp arrive with the strike on?",
+    "What days could the lamp arrive?",
+    "How long do deliveries take?",
+    "My lamp is late. How much longer?",
+    "My lamp is late. How long will it be?",
+    "My lamp is late. When is it expected?",
+    "My lamp is late. Can you give me a date?",
+  )
+  expect statuses(email, "I'm away until Monday.").all(status => status == :open)
+}
