@@ -16,7 +16,7 @@ It's written in Stet, whose pages are experimental, and it has only been tried i
 
 The page reads English by word lists and patterns, so it will sometimes miss a request, miss an answer or link the wrong sentence. It can't tell whether an answer is true. To overrule it, use a card's buttons to link or unlink sentences, to quote the request and answer underneath, or to set it aside. **Add a missed request** makes a card of any other sentence of the customer's. A link made by hand is for the whole request, even if that lists several things, and lapses if its sentence is reworded. All corrections go when another email is pasted in, which is taken to be so if several words replace several others at once, or if most of the customer's own writing is deleted.
 
-Each tab holds one email, which outlasts a reload and goes when the tab is closed. The whole reply is read again at each key. That took about 25 ms with 8 requests and 250 words, and about 180 ms with 40 requests and 1,200 words. Reading jobs, dates and places more closely has since added about a third to the work, and an email in which every request is a list takes about three times as much. Problems cost more than requests: about twice as much with 4 of them, and with 40, three times as much, or twelve if they're all late things. A reply with thousands of words and no full stop can take hundreds of times as much.
+Each tab holds one email, which outlasts a reload and goes when the tab is closed. The whole reply is read again at each key. That took about 25 ms with 8 requests and 250 words, and about 180 ms with 40 requests and 1,200 words. Reading jobs, dates and places more closely has since added about a half to the work, and an email in which every request is a list takes about three times as much. Problems cost more than requests: about twice as much with 4 of them, and with 40, three times as much, or twelve if they're all late things. A reply with thousands of words and no full stop can take hundreds of times as much.
 
 ## The rules
 
@@ -57,7 +57,7 @@ Where the brief is silent, or wording can't settle it:
 - To ask when they'll get, have or can expect some goods, or when those will come, is to ask when they'll arrive. The goods need a "my" or a "the", and nothing after their name such as "back" or "repaired". Money, papers, messages and visits are told from goods by a list, so one that isn't listed is taken for goods, and a photo or a catalogue never is. An "it" is goods if its question or the sentence before names something, and none of those. "Your order will arrive on Friday" doesn't say when an invoice, a quote or a reply will.
 - A date is that of something else if it follows a listed circumstance in its clause, such as a strike, delays, an apology or being away, or a "The courier is", "I'm" or "There are". So is one just before such words, as in "This week, the post is slow" and "Monday's strike". It's the goods' own again once the clause comes back to them in listed words, such as "will arrive", "post it", "allow" or "so Monday". An excuse in other words, such as "It's carnival this week", is missed. Wording that could be either falls short, as "It will arrive after the strike on Friday" and "I'm away until Monday, so I'll post it then" do, though "I'll post it when I'm back on Monday" answers.
 - The usual days are those such as "Fridays", "every Friday" and "Monday to Friday", and any weekday or hour after a "We deliver" or "Orders go" that doesn't name the customer's goods. So "We ship on Monday" falls short, while "We ship it on Monday" and "We ship tomorrow" answer. "We issue refunds on Fridays" answers no late thing.
-- Such dates still answer a question about the shop's days, an absence or a strike, unless it has an "it" or a "my", as "When do you deliver my lamp?" does. Any other question about when, such as "When will it be ready?", takes them too, but doesn't gain one that it shares no word with if goods or a refund are awaited as well.
+- Such dates still answer a question about the shop's days, an absence or a strike, unless it has an "it" or a "my", as "When do you deliver my lamp?" does, or could be about the goods, as "When can you deliver?" could. Any other question about when, such as "When will it be ready?", takes them too, but doesn't gain one that it shares no word with if goods or a refund are awaited as well.
 - The day that the goods really were shipped answers when they will ship, whether or not arriving is asked too. It takes a past verb such as "was sent" or "went out", with the date in the same clause. So "should have shipped", "I think it was sent" and "I sent you an email" don't count, and "On Monday, it was sent" needs linking by hand.
 - In "on Friday (time tbc)", the day is an answer and only the hour is deferred, unless the question is "What time…?" The aside has to be about the time or the slot, and follow a day. "Friday (tbc)", "3pm (time tbc)" and "Friday (price tbc)" are deferred whole.
 - A promise to check may be anyone's but the customer's, and may be worded as "I'll do a stock check" or "It will be investigated". "It will be checked and posted" isn't one.

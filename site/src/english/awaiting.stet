@@ -14,33 +14,50 @@ pub type Timing = theirs | shops
 const their_things = Phrases(["it|them|mine|order|parcel|package"])
 const owners = Phrases(["my|our"])
 const neighbourhoods = Phrases(["my|our area|street|town|village|postcode|address"])
+const goods_sent = Phrases(["deliver|ship|post|dispatch|send the"])
 
-const shop_matters = Phrases([
-  "when|day|days|time|times|often|hours do|does you|they|the|your [courier|carrier] [usually|normally] "
-    + "deliver|ship|post|dispatch|send|collect|process|issue|work",
-  "what|which days",
+// These are about the shop, though they may have a word for the post.
+const shop_questions = Phrases([
+  "when|day|days|time|times|often|hours do|does you|they|the|your [courier|carrier] "
+    + "[usually|normally] deliver|ship|post|dispatch|send|collect|process|issue|work",
+  "days can you",
+  "days does the|your courier|carrier",
   "delivery|shipping|dispatch days|hours",
   "your delivery times",
   "you|courier|he|she [be|get|come|coming] back",
-  "strike|strikes|delays|deliveries|away|holiday|open|reopen|close|closed|shut",
+  "strike|delays ... last|end|over",
 ])
 
-const goods_sent = Phrases(["deliver|ship|post|dispatch|send the"])
-const waiting = Phrases(["it take", "much longer", "eta|wait"])
+// These are too, unless it asks when something will go or come.
+const shop_matters =
+  Phrases(["strike|strikes|delays|deliveries|away|holiday|open|reopen|close|closed|shut"])
 
-const hearing = Phrases(["i|we [expect] [to] hear", "will|can i|you call|ring|contact|reply"])
+const waiting = Phrases(["much longer", "deliveries take", "eta"])
+
+// These only await the goods if nothing else is named.
+const bare_waiting = Phrases(["it take|expected", "when|long|be ?", "a date", "wait"])
+
+const hearing = Phrases([
+  "when|soon|until|before {helper} i|we {helper} [expect] [to] hear",
+  "when will|can i|you call|ring|contact|reply",
+])
 
 pub fn timing_asked(question: [Word]) -> Timing? {
-  if hearing.all_in(question).any(it => it.from > 0) { return none }
+  if hearing.is_in(question) { return none }
   is_personal = their_things.is_in(question)
     or goods_sent.is_in(question)
     or owners.all_in(question).any(it => not neighbourhoods.is_at(question, it.from))
-  if not is_personal and shop_matters.is_in(question) { return Timing.shops }
+  if not is_personal and shop_questions.is_in(question) { return Timing.shops }
   topics = topics_of(question)
-  is_awaited = leg_in(question) is not none
-    or topics.any(it => it is :subject(:arrival | :dispatch | :refund | :replacement))
-    or (topics.is_empty() and waiting.is_in(question))
-  if is_awaited { Timing.theirs } else { none }
+  if leg_in(question) is not none
+      or topics.any(it => it is :subject(:refund | :replacement))
+      or (topics.is_empty() and bare_waiting.is_in(question))
+      or waiting.is_in(question) {
+    return Timing.theirs
+  }
+
+  if not is_personal and shop_matters.is_in(question) { return Timing.shops }
+  if topics.any(it => it is :subject(:arrival | :dispatch)) { Timing.theirs } else { none }
 }
 
 const asking = "when|soon|quickly|day|date|until|till|before [exactly|roughly] [do] [you] [think]"
@@ -95,7 +112,8 @@ const definite = Phrases(["my|our|the|these|those|it|they|them|order", "a new|re
 const pronouns = Phrases(["it|they|them"])
 
 const stand_ins = Phrases([
-  "order|orders|parcel|package|purchase|item|items|goods|things|stuff|one|ones|gift|gifts|replacement|replacements|N",
+  "order|orders|parcel|package|purchase|item|items|goods|things|stuff|one|ones|gift|gifts|N",
+  "replacement|replacements",
 ])
 
 const papers = "invoice|receipt|reply|response|answer|quote|quotation|confirmation|label|tracking"

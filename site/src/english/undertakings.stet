@@ -39,6 +39,7 @@ const negations = Phrases(["not|unable|neither", "no longer"])
 const refusing = Phrases(["will|shall|can|could|do|does|able|unable|going|entitled|eligible"])
 const for_now = Phrases(["yet|until|before|without|unless"])
 const purposes = Phrases(["so [that] i|we can|could"])
+const false_purposes = Phrases(["can|could only|offer"])
 
 const offers = Phrases([
   "would you [rather] like|prefer|rather|accept|have",
@@ -66,7 +67,7 @@ pub fn manner_of_verb(words: [Word], at: Int) -> Manner {
   start = (before.find_last_where(word => not is_in_run(word)) else -1) + 1
   (earlier, run) = (before[..start], before[start..])
   if offers.all_in(before + [words[verb]]).any(offer => offer.to >= start) { return :given }
-  if words.last()?.text == "?" or doubts.is_in(run) or is_supposed(earlier, run) {
+  if words.last()?.text == "?" or doubts.is_in(run) or is_supposed(earlier, run + [words[verb]]) {
     return :mentioned
   }
 
@@ -111,7 +112,8 @@ fn cause_of(words: [Word], verb: Int) -> Int? {
 // "If it leaks we'll replace it" has a clause of its own, but "if we can replace it" doesn't.
 fn is_supposed(earlier: [Word], run: [Word]) -> Bool {
   if shop.is_in(run) {
-    return suppositions.ends(earlier) or purposes.is_in(lead_up(earlier, earlier.size, 1) + run)
+    return suppositions.ends(earlier)
+      or (purposes.is_in(lead_up(earlier, earlier.size, 1) + run) and not false_purposes.is_in(run))
   }
 
   suppositions.is_in(earlier[(earlier.find_last_where(word => word.is_sign()) else -1) + 1..])
