@@ -20,7 +20,7 @@ Each tab holds one email, which outlasts a reload and goes when the tab is close
 
 ## The rules
 
-The proofs cover what the page decides about what it has recognized. **Recognizing things in English is only tested:** requests and their kinds, dates, tenses, amounts, promises, things that are sent, times to allow, jobs and their things, lists, short answers, places, greetings, signatures, order numbers and which are disowned, supplied details, problems and their goods, the customer's own slips, pleas, remedies, apologies, what came of a contact, and which sentence goes with which request or problem. Where a row says that something is enough to answer or defer a request, read that of each thing if the request lists several.
+The proofs cover what the page decides about what it has recognized. **Recognizing things in English is only tested:** requests and their kinds, dates and whose they are, tenses, amounts, promises, things that are sent, times to allow, jobs and their things, lists, short answers, places, greetings, signatures, order numbers and which are disowned, supplied details, problems and their goods, the customer's own slips, pleas, remedies, the terms of a yes, apologies, what came of a contact, and which sentence goes with which request or problem. Where a row says that something is enough to answer or defer a request, read that of each thing if the request lists several.
 
 | Rule | What's proved | Where |
 |-|-|-|
