@@ -100,13 +100,23 @@ Where the brief is silent, or wording can't settle it:
 - A promise that names nothing defers one request, so that it can't hide others. "I'll look into the rest" defers all that are left.
 - A signature runs from the sign-off to the end. A sign-off is a closing such as "Kind regards", a `--` line, a bare "Thanks", or failing those a name on its own line. A thanks doesn't count if it opens the reply, shares its line or comes before another sign-off, so long as more of the reply follows it and not a name. So a lone "Thanks!" or a heading such as "Blue Mug" hides what's below it until a closing is written, and a footer with no sign-off or name above it is missed.
 - After the sign-off, a P.S. and what's written under a quoted line are part of the reply, to the end of the paragraph or a line that isn't a sentence. Link anything further by hand.
-- Older mail gets no cards, even by hand. So a forwarded email, or a question below an old one that has no `>`, needs the line above it deleted first. The page says how many questions it ignored.
+- Older mail gets no cards, even by hand. So a question below an old email that has no `>` needs the line above it deleted first. A forwarded email is older mail too, until the clerk chooses to read it, as below. The page says how many questions it ignored.
 - A "From:" line opens older mail if it has "Sent:" under it, or a subject with a date or a "To:", and there's writing above it. With only a subject, or only an address and a date, it takes a sentence above it, so a contact form's headers under a title hide nothing. A "… wrote:" needs a date, an address or a rule of dashes, so "Sam wrote:" alone hides nothing.
 - The customer's order number is the one in their own lines, or else the one in the older mail. If there's none, only a number that they disown is flagged. Capitals, dashes and slashes don't count as a difference.
 - A number is disowned if their own lines say that it isn't theirs, correct it with "mine is" or the like, or set it against another with a "not". It's then not theirs anywhere in the email. Other wording is missed. Two orders both count in "I got order 48213 but not order 48231" and "Please cancel order 48213, not order 48231". "I'm asking about order 48213, not order 48231" disowns the second, unless they've listed the two with an "and".
 - An order number may mix letters and digits, or have a prefix of up to five letters and then a space. Without capitals, that has to follow a label such as "order" and not be a common word, so "order web 1042" is found, but so is "order lamp 3000". That space is no difference, and nor is leaving such a prefix off, on either side. A prefix that's joined on, as in AB-1234, can't be left off. A number runs on over hyphens, and over one space or a line's wrap to a further group of three or more digits. Those are no difference either. A shorter group is no part of it, so only the 482 of "order 482 13" is compared. Nor is a size, a percentage, a date, or "100 days" after their own number, but "order 48213 100 mugs" is flagged. A single digit needs a "#" or a "no.". The number of a flat or a room is no order's. If nothing in the email is called an order, a code such as "ISO 9001" may be taken for one.
 - The reply asks for a detail with a question, an order such as "Please quote", an "If you send", or a list under one of those. The shop's own address isn't asked for, and nor is a number to put on a form or in a parcel.
 - Other details count as supplied only if they're in the customer's own lines, since older mail may have the shop's address.
+
+### Forwarded email
+
+If what's pasted has a "Forwarded message" or "Begin forwarded message:" line, **Read the forwarded email** shows above the cards. Until it's pressed, the line is a divider like any other.
+
+- Once it's pressed, all that's below the first such line is read as if it had been pasted alone, headers included. The line and all above it are the colleague's note, which is greyed. Nothing in the note gets a card, even by hand, or counts as the customer's order number or details, or as an ignored question. The text of the email and of the reply stays as it is.
+- **Read from the top** undoes that. Pressing either button clears the corrections.
+- The choice outlasts a reload and small edits. It goes when another email is pasted in, which is told as it is for corrections, with the note no part of the customer's own writing. It also goes when the line is deleted, even if there's a second, or when another such line is put above it. Those two keep the corrections, as any edit does.
+- **A forward that has no such line gets no button,** so its top still has to be cut off by hand. That includes one with only "Original Message", a "From:" or a "Fwd:" subject. The words have to be alone on their line, but for dashes and the like, and with no `>`. Headers that a phone runs on in the same line are part of the note.
+- Older mail inside the forwarded email is still ignored. That's all from a second such line down, so an email that was forwarded twice needs the first line deleted. It's also any line with a `>`, even if the colleague's mailer put one before them all.
 
 ### Problems
 
