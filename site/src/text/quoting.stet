@@ -8,13 +8,8 @@ pub data Line { span: Span, text: Text, is_quoted: Bool = false }
 
 const header_names = word_set("from to cc bcc sent date subject reply-to")
 
-const divider_titles = [
-  "original message",
-  "original email",
-  "forwarded message",
-  "begin forwarded message",
-  "reply message",
-]
+const forward_titles = ["forwarded message", "begin forwarded message"]
+const reply_titles = ["original message", "original email", "reply message"]
 
 const divider_trim = ascii_set("-_=*: ")
 const stops = ascii_set(".?!,")
@@ -172,13 +167,27 @@ fn is_divider(line: Str) -> Bool {
   // No question is taken for one.
   claim if result { not line.has('?') }
 
-  if line.has('?') { return false }
+  title = divider_title(line) else return false
+  forward_titles.any(known => known == title) or reply_titles.any(known => known == title)
+}
+
+// The first line such as "--- Forwarded message ---".
+pub fn forward_line(text: Str) -> Span? {
+  split_lines(text).first_where(line => opens_forward(line.text))?.span
+}
+
+fn opens_forward(line: Str) -> Bool {
+  divider_title(line) is some(title) and forward_titles.any(known => known == title)
+}
+
+// What the line would be called if it were a divider, which a question never is.
+fn divider_title(line: Str) -> Text? {
+  if line.has('?') { return none }
 
   // Some phones run the headers on after it.
   var ruled = Text(line.cut_text("--From:").0)
   for dash in ["‐", "–", "—"] { ruled = ruled.replace(dash, "-") }
-  title = ruled.trim_chars(divider_trim).lower_ascii()
-  divider_titles.any(known => known == title)
+  ruled.trim_chars(divider_trim).lower_ascii()
 }
 
 // Some mailers put no ">" before the older mail, which then runs to the end.

@@ -33,3 +33,32 @@ test "a quote that's been cut off at its own \"wrote:\" hides nothing below it" 
   expect own("> Hi Jo\n> On 3 Jan, Jo <jo@example.com> wrote:\n\nWhen?") == "When?"
   expect own("On 4 Jan, Sam <sam@example.com\n> wrote:\nOld").is_empty()
 }
+
+test "the first line that opens a forward is found, whatever is round it" {
+  line = each(
+    "---------- Forwarded message ---------",
+    "-------- Forwarded Message --------\r",
+    "  Begin forwarded message:",
+    "—— FORWARDED MESSAGE ——",
+    "Forwarded message",
+    "----- Forwarded message -----From: Jo <jo@example.com>",
+  )
+  above = each("", "Zoë, one for you.\n\n", "-----Original Message-----\nFrom: Al\n")
+  below = each("", "\nIs it oak?", "\nIs it oak?\nBegin forwarded message:\nOld")
+  expect forward_line("{above}{line}{below}")
+    == Span { start: above.size, end: above.size + line.size }
+}
+
+test "no other line opens a forward" {
+  line = each(
+    "",
+    "I forwarded your message to my sister.",
+    "See the forwarded message below.",
+    "Forwarded message?",
+    "> Begin forwarded message:",
+    "-----Original Message-----",
+    "----- End forwarded message -----",
+    "Subject: Fwd: Forwarded message",
+  )
+  expect forward_line("Hi Sam,\n{line}\nFrom: Jo\nSent: Monday\n\nIs it oak?") is none
+}

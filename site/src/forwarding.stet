@@ -1,0 +1,16 @@
+// Parts a colleague's note from the customer's email that they've forwarded under it.
+import ./text/quoting { forward_line }
+
+// The note runs from the top to the end of the line that opens the forward. There's none unless the
+// clerk has chosen to read the forwarded email.
+pub fn note_size(pasted: Str, is_reading_forward: Bool) -> Int {
+  if is_reading_forward { forward_line(pasted)?.end else 0 } else { 0 }
+}
+
+// What's read as the customer's email. The note is blanked and not cut off, so that a span in this
+// is the same span in what was pasted. Marking it as quoted wouldn't do, since an order number may
+// be taken from older mail.
+pub fn customers_text(pasted: Str, is_reading_forward: Bool) -> Text {
+  size = note_size(pasted, is_reading_forward)
+  " ".repeat(size) + pasted[size..]
+}
