@@ -1,4 +1,4 @@
-import test_tabs { css, open_tab, wait }
+import test_tabs { BrowserTab, css, open_tab, wait }
 
 with test_tabs
 
@@ -671,4 +671,135 @@ test "the date of a strike holds up the reply, and the card shows the real one" 
   tab.click("Keep writing")
   tab.type(css("#reply"), "It will arrive on Monday because of the strike this week.")
   expect tab.texts(css(".need")) == ["Has a date or time span: Monday"]
+}
+
+const forward_line = "---------- Forwarded message ---------"
+
+const from_jo = """
+  From: Jo Bloggs <jo@example.com>
+  Date: Thu, 7 Jan 2027 at 09:12
+  Subject: Order 48213
+  To: <shop@example.com>
+
+  When will my lamp arrive? The mug arrived chipped.
+
+  Jo
+  """
+
+const jos_cards: List<Text> = ["When will my lamp arrive?", "The mug arrived chipped"]
+
+fn forwarded(note: Str = "Sam, can you deal with this one?", below: Str = from_jo) -> Text {
+  "{note}\n\n{forward_line}\n{below}"
+}
+
+// The page sees one change, where `type` would empty the field first.
+fn paste_over(tab: BrowserTab, text: Str) {
+  tab.press_in(css("#email"), "ctrl+a")
+  tab.paste(css("#email"), text)
+}
+
+test "a forwarded email gets its own cards once the clerk asks, and the note is greyed" {
+  tab = open_tab("/")
+  tab.paste(css("#email"), forwarded())
+  tab.type(css("#reply"), "Hi Jo,")
+  expect tab.texts(css(".request h3")) == ["can you deal with this one?"]
+  expect tab.is_visible("Ignored 1 question in quoted older mail.")
+  expect not tab.is_visible("Read from the top")
+
+  tab.click("Read the forwarded email")
+  expect tab.texts(css(".request h3")) == jos_cards
+  expect tab.texts(css(".email mark.tone-open")) == jos_cards
+  expect tab.texts(css(".email mark.tone-quoted"))
+    == ["Sam, can you deal with this one?", forward_line]
+  expect tab.texts(css(".email u")) == ["jo@example.com", "48213"]
+  expect tab.value(css("#email")) == forwarded() and tab.value(css("#reply")) == "Hi Jo,"
+  expect tab.count(css(".footnote")) == 0
+  expect tab.is_focused("Read from the top") and not tab.is_visible("Read the forwarded email")
+}
+
+test "a forwarded email is answered in the usual way" {
+  tab = open_tab("/")
+  tab.paste(css("#email"), forwarded())
+  tab.click("Read the forwarded email")
+  tab.type(css("#reply"), "Your lamp will arrive on Friday. We'll replace the mug.")
+  expect tab.texts(css(".verdict")) == ["Answered", "Answered"]
+  tab.type(css("#reply"), "I'll ask the courier about the lamp. Sorry about the mug.")
+  expect tab.texts(css(".verdict")) == ["Deferred", "Not answered"]
+}
+
+test "the order number is the forwarded email's, and never the note's" {
+  tab = open_tab("/")
+  note = "I think this is order 48231."
+  tab.paste(css("#email"), forwarded(note: note))
+  tab.click("Read the forwarded email")
+  tab.type(css("#reply"), "Thanks for writing about order 48231.")
+  expect tab.texts(css(".slip p")) == ["You wrote order 48231, but theirs is 48213."]
+  tab.type(css("#reply"), "Thanks for writing about order 48213.")
+  expect tab.count(css(".slip")) == 0
+  tab.type(css("#reply"), "Could you send your order number?")
+  expect tab.texts(css(".slip p"))
+    == ["You ask for the order number, but they’ve already supplied it: “48213”"]
+
+  paste_over(tab, forwarded(note: note).replace("Order 48213", "Lamp"))
+  expect tab.is_visible("Read from the top") and tab.count(css(".slip")) == 0
+}
+
+test "a phone number is supplied if it's in the forwarded email, and not if it's in the note" {
+  tab = open_tab("/")
+  pasted = forwarded(note: "My phone number is 07700 900123.")
+  tab.paste(css("#email"), pasted)
+  tab.click("Read the forwarded email")
+  tab.type(css("#reply"), "Could you send your phone number?")
+  expect tab.count(css(".slip")) == 0
+  paste_over(tab, pasted.replace("chipped.", "chipped. My phone number is 07700 900456."))
+  expect tab.texts(css(".slip p"))
+    == ["You ask for a phone number, but they’ve already supplied it: “07700 900456”"]
+}
+
+test "the choice outlasts a reload, and either button clears the corrections" {
+  tab = open_tab("/")
+  tab.paste(css("#email"), forwarded())
+  tab.click("Read the forwarded email")
+  tab.click("Set request 2 aside")
+  tab.reload()
+  expect tab.texts(css(".request h3")) == [jos_cards[0]]
+  expect tab.texts(css(".aside s")) == [jos_cards[1]]
+  tab.click("Read from the top")
+  expect tab.texts(css(".request h3")) == ["can you deal with this one?"]
+  tab.click("Set request 1 aside")
+  tab.click("Read the forwarded email")
+  expect tab.texts(css(".request h3")) == jos_cards and tab.count(css(".aside")) == 0
+  tab.click("Read from the top")
+  expect tab.count(css(".request")) == 1 and tab.count(css(".aside")) == 0
+}
+
+test "another forward is read from the top until the clerk asks again" {
+  tab = open_tab("/")
+  tab.paste(css("#email"), forwarded())
+  tab.click("Read the forwarded email")
+  paste_over(tab, "Begin forwarded message:\n\nIs the vase dishwasher safe?")
+  expect tab.count(css(".request")) == 0
+  tab.click("Read the forwarded email")
+  tab.type(css("#reply"), "Yes, it is.")
+  expect tab.texts(css(".request h3")) == ["Is the vase dishwasher safe?"]
+  expect tab.texts(css(".verdict")) == ["Answered"]
+}
+
+test "an email that only speaks of forwarding gets no button" {
+  tab = open_tab("/")
+  tab.paste(css("#email"), "I forwarded your message to my sister. Is it oak?")
+  expect tab.texts(css(".request h3")) == ["Is it oak?"]
+  expect not tab.is_visible("Read the forwarded email") and not tab.is_visible("Read from the top")
+}
+
+test "work that was saved before there was a choice opens, and is read from the top" {
+  tab = open_tab("/")
+  tab.store(
+    :session,
+    "work",
+    `{"email":"Is it oak? Why?\nForwarded message\nIs it blue?","reply":"Yes.","corrections":{"added":[],"set_aside":["why #1"],"rulings":[]}}`,
+  )
+  tab.reload()
+  expect tab.texts(css(".request h3")) == ["Is it oak?"] and tab.texts(css(".aside s")) == ["Why?"]
+  expect tab.value(css("#reply")) == "Yes." and tab.is_visible("Read the forwarded email")
 }

@@ -5,9 +5,17 @@ import widgets/toasts
 import ./corrections { Corrections, is_same_email }
 import ./email { Email }
 import ./examples { Example }
+import ./forwarding { customers_text, note_size }
 import ./review { Review }
+import ./text/quoting { forward_line }
 
-data Work { email: Text = "", reply: Text = "", corrections: Corrections = Corrections {} }
+data Work {
+  email: Text = "",
+  reply: Text = "",
+  corrections: Corrections = Corrections {},
+  is_reading_forward: Bool = false,
+}
+
 Work is Json
 
 // Each tab has its own, so two customers can be open at once and neither is left on the computer.
@@ -18,7 +26,11 @@ pub live reply = @saved.value.reply
 pub live is_empty = @email_text.is_blank() and @reply.is_blank()
 live added = @saved.value.corrections.added
 
-pub live email = Email(@email_text, added: @added)
+pub live has_forward = forward_line(@email_text) is not none
+pub live is_reading_forward = @saved.value.is_reading_forward
+pub live note = Text(@email_text[..note_size(@email_text, @is_reading_forward)])
+
+pub live email = Email(customers_text(@email_text, @is_reading_forward), added: @added)
 pub live review = Review(@email, @reply, @saved.value.corrections)
 
 // As the customer wrote them, but once each and on one line.
@@ -28,8 +40,20 @@ pub live order_numbers = Map
 
 pub fn set_email(text: Str) {
   @saved.change(work => {
-    if not is_same_email(work.email, text) { work.corrections = Corrections {} }
+    if not is_same_email(work.email, text) {
+      work.corrections = Corrections {}
+      work.is_reading_forward = false
+    }
+
     work.email = text
+  })
+}
+
+// The corrections were made to the other reading's cards, which may be in the same words.
+pub fn set_reading_forward(is_wanted: Bool) {
+  @saved.change(work => {
+    work.is_reading_forward = is_wanted
+    work.corrections = Corrections {}
   })
 }
 

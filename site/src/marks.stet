@@ -2,6 +2,7 @@
 import ./email { Email }
 import ./review { Review }
 import ./status { Status }
+import ./text/quoting { lines_of }
 import ./text/span { Span }
 
 // The first three are in order, from the least done.
@@ -25,7 +26,8 @@ table tone_of(status: Status) -> Tone {
   :answered => :answered
 }
 
-pub fn email_marks(email: Email, review: Review) -> Marks {
+// `note` is what a colleague wrote above the email, if they forwarded it.
+pub fn email_marks(email: Email, note: Str, review: Review) -> Marks {
   // A problem may lie inside a request, or share its words with another. Each thread still needs a
   // mark to start from.
   var requests = List<Mark>()
@@ -45,10 +47,9 @@ pub fn email_marks(email: Email, review: Review) -> Marks {
     requests.push(mark)
   }
 
-  older =
-    email.lines.filter(line => line.is_quoted).map(line => Mark { span: line.span, tone: :quoted })
+  greyed = lines_of(note) + email.lines.filter(line => line.is_quoted)
   Marks {
-    passages: requests + older,
+    passages: requests + greyed.map(line => Mark { span: line.span, tone: :quoted }),
     accents: email.details.map(detail => Mark { span: detail.span, tone: :supplied }),
   }
 }

@@ -1,6 +1,8 @@
 .checklist { anchor-name: --checklist; outline: 0 }
 ol { display: grid; grid-template-columns: minmax(0, 1fr); gap: 0.6rem; margin: 0; padding: 0; list-style: none }
 
+.reading { width: 100%; margin-bottom: 0.6rem }
+
 .nothing {
   padding: 1.5rem 1rem;
   border: 1px dashed var(--input);

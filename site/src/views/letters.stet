@@ -14,7 +14,7 @@ pub view EmailSheet() {
         spellcheck="false"
         autofocus
         text={desk.email_text}
-        marks={email_marks(desk.email, desk.review)}
+        marks={email_marks(desk.email, desk.note, desk.review)}
         on.edit={desk.set_email(value)}
       />
     </div>
