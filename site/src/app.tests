@@ -803,3 +803,32 @@ test "work that was saved before there was a choice opens, and is read from the 
   expect tab.texts(css(".request h3")) == ["Is it oak?"] and tab.texts(css(".aside s")) == ["Why?"]
   expect tab.value(css("#reply")) == "Yes." and tab.is_visible("Read the forwarded email")
 }
+
+test "the choice outlasts an edit, and putting the line back doesn't bring it back" {
+  tab = open_tab("/")
+  tab.paste(css("#email"), forwarded())
+  tab.click("Read the forwarded email")
+  tab.click("Set request 2 aside")
+  paste_over(tab, forwarded(note: "Zoë, can you deal with this one?"))
+  expect tab.texts(css(".email mark.tone-open")) == [jos_cards[0]]
+  expect tab.texts(css(".aside s")) == [jos_cards[1]]
+
+  edited = tab.value(css("#email"))
+  paste_over(tab, edited.replace(forward_line, ""))
+  expect tab.texts(css(".request h3")) == ["can you deal with this one?"]
+  expect not tab.is_visible("Read the forwarded email") and not tab.is_visible("Read from the top")
+  paste_over(tab, edited)
+  expect tab.texts(css(".request h3")) == ["can you deal with this one?"]
+  expect tab.is_visible("Read the forwarded email")
+}
+
+test "a new email starts from the top, and Undo brings the choice back with the old one" {
+  tab = open_tab("/")
+  tab.paste(css("#email"), forwarded())
+  tab.click("Read the forwarded email")
+  tab.click("New email")
+  tab.paste(css("#email"), forwarded())
+  expect tab.texts(css(".request h3")) == ["can you deal with this one?"]
+  tab.click("Undo")
+  expect tab.texts(css(".request h3")) == jos_cards
+}

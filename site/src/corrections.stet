@@ -58,14 +58,16 @@ pub fn Corrections.bring_back(edit self, request: Text) {
 
 // Whether this is only an edit. If several words took the place of several others, or little of the
 // customer's own writing is left, it's another customer's email, which may well ask something in
-// the very same words.
-pub fn is_same_email(before: Str, after: Str) -> Bool {
+// the very same words. The first `note_size` bytes of `before` are a colleague's, and not theirs.
+pub fn is_same_email(before: Str, after: Str, note_size: Int = 0) -> Bool {
   start = before.common_prefix(after).size
   end = min(before.common_suffix(after).size, min(before.size, after.size) - start)
   is_pasted_over = before.bytes[start..before.size - end].words().list().size > 1
     and after.bytes[start..after.size - end].words().list().size > 1
-  own_size = lines_of(before).sum(line => if line.is_quoted { 0 } else { line.text.size })
-  not is_pasted_over and (start + end) * 2 > own_size
+  theirs = before[note_size..]
+  own_size = lines_of(theirs).sum(line => if line.is_quoted { 0 } else { line.text.size })
+  kept_size = max(0, start - note_size) + min(end, theirs.size)
+  not is_pasted_over and kept_size * 2 > own_size
 }
 
 // Tells repeats apart, since a reply may well say "Yes." twice.

@@ -5,7 +5,7 @@ import widgets/toasts
 import ./corrections { Corrections, is_same_email }
 import ./email { Email }
 import ./examples { Example }
-import ./forwarding { customers_text, note_size }
+import ./forwarding { customers_text, keeps_forward_line, note_size }
 import ./review { Review }
 import ./text/quoting { forward_line }
 
@@ -17,6 +17,13 @@ data Work {
 }
 
 Work is Json
+
+fn Work.set_email(edit self, text: Str) {
+  is_edit = is_same_email(@email, text, note_size: note_size(@email, @is_reading_forward))
+  if not is_edit { @corrections = Corrections {} }
+  @is_reading_forward = @is_reading_forward and is_edit and keeps_forward_line(@email, text)
+  @email = text
+}
 
 // Each tab has its own, so two customers can be open at once and neither is left on the computer.
 live saved = storage.slot("work", Work {}, area: :session)
@@ -38,16 +45,7 @@ pub live order_numbers = Map
   .of(@email.order_numbers, code => (code.id, code.span.cut_from(@email_text).replace("\n", " ")))
   .values()
 
-pub fn set_email(text: Str) {
-  @saved.change(work => {
-    if not is_same_email(work.email, text) {
-      work.corrections = Corrections {}
-      work.is_reading_forward = false
-    }
-
-    work.email = text
-  })
-}
+pub fn set_email(text: Str) { @saved.change(work => work.set_email(text)) }
 
 // The corrections were made to the other reading's cards, which may be in the same words.
 pub fn set_reading_forward(is_wanted: Bool) {

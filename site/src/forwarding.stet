@@ -14,3 +14,12 @@ pub fn customers_text(pasted: Str, is_reading_forward: Bool) -> Text {
   size = note_size(pasted, is_reading_forward)
   " ".repeat(size) + pasted[size..]
 }
+
+// Whether the line that opened the forward still does after an edit. It doesn't if it has given way
+// to one that was below it, or if a new one has been put above it.
+pub fn keeps_forward_line(before: Str, after: Str) -> Bool {
+  earlier = forward_line(before) else return false
+  later = forward_line(after) else return false
+  not before[earlier.end..].ends_with(after[later.start..])
+    and not after[later.end..].ends_with(before[earlier.start..])
+}
