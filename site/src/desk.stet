@@ -19,10 +19,29 @@ data Work {
 Work is Json
 
 fn Work.set_email(edit self, text: Str) {
+  claim @email == text and @reply == old @reply
+
+  // No edit makes the choice for her, and it never stands without a line.
+  claim if @is_reading_forward { old @is_reading_forward and forward_line(text) is not none }
+
+  // Nor does it pass to what's taken for another email.
+  claim if @is_reading_forward {
+    is_same_email(old @email, text, note_size: note_size(old @email, true))
+  }
+
   is_edit = is_same_email(@email, text, note_size: note_size(@email, @is_reading_forward))
   if not is_edit { @corrections = Corrections {} }
   @is_reading_forward = @is_reading_forward and is_edit and keeps_forward_line(@email, text)
   @email = text
+}
+
+// The corrections were made to the other reading's cards, which may be in the same words.
+fn Work.set_reading_forward(edit self, is_wanted: Bool) {
+  claim @is_reading_forward == is_wanted and @corrections == Corrections {}
+  claim @email == old @email and @reply == old @reply
+
+  @is_reading_forward = is_wanted
+  @corrections = Corrections {}
 }
 
 // Each tab has its own, so two customers can be open at once and neither is left on the computer.
@@ -47,12 +66,8 @@ pub live order_numbers = Map
 
 pub fn set_email(text: Str) { @saved.change(work => work.set_email(text)) }
 
-// The corrections were made to the other reading's cards, which may be in the same words.
 pub fn set_reading_forward(is_wanted: Bool) {
-  @saved.change(work => {
-    work.is_reading_forward = is_wanted
-    work.corrections = Corrections {}
-  })
+  @saved.change(work => work.set_reading_forward(is_wanted))
 }
 
 pub fn set_reply(text: Str) { @saved.change(work => work.reply = text) }

@@ -173,10 +173,22 @@ fn is_divider(line: Str) -> Bool {
 
 // The first line such as "--- Forwarded message ---".
 pub fn forward_line(text: Str) -> Span? {
+  claim (result is none) == every line in split_lines(text) { not opens_forward(line.text) }
+  claim if result is some(span) {
+    0 <= span.start <= span.end <= text.size and any at, line in split_lines(text) {
+      line.span == span
+        and opens_forward(line.text)
+        and every above in 0..at { not opens_forward(split_lines(text)[above].text) }
+    }
+  }
+
   split_lines(text).first_where(line => opens_forward(line.text))?.span
 }
 
 fn opens_forward(line: Str) -> Bool {
+  // Read from the top, all that's below it is older mail.
+  claim if result { is_divider(line) }
+
   divider_title(line) is some(title) and forward_titles.any(known => known == title)
 }
 

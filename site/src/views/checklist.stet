@@ -7,7 +7,10 @@ pub view Checklist() {
   <section class="checklist" aria-labelledby="requests-title" tabindex="-1">
     <h2 id="requests-title">"What they asked"</h2>
     if desk.has_forward {
-      <button class="small reading" on.click={desk.set_reading_forward(not desk.is_reading_forward)}>
+      <button
+        class="small reading"
+        on.click={desk.set_reading_forward(not desk.is_reading_forward)}
+      >
         if desk.is_reading_forward { "Read from the top" } else { "Read the forwarded email" }
       </button>
     }
