@@ -10,7 +10,7 @@ It's written in Stet, whose pages are experimental, and it has only been tried i
 
 ## Using it
 
-1. Paste in the email, or pick an example. Each request gets a card that says what it needs, such as a date, an amount or a yes or no. If it lists several things, the card shows how each stands. Each problem that the customer reports gets a card too, which names its kind and needs putting right.
+1. Paste in the email, or pick an example. Each request gets a card that says what it needs, such as a date, an amount or a yes or no. If it lists several things, the card shows how each stands. Each problem that the customer reports gets a card too, which names its kind and needs putting right. If a colleague forwarded the email, press **Read the forwarded email**.
 2. Write the reply. A thread joins each sentence to its request: green for an answer, amber for a promise to check, and red for a mention that falls short. Warnings appear under the reply.
 3. Press **Copy reply**. If a request or a problem is unanswered or a warning stands, the page says so first. A deferred request doesn't hold it up.
 
@@ -47,6 +47,8 @@ The proofs cover what the page decides about what it has recognized. **Recognizi
 | Every problem that's found has a card, or a request's that stands for it. | Each that's found clear of quoted lines is kept, or another that's read as the same is. That has the same kind, or one is missing and the other late, and if both name goods they have a name in common. Each that's kept has its own card, unless a request is read as asking for a remedy that could be for it, or to undo what's read as the customer's own slip, and is held to the rule for such requests, or it's late and a request asks when or where. That such a question is about the late thing is only tested, and so are finding a problem and dropping one that's over. | email.stet, problem.stet, standing.stet |
 | A plea goes without a card only if a problem's covers it. | A request that's found is left out as a plea only if it's read as one, and a problem that's told before it has a card, or a request's that stands for it. Telling a plea from a definite request is only tested, and so are the facts that a covered one does lose its card, and that "Please help" gets one if nothing else does. | email.stet, pleading.stet |
 | Older mail gives no problem cards. | No problem's card overlaps a line that's marked as quoted. | email.stet |
+| A colleague's note counts for nothing while the forwarded email is read. | The first recognized forward line and all above it are blanked before the email is read, and all below it is kept. So the cards, order numbers and details are the same whatever the note says, and the other rows are about what's left. Recognizing the line is only tested, and so are the facts that blanks get no card and that the rest reads as it would alone. | forwarding.stet, text/quoting.stet |
+| Until the clerk chooses, every email is read from the top. | Nothing is blanked unless the choice is made and there's such a line. No edit makes the choice, and it doesn't outlast one that leaves no such line or is taken for another email. Making or undoing it clears the corrections and changes neither text. That it does outlast a small edit is only tested, and so are telling another email, and dropping the choice when another line takes its line's place. | forwarding.stet, desk.stet |
 
 It's also proved that every request found gets an entry in the review, and that a reply counts as ready just when it has no warning and every request is answered, deferred or set aside. The page copies a reply only after it's been found ready or the clerk has confirmed, though that proof rests on Stet's experimental model of a page. Otherwise, all that the page draws, its buttons and its saving are only tested. So is the fact that reading a text never panics: each proof is about the calls that return.
 
@@ -147,6 +149,6 @@ A problem is a statement in the customer's own writing that something is damaged
 
 ## The code
 
-In site/src, text/ cuts mail into lines, sentences and words, and english/ has most of the word lists. problem.stet finds the problems, standing.stet the requests that stand for them, pleading.stet the pleas that they cover, responding.stet and substitutes.stet the sentences that are for them, and righting.stet and redress.stet what those are worth. review.stet brings the rules together, desk.stet holds the state, and views/ draws it.
+In site/src, text/ cuts mail into lines, sentences and words, and english/ has most of the word lists. forwarding.stet blanks a colleague's note, problem.stet finds the problems, standing.stet the requests that stand for them, pleading.stet the pleas that they cover, responding.stet and substitutes.stet the sentences that are for them, and righting.stet and redress.stet what those are worth. review.stet brings the rules together, desk.stet holds the state, and views/ draws it.
 
 The page uses Stet's look, icons, menus, dialog, toasts and tooltips. It leaves two parts that might have fitted. extra/code_view's `CodeField` is for code, and has one kind of mark, where the letters need several with numbers on them. extra/panes would put dividers where the threads run, and the three columns have to scroll as one. The threads use CSS anchor positioning. Without that, or on a narrow screen, the numbers show the links.
