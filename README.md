@@ -20,39 +20,67 @@ Each tab holds one email, which outlasts a reload and goes when the tab is close
 
 ## The rules
 
-The proofs cover what the page decides about what it has recognized. **Recognizing things in English is only tested:** requests and their kinds, dates and whose they are, tenses, amounts, promises, things that are sent, times to allow, jobs and their things, lists, short answers, places, greetings, signatures, order numbers and which are disowned, supplied details, problems and their goods, the customer's own slips, pleas, remedies, the terms of a yes, apologies, what came of a contact, and which sentence goes with which request or problem. Where a row says that something is enough to answer or defer a request, read that of each thing if the request lists several.
+### What the proofs leave out
+
+**Reading English is only tested.** The page first recognizes things in the two texts: requests, problems, dates, amounts, promises, remedies, order numbers and so on. It then guesses which clause of the reply goes with which request. The proofs are about what it decides from there, so a word such as "date" or "promise" in the tables means one that the page has recognized.
+
+So a misreading can break any of these rules. A card can show Answered when it isn't, a request can go without a card, and a wrong order number can go unflagged. REVIEWS.md has cases of each.
+
+What the page draws, its buttons and its saving are also only tested. So is the fact that it hands the rules the right texts, and that reading a text never panics.
+
+### Proved about answers
+
+The page links a clause *directly* if it takes it to be about what's asked, and not a passing mention. Only a direct link or the clerk's own can answer. If a request lists several things, each rule applies to each thing. The last column names files in site/src.
 
 | Rule | What's proved | Where |
 |-|-|-|
-| A question about when needs a date or a time span. | A request that's read as a "when" is answered only if a linked clause has a recognized date or span and isn't a promise to check. That holds for links made by hand too. Unless the clerk links it, a date that's read as past answers only a question that's read as about the past, or one about when the goods will ship if it's read as the day that they did. So it never answers one that's read as only about when they'll arrive. Otherwise a date that's linked directly or by hand, and told plainly, is enough, unless it's the date of something else, or the day of a message, or of a job that's done to another thing, as below. | status.stet, statement.stet, review.stet |
-| The date of an excuse, an absence or the shop's usual days doesn't say when goods or a refund will come. | Unless the clerk links a sentence, a question that's read as awaiting goods, a refund or a remedy is answered only by a clause with a date that isn't read as one of those. A late thing's own card takes no other date either. If a clause has both kinds, the real one is enough, and it's the one that the card is given to show. Telling the two kinds apart, and which questions await goods or a refund, are only tested. | status.stet, statement.stet, righting.stet |
-| A question about how much needs an amount, and one about how many or how big needs a figure. | Unless the clerk links a sentence by hand, it's answered only if a directly linked clause has a recognized value of that kind and isn't a promise to check. Such a value, told plainly, is enough, unless it's for a job that's done to another thing. | status.stet, statement.stet |
-| A time to allow answers one question about when at most. | The page links a recognized time to allow directly to one such question at most, though the clerk can link more. It isn't a question about the past, unless the clause is under a quoted line, is numbered, or has a date too. If it names nothing, is neither under a quote nor numbered, and comes straight after a promise to check or to contact someone else, the only "when" that it can go to is one that asks for that promise. The page ensures the first two by checking its guess every time, and dropping what doesn't fit. In the same way, if two questions are read as asking when one thing will ship and when it will arrive, a time that's read as for one never goes to the other, unless it's under a quoted line or is numbered. Choosing the right question is otherwise only tested, and so is telling shipping from arriving. | linking.stet, waiting.stet, review.stet |
-| A date for shipping doesn't answer for arriving, nor the other way round. | If two questions are read as asking both of one thing, the page links a clause that tells a date directly to one only if it has a date that's read as for that one, or is under its quote or number. The day that a thing such as an invoice is sent is let off, unless both questions could be about it. The page ensures this by checking its guess every time. Pairing the questions, and telling what a date is for, are only tested. | dating.stet, linking.stet, review.stet |
-| Questions in quoted older mail are ignored, and the customer's own aren't. | The text is cut into lines at its line feeds and nowhere else, with nothing lost. No request overlaps a line that's marked as quoted, and a request that's found is left out only if it does, if it's read as only telling a problem, or as the rows on the subject line and on pleas say. Every line that starts with `>` is marked, and so is all from a recognized divider down. A line with no `>` stays unmarked, unless it's part of a "… wrote:", or is at or below a divider, a "From:" line or a "… wrote:" that no `>` line follows. Those last two hide nothing if they have a `>` themselves. A "… wrote:" is any line that has that word and ends with a colon or `--`. Spotting a divider, and telling which of the others really open older mail, are only tested. | email.stet, text/quoting.stet |
-| A request in the subject line goes without a card only if the body's asks the same. | It's left out only if a request outside the subject line keeps its card and is read as the same. That one needs the same kind of answer and is in the same tense. Unless it's worded alike or has an "it", it has every term that's found in the subject's. Finding the terms, what "it" means and what the body may add are only tested, and so is the fact that a repeat does lose its card. | email.stet, repeats.stet |
-| A promise to check is shown as deferred. | A clause with a recognized promise never answers a request, whatever date it has and even if the clerk links it, unless it's taken to do what that request asks. Otherwise a request that's linked to it is deferred, unless another clause answers it. That it's linked to its own request and no other is only tested. | statement.stet, status.stet |
-| A promise answers only a request for that very thing. | It's taken to do what's asked only if the request names the thing that it sends, speaks of hearing from the shop by that means or by any, speaks of the same contact without wanting news of it, or asks for a deed that it repeats. Only the first can hold for how much, how many, where, why or how. Unless it's read as word to the customer, it's never taken so if it checks first or reports back. A plain promise to contact someone else always is, if that contact is read as plainly asked for, and so is one to send the thing that's named. Telling a request for a contact or a thing from a mention of it is only tested, and so is whether word to the customer is about the right matter. | granting.stet, english/contacts.stet, status.stet |
-| Doing it to one thing doesn't answer for another. | For a request that needs a yes or no, a confirmation, a choice, details, a date or an amount, a clause is read as doing another thing if, for each job that it shares with the request, it names things and none could be the one asked about, unless it's read as a refusal. Such a clause never answers unless the clerk links it, even under the quoted question. Things with different nouns never match, unless one is the other's size, colour, date or the like. A clause that names nothing, or anything that could be the thing asked about, isn't read so. Finding the job and its things is only tested, and so is discounting a yes or an "it" beside such a clause. | doing.stet, english/things.stet, status.stet |
-| Each thing that a request lists needs its own answer or promise. | A request that's read as listing things is answered just when each has a link that's read as for it and that answers by the rules above, and is unanswered just when one has neither that nor a promise. The clerk's own link is for them all. Finding the list, whether of things, days, qualities or measurements, and telling which of them a clause speaks for, are only tested. | status.stet, review.stet |
-| The day that the customer will hear doesn't say when something else will happen. | A clause that's recognized as promising them word is a promise to check, as above. Neither it nor one that sends a thing answers a "when", unless the question is read as speaking of a contact, or names the thing that's sent. The clerk can overrule that for a thing, but not for a promise of word. If the question does speak of a contact, telling whether it's this one is proved only as far as the row above says. Parting the promise from an answer beside it is only tested. | statement.stet, status.stet |
-| "Where is my order?" needs the order's place. | Unless the clerk links a sentence by hand, a question that's read so is answered only if a directly linked clause is read as putting something in a place. Telling a place, and whether that something is the order, is only tested. | status.stet, statement.stet |
-| A signature answers nothing. | No clause that's marked as signature answers or defers a request, unless the clerk links it. Finding the signature is only tested. | review.stet |
-| The clerk's corrections are obeyed. | A sentence that she links is linked, one that she unlinks isn't, and no other link is called hers. Her link answers anything but a "when", unless it's to a promise. Just the requests that she set aside are set aside. Her latest word on a pair stands, and a correction changes no other request or pair, even one in the same words. Adding a missed request is only tested, and so is dropping the corrections when another email is pasted in. | review.stet, corrections.stet, status.stet |
-| An order number that differs from the customer's is always flagged. | Each code that's recognized as an order number in the reply is flagged if the customer has one and it matches none of theirs. Two match only if they have the same digits in the same order, and are the same but for a prefix that one leaves off. A number that they're read as disowning is never taken for theirs, and is flagged wherever it's recognized, even if they have no other, unless it's written so that it matches their own too. No correction silences any of that, and a number that's taken for the customer's is never flagged. If their own lines call a number an order and don't disown it, one with its digits is kept as theirs, and none comes from older mail. Flagging a bare code that's like theirs is only tested, and so are finding a prefix, joining spaced digits and telling that a number is disowned. | warnings.stet, review.stet, email.stet, english/codes.stet |
-| Asking for something already supplied gets a warning. | There's a warning for each recognized ask whose detail is among those found, and for no other, and it cites a detail of that kind. A recognized order number in the customer's own lines is among them. | warnings.stet, email.stet |
-| An apology alone never answers a problem. | Unless the clerk links a sentence, a problem is answered only by a directly linked clause that's no promise to check, and is read as giving or refusing a remedy, as word on the charge, or as a late thing's date or place. A wrong charge takes money back or word on the charge. For any other problem, the remedy can't name only other things. A remedy that's read as given and could be for it is enough, once it's linked directly. The clerk's link answers, unless it's to a promise. Telling a remedy from an apology or a mention is only tested, and so is choosing its problem, and that a date or a place is the late thing's. | status.stet, righting.stet, suiting.stet |
-| Nor does it answer a request for a remedy. | If a request asks for a remedy for a problem that it stands for or tells itself, then unless the clerk links a sentence, it's answered only by a directly linked clause that's read as one of these: that remedy given or refused, another in its place, word on the charge, the change, cancellation or return that undoes the customer's own slip, a plain yes or no, a yes on terms that the customer can meet, the steps for a "How do I…?", or a late remedy's date or place. If it asks when, it takes a date that isn't read as that of something else. Otherwise the remedy that it asks for is enough, given or refused, once it's linked directly, unless it's in a promise to check or is done to another thing. So is a yes that's read as on such terms, if it asks nothing back. One that's read as waiting on the shop never answers without a remedy beside it. Goods or a voucher are never taken for the money that's asked for, though they may be offered in its place. Telling each of these from an apology, an excuse or an admission is only tested, and so is finding a problem inside a request. | status.stet, redress.stet, email.stet |
-| Asking for more about a problem defers it. | An unanswered problem is deferred just when it's linked to a promise to check, or directly to a clause that's read as such an ask. Such an ask never leaves a request for its remedy open. An ask only for listed details that its card has as supplied never does. Finding the asks, and giving the card the email's details, are only tested. | status.stet, righting.stet |
-| Every problem that's found has a card, or a request's that stands for it. | Each that's found clear of quoted lines is kept, or another that's read as the same is. That has the same kind, or one is missing and the other late, and if both name goods they have a name in common. Each that's kept has its own card, unless a request is read as asking for a remedy that could be for it, or to undo what's read as the customer's own slip, and is held to the rule for such requests, or it's late and a request asks when or where. That such a question is about the late thing is only tested, and so are finding a problem and dropping one that's over. | email.stet, problem.stet, standing.stet |
-| A plea goes without a card only if a problem's covers it. | A request that's found is left out as a plea only if it's read as one, and a problem that's told before it has a card, or a request's that stands for it. Telling a plea from a definite request is only tested, and so are the facts that a covered one does lose its card, and that "Please help" gets one if nothing else does. | email.stet, pleading.stet |
-| Older mail gives no problem cards. | No problem's card overlaps a line that's marked as quoted. | email.stet |
-| A colleague's note counts for nothing while the forwarded email is read. | The first recognized forward line and all above it are blanked before the email is read, and all below it is kept. So the cards, order numbers and details are the same whatever the note says, and the other rows are about what's left. Recognizing the line is only tested, and so are the facts that blanks get no card and that the rest reads as it would alone. | forwarding.stet, text/quoting.stet |
-| Until the clerk chooses, every email is read from the top. | Nothing is blanked unless the choice is made and there's such a line. No edit makes the choice, and it doesn't outlast one that leaves no such line or is taken for another email. Making or undoing it clears the corrections and changes neither text. That it does outlast a small edit is only tested, and so are telling another email, and dropping the choice when another line takes its line's place. | forwarding.stet, desk.stet |
+| A question about when needs a date or a time span. | It's never answered without one, even by the clerk's link. A plainly told date that's linked directly or by hand is enough, unless another rule here says otherwise. | status.stet, statement.stet, review.stet |
+| A date that has gone by doesn't say what's to come. | Unless the clerk links it, such a date answers only a question about the past. The one exception is that the day the goods were shipped answers when they will ship. | status.stet |
+| The date of an excuse, an absence or the shop's usual days doesn't say when goods or a refund will come. | Unless the clerk links it, such a date answers neither that question nor a late thing's card. If the clause has the real date too, the question is answered, and its card is given that one to show. | status.stet, statement.stet, righting.stet |
+| The day that the customer will hear doesn't say when something else will happen. | The date of a message answers a "when" only if the question speaks of a contact, or names the thing that's sent. The clerk can overrule that for a thing such as an invoice, but not for a promise of news. | status.stet, statement.stet |
+| A time to allow, such as "Allow 3 days", answers one "when" at most. | The page links it directly to one at most, though the clerk can link more. That isn't a question about the past, unless the clause has a date too, or is under a quote or a number. The page ensures both by checking its guess every time. Straight after a promise such as "I'll ask the courier", a time that names nothing can only say when that will be done, again unless it's under a quote or a number. | linking.stet, waiting.stet, review.stet |
+| A date for shipping doesn't answer for arriving, nor the other way round. | If the customer asks both about one thing, the page doesn't link a date or a time to allow for one directly to the other. It checks its guess every time. This leaves out a clause under a quote or a number, and the day that a thing such as an invoice is sent. | dating.stet, waiting.stet, linking.stet, review.stet |
+| "How much?" needs an amount, and "How many?" or "How big?" needs a figure. | Unless the clerk links a sentence, it's answered only by a clause with that kind of value. Such a value is enough if it's plainly told and linked directly, unless it's for a job on another thing. That it's the value asked for, and isn't denied, is not proved. | status.stet, statement.stet |
+| "Where is my order?" needs the order's place. | Unless the clerk links a sentence, it's answered only by a clause that puts something in a place. That the something is the order is only tested. | status.stet, statement.stet |
+| Doing it to one thing doesn't answer for another. | A clause that does the job only to other things never answers, even under the quoted question, unless it's a refusal or the clerk links it. This is for a request that needs a yes or no, a confirmation, a choice, details, a date or an amount. Two nouns are two things, unless one is the other's size, colour or the like. But "it" and "your order" match anything, so **the page doesn't tell two orders apart by their numbers.** | doing.stet, english/things.stet, status.stet |
+| Each thing that a request lists needs its own answer or promise. | The request is Answered just when every thing is answered, and Not answered just when one has neither an answer nor a promise. The clerk's link is for them all. | status.stet, review.stet |
+| A promise to check is shown as deferred. | It never answers, whatever date it has, and even if the clerk links it. A request that's linked to it is Deferred, unless another clause answers it. A promise to contact someone, or to send news, counts as one, except as the next rule says. | status.stet, statement.stet |
+| A promise answers only a request for that very thing. | It can answer only if the request names the thing that it sends, speaks of the same contact, or asks for a deed that it repeats. For how much, how many, where, why or how, only the first will do. A promise to contact someone else doesn't answer if it checks first or reports back. A plain promise to make the contact or send the thing that's asked for is taken to do what's asked. | granting.stet, english/contacts.stet, status.stet |
+| A signature answers nothing. | Nothing in it answers or defers a request, unless the clerk links it. | review.stet |
 
-It's also proved that every request found gets an entry in the review, and that a reply counts as ready just when it has no warning and every request is answered, deferred or set aside. The page copies a reply only after it's been found ready or the clerk has confirmed, though that proof rests on Stet's experimental model of a page. Otherwise, all that the page draws, its buttons and its saving are only tested. So is the fact that reading a text never panics: each proof is about the calls that return.
+### Proved about problems
 
-Where the brief is silent, or wording can't settle it:
+| Rule | What's proved | Where |
+|-|-|-|
+| An apology alone never answers a problem. | Unless the clerk links a sentence, it takes a remedy that's given or refused, or a late thing's date or place. A wrong charge takes money back, or word on the charge. For any other problem, the remedy can't name only other things. A remedy that's given, could be for the problem and is linked directly is enough, unless it's in a promise to check. | status.stet, righting.stet, suiting.stet |
+| Nor does it answer a request for a remedy. | Unless the clerk links a sentence, a request to put a problem right takes one of these: the remedy given or refused, another in its place, word on the charge, a plain yes or no, a yes on terms that the customer can meet, the undoing of their own slip, the steps for a "How do I…?", or a late remedy's date or place. If it asks when, it takes a date. | status.stet, redress.stet, email.stet |
+| The remedy that's asked for is enough. | Given or refused, it answers once it's linked directly, and so does a yes on the customer's terms. This leaves out a request that asks when, a promise to check, a yes that asks something back, and a remedy for another thing. A yes that waits on the shop never answers by itself. If the request asks only for money, goods or a voucher aren't taken for that, though they can be offered in its place. | status.stet, redress.stet |
+| Asking for more about a problem defers it. | A direct ask for more never leaves a request for a remedy Not answered. An ask only for details that its card has as supplied defers nothing. That an ask defers a problem's own card is only tested, and so is giving the card the email's details. | status.stet, righting.stet |
+
+### Proved about cards
+
+| Rule | What's proved | Where |
+|-|-|-|
+| Questions and problems in quoted older mail are ignored. | No card overlaps a line that's marked as older mail. Every line that starts with `>` is marked, and so is all from a divider such as "Original Message" down. | email.stet, text/quoting.stet |
+| The customer's own lines aren't ignored. | No line is lost, and any other is marked only if it's part of a "… wrote:", or is at or below a "From:" or a "… wrote:" that could open older mail. Telling whether one really does is only tested, and a mistake there hides the rest of the email. | text/quoting.stet |
+| Every request has a card. | One goes without only if it's in older mail, only tells a problem, or is let off by one of the next two rules. | email.stet, review.stet |
+| A request in the subject line has no card if the body asks the same. | It loses its card only to a request in the body that keeps one, needs the same kind of answer and is in the same tense. That request also has all the subject's terms, or is worded alike, or has an "it". That a repeat does lose its card is only tested. | email.stet, repeats.stet |
+| A plea such as "Please sort this out" has no card if a problem's covers it. | It loses its card only if a problem that's told before it has one, or has a request that stands for it. That it does lose its card then is only tested, and so is the fact that a lone "Please help" gets one. | email.stet, pleading.stet |
+| Every problem has a card, or a request that stands for it. | Two tellings share a card only if they're of one kind (late and missing count as one) and could be about the same goods. A request stands for a problem only if it asks for a remedy that could be for it, asks to undo the customer's own slip, or asks when or where and the problem is lateness. That such a question is about the late thing is only tested. | email.stet, problem.stet, standing.stet |
+| A colleague's note counts for nothing while the forwarded email is read. | The first forward line and all above it are blanked, and all below it is kept. So the cards, order numbers and details are the same whatever the note says. That the rest reads as it would if pasted alone is only tested. | forwarding.stet, text/quoting.stet |
+| Until the clerk chooses, every email is read from the top. | Nothing is blanked until then, and no edit makes the choice. It goes when no forward line is left, or an edit is taken for another email. Making or undoing it clears the corrections and changes neither text. That it outlasts a small edit is only tested, and so is dropping it when another line takes its line's place. | forwarding.stet, desk.stet |
+
+### Proved about warnings, corrections and copying
+
+| Rule | What's proved | Where |
+|-|-|-|
+| An order number that differs from the customer's is always flagged. | If the page has found a number of theirs, each order number in the reply that matches none of theirs is flagged, and no correction silences that. One that matches is never flagged. Two match only if they're the same, but for a prefix of letters that one leaves off. **If the page misses their number, a wrong one goes unflagged.** Flagging a bare code that isn't called an order is only tested. | warnings.stet, review.stet, english/codes.stet |
+| The customer's own number comes first. | If the page finds an order number in their own lines, it keeps one with those digits as theirs, and takes none from older mail. A number that they disown is never theirs, and is flagged unless it's written so that it matches their own too. | email.stet, warnings.stet, review.stet |
+| Asking for something already supplied gets a warning. | Each ask for a detail that was found in the email gets a warning, which cites a detail of that kind. No other ask gets one. The order number in the customer's own lines counts as supplied. | warnings.stet, review.stet, email.stet |
+| The clerk's corrections are obeyed. | A sentence that she links is linked, and one that she unlinks isn't. Her link answers anything but a "when", unless it's to a promise. Just the requests that she set aside are set aside. Her latest word stands, and changes no other correction. **All this holds for the texts as they are:** sentences in the same words are told apart by their order, so adding or deleting one can move a correction to another. Adding a missed request is only tested, and so is dropping the corrections for another email. | review.stet, corrections.stet, status.stet |
+| An unfinished reply is copied only if the clerk confirms. | A reply is ready just when it has no warning, and every card is answered, deferred or set aside. So **if the email has no cards, any reply with no warning is ready.** The page copies only after it has found a reply ready or the clerk has confirmed. That proof rests on Stet's experimental model of a page. | review.stet, app.stet |
+
+### Where the brief is silent, or wording can't settle it
 
 - "Soon" isn't a time span, but "a few days" is. A date of dispatch will do for "When will it arrive?", unless it's in the past tense or the customer asks about both. A date that's denied or doubted, as in "Friday isn't possible" or "It's unlikely to come by Friday", is no answer.
 - A date has gone by if the last verb before it is in the past, or with none, the first verb after it. So has the date of an order, and a time that's "late", "ago" or "since". Today's date plays no part. "Delivery was moved to Friday" therefore needs linking by hand, while "It is due on Monday" counts even if that Monday has passed. A question is about the past only if its own verb is, or it asks for the date of the order.
