@@ -96,3 +96,121 @@ README.md gives or implies each of these limits, and each could hurt a customer.
   - "It's carnival this week." and "It is due on 4 January 2020." for "When will it arrive?" But "Your order is delayed until Friday." doesn't answer that.
 - **Should a promise about something else defer a forgotten question?** "I'll check the stock." defers "Can you wrap it?" So does a closing "If it doesn't, let me know and I'll look into it." after the delivery date. The reply is then copied.
 - **Should an email with no cards hold up the reply?** "The lid smells." and "Hi Sam I ordered a lamp when will it arrive" get none, and any reply is copied.
+
+## 8 January 2027, a second look, at 613a126
+
+I tried about 600 more pairs, on what the review above doesn't mention: where a sentence ends, lists in an email, questions that share a word or differ by a number, replies that only acknowledge, numbers that aren't orders, and remedies. In Chromium I also tried Ctrl+Z, the quote and **Use** buttons, a phone's width, and large pastes. Nothing panicked, and an email of 308 KB took 2 seconds to paste. The twelve bugs above aren't repeated, and the numbers go on from them.
+
+Every case below was seen on the released page. ¶ and "copied" are as above, and ⇥ is a tab.
+
+### Bugs, worst first
+
+**13. An answer to one question also answers a forgotten one that shares a word.** The first question in each should be Not answered, since the reply says nothing about it, and in three of them it's about safety. The page showed "2 of 2 answered", and copied.
+
+| Email | Reply |
+|-|-|
+| Is the cake nut free? How much is postage? | Postage is free. |
+| Does the cake contain nuts? Does it contain gluten? | The cake does not contain gluten. |
+| Is it safe for babies? When will it arrive? | It will arrive safe and sound on Friday. |
+| Is the lamp in stock? How much is the mug? | The mug is in stock and costs £12. |
+
+**14. A plainly worded request loses its card to the text beside it.** SPEC.md asks for a card for each request. Each of these replies was copied. In the first and the last, the page doesn't offer **Add a missed request** either.
+
+| Email | Reply | What the page did |
+|-|-|-|
+| Please change my address to 12 Main St. How much is postage? | Postage is £5. | One card for both, Answered. With "Street", there are two. |
+| My address is 12 Main St. I'd like to cancel my order. | Thanks for your email. | No card. |
+| I ordered a lamp and a chair from you last week and they are both lovely¶I would like a VAT receipt | Thanks for your email. | No card. |
+| Please cancel my order. On Thu, 7 Jan 2027 at 09:12, Shop \<shop@example.com> wrote:¶> It ships on Monday. | Thanks for your email. | No card. The request is counted as a question in older mail. |
+
+**15. The items of a list get no cards.** Each item should need its own answer, as it does in "Can you tell me:¶• The price¶• The delivery date". Each of these replies was copied.
+
+| Email | Reply | What the page did |
+|-|-|-|
+| Please send me:¶- a receipt¶- a returns label¶- a spare bulb | I've sent you a receipt. | One card, "Please send me:", Answered. |
+| Can you tell me:¶•⇥The price¶•⇥The delivery date | Thanks for your email. | "Nothing to answer". A list that's copied from a word processor has such tabs. |
+| Can you tell me:¶a) the price¶b) the delivery date | Thanks for your email. | "Nothing to answer". |
+
+**16. "When?" is answered with no date for it, in ways that bug 5 doesn't have.** SPEC.md says that it needs one. None of these should be Answered. Each was, and was copied.
+
+| Email | Reply | Its card shows |
+|-|-|-|
+| When will my lamp arrive? | Hi Jo,¶¶Happy Friday!¶¶Your lamp will arrive soon. | Friday |
+| My order hasn't arrived. | Hi Jo,¶¶Happy Friday! | Dealt with in your reply |
+| Can you tell me if/when it will be back in stock? | It will be back in stock soon. | Has a yes or no |
+| Can you confirm the delivery day? | Delivery will be soon. | Has some details |
+| What time do you close on Saturday? | We're open on Saturday. | Saturday |
+| When will my lamp arrive? | Please give me a few days. | a few days |
+| When will my lamp arrive? | Once it arrives, let it stand for 24 hours. | 24 hours |
+
+**17. Repeating a request, or putting it off, answers it.** Each was Answered, and was copied.
+
+| Email | Reply | Should be |
+|-|-|-|
+| Please cancel my order. | I see that you want to cancel your order. | Not answered, since nothing is cancelled or refused. The card says "Has a confirmation". |
+| Can I have a refund? | I'll run the refund past my manager. | Deferred, as SPEC.md says of a promise to check. So should "I'll need to get approval for a refund." |
+| How do I return it? | Please bear with us. | Not answered. The card says "Has instructions". |
+| What's the tracking number? | Your tracking number is [TRACKING NUMBER]. | Not answered, since the template hasn't been filled in. |
+
+**18. Another of the customer's numbers passes for their order number.** SPEC.md says that one that differs is always flagged.
+
+| Email | Reply | What the page did |
+|-|-|-|
+| Please cancel order 48213. I paid by transfer, reference 99120. | I've cancelled order 99120. | No flag, Answered, copied. |
+| Subject: Re: [#5521] My lamp¶¶Please cancel order 48213. | I've cancelled order 5521. | No flag, Answered, copied. |
+
+**19. Two questions that differ by a number get each other's answers.** Each answer should go to the question with its own number.
+
+| Email | Reply | What the page did |
+|-|-|-|
+| How much is the 2 metre cable? How much is the 5 metre cable? | The 5 metre cable is £9. The 2 metre cable is £4. | Shows £9 for 2 metres, and £4 for 5. |
+| Do you have it in size 10? Do you have it in size 12? | Yes, we have it in size 12. | Size 10 is Answered, and size 12 is Not answered. |
+
+**20. A problem is "Dealt with" by a reply that has no remedy for it.** README.md says that it takes one, so each should be Not answered. Each was Answered, and was copied.
+
+| Email | Reply |
+|-|-|
+| The lid is missing. | I'll send you a photo of the lid. |
+| The mug arrived chipped. | I see that we refunded your last order in November. |
+| My order arrived broken. | I'll collect some more details. |
+
+**21. Ctrl+Z stops working in the reply after the quote button or Use, so deleted text is lost.** Paste "My order is 48213. Is it oak? Can you wrap it?", type "Order 48231 is oak. A long paragraph.", and delete the second sentence. Ctrl+Z brings it back. But press a card's quote button or **Use 48213** first, and Ctrl+Z does nothing. It should undo the button's change, and then the deletion.
+
+**22. A sentence under a quoted question answers it, whatever it says.** For "Can you gift wrap it? When will it arrive?", write "It will arrive on Friday.", quote the first card, leave a blank line for its answer, and close with "We look forward to seeing you again." The wrapping should be Not answered. The page showed "2 of 2 answered", and copied.
+
+**23. A price or a count is taken from something else.** Each should be Not answered. Each was Answered, and was copied.
+
+| Email | Reply | Its card shows |
+|-|-|-|
+| How much is postage to Australia? | Postage within the UK is £3. | £3 |
+| How much is the lamp? | The bulb for the lamp is £3. | £3 |
+| How many mugs are left? When will they arrive? | 1.⇥Not many.¶2.⇥Friday. | 2, for how many |
+
+**24. More warnings are false or missed.** The first four should get none, and the last two should get the one that SPEC.md asks for.
+
+| Email | Reply | What the page did |
+|-|-|-|
+| Please cancel order 48213. | I've cancelled it. The refund goes to the card ending 4242. | "You wrote order 4242". **Use 48213** then rewrites the card's digits. |
+| Please cancel order 48213. | I've cancelled it.¶¶Kind regards,¶Sam¶Lamp Shop Ltd, company no. 123456 | "You wrote order 123456", from the shop's own signature. |
+| When will it arrive?¶¶Jo¶Salem OR 97301 | What's your order number? | Warns that they've supplied it, "97301". |
+| You sent it to my old address, 12 Mill Lane. | What's your new address? | Warns that they've supplied it. |
+| My order is 48213. When will it arrive? | Just reply with your order number and I'll check. | No warning, copied. |
+| My postcode is LS6 2ND. | What's your postcode? | No warning, nor for LS62AB, though LS6 2AB gets one. |
+
+**25. Small misreadings.** "It will arrive on Sat." and "It will arrive on Christmas Eve." should answer "When will my lamp arrive?", and don't. The card for "My order (48213) is late." should have the whole sentence, and reads "48213) is late".
+
+### For the owner to decide
+
+README.md gives or implies each of these limits, and each could hurt a customer.
+
+- **Should undoing a slip in the email bring back the corrections?** Paste "Is it oak? The lid smells.", add the second sentence as a missed request, and reply "Yes, it is oak." Select the whole email, delete it, and press Ctrl+Z. The text is back, but the added card is gone with no notice, and the reply is copied. **Read the forwarded email** is switched off in the same way.
+- **Should the last customer's reply stay when another email is pasted over theirs?** "Hi Jo, it will arrive on Friday." stays, answers Al's "When will my chair arrive?", and is copied.
+- **Is an email with another order number another email?** Set the refund aside in "Please cancel order 48213. Can you refund me?", and paste the same words with 51907 over it. The new refund is set aside too, and "I've cancelled it." is copied.
+- **Should these requests get cards?** None does, and a reply that passes over them is copied: "I'm emailing to cancel my order.", "I expect a full refund.", "Change the address to 12 Mill Lane.", "I was hoping you could gift wrap it.", "If you could gift wrap it that would be great." and "Subject: Fwd: Please cancel order 48213".
+- **Should these count as Answered?** Each does:
+  - "We'll replace one of them." for "Two mugs arrived broken."
+  - "I'll refund the postage." for "My order arrived broken."
+  - "I see that you would like a refund." for "Can I have a refund?"
+  - "I can't remember if it's in stock." for "Is it in stock?"
+  - "We have received your request to cancel your order." for "Please cancel my order."
+- **Should an order number in a link be checked?** If theirs is 48213, https://shop.example.com/orders/48231 gets no flag.
