@@ -349,3 +349,27 @@ expect needless("Order 48231 isn't mine.", "What is your order number?").is_empt
 test "the end of one number isn't the prefix of the next" {
   expect flagged("Order 1042-AB 1043", "Order 1042-AB 1044") == ["1044"]
 }
+
+test "a wrong number is flagged after a will, a can or a you, and by its last part" {
+  (email, reply, right, wrong) = each(
+    ("When will order 1042 arrive?", "Order _ will arrive on Friday.", "1042", "1024"),
+    ("Can order 1042 be cancelled?", "Yes, I've cancelled order _.", "1042", "1024"),
+    (
+      "When will order 48213 arrive?\n\n> Your order 48231 has been received.",
+      "Order _ will arrive on Friday.",
+      "48213",
+      "48231",
+    ),
+    ("My order is 482.", "I've sent you order _.", "482", "428"),
+    ("My order is 48213/A.", "Your order _ is on its way.", "48213/A", "48213/B"),
+    ("My order is 100.48213.", "Your order _ is on its way.", "100.48213", "100.48231"),
+  )
+  expect flagged(email, reply.replace("_", wrong)) == [wrong]
+  expect flagged(email, reply.replace("_", right)).is_empty()
+  expect needless(email, "What is your order number?") == [right]
+}
+
+test "a second order is theirs too, though it follows a will" {
+  email = "Please cancel order 48213. When will order 48214 arrive?"
+  expect flagged(email, "I've cancelled order 48213. Order 48214 will arrive on Friday.").is_empty()
+}
