@@ -373,3 +373,61 @@ test "a second order is theirs too, though it follows a will" {
   email = "Please cancel order 48213. When will order 48214 arrive?"
   expect flagged(email, "I've cancelled order 48213. Order 48214 will arrive on Friday.").is_empty()
 }
+
+const ways_to_name_an_order = [
+  "When will order _ arrive?",
+  "Could order _ be sent today?",
+  "Will order _ fit through my door?",
+  "Will order _ for my mum come by Friday?",
+  "Hi Sam can order _ still go today",
+  "If I pay you can order _ be changed?",
+  "I've sent you order _.",
+  "Thank you order _ came today.",
+  "My order is _.",
+  "_ is my order number.",
+]
+
+test "wherever a number is called an order, the whole of it counts, in either letter" {
+  set_time_limit(120s)
+  way = ways_to_name_an_order[each(0..ways_to_name_an_order.size)]
+  (right, wrong) = each(
+    ("52", "25"),
+    ("482", "428"),
+    ("2027", "2072"),
+    ("WEB 1042", "WEB 1024"),
+    ("48213/A", "48213/B"),
+    ("48213/a", "48213"),
+    ("48213.A", "48213.B"),
+    ("48213.01", "48213.02"),
+    ("48213_1", "48213_2"),
+    ("100.482", "100.428"),
+    ("100.48213", "100.48231"),
+    ("2027/48213", "2026/48213"),
+    ("1042/AB/7", "1042/AB/8"),
+  )
+  for (email, reply) in [(way, "Order _ is here."), ("Where is order _?", way)] {
+    theirs = email.replace("_", right)
+    expect flagged(theirs, reply.replace("_", wrong)) == [wrong]
+    expect flagged(theirs, reply.replace("_", right)).is_empty()
+    expect needless(theirs, "What is your order number?") == [right]
+  }
+}
+
+test "how many someone will order is no order number" {
+  text = each(
+    "Can I order 200 mugs?",
+    "I will order 200 mugs. Is that OK?",
+    "Will order 200 mugs, is that OK?",
+    "My boss will order 200 tomorrow.",
+    "If I order 200 will you give me a discount?",
+    "Do you think we could order 200?",
+    "Could you order 200 for me?",
+    "It's cheaper if you order 200.",
+    "Please order 200 more.",
+  )
+  expect flagged(text, "Yes, your order number is 48213.").is_empty()
+  expect flagged("Order 48213", text).is_empty()
+}
+
+expect flagged("Where are orders 48213/48214?", "Order 48213 and order 48214 are here.").is_empty()
+expect flagged("It's order 48213.I need it.", "Order 48213.Thanks!").is_empty()
