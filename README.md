@@ -132,9 +132,10 @@ The page links a clause *directly* if it takes it to be about what's asked, and 
 - After the sign-off, a P.S. and what's written under a quoted line are part of the reply, to the end of the paragraph or a line that isn't a sentence. Link anything further by hand.
 - Older mail gets no cards, even by hand. So a question below an old email that has no `>` needs the line above it deleted first. A forwarded email is older mail too, until the clerk chooses to read it, as below. The page says how many questions it ignored.
 - A "From:" line opens older mail if it has "Sent:" under it, or a subject with a date or a "To:", and there's writing above it. With only a subject, or only an address and a date, it takes a sentence above it, so a contact form's headers under a title hide nothing. A "… wrote:" needs a date, an address or a rule of dashes, so "Sam wrote:" alone hides nothing.
-- The customer's order number is the one in their own lines, or else the one in the older mail. If there's none, only a number that they disown is flagged. Capitals, dashes and slashes don't count as a difference.
+- The customer's order number is the one in their own lines, or else the one in the older mail. If there's none, only a number that they disown is flagged. Capitals, dashes, dots and slashes don't count as a difference.
+- A number that's called an order is one wherever it stands, as in "Can order 1042 be cancelled?", "My order is 52" and "482 is my order number". It isn't if "order" is a verb, as it is after "I" or "like to". After "will", "can" or "please", it's a verb unless the number goes on to a listed verb such as "be" or "arrive", or is the subject of a question and has no plural after it.
 - A number is disowned if their own lines say that it isn't theirs, correct it with "mine is" or the like, or set it against another with a "not". It's then not theirs anywhere in the email. Other wording is missed. Two orders both count in "I got order 48213 but not order 48231" and "Please cancel order 48213, not order 48231". "I'm asking about order 48213, not order 48231" disowns the second, unless they've listed the two with an "and".
-- An order number may mix letters and digits, or have a prefix of up to five letters and then a space. Without capitals, that has to follow a label such as "order" and not be a common word, so "order web 1042" is found, but so is "order lamp 3000". That space is no difference, and nor is leaving such a prefix off, on either side. A prefix that's joined on, as in AB-1234, can't be left off. A number runs on over hyphens, and over one space or a line's wrap to a further group of three or more digits. Those are no difference either. A shorter group is no part of it, so only the 482 of "order 482 13" is compared. Nor is a size, a percentage, a date, or "100 days" after their own number, but "order 48213 100 mugs" is flagged. A single digit needs a "#" or a "no.". The number of a flat or a room is no order's. If nothing in the email is called an order, a code such as "ISO 9001" may be taken for one.
+- An order number may mix letters and digits, or have a prefix of up to five letters and then a space. Without capitals, that has to follow a label such as "order" and not be a common word, so "order web 1042" is found, but so is "order lamp 3000". That space is no difference, and nor is leaving such a prefix off, on either side. A prefix that's joined on, as in AB-1234, can't be left off. A number runs on over hyphens, and over a dot, a slash or an underscore to more digits or a short suffix, so 48213/A is neither 48213/B nor 48213. Only "orders 48213/48214", with the plural and parts of one length, is two. It also runs on over one space or a line's wrap to a further group of three or more digits. Those are no difference either. A shorter group is no part of it, so only the 482 of "order 482 13" is compared. Nor is a size, a percentage, a date, or "100 days" after their own number, but "order 48213 100 mugs" is flagged. A single digit needs a "#" or a "no.". The number of a flat or a room is no order's. If nothing in the email is called an order, a code such as "ISO 9001" may be taken for one.
 - The reply asks for a detail with a question, an order such as "Please quote", an "If you send", or a list under one of those. The shop's own address isn't asked for, and nor is a number to put on a form or in a parcel.
 - Other details count as supplied only if they're in the customer's own lines, since older mail may have the shop's address.
 

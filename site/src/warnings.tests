@@ -380,6 +380,7 @@ const ways_to_name_an_order = [
   "Will order _ fit through my door?",
   "Will order _ for my mum come by Friday?",
   "Hi Sam can order _ still go today",
+  "when will order _ turn up",
   "If I pay you can order _ be changed?",
   "I've sent you order _.",
   "Thank you order _ came today.",
@@ -424,6 +425,7 @@ test "how many someone will order is no order number" {
     "Could you order 200 for me?",
     "It's cheaper if you order 200.",
     "Please order 200 more.",
+    "Before you order 200, try one.",
   )
   expect flagged(text, "Yes, your order number is 48213.").is_empty()
   expect flagged("Order 48213", text).is_empty()

@@ -3,8 +3,10 @@ import ../text/phrases { Phrases }
 import ../text/sentences { Sentence }
 import ../text/span { Span }
 import ../text/words { Word, span_of, word_set }
+import ./asks { auxiliary }
 import ./details { details_given, lead_up }
 import ./tense { has_past_form }
+import ./things { thing_at }
 import ./topics { topic_at }
 import ./values { amounts_in, is_inside, measures_in, times_in }
 
@@ -64,6 +66,7 @@ pub fn Code.is_jumbled(self) -> Bool {
 }
 
 const digit_bytes = ascii_set("0123456789-/")
+const separators = ascii_set("-/.")
 const letter_bytes = ascii_set_where(byte => byte is 'a'..='z')
 
 const label = "number|numbers|no|nr|num|id|ref|reference|#"
@@ -81,10 +84,26 @@ const cues =
 const colons = Phrases(["order :"])
 const list_joints = Phrases([",|and|or|&"])
 
+const statements = Phrases(["my|our|your|the order is|was"])
+const later_cues = Phrases(["is|was my|our|your|the order [{label}]"])
+const several_orders = Phrases(["orders [:] [#]", "order numbers [are] [:] [#]"])
+
+// "Order" is a verb in these.
 const ordering = Phrases([
-  "i|we|you|can|could|please|will order",
+  "i|we order",
+  "{auxiliary}|if|when|whenever|once|unless|before|after|that|and|so|,|suggest you order",
   "like|want|need|wish|hoping|going|able to order",
 ])
+
+// In these it may not be, as in "When will order 1042 arrive?" and "I've sent you order 1042".
+const perhaps_ordering = Phrases(["you|can|could|please|will order"])
+const questions = Phrases(["when|where|how|why|soon|long|day|time can|could|will order"])
+const someone_ordering = Phrases(["i|we|you|he|she|they can|could|will|please order"])
+
+const verbs_of_orders =
+  Phrases(["[still|also|please|now|not] be|arrive|come|ship|get|go|reach|leave|have|include"])
+
+const counting = Phrases(["more|of|x|items"])
 
 const other_labels = Phrases([
   "tracking|return|returns|case|ticket|invoice|model|item|product|part|serial|sku|voucher|code [number|no|ref|reference] [is] [:] [#]",
@@ -135,8 +154,9 @@ pub fn codes_in(words: [Word], theirs: [Code] = []) -> List<Code> {
       or details.any(detail => detail.span.overlaps(word.span))
       or follows(other_labels, words, from)
       or follows(other_labels, words, at)
-      or word.text.has('.')
+      or (word.text.has('.') and digits < (if follows(cues, words, from) { 4 } else { 6 }))
     is_named = follows(sure_cues, words, from)
+      or is_called_the_order(words, from, last, word)
       or (suits_label(word, is_explained) and (is_labelled(words, from) or is_labelled(words, at)))
       or (digits >= 4 and suits_label(word, is_explained) and colons.is_at(words, from - 2))
       or (not is_explained and is_cued(words, from, at, word, codes))
@@ -144,8 +164,7 @@ pub fn codes_in(words: [Word], theirs: [Code] = []) -> List<Code> {
       or is_long_mix(word)
       or is_known_prefix(prefix, theirs)
     if is_named or (could_be_one and not is_explained) {
-      short_id =
-        words[at..last + 1].map(part => part.text).join("").replace("-", "").replace("/", "")
+      short_id = words[at..last + 1].map(part => part.text).join("").split_in(separators).join("")
       span = span_of(words[from..last + 1])
       codes.push(Code { id: prefix + short_id, short_id, span, is_named })
       read_to = last + 1
@@ -156,6 +175,48 @@ pub fn codes_in(words: [Word], theirs: [Code] = []) -> List<Code> {
   }
 
   codes
+}
+
+// As in "My order is 52" and "52 is my order number", but not "Your order is 12.50".
+fn is_called_the_order(words: [Word], from: Int, last: Int, number: Word) -> Bool {
+  if later_cues.end_from(words, last + 1) is some(end) {
+    return number.digit_count() >= 2
+      and (words[end - 1].text != "order" or (is_pause(words, from - 1) and is_pause(words, end)))
+  }
+
+  follows(statements, words, from)
+    and from == last
+    and is_pause(words, last + 1)
+    and suits_label(number, is_explained: false)
+}
+
+fn is_pause(words: [Word], at: Int) -> Bool {
+  words.get(at)?.text is none | some("," | ";" | "and")
+}
+
+fn is_too_long_for_a_price(word: Word) -> Bool {
+  word.text.count(".") == 1 and word.digit_count() >= 6 and word.digit_count() == word.text.size - 1
+}
+
+// Whether the "order" before this word is something that someone does.
+fn follows_verb(words: [Word], at: Int) -> Bool {
+  if follows(ordering, words, at) { return true }
+  if not follows(perhaps_ordering, words, at) { return false }
+  number = at + (words[at..].find_where(word => word.digit_count() > 0) else return true)
+  next = end_of_code(words, number, []) + 1
+  if verbs_of_orders.is_at(words, next) { return false }
+  if counts_things(words, next) or follows(someone_ordering, words, at) { return true }
+
+  if words[at - 2].text == "you" { return at == 2 }
+
+  // Only a question puts "will" or "can" before its subject.
+  words.last()?.text != "?" and not follows(questions, words, at)
+}
+
+// Whether what starts here is like the "mugs" or "blue mugs" after a quantity.
+fn counts_things(words: [Word], at: Int) -> Bool {
+  counting.is_at(words, at)
+    or words[at..thing_at(words, at).1].any(word => word.text.ends_with("s"))
 }
 
 // Whether there are letters among its digits, and not as in "30x40cm" or "9am-5pm".
@@ -192,6 +253,10 @@ const periods = Phrases(["hours|days"])
 // The "2" of "order 482 113 2 days ago" isn't one, and nor is "250 ml", "100%" or a date.
 fn is_further_group(words: [Word], at: Int) -> Bool {
   (before, group) = (words[at - 1].text, words[at].text)
+  if words[at].tie is not none {
+    return words[at].digit_count() > 0 and not is_next_order(words, at)
+  }
+
   words[at].follows_space
     and before[before.size - 1].is_digit()
     and group.size >= 3
@@ -202,16 +267,40 @@ fn is_further_group(words: [Word], at: Int) -> Bool {
     and times_in(words[at..at + 1]).is_empty()
 }
 
-// The position of the part that goes on "4821G", "1042-AB" or "1042-AB-5", which is a word of its
+// As the second of "orders 48213/48214" is.
+fn is_next_order(words: [Word], at: Int) -> Bool {
+  var first = at
+  while first > 0
+      and words[first].tie == '/'
+      and words[first - 1].text.size == words[at].text.size {
+    first -= 1
+  }
+
+  first < at and follows(several_orders, words, first)
+}
+
+// The position of the part that goes on "4821G", "1042-AB" or "48213/A", which is a word of its
 // own.
 fn suffix_after(words: [Word], number: Int, theirs: [Code]) -> Int? {
   next = try words.get(number + 1)
   if next.span == words[number].span { return number + 1 }
+
+  // A dot may only be a full stop with no space after it, as in "order 48213.I need it".
+  if next.tie is some(tie) and not is_next_order(words, number + 1) {
+    is_part = if tie == '.' {
+      next.text.size == 1 and next.text != "i"
+    } else {
+      next.text.size <= 3 or is_short_in_capitals(next) or is_known_suffix(next.text, theirs)
+    }
+
+    return if is_part or next.digit_count() > 0 { number + 1 } else { none }
+  }
+
   word = try words.get(number + 2)
   is_joined = next.text == "-"
     and next.span == Span { start: words[number].span.end, end: word.span.start }
-  is_known = theirs.any(code => code.id.split_in(digit_bytes).last() == word.text)
-  is_part = is_short_in_capitals(word) or is_known or word.digit_count() > 0
+  is_part =
+    is_short_in_capitals(word) or is_known_suffix(word.text, theirs) or word.digit_count() > 0
   if is_joined and is_part { number + 2 } else { none }
 }
 
@@ -261,7 +350,7 @@ fn is_quiet_prefix(words: [Word], at: Int, number: Int) -> Bool {
     or follows(sure_cues, words, at)
     or (is_long and (follows(cues, words, at) or follows(corrections, words, at)))
   has_label
-    and not follows(ordering, words, at)
+    and not follows_verb(words, at)
     and (topic_at(words, at).0 is some(:word(_)) or (is_long and word.text == "so"))
     and not (is_a_value or has_past_form(word) or before_quantities.has(word.text))
     and not (word.text.size > 3 and word.text.ends_with("s"))
@@ -280,7 +369,12 @@ fn is_known_prefix(word: Str, theirs: [Code]) -> Bool {
   })
 }
 
+fn is_known_suffix(word: Str, theirs: [Code]) -> Bool {
+  theirs.any(code => code.id.split_in(digit_bytes).last() == word)
+}
+
 fn suits_label(word: Word, is_explained: Bool) -> Bool {
+  if is_too_long_for_a_price(word) { return true }
   digits = word.digit_count()
   if digits < word.text.size {
     return word.text.size >= 3 and is_mixed(word.text) and not is_explained
@@ -292,7 +386,7 @@ fn suits_label(word: Word, is_explained: Bool) -> Bool {
 // Whether it's straight after "order" or "#".
 fn is_labelled(words: [Word], at: Int) -> Bool {
   words.get(at - 1)?.text is some("order" | "#")
-    and not follows(ordering, words, at)
+    and not follows_verb(words, at)
     and not follows(other_labels, words, at)
 }
 
@@ -301,13 +395,14 @@ fn is_cued(words: [Word], from: Int, at: Int, number: Word, earlier: [Code]) -> 
   has_enough_digits =
     number.digit_count() >= (if from < at and words[from].text.size > 2 { 2 } else { 3 })
   if not has_enough_digits and not is_long_mix(number) { return false }
-  if follows(cues, words, from) { return not follows(ordering, words, from) }
+  if follows(cues, words, from) { return not follows_verb(words, from) }
   previous = earlier.last() else return false
 
   // "Order 48213 and USB3 cable" isn't a list of orders.
   previous.is_named
     and (has_enough_digits or is_mixed(previous.id))
     and (follows(corrections, words, from)
+      or is_next_order(words, at)
       or (list_joints.is_at(words, from - 1) and words[from - 2].span.end == previous.span.end))
 }
 

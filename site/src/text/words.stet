@@ -4,11 +4,19 @@ import ./span { Span }
 
 // `text` is in lower case, and `capitals` counts those that it was written with. Both halves of a
 // contraction have the span of the whole. It `follows_space` if just one space, or a line's wrap,
-// parts it from the letter or digit before.
-pub data Word { text: Text, span: Span, capitals: Int = 0, follows_space: Bool = false }
+// parts it from the letter or digit before. If just a dot, a slash or the like does, that's its
+// `tie`.
+pub data Word {
+  text: Text,
+  span: Span,
+  capitals: Int = 0,
+  follows_space: Bool = false,
+  tie: Char? = none,
+}
 
 const signs = ",;:?#£$€%()&".char_list()
 const dashes = "-‐‑–—".char_list()
+const ties = "./_".char_list()
 const spaces = " \n\u{a0}\u{2009}\u{202f}".char_list()
 const number_bytes = ascii_set("0123456789.,-")
 const units = word_set("am pm st nd rd th p mm cm m kg g ml l oz lb lbs ft h hrs days weeks")
@@ -65,8 +73,11 @@ pub fn words_in(text: Str, within: Span) -> List<Word> {
     span = Span { start, end: start + token.size }
     if is_alphanumeric(chars[at]) {
       capitals = chars[at..end].count(unicode.is_upper)
-      follows_space = at >= 2 and spaces.has(chars[at - 1]) and is_alphanumeric(chars[at - 2])
-      words.append(spell_out(token).map(part => Word { text: part, span, capitals, follows_space }))
+      is_close = at >= 2 and is_alphanumeric(chars[at - 2])
+      follows_space = is_close and spaces.has(chars[at - 1])
+      tie = if is_close and ties.has(chars[at - 1]) { chars[at - 1] } else { none }
+      words.append(spell_out(token)
+        .map(part => Word { text: part, span, capitals, follows_space, tie }))
     } else if dashes.has(chars[at]) {
       words.push(Word { text: "-", span })
     } else if signs.has(chars[at]) {
