@@ -2698,3 +2698,19 @@ test "a question still awaits the goods if it mentions a strike, or names nothin
   )
   expect statuses(email, "I'm away until Monday.").all(status => status == :open)
 }
+
+test "a closing line doesn't answer a forgotten question, and a real yes or no does" {
+  email = "Can you gift wrap it? When will it arrive?"
+  (last, status) = each(
+    ("If you have any other questions, I'm happy to help.", Status.open),
+    ("Happy to help!", Status.open),
+    ("Of course, do get in touch if you need anything else.", Status.open),
+    ("No signature is needed.", Status.open),
+    ("You will definitely love it.", Status.open),
+    ("Yes, of course.", Status.answered),
+    ("Yes, we'd be happy to.", Status.answered),
+    ("No problem.", Status.answered),
+    ("No, sorry.", Status.answered),
+  )
+  expect statuses(email, "It will arrive on Friday.\n\n{last}") == [status, :answered]
+}
