@@ -2714,3 +2714,65 @@ test "a closing line doesn't answer a forgotten question, and a real yes or no d
   )
   expect statuses(email, "It will arrive on Friday.\n\n{last}") == [status, :answered]
 }
+
+const favours_and_facts = [
+  "Can you gift wrap it?",
+  "Please leave it in the porch.",
+  "Is the lamp dimmable?",
+  "Do you ship to Ireland?",
+]
+
+test "no word for yes or no answers anything from inside another remark" {
+  set_time_limit(120s)
+  question = favours_and_facts[each(0..favours_and_facts.size)]
+  remark = each(
+    "We're always happy to hear from you.",
+    "I'm happy to answer any other questions.",
+    "No need to thank me.",
+    "No doubt you'll love it.",
+    "No-one has to be in.",
+    "No signature is needed on delivery.",
+    "You will certainly love the lamp.",
+    "It's absolutely beautiful.",
+    "It is definitely worth the wait.",
+    "Of course, we're here to help.",
+    "Of course, just ask if you have any more questions.",
+    "You'll love it, of course.",
+    "If you need anything else, that's no problem.",
+    "No problem if you have any other questions.",
+    "Unfortunately I can't give you a time.",
+    "It has been a busy month, I'm afraid.",
+    "Sadly, prices are going up.",
+    "Well done!",
+    "We only use recycled boxes.",
+  )
+  expect statuses(question, remark) == [:open]
+  for gap in [" ", "\n\n"] {
+    expect statuses("{question} How much is it?", "It's £5.{gap}{remark}") == [:open, :answered]
+  }
+}
+
+test "a real yes or no answers, with or without terms, and whatever closes the reply" {
+  set_time_limit(120s)
+  question = favours_and_facts[each(0..favours_and_facts.size)]
+  answer = each(
+    "Certainly.",
+    "Of course, Jo!",
+    "We definitely can.",
+    "We'd be more than happy to do that for you.",
+    "I'm happy to help with that.",
+    "That's no problem at all.",
+    "That is fine.",
+    "Of course, as long as you order by noon.",
+    "Of course, just add a note at checkout.",
+    "No problem if you order today.",
+    "No we can't.",
+    "I'm afraid not.",
+    "Unfortunately, that's not something we offer.",
+    "We can't, sadly.",
+  )
+  for closing in ["", " If you have any other questions, I'm happy to help."] {
+    expect statuses("{question} How much is it?", "It's £5.\n\n{answer}{closing}")
+      == [:answered, :answered]
+  }
+}
