@@ -108,6 +108,7 @@ The page links a clause *directly* if it takes it to be about what's asked, and 
 - "When will it ship and arrive?" is one card that lists the two, and needs a date for each. A bare time to allow is for arriving. If it lists things too, the card only follows those.
 - A question about the past, such as "When was it sent?", isn't answered by a time to allow alone, unless that's written under the quoted question or its number.
 - "Not yet", "Not any more", "We do" and the like count as a yes or no if they open a clause and nothing follows before a pause, so "Not sure" and "We do apologise" don't. They need listing, so others are missed. Like any bare yes or no, one that could go with two questions answers neither, unless it repeats the first word of one. It has no date, so it never says when. "We do" doesn't answer "Is it oak?"
+- A word such as "no", "happy to", "definitely" or "I'm afraid" is a yes or no only if nothing else is said with it. It may have listed words that point back to the question, as in "We'd be happy to do that", or a name, a reason or terms. So "Happy to help", "No signature is needed" and "Of course, do get in touch" answer nothing, and nor does such a word after "any other questions" or "anything else". **With any other wording it has to name what was asked,** so "It's pine, I'm afraid" needs linking by hand for "Is it oak?", as "Of course, I'll use blue paper" does for "Can you wrap it?" "Yes" and "No," always count.
 - A yes-or-no question needs no literal yes or no. Unless it asks for a problem's remedy, any statement on its subject will do, so "Dogs are welcome" answers "Can I bring my dog?", and so does "The chair ships on Monday" for "Can you post it to my mum?"
 - A bare yes or no, such as "Yes, of course" or "That's all done", answers all the yes-or-no requests and jobs from one sentence, if no other that could take it is still open, or it's under their quote. If its paragraph goes on to one of them, as in "Yes. We can wrap it", it's only for that one. It's for none after another answer in its paragraph, or before a "but" or a promise that names nothing.
 - A "both" or "neither" answers two requests if its clause fits just those two, leaving out a third that's answered or deferred already. With more it answers none. It isn't read so if one of them has a list, after a "not", or before another noun, as in "both colours". A time to allow still answers one at most. "Both are attached" answers for papers such as a receipt or a label.

@@ -2769,7 +2769,7 @@ test "a real yes or no answers, with or without terms, and whatever closes the r
     "No we can't.",
     "I'm afraid not.",
     "Unfortunately, that's not something we offer.",
-    "We can't, sadly.",
+    "That's not possible, sadly.",
   )
   for closing in ["", " If you have any other questions, I'm happy to help."] {
     expect statuses("{question} How much is it?", "It's £5.\n\n{answer}{closing}")

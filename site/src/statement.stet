@@ -16,6 +16,7 @@ import ./english/stance { Stance, contacts_promised, is_promise, makes_a_point, 
 import ./english/tense { still_to_come }
 import ./english/topics { Topic, topics_of }
 import ./english/values { amounts_in, figures_in, is_inside, times_in }
+import ./english/verdicts { is_a_verdict, verdicts }
 import ./english/waits { waited_for }
 import ./english/whereabouts { Located, located_in }
 import ./relevance { is_about_post, seeks_the_order }
@@ -66,6 +67,8 @@ pub type Statement {
   pub readonly notice: Notice?,
   // The "Not yet" or "We do" that it opens with.
   pub readonly short_answer: ShortAnswer?,
+  // Whether it has a word such as "no" or "definitely" that's no part of another remark.
+  is_a_verdict: Bool,
   // Whether the rest of its sentence admits or explains a fault.
   pub readonly is_amid_excuses: Bool,
   // If it says yes, what that depends on.
@@ -109,18 +112,6 @@ pub type Statement {
     == (is_promise(@words) or (@notice is some(notice) and notice.brings_news()))
   claim @contact is none or not contacts_promised(@words).is_empty()
   claim every deed in @jobs { deed.things == things_done_to(@words, deed.job) }
-
-const verdicts = Phrases([
-  "yes|yep|no|nope|certainly|absolutely|definitely|unfortunately|sadly|afraid|done",
-  "of course",
-  "sure ,|thing",
-  "can|will do both",
-  "both are fine|possible",
-  "we only",
-  "is fine|possible",
-  "not a problem",
-  "happy to",
-])
 
 const errands = Phrases(["spoke|spoken|checked|called|rang|phoned|emailed|contacted|chased|asked"])
 const outcomes = Phrases(["will|should|is|are|say|says|said|expect|expects"])
@@ -244,6 +235,7 @@ fn Statement.new(
     contact: if stance == :promises { contacts_promised(words).first() } else { none },
     notice,
     short_answer,
+    is_a_verdict: is_a_verdict(sentence, clause),
     is_amid_excuses: is_amid_excuses(sentence, clause),
     proviso: proviso_of(sentence, clause),
     topics,
@@ -342,7 +334,7 @@ pub fn Statement.agrees_on_terms(self) -> Bool {
 }
 
 // Whether it says yes or no in so many words.
-pub fn Statement.has_verdict(self) -> Bool { @short_answer is not none or verdicts.is_in(@words) }
+pub fn Statement.has_verdict(self) -> Bool { @short_answer is not none or @is_a_verdict }
 
 // "Cancel the order" does, after "I'll call you and".
 fn Statement.says_something(self) -> Bool {
@@ -374,8 +366,11 @@ pub fn Statement.value_for(self, request: Request) -> Text? {
 pub fn Statement.gives(self, request: Request) -> Bool {
   match request.need {
     :when | :amount | :figure => @value_for(request) is not none
-    :yes_or_no => @has_verdict() or @says_something()
-    :confirmation => @has_verdict() or @says_something() or @wording.ends_with("ed")
+    // "No nuts" is no answer by itself, but it is to a question about nuts.
+    :yes_or_no | :confirmation => @has_verdict()
+      or verdicts.is_in(@words)
+      or @says_something()
+      or (request.need == :confirmation and @wording.ends_with("ed"))
     :choice | :detail => @says_something()
     :place if seeks_the_order(request) => match @located {
       none => false
