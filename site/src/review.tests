@@ -2776,3 +2776,19 @@ test "a real yes or no answers, with or without terms, and whatever closes the r
       == [:answered, :answered]
   }
 }
+
+test "an answer to one question leaves a forgotten one that shares a word with it" {
+  (email, reply) = each(
+    ("Is the cake nut free? How much is postage?", "Postage is free."),
+    ("Does the cake contain nuts? Does it contain gluten?", "The cake does not contain gluten."),
+    ("Is it safe for babies? When will it arrive?", "It will arrive safe and sound on Friday."),
+    ("Is the lamp in stock? How much is the mug?", "The mug is in stock and costs £12."),
+    (
+      "Is the vase dishwasher safe? Can I return the scarf?",
+      "Yes, as long as the scarf is unworn.",
+    ),
+  )
+  expect statuses(email, reply) == [:open, :answered]
+}
+
+expect statuses("Is the lamp in stock?", "The chair is in stock.") == [:open]
