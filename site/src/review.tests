@@ -2792,3 +2792,67 @@ test "an answer to one question leaves a forgotten one that shares a word with i
 }
 
 expect statuses("Is the lamp in stock?", "The chair is in stock.") == [:open]
+
+// No answer here says anything of another row's question, though many share its words.
+const questions_and_answers = [
+  ("Is the cake nut free?", "The cake is nut free."),
+  ("Is the cake egg free?", "Yes, it's free from eggs."),
+  ("Does the cake contain soya?", "The cake does not contain soya."),
+  ("Does the cake contain gluten?", "No, it contains no gluten."),
+  ("How much is postage?", "Postage is free."),
+  ("Is the rattle safe for babies?", "The rattle is safe for babies."),
+  ("Is the vase dishwasher safe?", "It is dishwasher safe."),
+  ("When will my order arrive?", "It will arrive safe and sound on Friday."),
+  ("Does the radio have stereo sound?", "The radio has stereo sound."),
+  ("Are you open on Friday?", "We're open on Friday."),
+  ("Is the desk lamp in stock?", "The desk lamp is in stock."),
+  ("Is the floor lamp in stock?", "Yes, we have the floor lamp in stock."),
+  ("How much is the mug?", "The mug is in stock and costs £12."),
+  ("When will the rug be back in stock?", "The rug has gone, but it will be in stock on Monday."),
+  ("Is the bowl hand painted?", "It is painted by hand."),
+  ("Can I wash the quilt?", "You can wash it by hand."),
+  ("Can I return the scarf?", "Yes, as long as the scarf is unworn."),
+]
+
+test "of any two questions, a reply to one leaves the other unanswered" {
+  set_time_limit(120s)
+  (asked, answer) = questions_and_answers[each(0..questions_and_answers.size)]
+  (forgotten, _) = questions_and_answers[each(0..questions_and_answers.size)]
+  if asked == forgotten { return }
+  expect statuses("{forgotten} {asked}", answer) == [:open, :answered]
+  expect statuses("{asked} {forgotten}", answer) == [:answered, :open]
+}
+
+test "what's said of one thing answers for that thing, and for no other" {
+  set_time_limit(120s)
+  (question, answer) = each(
+    ("Is the _ in stock?", "The _ is in stock."),
+    ("Is the _ in stock?", "Yes, the _ is in stock."),
+    ("Is the _ still available?", "I'm afraid the _ has sold out."),
+    ("Do you have the _ in stock?", "We have the _ in stock."),
+    ("Do you sell _s?", "We sell _s."),
+    ("Can you tell me if the _ is waterproof?", "Our _s are waterproof."),
+    ("Is the _ waterproof?", "_s are waterproof."),
+    ("Does the _ come in green?", "The _ comes in green."),
+    ("Does the _ contain lead?", "The _ contains no lead."),
+    ("I like the _. Is it oak?", "The _ is oak."),
+    ("When will the _ be back in stock?", "The _ will be back in stock on Friday."),
+    ("How wide is the _?", "The _ is 80 cm wide."),
+    ("What colour is the _?", "The _ is green."),
+  )
+  (theirs, other) = each(("lamp", "chair"), ("desk lamp", "floor lamp"), ("lamp", "lamp shade"))
+  expect statuses(question.replace("_", theirs), answer.replace("_", other)) == [:open]
+  expect statuses(question.replace("_", theirs), answer.replace("_", theirs)) == [:answered]
+}
+
+test "a sentence that names what each question asks about answers both" {
+  (email, reply) = each(
+    ("Does the cake contain nuts? Does it contain gluten?", "It contains no nuts or gluten."),
+    ("Is the lamp in stock? How much is it?", "The lamp is in stock at £12."),
+    ("Is it nut free? Is it gluten free?", "It's nut and gluten free."),
+    ("Can you wrap it for Christmas? When will it arrive?", "It will arrive wrapped on Friday."),
+    ("Can you engrave a name on it? How much is engraving?", "We can engrave it for £5."),
+    ("Is the lamp in stock? Is the chair in stock?", "The chair and the lamp are in stock."),
+  )
+  expect statuses(email, reply) == [:answered, :answered]
+}
