@@ -110,6 +110,8 @@ The page links a clause *directly* if it takes it to be about what's asked, and 
 - "Not yet", "Not any more", "We do" and the like count as a yes or no if they open a clause and nothing follows before a pause, so "Not sure" and "We do apologise" don't. They need listing, so others are missed. Like any bare yes or no, one that could go with two questions answers neither, unless it repeats the first word of one. It has no date, so it never says when. "We do" doesn't answer "Is it oak?"
 - A word such as "no", "happy to", "definitely" or "I'm afraid" is a yes or no only if nothing else is said with it. It may have listed words that point back to the question, as in "We'd be happy to do that", or a name, a reason or terms. So "Happy to help", "No signature is needed" and "Of course, do get in touch" answer nothing, and nor does such a word after "any other questions" or "anything else". **With any other wording it has to name what was asked,** so "It's pine, I'm afraid" needs linking by hand for "Is it oak?", as "Of course, I'll use blue paper" does for "Can you wrap it?" "Yes" and "No," always count.
 - A yes-or-no question needs no literal yes or no. Unless it asks for a problem's remedy, any statement on its subject will do, so "Dogs are welcome" answers "Can I bring my dog?", and so does "The chair ships on Monday" for "Can you post it to my mum?"
+- A clause that answers one question answers a second only if it names what that asks about, or has the date, amount or the like that it needs. A listed word such as "free", "safe" or "contain" isn't enough, so "Postage is free" leaves "Is the cake nut free?" With no yes or no, such a word doesn't answer even a lone question if it's said of something else. **The page doesn't know which words mean the same,** so "It contains almonds" needs linking by hand for "Does it contain nuts?"
+- What's said of one thing doesn't answer for another, even after a "Yes". A question's thing is its subject, or what "you have" or "sell", or for an "it", what the sentence before asked about or brought up. A clause's is its subject, or what "we have", and its "it" goes on about the clause before. They're matched as a job's things are. "It" and listed words such as "the fabric" match anything, but "The top is oak" needs linking by hand for "Is the table oak?" A thing that's named in any other way is missed, and the clause may then answer.
 - A bare yes or no, such as "Yes, of course" or "That's all done", answers all the yes-or-no requests and jobs from one sentence, if no other that could take it is still open, or it's under their quote. If its paragraph goes on to one of them, as in "Yes. We can wrap it", it's only for that one. It's for none after another answer in its paragraph, or before a "but" or a promise that names nothing.
 - A "both" or "neither" answers two requests if its clause fits just those two, leaving out a third that's answered or deferred already. With more it answers none. It isn't read so if one of them has a list, after a "not", or before another noun, as in "both colours". A time to allow still answers one at most. "Both are attached" answers for papers such as a receipt or a label.
 - Only a clause that says where the order is answers a question about that, even under the quoted question. It has to put the order in a place or on its way, with no more between them than words such as "is still" or "was left". So "will be at", "isn't at" and "was sent to" don't count. The order is "your order", "it", "your lamp", a thing that the question names, or no subject at all, as in "At the depot". "The lamp" also does if it's with the post, but the shop, its staff and a message never do.

@@ -9,6 +9,8 @@ import ./english/outcomes { awaits_word, is_a_finding, is_only_a_date }
 import ./english/stance { is_contact_made, is_errand }
 import ./english/topics { Subject, Topic, topics_of }
 import ./english/values { weekday }
+import ./matters { names_request }
+import ./naming { goes_on_about_another, is_said_of_another }
 import ./need { Need }
 import ./relevance {
   awaits_post, foreign_topics, is_about_post, is_other_news, is_stale, is_to_the_point,
@@ -252,8 +254,13 @@ fn aims_of_bare_answer(
 ) -> List<Int> {
   // "I'm away until Monday" doesn't pass to another question just because it can't be the order's.
   is_an_excuse = statement.has_incidental_date() and requests.any(it => it.awaits_goods_or_refund())
+
+  // "Yes, as long as the scarf is unworn" is for the question that has the scarf.
+  has_its_own = requests.any(it => names_request(it, statement) and could_answer(it, statement))
   possible = positions(requests, request => {
     could_answer(request, statement)
+      and not goes_on_about_another(requests, request, statement)
+      and not (has_its_own and statement.has_verdict() and not names_request(request, statement))
       and not (is_an_excuse and request.need == :when and request.timing is none)
   })
 
@@ -308,7 +315,8 @@ fn could_answer(request: Request, statement: Statement) -> Bool {
   if not statement.gives(request)
       or is_stale(request, statement)
       or names_a_rival(request, statement)
-      or is_for_other_goods(request, statement) {
+      or is_for_other_goods(request, statement)
+      or is_said_of_another(request, statement) {
     return false
   }
 

@@ -12,6 +12,7 @@ import ./english/journeys { the_order }
 import ./english/topics { Topic }
 import ./english/values { times_in }
 import ./granting { dates_another_thing, grants }
+import ./naming { those_named }
 import ./redress { redresses }
 import ./relevance {
   awaits_post, foreign_topics, is_about_post, is_other_news, is_to_the_point, names_the_post,
@@ -347,7 +348,7 @@ fn aims_by_topic(
 
   var chosen = List<Int>(), used = List<Topic>(), weighed = List<Int>()
   has_both = pairs.is_in(statement.words)
-  for i in ranked {
+  for i in if is_promise { ranked } else { those_named(requests, statement, ranked) } {
     if weighed.has(i) { continue }
     shared = topics_for(requests[i], statement)
     need = requests[i].need

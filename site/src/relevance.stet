@@ -4,6 +4,7 @@ import ./english/contacts { contacts_in }
 import ./english/notices { notices_in }
 import ./english/stance { contacts_promised }
 import ./english/topics { Topic, are_rivals, is_colour, topic_at }
+import ./naming { is_said_of_another }
 import ./request { Request }
 import ./statement { Statement }
 import ./text/phrases { Phrases }
@@ -21,8 +22,6 @@ pub fn is_about_post(topic: Topic) -> Bool { topic is :subject(:arrival | :dispa
 
 // The request's topics that the statement has too.
 pub fn shared_topics(request: Request, statement: Statement) -> List<Topic> {
-  if names_a_rival(request, statement) { return [] }
-
   // "It ships on Friday" will do for "When will it arrive?", but "It was sent on Monday" won't.
   covers_post = statement.topics.any(is_about_post) and not is_past(statement)
   shared = request.topics.filter(
@@ -30,6 +29,8 @@ pub fn shared_topics(request: Request, statement: Statement) -> List<Topic> {
       or (covers_post and is_about_post(topic))
       or (topic is :word("colour" | "color") and statement.topics.any(is_colour))
   )
+
+  if shared.is_empty() or names_a_rival(request, statement) { return [] }
 
   // "I'll ring the courier" has nothing to do with "Can you engrave the ring?"
   matters = shared.filter(topic => not statement.errand_topics.has(topic))
@@ -83,7 +84,10 @@ pub fn is_to_the_point(request: Request, statement: Statement) -> Bool {
   shared = shared_topics(request, statement)
   if shared.is_empty() or is_stale(request, statement) { return false }
   in_focus = shared.filter(topic => request.focus.has(topic))
-  if in_focus.any(topic => not is_about_post(topic)) { return true }
+  if in_focus.any(topic => not is_about_post(topic)) {
+    return not is_said_of_another(request, statement)
+  }
+
   if is_about_the_list(request, statement, shared) { return true }
 
   foreign = foreign_topics(request, statement)

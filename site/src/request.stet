@@ -7,6 +7,8 @@ import ./english/legs { Leg, leg_asked_about }
 import ./english/listed { Listed, listed_in }
 import ./english/needs { need_of }
 import ./english/notices { Notice, notices_asked_about }
+import ./english/subjects { goods_asked_about }
+import ./english/things { Thing }
 import ./english/tense { asks_about_past }
 import ./english/topics { Topic, colours, topic_at, topics_of }
 import ./english/whereabouts { asks_after_order }
@@ -38,6 +40,8 @@ pub data Request {
   // The topics that it's really asking about. In "Is the jacket waterproof?", that's not the
   // jacket.
   focus: List<Topic>,
+  // Each thing that its subject could be, if it names one.
+  goods: List<Thing> = [],
   // Where it speaks of hearing from the shop, as in "Can you call me?"
   notices: List<Notice>,
   // The jobs that it speaks of, and the things that they're for.
@@ -92,6 +96,7 @@ pub fn Request.new(email: Str, sentence: Int, words: [Word], before: [Word]) -> 
     leg: if need == :when { leg_asked_about(asked, is_about_past) } else { none },
     topics: topics_of(subject),
     focus: focus_of(subject),
+    goods: if need is :reason | :steps | :place { [] } else { goods_asked_about(words, before) },
     notices: notices_asked_about(words),
     deeds: deeds_asked_for(words, before),
     listed: listed_in(email, asked, before, need),

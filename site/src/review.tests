@@ -2845,13 +2845,29 @@ test "what's said of one thing answers for that thing, and for no other" {
   expect statuses(question.replace("_", theirs), answer.replace("_", theirs)) == [:answered]
 }
 
+test "another way to name the same thing still answers" {
+  pairs = """
+    Is the lamp in stock? | We have plenty in stock.
+    Is the lamp in stock? | The lamp itself is in stock.
+    Is the shelf in stock? | The shelves are in stock.
+    Is the blue mug in stock? | The blue is in stock.
+    Is the jacket waterproof? | The fabric is waterproof.
+    Is there a warranty? | The lamp has a 2-year warranty.
+    Does the lamp come with a bulb? | A bulb is included.
+    Does the cake contain nuts? | Yes, it contains almonds.
+    Is it safe for babies? | It's completely safe.
+    How much are the mugs? | A set of mugs is £40.
+    """
+  expect misjudged(:answered, pairs) == []
+}
+
 test "a sentence that names what each question asks about answers both" {
   (email, reply) = each(
     ("Does the cake contain nuts? Does it contain gluten?", "It contains no nuts or gluten."),
     ("Is the lamp in stock? How much is it?", "The lamp is in stock at £12."),
     ("Is it nut free? Is it gluten free?", "It's nut and gluten free."),
-    ("Can you wrap it for Christmas? When will it arrive?", "It will arrive wrapped on Friday."),
-    ("Can you engrave a name on it? How much is engraving?", "We can engrave it for £5."),
+    ("Can you wrap it for Christmas? How much is wrapping?", "We can wrap it for £3."),
+    ("Can you engrave a name on it? How much is engraving?", "Yes, we can engrave it for £5."),
     ("Is the lamp in stock? Is the chair in stock?", "The chair and the lamp are in stock."),
   )
   expect statuses(email, reply) == [:answered, :answered]

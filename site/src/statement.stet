@@ -13,6 +13,8 @@ import ./english/provisos { Proviso, proviso_of }
 import ./english/short_answers { ShortAnswer, short_answer_in }
 import ./english/signature { Part, parts_of }
 import ./english/stance { Stance, contacts_promised, is_promise, makes_a_point, stance_of }
+import ./english/subjects { goods_carried_on, goods_told_of }
+import ./english/things { Thing }
 import ./english/tense { still_to_come }
 import ./english/topics { Topic, topics_of }
 import ./english/values { amounts_in, figures_in, is_inside, times_in }
@@ -96,6 +98,10 @@ pub type Statement {
   pub readonly located: Located?,
   // What it does the everyday jobs to, which is read once here and not again for each request.
   pub readonly jobs: List<Deed>,
+  // The goods that it tells of by name.
+  pub readonly goods: List<Thing>,
+  // The same, or if it only says "it", those that the clause before had in hand.
+  pub readonly goods_in_hand: List<Thing>,
   // The details that it asks the customer for.
   pub readonly asks_for: List<Detail>,
 }
@@ -178,15 +184,15 @@ fn statements_in(reply: Str, part: Part) -> List<Statement> {
       span = span_of(sentence.words[clause.from..clause.to])
       whole = with_outcome(sentence.words, clause, clauses.get(at + 1))
       notice = notice_of(sentence.words, clause, notices)
-      before: List<Word> = if lead is :same_sentence | :same_paragraph {
-        statements.last()?.words else []
+      before: read Statement? = if lead is :same_sentence | :same_paragraph {
+        statements.last()
       } else {
-        []
+        none
       }
 
-      statements.push(
+      statement =
         Statement(reply, sentence.words, whole, span, before, notice, asks, lead, part.is_signature)
-      )
+      statements.push(statement)
       lead = :same_sentence
     }
   }
@@ -199,7 +205,7 @@ fn Statement.new(
   sentence: [Word],
   clause: Match,
   span: Span,
-  before: [Word],
+  before: read Statement?,
   notice: Notice?,
   asks: [Mention],
   lead: Lead,
@@ -224,6 +230,7 @@ fn Statement.new(
     topics_of(words_after(short_answer, words))
   }
 
+  goods = goods_told_of(words)
   Statement {
     span,
     text: span.cut_from(reply).words().list().join(" "),
@@ -260,8 +267,14 @@ fn Statement.new(
       none
     },
     travellers: if stance == :promises { travellers_in(words) } else { [] },
-    located: if stance == :tells { located_in(words, before) } else { none },
+    located: if stance == :tells { located_in(words, before?.words else []) } else { none },
     jobs: deeds_done(words, topics),
+    goods,
+    goods_in_hand: if goods.is_empty() and before is some(last) {
+      goods_carried_on(words, last.words, last.goods_in_hand)
+    } else {
+      goods
+    },
     asks_for: asks.filter(ask => ask.span.overlaps(span)).map(ask => ask.detail),
   }
 }

@@ -113,6 +113,9 @@ const fillers = word_set("""
   yet you your yours
   """)
 
+// These say nothing of whether a thing is safe, or free of anything.
+const idioms = Phrases(["safe and sound", "feel free"])
+
 pub fn topics_of(words: [Word]) -> List<Topic> {
   var topics = List<Topic>(), at = 0
   while at < words.size {
@@ -135,6 +138,7 @@ pub fn topic_at(words: [Word], at: Int) -> (Topic?, Int) {
   }
 
   if found is not none { return (found, end) }
+  if idioms.end_from(words, at) is some(to) { return (none, to) }
   word = words[at]
   is_filler = word.is_sign() or word.digit_count() > 0 or fillers.has(word.text)
   (if is_filler { none } else { :word(stem(word.text)) }, at + 1)
@@ -144,6 +148,7 @@ pub fn topic_at(words: [Word], at: Int) -> (Topic?, Int) {
 pub fn stem(word: Str) -> Text {
   if word.size <= 3 or word.ends_with("ss") or colours.has(word) { return word }
   if word.strip_suffix("ies") is some(root) { return "{root}y" }
+  if word is "shelves" | "scarves" | "knives" | "loaves" { return word.replace("ves", "f") }
   var root = word.trim_suffix("s")
   for ending in ["ing", "ed", "e"] {
     if root.size >= ending.size + 3 { root = root.trim_suffix(ending) }

@@ -67,7 +67,8 @@ const false_times = Phrases([
   "the N {ordinal} class|floor|time|item|one|attempt",
 ])
 
-const false_amounts = Phrases(["feel|-|gluten|nut|dairy|sugar|lead|plastic free"])
+const false_amounts =
+  Phrases(["feel|-|gluten|nut|dairy|egg|soya|wheat|alcohol|sugar|lead|plastic free"])
 
 // Dates, times of day and time spans. "Soon" and "shortly" are none of those.
 pub fn times_in(words: [Word]) -> List<Match> {
