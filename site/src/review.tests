@@ -2872,3 +2872,24 @@ test "a sentence that names what each question asks about answers both" {
   )
   expect statuses(email, reply) == [:answered, :answered]
 }
+
+test "a deadline, a greeting, an address, care and an absence don't say when" {
+  pairs = """
+    When will my lamp arrive? | I know you need it by Friday, and I'm sorry that I can't give you a date.
+    When will my lamp arrive? | It will be delivered to Flat 2/1, 14 High Street.
+    When will my lamp arrive? | Once it arrives, let it stand for 24 hours.
+    My lamp hasn't arrived. | Happy Friday!
+    My lamp hasn't arrived. | Sorry. I know you need it by Friday.
+    When will my order be ready? | I'm away until Monday.
+    When will the lamp be back in stock? | I'm away until Monday.
+    Can you confirm the delivery day? | Delivery will be soon.
+    Can you tell me if/when it will be back in stock? | It will be back in stock soon.
+    """
+  expect misjudged(:open, pairs) == []
+  email = "When will my lamp arrive?"
+  expect statuses(email, "Hi Jo,\n\nHappy Friday!\n\nYour lamp will arrive soon.") == [:open]
+  expect statuses(email, "I´ll check the delivery tomorrow.") == [:deferred]
+  expect values(email, "Friday.") == ["Friday"]
+  expect values(email, "I know you need it by Friday, and it will arrive on Thursday.")
+    == ["Thursday"]
+}
