@@ -2893,3 +2893,91 @@ test "a deadline, a greeting, an address, care and an absence don't say when" {
   expect values(email, "I know you need it by Friday, and it will arrive on Thursday.")
     == ["Thursday"]
 }
+
+const dates_of_nothing: List<Text> = [
+  "I know you need it by Friday",
+  "I see that you wanted it delivered by 12 May",
+  "You were hoping it would arrive by Friday",
+  "You asked for Friday",
+  "I know your party is on Saturday",
+  "I've noted your Friday deadline",
+  "Friday is your deadline",
+  "Happy Monday",
+  "Enjoy your Sunday",
+  "It was lovely to hear from you today",
+  "It's going to Unit 3/12",
+  "It's going to 2/1 High Street",
+  "It's going to 14 May Road",
+  "It's going to 3 Friday Street",
+]
+
+const times_of_care: List<Text> = [
+  "Let it rest overnight",
+  "It needs to stand for 24 hours",
+  "Leave it for 2 hours",
+  "Allow 24 hours before using it",
+  "It should be watered every 3 days",
+  "It will keep for 5 days",
+  "When it arrives, wait 2 hours",
+  "Eat it within 3 days of delivery",
+]
+
+const waits_and_answers = [
+  ("When will my order be ready?", "it will be ready"),
+  ("When will it be repaired?", "I'll have it repaired"),
+  ("When will the lamp be back in stock?", "we're restocking"),
+  ("When will you be back in stock?", "they are back in stock"),
+  ("When will you have more in?", "we are getting more in"),
+  ("Can you tell me if/when it will be back in stock?", "it will be back in stock"),
+  ("Do you know if and when it will ship?", "it will ship"),
+  ("Can you confirm the delivery day?", "delivery will be"),
+  ("Please tell me the day of dispatch.", "it will be dispatched"),
+  ("When will my lamp arrive?", "it will arrive"),
+  ("My lamp hasn't arrived.", "it will arrive"),
+]
+
+test "whatever is awaited, only its own date answers, and only that is shown" {
+  set_time_limit(120s)
+  (email, answer) = waits_and_answers[each(0..waits_and_answers.size)]
+  others = dates_of_nothing + times_of_care + ["I'm away until Monday", "I'm off this week"]
+  other = others[each(0..others.size)]
+  for reply in ["{other}.", "> {email}\n{other}.", "{other}, but {answer} soon."] {
+    expect statuses(email, reply) == [:open]
+  }
+
+  for reply in ["{other}, and {answer} on Thursday.", "{other} so {answer} on Thursday."] {
+    expect statuses(email, reply) == [:answered]
+    expect values(email, reply).all(it => it == "Thursday")
+  }
+}
+
+test "a deadline, a greeting or an address answers no question about when at all" {
+  email = each("When are you back?", "When can I collect it?", "When was it sent?")
+  other = dates_of_nothing[each(0..dates_of_nothing.size)]
+  expect statuses(email, "> {email}\n{other}.") == [:open]
+}
+
+test "a date that only resembles one of those still answers" {
+  pairs = """
+    When will it arrive? | I'll send the one you need on Friday.
+    When will it arrive? | It will arrive before your party on Saturday.
+    When will it arrive? | It will arrive on Good Friday.
+    When will it arrive? | It will arrive on 12/1 at 14 High Street.
+    When will it arrive? | You need to allow 3 days.
+    When will it arrive? | You'll have to wait 2 weeks.
+    When will it arrive? | Your birthday cake will arrive on Friday.
+    When will I get my refund? | Once it arrives, we'll refund you within 5 days.
+    When will it be back in stock? | Back in stock on Monday.
+    When will it be back in stock? | We are out of stock until Monday.
+    When will it be ready? | I'll be ready on Friday.
+    How long should I let it stand? | Let it stand for 24 hours.
+    How long do I have to return it? | You need to return it within 30 days.
+    """
+  expect misjudged(:answered, pairs) == []
+}
+
+test "any sign for an apostrophe reads as one" {
+  sign = each("’", "´", "`", "‘", "ʼ", "′")
+  expect statuses("When will it arrive?", "I{sign}ll check the delivery tomorrow.") == [:deferred]
+  expect statuses("When will it arrive?", "It won{sign}t arrive by Friday.") == [:open]
+}
