@@ -36,7 +36,8 @@ The page links a clause *directly* if it takes it to be about what's asked, and 
 |-|-|-|
 | A question about when needs a date or a time span. | It's never answered without one, even by the clerk's link. A plainly told date that's linked directly or by hand is enough, unless another rule here says otherwise. | status.stet, statement.stet, review.stet |
 | A date that has gone by doesn't say what's to come. | Unless the clerk links it, such a date answers only a question about the past. The one exception is that the day the goods were shipped answers when they will ship. | status.stet |
-| The date of an excuse, an absence or the shop's usual days doesn't say when goods or a refund will come. | Unless the clerk links it, such a date answers neither that question nor a late thing's card. If the clause has the real date too, the question is answered, and its card is given that one to show. | status.stet, statement.stet, righting.stet |
+| The date of an excuse, an absence, care instructions or the shop's usual days doesn't say when goods or a refund will come. | Unless the clerk links it, such a date answers neither that question nor a late thing's card. If the clause has the real date too, the question is answered, and its card is given that one to show. | status.stet, statement.stet, righting.stet |
+| Nor does it say when goods will be ready or back in stock, and a deadline or a greeting says when nothing will. | Unless the clerk links it, such a date answers that question only if it's said to be that of the stock or the work. The customer's deadline or a greeting answers no "when" and no late thing's card. Neither is given to the card to show. | status.stet, statement.stet |
 | The day that the customer will hear doesn't say when something else will happen. | The date of a message answers a "when" only if the question speaks of a contact, or names the thing that's sent. The clerk can overrule that for a thing such as an invoice, but not for a promise of news. | status.stet, statement.stet |
 | A time to allow, such as "Allow 3 days", answers one "when" at most. | The page links it directly to one at most, though the clerk can link more. That isn't a question about the past, unless the clause has a date too, or is under a quote or a number. The page ensures both by checking its guess every time. Straight after a promise such as "I'll ask the courier", a time that names nothing can only say when that will be done, again unless it's under a quote or a number. | linking.stet, waiting.stet, review.stet |
 | A date for shipping doesn't answer for arriving, nor the other way round. | If the customer asks both about one thing, the page doesn't link a date or a time to allow for one directly to the other. It checks its guess every time. This leaves out a clause under a quote or a number, and the day that a thing such as an invoice is sent. | dating.stet, waiting.stet, linking.stet, review.stet |
@@ -87,7 +88,10 @@ The page links a clause *directly* if it takes it to be about what's asked, and 
 - To ask when they'll get, have or can expect some goods, or when those will come, is to ask when they'll arrive. The goods need a "my" or a "the", and nothing after their name such as "back" or "repaired". Money, papers, messages and visits are told from goods by a list, so one that isn't listed is taken for goods, and a photo or a catalogue never is. An "it" is goods if its question or the sentence before names something, and none of those. "Your order will arrive on Friday" doesn't say when an invoice, a quote or a reply will.
 - A date is that of something else if it follows a listed circumstance in its clause, such as a strike, delays, an apology or being away, or a "The courier is", "I'm" or "There are". So is one just before such words, as in "This week, the post is slow" and "Monday's strike". It's the goods' own again once the clause comes back to them in listed words, such as "will arrive", "post it", "allow" or "so Monday". An excuse in other words, such as "It's carnival this week", is missed. Wording that could be either falls short, as "It will arrive after the strike on Friday" and "I'm away until Monday, so I'll post it then" do, though "I'll post it when I'm back on Monday" answers.
 - The usual days are those such as "Fridays", "every Friday" and "Monday to Friday", and any weekday or hour after a "We deliver" or "Orders go" that doesn't name the customer's goods. So "We ship on Monday" falls short, while "We ship it on Monday" and "We ship tomorrow" answer. "We issue refunds on Fridays" answers no late thing.
-- Such dates still answer a question about the shop's days, an absence or a strike, unless it has an "it" or a "my", as "When do you deliver my lamp?" does, or could be about the goods, as "When can you deliver?" could. Any other question about when, such as "When will it be ready?", takes them too, but doesn't gain one that it shares no word with if goods or a refund are awaited as well.
+- Such dates still answer a question about the shop's days, an absence or a strike, unless it has an "it" or a "my", as "When do you deliver my lamp?" does, or could be about the goods, as "When can you deliver?" could. They don't answer when goods will be ready, repaired or back in stock, unless they follow listed words for that, as in "We're restocking on Monday". Any other question about when, such as "When can I collect it?", takes them, but doesn't gain one that it shares no word with if goods or a refund are awaited as well.
+- A time in care instructions is treated as an excuse's date is. It's a span after listed words such as "let it stand" or "Once it arrives,", or just before those such as "before use".
+- The customer's own deadline and the day in a greeting answer no question and no late thing, unless the clerk links them. They take listed words, such as "you need it by", "your party is on" and "Happy", so others are missed. **A date that could be either falls short,** so "I know you need it by Friday, and it will be there by then" needs linking by hand. Part of an address, as in "Flat 2/1" and "14 May Road", is no date at all.
+- A request for "the delivery day", or for "if/when" something will happen, needs a date. "Can I choose the delivery day?" needs a yes or no.
 - The day that the goods really were shipped answers when they will ship, whether or not arriving is asked too. It takes a past verb such as "was sent" or "went out", with the date in the same clause. So "should have shipped", "I think it was sent" and "I sent you an email" don't count, and "On Monday, it was sent" needs linking by hand.
 - In "on Friday (time tbc)", the day is an answer and only the hour is deferred, unless the question is "What time…?" The aside has to be about the time or the slot, and follow a day. "Friday (tbc)", "3pm (time tbc)" and "Friday (price tbc)" are deferred whole.
 - A promise to check may be anyone's but the customer's, and may be worded as "I'll do a stock check" or "It will be investigated". "It will be checked and posted" isn't one.

@@ -261,7 +261,7 @@ fn aims_of_bare_answer(
     could_answer(request, statement)
       and not goes_on_about_another(requests, request, statement)
       and not (has_its_own and statement.has_verdict() and not names_request(request, statement))
-      and not (is_an_excuse and request.need == :when and request.timing is none)
+      and not (is_an_excuse and request.need == :when and request.timing is none | some(:readiness))
   })
 
   near = possible.filter(i => nearby.has(i))

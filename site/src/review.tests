@@ -2898,7 +2898,8 @@ const dates_of_nothing: List<Text> = [
   "I know you need it by Friday",
   "I see that you wanted it delivered by 12 May",
   "You were hoping it would arrive by Friday",
-  "You asked for Friday",
+  "I see you asked for Friday, 15 January",
+  "I know it has to be there by Friday",
   "I know your party is on Saturday",
   "I've noted your Friday deadline",
   "Friday is your deadline",
@@ -2919,12 +2920,13 @@ const times_of_care: List<Text> = [
   "It should be watered every 3 days",
   "It will keep for 5 days",
   "When it arrives, wait 2 hours",
+  "On arrival, give it 24 hours",
   "Eat it within 3 days of delivery",
 ]
 
 const waits_and_answers = [
   ("When will my order be ready?", "it will be ready"),
-  ("When will it be repaired?", "I'll have it repaired"),
+  ("When will it be repaired?", "we'll repair it"),
   ("When will the lamp be back in stock?", "we're restocking"),
   ("When will you be back in stock?", "they are back in stock"),
   ("When will you have more in?", "we are getting more in"),

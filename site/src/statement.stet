@@ -1,10 +1,12 @@
 // A reply, read as a row of statements. Each is a sentence, or one clause of a longer sentence.
 import ./english/agreeing { is_amid_excuses }
+import ./english/asides { is_an_aside }
+import ./english/awaiting { leads_to_readiness }
 import ./english/circumstances { is_incidental }
 import ./english/clauses { clauses_in, deeds, has_errand_besides, with_outcome }
 import ./english/contacts { Contact }
 import ./english/deeds as doings { Deed, deeds_done, things_done_to }
-import ./english/details { Detail, Mention, details_asked_in }
+import ./english/details { Detail, Mention, details_asked_in, lead_up }
 import ./english/journeys { travellers_in }
 import ./english/legs { Leg, is_day_shipped, leg_of_date }
 import ./english/notices { Notice, notices_in }
@@ -46,11 +48,23 @@ pub data Dated {
   is_day_shipped: Bool,
   // Whether it only says when something else is so, such as a strike or the shop's usual days.
   is_incidental: Bool,
+  // Whether it's no answer to anything, as the customer's own deadline and a greeting aren't.
+  is_aside: Bool,
+  // Whether it's said to be when goods will be ready or back in stock.
+  is_of_readiness: Bool,
   leg: Leg?,
 }
 
+// Whether it's the date of something other than what the request asks about.
+pub fn Dated.is_beside(self, request: Request) -> Bool {
+  @is_aside
+    or (@is_incidental
+      and (request.awaits_goods_or_refund()
+        or (request.timing == :readiness and not @is_of_readiness)))
+}
+
 pub fn Dated.suits(self, request: Request) -> Bool {
-  not (@is_incidental and request.awaits_goods_or_refund())
+  not @is_beside(request)
     and (@is_coming or request.is_about_past or (@is_day_shipped and request.asks_when_it_ships()))
 }
 
@@ -114,6 +128,8 @@ pub type Statement {
   claim (@time is none) == @dates.is_empty()
   claim (@coming_time is not none) == @dates.any(it => it.is_coming)
   claim (@day_shipped is not none) == @dates.any(it => it.is_day_shipped)
+  // So an aside is never taken for the date of a late thing.
+  claim every date in @dates { date.is_incidental or not date.is_aside }
   claim (@stance == :promises)
     == (is_promise(@words) or (@notice is some(notice) and notice.brings_news()))
   claim @contact is none or not contacts_promised(@words).is_empty()
@@ -223,6 +239,7 @@ fn Statement.new(
   })
 
   coming = still_to_come(sentence, clause, told_times)
+  asides = told_times.filter(date => is_an_aside(words, date))
   shipped = told_times.filter(date => not coming.has(date) and is_day_shipped(words, date))
   topics = if is_news and notice is some(promised) {
     topics_of_news(words, promised, times)
@@ -258,7 +275,9 @@ fn Statement.new(
       at: date.from,
       is_coming: coming.has(date),
       is_day_shipped: shipped.has(date),
-      is_incidental: is_incidental(sentence, clause, date),
+      is_incidental: asides.has(date) or is_incidental(sentence, clause, date),
+      is_aside: asides.has(date),
+      is_of_readiness: leads_to_readiness(lead_up(words, date.from, 12)),
       leg: if shipped.has(date) { Leg.leaving } else { leg_of_date(words, date, coming.has(date)) },
     }),
     waited_for: if stance == :tells and notice is none {
@@ -360,8 +379,12 @@ pub fn Statement.value_for(self, request: Request) -> Text? {
     any date in @dates { not date.is_incidental }
   }
 
+  claim if request.need == :when and result is not none {
+    any date in @dates { not date.is_beside(request) }
+  }
+
   match request.need {
-    :when if request.awaits_goods_or_refund() and @has_incidental_date() =>
+    :when if @dates.any(it => it.is_beside(request)) =>
       @dates.last_where(it => it.suits(request))?.text
     :when if request.is_about_past => @time
     :when

@@ -89,6 +89,14 @@ pub fn Link.value_for(self, request: Request) -> Text? {
     any date in @statement.dates { date.text == shown and not date.is_incidental }
   }
 
+  // Nor is any other date that's beside what was asked.
+  claim if request.need == :when
+      and @strength != :by_hand
+      and @statement.dates.any(it => it.is_beside(request))
+      and result is some(shown) {
+    any date in @statement.dates { date.text == shown and not date.is_beside(request) }
+  }
+
   value = @statement.value_for(request)
   if value is none {
     return if request.need == :when and @strength == :by_hand { @statement.time } else { none }
@@ -174,10 +182,25 @@ pub fn status_of(request: Request, links: [Link]) -> Status {
     }
   }
 
+  // Nor is one who's waiting for goods to be ready or back in stock.
+  claim if request.need == :when and request.timing == :readiness and result == :answered {
+    any link in links {
+      link.strength == :by_hand
+        or any date in link.statement.dates { date.is_of_readiness or not date.is_incidental }
+    }
+  }
+
+  // Nobody who asks when is left with just their own deadline or a greeting.
+  claim if request.need == :when and result == :answered {
+    any link in links {
+      link.strength == :by_hand or any date in link.statement.dates { not date.is_aside }
+    }
+  }
+
   // A date that's told is enough, if it's still to come, or the question is about the past, or it's
   // the day of the shipping that's asked about, or the clerk links it. If it's the day that a thing
   // is sent, the question has to name that thing, and if it's the day of a job, that can't be done
-  // to something else. If goods or a refund are awaited, it can't be the date of something else.
+  // to something else. Nor can it be the date of something else.
   claim every link in links {
     if request.need == :when
         and link.strength != :passing
@@ -191,8 +214,8 @@ pub fn status_of(request: Request, links: [Link]) -> Status {
           or sends_what_is_named(request, link.statement)
           or link.strength == :by_hand)
         and (not does_another_thing(request, link.statement) or link.strength == :by_hand)
-        and (not (request.awaits_goods_or_refund() and link.statement.has_incidental_date())
-          or (any date in link.statement.dates { date.is_coming and not date.is_incidental })
+        and (not link.statement.dates.any(it => it.is_beside(request))
+          or (any date in link.statement.dates { date.is_coming and not date.is_beside(request) })
           or link.strength == :by_hand) {
       result == :answered
     }

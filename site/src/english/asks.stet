@@ -257,6 +257,9 @@ fn starts_another(words: [Word], joint: Int, previous: Int?, is_question: Bool) 
     and not asides.is_at(words, next - 1)
   from = previous else return may_ask and words[joint].is_sign()
   so_far = words[from..joint]
+
+  // "If and when" asks one thing.
+  if so_far.last()?.text is some("if" | "whether") { return false }
   may_ask
     or (tell_me.is_in(so_far)
       and (further_facts.is_at(words, joint) or further_facts.is_at(words, next - 1)))

@@ -8,8 +8,9 @@ import ./things { Thing, thing_at }
 import ./topics { topic_at, topics_of }
 
 // It's `theirs` if it's when the customer's goods or refund will go or come, and the `shops` if
-// it's the shop's own days, an absence or a strike.
-pub type Timing = theirs | shops
+// it's the shop's own days, an absence or a strike. It's `readiness` if it's when goods will be
+// ready or back in stock.
+pub type Timing = theirs | shops | readiness
 
 const their_things = Phrases(["it|them|mine|order|parcel|package"])
 const owners = Phrases(["my|our"])
@@ -47,7 +48,8 @@ pub fn timing_asked(question: [Word]) -> Timing? {
   is_personal = their_things.is_in(question)
     or goods_sent.is_in(question)
     or owners.all_in(question).any(it => not neighbourhoods.is_at(question, it.from))
-  if not is_personal and shop_questions.is_in(question) { return Timing.shops }
+  is_readiness = readiness.is_in(question) and not returning.is_in(question)
+  if not (is_personal or is_readiness) and shop_questions.is_in(question) { return Timing.shops }
   topics = topics_of(question)
   if leg_in(question) is not none
       or topics.any(it => it is :subject(:refund | :replacement))
@@ -56,8 +58,30 @@ pub fn timing_asked(question: [Word]) -> Timing? {
     return Timing.theirs
   }
 
-  if not is_personal and shop_matters.is_in(question) { return Timing.shops }
-  if topics.any(it => it is :subject(:arrival | :dispatch)) { Timing.theirs } else { none }
+  if not (is_personal or is_readiness) and shop_matters.is_in(question) { return Timing.shops }
+  if topics.any(it => it is :subject(:arrival | :dispatch)) { return Timing.theirs }
+  if is_readiness { Timing.readiness } else { none }
+}
+
+const readiness = Phrases([
+  "ready|finish|finished|finishing|completed|repair|repaired|fixed|mended",
+  "stock|restock|restocked|restocking",
+  "be done|made",
+  "it|they|them|be available",
+  "available again",
+  "it|they|the ... be|is|are back",
+  "have|having|get|getting|make|making|expecting|be|are [some|any] more",
+  "next|new batch",
+  "sold out",
+])
+
+const returning = Phrases(["courier|driver|manager|owner|shop [will] be|is back"])
+const absences = Phrases(["i|we|away|off|closed|shut|holiday|leave|strike|as|because|while"])
+
+// Whether the words before a date make it that of new stock or finished work, as "We're restocking
+// on" does. "It's out of stock as we're away until" doesn't.
+pub fn leads_to_readiness(before: [Word]) -> Bool {
+  readiness.all_in(before).last() is some(found) and not absences.is_in(before[found.to..])
 }
 
 const asking = "when|soon|quickly|day|date|until|till|before [exactly|roughly] [do] [you] [think]"

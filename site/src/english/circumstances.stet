@@ -1,10 +1,11 @@
 // Tells the date of the goods from one that only says when something else is so, such as a strike,
-// the clerk's absence or the shop's usual days.
+// the clerk's absence, the shop's usual days or the care of the goods.
 import ../text/phrases { Match, Phrases }
 import ../text/words { Word }
 import ./details { lead_up }
 import ./soothing { apologies, excuses, sympathy }
 import ./values { is_inside, times_in, weekday, weekdays }
+import ./waits { is_a_span }
 
 // These keep an endless sentence quick to read.
 const words_looked_back = 60
@@ -113,7 +114,7 @@ const prepositions = Phrases(["on|by|in|within|about|around|until|till|from|for|
 // The day that the shop is back is the goods' too, if they're said to go then.
 const going_then = Phrases([
   "will {go} it|them|you [out] then",
-  "will [be] {go}|{going} ... when|once|soon [as] i|we [am|are|get] back|return|reopen",
+  "will [be] {go}|{going}|ready ... when|once|soon [as] i|we [am|are|get] back|return|reopen",
 ])
 
 const resuming = Phrases(["back|return|reopen"])
@@ -130,9 +131,46 @@ pub fn is_incidental(sentence: [Word], clause: Match, date: Match) -> Bool {
   }
 
   is_usual(before, sentence[from..to], after)
+    or is_for_care(before, sentence[from..to], after)
     or (troubles.begins(after) and not false_circumstances.begins(after))
     or tells_circumstance(before)
     or tells_circumstance(said_of_date(before, after))
+}
+
+const resting = "stand|rest|settle|sit|dry|cool|soak|air|cure|charge|thaw|defrost|acclimatise"
+
+const caring = Phrases([
+  "let ... {resting}",
+  "to|should|must {resting}",
+  "leave|charge|soak|air ... for",
+  "needs|need charging|watering|soaking|airing",
+  "on|after|upon arrival|delivery ,",
+  "water|soak|charge|store|refrigerate|chill|freeze|eat|consume|use|wash|oil|feed|keep|keeps "
+    + "it|them|for|within|every|overnight",
+  "be|best watered|soaked|stored|eaten|used|washed|oiled|kept",
+  "once|when|after ... arrive|arrives|arrived|delivered ,",
+  "once|when|after you get|receive|unpack it|them",
+])
+
+const before_use = Phrases([
+  "before [you] [first] use|using|switch|switching|plug|plugging|turn|turning|light|lighting",
+  "before [you] wash|washing|wear|wearing|serve|serving|eat|eating|open|opening|hang|hanging",
+  "for it|them to {resting}",
+  "to settle|acclimatise",
+])
+
+// Whether it's a time in instructions for the goods, as in "Let it stand for 24 hours".
+fn is_for_care(before: [Word], date: [Word], after: [Word]) -> Bool {
+  if not (is_a_span(date, Match { from: 0, to: date.size }) or date[0].text == "overnight") {
+    return false
+  }
+
+  if before_use.begins(after) { return true }
+  care = caring.all_in(before).last() else return false
+
+  // "Once it arrives, allow 24 hours" doesn't say what for.
+  not comes_back(before, care.to)
+    or (without_date(before).last()?.text == "allow" and after.first()?.text is not some("for" | "to"))
 }
 
 const day_joints = Phrases([",|-|and"])

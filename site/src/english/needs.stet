@@ -29,6 +29,15 @@ const time_nouns = Phrases([
   "last|latest day",
 ])
 
+// These only ask when in an open question, which "Can I choose the delivery day?" isn't.
+const day_nouns = Phrases([
+  "delivery|shipping|arrival|dispatch|despatch|collection|exact day",
+  "day|time of delivery|shipping|arrival|dispatch|despatch|collection",
+  "the day it|they|my|that|when|?",
+])
+
+const if_and_when = Phrases(["if|whether [,|(] [and|or|&] [if] [so] [,] when"])
+
 const asks_length = Phrases([
   "how long is|are ... cable|cord|lead|strap|chain|sleeve|sleeves|table|scarf|dress|handle|blade|legs|shelf|rug|necklace",
 ])
@@ -74,14 +83,17 @@ pub fn need_of(ask: [Word]) -> Need {
     return :figure
   }
 
-  if first == "when" or asks_when.is_in(ask) { return :when }
+  if first == "when" or if_and_when.begins(inner) or asks_when.is_in(ask) { return :when }
   if first == "where" { return :place }
   if first == "why" { return :reason }
   if asks_figure.is_in(inner) { return :figure }
   if asks_amount.is_in(ask) { return :amount }
   if asks_steps.begins(inner) { return :steps }
   is_a_change = changes.all_in(inner).any(change => not news.is_at(inner, change.from))
-  if time_nouns.is_in(inner) and not is_a_change { return :when }
+  if (time_nouns.is_in(inner) or (is_open and day_nouns.is_in(inner))) and not is_a_change {
+    return :when
+  }
+
   if is_open and money_nouns.is_in(inner) { return :amount }
   if first == "which" or (offers_choice.is_in(inner) and not false_choices.is_in(inner)) {
     return :choice

@@ -143,10 +143,11 @@ fn is_vague(thing: Thing) -> Bool {
   thing.is_unnamed() or (thing.noun is some(noun) and vague_nouns.has(noun))
 }
 
-// These may stand for any goods, or are the people who sell and bring them.
+// These may stand for any goods, or are the people who sell them, or the day that they're for.
 const vague_nouns = topics_of(words_of("""
   product model range design version piece unit batch fabric material finish glaze recipe ingredients
   sale size colour lot loads plenty couple several five six seven eight nine ten dozen left none nothing
   shop store team staff colleague warehouse supplier maker driver
+  deadline birthday wedding party
   """))
   + [Topic.word("date")]

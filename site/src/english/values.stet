@@ -80,7 +80,34 @@ pub fn times_in(words: [Word]) -> List<Match> {
     }
   }
 
-  found.sorted_by(it => it.from)
+  found.filter(it => not is_in_address(words, it)).sorted_by(it => it.from)
+}
+
+const street = "street|road|rd|avenue|ave|lane|terrace|crescent|gardens|square|boulevard|grove"
+
+const streets = Phrases([street])
+const streets_by_capital = Phrases(["st|drive|close|way|court|place|row|hill|house|cottage"])
+const flats = Phrases(["flat|apt|apartment|suite|unit|room|floor|block [number|no] [#]"])
+const before_dates = Phrases(["on|by|until|before"])
+
+// As in "14 May Road", "Flat 2/1" and "2/1 High Street".
+fn is_in_address(words: [Word], time: Match) -> Bool {
+  if is_street(words, time.to) and words[time.to - 1].digit_count() == 0 { return true }
+  if not words[time.from].text.has('/') or before_dates.is_at(words, time.from - 1) { return false }
+  if flats.ends(words[max(0, time.from - 3)..time.from]) or is_street(words, time.from - 2) {
+    return true
+  }
+
+  for at in time.to..min(time.to + 5, words.size) {
+    if is_street(words, at) { return true }
+    if words[at].text is "at" | "to" { break }
+  }
+
+  false
+}
+
+fn is_street(words: [Word], at: Int) -> Bool {
+  streets.is_at(words, at) or (streets_by_capital.is_at(words, at) and words[at].capitals == 1)
 }
 
 pub fn amounts_in(words: [Word]) -> List<Match> {

@@ -16,6 +16,7 @@ pub data Word {
 
 const signs = ",;:?#£$€%()&".char_list()
 const dashes = "-‐‑–—".char_list()
+const apostrophes = "'’‘´`ʼ′".char_list()
 const ties = "./_".char_list()
 const spaces = " \n\u{a0}\u{2009}\u{202f}".char_list()
 const number_bytes = ascii_set("0123456789.,-")
@@ -132,7 +133,7 @@ fn is_address_sign(char: Char) -> Bool {
 
 // Whether a sign is inside a word, as in "I'll", "4.50", "3-5" or "AB-1234", but not "2-year".
 fn joins(before: [Char], sign: Char, after: [Char]) -> Bool {
-  if sign is '\'' | '’' { return true }
+  if apostrophes.has(sign) { return true }
   follows_digit = before[before.size - 1].is_digit()
   if sign is '.' | ',' | ':' | '/' {
     return follows_digit and after[0].is_digit() and after.size <= 4
@@ -147,8 +148,11 @@ fn joins(before: [Char], sign: Char, after: [Char]) -> Bool {
 }
 
 fn spell_out(token: Str) -> List<Text> {
-  var word = unicode.lower(token).replace("’", "'")
-  for dash in dashes { word = word.replace("{dash}", "-") }
+  var word = ""
+  for char in unicode.lower(token).chars {
+    word.push_char(if apostrophes.has(char) { '\'' } else if dashes.has(char) { '-' } else { char })
+  }
+
   if irregular_contractions.first_where(pair => pair.0 == word) is some((_, full)) {
     return full.words().list().map(part => Text(part))
   }
