@@ -288,3 +288,9 @@ expect listed(Email("Hi Will can you wrap it")) == ["yes_or_no: can you wrap it"
 expect listed(Email("Hi blue lamp please")) == ["confirmation: blue lamp please"]
 expect listed(Email("Hi how are you going to fix it")).size == 1
 expect Email("Hello, lamp broken, how much is that?").requests[0].topics.has(:word("lamp"))
+
+test "a list with letters, or with tabs after its bullets, has a card for each item" {
+  items = each("a) the price\nb) the delivery date", "•\tthe price\n•\tthe delivery date")
+  expect listed(Email("Can you tell me:\n{items}"))
+    == ["amount: the price", "when: the delivery date"]
+}

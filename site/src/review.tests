@@ -2983,3 +2983,10 @@ test "any sign for an apostrophe reads as one" {
   expect statuses("When will it arrive?", "I{sign}ll check the delivery tomorrow.") == [:deferred]
   expect statuses("When will it arrive?", "It won{sign}t arrive by Friday.") == [:open]
 }
+
+test "sending one item of a list leaves the others" {
+  email = "Please send me:\n- a receipt\n- a returns label\n- a spare bulb"
+  expect statuses(email, "I've sent you a receipt.") == [:answered, :open, :open]
+  expect statuses(email, "I've sent you a receipt, a returns label and a spare bulb.")
+    == [:answered, :answered, :answered]
+}
