@@ -294,3 +294,27 @@ test "a list with letters, or with tabs after its bullets, has a card for each i
   expect listed(Email("Can you tell me:\n{items}"))
     == ["amount: the price", "when: the delivery date"]
 }
+
+test "an address, a purchase, a choice and a list of reasons are no lists of requests" {
+  (heading, items) = each(
+    ("Please send it to:", "Jo Bloggs|12 Mill Lane|Otley"),
+    ("Please send it to:", "Jo Bloggs|Rose Cottage|Otley"),
+    ("Please use the following address:", "Jo Bloggs|Rose Cottage|Otley"),
+    ("Please update my details:", "Jo Bloggs|12 Mill Lane"),
+    ("Is it oak? I ordered:", "A lamp|A chair"),
+    ("Where is my order, in which I bought:", "A lamp|A chair"),
+    ("Please cancel order 48213:", "A lamp|A chair"),
+    ("When will it arrive?", "A lamp|A chair"),
+    ("Can you tell which is stronger:", "Oak|Pine"),
+    ("I'd like to return it because:", "Too big|Too dark"),
+  )
+  marker = each("", "- ", "•\t")
+  expect Email("{heading}|{items}".replace("|", "\n{marker}")).requests.size == 1
+}
+
+test "a list goes on after an item's second sentence, and ends before a name" {
+  email = Email("Please send me:\n- a receipt. Mine got wet.\n- a label\nJ. Smith")
+  expect listed(email) == ["confirmation: a receipt", "confirmation: a label"]
+}
+
+expect listed(Email("I'd like to return the lamp:\n- Is it free?\n- How long do I have?")).size == 3

@@ -2990,3 +2990,33 @@ test "sending one item of a list leaves the others" {
   expect statuses(email, "I've sent you a receipt, a returns label and a spare bulb.")
     == [:answered, :answered, :answered]
 }
+
+test "however a list is asked for and marked, just the items that are answered show so" {
+  set_time_limit(120s)
+  (heading, answer) = each(
+    ("Please send me:", "I've sent you _."),
+    ("Hi Sam, could you send the following?\n", "I'll send _."),
+    ("I'd like to cancel these items:", "I've cancelled _."),
+    ("Do you have these in stock:", "We have _ in stock."),
+    ("How much are:", "It's £5 for _."),
+    ("When will you deliver:", "We'll deliver _ on Friday."),
+  )
+  markers = each(
+    ["- ", "- ", "- "],
+    ["-", "-", "-"],
+    ["•\t", "•\t", "•\t"],
+    ["  ·\u{a0}", "  ·\u{a0}", "  ·\u{a0}"],
+    ["1.\t", "2.\t", "3.\t"],
+    ["a) ", "b) ", "c) "],
+    ["A. ", "B. ", "C. "],
+    ["(i) ", "(ii) ", "(iii) "],
+  )
+  things = ["the lamp", "the chair", "the rug"]
+  email = heading + List.filled_by(3, i => "\n{markers[i]}{things[i]}").join("")
+  for told in ["", "0", "2", "0 1", "0 1 2"] {
+    answered = told.words().list().filter_map(it => it.to_int())
+    reply = answered.map(i => answer.replace("_", things[i])).join(" ")
+    expect statuses(email, reply)
+      == List.filled_by(3, i => if answered.has(i) { Status.answered } else { Status.open })
+  }
+}
