@@ -128,6 +128,7 @@ The page links a clause *directly* if it takes it to be about what's asked, and 
 - The page doesn't know what things are. Another word for the same one, such as "the light" for "the lamp", needs linking by hand, and so does "your initials" for "Can you engrave the ring?" It also doesn't look for what a reply's first "it" means. A question about when or how much is held to this rule if it names a job, as "When will you refund the lamp?" does. "We will deliver the chair on Friday" doesn't answer "When will the lamp arrive?" either, though that's only tested.
 - A request may follow a greeting with no punctuation. Up to four words of a name, and a listed pleasantry such as "hope you are well", may come between. After anything else, as in "Hi Sam I ordered a lamp when will it arrive", it has to be added by hand.
 - A sentence that asks for several things to be done, or for a price and a date, gets a card for each. Each further verb has to be a listed one.
+- Each item of a list under a request gets its own card, in place of a heading such as "Please send me:", which it's read as completing. The heading needs a colon, a "these" or "the following", or to break off as "Please send me" does. **Each item needs a bullet, a dash, a number or a letter,** so plain lines are no list. Nor is an address, what was ordered or bought, a choice or some reasons, which are told by listed words in the heading, or by a street or a postcode. A bare yes answers all the items, unless the reply answers some by name. "I've sent all three" needs linking by hand to each.
 - A request lists things if each has its own "the", "a", "my", a number or the like, or is one word that shares the first's, and the last follows an "and". So does a "they" or "them" after a list of what was ordered or bought. It keeps one card, which is Not answered while any thing is, and otherwise Deferred while any is. "The salt and pepper mill" is one thing, and so is a list in a reason. Only a request's first list is seen.
 - Days, names and single words make a list with no "the", as in "Saturday and Sunday", "France and Spain" and "lids and handles". So do the qualities after an "is" or "are" in a yes-or-no question. Colours that an "and" joins stay one thing, since "black and white" may be, though one that isn't listed, such as taupe, is taken for a second. "Salt and pepper mills" and "orders 48213 and 48231" are no list, so either half answers them.
 - A day is answered for by its name, by a range that takes it in, or by "every day". "Only on Saturday" and "Monday to Saturday" leave Sunday. A quality needs one of its own words, a "both", or a yes or no that names no other. A measurement needs a figure beside its name or a word such as "wide". With no names it takes a row with a figure for each, as in "80 x 120 cm", whose order the page can't check.

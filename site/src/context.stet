@@ -68,9 +68,12 @@ pub fn aims_by_context(
         and next.lead == :same_sentence
         and (next.notice is not none
           or (next.stance == :promises and statement.time is not none)) => []
-    :tells => aims_of_bare_verdict(requests, statements, at, aims, nearby, unmet)
-      else aims_of_bare_both(requests, statements, at, unmet)
-      else aims_of_bare_answer(requests, statement, nearby, unmet)
+    :tells => {
+      open = unmet.filter(i => not (statement.has_verdict() and is_passed_over(requests, i, unmet)))
+      aims_of_bare_verdict(requests, statements, at, aims, nearby, open)
+        else aims_of_bare_both(requests, statements, at, open)
+        else aims_of_bare_answer(requests, statement, nearby, open)
+    }
     :promises if puts_off_hour(statements, at) => {
       hours = unmet.filter(i => asks_the_hour(requests[i].words))
       aims[at - 1] + hours[..min(1, hours.size)]
@@ -79,6 +82,14 @@ pub fn aims_by_context(
       else aims_of_bare_promise(requests, statement, nearby, unmet)
     :wonders | :courtesy => []
   }
+}
+
+// Whether it's an item of a list that the reply answers one by one, so that a bare yes isn't for
+// it.
+fn is_passed_over(requests: [Request], i: Int, unmet: [Int]) -> Bool {
+  requests[i].is_item
+    and positions(requests, it => it.is_item and it.sentence == requests[i].sentence)
+      .any(other => not unmet.has(other))
 }
 
 // As "time tbc" does after "It will arrive on Friday". It's about nothing but that Friday.

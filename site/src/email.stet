@@ -3,6 +3,7 @@ import ./english/asks { after_greeting, asks_in, introduces_requests }
 import ./english/codes { Code, codes_among, digits_of, is_among }
 import ./english/details { Detail, Mention, details_given }
 import ./english/disowning { Disowned, disowned_among }
+import ./english/headings { Heading, heading_in, heads_another_list }
 import ./english/topics { topics_of }
 import ./pleading { cry_for_help, is_covered_plea, pleads_about }
 import ./problem { Problem, distinct, only_complains, problems_told }
@@ -313,7 +314,7 @@ fn body_of(text: Str, lines: [Line]) -> List<Sentence> {
 }
 
 fn requests_in(text: Str, sentences: [Sentence], added: [Text]) -> List<Request> {
-  var requests = List<Request>(), in_request_list = false
+  var requests = List<Request>(), in_request_list = false, heading: Heading? = none
 
   // The clerk's own requests don't count here, so that adding one takes no other's card away.
   var last_found_end = 0
@@ -325,10 +326,29 @@ fn requests_in(text: Str, sentences: [Sentence], added: [Text]) -> List<Request>
     }
 
     follows_request = not before.is_empty() and last_found_end == span_of(before).end
-    found = split_sentence(text, sentence, before)
+    var found = split_sentence(text, sentence, before)
+    is_inner_heading =
+      sentence.words.last()?.text == ":" and not in_request_list and heading is none
+    if not sentence.is_in_item or is_inner_heading {
+      items = items_at_start(sentences[i + 1..])
+      is_of_requests = not (items.is_empty() or heads_another_list(sentence.words, items))
+      in_request_list = is_of_requests and introduces_requests(sentence.words)
+      heading = if is_of_requests and not in_request_list and items.any(it => is_bare(text, it)) {
+        heading_in(sentence)
+      } else {
+        none
+      }
+
+      // The items' cards take the place of their heading's.
+      if heading is not none { _ = found.pop() }
+    }
+
     is_listed = in_request_list and sentence.starts_item
     is_marked = added.has(wording(sentence.words))
-    if found.is_empty() and (is_listed or is_marked) {
+    if sentence.starts_item and heading is some(asking) and is_bare(text, sentence) {
+      request = Request(text, asking.start, asking.around(sentence.words), [])
+      found.push(Request { ..request, wording: wording(sentence.words), is_item: true })
+    } else if found.is_empty() and (is_listed or is_marked) {
       requests.push(Request(text, sentence.span.start, sentence.words, before))
       if is_listed { last_found_end = span_of(sentence.words).end }
     }
@@ -338,11 +358,21 @@ fn requests_in(text: Str, sentences: [Sentence], added: [Text]) -> List<Request>
       if not is_repeat or is_marked { requests.push(request) }
       if not is_repeat { last_found_end = request.span.end }
     }
-
-    if not sentence.starts_item { in_request_list = introduces_requests(sentence.words) }
   }
 
   requests
+}
+
+// The first sentence of each item in the list that these begin with.
+fn items_at_start(sentences: [Sentence]) -> List<Sentence> {
+  end = sentences.find_where(it => not it.is_in_item) else sentences.size
+  sentences[..end].filter(it => it.starts_item)
+}
+
+// Whether an item would get no card by itself.
+fn is_bare(text: Str, item: Sentence) -> Bool {
+  asks_in(item.words).is_empty()
+    and not only_complains(item.words, problems_told(text, [item]).map(it => it.span))
 }
 
 fn is_in_subject(lines: [Line], request: Request) -> Bool {

@@ -299,6 +299,7 @@ test "an address, a purchase, a choice and a list of reasons are no lists of req
   (heading, items) = each(
     ("Please send it to:", "Jo Bloggs|12 Mill Lane|Otley"),
     ("Please send it to:", "Jo Bloggs|Rose Cottage|Otley"),
+    ("Could you send the lamp to:", "Jo Bloggs|Rose Cottage|Otley"),
     ("Please use the following address:", "Jo Bloggs|Rose Cottage|Otley"),
     ("Please update my details:", "Jo Bloggs|12 Mill Lane"),
     ("Is it oak? I ordered:", "A lamp|A chair"),
@@ -306,7 +307,7 @@ test "an address, a purchase, a choice and a list of reasons are no lists of req
     ("Please cancel order 48213:", "A lamp|A chair"),
     ("When will it arrive?", "A lamp|A chair"),
     ("Can you tell which is stronger:", "Oak|Pine"),
-    ("I'd like to return it because:", "Too big|Too dark"),
+    ("I'd like to return it because:", "Not my style|No room"),
   )
   marker = each("", "- ", "•\t")
   expect Email("{heading}|{items}".replace("|", "\n{marker}")).requests.size == 1

@@ -48,6 +48,8 @@ pub data Request {
   deeds: List<Deed>,
   // The things that it lists, if there are several. Each needs its own answer.
   listed: List<Listed>,
+  // Whether it's one item of a list under a heading such as "Please send me:"
+  is_item: Bool = false,
   problem: Problem? = none,
   // If it asks for a remedy, the problems that it stands for or tells itself.
   grievances: List<Problem> = [],

@@ -2991,6 +2991,12 @@ test "sending one item of a list leaves the others" {
     == [:answered, :answered, :answered]
 }
 
+test "a bare yes is for a whole list, unless the reply goes through its items" {
+  email = "Please send me:\n- a receipt\n- a returns label\n- a spare bulb"
+  expect statuses(email, "Yes, of course.") == [:answered, :answered, :answered]
+  expect statuses(email, "No problem.\n\nI've sent you a receipt.") == [:answered, :open, :open]
+}
+
 test "however a list is asked for and marked, just the items that are answered show so" {
   set_time_limit(120s)
   (heading, answer) = each(

@@ -48,8 +48,9 @@ const wishes = Phrases([
 ])
 
 // With one of these between, the date isn't the one that's wished for.
-const breaks =
-  Phrases(["{auxiliary}|,|;|:|-|(|and|but|so|then|i|we|arrives|ships|comes|leaves|goes|takes|allow"])
+const breaks = Phrases([
+  "{auxiliary}|,|;|:|-|(|and|but|so|then|i|we|arrives|ships|comes|leaves|goes|takes|allow",
+])
 
 const arriving = Phrases(["arrive|arrives|come|comes|there|ready|delivered", "with you", "have it"])
 
@@ -65,7 +66,8 @@ pub fn is_an_aside(clause: [Word], date: Match) -> Bool {
   // "Friday, 15 January" is one date.
   from = if day_names.is_at(clause, date.from - 2) { date.from - 2 } else { date.from }
   before = lead_up(clause, from, words_looked_back)
-  is_greeting = greetings.ends(before) or (before.last()?.text == "good" and clause[date.to - 1].text == "morning")
+  is_greeting = greetings.ends(before)
+    or (before.last()?.text == "good" and clause[date.to - 1].text == "morning")
   if is_greeting or is_wished_for(before) { return true }
 
   // "It will arrive before your party on Saturday" says when, if nothing else does.

@@ -170,7 +170,8 @@ fn is_for_care(before: [Word], date: [Word], after: [Word]) -> Bool {
 
   // "Once it arrives, allow 24 hours" doesn't say what for.
   not comes_back(before, care.to)
-    or (without_date(before).last()?.text == "allow" and after.first()?.text is not some("for" | "to"))
+    or (without_date(before).last()?.text == "allow"
+      and after.first()?.text is not some("for" | "to"))
 }
 
 const day_joints = Phrases([",|-|and"])

@@ -9,6 +9,7 @@ pub data Sentence {
   words: List<Word>,
   starts_paragraph: Bool,
   starts_item: Bool,
+  is_in_item: Bool,
   // The number of the list item that it begins, as in "2. Yes, we do."
   item_number: Int?,
 }
@@ -33,7 +34,9 @@ const sentence_openers = word_set(
 const question_openers =
   word_set("when what where why how can could do does is are will would please also")
 
-const bullets = ["- ", "* ", "• ", "– "]
+const bullets = "•·◦▪‣●○■\u{f0b7}".char_list()
+const dashes = "-*–—".char_list()
+const numerals = word_set("ii iii iv vi vii viii ix")
 const stops = ascii_set(".?!")
 const stops_and_closers = ascii_set(".?!\"')")
 const spaces = ascii_set(" \t\r\n")
@@ -50,6 +53,7 @@ pub fn sentences_of(text: Str, lines: [Line]) -> List<Sentence> {
         words,
         starts_paragraph: i == 0 and block.starts_paragraph,
         starts_item: i == 0 and block.is_item,
+        is_in_item: block.is_item,
         item_number,
       })
     }
@@ -63,7 +67,7 @@ fn blocks_of(text: Str, lines: [Line]) -> List<Block> {
   for i, line in lines {
     if line.text.is_empty() { continue }
     follows_gap = i == 0 or lines[i - 1].text.is_empty()
-    marker = list_marker(line.text)
+    marker = list_marker(lines, i)
     if not follows_gap and marker.is_empty() and runs_on(lines[i - 1], line) {
       blocks[blocks.size - 1].span.end = line.span.end
       continue
@@ -73,20 +77,46 @@ fn blocks_of(text: Str, lines: [Line]) -> List<Block> {
       span: Span { start: trimmed(text, line.span).start + marker.size, end: line.span.end },
       starts_paragraph: follows_gap or not marker.is_empty(),
       is_item: not marker.is_empty(),
-      item_number: marker.trim_chars(ascii_set(".) ")).to_int(),
+      item_number: marker.trim_chars(ascii_set("(.)")).to_int(),
     })
   }
 
   blocks
 }
 
-// The bullet or number that a line begins with, or "" if it has none.
-fn list_marker(line: Str) -> Text {
-  if bullets.first_where(bullet => line.starts_with(bullet)) is some(bullet) { return bullet }
-  (digits, rest) = unicode.split_prefix_where(line, char => char.is_digit())
-  is_numbered = 1 <= digits.size <= 2 and (rest.starts_with(". ") or rest.starts_with(") "))
-  if is_numbered { line[..digits.size + 2] } else { "" }
+// The bullet, number or letter that a line begins with, or "" if it has none.
+fn list_marker(lines: [Line], i: Int) -> Text {
+  marker = marker_of(lines[i].text) else return ""
+  if marker.is_sure { return marker.text }
+  neighbours = [
+    lines[..i].last_where(it => not it.text.is_empty())?.text else "",
+    lines[i + 1..].first_where(it => not it.text.is_empty())?.text else "",
+  ]
+  if neighbours.any(it => marker_of(it)?.is_sure == false) { marker.text } else { "" }
 }
+
+// "J. Smith" and "-Jo" may be names, so a marker like theirs needs another beside it.
+data Marker { text: Text, is_sure: Bool }
+
+fn marker_of(line: Str) -> Marker? {
+  [first, second, ..] = line.first_bytes(8).char_list() else return none
+  if bullets.has(first) or (dashes.has(first) and is_a_gap(second)) {
+    return Marker { text: "{first}", is_sure: true }
+  }
+
+  if first == '-' and unicode.is_letter(second) { return Marker { text: "-", is_sure: false } }
+  (text, rest) = unicode.split_prefix_where(line, char => not is_a_gap(char))
+  if rest.is_empty() { return none }
+  label = (try (text.trim_prefix("(").strip_suffix(")") else text.strip_suffix("."))).lower_ascii()
+  if label.size <= 2 and label.parse_digits(10) is not none {
+    return Marker { text, is_sure: true }
+  }
+
+  is_a_letter = numerals.has(label) or (label.size == 1 and label[0] is 'a'..='z')
+  if is_a_letter { Marker { text, is_sure: text.ends_with(")") } } else { none }
+}
+
+fn is_a_gap(char: Char) -> Bool { char is ' ' | '\t' | '\u{a0}' }
 
 fn runs_on(above: Line, line: Line) -> Bool {
   if above.is_quoted != line.is_quoted or line.text == ">" { return false }
