@@ -832,3 +832,28 @@ test "a new email starts from the top, and Undo brings the choice back with the 
   tab.click("Undo")
   expect tab.texts(css(".request h3")) == jos_cards
 }
+
+test "a list's items have their own cards, and the whole of an order number is offered" {
+  tab = open_tab("/")
+  tab.type(
+    css("#email"),
+    "When will order 48213/A arrive? Please send me:\n- a receipt\n- a returns label\n- a spare bulb",
+  )
+  date = "I know you need it by Friday, and order 48213/B will arrive on Thursday."
+  tab.type(css("#reply"), "{date} I've sent you a receipt.")
+  expect tab.texts(css(".request h3"))
+    == ["When will order 48213/A arrive?", "a receipt", "a returns label", "a spare bulb"]
+  expect tab.texts(css(".verdict")) == ["Answered", "Answered", "Not answered", "Not answered"]
+  expect tab.texts(css(".need"))[0] == "Has a date or time span: Thursday"
+  expect tab.texts(css(".slip p")) == ["You wrote order 48213/B, but theirs is 48213/A."]
+  tab.click("Use 48213/A")
+  expect tab.count(css(".slip")) == 0
+  tab.click("Copy reply")
+  tab.click("Keep writing")
+  expect tab.copied() is none
+
+  reply = tab.value(css("#reply")).replace("receipt", "receipt, a returns label and a spare bulb")
+  tab.type(css("#reply"), reply)
+  tab.click("Copy reply")
+  expect tab.copied() == reply
+}
