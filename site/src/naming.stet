@@ -106,11 +106,12 @@ fn main_point(request: Request, points: [Topic]) -> List<Topic> {
 // Whether it's about the goods of another request. "It's in stock" is after "The mug is £12", if
 // the customer asks about a mug and a lamp.
 pub fn goes_on_about_another(requests: [Request], request: Request, statement: Statement) -> Bool {
-  if request.goods.is_empty() { return false }
+  if request.goods.is_empty() or could_be_among(statement.goods_in_hand, request.goods) { return false }
   requests.any(other => {
-    named = other.goods.first() else return false
+    theirs = other.goods + other.deeds.flat_map(it => it.things)
+    named = theirs.first() else return false
     some(:word(name)) = named.noun else return false
-    if could_be_among(statement.goods_in_hand, other.goods) {
+    if could_be_among(statement.goods_in_hand, theirs) {
       return are_other_goods(request, statement, statement.goods_in_hand)
     }
 

@@ -2845,6 +2845,11 @@ test "what's said of one thing answers for that thing, and for no other" {
   expect statuses(question.replace("_", theirs), answer.replace("_", theirs)) == [:answered]
 }
 
+expect statuses(
+  "Is the mug in stock? Can you wrap the lamp?",
+  "I've wrapped the lamp, which was in stock.",
+) == [:open, :answered]
+
 test "another way to name the same thing still answers" {
   pairs = """
     Is the lamp in stock? | We have plenty in stock.
