@@ -16,7 +16,7 @@ It's written in Stet, whose pages are experimental, and it has only been tried i
 
 The page reads English by word lists and patterns, so it will sometimes miss a request, miss an answer or link the wrong sentence. It can't tell whether an answer is true. To overrule it, use a card's buttons to link or unlink sentences, to quote the request and answer underneath, or to set it aside. **Add a missed request** makes a card of any other sentence of the customer's. A link made by hand is for the whole request, even if that lists several things, and lapses if its sentence is reworded. All corrections go when another email is pasted in, which is taken to be so if several words replace several others at once, or if most of the customer's own writing is deleted.
 
-Each tab holds one email, which outlasts a reload and goes when the tab is closed. The whole reply is read again at each key. That took about 25 ms with 8 requests and 250 words, and about 180 ms with 40 requests and 1,200 words. Reading jobs, dates and places more closely has since added about a half to the work, and an email in which every request is a list takes about three times as much. Problems cost more than requests: about twice as much with 4 of them, and with 40, three times as much, or twelve if they're all late things. A reply with thousands of words and no full stop can take hundreds of times as much.
+Each tab holds one email, which outlasts a reload and goes when the tab is closed. The whole reply is read again at each key. That took about 25 ms with 8 requests and 250 words, and about 180 ms with 40 requests and 1,200 words. Reading jobs, dates and places more closely has since added about a half to the work, and reading what each clause is about a fifth more, and an email in which every request is a list takes about three times as much. Problems cost more than requests: about twice as much with 4 of them, and with 40, three times as much, or twelve if they're all late things. A reply with thousands of words and no full stop can take hundreds of times as much.
 
 ## The rules
 
@@ -25,6 +25,8 @@ Each tab holds one email, which outlasts a reload and goes when the tab is close
 **Reading English is only tested.** The page first recognizes things in the two texts: requests, problems, dates, amounts, promises, remedies, order numbers and so on. It then guesses which clause of the reply goes with which request. The proofs are about what it decides from there, so a word such as "date" or "promise" in the tables means one that the page has recognized.
 
 So a misreading can break any of these rules. A card can show Answered when it isn't, a request can go without a card, and a wrong order number can go unflagged. REVIEWS.md has cases of each.
+
+Among those readings are what a clause is about, whether a word is a yes or no, where an order number starts and ends, whose date a date is, and which lines are a list of requests. So the rule that a sentence about something else answers nothing is only tested.
 
 What the page draws, its buttons and its saving are also only tested. So is the fact that it hands the rules the right texts, and that reading a text never panics.
 
@@ -37,7 +39,7 @@ The page links a clause *directly* if it takes it to be about what's asked, and 
 | A question about when needs a date or a time span. | It's never answered without one, even by the clerk's link. A plainly told date that's linked directly or by hand is enough, unless another rule here says otherwise. | status.stet, statement.stet, review.stet |
 | A date that has gone by doesn't say what's to come. | Unless the clerk links it, such a date answers only a question about the past. The one exception is that the day the goods were shipped answers when they will ship. | status.stet |
 | The date of an excuse, an absence, care instructions or the shop's usual days doesn't say when goods or a refund will come. | Unless the clerk links it, such a date answers neither that question nor a late thing's card. If the clause has the real date too, the question is answered, and its card is given that one to show. | status.stet, statement.stet, righting.stet |
-| Nor does it say when goods will be ready or back in stock, and a deadline or a greeting says when nothing will. | Unless the clerk links it, such a date answers that question only if it's said to be that of the stock or the work. The customer's deadline or a greeting answers no "when" and no late thing's card. Neither is given to the card to show. | status.stet, statement.stet |
+| Nor does it say when goods will be ready or back in stock. A deadline or a greeting never says when. | Unless the clerk links it, such a date answers that question only if it's said to be that of the stock or the work. The customer's deadline or a greeting answers no "when" and no late thing's card. Neither is given to the card to show. | status.stet, statement.stet |
 | The day that the customer will hear doesn't say when something else will happen. | The date of a message answers a "when" only if the question speaks of a contact, or names the thing that's sent. The clerk can overrule that for a thing such as an invoice, but not for a promise of news. | status.stet, statement.stet |
 | A time to allow, such as "Allow 3 days", answers one "when" at most. | The page links it directly to one at most, though the clerk can link more. That isn't a question about the past, unless the clause has a date too, or is under a quote or a number. The page ensures both by checking its guess every time. Straight after a promise such as "I'll ask the courier", a time that names nothing can only say when that will be done, again unless it's under a quote or a number. | linking.stet, waiting.stet, review.stet |
 | A date for shipping doesn't answer for arriving, nor the other way round. | If the customer asks both about one thing, the page doesn't link a date or a time to allow for one directly to the other. It checks its guess every time. This leaves out a clause under a quote or a number, and the day that a thing such as an invoice is sent. | dating.stet, waiting.stet, linking.stet, review.stet |
@@ -114,7 +116,7 @@ The page links a clause *directly* if it takes it to be about what's asked, and 
 - "Not yet", "Not any more", "We do" and the like count as a yes or no if they open a clause and nothing follows before a pause, so "Not sure" and "We do apologise" don't. They need listing, so others are missed. Like any bare yes or no, one that could go with two questions answers neither, unless it repeats the first word of one. It has no date, so it never says when. "We do" doesn't answer "Is it oak?"
 - A word such as "no", "happy to", "definitely" or "I'm afraid" is a yes or no only if nothing else is said with it. It may have listed words that point back to the question, as in "We'd be happy to do that", or a name, a reason or terms. So "Happy to help", "No signature is needed" and "Of course, do get in touch" answer nothing, and nor does such a word after "any other questions" or "anything else". **With any other wording it has to name what was asked,** so "It's pine, I'm afraid" needs linking by hand for "Is it oak?", as "Of course, I'll use blue paper" does for "Can you wrap it?" "Yes" and "No," always count.
 - A yes-or-no question needs no literal yes or no. Unless it asks for a problem's remedy, any statement on its subject will do, so "Dogs are welcome" answers "Can I bring my dog?", and so does "The chair ships on Monday" for "Can you post it to my mum?"
-- A clause that answers one question answers a second only if it names what that asks about, or has the date, amount or the like that it needs. A listed word such as "free", "safe" or "contain" isn't enough, so "Postage is free" leaves "Is the cake nut free?" With no yes or no, such a word doesn't answer even a lone question if it's said of something else. **The page doesn't know which words mean the same,** so "It contains almonds" needs linking by hand for "Does it contain nuts?"
+- A clause that answers one question answers a second only if it names what that asks about, or has the date, amount or the like that it needs. A listed word such as "free", "safe" or "contain" isn't enough, so "Postage is free" leaves "Is the cake nut free?" With no yes or no, such a word doesn't answer even a lone question if it's said of something else. **The page doesn't know which words mean the same,** so "It contains almonds" needs linking by hand for "Does it contain nuts?" Nor does it know when one word means two things, so "Wash it by hand" still answers "Is it hand made?"
 - What's said of one thing doesn't answer for another, even after a "Yes". A question's thing is its subject, or what "you have" or "sell", or for an "it", what the sentence before asked about or brought up. A clause's is its subject, or what "we have", and its "it" goes on about the clause before. They're matched as a job's things are. "It" and listed words such as "the fabric" match anything, but "The top is oak" needs linking by hand for "Is the table oak?" A thing that's named in any other way is missed, and the clause may then answer.
 - A bare yes or no, such as "Yes, of course" or "That's all done", answers all the yes-or-no requests and jobs from one sentence, if no other that could take it is still open, or it's under their quote. If its paragraph goes on to one of them, as in "Yes. We can wrap it", it's only for that one. It's for none after another answer in its paragraph, or before a "but" or a promise that names nothing.
 - A "both" or "neither" answers two requests if its clause fits just those two, leaving out a third that's answered or deferred already. With more it answers none. It isn't read so if one of them has a list, after a "not", or before another noun, as in "both colours". A time to allow still answers one at most. "Both are attached" answers for papers such as a receipt or a label.

@@ -1,5 +1,7 @@
 # Reviews
 
+Bugs 1, 2, 5, 13 and 15 have since been fixed, and so have the first case of 9, and all of 16 but "We're open on Saturday" and "Please give me a few days".
+
 ## 8 January 2027, at 9cd8dd8
 
 I tried about 500 hand-written pairs of an email and a reply: each rule in SPEC.md and in README.md's table, several mailers' forwards and quotes, two orders in one email, and ordinary wording that resembles a date, a price or a yes. On the page I tried editing after a correction, reloading, pasting over a forward, and **New email** with **Undo**. No work was lost. A pasted thread of 108 KB and a short reply took a few seconds in all, and nothing panicked in 20,000 jumbled pairs with odd Unicode.
