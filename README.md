@@ -16,7 +16,7 @@ It's written in Stet, whose pages are experimental, and it has only been tried i
 
 The page reads English by word lists and patterns, so it will sometimes miss a request, miss an answer or link the wrong sentence. It can't tell whether an answer is true. To overrule it, use a card's buttons to link or unlink sentences, to quote the request and answer underneath, or to set it aside. **Add a missed request** makes a card of any other sentence of the customer's. A link made by hand is for the whole request, even if that lists several things, and lapses if its sentence is reworded. All corrections go when another email is pasted in, which is taken to be so if several words replace several others at once, or if most of the customer's own writing is deleted.
 
-Each tab holds one email, which outlasts a reload and goes when the tab is closed. The whole reply is read again at each key. That took about 25 ms with 8 requests and 250 words, and about 180 ms with 40 requests and 1,200 words. Reading jobs, dates and places more closely has since added about a half to the work, and reading what each clause is about a fifth more, and an email in which every request is a list takes about three times as much. Problems cost more than requests: about twice as much with 4 of them, and with 40, three times as much, or twelve if they're all late things. A reply with thousands of words and no full stop can take hundreds of times as much.
+Each tab holds one email, which outlasts a reload and goes when the tab is closed. The whole reply is read again at each key. That took about 25 ms with 8 requests and 250 words, and about 180 ms with 40 requests and 1,200 words. Reading jobs, dates and places more closely has since added about a half to the work, and reading what each clause speaks of about a sixth more, and an email in which every request is a list takes about three times as much. Problems cost more than requests: about twice as much with 4 of them, and with 40, three times as much, or twelve if they're all late things. A reply with thousands of words and no full stop can take hundreds of times as much.
 
 ## The rules
 

@@ -10,7 +10,8 @@ import ./text/words { words_of }
 
 // Each needs another word to say what's asked, as in "nut free" and "safe for babies".
 const weak_words = topics_of(words_of("""
-  free safe proof resistant friendly suitable compatible solid real contain include use work fit add put
+  free safe proof resistant friendly suitable compatible solid real contain include use work fit
+  add put
   """))
 
 // What the request asks about, such as the nuts in "Does the cake contain nuts?"
@@ -106,7 +107,10 @@ fn main_point(request: Request, points: [Topic]) -> List<Topic> {
 // Whether it's about the goods of another request. "It's in stock" is after "The mug is £12", if
 // the customer asks about a mug and a lamp.
 pub fn goes_on_about_another(requests: [Request], request: Request, statement: Statement) -> Bool {
-  if request.goods.is_empty() or could_be_among(statement.goods_in_hand, request.goods) { return false }
+  if request.goods.is_empty() or could_be_among(statement.goods_in_hand, request.goods) {
+    return false
+  }
+
   requests.any(other => {
     theirs = other.goods + other.deeds.flat_map(it => it.things)
     named = theirs.first() else return false
