@@ -3031,3 +3031,46 @@ test "however a list is asked for and marked, just the items that are answered s
       == List.filled_by(3, i => if answered.has(i) { Status.answered } else { Status.open })
   }
 }
+
+test "a short yes or no counts though the next answer follows it" {
+  (email, reply) = each(
+    ("Do you ship to France? How much is postage?", "Yes, we do. Postage is £9."),
+    ("Do you ship to France? How much is postage?", "Yes we do, and postage is £9."),
+    ("Can you gift wrap it? When will it arrive?", "Yes, of course. It will arrive on Friday."),
+    ("Can you gift wrap it? When will it arrive?", "Yes, and it will arrive on Friday."),
+    ("Is it oak? How wide is it?", "No, it isn't.\nIt's 80 cm wide."),
+    ("Are you open on Sunday? Where is my order?", "No, sorry. Your order is at the Leeds depot."),
+    (
+      "Please cancel my order. When will I get my refund?",
+      "That's done. Your refund will take 5 days.",
+    ),
+  )
+  for letter in [reply, "Hi Jo,\n\n{reply}\n\nKind regards,\nSam"] {
+    expect statuses(email, letter) == [:answered, :answered]
+    expect Review(Email(email), letter, Corrections {}).is_ready()
+  }
+}
+
+test "a yes counts before a promise, but not as politeness or as part of the next answer" {
+  email = "Can you gift wrap it? When will it arrive?"
+  expect statuses(email, "Yes, we can. I'll ask the courier when it will arrive.")
+    == [:answered, :deferred]
+  for reply in [
+    "No problem. It will arrive on Friday.",
+    "Of course. It will arrive on Friday.",
+    "Yes, it will arrive on Friday.",
+    "It will arrive on Friday. No problem.",
+  ] {
+    expect statuses(email, reply) == [:open, :answered]
+  }
+}
+
+test "a yes that could go with another question leaves the first" {
+  expect statuses(
+    "Is it oak? Can you wrap it? When will it arrive?",
+    "Yes. It will arrive on Friday.",
+  ) == [:open, :open, :answered]
+  expect statuses("Is it oak? Can you tell me how much postage is?", "Yes. Postage is £4.")
+    == [:open, :answered]
+  expect statuses("Is it oak? Can you wrap it?", "Yes. We can wrap it.") == [:open, :answered]
+}
