@@ -3074,3 +3074,92 @@ test "a yes that could go with another question leaves the first" {
     == [:open, :answered]
   expect statuses("Is it oak? Can you wrap it?", "Yes. We can wrap it.") == [:open, :answered]
 }
+
+// Each has a question, a way to ask it that could take a yes, an answer and a promise.
+const questions_for_values = [
+  (
+    "When will it arrive?",
+    "Do you know when it will arrive?",
+    "it will arrive on Friday",
+    "I'll ask the courier when it will arrive",
+  ),
+  (
+    "How long does delivery take?",
+    "Please tell me how long delivery takes.",
+    "delivery takes 3 days",
+    "I'll let you know how long delivery takes",
+  ),
+  (
+    "How much is postage?",
+    "Can you tell me how much postage is?",
+    "postage is £9",
+    "I'll check the postage",
+  ),
+  ("How wide is it?", "Any idea how wide it is?", "it's 80 cm wide", "I'll check how wide it is"),
+  (
+    "Where is your shop?",
+    "Could you tell me where your shop is?",
+    "our shop is in Leeds",
+    "I'll find out where the shop is",
+  ),
+]
+
+fn as_sentence(clause: Str) -> Text { "{clause[..1].upper_ascii()}{clause[1..]}." }
+
+test "any short yes or no answers its request, however the reply goes on to any value" {
+  set_time_limit(120s)
+  (asked, verdict) = each(
+    ("Do you ship to France?", "Yes, we do"),
+    ("Do you sell lids?", "We don't"),
+    ("Can you gift wrap it?", "Yes"),
+    ("Can you gift wrap it?", "Of course we can"),
+    ("Can I pay by card?", "I'm afraid not"),
+    ("Is it oak?", "No"),
+    ("Is it in stock?", "Not yet"),
+    ("Is it in stock?", "Yes, Jo"),
+    ("Please add a note.", "All done"),
+  )
+  (question, _, answer, promise) = questions_for_values[each(0..questions_for_values.size)]
+  for (next, status) in [(answer, Status.answered), (promise, Status.deferred)] {
+    for reply in [
+      "{verdict}. {as_sentence(next)}",
+      "Hi Jo,\n{verdict}\n{as_sentence(next)}",
+      "{verdict}, and {next}.",
+      "Thanks for your email. {verdict} and {next}.",
+    ] {
+      expect statuses("{asked} {question}", reply) == [:answered, status]
+      expect statuses("{question} {asked}", reply) == [status, :answered]
+    }
+  }
+}
+
+test "before any value, a yes that could mean something else answers nothing" {
+  set_time_limit(120s)
+  (question, politely, answer, _) = questions_for_values[each(0..questions_for_values.size)]
+  next = each(". {as_sentence(answer)}", ", and {answer}.")
+  expect statuses("Is it oak? {politely}", "Yes{next}") == [:open, :answered]
+  expect statuses("Is it oak? Can you wrap it? {question}", "Yes{next}")
+    == [:open, :open, :answered]
+  expect statuses("Can you wrap it? {question} Is it oak?", "Yes{next} We'll wrap it in blue.")
+    == [:answered, :answered, :open]
+  expect statuses("Is it oak? Can you tell me its weight? {question}", "Yes{next}")
+    == [:open, :open, :answered]
+  expect statuses("Is it oak? Can you wrap it? {question}", "It's oak. Yes{next}")
+    == [:answered, :open, :answered]
+  for opening in [
+    "No problem", "Of course", "Not a problem, Jo", "That's no trouble", "Certainly",
+  ] {
+    expect statuses("Can you wrap it? {question}", opening + next) == [:open, :answered]
+  }
+}
+
+test "a yes before a value is for all that one sentence asks, or for the question that it echoes" {
+  expect statuses("Is it oak and can you wrap it? How much is it?", "Yes, and it's £40.")
+    == [:answered, :answered, :answered]
+  expect statuses("Is it oak and can you wrap it? How much is it?", "Yes. I'll check the price.")
+    == [:answered, :answered, :deferred]
+  expect statuses(
+    "Do you ship to France? How much is postage? Can you wrap it?",
+    "Yes, we do. Postage is £9. We can wrap it.",
+  ) == [:answered, :answered, :answered]
+}
