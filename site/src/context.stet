@@ -4,6 +4,7 @@ import ./doing { does_another_thing }
 import ./english/asks { auxiliary }
 import ./english/hours { asks_the_hour, is_of_the_hour, tells_a_day }
 import ./english/journeys { the_order }
+import ./english/needs { names_need }
 import ./english/notices { documents }
 import ./english/outcomes { awaits_word, is_a_finding, is_only_a_date }
 import ./english/stance { is_contact_made, is_errand }
@@ -11,7 +12,7 @@ import ./english/topics { Subject, Topic, topics_of }
 import ./english/values { weekday }
 import ./matters { names_request }
 import ./naming { goes_on_about_another, is_said_of_another }
-import ./need { Need }
+import ./opening { stands_apart }
 import ./relevance {
   awaits_post, foreign_topics, is_about_post, is_other_news, is_stale, is_to_the_point,
   names_a_rival, names_the_post, is_for_other_goods, promised_topics, seeks_the_order,
@@ -36,14 +37,6 @@ const coming = Phrases(["come|comes|coming", "have|get|expect it|them"])
 const everything_else =
   Phrases(["both|rest|everything|questions|these|those", "all [of] that|this"])
 
-const need_names = [
-  (Need.when, Phrases(["when|date|dates|timing|eta", "how long|soon"])),
-  (Need.amount, Phrases(["price|prices|cost|costs|quote|fee", "how much"])),
-  (Need.figure, Phrases(["size|measurements|dimensions", "how many"])),
-  (Need.place, Phrases(["where"])),
-  (Need.reason, Phrases(["why"])),
-]
-
 // `aims` has the requests that each statement has been given so far.
 pub fn aims_by_context(
   requests: [Request],
@@ -53,7 +46,8 @@ pub fn aims_by_context(
   unmet: [Int],
 ) -> List<Int> {
   statement = statements[at]
-  nearby = nearby_aims(requests, statements, aims, at)
+  is_apart = stands_apart(requests, statements, at, aims, unmet)
+  nearby: List<Int> = if is_apart { [] } else { nearby_aims(requests, statements, aims, at) }
   match statement.stance {
     // In "I'll check. It may take two days", it's the checking that takes two days.
     :tells
@@ -70,7 +64,7 @@ pub fn aims_by_context(
           or (next.stance == :promises and statement.time is not none)) => []
     :tells => {
       open = unmet.filter(i => not (statement.has_verdict() and is_passed_over(requests, i, unmet)))
-      aims_of_bare_verdict(requests, statements, at, aims, nearby, open)
+      aims_of_bare_verdict(requests, statements, at, aims, nearby, open, is_apart)
         else aims_of_bare_both(requests, statements, at, open)
         else aims_of_bare_answer(requests, statement, nearby, open)
     }
@@ -208,7 +202,9 @@ fn nearby_aims(
   if statements.get(at + 1) is some(next) and carries_on(next) { aims[at + 1] } else { [] }
 }
 
-fn carries_on(statement: Statement) -> Bool { statement.lead is :same_sentence | :same_paragraph }
+pub fn carries_on(statement: Statement) -> Bool {
+  statement.lead is :same_sentence | :same_paragraph
+}
 
 const invites_a_yes = Phrases(["{auxiliary}|please"])
 
@@ -221,6 +217,7 @@ fn aims_of_bare_verdict(
   aims: [List<Int>],
   nearby: [Int],
   unmet: [Int],
+  is_apart: Bool,
 ) -> List<Int>? {
   statement = statements[at]
   if not is_bare_verdict(statement) { return none }
@@ -241,7 +238,7 @@ fn aims_of_bare_verdict(
     and (next.lead == :same_sentence
       or next.stance != :tells
       or requests.any(request => does_another_thing(request, next)))
-  if is_taken or is_qualified { return none }
+  if is_taken or (is_qualified and not is_apart) { return none }
   open = unmet.filter(i => could_answer(requests[i], statement))
   aims_in_one_sentence(requests, statement, those_quoted(requests, statements, at, open))
 }
@@ -290,7 +287,7 @@ fn aims_of_bare_answer(
         ))
   })
 
-  echoed = open.filter(i => statement.words.any(word => word.text == requests[i].words[0].text))
+  echoed = open.filter(i => statement.echoes(requests[i]))
   if open.size == 1 { open } else if echoed.size == 1 { echoed } else { [] }
 }
 
@@ -315,7 +312,7 @@ fn is_attached(request: Request, statement: Statement) -> Bool {
     and request.words.any(word => documents.has(word.text))
 }
 
-fn could_answer(request: Request, statement: Statement) -> Bool {
+pub fn could_answer(request: Request, statement: Statement) -> Bool {
   if is_attached(request, statement) { return true }
 
   // Terms are bound to bring up other things, such as the post or a receipt.
@@ -368,7 +365,8 @@ fn aims_of_bare_promise(
 ) -> List<Int> {
   if everything_else.is_in(statement.words) { return unmet }
   named = unmet.filter(
-    i => names_need(statement, requests[i].need) or is_promised_for(requests[i], statement) == true
+    i => names_need(statement.words, requests[i].need)
+      or is_promised_for(requests[i], statement) == true
   )
   near = nearby.filter(i => unmet.has(i))
   is_new_errand = statement.lead != :same_sentence and is_errand(statement.words)
@@ -394,18 +392,18 @@ pub fn is_for_another_matter(requests: [Request], request: Request, promise: Sta
   if is_other_news(request, promise) or is_other_journey(requests, request, promise) { return true }
   if request.topics.is_empty()
       or request.need is :reason | :steps
-      or names_need(promise, request.need)
+      or names_need(promise.words, request.need)
       or not promised_topics(request, promise).is_empty() {
     return false
   }
 
-  is_about_journey = names_need(promise, :when) and promise.topics.any(is_about_post)
+  is_about_journey = names_need(promise.words, :when) and promise.topics.any(is_about_post)
   if is_about_journey and not awaits_post(request) and not request.topics.has(:subject(:stock)) {
     return true
   }
 
   promise.notice is none
-    and (names_need(promise, :amount)
+    and (names_need(promise.words, :amount)
       or promise.topics.any(topic => topic is :subject(subject) and not bears_on_goods(subject)))
 }
 
@@ -445,8 +443,4 @@ fn is_other_journey(requests: [Request], request: Request, promise: Statement) -
 // These don't come in the order's parcel.
 fn is_sent_apart(topic: Topic) -> Bool {
   topic is :subject(:replacement | :invoice | :discount) | :word("label")
-}
-
-pub fn names_need(statement: Statement, need: Need) -> Bool {
-  need_names.any(((named, phrases)) => named == need and phrases.is_in(statement.words))
 }

@@ -2,13 +2,14 @@
 // missed one, since the clerk would stop looking, so a statement that could go anywhere is left
 // out.
 import ./context {
-  aim_of_whereabouts, aims_by_context, is_for_another_matter, is_outcome, names_need, puts_off_hour,
+  aim_of_whereabouts, aims_by_context, is_for_another_matter, is_outcome, puts_off_hour,
 }
 import ./covering { left_out_by }
 import ./dating { dates_other_leg, has_dates, move_dates_to_their_legs, open_to_date, twin_of }
 import ./doing { does_another_thing, strays_from }
 import ./english/hours { asks_the_hour }
 import ./english/journeys { the_order }
+import ./english/needs { names_need }
 import ./english/topics { Topic }
 import ./english/values { times_in }
 import ./granting { dates_another_thing, grants }
@@ -22,6 +23,7 @@ import ./request { Request, positions }
 import ./responding { is_kept_from }
 import ./statement { Statement }
 import ./substitutes { may_send_another_thing, sends_one }
+import ./text/phrases { Phrases }
 import ./together { aims_of_both, pairs }
 import ./waiting {
   aims_of_wait, asks_when, has_one_when_at_most, is_for_other_leg, is_granted, move_to_its_leg,
@@ -339,7 +341,7 @@ fn aims_by_topic(
       topics_for(requests[i], statement).sum(topic => if is_about_post(topic) { 1 } else { 2 })
     (
       -weight,
-      not names_need(statement, requests[i].need),
+      not (names_need(statement.words, requests[i].need) or is_of_postage(requests[i], statement)),
       not unmet.has(i),
       statement.day_shipped is not none and not requests[i].is_about_past,
       statement.value_for(requests[i]) is none,
@@ -376,6 +378,13 @@ fn aims_by_topic(
   }
 
   chosen
+}
+
+const postage = Phrases(["postage"])
+
+// "I'll check the postage" is for its price before it's for "Do you ship to France?"
+fn is_of_postage(request: Request, statement: Statement) -> Bool {
+  statement.stance == :promises and request.need == :amount and postage.is_in(statement.words)
 }
 
 fn is_alike(request: Request, other: Request, statement: Statement) -> Bool {

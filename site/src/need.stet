@@ -12,3 +12,6 @@ pub table Need | label: Str {
   detail       | "some details"
   remedy       | "putting right"
 }
+
+// Whether it's a date, an amount, a size or a place.
+pub fn Need.is_a_value(self) -> Bool { self is :when | :amount | :figure | :place }

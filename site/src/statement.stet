@@ -22,7 +22,7 @@ import ./english/topics { Topic, topics_of }
 import ./english/values { amounts_in, figures_in, is_inside, times_in }
 import ./english/verdicts { is_a_verdict, verdicts }
 import ./english/waits { waited_for }
-import ./english/whereabouts { Located, located_in }
+import ./english/whereabouts { Located, located_in, places }
 import ./relevance { is_about_post, seeks_the_order }
 import ./request { Request }
 import ./text/phrases { Match, Phrases }
@@ -75,6 +75,8 @@ pub type Statement {
   // Those of "I've chased the courier" run on past its span, to take in what came of it.
   pub readonly words: List<Word>,
   pub readonly lead: Lead,
+  // Whether an "and" joins it to the clause before.
+  pub readonly follows_and: Bool,
   pub readonly is_in_signature: Bool,
   pub readonly stance: Stance,
   // Whom it promises to contact, if anyone.
@@ -163,14 +165,6 @@ const reasons = Phrases([
   "delayed|held [up] by|at|in",
 ])
 
-const places = Phrases([
-  "at|in|with|from|to|on|near|behind|opposite|outside the|our|your|a",
-  "depot|warehouse|transit|customs|street|road|lane|avenue",
-  "on its|their way",
-  "out for delivery",
-  "is|are [currently|now|still|based] in|at",
-])
-
 const instructions = Phrases([
   "you can|need|should|just",
   "just|simply|please|instructions|steps",
@@ -254,6 +248,7 @@ fn Statement.new(
     wording: wording(words),
     words,
     lead,
+    follows_and: lead == :same_sentence and sentence[clause.from - 1].text is "and" | "&",
     is_in_signature,
     stance,
     contact: if stance == :promises { contacts_promised(words).first() } else { none },
@@ -367,6 +362,11 @@ pub fn Statement.agrees_on_terms(self) -> Bool {
 
 // Whether it says yes or no in so many words.
 pub fn Statement.has_verdict(self) -> Bool { @short_answer is not none or @is_a_verdict }
+
+// Whether it repeats the request's first word, as "We do" does that of "Do you sell lids?"
+pub fn Statement.echoes(self, request: Request) -> Bool {
+  @words.any(word => word.text == request.words[0].text)
+}
 
 // "Cancel the order" does, after "I'll call you and".
 fn Statement.says_something(self) -> Bool {

@@ -41,7 +41,7 @@ pub fn aims_in_one_sentence(requests: [Request], statement: Statement, open: [In
 
   // "We can" isn't for "Is it oak?", but it is for the "deliver it" of "Can you wrap and deliver
   // it?"
-  echoed = open.filter(i => statement.words.any(word => word.text == requests[i].words[0].text))
+  echoed = open.filter(i => statement.echoes(requests[i]))
   fitting = open.filter(i => {
     echoed.is_empty()
       or echoed.has(i)

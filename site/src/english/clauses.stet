@@ -3,6 +3,7 @@ import ../text/phrases { Match, Phrases }
 import ../text/words { Word }
 import ./hours { after_aside, hour_aside_at }
 import ./notices { Notice }
+import ./openings { brings_a_value, is_short_verdict }
 import ./outcomes { is_loose_outcome, opens_outcome }
 import ./short_answers { is_short_answer }
 import ./stance {
@@ -62,6 +63,12 @@ fn divides(words: [Word], before: Match, after: Match, notices: [Notice]) -> Boo
   (first, joint, second) =
     (words[before.from..before.to], words[before.to..after.from], words[after.from..after.to])
   if turns.is_in(joint) { return true }
+
+  // "Yes, and it will arrive on Friday" may answer two questions.
+  if joint.last()?.text == "and" and is_short_verdict(first) and brings_a_value(second) {
+    return true
+  }
+
   if opens_wait(second) and is_clause(first) and not is_promise(first) { return true }
 
   // In "2 days for the lamp and 5 days for the refund", each wait is for its own thing.

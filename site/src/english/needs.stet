@@ -105,3 +105,16 @@ pub fn need_of(ask: [Word]) -> Need {
   if inner.last()?.text == "?" { return :yes_or_no }
   if deeds.begins(inner) { :confirmation } else { :detail }
 }
+
+const need_names = [
+  (Need.when, Phrases(["when|date|dates|timing|eta", "how long|soon"])),
+  (Need.amount, Phrases(["price|prices|cost|costs|quote|fee", "how much"])),
+  (Need.figure, Phrases(["size|measurements|dimensions", "how many"])),
+  (Need.place, Phrases(["where"])),
+  (Need.reason, Phrases(["why"])),
+]
+
+// Whether a reply speaks of this kind of answer, as "I'll check the price" does of an amount.
+pub fn names_need(words: [Word], need: Need) -> Bool {
+  need_names.any(((named, phrases)) => named == need and phrases.is_in(words))
+}

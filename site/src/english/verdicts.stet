@@ -29,7 +29,7 @@ const plain_verdicts = Phrases([
 ])
 
 // None of these says what it's about, so each can only point back to the question.
-const empty_words = Phrases([
+pub const empty_words = Phrases([
   "yes|no|not|{assurance}|{regret}|sure|sorry|indeed|gladly|happily|ok|okay|fine|possible|done",
   "i|we|you|it|they|that|this|there|them|those|these|both|either|one|any|some|something|thing|a|an",
   "{auxiliary}|be|been|able|unable|to|welcome|problem|trouble|bother|worries",

@@ -179,3 +179,12 @@ fn subject_of(lead_up: [Word], rest: [Word]) -> Located? {
 
   if is_goods { :goods } else { :other(topics_of(name)) }
 }
+
+// These put anything at all in a place, whether or not it's there now.
+pub const places = Phrases([
+  "at|in|with|from|to|on|near|behind|opposite|outside the|our|your|a",
+  "depot|warehouse|transit|customs|street|road|lane|avenue",
+  "on its|their way",
+  "out for delivery",
+  "is|are [currently|now|still|based] in|at",
+])

@@ -1,0 +1,78 @@
+// Tells when a short yes or no is an answer of its own, and no part of the one that follows it.
+import ./context { carries_on, could_answer }
+import ./english/needs { names_need }
+import ./english/openings { is_short_verdict, takes_no_yes }
+import ./english/stance { makes_a_point }
+import ./request { Request }
+import ./statement { Statement }
+
+// Whether it opens its paragraph, and what comes next is for a question that it can't be for, as in
+// "Yes, we do. Postage is £9". `aims` has the requests that each statement has been given so far.
+pub fn stands_apart(
+  requests: [Request],
+  statements: [Statement],
+  at: Int,
+  aims: [List<Int>],
+  unmet: [Int],
+) -> Bool {
+  statement = statements[at]
+  next = statements.get(at + 1) else return false
+  if not (statement.has_verdict()
+      and (next.lead == :same_paragraph or next.follows_and)
+      and is_short_verdict(statement.words)
+      and opens_paragraph(statements, at)) {
+    return false
+  }
+
+  ahead = if aims[at + 1].is_empty() {
+    unmet.filter(i => requests[i].need.is_a_value() and is_for(requests[i], next))
+  } else {
+    aims[at + 1]
+  }
+
+  if ahead.is_empty() or not ahead.all(i => requests[i].need.is_a_value()) { return false }
+
+  // "Yes, we do" can't be for a "Can you…?" if there's a "Do you…?"
+  echoed = unmet.filter(i => statement.echoes(requests[i]) and could_answer(requests[i], statement))
+  rivals = (ahead + unmet).filter(i => asks_politely(requests[i]))
+    + aims_without_verdict(statements, at + 2, aims)
+      .filter(i => not takes_no_yes(requests[i].words))
+  rivals.all(i => not (echoed.is_empty() or statement.echoes(requests[i])))
+}
+
+// A greeting or a "Good news!" may come first.
+fn opens_paragraph(statements: [Statement], at: Int) -> Bool {
+  for before in reverse 0..at {
+    if not carries_on(statements[before + 1]) { break }
+    statement = statements[before]
+    if statement.stance != :courtesy and makes_a_point(statement.words) { return false }
+  }
+
+  true
+}
+
+// "It's £40" and "I'll check the price" share no topic with "How much is it?"
+fn is_for(request: Request, statement: Statement) -> Bool {
+  match statement.stance {
+    :tells => could_answer(request, statement)
+    :promises => names_need(statement.words, request.need)
+    :wonders | :courtesy => false
+  }
+}
+
+// Whether it needs more than a yes, but is worded so that a reply may well open with one.
+fn asks_politely(request: Request) -> Bool {
+  (request.need.is_a_value() or request.need is :reason | :steps | :detail)
+    and not takes_no_yes(request.words)
+}
+
+// The requests that the rest of the paragraph turns to with no yes or no of their own.
+fn aims_without_verdict(statements: [Statement], from: Int, aims: [List<Int>]) -> List<Int> {
+  var found = List<Int>()
+  for at in from..statements.size {
+    if not carries_on(statements[at]) { break }
+    if not statements[at].has_verdict() { found.extend(aims[at]) }
+  }
+
+  found
+}
