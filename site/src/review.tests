@@ -3163,3 +3163,13 @@ test "a yes before a value is for all that one sentence asks, or for the questio
     "Yes, we do. Postage is £9. We can wrap it.",
   ) == [:answered, :answered, :answered]
 }
+
+test "a price after a yes counts, unless it's the one that the yes confirms" {
+  email = "Is it in stock? How much is it?"
+  for reply in ["Yes, it's £40.", "Yes, and it's £40.", "Yes. It's £40."] {
+    expect statuses(email, reply) == [:answered, :answered] and values(email, reply) == ["£40"]
+  }
+
+  expect statuses(email, "Yes, it is.") == [:answered, :open]
+  expect statuses("Is it £40? How much is postage?", "Yes, it's £40.") == [:answered, :open]
+}
