@@ -3173,3 +3173,39 @@ test "a price after a yes counts, unless it's the one that the yes confirms" {
   expect statuses(email, "Yes, it is.") == [:answered, :open]
   expect statuses("Is it £40? How much is postage?", "Yes, it's £40.") == [:answered, :open]
 }
+
+test "a yes and a price answer what they would with a full stop between them" {
+  set_time_limit(120s)
+  (email, wanted) = each(
+    ("Is it in stock? How much is it?", [Status.answered, :answered].list()),
+    ("What does it cost? Do you have it in green?", [Status.answered, :answered].list()),
+    ("Is the lamp in stock? How much is the lamp?", [Status.answered, :answered].list()),
+    ("Can you wrap it? How much would that be?", [Status.answered, :answered].list()),
+    ("Is the lamp in stock? How much is the mug?", [Status.answered, :open].list()),
+    ("Is it in stock? When will it arrive?", [Status.answered, :open].list()),
+    ("Is it oak, and can you wrap it? How much is it?", List.filled(3, Status.answered)),
+    ("Is it oak? Can you wrap it? How much is it?", [Status.open, :open, :answered].list()),
+    ("Is it oak? How much is it? How much is postage?", [Status.answered, :answered, :open].list()),
+  )
+  verdict = each("Yes", "Yep", "Absolutely")
+  price = each("it's £40", "they are £40 each", "that would be £40", "the price is £40", "£40")
+  expect statuses(email, "{verdict}. {price}.") == wanted
+  for joint in [", ", " - ", ", and "] {
+    expect statuses(email, "{verdict}{joint}{price}.") == wanted
+    expect values(email, "{verdict}{joint}{price}.").all(it => it == "£40")
+  }
+}
+
+test "a price that's confirmed, or is only a yes's terms, is not the one that's asked for" {
+  question = each("How much is postage?", "How much is it?", "What is the total?")
+  (asked, reply) = each(
+    ("Is the lamp £40?", "Yes, it's £40."),
+    ("Is wrapping £3?", "No, it's £4."),
+    ("Can I have it for £30?", "Yes, £30 is fine."),
+    ("Can you wrap it?", "Yes, if you spend £40."),
+    ("Can you wrap it?", "Yes, for orders over £40."),
+    ("Is it on sale?", "Yes, it's 20% off."),
+    ("Is it on sale?", "Yes, it's £5 off."),
+  )
+  expect statuses("{asked} {question}", reply)[1] == :open
+}
