@@ -120,7 +120,8 @@ The page links a clause *directly* if it takes it to be about what's asked, and 
 - What's said of one thing doesn't answer for another, even after a "Yes". A question's thing is its subject, or what "you have" or "sell", or for an "it", what the sentence before asked about or brought up. A clause's is its subject, or what "we have", and its "it" goes on about the clause before. They're matched as a job's things are. "It" and listed words such as "the fabric" match anything, but "The top is oak" needs linking by hand for "Is the table oak?" A thing that's named in any other way is missed, and the clause may then answer.
 - A bare yes or no, such as "Yes, of course" or "That's all done", answers all the yes-or-no requests and jobs from one sentence, if no other that could take it is still open, or it's under their quote. If its paragraph goes on to one of them, as in "Yes. We can wrap it", it's only for that one. It's for none after another answer in its paragraph, or before a "but" or a promise that names nothing.
 - A short yes or no, or a "That's done", that opens a paragraph answers the only request that it could be for, even if the reply goes on to answer or defer a question about a date, an amount, a size or a place. That may be in the next sentence, on the next line or after an "and", but not after only a comma, so "Yes, it will arrive on Friday" doesn't answer "Can you gift wrap it?" A greeting may come first, but no other answer. "No problem", "Of course", "Certainly" and the like may be only politeness there, and don't count.
-- Nor does such a yes count if it could be for the question that follows, or for another that's still open, as it could for any that doesn't start with its "when", "where", "how", "what" or "which". The same goes if its paragraph later answers a question that it could be for, with no yes or no of its own. But "Yes, we do" is for a "Do you…?" and not for a "Can you…?" A promise after "Yes, and" has to speak of a date, a price, a size, a place or the post, or else the whole is deferred.
+- Nor does such a yes count if it could be for the question that follows, or for another that's still open, as it could for any that doesn't start with its "when", "where", "how", "what" or "which". The same goes if its paragraph later answers a question that it could be for, with no yes or no of its own. But "Yes, we do" is for a "Do you…?" and not for a "Can you…?" An answer that names nothing, such as "It's £4", doesn't show which question follows, so a yes before it goes to the only yes-or-no question all the same. A promise after "Yes, and" has to speak of a date, a price, a size, a place or the post, or else the whole is deferred.
+- "Yes, it's £40" at the start of a paragraph answers what "Yes. It's £40" would: the question that the yes is for, and a "How much?" that names nothing else. It doesn't give the price if the yes-or-no question has a price of its own, as "Is it £40?" does, and nor do terms such as "Yes, if you spend £40".
 - A "both" or "neither" answers two requests if its clause fits just those two, leaving out a third that's answered or deferred already. With more it answers none. It isn't read so if one of them has a list, after a "not", or before another noun, as in "both colours". A time to allow still answers one at most. "Both are attached" answers for papers such as a receipt or a label.
 - Only a clause that says where the order is answers a question about that, even under the quoted question. It has to put the order in a place or on its way, with no more between them than words such as "is still" or "was left". So "will be at", "isn't at" and "was sent to" don't count. The order is "your order", "it", "your lamp", a thing that the question names, or no subject at all, as in "At the depot". "The lamp" also does if it's with the post, but the shop, its staff and a message never do.
 - A place is a name with a capital, a listed one such as a depot or a porch, or what follows "at the", "with our" and the like. So "in progress" and "in the queue" aren't places, and one that isn't listed, as in "in the kiln", needs linking by hand. Any "is in" will do for a where-question that isn't about the order, so "It's in progress" answers "Where is my refund?" The page can't tell a place from any other name, and takes "it" for the order unless the clause before is about the shop, as in "Our shop is shut. It's in Leeds."

@@ -12,7 +12,7 @@ import ./english/topics { Subject, Topic, topics_of }
 import ./english/values { weekday }
 import ./matters { names_request }
 import ./naming { goes_on_about_another, is_said_of_another }
-import ./opening { stands_apart }
+import ./opening { aims_of_verdict_and_price, stands_apart }
 import ./relevance {
   awaits_post, foreign_topics, is_about_post, is_other_news, is_stale, is_to_the_point,
   names_a_rival, names_the_post, is_for_other_goods, promised_topics, seeks_the_order,
@@ -65,6 +65,7 @@ pub fn aims_by_context(
     :tells => {
       open = unmet.filter(i => not (statement.has_verdict() and is_passed_over(requests, i, unmet)))
       aims_of_bare_verdict(requests, statements, at, aims, nearby, open, is_apart)
+        else aims_of_verdict_and_price(requests, statements, at, aims, open)
         else aims_of_bare_both(requests, statements, at, open)
         else aims_of_bare_answer(requests, statement, nearby, open)
     }

@@ -1,10 +1,12 @@
-// Tells when a short yes or no is an answer of its own, and no part of the one that follows it.
+// Finds what a short yes or no is for, when another answer comes straight after it.
 import ./context { carries_on, could_answer }
 import ./english/needs { names_need }
-import ./english/openings { is_short_verdict, takes_no_yes }
+import ./english/openings { is_short_verdict, is_verdict_and_price, takes_no_yes }
 import ./english/stance { makes_a_point }
+import ./english/values { amounts_in }
 import ./request { Request }
 import ./statement { Statement }
+import ./text/words { Word }
 
 // Whether it opens its paragraph, and what comes next is for a question that it can't be for, as in
 // "Yes, we do. Postage is £9". `aims` has the requests that each statement has been given so far.
@@ -38,6 +40,36 @@ pub fn stands_apart(
     + aims_without_verdict(statements, at + 2, aims)
       .filter(i => not takes_no_yes(requests[i].words))
   rivals.all(i => not (echoed.is_empty() or statement.echoes(requests[i])))
+}
+
+// "Yes, it's £40" answers what "Yes. It's £40" would. It's none for any other statement.
+pub fn aims_of_verdict_and_price(
+  requests: [Request],
+  statements: [Statement],
+  at: Int,
+  aims: [List<Int>],
+  unmet: [Int],
+) -> List<Int>? {
+  statement = statements[at]
+  if not (is_verdict_and_price(statement.words) and opens_paragraph(statements, at)) { return none }
+  later = aims_without_verdict(statements, at + 1, aims)
+  possible = (unmet + later).filter(i => could_answer(requests[i], statement))
+  asked = possible.filter(i => requests[i].need is :yes_or_no | :confirmation)
+
+  // The price is only the one that's confirmed, after "Is it £40?"
+  if asked.is_empty() or asked.any(i => has_a_price(requests[i].words)) { return none }
+  priced = possible.filter(i => {
+    requests[i].need == :amount
+      and unmet.has(i)
+      and requests[i].topics.all(topic => asked.any(other => requests[other].topics.has(topic)))
+  })
+
+  is_one_question = asked.all(i => requests[i].sentence == requests[asked[0]].sentence)
+  (if is_one_question { asked } else { [] }) + (if priced.size == 1 { priced } else { [] })
+}
+
+fn has_a_price(words: [Word]) -> Bool {
+  amounts_in(words).any(it => words[it.from..it.to].any(word => word.is_number()))
 }
 
 // A greeting or a "Good news!" may come first.

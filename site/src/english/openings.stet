@@ -33,7 +33,7 @@ fn without_name(words: [Word]) -> [Word] {
   if is_named { words[..words.size - 2] } else { words }
 }
 
-const interjections = Phrases(["yep|nope|right|correct|,|-"])
+const interjections = Phrases(["yep|nope|right|correct|,|-", "for you"])
 
 fn names_nothing(words: [Word]) -> Bool {
   var at = 0
@@ -55,6 +55,25 @@ pub fn brings_a_value(words: [Word]) -> Bool {
   not (times_in(words) + amounts_in(words) + figures_in(words)).is_empty()
     or located_in(words, []) is not none
     or places.is_in(words)
+}
+
+const before_prices = Phrases([
+  "yes|yep|no|nope|absolutely|certainly|definitely|,|-",
+  "of course",
+  "it|that|they|is|are|will|would|be|cost|costs|price|priced|the|at",
+  "only|just|now|still|currently|about|around",
+])
+
+const after_prices = Phrases([",|-|(|each|plus|including|inc|per|for|with|at|in|and|now"])
+
+// As "Yes, it's £40" is, but not "Yes, if you spend £40" or "Yes, it's £5 off".
+pub fn is_verdict_and_price(words: [Word]) -> Bool {
+  start = before_prices.skip(words, 0)
+  if not verdicts.is_in(words[..start]) { return false }
+  price = amounts_in(words).first() else return false
+  price.from == start
+    and words[price.to - 1].text != "%"
+    and (price.to == words.size or after_prices.is_at(words, price.to))
 }
 
 const open_questions =
