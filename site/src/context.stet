@@ -12,7 +12,7 @@ import ./english/topics { Subject, Topic, topics_of }
 import ./english/values { weekday }
 import ./matters { names_request }
 import ./naming { goes_on_about_another, is_said_of_another }
-import ./opening { aims_of_verdict_and_price, stands_apart }
+import ./opening { aims_led_up_to, aims_of_verdict_and_price }
 import ./relevance {
   awaits_post, foreign_topics, is_about_post, is_other_news, is_stale, is_to_the_point,
   names_a_rival, names_the_post, is_for_other_goods, promised_topics, seeks_the_order,
@@ -46,8 +46,9 @@ pub fn aims_by_context(
   unmet: [Int],
 ) -> List<Int> {
   statement = statements[at]
-  is_apart = stands_apart(requests, statements, at, aims, unmet)
-  nearby: List<Int> = if is_apart { [] } else { nearby_aims(requests, statements, aims, at) }
+  led_up_to = aims_led_up_to(requests, statements, at, aims, unmet)
+  is_apart = led_up_to is some([])
+  nearby = led_up_to else nearby_aims(requests, statements, aims, at)
   match statement.stance {
     // In "I'll check. It may take two days", it's the checking that takes two days.
     :tells

@@ -8,22 +8,23 @@ import ./request { Request }
 import ./statement { Statement }
 import ./text/words { Word }
 
-// Whether it opens its paragraph, and what comes next is for a question that it can't be for, as in
-// "Yes, we do. Postage is £9". `aims` has the requests that each statement has been given so far.
-pub fn stands_apart(
+// If a short yes or no opens its paragraph and a value comes next, these are the requests that it's
+// taken to lead up to. There are none in "Yes, we do. Postage is £9", so it answers as it would
+// alone. `aims` has the requests that each statement has been given so far.
+pub fn aims_led_up_to(
   requests: [Request],
   statements: [Statement],
   at: Int,
   aims: [List<Int>],
   unmet: [Int],
-) -> Bool {
+) -> List<Int>? {
   statement = statements[at]
-  next = statements.get(at + 1) else return false
+  next = try statements.get(at + 1)
   if not (statement.has_verdict()
       and (next.lead == :same_paragraph or next.follows_and)
       and is_short_verdict(statement.words)
       and opens_paragraph(statements, at)) {
-    return false
+    return none
   }
 
   ahead = if aims[at + 1].is_empty() {
@@ -32,14 +33,16 @@ pub fn stands_apart(
     aims[at + 1]
   }
 
-  if ahead.is_empty() or not ahead.all(i => requests[i].need.is_a_value()) { return false }
+  if ahead.is_empty() or not ahead.all(i => requests[i].need.is_a_value()) { return none }
 
   // "Yes, we do" can't be for a "Can you…?" if there's a "Do you…?"
   echoed = unmet.filter(i => statement.echoes(requests[i]) and could_answer(requests[i], statement))
-  rivals = (ahead + unmet).filter(i => asks_politely(requests[i]))
-    + aims_without_verdict(statements, at + 2, aims)
-      .filter(i => not takes_no_yes(requests[i].words))
-  rivals.all(i => not (echoed.is_empty() or statement.echoes(requests[i])))
+  later = aims_without_verdict(statements, at + 2, aims)
+    .filter(i => not takes_no_yes(requests[i].words))
+  rivals = ((ahead + unmet).filter(i => asks_politely(requests[i])) + later)
+    .filter(i => echoed.is_empty() or statement.echoes(requests[i]))
+  if rivals.is_empty() { return some([]) }
+  if aims[at + 1].is_empty() and not later.is_empty() { later } else { none }
 }
 
 // "Yes, it's £40" answers what "Yes. It's £40" would. It's none for any other statement.

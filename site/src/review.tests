@@ -3209,3 +3209,11 @@ test "a price that's confirmed, or is only a yes's terms, is not the one that's 
   )
   expect statuses("{asked} {question}", reply)[1] == :open
 }
+
+test "a yes before a bare price isn't left for a forgotten question" {
+  joint = each(". ", ", ", ", and ")
+  expect statuses(
+    "Is it oak? Can you wrap it? How much would that be?",
+    "Yes{joint}it's £3. We'll wrap it in blue.",
+  ) == [:open, :answered, :answered]
+}
