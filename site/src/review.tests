@@ -3217,3 +3217,22 @@ test "a yes before a bare price isn't left for a forgotten question" {
     "Yes{joint}it's £3. We'll wrap it in blue.",
   ) == [:open, :answered, :answered]
 }
+
+const lamp_and_chair = "Please refund these:\n- the lamp\n- the chair"
+
+test "a list on separate lines can be answered as a whole" {
+  expect statuses(lamp_and_chair, "I've refunded them.") == [:answered, :answered]
+  expect statuses(lamp_and_chair, "I've refunded one of them.") == [:open, :open]
+  expect statuses(lamp_and_chair, "I'll ask my manager about them.") == [:deferred, :deferred]
+  expect statuses(lamp_and_chair, "I've refunded the chair.") == [:open, :answered]
+
+  papers = "Please send me:\n- a receipt\n- a returns label"
+  expect statuses(papers, "I've sent both.") == [:answered, :answered]
+  expect statuses("{papers}\n- a spare bulb", "I've sent both.") == [:open, :open, :open]
+  expect statuses("{papers}\n- a spare bulb", "I've sent them.")
+    == [:answered, :answered, :answered]
+
+  details = "Please update my details:\n- Name: Jo Brown\n- Phone: 07700 900123"
+  expect statuses(details, "I've updated your details.") == [:answered, :answered]
+  expect statuses(details, "I've updated your phone number.") == [:open, :answered]
+}
