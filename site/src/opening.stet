@@ -37,10 +37,11 @@ pub fn aims_led_up_to(
 
   // "Yes, we do" can't be for a "Can you…?" if there's a "Do you…?"
   echoed = unmet.filter(i => statement.echoes(requests[i]) and could_answer(requests[i], statement))
-  later = aims_without_verdict(statements, at + 2, aims)
-    .filter(i => not takes_no_yes(requests[i].words))
-  rivals = ((ahead + unmet).filter(i => asks_politely(requests[i])) + later)
-    .filter(i => echoed.is_empty() or statement.echoes(requests[i]))
+  later =
+    aims_without_verdict(statements, at + 2, aims).filter(i => not takes_no_yes(requests[i].words))
+  rivals = ((ahead + unmet).filter(i => asks_politely(requests[i])) + later).filter(
+    i => echoed.is_empty() or statement.echoes(requests[i])
+  )
   if rivals.is_empty() { return some([]) }
   if aims[at + 1].is_empty() and not later.is_empty() { later } else { none }
 }
