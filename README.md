@@ -133,7 +133,9 @@ The page links a clause *directly* if it takes it to be about what's asked, and 
 - The page doesn't know what things are. Another word for the same one, such as "the light" for "the lamp", needs linking by hand, and so does "your initials" for "Can you engrave the ring?" It also doesn't look for what a reply's first "it" means. A question about when or how much is held to this rule if it names a job, as "When will you refund the lamp?" does. "We will deliver the chair on Friday" doesn't answer "When will the lamp arrive?" either, though that's only tested.
 - A request may follow a greeting with no punctuation. Up to four words of a name, and a listed pleasantry such as "hope you are well", may come between. After anything else, as in "Hi Sam I ordered a lamp when will it arrive", it has to be added by hand.
 - A sentence that asks for several things to be done, or for a price and a date, gets a card for each. Each further verb has to be a listed one.
-- Each item of a list under a request gets its own card, in place of a heading such as "Please send me:", which it's read as completing. The heading needs a colon, a "these" or "the following", or to break off as "Please send me" does. **Each item needs a bullet, a dash, a number or a letter,** so plain lines are no list. Nor is an address, what was ordered or bought, a choice or some reasons, which are told by listed words in the heading, or by a street or a postcode. A bare yes answers all the items, unless the reply answers some by name. "I've sent all three" needs linking by hand to each.
+- Each item of a list under a request gets its own card, in place of a heading such as "Please send me:", which it's read as completing. The heading needs a colon, a "these" or "the following", or to break off as "Please send me" does. **Each item needs a bullet, a dash, a number or a letter,** so plain lines are no list. Nor is an address, what was ordered or bought, a choice or some reasons, which are told by listed words in the heading, or by a street or a postcode. A bare yes answers all the items, unless the reply answers some by name, or speaks of only some.
+- In such a list, "them" and "everything" speak for every item, "both" for a list of two, and "one of them" for none, in a promise to check too. A sentence that does what the heading asks in its own words answers them all, as "I've updated your details" does. If the heading has no name for the list, as in "Please refund these:", that sentence can't bring up anything else, so "I've refunded you in full" answers, and "I've refunded £40" doesn't. A promise that names nothing defers all that are left.
+- **A sentence that names no item is never taken for just the first.** Its "it" or "them" goes on about the items that the reply has named, and failing that an "it" answers none. A "them" answers none if it could be another request's things, as "I've sent them" could after "Where are my mugs?" These need linking by hand to each item: "I've sent all three", "I've refunded the rest", "the lamp" if two lamps are listed, and "They take 3 days to arrive", since a time to allow answers one "when" at most. Under a heading such as "Can you tell me:", each item is a question of its own, and only a promise speaks for them all.
 - A request lists things if each has its own "the", "a", "my", a number or the like, or is one word that shares the first's, and the last follows an "and". So does a "they" or "them" after a list of what was ordered or bought. It keeps one card, which is Not answered while any thing is, and otherwise Deferred while any is. "The salt and pepper mill" is one thing, and so is a list in a reason. Only a request's first list is seen.
 - Days, names and single words make a list with no "the", as in "Saturday and Sunday", "France and Spain" and "lids and handles". So do the qualities after an "is" or "are" in a yes-or-no question. Colours that an "and" joins stay one thing, since "black and white" may be, though one that isn't listed, such as taupe, is taken for a second. "Salt and pepper mills" and "orders 48213 and 48231" are no list, so either half answers them.
 - A day is answered for by its name, by a range that takes it in, or by "every day". "Only on Saturday" and "Monday to Saturday" leave Sunday. A quality needs one of its own words, a "both", or a yes or no that names no other. A measurement needs a figure beside its name or a word such as "wide". With no names it takes a row with a figure for each, as in "80 x 120 cm", whose order the page can't check.
@@ -191,6 +193,6 @@ A problem is a statement in the customer's own writing that something is damaged
 
 ## The code
 
-In site/src, text/ cuts mail into lines, sentences and words, and english/ has most of the word lists. forwarding.stet blanks a colleague's note, problem.stet finds the problems, standing.stet the requests that stand for them, pleading.stet the pleas that they cover, responding.stet and substitutes.stet the sentences that are for them, and righting.stet and redress.stet what those are worth. review.stet brings the rules together, desk.stet holds the state, and views/ draws it.
+In site/src, text/ cuts mail into lines, sentences and words, and english/ has most of the word lists. forwarding.stet blanks a colleague's note, problem.stet finds the problems, standing.stet the requests that stand for them, pleading.stet the pleas that they cover, responding.stet and substitutes.stet the sentences that are for them, and righting.stet and redress.stet what those are worth. opening.stet finds what a short yes before another answer is for, and items.stet which items of a list a sentence speaks for. review.stet brings the rules together, desk.stet holds the state, and views/ draws it.
 
 The page uses Stet's look, icons, menus, dialog, toasts and tooltips. It leaves two parts that might have fitted. extra/code_view's `CodeField` is for code, and has one kind of mark, where the letters need several with numbers on them. extra/panes would put dividers where the threads run, and the three columns have to scroll as one. The threads use CSS anchor positioning. Without that, or on a narrow screen, the numbers show the links.

@@ -2,6 +2,7 @@
 // the statement's neighbours, and by which requests are still unmet.
 import ./doing { does_another_thing }
 import ./english/asks { auxiliary }
+import ./english/extents { speaks_of_several }
 import ./english/hours { asks_the_hour, is_of_the_hour, tells_a_day }
 import ./english/journeys { the_order }
 import ./english/needs { names_need }
@@ -83,9 +84,8 @@ pub fn aims_by_context(
 // Whether it's an item of a list that the reply answers one by one, so that a bare yes isn't for
 // it.
 fn is_passed_over(requests: [Request], i: Int, unmet: [Int]) -> Bool {
-  requests[i].is_item
-    and positions(requests, it => it.is_item and it.sentence == requests[i].sentence)
-      .any(other => not unmet.has(other))
+  requests[i].entry is not none
+    and positions(requests, it => it.shares_heading(requests[i])).any(other => not unmet.has(other))
 }
 
 // As "time tbc" does after "It will arrive on Friday". It's about nothing but that Friday.
@@ -275,7 +275,9 @@ fn aims_of_bare_answer(
   })
 
   near = possible.filter(i => nearby.has(i))
-  if (near.first_where(i => unmet.has(i)) else near.first()) is some(i) { return [i] }
+  if (near.first_where(i => unmet.has(i)) else near.first()) is some(i) {
+    return near.filter(it => it == i or requests[it].shares_heading(requests[i]))
+  }
 
   // Once a paragraph is about one thing, its "it" isn't a different thing that was asked about.
   open = possible.filter(i => {
@@ -288,6 +290,12 @@ fn aims_of_bare_answer(
             or nearby.any(other => requests[other].topics.has(topic))
         ))
   })
+
+  // "They're £40" is for a whole list, if nothing else could take it.
+  if open.all(i => requests[i].shares_heading(requests[open[0]]))
+      and speaks_of_several(statement.words) {
+    return open
+  }
 
   echoed = open.filter(i => statement.echoes(requests[i]))
   if open.size == 1 { open } else if echoed.size == 1 { echoed } else { [] }
@@ -356,6 +364,7 @@ fn is_implied(request: Request, topic: Topic) -> Bool {
     or (is_about_post(topic) and (request.topics.is_empty() or request.need is :reason | :steps))
 }
 
+const about_them = Phrases(["about|on|into|check|for them"])
 const parcel_topics = topics_of(words_of("tracking depot driver"))
 
 // A promise that names nothing defers just one request, so that it can't hide a forgotten one.
@@ -374,7 +383,9 @@ fn aims_of_bare_promise(
   is_new_errand = statement.lead != :same_sentence and is_errand(statement.words)
   is_about_parcel = names_the_post(statement) or statement.topics.any(it => parcel_topics.has(it))
   tracked = unmet.filter(i => is_about_parcel and awaits_post(requests[i]))
-  choices = named + tracked + near + (if is_new_errand { unmet + nearby } else { nearby + unmet })
+  listed = unmet.filter(i => requests[i].entry is not none and about_them.is_in(statement.words))
+  choices =
+    named + tracked + near + listed + (if is_new_errand { unmet + nearby } else { nearby + unmet })
   if choices.first_where(i => not is_for_another_matter(requests, requests[i], statement))
       is some(i) {
     [i]

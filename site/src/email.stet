@@ -8,7 +8,7 @@ import ./english/topics { topics_of }
 import ./pleading { cry_for_help, is_covered_plea, pleads_about }
 import ./problem { Problem, distinct, only_complains, problems_told }
 import ./repeats { asks_the_same }
-import ./request { Request, card_for, is_tag_question }
+import ./request { Entry, Request, card_for, is_tag_question }
 import ./standing { could_stand_for, grievances_of, stood_for_by }
 import ./text/quoting { Line, header_name, lines_of, touches_quoted }
 import ./text/sentences { Sentence, sentences_of }
@@ -314,7 +314,7 @@ fn body_of(text: Str, lines: [Line]) -> List<Sentence> {
 }
 
 fn requests_in(text: Str, sentences: [Sentence], added: [Text]) -> List<Request> {
-  var requests = List<Request>(), in_request_list = false, heading: Heading? = none
+  var requests = List<Request>(), in_request_list = false, heading: Heading? = none, list = 0
 
   // The clerk's own requests don't count here, so that adding one takes no other's card away.
   var last_found_end = 0
@@ -330,6 +330,7 @@ fn requests_in(text: Str, sentences: [Sentence], added: [Text]) -> List<Request>
     is_inner_heading =
       sentence.words.last()?.text == ":" and not in_request_list and heading is none
     if not sentence.is_in_item or is_inner_heading {
+      list = sentence.span.start
       items = items_at_start(sentences[i + 1..])
       is_of_requests = not (items.is_empty() or heads_another_list(sentence.words, items))
       in_request_list = is_of_requests and introduces_requests(sentence.words)
@@ -347,9 +348,11 @@ fn requests_in(text: Str, sentences: [Sentence], added: [Text]) -> List<Request>
     is_marked = added.has(wording(sentence.words))
     if sentence.starts_item and heading is some(asking) and is_bare(text, sentence) {
       request = Request(text, asking.start, asking.around(sentence.words), [])
-      found.push(Request { ..request, wording: wording(sentence.words), is_item: true })
+      entry = Entry { list, words: sentence.words, gist: asking.gist() }
+      found.push(Request { ..request, wording: wording(sentence.words), entry })
     } else if found.is_empty() and (is_listed or is_marked) {
-      requests.push(Request(text, sentence.span.start, sentence.words, before))
+      entry = if is_listed { Entry { list, words: sentence.words, gist: none } } else { none }
+      requests.push(Request { ..Request(text, sentence.span.start, sentence.words, before), entry })
       if is_listed { last_found_end = span_of(sentence.words).end }
     }
 

@@ -7,12 +7,14 @@ import ./context {
 import ./covering { left_out_by }
 import ./dating { dates_other_leg, has_dates, move_dates_to_their_legs, open_to_date, twin_of }
 import ./doing { does_another_thing, strays_from }
+import ./english/extents { plurals_in, speaks_of_several }
 import ./english/hours { asks_the_hour }
 import ./english/journeys { the_order }
 import ./english/needs { names_need }
 import ./english/topics { Topic }
 import ./english/values { times_in }
 import ./granting { dates_another_thing, grants }
+import ./items { Reach, reaches_of, with_items_together }
 import ./naming { those_named }
 import ./redress { redresses }
 import ./relevance {
@@ -47,7 +49,9 @@ pub fn aims_of(
     .filter(i => requests[i].need != :remedy or not responses.any(it => it.has(i)))
   var unmet_things = requests.map(request => List.filled_by(request.listed.size, thing => thing))
   left_out = left_out_by(requests, statements)
-  strays = List.filled_by(requests.size, i => unfit_for(i, requests, statements, responses))
+  reaches = reaches_of(requests, statements)
+  strays =
+    List.filled_by(requests.size, i => unfit_for(i, requests, statements, responses, reaches))
 
   // Once a wait is known to be for one thing, it can't answer when another will happen.
   var is_placed = List.filled(statements.size, false)
@@ -69,7 +73,11 @@ pub fn aims_of(
 
     if statement.is_in_signature { continue }
     aims[at] = aims_by_layout(requests, statement)
-    if aims[at].is_empty() {
+
+    // "1. I've refunded them" isn't just for the list's first item.
+    is_for_more =
+      reaches[at].any(it => it.together.size > 1 and aims[at].any(i => it.together.has(i)))
+    if aims[at].is_empty() or is_for_more {
       aims[at] = if puts_off_hour(statements, at) {
         []
       } else if statement.stance == :promises and statement.notice is not none {
@@ -83,6 +91,7 @@ pub fn aims_of(
         is_placed[at] = true
       }
 
+      aims[at] = with_items_together(requests, statement, reaches[at], aims[at], unmet)
       guessed = aims[at].size
       aims[at] = narrow_wait(requests, statement, by_leg(requests, statements, at, aims[at]), unmet)
       if aims[at].size < guessed { is_placed[at] = true }
@@ -115,7 +124,7 @@ pub fn aims_of(
     }
 
     if statement.is_in_signature or not aims[at].is_empty() { continue }
-    aims[at] = aims_of_leftover(requests, statements, at, aims, unmet, is_placed[at])
+    aims[at] = aims_of_leftover(requests, statements, at, aims, unmet, reaches[at], is_placed[at])
     aims[at].retain(i => not strays[i][at])
     mark_met(requests, statement, at, aims[at], left_out, edit unmet, edit unmet_things)
   }
@@ -176,6 +185,7 @@ fn unfit_for(
   requests: [Request],
   statements: [Statement],
   responses: [List<Int>],
+  reaches: [List<Reach>],
 ) -> List<Bool> {
   request = requests[i]
   var strays = strays_from(request, statements)
@@ -187,6 +197,10 @@ fn unfit_for(
         or may_send_another_thing(request, requests, statement) {
       strays[at] = true
     }
+  }
+
+  for at, reach in reaches {
+    if reach.any(it => it.barred.has(i)) { strays[at] = true }
   }
 
   if not asks_the_hour(request.words) { return strays }
@@ -243,6 +257,7 @@ fn aims_of_leftover(
   at: Int,
   aims: [List<Int>],
   unmet: [Int],
+  reaches: [Reach],
   is_placed: Bool,
 ) -> List<Int> {
   proved require 0 <= at < statements.size and (is_placed or not times_a_check(statements, at))
@@ -250,7 +265,9 @@ fn aims_of_leftover(
   claim keeps_dates_apart(requests, statements, at, result)
 
   open = open_to_date(requests, statements, at, unmet)
-  guessed = by_leg(requests, statements, at, aims_by_context(requests, statements, at, aims, open))
+  by_context = aims_by_context(requests, statements, at, aims, open)
+  together = with_items_together(requests, statements[at], reaches, by_context, unmet)
+  guessed = by_leg(requests, statements, at, together)
   narrow_wait(requests, statements[at], guessed, unmet)
     .filter(i => not is_placed or requests[i].need != :when)
 }
@@ -336,12 +353,16 @@ fn aims_by_topic(
     }
   })
 
+  // "I've refunded them" is for a list before it's for one thing.
+  is_for_list =
+    candidates.any(i => requests[i].entry is not none) and speaks_of_several(statement.words)
   ranked = candidates.filter(i => not passed_over.has(i)).sorted_by(i => {
     weight =
       topics_for(requests[i], statement).sum(topic => if is_about_post(topic) { 1 } else { 2 })
     (
       -weight,
       not (names_need(statement.words, requests[i].need) or is_of_postage(requests[i], statement)),
+      is_for_list and requests[i].entry is none and plurals_in(requests[i].words).is_empty(),
       not unmet.has(i),
       statement.day_shipped is not none and not requests[i].is_about_past,
       statement.value_for(requests[i]) is none,

@@ -1,4 +1,5 @@
 // Whether a statement names what a request asks about, or only has some of its words.
+import ./english/extents { speaks_of_several }
 import ./english/subjects { has_pronoun }
 import ./english/things { Thing }
 import ./english/topics { Topic, is_colour, topic_at, topics_of }
@@ -76,6 +77,7 @@ data Share { i: Int, topics: List<Topic> }
 fn names_point(request: Request, statement: Statement, shared: [Topic], is_outdone: Bool) -> Bool {
   // The rest need a date, an amount or the like, which is what they ask about.
   if request.need is not (:yes_or_no | :confirmation | :choice | :detail) { return true }
+  if request.entry?.gist is not none and speaks_of_several(statement.words) { return true }
   points = points_of(request)
   named = points.filter(it => shared.has(it))
   if named.size == points.size { return true }

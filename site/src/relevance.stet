@@ -1,6 +1,7 @@
 // How closely one statement bears on one request, going by their words alone.
 import ./english/awaiting { awaits_paperwork }
 import ./english/contacts { contacts_in }
+import ./english/extents { speaks_of_several }
 import ./english/notices { notices_in }
 import ./english/stance { contacts_promised }
 import ./english/topics { Topic, are_rivals, is_colour, topic_at }
@@ -108,6 +109,15 @@ const whole_list = Phrases(["both|everything|them", "all three|four"])
 
 // "I've posted the teapot" needn't also name the sugar bowl that was listed with it.
 fn is_about_the_list(request: Request, statement: Statement, shared: [Topic]) -> Bool {
+  // Nor need "I've sent them" name any item under "Please send me:"
+  if request.entry?.gist is some(gist)
+      and gist.topics.first() is some(job)
+      and statement.topics.has(job)
+      and speaks_of_several(statement.words)
+      and gist.topics_besides(statement.words).all(it => statement.value_topics.has(it)) {
+    return true
+  }
+
   // "The shelf is 80 cm wide" needn't say "width".
   if request.listed.first()?.sort is some(:measure(_)) { return not shared.all(is_about_post) }
   not request.listed.is_empty()

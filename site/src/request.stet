@@ -3,6 +3,7 @@ import ./english/asks { asks_in }
 import ./english/awaiting { Timing, as_arrival, timing_asked }
 import ./english/deeds { Deed, deeds_asked_for }
 import ./english/details { Detail }
+import ./english/extents { Gist }
 import ./english/legs { Leg, leg_asked_about }
 import ./english/listed { Listed, listed_in }
 import ./english/needs { need_of }
@@ -18,6 +19,10 @@ import ./relevance { is_about_post }
 import ./text/phrases { Phrases }
 import ./text/span { Span }
 import ./text/words { Word, span_of, wording, words_of }
+
+// `list` is where its heading starts, and `words` are the item's own. A heading such as "Please
+// send me:" has a `gist`, while "Can you tell me:" only introduces the items.
+pub data Entry { list: Int, words: List<Word>, gist: Gist? }
 
 pub data Request {
   span: Span,
@@ -48,8 +53,8 @@ pub data Request {
   deeds: List<Deed>,
   // The things that it lists, if there are several. Each needs its own answer.
   listed: List<Listed>,
-  // Whether it's one item of a list under a heading such as "Please send me:"
-  is_item: Bool = false,
+  // If it's one item of a list on separate lines, which asks nothing by itself.
+  entry: Entry? = none,
   problem: Problem? = none,
   // If it asks for a remedy, the problems that it stands for or tells itself.
   grievances: List<Problem> = [],
@@ -146,6 +151,11 @@ pub fn Request.seeks_redress(self) -> Bool {
 
 // Whether it asks when the customer's goods, their refund or another remedy will come.
 pub fn Request.awaits_goods_or_refund(self) -> Bool { @timing == :theirs or @seeks_redress() }
+
+// Whether both are items under one heading such as "Please send me:"
+pub fn Request.shares_heading(self, other: Request) -> Bool {
+  @entry?.gist is not none and @entry?.list == other.entry?.list
+}
 
 // Whether this is part of the name of a thing that it lists.
 pub fn Request.lists(self, topic: Topic) -> Bool { @listed.any(thing => thing.terms.has(topic)) }

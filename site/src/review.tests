@@ -3251,8 +3251,8 @@ const headings_and_answers = [
 test "words that name no item speak for all of a list or for none of it" {
   set_time_limit(120s)
   (heading, answer) = headings_and_answers[each(0..headings_and_answers.size)]
-  count = each(2, 3)
-  email = list_of(heading, ["the lamp", "the chair", "the rug"][..count])
+  (count, article) = each((2, "the"), (3, "the"), (2, "a"), (3, "a"))
+  email = list_of(heading, ["{article} lamp", "{article} chair", "{article} rug"][..count])
   (words, is_for_all) = each(
     ("them", true),
     ("them all", true),
@@ -3297,7 +3297,7 @@ test "an it or a them goes on about the items that the reply has named" {
     ("Thanks for asking about the chair.", "it", [Status.open, :answered, :open]),
     ("Thanks for asking about the mugs.", "them", [Status.open, :open, :answered]),
     ("I found the lamp and the chair.", "them", [Status.answered, :answered, :open]),
-    ("I found the chair and the mugs.", "both", [Status.open, :answered, :answered]),
+    ("I found the chair. I found the mugs.", "these", [Status.open, :answered, :answered]),
   )
   expect statuses(email, "{opening} {answer.replace("_", words)}") == wanted
 }
@@ -3327,6 +3327,7 @@ test "a list is answered in its heading's own words, and only an item by that it
     (lamps, "I've refunded the lamps.", [Status.answered, :answered]),
     (lamps, "I've refunded the lamp.", [Status.open, :open]),
     (orders, "I've cancelled your orders.", [Status.answered, :answered]),
+    (orders, "I've cancelled your order.", [Status.open, :open]),
     (orders, "I've cancelled order 48214.", [Status.open, :answered]),
   )
   expect statuses(email, reply) == wanted
@@ -3349,6 +3350,25 @@ test "a promise may be for a whole list of questions, but an answer is for its o
   expect statuses(email, "They're £40.") == [:answered, :open]
 }
 
+expect statuses(
+  "When will you deliver:\n- the lamp\n- the chair",
+  "We'll deliver them on Friday, but not the chair.",
+) == [:answered, :open]
+
 // A time to allow answers one question about when at most, and can't be just the first item's.
 expect statuses("When will you deliver:\n- the lamp\n- the chair", "They take 3 days to arrive.")
   == [:open, :open]
+
+test "what may be said of the parcel isn't taken for a list of things to send" {
+  papers = "Please send me:\n- a receipt\n- a label"
+  (question, reply, status) = each(
+    ("I ordered two mugs. Where are they?", "They are on their way.", Status.answered),
+    ("My mugs haven't arrived.", "They will arrive on Friday.", Status.answered),
+    ("When will my mugs arrive?", "They were sent on Monday.", Status.open),
+    ("When will my lamp arrive?", "I'll ask the courier.", Status.deferred),
+    ("When will my lamp arrive?", "I'll ask the courier when they can come.", Status.deferred),
+  )
+  expect statuses("{question} {papers}", reply) == [status, :open, :open]
+  expect statuses("When will my lamp arrive? {papers}", "I've sent you both.")
+    == [:open, :answered, :answered]
+}

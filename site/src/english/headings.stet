@@ -5,6 +5,7 @@ import ../text/span { Span }
 import ../text/words { Word, span_of }
 import ./asks { asks_in }
 import ./details { details_given }
+import ./extents { Gist, gist_of }
 
 // Each item goes between the words `before` and those `after`. `start` is that of its sentence.
 pub type Heading { pub readonly start: Int, before: List<Word>, after: List<Word> }
@@ -40,6 +41,8 @@ pub fn Heading.around(self, item: [Word]) -> List<Word> {
   span = span_of(item)
   moved_to(span.start, @before) + item + moved_to(span.end, @after)
 }
+
+pub fn Heading.gist(self) -> Gist { gist_of(@before + @after) }
 
 fn moved_to(at: Int, words: [Word]) -> List<Word> {
   words.map(word => Word { ..word, span: Span { start: at, end: at } })
