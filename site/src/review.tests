@@ -3372,3 +3372,18 @@ test "what may be said of the parcel isn't taken for a list of things to send" {
   expect statuses("When will my lamp arrive? {papers}", "I've sent you both.")
     == [:open, :answered, :answered]
 }
+
+test "a deadline or a party answers a question about itself, and none about the goods" {
+  expect values("When is the deadline for Christmas orders?", "The deadline is 18 December.")
+    == ["18 December"]
+  expect statuses(
+    "When will my lamp arrive? When is your launch party?",
+    "The launch party is on Saturday.",
+  ) == [:open, :answered]
+  pairs = """
+    When will my lamp arrive? | Your deadline is Friday.
+    When will my lamp arrive? | I know the party is on Saturday.
+    When is the deadline? | Happy Friday!
+    """
+  expect misjudged(:open, pairs) == []
+}
