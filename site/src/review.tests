@@ -3387,3 +3387,62 @@ test "a deadline or a party answers a question about itself, and none about the 
     """
   expect misjudged(:open, pairs) == []
 }
+
+const occasion_names: List<Text> = [
+  "deadline", "delivery deadline", "launch party", "Christmas party", "next event", "anniversary",
+]
+
+test "however they ask when an occasion is, its date answers and is shown, and no other does" {
+  set_time_limit(120s)
+  name = occasion_names[each(0..occasion_names.size)]
+  question = each(
+    "When is the _?",
+    "What date is your _?",
+    "When will the _ be?",
+    "Can you tell me when the _ is?",
+    "Please let me know the date of your _.",
+    "I hear there is a _. When is it?",
+  ).replace("_", name)
+  for reply in [
+    "The {name} is on 18 May.",
+    "Happy Friday! The {name} is 18 May.",
+    "18 May is the {name}.",
+    "The {name} is on 18 May for orders placed by 2 May.",
+  ] {
+    expect values(question, reply) == ["18 May"]
+    expect statuses("When will my lamp arrive? {question}", reply) == [:open, :answered]
+  }
+
+  for other in dates_of_nothing + ["The wedding is on 18 May", "I know your {name} is on 18 May"] {
+    expect statuses(question, "> {question}\n{other}.") == [:open]
+  }
+}
+
+test "an occasion that a question only mentions never says when the goods will come" {
+  set_time_limit(120s)
+  name = each("deadline", "party", "birthday", "wedding")
+  question = each(
+    "When will my lamp arrive for the _?",
+    "When is the delivery for the _?",
+    "When is my _ order due?",
+    "When is the _ cake ready?",
+    "When can I collect the cake for my _?",
+    "Will it arrive by the date of the _?",
+    "When will it arrive, as there is a _?",
+    "I ordered a cake for a _. When will it be?",
+    "My lamp for the _ hasn't come.",
+  ).replace("_", name)
+  for owner in ["The", "Your", "I know the"] {
+    for lead in ["", "> {question}\n"] {
+      expect statuses(question, "{lead}{owner} {name} is on Friday.").all(it => it == :open)
+    }
+  }
+}
+
+test "two occasions keep their own dates, and the deadline for delivery takes no excuse" {
+  email = "When is the launch party? When is the Christmas party?"
+  expect statuses(email, "The Christmas party is on Friday.") == [:open, :answered]
+  expect statuses("When is the launch party?", "The Christmas party is on Friday.") == [:open]
+  expect statuses("When is my deadline to return it?", "Your deadline is Friday.") == [:answered]
+  expect statuses("When is the deadline for delivery?", "We deliver on Fridays.") == [:open]
+}
