@@ -39,7 +39,7 @@ The page links a clause *directly* if it takes it to be about what's asked, and 
 | A question about when needs a date or a time span. | It's never answered without one, even by the clerk's link. A plainly told date that's linked directly or by hand is enough, unless another rule here says otherwise. | status.stet, statement.stet, review.stet |
 | A date that has gone by doesn't say what's to come. | Unless the clerk links it, such a date answers only a question about the past. The one exception is that the day the goods were shipped answers when they will ship. | status.stet |
 | The date of an excuse, an absence, care instructions or the shop's usual days doesn't say when goods or a refund will come. | Unless the clerk links it, such a date answers neither that question nor a late thing's card. If the clause has the real date too, the question is answered, and its card is given that one to show. | status.stet, statement.stet, righting.stet |
-| Nor does it say when goods will be ready or back in stock. A deadline or a greeting never says when. | Unless the clerk links it, such a date answers that question only if it's said to be that of the stock or the work. The customer's deadline or a greeting answers no "when" and no late thing's card. Neither is given to the card to show. | status.stet, statement.stet |
+| Nor does it say when goods will be ready or back in stock. A deadline or a party only says when it is itself, and a greeting never says when. | Unless the clerk links it, such a date answers that question only if it's said to be that of the stock or the work. The date of a deadline, a party or a greeting answers no late thing's card, nor a question about when goods or a refund will come. It answers another "when" only if the question asks about an occasion that could be the same one, and then it's enough once it's linked directly, if it's plainly told and still to come. No other such date is given to the card to show. Telling a question about the occasion from one about the goods is only tested. | status.stet, statement.stet |
 | The day that the customer will hear doesn't say when something else will happen. | The date of a message answers a "when" only if the question speaks of a contact, or names the thing that's sent. The clerk can overrule that for a thing such as an invoice, but not for a promise of news. | status.stet, statement.stet |
 | A time to allow, such as "Allow 3 days", answers one "when" at most. | The page links it directly to one at most, though the clerk can link more. That isn't a question about the past, unless the clause has a date too, or is under a quote or a number. The page ensures both by checking its guess every time. Straight after a promise such as "I'll ask the courier", a time that names nothing can only say when that will be done, again unless it's under a quote or a number. | linking.stet, waiting.stet, review.stet |
 | A date for shipping doesn't answer for arriving, nor the other way round. | If the customer asks both about one thing, the page doesn't link a date or a time to allow for one directly to the other. It checks its guess every time. This leaves out a clause under a quote or a number, and the day that a thing such as an invoice is sent. | dating.stet, waiting.stet, linking.stet, review.stet |
@@ -92,7 +92,8 @@ The page links a clause *directly* if it takes it to be about what's asked, and 
 - The usual days are those such as "Fridays", "every Friday" and "Monday to Friday", and any weekday or hour after a "We deliver" or "Orders go" that doesn't name the customer's goods. So "We ship on Monday" falls short, while "We ship it on Monday" and "We ship tomorrow" answer. "We issue refunds on Fridays" answers no late thing.
 - Such dates still answer a question about the shop's days, an absence or a strike, unless it has an "it" or a "my", as "When do you deliver my lamp?" does, or could be about the goods, as "When can you deliver?" could. They don't answer when goods will be ready, repaired or back in stock, unless they follow listed words for that, as in "We're restocking on Monday". Any other question about when, such as "When can I collect it?", takes them, but doesn't gain one that it shares no word with if goods or a refund are awaited as well.
 - A time in care instructions is treated as an excuse's date is. It's a span after listed words such as "let it stand" or "Once it arrives,", or just before those such as "before use".
-- The customer's own deadline and the day in a greeting answer no question and no late thing, unless the clerk links them. They take listed words, such as "you need it by", "your party is on" and "Happy", so others are missed. **A date that could be either falls short,** so "I know you need it by Friday, and it will be there by then" needs linking by hand. Part of an address, as in "Flat 2/1" and "14 May Road", is no date at all.
+- The customer's own deadline and the day in a greeting say nothing of when goods will come, and answer no late thing, unless the clerk links them. They take listed words, such as "you need it by", "your party is on" and "Happy", so others are missed. **A date that could be either falls short,** so "I know you need it by Friday, and it will be there by then" needs linking by hand. Part of an address, as in "Flat 2/1" and "14 May Road", is no date at all.
+- The date of a deadline, a party or another listed occasion answers a question that asks when that very one is, and its card shows that date. It has to be the question's one subject, as in "When is the deadline for Christmas orders?", so "When is the party cake due?" isn't such a question, and nor is one that stands for a problem. The names are matched as a job's things are, so "the party" may be the launch party, but "the Christmas party" isn't. "Your deadline" and "your party" are the customer's own, and only answer a question about "my" or "our" one.
 - A request for "the delivery day", or for "if/when" something will happen, needs a date. "Can I choose the delivery day?" needs a yes or no.
 - The day that the goods really were shipped answers when they will ship, whether or not arriving is asked too. It takes a past verb such as "was sent" or "went out", with the date in the same clause. So "should have shipped", "I think it was sent" and "I sent you an email" don't count, and "On Monday, it was sent" needs linking by hand.
 - In "on Friday (time tbc)", the day is an answer and only the hour is deferred, unless the question is "What time…?" The aside has to be about the time or the slot, and follow a day. "Friday (tbc)", "3pm (time tbc)" and "Friday (price tbc)" are deferred whole.

@@ -243,7 +243,8 @@ fn could_be_for_parcel(
       not items.has(i) and match extent {
         // The "they" of "I'll ask the courier when they can come" is the courier.
         some(:plural)
-          if statement.stance == :promises and not statement.words.any(it => it.text == "them") => true
+          if statement.stance == :promises and not statement.words.any(it => it.text == "them") =>
+            true
         some(:plural) => not plurals_in(words).is_empty() or extent_of(words) == :plural
         none | some(:single) => true
         some(_) => false

@@ -84,6 +84,7 @@ pub fn names_a_rival(request: Request, statement: Statement) -> Bool {
 pub fn is_to_the_point(request: Request, statement: Statement) -> Bool {
   shared = shared_topics(request, statement)
   if shared.is_empty() or is_stale(request, statement) { return false }
+  if statement.dates.any(it => it.is_of_occasion_in(request)) { return true }
   in_focus = shared.filter(topic => request.focus.has(topic))
   if in_focus.any(topic => not is_about_post(topic)) {
     return not is_said_of_another(request, statement)

@@ -8,6 +8,7 @@ import ./english/legs { Leg, leg_asked_about }
 import ./english/listed { Listed, listed_in }
 import ./english/needs { need_of }
 import ./english/notices { Notice, notices_asked_about }
+import ./english/occasions { Occasion, occasion_asked_about }
 import ./english/subjects { goods_asked_about }
 import ./english/things { Thing }
 import ./english/tense { asks_about_past }
@@ -39,6 +40,8 @@ pub data Request {
   is_after_order: Bool,
   // If it asks when, whether that's plainly about the customer's things or the shop's own days.
   timing: Timing?,
+  // If it asks when a deadline, a party or the like is, which.
+  occasion: Occasion? = none,
   // If it asks when something leaves or when it arrives, which.
   leg: Leg?,
   topics: List<Topic>,
@@ -90,6 +93,9 @@ pub fn Request.new(email: Str, sentence: Int, words: [Word], before: [Word]) -> 
 
   // "Any idea?" asks when, if it follows "I haven't heard when it's due."
   asks_when = need == :when or (need == :detail and need_of(subject) == :when)
+  occasion = if asks_when { occasion_asked_about(words, before) } else { none }
+  timing = if asks_when { timing_asked(asked) else timing_asked(subject) } else { none }
+  is_cutoff = occasion is not none and timing is some(:theirs | :readiness)
   Request {
     span,
     sentence,
@@ -99,8 +105,13 @@ pub fn Request.new(email: Str, sentence: Int, words: [Word], before: [Word]) -> 
     need: if asks_when { :when } else { need },
     is_about_past,
     is_after_order,
-    timing: if asks_when { timing_asked(asked) else timing_asked(subject) } else { none },
-    leg: if need == :when { leg_asked_about(asked, is_about_past) } else { none },
+    timing: if is_cutoff { Timing.cutoff } else { timing },
+    occasion,
+    leg: if need == :when and occasion is none {
+      leg_asked_about(asked, is_about_past)
+    } else {
+      none
+    },
     topics: topics_of(subject),
     focus: focus_of(subject),
     goods: if need is :reason | :steps | :place { [] } else { goods_asked_about(words, before) },

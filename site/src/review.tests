@@ -2958,7 +2958,7 @@ test "whatever is awaited, only its own date answers, and only that is shown" {
   }
 }
 
-test "a deadline, a greeting or an address answers no question about when at all" {
+test "a deadline, a greeting or an address answers no question about when something else is" {
   email = each("When are you back?", "When can I collect it?", "When was it sent?")
   other = dates_of_nothing[each(0..dates_of_nothing.size)]
   expect statuses(email, "> {email}\n{other}.") == [:open]
@@ -3420,7 +3420,7 @@ test "however they ask when an occasion is, its date answers and is shown, and n
 
 test "an occasion that a question only mentions never says when the goods will come" {
   set_time_limit(120s)
-  name = each("deadline", "party", "birthday", "wedding")
+  name = each("deadline", "party", "birthday", "wedding", "birthday party")
   question = each(
     "When will my lamp arrive for the _?",
     "When is the delivery for the _?",
@@ -3429,6 +3429,7 @@ test "an occasion that a question only mentions never says when the goods will c
     "When can I collect the cake for my _?",
     "Will it arrive by the date of the _?",
     "When will it arrive, as there is a _?",
+    "When will the cake for the _ arrive?",
     "I ordered a cake for a _. When will it be?",
     "My lamp for the _ hasn't come.",
   ).replace("_", name)
@@ -3444,5 +3445,10 @@ test "two occasions keep their own dates, and the deadline for delivery takes no
   expect statuses(email, "The Christmas party is on Friday.") == [:open, :answered]
   expect statuses("When is the launch party?", "The Christmas party is on Friday.") == [:open]
   expect statuses("When is my deadline to return it?", "Your deadline is Friday.") == [:answered]
+  expect statuses("Will my deadline be met?", "Your deadline is Friday.") == [:open]
+  expect values(
+    "When is the deadline for Christmas orders?",
+    "The final deadline is 18 December for delivery by 24 December.",
+  ) == ["18 December"]
   expect statuses("When is the deadline for delivery?", "We deliver on Fridays.") == [:open]
 }

@@ -1,6 +1,6 @@
 // A reply, read as a row of statements. Each is a sentence, or one clause of a longer sentence.
 import ./english/agreeing { is_amid_excuses }
-import ./english/asides { is_an_aside }
+import ./english/asides { is_an_aside, occasion_of }
 import ./english/awaiting { leads_to_readiness }
 import ./english/circumstances { is_incidental }
 import ./english/clauses { clauses_in, deeds, has_errand_besides, with_outcome }
@@ -10,6 +10,7 @@ import ./english/details { Detail, Mention, details_asked_in, lead_up }
 import ./english/journeys { travellers_in }
 import ./english/legs { Leg, is_day_shipped, leg_of_date }
 import ./english/notices { Notice, notices_in }
+import ./english/occasions { Occasion }
 import ./english/promised { notices_promised }
 import ./english/provisos { Proviso, proviso_of }
 import ./english/short_answers { ShortAnswer, short_answer_in }
@@ -48,18 +49,30 @@ pub data Dated {
   is_day_shipped: Bool,
   // Whether it only says when something else is so, such as a strike or the shop's usual days.
   is_incidental: Bool,
-  // Whether it's no answer to anything, as the customer's own deadline and a greeting aren't.
+  // Whether it's that of a deadline, a party, a greeting or the like.
   is_aside: Bool,
+  // Such a date answers only a question about this, if it's named.
+  occasion: Occasion?,
   // Whether it's said to be when goods will be ready or back in stock.
   is_of_readiness: Bool,
   leg: Leg?,
 }
 
+// Whether it's the date of the very deadline or party that the request asks about.
+pub fn Dated.is_of_occasion_in(self, request: Request) -> Bool {
+  @occasion is some(told)
+    and request.occasion is some(asked)
+    and told.could_be(asked)
+    and not (request.awaits_goods_or_refund() or request.timing == :readiness)
+}
+
 // Whether it's the date of something other than what the request asks about.
 pub fn Dated.is_beside(self, request: Request) -> Bool {
+  if @is_of_occasion_in(request) { return false }
   @is_aside
     or (@is_incidental
       and (request.awaits_goods_or_refund()
+        or request.timing == :cutoff
         or (request.timing == :readiness and not @is_of_readiness)))
 }
 
@@ -272,6 +285,7 @@ fn Statement.new(
       is_day_shipped: shipped.has(date),
       is_incidental: asides.has(date) or is_incidental(sentence, clause, date),
       is_aside: asides.has(date),
+      occasion: occasion_of(words, date),
       is_of_readiness: leads_to_readiness(lead_up(words, date.from, 12)),
       leg: if shipped.has(date) { Leg.leaving } else { leg_of_date(words, date, coming.has(date)) },
     }),
@@ -384,6 +398,9 @@ pub fn Statement.value_for(self, request: Request) -> Text? {
   }
 
   match request.need {
+    :when
+      if @dates.last_where(it => it.is_of_occasion_in(request) and it.suits(request))
+        is some(date) => date.text
     :when if @dates.any(it => it.is_beside(request)) =>
       @dates.last_where(it => it.suits(request))?.text
     :when if request.is_about_past => @time

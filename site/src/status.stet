@@ -190,10 +190,30 @@ pub fn status_of(request: Request, links: [Link]) -> Status {
     }
   }
 
-  // Nobody who asks when is left with just their own deadline or a greeting.
+  // Nobody who asks when is left with just a deadline, a party or a greeting, unless it's the very
+  // one that they asked about.
   claim if request.need == :when and result == :answered {
     any link in links {
-      link.strength == :by_hand or any date in link.statement.dates { not date.is_aside }
+      link.strength == :by_hand or any date in link.statement.dates {
+        not date.is_aside
+          or (date.occasion is some(told)
+            and request.occasion is some(asked)
+            and told.name.could_be(asked.name))
+      }
+    }
+  }
+
+  // If it is, its date is enough.
+  claim every link in links {
+    if request.need == :when
+        and link.strength == :direct
+        and link.statement.stance == :tells
+        and link.statement.notice is none
+        and not does_another_thing(request, link.statement)
+        and any date in link.statement.dates {
+          date.is_coming and date.is_of_occasion_in(request)
+        } {
+      result == :answered
     }
   }
 

@@ -1,9 +1,10 @@
-// Finds the dates that answer no question at all, such as the customer's own deadline and the day
-// in a greeting.
+// Finds the dates that never say when goods will come, such as the customer's own deadline and the
+// day in a greeting.
 import ../text/phrases { Match, Phrases }
 import ../text/words { Word }
 import ./asks { auxiliary }
 import ./details { lead_up }
+import ./occasions { Occasion, occasion, occasion_nouns, occasion_told_at }
 import ./values { times_in, weekday }
 
 // This keeps an endless sentence quick to read.
@@ -21,10 +22,8 @@ const greetings = Phrases([
   "good|{pleasant} to hear|speak|talk|see|meet|chat [from|to|with] you [on]",
 ])
 
-const occasion = "deadline|birthday|wedding|party|anniversary|event|trip|flight"
-
-const occasions = Phrases([
-  "your|his|her|their|the ... {occasion} [date] [is|was|of] [on|in|by]",
+const named_before = Phrases([
+  "your|his|her|their|the ... {occasion} [{occasion}] [date] [is|was|of] [on|in|by]",
   "you leave|travel|fly [on|in]",
   "you are leaving|travelling|flying|moving [on|in]",
 ])
@@ -63,16 +62,31 @@ const day_names = Phrases(["{weekday} ,|at"])
 
 // The date counts words from the start of its clause.
 pub fn is_an_aside(clause: [Word], date: Match) -> Bool {
-  // "Friday, 15 January" is one date.
-  from = if day_names.is_at(clause, date.from - 2) { date.from - 2 } else { date.from }
-  before = lead_up(clause, from, words_looked_back)
+  before = words_before(clause, date)
   is_greeting = greetings.ends(before)
     or (before.last()?.text == "good" and clause[date.to - 1].text == "morning")
   if is_greeting or is_wished_for(before) { return true }
 
   // "It will arrive before your party on Saturday" says when, if nothing else does.
-  (occasions.ends(before) or named_after.is_at(clause, date.to))
+  (named_before.ends(before) or named_after.is_at(clause, date.to))
     and not (arriving.is_in(before) and times_in(before).is_empty())
+}
+
+// The deadline, the party or the like that this is said to be the date of.
+pub fn occasion_of(clause: [Word], date: Match) -> Occasion? {
+  before = words_before(clause, date)
+  if named_before.ends(before) {
+    return occasion_told_at(before, try occasion_nouns.all_in(before).last()?.from)
+  }
+
+  end = try named_after.end_from(clause, date.to)
+  if occasion_nouns.is_at(clause, end - 1) { occasion_told_at(clause, end - 1) } else { none }
+}
+
+fn words_before(clause: [Word], date: Match) -> [Word] {
+  // "Friday, 15 January" is one date.
+  from = if day_names.is_at(clause, date.from - 2) { date.from - 2 } else { date.from }
+  lead_up(clause, from, words_looked_back)
 }
 
 fn is_wished_for(before: [Word]) -> Bool {

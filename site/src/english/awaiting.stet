@@ -9,8 +9,8 @@ import ./topics { topic_at, topics_of }
 
 // It's `theirs` if it's when the customer's goods or refund will go or come, and the `shops` if
 // it's the shop's own days, an absence or a strike. It's `readiness` if it's when goods will be
-// ready or back in stock.
-pub type Timing = theirs | shops | readiness
+// ready or back in stock, and `cutoff` if it's the deadline for any of those goods or that refund.
+pub type Timing = theirs | shops | readiness | cutoff
 
 const their_things = Phrases(["it|them|mine|order|parcel|package"])
 const owners = Phrases(["my|our"])
