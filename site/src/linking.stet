@@ -72,12 +72,8 @@ pub fn aims_of(
     }
 
     if statement.is_in_signature { continue }
-    aims[at] = aims_by_layout(requests, statement)
-
-    // "1. I've refunded them" isn't just for the list's first item.
-    is_for_more =
-      reaches[at].any(it => it.together.size > 1 and aims[at].any(i => it.together.has(i)))
-    if aims[at].is_empty() or is_for_more {
+    aims[at] = aims_laid_out(requests, statement, reaches[at])
+    if aims[at].is_empty() {
       aims[at] = if puts_off_hour(statements, at) {
         []
       } else if statement.stance == :promises and statement.notice is not none {
@@ -86,12 +82,12 @@ pub fn aims_of(
         aims_by_topic(requests, statement, unmet)
       }
 
+      aims[at] = with_items_together(requests, statement, reaches[at], aims[at], unmet)
       if aims_of_wait(requests, statements, at, aims, unmet) is some(awaited) {
         aims[at] = awaited + aims[at].filter(i => requests[i].need != :when)
         is_placed[at] = true
       }
 
-      aims[at] = with_items_together(requests, statement, reaches[at], aims[at], unmet)
       guessed = aims[at].size
       aims[at] = narrow_wait(requests, statement, by_leg(requests, statements, at, aims[at]), unmet)
       if aims[at].size < guessed { is_placed[at] = true }
@@ -153,8 +149,7 @@ pub fn aims_of(
       keeps_dates_apart(requests, statements, done, aims[done])
     }
 
-    aims[at].retain(other => requests[other].need != :place)
-    aims[at].push(i)
+    aims[at] = with_place(requests, aims[at], i)
   }
 
   for at, cards in responses {
@@ -176,6 +171,13 @@ pub fn aims_of(
   }
 
   aims
+}
+
+// A statement answers one question about where at most.
+fn with_place(requests: [Request], aims: [Int], place: Int) -> List<Int> {
+  claim every i in result { i == place or aims.has(i) }
+
+  aims.filter(other => requests[other].need != :place) + [place]
 }
 
 // For each statement, whether it can't be for this request, whatever words they share. "Friday
@@ -418,6 +420,15 @@ fn topics_for(request: Request, statement: Statement) -> List<Topic> {
   if statement.stance != :promises { return shared_topics(request, statement) }
   is_for_order = statement.travellers.has(the_order) and request.topics.all(is_about_post)
   promised_topics(request, statement) + (if is_for_order { [the_order] } else { [] })
+}
+
+// "1. I've refunded them" isn't just for the first item of a list.
+fn aims_laid_out(requests: [Request], statement: Statement, reaches: [Reach]) -> List<Int> {
+  claim result.is_empty() or result == aims_by_layout(requests, statement)
+
+  aims = aims_by_layout(requests, statement)
+  is_for_more = reaches.any(it => it.together.size > 1 and aims.any(i => it.together.has(i)))
+  if is_for_more { [] } else { aims }
 }
 
 // A statement under a quoted question, or in a numbered list, is for that question.
