@@ -47,9 +47,7 @@ pub fn aims_by_context(
   unmet: [Int],
 ) -> List<Int> {
   statement = statements[at]
-  led_up_to = aims_led_up_to(requests, statements, at, aims, unmet)
-  is_apart = led_up_to is some([])
-  nearby = led_up_to else nearby_aims(requests, statements, aims, at)
+  nearby = nearby_aims(requests, statements, aims, at)
   match statement.stance {
     // In "I'll check. It may take two days", it's the checking that takes two days.
     :tells
@@ -66,7 +64,8 @@ pub fn aims_by_context(
           or (next.stance == :promises and statement.time is not none)) => []
     :tells => {
       open = unmet.filter(i => not (statement.has_verdict() and is_passed_over(requests, i, unmet)))
-      aims_of_bare_verdict(requests, statements, at, aims, nearby, open, is_apart)
+      aims_of_opening(requests, statements, at, aims, open)
+        else aims_of_bare_verdict(requests, statements, at, aims, nearby, open)
         else aims_of_verdict_and_price(requests, statements, at, aims, open)
         else aims_of_bare_both(requests, statements, at, open)
         else aims_of_bare_answer(requests, statement, nearby, open)
@@ -208,6 +207,27 @@ pub fn carries_on(statement: Statement) -> Bool {
   statement.lead is :same_sentence | :same_paragraph
 }
 
+// The requests that a short yes or no is for, if it opens a paragraph that goes on to a value.
+fn aims_of_opening(
+  requests: [Request],
+  statements: [Statement],
+  at: Int,
+  aims: [List<Int>],
+  unmet: [Int],
+) -> List<Int>? {
+  statement = statements[at]
+  ahead = try aims_led_up_to(requests, statements, at, aims, unmet)
+  open = unmet.filter(i => could_answer(requests[i], statement))
+  if ahead.is_empty()
+      and is_bare_verdict(statement)
+      and aims_in_one_sentence(requests, statement, those_quoted(requests, statements, at, open)) is some(all) {
+    return all
+  }
+
+  found = aims_of_bare_answer(requests, statement, ahead, unmet)
+  if found.is_empty() { none } else { found }
+}
+
 const invites_a_yes = Phrases(["{auxiliary}|please"])
 
 // The requests from one sentence that a yes or no is for, unless its neighbours give it another
@@ -219,7 +239,6 @@ fn aims_of_bare_verdict(
   aims: [List<Int>],
   nearby: [Int],
   unmet: [Int],
-  is_apart: Bool,
 ) -> List<Int>? {
   statement = statements[at]
   if not is_bare_verdict(statement) { return none }
@@ -240,7 +259,7 @@ fn aims_of_bare_verdict(
     and (next.lead == :same_sentence
       or next.stance != :tells
       or requests.any(request => does_another_thing(request, next)))
-  if is_taken or (is_qualified and not is_apart) { return none }
+  if is_taken or is_qualified { return none }
   open = unmet.filter(i => could_answer(requests[i], statement))
   aims_in_one_sentence(requests, statement, those_quoted(requests, statements, at, open))
 }

@@ -3452,3 +3452,10 @@ test "two occasions keep their own dates, and the deadline for delivery takes no
   ) == ["18 December"]
   expect statuses("When is the deadline for delivery?", "We deliver on Fridays.") == [:open]
 }
+
+test "a yes that could go with two is still for the one whose date comes next" {
+  expect statuses(
+    "Is it oak? Can you refund me? When will I get the refund?",
+    "Yes. The refund will take 5 days.",
+  ) == [:open, :answered, :answered]
+}
