@@ -42,7 +42,8 @@ pub fn reaches_of(requests: [Request], statements: [Statement]) -> List<List<Rea
   reaches
 }
 
-// A guess at one item becomes all those that the statement speaks for together.
+// A guess at one item becomes all those that the statement speaks for together. A promise
+// that goes on about an item with an answer gains none.
 pub fn with_items_together(
   requests: [Request],
   statement: Statement,
@@ -54,7 +55,7 @@ pub fn with_items_together(
     not guessed.has(i) and guessed.any(other => {
       reach.items.has(other)
         and (if statement.stance == :promises {
-          unmet.has(i)
+          unmet.has(i) and (unmet.has(other) or reach.barred.has(other))
         } else {
           requests[other].need == requests[i].need
         })

@@ -3459,3 +3459,11 @@ test "a yes that could go with two is still for the one whose date comes next" {
     "Yes. The refund will take 5 days.",
   ) == [:open, :answered, :answered]
 }
+
+expect statuses(
+  "Please send me:\n- a receipt\n- a spare bulb",
+  "I'll call you tomorrow and send a replacement.",
+) == [:open, :answered]
+
+expect statuses(lamp_and_chair, "I've refunded the lamp and I'll check on the other.")
+  == [:answered, :deferred]
