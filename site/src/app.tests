@@ -857,3 +857,38 @@ test "a list's items have their own cards, and the whole of an order number is o
   tab.click("Copy reply")
   expect tab.copied() == reply
 }
+
+test "a short yes, a price, a whole list and a deadline each show, and the reply is copied" {
+  tab = open_tab("/")
+  tab.type(
+    css("#email"),
+    "Is it in stock? How much is it? When is the deadline for Christmas orders?\n\n"
+      + "Please refund these:\n- the lamp\n- the chair",
+  )
+  opening = "Hi Jo,\n\nYes, it's £40. The deadline is 18 December.\n\n"
+  tab.type(css("#reply"), "{opening}I've refunded one of them.")
+
+  // While the list is open, the yes could be for that too.
+  expect tab.texts(css(".verdict"))
+    == ["Not answered", "Answered", "Answered", "Not answered", "Not answered"]
+  tab.click("Copy reply")
+  tab.click("Keep writing")
+  expect tab.copied() is none
+
+  tab.type(css("#reply"), "{opening}I've refunded them.")
+  expect tab.texts(css(".verdict")) == List.filled(5, "Answered")
+  expect tab.texts(css(".need"))[..3]
+    == ["Has a yes or no", "Has an amount: £40", "Has a date or time span: 18 December"]
+  expect tab.texts(css(".request blockquote"))[3..] == ["I've refunded them", "I've refunded them"]
+  tab.click("Copy reply")
+  expect tab.copied() == "{opening}I've refunded them."
+}
+
+test "a yes and the answer after it each show on their own card" {
+  tab = open_tab("/")
+  tab.type(css("#email"), "Can you gift wrap it? When will it arrive?")
+  tab.type(css("#reply"), "Yes, and it will arrive on Friday.")
+  expect tab.texts(css(".request blockquote")) == ["Yes", "it will arrive on Friday"]
+  tab.click("Copy reply")
+  expect tab.copied() == "Yes, and it will arrive on Friday."
+}
