@@ -16,7 +16,7 @@ It's written in Stet, whose pages are experimental, and it has only been tried i
 
 The page reads English by word lists and patterns, so it will sometimes miss a request, miss an answer or link the wrong sentence. It can't tell whether an answer is true. To overrule it, use a card's buttons to link or unlink sentences, to quote the request and answer underneath, or to set it aside. **Add a missed request** makes a card of any other sentence of the customer's. A link made by hand is for the whole request, even if that lists several things, and lapses if its sentence is reworded. All corrections go when another email is pasted in, which is taken to be so if several words replace several others at once, or if most of the customer's own writing is deleted.
 
-Each tab holds one email, which outlasts a reload and goes when the tab is closed. The whole reply is read again at each key. That took about 25 ms with 8 requests and 250 words, and about 180 ms with 40 requests and 1,200 words. Reading jobs, dates and places more closely has since added about a half to the work, and reading what each clause speaks of about a sixth more, and an email in which every request is a list takes about three times as much. Problems cost more than requests: about twice as much with 4 of them, and with 40, three times as much, or twelve if they're all late things. A reply with thousands of words and no full stop can take hundreds of times as much.
+Each tab holds one email, which outlasts a reload and goes when the tab is closed. The whole reply is read again at each key. That took about 25 ms with 8 requests and 250 words, and about 180 ms with 40 requests and 1,200 words. Reading jobs, dates and places more closely has since added about a half to the work, and reading what each clause speaks of about a sixth more, and an email in which every request is a list takes about three times as much. A list on separate lines adds about an eighth. Problems cost more than requests: about twice as much with 4 of them, and with 40, three times as much, or twelve if they're all late things. A reply with thousands of words and no full stop can take hundreds of times as much.
 
 ## The rules
 
@@ -26,7 +26,7 @@ Each tab holds one email, which outlasts a reload and goes when the tab is close
 
 So a misreading can break any of these rules. A card can show Answered when it isn't, a request can go without a card, and a wrong order number can go unflagged. REVIEWS.md has cases of each.
 
-Among those readings are what a clause is about, whether a word is a yes or no, where an order number starts and ends, whose date a date is, and which lines are a list of requests. So the rule that a sentence about something else answers nothing is only tested.
+Among those readings are what a clause is about, whether a word is a yes or no, where an order number starts and ends, whose date a date is, and which lines are a list of requests. So the rule that a sentence about something else answers nothing is only tested. So are the rules on which request a plain yes is for, and on which items of a list on separate lines a sentence speaks for.
 
 What the page draws, its buttons and its saving are also only tested. So is the fact that it hands the rules the right texts, and that reading a text never panics.
 
@@ -39,14 +39,14 @@ The page links a clause *directly* if it takes it to be about what's asked, and 
 | A question about when needs a date or a time span. | It's never answered without one, even by the clerk's link. A plainly told date that's linked directly or by hand is enough, unless another rule here says otherwise. | status.stet, statement.stet, review.stet |
 | A date that has gone by doesn't say what's to come. | Unless the clerk links it, such a date answers only a question about the past. The one exception is that the day the goods were shipped answers when they will ship. | status.stet |
 | The date of an excuse, an absence, care instructions or the shop's usual days doesn't say when goods or a refund will come. | Unless the clerk links it, such a date answers neither that question nor a late thing's card. If the clause has the real date too, the question is answered, and its card is given that one to show. | status.stet, statement.stet, righting.stet |
-| Nor does it say when goods will be ready or back in stock. A deadline or a party only says when it is itself, and a greeting never says when. | Unless the clerk links it, such a date answers that question only if it's said to be that of the stock or the work. The date of a deadline, a party or a greeting answers no late thing's card, nor a question about when goods or a refund will come. It answers another "when" only if the question asks about an occasion that could be the same one, and then it's enough once it's linked directly, if it's plainly told and still to come. No other such date is given to the card to show. Telling a question about the occasion from one about the goods is only tested. | status.stet, statement.stet |
+| Nor does it say when goods will be ready or back in stock. A deadline or a party only answers a question about itself, and a greeting never says when. | Unless the clerk links it, such a date answers that question only if it's said to be that of the stock or the work. The date of a deadline, a party or a greeting answers no late thing's card, nor a question about when goods or a refund will come. It answers another "when" only if the question asks about an occasion that could be the same one, and then it's enough once it's linked directly, if it's plainly told and still to come. No other such date is given to the card to show. Telling a question about the occasion from one about the goods is only tested. | status.stet, statement.stet |
 | The day that the customer will hear doesn't say when something else will happen. | The date of a message answers a "when" only if the question speaks of a contact, or names the thing that's sent. The clerk can overrule that for a thing such as an invoice, but not for a promise of news. | status.stet, statement.stet |
 | A time to allow, such as "Allow 3 days", answers one "when" at most. | The page links it directly to one at most, though the clerk can link more. That isn't a question about the past, unless the clause has a date too, or is under a quote or a number. The page ensures both by checking its guess every time. Straight after a promise such as "I'll ask the courier", a time that names nothing can only say when that will be done, again unless it's under a quote or a number. | linking.stet, waiting.stet, review.stet |
 | A date for shipping doesn't answer for arriving, nor the other way round. | If the customer asks both about one thing, the page doesn't link a date or a time to allow for one directly to the other. It checks its guess every time. This leaves out a clause under a quote or a number, and the day that a thing such as an invoice is sent. | dating.stet, waiting.stet, linking.stet, review.stet |
 | "How much?" needs an amount, and "How many?" or "How big?" needs a figure. | Unless the clerk links a sentence, it's answered only by a clause with that kind of value. Such a value is enough if it's plainly told and linked directly, unless it's for a job on another thing. That it's the value asked for, and isn't denied, is not proved. | status.stet, statement.stet |
 | "Where is my order?" needs the order's place. | Unless the clerk links a sentence, it's answered only by a clause that puts something in a place. That the something is the order is only tested. | status.stet, statement.stet |
 | Doing it to one thing doesn't answer for another. | A clause that does the job only to other things never answers, even under the quoted question, unless it's a refusal or the clerk links it. This is for a request that needs a yes or no, a confirmation, a choice, details, a date or an amount. Two nouns are two things, unless one is the other's size, colour or the like. But "it" and "your order" match anything, so **the page doesn't tell two orders apart by their numbers.** | doing.stet, english/things.stet, status.stet |
-| Each thing that a request lists needs its own answer or promise. | The request is Answered just when every thing is answered, and Not answered just when one has neither an answer nor a promise. The clerk's link is for them all. | status.stet, review.stet |
+| Each thing that a request lists in one sentence needs its own answer or promise. | The request is Answered just when every thing is answered, and Not answered just when one has neither an answer nor a promise. The clerk's link is for them all. | status.stet, review.stet |
 | A promise to check is shown as deferred. | It never answers, whatever date it has, and even if the clerk links it. A request that's linked to it is Deferred, unless another clause answers it. A promise to contact someone, or to send news, counts as one, except as the next rule says. | status.stet, statement.stet |
 | A promise answers only a request for that very thing. | It can answer only if the request names the thing that it sends, speaks of the same contact, or asks for a deed that it repeats. For how much, how many, where, why or how, only the first will do. A promise to contact someone else doesn't answer if it checks first or reports back. A plain promise to make the contact or send the thing that's asked for is taken to do what's asked. | granting.stet, english/contacts.stet, status.stet |
 | A signature answers nothing. | Nothing in it answers or defers a request, unless the clerk links it. | review.stet |
@@ -136,14 +136,14 @@ The page links a clause *directly* if it takes it to be about what's asked, and 
 - A sentence that asks for several things to be done, or for a price and a date, gets a card for each. Each further verb has to be a listed one.
 - Each item of a list under a request gets its own card, in place of a heading such as "Please send me:", which it's read as completing. The heading needs a colon, a "these" or "the following", or to break off as "Please send me" does. **Each item needs a bullet, a dash, a number or a letter,** so plain lines are no list. Nor is an address, what was ordered or bought, a choice or some reasons, which are told by listed words in the heading, or by a street or a postcode. A bare yes answers all the items, unless the reply answers some by name, or speaks of only some.
 - In such a list, "them" and "everything" speak for every item, "both" for a list of two, and "one of them" for none, in a promise to check too. A sentence that does what the heading asks in its own words answers them all, as "I've updated your details" does. If the heading has no name for the list, as in "Please refund these:", that sentence can't bring up anything else, so "I've refunded you in full" answers, and "I've refunded £40" doesn't. A promise that names nothing defers all that are left.
-- **A sentence that names no item is never taken for just the first.** Its "it" or "them" goes on about the items that the reply has named, and failing that an "it" answers none. A "them" answers none if it could be another request's things, as "I've sent them" could after "Where are my mugs?" These need linking by hand to each item: "I've sent all three", "I've refunded the rest", "the lamp" if two lamps are listed, and "They take 3 days to arrive", since a time to allow answers one "when" at most. Under a heading such as "Can you tell me:", each item is a question of its own, and only a promise speaks for them all.
+- **A sentence that names no item is never taken for just the first.** Its "it" or "them" goes on about the items that the reply has named, and failing that an "it" answers none. A "them" answers none if it could be another request's things, as "I've sent them" could after "Where are my mugs?" These need linking by hand to each item: "I've sent all three", "I've refunded the rest", "the lamp" if two lamps are listed, and "They take 3 days to arrive", since a time to allow answers one "when" at most. Items that differ only by a number, such as two orders, are told apart by it. Under a heading such as "Can you tell me:", each item is a question of its own, and only a promise speaks for them all.
 - A request lists things if each has its own "the", "a", "my", a number or the like, or is one word that shares the first's, and the last follows an "and". So does a "they" or "them" after a list of what was ordered or bought. It keeps one card, which is Not answered while any thing is, and otherwise Deferred while any is. "The salt and pepper mill" is one thing, and so is a list in a reason. Only a request's first list is seen.
 - Days, names and single words make a list with no "the", as in "Saturday and Sunday", "France and Spain" and "lids and handles". So do the qualities after an "is" or "are" in a yes-or-no question. Colours that an "and" joins stay one thing, since "black and white" may be, though one that isn't listed, such as taupe, is taken for a second. "Salt and pepper mills" and "orders 48213 and 48231" are no list, so either half answers them.
 - A day is answered for by its name, by a range that takes it in, or by "every day". "Only on Saturday" and "Monday to Saturday" leave Sunday. A quality needs one of its own words, a "both", or a yes or no that names no other. A measurement needs a figure beside its name or a word such as "wide". With no names it takes a row with a figure for each, as in "80 x 120 cm", whose order the page can't check.
 - A clause speaks for the listed things that it names, by their noun, or by what tells two with the same noun apart. One that only stands beside the answer doesn't count, as in "the postage on the lamp" and "The lamp will come on Friday and the chair soon". "So is the chair" and "including the chair" share the answer before them, and "but not the chair" is a no, though it's no date or price.
 - A clause that names none speaks for them all if it says "both" of two, "everything" or "your order", or is a fresh promise to check. Otherwise it goes on about what the reply last named, or all of them if that's nothing, and "they" is all that have been named. So in "The lamp is ready. Delivery is on Friday", the chair is left. An apology only counts for an "it", and so does an earlier paragraph on another matter. A bare yes is just for what the reply goes on to answer for, unless that says "also" or "too". "One of them" is for none, and so is "the lamp" if two lamps are listed.
 - If a request has both an answer and a promise, it's answered, and the promise is still marked as deferred beside it.
-- A promise that names nothing defers one request, so that it can't hide others. "I'll look into the rest" defers all that are left.
+- A promise that names nothing defers one request, or one list, so that it can't hide others. "I'll look into the rest" defers all that are left.
 - A signature runs from the sign-off to the end. A sign-off is a closing such as "Kind regards", a `--` line, a bare "Thanks", or failing those a name on its own line. A thanks doesn't count if it opens the reply, shares its line or comes before another sign-off, so long as more of the reply follows it and not a name. So a lone "Thanks!" or a heading such as "Blue Mug" hides what's below it until a closing is written, and a footer with no sign-off or name above it is missed.
 - After the sign-off, a P.S. and what's written under a quoted line are part of the reply, to the end of the paragraph or a line that isn't a sentence. Link anything further by hand.
 - Older mail gets no cards, even by hand. So a question below an old email that has no `>` needs the line above it deleted first. A forwarded email is older mail too, until the clerk chooses to read it, as below. The page says how many questions it ignored.
