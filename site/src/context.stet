@@ -220,7 +220,8 @@ fn aims_of_opening(
   open = unmet.filter(i => could_answer(requests[i], statement))
   if ahead.is_empty()
       and is_bare_verdict(statement)
-      and aims_in_one_sentence(requests, statement, those_quoted(requests, statements, at, open)) is some(all) {
+      and aims_in_one_sentence(requests, statement, those_quoted(requests, statements, at, open))
+        is some(all) {
     return all
   }
 
