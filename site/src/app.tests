@@ -892,3 +892,101 @@ test "a yes and the answer after it each show on their own card" {
   tab.click("Copy reply")
   expect tab.copied() == "Yes, and it will arrive on Friday."
 }
+
+test "a date for the order answers when it will arrive, and a usual day or an excuse's doesn't" {
+  (reply, verdict) = each(
+    ("It will arrive in a few days.", "Answered"),
+    ("We ship it on Monday.", "Answered"),
+    ("We ship on Monday.", "Not answered"),
+    ("It will arrive after the strike on Friday.", "Not answered"),
+    ("When it ships tomorrow, I'll text you.", "Deferred"),
+  )
+  tab = open_tab("/")
+  tab.type(css("#email"), "When will my order arrive?")
+  tab.type(css("#reply"), reply)
+  expect tab.texts(css(".verdict")) == [verdict]
+}
+
+test "a link made by hand outlasts a greeting put above it, and lapses when it's reworded" {
+  tab = open_tab("/")
+  tab.type(css("#email"), "Is it vegan?")
+  tab.type(css("#reply"), "We use no animal products.")
+  expect tab.texts(css(".verdict")) == ["Not answered"]
+  tab.click("Link sentences to request 1")
+  tab.click(css("[role=menuitemcheckbox]"))
+  expect tab.texts(css(".verdict")) == ["Answered"]
+  tab.type(css("#reply"), "Hi Jo,\n\nWe use no animal products.")
+  expect tab.texts(css(".verdict")) == ["Answered"]
+  tab.type(css("#reply"), "Hi Jo,\n\nWe use only plants.")
+  expect tab.texts(css(".verdict")) == ["Not answered"]
+}
+
+test "each of the customer's two order numbers is offered in place of a wrong one" {
+  tab = open_tab("/")
+  tab.type(css("#email"), "Where are orders 48213 and 48214?")
+  tab.type(css("#reply"), "Order 48231 is at the depot.")
+  expect tab.texts(css(".slip p")) == ["You wrote order 48231, but theirs is 48213 or 48214."]
+  expect tab.texts(css(".slip button")) == ["Use 48213", "Use 48214"]
+  tab.click("Use 48214")
+  expect tab.value(css("#reply")) == "Order 48214 is at the depot."
+  expect tab.count(css(".slip")) == 0
+}
+
+test "an order number of one digit is flagged just if it differs" {
+  tab = open_tab("/")
+  tab.type(css("#email"), "Where is order #7?")
+  tab.type(css("#reply"), "Order #8 is at the depot.")
+  expect tab.texts(css(".slip p")) == ["You wrote order 8, but theirs is 7."]
+  tab.type(css("#reply"), "Order #7 is at the depot.")
+  expect tab.count(css(".slip")) == 0
+}
+
+test "a late order keeps its card beside a question about the lamp" {
+  tab = open_tab("/")
+  tab.type(css("#email"), "My order is late. When will my lamp arrive?")
+  expect tab.texts(css(".request h3")) == ["My order is late", "When will my lamp arrive?"]
+  expect tab.texts(css(".need")) == ["Needs putting right", "Needs a date or time span"]
+}
+
+test "it takes a both, and not a them, to put two broken things right" {
+  tab = open_tab("/")
+  tab.type(css("#email"), "The lamp and the chair are broken.")
+  tab.type(css("#reply"), "We'll replace them.")
+  expect tab.texts(css(".verdict")) == ["Not answered", "Not answered"]
+  tab.type(css("#reply"), "We'll replace both.")
+  expect tab.texts(css(".verdict")) == ["Answered", "Answered"]
+}
+
+test "a problem's card says whether it's dealt with, or still needs putting right" {
+  tab = open_tab("/")
+  tab.type(css("#email"), "The teapot leaks.")
+  tab.type(css("#reply"), "We'll replace it.")
+  expect tab.texts(css(".verdict")) == ["Answered"]
+  expect tab.texts(css(".need")) == ["Dealt with in your reply"]
+  tab.type(css("#reply"), "I'll look into it.")
+  expect tab.texts(css(".verdict")) == ["Deferred"]
+  expect tab.texts(css(".need")) == ["Still needs putting right"]
+}
+
+test "with nothing to answer, a reply is copied with no question" {
+  tab = open_tab("/")
+  tab.type(css("#email"), "Thanks, it's lovely.")
+  expect tab.texts(css(".tally p")) == ["Nothing to answer"]
+  tab.type(css("#reply"), "Thank you!")
+  tab.click("Copy reply")
+  expect not tab.is_visible("Copy anyway") and tab.copied() == "Thank you!"
+  expect tab.is_visible("Copied. Paste it into your mail program.")
+}
+
+test "saved work opens with its choice and each kind of correction" {
+  tab = open_tab("/")
+  tab.store(
+    :session,
+    "work",
+    `{"email":"Forwarded message\nIs it vegan? Why? The lid smells.","reply":"We use no animal products.","corrections":{"added":["the lid smells"],"set_aside":["why #1"],"rulings":[{"request":"is it vegan #1","statement":"we use no animal products #1","is_linked":true}]},"is_reading_forward":true}`,
+  )
+  tab.reload()
+  expect tab.texts(css(".request h3")) == ["Is it vegan?", "The lid smells"]
+  expect tab.texts(css(".verdict")) == ["Answered", "Not answered"]
+  expect tab.texts(css(".aside s")) == ["Why?"] and tab.is_visible("Read from the top")
+}
