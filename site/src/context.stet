@@ -1,39 +1,31 @@
 // Finds the request for a statement that names no topic, such as "Yes" or "That's £3". It goes by
 // the statement's neighbours, and by which requests are still unmet.
+import ./contact_outcomes { aims_of_contact, getting_it, is_outcome }
 import ./doing { does_another_thing }
 import ./english/asks { auxiliary }
 import ./english/extents { speaks_of_several }
-import ./english/hours { asks_the_hour, is_of_the_hour, tells_a_day }
-import ./english/journeys { the_order }
 import ./english/needs { names_need }
 import ./english/notices { documents }
-import ./english/outcomes { awaits_word, is_a_finding, is_only_a_date }
-import ./english/stance { is_contact_made, is_errand }
-import ./english/topics { Subject, Topic, topics_of }
+import ./english/stance { is_errand }
+import ./english/topics { Topic, topics_of }
 import ./english/values { weekday }
 import ./matters { names_request }
 import ./naming { goes_on_about_another, is_said_of_another }
 import ./opening { aims_led_up_to, aims_of_verdict_and_price }
-import ./relevance {
-  awaits_post, foreign_topics, is_about_post, is_other_news, is_stale, is_to_the_point,
-  names_a_rival, names_the_post, is_for_other_goods, promised_topics, seeks_the_order,
-}
+import ./promise_matters { is_for_another_matter, is_promised_for }
+import ./put_off_hours { aims_of_put_off_hour, puts_off_hour }
+import ./relevance { awaits_post, foreign_topics, is_about_post, is_for_other_goods, is_stale, is_to_the_point, names_a_rival, names_the_post, seeks_the_order }
 import ./request { Request, positions }
-import ./responding { is_promised_for }
-import ./righting { tells_when_or_where }
-import ./statement { Statement }
+import ./statement { Statement, carries_on }
 import ./text/phrases { Phrases }
 import ./text/words { words_of }
 import ./together { aims_in_one_sentence, aims_of_both, is_bare_verdict, pairs, those_quoted }
-import ./waiting { goods_of, says_it }
 
 const points_back =
   Phrases(["it|that|this|they|who|yes|no|usually|normally|around|within", "of course", "we only"])
 
 const excuses =
   Phrases(["i|we am|are away|off|out", "i|we am|are in|back [on] today|tomorrow|next|{weekday}"])
-
-const coming = Phrases(["come|comes|coming", "have|get|expect it|them"])
 
 const everything_else =
   Phrases(["both|rest|everything|questions|these|those", "all [of] that|this"])
@@ -70,10 +62,8 @@ pub fn aims_by_context(
         else aims_of_bare_both(requests, statements, at, open)
         else aims_of_bare_answer(requests, statement, nearby, open)
     }
-    :promises if puts_off_hour(statements, at) => {
-      hours = unmet.filter(i => asks_the_hour(requests[i].words))
-      aims[at - 1] + hours[..min(1, hours.size)]
-    }
+    :promises if puts_off_hour(statements, at) =>
+      aims_of_put_off_hour(requests, aims[at - 1], unmet)
     :promises => aims_of_contact(requests, statements, at, aims, unmet)
       else aims_of_bare_promise(requests, statement, nearby, unmet)
     :wonders | :courtesy => []
@@ -87,97 +77,13 @@ fn is_passed_over(requests: [Request], i: Int, unmet: [Int]) -> Bool {
     and positions(requests, it => it.shares_heading(requests[i])).any(other => not unmet.has(other))
 }
 
-// As "time tbc" does after "It will arrive on Friday". It's about nothing but that Friday.
-pub fn puts_off_hour(statements: [Statement], at: Int) -> Bool {
-  0 < at < statements.size
-    and statements[at].stance == :promises
-    and carries_on(statements[at])
-    and is_of_the_hour(statements[at].words)
-    and tells_a_day(statements[at - 1].words)
-    // After "It ships on Monday", "delivery time tbc" is about another day altogether.
-    and statements[at - 1].dates.any(date => {
-      date.is_coming
-        and not (date.leg == :leaving and statements[at].topics.has(:subject(:arrival)))
-    })
-}
-
-const order_labels = topics_of(words_of("number reference ref"))
-
-// The question about where the order is, if this says so and answers no other such question.
-// `aimed` has the requests that it's been given already, such as when the order will come.
-pub fn aim_of_whereabouts(
-  requests: [Request],
-  statement: Statement,
-  aimed: [Int],
-  unmet: [Int],
-) -> Int? {
-  claim if result is some(i) { 0 <= i < requests.size and requests[i].need == :place }
-
-  located = try statement.located
-  questions = positions(requests, seeks_the_order)
-  [i] = questions.filter(it => unmet.has(it)) else return none
-  if aimed.any(other => requests[other].need == :place) { return none }
-  is_about_goods = statement.topics.all(topic => topic is :word(_) or is_about_post(topic))
-    and aimed.all(other => awaits_post(requests[other]))
-  is_the_order = match located {
-    :order => true
-    :it => is_about_goods and statement.topics.any(is_about_post)
-    :goods => is_about_goods and requests[i].topics.all(topic => order_labels.has(topic))
-    :other(_) => false
-  }
-
-  if is_the_order { i } else { none }
-}
-
 // After "I'll text you", a price is an answer and so is "It should come on Friday", but "That will
 // be tomorrow" is the day of the text.
 fn belongs_to_promise(statement: Statement, before: Statement) -> Bool {
   before.stance == :promises
     and carries_on(statement)
     and (before.notice is none
-      or (statement.time is not none and not coming.is_in(statement.words)))
-}
-
-// Whether it has the form of an answer, and follows a contact that's been made, as "it's £4" does
-// after "I've asked the maker". A bare yes in another sentence may be for anything.
-pub fn is_outcome(statements: [Statement], at: Int) -> Bool {
-  if not (0 < at < statements.size) { return false }
-  (before, statement) = (statements[at - 1], statements[at])
-  words = statement.words[..]
-  before.stance == :promises
-    and statement.stance == :tells
-    and carries_on(statement)
-    and is_contact_made(before.words)
-    and not awaits_word(words)
-    and (statement.located is not none
-      or statement.amount is not none
-      or (if statement.time is none {
-        before.runs_on() and (is_a_finding(words) or statement.short_answer is not none)
-      } else {
-        coming.is_in(words) or statement.topics.any(is_about_post) or is_only_a_date(words)
-      }))
-}
-
-// "I've asked the warehouse and it's £4" is for the price, and defers nothing else.
-fn aims_of_contact(
-  requests: [Request],
-  statements: [Statement],
-  at: Int,
-  aims: [List<Int>],
-  unmet: [Int],
-) -> List<Int>? {
-  if not statements[at].runs_on() or not is_outcome(statements, at + 1) { return none }
-  outcome = statements[at + 1]
-  traced = positions(requests, request => match request.problem {
-    some(problem) => tells_when_or_where(problem, outcome)
-    none => seeks_the_order(request) and outcome.gives(request)
-  })
-
-  [
-    aims[at + 1],
-    aims_of_bare_answer(requests, outcome, [], unmet),
-    traced.filter(i => not unmet.has(i)),
-  ].first_where(it => not it.is_empty())
+      or (statement.time is not none and not getting_it.is_in(statement.words)))
 }
 
 // The requests that the paragraph has turned to by this point, or else those that it turns to next.
@@ -201,10 +107,6 @@ fn nearby_aims(
   }
 
   if statements.get(at + 1) is some(next) and carries_on(next) { aims[at + 1] } else { [] }
-}
-
-pub fn carries_on(statement: Statement) -> Bool {
-  statement.lead is :same_sentence | :same_paragraph
 }
 
 // The requests that a short yes or no is for, if it opens a paragraph that goes on to a value.
@@ -276,7 +178,7 @@ fn aims_of_bare_both(
   aims_of_both(requests, statements[at], those_quoted(requests, statements, at, possible), unmet)
 }
 
-fn aims_of_bare_answer(
+pub fn aims_of_bare_answer(
   requests: [Request],
   statement: Statement,
   nearby: [Int],
@@ -412,68 +314,4 @@ fn aims_of_bare_promise(
   } else {
     []
   }
-}
-
-// Any question about the goods may turn on one of these.
-fn bears_on_goods(subject: Subject) -> Bool {
-  subject is :arrival | :dispatch | :tracking | :stock | :replacement | :repair
-}
-
-// As "I'll check the price" and "I'll chase your refund" are, for "When will it arrive?"
-pub fn is_for_another_matter(requests: [Request], request: Request, promise: Statement) -> Bool {
-  if is_promised_for(request, promise) is some(is_for_it) { return not is_for_it }
-  if is_other_news(request, promise) or is_other_journey(requests, request, promise) { return true }
-  if request.topics.is_empty()
-      or request.need is :reason | :steps
-      or names_need(promise.words, request.need)
-      or not promised_topics(request, promise).is_empty() {
-    return false
-  }
-
-  is_about_journey = names_need(promise.words, :when) and promise.topics.any(is_about_post)
-  if is_about_journey and not awaits_post(request) and not request.topics.has(:subject(:stock)) {
-    return true
-  }
-
-  promise.notice is none
-    and (names_need(promise.words, :amount)
-      or promise.topics.any(topic => topic is :subject(subject) and not bears_on_goods(subject)))
-}
-
-// A refund and a parcel both "arrive", so that word alone doesn't make a promise about one defer
-// the other.
-fn is_other_journey(requests: [Request], request: Request, promise: Statement) -> Bool {
-  if request.need is :reason | :steps or not promise.topics.any(is_about_post) { return false }
-  (travellers, goods) = (promise.travellers, goods_of(request))
-  shared = goods.filter(topic => promise.topics.has(topic))
-
-  // The lamp is beside the point in "when the refund for the lamp will arrive".
-  if travellers is [:subject(:refund)] and awaits_post(request) {
-    return shared.is_empty() or not promise.words.any(word => word.text == "and")
-  }
-
-  // To check when the ring will arrive isn't to check whether it can be engraved.
-  if not shared.is_empty() {
-    return request.need is not (:when | :place)
-      and not request.topics.any(is_about_post)
-      and shared.all(topic => travellers.has(topic) and not request.focus.has(topic))
-      and requests.any(other => other.need == :when and awaits_post(other))
-  }
-
-  if not (awaits_post(request) or request.topics.any(is_about_post)) { return false }
-  if request.topics.has(:subject(:refund)) {
-    return not travellers.is_empty() or (names_the_post(promise) and requests.any(awaits_post))
-  }
-
-  if travellers.is_empty() or travellers.has(:subject(:stock)) { return false }
-  if travellers.has(the_order) { return goods.any(is_sent_apart) }
-  travellers.has(:subject(:refund))
-    or (travellers.any(is_sent_apart) and not says_it(request))
-    or request.topics.any(topic => topic is :word(_) and not request.focus.has(topic))
-    or requests.any(other => other.need == :when and other.topics.any(it => travellers.has(it)))
-}
-
-// These don't come in the order's parcel.
-fn is_sent_apart(topic: Topic) -> Bool {
-  topic is :subject(:replacement | :invoice | :discount) | :word("label")
 }

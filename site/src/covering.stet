@@ -1,7 +1,6 @@
 // Works out which of a request's listed things each statement speaks for. Whether it then answers
 // for them is left to the usual rules.
-import ./context { puts_off_hour }
-import ./doing { additions, starts_afresh }
+import ./doing { additions }
 import ./english/asks { auxiliary }
 import ./english/dimensions { dimensions_given, dimensions_named }
 import ./english/legs { leg_asked_about, leg_in }
@@ -10,9 +9,10 @@ import ./english/stance { is_errand }
 import ./english/things { determiners }
 import ./english/topics { topic_at, topics_of }
 import ./english/values { amounts_in, figures_in, is_inside }
+import ./put_off_hours { puts_off_hour }
 import ./relevance { is_about_post, is_to_the_point }
 import ./request { Request }
-import ./statement { Statement }
+import ./statement { Statement, starts_afresh }
 import ./text/phrases { Match, Phrases }
 import ./text/words { Word }
 import ./together { pairs }

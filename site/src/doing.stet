@@ -3,7 +3,7 @@
 import ./english/deeds { Deed, things_done_to }
 import ./english/things { Thing }
 import ./request { Request }
-import ./statement { Statement }
+import ./statement { Statement, starts_afresh }
 import ./text/phrases { Phrases }
 
 // These answer for the thing that was asked about, whatever else they name.
@@ -114,8 +114,6 @@ fn targets_ahead(statements: [Statement], targets: [Target]) -> List<Target> {
 
   ahead
 }
-
-pub fn starts_afresh(statement: Statement) -> Bool { statement.lead is :quote(_) | :item(_) }
 
 fn names_hers(deed: Deed, statement: Statement) -> Bool {
   deed.things.any(thing => thing.noun is some(noun) and statement.topics.has(noun))

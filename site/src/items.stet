@@ -1,14 +1,12 @@
 // Works out which items of a list on separate lines each statement speaks for. Each has a card of
 // its own, unlike the things that covering.stet follows.
-import ./context { carries_on }
-import ./doing { starts_afresh }
 import ./english/extents { Extent, Gist, extent_of, pair_named, plurals_in }
 import ./english/needs { names_need }
 import ./english/stance { is_errand }
 import ./item_names { Naming, names_of, naming_in }
 import ./relevance { awaits_post, is_about_post, is_to_the_point, shared_topics }
 import ./request { Request, positions }
-import ./statement { Statement }
+import ./statement { Statement, carries_on, starts_afresh }
 import ./text/phrases { Phrases }
 import ./together { is_bare_verdict }
 

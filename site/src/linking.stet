@@ -1,9 +1,8 @@
 // Guesses which statements of a reply go with which requests. A wrong "answered" is worse than a
 // missed one, since the clerk would stop looking, so a statement that could go anywhere is left
 // out.
-import ./context {
-  aim_of_whereabouts, aims_by_context, is_for_another_matter, is_outcome, puts_off_hour,
-}
+import ./contact_outcomes { is_outcome }
+import ./context { aims_by_context }
 import ./covering { left_out_by }
 import ./dating { dates_other_leg, has_dates, move_dates_to_their_legs, open_to_date, twin_of }
 import ./doing { does_another_thing, strays_from }
@@ -16,10 +15,12 @@ import ./english/values { times_in }
 import ./granting { dates_another_thing, grants }
 import ./items { Reach, reaches_of, with_items_together }
 import ./naming { those_named }
+import ./order_whereabouts { aim_of_whereabouts, with_place }
+import ./promise_matters { is_for_another_matter, is_other_news, promised_topics }
+import ./put_off_hours { puts_off_hour }
 import ./redress { redresses }
 import ./relevance {
-  awaits_post, foreign_topics, is_about_post, is_other_news, is_to_the_point, names_the_post,
-  promised_topics, shared_topics,
+  awaits_post, foreign_topics, is_about_post, is_to_the_point, names_the_post, shared_topics,
 }
 import ./request { Request, positions }
 import ./responding { is_kept_from }
@@ -28,8 +29,8 @@ import ./substitutes { may_send_another_thing, sends_one }
 import ./text/phrases { Phrases }
 import ./together { aims_of_both, pairs }
 import ./waiting {
-  aims_of_wait, asks_when, has_one_when_at_most, is_for_other_leg, is_granted, move_to_its_leg,
-  is_under_a_question, narrow_wait, times_a_check,
+  aims_of_wait, asks_when, has_one_when_at_most, is_for_other_leg, is_granted, is_under_a_question,
+  move_to_its_leg, narrow_wait, times_a_check,
 }
 
 // For each statement, the positions of the requests that it's aimed at. `responses` has the
@@ -171,13 +172,6 @@ pub fn aims_of(
   }
 
   aims
-}
-
-// A statement answers one question about where at most.
-fn with_place(requests: [Request], aims: [Int], place: Int) -> List<Int> {
-  claim every i in result { i == place or aims.has(i) }
-
-  aims.filter(other => requests[other].need != :place) + [place]
 }
 
 // For each statement, whether it can't be for this request, whatever words they share. "Friday

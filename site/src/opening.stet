@@ -1,11 +1,11 @@
 // Finds what a short yes or no is for, when another answer comes straight after it.
-import ./context { carries_on, could_answer }
+import ./context { could_answer }
 import ./english/needs { names_need }
 import ./english/openings { is_short_verdict, is_verdict_and_price, takes_no_yes }
 import ./english/stance { makes_a_point }
 import ./english/values { amounts_in }
 import ./request { Request }
-import ./statement { Statement }
+import ./statement { Statement, carries_on }
 import ./text/words { Word }
 
 // If a short yes or no opens its paragraph and a value comes next, these are the requests that it's

@@ -195,42 +195,3 @@ pub fn awaits_post(request: Request) -> Bool {
 pub fn seeks_the_order(request: Request) -> Bool {
   request.need == :place and request.is_after_order and awaits_post(request)
 }
-
-// Whether the customer is promised word of something other than what this request asks.
-pub fn is_other_news(request: Request, statement: Statement) -> Bool {
-  notice = statement.notice else return false
-  if request.need is :when | :amount | :figure
-      and notice.need is some(need)
-      and need != request.need {
-    return true
-  }
-
-  if request.topics.is_empty()
-      or request.need is :reason | :steps
-      or shared_topics(request, statement).any(topic => not is_about_post(topic)) {
-    return false
-  }
-
-  // Any question about the goods may turn on their being in stock, and that on a delivery.
-  is_about_goods = request.topics.all(topic => topic is :word(_))
-  if names_the_post(statement) {
-    return not awaits_post(request) and not request.topics.has(:subject(:stock))
-  }
-
-  statement.topics.any(topic => {
-    topic is :subject(subject)
-      and not is_about_post(topic)
-      and not (subject == :stock and is_about_goods)
-      and notice.thing != topic
-  })
-}
-
-const couriers = Phrases(["courier|carrier"])
-
-// The request's topics that a promise is about. To check the postage isn't to check when it
-// arrives, but the courier may be asked about either.
-pub fn promised_topics(request: Request, promise: Statement) -> List<Topic> {
-  shared_topics(request, promise).filter(
-    topic => not is_about_post(topic) or promise.topics.has(topic) or couriers.is_in(promise.words)
-  )
-}

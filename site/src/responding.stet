@@ -5,7 +5,7 @@ import ./english/details { Detail }
 import ./english/remedies { Means, Remedy, remedies_in }
 import ./english/soothing { soothes }
 import ./linking { aims_of }
-import ./matters { Matter, kinds_spoken_of, matters_of, names_request, problems_named }
+import ./matters { Matter, matters_of, names_request, problems_named }
 import ./need { Need }
 import ./problem { Problem }
 import ./redress { is_what_was_asked }
@@ -171,16 +171,6 @@ fn asked_about(
     i => (not near.has(i), wants_photo and problems[i].kind is :late | :charged, met.has(i))
   )
   [best].filter_map(it => it)
-}
-
-// Whether a promise is plainly about this card's problem, or plainly isn't. It's none if there's
-// no telling.
-pub fn is_promised_for(card: Request, promise: Statement) -> Bool? {
-  problem = try card.problem
-  kinds = kinds_spoken_of(promise.words)
-  if not kinds.is_empty() { return kinds.has(problem.kind) }
-  remedies = remedies_in(promise.words).filter(remedy => remedy.means != :sending)
-  if remedies.is_empty() { none } else { remedies.any(remedy => could_be_for(remedy, problem)) }
 }
 
 // The positions of the statements that would answer "When will it arrive?" or "Where is it?" about

@@ -17,8 +17,8 @@ import ./english/short_answers { ShortAnswer, short_answer_in }
 import ./english/signature { Part, parts_of }
 import ./english/stance { Stance, contacts_promised, is_promise, makes_a_point, stance_of }
 import ./english/subjects { goods_carried_on, goods_told_of }
-import ./english/things { Thing }
 import ./english/tense { still_to_come }
+import ./english/things { Thing }
 import ./english/topics { Topic, topics_of }
 import ./english/values { amounts_in, figures_in, is_inside, times_in }
 import ./english/verdicts { is_a_verdict, verdicts }
@@ -437,3 +437,11 @@ pub fn Statement.gives(self, request: Request) -> Bool {
     :remedy => false
   }
 }
+
+// Whether it's in the same paragraph as the statement before.
+pub fn carries_on(statement: Statement) -> Bool {
+  statement.lead is :same_sentence | :same_paragraph
+}
+
+// Whether it's the first under a quoted line or a number.
+pub fn starts_afresh(statement: Statement) -> Bool { statement.lead is :quote(_) | :item(_) }

@@ -1,6 +1,5 @@
 // Finds a remark that says that a problem is over, such as "but it has now turned up".
 import ../text/phrases { Match, Phrases }
-import ../text/words { Word }
 import ./complaints { Kind }
 import ./goods { Goods, goods_at, goods_before }
 import ./remarks { Remark }

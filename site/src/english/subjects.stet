@@ -3,7 +3,7 @@ import ../text/phrases { Phrases }
 import ../text/words { Word, words_of }
 import ./asks { auxiliary }
 import ./things { Thing, determiners, thing_at, things_at }
-import ./topics { Topic, topic_at, topics_of }
+import ./topics { Topic, topics_of }
 
 // Each is followed by the name of what's asked about.
 const asking = Phrases(["{auxiliary}|if|whether the|my|our|your|this|that|these|those"])
