@@ -14,7 +14,10 @@ import ./naming { goes_on_about_another, is_said_of_another }
 import ./opening { aims_led_up_to, aims_of_verdict_and_price }
 import ./promise_matters { is_for_another_matter, is_promised_for }
 import ./put_off_hours { aims_of_put_off_hour, puts_off_hour }
-import ./relevance { awaits_post, foreign_topics, is_about_post, is_for_other_goods, is_stale, is_to_the_point, names_a_rival, names_the_post, seeks_the_order }
+import ./relevance {
+  awaits_post, foreign_topics, is_about_post, is_for_other_goods, is_stale, is_to_the_point,
+  names_a_rival, names_the_post, seeks_the_order,
+}
 import ./request { Request, positions }
 import ./statement { Statement, carries_on }
 import ./text/phrases { Phrases }

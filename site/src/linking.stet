@@ -1,33 +1,24 @@
 // Guesses which statements of a reply go with which requests. A wrong "answered" is worse than a
 // missed one, since the clerk would stop looking, so a statement that could go anywhere is left
 // out.
+import ./by_layout { aims_by_layout, aims_laid_out }
+import ./by_topic { aims_by_topic, aims_of_notice }
 import ./contact_outcomes { is_outcome }
 import ./context { aims_by_context }
 import ./covering { left_out_by }
 import ./dating { dates_other_leg, has_dates, move_dates_to_their_legs, open_to_date, twin_of }
-import ./doing { does_another_thing, strays_from }
-import ./english/extents { plurals_in, speaks_of_several }
+import ./doing { strays_from }
 import ./english/hours { asks_the_hour }
-import ./english/journeys { the_order }
-import ./english/needs { names_need }
-import ./english/topics { Topic }
 import ./english/values { times_in }
-import ./granting { dates_another_thing, grants }
 import ./items { Reach, reaches_of, with_items_together }
-import ./naming { those_named }
 import ./order_whereabouts { aim_of_whereabouts, with_place }
-import ./promise_matters { is_for_another_matter, is_other_news, promised_topics }
 import ./put_off_hours { puts_off_hour }
 import ./redress { redresses }
-import ./relevance {
-  awaits_post, foreign_topics, is_about_post, is_to_the_point, names_the_post, shared_topics,
-}
-import ./request { Request, positions }
+import ./relevance { responds }
+import ./request { Request }
 import ./responding { is_kept_from }
 import ./statement { Statement }
 import ./substitutes { may_send_another_thing, sends_one }
-import ./text/phrases { Phrases }
-import ./together { aims_of_both, pairs }
 import ./waiting {
   aims_of_wait, asks_when, has_one_when_at_most, is_for_other_leg, is_granted, is_under_a_question,
   move_to_its_leg, narrow_wait, times_a_check,
@@ -305,148 +296,4 @@ fn mark_met(
 
   for i in met { unmet_things[i].retain(thing => left_out[i][at].has(thing)) }
   unmet.retain(i => not (met.has(i) and unmet_things[i].is_empty()))
-}
-
-fn responds(request: Request, statement: Statement) -> Bool {
-  statement.stance == :promises
-    or (statement.stance == :tells
-      and statement.gives(request)
-      and not dates_another_thing(request, statement)
-      and not does_another_thing(request, statement))
-}
-
-// A promise that the customer will hear is for what it's about, and for any request for it.
-fn aims_of_notice(requests: [Request], statement: Statement, unmet: [Int]) -> List<Int> {
-  granted = positions(requests, request => grants(request, statement))
-  about = aims_by_topic(requests, statement, unmet, passed_over: granted)
-
-  // It may share no word with its request, as "with a date" and "When will I get my lamp?" don't.
-  means_post = names_the_post(statement) and not about.any(i => awaits_post(requests[i]))
-  implied = unmet.filter(i => {
-    not (granted.has(i) or about.has(i) or is_other_news(requests[i], statement))
-      and ((about.is_empty() and statement.notice?.need == requests[i].need)
-        or (means_post and awaits_post(requests[i])))
-  })
-
-  granted + about + implied[..min(1, implied.size)]
-}
-
-// The best match comes first. Another is kept only if it needs a different kind of answer, or if
-// the statement has a word that's for it alone.
-fn aims_by_topic(
-  requests: [Request],
-  statement: Statement,
-  unmet: [Int],
-  passed_over: [Int] = [],
-) -> List<Int> {
-  is_promise = statement.stance == :promises
-  candidates = positions(requests, request => {
-    if is_promise {
-      not (shared_topics(request, statement).is_empty()
-        or is_for_another_matter(requests, request, statement))
-    } else {
-      is_to_the_point(request, statement) and responds(request, statement)
-    }
-  })
-
-  // "I've refunded them" is for a list before it's for one thing.
-  is_for_list =
-    candidates.any(i => requests[i].entry is not none) and speaks_of_several(statement.words)
-  ranked = candidates.filter(i => not passed_over.has(i)).sorted_by(i => {
-    weight =
-      topics_for(requests[i], statement).sum(topic => if is_about_post(topic) { 1 } else { 2 })
-    (
-      -weight,
-      not (names_need(statement.words, requests[i].need) or is_of_postage(requests[i], statement)),
-      is_for_list and requests[i].entry is none and plurals_in(requests[i].words).is_empty(),
-      not unmet.has(i),
-      statement.day_shipped is not none and not requests[i].is_about_past,
-      statement.value_for(requests[i]) is none,
-    )
-  })
-
-  var chosen = List<Int>(), used = List<Topic>(), weighed = List<Int>()
-  has_both = pairs.is_in(statement.words)
-  for i in if is_promise { ranked } else { those_named(requests, statement, ranked) } {
-    if weighed.has(i) { continue }
-    shared = topics_for(requests[i], statement)
-    need = requests[i].need
-    is_outright = statement.value_for(requests[i]) is not none
-      or statement.has_verdict()
-      or shared.any(topic => topic is :subject(_) and not is_about_post(topic))
-      or requests[i].topics.all(topic => shared.has(topic))
-    is_another_kind =
-      not is_promise and is_outright and chosen.all(other => requests[other].need != need)
-    if (is_promise and chosen.is_empty())
-        or is_another_kind
-        or shared.any(topic => not used.has(topic)) {
-      // "I've cancelled both" says no more of this request than of another like it.
-      peers = if has_both {
-        ranked.filter(other => is_alike(requests[i], requests[other], statement))
-      } else {
-        []
-      }
-
-      both = aims_of_both(requests, statement, peers, unmet)
-      if both is not none { weighed.append(peers) }
-      chosen.append(both else [i])
-      used.append(shared)
-    }
-  }
-
-  chosen
-}
-
-const postage = Phrases(["postage"])
-
-// "I'll check the postage" is for its price before it's for "Do you ship to France?"
-fn is_of_postage(request: Request, statement: Statement) -> Bool {
-  statement.stance == :promises and request.need == :amount and postage.is_in(statement.words)
-}
-
-fn is_alike(request: Request, other: Request, statement: Statement) -> Bool {
-  (mine, theirs) = (shared_topics(request, statement), shared_topics(other, statement))
-  statement.value_for(request) == statement.value_for(other)
-    and (mine + theirs).all(it => is_about_post(it) or (mine.has(it) and theirs.has(it)))
-}
-
-fn topics_for(request: Request, statement: Statement) -> List<Topic> {
-  if statement.stance != :promises { return shared_topics(request, statement) }
-  is_for_order = statement.travellers.has(the_order) and request.topics.all(is_about_post)
-  promised_topics(request, statement) + (if is_for_order { [the_order] } else { [] })
-}
-
-// "1. I've refunded them" isn't just for the first item of a list.
-fn aims_laid_out(requests: [Request], statement: Statement, reaches: [Reach]) -> List<Int> {
-  claim result.is_empty() or result == aims_by_layout(requests, statement)
-
-  aims = aims_by_layout(requests, statement)
-  is_for_more = reaches.any(it => it.together.size > 1 and aims.any(i => it.together.has(i)))
-  if is_for_more { [] } else { aims }
-}
-
-// A statement under a quoted question, or in a numbered list, is for that question.
-fn aims_by_layout(requests: [Request], statement: Statement) -> List<Int> {
-  claim result.size <= 1
-  claim result.is_empty() or is_under_a_question(statement)
-
-  match statement.lead {
-    :item(number)
-      if 1 <= number <= requests.size
-        and foreign_topics(requests[number - 1], statement).is_empty() => [number - 1]
-    :quote(wording) => {
-      exact = positions(requests, request => wording.trim() == request.wording)
-      if exact.size == 1 { return exact }
-      quoted = positions(requests, request => wording.contains(request.wording))
-      fitting = quoted.filter(i => responds(requests[i], statement))
-      if quoted.size == 1 {
-        quoted
-      } else if fitting.size == 1 and statement.topics.is_empty() {
-        fitting
-      } else {
-        []
-      }
-    }
-    else => []
-  }
 }

@@ -1,10 +1,12 @@
 // How closely one statement bears on one request, going by their words alone.
+import ./doing { does_another_thing }
 import ./english/awaiting { awaits_paperwork }
 import ./english/contacts { contacts_in }
 import ./english/extents { speaks_of_several }
 import ./english/notices { notices_in }
 import ./english/stance { contacts_promised }
 import ./english/topics { Topic, are_rivals, is_colour, topic_at }
+import ./granting { dates_another_thing }
 import ./naming { is_said_of_another }
 import ./request { Request }
 import ./statement { Statement }
@@ -194,4 +196,13 @@ pub fn awaits_post(request: Request) -> Bool {
 // "Where is my parcel?" does, and "Where is my refund?" doesn't.
 pub fn seeks_the_order(request: Request) -> Bool {
   request.need == :place and request.is_after_order and awaits_post(request)
+}
+
+// Whether it's a promise, or has the form of an answer and isn't given for something else.
+pub fn responds(request: Request, statement: Statement) -> Bool {
+  statement.stance == :promises
+    or (statement.stance == :tells
+      and statement.gives(request)
+      and not dates_another_thing(request, statement)
+      and not does_another_thing(request, statement))
 }
