@@ -33,10 +33,3 @@ pub fn aim_of_whereabouts(
 
   if is_the_order { i } else { none }
 }
-
-// A statement answers one question about where at most.
-pub fn with_place(requests: [Request], aims: [Int], place: Int) -> List<Int> {
-  claim every i in result { i == place or aims.has(i) }
-
-  aims.filter(other => requests[other].need != :place) + [place]
-}

@@ -10,11 +10,13 @@ import ./statement { Statement }
 import ./text/phrases { Phrases }
 
 // The questions about when that this statement answers. It's none if the statement gives no wait,
-// or if nothing here settles it, and then it's linked like any other.
+// or if nothing here settles it, and then it's linked like any other. `guessed` has the requests
+// that its own topics point to, and `aims` those of the statements before it.
 pub fn aims_of_wait(
   requests: [Request],
   statements: [Statement],
   at: Int,
+  guessed: [Int],
   aims: [List<Int>],
   unmet: [Int],
 ) -> List<Int>? {
@@ -45,6 +47,7 @@ pub fn aims_of_wait(
   }
 
   spoken_of = match source {
+    some(before) if before == at => some(questions_behind(requests, statement, guessed, unmet))
     some(before) => some(questions_behind(requests, statements[before], aims[before], unmet))
     none => aim_with_no_subject(requests, statements, at, unmet)
   }
