@@ -1,5 +1,6 @@
 // Finds the request for a statement that names no topic, such as "Yes" or "That's £3". It goes by
 // the statement's neighbours, and by which requests are still unmet.
+import ./by_layout { those_quoted }
 import ./contact_outcomes { aims_of_contact, getting_it, is_outcome }
 import ./doing { does_another_thing }
 import ./english/asks { auxiliary }
@@ -22,7 +23,7 @@ import ./request { Request, positions }
 import ./statement { Statement, carries_on }
 import ./text/phrases { Phrases }
 import ./text/words { words_of }
-import ./together { aims_in_one_sentence, aims_of_both, is_bare_verdict, pairs, those_quoted }
+import ./together { aims_in_one_sentence, aims_of_both, is_bare_verdict, pairs }
 
 const points_back =
   Phrases(["it|that|this|they|who|yes|no|usually|normally|around|within", "of course", "we only"])

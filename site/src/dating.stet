@@ -1,5 +1,6 @@
 // If the customer asks both when a thing ships and when it arrives, keeps each date to the question
 // that it's for. waiting.stet does the same for a time to allow.
+import ./by_layout { requests_over }
 import ./english/legs { Leg, leg_in }
 import ./english/values { times_in }
 import ./granting { dates_another_thing }
@@ -124,7 +125,7 @@ fn leg_in_hand(requests: [Request], statements: [Statement], at: Int) -> Leg? {
     if leg_in(statements[before].words) is some(leg) { return leg }
     match statements[before].lead {
       :quote(wording) => return leg_in(words_of(wording))
-      :item(number) => return requests.get(number - 1)?.leg
+      :item(_) => return requests[try requests_over(requests, statements[before]).first()].leg
       :new_paragraph => return none
       :same_sentence | :same_paragraph => {}
     }

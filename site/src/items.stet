@@ -1,5 +1,6 @@
 // Works out which items of a list on separate lines each statement speaks for. Each has a card of
 // its own, unlike the things that covering.stet follows.
+import ./by_layout { quoted_exactly, requests_over }
 import ./english/extents { Extent, Gist, extent_of, pair_named, plurals_in }
 import ./english/needs { names_need }
 import ./english/stance { is_errand }
@@ -171,20 +172,11 @@ fn reaches_under(
   reaches
 }
 
-// The items that it's written under, by their number or a quote.
+// The items that it's written under. A quote of one item leaves out another that it only contains.
 fn items_laid_out(requests: [Request], items: [Int], statement: Statement) -> List<Int> {
-  match statement.lead {
-    :item(number) => items.filter(i => i == number - 1)
-    :quote(wording) => {
-      exact = items.filter(i => wording.trim() == requests[i].wording)
-      if exact.is_empty() {
-        items.filter(i => wording.contains(requests[i].wording))
-      } else {
-        exact
-      }
-    }
-    :same_sentence | :same_paragraph | :new_paragraph => []
-  }
+  over = requests_over(requests, statement).filter(i => items.has(i))
+  exact = quoted_exactly(requests, statement, over)
+  if exact.is_empty() { over } else { exact }
 }
 
 fn could_be_them(requests: [Request], items: [Int]) -> Bool {

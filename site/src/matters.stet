@@ -1,4 +1,5 @@
 // Follows which of the customer's problems a reply is speaking of, clause by clause.
+import ./by_layout { requests_over }
 import ./english/complaints { Kind, complaints_in }
 import ./english/topics { Topic, topics_of }
 import ./problem { Problem }
@@ -26,8 +27,8 @@ pub fn matters_of(
   var matters = List<Matter>()
   for statement in statements {
     before = match statement.lead {
-      :quote(quoted) => laid_out(problems, requests, i => quoted.contains(requests[i].wording))
-      :item(number) => laid_out(problems, requests, i => i == number - 1)
+      :quote(_) | :item(_) =>
+        matter_of_cards(problems, requests, requests_over(requests, statement))
       :new_paragraph => Matter {}
       :same_sentence | :same_paragraph => Matter {
         ..(matters.last() else Matter {}),
@@ -49,8 +50,7 @@ pub fn matters_of(
   matters
 }
 
-fn laid_out(problems: [Problem], requests: [Request], is_meant: fn(Int) -> Bool) -> Matter {
-  cards = List.filled_by(requests.size, i => i).filter(i => is_meant(i))
+fn matter_of_cards(problems: [Problem], requests: [Request], cards: [Int]) -> Matter {
   Matter {
     problems: cards.filter_map(i => problems.find(try requests[i].problem)),
     requests: cards.filter(i => requests[i].problem is none),

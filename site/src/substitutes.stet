@@ -8,7 +8,7 @@ import ./matters { names_request }
 import ./redress { is_offered_instead, is_what_was_asked }
 import ./request { Request }
 import ./standing { remedies_asked_for, undoings_asked_for }
-import ./statement { Statement }
+import ./statement { Statement, starts_afresh }
 import ./suiting { could_be_for }
 import ./text/phrases { Phrases }
 import ./text/words { words_of }
@@ -25,7 +25,7 @@ pub fn is_one_asked_for(remedy: Remedy, request: Request, requests: [Request]) -
 // quoted question or a number settles which.
 pub fn may_send_another_thing(request: Request, requests: [Request], statement: Statement) -> Bool {
   if not request.seeks_redress() or not sends_one(statement) { return false }
-  statement.lead is not (:quote(_) | :item(_))
+  not starts_afresh(statement)
     and not names_request(request, statement)
     and remedies_in(statement.words)
       .all(it => it.is_of_one and has_more_to_send(it, request, requests))

@@ -53,25 +53,6 @@ pub fn aims_in_one_sentence(requests: [Request], statement: Statement, open: [In
   if fitting.all(i => requests[i].sentence == requests[first].sentence) { fitting } else { none }
 }
 
-// What's written under quoted questions can only be for those, even after a "Sorry".
-pub fn those_quoted(
-  requests: [Request],
-  statements: [Statement],
-  at: Int,
-  among: [Int],
-) -> List<Int> {
-  for before in reverse 0..=at {
-    if before < at and statements[before].stance != :courtesy { break }
-    match statements[before].lead {
-      :quote(wording) => return among.filter(i => wording.contains(requests[i].wording))
-      :same_sentence | :same_paragraph => {}
-      :new_paragraph | :item(_) => break
-    }
-  }
-
-  among.list()
-}
-
 pub const pairs = Phrases(["both|neither"])
 
 // Nothing is done to two things in "thank you both" or "We can't do both".

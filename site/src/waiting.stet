@@ -1,5 +1,6 @@
 // Finds the question about when that "Please allow 3 days" or "It takes a week" is for. That's the
 // one that the reply was last speaking of.
+import ./by_layout { is_set_apart, requests_over }
 import ./english/legs { Leg, has_left, leg_in }
 import ./english/topics { Topic, topic_at, topics_of }
 import ./english/values { times_in }
@@ -40,7 +41,7 @@ pub fn aims_of_wait(
     return aim_by_own_words(requests, statement, named, unmet)
   }
 
-  source = if is_laid_out(requests, statement) {
+  source = if is_set_apart(requests, statement) {
     at
   } else {
     statements[..at].find_last_where(it => sets_subject(requests, it))
@@ -314,19 +315,11 @@ fn is_an_aside(statement: Statement) -> Bool {
     and not matters_to_report.is_in(statement.words[notice.place.to..])
 }
 
-fn is_laid_out(requests: [Request], statement: Statement) -> Bool {
-  match statement.lead {
-    :quote(_) => true
-    :item(number) => number <= requests.size
-    else => false
-  }
-}
-
 // Whether a wait that follows would be for what this is about. A plain fact or a reason is passed
 // over, and so are "It was sent" and "I'll email you to confirm", which could be about anything.
 fn sets_subject(requests: [Request], statement: Statement) -> Bool {
   if statement.is_in_signature { return false }
-  if is_laid_out(requests, statement) { return true }
+  if is_set_apart(requests, statement) { return true }
   if statement.notice is some(notice) {
     return not is_an_aside(statement)
       or (notice.thing is not none and requests.any(it => is_waiting(it) and grants(it, statement)))
@@ -376,14 +369,15 @@ fn questions_behind(
   }
 
   fitting = best_fit(requests, statement, subject_of(statement), unmet)
-  laid_out = positions(requests, is_waiting).filter(i => match statement.lead {
-    :quote(_) => aims.has(i)
-    :item(number) =>
-      i == number - 1 and fitting.is_empty() and not subject_of(statement).any(is_a_job)
-    else => false
-  })
+  laid_out = match statement.lead {
+    :quote(_) => aims.list()
+    :item(_) if fitting.is_empty() and not subject_of(statement).any(is_a_job) =>
+      requests_over(requests, statement)
+    else => []
+  }
 
-  if laid_out.is_empty() { fitting } else { laid_out }
+  waiting = positions(requests, is_waiting).filter(i => laid_out.has(i))
+  if waiting.is_empty() { fitting } else { waiting }
 }
 
 // The question that fits best, unless another fits as well.
