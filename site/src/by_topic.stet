@@ -1,4 +1,5 @@
 // Finds the requests for a statement by the topics that it shares with them.
+import ./english/both { pairs }
 import ./english/extents { plurals_in, speaks_of_several }
 import ./english/journeys { the_order }
 import ./english/needs { names_need }
@@ -12,7 +13,7 @@ import ./relevance {
 import ./request { Request, positions }
 import ./statement { Statement }
 import ./text/phrases { Phrases }
-import ./together { aims_of_both, pairs }
+import ./together { aims_of_both }
 
 // The best match comes first. Another is kept only if it needs a different kind of answer, or if
 // the statement has a word that's for it alone.

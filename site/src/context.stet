@@ -4,6 +4,7 @@ import ./by_layout { those_quoted }
 import ./contact_outcomes { aims_of_contact, getting_it, is_outcome }
 import ./doing { does_another_thing }
 import ./english/asks { auxiliary }
+import ./english/both { pairs }
 import ./english/extents { speaks_of_several }
 import ./english/needs { names_need }
 import ./english/notices { documents }
@@ -23,7 +24,7 @@ import ./request { Request, positions }
 import ./statement { Statement, carries_on }
 import ./text/phrases { Phrases }
 import ./text/words { words_of }
-import ./together { aims_in_one_sentence, aims_of_both, is_bare_verdict, pairs }
+import ./together { aims_in_one_sentence, aims_of_both, is_bare_verdict }
 
 const points_back =
   Phrases(["it|that|this|they|who|yes|no|usually|normally|around|within", "of course", "we only"])

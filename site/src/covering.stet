@@ -2,6 +2,7 @@
 // for them is left to the usual rules.
 import ./doing { additions }
 import ./english/asks { auxiliary }
+import ./english/both { pairs }
 import ./english/dimensions { dimensions_given, dimensions_named }
 import ./english/legs { leg_asked_about, leg_in }
 import ./english/listed { Naming, Run, namings_in, runs_in }
@@ -15,7 +16,6 @@ import ./request { Request }
 import ./statement { Statement, starts_afresh }
 import ./text/phrases { Match, Phrases }
 import ./text/words { Word }
-import ./together { pairs }
 
 // For each request and each statement, the positions in the request's list of the things that the
 // statement doesn't speak for.

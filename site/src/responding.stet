@@ -1,6 +1,7 @@
 // Guesses which problems each statement of a reply responds to. As with requests, one that could go
 // to either of two goes to neither.
 import ./doing { additions }
+import ./english/both { says_both_problems }
 import ./english/details { Detail }
 import ./english/remedies { Means, Remedy, remedies_in }
 import ./english/soothing { soothes }
@@ -16,7 +17,6 @@ import ./standing { remedies_asked_for }
 import ./statement { Statement }
 import ./substitutes { is_given_instead, is_one_asked_for, rivals_request }
 import ./suiting { Choice, choices_for, could_be_for }
-import ./text/phrases { Phrases }
 import ./text/words { words_of }
 
 // For each statement, the positions of the cards whose problems it's aimed at. Promises are left to
@@ -165,7 +165,7 @@ fn asked_about(
   })
 
   if matter.is_named or matter.is_laid_out { return near }
-  if among.size == 2 and says_both(statement) { return among }
+  if among.size == 2 and says_both_problems(statement.words) { return among }
   wants_photo = statement.asks_for.has(:photo)
   best = among.min_by(
     i => (not near.has(i), wants_photo and problems[i].kind is :late | :charged, met.has(i))
@@ -212,7 +212,7 @@ fn is_about(
   if matter.problems.has(i) {
     return matter.problems.count(it => problems[it].kind == :late) == 1
       or names_goods(statement, problems[i])
-      or says_both(statement)
+      or says_both_problems(statement.words)
   }
 
   // "It will come on Friday" goes on about a new lamp or a refund, but no refund is at the depot.
@@ -226,7 +226,7 @@ fn is_about(
   })
 
   awaiting = rivals + problems.count(it => it.kind == :late)
-  awaiting == 1 or (awaiting == 2 and says_both(statement))
+  awaiting == 1 or (awaiting == 2 and says_both_problems(statement.words))
 }
 
 fn names_goods(statement: Statement, problem: Problem) -> Bool {
@@ -262,27 +262,20 @@ fn put_right_by(
 fn chosen_among(choice: Choice, statement: Statement, matter: Matter) -> List<Int> {
   if choice.is_plain or choice.among.size == 1 { return choice.among }
   near = choice.among.filter(i => matter.problems.has(i))
-  if says_both(statement) {
+  if says_both_problems(statement.words) {
     return if choice.among.size == 2 { choice.among } else if near.size == 2 { near } else { [] }
   }
 
   if near.size == 1 { near } else { [] }
 }
 
-const pairs = Phrases(["both|neither"])
-
-const false_pairs =
-  Phrases(["both of you|us", "you|we both", "not ... both", "both payments|charges"])
-
-pub fn says_both(statement: Statement) -> Bool {
-  pairs.is_in(statement.words) and not false_pairs.is_in(statement.words)
-}
-
 // Whether a statement that answers a problem is no answer to this request as well. "We'll send a
 // new lamp today" doesn't say when the chair will come.
 pub fn is_kept_from(request: Request, statement: Statement) -> Bool {
   goods = request.topics.filter(topic => topic is :word(_))
-  not (goods.is_empty() or goods.any(topic => statement.topics.has(topic)) or says_both(statement))
+  not (goods.is_empty()
+      or goods.any(topic => statement.topics.has(topic))
+      or says_both_problems(statement.words))
     and (request.need is :when | :place or not remedies_asked_for(request).is_empty())
 }
 

@@ -1,6 +1,7 @@
 // Finds the problems that need no card, since a request's stands for them. A lost card is worse
 // than a spare one, so a request that could be for either of two stands for neither.
 import ./doing { additions }
+import ./english/both { pairs }
 import ./english/deeds { things_done_to }
 import ./english/details { lead_up }
 import ./english/goods { Goods, goods_introduced, is_merchandise }
@@ -16,7 +17,6 @@ import ./text/phrases { Phrases }
 import ./text/sentences { Sentence }
 import ./text/span { Span }
 import ./text/words { words_of }
-import ./together { pairs }
 
 // Any other question leaves the problem its own card.
 pub spec fn could_stand_for(request: Request, problem: Problem) -> Bool {

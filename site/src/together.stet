@@ -1,6 +1,7 @@
 // Finds the requests that one statement answers together, as "Yes, of course" and "Yes to both"
 // may.
 import ./english/asks { auxiliary }
+import ./english/both { both_of_requests }
 import ./english/tense { has_past_form }
 import ./english/things { determiners }
 import ./english/topics { topic_at }
@@ -53,22 +54,15 @@ pub fn aims_in_one_sentence(requests: [Request], statement: Statement, open: [In
   if fitting.all(i => requests[i].sentence == requests[first].sentence) { fitting } else { none }
 }
 
-pub const pairs = Phrases(["both|neither"])
-
-// Nothing is done to two things in "thank you both" or "We can't do both".
-const false_pairs = Phrases(["you|we|us both", "both of you|us"])
-const denials = Phrases(["not|never"])
-
 // Whether it has a "both" that could be this request and another. "In both colours" couldn't.
-fn says_both(request: Request, statement: Statement) -> Bool {
+fn could_be_one_of_both(request: Request, statement: Statement) -> Bool {
   words = statement.words
-  both = pairs.first_in(words) else return false
+  both = both_of_requests(words) else return false
   name = determiners.skip(words, both.to + (if words.get(both.to)?.text == "of" { 1 } else { 0 }))
   names_others = name < words.size
     and topic_at(words, name).0 is some(:word(word))
     and not (request.topics.has(:word(word)) or has_past_form(words[name]))
-  statement.stance == :tells
-    and not (names_others or false_pairs.is_in(words) or denials.is_in(words[..both.from]))
+  statement.stance == :tells and not names_others
 }
 
 // The two requests that a "both" is for, out of those that it `could_be`. There are none if it
@@ -86,7 +80,7 @@ pub fn aims_of_both(
 
   if could_be.size < 2
       or not could_be.all(
-        i => requests[i].listed.is_empty() and says_both(requests[i], statement)
+        i => requests[i].listed.is_empty() and could_be_one_of_both(requests[i], statement)
       ) {
     return none
   }
