@@ -44,7 +44,7 @@ pub fn aims_by_topic(
       not (names_need(statement.words, requests[i].need) or is_of_postage(requests[i], statement)),
       is_for_list and requests[i].entry is none and plurals_in(requests[i].words).is_empty(),
       not unmet.has(i),
-      statement.day_shipped is not none and not requests[i].is_about_past,
+      statement.has_day_shipped() and not requests[i].is_about_past,
       statement.value_for(requests[i]) is none,
     )
   })

@@ -24,10 +24,10 @@ pub fn is_outcome(statements: [Statement], at: Int) -> Bool {
     and not awaits_word(words)
     and (statement.located is not none
       or statement.amount is not none
-      or (if statement.time is none {
-        before.runs_on() and (is_a_finding(words) or statement.short_answer is not none)
-      } else {
+      or (if statement.has_time() {
         getting_it.is_in(words) or statement.topics.any(is_about_post) or is_only_a_date(words)
+      } else {
+        before.runs_on() and (is_a_finding(words) or statement.short_answer is not none)
       }))
 }
 

@@ -57,8 +57,7 @@ pub fn aims_by_context(
       if excuses.begins(statement.words)
         and statements.get(at + 1) is some(next)
         and next.lead == :same_sentence
-        and (next.notice is not none
-          or (next.stance == :promises and statement.time is not none)) => []
+        and (next.notice is not none or (next.stance == :promises and statement.has_time())) => []
     :tells => {
       open = unmet.filter(i => not (statement.has_verdict() and is_passed_over(requests, i, unmet)))
       aims_of_opening(requests, statements, at, aims, open)
@@ -87,8 +86,7 @@ fn is_passed_over(requests: [Request], i: Int, unmet: [Int]) -> Bool {
 fn belongs_to_promise(statement: Statement, before: Statement) -> Bool {
   before.stance == :promises
     and carries_on(statement)
-    and (before.notice is none
-      or (statement.time is not none and not getting_it.is_in(statement.words)))
+    and (before.notice is none or (statement.has_time() and not getting_it.is_in(statement.words)))
 }
 
 // The requests that the paragraph has turned to by this point, or else those that it turns to next.
@@ -190,7 +188,8 @@ pub fn aims_of_bare_answer(
   unmet: [Int],
 ) -> List<Int> {
   // "I'm away until Monday" doesn't pass to another question just because it can't be the order's.
-  is_an_excuse = statement.has_incidental_date() and requests.any(it => it.awaits_goods_or_refund())
+  is_an_excuse =
+    statement.has_date_of_something_else() and requests.any(it => it.awaits_goods_or_refund())
 
   // "Yes, as long as the scarf is unworn" is for the question that has the scarf.
   has_its_own = requests.any(it => names_request(it, statement) and could_answer(it, statement))

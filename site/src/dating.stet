@@ -46,7 +46,7 @@ pub fn move_dates_to_their_legs(
 
 // Whether both legs are asked about, and the statement has dates but none for this question's.
 pub fn dates_other_leg(requests: [Request], statements: [Statement], at: Int, i: Int) -> Bool {
-  has_dates(statements[at])
+  gives_a_date(statements[at])
     and twin_of(requests, i) is some(twin)
     // The day that the invoice is emailed has nothing to do with the order's journey.
     and not dates_another_thing(requests[twin], statements[at])
@@ -54,9 +54,9 @@ pub fn dates_other_leg(requests: [Request], statements: [Statement], at: Int, i:
 }
 
 // Whether it tells a time, and not just one to allow.
-pub fn has_dates(statement: Statement) -> Bool {
+pub fn gives_a_date(statement: Statement) -> Bool {
   statement.stance == :tells
-    and statement.time is not none
+    and statement.has_time()
     and (statement.waited_for is none or times_in(statement.words).size > 1)
 }
 

@@ -5,7 +5,7 @@ import ./by_layout { aims_by_layout, aims_laid_out }
 import ./by_topic { aims_by_topic, aims_of_notice }
 import ./contact_outcomes { is_outcome }
 import ./context { aims_by_context }
-import ./dating { dates_other_leg, has_dates, move_dates_to_their_legs, open_to_date, twin_of }
+import ./dating { dates_other_leg, gives_a_date, move_dates_to_their_legs, open_to_date, twin_of }
 import ./doing { strays_from }
 import ./english/hours { asks_the_hour }
 import ./english/values { times_in }
@@ -165,7 +165,7 @@ fn Linker.with_responses(self, at: Int, aims: [Int]) -> List<Int> {
   cards = @responses.get(at) else return aims
 
   // A date is left to the other passes, which know what it's for.
-  is_timed = @statements[at].waited_for is not none or has_dates(@statements[at])
+  is_timed = @statements[at].waited_for is not none or gives_a_date(@statements[at])
   aims + cards.filter(i => {
     not aims.has(i)
       and (@requests[i].need == :remedy
@@ -227,7 +227,7 @@ fn by_leg(requests: [Request], statements: [Statement], at: Int, guessed: [Int])
     every i in result { guessed.has(i) }
   }
 
-  if has_dates(statements[at]) {
+  if gives_a_date(statements[at]) {
     move_dates_to_their_legs(requests, statements, at, guessed)
   } else {
     move_to_its_leg(requests, statements, at, guessed)

@@ -46,7 +46,7 @@ pub fn redresses(request: Request, statement: Statement) -> Bool {
 // An apology, an excuse or a remark on the thing is none of these.
 pub spec fn deals_with_it(request: Request, statement: Statement) -> Bool {
   if request.need == :when {
-    return any date in statement.dates { not date.is_incidental }
+    return any date in statement.dates { date.of == :main_point }
   }
 
   (any remedy in remedies_in(statement.words) {

@@ -58,7 +58,7 @@ pub fn foreign_topics(request: Request, statement: Statement) -> List<Topic> {
       // Being closed is only the reason in "We're closed today so it will arrive on Friday".
       and not (topic == :subject(:opening)
         and request.awaits_goods_or_refund()
-        and statement.has_incidental_date())
+        and statement.has_date_of_something_else())
   })
 }
 
@@ -71,7 +71,7 @@ pub fn is_stale(request: Request, statement: Statement) -> Bool {
   request.need == :when
     and is_past(statement)
     and not past.is_in(request.words)
-    and not (request.asks_when_it_ships() and statement.day_shipped is not none)
+    and not (request.asks_when_it_ships() and statement.has_day_shipped())
     and not request.focus.any(topic => statement.topics.has(topic))
 }
 
@@ -146,7 +146,7 @@ const whole_order = Phrases(["your|the order"])
 
 // As "Your order was shipped on Monday" does, if the question was about its replacement.
 fn dates_the_original(request: Request, statement: Statement) -> Bool {
-  statement.day_shipped is not none
+  statement.has_day_shipped()
     and whole_order.is_in(statement.words)
     and request.topics.has(:subject(:replacement))
     and not statement.topics.has(:subject(:replacement))
@@ -160,7 +160,7 @@ const having_posted = Phrases(["shipped|posted|sent|dispatched the|your"])
 
 // As "We'll deliver the chair on Friday" does, if the question was about "the lamp" or "my lamp".
 fn posts_another_thing(request: Request, statement: Statement) -> Bool {
-  verbs = if statement.day_shipped is none { posting } else { having_posted }
+  verbs = if statement.has_day_shipped() { having_posted } else { posting }
   name = verbs.first_in(statement.words)?.to else return false
   goods = request.topics.filter(topic => not request.focus.has(topic))
   name < statement.words.size

@@ -220,7 +220,7 @@ fn is_about(
   if matter.problems.any(it => problems[it].kind != :charged or not is_of_parcel) { return false }
   if matter.is_named and not matter.requests.is_empty() { return false }
   rivals = requests.count(request => {
-    request.need == (if statement.coming_time is none { Need.place } else { Need.when })
+    request.need == (if statement.has_coming_time() { Need.when } else { Need.place })
       and (awaits_post(request)
         or not statement.topics.any(is_about_post) and statement.located is none)
   })

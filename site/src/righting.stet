@@ -20,7 +20,7 @@ const with_the_bank =
 // Whether it has the form of an answer to "When will it arrive?" or "Where is it?"
 pub fn tells_when_or_where(problem: Problem, statement: Statement) -> Bool {
   claim if result {
-    (any date in statement.dates { date.is_coming and not date.is_incidental })
+    (any date in statement.dates { date.is_coming and date.of == :main_point })
       or statement.located is not none
       or (problem.awaited == :refund and with_the_bank.is_in(statement.words))
   }
@@ -37,7 +37,7 @@ pub fn tells_when_or_where(problem: Problem, statement: Statement) -> Bool {
     and statement.stance == :tells
     and (is_placed
       or (statement.notice is none
-        and statement.dates.any(it => it.is_coming and not it.is_incidental)))
+        and statement.dates.any(it => it.is_coming and it.of == :main_point)))
 }
 
 pub fn is_enough(remedy: Remedy, problem: Problem) -> Bool {

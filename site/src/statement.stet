@@ -1,23 +1,18 @@
 // A reply, read as a row of statements. Each is a sentence, or one clause of a longer sentence.
+import ./dated { Dated, dates_told }
 import ./english/agreeing { is_amid_excuses }
-import ./english/asides { is_an_aside, occasion_of }
-import ./english/awaiting { leads_to_readiness }
-import ./english/circumstances { is_incidental }
 import ./english/clauses { clauses_in, deeds, has_errand_besides, with_outcome }
 import ./english/contacts { Contact }
 import ./english/deeds as doings { Deed, deeds_done, things_done_to }
-import ./english/details { Detail, Mention, details_asked_in, lead_up }
+import ./english/details { Detail, Mention, details_asked_in }
 import ./english/journeys { travellers_in }
-import ./english/legs { Leg, is_day_shipped, leg_of_date }
 import ./english/notices { Notice, notices_in }
-import ./english/occasions { Occasion }
 import ./english/promised { notices_promised }
 import ./english/provisos { Proviso, proviso_of }
 import ./english/short_answers { ShortAnswer, short_answer_in }
 import ./english/signature { Part, parts_of }
 import ./english/stance { Stance, contacts_promised, is_promise, makes_a_point, stance_of }
 import ./english/subjects { goods_carried_on, goods_told_of }
-import ./english/tense { still_to_come }
 import ./english/things { Thing }
 import ./english/topics { Topic, topics_of }
 import ./english/values { amounts_in, figures_in, is_inside, times_in }
@@ -39,47 +34,6 @@ pub type Lead =
   | new_paragraph
   | item(number: Int)
   | quote(wording: Text)
-
-// A date or a span as it was written, and the leg of a parcel's journey that it's said to be for.
-// `at` counts words from the start of the clause.
-pub data Dated {
-  text: Text,
-  at: Int,
-  is_coming: Bool,
-  is_day_shipped: Bool,
-  // Whether it only says when something else is so, such as a strike or the shop's usual days.
-  is_incidental: Bool,
-  // Whether it's that of a deadline, a party, a greeting or the like.
-  is_aside: Bool,
-  // Such a date answers only a question about this, if it's named.
-  occasion: Occasion?,
-  // Whether it's said to be when goods will be ready or back in stock.
-  is_of_readiness: Bool,
-  leg: Leg?,
-}
-
-// Whether it's the date of the very deadline or party that the request asks about.
-pub fn Dated.is_of_occasion_in(self, request: Request) -> Bool {
-  @occasion is some(told)
-    and request.occasion is some(asked)
-    and told.could_be(asked)
-    and not (request.awaits_goods_or_refund() or request.timing == :readiness)
-}
-
-// Whether it's the date of something other than what the request asks about.
-pub fn Dated.is_beside(self, request: Request) -> Bool {
-  if @is_of_occasion_in(request) { return false }
-  @is_aside
-    or (@is_incidental
-      and (request.awaits_goods_or_refund()
-        or request.timing == :cutoff
-        or (request.timing == :readiness and not @is_of_readiness)))
-}
-
-pub fn Dated.suits(self, request: Request) -> Bool {
-  not @is_beside(request)
-    and (@is_coming or request.is_about_past or (@is_day_shipped and request.asks_when_it_ships()))
-}
 
 pub type Statement {
   pub readonly span: Span,
@@ -110,15 +64,10 @@ pub type Statement {
   pub readonly value_topics: List<Topic>,
   // Those that only say how or when a promise will be kept, as in "I'll ring them on Friday".
   pub readonly errand_topics: List<Topic>,
-  // These are as they were written, such as "3-5 working days".
-  pub readonly time: Text?,
+  pub readonly dates: List<Dated>,
+  // The last of each, as it was written, such as "£4.50".
   pub readonly amount: Text?,
   pub readonly figure: Text?,
-  // The last date or span that isn't put in the past.
-  pub readonly coming_time: Text?,
-  // The day that it says the goods really were shipped.
-  pub readonly day_shipped: Text?,
-  pub readonly dates: List<Dated>,
   // If it tells a time to allow or the time that something takes, what it says that this is for.
   pub readonly waited_for: List<Topic>?,
   // If it's a promise about the post, what it says is on its way.
@@ -135,40 +84,13 @@ pub type Statement {
   pub readonly asks_for: List<Detail>,
 }
   // Each value is of its own kind, and comes from this clause's own words.
-  claim @time is none or not times_in(@words).is_empty()
+  claim @dates.is_empty() or not times_in(@words).is_empty()
   claim (@amount is none) == amounts_in(@words).is_empty()
   claim (@figure is none) == figures_in(@words).is_empty()
-  claim @coming_time is none or @time is not none
-  claim @day_shipped is none or @time is not none
-  claim (@time is none) == @dates.is_empty()
-  claim (@coming_time is not none) == @dates.any(it => it.is_coming)
-  claim (@day_shipped is not none) == @dates.any(it => it.is_day_shipped)
-  // So an aside is never taken for the date of a late thing.
-  claim every date in @dates { date.is_incidental or not date.is_aside }
   claim (@stance == :promises)
     == (is_promise(@words) or (@notice is some(notice) and notice.brings_news()))
   claim @contact is none or not contacts_promised(@words).is_empty()
   claim every deed in @jobs { deed.things == things_done_to(@words, deed.job) }
-
-const errands = Phrases(["spoke|spoken|checked|called|rang|phoned|emailed|contacted|chased|asked"])
-const outcomes = Phrases(["will|should|is|are|say|says|said|expect|expects"])
-
-const negations = Phrases([
-  "not|never|unable|unlikely|impossible",
-  "no longer|chance",
-  "no delivery|deliveries on|next|this|today|tomorrow",
-  "i|we doubt",
-  "if it|they arrive|arrives|come|comes on|by",
-])
-
-// These follow the date, as in "Friday isn't possible".
-const denials = Phrases([
-  "[delivery] is|are|will|would not|no [longer] [be] possible|available|likely|guaranteed",
-  "[delivery] is|are|looks [very] unlikely|impossible",
-  "[delivery] is|has [been] cancelled|canceled",
-])
-
-const limits = Phrases(["until|till|before|than|worry|so|,"])
 
 const reasons = Phrases([
   "because|since|reason|caused|mistake|error|fault|glitch|why",
@@ -239,15 +161,6 @@ fn Statement.new(
   is_news = notice is some(promised) and promised.brings_news()
   stance: Stance = if is_news { :promises } else { stance_of(words) }
   short_answer = short_answer_in(sentence[clause.from..])
-  told_from = notice?.place.to else 0
-  told_times = times.filter(time => {
-    lead_up = words[(if time.from < told_from { 0 } else { told_from })..time.from + 1]
-    not (is_beside_the_point(lead_up) or denials.is_at(words, time.to))
-  })
-
-  coming = still_to_come(sentence, clause, told_times)
-  asides = told_times.filter(date => is_an_aside(words, date))
-  shipped = told_times.filter(date => not coming.has(date) and is_day_shipped(words, date))
   topics = if is_news and notice is some(promised) {
     topics_of_news(words, promised, times)
   } else {
@@ -273,22 +186,9 @@ fn Statement.new(
     topics,
     value_topics: (times + amounts + figures).flat_map(it => topics_of(words[it.from..it.to])),
     errand_topics: if stance == :promises { errand_topics_of(words, times) } else { [] },
-    time: last_of(told_times, words, reply),
     amount: last_of(amounts, words, reply),
     figure: last_of(figures, words, reply),
-    coming_time: last_of(coming, words, reply),
-    day_shipped: last_of(shipped, words, reply),
-    dates: told_times.map(date => Dated {
-      text: span_of(words[date.from..date.to]).cut_from(reply),
-      at: date.from,
-      is_coming: coming.has(date),
-      is_day_shipped: shipped.has(date),
-      is_incidental: asides.has(date) or is_incidental(sentence, clause, date),
-      is_aside: asides.has(date),
-      occasion: occasion_of(words, date),
-      is_of_readiness: leads_to_readiness(lead_up(words, date.from, 12)),
-      leg: if shipped.has(date) { Leg.leaving } else { leg_of_date(words, date, coming.has(date)) },
-    }),
+    dates: dates_told(reply, sentence, clause, times, notice?.place.to else 0),
     waited_for: if stance == :tells and notice is none {
       waited_for(sentence[..clause.from], words)
     } else {
@@ -352,20 +252,18 @@ fn last_of(matches: [Match], words: [Word], reply: Str) -> Text? {
   span_of(words[found.from..found.to]).cut_from(reply)
 }
 
-// "It won't be there by Friday" doesn't say when it will be, though "not until Friday" does.
-// Nor does "I rang the courier today."
-fn is_beside_the_point(lead_up: [Word]) -> Bool {
-  if errands.all_in(lead_up).last() is some(errand) and not outcomes.is_in(lead_up[errand.to..]) {
-    return true
-  }
-
-  negation = negations.all_in(lead_up).last() else return false
-  not limits.is_in(lead_up[negation.to..])
-}
-
 pub fn Statement.runs_on(self) -> Bool { @words.last()?.span.end != @span.end }
 
-pub fn Statement.has_incidental_date(self) -> Bool { @dates.any(it => it.is_incidental) }
+// Whether it tells a date or a time span.
+pub fn Statement.has_time(self) -> Bool { not @dates.is_empty() }
+
+// Whether one of them isn't put in the past.
+pub fn Statement.has_coming_time(self) -> Bool { @dates.any(it => it.is_coming) }
+
+// Whether one is the day that it says the goods really were shipped.
+pub fn Statement.has_day_shipped(self) -> Bool { @dates.any(it => it.is_day_shipped) }
+
+pub fn Statement.has_date_of_something_else(self) -> Bool { @dates.any(it => it.of != :main_point) }
 
 // As "Yes, as long as it's unworn" and "Yes, just send us a photo" do.
 pub fn Statement.agrees_on_terms(self) -> Bool {
@@ -390,29 +288,42 @@ fn Statement.says_something(self) -> Bool {
 // The date, amount or number that it gives, if that's what is needed.
 pub fn Statement.value_for(self, request: Request) -> Text? {
   claim if request.need == :when and request.awaits_goods_or_refund() and result is not none {
-    any date in @dates { not date.is_incidental }
+    any date in @dates { date.of == :main_point }
   }
 
   claim if request.need == :when and result is not none {
-    any date in @dates { not date.is_beside(request) }
+    any date in @dates { not date.is_irrelevant_to(request) }
   }
 
   match request.need {
-    :when
-      if @dates.last_where(it => it.is_of_occasion_in(request) and it.suits(request))
-        is some(date) => date.text
-    :when if @dates.any(it => it.is_beside(request)) =>
-      @dates.last_where(it => it.suits(request))?.text
-    :when if request.is_about_past => @time
-    :when
-      if request.leg == :leaving and not @dates.any(it => it.is_coming and it.leg == :leaving) =>
-        @day_shipped else @coming_time
-    :when if request.asks_when_it_ships() => @coming_time else @day_shipped
-    :when => @coming_time
+    :when => @dates[try @date_for(request)].text
     :amount => @amount
     :figure => @figure
     :yes_or_no | :confirmation | :choice | :place | :reason | :steps | :detail | :remedy => none
   }
+}
+
+// The position of the date that answers this question about when.
+fn Statement.date_for(self, request: Request) -> Int? {
+  if @dates.find_last_where(it => it.is_of_occasion_in(request) and it.suits(request)) is some(at) {
+    return at
+  }
+
+  if @dates.any(it => it.is_irrelevant_to(request)) {
+    return @dates.find_last_where(it => it.suits(request))
+  }
+
+  if request.is_about_past {
+    return if @has_time() { @dates.size - 1 } else { none }
+  }
+
+  coming = @dates.find_last_where(it => it.is_coming)
+  shipped = @dates.find_last_where(it => it.is_day_shipped)
+  if request.leg == :leaving and not @dates.any(it => it.is_coming and it.leg == :leaving) {
+    return shipped else coming
+  }
+
+  if request.asks_when_it_ships() { coming else shipped } else { coming }
 }
 
 // Whether it has the form of this kind of answer, whatever it's about.

@@ -69,7 +69,7 @@ expect read_as("I'm not sure. Is it blue?") == ["wonders: I'm not sure", "wonder
 expect read_as("Please send your order number.") == ["wonders: Please send your order number"]
 expect read_as("> It ships on Friday.").is_empty()
 
-expect statements_of("It won't be there by Friday.")[0].time is none
-expect statements_of("It won't be there until Friday.")[0].time == "Friday"
+expect statements_of("It won't be there by Friday.")[0].dates.is_empty()
+expect statements_of("It won't be there until Friday.")[0].dates.last()?.text == "Friday"
 expect statements_of("> Is it blue?\n\nYes.")[0].lead == :quote(" is it blue")
 expect statements_of("I'll send you {"the ".repeat(30)}email.").size == 1

@@ -84,22 +84,26 @@ pub fn Link.value_for(self, request: Request) -> Text? {
   claim if request.need == :when
       and request.awaits_goods_or_refund()
       and @strength != :by_hand
-      and @statement.has_incidental_date()
+      and @statement.has_date_of_something_else()
       and result is some(shown) {
-    any date in @statement.dates { date.text == shown and not date.is_incidental }
+    any date in @statement.dates { date.text == shown and date.of == :main_point }
   }
 
-  // Nor is any other date that's beside what was asked.
+  // Nor is any other date that's irrelevant to what was asked.
   claim if request.need == :when
       and @strength != :by_hand
-      and @statement.dates.any(it => it.is_beside(request))
+      and @statement.dates.any(it => it.is_irrelevant_to(request))
       and result is some(shown) {
-    any date in @statement.dates { date.text == shown and not date.is_beside(request) }
+    any date in @statement.dates { date.text == shown and not date.is_irrelevant_to(request) }
   }
 
   value = @statement.value_for(request)
   if value is none {
-    return if request.need == :when and @strength == :by_hand { @statement.time } else { none }
+    return if request.need == :when and @strength == :by_hand {
+      @statement.dates.last()?.text
+    } else {
+      none
+    }
   }
 
   leg = @leg else return value
@@ -148,7 +152,7 @@ pub fn status_of(request: Request, links: [Link]) -> Status {
   // A question about when needs a date or a time span, and not one in a promise to check.
   claim if request.need == :when and result == :answered {
     any link in links {
-      link.statement.time is not none and not is_promise_to_check(request, link)
+      link.statement.has_time() and not is_promise_to_check(request, link)
     }
   }
 
@@ -157,8 +161,8 @@ pub fn status_of(request: Request, links: [Link]) -> Status {
   claim if request.need == :when and not request.is_about_past and result == :answered {
     any link in links {
       (link.strength == :by_hand
-          or link.statement.coming_time is not none
-          or (request.asks_when_it_ships() and link.statement.day_shipped is not none))
+          or link.statement.has_coming_time()
+          or (request.asks_when_it_ships() and link.statement.has_day_shipped()))
         and not is_promise_to_check(request, link)
     }
   }
@@ -170,7 +174,7 @@ pub fn status_of(request: Request, links: [Link]) -> Status {
       and not request.is_about_past
       and result == :answered {
     any link in links {
-      link.strength == :by_hand or link.statement.coming_time is not none
+      link.strength == :by_hand or link.statement.has_coming_time()
     }
   }
 
@@ -178,7 +182,7 @@ pub fn status_of(request: Request, links: [Link]) -> Status {
   // just the date of an excuse, of an absence or of the shop's usual days.
   claim if request.need == :when and request.awaits_goods_or_refund() and result == :answered {
     any link in links {
-      link.strength == :by_hand or any date in link.statement.dates { not date.is_incidental }
+      link.strength == :by_hand or any date in link.statement.dates { date.of == :main_point }
     }
   }
 
@@ -186,7 +190,7 @@ pub fn status_of(request: Request, links: [Link]) -> Status {
   claim if request.need == :when and request.timing == :readiness and result == :answered {
     any link in links {
       link.strength == :by_hand
-        or any date in link.statement.dates { date.is_of_readiness or not date.is_incidental }
+        or any date in link.statement.dates { date.is_of_readiness or date.of == :main_point }
     }
   }
 
@@ -195,7 +199,7 @@ pub fn status_of(request: Request, links: [Link]) -> Status {
   claim if request.need == :when and result == :answered {
     any link in links {
       link.strength == :by_hand or any date in link.statement.dates {
-        not date.is_aside
+        date.of != :occasion_or_greeting
           or (date.occasion is some(told)
             and request.occasion is some(asked)
             and told.name.could_be(asked.name))
@@ -225,17 +229,19 @@ pub fn status_of(request: Request, links: [Link]) -> Status {
     if request.need == :when
         and link.strength != :passing
         and link.statement.stance == :tells
-        and link.statement.time is not none
-        and (link.statement.coming_time is not none
+        and link.statement.has_time()
+        and (link.statement.has_coming_time()
           or request.is_about_past
-          or (request.asks_when_it_ships() and link.statement.day_shipped is not none)
+          or (request.asks_when_it_ships() and link.statement.has_day_shipped())
           or link.strength == :by_hand)
         and (link.statement.notice is none
           or sends_what_is_named(request, link.statement)
           or link.strength == :by_hand)
         and (not does_another_thing(request, link.statement) or link.strength == :by_hand)
-        and (not link.statement.dates.any(it => it.is_beside(request))
-          or (any date in link.statement.dates { date.is_coming and not date.is_beside(request) })
+        and (not link.statement.dates.any(it => it.is_irrelevant_to(request))
+          or (any date in link.statement.dates {
+            date.is_coming and not date.is_irrelevant_to(request)
+          })
           or link.strength == :by_hand) {
       result == :answered
     }
@@ -321,7 +327,7 @@ pub fn status_of(request: Request, links: [Link]) -> Status {
   // day of a message.
   claim if request.need == :when and request.notices.is_empty() and result == :answered {
     any link in links {
-      link.statement.time is not none
+      link.statement.has_time()
         and (link.statement.notice is none
           or sends_what_is_named(request, link.statement)
           or (link.strength == :by_hand and link.statement.stance != :promises))
@@ -335,7 +341,7 @@ pub fn status_of(request: Request, links: [Link]) -> Status {
       and request.notices.is_empty()
       and result == :answered {
     any link in links {
-      link.statement.time is not none
+      link.statement.has_time()
         and (link.statement.stance != :promises or sends_what_is_named(request, link.statement))
     }
   }

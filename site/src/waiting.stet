@@ -311,7 +311,7 @@ const matters_to_report = Phrases(["about|regarding|know|hear"])
 fn is_an_aside(statement: Statement) -> Bool {
   notice = statement.notice else return false
   notice.news is none
-    and (statement.time is not none or timings.is_in(statement.words) or not notice.brings_news())
+    and (statement.has_time() or timings.is_in(statement.words) or not notice.brings_news())
     and not matters_to_report.is_in(statement.words[notice.place.to..])
 }
 

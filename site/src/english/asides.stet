@@ -61,7 +61,7 @@ const before_wishes = Phrases(["know|see|that|understand|realise|realize|appreci
 const day_names = Phrases(["{weekday} ,|at"])
 
 // The date counts words from the start of its clause.
-pub fn is_an_aside(clause: [Word], date: Match) -> Bool {
+pub fn is_of_occasion_or_greeting(clause: [Word], date: Match) -> Bool {
   before = words_before(clause, date)
   is_greeting = greetings.ends(before)
     or (before.last()?.text == "good" and clause[date.to - 1].text == "morning")

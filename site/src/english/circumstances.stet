@@ -121,7 +121,7 @@ const resuming = Phrases(["back|return|reopen"])
 
 // Whether this date only says when something else is so. It counts words from the start of its
 // clause.
-pub fn is_incidental(sentence: [Word], clause: Match, date: Match) -> Bool {
+pub fn is_of_circumstance(sentence: [Word], clause: Match, date: Match) -> Bool {
   (from, to) = (clause.from + date.from, clause.from + date.to)
   start = if runs_on(sentence, clause) { 0 } else { clause.from }
   before = sentence[max(start, from - words_looked_back)..from + 1]

@@ -1,5 +1,9 @@
-import ../statement { statements_of }
+import ../statement { Statement, statements_of }
 import ../text/words { words_of }
+
+fn last_to_come(statement: Statement) -> Text? {
+  statement.dates.last_where(it => it.is_coming)?.text
+}
 
 test "a date that's still to come is picked out from among those that aren't" {
   reply = each(
@@ -24,12 +28,12 @@ test "a date that's still to come is picked out from among those that aren't" {
     "We've got a delivery on Friday",
     "It has come in and you can collect your order from Friday",
   )
-  expect statements_of(reply).filter_map(it => it.coming_time) == ["Friday"]
+  expect statements_of(reply).filter_map(last_to_come) == ["Friday"]
 }
 
-expect statements_of("Usually delivered in 3-5 days")[0].coming_time == "3-5 days"
-expect statements_of("We've ordered more for next week")[0].coming_time == "next week"
-expect statements_of("You have 30 days from when it arrived")[0].coming_time == "30 days"
+expect last_to_come(statements_of("Usually delivered in 3-5 days")[0]) == "3-5 days"
+expect last_to_come(statements_of("We've ordered more for next week")[0]) == "next week"
+expect last_to_come(statements_of("You have 30 days from when it arrived")[0]) == "30 days"
 
 test "questions about the past" {
   question = each(
