@@ -1,6 +1,6 @@
 // Reads the quoted line or the number that a statement is written under, and finds its request by
 // that.
-import ./items { Reach }
+import ./items { BulletListReach }
 import ./relevance { foreign_topics, responds }
 import ./request { Request, positions }
 import ./statement { Statement, carries_on }
@@ -23,7 +23,11 @@ pub fn quoted_exactly(requests: [Request], statement: Statement, over: [Int]) ->
 }
 
 // "1. I've refunded them" isn't just for the first item of a list.
-pub fn aims_laid_out(requests: [Request], statement: Statement, reaches: [Reach]) -> List<Int> {
+pub fn aims_laid_out(
+  requests: [Request],
+  statement: Statement,
+  reaches: [BulletListReach],
+) -> List<Int> {
   claim result.is_empty() or result == aims_by_layout(requests, statement)
 
   aims = aims_by_layout(requests, statement)

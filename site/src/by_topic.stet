@@ -35,14 +35,14 @@ pub fn aims_by_topic(
 
   // "I've refunded them" is for a list before it's for one thing.
   is_for_list =
-    candidates.any(i => requests[i].entry is not none) and speaks_of_several(statement.words)
+    candidates.any(i => requests[i].bullet is not none) and speaks_of_several(statement.words)
   ranked = candidates.filter(i => not passed_over.has(i)).sorted_by(i => {
     weight =
       topics_for(requests[i], statement).sum(topic => if is_about_post(topic) { 1 } else { 2 })
     (
       -weight,
       not (names_need(statement.words, requests[i].need) or is_of_postage(requests[i], statement)),
-      is_for_list and requests[i].entry is none and plurals_in(requests[i].words).is_empty(),
+      is_for_list and requests[i].bullet is none and plurals_in(requests[i].words).is_empty(),
       not unmet.has(i),
       statement.has_day_shipped() and not requests[i].is_about_past,
       statement.value_for(requests[i]) is none,

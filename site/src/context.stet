@@ -77,7 +77,7 @@ pub fn aims_by_context(
 // Whether it's an item of a list that the reply answers one by one, so that a bare yes isn't for
 // it.
 fn is_passed_over(requests: [Request], i: Int, unmet: [Int]) -> Bool {
-  requests[i].entry is not none
+  requests[i].bullet is not none
     and positions(requests, it => it.shares_heading(requests[i])).any(other => not unmet.has(other))
 }
 
@@ -309,7 +309,7 @@ fn aims_of_bare_promise(
   is_new_errand = statement.lead != :same_sentence and is_errand(statement.words)
   is_about_parcel = names_the_post(statement) or statement.topics.any(it => parcel_topics.has(it))
   tracked = unmet.filter(i => is_about_parcel and awaits_post(requests[i]))
-  listed = unmet.filter(i => requests[i].entry is not none and about_them.is_in(statement.words))
+  listed = unmet.filter(i => requests[i].bullet is not none and about_them.is_in(statement.words))
   choices =
     named + tracked + near + listed + (if is_new_errand { unmet + nearby } else { nearby + unmet })
   if choices.first_where(i => not is_for_another_matter(requests, requests[i], statement))

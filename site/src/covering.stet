@@ -1,11 +1,12 @@
-// Works out which of a request's listed things each statement speaks for. Whether it then answers
-// for them is left to the usual rules.
+// Works out which things of an inline list, such as "the lamp and the chair", each statement speaks
+// for. The list has one card, and whether a statement then answers for its things is left to the
+// usual rules.
 import ./doing { additions }
 import ./english/asks { auxiliary }
 import ./english/both { pairs }
 import ./english/dimensions { dimensions_given, dimensions_named }
 import ./english/legs { leg_asked_about, leg_in }
-import ./english/listed { Naming, Run, namings_in, runs_in }
+import ./english/listed { InlineListNaming, Run, namings_in, runs_in }
 import ./english/stance { is_errand }
 import ./english/things { determiners }
 import ./english/topics { topic_at, topics_of }
@@ -70,7 +71,7 @@ fn measures_covered(request: Request, statement: Statement) -> List<Int> {
 }
 
 // The things that the reply has been speaking of, which a clause that names none goes on about.
-data Thread {
+data InlineListThread {
   // What "they" would be.
   named: List<Int> = [],
   // What "it" would be.
@@ -86,10 +87,10 @@ fn things_covered(request: Request, statements: [Statement], runs: [List<Run>]) 
     at => namings_in(statements[at].words, runs[at], request.listed, request.topics),
   )
 
-  var covered = List<List<Int>>(), thread = Thread {}, bare_verdicts = List<Int>()
+  var covered = List<List<Int>>(), thread = InlineListThread {}, bare_verdicts = List<Int>()
   for at, statement in statements {
     if starts_afresh(statement) {
-      thread = Thread {}
+      thread = InlineListThread {}
       bare_verdicts.clear()
     } else if statement.lead == :new_paragraph and not thread.outlasts_paragraph {
       thread.in_hand = none
@@ -126,15 +127,15 @@ fn things_covered(request: Request, statements: [Statement], runs: [List<Run>]) 
   covered
 }
 
-fn things_of(namings: [Naming]) -> List<Int> { namings.filter_map(it => it.thing) }
+fn things_of(namings: [InlineListNaming]) -> List<Int> { namings.filter_map(it => it.thing) }
 
 const apologies = Phrases(["sorry|apologies|apologise|apologize|thanks|thank"])
 
 fn things_spoken_for(
   request: Request,
   statement: Statement,
-  namings: [Naming],
-  edit thread: Thread,
+  namings: [InlineListNaming],
+  edit thread: InlineListThread,
 ) -> List<Int> {
   stretches = stretches_of(request, statement.words, namings)
   telling =
@@ -211,8 +212,8 @@ fn subject_of(
   request: Request,
   statement: Statement,
   stretch: Match,
-  namings: [Naming],
-  thread: Thread,
+  namings: [InlineListNaming],
+  thread: InlineListThread,
 ) -> List<Int> {
   words = statement.words[stretch.from..stretch.to]
   all = every_thing(request)
@@ -314,7 +315,7 @@ const before_names = Phrases(["not|also|£|$|€"])
 
 // A clause may treat two things differently, as "I've refunded the lamp and posted the chair" and
 // "The lamp will come on Friday and the chair soon" do. It's only cut after a thing is named.
-fn stretches_of(request: Request, words: [Word], namings: [Naming]) -> List<Match> {
+fn stretches_of(request: Request, words: [Word], namings: [InlineListNaming]) -> List<Match> {
   var stretches = List<Match>(), from = 0, at = namings.first()?.place.to else words.size
   while at < words.size {
     next = joints.skip(words, at)
@@ -334,7 +335,12 @@ fn stretches_of(request: Request, words: [Word], namings: [Naming]) -> List<Matc
 }
 
 // "I've refunded the lamp today and the postage" does, but a date there may be the lamp's alone.
-fn goes_on_listing(request: Request, words: [Word], namings: [Naming], joint: Match) -> Bool {
+fn goes_on_listing(
+  request: Request,
+  words: [Word],
+  namings: [InlineListNaming],
+  joint: Match,
+) -> Bool {
   is_after_preposition = request.listed[0].sort != :thing and prepositions.is_at(words, joint.to)
   name = joint.to + (if is_after_preposition { 1 } else { 0 })
   is_name_next = determiners.is_at(words, joint.to) or namings.any(it => it.place.from == name)
@@ -364,7 +370,7 @@ const auxiliaries = Phrases([auxiliary])
 
 // "So is the chair" leaves the rest to the clause before. So do "but not the chair" and "but the
 // chair is", which give a yes or no but no date or price.
-fn is_an_echo(request: Request, words: [Word], namings: [Naming], from: Int = 0) -> Bool {
+fn is_an_echo(request: Request, words: [Word], namings: [InlineListNaming], from: Int = 0) -> Bool {
   if not namings.any(it => it.place.from >= from) { return false }
   rest = besides_names(words, namings, from)
   echoing.skip(rest, 0) == rest.size
@@ -380,13 +386,13 @@ const reporting =
 
 // "I can confirm the lamp and the chair will come on Friday" is read as two clauses, and this is
 // what the first has of the second's subject.
-fn subject_cut_off(words: [Word], namings: [Naming]) -> List<Int> {
+fn subject_cut_off(words: [Word], namings: [InlineListNaming]) -> List<Int> {
   from = reporting.all_in(words).last()?.to else return []
   if not besides_names(words, namings, from).is_empty() { return [] }
   things_of(namings.filter(it => it.place.from >= from))
 }
 
-fn besides_names(words: [Word], namings: [Naming], from: Int) -> List<Word> {
+fn besides_names(words: [Word], namings: [InlineListNaming], from: Int) -> List<Word> {
   names = namings.map(it => it.place)
   List
     .filled_by(words.size - from, i => from + i)

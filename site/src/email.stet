@@ -8,7 +8,7 @@ import ./english/topics { topics_of }
 import ./pleading { cry_for_help, is_covered_plea, pleads_about }
 import ./problem { Problem, distinct, only_complains, problems_told }
 import ./repeats { asks_the_same }
-import ./request { Entry, Request, card_for, is_tag_question }
+import ./request { Bullet, Request, card_for, is_tag_question }
 import ./standing { could_stand_for, grievances_of, stood_for_by }
 import ./text/quoting { Line, header_name, lines_of, touches_quoted }
 import ./text/sentences { Sentence, sentences_of }
@@ -348,11 +348,15 @@ fn requests_in(text: Str, sentences: [Sentence], added: [Text]) -> List<Request>
     is_marked = added.has(wording(sentence.words))
     if sentence.starts_item and heading is some(asking) and is_bare(text, sentence) {
       request = Request(text, asking.start, asking.around(sentence.words), [])
-      entry = Entry { list, words: sentence.words, gist: asking.gist() }
-      found.push(Request { ..request, wording: wording(sentence.words), entry })
+      bullet = Bullet { list, words: sentence.words, gist: asking.gist() }
+      found.push(Request { ..request, wording: wording(sentence.words), bullet })
     } else if found.is_empty() and (is_listed or is_marked) {
-      entry = if is_listed { Entry { list, words: sentence.words, gist: none } } else { none }
-      requests.push(Request { ..Request(text, sentence.span.start, sentence.words, before), entry })
+      bullet = if is_listed { Bullet { list, words: sentence.words, gist: none } } else { none }
+      requests.push(Request {
+        ..Request(text, sentence.span.start, sentence.words, before),
+        bullet,
+      })
+
       if is_listed { last_found_end = span_of(sentence.words).end }
     }
 

@@ -1,16 +1,16 @@
-// Finds the items of a list on separate lines that a statement names.
+// Finds the items of a bulleted list that a statement names.
 import ./english/extents { Extent, plurals_in }
 import ./english/needs { names_need }
 import ./english/things { determiners }
 import ./english/topics { Topic, topics_of }
 import ./english/values { amounts_in, is_inside }
 import ./relevance { is_about_post, shared_topics }
-import ./request { Entry, Request }
+import ./request { Bullet, Request }
 import ./statement { Statement }
 import ./text/words { Word }
 
 // What picks out the item that's at `i` among the requests.
-pub type Name {
+pub type BulletName {
   i: Int,
   terms: List<Topic>,
   // Those after a colon only count all together, so "Hi Jo" doesn't name "Name: Jo Brown".
@@ -21,17 +21,17 @@ pub type Name {
   has_own_need: Bool,
 }
 
-pub fn names_of(requests: [Request], items: [Int]) -> List<Name> {
-  entries = items.filter_map(i => requests[i].entry)
-  topics = entries.map(it => topics_of(it.words))
+pub fn names_of(requests: [Request], items: [Int]) -> List<BulletName> {
+  bullets = items.filter_map(i => requests[i].bullet)
+  topics = bullets.map(it => topics_of(it.words))
   List.filled_by(items.size, at => {
-    (entry, need) = (entries[at], requests[items[at]].need)
+    (bullet, need) = (bullets[at], requests[items[at]].need)
     is_numbered = topics.count(it => it == topics[at]) > 1
-    colon = entry.words.find_where(word => word.text == ":") else entry.words.size
-    Name {
+    colon = bullet.words.find_where(word => word.text == ":") else bullet.words.size
+    BulletName {
       i: items[at],
-      terms: terms_of(entry, entry.words[..colon], is_numbered),
-      value: terms_of(entry, entry.words[colon..], is_numbered),
+      terms: terms_of(bullet, bullet.words[..colon], is_numbered),
+      value: terms_of(bullet, bullet.words[colon..], is_numbered),
       is_numbered,
       has_own_need: need.is_a_value() and items.count(i => requests[i].need == need) == 1,
     }
@@ -39,8 +39,8 @@ pub fn names_of(requests: [Request], items: [Int]) -> List<Name> {
 }
 
 // A short number is only a quantity, unless the item `is_numbered`.
-fn terms_of(entry: Entry, words: [Word], is_numbered: Bool) -> List<Topic> {
-  topics = topics_of(words).filter(it => entry.gist?.topics.has(it) != true)
+fn terms_of(bullet: Bullet, words: [Word], is_numbered: Bool) -> List<Topic> {
+  topics = topics_of(words).filter(it => bullet.gist?.topics.has(it) != true)
   least_digits = if is_numbered { 1 } else { 3 }
   numbers = words.filter(word => word.digit_count() >= least_digits).map(as_written)
   terms = topics.filter(it => not is_about_post(it)) + numbers
@@ -52,7 +52,7 @@ fn terms_of(entry: Entry, words: [Word], is_numbered: Bool) -> List<Topic> {
 
 fn as_written(word: Word) -> Topic { :word(word.text) }
 
-pub data Naming {
+pub data BulletListNaming {
   named: List<Int>,
   // Those of the named that only a number tells apart, which linking by topics can't.
   by_number: List<Int>,
@@ -62,14 +62,18 @@ pub data Naming {
   extent: Extent?,
 }
 
-pub fn naming_in(requests: [Request], names: [Name], statement: Statement) -> Naming {
+pub fn naming_in(
+  requests: [Request],
+  names: [BulletName],
+  statement: Statement,
+) -> BulletListNaming {
   words = statement.words
   amounts = amounts_in(words)
   written = List
     .filled_by(words.size, at => at)
     .filter(at => not is_inside(amounts, at))
     .map(at => as_written(words[at]))
-  var named = List<Name>(), among = List<Int>(), terms = List<Topic>()
+  var named = List<BulletName>(), among = List<Int>(), terms = List<Topic>()
   for name in names {
     request = requests[name.i]
     told = shared_topics(request, statement)
@@ -87,7 +91,7 @@ pub fn naming_in(requests: [Request], names: [Name], statement: Statement) -> Na
     }
   }
 
-  Naming {
+  BulletListNaming {
     named: named.map(it => it.i),
     by_number: named.filter(it => it.is_numbered).map(it => it.i),
     among,

@@ -1,10 +1,10 @@
-// Works out which items of a list on separate lines each statement speaks for. Each has a card of
-// its own, unlike the things that covering.stet follows.
+// Works out which items of a bulleted or numbered list each statement speaks for. Each has a card
+// of its own, unlike the things of an inline list.
 import ./by_layout { quoted_exactly, requests_over }
 import ./english/extents { Extent, Gist, extent_of, pair_named, plurals_in }
 import ./english/needs { names_need }
 import ./english/stance { is_errand }
-import ./item_names { Naming, names_of, naming_in }
+import ./item_names { BulletListNaming, names_of, naming_in }
 import ./relevance { awaits_post, is_about_post, is_to_the_point, shared_topics }
 import ./request { Request, positions }
 import ./statement { Statement, carries_on, starts_afresh }
@@ -12,7 +12,7 @@ import ./text/phrases { Phrases }
 import ./together { is_bare_verdict }
 
 // What one statement may do for one list. All three have positions among the requests.
-pub data Reach {
+pub data BulletListReach {
   items: List<Int>,
   // Those that it can't be for.
   barred: List<Int> = [],
@@ -21,15 +21,15 @@ pub data Reach {
 }
 
 // For each statement, its reach in each list of several items.
-pub fn reaches_of(requests: [Request], statements: [Statement]) -> List<List<Reach>> {
-  starts = Set.of(requests.filter_map(it => it.entry?.list))
-  var reaches = List.filled(statements.size, List<Reach>())
+pub fn reaches_of(requests: [Request], statements: [Statement]) -> List<List<BulletListReach>> {
+  starts = Set.of(requests.filter_map(it => it.bullet?.list))
+  var reaches = List.filled(statements.size, List<BulletListReach>())
   for start in starts {
-    items = positions(requests, it => it.entry?.list == start)
+    items = positions(requests, it => it.bullet?.list == start)
     if items.size < 2 { continue }
     names = names_of(requests, items)
     namings = statements.map(it => naming_in(requests, names, it))
-    found = if requests[items[0]].entry is some(entry) and entry.gist is some(gist) {
+    found = if requests[items[0]].bullet is some(bullet) and bullet.gist is some(gist) {
       reaches_under(gist, requests, items, statements, namings)
     } else {
       reaches_in_questions(requests, items, statements, namings)
@@ -46,7 +46,7 @@ pub fn reaches_of(requests: [Request], statements: [Statement]) -> List<List<Rea
 pub fn with_items_together(
   requests: [Request],
   statement: Statement,
-  reaches: [Reach],
+  reaches: [BulletListReach],
   guessed: [Int],
   unmet: [Int],
 ) -> List<Int> {
@@ -62,12 +62,12 @@ pub fn with_items_together(
   }))
 }
 
-fn reach_of(items: [Int], meant: [Int]) -> Reach {
-  Reach { items, barred: items.filter(i => not meant.has(i)), together: meant }
+fn reach_of(items: [Int], meant: [Int]) -> BulletListReach {
+  BulletListReach { items, barred: items.filter(i => not meant.has(i)), together: meant }
 }
 
 // The items that the reply has been speaking of, which a clause that names none goes on about.
-data Thread {
+data BulletListThread {
   // What "them" would be.
   named: List<Int> = [],
   // What "it" would be.
@@ -82,8 +82,8 @@ fn reaches_in_questions(
   requests: [Request],
   items: [Int],
   statements: [Statement],
-  namings: [Naming],
-) -> List<Reach> {
+  namings: [BulletListNaming],
+) -> List<BulletListReach> {
   List.filled_by(statements.size, at => {
     statement = statements[at]
     if statement.stance != :promises
@@ -92,12 +92,12 @@ fn reaches_in_questions(
         or not namings[at].among.is_empty()
         or statement.topics.any(it => it is :subject(_))
         or items.any(i => names_need(statement.words, requests[i].need)) {
-      return Reach { items }
+      return BulletListReach { items }
     }
 
     match extent_of(statement.words) {
       some(:part | :one) => reach_of(items, [])
-      some(:pair | :rest | :other) => Reach { items }
+      some(:pair | :rest | :other) => BulletListReach { items }
       some(:whole | :plural | :single) | none => reach_of(items, items)
     }
   })
@@ -108,8 +108,8 @@ fn reaches_under(
   requests: [Request],
   items: [Int],
   statements: [Statement],
-  namings: [Naming],
-) -> List<Reach> {
+  namings: [BulletListNaming],
+) -> List<BulletListReach> {
   answered = List.filled_by(statements.size, at => {
     namings[at].named.filter(i => {
       statements[at].stance == :promises or is_to_the_point(requests[i], statements[at])
@@ -118,14 +118,14 @@ fn reaches_under(
 
   item = requests[items[0]]
   is_itemised = answered.any(it => not it.is_empty())
-  var reaches = List<Reach>(), thread = Thread {}
+  var reaches = List<BulletListReach>(), thread = BulletListThread {}
   var bare_verdicts = List<(Int, List<Int>)>(), is_partly_answered = false
   for at, statement in statements {
     naming = namings[at]
     laid_out = items_laid_out(requests, items, statement)
     if starts_afresh(statement) {
       is_plural = statement.lead is :quote(_) or could_be_them(requests, laid_out)
-      thread = Thread {
+      thread = BulletListThread {
         named: if is_plural { laid_out } else { [] },
         last: laid_out,
         met: thread.met,
@@ -135,13 +135,13 @@ fn reaches_under(
     among = if naming.among.is_empty() { items.list() } else { naming.among }
     extent = extent_of(statement.words) else naming.extent
     if not naming.named.is_empty() {
-      reaches.push(Reach { ..reach_of(items, naming.named), together: naming.by_number })
+      reaches.push(BulletListReach { ..reach_of(items, naming.named), together: naming.by_number })
       thread.last = naming.named
       if statement.stance != :courtesy or could_be_them(requests, naming.named) {
         thread.named += naming.named.filter(i => not thread.named.has(i))
       }
     } else if is_only_a_verdict(gist, statement, extent) {
-      reaches.push(Reach { items })
+      reaches.push(BulletListReach { items })
       bare_verdicts.push((at, thread.last))
     } else {
       meant = match extent {
@@ -180,7 +180,7 @@ fn items_laid_out(requests: [Request], items: [Int], statement: Statement) -> Li
 }
 
 fn could_be_them(requests: [Request], items: [Int]) -> Bool {
-  items.size > 1 or items.any(i => not plurals_in(requests[i].entry?.words else []).is_empty())
+  items.size > 1 or items.any(i => not plurals_in(requests[i].bullet?.words else []).is_empty())
 }
 
 // context.stet knows which items one of these is for.
@@ -197,7 +197,7 @@ fn follows_other_things(
   requests: [Request],
   items: [Int],
   statements: [Statement],
-  namings: [Naming],
+  namings: [BulletListNaming],
   at: Int,
 ) -> Bool {
   at > 0
@@ -212,7 +212,7 @@ fn follows_other_things(
 fn items_excepted(
   requests: [Request],
   statements: [Statement],
-  namings: [Naming],
+  namings: [BulletListNaming],
   at: Int,
 ) -> List<Int> {
   next = statements.get(at + 1) else return []
@@ -268,7 +268,7 @@ fn items_within(
   item: Request,
   statement: Statement,
   among: [Int],
-  thread: Thread,
+  thread: BulletListThread,
 ) -> List<Int> {
   is_promise = statement.stance == :promises
   left = among.filter(i => not thread.met.has(i))
@@ -292,7 +292,7 @@ fn items_implied(
   item: Request,
   statement: Statement,
   items: [Int],
-  thread: Thread,
+  thread: BulletListThread,
   is_itemised: Bool,
 ) -> List<Int> {
   if statement.stance == :promises {
@@ -316,7 +316,7 @@ const order = Phrases(["order"])
 // "I've refunded you in full" doesn't, unlike "I've refunded £40" and "Refunds take 5 days".
 fn adds_nothing(gist: Gist, item: Request, statement: Statement) -> Bool {
   // "Your order" is just one, in a list of orders.
-  if order.is_in(statement.words) and order.is_in(item.entry?.words else []) { return false }
+  if order.is_in(statement.words) and order.is_in(item.bullet?.words else []) { return false }
   besides = gist.topics_besides(statement.words)
   if item.need.is_a_value() { return besides.all(it => statement.value_topics.has(it)) }
   besides.is_empty()

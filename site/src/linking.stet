@@ -9,7 +9,7 @@ import ./dating { dates_other_leg, gives_a_date, move_dates_to_their_legs, open_
 import ./doing { strays_from }
 import ./english/hours { asks_the_hour }
 import ./english/values { times_in }
-import ./items { Reach, reaches_of, with_items_together }
+import ./items { BulletListReach, reaches_of, with_items_together }
 import ./order_whereabouts { aim_of_whereabouts }
 import ./put_off_hours { puts_off_hour }
 import ./request { Request }
@@ -55,7 +55,7 @@ type Linker {
   statements: [Statement],
   responses: [List<Int>],
   // For each statement, the items that it may speak for in each bulleted list.
-  reaches: List<List<Reach>>,
+  reaches: List<List<BulletListReach>>,
   // For each request and each statement, whether they can't go together, whatever words they share.
   is_unfit: List<List<Bool>>,
 }
@@ -241,7 +241,7 @@ fn unfit_for(
   requests: [Request],
   statements: [Statement],
   responses: [List<Int>],
-  reaches: [List<Reach>],
+  reaches: [List<BulletListReach>],
 ) -> List<Bool> {
   request = requests[i]
   var is_unfit = strays_from(request, statements)

@@ -77,7 +77,7 @@ data Share { i: Int, topics: List<Topic> }
 fn names_point(request: Request, statement: Statement, shared: [Topic], is_outdone: Bool) -> Bool {
   // The rest need a date, an amount or the like, which is what they ask about.
   if request.need is not (:yes_or_no | :confirmation | :choice | :detail) { return true }
-  if request.entry?.gist is not none and speaks_of_several(statement.words) { return true }
+  if request.bullet?.gist is not none and speaks_of_several(statement.words) { return true }
   points = points_of(request)
   named = points.filter(it => shared.has(it))
   if named.size == points.size { return true }

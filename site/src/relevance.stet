@@ -113,7 +113,7 @@ const whole_list = Phrases(["both|everything|them", "all three|four"])
 // "I've posted the teapot" needn't also name the sugar bowl that was listed with it.
 fn is_about_the_list(request: Request, statement: Statement, shared: [Topic]) -> Bool {
   // Nor need "I've sent them" name any item under "Please send me:"
-  if request.entry?.gist is some(gist)
+  if request.bullet?.gist is some(gist)
       and gist.topics.first() is some(job)
       and statement.topics.has(job)
       and speaks_of_several(statement.words)

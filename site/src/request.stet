@@ -10,8 +10,8 @@ import ./english/needs { need_of }
 import ./english/notices { Notice, notices_asked_about }
 import ./english/occasions { Occasion, occasion_asked_about }
 import ./english/subjects { goods_asked_about }
-import ./english/things { Thing }
 import ./english/tense { asks_about_past }
+import ./english/things { Thing }
 import ./english/topics { Topic, colours, topic_at, topics_of }
 import ./english/whereabouts { asks_after_order }
 import ./need { Need }
@@ -23,7 +23,7 @@ import ./text/words { Word, span_of, wording, words_of }
 
 // `list` is where its heading starts, and `words` are the item's own. A heading such as "Please
 // send me:" has a `gist`, while "Can you tell me:" only introduces the items.
-pub data Entry { list: Int, words: List<Word>, gist: Gist? }
+pub data Bullet { list: Int, words: List<Word>, gist: Gist? }
 
 pub data Request {
   span: Span,
@@ -57,7 +57,7 @@ pub data Request {
   // The things that it lists, if there are several. Each needs its own answer.
   listed: List<Listed>,
   // If it's one item of a list on separate lines, which asks nothing by itself.
-  entry: Entry? = none,
+  bullet: Bullet? = none,
   problem: Problem? = none,
   // If it asks for a remedy, the problems that it stands for or tells itself.
   grievances: List<Problem> = [],
@@ -165,7 +165,7 @@ pub fn Request.awaits_goods_or_refund(self) -> Bool { @timing == :theirs or @see
 
 // Whether both are items under one heading such as "Please send me:"
 pub fn Request.shares_heading(self, other: Request) -> Bool {
-  @entry?.gist is not none and @entry?.list == other.entry?.list
+  @bullet?.gist is not none and @bullet?.list == other.bullet?.list
 }
 
 // Whether this is part of the name of a thing that it lists.

@@ -184,11 +184,16 @@ fn terms_at(words: [Word], at: Int) -> List<Topic> {
 
 // A name in the reply. `thing` is its position in the list, and is none if it only has a word in
 // common with a listed thing, as "the lamp shade" has with "the lamp".
-pub data Naming { place: Match, thing: Int? }
+pub data InlineListNaming { place: Match, thing: Int? }
 
 // `runs` are those of the same words, and `asked` has the request's topics.
-pub fn namings_in(words: [Word], runs: [Run], listed: [Listed], asked: [Topic]) -> List<Naming> {
-  var namings = List<Naming>()
+pub fn namings_in(
+  words: [Word],
+  runs: [Run],
+  listed: [Listed],
+  asked: [Topic],
+) -> List<InlineListNaming> {
+  var namings = List<InlineListNaming>()
   for run in runs {
     place = run.place
     terms = run.terms
@@ -206,7 +211,7 @@ pub fn namings_in(words: [Word], runs: [Run], listed: [Listed], asked: [Topic]) 
     }
 
     is_hers = not is_another(words, place, listed[best], asked)
-    namings.push(Naming { place, thing: if is_hers { best } else { none } })
+    namings.push(InlineListNaming { place, thing: if is_hers { best } else { none } })
   }
 
   namings
@@ -244,7 +249,7 @@ fn is_described(words: [Word], place: Match, listed: Listed) -> Bool {
 }
 
 // As the lamp is in "the postage on the lamp".
-fn is_an_owner(words: [Word], place: Match, before: Naming?) -> Bool {
+fn is_an_owner(words: [Word], place: Match, before: InlineListNaming?) -> Bool {
   end = before?.place.to else return false
   owning.is_at(words, end) and determiners.skip(words, end + 1) >= place.from
 }
