@@ -2,12 +2,12 @@ import widgets/dialog
 import widgets/toasts
 import widgets/tooltips
 import ./desk
-import ./review { Review }
-import ./views/checklist { Checklist }
-import ./views/letters { EmailSheet, ReplySheet }
-import ./views/threads { Threads }
-import ./views/top_bar { TopBar }
-import ./views/welcome { Welcome }
+import ./page/views/checklist { Checklist }
+import ./page/views/letters { EmailSheet, ReplySheet }
+import ./page/views/threads { Threads }
+import ./page/views/top_bar { TopBar }
+import ./page/views/welcome { Welcome }
+import ./review/review { Review }
 
 // No reply is copied unless it's ready, or the clerk has said to copy it anyway.
 claim before Clipboard.write {

@@ -1,12 +1,13 @@
 // The email and the reply that are being worked on, and every change that can be made to them.
+// It stays out of page/, since Stet knows the saved work by this file's path.
 import json { Json }
 import storage
 import widgets/toasts
-import ./corrections { Corrections, is_same_email }
-import ./email { Email }
-import ./examples { Example }
-import ./forwarding { customers_text, keeps_forward_line, note_size }
-import ./review { Review }
+import ./email/email { Email }
+import ./email/forwarding { customers_text, keeps_forward_line, note_size }
+import ./page/examples { Example }
+import ./review/corrections { Corrections, is_same_email }
+import ./review/review { Review }
 import ./text/quoting { forward_line }
 
 data Work {

@@ -1,5 +1,5 @@
 // Tells the things in a request's list apart, and finds where a reply names each.
-import ../need { Need }
+import ../email/need { Need }
 import ../text/phrases { Match, Phrases }
 import ../text/words { Word, span_of, word_set }
 import ./dimensions { Dimension, dimensions_named }

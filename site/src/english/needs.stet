@@ -1,5 +1,5 @@
 // Decides which kind of answer a request needs.
-import ../need { Need }
+import ../email/need { Need }
 import ../text/phrases { Phrases }
 import ../text/words { Word }
 import ./asks { auxiliary, deeds, tell_me }

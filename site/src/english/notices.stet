@@ -1,5 +1,5 @@
 // Finds where a sentence says that the customer is to hear from someone, or to be sent something.
-import ../need { Need }
+import ../email/need { Need }
 import ../text/phrases { Match, Phrases }
 import ../text/words { Word, word_set }
 import ./contacts { can_carry, contact_at, contacting, determiners, name_end }

@@ -1,5 +1,5 @@
 // Reads the short yes or no that may open an answer, as in "Yes, and it will arrive on Friday".
-import ../need { Need }
+import ../email/need { Need }
 import ../text/phrases { Phrases }
 import ../text/words { Word }
 import ./dimensions { dimensions_named }

@@ -2,8 +2,8 @@
 // suppose.
 import ../text/phrases { Match, Phrases }
 import ../text/words { Word }
-import ./complaints { complaints_in }
 import ./asks { after_greeting_to, asks_in, auxiliary, is_empty_request, lead_ins }
+import ./complaints { complaints_in }
 
 // "Please help" only `pleads`, since it asks for nothing in particular.
 pub type Mood = states | supposes | asks | pleads

@@ -1,4 +1,4 @@
-import ../statement { Statement, statements_of }
+import ../reply/statement { Statement, statements_of }
 import ../text/words { words_of }
 
 fn last_to_come(statement: Statement) -> Text? {
