@@ -1,8 +1,8 @@
 // Tells doing what was asked from doing the same job to something else. "I've cancelled the chair"
 // doesn't answer "Can you cancel the lamp?"
 import ../email/request { Request }
-import ../english/deeds { Deed, things_done_to }
-import ../english/things { Thing }
+import ../english/goods/deeds { Deed, things_done_to }
+import ../english/goods/things { Thing }
 import ../reply/statement { Statement, starts_afresh }
 import ../text/phrases { Phrases }
 

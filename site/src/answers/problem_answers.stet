@@ -1,8 +1,8 @@
 // The rule for what one clause of a reply does for a problem, supposing that it's about it.
-import ../english/complaints { Kind }
-import ../english/details { Detail }
-import ../english/remedies { Remedy, remedies_in }
-import ../english/soothing { asks_for_a_fact }
+import ../english/details/details { Detail }
+import ../english/problems/complaints { Kind }
+import ../english/problems/remedies { Remedy, remedies_in }
+import ../english/problems/soothing { asks_for_a_fact }
 import ../problems/problem { Problem }
 import ../problems/remedy_fit { could_be_for }
 import ../reply/statement { Statement }

@@ -1,9 +1,9 @@
 // Tells a promise to check from a promise to do the very thing that the customer asked for.
 // "I'll ring the courier" defers "When will it arrive?", but answers "Can you ring the courier?"
 import ../email/request { Request }
-import ../english/asks { auxiliary }
-import ../english/contacts { Contact, contacts_in }
-import ../english/notices { Notice }
+import ../english/promises/contacts { Contact, contacts_in }
+import ../english/promises/notices { Notice }
+import ../english/requests/asks { auxiliary }
 import ../english/stance { contacts_promised, is_promise }
 import ../english/topics { Topic, topic_at, topics_of }
 import ../linking/relevance { is_about_post }

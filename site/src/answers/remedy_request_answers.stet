@@ -1,12 +1,12 @@
 // The rule for what one clause of a reply does for a request that a problem be put right. A remark
 // on its subject isn't enough, as it is for other requests.
 import ../email/request { Request }
-import ../english/agreeing { says_yes_or_no }
-import ../english/goods { Goods, is_merchandise }
-import ../english/listed { Listed }
-import ../english/remedies { Means, Remedy, remedies_in }
-import ../english/slips { undoings_in }
-import ../english/things { Thing }
+import ../english/goods/things { Thing }
+import ../english/lists/inline_things { Listed }
+import ../english/problems/complaint_goods { Goods, is_merchandise }
+import ../english/problems/own_slips { undoings_in }
+import ../english/problems/remedies { Means, Remedy, remedies_in }
+import ../english/yes_no/agreeing { says_yes_or_no }
 import ../problems/problem { Problem }
 import ../problems/remedy_fit { could_be_for }
 import ../problems/remedy_requests { remedies_asked_for, undoings_asked_for }

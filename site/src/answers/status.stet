@@ -1,9 +1,9 @@
 // The rule for when a request counts as answered. Other files guess which statements go with which
 // request, and the clerk can overrule them, but only this one decides what a link is worth.
 import ../email/request { Request }
-import ../english/contacts { contacts_in }
-import ../english/legs { Leg }
-import ../english/remedies { remedies_in }
+import ../english/dates/legs { Leg }
+import ../english/problems/remedies { remedies_in }
+import ../english/promises/contacts { contacts_in }
 import ../linking/relevance { seeks_the_order }
 import ../problems/remedy_fit { could_be_for, is_for_other_goods }
 import ../reply/statement { Statement }

@@ -1,11 +1,11 @@
 // What a customer's email asks for, and what it tells the shop.
-import ../english/asks { after_greeting, asks_in, introduces_requests }
-import ../english/codes { Code, codes_among, digits_of, is_among }
-import ../english/details { Detail, Mention, details_given }
-import ../english/disowning { Disowned, disowned_among }
-import ../english/headings { Heading, heading_in, heads_another_list }
+import ../english/details/details { Detail, Mention, details_given }
+import ../english/details/disowned_numbers { Disowned, disowned_among }
+import ../english/details/order_numbers { Code, codes_among, digits_of, is_among }
+import ../english/lists/bullet_headings { Heading, heading_in, heads_another_list }
+import ../english/requests/asks { after_greeting, asks_in, introduces_requests }
 import ../english/topics { topics_of }
-import ../problems/covered_pleas as pleading { cry_for_help, is_covered_plea, pleads_about }
+import ../problems/covered_pleas { cry_for_help, is_covered_plea, pleads_about }
 import ../problems/problem { Problem, distinct, only_complains, problems_told }
 import ../problems/remedy_requests { could_stand_for, grievances_of, stood_for_by }
 import ../text/quoting { Line, header_name, lines_of, touches_quoted }

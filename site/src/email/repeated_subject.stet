@@ -1,9 +1,9 @@
 // Tells whether a request in the body asks the same as one in the subject line. A lost card is
 // worse than a spare one, so any doubt means that it doesn't.
-import ../english/asks { auxiliary }
-import ../english/codes { Code }
+import ../english/details/order_numbers { Code }
+import ../english/goods/whereabouts { order_talk }
+import ../english/requests/asks { auxiliary }
 import ../english/topics { Topic, topic_at, topics_of }
-import ../english/whereabouts { order_talk }
 import ../linking/relevance { is_about_post }
 import ../text/phrases { Phrases }
 import ../text/sentences { Sentence }

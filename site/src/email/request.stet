@@ -1,19 +1,19 @@
 // One thing that a customer asks for, or a problem of theirs that needs putting right.
-import ../english/asks { asks_in }
-import ../english/awaiting { Timing, as_arrival, timing_asked }
-import ../english/deeds { Deed, deeds_asked_for }
-import ../english/details { Detail }
-import ../english/extents { Gist }
-import ../english/legs { Leg, leg_asked_about }
-import ../english/listed { Listed, listed_in }
-import ../english/needs { need_of }
-import ../english/notices { Notice, notices_asked_about }
-import ../english/occasions { Occasion, occasion_asked_about }
-import ../english/subjects { goods_asked_about }
-import ../english/tense { asks_about_past }
-import ../english/things { Thing }
+import ../english/dates/legs { Leg, leg_asked_about }
+import ../english/dates/occasions { Occasion, occasion_asked_about }
+import ../english/dates/tense { asks_about_past }
+import ../english/details/details { Detail }
+import ../english/goods/deeds { Deed, deeds_asked_for }
+import ../english/goods/named_goods { goods_asked_about }
+import ../english/goods/things { Thing }
+import ../english/goods/whereabouts { asks_after_order }
+import ../english/lists/bullet_extents { Gist }
+import ../english/lists/inline_things { Listed, listed_in }
+import ../english/promises/notices { Notice, notices_asked_about }
+import ../english/requests/asks { asks_in }
+import ../english/requests/needs { need_of }
+import ../english/requests/when_questions { Timing, as_arrival, timing_asked }
 import ../english/topics { Topic, colours, topic_at, topics_of }
-import ../english/whereabouts { asks_after_order }
 import ../linking/relevance { is_about_post }
 import ../problems/problem { Problem }
 import ../text/phrases { Phrases }

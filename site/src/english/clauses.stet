@@ -1,16 +1,16 @@
 // Where one clause of a reply ends and the next begins.
 import ../text/phrases { Match, Phrases }
 import ../text/words { Word }
-import ./hours { after_aside, hour_aside_at }
-import ./notices { Notice }
-import ./openings { brings_a_value, is_short_verdict }
-import ./outcomes { is_loose_outcome, opens_outcome }
-import ./short_answers { is_short_answer }
+import ./dates/hours { after_aside, hour_aside_at }
+import ./dates/times_to_allow { is_further_wait, opens_wait }
+import ./promises/contact_findings { is_loose_outcome, opens_outcome }
+import ./promises/notices { Notice }
 import ./stance {
   goes_to_look, is_clause, is_contact_made, is_errand, is_promise, makes_a_point, stance_of,
   subjects, verbs,
 }
-import ./waits { is_further_wait, opens_wait }
+import ./yes_no/short_answers { is_short_answer }
+import ./yes_no/short_verdicts { brings_a_value, is_short_verdict }
 
 // Each comma has the words round it read again, so these keep an endless sentence quick to read.
 const longest_clause = 80

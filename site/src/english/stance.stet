@@ -1,9 +1,9 @@
 // What a clause of a reply is doing.
 import ../text/phrases { Match, Phrases }
 import ../text/words { Word }
-import ./asks { auxiliary, lead_ins }
-import ./contacts { Contact, contacts_in }
-import ./details { details_asked_for }
+import ./details/details { details_asked_for }
+import ./promises/contacts { Contact, contacts_in }
+import ./requests/asks { auxiliary, lead_ins }
 import ./values { amounts_in, times_in }
 
 // A clause `wonders` if it asks something back, or says that the writer doesn't know.

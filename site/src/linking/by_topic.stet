@@ -1,10 +1,10 @@
 // Finds the requests for a statement by the topics that it shares with them.
 import ../answers/promises_asked_for { grants }
 import ../email/request { Request, positions }
-import ../english/both { pairs }
-import ../english/extents { plurals_in, speaks_of_several }
-import ../english/journeys { the_order }
-import ../english/needs { names_need }
+import ../english/lists/both { pairs }
+import ../english/lists/bullet_extents { plurals_in, speaks_of_several }
+import ../english/promises/travellers { the_order }
+import ../english/requests/needs { names_need }
 import ../english/topics { Topic }
 import ../reply/statement { Statement }
 import ../text/phrases { Phrases }

@@ -2,7 +2,7 @@
 // it's £4".
 import ../answers/problem_answers { tells_when_or_where }
 import ../email/request { Request, positions }
-import ../english/outcomes { awaits_word, is_a_finding, is_only_a_date }
+import ../english/promises/contact_findings { awaits_word, is_a_finding, is_only_a_date }
 import ../english/stance { is_contact_made }
 import ../reply/statement { Statement, carries_on }
 import ../text/phrases { Phrases }

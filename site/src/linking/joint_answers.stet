@@ -1,10 +1,10 @@
 // Finds the requests that one statement answers together, as "Yes, of course" and "Yes to both"
 // may.
 import ../email/request { Request }
-import ../english/asks { auxiliary }
-import ../english/both { both_of_requests }
-import ../english/tense { has_past_form }
-import ../english/things { determiners }
+import ../english/dates/tense { has_past_form }
+import ../english/goods/things { determiners }
+import ../english/lists/both { both_of_requests }
+import ../english/requests/asks { auxiliary }
 import ../english/topics { topic_at }
 import ../reply/statement { Statement }
 import ../text/phrases { Phrases }

@@ -3,16 +3,16 @@
 // out.
 import ../answers/jobs_on_other_things { strays_from }
 import ../email/request { Request }
-import ../english/hours { asks_the_hour }
+import ../english/dates/hours { asks_the_hour }
 import ../english/values { times_in }
 import ../reply/statement { Statement }
-import ./by_context as context { aims_by_context }
+import ./by_context { aims_by_context }
 import ./by_layout { aims_by_layout, aims_laid_out }
 import ./by_topic { aims_by_topic, aims_of_notice }
 import ./contact_outcomes { is_outcome }
 import ./lists/bullet_coverage { BulletListReach, reaches_of, with_items_together }
 import ./order_whereabouts { aim_of_whereabouts }
-import ./problems/responses as responding { is_kept_from }
+import ./problems/responses { is_kept_from }
 import ./problems/substitutes { may_send_another_thing, sends_one }
 import ./time/put_off_hours { puts_off_hour }
 import ./time/question_for_wait {

@@ -1,8 +1,8 @@
 // Tells which matter a promise is about, so that it defers no request about another.
 import ../email/request { Request }
-import ../english/journeys { the_order }
-import ../english/needs { names_need }
-import ../english/remedies { remedies_in }
+import ../english/problems/remedies { remedies_in }
+import ../english/promises/travellers { the_order }
+import ../english/requests/needs { names_need }
 import ../english/topics { Subject, Topic }
 import ../problems/remedy_fit { could_be_for }
 import ../reply/statement { Statement }

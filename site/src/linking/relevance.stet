@@ -2,10 +2,10 @@
 import ../answers/jobs_on_other_things { does_another_thing }
 import ../answers/promises_asked_for { dates_another_thing }
 import ../email/request { Request }
-import ../english/awaiting { awaits_paperwork }
-import ../english/contacts { contacts_in }
-import ../english/extents { speaks_of_several }
-import ../english/notices { notices_in }
+import ../english/lists/bullet_extents { speaks_of_several }
+import ../english/promises/contacts { contacts_in }
+import ../english/promises/notices { notices_in }
+import ../english/requests/when_questions { awaits_paperwork }
 import ../english/stance { contacts_promised }
 import ../english/topics { Topic, are_rivals, is_colour, topic_at }
 import ../reply/statement { Statement }

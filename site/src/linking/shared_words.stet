@@ -1,8 +1,8 @@
 // Whether a statement names what a request asks about, or only has some of its words.
 import ../email/request { Request }
-import ../english/extents { speaks_of_several }
-import ../english/subjects { has_pronoun }
-import ../english/things { Thing }
+import ../english/goods/named_goods { has_pronoun }
+import ../english/goods/things { Thing }
+import ../english/lists/bullet_extents { speaks_of_several }
 import ../english/topics { Topic, is_colour, topic_at, topics_of }
 import ../reply/statement { Statement }
 import ../text/phrases { Phrases }

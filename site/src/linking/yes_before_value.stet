@@ -1,9 +1,9 @@
 // Finds what a short yes or no is for, when another answer comes straight after it.
 import ../email/request { Request }
-import ../english/needs { names_need }
-import ../english/openings { is_short_verdict, is_verdict_and_price, takes_no_yes }
+import ../english/requests/needs { names_need }
 import ../english/stance { makes_a_point }
 import ../english/values { amounts_in }
+import ../english/yes_no/short_verdicts { is_short_verdict, is_verdict_and_price, takes_no_yes }
 import ../reply/statement { Statement, carries_on }
 import ../text/words { Word }
 import ./by_context { could_answer }

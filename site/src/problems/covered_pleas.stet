@@ -1,8 +1,8 @@
 // Finds the pleas that need no card, since a problem's covers them. One that may be about anything
 // else keeps its own.
 import ../email/request { Request }
-import ../english/pleas { is_a_plea }
-import ../english/remarks { Remark, remarks_in }
+import ../english/problems/remarks { Remark, remarks_in }
+import ../english/requests/pleas { is_a_plea }
 import ../english/topics { topic_at, topics_of }
 import ../text/phrases { Phrases }
 import ../text/sentences { Sentence }

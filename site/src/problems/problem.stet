@@ -1,15 +1,15 @@
 // Something that a customer says has gone wrong.
-import ../english/codes { codes_in }
-import ../english/complaints { Complaint, Kind, complaints_in }
-import ../english/contrasts { contrast_in, contrast_with }
-import ../english/endings { Ending, could_end, ending_in }
-import ../english/goods {
+import ../english/details/order_numbers { codes_in }
+import ../english/goods/things { determiners }
+import ../english/problems/complaint_goods {
   Goods, goods_after, goods_at, goods_before, goods_introduced, is_merchandise, only_goods,
 }
-import ../english/remarks { Remark, remarks_in }
-import ../english/remedies { remedies_in }
-import ../english/slips { blames_nobody, owns_up }
-import ../english/things { determiners }
+import ../english/problems/complaints { Complaint, Kind, complaints_in }
+import ../english/problems/contrasts { contrast_in, contrast_with }
+import ../english/problems/endings { Ending, could_end, ending_in }
+import ../english/problems/own_slips { blames_nobody, owns_up }
+import ../english/problems/remarks { Remark, remarks_in }
+import ../english/problems/remedies { remedies_in }
 import ../english/topics { Subject, Topic, topics_of }
 import ../text/phrases { Phrases }
 import ../text/sentences { Sentence }
@@ -119,7 +119,7 @@ fn end_problem(edit told: List<Problem>, ending: Ending, remark: Remark) {
   verb = remark.words[ending.place.from].span
   over = copy told.last_where(problem => {
     is_own = problem.span.overlaps(verb)
-    could_end(ending.outcome, problem.kind)
+    could_end(ending.resolution, problem.kind)
       and (if is_own {
         is_thanks
           or complaints_in(remark.words[..ending.place.from]).any(it => it.kind == problem.kind)
@@ -142,14 +142,14 @@ fn is_about(ending: Ending, remark: Remark, problem: Problem) -> Bool {
   } else if vague.is_in(remark.words) {
     problem.kind == :late and problem.awaited is none
   } else {
-    ending.outcome != :came or problem.kind == :late or afterwards.is_in(remark.words)
+    ending.resolution != :came or problem.kind == :late or afterwards.is_in(remark.words)
   }
 
   // "It was late and it arrived broken" is two complaints.
   is_good_news = complaints_in(remark.words).is_empty() or afterwards.is_in(remark.words)
   is_of_goods
     and is_good_news
-    and (ending.is_news or ending.outcome == :found or past.is_in(problem.words))
+    and (ending.is_news or ending.resolution == :found or past.is_in(problem.words))
 }
 
 const afterwards = Phrases(["now|since|finally|eventually"])

@@ -1,8 +1,8 @@
 // Which problems a remedy could be for, whether the customer asks for it or the clerk gives it.
-import ../english/complaints { Kind }
-import ../english/goods { Goods }
-import ../english/remedies { Means, Remedy }
-import ../english/things { Thing }
+import ../english/goods/things { Thing }
+import ../english/problems/complaint_goods { Goods }
+import ../english/problems/complaints { Kind }
+import ../english/problems/remedies { Means, Remedy }
 import ./problem { Problem }
 
 table suits(means: Means, kind: Kind) -> Bool {

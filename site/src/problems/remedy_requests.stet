@@ -2,13 +2,13 @@
 // than a spare one, so a request that could be for either of two stands for neither.
 import ../answers/jobs_on_other_things { additions }
 import ../email/request { Request }
-import ../english/both { pairs }
-import ../english/deeds { things_done_to }
-import ../english/details { lead_up }
-import ../english/goods { Goods, goods_introduced, is_merchandise }
-import ../english/remedies { Remedy, remedies_in }
-import ../english/slips { undoings_in }
-import ../english/things { Thing }
+import ../english/details/details { lead_up }
+import ../english/goods/deeds { things_done_to }
+import ../english/goods/things { Thing }
+import ../english/lists/both { pairs }
+import ../english/problems/complaint_goods { Goods, goods_introduced, is_merchandise }
+import ../english/problems/own_slips { undoings_in }
+import ../english/problems/remedies { Remedy, remedies_in }
 import ../english/topics { Subject, Topic, are_rivals, topics_of }
 import ../linking/relevance { is_about_post }
 import ../text/phrases { Phrases }

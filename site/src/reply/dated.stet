@@ -1,12 +1,12 @@
 // The dates and time spans that a clause of a reply tells, and what each is the date of.
 import ../email/request { Request }
-import ../english/asides { is_of_occasion_or_greeting, occasion_of }
-import ../english/awaiting { leads_to_readiness }
-import ../english/circumstances { is_of_circumstance }
-import ../english/details { lead_up }
-import ../english/legs { Leg, is_day_shipped, leg_of_date }
-import ../english/occasions { Occasion }
-import ../english/tense { still_to_come }
+import ../english/dates/circumstance_dates { is_of_circumstance }
+import ../english/dates/legs { Leg, is_day_shipped, leg_of_date }
+import ../english/dates/occasion_dates { is_of_occasion_or_greeting, occasion_of }
+import ../english/dates/occasions { Occasion }
+import ../english/dates/tense { still_to_come }
+import ../english/details/details { lead_up }
+import ../english/requests/when_questions { leads_to_readiness }
 import ../text/phrases { Match, Phrases }
 import ../text/words { Word, span_of }
 

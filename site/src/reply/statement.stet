@@ -1,24 +1,24 @@
 // A reply, read as a row of statements. Each is a sentence, or one clause of a longer sentence.
 import ../email/request { Request }
-import ../english/agreeing { is_amid_excuses }
 import ../english/clauses { clauses_in, deeds, has_errand_besides, with_outcome }
-import ../english/contacts { Contact }
-import ../english/deeds as doings { Deed, deeds_done, things_done_to }
-import ../english/details { Detail, Mention, details_asked_in }
-import ../english/journeys { travellers_in }
-import ../english/notices { Notice, notices_in }
-import ../english/promised { notices_promised }
-import ../english/provisos { Proviso, proviso_of }
-import ../english/short_answers { ShortAnswer, short_answer_in }
+import ../english/dates/times_to_allow { waited_for }
+import ../english/details/details { Detail, Mention, details_asked_in }
+import ../english/goods/deeds as doings { Deed, deeds_done, things_done_to }
+import ../english/goods/named_goods { goods_carried_on, goods_told_of }
+import ../english/goods/things { Thing }
+import ../english/goods/whereabouts { Located, located_in, places }
+import ../english/promises/contacts { Contact }
+import ../english/promises/notices { Notice, notices_in }
+import ../english/promises/promised_notices { notices_promised }
+import ../english/promises/travellers { travellers_in }
 import ../english/signature { Part, parts_of }
 import ../english/stance { Stance, contacts_promised, is_promise, makes_a_point, stance_of }
-import ../english/subjects { goods_carried_on, goods_told_of }
-import ../english/things { Thing }
 import ../english/topics { Topic, topics_of }
 import ../english/values { amounts_in, figures_in, is_inside, times_in }
-import ../english/verdicts { is_a_verdict, verdicts }
-import ../english/waits { waited_for }
-import ../english/whereabouts { Located, located_in, places }
+import ../english/yes_no/agreeing { is_amid_excuses }
+import ../english/yes_no/provisos { Proviso, proviso_of }
+import ../english/yes_no/short_answers { ShortAnswer, short_answer_in }
+import ../english/yes_no/verdicts { is_a_verdict, verdicts }
 import ../linking/relevance { is_about_post, seeks_the_order }
 import ../text/phrases { Match, Phrases }
 import ../text/quoting { lines_of, touches_quoted }

@@ -2,8 +2,8 @@
 import ../answers/status { Link, Status, Strength, overall_status, status_of, status_of_thing }
 import ../email/email { Email }
 import ../email/request { Request }
-import ../english/codes { Code, is_among }
-import ../english/legs { Leg }
+import ../english/dates/legs { Leg }
+import ../english/details/order_numbers { Code, is_among }
 import ../linking/linking { aims_of }
 import ../linking/lists/inline_coverage { left_out_by }
 import ../linking/problems/responses { mentions_of, responses_to }

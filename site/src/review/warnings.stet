@@ -1,7 +1,7 @@
 // The two slips that a reply is warned about.
 import ../email/email { Email }
-import ../english/codes { Code, codes_among, codes_in, digits_of, is_among }
-import ../english/details { Mention, details_asked_in }
+import ../english/details/details { Mention, details_asked_in }
+import ../english/details/order_numbers { Code, codes_among, codes_in, digits_of, is_among }
 import ../text/quoting { lines_of, touches_quoted }
 import ../text/sentences { sentences_of }
 

@@ -1,8 +1,8 @@
 // Works out which items of a bulleted or numbered list each statement speaks for. Each has a card
 // of its own, unlike the things of an inline list.
 import ../../email/request { Request, positions }
-import ../../english/extents { Extent, Gist, extent_of, pair_named, plurals_in }
-import ../../english/needs { names_need }
+import ../../english/lists/bullet_extents { Extent, Gist, extent_of, pair_named, plurals_in }
+import ../../english/requests/needs { names_need }
 import ../../english/stance { is_errand }
 import ../../reply/statement { Statement, carries_on, starts_afresh }
 import ../../text/phrases { Phrases }

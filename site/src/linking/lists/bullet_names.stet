@@ -1,8 +1,8 @@
 // Finds the items of a bulleted list that a statement names.
 import ../../email/request { Bullet, Request }
-import ../../english/extents { Extent, plurals_in }
-import ../../english/needs { names_need }
-import ../../english/things { determiners }
+import ../../english/goods/things { determiners }
+import ../../english/lists/bullet_extents { Extent, plurals_in }
+import ../../english/requests/needs { names_need }
 import ../../english/topics { Topic, topics_of }
 import ../../english/values { amounts_in, is_inside }
 import ../../reply/statement { Statement }

@@ -3,13 +3,13 @@
 // usual rules.
 import ../../answers/jobs_on_other_things { additions }
 import ../../email/request { Request }
-import ../../english/asks { auxiliary }
-import ../../english/both { pairs }
-import ../../english/dimensions { dimensions_given, dimensions_named }
-import ../../english/legs { leg_asked_about, leg_in }
-import ../../english/listed { InlineListNaming, Run, namings_in, runs_in }
+import ../../english/dates/legs { leg_asked_about, leg_in }
+import ../../english/goods/dimensions { dimensions_given, dimensions_named }
+import ../../english/goods/things { determiners }
+import ../../english/lists/both { pairs }
+import ../../english/lists/inline_things { InlineListNaming, Run, namings_in, runs_in }
+import ../../english/requests/asks { auxiliary }
 import ../../english/stance { is_errand }
-import ../../english/things { determiners }
 import ../../english/topics { topic_at, topics_of }
 import ../../english/values { amounts_in, figures_in, is_inside }
 import ../../reply/statement { Statement, starts_afresh }

@@ -1,6 +1,6 @@
 // Follows which of the customer's problems a reply is speaking of, clause by clause.
 import ../../email/request { Request }
-import ../../english/complaints { Kind, complaints_in }
+import ../../english/problems/complaints { Kind, complaints_in }
 import ../../english/topics { Topic, topics_of }
 import ../../problems/problem { Problem }
 import ../../reply/statement { Statement }

@@ -5,10 +5,10 @@ import ../../answers/problem_answers { asks_for_more, is_enough, puts_right, tel
 import ../../answers/remedy_request_answers { is_what_was_asked }
 import ../../email/need { Need }
 import ../../email/request { Request, positions }
-import ../../english/both { says_both_problems }
-import ../../english/details { Detail }
-import ../../english/remedies { Means, Remedy, remedies_in }
-import ../../english/soothing { soothes }
+import ../../english/details/details { Detail }
+import ../../english/lists/both { says_both_problems }
+import ../../english/problems/remedies { Means, Remedy, remedies_in }
+import ../../english/problems/soothing { soothes }
 import ../../problems/problem { Problem }
 import ../../problems/remedy_fit { Choice, choices_for, could_be_for }
 import ../../problems/remedy_requests { remedies_asked_for }

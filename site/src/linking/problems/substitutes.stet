@@ -2,9 +2,9 @@
 // right. Neither need share a word with it.
 import ../../answers/remedy_request_answers { is_offered_instead, is_what_was_asked }
 import ../../email/request { Request }
-import ../../english/goods { Goods }
-import ../../english/remedies { Remedy, remedies_in }
-import ../../english/things { thing_at }
+import ../../english/goods/things { thing_at }
+import ../../english/problems/complaint_goods { Goods }
+import ../../english/problems/remedies { Remedy, remedies_in }
 import ../../english/topics { topics_of }
 import ../../problems/remedy_fit { could_be_for }
 import ../../problems/remedy_requests { remedies_asked_for, undoings_asked_for }

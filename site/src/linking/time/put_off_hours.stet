@@ -1,7 +1,7 @@
 // Follows an aside that puts off only the hour of a day that's been given, as in "It will arrive on
 // Friday (time tbc)".
 import ../../email/request { Request }
-import ../../english/hours { asks_the_hour, is_of_the_hour, tells_a_day }
+import ../../english/dates/hours { asks_the_hour, is_of_the_hour, tells_a_day }
 import ../../reply/statement { Statement, carries_on }
 
 // As "time tbc" does after "It will arrive on Friday". It's about nothing but that Friday.

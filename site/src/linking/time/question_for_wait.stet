@@ -2,7 +2,7 @@
 // one that the reply was last speaking of.
 import ../../answers/promises_asked_for { grants }
 import ../../email/request { Request, positions }
-import ../../english/legs { Leg, has_left, leg_in }
+import ../../english/dates/legs { Leg, has_left, leg_in }
 import ../../english/topics { Topic, topic_at, topics_of }
 import ../../english/values { times_in }
 import ../../reply/statement { Statement }

@@ -2,7 +2,7 @@
 // that it's for. question_for_wait.stet does the same for a time to allow.
 import ../../answers/promises_asked_for { dates_another_thing }
 import ../../email/request { Request, positions }
-import ../../english/legs { Leg, leg_in }
+import ../../english/dates/legs { Leg, leg_in }
 import ../../english/values { times_in }
 import ../../reply/statement { Statement }
 import ../../text/phrases { Phrases }

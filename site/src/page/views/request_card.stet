@@ -1,7 +1,7 @@
 // One request, with what it needs and how the reply has met it.
 import icons { Icon }
 import ../../desk
-import ../../english/soothing { soothes }
+import ../../english/problems/soothing { soothes }
 import ../../review/review { Item }
 import ./correcting { LinkMenu }
 

@@ -1,7 +1,7 @@
 // The warnings under the reply.
 import icons { Icon }
 import ../../desk
-import ../../english/codes { Code }
+import ../../english/details/order_numbers { Code }
 
 pub view WarningList() {
   <div id="warnings" aria-live="polite">
