@@ -2,6 +2,8 @@ fn listed(email: Email) -> List<Text> { email.requests.map(it => "{it.need.name}
 
 fn numbers(text: Str) -> List<Text> { Email(text).order_numbers.map(code => code.id) }
 
+// --- Finding the requests ---
+
 test "each request is listed with the answer that it needs" {
   email = Email(
     "Hi,\n\nHow are you? When will my lamp\narrive? Can you wrap it, and how much is that?\n\nJo"
@@ -22,53 +24,97 @@ test "a list of questions needs no question marks, and a footer asks nothing" {
   expect listed(Email("I bought:\n- a vase\n- a lamp")).is_empty()
 }
 
-test "questions in older mail are ignored, and counted" {
-  older = each(
-    "> Is it blue?\n> > Is it big?",
-    "On 4 Jan, Jo wrote:\nIs it blue? Is it big?",
-    "-----Original Message-----\nFrom: Jo\n\nIs it blue? Is it big?",
-  )
-  email = Email("Where is it?\n\n{older}", added: ["is it blue"])
-  expect listed(email) == ["place: Where is it?"]
-  expect email.ignored_count == 2
-}
-
-test "whatever is quoted, it adds no request and hides none" (older: Text) {
-  quoted = older.split('\n').list().map(line => "> {line}?").join("\n")
-  expect listed(Email("Where is it?\n{quoted}\nwhy is it late?"))
-    == ["place: Where is it?", "reason: why is it late?"]
-}
-
 expect listed(Email("I'd like to collect it. Is that possible?"))
   == ["confirmation: I'd like to collect it"]
 
 expect listed(Email("I hope to collect it. Is that possible?")) == ["yes_or_no: Is that possible?"]
 
-expect listed(Email("The lid smells.", added: ["the lid smells"])) == ["detail: The lid smells"]
-
 expect Email("Is the blue jacket waterproof?").requests[0].focus == [:word("waterproof")]
 
-expect numbers("It's order 48213.\n> Is it order 48231?") == ["48213"]
-expect numbers("Any news?\n> Thanks for order 48213.") == ["48213"]
-expect numbers("Subject: Order 48213\n\nAny news?") == ["48213"]
-expect numbers("My lamp (48213) is late. Ring 07700 900123.") == ["48213"]
-expect Email("To: shop@example.com\n\nHello\n> Ring us on 01130 496000").details.is_empty()
-expect numbers("My lamp (XK7P2Q) is late.") == ["xk7p2q"]
-expect numbers("Does the LUMO 3000 take USB3? Is it made in RAL 9010?").is_empty()
-
-test "the customer's own questions are kept, above, between and below quoted lines" {
-  older = each(
-    "> Is it blue?",
-    "On 4 Jan, Sam wrote:\n\n> Is it blue?",
-    "On Mon, 4 Jan 2027 at 09:12, Sam <\nsam@example.com> wrote:\n> Is it blue?",
-    "> Is it blue?\n> On 3 Jan, Jo <jo@example.com> wrote:",
-    "> -----Original Message-----\n> From: Jo\n> Sent: Monday\n>\n> Is it blue?",
+test "a request isn't lost for sounding like a pleasantry or a footer" {
+  request = each(
+    "Please find out when it will arrive.",
+    "Please see if you can deliver on Friday.",
+    "How do I unsubscribe?",
+    "Cancel my order.",
   )
-  gap = each("\n", "\n\n", "\r\n")
-  email = Email(["Where is it?", older, "Why is it late?", older, "Is it oak?"].join(gap))
-  expect listed(email)
-    == ["place: Where is it?", "reason: Why is it late?", "yes_or_no: Is it oak?"]
+  expect Email(request).requests.size == 1
 }
+
+// --- After a greeting ---
+
+test "a greeting changes nothing about what follows it, with or without a comma" {
+  greeting = each(
+    "Hi Sam",
+    "hi sam",
+    "Hiya",
+    "Hello there Sam",
+    "Good morning",
+    "Good evening Sam and Jo",
+    "Dear Mr. Smith",
+    "Hi Jo Price",
+    "Hi Sam hope you're having a good week",
+    "Dear customer service team",
+    "Hi Sam hope you are well",
+    "Hi Sam how are you",
+  )
+  rest = each(
+    "can you cancel my order",
+    "where is it",
+    "how much is it?",
+    "is the lamp in stock?",
+    "I need a refund",
+    "cancel my order",
+    "please send a lid and tell me when it ships",
+    "just wondering when it ships",
+    "please find attached a photo",
+    "when I opened it it was cracked",
+    "thanks for telling me how much it is",
+  )
+  (greeted, plain) = (Email("{greeting}{each(" ", ", ")}{rest}"), Email(rest))
+  expect listed(greeted) == listed(plain)
+  expect greeted.requests.map(it => it.topics) == plain.requests.map(it => it.topics)
+}
+
+expect listed(Email("Hi Will can you wrap it")) == ["yes_or_no: can you wrap it"]
+expect listed(Email("Hi blue lamp please")) == ["confirmation: blue lamp please"]
+expect listed(Email("Hi how are you going to fix it")).size == 1
+expect Email("Hello, lamp broken, how much is that?").requests[0].topics.has(:word("lamp"))
+
+// --- Bulleted lists ---
+
+test "a list with letters, or with tabs after its bullets, has a card for each item" {
+  items = each("a) the price\nb) the delivery date", "•\tthe price\n•\tthe delivery date")
+  expect listed(Email("Can you tell me:\n{items}"))
+    == ["amount: the price", "when: the delivery date"]
+}
+
+test "an address, a purchase, a choice and a list of reasons are no lists of requests" {
+  (heading, items) = each(
+    ("Please send it to:", "Jo Bloggs|12 Mill Lane|Otley"),
+    ("Please send it to:", "Jo Bloggs|Rose Cottage|Otley"),
+    ("Could you send the lamp to:", "Jo Bloggs|Rose Cottage|Otley"),
+    ("Please use the following address:", "Jo Bloggs|Rose Cottage|Otley"),
+    ("Please update my details:", "Jo Bloggs|12 Mill Lane"),
+    ("Is it oak? I ordered:", "A lamp|A chair"),
+    ("Where is my order, in which I bought:", "A lamp|A chair"),
+    ("Please cancel order 48213:", "A lamp|A chair"),
+    ("When will it arrive?", "A lamp|A chair"),
+    ("Can you tell which is stronger:", "Oak|Pine"),
+    ("I'd like to return it because:", "Not my style|No room"),
+  )
+  marker = each("", "- ", "•\t")
+  expect Email("{heading}|{items}".replace("|", "\n{marker}")).requests.size == 1
+}
+
+test "a list goes on after an item's second sentence, and ends before a name" {
+  email = Email("Please send me:\n- a receipt. Mine got wet.\n- a label\nJ. Smith")
+  expect listed(email) == ["confirmation: a receipt", "confirmation: a label"]
+}
+
+expect listed(Email("I'd like to return the lamp:\n- Is it free?\n- How long do I have?")).size == 3
+
+// --- The subject line ---
 
 // Each row has ways to ask one thing, and no two rows ask the same.
 const askings: List<List<Text>> = [
@@ -149,6 +195,39 @@ test "the body may say more than the subject, so long as it asks nothing else" {
 
 expect Email("Subject: Is it oak?\n\nIs it oak?", added: ["subject is it oak"]).requests.size == 2
 
+// --- Older mail ---
+
+test "questions in older mail are ignored, and counted" {
+  older = each(
+    "> Is it blue?\n> > Is it big?",
+    "On 4 Jan, Jo wrote:\nIs it blue? Is it big?",
+    "-----Original Message-----\nFrom: Jo\n\nIs it blue? Is it big?",
+  )
+  email = Email("Where is it?\n\n{older}", added: ["is it blue"])
+  expect listed(email) == ["place: Where is it?"]
+  expect email.ignored_count == 2
+}
+
+test "whatever is quoted, it adds no request and hides none" (older: Text) {
+  quoted = older.split('\n').list().map(line => "> {line}?").join("\n")
+  expect listed(Email("Where is it?\n{quoted}\nwhy is it late?"))
+    == ["place: Where is it?", "reason: why is it late?"]
+}
+
+test "the customer's own questions are kept, above, between and below quoted lines" {
+  older = each(
+    "> Is it blue?",
+    "On 4 Jan, Sam wrote:\n\n> Is it blue?",
+    "On Mon, 4 Jan 2027 at 09:12, Sam <\nsam@example.com> wrote:\n> Is it blue?",
+    "> Is it blue?\n> On 3 Jan, Jo <jo@example.com> wrote:",
+    "> -----Original Message-----\n> From: Jo\n> Sent: Monday\n>\n> Is it blue?",
+  )
+  gap = each("\n", "\n\n", "\r\n")
+  email = Email(["Where is it?", older, "Why is it late?", older, "Is it oak?"].join(gap))
+  expect listed(email)
+    == ["place: Where is it?", "reason: Why is it late?", "yes_or_no: Is it oak?"]
+}
+
 test "the customer's own question isn't lost under something that looks like older mail" {
   above = each(
     "New message from your website\nFrom: Jo <jo@example.com>\nSubject: Lamp\n",
@@ -221,15 +300,9 @@ test "a customer who says what someone wrote still has her question" {
   expect listed(Email("{above}\nWhy is it late?")) == ["reason: Why is it late?"]
 }
 
-test "a request isn't lost for sounding like a pleasantry or a footer" {
-  request = each(
-    "Please find out when it will arrive.",
-    "Please see if you can deliver on Friday.",
-    "How do I unsubscribe?",
-    "Cancel my order.",
-  )
-  expect Email(request).requests.size == 1
-}
+// --- A request that the clerk adds ---
+
+expect listed(Email("The lid smells.", added: ["the lid smells"])) == ["detail: The lid smells"]
 
 const picked_sentences: List<Text> = [
   "I'd like to collect it.", "Is that possible?", "So is that OK?", "Also, would that be possible?",
@@ -251,71 +324,12 @@ test "any sentence of the customer's has a card once it's added, and no other ga
   }
 }
 
-test "a greeting changes nothing about what follows it, with or without a comma" {
-  greeting = each(
-    "Hi Sam",
-    "hi sam",
-    "Hiya",
-    "Hello there Sam",
-    "Good morning",
-    "Good evening Sam and Jo",
-    "Dear Mr. Smith",
-    "Hi Jo Price",
-    "Hi Sam hope you're having a good week",
-    "Dear customer service team",
-    "Hi Sam hope you are well",
-    "Hi Sam how are you",
-  )
-  rest = each(
-    "can you cancel my order",
-    "where is it",
-    "how much is it?",
-    "is the lamp in stock?",
-    "I need a refund",
-    "cancel my order",
-    "please send a lid and tell me when it ships",
-    "just wondering when it ships",
-    "please find attached a photo",
-    "when I opened it it was cracked",
-    "thanks for telling me how much it is",
-  )
-  (greeted, plain) = (Email("{greeting}{each(" ", ", ")}{rest}"), Email(rest))
-  expect listed(greeted) == listed(plain)
-  expect greeted.requests.map(it => it.topics) == plain.requests.map(it => it.topics)
-}
+// --- Order numbers and details ---
 
-expect listed(Email("Hi Will can you wrap it")) == ["yes_or_no: can you wrap it"]
-expect listed(Email("Hi blue lamp please")) == ["confirmation: blue lamp please"]
-expect listed(Email("Hi how are you going to fix it")).size == 1
-expect Email("Hello, lamp broken, how much is that?").requests[0].topics.has(:word("lamp"))
-
-test "a list with letters, or with tabs after its bullets, has a card for each item" {
-  items = each("a) the price\nb) the delivery date", "•\tthe price\n•\tthe delivery date")
-  expect listed(Email("Can you tell me:\n{items}"))
-    == ["amount: the price", "when: the delivery date"]
-}
-
-test "an address, a purchase, a choice and a list of reasons are no lists of requests" {
-  (heading, items) = each(
-    ("Please send it to:", "Jo Bloggs|12 Mill Lane|Otley"),
-    ("Please send it to:", "Jo Bloggs|Rose Cottage|Otley"),
-    ("Could you send the lamp to:", "Jo Bloggs|Rose Cottage|Otley"),
-    ("Please use the following address:", "Jo Bloggs|Rose Cottage|Otley"),
-    ("Please update my details:", "Jo Bloggs|12 Mill Lane"),
-    ("Is it oak? I ordered:", "A lamp|A chair"),
-    ("Where is my order, in which I bought:", "A lamp|A chair"),
-    ("Please cancel order 48213:", "A lamp|A chair"),
-    ("When will it arrive?", "A lamp|A chair"),
-    ("Can you tell which is stronger:", "Oak|Pine"),
-    ("I'd like to return it because:", "Not my style|No room"),
-  )
-  marker = each("", "- ", "•\t")
-  expect Email("{heading}|{items}".replace("|", "\n{marker}")).requests.size == 1
-}
-
-test "a list goes on after an item's second sentence, and ends before a name" {
-  email = Email("Please send me:\n- a receipt. Mine got wet.\n- a label\nJ. Smith")
-  expect listed(email) == ["confirmation: a receipt", "confirmation: a label"]
-}
-
-expect listed(Email("I'd like to return the lamp:\n- Is it free?\n- How long do I have?")).size == 3
+expect numbers("It's order 48213.\n> Is it order 48231?") == ["48213"]
+expect numbers("Any news?\n> Thanks for order 48213.") == ["48213"]
+expect numbers("Subject: Order 48213\n\nAny news?") == ["48213"]
+expect numbers("My lamp (48213) is late. Ring 07700 900123.") == ["48213"]
+expect Email("To: shop@example.com\n\nHello\n> Ring us on 01130 496000").details.is_empty()
+expect numbers("My lamp (XK7P2Q) is late.") == ["xk7p2q"]
+expect numbers("Does the LUMO 3000 take USB3? Is it made in RAL 9010?").is_empty()

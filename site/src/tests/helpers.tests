@@ -56,3 +56,20 @@ pub const weekend = "Are you open on Saturday and Sunday?"
 pub const two_qualities = "Is it waterproof and dishwasher safe?"
 
 pub const width_and_height = "What are the width and the height?"
+
+// The first letter of each card's status. "//" is a line break.
+pub fn status_letters(email: Str, reply: Str, corrections: Corrections = Corrections {}) -> Text {
+  Review(Email(email.replace("//", "\n")), reply.replace("//", "\n"), corrections)
+    .checklist()
+    .map(item => Text(item.status.name[..1]))
+    .join("")
+}
+
+// Each row is the status_letters and a reply. These are the rows that come out otherwise.
+pub fn misjudged_replies(email: Str, rows: Str) -> List<Text> {
+  rows.lines().filter_map(row => {
+    (expected, reply) = row.cut(' ')
+    found = status_letters(email, reply else "")
+    if found == expected { none } else { "{row} => {found}" }
+  })
+}

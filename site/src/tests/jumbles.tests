@@ -117,3 +117,23 @@ test "any jumble of numbers, greetings and pairs can be reviewed" (
     expect item.status == :open or not item.evidence().is_empty()
   }
 }
+
+const problem_pieces = (
+  "the lamp|my order|a|the|it|they|is|was|has|not|only|one|two|arrived|came|broken|leaks|missing"
+    + "|late|wrong|charged|twice|ordered|sent|got|blue|green|instead of|so is|too|still waiting|for|of"
+    + "|now|turned up|refund|refunded|replace|new|we'll|I've|would you like|get|both|sorry|photo"
+    + "|can you|please|help|when will|Friday|at the depot|I'll check|if|and|but|or|,|-|.|?|\n|\n> "
+    + "|\n1. |Subject:|Hi"
+).split_text("|").map(it => Text(it))
+
+test "any jumble of problems and remedies can be reviewed" (asked: List<u8>, told: List<u8>) {
+  set_time_limit(120s)
+  [text, reply] = [asked, told].map(
+    picks => picks.map(pick => problem_pieces[Int(pick) % problem_pieces.size]).join(" ")
+  ) else panic("there are two")
+  email = Email("The chair is late.\n{text}")
+  expect email.requests.map(it => it.span.start) == email.requests.map(it => it.span.start).sorted()
+  for item in Review(email, reply, Corrections {}).items {
+    expect item.status == :open or not item.evidence().is_empty()
+  }
+}

@@ -3,7 +3,9 @@ import ../answers/status { Status }
 import ../email/email { Email }
 import ../reply/statement { statements_of }
 import ../review/review { Review }
-import ./helpers { both_legs, misjudged, ruled, statuses, values }
+import ./helpers {
+  both_legs, misjudged, misjudged_replies, ruled, status_letters, statuses, values,
+}
 
 // --- A promise to check ---
 
@@ -563,3 +565,78 @@ test "what only sounds like word from the shop is read as before" {
     each("Can you resize my ring?", "Can you fix my phone?", "Can I have a message on the card?")
   expect statuses(request, "I'll call you tomorrow.") == [:deferred]
 }
+
+// --- A contact that's been made ---
+
+test "having chased the courier doesn't hide the date, and defers if there's none" {
+  rows = """
+    a I've chased the courier and it will arrive on Friday.
+    a I've chased the courier, who say it will arrive on Friday.
+    d I've chased the courier.
+    d I've asked the courier if it will arrive on Friday.
+    d I've chased the courier and should hear back on Friday.
+    """
+  expect misjudged_replies(each("When will my order arrive?", "My order hasn't arrived."), rows)
+    == []
+}
+
+test "an answer after a contact that's been made counts as it would after a call" {
+  set_time_limit(120s)
+  (email, answer) = each(
+    ("When will my order arrive?", "it will arrive on Friday"),
+    ("When will my order arrive?", "they say it will come on Friday"),
+    ("My order hasn't arrived.", "it should be with you tomorrow"),
+    ("Where is my order? Do you sell bulbs?", "your order is at the Leeds depot"),
+    ("Do you sell bulbs? My lamp is late.", "it's at the Leeds depot"),
+    ("Do you sell bulbs? How much is the lamp?", "it's £30"),
+    ("Is it dishwasher safe?", "yes, it is"),
+    ("What is it made of?", "it's solid oak"),
+    ("When will the lamp arrive? When will the chair arrive?", "the chair will arrive on Friday"),
+    ("When will the lamp and the chair arrive?", "the lamp will arrive on Friday"),
+    ("When will it ship? When will it arrive?", "it will arrive on Friday"),
+  )
+  rest = "{each("the courier", "our supplier")}{each(" and ", ", and ", " - ")}{answer}."
+  expect status_letters(email, "I've {each("chased", "asked", "contacted")} {rest}")
+    == status_letters(email, "I've called {rest}")
+}
+
+test "what was asked, and when the clerk will hear, are no answer" {
+  set_time_limit(120s)
+  rest = each(
+    " to deliver it on Friday",
+    " to find it and make sure it arrives on Friday",
+    " whether it has left and it will arrive on Friday",
+    " and the depot if it will arrive on Friday",
+    " and it will arrive soon",
+    " and they will reply on Friday",
+    " and their answer is due on Friday",
+    ", who say they will get back to me by Friday",
+    " and I should have a delivery date on Friday",
+    " and they are very busy this week",
+    " and it may take 2 days",
+    ". Their reply should come on Friday",
+  )
+  email = each("When will my order arrive?", "My order hasn't arrived.")
+  expect status_letters(email, "I've {each("chased", "asked", "contacted")} the courier{rest}.")
+    == "d"
+}
+
+expect misjudged_replies(
+  "When will my order arrive?",
+  """
+    a I've chased the courier who say it will come on Friday.
+    a I've chased the courier and they say Friday.
+    a I've chased the courier and it will arrive on Friday (time tbc).
+    a I've chased the courier. It will come on Friday.
+    d I've asked the courier who will deliver it on Friday.
+    d I've asked the courier whether, as promised, it will arrive on Friday.
+    d I've chased the courier and the courier is busy this week.
+    d I'll chase the courier and it will arrive on Friday.
+    """,
+) == []
+
+expect status_letters("Is it dishwasher safe?", "I've asked the maker and no one has replied.")
+  == "d"
+
+expect status_letters("Is it oak? How much is postage?", "I've asked the maker, but postage is £4.")
+  == "da"
