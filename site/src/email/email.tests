@@ -1,3 +1,5 @@
+import ../tests/rows { wrong_pairs }
+
 fn listed(email: Email) -> List<Text> { email.requests.map(it => "{it.need.name}: {it.text}") }
 
 fn numbers(text: Str) -> List<Text> { Email(text).order_numbers.map(code => code.id) }
@@ -151,12 +153,8 @@ test "a subject loses its card just when the body asks the same, and the body ne
   expect listed(Email("Subject: {subject}\n\n> {body}")) == listed(Email(subject))
 }
 
-// The pairs of a subject and a body that don't make this many cards.
-fn miscounted(count: Int, pairs: Str) -> List<Text> {
-  pairs.lines().map(line => Text(line)).filter(line => {
-    (subject, body) = line.cut('|')
-    Email("Subject: {subject}\n\n{body else ""}").requests.count(it => it.problem is none) != count
-  })
+fn request_count(subject: Str, body: Str) -> Int {
+  Email("Subject: {subject}\n\n{body}").requests.count(it => it.problem is none)
 }
 
 test "the body may say more than the subject, so long as it asks nothing else" {
@@ -171,7 +169,7 @@ test "the body may say more than the subject, so long as it asks nothing else" {
     In stock? | Is it in stock?
     Can you change my address? | Please change my address to 14 Mill Lane.
     """
-  expect miscounted(1, same) == []
+  expect wrong_pairs(same, 1, request_count) == []
   different = """
     Delivery date? | When will my refund arrive?
     Delivery date? | I'm owed a refund. When will it arrive?
@@ -190,7 +188,7 @@ test "the body may say more than the subject, so long as it asks nothing else" {
     How much is delivery? | How much is express delivery?
     Where is my order, and can you wrap it? | Where is my order?
     """
-  expect miscounted(2, different) == []
+  expect wrong_pairs(different, 2, request_count) == []
 }
 
 expect Email("Subject: Is it oak?\n\nIs it oak?", added: ["subject is it oak"]).requests.size == 2

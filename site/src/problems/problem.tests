@@ -1,3 +1,4 @@
+import ../tests/rows { wrong_readings }
 import ../text/quoting { lines_of }
 import ../text/sentences { sentences_of }
 
@@ -5,14 +6,8 @@ fn told(email: Str) -> List<Problem> {
   distinct(problems_told(email, sentences_of(email, lines_of(email))))
 }
 
-// Each row is an email, and the kind and the goods of each of its problems. These are the rows that
-// come out otherwise, with what was found.
-fn misread(rows: Str) -> List<Text> {
-  rows.lines().filter_map(row => {
-    (email, expected) = row.cut('|')
-    found = told(email).map(it => Text("{it.kind.name} {it.goods.name}".trim())).join(", ")
-    if found == (expected else "").trim() { none } else { "{row} => {found}" }
-  })
+fn problems_read(email: Str) -> Text {
+  told(email).map(it => Text("{it.kind.name} {it.goods.name}".trim())).join(", ")
 }
 
 test "each problem is about its own goods" {
@@ -36,7 +31,7 @@ test "each problem is about its own goods" {
     I ordered a lamp and a chair and the chair is broken. | damaged chair
     Please call me, as the lamp arrived broken. | damaged lamp
     """
-  expect misread(rows) == []
+  expect wrong_readings(rows, problems_read) == []
 }
 
 test "a question, a supposition, a denial or a late reply is no problem" {
@@ -53,7 +48,7 @@ test "a question, a supposition, a denial or a late reply is no problem" {
     I've been waiting for the mugs to come back in stock.
     Subject: Re: Lamp arrived broken
     """
-  expect misread(rows) == []
+  expect wrong_readings(rows, problems_read) == []
 }
 
 expect told("I still haven't had my refund.").map(it => it.awaited) == [some(Subject.refund)]
@@ -88,7 +83,7 @@ test "a problem may be told only by a contrast, or by an echo" {
     I ordered two and got them 3 days later.
     It came on Monday instead of Friday.
     """
-  expect misread(rows) == []
+  expect wrong_readings(rows, problems_read) == []
 }
 
 test "a problem that's said to be over is dropped, and no other" {
@@ -114,7 +109,7 @@ test "a problem that's said to be over is dropped, and no other" {
     My parcel arrived late. | late
     The parcel was late and it arrived broken. | late, damaged
     """
-  expect misread(rows) == []
+  expect wrong_readings(rows, problems_read) == []
 }
 
 test "a problem that's told twice is one, but those of two things are two" {
@@ -132,7 +127,7 @@ test "a problem that's told twice is one, but those of two things are two" {
     My order is late and I haven't had my refund. | late, late
     I was charged twice and overcharged for postage. | charged, charged postage
     """
-  expect misread(rows) == []
+  expect wrong_readings(rows, problems_read) == []
 }
 
 expect told("Subject: Lamp arrived broken\n\nMy lamp arrived broken.").map(it => it.text)
@@ -160,5 +155,5 @@ test "everyday ways to tell a problem, or to take one back" {
     I'll be home late.
     I sent the wrong link.
     """
-  expect misread(rows) == []
+  expect wrong_readings(rows, problems_read) == []
 }

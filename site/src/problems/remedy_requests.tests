@@ -1,18 +1,13 @@
 import ../email/email { Email }
+import ../tests/rows { wrong_readings }
 import ../text/words { wording }
 
-fn cards(email: Str, added: [Text] = []) -> Text {
+fn card_kinds(email: Str, added: [Text] = []) -> Text {
   Email(email, added).requests.map(it => Text(it.problem?.kind.name else "request")).join(", ")
 }
 
-// Each row is an email and its cards. These are the rows that come out otherwise.
-fn miscarded(rows: Str) -> List<Text> {
-  rows.lines().filter_map(row => {
-    (email, expected) = row.cut('|')
-    found = cards(email.replace("//", "\n"))
-    if found == (expected else "").trim() { none } else { "{row} => {found}" }
-  })
-}
+// "//" is a line break.
+fn cards_read(email: Str) -> Text { card_kinds(email.replace("//", "\n")) }
 
 test "each problem has a card among the requests, in the email's order" {
   rows = """
@@ -30,7 +25,7 @@ test "each problem has a card among the requests, in the email's order" {
     Please call me, as the lamp is broken. | request, damaged
     I have two questions://- the lamp is broken//- the price of bulbs | damaged, request
     """
-  expect miscarded(rows) == []
+  expect wrong_readings(rows, cards_read) == []
 }
 
 test "a request for the remedy, or for the late thing's date or place, stands for the problem" {
@@ -49,7 +44,7 @@ test "a request for the remedy, or for the late thing's date or place, stands fo
     The lamp is broken and the chair is scratched. Please refund the chair. | damaged, request
     The vase is cracked. I was charged twice, please refund me. | damaged, request
     """
-  expect miscarded(rows) == []
+  expect wrong_readings(rows, cards_read) == []
 }
 
 test "any other question leaves the problem its own card" {
@@ -73,16 +68,17 @@ test "any other question leaves the problem its own card" {
     My refund is late. Where is my order? | late, request
     The vase is cracked and I was charged twice. Can I have a refund? | damaged, charged, request
     """
-  expect miscarded(rows) == []
+  expect wrong_readings(rows, cards_read) == []
 }
 
 test "adding a sentence gives its problem a card, but never a second" {
-  expect cards("The vase is cracked.", ["the vase is cracked"]) == "damaged"
-  expect cards("The vase is cracked. Please replace it.", ["the vase is cracked"])
+  expect card_kinds("The vase is cracked.", ["the vase is cracked"]) == "damaged"
+  expect card_kinds("The vase is cracked. Please replace it.", ["the vase is cracked"])
     == "damaged, request"
   email = "The vase is cracked and the rug smells. The lid is missing."
   expect Email(email).sentences_left().map(it => it.span.start) == [0]
-  expect cards(email, ["the vase is cracked and the rug smells"]) == "damaged, request, missing"
+  expect card_kinds(email, ["the vase is cracked and the rug smells"])
+    == "damaged, request, missing"
 }
 
 test "a plea after a problem has no card, but a definite question has" {
@@ -94,7 +90,7 @@ test "a plea after a problem has no card, but a definite question has" {
     The vase arrived cracked. Do I need to send it back? | damaged, request
     I've forgotten my password. What should I do? | request
     """
-  expect miscarded(rows) == []
+  expect wrong_readings(rows, cards_read) == []
 }
 
 const pleas = [
@@ -120,9 +116,9 @@ test "a plea adds no card to those of the problem before it, unless the clerk ad
     "I was charged twice. Please refund me.",
   )
   email = "{complaint} {plea}"
-  expect cards(email) == cards(complaint)
+  expect card_kinds(email) == card_kinds(complaint)
   added = wording(Email(email).sentences_left().last()?.words else [])
-  expect cards(email, [added]) == "{cards(complaint)}, request"
+  expect card_kinds(email, [added]) == "{card_kinds(complaint)}, request"
 }
 
 test "a plea keeps its card if no problem's is there to cover it" {
@@ -134,7 +130,7 @@ test "a plea keeps its card if no problem's is there to cover it" {
     "It might be faulty. _",
     "> The vase arrived cracked.\n\n_",
   )
-  expect cards(email.replace("_", plea)) == "request"
+  expect card_kinds(email.replace("_", plea)) == "request"
 }
 
 test "a plea that may be about something else keeps its card" {
@@ -152,10 +148,10 @@ test "a plea that may be about something else keeps its card" {
     What can you do? The vase is cracked. | request, damaged
     When will it come? Please advise. | request
     """
-  expect miscarded(rows) == []
+  expect wrong_readings(rows, cards_read) == []
 }
 
-expect cards("The rug smells. Please help.", ["the rug smells"]) == "request, request"
+expect card_kinds("The rug smells. Please help.", ["the rug smells"]) == "request, request"
 
 test "a request to undo the customer's own slip stands for it" {
   rows = """
@@ -164,7 +160,7 @@ test "a request to undo the customer's own slip stands for it" {
     I ordered the wrong size. | wrong
     You sent the wrong size. Can I return it? | wrong, request
     """
-  expect miscarded(rows) == []
+  expect wrong_readings(rows, cards_read) == []
 }
 
 test "a slip keeps its card unless it's plainly theirs, and the request plainly for it" {
@@ -181,5 +177,5 @@ test "a slip keeps its card unless it's plainly theirs, and the request plainly 
     I ordered the wrong size. Please don't cancel it. | wrong, request
     I ordered the wrong size. What is your returns policy? | wrong, request
     """
-  expect miscarded(rows) == []
+  expect wrong_readings(rows, cards_read) == []
 }

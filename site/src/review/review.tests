@@ -1,5 +1,5 @@
 // The review as a whole. The tests of each rule are in tests/.
-import ../tests/helpers { misjudged, ruled, statuses }
+import ../tests/helpers { pairs_not, ruled, statuses }
 
 // --- Everyday replies ---
 
@@ -38,7 +38,7 @@ test "everyday answers count" {
     What is it made of? | It's merino wool.
     What colours does it come in? | We have it in navy and cream.
     """
-  expect misjudged(:answered, pairs) == []
+  expect pairs_not(:answered, pairs) == []
 }
 
 test "near misses don't count" {
@@ -69,7 +69,7 @@ test "near misses don't count" {
     Why is it late? | Sorry that it's late.
     Why is it late? | We're so glad you like the mug.
     """
-  expect misjudged(:open, pairs) == []
+  expect pairs_not(:open, pairs) == []
 }
 
 test "promises defer" {
@@ -82,7 +82,7 @@ test "promises defer" {
     How much is gift wrap? | I'll find out if it's still £3.
     Is it in stock? | Let me look into that.
     """
-  expect misjudged(:deferred, pairs) == []
+  expect pairs_not(:deferred, pairs) == []
 }
 
 // --- Stray signs ---

@@ -1,5 +1,5 @@
 // A "both" answers two requests.
-import ./helpers { in_words, miscovered, statuses, thing_statuses, two_qualities }
+import ./helpers { in_words, statuses, thing_letters, two_qualities, wrong_things }
 
 test "a both answers two requests" {
   reply = each("I've cancelled both.", "Yes to both.")
@@ -48,7 +48,7 @@ test "a both passes over a third request that's answered already, or isn't quote
 
 test "attaching both answers a request to send two papers" {
   email = "Can you send me a receipt and a returns label?"
-  expect thing_statuses(email, "Both are attached.") == "aa"
+  expect thing_letters(email, "Both are attached.") == "aa"
   expect statuses(email, "Both are attached.") == [:answered]
 }
 
@@ -59,7 +59,7 @@ test "however papers are asked for, attaching both answers for two and not for t
   expect statuses(asking.replace("_", in_words(papers[..2])), reply) == [:answered]
   expect statuses(papers[..2].map(it => asking.replace("_", it)).join(" "), reply)
     == [:answered, :answered]
-  expect thing_statuses(asking.replace("_", in_words(papers)), reply) == "ooo"
+  expect thing_letters(asking.replace("_", in_words(papers)), reply) == "ooo"
   expect statuses("Is it oak? {asking.replace("_", in_words(papers[..2]))}", reply)
     == [:open, :answered]
 }
@@ -70,7 +70,7 @@ test "a both is for two of three things only once those two are named" {
     aao I'm sorry about the lamp and the chair. I've refunded both.
     aaa I've refunded them all.
     """
-  expect miscovered("Please refund the lamp, the chair and the rug.", replies) == []
+  expect wrong_things("Please refund the lamp, the chair and the rug.", replies) == []
 }
 
 test "a both for a list still answers it beside another answer" {

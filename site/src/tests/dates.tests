@@ -1,5 +1,5 @@
 // Which dates answer a question about when.
-import ./helpers { both_legs, misjudged, ruled, statuses, values }
+import ./helpers { both_legs, pairs_not, ruled, statuses, values }
 
 // --- What a question about when is waiting for ---
 
@@ -10,7 +10,7 @@ test "a question about when needs a date, even if it doesn't open with that word
     Can you give me an update on the delivery date? | It will be delivered soon.
     How long is the wait for the table? | The table is 2m.
     """
-  expect misjudged(:open, pairs) == []
+  expect pairs_not(:open, pairs) == []
 }
 
 test "a delivery date answers when they'll get the lamp" {
@@ -102,7 +102,7 @@ test "a delivery date isn't that of a paper, a repair or new stock" {
     When will I get my lamp repaired? | It will arrive on Friday.
     When will the lamp come back in stock? | Your order will arrive on Friday.
     """
-  expect misjudged(:open, pairs) == []
+  expect pairs_not(:open, pairs) == []
 }
 
 expect statuses("Can you replace my lamp? When will I get it?", "The replacement ships on Friday.")
@@ -117,7 +117,7 @@ test "a date that's denied or doubted doesn't say when" {
     When will my order arrive? | It will no longer arrive on Friday.
     When will my order arrive? | It's unlikely to arrive by Friday.
     """
-  expect misjudged(:open, pairs) == []
+  expect pairs_not(:open, pairs) == []
 }
 
 test "however a date is denied, it's no answer, and it hides no date that's given" {
@@ -155,7 +155,7 @@ test "a denial of something else leaves the date alone" {
     When will it arrive? | If you like we can deliver on Friday.
     How long does delivery take? | Delivery takes no longer than 3 days.
     """
-  expect misjudged(:answered, pairs) == []
+  expect pairs_not(:answered, pairs) == []
 }
 
 // --- A date that has gone by ---
@@ -168,7 +168,7 @@ test "a date that's gone by doesn't say when it will come" {
     When will my order arrive? | Your order of 3 January will arrive shortly.
     When will my order arrive? | I know you have been waiting 10 days for your order to arrive.
     """
-  expect misjudged(:open, pairs) == []
+  expect pairs_not(:open, pairs) == []
 }
 
 test "a past date answers no question about what's to come, and hides no date that does" {
@@ -306,7 +306,7 @@ test "a date stays the goods' own beside a word that could start an excuse" {
     When will I get my refund? | I'm away until Monday so your refund will go through on Tuesday.
     My order hasn't arrived. | The courier is on strike this week so it will come on Monday.
     """
-  expect misjudged(:answered, pairs) == []
+  expect pairs_not(:answered, pairs) == []
 }
 
 test "the date of something else takes nothing from a real one beside it, and is never shown" {
@@ -376,7 +376,7 @@ test "a deadline, a greeting, an address, care and an absence don't say when" {
     Can you confirm the delivery day? | Delivery will be soon.
     Can you tell me if/when it will be back in stock? | It will be back in stock soon.
     """
-  expect misjudged(:open, pairs) == []
+  expect pairs_not(:open, pairs) == []
   email = "When will my lamp arrive?"
   expect statuses(email, "Hi Jo,\n\nHappy Friday!\n\nYour lamp will arrive soon.") == [:open]
   expect statuses(email, "I´ll check the delivery tomorrow.") == [:deferred]
@@ -466,7 +466,7 @@ test "a date that only resembles one of those still answers" {
     How long should I let it stand? | Let it stand for 24 hours.
     How long do I have to return it? | You need to return it within 30 days.
     """
-  expect misjudged(:answered, pairs) == []
+  expect pairs_not(:answered, pairs) == []
 }
 
 test "a deadline or a party answers a question about itself, and none about the goods" {
@@ -481,7 +481,7 @@ test "a deadline or a party answers a question about itself, and none about the 
     When will my lamp arrive? | I know the party is on Saturday.
     When is the deadline? | Happy Friday!
     """
-  expect misjudged(:open, pairs) == []
+  expect pairs_not(:open, pairs) == []
 }
 
 const occasion_names: List<Text> = [

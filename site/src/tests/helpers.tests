@@ -1,11 +1,41 @@
-// What the tests of several rules share. Each gives the page an email and a reply.
+// What the tests of several rules share.
 import ../answers/status { Status }
 import ../email/email { Email }
 import ../review/corrections { Corrections, Ruling }
 import ../review/review { Review }
+import ./rows { wrong_letters, wrong_pairs }
 
 pub fn statuses(email: Str, reply: Str, corrections: Corrections = Corrections {}) -> List<Status> {
   Review(Email(email), reply, corrections).checklist().map(item => item.status)
+}
+
+// The first letter of each card's status. "//" is a line break.
+pub fn status_letters(email: Str, reply: Str, corrections: Corrections = Corrections {}) -> Text {
+  letters(statuses(email.replace("//", "\n"), reply.replace("//", "\n"), corrections))
+}
+
+// The first letter of each listed thing's status, for the email's one request.
+pub fn thing_letters(email: Str, reply: Str) -> Text {
+  items = Review(Email(email), reply, Corrections {}).items
+  [item] = items.filter(it => it.request.problem is none) else panic("there's one request")
+  letters(List.filled_by(item.request.listed.size, it => item.status_of_thing(it)))
+}
+
+fn letters(found: [Status]) -> Text { found.map(status => Text(status.name[..1])).join("") }
+
+// The pairs of a request and a reply that don't give one card with this status.
+pub fn pairs_not(status: Status, pairs: Str) -> List<(Text, List<Status>)> {
+  wrong_pairs<List<Status>>(pairs, [status], (email, reply) => statuses(email, reply))
+}
+
+// The replies that don't leave the cards as the letters before them say.
+pub fn wrong_cards(email: Str, replies: Str) -> List<(Text, Text)> {
+  wrong_letters(replies, reply => status_letters(email, reply))
+}
+
+// The same for the things that the email's one request lists.
+pub fn wrong_things(email: Str, replies: Str) -> List<(Text, Text)> {
+  wrong_letters(replies, reply => thing_letters(email, reply))
 }
 
 // Every date or amount that answers a request.
@@ -21,29 +51,6 @@ pub fn ruled(request: Str, statement: Str, is_linked: Bool) -> Corrections {
   Corrections { rulings: [Ruling { request, statement, is_linked }] }
 }
 
-// The pairs of a request and a reply that don't come out as they should.
-pub fn misjudged(status: Status, pairs: Str) -> List<Text> {
-  pairs.lines().map(line => Text(line)).filter(line => {
-    (email, reply) = line.cut('|')
-    statuses(email, reply else "") != [status]
-  })
-}
-
-// The first letter of each listed thing's status, for the email's one request.
-pub fn thing_statuses(email: Str, reply: Str) -> Text {
-  items = Review(Email(email), reply, Corrections {}).items
-  [item] = items.filter(it => it.request.problem is none) else panic("there's one request")
-  List.filled_by(item.request.listed.size, it => Text(item.status_of_thing(it).name[..1])).join("")
-}
-
-// The replies that don't leave the things as the letters before them say.
-pub fn miscovered(email: Str, replies: Str) -> List<Text> {
-  replies.lines().map(line => Text(line)).filter(line => {
-    (expected, reply) = line.cut(' ')
-    thing_statuses(email, reply else "") != expected
-  })
-}
-
 pub const both_legs = "When will my order ship? When will it arrive?"
 
 pub fn in_words(things: [Text]) -> Text {
@@ -56,20 +63,3 @@ pub const weekend = "Are you open on Saturday and Sunday?"
 pub const two_qualities = "Is it waterproof and dishwasher safe?"
 
 pub const width_and_height = "What are the width and the height?"
-
-// The first letter of each card's status. "//" is a line break.
-pub fn status_letters(email: Str, reply: Str, corrections: Corrections = Corrections {}) -> Text {
-  Review(Email(email.replace("//", "\n")), reply.replace("//", "\n"), corrections)
-    .checklist()
-    .map(item => Text(item.status.name[..1]))
-    .join("")
-}
-
-// Each row is the status_letters and a reply. These are the rows that come out otherwise.
-pub fn misjudged_replies(email: Str, rows: Str) -> List<Text> {
-  rows.lines().filter_map(row => {
-    (expected, reply) = row.cut(' ')
-    found = status_letters(email, reply else "")
-    if found == expected { none } else { "{row} => {found}" }
-  })
-}

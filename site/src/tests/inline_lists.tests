@@ -1,8 +1,8 @@
 // Each thing that a request lists in one sentence needs its own answer.
 import ../answers/status { Status }
 import ./helpers {
-  in_words, miscovered, misjudged, ruled, statuses, thing_statuses, two_qualities, weekend,
-  width_and_height,
+  in_words, pairs_not, ruled, statuses, thing_letters, two_qualities, weekend, width_and_height,
+  wrong_things,
 }
 
 // --- Things ---
@@ -16,7 +16,7 @@ test "an answer for one of two things doesn't answer the request" {
     When will the lamp and the chair arrive? | The lamp will arrive on Friday.
     Do you have the lamp and the chair in stock? | The lamp is in stock.
     """
-  expect misjudged(:open, pairs) == []
+  expect pairs_not(:open, pairs) == []
 }
 
 test "an answer for all the things, or for none in particular, answers the request" {
@@ -64,18 +64,18 @@ test "a list is answered just when each of its things is, together or one by one
 
 test "each listed thing has its own answer or promise" {
   reply = "I've refunded the lamp. I'll check about the postage."
-  expect thing_statuses(lamp_and_postage, reply) == "ad"
+  expect thing_letters(lamp_and_postage, reply) == "ad"
   expect statuses(lamp_and_postage, reply) == [:deferred]
   expect statuses(lamp_and_postage, "I'll check about the postage.") == [:open]
-  expect thing_statuses(
+  expect thing_letters(
     "When will the lamp and the chair arrive?",
     "The lamp will arrive on Friday. The chair will arrive soon.",
   ) == "ao"
-  expect thing_statuses(
+  expect thing_letters(
     "Can you send a returns label, a receipt and a catalogue?",
     "I've attached a returns label and a receipt.",
   ) == "aao"
-  expect thing_statuses("Can you send a label and a receipt?", "I've sent both.") == "aa"
+  expect thing_letters("Can you send a label and a receipt?", "I've sent both.") == "aa"
 }
 
 test "a clause that names nothing goes on about what the reply last named" {
@@ -94,7 +94,7 @@ test "a clause that names nothing goes on about what the reply last named" {
     ao Sorry about the lamp. I've refunded it.
     aa Sorry about the lamp. I've refunded it and the postage.
     """
-  expect miscovered(lamp_and_postage, replies) == []
+  expect wrong_things(lamp_and_postage, replies) == []
   dates = """
     ao The lamp is with the courier. They will deliver on Friday.
     aa The lamp is ready. The chair is ready. They will arrive on Friday.
@@ -102,7 +102,7 @@ test "a clause that names nothing goes on about what the reply last named" {
     aa The lamp will arrive on Friday. The other will arrive on Monday.
     oo One of them will arrive on Friday.
     """
-  expect miscovered("When will the lamp and the chair arrive?", dates) == []
+  expect wrong_things("When will the lamp and the chair arrive?", dates) == []
 }
 
 test "a thing that's only mentioned beside the answer doesn't share it" {
@@ -116,7 +116,7 @@ test "a thing that's only mentioned beside the answer doesn't share it" {
     aa I've refunded the lamp but not the postage.
     aa I've refunded your order, including the postage.
     """
-  expect miscovered(lamp_and_postage, replies) == []
+  expect wrong_things(lamp_and_postage, replies) == []
   dates = """
     ao The lamp will arrive on Friday and the chair soon.
     oa The lamp will arrive soon and the chair on Monday.
@@ -127,7 +127,7 @@ test "a thing that's only mentioned beside the answer doesn't share it" {
     aa The lamp will arrive on Friday, and so will the chair.
     aa I can confirm the lamp and the chair will arrive on Friday.
     """
-  expect miscovered("When will the lamp and the chair arrive?", dates) == []
+  expect wrong_things("When will the lamp and the chair arrive?", dates) == []
 }
 
 test "things that are alike are told apart" {
@@ -140,8 +140,8 @@ test "things that are alike are told apart" {
     ("Please cancel my order and my subscription.", "I've cancelled your order."),
     ("Are you open on the 24th and the 25th?", "We're open on the 24th."),
   )
-  expect thing_statuses(email, reply) == "ao"
-  expect thing_statuses("Do you have the lamp and the chair in stock?", "The table is in stock.")
+  expect thing_letters(email, reply) == "ao"
+  expect thing_letters("Do you have the lamp and the chair in stock?", "The table is in stock.")
     == "oo"
 }
 
@@ -150,7 +150,7 @@ test "a name that fits two of the things is for neither, unless it's plural" {
     oo I've refunded the lamp.
     aa I've refunded the lamps.
     """
-  expect miscovered("Please refund the desk lamp and the floor lamp.", replies) == []
+  expect wrong_things("Please refund the desk lamp and the floor lamp.", replies) == []
 }
 
 test "the clerk's own link answers for the whole list, but still needs a date to say when" {
@@ -170,7 +170,7 @@ test "half an answer doesn't answer for a list with one the, or for a they" {
     When will the lamp and chair arrive? | The lamp will arrive on Friday.
     I ordered a lamp and a chair. When will they arrive? | The lamp will arrive on Friday.
     """
-  expect misjudged(:open, pairs) == []
+  expect pairs_not(:open, pairs) == []
 }
 
 test "however two things are listed, it takes an answer for both" {
@@ -197,7 +197,7 @@ test "a they that isn't the things before it lists nothing" {
     I ordered a lamp and two chairs. When will the chairs arrive? | The chairs will arrive on Friday.
     I ordered a lamp and a chair. When will it arrive? | The lamp will arrive on Friday.
     """
-  expect misjudged(:answered, pairs) == []
+  expect pairs_not(:answered, pairs) == []
 }
 
 // --- A thing that's included in the answer ---
@@ -215,11 +215,11 @@ test "however a second thing is included, it shares the answer, and a comma chan
   )
   joint = each("including", "inclusive of", "which includes", "together with", "as well as")
   pause = each(" ", ", ", " - ")
-  expect thing_statuses(email, "{answer}{pause}{joint} the chair.") == "aa"
-  expect thing_statuses(email, "{answer}{pause}{joint} the shade.") == "ao"
+  expect thing_letters(email, "{answer}{pause}{joint} the chair.") == "aa"
+  expect thing_letters(email, "{answer}{pause}{joint} the shade.") == "ao"
 }
 
-expect thing_statuses(
+expect thing_letters(
   "How much are the lamp and the postage?",
   "The lamp is £40, not including the postage.",
 ) == "ao"
@@ -227,7 +227,7 @@ expect thing_statuses(
 // --- Days and bare names ---
 
 test "an answer for one of two days doesn't answer for both" {
-  expect thing_statuses(weekend, "We are open on Saturday.") == "ao"
+  expect thing_letters(weekend, "We are open on Saturday.") == "ao"
   expect statuses(weekend, "We are open on Saturday.") == [:open]
   reply = each("Yes.", "We are open on Saturday but not Sunday.", "We are open every day.")
   expect statuses(weekend, reply) == [:answered]
@@ -246,7 +246,7 @@ test "a list with no the is answered just when each of its names is" {
   if told.is_empty() { return }
   reply =
     each(telling.replace("_", in_words(told)), told.map(it => telling.replace("_", it)).join(" "))
-  expect thing_statuses(asking.replace("_", in_words(names)), reply)
+  expect thing_letters(asking.replace("_", in_words(names)), reply)
     == names.map(it => if told.has(it) { "a" } else { "o" }).join("")
 }
 
@@ -262,7 +262,7 @@ test "a day is answered for by its short name, a range or a word for them all" {
     aa The shop is open every day except Sunday.
     aa We are open on Saturday from 9am to 5pm, and on Sunday from 10am.
     """
-  expect miscovered(weekend, replies) == []
+  expect wrong_things(weekend, replies) == []
 }
 
 test "colours stay one thing, and so does what only has an and in it" {
@@ -275,13 +275,13 @@ test "colours stay one thing, and so does what only has an and in it" {
     "How do I wash and dry it?",
     "Can you deliver on Friday, Sam and Jo are away",
   )
-  expect thing_statuses(email, "") == ""
+  expect thing_letters(email, "") == ""
 }
 
 // --- Qualities ---
 
 test "an answer for one of two qualities doesn't answer for both" {
-  expect thing_statuses(two_qualities, "It is waterproof.") == "ao"
+  expect thing_letters(two_qualities, "It is waterproof.") == "ao"
   expect statuses(two_qualities, "It is waterproof.") == [:open]
 }
 
@@ -302,7 +302,7 @@ test "a list of qualities is answered just when each of them is" {
   if told.is_empty() { return }
   reply =
     each(telling.replace("_", in_words(told)), told.map(it => telling.replace("_", it)).join(" "))
-  expect thing_statuses(asking.replace("_", in_words(qualities)), reply)
+  expect thing_letters(asking.replace("_", in_words(qualities)), reply)
     == qualities.map(it => if told.has(it) { "a" } else { "o" }).join("")
 }
 
@@ -317,7 +317,7 @@ test "a quality is answered for by its own word, or by a yes or no for them all"
     ad It is waterproof. I'll check if it's dishwasher safe.
     oo It is very safe.
     """
-  expect miscovered(two_qualities, replies) == []
+  expect wrong_things(two_qualities, replies) == []
 }
 
 test "colours, a set phrase and a reason are no list of qualities" {
@@ -333,13 +333,13 @@ test "colours, a set phrase and a reason are no list of qualities" {
     "Can I return it, it's old and broken?",
     "Can I return the lamp, the shade is cracked and dirty?",
   )
-  expect thing_statuses(email, "") == ""
+  expect thing_letters(email, "") == ""
 }
 
 // --- Measurements ---
 
 test "the width doesn't answer for the height too" {
-  expect thing_statuses(width_and_height, "It is 80 cm wide.") == "ao"
+  expect thing_letters(width_and_height, "It is 80 cm wide.") == "ao"
   expect statuses(width_and_height, "It is 80 cm wide.") == [:open]
   reply = each("It is 80 cm wide and 120 cm high.", "It is 80 x 120 cm.")
   expect statuses(width_and_height, reply) == [:answered]
@@ -360,7 +360,7 @@ test "a list of measurements is answered just when each has its own figure" {
     "It is {in_words(told.map(it => "80 cm {it.1}"))}.",
     told.map(it => "It is 80 cm {it.1}.").join(" "),
   )
-  expect thing_statuses(email, reply)
+  expect thing_letters(email, reply)
     == asked.map(it => if told.has(it) { "a" } else { "o" }).join("")
 }
 
@@ -377,9 +377,9 @@ test "figures with no names answer only if there's one for each measurement" {
     ad It is 80 cm wide. I'll check the height.
     dd I'll check.
     """
-  expect miscovered(width_and_height, replies) == []
+  expect wrong_things(width_and_height, replies) == []
   three = "What are the width, the height and the depth of the shelf?"
-  expect thing_statuses(three, "The shelf is 80 x 120 cm.") == "ooo"
-  expect thing_statuses(three, "The shelf is 80 x 120 x 40 cm.") == "aaa"
-  expect thing_statuses("What are the size and the weight?", "It is 80 x 120 cm.") == "ao"
+  expect thing_letters(three, "The shelf is 80 x 120 cm.") == "ooo"
+  expect thing_letters(three, "The shelf is 80 x 120 x 40 cm.") == "aaa"
+  expect thing_letters("What are the size and the weight?", "It is 80 x 120 cm.") == "ao"
 }

@@ -1,5 +1,5 @@
 // What's done to one thing, or said of it, doesn't answer for another.
-import ./helpers { misjudged, ruled, statuses }
+import ./helpers { pairs_not, ruled, statuses }
 
 // --- A job that's done to something else ---
 
@@ -11,7 +11,7 @@ test "doing it to something else doesn't answer" {
     Please change the delivery address. | I've changed the delivery date.
     Can you send a replacement lid? | I've sent a replacement handle.
     """
-  expect misjudged(:open, pairs) == []
+  expect pairs_not(:open, pairs) == []
   expect statuses(
     "Can you change my address? When will my order arrive?",
     "I've changed the size to a 12. It will arrive on Friday.",
@@ -27,7 +27,7 @@ test "doing it to that thing, to no other or to the whole order answers" {
     Can you refund the lamp? | I've refunded £40 to your card.
     Can you send a replacement lid? | I've sent a new one.
     """
-  expect misjudged(:answered, pairs) == []
+  expect pairs_not(:answered, pairs) == []
 }
 
 // Each job as it's asked for, and as it's been done.
@@ -77,7 +77,7 @@ test "a job's thing is found wherever it's named, and by the words that a shop u
     Can you change the size of the dress? | I've changed the colour of the dress.
     Can you replace the lid? | A new handle is on its way.
     """
-  expect misjudged(:open, open) == []
+  expect pairs_not(:open, open) == []
   expect statuses("The lamp is too big. Can you cancel it?", "I've cancelled the chair.")
     == [:open, :open]
   answered = """
@@ -100,7 +100,7 @@ test "a job's thing is found wherever it's named, and by the words that a shop u
     Can you repair my ring? | Yes, we repair jewellery.
     Can you recommend a lamp? | Yes, I recommend the Lumo.
     """
-  expect misjudged(:answered, answered) == []
+  expect pairs_not(:answered, answered) == []
 }
 
 test "the clerk can answer with a job that's done to something else" {
@@ -116,7 +116,7 @@ test "the day or the price of doing it to something else doesn't answer" {
     When will you ship the lamp? | I'll ship the chair on Friday.
     How much is it to repair the lamp? | It's £20 to repair the chair.
     """
-  expect misjudged(:open, pairs) == []
+  expect pairs_not(:open, pairs) == []
 }
 
 test "whatever the job, its day or its price answers only for the thing that it's done to" {
@@ -246,7 +246,7 @@ test "another way to name the same thing still answers" {
     Is it safe for babies? | It's completely safe.
     How much are the mugs? | A set of mugs is £40.
     """
-  expect misjudged(:answered, pairs) == []
+  expect pairs_not(:answered, pairs) == []
 }
 
 test "a sentence that names what each question asks about answers both" {

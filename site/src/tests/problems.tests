@@ -2,13 +2,13 @@
 import ../email/email { Email }
 import ../review/corrections { Corrections, Ruling }
 import ../review/review { Review }
-import ./helpers { misjudged_replies, status_letters }
+import ./helpers { status_letters, wrong_cards }
 
 // --- A remedy ---
 
 const three_cards = "My lamp arrived broken and I was charged twice. When will the chair come?"
 
-expect misjudged_replies(three_cards, """
+expect wrong_cards(three_cards, """
   ooa I'm so sorry about the lamp. The chair will come on Friday.
   aaa We'll send a new lamp today. I've refunded the second payment. The chair will come on Friday.
   aoo We'll send a replacement today.
@@ -20,7 +20,7 @@ expect misjudged_replies(three_cards, """
   """)
   == []
 
-expect misjudged_replies(
+expect wrong_cards(
   "The teapot leaks.",
   """
     a Sorry about that, we'll replace it.
@@ -34,7 +34,7 @@ expect misjudged_replies(
     """,
 ) == []
 
-expect misjudged_replies(
+expect wrong_cards(
   "The lamp is broken and the chair is scratched.",
   """
     ao I've refunded the lamp.
@@ -53,7 +53,7 @@ expect misjudged_replies(
     """,
 ) == []
 
-expect misjudged_replies(
+expect wrong_cards(
   "I was charged twice.",
   """
     o We'll send a replacement.
@@ -67,7 +67,7 @@ expect misjudged_replies(
     """,
 ) == []
 
-expect misjudged_replies(
+expect wrong_cards(
   "I ordered two mugs but only one arrived.",
   """
     a We'll send the other one today.
@@ -77,7 +77,7 @@ expect misjudged_replies(
     """,
 ) == []
 
-expect misjudged_replies(
+expect wrong_cards(
   "You sent the blue one, I ordered green.",
   """
     a We'll send the green one.
@@ -86,7 +86,7 @@ expect misjudged_replies(
     """,
 ) == []
 
-expect misjudged_replies(
+expect wrong_cards(
   "The blue mug is chipped and the red mug is cracked.",
   """
     oa We'll replace the red mug.
@@ -109,7 +109,7 @@ test "a refund of the wrong order is still flagged" {
 
 // --- A late thing ---
 
-expect misjudged_replies(
+expect wrong_cards(
   "My order still hasn't arrived.",
   """
     a It will arrive on Friday.
@@ -126,7 +126,7 @@ expect misjudged_replies(
     """,
 ) == []
 
-expect misjudged_replies(
+expect wrong_cards(
   "I still haven't had my refund.",
   """
     a Your refund will take 5 days.
@@ -139,7 +139,7 @@ expect misjudged_replies(
     """,
 ) == []
 
-expect misjudged_replies(
+expect wrong_cards(
   "The lamp and the chair haven't arrived.",
   """
     ao The lamp will arrive on Friday.
@@ -150,7 +150,7 @@ expect misjudged_replies(
     """,
 ) == []
 
-expect misjudged_replies(
+expect wrong_cards(
   "My lamp is late. When will the chair arrive?",
   """
     oa The chair will arrive on Friday.
@@ -160,7 +160,7 @@ expect misjudged_replies(
     """,
 ) == []
 
-expect misjudged_replies(
+expect wrong_cards(
   "The lamp is broken and my order is late.",
   """
     ao We'll send a new lamp. It will arrive on Friday.
@@ -188,7 +188,7 @@ test "what would answer when or where about a late thing answers its problem, an
   expect status_letters(late, reply) == if would_answer { "a" } else { "o" }
 }
 
-expect misjudged_replies(
+expect wrong_cards(
   "My order hasn't arrived and I was charged twice.",
   """
     ao I've refunded your order.
@@ -211,10 +211,10 @@ test "a remedy that a request asked for isn't used again" {
     ao Sorry about the lamp. I've refunded it.
     ao We'll replace it.
     """
-  expect misjudged_replies("The lamp is broken. Please refund the chair.", rows) == []
+  expect wrong_cards("The lamp is broken. Please refund the chair.", rows) == []
 }
 
-expect misjudged_replies(
+expect wrong_cards(
   "The vase is cracked. Do you sell plates?",
   """
     aa We'll replace the vase. Yes, we do.
@@ -228,7 +228,7 @@ expect misjudged_replies(
 
 // --- A promise to check, or an ask for more ---
 
-expect misjudged_replies(
+expect wrong_cards(
   "The teapot leaks.",
   """
     d I'll ask my manager whether we can refund it.
@@ -246,7 +246,7 @@ expect misjudged_replies(
 
 expect status_letters("My order still hasn't arrived.", "I'll ring the courier tomorrow.") == "d"
 
-expect misjudged_replies(three_cards, """
+expect wrong_cards(three_cards, """
   doo I'll look into it.
   ddd I'll look into all of this.
   odo I'll look into the double charge.
@@ -259,7 +259,7 @@ expect misjudged_replies(three_cards, """
   """)
   == []
 
-expect misjudged_replies(
+expect wrong_cards(
   "Do you sell plates? The lamp is broken and the chair is scratched.",
   """
     odo I'll ask whether we can replace it.

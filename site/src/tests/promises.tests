@@ -3,9 +3,7 @@ import ../answers/status { Status }
 import ../email/email { Email }
 import ../reply/statement { statements_of }
 import ../review/review { Review }
-import ./helpers {
-  both_legs, misjudged, misjudged_replies, ruled, status_letters, statuses, values,
-}
+import ./helpers { both_legs, pairs_not, ruled, status_letters, statuses, values, wrong_cards }
 
 // --- A promise to check ---
 
@@ -19,7 +17,7 @@ test "a promise to check defers, whatever is said between the will and the check
     Is it in stock? | I'll do a stock check.
     Is it in stock? | Bear with me while I check it is in stock.
     """
-  expect misjudged(:deferred, pairs) == []
+  expect pairs_not(:deferred, pairs) == []
 }
 
 test "whoever is to check, and however that's put, its date answers nothing" {
@@ -45,7 +43,7 @@ test "a check that's promised with no will defers, and one that isn't promised d
     Is it in stock? | Ill check if it is in stock.
     When will it arrive? | The delivery date is to be confirmed on Monday.
     """
-  expect misjudged(:deferred, deferred) == []
+  expect pairs_not(:deferred, deferred) == []
   answered = """
     Is it in stock? | I've checked, and it is in stock.
     Can I have a refund? | I'll refund you by check.
@@ -56,7 +54,7 @@ test "a check that's promised with no will defers, and one that isn't promised d
     Will you have shirts? | We will have the checked shirts.
     How do I care for it? | It should be looked after, so just wipe it.
     """
-  expect misjudged(:answered, answered) == []
+  expect pairs_not(:answered, answered) == []
   expect statuses("Is it in stock?", "I haven't checked the stock yet.") == [:open]
 }
 
@@ -125,7 +123,7 @@ test "a promise may be for two questions, or be in other words than its question
     Can I cancel? | I'll check if it has shipped.
     Why was I charged twice? | I'll check your invoice.
     """
-  expect misjudged(:deferred, pairs) == []
+  expect pairs_not(:deferred, pairs) == []
 }
 
 const order_and_refund = "When will my order arrive? When will I get my refund?"
@@ -171,7 +169,7 @@ test "a promise about something's journey defers only what's asked about that" {
     When will my lamp arrive? | I'll chase the refund and see when it will arrive.
     When will my lamp arrive? | I'll check when the chair will arrive.
     """
-  expect misjudged(:open, open) == []
+  expect pairs_not(:open, open) == []
   deferred = """
     When will it arrive? | I'll check when the replacement will arrive.
     When will it arrive? | I'll check when it will arrive and chase the refund.
@@ -180,7 +178,7 @@ test "a promise about something's journey defers only what's asked about that" {
     When will my lamp arrive? | I'll check when the new stock will arrive.
     When will my refund arrive? | I'll check when it will arrive.
     """
-  expect misjudged(:deferred, deferred) == []
+  expect pairs_not(:deferred, deferred) == []
 }
 
 test "a promise to ring the courier doesn't defer a question about a ring" {
@@ -229,7 +227,7 @@ test "a promise to contact someone else, or to go and look, defers" {
     When will my order arrive? | Checking with the courier today.
     Do you have it in green? | I'll go to the stockroom and check if we have it in green.
     """
-  expect misjudged(:deferred, pairs) == []
+  expect pairs_not(:deferred, pairs) == []
   expect statuses(
     "When will my order arrive? How much is gift wrapping?",
     "Gift wrapping is £3. I'll phone the courier on Monday.",
@@ -253,7 +251,7 @@ test "a promise to do the very thing that was asked for answers" {
     Can you ask the driver to knock? | I'll ask the driver to knock.
     Please cancel my order. | I'll ring the warehouse and cancel it today.
     """
-  expect misjudged(:answered, pairs) == []
+  expect pairs_not(:answered, pairs) == []
 }
 
 test "a contact or a thing that a question only mentions isn't asked for" {
@@ -269,7 +267,7 @@ test "a contact or a thing that a question only mentions isn't asked for" {
     Is VAT on the invoice? | I'll email you the invoice with an answer.
     Will the invoice show VAT? | I'll email you the invoice and an update tomorrow.
     """
-  expect misjudged(:deferred, deferred) == []
+  expect pairs_not(:deferred, deferred) == []
   answered = """
     I wonder if you could ring the courier? | I'll ring the courier tomorrow.
     If it's late, can you ring the courier? | I'll ring the courier tomorrow.
@@ -282,7 +280,7 @@ test "a contact or a thing that a question only mentions isn't asked for" {
     Is a quote possible? | I'll email you a quote tomorrow.
     Can you send me a photo of the green one? | I'll email you a photo if we have one.
     """
-  expect misjudged(:answered, answered) == []
+  expect pairs_not(:answered, answered) == []
 }
 
 // Each has a "_" for whoever is contacted.
@@ -350,7 +348,7 @@ test "a deed, or some news, has to be the one that was asked for" {
     Can you cancel the lamp? | I'll ring the warehouse and cancel the lamp.
     Can you call me with an update? | I'll call you tomorrow with an update.
     """
-  expect misjudged(:answered, answered) == []
+  expect pairs_not(:answered, answered) == []
   deferred = """
     Can you cancel the lamp? | I'll ring the warehouse and hold the lamp.
     Can you cancel the lamp? | I'll ring the warehouse and cancel the chair.
@@ -359,7 +357,7 @@ test "a deed, or some news, has to be the one that was asked for" {
     Can you call me with an update? | I'll call you tomorrow with a price.
     Can you call me with a date? | I'll call you tomorrow with a date.
     """
-  expect misjudged(:deferred, deferred) == []
+  expect pairs_not(:deferred, deferred) == []
 }
 
 // --- A promise that the customer will hear ---
@@ -376,7 +374,7 @@ test "a promise to tell the customer later defers" {
     Do you have it in green? | I'll email you once I know if we have it in green.
     Do you have it in green? | I'll text you if we have it in green.
     """
-  expect misjudged(:deferred, pairs) == []
+  expect pairs_not(:deferred, pairs) == []
   expect statuses(
     "When will my order arrive? How much is gift wrapping?",
     "Gift wrapping is £3. I'll text you today with the delivery date.",
@@ -397,7 +395,7 @@ test "the contact or the thing that was asked for answers, and so does what's be
     When will my order arrive? | I'll post it to you on Monday.
     Do you have it in green? | Yes, we have it in green, and I'll email you a photo.
     """
-  expect misjudged(:answered, pairs) == []
+  expect pairs_not(:answered, pairs) == []
   expect statuses(
     "Can you email me the invoice? When will my order arrive?",
     "I'll email you the invoice today.",
@@ -454,7 +452,7 @@ test "a contact answers only a request for that contact" {
     Please let me know once it ships. | I'll text you when it ships.
     Can I have the tracking details? | I'll email you the tracking details today.
     """
-  expect misjudged(:answered, answered) == []
+  expect pairs_not(:answered, answered) == []
   deferred = """
     Can you call me? | I'll email you tomorrow.
     When can I call you? | I'll call you tomorrow.
@@ -468,14 +466,14 @@ test "a contact answers only a request for that contact" {
     Can you tell me if you have it in green? | I'll tell you tomorrow if we have it in green.
     Do you know the price? | I'll email you tomorrow.
     """
-  expect misjudged(:deferred, deferred) == []
+  expect pairs_not(:deferred, deferred) == []
   open = """
     When will you call me? | I'll call you soon.
     When will I hear about my refund? | I'll email you tomorrow about your delivery.
     When will my refund arrive? | I'll call you tomorrow about your delivery.
     When will my order arrive? | I'll email you the delivery price tomorrow.
     """
-  expect misjudged(:open, open) == []
+  expect pairs_not(:open, open) == []
 }
 
 test "an answer keeps its own date, however a promise to tell is joined to it" {
@@ -509,7 +507,7 @@ test "an answer that shares its verb or has none still counts beside a promise t
     Please cancel my order. | I'll cancel it and email you to confirm.
     Can I have a replacement? | I'll call you tomorrow and send a replacement.
     """
-  expect misjudged(:answered, pairs) == []
+  expect pairs_not(:answered, pairs) == []
 }
 
 test "a date or a condition that goes with a promise to tell answers nothing" {
@@ -528,7 +526,7 @@ test "a date or a condition that goes with a promise to tell answers nothing" {
     Do you have it in green? | I'll text you, if we have it in green.
     Do you have it in green? | I'll text you if it's in stock and we have it in green.
     """
-  expect misjudged(:deferred, pairs) == []
+  expect pairs_not(:deferred, pairs) == []
 }
 
 test "the day that one thing is sent answers for that thing, and leaves another alone" {
@@ -576,8 +574,7 @@ test "having chased the courier doesn't hide the date, and defers if there's non
     d I've asked the courier if it will arrive on Friday.
     d I've chased the courier and should hear back on Friday.
     """
-  expect misjudged_replies(each("When will my order arrive?", "My order hasn't arrived."), rows)
-    == []
+  expect wrong_cards(each("When will my order arrive?", "My order hasn't arrived."), rows) == []
 }
 
 test "an answer after a contact that's been made counts as it would after a call" {
@@ -621,7 +618,7 @@ test "what was asked, and when the clerk will hear, are no answer" {
     == "d"
 }
 
-expect misjudged_replies(
+expect wrong_cards(
   "When will my order arrive?",
   """
     a I've chased the courier who say it will come on Friday.

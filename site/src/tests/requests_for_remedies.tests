@@ -2,11 +2,11 @@
 import ../email/email { Email }
 import ../review/corrections { Corrections, Ruling }
 import ../review/review { Review }
-import ./helpers { misjudged_replies, status_letters }
+import ./helpers { status_letters, wrong_cards }
 
 // --- The remedy that's asked for ---
 
-expect misjudged_replies(
+expect wrong_cards(
   "I was charged twice. Please refund the second payment.",
   """
     o I'm so sorry. The second payment was taken by mistake.
@@ -27,13 +27,13 @@ test "a request for a new lamp needs one or a refusal, and asking for a photo de
     a I'm afraid we can't replace the lamp.
     d Could you send me a photo?
     """
-  expect misjudged_replies(email, rows) == []
+  expect wrong_cards(email, rows) == []
   (with_photo, reply) = ("{email} I've attached a photo.", "Could you send me a photo?")
   expect status_letters(with_photo, reply) == "o"
   expect Review(Email(with_photo), reply, Corrections {}).warning_count() == 1
 }
 
-expect misjudged_replies(
+expect wrong_cards(
   "You sent the blue jug, I ordered green. Can you send the green one?",
   """
     o Sorry, we sent the wrong one by mistake.
@@ -87,7 +87,7 @@ test "no excuse answers a problem, whatever its card, and none takes anything fr
   expect status_letters(email, "{excuse}. Could you send me a photo?") == "d"
 }
 
-expect misjudged_replies(
+expect wrong_cards(
   "I was charged twice, please refund me.",
   """
     a That's only a hold.
@@ -99,7 +99,7 @@ expect misjudged_replies(
     """,
 ) == []
 
-expect misjudged_replies(
+expect wrong_cards(
   "The lamp is broken. When will you send a new one?",
   """
     a On Friday.
@@ -109,7 +109,7 @@ expect misjudged_replies(
     """,
 ) == []
 
-expect misjudged_replies(
+expect wrong_cards(
   "The lamp is broken. Can you send a new lamp and a receipt?",
   """
     a We'll send a new lamp. I'll email you a receipt.
@@ -117,7 +117,7 @@ expect misjudged_replies(
     """,
 ) == []
 
-expect misjudged_replies(
+expect wrong_cards(
   "Can you replace my broken lamp? The chair is scratched.",
   """
     do Could you send a photo?
@@ -190,7 +190,7 @@ expect status_letters("The camera lens for Jo is a gift. Can you wrap it?", "We'
 
 // --- A yes or a no ---
 
-expect misjudged_replies(
+expect wrong_cards(
   "My teapot leaks. Is it possible to replace it?",
   """
     a Yes, it is.
@@ -213,7 +213,7 @@ expect misjudged_replies(
     """,
 ) == []
 
-expect misjudged_replies(
+expect wrong_cards(
   "I was charged twice. Can you refund me?",
   """
     o Yes, we have processed it twice.
@@ -225,7 +225,7 @@ expect misjudged_replies(
     """,
 ) == []
 
-expect misjudged_replies(
+expect wrong_cards(
   each(
     "The jumper has a hole. Can I have a refund?",
     "I ordered the wrong size. Can I exchange it?",
@@ -300,7 +300,7 @@ test "a yes that only admits the fault, or waits on the shop, never answers" {
   }
 }
 
-expect misjudged_replies(
+expect wrong_cards(
   "The jumper has a hole. Can I have a refund? Do you ship to Ireland?",
   """
     ao Yes, just send it back to us.
@@ -347,7 +347,7 @@ test "undoing a slip answers its one card, but no excuse does, and the shop's sl
 
 const chipped_mug = "The mug arrived chipped. Could I have a replacement?"
 
-expect misjudged_replies(chipped_mug, """
+expect wrong_cards(chipped_mug, """
   a I'll send one out today.
   a Yes, I'll post one today.
   a That mug is sold out, so I've refunded you instead.
@@ -359,7 +359,7 @@ expect misjudged_replies(chipped_mug, """
 expect status_letters("{chipped_mug} Could I have a catalogue?", "I'll send one out today.")
   .starts_with("o")
 
-expect misjudged_replies(
+expect wrong_cards(
   "{chipped_mug} You also sent the wrong scarf.",
   """
     ao I've refunded the mug instead.
@@ -399,7 +399,7 @@ test "any way to send one answers for the replacement, unless it could be anothe
   expect status_letters("The mug arrived chipped. Can I have a refund?", reply) == "o"
 }
 
-expect misjudged_replies(chipped_mug, """
+expect wrong_cards(chipped_mug, """
   o We sent one that was chipped.
   o I might send one.
   o I'll send one if my manager agrees.
@@ -453,10 +453,10 @@ test "an admission with an \"instead\" gives no remedy" {
     o We have replaced it with blue instead by mistake.
     a We'll send you a new scarf instead.
     """
-  expect misjudged_replies("You sent the wrong scarf. Can I have a refund?", rows) == []
+  expect wrong_cards("You sent the wrong scarf. Can I have a refund?", rows) == []
 }
 
-expect misjudged_replies(chipped_mug, """
+expect wrong_cards(chipped_mug, """
   a That mug is sold out, so I can only refund you.
   a That mug is sold out, so I can offer a refund instead.
   o It has to come back first so I can refund you instead.

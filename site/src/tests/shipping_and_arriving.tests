@@ -1,6 +1,6 @@
 // The two legs of a parcel's journey each need their own date.
 import ../answers/status { Status }
-import ./helpers { both_legs, ruled, statuses, thing_statuses, values }
+import ./helpers { both_legs, ruled, statuses, thing_letters, values }
 
 // --- A date for one leg ---
 
@@ -202,8 +202,8 @@ test "the day that it really was shipped says when it ships, and never when it a
   expect statuses("When will my order ship?", "{reply}.") == [:answered]
   expect statuses("When will you send it? {arrives}", "{reply}.") == [:answered, :open]
   expect statuses(arrives, each("{reply}.", "> {arrives}\n{reply}.")) == [:open]
-  expect thing_statuses("When will it ship and arrive?", "{reply}.") == "ao"
-  expect thing_statuses("When will it ship and arrive?", "{reply} and will arrive on Friday.")
+  expect thing_letters("When will it ship and arrive?", "{reply}.") == "ao"
+  expect thing_letters("When will it ship and arrive?", "{reply} and will arrive on Friday.")
     == "aa"
 }
 

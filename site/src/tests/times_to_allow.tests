@@ -1,5 +1,5 @@
 // What "Please allow 3 days" or "It takes a week" answers.
-import ./helpers { both_legs, misjudged, statuses, values }
+import ./helpers { both_legs, pairs_not, statuses, values }
 
 // --- One wait ---
 
@@ -11,7 +11,7 @@ test "a time to allow, or the time that it takes, answers when" {
     When will my order arrive? | It was sent on Monday and takes 3-5 days.
     When will I get my refund? | I refunded it this morning; allow 5 working days.
     """
-  expect misjudged(:answered, pairs) == []
+  expect pairs_not(:answered, pairs) == []
   email = "When will my lamp arrive? When will I get my refund?"
   reply = "I've processed your refund. Please allow 3-5 working days."
   expect statuses(email, reply) == [:open, :answered]
@@ -84,7 +84,7 @@ test "a wait goes past what's beside the point, and stops at anything else" {
     When will I get my refund? | It was sent on Monday and takes 3-5 days.
     When will I hear back? | Please allow 2 days for a reply.
     """
-  expect misjudged(:answered, answered) == []
+  expect pairs_not(:answered, answered) == []
   open = """
     When will my order arrive? | Please allow 3-5 days. I've processed your refund.
     When will my order arrive? | Please allow 24 hours for the glue to dry.
@@ -97,7 +97,7 @@ test "a wait goes past what's beside the point, and stops at anything else" {
     When will I get my refund? | Your order is packed. Please allow 3-5 days.
     When was it sent? | Please allow 3-5 days.
     """
-  expect misjudged(:open, open) == []
+  expect pairs_not(:open, open) == []
   expect statuses("When will it arrive? Can you engrave it?", "We can engrave it. It takes 2 days.")
     == [:open, :answered]
 }
@@ -135,7 +135,7 @@ test "a wait with nothing named before it goes by what follows, or to the post" 
     When will my order arrive? | Please allow 3 days. We can engrave it.
     When will my order arrive? | We have a new courier. Allow 3 days for delivery.
     """
-  expect misjudged(:answered, pairs) == []
+  expect pairs_not(:answered, pairs) == []
   email = "When will my order arrive? When will I get my refund?"
   expect statuses(email, "It was sent on Monday. Please allow 3 days.") == [:answered, :open]
   expect statuses(email, "Please allow 3 days for delivery.") == [:answered, :open]

@@ -1,6 +1,6 @@
 // "Where is my order?" needs the order's place.
 import ../answers/status { Status }
-import ./helpers { misjudged, statuses }
+import ./helpers { pairs_not, statuses }
 
 // --- The question ---
 
@@ -46,7 +46,7 @@ test "saying where the order is answers" {
     My order number is 48213. Where is it? | Your parcel is with the courier.
     My order number is 48213. Where is it? | Order 48213 is in Leeds.
     """
-  expect misjudged(:answered, pairs) == []
+  expect pairs_not(:answered, pairs) == []
   expect statuses(
     "Where is my order? When will it arrive?",
     "It's at the Leeds depot and will arrive on Friday.",
@@ -116,13 +116,13 @@ test "a sentence that doesn't say where the order is doesn't answer that" {
     Where is my order? | Our shop is in Leeds.
     Where is my order? | Your order is in progress.
     """
-  expect misjudged(:open, open) == []
+  expect pairs_not(:open, open) == []
   answered = """
     Where is my order? | At the Leeds depot.
     Where is my order? | It's on its way.
     Where is my order? | It's with Royal Mail.
     """
-  expect misjudged(:answered, answered) == []
+  expect pairs_not(:answered, answered) == []
   expect statuses("Where is my order? Where is your shop?", "Our shop is in Leeds.")
     == [:open, :answered]
 }
@@ -165,7 +165,7 @@ test "the order's place may be told in many ways, and a place may be mentioned i
     Where is my refund? | I've sent the refund to your card.
     Where is my nearest shop? | Our nearest shop is in Leeds.
     """
-  expect misjudged(:answered, answered) == []
+  expect pairs_not(:answered, answered) == []
   open = """
     Where is my order? | It's very busy at the depot.
     Where is my order? | There is a strike at the depot.
@@ -177,7 +177,7 @@ test "the order's place may be told in many ways, and a place may be mentioned i
     Where is the lamp I ordered? | The lamp is in production.
     I ordered from your shop. Where is my order? | The shop is in Leeds.
     """
-  expect misjudged(:open, open) == []
+  expect pairs_not(:open, open) == []
 }
 
 // --- An "it" that means the shop ---

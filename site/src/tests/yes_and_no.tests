@@ -4,7 +4,7 @@ import ../email/email { Email }
 import ../reply/statement { statements_of }
 import ../review/corrections { Corrections }
 import ../review/review { Review }
-import ./helpers { misjudged, ruled, statuses, values }
+import ./helpers { pairs_not, ruled, statuses, values }
 
 // --- A short answer such as "Not yet" ---
 
@@ -16,7 +16,7 @@ test "a short yes or no answers" {
     Do you have it in green? | We do!
     Do you have it in green? | Not yet, but I'll email you when it's in.
     """
-  expect misjudged(:answered, pairs) == []
+  expect pairs_not(:answered, pairs) == []
   expect statuses("Has it shipped? When will my order arrive?", "Not yet.") == [:answered, :open]
 }
 
@@ -74,7 +74,7 @@ test "a short answer that repeats a verb has to stand alone, and goes with that 
     Do you have it in green? | We don't know.
     Do you have it in green? | We do, however, sell lids.
     """
-  expect misjudged(:open, open) == []
+  expect pairs_not(:open, open) == []
 }
 
 // --- A word for yes or no inside another remark ---

@@ -1,16 +1,11 @@
+import ../../tests/rows { wrong_readings }
 import ../../text/words { words_of }
 
-// Each row is a clause, and the remedies that it gives or refuses. These are the rows that come out
-// otherwise, with what was found.
-fn misread(rows: Str) -> List<Text> {
-  rows.lines().filter_map(row => {
-    (clause, expected) = row.cut('|')
-    found = remedies_in(words_of(clause))
-      .filter(it => it.manner != :mentioned)
-      .map(it => Text("{it.manner.name} {it.means.name} {it.goods.name}".trim()))
-      .join(", ")
-    if found == (expected else "").trim() { none } else { "{row} => {found}" }
-  })
+fn remedies_read(clause: Str) -> Text {
+  remedies_in(words_of(clause))
+    .filter(it => it.manner != :mentioned)
+    .map(it => Text("{it.manner.name} {it.means.name} {it.goods.name}".trim()))
+    .join(", ")
 }
 
 test "a remedy may be done, promised, offered or refused" {
@@ -48,7 +43,7 @@ test "a remedy may be done, promised, offered or refused" {
     You were only charged once | given word_on_charge
     I've cancelled the second payment | given word_on_charge second payment
     """
-  expect misread(rows) == []
+  expect wrong_readings(rows, remedies_read) == []
 }
 
 test "a remedy that's only spoken of is none" {
@@ -90,5 +85,5 @@ test "a remedy that's only spoken of is none" {
     You should have been charged once
     I don't think the charge is right
     """
-  expect misread(rows) == []
+  expect wrong_readings(rows, remedies_read) == []
 }
