@@ -15,7 +15,7 @@ test "a question about when needs a date, however it was linked" {
   expect status(:when, "I'll find out by Friday.", strength) == :deferred
 }
 
-test "a promise defers every kind of request" (need: Need, strength: Strength) {
+test "a promise to check defers every kind of request" (need: Need, strength: Strength) {
   expect status(need, "Yes, I'll check the £5 fee for 2 at the depot today.", strength) == :deferred
   expect status(need, "", strength) == :open
 }

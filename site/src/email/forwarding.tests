@@ -50,7 +50,10 @@ test "a forwarded email is read just as it would be alone, whatever the note say
   expect reading(Email(customers_text(top + own, true)), top.size) == reading(Email(own), 0)
 }
 
-test "so it is for any text at all" (note: Text, own: Text) {
+test "any text at all is read the same when it's forwarded as when it's alone" (
+  note: Text,
+  own: Text,
+) {
   pasted = "{note}\n{gmail_line}\n{own}"
 
   // The note may have such a line of its own, which then counts.

@@ -52,7 +52,7 @@ test "amounts are found whole" {
   expect shown("That is {amount} for you.", words => amounts_in(words)) == amount
 }
 
-test "other numbers aren't amounts" {
+test "a time, a weight, an order number and most uses of free aren't amounts" {
   text = each("Feel free to ask", "3 days", "1.25 kg", "order 48213", "It's gluten-free", "9.30 am")
   expect shown(text, words => amounts_in(words)) == ""
 }

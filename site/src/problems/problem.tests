@@ -133,7 +133,7 @@ test "a problem that's told twice is one, but those of two things are two" {
 expect told("Subject: Lamp arrived broken\n\nMy lamp arrived broken.").map(it => it.text)
   == ["My lamp arrived broken"]
 
-test "everyday ways to tell a problem, or to take one back" {
+test "a problem may be told, or taken back, in many everyday ways" {
   rows = """
     I bought a teapot. It leaks badly. | damaged teapot
     The lamp, which arrived yesterday, is broken. | damaged lamp

@@ -47,7 +47,7 @@ test "a request for the remedy, or for the late thing's date or place, stands fo
   expect wrong_readings(rows, cards_read) == []
 }
 
-test "any other question leaves the problem its own card" {
+test "a request for something else, or for either of two problems, leaves each problem its card" {
   rows = """
     The vase is cracked. Do you sell plates? | damaged, request
     The vase is cracked. How much is a new one? | damaged, request

@@ -72,7 +72,7 @@ test "near misses don't count" {
   expect pairs_not(:open, pairs) == []
 }
 
-test "promises defer" {
+test "everyday promises to check defer" {
   pairs = """
     When will my lamp arrive? | I'll check with the courier and tell you by Friday.
     When will my lamp arrive? | I'll check. You'll hear from me tomorrow.

@@ -9,7 +9,10 @@ fn needless(email: Str, reply: Str) -> List<Text> {
 
 // --- A wrong order number ---
 
-test "any other order number is flagged, wherever it stands" (theirs: u16, ours: u16) {
+test "an order number that isn't the customer's is flagged, wherever it stands" (
+  theirs: u16,
+  ours: u16,
+) {
   (right, written) = (10000 + Int(theirs), 10000 + Int(ours))
   reply = each(
     "Order {written} ships today.",
@@ -279,7 +282,7 @@ test "capitals on either side make no difference to what's flagged" {
 expect flagged("Where are orders web 1042 and web 1043?", "Order WEB 1043. Order WEB 1044.")
   == ["WEB 1044"]
 
-test "a plain word before a number is no prefix" {
+test "a common word before a number is no prefix, nor is any word after order as a verb" {
   text = each(
     "Your order of 200 mugs",
     "Your order holds 200 mugs",

@@ -171,7 +171,7 @@ test "a date that's gone by doesn't say when it will come" {
   expect pairs_not(:open, pairs) == []
 }
 
-test "a past date answers no question about what's to come, and hides no date that does" {
+test "a past date never says when it will arrive, and hides no date that does" {
   question = each(
     "When will my order arrive?",
     "When will the parcel I ordered arrive?",
@@ -229,7 +229,7 @@ test "the date of a strike, an absence or the usual days doesn't say when it wil
   expect statuses(email, reply) == [:open]
 }
 
-test "a real date still answers, and is the one that's shown" {
+test "the goods' date answers beside an excuse, and is the one that's shown" {
   (reply, date) = each(
     ("The courier is on strike this week, so it will arrive on Monday.", "Monday"),
     ("I'm away until Monday, but it will arrive on Friday.", "Friday"),
@@ -284,7 +284,7 @@ test "no date of something else says when goods or a refund will come, wherever 
   for lead in ["", "> {email}\n", "1. "] { expect statuses(email, "{lead}{other}.") == [:open] }
 }
 
-test "nor do the usual days for refunds" {
+test "the shop's usual days for refunds don't say when goods or a refund will come" {
   email = awaiting_goods[each(0..awaiting_goods.size)]
   for lead in ["", "> {email}\n", "1. "] {
     expect statuses(email, "{lead}We issue refunds on Fridays.") == [:open]
@@ -329,7 +329,7 @@ test "the date of something else takes nothing from a real one beside it, and is
   }
 }
 
-test "such a date answers a question about that very thing, and no other beside it" {
+test "the date of a strike, an absence or the usual days answers only a question about that" {
   (question, answer) = each(
     ("When are you back?", "I'm away until Monday."),
     ("What days do you deliver?", "We deliver Monday to Friday."),
@@ -349,7 +349,7 @@ test "the clerk can answer with the date of something else" {
   expect statuses("When will it arrive?", "I'm away until Monday.", linked) == [:answered]
 }
 
-test "a question still awaits the goods if it mentions a strike, or names nothing" {
+test "a question awaits the goods even if it mentions a strike, or names nothing" {
   email = each(
     "When will the lamp arrive with the strike on?",
     "What days could the lamp arrive?",
@@ -364,7 +364,7 @@ test "a question still awaits the goods if it mentions a strike, or names nothin
 
 // --- A deadline, a party, a greeting or an address ---
 
-test "a deadline, a greeting, an address, care and an absence don't say when" {
+test "a deadline, a greeting, an address, care and an absence don't say when goods will come" {
   pairs = """
     When will my lamp arrive? | I know you need it by Friday, and I'm sorry that I can't give you a date.
     When will my lamp arrive? | It will be delivered to Flat 2/1, 14 High Street.
@@ -450,7 +450,7 @@ test "a deadline, a greeting or an address answers no question about when someth
   expect statuses(email, "> {email}\n{other}.") == [:open]
 }
 
-test "a date that only resembles one of those still answers" {
+test "a date that only resembles a deadline, a greeting or an address answers" {
   pairs = """
     When will it arrive? | I'll send the one you need on Friday.
     When will it arrive? | It will arrive before your party on Saturday.

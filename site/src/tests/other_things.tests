@@ -3,7 +3,7 @@ import ./helpers { pairs_not, ruled, statuses }
 
 // --- A job that's done to something else ---
 
-test "doing it to something else doesn't answer" {
+test "doing the job to something else doesn't answer" {
   pairs = """
     Can you change my address? | I've changed the size to a 12.
     Can you refund the postage? | I've refunded the lamp.
@@ -18,7 +18,7 @@ test "doing it to something else doesn't answer" {
   ) == [:open, :answered]
 }
 
-test "doing it to that thing, to no other or to the whole order answers" {
+test "doing the job to the thing that's named, to no other or to the whole order answers" {
   pairs = """
     Can you cancel the lamp? | I've cancelled it.
     Can you cancel the lamp? | I've cancelled your order.
@@ -110,7 +110,7 @@ test "the clerk can answer with a job that's done to something else" {
   expect statuses(email, reply, corrections: linked) == [:answered]
 }
 
-test "the day or the price of doing it to something else doesn't answer" {
+test "the day or the price of a job on something else doesn't answer" {
   pairs = """
     When will you refund the lamp? | I'll refund the chair on Friday.
     When will you ship the lamp? | I'll ship the chair on Friday.
@@ -233,7 +233,7 @@ expect statuses(
   "I've wrapped the lamp, which was in stock.",
 ) == [:open, :answered]
 
-test "another way to name the same thing still answers" {
+test "an answer may have another way to name the thing that was asked about" {
   pairs = """
     Is the lamp in stock? | We have plenty in stock.
     Is the lamp in stock? | The lamp itself is in stock.

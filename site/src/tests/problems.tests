@@ -169,7 +169,7 @@ expect wrong_cards(
     """,
 ) == []
 
-test "what would answer when or where about a late thing answers its problem, and nothing else does" {
+test "a date or a place answers a late thing just if it would answer when or where about it" {
   (late, thing) = each(("My lamp is late.", "lamp"), ("My order hasn't come.", "order"))
   subject = each("It", "Your lamp", "Your order", "The chair")
   news = each(

@@ -205,7 +205,7 @@ test "how and when a promise will be kept defers no request that shares the word
   expect statuses("{other} When will my order arrive?", reply) == [:open, :deferred]
 }
 
-test "the same word still counts if it's what the promise is about" {
+test "a word for how or when a promise is kept defers a request if it's also its subject" {
   (other, reply) = each(
     ("Can you engrave the ring?", "I'll ring the workshop about the ring."),
     ("Can you ring the bank and find out?", "I'll ring them."),
@@ -546,7 +546,7 @@ test "the day that one thing is sent answers for that thing, and leaves another 
   expect statuses("{order} When will I get the {thing}?", "{promise}.") == [:open, :answered]
 }
 
-test "what only sounds like word from the shop is read as before" {
+test "what only sounds like word from the shop is no promise" {
   expect statuses("When will my order arrive?", "I'm happy to update you that it comes on Friday.")
     == [:answered]
   expect statuses(

@@ -135,7 +135,7 @@ expect status_letters("The lamp is broken. Please call me about a refund.", "I'l
 expect status_letters("Can you replace my clock if it's broken?", "The clock is covered.")
   == status_letters("Can you replace my clock?", "The clock is covered.")
 
-test "the clerk's link answers a request for a remedy with anything" {
+test "the clerk's link answers a request for a remedy, even with an apology" {
   ruling = Ruling { request: "please refund me #1", statement: "so sorry #1", is_linked: true }
   expect status_letters("I was charged twice. Please refund me.", "So sorry.", Corrections {
     rulings: [ruling],

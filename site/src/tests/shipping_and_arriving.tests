@@ -207,7 +207,7 @@ test "the day that it really was shipped says when it ships, and never when it a
     == "aa"
 }
 
-test "no other day that's gone by says when it ships" {
+test "a past day doesn't say when it ships, unless the goods really were shipped then" {
   reply = each(
     "It should have been packed and shipped yesterday.",
     "It was due to be shipped yesterday.",

@@ -52,7 +52,7 @@ test "a short answer does just what a plain no does, wherever it stands" {
   expect statuses(email, reply.replace("_", answer)) == statuses(email, reply.replace("_", "No"))
 }
 
-test "a bare yes or no never says when, even if it's linked by hand, nor where" {
+test "a bare yes or no doesn't say where, and never says when, even if it's linked by hand" {
   answer = (short_answers + ["Yes", "No", "Sadly not", "It will"])[each(0..short_answers.size + 4)]
   email = Email(each("When will it arrive?", "Do you know when it will ship?", "When was it sent?"))
   [request] = email.requests else panic("the email is one question")

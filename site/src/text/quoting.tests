@@ -49,7 +49,7 @@ test "the first line that opens a forward is found, whatever is round it" {
     == Span { start: above.size, end: above.size + line.size }
 }
 
-test "no other line opens a forward" {
+test "a line that only speaks of forwarding, or is quoted, opens no forward" {
   line = each(
     "",
     "I forwarded your message to my sister.",

@@ -35,7 +35,7 @@ expect last_to_come(statements_of("Usually delivered in 3-5 days")[0]) == "3-5 d
 expect last_to_come(statements_of("We've ordered more for next week")[0]) == "next week"
 expect last_to_come(statements_of("You have 30 days from when it arrived")[0]) == "30 days"
 
-test "questions about the past" {
+test "a question is about the past if its own verb is, or it asks for the date of the order" {
   question = each(
     "When was it sent?",
     "When did you post the lamp that is missing?",
@@ -50,7 +50,7 @@ test "questions about the past" {
   expect asks_about_past(words_of(question))
 }
 
-test "questions that only have a past verb in them" {
+test "a question isn't about the past just because it has a past verb in it" {
   question = each(
     "When will the lamp I ordered arrive?",
     "I was wondering when it would come",

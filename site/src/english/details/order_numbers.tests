@@ -12,7 +12,7 @@ expect found("My order (112-3456789-1234567) is late") == "11234567891234567"
 expect found("Order 48213 may reach you late") == "48213"
 expect found("I've looked up 48231 for you") == "48231?"
 
-test "other numbers aren't codes" {
+test "a quantity, a price, a size, a date or a number with another label isn't a code" {
   text = each(
     "I'd like to order 200 mugs",
     "It was £1250 in 2026",

@@ -58,7 +58,7 @@ test "however it's led up to, a question about when needs a date or a time span"
   expect need("{lead_in} {question}?") == :when
 }
 
-test "so does one about the wait for a thing, though not one about its length" {
+test "asking how long the wait for a thing is needs a time span, but its length needs a figure" {
   thing = each("table", "rug", "cable")
   wait = each("the wait for", "delivery on", "shipping for", "the warranty on")
   expect need("How long is {wait} the {thing}?") == :when
