@@ -1,9 +1,9 @@
 // Tells a promise to check from a promise to do the very thing that the customer asked for.
 // "I'll ring the courier" defers "When will it arrive?", but answers "Can you ring the courier?"
 import ../email/request { Request }
+import ../english/helping_verbs { auxiliary }
 import ../english/promises/contacts { Contact, contacts_in }
 import ../english/promises/notices { Notice }
-import ../english/requests/asks { auxiliary }
 import ../english/stance { contacts_promised, is_promise }
 import ../english/topics { Topic, topic_at, topics_of }
 import ../linking/relevance { is_about_post }
@@ -243,7 +243,7 @@ fn has_what_was_wanted(
 
   matters = matters_in(words[notice.place.to..])
   if asked.thing is some(thing) {
-    return topics_of(words[..(abouts.first_in(words)?.from else words.size)]).has(thing)
+    return topics_of(abouts.before(words)).has(thing)
       or (asked.means != :any_means and notice.news is none and matters.is_empty())
   }
 

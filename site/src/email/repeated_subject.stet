@@ -2,7 +2,7 @@
 // worse than a spare one, so any doubt means that it doesn't.
 import ../english/details/order_numbers { Code }
 import ../english/goods/whereabouts { order_talk }
-import ../english/requests/asks { auxiliary }
+import ../english/helping_verbs { auxiliaries }
 import ../english/topics { Topic, topic_at, topics_of }
 import ../linking/relevance { is_about_post }
 import ../text/phrases { Phrases }
@@ -68,13 +68,11 @@ const afterthoughts = Phrases(["because|since|as|today", "to N"])
 
 fn main_part(body: Request, subject: Request) -> [Word] {
   if afterthoughts.is_in(subject.words) { return body.words }
-  body.words[..(afterthoughts.first_in(body.words)?.from else body.words.size)]
+  afterthoughts.before(body.words)
 }
 
 const favours =
   Phrases(["can|could|would|will you", "can|could|may i|we have|get", "is|would it [be] possible"])
-
-const auxiliaries = Phrases([auxiliary])
 
 // "Did you cancel it?" doesn't ask what "Please cancel it" does, but "In stock?" is "Is it in
 // stock?"

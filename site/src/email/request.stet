@@ -99,7 +99,7 @@ pub fn Request.new(email: Str, sentence: Int, words: [Word], before: [Word]) -> 
   Request {
     span,
     sentence,
-    text: span.cut_from(email).words().list().join(" "),
+    text: span.on_one_line(email),
     wording: wording(words),
     words,
     need: if asks_when { :when } else { need },

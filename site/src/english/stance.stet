@@ -2,8 +2,9 @@
 import ../text/phrases { Match, Phrases }
 import ../text/words { Word }
 import ./details/details { details_asked_for }
+import ./helping_verbs { auxiliary }
 import ./promises/contacts { Contact, contacts_in }
-import ./requests/asks { auxiliary, lead_ins }
+import ./requests/asks { lead_ins }
 import ./values { amounts_in, times_in }
 
 // A clause `wonders` if it asks something back, or says that the writer doesn't know.

@@ -1,6 +1,6 @@
 // Finds the values that settle a question: dates, time spans, money and measurements.
 import ../text/phrases { Match, Phrases }
-import ../text/words { Word }
+import ../text/words { Word, lead_up }
 
 pub const weekday =
   "monday|tuesday|wednesday|thursday|friday|saturday|sunday|mon|tue|tues|wed|thu|thur|thurs|fri"
@@ -94,9 +94,7 @@ const before_dates = Phrases(["on|by|until|before"])
 fn is_in_address(words: [Word], time: Match) -> Bool {
   if is_street(words, time.to) and words[time.to - 1].digit_count() == 0 { return true }
   if not words[time.from].text.has('/') or before_dates.is_at(words, time.from - 1) { return false }
-  if flats.ends(words[max(0, time.from - 3)..time.from]) or is_street(words, time.from - 2) {
-    return true
-  }
+  if flats.ends(lead_up(words, time.from, 3)) or is_street(words, time.from - 2) { return true }
 
   for at in time.to..min(time.to + 5, words.size) {
     if is_street(words, at) { return true }

@@ -2,10 +2,10 @@
 // the statement's neighbours, and by which requests are still unmet.
 import ../answers/jobs_on_other_things { does_another_thing }
 import ../email/request { Request, positions }
+import ../english/helping_verbs { auxiliary }
 import ../english/lists/both { pairs }
 import ../english/lists/bullet_extents { speaks_of_several }
 import ../english/promises/notices { documents }
-import ../english/requests/asks { auxiliary }
 import ../english/requests/needs { names_need }
 import ../english/stance { is_errand }
 import ../english/topics { Topic, topics_of }

@@ -3,8 +3,8 @@
 import ../email/request { Request }
 import ../english/dates/tense { has_past_form }
 import ../english/goods/things { determiners }
+import ../english/helping_verbs { auxiliaries, auxiliary }
 import ../english/lists/both { both_of_requests }
-import ../english/requests/asks { auxiliary }
 import ../english/topics { topic_at }
 import ../reply/statement { Statement }
 import ../text/phrases { Phrases }
@@ -20,8 +20,6 @@ const verdict_words = Phrases([
   "at all|the [moment]",
   "gladly|happily|ok|okay|great",
 ])
-
-const auxiliaries = Phrases([auxiliary])
 
 // Whether it's a yes or a no and nothing more.
 pub fn is_bare_verdict(statement: Statement) -> Bool {

@@ -242,15 +242,13 @@ fn Problem.new(email: Str, sentence: Sentence, words: [Word], kind: Kind, goods:
     span: span_of(words),
     sentence: sentence.span.start,
     is_in_subject: subject_lines.begins(sentence.words),
-    text: on_one_line(email, span_of(words)),
+    text: span_of(words).on_one_line(email),
     words,
     goods,
     awaited: if kind == :late { awaited_in(words) } else { none },
     is_own_slip: kind == :wrong and owns_up(words, sentence.words),
   }
 }
-
-fn on_one_line(email: Str, span: Span) -> Text { span.cut_from(email).words().list().join(" ") }
 
 fn problem_by_contrast(
   email: Str,
@@ -270,7 +268,7 @@ fn problem_by_contrast(
 
   // The first half may be in the sentence before, with older mail between.
   if not remark.joint.is_empty() { return problem }
-  Problem { ..problem, text: "{on_one_line(email, span_of(first.words))}. {problem.text}" }
+  Problem { ..problem, text: "{span_of(first.words).on_one_line(email)}. {problem.text}" }
 }
 
 const so_is = Phrases(["so|as is|was|are|were|did|does|has|have", "nor|neither has|have|did|does"])
@@ -372,10 +370,8 @@ fn problems_of(
     first
   }
 
-  text = on_one_line(
-    email,
-    span_of(sentence.words[remarks[shown_from].place.from..remarks[last].place.to]),
-  )
+  shown = sentence.words[remarks[shown_from].place.from..remarks[last].place.to]
+  text = span_of(shown).on_one_line(email)
   all.map(it => Problem {
     ..Problem(email, sentence, own, kind, it),
     text: if all.size > 1 { "{text} ({it.name})" } else { text },

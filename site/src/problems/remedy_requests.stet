@@ -2,7 +2,6 @@
 // than a spare one, so a request that could be for either of two stands for neither.
 import ../answers/jobs_on_other_things { additions }
 import ../email/request { Request }
-import ../english/details/details { lead_up }
 import ../english/goods/deeds { things_done_to }
 import ../english/goods/things { Thing }
 import ../english/lists/both { pairs }
@@ -14,7 +13,7 @@ import ../linking/relevance { is_about_post }
 import ../text/phrases { Phrases }
 import ../text/sentences { Sentence }
 import ../text/span { Span }
-import ../text/words { words_of }
+import ../text/words { lead_up, words_of }
 import ./problem { Problem, problems_inside }
 import ./remedy_fit { choices_for, could_be_for }
 

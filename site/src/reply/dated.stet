@@ -5,10 +5,9 @@ import ../english/dates/legs { Leg, is_day_shipped, leg_of_date }
 import ../english/dates/occasion_dates { is_of_occasion_or_greeting, occasion_of }
 import ../english/dates/occasions { Occasion }
 import ../english/dates/tense { still_to_come }
-import ../english/details/details { lead_up }
 import ../english/requests/when_questions { leads_to_readiness }
 import ../text/phrases { Match, Phrases }
-import ../text/words { Word, span_of }
+import ../text/words { Word, lead_up, span_of }
 
 pub type DateOf =
   // What the clause is telling the customer, such as when their goods will come.
@@ -98,13 +97,13 @@ const limits = Phrases(["until|till|before|than|worry|so|,"])
 
 // "It won't be there by Friday" doesn't say when it will be, though "not until Friday" does.
 // Nor does "I rang the courier today."
-pub fn is_beside_the_point(lead_up: [Word]) -> Bool {
-  if errands.all_in(lead_up).last() is some(errand) and not outcomes.is_in(lead_up[errand.to..]) {
+pub fn is_beside_the_point(before: [Word]) -> Bool {
+  if errands.all_in(before).last() is some(errand) and not outcomes.is_in(before[errand.to..]) {
     return true
   }
 
-  negation = negations.all_in(lead_up).last() else return false
-  not limits.is_in(lead_up[negation.to..])
+  negation = negations.all_in(before).last() else return false
+  not limits.is_in(before[negation.to..])
 }
 
 // Whether it's the date of the very deadline or party that the request asks about.

@@ -170,7 +170,7 @@ fn Statement.new(
   goods = goods_told_of(words)
   Statement {
     span,
-    text: span.cut_from(reply).words().list().join(" "),
+    text: span.on_one_line(reply),
     wording: wording(words),
     words,
     lead,
@@ -233,7 +233,7 @@ const open_questions = Phrases(["if|whether"])
 const matters = Phrases(["about|regarding|for|check"])
 
 fn errand_topics_of(words: [Word], times: [Match]) -> List<Topic> {
-  question = open_questions.first_in(words)?.from else words.size
+  question = open_questions.before(words).size
   means = contacts_promised(words).flat_map(contact => contact.wording)
     + notices_in(words).map(it => it.place)
   left_out =

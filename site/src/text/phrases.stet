@@ -69,6 +69,11 @@ pub fn Phrases.first_in(self, words: [Word]) -> Match? {
   none
 }
 
+// The words before the first match, or all of them if there's none.
+pub fn Phrases.before(self, words: [Word]) -> [Word] {
+  words[..(@first_in(words)?.from else words.size)]
+}
+
 // The matches from left to right, none of which overlap.
 pub fn Phrases.all_in(self, words: [Word]) -> List<Match> {
   var found = List<Match>(), from = 0

@@ -1,4 +1,4 @@
-import ./words { span_of, words_of }
+import ./words { span_of, wording, words_of }
 
 fn found(patterns: [Text], text: Str) -> List<Text> {
   words = words_of(text)
@@ -26,3 +26,6 @@ test "filing patterns by their first words loses no match" (picks: List<u8>) {
 
 // A stray "n't" is spelled out as an empty word and "not".
 expect Phrases(["not"]).is_in(words_of("do n't"))
+
+expect wording(Phrases(["and|but"]).before(words_of("oak and pine but not ash"))) == "oak"
+expect wording(Phrases(["and|but"]).before(words_of("solid oak"))) == "solid oak"

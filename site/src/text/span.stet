@@ -3,6 +3,9 @@ pub data Span { start: Int, end: Int }
 
 pub fn Span.cut_from(self, text: Str) -> Text { text[@start..@end] }
 
+// The same, with one space for each run of spaces and line breaks.
+pub fn Span.on_one_line(self, text: Str) -> Text { @cut_from(text).words().list().join(" ") }
+
 pub fn Span.overlaps(self, other: Span) -> Bool { @start < other.end and other.start < @end }
 
 // Two spans that have a byte in common overlap, and two that only touch don't.

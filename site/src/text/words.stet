@@ -168,3 +168,6 @@ fn spell_out(token: Str) -> List<Text> {
   (number, unit) = unicode.split_prefix_where(word, char => not unicode.is_letter(char))
   if not number.is_empty() and units.has(unit) { [number, unit] } else { [word] }
 }
+
+// The few words that come before this one.
+pub fn lead_up(words: [Word], at: Int, count: Int) -> [Word] { words[max(0, at - count)..at] }

@@ -1,8 +1,7 @@
 // Tells the date of the goods from one that only says when something else is so, such as a strike,
 // the clerk's absence, the shop's usual days or the care of the goods.
 import ../../text/phrases { Match, Phrases }
-import ../../text/words { Word }
-import ../details/details { lead_up }
+import ../../text/words { Word, lead_up }
 import ../problems/soothing { apologies, excuses, sympathy }
 import ../values { is_inside, times_in, weekday, weekdays }
 import ./times_to_allow { is_a_span }
@@ -234,7 +233,7 @@ fn said_of_date(before: [Word], after: [Word]) -> [Word] {
     and not journeys.is_in(before)
     and not conclusions.ends(without_date(before))
   rest = after[(if is_set_off { 1 } else { 0 })..]
-  rest[..(if openers.begins(rest) { breaks.first_in(rest)?.from else rest.size } else { 0 })]
+  if openers.begins(rest) { breaks.before(rest) } else { [] }
 }
 
 const timetable_words =

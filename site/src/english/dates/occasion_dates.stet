@@ -1,9 +1,8 @@
 // Finds the dates that never say when goods will come, such as the customer's own deadline and the
 // day in a greeting.
 import ../../text/phrases { Match, Phrases }
-import ../../text/words { Word }
-import ../details/details { lead_up }
-import ../requests/asks { auxiliary }
+import ../../text/words { Word, lead_up }
+import ../helping_verbs { auxiliary }
 import ../values { times_in, weekday }
 import ./occasions { Occasion, occasion, occasion_nouns, occasion_told_at }
 

@@ -2,7 +2,7 @@
 import ../../text/phrases { Phrases }
 import ../../text/words { Word, words_of }
 import ../goods/things { Thing }
-import ../requests/asks { auxiliary }
+import ../helping_verbs { auxiliary }
 import ../topics { topics_of }
 
 pub const occasion = "deadline|birthday|wedding|party|anniversary|event|trip|flight"

@@ -1,7 +1,6 @@
 // Tells by the wording alone whether a date has gone by, and whether a question is about the past.
 import ../../text/phrases { Match, Phrases }
-import ../../text/words { Word, word_set }
-import ../details/details { lead_up }
+import ../../text/words { Word, lead_up, word_set }
 import ../stance { is_clause }
 import ../values { weekday }
 

@@ -1,7 +1,7 @@
 // Finds a time to allow, or the time that something takes.
 import ../../text/phrases { Match, Phrases }
-import ../../text/words { Word, word_set, words_of }
-import ../requests/asks { auxiliary }
+import ../../text/words { Word, lead_up, word_set, words_of }
+import ../helping_verbs { auxiliary }
 import ../topics { Topic, topics_of }
 import ../values { times_in }
 
@@ -48,10 +48,10 @@ const words_read = 80
 // Whether these words give a second wait with no "allow" of its own, as "5 days for the refund" and
 // "the refund 5 days" may. `before` is the rest of their sentence so far.
 pub fn is_further_wait(before: [Word], words: [Word]) -> Bool {
-  if wait_in(before[max(0, before.size - words_read)..]) is none { return false }
+  if wait_in(lead_up(before, before.size, words_read)) is none { return false }
 
   // "Between 3 and 5 days" is one wait.
-  if ranges.ends(before[max(0, before.size - 3)..]) { return false }
+  if ranges.ends(lead_up(before, before.size, 3)) { return false }
   span = times_in(words[..min(most_hedges + 6, words.size)]).first_where(it => is_a_span(words, it))
   lead_in = words[..(span?.from else words.find_where(it => not hedges.has(it.text)) else 0)]
   end = span?.to else lead_in.size + 1
@@ -92,11 +92,7 @@ pub fn waited_for(earlier: [Word], words: [Word]) -> List<Topic>? {
     else try (if is_further_wait(earlier, words) { times_in(words).first() } else { none })
   (before, after) = (words[..wait.from], words[wait.to..])
   has_subject = words[wait.from].text != "allow" or purposes.begins(before)
-  purpose_size = if purposes.begins(after) {
-    purpose_ends.first_in(after)?.from else after.size
-  } else {
-    0
-  }
+  purpose_size = if purposes.begins(after) { purpose_ends.before(after).size } else { 0 }
 
   named = topics_of(before).filter(topic => has_subject or topic is :subject(_))
     + topics_of(after[..purpose_size])

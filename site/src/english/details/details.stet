@@ -2,7 +2,7 @@
 import ../../text/phrases { Match, Phrases }
 import ../../text/sentences { Sentence }
 import ../../text/span { Span }
-import ../../text/words { Word, span_of, word_set }
+import ../../text/words { Word, lead_up, span_of, word_set }
 import ../topics { colours }
 import ../values { times_in }
 
@@ -131,9 +131,6 @@ fn detail_at(words: [Word], at: Int) -> (Detail, Match)? {
 
 const sizes = Phrases(["size N|xs|s|m|l|xl|xxl|small|medium|large"])
 
-// The few words that come before this one.
-pub fn lead_up(words: [Word], at: Int, count: Int) -> [Word] { words[max(0, at - count)..at] }
-
 fn is_tracking_number(words: [Word], at: Int) -> Bool {
   before = lead_up(words, at, 4)
   words[at].digit_count() >= 6
@@ -204,7 +201,7 @@ fn shape(word: Str) -> Text {
 fn purchase_date(words: [Word], at: Int) -> Match? {
   if not buying.is_at(words, at) { return none }
   rest = words[at..]
-  time = try times_in(rest[..(clause_ends.first_in(rest)?.from else rest.size)]).first()
+  time = try times_in(clause_ends.before(rest)).first()
   Match { from: at + time.from, to: at + time.to }
 }
 

@@ -1,9 +1,8 @@
 // Finds the numbers that a customer says aren't theirs.
 import ../../text/phrases { Phrases }
 import ../../text/sentences { Sentence }
-import ../../text/words { Word, words_of }
+import ../../text/words { Word, lead_up, words_of }
 import ../topics { topics_of }
-import ./details { lead_up }
 import ./order_numbers { Code }
 
 // A number that isn't the customer's, and the one that they give in its place.

@@ -2,13 +2,13 @@
 import ../../text/phrases { Phrases }
 import ../../text/sentences { Sentence }
 import ../../text/span { Span }
-import ../../text/words { Word, span_of, word_set }
+import ../../text/words { Word, lead_up, span_of, word_set }
 import ../dates/tense { has_past_form }
 import ../goods/things { thing_at }
-import ../requests/asks { auxiliary }
+import ../helping_verbs { auxiliary }
 import ../topics { topic_at }
 import ../values { amounts_in, is_inside, measures_in, times_in }
-import ./details { details_given, lead_up }
+import ./details { details_given }
 
 pub type Code {
   // Its letters and digits, so that "#AB-1234" and "ab1234" are the same.

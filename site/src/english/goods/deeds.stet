@@ -1,9 +1,8 @@
 // Finds what a job is done to, such as the lamp in "Can you cancel the lamp?"
 import ../../text/phrases { Phrases }
-import ../../text/words { Word, word_set, words_of }
+import ../../text/words { Word, lead_up, word_set, words_of }
 import ../dates/tense { has_past_form }
-import ../details/details { lead_up }
-import ../requests/asks { auxiliary }
+import ../helping_verbs { auxiliaries }
 import ../topics { Topic, is_colour, topic_at, topics_of }
 import ./things { Thing, determiners, thing_at, things_at }
 
@@ -71,7 +70,6 @@ const before_participles = Phrases([
 const plain_verbs =
   Phrases(["broke|fell|tore|shrank|split|burst|bent|stuck|ran|blew|wore|froze|died"])
 
-const auxiliaries = Phrases([auxiliary])
 const singulars = word_set("lens canvas atlas cactus thermos christmas")
 
 // Where the verb starts in "The teapot leaks", which would otherwise pass for a name. Failing a
@@ -160,7 +158,7 @@ const purposes = Phrases(["for"])
 fn things_refunded(words: [Word], objects: [Thing]) -> List<Thing> {
   things = objects.filter(thing => not purses.any(purse => thing.noun == purse))
   if not things.is_empty() { return things }
-  things_after(purposes, words[..(courtesies.first_in(words)?.from else words.size)])
+  things_after(purposes, courtesies.before(words))
 }
 
 const particles = Phrases(["out|over|off|back", "in full"])
@@ -226,7 +224,7 @@ fn subjects_of(words: [Word], verb: Int) -> List<Thing> {
   start = determiners.first_in(clause)?.from
     else ((clause.find_last_where(word => word.is_sign()) else -1) + 1)
   rest = clause[start..]
-  subject = rest[..(subject_ends.first_in(rest)?.from else rest.size)]
+  subject = subject_ends.before(rest)
   (things, end) = things_at(subject, 0)
   is_an_order_for = things.all(thing => thing.is_unnamed()) and subject.get(end)?.text == "for"
   if is_an_order_for { things_at(subject, end + 1).0 } else { things }

@@ -1,7 +1,7 @@
 // Reads which goods a question is about, and which goods a clause tells of.
 import ../../text/phrases { Phrases }
 import ../../text/words { Word, words_of }
-import ../requests/asks { auxiliary }
+import ../helping_verbs { auxiliary }
 import ../topics { Topic, topics_of }
 import ./things { Thing, determiners, thing_at, things_at }
 
@@ -73,7 +73,7 @@ pub fn goods_told_of(clause: [Word]) -> List<Thing> {
 
     if things.is_empty() { continue }
     rest = words[end..]
-    says_it = has_pronoun(rest[..(asides.first_in(rest)?.from else rest.size)])
+    says_it = has_pronoun(asides.before(rest))
     return if says_it or things.any(is_vague) { [] } else { things }
   }
 

@@ -2,7 +2,7 @@
 import ../../text/phrases { Phrases }
 import ../../text/words { Word, word_set, words_of }
 import ../dates/tense { has_past_form }
-import ../requests/asks { auxiliary }
+import ../helping_verbs { auxiliaries, auxiliary }
 import ../topics { Topic, topic_at, topics_of }
 import ../values { times_in }
 
@@ -142,7 +142,6 @@ fn topic_in_name(name: [Word], at: Int) -> Topic? {
 }
 
 const list_joints = Phrases([",|and|&|or|plus|including|also", "as well as", "along with"])
-const verbs = Phrases([auxiliary])
 
 // As in "the lamp, the rug and the chair".
 pub fn things_at(words: [Word], from: Int) -> (List<Thing>, Int) {
@@ -150,7 +149,7 @@ pub fn things_at(words: [Word], from: Int) -> (List<Thing>, Int) {
   loop {
     (found, next) = thing_at(words, at)
     thing = found else return (things, if at == from { next } else { end })
-    if at > from and verbs.is_at(words, next) { return (things, end) }
+    if at > from and auxiliaries.is_at(words, next) { return (things, end) }
     things.push(thing)
     end = next
     at = list_joints.skip(words, end)

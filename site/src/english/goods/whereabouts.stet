@@ -101,7 +101,7 @@ fn is_a_place(words: [Word]) -> Bool {
   is_sure = sure_prepositions.begins(words)
   if not (is_sure or prepositions.begins(words)) or words.size < 2 { return false }
   ahead = words[1..min(1 + longest_place, words.size)]
-  name = ahead[..(place_ends.first_in(ahead)?.from else ahead.size)]
+  name = place_ends.before(ahead)
   known_places.is_in(name)
     or (((is_sure and place_openers.begins(ahead))
         or ((is_sure or words[0].text is "in" | "to") and is_proper_name(name)))
@@ -148,7 +148,7 @@ fn subject_of(lead_up: [Word], rest: [Word]) -> Located? {
 
   // "At the depot" needs no subject, but "At our shop, we're busy" has its own.
   if end == 0 {
-    place = rest[..(afterthoughts.first_in(rest)?.from else rest.size)]
+    place = afterthoughts.before(rest)
     is_alone = not is_clause(place) and (times_in(place).is_empty() or stages.is_in(place))
     return if is_alone { :it } else { none }
   }

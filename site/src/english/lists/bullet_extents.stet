@@ -1,7 +1,7 @@
 // Reads how much of a list a clause speaks of, and what a list's heading asks.
 import ../../text/phrases { Phrases }
 import ../../text/words { Word }
-import ../requests/asks { auxiliary }
+import ../helping_verbs { auxiliary }
 import ../topics { Topic, topic_at, topics_of }
 import ../values { is_inside, times_in }
 
@@ -75,7 +75,7 @@ const prepositions = Phrases(["to|for|by|on|in|with|from|as|at"])
 pub fn gist_of(heading: [Word]) -> Gist {
   places = List.filled_by(heading.size, at => at).filter(at => topic_at(heading, at).0 is not none)
   first = places.first() else return Gist { topics: [], name: none }
-  end = first + (prepositions.first_in(heading[first..])?.from else heading.size)
+  end = first + prepositions.before(heading[first..]).size
   name = places.last_where(at => {
     at < end
       and topic_at(heading, at).0 is some(:word(_))

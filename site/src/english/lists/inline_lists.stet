@@ -3,7 +3,7 @@
 import ../../text/phrases { Match, Phrases }
 import ../../text/words { Word, word_set, wording }
 import ../goods/things { determiners, ends_name }
-import ../requests/asks { auxiliary }
+import ../helping_verbs { auxiliaries, auxiliary }
 import ../topics { colours, topic_at }
 import ../values { is_inside, times_in, weekday, weekdays }
 
@@ -13,7 +13,6 @@ data Name { head: Match, owner: Match? }
 fn Name.whole(self) -> Match { Match { from: @head.from, to: (@owner else @head).to } }
 
 const ands = Phrases(["[,] and|&|plus [also]", "[,] as well as", "[,] along with"])
-const auxiliaries = Phrases([auxiliary])
 
 const before_subjects =
   Phrases(["{auxiliary}|not|when|where|why|if|whether|that|much|long|confirm"])

@@ -2,7 +2,7 @@
 // safe?"
 import ../../text/phrases { Match, Phrases }
 import ../../text/words { Word }
-import ../requests/asks { auxiliary }
+import ../helping_verbs { auxiliary }
 import ./inline_lists { halves, is_a_shade, is_a_topic, name_at, predicates, without_remarks }
 
 const being = Phrases(["is|are"])

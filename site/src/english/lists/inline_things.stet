@@ -100,7 +100,7 @@ fn things_in(email: Str, words: [Word], list: [Match]) -> List<Listed> {
     // Any word may be the noun in "Are the rug and the chair sturdy enough?"
     is_unsure = i == names.size - 1 and opens_question(words, list)
     Listed {
-      text: span_of(name).cut_from(email).words().list().join(" "),
+      text: span_of(name).on_one_line(email),
       terms: terms_of(name),
       keys: keys_of(name, names[..i] + names[i + 1..], is_unsure),
       thing: if is_unsure or owning.is_in(name) { none } else { thing_at(name, 0).0 },

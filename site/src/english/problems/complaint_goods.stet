@@ -2,7 +2,8 @@
 import ../../text/phrases { Phrases }
 import ../../text/words { Word, words_of }
 import ../goods/things { Thing, determiners, thing_at }
-import ../requests/asks { auxiliary, lead_ins }
+import ../helping_verbs { auxiliary }
+import ../requests/asks { lead_ins }
 import ../topics { topics_of }
 
 // In "a crack in the lamp's shade", `things` has each that a reply might call it. `name` is the
@@ -25,7 +26,7 @@ const verbs = Phrases([
 // The thing that's named here, if it could be goods, and the position after its name.
 pub fn goods_at(words: [Word], from: Int) -> (Goods?, Int) {
   ahead = words[min(from, words.size)..min(from + 12, words.size)]
-  name = ahead[..(verbs.first_in(ahead)?.from else ahead.size)]
+  name = verbs.before(ahead)
   (found, size) = thing_at(name, 0)
   thing = found else return (none, from + size)
   is_aside = thing.noun is some(noun) and asides.has(noun)

@@ -1,7 +1,6 @@
 // Finds the words with which a remark says that something has gone wrong.
 import ../../text/phrases { Match, Phrases }
-import ../../text/words { Word }
-import ../details/details { lead_up }
+import ../../text/words { Word, lead_up }
 import ../topics { topic_at }
 
 pub table Kind | label: Str {

@@ -1,7 +1,6 @@
 // Finds where a customer owns up to ordering the wrong thing, and the ways of undoing that.
 import ../../text/phrases { Match, Phrases }
-import ../../text/words { Word }
-import ../details/details { lead_up }
+import ../../text/words { Word, lead_up }
 import ../topics { Subject, topic_at }
 import ./remedy_manner { manner_of_verb }
 

@@ -2,7 +2,8 @@
 // suppose.
 import ../../text/phrases { Match, Phrases }
 import ../../text/words { Word }
-import ../requests/asks { after_greeting_to, asks_in, auxiliary, is_empty_request, lead_ins }
+import ../helping_verbs { auxiliary }
+import ../requests/asks { after_greeting_to, asks_in, is_empty_request, lead_ins }
 import ./complaints { complaints_in }
 
 // "Please help" only `pleads`, since it asks for nothing in particular.

@@ -1,9 +1,8 @@
 // Finds the remedies that a clause speaks of, and what each is for.
 import ../../text/phrases { Match, Phrases }
-import ../../text/words { Word }
+import ../../text/words { Word, lead_up }
 import ../dates/circumstance_dates { tells_only_usual_days }
 import ../dates/tense { has_past_form }
-import ../details/details { lead_up }
 import ../goods/things { determiners, ends_name, thing_at }
 import ../yes_no/provisos { those_in_charge }
 import ./complaint_goods { Goods, goods_at, goods_before, is_merchandise }

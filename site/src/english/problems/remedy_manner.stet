@@ -1,8 +1,7 @@
 // Tells a remedy that's done, promised, offered or refused from one that's only spoken of.
 import ../../text/phrases { Phrases }
-import ../../text/words { Word }
+import ../../text/words { Word, lead_up }
 import ../dates/tense { has_past_form }
-import ../details/details { lead_up }
 
 // "Your refund will come" is only `awaited`, which is no news if it's the refund that's late. "We
 // issue refunds on Fridays" is `routine`, which is no news of anything late.

@@ -51,7 +51,7 @@ pub fn opens_outcome(contact: [Word], after: [Word]) -> Bool {
 
   if is_reported(after) { return true }
   rest = reported(after)
-  subject = rest[..(verbs.first_in(rest)?.from else rest.size)]
+  subject = verbs.before(rest)
 
   // "And the depot" is only someone else who was asked.
   subjects.begins(rest)

@@ -1,7 +1,7 @@
 // Finds where a sentence speaks of contacting someone, and who that is.
 import ../../text/phrases { Match, Phrases }
 import ../../text/words { Word, word_set }
-import ../requests/asks { auxiliary }
+import ../helping_verbs { auxiliaries, auxiliary }
 import ../topics { topics_of }
 import ../values { times_in }
 
@@ -50,7 +50,6 @@ const customers = word_set("you me us")
 const pronouns = word_set("you me us them him her it")
 pub const determiners = Phrases(["the|a|an|our|your|my|their|some|this|that|these|those"])
 const before_nouns = Phrases(["the|a|an|our|your|my|their"])
-const auxiliaries = Phrases([auxiliary])
 const to_customer = Phrases(["over|across", "[through] to you|your|me|us"])
 const over_a_period = Phrases(["over the"])
 const to_another = Phrases(["[over|across|through] to the|our|my|their"])

@@ -1,8 +1,7 @@
 // Finds where a sentence says that the customer is to hear from someone, or to be sent something.
 import ../../email/need { Need }
 import ../../text/phrases { Match, Phrases }
-import ../../text/words { Word, word_set }
-import ../details/details { lead_up }
+import ../../text/words { Word, lead_up, word_set }
 import ../topics { Topic, topics_of }
 import ../values { amounts_in, times_in }
 import ./contacts { can_carry, contact_at, contacting, determiners, name_end }

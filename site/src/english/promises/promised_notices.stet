@@ -1,7 +1,6 @@
 // Tells a notice that the reply promises from one that it only mentions, asks about or advises.
 import ../../text/phrases { Phrases }
-import ../../text/words { Word }
-import ../details/details { lead_up }
+import ../../text/words { Word, lead_up }
 import ../values { times_in }
 import ./contacts { name_end }
 import ./notices { Notice, being_sent, is_in_passing, notices_in, words_read }

@@ -1,10 +1,8 @@
 // Finds the separate things that one sentence asks for.
 import ../../text/phrases { Match, Phrases }
 import ../../text/words { Word }
+import ../helping_verbs { auxiliary }
 import ../topics { topic_at }
-
-pub const auxiliary =
-  "can|could|will|would|do|does|did|is|are|was|were|has|have|should|shall|may|am"
 
 const pronoun = "i|you|we|it|they|there|someone|somebody"
 const determiner = "the|my|your|our|this|that|these|those"

@@ -2,7 +2,8 @@
 import ../../email/need { Need }
 import ../../text/phrases { Phrases }
 import ../../text/words { Word }
-import ./asks { auxiliary, deeds, tell_me }
+import ../helping_verbs { auxiliary }
+import ./asks { deeds, tell_me }
 
 const asks_when = Phrases([
   "how soon|quickly|fast|late|early|often|long",
@@ -73,7 +74,7 @@ const asks_steps =
 
 pub fn need_of(ask: [Word]) -> Need {
   // In "Could you tell me where it is?", the question is what follows "tell me".
-  preamble = ask[..(question_words.first_in(ask)?.from else ask.size)]
+  preamble = question_words.before(ask)
   inner_start = tell_me.all_in(preamble).last()?.to else 0
   inner = ask[inner_start + (if ask.get(inner_start)?.text == ":" { 1 } else { 0 })..]
   first = inner.first()?.text else ""

@@ -126,7 +126,7 @@ const comings = Phrases(["come|comes|coming|arrive"])
 
 // It takes in a whole list, such as "the lamp and the chair".
 fn name_at(words: [Word], from: Int) -> Match {
-  unread = words[..(comings.first_in(words[from..]).map(it => from + it.from) else words.size)]
+  unread = words[..from + comings.before(words[from..]).size]
   var to = thing_at(unread, from).1
   while unread.get(to)?.text == "and" { to = thing_at(unread, to + 1).1 }
   Match { from, to }

@@ -1,8 +1,7 @@
 // Tells a yes or no to a favour from one that only admits a fault, as "Yes, that's our mistake"
 // does.
 import ../../text/phrases { Match, Phrases }
-import ../../text/words { Word }
-import ../details/details { lead_up }
+import ../../text/words { Word, lead_up }
 import ../problems/soothing { apologies, makes_excuses }
 import ./short_answers { short_answer_in }
 

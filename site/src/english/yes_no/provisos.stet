@@ -1,7 +1,6 @@
 // Finds what a yes depends on, and whether that's up to the customer or to someone at the shop.
 import ../../text/phrases { Match, Phrases }
-import ../../text/words { Word }
-import ../details/details { lead_up }
+import ../../text/words { Word, lead_up }
 import ../problems/soothing { apologies }
 import ../values { times_in }
 import ./agreeing { admissions, decisions, fillers, undertakings, yeses }
@@ -157,7 +156,7 @@ fn sets_terms(words: [Word]) -> Bool {
   })
 
   if has_a_step { return true }
-  terms = words[..(stretch_ends.first_in(words)?.from else words.size)]
+  terms = stretch_ends.before(words)
   if admissions.is_in(terms) or apologies.is_in(terms) or explanations.is_in(terms) { return false }
   if (stipulations.end_from(terms, 0) else suppositions.end_from(terms, 0)) is some(start) {
     rest = terms[start..]

@@ -1,7 +1,7 @@
 // Finds a yes or no that has neither word in it, such as "Not yet" or "We do!"
 import ../../text/phrases { Phrases }
 import ../../text/words { Word }
-import ../requests/asks { auxiliary }
+import ../helping_verbs { auxiliaries, auxiliary }
 
 // `size` counts its words, and `echo` is the verb that it repeats from the question.
 pub data ShortAnswer { size: Int, echo: Text? = none }
@@ -24,8 +24,6 @@ const echoes = Phrases([
   "i|we|it|they {auxiliary} not at the moment",
   "i|we|it|they {auxiliary} not any more",
 ])
-
-const auxiliaries = Phrases([auxiliary])
 
 // With anything else after it, it's only the start of "Not yet sure" or "We do apologise".
 const pauses = Phrases([",|-|;|and|but|sorry|though|no"])

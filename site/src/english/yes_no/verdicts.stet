@@ -1,9 +1,8 @@
 // Tells a yes or a no from the same word in a remark on something else, such as "Happy to help" or
 // "No signature is needed".
 import ../../text/phrases { Match, Phrases }
-import ../../text/words { Word }
-import ../details/details { lead_up }
-import ../requests/asks { auxiliary }
+import ../../text/words { Word, lead_up }
+import ../helping_verbs { auxiliary }
 
 const regret = "unfortunately|sadly|afraid"
 const assurance = "certainly|absolutely|definitely"
@@ -123,6 +122,6 @@ fn says_nothing_else(words: [Word]) -> Bool {
     [sign, word, ..] if sign.text == "-" and word.span.start == sign.span.start + 1 => false
     else => pauses.begins(rest)
       or ((terms.begins(rest) or posting.begins(rest))
-        and not closings.is_in(rest[..(remark_ends.first_in(rest)?.from else rest.size)]))
+        and not closings.is_in(remark_ends.before(rest)))
   }
 }

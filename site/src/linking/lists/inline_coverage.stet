@@ -6,9 +6,9 @@ import ../../email/request { Request }
 import ../../english/dates/legs { leg_asked_about, leg_in }
 import ../../english/goods/dimensions { dimensions_given, dimensions_named }
 import ../../english/goods/things { determiners }
+import ../../english/helping_verbs { auxiliaries, auxiliary }
 import ../../english/lists/both { pairs }
 import ../../english/lists/inline_things { InlineListNaming, Run, namings_in, runs_in }
-import ../../english/requests/asks { auxiliary }
 import ../../english/stance { is_errand }
 import ../../english/topics { topic_at, topics_of }
 import ../../english/values { amounts_in, figures_in, is_inside }
@@ -366,7 +366,6 @@ fn tells_what_is_asked(request: Request, statement: Statement, stretch: Match) -
 const echoing = Phrases(["{auxiliary}|so|too|also|as|well|same|goes|for|be|not|nor|neither|free"])
 const likewise = Phrases(["so|too|also|well|same", "as {auxiliary}"])
 const denials = Phrases(["not|nor|neither"])
-const auxiliaries = Phrases([auxiliary])
 
 // "So is the chair" leaves the rest to the clause before. So do "but not the chair" and "but the
 // chair is", which give a yes or no but no date or price.
