@@ -3,11 +3,12 @@
 import ../email/request { Request }
 import ../english/goods/deeds { Deed, things_done_to }
 import ../english/goods/things { Thing }
+import ../english/yes_no/vocabulary { a_no, regret }
 import ../reply/statement { Statement, starts_afresh }
 import ../text/phrases { Phrases }
 
 // These answer for the thing that was asked about, whatever else they name.
-const refusals = Phrases(["no|nope ,", "we|can only", "sadly|unfortunately|afraid not"])
+const refusals = Phrases(["{a_no} ,", "we|can only", "{regret} not"])
 
 // It may ask for the job, or for its day or its price. "Why did you cancel the lamp?" does neither.
 fn asks_for_a_deed(request: Request) -> Bool {
@@ -66,7 +67,7 @@ fn target_among(deed: Deed, things: [Thing]) -> Target {
 
 const whole_order = Phrases(["order|everything|both"])
 pub const additions = Phrases(["also|too", "as well"])
-const denials = Phrases(["not|no|nope"])
+const denials = Phrases(["not|{a_no}"])
 const reassurances = Phrases(["no|not [a] problem|trouble|worries"])
 
 // For each statement, whether it only adds to a job that's done to something else, as the yes and

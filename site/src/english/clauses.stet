@@ -133,7 +133,8 @@ const sequels = Phrases(["[so|then] we can|could"])
 const adding = Phrases(["and|then|&"])
 const openers = Phrases(["i|we|you|the|our|your|someone"])
 
-// "Yes, I'll text you when it's done" says yes, but "Yes, I'll text you if we have it" doesn't.
+// "Yes, I'll text you when it's done" says yes, but "Yes, I'll text you if we have it" doesn't. No
+// rule calls for leaving out "yep", "nope" and "definitely", which other lists of a yes or no have.
 const verdicts = Phrases(["yes|no|certainly|absolutely", "of course"])
 const doubts = Phrases(["if|whether|know|hear|answer"])
 

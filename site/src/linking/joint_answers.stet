@@ -6,19 +6,19 @@ import ../english/goods/things { determiners }
 import ../english/helping_verbs { auxiliaries, auxiliary }
 import ../english/lists/both { both_of_requests }
 import ../english/topics { topic_at }
+import ../english/yes_no/vocabulary { a_no, a_yes, assurance, consent, regret }
 import ../reply/statement { Statement }
 import ../text/phrases { Phrases }
 
 // "Yes to the first" and "Yes, but only one" have more than these.
 const verdict_words = Phrases([
-  "yes|yep|no|nope|not|certainly|absolutely|definitely|unfortunately|sadly|afraid|sure|sorry",
+  "{a_yes}|{a_no}|{assurance}|{consent}|{regret}|not|sorry|great",
   "i|we|you|it|they|that|this|{auxiliary}|be|been|all|done|fine|possible|indeed|yet|so|now|,|-",
   "of course",
   "sure thing",
   "[a] problem",
   "happy to",
   "at all|the [moment]",
-  "gladly|happily|ok|okay|great",
 ])
 
 // Whether it's a yes or a no and nothing more.

@@ -24,18 +24,19 @@ const charged = "charged|billed|debited|invoiced"
 const charges = "charges|payments|debits|transactions"
 const a_count = "N|one|two|three|four|five|six|half"
 
+const bad_state = "torn|ripped|stained|bent|split|crushed|squashed|frayed|loose|dead|ruined|spoiled"
+  + "|spoilt|stale|jammed|peeling|rusted|rotten|melted|discoloured|snapped"
+
+const lateness = "late|overdue|delayed|lost"
+
 // A crack may be a style, as in "the ripped jeans", so these count only with no noun after them.
-const states = Phrases([
-  "torn|ripped|stained|bent|split|crushed|squashed|frayed|loose|dead|ruined|spoiled|spoilt|stale",
-  "stuck|jammed|peeling|rusted|rotten|melted|discoloured|snapped|late|overdue|delayed|lost",
-])
+const states = Phrases([bad_state, lateness])
 
 fn patterns_for(kind: Kind) -> List<Text> {
   match kind {
     :damaged => [
       "{damage}|damage|{flaws}",
-      "torn|ripped|stained|bent|split|crushed|squashed|frayed|loose|dead|ruined|spoiled|spoilt|stale",
-      "jammed|peeling|rusted|rotten|melted|discoloured|snapped",
+      bad_state,
       "broke|leaks|leaked|drips|wobbles|flickers|flickering|rattles|overheats",
       "a [big|small|large|huge|deep|long|tiny|little|hairline|nasty|slight] {a_flaw}",
       "is|was|arrived|came [all] in pieces|bits",
@@ -80,7 +81,7 @@ fn patterns_for(kind: Kind) -> List<Text> {
       "am|are|was|were|is {a_count} [mug|item] short",
     ]
     :late => [
-      "late|overdue|delayed|lost",
+      lateness,
       "not|never {yet} [been] arrived|delivered|received|refunded|reached",
       "not|never {yet} turned|shown|showed up",
       "has|have|had|did [still] not {yet} come|arrive|appeared|had|got|get|receive",
@@ -226,7 +227,7 @@ fn is_denied(words: [Word], at: Int) -> Bool {
     and not disbelief.is_in(lead_up(words, at, words_looked_back))
 }
 
-const late_things = Phrases(["late|delayed|overdue|lost delivery|order|parcel|package|refund"])
+const late_things = Phrases(["{lateness} delivery|order|parcel|package|refund"])
 const before_states = Phrases(["of|in|by|until|for|about"])
 
 // Neither "It might arrive broken" nor "in late March" is.

@@ -4,16 +4,19 @@ import ../../text/phrases { Match, Phrases }
 import ../../text/words { Word, lead_up }
 import ../problems/soothing { apologies, makes_excuses }
 import ./short_answers { short_answer_in }
+import ./vocabulary { a_no, a_yes, assurance, consent, regret }
 
 const adverb = "[certainly|definitely|happily|gladly|just|now|already|also]"
-const a_firm_yes = "certainly|absolutely|definitely|sure|gladly|happily|ok|okay"
+const a_firm_yes = "{assurance}|{consent}"
 
-pub const yeses = Phrases(["yes|yep|{a_firm_yes}", "of course"])
+pub const yeses = Phrases(["{a_yes}|{a_firm_yes}", "of course"])
 const firm_yeses = Phrases([a_firm_yes, "of course"])
-const noes = Phrases(["[unfortunately|sadly] [,] no|nope"])
+
+// This opens a clause, which "afraid" can't.
+const noes = Phrases(["[unfortunately|sadly] [,] {a_no}"])
 
 pub const fillers = Phrases([
-  ",|-|and|so|yes|yep|indeed|thing|i|we|am|are|very|really|today|now|{a_firm_yes}",
+  ",|-|and|so|{a_yes}|indeed|thing|i|we|am|are|very|really|today|now|{a_firm_yes}",
   "of course",
   "right|straight away",
 ])
@@ -23,13 +26,14 @@ const thanks = Phrases(["thanks|thank"])
 const pauses =
   Phrases([",|-|;|and|but|as|because|if|once|sorry|though|today|now", "for you", "at all"])
 
-// Each says yes or no by itself, if a pause follows.
+// Each says yes or no by itself, if a pause follows. No rule calls for leaving out "absolutely not"
+// and "definitely not".
 pub const decisions = Phrases([
   "i|we|you {adverb} can|will|shall [not] {adverb} [indeed]",
   "i|we|you [would|will|am|are] [be] [more] [than] [very] happy|glad to",
   "that|this|it is|was|will|would not [be] possible",
   "that|this|it is|will|would [be] fine|possible|ok|okay",
-  "afraid|unfortunately|sadly|certainly [,] not",
+  "{regret}|certainly [,] not",
   "no|not [a] problem|trouble",
 ])
 
@@ -112,7 +116,8 @@ pub fn says_yes_or_no(words: [Word], has_excuses: Bool, favour: [Word]) -> Bool 
 
 fn is_pause(words: [Word], at: Int) -> Bool { at == words.size or pauses.is_at(words, at) }
 
-const openers = Phrases([",|-|yes|no|afraid|sorry|unfortunately|sadly|course|am|is|but|and|so"])
+// No rule calls for leaving out "yep" and "nope".
+const openers = Phrases([",|-|yes|no|{regret}|sorry|course|am|is|but|and|so"])
 
 // "We check them as well as we can" decides nothing.
 fn opens(words: [Word], at: Int) -> Bool { at == 0 or openers.is_at(words, at - 1) }

@@ -4,6 +4,7 @@ import ../../text/words { Word, lead_up }
 import ../problems/soothing { apologies }
 import ../values { times_in }
 import ./agreeing { admissions, decisions, fillers, undertakings, yeses }
+import ./vocabulary { a_yes, assurance }
 
 // "As long as it's unworn" and "just send it back" are `for_customer`, and "if my manager agrees"
 // is `for_shop`.
@@ -62,9 +63,10 @@ fn waits_on_shop(words: [Word]) -> Bool {
       .any(it => not lead_up(rest, it.from, 2).any(word => word.text == "you"))
 }
 
-// All that may come between the start of a yes and its terms.
+// All that may come between the start of a yes and its terms. A no has no terms, but no rule
+// calls for leaving out "happily".
 const lead_ins = Phrases([
-  ",|-|;|(|and|but|only|yes|yep|indeed|certainly|absolutely|definitely|sure|gladly|ok|okay",
+  ",|-|;|(|and|but|only|{a_yes}|indeed|{assurance}|sure|gladly|ok|okay",
   "of course",
   "no problem",
   "i|we|you can [do] [that]",

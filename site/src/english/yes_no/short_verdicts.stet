@@ -10,13 +10,15 @@ import ../topics { topics_of }
 import ../values { amounts_in, figures_in, times_in }
 import ./short_answers { is_short_answer }
 import ./verdicts { empty_words, verdicts }
+import ./vocabulary { a_no, a_yes, assurance, consent }
 
+// "Absolutely" and "definitely" are left out, since they're more than politeness.
 const pleasantries = Phrases([
   "of course",
   "[that|it] [is] no|not [a] problem|trouble|bother|worries [at] [all]",
   "sure thing",
   "happy to",
-  "certainly|sure|ok|okay|gladly|happily|thanks|,",
+  "certainly|{consent}|thanks|,",
 ])
 
 // Whether it's a yes or a no and nothing more, and isn't one that may be only politeness.
@@ -33,6 +35,7 @@ fn without_name(words: [Word]) -> [Word] {
   if is_named { words[..words.size - 2] } else { words }
 }
 
+// What `empty_words` lacks of a short yes or no.
 const interjections = Phrases(["yep|nope|right|correct|,|-", "for you"])
 
 fn names_nothing(words: [Word]) -> Bool {
@@ -57,8 +60,9 @@ pub fn brings_a_value(words: [Word]) -> Bool {
     or places.is_in(words)
 }
 
+// Consent is left out, since "OK, it's £40" only gives the price. So is regret, which is for that.
 const before_prices = Phrases([
-  "yes|yep|no|nope|absolutely|certainly|definitely|,|-",
+  "{a_yes}|{a_no}|{assurance}|,|-",
   "of course",
   "it|that|they|is|are|will|would|be|cost|costs|price|priced|the|at",
   "only|just|now|still|currently|about|around",

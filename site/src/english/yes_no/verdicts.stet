@@ -3,12 +3,11 @@
 import ../../text/phrases { Match, Phrases }
 import ../../text/words { Word, lead_up }
 import ../helping_verbs { auxiliary }
+import ./vocabulary { a_no, a_yes, assurance, consent, regret }
 
-const regret = "unfortunately|sadly|afraid"
-const assurance = "certainly|absolutely|definitely"
-
+// Words of consent are left out, since "make sure" and "if that's OK" are no verdicts.
 pub const verdicts = Phrases([
-  "yes|yep|no|nope|{assurance}|{regret}|done",
+  "{a_yes}|{a_no}|{assurance}|{regret}|done",
   "of course",
   "sure ,|thing",
   "can|will do both",
@@ -19,17 +18,18 @@ pub const verdicts = Phrases([
   "happy to",
 ])
 
-// These are a yes or a no wherever they stand.
+// These are a yes or a no wherever they stand. A bare "no" isn't, as in "no signature".
 const plain_verdicts = Phrases([
-  "yes|yep|nope",
+  "{a_yes}|nope",
   "no ,|;|:",
   "no [-] i|we|you|it|they|there|that|the|not|sorry|to",
   "we only have|do|make|stock|sell|offer|take|accept|open",
 ])
 
-// None of these says what it's about, so each can only point back to the question.
+// None of these says what it's about, so each can only point back to the question. "Yep" and
+// "nope" aren't needed, since they're verdicts whatever is said with them.
 pub const empty_words = Phrases([
-  "yes|no|not|{assurance}|{regret}|sure|sorry|indeed|gladly|happily|ok|okay|fine|possible|done",
+  "yes|no|not|{assurance}|{regret}|{consent}|sorry|indeed|fine|possible|done",
   "i|we|you|it|they|that|this|there|them|those|these|both|either|one|any|some|something|thing|a|an",
   "{auxiliary}|be|been|able|unable|to|welcome|problem|trouble|bother|worries",
   "all|so|very|most|quite|really|perfectly|totally|also|too|still|yet|now|already|currently|only",
