@@ -173,7 +173,7 @@ pub fn Request.lists(self, topic: Topic) -> Bool { @listed.any(thing => thing.te
 
 // "When will it ship and arrive?" does too, though that's only half of it.
 pub fn Request.asks_when_it_ships(self) -> Bool {
-  @leg == :leaving or @listed.any(it => it.leg == :leaving)
+  @leg == :leaving or @listed.any(it => it.sort == :leg(:leaving))
 }
 
 fn is_putting_right(topic: Topic) -> Bool { topic is :subject(:replacement | :repair) }

@@ -142,7 +142,7 @@ const doubts = Phrases(["if|whether|know|hear|answer"])
 const tidings = Phrases(["arriving|coming|due|delivery|cancelled|refunded|done"])
 
 // As in "I'll text you and post it today", where the second half shares the first's "will".
-pub const deeds = Phrases([
+pub const further_deeds = Phrases([
   "[then|also|will] post|send|ship|dispatch|deliver|refund|replace|cancel|wrap it|them|you|the|your|a",
   "[then|also|will] post|send|ship|deliver on|by|today|tomorrow",
 ])
@@ -176,5 +176,5 @@ fn follows_notice(before: [Word], joint: [Word], after: [Word]) -> Bool {
   is_condition = conditions.begins(after)
     or sequels.begins(after)
     or (open_questions.is_in(before) and not joint[0].is_sign())
-  not is_condition and (starts_clause(after) or deeds.begins(after))
+  not is_condition and (starts_clause(after) or further_deeds.begins(after))
 }

@@ -147,8 +147,8 @@ const alternatives = Phrases(["we|can only", "only the", "instead"])
 fn are_other_goods(request: Request, statement: Statement, told: [Thing]) -> Bool {
   if told.is_empty() or could_be_among(told, request.goods) { return false }
 
-  // inline_coverage.stet follows the things of a list.
-  if request.listed.any(it => it.sort is :thing | :bare) { return false }
+  // inline_coverage.stet follows the things of a list, and the two legs of a journey.
+  if request.listed.any(it => it.sort is :thing | :bare | :leg(_)) { return false }
   name = (request.goods.first() else return false).terms()
   terms = told.flat_map(it => it.terms())
 

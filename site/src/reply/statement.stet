@@ -1,9 +1,9 @@
 // A reply, read as a row of statements. Each is a sentence, or one clause of a longer sentence.
 import ../email/request { Request }
-import ../english/clauses { clauses_in, deeds, has_errand_besides, with_outcome }
+import ../english/clauses { clauses_in, further_deeds, has_errand_besides, with_outcome }
 import ../english/dates/times_to_allow { waited_for }
 import ../english/details/details { Detail, Mention, details_asked_in }
-import ../english/goods/deeds as doings { Deed, deeds_done, things_done_to }
+import ../english/goods/deeds { Deed, deeds_done, things_done_to }
 import ../english/goods/named_goods { goods_carried_on, goods_told_of }
 import ../english/goods/things { Thing }
 import ../english/goods/whereabouts { Located, located_in, places }
@@ -282,7 +282,9 @@ pub fn Statement.echoes(self, request: Request) -> Bool {
 
 // "Cancel the order" does, after "I'll call you and".
 fn Statement.says_something(self) -> Bool {
-  makes_a_point(@words) or @notice is not none or (@lead == :same_sentence and deeds.begins(@words))
+  makes_a_point(@words)
+    or @notice is not none
+    or (@lead == :same_sentence and further_deeds.begins(@words))
 }
 
 // The date, amount or number that it gives, if that's what is needed.

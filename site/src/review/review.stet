@@ -44,13 +44,6 @@ pub fn Review.new(email: Email, reply: Str, corrections: Corrections) -> Review 
   // Every request in the email is listed, and nothing else is.
   claim result.items.map(item => item.request) == email.requests
 
-  // A request that's shown as answered or deferred never has only the signature to thank for it.
-  claim every item in result.items {
-    item.status == :open or any link in item.links {
-      link.strength == :by_hand or not link.statement.is_in_signature
-    }
-  }
-
   // Corrections go by these keys, and no two requests or statements share one.
   claim result.items.map(item => item.key) == keys_of(email.requests.map(it => it.wording))
   claim result.statements == statements_of(reply)

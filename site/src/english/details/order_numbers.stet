@@ -207,7 +207,10 @@ fn follows_verb(words: [Word], at: Int) -> Bool {
   if verbs_of_orders.is_at(words, next) { return false }
   if counts_things(words, next) or follows(someone_ordering, words, at) { return true }
 
-  if words[at - 2].text == "you" { return at == 2 }
+  // A "you" does the ordering if it opens the sentence, as in "You order 200". Further on, it's who
+  // gets the order, as in "I've sent you order 1042".
+  before_order = at - 2
+  if words[before_order].text == "you" { return before_order == 0 }
 
   // Only a question puts "will" or "can" before its subject.
   words.last()?.text != "?" and not follows(questions, words, at)
@@ -349,9 +352,12 @@ fn is_quiet_prefix(words: [Word], at: Int, number: Int) -> Bool {
   has_label = is_labelled(words, at)
     or follows(sure_cues, words, at)
     or (is_long and (follows(cues, words, at) or follows(corrections, words, at)))
+
+  // "So" is too common to have a topic, but before a long number it's the "SO" of a sales order.
+  is_sales_order = is_long and word.text == "so"
   has_label
     and not follows_verb(words, at)
-    and (topic_at(words, at).0 is some(:word(_)) or (is_long and word.text == "so"))
+    and (topic_at(words, at).0 is some(:word(_)) or is_sales_order)
     and not (is_a_value or has_past_form(word) or before_quantities.has(word.text))
     and not (word.text.size > 3 and word.text.ends_with("s"))
 }

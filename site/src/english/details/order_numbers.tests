@@ -30,3 +30,8 @@ test "a quantity, a price, a size, a date or a number with another label isn't a
   )
   expect found(text) == ""
 }
+
+expect found("You order 200 and we ship") == ""
+expect found("I've sent you order 200 today") == "200"
+expect found("My order is so 48213") == "so48213"
+expect found("My order is so 482") == ""

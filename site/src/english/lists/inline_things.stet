@@ -10,8 +10,9 @@ import ../values { weekday }
 import ./inline_lists { bare_list_in, days, is_a_topic, is_in_name, list_in, opens_question }
 import ./inline_qualities { qualities_in }
 
-// A `bare` name has no "the", as in "lids and handles".
-pub type Sort = thing | bare | day | quality | measure(Dimension)
+// A `bare` name has no "the", as in "lids and handles". "When will it ship and arrive?" lists the
+// two legs of a journey, and no things.
+pub type Sort = thing | bare | day | quality | measure(Dimension) | leg(Leg)
 
 pub data Listed {
   // As the customer wrote it.
@@ -22,13 +23,11 @@ pub data Listed {
   keys: List<Topic> = [],
   // The thing that it names, if that's plain.
   thing: Thing? = none,
-  // "When will it ship and arrive?" lists the two legs of a journey, and no things.
-  leg: Leg? = none,
 }
 
 const both_legs: List<Listed> = [
-  Listed { text: "shipping", leg: Leg.leaving },
-  Listed { text: "arriving", leg: Leg.arriving },
+  Listed { text: "shipping", sort: :leg(:leaving) },
+  Listed { text: "arriving", sort: :leg(:arriving) },
 ]
 
 const owning = Phrases(["of|for|on"])

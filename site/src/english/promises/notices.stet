@@ -12,13 +12,19 @@ pub type Means = phone | email | text | any_means
 // date" may `tell` there and then. A request may only have it `named`, as in "I'd like a call".
 pub type Manner = reach | tell | hear | named
 
+pub type News =
+  // The word for it, such as "date" in "with a delivery date".
+  | named(word: Text)
+  // The answer to an "if" or a "whether" that's left open.
+  | open_question
+
 pub data Notice {
   // The words that only say how they'll hear, such as "send you an email".
   place: Match,
   manner: Manner,
   means: Means,
-  // The word for what they'll be told, such as "date" in "with a delivery date".
-  news: Text? = none,
+  // What they'll be told.
+  news: News? = none,
   // The kind of answer that this news is, if that's known.
   need: Need? = none,
   // What they'll be sent, such as an invoice.
@@ -275,7 +281,7 @@ fn about_name(notice: Notice, name: [Word], is_written: Bool) -> Notice? {
       and not is_document {
     // A quote is news of a price, and a thing that can be asked for too.
     thing = if last.text == "quote" { topics_of([last]).first() } else { notice.thing }
-    return Notice { ..notice, news: last.text, need, thing }
+    return Notice { ..notice, news: News.named(last.text), need, thing }
   }
 
   if not (is_document or (is_written and determiners.begins(name))) { return none }
@@ -294,7 +300,7 @@ fn with_enclosures(notice: Notice, words: [Word]) -> Notice {
 
   // "I'll email a photo if we have it" leaves open whether they have it.
   if not whole.brings_news() and open_questions.is_in(words[notice.place.to..]) {
-    whole.news = "whether"
+    whole.news = News.open_question
   }
 
   whole

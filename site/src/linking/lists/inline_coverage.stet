@@ -24,12 +24,11 @@ pub fn left_out_by(requests: [Request], statements: [Statement]) -> List<List<Li
   has_a_list = requests.any(request => not request.listed.is_empty())
   runs = if has_a_list { statements.map(it => runs_in(it.words)) } else { [] }
   requests.map(request => {
-    var covered = match request.listed {
-      [] => List.filled(statements.size, List<Int>())
-      [first, ..] if first.sort is :measure(_) =>
-        statements.map(statement => measures_covered(request, statement))
-      [first, ..] if first.leg is none => things_covered(request, statements, runs)
-      else => statements.map(statement => legs_covered(request, statement))
+    var covered = match request.listed.first()?.sort {
+      none => List.filled(statements.size, List<Int>())
+      some(:thing | :bare | :day | :quality) => things_covered(request, statements, runs)
+      some(:measure(_)) => statements.map(statement => measures_covered(request, statement))
+      some(:leg(_)) => statements.map(statement => legs_covered(request, statement))
     }
 
     for at in 0..statements.size {
@@ -50,7 +49,7 @@ fn legs_covered(request: Request, statement: Statement) -> List<Int> {
   is_bare_wait = statement.waited_for is not none and leg_in(statement.words) is none
   named = leg_asked_about(statement.words, true)
   every_thing(request).filter(i => {
-    leg = request.listed[i].leg
+    :leg(leg) = request.listed[i].sort else panic("the legs are listed with nothing else")
     (statement.stance == :promises and (named is none or named == leg))
       or (is_bare_wait and leg == :arriving)
       or statement.dates.any(date => date.suits(request) and date.leg == leg)
