@@ -44,11 +44,14 @@ pub fn aims_of(
   aims = linker.link_by_context(named, is_placed, edit unmet)
 
   // Three more then finish each statement's links.
-  List.filled_by(statements.size, at => {
+  finished = List.filled_by(statements.size, at => {
     trimmed = linker.without_other_leg(at, aims)
     located = linker.with_place(trimmed, places[at])
     linker.with_responses(at, located)
   })
+
+  prove linker.keeps_rules(finished)
+  finished
 }
 
 // What every pass reads, and none changes.
