@@ -106,16 +106,12 @@ fn Linker.find_places(self, aims: [List<Int>], edit unmet: Unmet) -> List<Int?> 
     if place is some(i) { not asks_when(@requests, i) }
   }
 
-  var places = List<Int?>()
+  var places: List<Int?> = List.filled(@statements.size, none)
   for at, statement in @statements {
-    place = if statement.is_in_signature {
-      none
-    } else {
-      aim_of_whereabouts(@requests, statement, aims[at], unmet.requests)
-    }
-
-    if place is some(i) { unmet.remove(i) }
-    places.push(place)
+    if statement.is_in_signature { continue }
+    i = aim_of_whereabouts(@requests, statement, aims[at], unmet.requests) else continue
+    places[at] = i
+    unmet.remove(i)
   }
 
   places
@@ -155,7 +151,7 @@ fn Linker.without_other_leg(self, at: Int, aims: [List<Int>]) -> List<Int> {
 }
 
 // A statement answers one question about where at most.
-fn Linker.with_place(self, aims: [Int], place: Int?) -> List<Int> {
+fn Linker.with_place(self, take aims: List<Int>, place: Int?) -> List<Int> {
   claim every i in result { aims.has(i) or place == some(i) }
 
   question = place else return aims
@@ -163,7 +159,7 @@ fn Linker.with_place(self, aims: [Int], place: Int?) -> List<Int> {
 }
 
 // Adds the cards that the statement was given for their problems.
-fn Linker.with_responses(self, at: Int, aims: [Int]) -> List<Int> {
+fn Linker.with_responses(self, at: Int, take aims: List<Int>) -> List<Int> {
   proved require 0 <= at < @statements.size and @keeps_rules_at(at, aims)
   claim @keeps_rules_at(at, result)
 

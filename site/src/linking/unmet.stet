@@ -30,6 +30,7 @@ pub fn Unmet.remove(edit self, i: Int) { @requests.retain(other => other != i) }
 // Takes out those of its `aims` that the statement responds to. A request that lists things stays
 // until each of them has had a response.
 pub fn Unmet.meet(edit self, requests: [Request], statement: Statement, at: Int, aims: [Int]) {
+  if aims.is_empty() { return }
   met = aims.filter(i => {
     @requests.has(i)
       and responds(requests[i], statement)

@@ -24,17 +24,15 @@ pub fn left_out_by(requests: [Request], statements: [Statement]) -> List<List<Li
   has_a_list = requests.any(request => not request.listed.is_empty())
   runs = if has_a_list { statements.map(it => runs_in(it.words)) } else { [] }
   requests.map(request => {
-    var covered = match request.listed.first()?.sort {
-      none => List.filled(statements.size, List<Int>())
-      some(:thing | :bare | :day | :quality) => things_covered(request, statements, runs)
-      some(:measure(_)) => statements.map(statement => measures_covered(request, statement))
-      some(:leg(_)) => statements.map(statement => legs_covered(request, statement))
+    first = request.listed.first() else return List.filled(statements.size, List<Int>())
+    var covered = match first.sort {
+      :thing | :bare | :day | :quality => things_covered(request, statements, runs)
+      :measure(_) => statements.map(statement => measures_covered(request, statement))
+      :leg(_) => statements.map(statement => legs_covered(request, statement))
     }
 
     for at in 0..statements.size {
-      if not request.listed.is_empty() and puts_off_hour(statements, at) {
-        covered[at] = covered[at - 1]
-      }
+      if puts_off_hour(statements, at) { covered[at] = covered[at - 1] }
     }
 
     covered.map(things => every_thing(request).filter(it => not things.has(it)))
