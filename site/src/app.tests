@@ -952,6 +952,61 @@ test "starting a new email can be undone, without losing the one begun since" {
 
 // --- The examples, and random use ---
 
+test "the example in README.md runs as it's shown there" {
+  email = """
+    Hi,
+
+    It's about order 48213. When will my lamp arrive?
+    Can you gift wrap it? How much is postage to France?
+    The mug arrived chipped.
+
+    Jo
+
+    > Would you like to join our mailing list?
+    """
+  reply = """
+    Hi Jo,
+
+    Order 48231 will arrive on Friday. I'll check the postage to France.
+
+    I'm sorry about the mug. What's your order number?
+
+    Kind regards,
+    Sam
+    """
+  tab = open_tab("/")
+  tab.type(css("#email"), email)
+  expect tab.texts(css(".request h3")) == [
+    "When will my lamp arrive?",
+    "Can you gift wrap it?",
+    "How much is postage to France?",
+    "The mug arrived chipped",
+  ]
+
+  tab.type(css("#reply"), reply)
+  expect tab.texts(css(".tally p")) == ["1 of 4 answered, 1 deferred"]
+  expect tab.texts(css(".verdict")) == ["Answered", "Not answered", "Deferred", "Not answered"]
+  expect tab.texts(css(".need")) == [
+    "Has a date or time span: Friday",
+    "Needs a yes or no",
+    "You’ll still owe them an amount",
+    "Still needs putting right: sorry alone doesn’t put it right",
+  ]
+  expect tab.texts(css(".slip p")) == [
+    "You wrote order 48231, but theirs is 48213.",
+    "You ask for the order number, but they’ve already supplied it: “48213”",
+  ]
+
+  tab.click("Use 48213")
+  finished = tab.value(css("#reply"))
+    .replace("What's your order number?", "We'll replace the mug. Yes, we can gift wrap it.")
+  tab.type(css("#reply"), finished)
+  expect tab.count(css(".slip")) == 0
+  expect tab.texts(css(".tally p")) == ["3 of 4 answered, 1 deferred"]
+  tab.click("Copy reply")
+  expect tab.copied() == finished
+}
+
 test "the teapot's hurried reply can be finished" {
   tab = open_tab("/")
   tab.click("A birthday teapot")
