@@ -50,6 +50,7 @@ pub fn aims_of(
     linker.with_responses(at, located)
   })
 
+  // None of those three breaks a rule that the first three kept.
   prove linker.keeps_rules(finished)
   finished
 }
